@@ -1,5 +1,6 @@
 // What is known about the order of a list, and what each thing that a script does to the list makes
-// of that. Nothing here knows about Python.
+// of that. Nothing here knows about Python. order_rules.stet proves it against real lists.
+part order_rules
 
 // Something that can be worked out from an item, such as its date. A `terms.Table` numbers them.
 pub type Term = Int
@@ -77,11 +78,30 @@ pub fn Order.after_edit(self, changed: [Term]) -> Order {
 
 // The order that both guarantee.
 pub fn Order.common(self, other: Order) -> Order {
+  claim every a: Item, b: Item {
+    if @allows(a, b) or other.allows(a, b) { result.allows(a, b) }
+  }
+
   if @is_trivial { return other }
   if other.is_trivial { return self }
 
   var keys = List<Key>()
-  while @next_common_key(other, keys) is some(key) { keys.push(key) }
+  while @next_common_key(other, keys) is some(key) {
+    invariant every a: Item, b: Item {
+      if @allows(a, b) or other.allows(a, b) { in_order(keys, a, b) }
+    }
+
+    prove every a: Item, b: Item {
+      if @allows(a, b) or other.allows(a, b) { in_order(keys + [key], a, b) }
+    } by {
+      guarantee_holds(self, keys, key, a, b)
+      guarantee_holds(other, keys, key, a, b)
+      one_more_key(keys, key, a, b)
+    }
+
+    keys.push(key)
+  }
+
   Order { fixed: @fixed.filter(term => other.fixed.has(term)), keys }
 }
 
@@ -94,8 +114,28 @@ fn Order.next_common_key(self, other: Order, tied: [Key]) -> Key? {
 
 // Drops the keys that can never decide anything.
 fn Order.simplified(self) -> Order {
+  claim result.is_trivial == @is_trivial and result.fixed == @fixed
+  claim every a: Item, b: Item { result.allows(a, b) == @allows(a, b) }
+
   var keys = List<Key>()
-  for key in @keys {
+  for at, key in @keys {
+    invariant every a: Item, b: Item {
+      if @agrees(a, b) {
+        in_order(keys, a, b) == in_order(@keys[..at], a, b)
+          and tie(keys, a, b) == tie(@keys[..at], a, b)
+      }
+    }
+
+    prove every a: Item, b: Item {
+      in_order(keys + [key], a, b)
+          == (in_order(keys, a, b) and (not tie(keys, a, b) or key.allows(a, b)))
+        and in_order(@keys[..at + 1], a, b)
+          == (in_order(@keys[..at], a, b) and (not tie(@keys[..at], a, b) or key.allows(a, b)))
+    } by {
+      one_more_key(keys, key, a, b)
+      one_more_key(@keys[..at], key, a, b)
+    }
+
     if not @ties(keys, key.term) { keys.push(key) }
   }
 

@@ -1,0 +1,240 @@
+// What an Order means for a real list, and the proofs that each rule keeps it true.
+part of order
+
+// An item is the value that it has for each term. Any values with a total order behave as Ints do.
+pub type Item = List<Int>
+
+pub spec fn value(item: Item, term: Term) -> Int { item.get(term) else 0 }
+
+pub spec fn Key.allows(self, a: Item, b: Item) -> Bool {
+  if @is_descending {
+    value(a, @term) >= value(b, @term)
+  } else {
+    value(a, @term) <= value(b, @term)
+  }
+}
+
+pub spec fn tie(keys: [Key], a: Item, b: Item) -> Bool {
+  every key in keys { value(a, key.term) == value(b, key.term) }
+}
+
+// Whether `a` may come before `b`, as Python compares tuples: the first key that differs decides.
+pub spec fn in_order(keys: [Key], a: Item, b: Item) -> Bool {
+  keys.size == 0
+    or (keys[0].allows(a, b)
+      and (value(a, keys[0].term) != value(b, keys[0].term) or in_order(keys[1..], a, b)))
+}
+
+pub spec fn Order.agrees(self, a: Item, b: Item) -> Bool {
+  not @is_trivial and every term in @fixed { value(a, term) == value(b, term) }
+}
+
+// Whether a list with this order may have `a` somewhere before `b`.
+pub spec fn Order.allows(self, a: Item, b: Item) -> Bool { @agrees(a, b) and in_order(@keys, a, b) }
+
+pub spec fn Order.describes(self, items: [Item]) -> Bool {
+  every j in 0..items.size {
+    every i in 0..j { @allows(items[i], items[j]) }
+  }
+}
+
+proof fn joined_keys(first: [Key], rest: [Key], a: Item, b: Item) {
+  claim in_order(first + rest, a, b)
+    == (in_order(first, a, b) and (not tie(first, a, b) or in_order(rest, a, b)))
+
+  if first.size > 0 {
+    joined_keys(first[1..], rest, a, b)
+    prove (first + rest)[1..] == first[1..] + rest
+  }
+}
+
+proof fn one_more_key(keys: [Key], key: Key, a: Item, b: Item) {
+  claim in_order(keys + [key], a, b)
+    == (in_order(keys, a, b) and (not tie(keys, a, b) or key.allows(a, b)))
+
+  joined_keys(keys, [key], a, b)
+}
+
+proof fn split_keys(keys: [Key], at: Int, a: Item, b: Item) {
+  require 0 <= at <= keys.size
+  claim in_order(keys, a, b)
+    == (in_order(keys[..at], a, b) and (not tie(keys[..at], a, b) or in_order(keys[at..], a, b)))
+
+  joined_keys(keys[..at], keys[at..], a, b)
+  prove keys[..at] + keys[at..] == keys
+}
+
+proof fn guarantee_holds(order: Order, tied: List<Key>, key: Key, a: Item, b: Item) {
+  claim if order.guarantees(tied, key) and order.allows(a, b) and tie(tied, a, b) {
+    key.allows(a, b)
+  }
+
+  if order.keys.find_where(each => not order.ties(tied, each.term)) is some(at) {
+    split_keys(order.keys, at, a, b)
+  }
+}
+
+proof fn sorted_pair(order: Order, wanted: List<Key>, count: Int, a: Item, b: Item) {
+  require order.is_sorted_by(wanted), order.allows(a, b), 0 <= count <= wanted.size
+  claim in_order(wanted[..count], a, b)
+
+  if count > 0 {
+    sorted_pair(order, wanted, count - 1, a, b)
+    guarantee_holds(order, wanted[..count - 1], wanted[count - 1], a, b)
+    one_more_key(wanted[..count - 1], wanted[count - 1], a, b)
+    prove wanted[..count - 1] + [wanted[count - 1]] == wanted[..count]
+  }
+}
+
+// **A search that passes has a sorted list.**
+pub proof fn search_is_safe(order: Order, wanted: List<Key>, items: List<Item>) {
+  require order.describes(items), order.is_sorted_by(wanted)
+  claim every j in 0..items.size {
+    every i in 0..j { in_order(wanted, items[i], items[j]) }
+  }
+
+  prove every j in 0..items.size {
+    every i in 0..j { in_order(wanted, items[i], items[j]) }
+  } by {
+    sorted_pair(order, wanted, wanted.size, items[i], items[j])
+  }
+}
+
+// Whether `after` is what a stable sort by `keys` makes of `before`.
+pub spec fn is_stable_sort(after: [Item], before: [Item], keys: [Key]) -> Bool {
+  after.sorted((a, b) => not in_order(keys, b, a))
+    and keeps_ties(after, before, (a, b) => not in_order(keys, b, a))
+}
+
+// **A needless sort moves nothing.**
+pub proof fn needless_sort_moves_nothing(
+  order: Order,
+  keys: List<Key>,
+  before: List<Item>,
+  after: List<Item>,
+) {
+  require order.describes(before), order.is_sorted_by(keys), is_stable_sort(after, before, keys)
+  claim after == before
+
+  search_is_safe(order, keys, before)
+  keeps_ties_by_indexes(
+    before,
+    before,
+    range_list(0, before.size),
+    (a, b) => not in_order(keys, b, a),
+  )
+  stable_sorts_agree(after, before, before, (a, b) => not in_order(keys, b, a))
+}
+
+proof fn ties_go_both_ways(keys: [Key], a: Item, b: Item) {
+  claim tie(keys, a, b) == (in_order(keys, a, b) and in_order(keys, b, a))
+
+  if keys.size > 0 { ties_go_both_ways(keys[1..], a, b) }
+}
+
+// **A later sort keeps the earlier keys as tie-breakers.** The new order is exactly the new keys
+// followed by the old ones.
+pub proof fn sort_keeps_tie_breakers(order: Order, keys: List<Key>, a: Item, b: Item) {
+  claim order.after_sort(keys).allows(a, b)
+    == (order.agrees(a, b) and in_order(keys, a, b) and (not tie(keys, a, b) or order.allows(a, b)))
+
+  joined_keys(keys, order.keys, a, b)
+}
+
+// **That order is true of the sorted list.**
+pub proof fn sort_is_described(
+  order: Order,
+  keys: List<Key>,
+  before: List<Item>,
+  after: List<Item>,
+) {
+  require order.describes(before), is_stable_sort(after, before, keys)
+  claim order.after_sort(keys).describes(after)
+
+  spec sorted = order.after_sort(keys)
+  permutation_size(after, before)
+  permutation_all_pairs(after, before, (a, b) => order.agrees(a, b))
+  prove every j in 0..after.size {
+    every i in 0..j { sorted.allows(after[i], after[j]) }
+  } by {
+    sort_keeps_tie_breakers(order, keys, after[i], after[j])
+    ties_go_both_ways(keys, after[i], after[j])
+    tied_items_kept_order(after, before, i, j, (a, b) => not in_order(keys, b, a))
+  }
+}
+
+// **Filtering never loses an order,** and adds only that the items agree on `terms`.
+pub proof fn filter_loses_nothing(order: Order, terms: List<Term>, a: Item, b: Item) {
+  claim order.after_filter(terms).allows(a, b)
+    == (order.allows(a, b) and every term in terms { value(a, term) == value(b, term) })
+}
+
+proof fn flipped_keys(keys: [Key], flipped: [Key], a: Item, b: Item) {
+  require flipped.size == keys.size, every i in 0..keys.size { flipped[i] == keys[i].flipped() }
+  claim in_order(flipped, b, a) == in_order(keys, a, b)
+
+  if keys.size > 0 { flipped_keys(keys[1..], flipped[1..], a, b) }
+}
+
+// **A reversal turns the whole order around.**
+pub proof fn reversal_is_exact(order: Order, a: Item, b: Item) {
+  claim order.reversed().allows(b, a) == order.allows(a, b)
+
+  flipped_keys(order.keys, order.reversed().keys, a, b)
+}
+
+// **Where branches meet, only what both guarantee survives.**
+pub proof fn branches_keep_what_both_guarantee(first: Order, second: Order, items: List<Item>) {
+  require first.describes(items) or second.describes(items)
+  claim first.common(second).describes(items)
+}
+
+proof fn nothing_between_ties(keys: [Key], a: Item, b: Item, c: Item) {
+  require in_order(keys, a, b), in_order(keys, b, c), tie(keys, a, c)
+  claim tie(keys, a, b)
+
+  if keys.size > 0 { nothing_between_ties(keys[1..], a, b, c) }
+}
+
+// **A grouping that passes splits no group.** Whatever lies between two of a group is in it too.
+pub proof fn grouping_is_safe(order: Order, wanted: List<Key>, a: Item, b: Item, c: Item) {
+  require order.is_grouped_by(wanted), order.allows(a, b), order.allows(b, c), tie(wanted, a, c)
+  claim tie(wanted, a, b)
+
+  spec leading = order.leading_keys(wanted)
+  split_keys(order.keys, leading.size, a, b)
+  split_keys(order.keys, leading.size, b, c)
+  prove tie(leading, a, c)
+  nothing_between_ties(leading, a, b, c)
+}
+
+// Whether `edited` has the same values as `item`, apart from those for `changed`.
+pub spec fn is_edit_of(edited: Item, item: Item, changed: [Term]) -> Bool {
+  every term: Term {
+    changed.has(term) or value(edited, term) == value(item, term)
+  }
+}
+
+proof fn untouched_keys(keys: [Key], a: Item, b: Item, new_a: Item, new_b: Item) {
+  require tie(keys, a, new_a), tie(keys, b, new_b)
+  claim in_order(keys, new_a, new_b) == in_order(keys, a, b)
+
+  if keys.size > 0 { untouched_keys(keys[1..], a, b, new_a, new_b) }
+}
+
+// **What's kept after an edit is still true,** whatever the new values are.
+pub proof fn edit_is_described(
+  order: Order,
+  changed: List<Term>,
+  a: Item,
+  b: Item,
+  new_a: Item,
+  new_b: Item,
+) {
+  require order.allows(a, b), is_edit_of(new_a, a, changed), is_edit_of(new_b, b, changed)
+  claim order.after_edit(changed).allows(new_a, new_b)
+
+  spec kept = order.after_edit(changed).keys
+  split_keys(order.keys, kept.size, a, b)
+  untouched_keys(kept, a, b, new_a, new_b)
+}
