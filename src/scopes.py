@@ -1,0 +1,65 @@
+"""Works out which scope each name in a script belongs to, by Python's own rules."""
+import ast
+
+FUNCTIONS = (ast.FunctionDef, ast.AsyncFunctionDef, ast.Lambda)
+
+
+def own_nodes(body):
+    """Yields the nodes of a scope. A comprehension's are among them, apart from its targets."""
+    waiting = list(body)
+    while waiting:
+        node = waiting.pop()
+        yield node
+        if isinstance(node, FUNCTIONS):
+            waiting += [*defaults_of(node.args), *getattr(node, "decorator_list", [])]
+        elif isinstance(node, ast.ClassDef):
+            waiting += [*node.bases, *node.keywords, *node.decorator_list]
+        elif isinstance(node, ast.comprehension):
+            waiting += [node.iter, *node.ifs]
+        else:
+            waiting += ast.iter_child_nodes(node)
+
+
+def defaults_of(arguments):
+    return [value for value in arguments.defaults + arguments.kw_defaults if value is not None]
+
+
+def name_bound_by(node):
+    match node:
+        case ast.Name(ctx=ast.Store() | ast.Del()):
+            return node.id
+        case ast.alias():
+            return node.asname or node.name.partition(".")[0]
+        case ast.FunctionDef() | ast.AsyncFunctionDef() | ast.ClassDef():
+            return node.name
+        case ast.ExceptHandler() | ast.MatchAs() | ast.MatchStar():
+            return node.name
+        case ast.MatchMapping():
+            return node.rest
+    return None
+
+
+class Namespace:
+    """The names of one module, function, class or comprehension."""
+
+    def __init__(self, scope, node, outer, body, parameters=()):
+        self.scope, self.node, self.outer = scope, node, outer
+        nodes = list(own_nodes(body))
+        self.globals = {name for n in nodes if isinstance(n, ast.Global) for name in n.names}
+        nonlocals = {name for n in nodes if isinstance(n, ast.Nonlocal) for name in n.names}
+        self.locals = {*parameters, *map(name_bound_by, nodes)} - self.globals - nonlocals
+
+    def chain(self):
+        """This namespace and those around it, from the inside out."""
+        return [self, *self.outer.chain()] if self.outer else [self]
+
+    def owner_of(self, name):
+        chain = self.chain()
+        for each in chain:
+            if each is not self and isinstance(each.node, ast.ClassDef):
+                continue  # A class's names can't be seen from its methods.
+            if name in each.globals:
+                break
+            if name in each.locals:
+                return each
+        return chain[-1]

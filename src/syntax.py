@@ -1,0 +1,342 @@
+"""Reads a script with ast, and gives it the shape that syntax.stet declares."""
+import ast
+import bisect
+import heapq
+import itertools
+import operator
+import warnings
+
+from scopes import Namespace, own_nodes
+from stet import (
+    Action, BadScript, Binding, Bounds, Call, Constant, ConstantKind, Exit, Expr, Form, Function,
+    Keyword, Parameter, Run, Scope, Script, Site, Statement, Variable,
+)
+
+# The modules whose names matter, if a script imports all of them with a star.
+KNOWN_MODULES = {module.__name__: module for module in (bisect, heapq, itertools, operator)}
+
+# Stet panics at a value from Python that has more than about 256 levels, so this stays below that.
+MAX_DEPTH = 240
+
+SYMBOLS = {
+    ast.Sub: "-", ast.Mult: "*", ast.MatMult: "@", ast.Div: "/", ast.FloorDiv: "//", ast.Mod: "%",
+    ast.Pow: "**", ast.LShift: "<<", ast.RShift: ">>", ast.BitOr: "|", ast.BitXor: "^",
+    ast.BitAnd: "&", ast.UAdd: "+", ast.Invert: "~", ast.Eq: "==", ast.NotEq: "!=", ast.Lt: "<",
+    ast.LtE: "<=", ast.Gt: ">", ast.GtE: ">=", ast.Is: "is", ast.IsNot: "is not", ast.In: "in",
+    ast.NotIn: "not in",
+}
+
+warnings.simplefilter("ignore")  # A script's own warnings aren't this tool's to print.
+
+
+def parse(source, number):
+    try:
+        tree = ast.parse(source)
+        compile(source, "script", "exec", dont_inherit=True)  # This finds a stray break or return.
+        script = Reader(number).script(tree)
+    except SyntaxError as error:
+        raise BadScript(error.lineno or None, printable(error.msg)) from None
+    except ValueError as error:
+        raise BadScript(None, printable(str(error))) from None
+    except (RecursionError, MemoryError):
+        raise too_deep() from None
+    if depth_of(script) > MAX_DEPTH:
+        raise too_deep()
+    return script
+
+
+def too_deep():
+    return BadScript(None, "it's nested too deeply")
+
+
+def depth_of(value):
+    depth, level = 0, [value]
+    while level:
+        depth, level = depth + 1, [part for each in level for part in parts_of(each)]
+    return depth
+
+
+def parts_of(value):
+    if isinstance(value, (Site, Variable)):
+        return ()
+    if isinstance(value, (tuple, list)):
+        return value
+    if isinstance(value, dict):
+        return value.values()
+    return [getattr(value, name) for name in getattr(value, "__match_args__", ())]
+
+
+def printable(text):
+    return text.encode(errors="backslashreplace").decode()
+
+
+def constant_of(value):
+    match value:
+        case None:
+            return Constant("None", ConstantKind.nothing)
+        case bool():
+            return Constant(repr(value), ConstantKind.truth(value))
+        case int() if value.bit_length() > 64:
+            return Constant(hex(value), ConstantKind.number)  # repr refuses a huge number.
+        case int() | float():
+            return Constant(repr(value), ConstantKind.number)
+        case str() if printable(value) == value:
+            return Constant(repr(value), ConstantKind.string(value))
+    return Constant(ascii(value), ConstantKind.other)
+
+
+def run_of(items):
+    try:
+        values = [ast.literal_eval(item) for item in items]
+        pairs = list(zip(values, values[1:]))
+        if all(a <= b for a, b in pairs):
+            return Run.ascending
+        return Run.descending if all(a >= b for a, b in pairs) else Run.mixed
+    except (ValueError, TypeError, OverflowError):
+        return Run.mixed
+
+
+def addends_of(node):
+    """Flattens a + b + c, since long sums of text are common and would nest too deeply."""
+    addends = []
+    while isinstance(node, ast.BinOp) and isinstance(node.op, ast.Add):
+        addends.append(node.right)
+        node = node.left
+    return [node, *reversed(addends)]
+
+
+def fields_of(function, context):
+    fields = set()
+    for node in ast.walk(function):
+        match node:
+            case ast.Attribute(attr=field, ctx=context()):
+                fields.add(field)
+            case ast.Subscript(slice=ast.Constant(value=str(field)), ctx=context()):
+                fields.add(printable(field))
+            case ast.Subscript(slice=ast.Constant(value=field), ctx=context()):
+                fields.add(constant_of(field).text)
+    return sorted(fields)
+
+
+class Reader:
+    def __init__(self, number):
+        self.number = number
+        self.ids = itertools.count()
+        self.names = None
+        self.functions = []
+        self.bindings = {}
+        self.has_unknown_names = False
+
+    def script(self, tree):
+        self.enter(tree, tree.body)
+        body = self.block(tree.body)
+        return Script(self.names.scope, body, self.functions, self.bindings)
+
+    def site(self, node):
+        return Site(self.number, node.lineno, next(self.ids))
+
+    def made(self, node, form):
+        return Expr(self.site(node), form)
+
+    # Names
+
+    def enter(self, node, body, parameters=()):
+        scope = Scope(self.number, next(self.ids))
+        self.names = Namespace(scope, node, self.names, body, parameters)
+
+    def exit(self):
+        self.names = self.names.outer
+
+    def variable(self, name):
+        return Variable(self.names.owner_of(name).scope, name)
+
+    def bind(self, name, binding=Binding.varying):
+        variable = self.variable(name)
+        earlier = self.bindings.get(variable)
+        if variable.scope != self.names.scope or earlier is Binding.remote:
+            binding = Binding.remote
+        elif earlier is not None and not is_same_import(earlier, binding):
+            binding = Binding.varying
+        self.bindings[variable] = binding
+        return variable
+
+    def define(self, node, name, value):
+        """Returns the action that gives a name its value."""
+        # A star import may have given the name a value already, so the constant is only one of two.
+        may_be_imported = self.has_unknown_names and isinstance(value.form, Form.constant)
+        variable = self.bind(name, Binding.varying if may_be_imported else Binding.once(value))
+        return Action.assign([self.made(node, Form.variable(variable))], value)
+
+    # Statements
+
+    def block(self, nodes):
+        return [Statement(self.site(node), action) for node in nodes for action in self.actions(node)]
+
+    def actions(self, node):
+        match node:
+            case ast.Expr(value):
+                return [Action.evaluate(self.expr(value))]
+            case ast.Pass() | ast.Global() | ast.Nonlocal() | ast.AnnAssign(value=None):
+                return []
+            case ast.Assign([ast.Name(name)], value) | ast.AnnAssign(ast.Name(name), value=value):
+                return [self.define(node, name, self.expr(value))]
+            case ast.Assign(targets, value):
+                return [Action.assign(self.exprs(targets), self.expr(value))]
+            case ast.AnnAssign(target, value=value):
+                return [Action.assign([self.expr(target)], self.expr(value))]
+            case ast.AugAssign(target, op, value):
+                return [Action.augment(self.expr(target), isinstance(op, ast.Add), self.expr(value))]
+            case ast.Delete(targets):
+                return [Action.delete(self.exprs(targets))]
+            case ast.Assert(test):
+                return [Action.check(self.expr(test))]
+            case ast.Return(value):
+                return [Action.leave(Exit.returned, self.optional(value))]
+            case ast.Raise(error, cause):
+                parts = self.exprs(part for part in (error, cause) if part)
+                return [Action.leave(Exit.raised, self.made(node, Form.collection(parts)))]
+            case ast.Import() | ast.ImportFrom():
+                return self.imports(node)
+            case ast.FunctionDef() | ast.AsyncFunctionDef():
+                value = self.function(node, node.name, node.body)
+                if node.decorator_list:
+                    value = self.made(node, Form.unseen([*self.exprs(node.decorator_list), value]))
+                return [self.define(node, node.name, value)]
+            case ast.ClassDef():
+                return self.class_actions(node)
+        raise BadScript(node.lineno, f"{type(node).__name__} isn't supported")
+
+    def imports(self, node):
+        actions = [Action.evaluate(self.made(node, Form.unseen([])))]
+        for alias in node.names:
+            if isinstance(node, ast.Import):
+                top = alias.name.partition(".")[0]
+                named = {alias.asname: alias.name} if alias.asname else {top: top}
+            else:
+                prefix = "." * node.level + (node.module + "." if node.module else "")
+                if alias.name != "*":
+                    named = {alias.asname or alias.name: prefix + alias.name}
+                elif module := KNOWN_MODULES.get(prefix[:-1]):
+                    named = {name: prefix + name for name in dir(module) if name[0] != "_"}
+                else:
+                    named, self.has_unknown_names = {}, True
+            for name, source in named.items():
+                actions.append(self.define(node, name, self.made(node, Form.imported(source))))
+        return actions
+
+    def class_actions(self, node):
+        parts = self.exprs([*node.decorator_list, *node.bases, *(k.value for k in node.keywords)])
+        self.enter(node, node.body)
+        body = [statement.action for statement in self.block(node.body)]
+        self.exit()
+        start = Action.evaluate(self.made(node, Form.unseen(parts)))
+        return [start, *body, self.define(node, node.name, self.made(node, Form.unseen([])))]
+
+    def function(self, node, title, body):
+        site, args = self.site(node), node.args
+        positional = args.posonlyargs + args.args
+        packed = [arg for arg in (args.vararg, args.kwarg) if arg]
+        defaults = [None] * (len(positional) - len(args.defaults)) + args.defaults + args.kw_defaults
+        fallbacks = [self.optional(value) for value in defaults] + [None] * len(packed)
+        every_arg = positional + args.kwonlyargs + packed
+        outer = self.names
+        self.enter(node, body, [arg.arg for arg in every_arg])
+        parameters = [
+            Parameter(self.bind(arg.arg, Binding.parameter), arg in positional, fallback)
+            for arg, fallback in zip(every_arg, fallbacks)
+        ]
+        is_generator = any(isinstance(n, (ast.Yield, ast.YieldFrom)) for n in own_nodes(body))
+        self.functions.append(Function(
+            site=site,
+            title=title,
+            scope=self.names.scope,
+            outer_scopes=[names.scope for names in outer.chain()],
+            parameters=parameters,
+            body=self.block(body),
+            is_plain=not (packed or is_generator or isinstance(node, ast.AsyncFunctionDef)),
+            is_method=isinstance(outer.node, ast.ClassDef),
+            fields_read=fields_of(node, ast.Load),
+            fields_written=fields_of(node, ast.Store),
+        ))
+        self.exit()
+        return Expr(site, Form.function)
+
+    # Expressions
+
+    def optional(self, node):
+        return None if node is None else self.expr(node)
+
+    def exprs(self, nodes):
+        return [self.expr(node) for node in nodes]
+
+    def expr(self, node):
+        if isinstance(node, ast.Lambda):
+            body = [ast.copy_location(ast.Return(node.body), node.body)]
+            return self.function(node, "lambda", body)
+        return self.made(node, self.form(node))
+
+    def form(self, node):
+        match node:
+            case ast.Name(name, ast.Load()):
+                return Form.variable(self.variable(name))
+            case ast.Name(name):
+                return Form.variable(self.bind(name))
+            case ast.Constant(value):
+                return Form.constant(constant_of(value))
+            case ast.UnaryOp(ast.USub(), ast.Constant(int(value) | float(value))):
+                return Form.constant(constant_of(-value))
+            case ast.Attribute(owner, field):
+                return Form.attribute(self.expr(owner), field)
+            case ast.Subscript(owner, ast.Slice(start, stop, step)):
+                return Form.slice(self.expr(owner), Bounds(*map(self.optional, (start, stop, step))))
+            case ast.Subscript(owner, position):
+                return Form.index(self.expr(owner), self.expr(position))
+            case ast.Call(callee, arguments, keywords):
+                labeled = [Keyword(keyword.arg, self.expr(keyword.value)) for keyword in keywords]
+                return Form.call(Call(self.expr(callee), self.exprs(arguments), labeled))
+            case ast.List(items):
+                return Form.list(self.exprs(items), run_of(items))
+            case ast.Tuple(items):
+                return Form.tuple(self.exprs(items), run_of(items))
+            case ast.Starred(value):
+                return Form.starred(self.expr(value))
+            case ast.UnaryOp(ast.USub(), operand):
+                return Form.negative(self.expr(operand))
+            case ast.UnaryOp(ast.Not(), operand):
+                return Form.negation(self.expr(operand))
+            case ast.UnaryOp(op, operand):
+                return Form.operation([SYMBOLS[type(op)]], [self.expr(operand)])
+            case ast.BinOp(op=ast.Add()):
+                return Form.sum(self.exprs(addends_of(node)))
+            case ast.BinOp(left, op, right):
+                return Form.operation(["", SYMBOLS[type(op)]], self.exprs([left, right]))
+            case ast.Compare(left, [ast.Eq() | ast.NotEq() as op], [right]):
+                return Form.comparison(self.expr(left), isinstance(op, ast.Eq), self.expr(right))
+            case ast.Compare(left, ops, rest):
+                symbols = ["", *(SYMBOLS[type(op)] for op in ops)]
+                return Form.operation(symbols, self.exprs([left, *rest]))
+            case ast.BoolOp(op, values):
+                return Form.logical(isinstance(op, ast.And), self.exprs(values))
+            case ast.IfExp(test, body, otherwise):
+                return Form.conditional(*self.exprs([test, body, otherwise]))
+            case ast.NamedExpr(ast.Name(name), value):
+                return Form.named(self.bind(name), self.expr(value))
+            case ast.JoinedStr() | ast.FormattedValue():
+                return Form.formatted(self.parts(node))
+            case ast.Dict() | ast.Set() | ast.Slice():
+                return Form.collection(self.parts(node))
+            case ast.Await() | ast.Yield() | ast.YieldFrom():
+                return Form.unseen(self.parts(node))
+        raise BadScript(node.lineno, f"{type(node).__name__} isn't supported")
+
+    def parts(self, node):
+        if isinstance(node, ast.Dict):  # Each key is worked out just before its value.
+            return self.exprs(part for pair in zip(node.keys, node.values) for part in pair if part)
+        return self.exprs(ast.iter_child_nodes(node))
+
+
+def is_same_import(first, second):
+    match first, second:
+        case Binding.once(Expr(_, Form.imported(a))), Binding.once(Expr(_, Form.imported(b))):
+            return a == b
+    return False

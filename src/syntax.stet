@@ -1,0 +1,95 @@
+// A script as Python's ast reads it, cut down to what can matter to a list's order, and with each
+// name resolved to its scope. syntax.py answers the port, and never runs the script.
+
+// A place in a script. `id` tells apart the places on one line.
+pub data Site { script: Size, line: Int, id: Int }
+
+// Each function, class and comprehension has a scope of its own.
+pub data Scope { script: Size, id: Int }
+pub data Variable { scope: Scope, name: Text }
+
+pub data Constant { text: Text, kind: ConstantKind }
+pub type ConstantKind = number | string(Text) | truth(Bool) | nothing | other
+
+pub data Expr { site: Site, form: Form }
+
+pub type Form =
+  | variable(Variable)
+  | constant(Constant)
+  | imported(Text)  // what an import gives, such as bisect.insort
+  | function        // the Function that has this site
+  | attribute(owner: Expr, field: Text)
+  | index(owner: Expr, position: Expr)
+  | slice(owner: Expr, Bounds)
+  | call(Call)
+  | list(List<Expr>, Run)
+  | tuple(List<Expr>, Run)
+  | collection(List<Expr>)  // a dict or a set, with all that's put in it
+  | starred(Expr)
+  | negative(Expr)
+  | negation(Expr)
+  | sum(List<Expr>)
+  | comparison(Expr, is_equal: Bool, Expr)                // == or !=
+  | operation(symbols: List<Text>, operands: List<Expr>)  // a symbol stands before each operand
+  | formatted(List<Expr>)                                 // an f-string
+  | logical(is_and: Bool, List<Expr>)
+  | conditional(test: Expr, Expr, Expr)
+  | named(Variable, Expr)  // x := e
+  | unseen(List<Expr>)     // lets other code run, as await and yield do
+  | unknown                // a value from elsewhere, such as a caught exception
+
+pub data Bounds { start: Expr?, stop: Expr?, step: Expr? }
+
+// The direction of a display that has only constants.
+pub type Run = ascending | descending | mixed
+
+pub data Call { callee: Expr, arguments: List<Expr>, keywords: List<Keyword> }
+pub data Keyword { label: Text?, value: Expr }  // `**options` has no label.
+
+pub data Statement { site: Site, action: Action }
+
+pub type Action =
+  | evaluate(Expr)
+  | assign(targets: List<Expr>, Expr)  // as def, class and import do too
+  | augment(target: Expr, is_sum: Bool, Expr)
+  | delete(List<Expr>)
+  | check(Expr)  // assert
+  | leave(Exit, Expr?)
+
+pub type Exit = returned | raised | broke | continued
+
+// A def or a lambda.
+pub data Function {
+  site: Site,
+  title: Text,
+  scope: Scope,
+  outer_scopes: List<Scope>,
+  parameters: List<Parameter>,
+  body: List<Statement>,
+  is_plain: Bool,  // It isn't async or a generator, and has no *args or **kwargs.
+  is_method: Bool,
+  fields_read: List<Text>,  // the attributes and constant subscripts that it mentions
+  fields_written: List<Text>,
+}
+
+pub data Parameter { variable: Variable, is_positional: Bool, fallback: Expr? }
+
+pub data Script {
+  scope: Scope,
+  body: List<Statement>,
+  functions: List<Function>,
+  bindings: Map<Variable, Binding>,  // A built-in name has none.
+}
+
+pub type Binding =
+  | once(Expr)  // It's only ever given this.
+  | parameter   // It keeps what the caller passed.
+  | varying
+  | remote  // Another scope assigns it, by `global` or `nonlocal`.
+
+pub data BadScript { line: Int?, message: Text }
+
+pub port Python {
+  // `number` becomes the `script` of each Site and Scope.
+  parse(source: [u8], number: Size) readonly -> Script fails BadScript
+}
