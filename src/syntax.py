@@ -6,10 +6,11 @@ import itertools
 import operator
 import warnings
 
-from scopes import Namespace, own_nodes
+from scopes import Namespace, name_bound_by, own_nodes
 from stet import (
-    Action, BadScript, Binding, Bounds, Call, Constant, ConstantKind, Exit, Expr, Form, Function,
-    Keyword, Parameter, Run, Scope, Script, Site, Statement, Variable,
+    Action, Arm, Attempt, BadScript, Binding, Bounds, Call, Comprehension, ComprehensionKind,
+    Constant, ConstantKind, Exit, Expr, Form, Function, Iteration, Keyword, Parameter, Run, Scope,
+    Script, Site, Statement, Variable,
 )
 
 # The modules whose names matter, if a script imports all of them with a star.
@@ -169,8 +170,11 @@ class Reader:
 
     # Statements
 
+    def statement(self, node, action):
+        return Statement(self.site(node), action)
+
     def block(self, nodes):
-        return [Statement(self.site(node), action) for node in nodes for action in self.actions(node)]
+        return [self.statement(node, action) for node in nodes for action in self.actions(node)]
 
     def actions(self, node):
         match node:
@@ -204,7 +208,69 @@ class Reader:
                 return [self.define(node, node.name, value)]
             case ast.ClassDef():
                 return self.class_actions(node)
+            case ast.If():
+                return [self.branch(node)]
+            case ast.Match(subject, cases):
+                examine = Action.evaluate(self.made(node, Form.collection([self.expr(subject)])))
+                return [examine, self.cases(cases)]
+            case ast.While(test, body, otherwise):
+                return [Action.repeat(Arm(self.expr(test), self.block(body)), self.block(otherwise))]
+            case ast.For() | ast.AsyncFor():
+                target, source = self.exprs([node.target, node.iter])
+                body, otherwise = self.block(node.body), self.block(node.orelse)
+                return [Action.iterate(Iteration(target, source, body, otherwise))]
+            case ast.Break():
+                return [Action.leave(Exit.broke, None)]
+            case ast.Continue():
+                return [Action.leave(Exit.continued, None)]
+            case ast.Try() | ast.TryStar():
+                return [self.attempt(node)]
+            case ast.With() | ast.AsyncWith():
+                body = self.block(node.body)
+                for item in reversed(node.items):
+                    manager, target = self.expr(item.context_expr), self.optional(item.optional_vars)
+                    body = [self.statement(node, Action.manage(manager, target, body))]
+                return [body[0].action]
         raise BadScript(node.lineno, f"{type(node).__name__} isn't supported")
+
+    def branch(self, node):
+        arms, rest = [], [node]
+        while len(rest) == 1 and isinstance(rest[0], ast.If):
+            arms.append(Arm(self.expr(rest[0].test), self.block(rest[0].body)))
+            rest = rest[0].orelse
+        return Action.branch(arms, self.block(rest))
+
+    def cases(self, cases):
+        arms = []
+        for case in cases:
+            pattern = case.pattern
+            names = filter(None, map(name_bound_by, ast.walk(pattern)))
+            captures = [self.capture(pattern, name) for name in names]
+            always_matches = isinstance(pattern, ast.MatchAs) and pattern.pattern is None
+            matches = Form.constant(constant_of(True)) if always_matches else Form.unknown
+            tests = [self.made(pattern, matches), *self.exprs([case.guard] if case.guard else [])]
+            if captures:  # A display that has items is true, so this only binds the names.
+                tests.insert(0, self.made(pattern, Form.tuple(captures, Run.mixed)))
+            arms.append(Arm(self.made(pattern, Form.logical(True, tests)), self.block(case.body)))
+        return Action.branch(arms, [])
+
+    def capture(self, node, name):
+        return self.made(node, Form.named(self.bind(name), self.made(node, Form.unknown)))
+
+    def attempt(self, node):
+        handlers = []
+        for handler in node.handlers:
+            caught = [self.capture(handler, handler.name)] if handler.name else []
+            start = self.exprs([handler.type] if handler.type else []) + caught
+            body = [self.statement(handler, Action.evaluate(each)) for each in start]
+            handlers.append(body + self.block(handler.body))
+        if isinstance(node, ast.TryStar):  # Several of its handlers may run, one after another.
+            arms = [Arm(self.made(node, Form.unknown), body) for body in handlers]
+            turn = self.statement(node, Action.branch(arms, []))
+            turns = Action.repeat(Arm(self.made(node, Form.unknown), [turn]), [])
+            handlers = [[self.statement(node, turns)]]
+        body, otherwise, closing = map(self.block, (node.body, node.orelse, node.finalbody))
+        return Action.attempt(Attempt(body, handlers, otherwise, closing))
 
     def imports(self, node):
         actions = [Action.evaluate(self.made(node, Form.unseen([])))]
@@ -327,7 +393,31 @@ class Reader:
                 return Form.collection(self.parts(node))
             case ast.Await() | ast.Yield() | ast.YieldFrom():
                 return Form.unseen(self.parts(node))
+            case ast.ListComp(item):
+                return self.comprehension(node, ComprehensionKind.list, item)
+            case ast.GeneratorExp(item):
+                return self.comprehension(node, ComprehensionKind.generator, item)
+            case ast.SetComp(item):
+                return self.comprehension(node, ComprehensionKind.collection, item)
+            case ast.DictComp(key, value):
+                pair = ast.copy_location(ast.Tuple([key, value]), node)
+                return self.comprehension(node, ComprehensionKind.collection, pair)
         raise BadScript(node.lineno, f"{type(node).__name__} isn't supported")
+
+    def comprehension(self, node, kind, item):
+        first_source = self.expr(node.generators[0].iter)  # It belongs to the scope outside.
+        self.enter(node, [clause.target for clause in node.generators])
+        result = Variable(self.names.scope, "")
+        body = [self.statement(node, Action.collect(result, self.expr(item)))]
+        for clause in reversed(node.generators):
+            if clause.ifs:
+                test = self.made(node, Form.logical(True, self.exprs(clause.ifs)))
+                body = [self.statement(node, Action.branch([Arm(test, body)], []))]
+            source = first_source if clause is node.generators[0] else self.expr(clause.iter)
+            loop = Iteration(self.expr(clause.target), source, body, [])
+            body = [self.statement(node, Action.iterate(loop))]
+        self.exit()
+        return Form.comprehension(Comprehension(kind, result, body))
 
     def parts(self, node):
         if isinstance(node, ast.Dict):  # Each key is worked out just before its value.

@@ -26,6 +26,7 @@ pub type Form =
   | tuple(List<Expr>, Run)
   | collection(List<Expr>)  // a dict or a set, with all that's put in it
   | starred(Expr)
+  | comprehension(Comprehension)
   | negative(Expr)
   | negation(Expr)
   | sum(List<Expr>)
@@ -46,6 +47,10 @@ pub type Run = ascending | descending | mixed
 pub data Call { callee: Expr, arguments: List<Expr>, keywords: List<Keyword> }
 pub data Keyword { label: Text?, value: Expr }  // `**options` has no label.
 
+// A comprehension is spelled out as the loops that fill its `result`.
+pub data Comprehension { kind: ComprehensionKind, result: Variable, loops: List<Statement> }
+pub type ComprehensionKind = list | generator | collection
+
 pub data Statement { site: Site, action: Action }
 
 pub type Action =
@@ -53,10 +58,26 @@ pub type Action =
   | assign(targets: List<Expr>, Expr)  // as def, class and import do too
   | augment(target: Expr, is_sum: Bool, Expr)
   | delete(List<Expr>)
-  | check(Expr)  // assert
+  | collect(Variable, Expr)  // adds an item to a comprehension's result
+  | check(Expr)              // assert
+  | branch(List<Arm>, otherwise: List<Statement>)
+  | repeat(Arm, otherwise: List<Statement>)
+  | iterate(Iteration)
+  | attempt(Attempt)
+  | manage(manager: Expr, target: Expr?, body: List<Statement>)
   | leave(Exit, Expr?)
 
 pub type Exit = returned | raised | broke | continued
+
+pub data Arm { test: Expr, body: List<Statement> }
+pub data Iteration { target: Expr, source: Expr, body: List<Statement>, otherwise: List<Statement> }
+
+pub data Attempt {
+  body: List<Statement>,
+  handlers: List<List<Statement>>,
+  otherwise: List<Statement>,
+  closing: List<Statement>,
+}
 
 // A def or a lambda.
 pub data Function {

@@ -73,3 +73,32 @@ test "nesting of any depth is read or refused, and never panics" {
     }
   }
 }
+
+test "a comprehension is spelled out as loops, with variables of its own" {
+  script = read("a = 1\n[a for a in a if a]")
+  :comprehension(found) = last_value(script) else panic("it isn't a comprehension")
+  :iterate(each_item) = found.loops[0].action else panic("it has no loop")
+  expect each_item.target.form == :variable(Variable { scope: found.result.scope, name: "a" })
+  expect each_item.source.form == :variable(Variable { scope: script.scope, name: "a" })
+  expect each_item.body[0].action is :branch([arm], []) and arm.body[0].action is :collect(_, _)
+  expect binding_of(script, "a") is some(:once(_))
+}
+
+test "a long chain of elifs is one branch" {
+  script = read("if a: pass\n" + "elif a: pass\n".repeat(200) + "else: a\n")
+  expect script.body[0].action is :branch(arms, [_]) and arms.size == 201
+}
+
+test "every kind of statement binds its names" {
+  source = each(
+    "for x in y: break",
+    "while (x := y): continue",
+    "with a as b, c as x: pass",
+    "try: pass\nexcept E as x: pass\nfinally: pass",
+    "try: pass\nexcept* E as x: pass",
+    "match y:\n  case [1, *x] if x: pass\n  case _: pass",
+    "match y:\n  case \{**x}: pass",
+  )
+
+  expect binding_of(read(source), "x") == :varying
+}
