@@ -1,0 +1,116 @@
+// Says what a name stands for, wherever that's the same for the whole run: a library's function,
+// one of the scripts' own, a constant, or a key such as attrgetter("date").
+import ./syntax { Binding, Call, Constant, Expr, Function, Script, Site, Variable }
+
+// A name that takes more aliases than this to reach is unknown, which also ends a cycle of them.
+const max_hops = 32
+
+pub data Source { path: Text, script: Script }
+
+// All the scripts that are checked together. A script's number is its place in `sources`.
+pub type Program {
+  pub readonly sources: List<Source>,
+  pub readonly functions: Map<Site, Function>,
+  methods: Map<Text, List<Site>>,
+  by_path: Map<Text, Size>,
+}
+
+pub fn Program.new(take sources: List<Source>) -> Program {
+  var functions = Map<Site, Function>(), methods = Map<Text, List<Site>>()
+  var by_path = Map<Text, Size>()
+  for number, source in sources {
+    by_path[source.path.trim_prefix("./")] = number
+    for function in source.script.functions {
+      functions[function.site] = function
+      if function.is_method {
+        methods.get_or_insert(function.title, []).push(function.site)
+      }
+    }
+  }
+
+  Program { sources, functions, methods, by_path }
+}
+
+pub fn Program.binding(self, variable: Variable) -> read Binding? {
+  @sources[variable.scope.script].script.bindings.get(variable)
+}
+
+// The methods with this name, in any class.
+pub fn Program.methods_named(self, title: Str) -> List<Site> { @methods.get(title) else [] }
+
+// The script that another one gets by importing `module`, if it's beside it or below it.
+fn Program.find_module(self, importer: Size, module: Str) -> Size? {
+  (folder, file) = @sources[importer].path.trim_prefix("./").cut_last('/')
+  prefix = if file is none { "" } else { "{folder}/" }
+  @by_path.get(prefix + module.trim_prefix(".").replace(".", "/") + ".py")
+}
+
+pub type Meaning =
+  | unknown
+  | library(Text)  // a built-in name, or a full one such as bisect.insort
+  | module(Size)
+  | function(Site)
+  | constant(Constant)
+  | attribute_getter(List<Text>)
+  | item_getter(List<Constant>)
+
+// `arguments` has what was passed to the calls that are being followed.
+pub data Names { program: read Program, arguments: Map<Variable, Meaning> = Map() }
+
+pub fn Names.meaning(self, expr: Expr) -> Meaning { @resolve(expr, 0) }
+
+fn Names.resolve(self, expr: Expr, hops: Int) -> Meaning {
+  match expr.form {
+    :constant(constant) => :constant(constant)
+    :function => :function(expr.site)
+    :variable(variable) => @resolve_variable(variable, hops)
+    :imported(full_name) => @resolve_import(expr.site.script, full_name, hops)
+    :call(call) => @resolve_getter(call, hops) else :unknown
+    :attribute(owner, field) => match @resolve(owner, hops) {
+      :library(module) => @resolve_import(expr.site.script, "{module}.{field}", hops)
+      :module(number) => @resolve_member(number, field, hops)
+      else => :unknown
+    }
+    else => :unknown
+  }
+}
+
+fn Names.resolve_variable(self, variable: Variable, hops: Int) -> Meaning {
+  binding = @program.binding(variable) else return :library(variable.name)
+  match binding {
+    :once(value) => if hops < max_hops { @resolve(value, hops + 1) } else { :unknown }
+    :parameter => @arguments.get(variable) else :unknown
+    :varying | :remote => :unknown
+  }
+}
+
+fn Names.resolve_import(self, importer: Size, full_name: Str, hops: Int) -> Meaning {
+  if @program.find_module(importer, full_name) is some(number) { return :module(number) }
+  if full_name.cut_last('.') is (module, some(member))
+      and @program.find_module(importer, module) is some(number) {
+    return @resolve_member(number, member, hops)
+  }
+
+  :library(full_name.trim_prefix("builtins."))
+}
+
+fn Names.resolve_member(self, number: Size, member: Str, hops: Int) -> Meaning {
+  variable = Variable { scope: @program.sources[number].script.scope, name: member }
+  if @program.binding(variable) is none { :unknown } else { @resolve_variable(variable, hops) }
+}
+
+fn Names.resolve_getter(self, call: Call, hops: Int) -> Meaning? {
+  if call.arguments.is_empty() or not call.keywords.is_empty() { return none }
+  :library(maker) = @resolve(call.callee, hops) else return none
+  if maker is not "operator.attrgetter" | "operator.itemgetter" { return none }
+
+  var constants = List<Constant>(), fields = List<Text>()
+  for argument in call.arguments {
+    :constant(constant) = @resolve(argument, hops) else return none
+    constants.push(constant)
+    if constant.kind is :string(field) { fields.push(field) }
+  }
+
+  if maker == "operator.itemgetter" { return :item_getter(constants) }
+  if fields.size == constants.size { :attribute_getter(fields) } else { none }
+}
