@@ -1,0 +1,240 @@
+// Writes keys in one spelling, so that `lambda a: a.date`, `lambda row: row.date` and
+// `attrgetter("date")` are seen to be the same.
+import ./library
+import ./names { Meaning, Names }
+import ./syntax { Call, Constant, Expr, Function, Site, Variable }
+
+// Stands for the item in a formula's text. Python escapes it in a constant, so nothing else has it.
+const item_mark = "\u{1}"
+
+// A key function may be written in terms of others, and may even call itself.
+const max_expansions = 4
+
+// A Python expression, and all that its value depends on. Equal formulas have equal values.
+pub data Formula {
+  text: Text,
+  variables: List<Variable> = [],
+  fields: List<Text> = [],  // the attributes and constant subscripts that it reads
+  sites: List<Site> = [],   // the code that it stands for, where the text is only a name
+  is_pure: Bool = true,     // It calls nothing that might have effects or other answers.
+}
+
+pub const item = Formula { text: item_mark }
+
+pub fn Formula.uses_item(self) -> Bool { @text.contains(item_mark) }
+
+// As a user would write it, such as `date` or `item['date']`.
+pub fn Formula.shown(self) -> Text {
+  if @text == item_mark { return "value" }
+  if @text.strip_prefix(item_mark + ".") is some(path) and not path.contains(item_mark) {
+    return path
+  }
+
+  @text.replace(item_mark, "item")
+}
+
+pub fn Formula.at(self, position: Int) -> Formula {
+  Formula { ..self, text: "{@text}[{position}]", fields: with_all(@fields, ["{position}"]) }
+}
+
+fn Formula.subscript(self, constant: Constant) -> Formula {
+  fields = with_all(@fields, [field_name(constant)])
+  Formula { ..self, text: "{@text}[{constant.text}]", fields }
+}
+
+pub fn field_name(constant: Constant) -> Text {
+  if constant.kind is :string(field) { field } else { constant.text }
+}
+
+fn with_all<T: Equal + Copy>(first: [T], second: [T]) -> List<T> {
+  var all = copy first
+  for each_one in second { _ = all.push_unique(each_one) }
+  all
+}
+
+// A formula with this text, which depends on all that the parts do.
+fn combined(text: Str, parts: [Formula]) -> Formula {
+  Formula {
+    text,
+    variables: with_all([], parts.flat_map(part => part.variables)),
+    fields: with_all([], parts.flat_map(part => part.fields)),
+    sites: with_all([], parts.flat_map(part => part.sites)),
+    is_pure: parts.all(part => part.is_pure),
+  }
+}
+
+fn texts(parts: [Formula]) -> List<Text> { parts.map(part => part.text) }
+
+// One part of a key. A tuple has several, and a minus sign turns one around.
+pub data Part { formula: Formula, is_descending: Bool = false }
+
+// `items` has the variables that stand for the item, or for a piece of it.
+pub data Writer { names: read Names, items: List<(Variable, Formula)> = [], expansions: Int = 0 }
+
+// The parts of the key that `function` gives for `argument`.
+pub fn Writer.apply(self, function: Expr, argument: Formula) -> List<Part> {
+  meaning = @names.meaning(function)
+  match meaning {
+    :constant(Constant { kind: :nothing, .. }) => [Part { formula: argument }]
+    :item_getter(positions) =>
+      positions.map(each_one => Part { formula: argument.subscript(each_one) })
+    :attribute_getter(paths) => paths.map(path => Part { formula: @path(argument, path) })
+    else => @expand(meaning, argument) else [Part { formula: @called(function, [argument]) }]
+  }
+}
+
+// Looks inside a function that only returns an expression of its one parameter.
+fn Writer.expand(self, meaning: Meaning, argument: Formula) -> List<Part>? {
+  :function(site) = meaning else return none
+  function = @names.program.functions[site]
+  [parameter] = function.parameters else return none
+  if not function.is_plain or @expansions == max_expansions { return none }
+  items = [(parameter.variable, argument)] + @items
+  Writer { names: @names, items, expansions: @expansions + 1 }.parts(try only_result(function))
+}
+
+fn only_result(function: Function) -> read Expr? {
+  for statement in function.body {
+    match statement.action {
+      :leave(:returned, some(value)) => return value
+      :evaluate(Expr { form: :constant(_), .. }) => {}  // a docstring
+      else => return none
+    }
+  }
+
+  none
+}
+
+pub fn Writer.parts(self, expr: Expr) -> List<Part>? {
+  match expr.form {
+    :tuple(values, _) | :list(values, _) => {
+      var parts = List<Part>()
+      for value in values { parts.append(try @parts(value)) }
+      parts
+    }
+    :negative(value) => {
+      (try @parts(value)).map(part => Part { ..part, is_descending: not part.is_descending })
+    }
+    :call(Call { callee, arguments: [argument], keywords: [] })
+        if @names.meaning(callee) is :function(_) | :item_getter(_) | :attribute_getter(_) => {
+      @apply(callee, try @formula(argument))
+    }
+    else => [Part { formula: try @formula(expr) }]
+  }
+}
+
+// Returns none for an expression that has no formula, such as a comprehension.
+pub fn Writer.formula(self, expr: Expr) -> Formula? {
+  if expr.form is :variable(variable)
+      and @items.first_where(((name, _)) => name == variable) is some((_, formula)) {
+    return formula
+  }
+
+  if @names.meaning(expr) is :constant(constant) { return Formula { text: constant.text } }
+
+  match expr.form {
+    :variable(variable) => Formula { text: variable.name, variables: [variable] }
+    :attribute(owner, field) => @path(try @formula(owner), field)
+    :index(owner, position) => @index(try @formula(owner), position)
+    :slice(owner, bounds) => {
+      var parts: List<Formula> = [try @formula(owner)]
+      for bound in [bounds.start, bounds.stop, bounds.step] {
+        parts.push(if bound is some(value) { try @formula(value) } else { Formula { text: "" } })
+      }
+
+      range = texts(parts[1..]).join(":")
+      combined("{parts[0].text}[{range.trim_suffix(":")}]", parts)
+    }
+    :call(call) => if call.keywords.is_empty() { @call(call) } else { none }
+    :tuple(values, _) => {
+      parts = try @formulas(values)
+      combined("({texts(parts).join(", ")}{if parts.size == 1 { "," } else { "" }})", parts)
+    }
+    :negative(value) => @operation(["-"], [value])
+    :negation(value) => @operation(["not"], [value])
+    :sum(values) => @infix("+", values)
+    :logical(is_and, values) => @infix(if is_and { "and" } else { "or" }, values)
+    :comparison(left, is_equal, right) => @infix(if is_equal { "==" } else { "!=" }, [left, right])
+    :operation(symbols, values) => @operation(symbols, values)
+    :conditional(test, first, second) => @operation(["", "if", "else"], [first, test, second])
+    else => none
+  }
+}
+
+fn Writer.formulas(self, exprs: [Expr]) -> List<Formula>? {
+  var parts = List<Formula>()
+  for expr in exprs { parts.push(try @formula(expr)) }
+  parts
+}
+
+fn Writer.infix(self, symbol: Str, operands: [Expr]) -> Formula? {
+  @operation(List.filled_by(operands.size, at => if at == 0 { "" } else { "{symbol}" }), operands)
+}
+
+fn Writer.operation(self, symbols: [Text], operands: [Expr]) -> Formula? {
+  parts = try @formulas(operands)
+  var words = List<Text>()
+  for at, part in parts { words.push("{symbols[at]} {part.text}".trim_start()) }
+  combined("({words.join(" ")})", parts)
+}
+
+// An attribute may be a property or a method, and then it reads what that does.
+fn Writer.path(self, owner: Formula, path: Str) -> Formula {
+  var fields = copy owner.fields
+  for field in path.split('.') {
+    _ = fields.push_unique(field)
+    for site in @names.program.methods_named(field) {
+      fields = with_all(fields, @names.program.functions[site].fields_read)
+    }
+  }
+
+  Formula { ..owner, text: "{owner.text}.{path}", fields }
+}
+
+fn Writer.index(self, owner: Formula, position: Expr) -> Formula? {
+  if @names.meaning(position) is :constant(constant) { return owner.subscript(constant) }
+  inside = try @formula(position)
+  combined("{owner.text}[{inside.text}]", [owner, inside])
+}
+
+fn Writer.call(self, call: Call) -> Formula? {
+  formula = @called(call.callee, try @formulas(call.arguments))
+  if call.callee.form is :attribute(_, "get")
+      and call.arguments.first() is some(first)
+      and @names.meaning(first) is :constant(constant) {
+    return Formula { ..formula, fields: with_all(formula.fields, [field_name(constant)]) }
+  }
+
+  formula
+}
+
+fn Writer.called(self, function: Expr, arguments: [Formula]) -> Formula {
+  if @names.meaning(function) is :library(full_name)
+      and arguments is [text]
+      and full_name.strip_prefix("str.") is some(method) {
+    called = @path(text, method)
+    is_pure = text.is_pure and library.is_pure_method(method)
+    return Formula { ..called, text: "{called.text}()", is_pure }
+  }
+
+  callee = @callee(function)
+  combined("{callee.text}({texts(arguments).join(", ")})", [callee] + arguments)
+}
+
+fn Writer.callee(self, function: Expr) -> Formula {
+  match @names.meaning(function) {
+    :library(full_name) if library.is_pure_function(full_name) => return Formula { text: full_name }
+    :function(site) => {
+      found = @names.program.functions[site]
+      return Formula { text: found.title, fields: found.fields_read, sites: [site], is_pure: false }
+    }
+    else => {}
+  }
+
+  // Code that has no formula is only the same as itself.
+  formula = @formula(function) else Formula { text: "key", sites: [function.site] }
+  is_pure_method = function.form is :attribute(_, method)
+    and library.is_pure_method(method)
+    and @names.program.methods_named(method).is_empty()
+  Formula { ..formula, is_pure: formula.is_pure and is_pure_method }
+}
