@@ -1,0 +1,101 @@
+// Remembers how each list came by its order, to find the line that established or destroyed it.
+import ./order { Order }
+import ./syntax { Site }
+
+// `words` goes on from a line's number, in a report.
+pub table Event | words: Str {
+  arrived       | "it comes from here"
+  built         | "it's built here"
+  sorted        | "it's sorted again"
+  reversed      | "it's reversed"
+  filtered      | "it's filtered"
+  mapped        | "its items are turned into other values"
+  added         | "items are added"
+  replaced      | "items are replaced"
+  shuffled      | "it's shuffled"
+  sliced        | "it's sliced by a step that may be negative"
+  edited        | "something that its key reads is changed"
+  rebound       | "the name may now stand for another list"
+  handed        | "it's passed to code that may change it"
+  aliased       | "it may be changed under another name"
+  checked       | "it's checked"
+  broke_off     | "a sort may fail halfway"
+  joined        | "paths that order it differently meet"
+}
+
+pub type StepId = Size
+
+// `order` is what's known after the step. A step has two earlier ones where paths meet.
+pub data Step { site: Site, event: Event, order: Order, earlier: List<StepId> = [] }
+
+pub type History { steps: List<Step> = [] }
+
+pub fn History.new() -> History { History {} }
+
+pub fn History.add(edit self, take step: Step) -> StepId {
+  require step.earlier.all(id => id < @steps.size)
+
+  @steps.push(step)
+  @steps.size - 1
+}
+
+// Why a list doesn't meet a need.
+pub data Blame {
+  established: List<Step> = [],  // where it had met the need
+  destroyed: Step? = none,       // where it stopped, which may be where paths meet
+  latest: Step? = none,          // where it got the order that it has instead, if that's later
+  start: Step? = none,           // where it began, if nothing else is to blame
+}
+
+// Follows one path back from `last`, on which the need isn't met.
+pub fn History.blame(self, last: StepId, is_met: fn(Order) -> Bool) -> Blame {
+  var blame = Blame {}, id = last
+  loop {
+    step = @steps[id]
+    met = step.earlier.filter(earlier => is_met(@steps[earlier].order))
+    unmet = step.earlier.first_where(earlier => not met.has(earlier))
+
+    // A line that destroys the order says more than the end of the branch that it's in.
+    if not met.is_empty() and (unmet is none or blame.destroyed is none) {
+      sources = @established(met, is_met).filter(source => not source.order.is_trivial)
+      if not sources.is_empty()
+          or (unmet is none and blame.destroyed is none and blame.latest is none) {
+        blame.established = sources
+        blame.destroyed = step
+      }
+    }
+
+    if met.is_empty() and blame.latest is none and blame.destroyed is none and sets_order(step) {
+      blame.latest = step
+    }
+
+    if unmet is none and blame.destroyed is none and blame.latest is none { blame.start = step }
+    id = unmet else return blame
+  }
+}
+
+fn sets_order(step: Step) -> Bool {
+  not step.order.keys.is_empty() and step.event is :built | :sorted | :reversed | :mapped | :checked
+}
+
+// The steps since which the need has been met, on each path to `lasts`, from first to last.
+pub fn History.established(self, lasts: [StepId], is_met: fn(Order) -> Bool) -> List<Step> {
+  var seen = Set.of(lasts), waiting = copy lasts, found = List<StepId>()
+  while waiting.pop() is some(id) {
+    step = @steps[id]
+
+    // An empty list is in every order, but what fills it decides which one it keeps.
+    was_met = step.earlier.all(earlier => {
+      before = @steps[earlier].order
+      is_met(before) and (step.event is :joined or step.order.is_trivial or not before.is_trivial)
+    })
+
+    if step.earlier.is_empty() or not was_met {
+      found.push(id)
+    } else {
+      waiting.extend(step.earlier.filter(earlier => seen.add(earlier)))
+    }
+  }
+
+  found.sorted().map(id => @steps[id])
+}
