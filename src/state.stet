@@ -1,0 +1,220 @@
+// Which value each name has at one point of a script. Names that surely stand for one list share a
+// Value, so a change reaches them all. Those that only may are told by their origins, and keep just
+// what's true whether or not the change was to them.
+import ./history { History, Step }
+import ./order { Order, Term }
+import ./syntax { Scope, Site, Variable }
+import ./values { Cause, Known, Value }
+
+pub type Slot =
+  | local(Variable)  // Only the code that's being followed can assign it.
+  | place(Term)      // Other code can assign it too, as with self.waiting.
+  | element(Term)    // A change to a container can also move it, as with groups[0].
+
+// Holds a value while the rest of its statement is worked out, which may change that value.
+pub type Temp = Size
+
+type ValueId = Size
+
+pub type State {
+  slots: Map<Slot, ValueId> = Map(),
+  temps: List<ValueId> = [],
+  values: List<Value> = [],
+}
+
+pub fn State.new() -> State { State {} }
+
+pub fn State.value(self, temp: Temp) -> edit Value { @values[@temps[temp]] }
+
+pub fn State.hold(edit self, take value: Value) -> Temp { @hold_id(@add(value)) }
+
+pub fn State.load(edit self, slot: Slot) -> Temp? { @hold_id(try @slots.get(slot)) }
+
+fn State.add(edit self, take value: Value) -> ValueId {
+  @values.push(value)
+  @values.size - 1
+}
+
+fn State.hold_id(edit self, take id: ValueId) -> Temp {
+  @temps.push(id)
+  @temps.size - 1
+}
+
+pub fn State.bind(edit self, slot: Slot, temp: Temp) { @slots[slot] = @temps[temp] }
+
+pub fn State.unbind(edit self, slot: Slot) { _ = @slots.swap_remove(slot) }
+
+pub fn State.leave(edit self, scope: Scope) {
+  @slots.retain((slot, _) => not (slot is :local(variable) and variable.scope == scope))
+}
+
+pub data Mark { temps: Size }
+
+pub fn State.mark(self) -> Mark { Mark { temps: @temps.size } }
+
+// Lets go of all that has been held since the mark.
+pub fn State.unwind(edit self, mark: Mark) {
+  @temps.truncate(mark.temps)
+  if @values.size > 2 * (@slots.size + @temps.size) { @drop_unused() }
+}
+
+fn State.drop_unused(edit self) {
+  var new_ids = Map<ValueId, ValueId>()
+  for _, edit id in @slots { id = new_ids.get_or_insert(id, new_ids.size) }
+  for edit id in @temps { id = new_ids.get_or_insert(id, new_ids.size) }
+  @values = new_ids.map((id, _) => @values[id])
+}
+
+// The value can now be reached in ways that aren't tracked.
+pub fn State.share(edit self, temp: Temp, is_stored: Bool = false) {
+  target = copy @value(temp)
+  if target.kind is :plain or target.is_stored or (target.is_shared and not is_stored) { return }
+  for edit value in @values {
+    if value.origins.has_any(target.origins) {
+      value.is_shared = true
+      value.is_stored = value.is_stored or is_stored
+    }
+  }
+}
+
+// The list is changed in place, and `known` is true of it afterward.
+pub fn State.change(edit self, temp: Temp, known: Known, cause: Cause, edit history: History) {
+  target = copy @value(temp)
+  reaches_stored = target.is_taken and cause.event is not :handed | :replaced
+  for id, edit value in @values {
+    if id == @temps[temp] {
+      value.learn(known, cause, edit history)
+    } else if value.watched.has_any(target.origins) {
+      value.learn(Known {}, cause, edit history)
+    } else if value.origins.has_any(target.origins) or (reaches_stored and value.is_stored) {
+      event = if value.origins == target.origins { cause.event } else { :aliased }
+      value.learn(value.known.common(known), Cause { ..cause, event }, edit history)
+    } else {
+      continue
+    }
+
+    value.is_empty = false
+  }
+
+  @disturb(temp)
+}
+
+// Items are taken out of the list, or moved. Other lists may have it in their keys, or as an item.
+pub fn State.disturb(edit self, temp: Temp) {
+  target = copy @value(temp)
+  target_id = copy @temps[temp]
+  for id, edit value in @values {
+    is_affected = target.is_shared or value.watched.has_any(target.origins)
+    if is_affected and id != target_id { value.known.certain = Order {} }
+  }
+
+  @loosen((slot, id) => slot is :element(_) and id != target_id)
+}
+
+// Code that can't be seen has run. It's known to have left the list in `spared` alone.
+pub fn State.doubt(edit self, spared: Temp? = none) {
+  for id, edit value in @values {
+    if not (spared is some(temp) and @temps[temp] == id) { value.known.certain = Order {} }
+    value.is_shared = true
+  }
+
+  @loosen((slot, _) => slot is not :local(_))
+}
+
+// These slots may have been given other lists, so each gets a Value of its own.
+fn State.loosen(edit self, is_loose: fn(Slot, ValueId) -> Bool) {
+  var uses = List.filled(@values.size, 0)
+  for _, id in @slots { uses[id] += 1 }
+  for id in @temps { uses[id] += 1 }
+
+  for slot, edit id in @slots {
+    if not is_loose(slot, id) { continue }
+    if uses[id] > 1 {
+      uses[id] -= 1
+      @values.push(@values[id])
+      id = @values.size - 1
+    }
+
+    @values[id].known.certain = Order {}
+  }
+}
+
+// These terms may have new values, as when a field is assigned.
+pub fn State.invalidate(edit self, changed: [Term], site: Site, edit history: History) {
+  if changed.is_empty() { return }
+  for edit value in @values {
+    if value.known == Known {} { continue }
+    known = value.known.map(order => order.after_edit(changed))
+    value.learn(known, Cause { site, event: :edited }, edit history)
+  }
+
+  for term in changed {
+    for slot in [Slot.place(term), :element(term)] {
+      id = @slots.get(slot) else continue
+      var value = stranger(@values[id])
+      value.learn(Known {}, Cause { site, event: :rebound }, edit history)
+      @slots[slot] = @add(value)
+    }
+  }
+}
+
+// A value that may be this one, or any other.
+fn stranger(value: Value) -> Value {
+  Value { ..value, kind: :unknown, is_shared: true, is_empty: false }
+}
+
+// Keeps only what's true of both states, and returns whether that's less than this one knew.
+pub fn State.merge(edit self, take other: State, site: Site, edit history: History) -> Bool {
+  var is_changed = @add_places_of(other, site, edit history)
+  _ = other.add_places_of(self, site, edit history)
+
+  // Two names stay one value only if they are on both sides. A local that one side lacks hasn't
+  // been assigned there, so a script that goes on to use it came by the other.
+  var pairs = Map<(ValueId?, ValueId?), ValueId>()
+  for slot, edit id in @slots {
+    id = pairs.get_or_insert((id, other.slots.get(slot)), pairs.size)
+  }
+
+  for slot, id in other.slots {
+    if not @slots.has(slot) { @slots[slot] = pairs.get_or_insert((none, id), pairs.size) }
+  }
+
+  @temps.truncate(other.temps.size)
+  for at, edit id in @temps { id = pairs.get_or_insert((id, other.temps[at]), pairs.size) }
+
+  var values = List<Value>(), is_used = List.filled(@values.size, false)
+  for pair, _ in pairs {
+    value = match pair {
+      (some(mine), some(theirs)) => @values[mine].either(other.values[theirs], site, edit history)
+      (some(mine), none) => @values[mine]
+      (none, some(theirs)) => other.values[theirs]
+      (none, none) => panic("each slot is on one side at least")
+    }
+
+    is_same = pair.0 is some(mine)
+      and not replace(edit is_used[mine], true)
+      and value.is_like(@values[mine])
+    is_changed = is_changed or not is_same
+    values.push(value)
+  }
+
+  @values = values
+  is_changed
+}
+
+// A place that this side hasn't met has a value all the same. Returns whether there were any.
+fn State.add_places_of(edit self, other: State, site: Site, edit history: History) -> Bool {
+  before = @slots.size
+  for slot, id in other.slots {
+    if slot is :local(_) or @slots.has(slot) { continue }
+    var value = stranger(other.values[id])
+    if value.known.likely != Order {} {
+      value.step = history.add(Step { site, event: :arrived, order: Order {} })
+    }
+
+    value.known = Known {}
+    @slots[slot] = @add(value)
+  }
+
+  @slots.size > before
+}

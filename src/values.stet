@@ -1,0 +1,81 @@
+// What is known about one Python value at one point of a script.
+import ./history { Event, History, Step, StepId }
+import ./order { Order }
+import ./syntax { Site }
+
+// Code that the scripts don't show might change any item, or any list that it can reach. Assuming
+// that it does would flag every search after a log message, and assuming that it doesn't would call
+// sorts needless that aren't. So searches go by `likely`, and needless sorts by `certain`.
+pub data Known { likely: Order = Order {}, certain: Order = Order {} }
+
+pub fn Known.exactly(order: Order) -> Known { Known { likely: order, certain: order } }
+
+pub fn Known.map(self, change: fn(Order) -> Order) -> Known {
+  Known { likely: change(@likely), certain: change(@certain) }
+}
+
+pub fn Known.common(self, other: Known) -> Known {
+  Known { likely: @likely.common(other.likely), certain: @certain.common(other.certain) }
+}
+
+// From the most known to the least.
+pub type Kind =
+  | plain      // a number, a text or None, which can't be changed
+  | container  // one of Python's own, so looping over it runs no other code
+  | unknown
+
+pub fn Kind.wider(self, other: Kind) -> Kind {
+  if Int(self) < Int(other) { other } else { self }
+}
+
+// Two values may be one if they have an origin in common. `context` numbers a chain of calls.
+pub type Origin = made(context: Int, Site) | field(Text)
+
+pub data Value {
+  kind: Kind,
+  known: Known = Known {},
+  step: StepId,
+  origins: Set<Origin>,
+  watched: Set<Origin> = Set(),  // the lists that an iterator has yet to finish reading
+  is_shared: Bool = false,       // It may have a name that isn't tracked, or be part of a key.
+  is_stored: Bool = false,       // It was put in a container.
+  is_taken: Bool = false,        // It may have come out of a container.
+  is_empty: Bool = false,
+}
+
+// Takes on a new order, and notes in the history where that happened.
+pub fn Value.learn(edit self, take known: Known, cause: Cause, edit history: History) {
+  if known.likely != @known.likely {
+    step = Step { site: cause.site, event: cause.event, order: known.likely, earlier: [@step] }
+    @step = history.add(step)
+  }
+
+  @known = known
+}
+
+pub data Cause { site: Site, event: Event }
+
+// What's true of a value that's one or the other.
+pub fn Value.either(self, other: Value, site: Site, edit history: History) -> Value {
+  known = @known.common(other.known)
+  step = if @step == other.step {
+    @step
+  } else {
+    history.add(Step { site, event: :joined, order: known.likely, earlier: [@step, other.step] })
+  }
+
+  Value {
+    kind: @kind.wider(other.kind),
+    known,
+    step,
+    origins: @origins.union(other.origins),
+    watched: @watched.union(other.watched),
+    is_shared: @is_shared or other.is_shared,
+    is_stored: @is_stored or other.is_stored,
+    is_taken: @is_taken or other.is_taken,
+    is_empty: @is_empty and other.is_empty,
+  }
+}
+
+// Whether the two say the same, whatever their histories.
+pub fn Value.is_like(self, other: Value) -> Bool { self == Value { ..other, step: @step } }
