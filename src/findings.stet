@@ -1,0 +1,96 @@
+// Words the reports.
+import printf
+import ./history { History, Step }
+import ./names { Program }
+import ./syntax { Site }
+import ./terms { Need, Table }
+import ./values { Value }
+
+pub table Problem | label: Str {
+  unmet           | "unmet-order"
+  unknown         | "unknown-order"
+  needless        | "needless-sort"
+}
+
+// `script` is the script's number.
+pub data Line { script: Size, number: Int }
+pub data Note { line: Line, text: Text }
+
+pub type Finding {
+  pub readonly problem: Problem,
+  pub readonly headline: Note,
+  pub readonly notes: List<Note>,
+}
+
+fn note(site: Site, take text: Text) -> Note {
+  Note { line: Line { script: site.script, number: site.line }, text }
+}
+
+// A call that relies on an order, or sorts. `list` is how the script names the list, if it does.
+pub data Use { site: Site, function: Text, list: Text?, need: Need }
+
+fn Use.subject(self) -> Text {
+  if @list is some(name) { "`{name}`" } else { "its list" }
+}
+
+// For a list that doesn't meet the need.
+pub fn unmet(use: Use, list: Value, history: History, table: Table) -> Finding {
+  blame = history.blame(list.step, order => table.meets(order, use.need))
+  var notes = established(blame.established, table)
+  if blame.destroyed is some(step) {
+    notes.push(note(step.site, "destroyed here: {step.event.words}"))
+  }
+
+  if blame.latest is some(step) {
+    notes.push(note(step.site, "ordered here: {table.describe(step.order)}"))
+  }
+
+  if blame.start is some(step) {
+    notes.push(note(step.site, "never sorted: {step.event.words}"))
+  }
+
+  has = table.describe(list.known.likely)
+  message = "{use.function} needs {use.subject()} {table.describe_need(use.need)}, but it's {has}"
+  problem: Problem = if blame.start?.event == :arrived { :unknown } else { :unmet }
+  Finding { problem, headline: note(use.site, message), notes }
+}
+
+// For a sort of a list that already meets the need.
+pub fn needless(use: Use, list: Value, history: History, table: Table) -> Finding {
+  steps = history.established([list.step], order => table.meets(order, use.need))
+  action = if use.function == "sorted" { "only copies" } else { "does nothing to" }
+  message =
+    "{use.function} {action} {use.subject()}, which is already {table.describe_need(use.need)}"
+  Finding {
+    problem: :needless,
+    headline: note(use.site, message),
+    notes: established(steps, table),
+  }
+}
+
+fn established(steps: [Step], table: Table) -> List<Note> {
+  var notes = List<Note>()
+  for step in steps {
+    _ = notes.push_unique(note(step.site, "established here: {table.describe(step.order)}"))
+  }
+
+  notes
+}
+
+// One line for each finding, followed by its notes, in the order of the scripts and their lines.
+pub fn report(findings: [Finding], program: Program) -> Text {
+  var text = ""
+  for finding in findings.sorted_by(
+    each_one => (each_one.headline.line.script, each_one.headline.line.number)
+  ) {
+    text.add(printed(finding.headline, "{finding.problem.label}: ", program))
+    for each_note in finding.notes { text.add("  " + printed(each_note, "", program)) }
+  }
+
+  text
+}
+
+fn printed(each_note: Note, label: Str, program: Program) -> Text {
+  path = program.sources[each_note.line.script].path
+  printf.replace_control_chars("{path}:{each_note.line.number}: {label}{each_note.text}") + "\n"
+}

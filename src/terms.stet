@@ -1,0 +1,78 @@
+// Numbers the formulas that a check meets, and finds those that a change to the script's data
+// affects.
+import ./formulas { Formula, Part }
+import ./order { Key, Order, Term }
+import ./syntax { Variable }
+
+pub type Table {
+  formulas: List<Formula> = [],
+  terms: Map<Formula, Term> = Map(),
+  by_variable: Map<Variable, List<Term>> = Map(),
+  by_field: Map<Text, List<Term>> = Map(),
+}
+
+pub fn Table.new() -> Table { Table {} }
+
+pub fn Table.term(edit self, formula: Formula) -> Term {
+  if @terms.get(formula) is some(term) { return term }
+  term = @formulas.size
+  @formulas.push(formula)
+  @terms[formula] = term
+  for variable in formula.variables { @by_variable.get_or_insert(variable, []).push(term) }
+  for field in formula.fields { @by_field.get_or_insert(field, []).push(term) }
+  term
+}
+
+pub fn Table.keys(edit self, parts: [Part]) -> List<Key> {
+  parts.map(part => Key { term: @term(part.formula), is_descending: part.is_descending })
+}
+
+pub fn Table.using_variable(self, variable: Variable) -> List<Term> {
+  @by_variable.get(variable) else []
+}
+
+// The terms that read this field. If it's none, they're those that read any field of an item.
+pub fn Table.using_field(self, field: Str?) -> List<Term> {
+  if field is some(name) { return @by_field.get(name) else [] }
+  @terms.filter_map((formula, term) => {
+    if formula.uses_item() and not formula.fields.is_empty() { term } else { none }
+  })
+}
+
+// The terms that look inside `owner`, as `rank[item.kind]` does inside `rank`.
+pub fn Table.inside(self, owner: Formula) -> List<Term> {
+  variable = owner.variables.first() else return []
+  @using_variable(variable).filter(term => {
+    text = @formulas[term].text
+    text.contains(owner.text + "[") or text.contains(owner.text + ".")
+  })
+}
+
+// What a search or a grouping relies on.
+pub data Need { is_grouping: Bool = false, keys: List<Key> }
+
+pub fn Table.meets(self, order: Order, need: Need) -> Bool {
+  if need.is_grouping { order.is_grouped_by(need.keys) } else { order.is_sorted_by(need.keys) }
+}
+
+pub fn Table.describe_need(self, need: Need) -> Text {
+  if not need.is_grouping { return "sorted by {@describe_keys(need.keys)}" }
+  "grouped by " + need.keys.map(key => @formulas[key.term].shown()).join(" and ")
+}
+
+pub fn Table.describe(self, order: Order) -> Text {
+  if order.is_trivial { return "no longer than one item" }
+  var phrases = List<Text>()
+  if not order.fixed.is_empty() {
+    phrases.push("all of one " + order.fixed.map(term => @formulas[term].shown()).join(" and "))
+  }
+
+  if not order.keys.is_empty() { phrases.push("sorted by {@describe_keys(order.keys)}") }
+  if phrases.is_empty() { "in no known order" } else { phrases.join(" and ") }
+}
+
+fn Table.describe_keys(self, keys: [Key]) -> Text {
+  keys
+    .map(key => @formulas[key.term].shown() + if key.is_descending { " descending" } else { "" })
+    .join(", then ")
+}
