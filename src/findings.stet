@@ -42,7 +42,8 @@ pub fn unmet(use: Use, list: Value, history: History, table: Table) -> Finding {
   }
 
   if blame.latest is some(step) {
-    notes.push(note(step.site, "ordered here: {table.describe(step.order)}"))
+    how = if step.event is :either_way { "{step.event.words}" } else { table.describe(step.order) }
+    notes.push(note(step.site, "ordered here: {how}"))
   }
 
   if blame.start is some(step) {

@@ -7,6 +7,7 @@ pub table Event | words: Str {
   arrived       | "it comes from here"
   built         | "it's built here"
   sorted        | "it's sorted again"
+  either_way    | "it's sorted in a direction that isn't known"
   reversed      | "it's reversed"
   filtered      | "it's filtered"
   mapped        | "its items are turned into other values"
@@ -75,10 +76,11 @@ pub fn History.blame(self, last: StepId, is_met: fn(Order) -> Bool) -> Blame {
 }
 
 fn sets_order(step: Step) -> Bool {
+  if step.event is :either_way { return true }
   not step.order.keys.is_empty() and step.event is :built | :sorted | :reversed | :mapped | :checked
 }
 
-// The steps since which the need has been met, on each path to `lasts`, from first to last.
+// On each path to `lasts`, the last sort, or else the step since which the need has been met.
 pub fn History.established(self, lasts: [StepId], is_met: fn(Order) -> Bool) -> List<Step> {
   var seen = Set.of(lasts), waiting = copy lasts, found = List<StepId>()
   while waiting.pop() is some(id) {
@@ -90,7 +92,7 @@ pub fn History.established(self, lasts: [StepId], is_met: fn(Order) -> Bool) -> 
       is_met(before) and (step.event is :joined or step.order.is_trivial or not before.is_trivial)
     })
 
-    if step.earlier.is_empty() or not was_met {
+    if step.earlier.is_empty() or step.event is :sorted or not was_met {
       found.push(id)
     } else {
       waiting.extend(step.earlier.filter(earlier => seen.add(earlier)))

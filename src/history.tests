@@ -43,7 +43,7 @@ test "a branch is only blamed if no line in it destroyed the order" {
   expect history.lines(lost_on_one_path) == ([3], 5, none, none)
 }
 
-test "an order is established by the first step of each path that has kept it" {
+test "an order is established by the last sort on each path" {
   var history = History.new()
   loaded = history.at(1, :arrived, [], [])
   first = history.at(3, :sorted, [date], [loaded])
@@ -51,7 +51,7 @@ test "an order is established by the first step of each path that has kept it" {
   second = history.at(6, :sorted, [date], [loaded])
   joined = history.at(2, :joined, [date], [refined, second])
   steps = history.established([joined], order => order.is_sorted_by([date]))
-  expect steps.map(step => step.site.line) == [3, 6]
+  expect steps.map(step => step.site.line) == [4, 6]
 }
 
 test "a list that starts out empty never had an order to lose" {

@@ -12,3 +12,28 @@ pub fn is_pure_method(title: Str) -> Bool {
     | "split" | "startswith" | "endswith" | "format" | "date" | "weekday" | "isoformat" | "strftime"
     | "timestamp" | "toordinal" | "get" | "keys" | "values" | "items" | "index" | "count"
 }
+
+pub type Role =
+  | sorted
+  | search
+  | group
+  | summary  // reads all of an iterable, and changes nothing
+  | reader   // may run other code, but doesn't change the lists that it's given
+
+pub table role_of(full_name: Str) -> Role? {
+  "sorted"                                  => :sorted
+  "bisect.bisect" or "bisect.bisect_left" or "bisect.bisect_right" => :search
+  "itertools.groupby"                       => :group
+  "sum" or "any" or "all" or "min" or "max" => :summary
+  "next" or "zip" or "enumerate" or "itertools.chain" or "json.dump" or "json.dumps" => :reader
+  "heapq.merge" or "heapq.nsmallest" or "heapq.nlargest" or "pprint.pprint" => :reader
+  "random.choice" or "random.choices" or "random.sample" => :reader
+  "statistics.mean" or "statistics.median"  => :reader
+  else                                      => none
+}
+
+// The methods of files, CSV writers and loggers.
+pub fn is_reader_method(title: Str) -> Bool {
+  title is "write" | "writelines" | "writerow" | "writerows" | "debug" | "info" | "warning"
+    | "error"
+}

@@ -131,7 +131,7 @@ class Reader:
     def script(self, tree):
         self.enter(tree, tree.body)
         body = self.block(tree.body)
-        return Script(self.names.scope, body, self.functions, self.bindings)
+        return Script(self.names.scope, body, self.functions, self.bindings, self.has_unknown_names)
 
     def site(self, node):
         return Site(self.number, node.lineno, next(self.ids))

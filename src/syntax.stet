@@ -100,6 +100,7 @@ pub data Script {
   body: List<Statement>,
   functions: List<Function>,
   bindings: Map<Variable, Binding>,  // A built-in name has none.
+  has_unknown_names: Bool,           // It imports * from a module whose names aren't known.
 }
 
 pub type Binding =

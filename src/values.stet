@@ -45,7 +45,8 @@ pub data Value {
 
 // Takes on a new order, and notes in the history where that happened.
 pub fn Value.learn(edit self, take known: Known, cause: Cause, edit history: History) {
-  if known.likely != @known.likely {
+  is_real_sort = cause.event is :either_way or (cause.event is :sorted and known != @known)
+  if known.likely != @known.likely or is_real_sort {
     step = Step { site: cause.site, event: cause.event, order: known.likely, earlier: [@step] }
     @step = history.add(step)
   }

@@ -1,0 +1,89 @@
+// Walks through the scripts as Python would run them, carrying what's known of each list's order.
+part checker/calls, checker/expressions, checker/places, checker/sorts, checker/statements
+
+import ./findings { Finding, Use }
+import ./formulas { Formula, Writer }
+import ./history { Event, History, Step }
+import ./library
+import ./names { Names, Program }
+import ./order { Key, Order, Term }
+import ./state { Slot, State, Temp }
+import ./syntax { Call, Constant, Expr, Function, Scope, Site, Statement, Variable }
+import ./terms { Need, Table }
+import ./values { Cause, Kind, Known, Origin, Value }
+
+type Checker {
+  names: Names,
+  table: Table = Table.new(),
+  history: History = History.new(),
+  state: State = State.new(),
+  running: Set<Scope> = Set(),         // the scopes that have been followed from their first line
+  sorts: Map<Site, Finding?> = Map(),  // It's none once the sort is found to be needed.
+  unmet: Map<Site, Finding> = Map(),
+}
+
+pub fn check(program: Program) -> List<Finding> {
+  var checker = Checker { names: Names { program } }
+  for source in program.sources { checker.run_script(source.script) }
+  for _, function in program.functions { checker.run_alone(function) }
+  checker.unmet.values() + checker.sorts.filter_map((_, finding) => finding)
+}
+
+fn Checker.run_script(edit self, script: syntax.Script) {
+  @state = State.new()
+  @running = if script.has_unknown_names { Set() } else { Set.of([script.scope]) }
+  @block(script.body)
+}
+
+// Runs a function as any caller might, with nothing known of its arguments.
+fn Checker.run_alone(edit self, function: Function) {
+  @state = State.new()
+  @running = Set.of([function.scope])
+  for parameter in function.parameters {
+    @bind_variable(
+      parameter.variable,
+      @arrival(function.site, parameter.variable.name),
+      function.site,
+    )
+  }
+
+  @block(function.body)
+}
+
+// A value that's new, and that nothing else refers to.
+fn Checker.fresh(edit self, site: Site, kind: Kind, order: Order = Order {}) -> Temp {
+  step = @history.add(Step { site, event: :built, order })
+  @state.hold(Value { kind, known: Known.exactly(order), step, origins: @origins(site) })
+}
+
+// A value from elsewhere. It's taken to be none of the other lists, unless they have its `name`.
+fn Checker.arrival(edit self, site: Site, name: Str? = none) -> Temp {
+  step = @history.add(Step { site, event: :arrived, order: Order {} })
+  origins = if name is some(field) { Set.of([Origin.field(field)]) } else { @origins(site) }
+  @state.hold(Value { kind: :unknown, step, origins, is_shared: true })
+}
+
+// An item of some container.
+fn Checker.taken(edit self, site: Site) -> Temp {
+  temp = @arrival(site)
+  @state.value(temp).is_taken = true
+  temp
+}
+
+// A new list with the same items, and so with the same order and history.
+fn Checker.copy_of(edit self, source: Temp, site: Site) -> Temp {
+  Value { known, step, is_empty, .. } = copy @state.value(source)
+  @state.hold(Value { kind: :container, known, step, origins: @origins(site), is_empty })
+}
+
+fn Checker.origins(self, site: Site) -> Set<Origin> { Set.of([Origin.made(0, site)]) }
+
+// Gives a list that was just made its order.
+fn Checker.learn(edit self, list: Temp, known: Known, site: Site, event: Event) {
+  @state.value(list).learn(known, Cause { site, event }, edit @history)
+}
+
+// Code that isn't followed runs here.
+fn Checker.unseen(edit self) { @state.doubt() }
+
+fn Checker.writer(self) -> Writer { Writer { names: @names } }

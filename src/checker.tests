@@ -1,0 +1,61 @@
+// Each paragraph of a file in testdata/ is a script of its own, whose comments say what's reported.
+// `# A` names a line. `# unmet A B` expects that problem on its line, with notes on lines A and B.
+// A comment can do several of those, with semicolons between them.
+import ./findings { Problem }
+import ./samples { program_of }
+
+const files = embed "../testdata/"
+
+const prelude = "from bisect import *; from itertools import *; "
+  + "from operator import attrgetter, itemgetter; "
+  + "date = attrgetter('date'); district = attrgetter('district'); rank = attrgetter('rank')\n"
+
+// A line, its problem, and the lines of its notes.
+type Reported = (Int, Text, List<Int>)
+
+fn expected_in(script: Str) -> List<Reported> {
+  var labels = Map<Text, Int>(), wanted = List<(Int, List<Str>)>()
+  for at, line in script.lines() {
+    (_, some(comment)) = line.cut_text("  # ") else continue
+    for clause in comment.split(';') {
+      words = clause.words().list()
+      if Problem.from_name(words[0]) is none {
+        labels[words[0]] = at + 1
+      } else {
+        wanted.push((at + 1, words))
+      }
+    }
+  }
+
+  wanted
+    .map(((line, words)) => (line, "{words[0]}", words[1..].map(label => labels[label])))
+    .sorted()
+}
+
+fn found_in(script: Str) -> List<Reported> {
+  check(program_of([("a.py", script)]))
+    .map(
+      found => (
+        found.headline.line.number,
+        "{found.problem.name}",
+        found.notes.map(note => note.line.number),
+      )
+    )
+    .sorted()
+}
+
+fn check_samples(file: Str) {
+  (_, bytes) = files.first_where(((name, _)) => name == file) else panic("there's no such file")
+  text = bytes.utf8() else panic("it isn't UTF-8")
+  var wrong = ""
+  for paragraph in text.split_text("\n\n") {
+    script = prelude + paragraph
+    found = found_in(script)
+    if found != expected_in(script) { wrong.add("{paragraph}\nfound {found}, counting from 2\n\n") }
+  }
+
+  expect wrong == ""
+}
+
+test "sorts, searches and groupings" { check_samples("sorts.py") }
+test "names, fields and unseen code" { check_samples("names.py") }

@@ -1,0 +1,137 @@
+part of checker
+
+// A call's arguments by their parameters' names, in the order that Python works them out.
+type Arguments = Map<Text, Expr>
+
+// Returns none unless the call plainly fits. The first `required` parameters have no defaults.
+fn arrange(call: Call, parameters: [Str], required: Int) -> Arguments? {
+  var arguments = Arguments()
+  for at, argument in call.arguments {
+    if argument.form is :starred(_) { return none }
+    arguments[try parameters.get(at)] = argument
+  }
+
+  for keyword in call.keywords {
+    label = try keyword.label
+    if not parameters.has(label) or arguments.has(label) { return none }
+    arguments[label] = keyword.value
+  }
+
+  if parameters[..required].all(name => arguments.has(name)) { arguments } else { none }
+}
+
+fn all_arguments(call: Call) -> List<Expr> {
+  call.arguments + call.keywords.map(keyword => keyword.value)
+}
+
+fn Checker.call(edit self, call: Call, site: Site) -> Temp {
+  match @names.meaning(call.callee) {
+    :library(full_name) => if @library_call(full_name, call, site) is some(result) { return result }
+    :attribute_getter(_) | :item_getter(_) => {
+      for argument in all_arguments(call) { @glance(argument) }
+      return @taken(site)
+    }
+    else => {}
+  }
+
+  if call.callee.form is :attribute(owner, title) { return @method_call(owner, title, call, site) }
+  @glance(call.callee)
+  @unseen_call(call, site)
+}
+
+// Returns none, having done nothing, if it doesn't know the function or the arguments don't fit.
+fn Checker.library_call(edit self, full_name: Str, call: Call, site: Site) -> Temp? {
+  if library.is_pure_function(full_name) or full_name == "print" {
+    for argument in all_arguments(call) { @glance(argument) }
+    return @fresh(site, :plain)
+  }
+
+  title = full_name.cut_last('.').1 else full_name
+  match try library.role_of(full_name) {
+    :sorted => @sorted(try arrange(call, ["iterable", "key", "reverse"], 1), site)
+    :search => @search(title, try arrange(call, ["a", "x", "lo", "hi", "key"], 2), site)
+    :group => {
+      @group(try arrange(call, ["iterable", "key"], 1), site)
+      @arrival(site)
+    }
+    :summary => {
+      for argument in call.arguments { _ = @consume(argument) }
+      for keyword in call.keywords {
+        if keyword.label != "key" {
+          @store(keyword.value)
+        } else if not @sorting(keyword.value).is_pure {
+          @unseen()
+        }
+      }
+
+      @taken(site)
+    }
+    :reader => @reader_call(call, site)
+  }
+}
+
+fn Checker.method_call(edit self, owner: Expr, title: Str, call: Call, site: Site) -> Temp {
+  receiver = @evaluate(owner)
+
+  // It's taken for Python's own method of that name, but a class of the scripts may have one too.
+  may_be_own =
+    @state.value(receiver).kind is :unknown and not @names.program.methods_named(title).is_empty()
+  if @builtin_method(owner, receiver, title, call, site) is some(result) {
+    if may_be_own {
+      @state.value(receiver).kind = :unknown
+      @unseen()
+    }
+
+    return result
+  }
+
+  result = @unseen_call(call, site)
+  @hand_over(owner, receiver, site)
+  result
+}
+
+// Returns none, having done nothing, if it doesn't know the method or the arguments don't fit.
+fn Checker.builtin_method(
+  edit self,
+  owner: Expr,
+  receiver: Temp,
+  title: Str,
+  call: Call,
+  site: Site,
+) -> Temp? {
+  if library.is_reader_method(title) { return @reader_call(call, site) }
+  if library.is_pure_method(title) {
+    for argument in all_arguments(call) { @store(argument) }
+    return if title == "get" { @taken(site) } else { @fresh(site, :container) }
+  }
+
+  match (title, call.arguments) {
+    ("sort", []) => @sort_in_place(owner, receiver, try arrange(call, ["key", "reverse"], 0), site)
+    ("join", [parts]) if @state.value(receiver).kind is :plain => _ = @consume(parts)
+    else => return none
+  }
+
+  @fresh(site, :plain)
+}
+
+fn Checker.reader_call(edit self, call: Call, site: Site) -> Temp {
+  for argument in all_arguments(call) { @glance(argument) }
+  @unseen()
+  @arrival(site)
+}
+
+fn Checker.unseen_call(edit self, call: Call, site: Site) -> Temp {
+  arguments = all_arguments(call)
+  values = arguments.map(argument => @evaluate(argument))
+  for at, argument in arguments {
+    if argument.form is not :starred(_) { @hand_over(argument, values[at], site) }
+  }
+
+  @unseen()
+  @arrival(site)
+}
+
+fn Checker.hand_over(edit self, name: Expr, value: Temp, site: Site) {
+  if @state.value(value).kind is :plain { return }
+  @change(name, value, Known {}, Cause { site, event: :handed })
+}

@@ -1,0 +1,125 @@
+part of checker
+
+fn Checker.evaluate(edit self, expr: Expr) -> Temp {
+  site = expr.site
+  match expr.form {
+    :constant(constant) => @constant(constant, site)
+    :variable(_) | :attribute(_, _) | :index(_, _) => {
+      if @names.meaning(expr) is :constant(constant) { return @constant(constant, site) }
+      @glance(expr)
+      @load(expr)
+    }
+    :imported(_) => @arrival(site)
+    :function => {
+      for parameter in @names.program.functions[site].parameters {
+        if parameter.fallback is some(fallback) { @store(fallback) }
+      }
+
+      @fresh(site, :plain)
+    }
+    :call(call) => @call(call, site)
+    :list(items, run) | :tuple(items, run) => @display(items, run, site)
+    :collection(parts) => {
+      for part in parts { @store(part) }
+      @fresh(site, :container)
+    }
+    :starred(inner) => @consume(inner)
+    :negative(_) | :negation(_) | :comparison(_, _, _) | :formatted(_) => {
+      @glance(expr)
+      @fresh(site, :plain)
+    }
+    :operation(_, _) => {
+      @glance(expr)
+      @fresh(site, :container)  // It may be a list, as [0] * n is.
+    }
+    :named(variable, inner) => {
+      value = @evaluate(inner)
+      @bind_variable(variable, value, site)
+      value
+    }
+    :unseen(parts) => {
+      for part in parts { @store(part) }
+      @unseen()
+      @arrival(site)
+    }
+    :unknown => @taken(site)
+    else => panic("this expression isn't checked yet")
+  }
+}
+
+// Works out an expression whose value isn't kept.
+fn Checker.glance(edit self, expr: Expr) {
+  match expr.form {
+    :constant(_) | :variable(_) => {}
+    :attribute(owner, field) => {
+      @glance(owner)
+      if not @names.program.methods_named(field).is_empty() { @unseen() }  // It may be a property.
+    }
+    :index(left, right) | :comparison(left, _, right) => {
+      @glance(left)
+      @glance(right)
+    }
+    :negative(inner) | :negation(inner) => @glance(inner)
+    :operation(_, parts) | :formatted(parts) => for part in parts { @glance(part) }
+    else => _ = @evaluate(expr)
+  }
+}
+
+fn Checker.glance_at_bounds(edit self, bounds: syntax.Bounds) {
+  for bound in [bounds.start, bounds.stop, bounds.step] {
+    if bound is some(value) { @glance(value) }
+  }
+}
+
+// Works out a value that's put in a container.
+fn Checker.store(edit self, expr: Expr) {
+  value = @evaluate(expr)
+  if expr.form is not :starred(_) { @state.share(value, is_stored: true) }
+}
+
+// Works out an iterable that's read to its end at once.
+fn Checker.consume(edit self, expr: Expr) -> Temp {
+  value = @evaluate(expr)
+  @read_through(value)
+  value
+}
+
+// Anything but Python's own containers may be a generator, which runs code as it's read.
+fn Checker.read_through(edit self, iterable: Temp) {
+  if @state.value(iterable).kind is :unknown { @unseen() }
+}
+
+fn Checker.display(edit self, items: [Expr], run: syntax.Run, site: Site) -> Temp {
+  if items is [Expr { form: :starred(inner), .. }] { return @copy_of(@consume(inner), site) }
+  for item in items { @store(item) }
+  keys: List<Key> = match run {
+    :ascending => [@by_value()]
+    :descending => [@by_value().flipped()]
+    :mixed => []
+  }
+
+  list = @fresh(site, :container, if items.size <= 1 { order.trivial } else { Order { keys } })
+  @state.value(list).is_empty = items.is_empty()
+  list
+}
+
+fn Checker.constant(edit self, constant: Constant, site: Site) -> Temp {
+  if constant.kind is not :nothing { return @fresh(site, :plain) }
+
+  // A list that may be None instead is used only where it isn't, so None takes no order away.
+  nothing = @fresh(site, :plain, order.trivial)
+  @state.value(nothing).is_empty = true
+  nothing
+}
+
+// Whether the expression is always true, or always false.
+fn Checker.truth_of(self, expr: Expr) -> Bool? {
+  :constant(constant) = @names.meaning(expr) else return none
+  match constant.kind {
+    :truth(is_true) => is_true
+    :nothing => false
+    :number => constant.text is not "0" | "0.0" | "-0.0"
+    :string(text) => not text.is_empty()
+    :other => none
+  }
+}

@@ -1,0 +1,127 @@
+// Names, attributes and subscripts: what they hold, and what a change to one of them affects.
+part of checker
+
+fn Checker.slot_of_variable(edit self, variable: Variable) -> Slot {
+  is_own = @names.program.binding(variable) is some(binding) and binding is not :remote
+  if is_own and @running.has(variable.scope) { return :local(variable) }
+  :place(@table.term(Formula { text: variable.name, variables: [variable] }))
+}
+
+// The formula of a chain such as `self.groups[district]`.
+fn Checker.path_of(self, expr: Expr) -> Formula? {
+  if not is_path(expr) { return none }
+  path = try @writer().formula(expr)
+  if path.is_pure and not path.variables.is_empty() { path } else { none }
+}
+
+fn is_path(expr: Expr) -> Bool {
+  match expr.form {
+    :variable(_) => true
+    :attribute(owner, _) | :index(owner, _) => is_path(owner)
+    else => false
+  }
+}
+
+fn Checker.slot_of(edit self, expr: Expr) -> Slot? {
+  if expr.form is :variable(variable) { return @slot_of_variable(variable) }
+  path = try @path_of(expr)
+  if path.text.has('[') { :element(@table.term(path)) } else { :place(@table.term(path)) }
+}
+
+// Two paths that end in one name may lead to one list, as self.waiting and office.waiting may.
+fn Checker.last_name(self, path: Expr) -> Text {
+  match path.form {
+    :variable(variable) => variable.name
+    :attribute(_, field) => field
+    :index(owner, position) => @field_at(position) else @last_name(owner) + "[]"
+    else => panic("only a path has a slot")
+  }
+}
+
+fn Checker.field_at(self, position: Expr) -> Text? {
+  if @names.meaning(position) is :constant(constant) { formulas.field_name(constant) } else { none }
+}
+
+// Reads a variable, an attribute or a subscript.
+fn Checker.load(edit self, expr: Expr) -> Temp {
+  slot = @slot_of(expr) else return @taken(expr.site)
+  if @state.load(slot) is some(temp) { return temp }
+  temp = @arrival(expr.site, @last_name(expr))
+  @state.value(temp).is_taken = expr.form is :index(_, _)
+  @state.bind(slot, temp)
+  temp
+}
+
+fn Checker.bind_variable(edit self, variable: Variable, value: Temp, site: Site) {
+  @invalidate(@table.using_variable(variable), site)
+  @bind_slot(@slot_of_variable(variable), value, variable.name)
+}
+
+fn Checker.bind_slot(edit self, slot: Slot, value: Temp, name: Str) {
+  if slot is not :local(_) {
+    @state.share(value)
+    @state.value(value).origins.add(:field(name))
+  }
+
+  @state.bind(slot, value)
+}
+
+fn Checker.assign(edit self, target: Expr, value: Temp) {
+  match target.form {
+    :variable(variable) => return @bind_variable(variable, value, target.site)
+    :attribute(owner, field) => {
+      @glance(owner)
+      @state.doubt(spared: value)  // A property may be worked out from this field.
+      @invalidate(@table.using_field(field), target.site)
+    }
+    :index(owner, position) => {
+      @state.share(value, is_stored: true)
+      @set_item(owner, position)
+    }
+    :slice(owner, bounds) => {
+      list = @evaluate(owner)
+      @glance_at_bounds(bounds)
+      @read_through(value)
+      is_whole = bounds.start is none and bounds.stop is none and bounds.step is none
+      known = if is_whole { @state.value(value).known } else { Known {} }
+      return @change(owner, list, known, Cause { site: target.site, event: :replaced })
+    }
+    :tuple(parts, _) | :list(parts, _) => for part in parts { @assign(part, @taken(part.site)) }
+    :starred(part) => @assign(part, @arrival(part.site))
+    else => panic("Python only assigns to these")
+  }
+
+  if @slot_of(target) is some(slot) { @bind_slot(slot, value, @last_name(target)) }
+}
+
+fn Checker.set_item(edit self, owner: Expr, position: Expr) {
+  container = @evaluate(owner)
+  @glance(position)
+  @change(owner, container, Known {}, Cause { site: owner.site, event: :replaced })
+  @edit_item(container, @field_at(position), owner.site)
+}
+
+// Sets a field of something that may be in a list. It may be any field, if none is named.
+fn Checker.edit_item(edit self, item: Temp, field: Str?, site: Site) {
+  value = @state.value(item)
+  may_be_in_a_list =
+    value.is_stored or value.is_taken or (value.kind is :unknown and field is not none)
+  if may_be_in_a_list { @invalidate(@table.using_field(field), site) }
+}
+
+// Changes the list in place. `name` is the expression that gave it.
+fn Checker.change(edit self, name: Expr, list: Temp, known: Known, cause: Cause) {
+  @state.change(list, known, cause, edit @history)
+  if @path_of(name) is some(path) { @invalidate(@table.inside(path), cause.site) }
+}
+
+fn Checker.invalidate(edit self, changed: [Term], site: Site) {
+  @state.invalidate(changed, site, edit @history)
+}
+
+// A change to something that a key reads, such as a table of ranks, then puts all orders in doubt.
+fn Checker.share_variables(edit self, formula: Formula) {
+  for variable in formula.variables {
+    if @state.load(@slot_of_variable(variable)) is some(value) { @state.share(value) }
+  }
+}

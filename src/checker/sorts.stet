@@ -1,0 +1,107 @@
+// The calls that are reported on: sorts, searches and groupings.
+part of checker
+
+// What a `key=` argument stands for.
+data Sorting { keys: List<Key>, is_pure: Bool }
+
+fn Checker.by_value(edit self) -> Key { Key { term: @table.term(formulas.item) } }
+
+fn Checker.sorting(edit self, key: Expr?) -> Sorting {
+  function = key else return Sorting { keys: [@by_value()], is_pure: true }
+  @glance(function)
+  parts = @writer().apply(function, formulas.item)
+  for part in parts { @share_variables(part.formula) }
+  Sorting { keys: @table.keys(parts), is_pure: parts.all(part => part.formula.is_pure) }
+}
+
+fn Checker.use_of(self, function: Str, list: Expr, need: Need, site: Site) -> Use {
+  Use { site, function, list: @path_of(list)?.text, need }
+}
+
+fn Checker.sorted(edit self, arguments: Arguments, site: Site) -> Temp {
+  name = arguments["iterable"]
+  source = @evaluate(name)
+  sort = @read_sort(arguments)
+  @read_through(source)
+  list = @copy_of(source, site)
+  @judge_sort("sorted", name, source, sort, site)
+  @learn(list, sort.apply(@state.value(list).known), site, sort.event())
+  if not sort.is_pure { @unseen() }
+  list
+}
+
+fn Checker.sort_in_place(edit self, name: Expr, list: Temp, arguments: Arguments, site: Site) {
+  sort = @read_sort(arguments)
+  @judge_sort("sort", name, list, sort, site)
+  @change(name, list, sort.apply(@state.value(list).known), Cause { site, event: sort.event() })
+  @state.value(list).kind = :container
+  if not sort.is_pure { @unseen() }
+}
+
+// `keys` already has `reverse=` in it, unless that isn't known.
+data Sort { keys: List<Key>, is_pure: Bool, has_direction: Bool }
+
+fn Checker.read_sort(edit self, arguments: Arguments) -> Sort {
+  Sorting { keys, is_pure } = @sorting(arguments.get("key"))
+  flag = arguments.get("reverse") else return Sort { keys, is_pure, has_direction: true }
+  @glance(flag)
+  is_reversed = @truth_of(flag)
+  Sort {
+    keys: if is_reversed == true { flipped(keys) } else { keys },
+    is_pure,
+    has_direction: is_reversed is not none,
+  }
+}
+
+fn flipped(keys: [Key]) -> List<Key> { keys.map(key => key.flipped()) }
+
+fn Sort.apply(self, known: Known) -> Known {
+  known.map(order => {
+    sorted = order.after_sort(@keys)
+    if @has_direction { sorted } else { sorted.common(order.after_sort(flipped(@keys))) }
+  })
+}
+
+fn Sort.event(self) -> Event {
+  if @has_direction { :sorted } else { :either_way }
+}
+
+// A sort is reached many times in a loop, and is only needless if it is every time.
+fn Checker.judge_sort(edit self, function: Str, name: Expr, list: Temp, sort: Sort, site: Site) {
+  value = @state.value(list)
+  is_needless = sort.is_pure
+    and sort.has_direction
+    and value.kind is not :plain
+    and value.known.certain.is_sorted_by(sort.keys)
+    and value.known.likely.is_sorted_by(sort.keys)
+  if not is_needless or @sorts.get(site) is some(none) {
+    @sorts[site] = none
+  } else {
+    use = @use_of(function, name, Need { keys: sort.keys }, site)
+    @sorts[site] = findings.needless(use, value, @history, @table)
+  }
+}
+
+fn Checker.search(edit self, function: Str, arguments: Arguments, site: Site) -> Temp {
+  list = @evaluate(arguments["a"])
+  for label, argument in arguments {
+    if label is not "a" | "key" { @glance(argument) }
+  }
+
+  Sorting { keys, is_pure } = @sorting(arguments.get("key"))
+  @rely_on(@use_of(function, arguments["a"], Need { keys }, site), list)
+  if not is_pure { @unseen() }
+  @fresh(site, :plain)
+}
+
+fn Checker.group(edit self, arguments: Arguments, site: Site) {
+  list = @evaluate(arguments["iterable"])
+  Sorting { keys, .. } = @sorting(arguments.get("key"))
+  @rely_on(@use_of("groupby", arguments["iterable"], Need { is_grouping: true, keys }, site), list)
+}
+
+fn Checker.rely_on(edit self, use: Use, list: Temp) {
+  value = @state.value(list)
+  if @table.meets(value.known.likely, use.need) or @unmet.has(use.site) { return }
+  @unmet[use.site] = findings.unmet(use, value, @history, @table)
+}
