@@ -1,5 +1,10 @@
 // Walks through the scripts as Python would run them, carrying what's known of each list's order.
-part checker/calls, checker/expressions, checker/places, checker/sorts, checker/statements
+part checker/calls
+part checker/expressions
+part checker/lists
+part checker/places
+part checker/sorts
+part checker/statements
 
 import ./findings { Finding, Use }
 import ./formulas { Formula, Writer }
@@ -75,6 +80,14 @@ fn Checker.copy_of(edit self, source: Temp, site: Site) -> Temp {
   Value { known, step, is_empty, .. } = copy @state.value(source)
   @state.hold(Value { kind: :container, known, step, origins: @origins(site), is_empty })
 }
+
+// An iterator over the list, which only has the list's order until that's changed.
+fn Checker.view_of(edit self, source: Temp, site: Site) -> Temp {
+  Value { kind, known, step, origins, watched, .. } = copy @state.value(source)
+  @state.hold(Value { kind, known, step, origins: @origins(site), watched: watched.union(origins) })
+}
+
+fn Checker.known(self, list: Temp) -> Known { @state.value(list).known }
 
 fn Checker.origins(self, site: Site) -> Set<Origin> { Set.of([Origin.made(0, site)]) }
 

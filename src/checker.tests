@@ -59,3 +59,5 @@ fn check_samples(file: Str) {
 
 test "sorts, searches and groupings" { check_samples("sorts.py") }
 test "names, fields and unseen code" { check_samples("names.py") }
+
+test "appends, removals, reversals and slices" { check_samples("lists.py") }

@@ -12,6 +12,7 @@ pub table Event | words: Str {
   filtered      | "it's filtered"
   mapped        | "its items are turned into other values"
   added         | "items are added"
+  inserted      | "an item is inserted without regard to it"
   replaced      | "items are replaced"
   shuffled      | "it's shuffled"
   sliced        | "it's sliced by a step that may be negative"
@@ -77,7 +78,8 @@ pub fn History.blame(self, last: StepId, is_met: fn(Order) -> Bool) -> Blame {
 
 fn sets_order(step: Step) -> Bool {
   if step.event is :either_way { return true }
-  not step.order.keys.is_empty() and step.event is :built | :sorted | :reversed | :mapped | :checked
+  not step.order.keys.is_empty()
+    and step.event is :built | :sorted | :reversed | :inserted | :mapped | :checked
 }
 
 // On each path to `lasts`, the last sort, or else the step since which the need has been met.

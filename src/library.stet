@@ -16,13 +16,29 @@ pub fn is_pure_method(title: Str) -> Bool {
 pub type Role =
   | sorted
   | search
+  | insort
   | group
+  | list  // the same items in a new list
+  | copy
+  | container  // a new dict or set
+  | reversed
+  | range
+  | shuffle
+  | setattr
   | summary  // reads all of an iterable, and changes nothing
   | reader   // may run other code, but doesn't change the lists that it's given
 
 pub table role_of(full_name: Str) -> Role? {
   "sorted"                                  => :sorted
   "bisect.bisect" or "bisect.bisect_left" or "bisect.bisect_right" => :search
+  "bisect.insort" or "bisect.insort_left" or "bisect.insort_right" => :insort
+  "list" or "tuple"                         => :list
+  "copy.copy" or "copy.deepcopy"            => :copy
+  "set" or "frozenset" or "dict" or "collections.Counter" or "collections.defaultdict" => :container
+  "reversed"                                => :reversed
+  "range"                                   => :range
+  "random.shuffle"                          => :shuffle
+  "setattr"                                 => :setattr
   "itertools.groupby"                       => :group
   "sum" or "any" or "all" or "min" or "max" => :summary
   "next" or "zip" or "enumerate" or "itertools.chain" or "json.dump" or "json.dumps" => :reader

@@ -42,8 +42,6 @@ fn State.hold_id(edit self, take id: ValueId) -> Temp {
 
 pub fn State.bind(edit self, slot: Slot, temp: Temp) { @slots[slot] = @temps[temp] }
 
-pub fn State.unbind(edit self, slot: Slot) { _ = @slots.swap_remove(slot) }
-
 pub fn State.leave(edit self, scope: Scope) {
   @slots.retain((slot, _) => not (slot is :local(variable) and variable.scope == scope))
 }
@@ -136,6 +134,7 @@ fn State.loosen(edit self, is_loose: fn(Slot, ValueId) -> Bool) {
     }
 
     @values[id].known.certain = Order {}
+    @values[id].kind = :unknown
   }
 }
 

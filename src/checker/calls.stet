@@ -24,6 +24,11 @@ fn all_arguments(call: Call) -> List<Expr> {
   call.arguments + call.keywords.map(keyword => keyword.value)
 }
 
+fn only_argument(call: Call) -> read Expr? {
+  [argument] = call.arguments else return none
+  if argument.form is :starred(_) or not call.keywords.is_empty() { none } else { argument }
+}
+
 fn Checker.call(edit self, call: Call, site: Site) -> Temp {
   match @names.meaning(call.callee) {
     :library(full_name) => if @library_call(full_name, call, site) is some(result) { return result }
@@ -50,6 +55,37 @@ fn Checker.library_call(edit self, full_name: Str, call: Call, site: Site) -> Te
   match try library.role_of(full_name) {
     :sorted => @sorted(try arrange(call, ["iterable", "key", "reverse"], 1), site)
     :search => @search(title, try arrange(call, ["a", "x", "lo", "hi", "key"], 2), site)
+    :insort => @insort(title, try arrange(call, ["a", "x", "lo", "hi", "key"], 2), site)
+    :list => match call.arguments {
+      [] => @display([], :mixed, site)
+      [source] => @copy_of(@consume(source), site)
+      else => none
+    }
+    :copy => @duplicate(@evaluate(try only_argument(call)), site)
+    :container => @new_container(full_name, call, site)
+    :reversed => {
+      view = @view_of(@evaluate(try only_argument(call)), site)
+      @learn(view, @known(view).map(order => order.reversed()), site, :reversed)
+      view
+    }
+    :range => {
+      for argument in all_arguments(call) { @glance(argument) }
+      has_step =
+        call.arguments.size > 2 or call.arguments.any(each_one => each_one.form is :starred(_))
+      @fresh(site, :container, if has_step { Order {} } else { Order { keys: [@by_value()] } })
+    }
+    :shuffle => {
+      name = try only_argument(call)
+      @change(name, @evaluate(name), Known {}, Cause { site, event: :shuffled })
+      @fresh(site, :plain)
+    }
+    :setattr => {
+      [owner, field, value] = call.arguments else return none
+      for argument in [owner, field, value] { @store(argument) }
+      @unseen()
+      @invalidate(@table.using_field(@field_at(field)), site)
+      @fresh(site, :plain)
+    }
     :group => {
       @group(try arrange(call, ["iterable", "key"], 1), site)
       @arrival(site)
@@ -105,13 +141,18 @@ fn Checker.builtin_method(
     return if title == "get" { @taken(site) } else { @fresh(site, :container) }
   }
 
-  match (title, call.arguments) {
-    ("sort", []) => @sort_in_place(owner, receiver, try arrange(call, ["key", "reverse"], 0), site)
-    ("join", [parts]) if @state.value(receiver).kind is :plain => _ = @consume(parts)
-    else => return none
+  if title == "sort" and call.arguments.is_empty() {
+    @sort_in_place(owner, receiver, try arrange(call, ["key", "reverse"], 0), site)
+    return @fresh(site, :plain)
   }
 
-  @fresh(site, :plain)
+  if title == "join" and @state.value(receiver).kind is :plain {
+    _ = @consume(try only_argument(call))
+    return @fresh(site, :plain)
+  }
+
+  @list_method(owner, receiver, title, call, site)
+    else @container_method(owner, receiver, title, call, site)
 }
 
 fn Checker.reader_call(edit self, call: Call, site: Site) -> Temp {

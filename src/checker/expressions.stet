@@ -17,6 +17,8 @@ fn Checker.evaluate(edit self, expr: Expr) -> Temp {
 
       @fresh(site, :plain)
     }
+    :slice(owner, bounds) => @slice(owner, bounds, site)
+    :sum(parts) => @sum(parts, site)
     :call(call) => @call(call, site)
     :list(items, run) | :tuple(items, run) => @display(items, run, site)
     :collection(parts) => {

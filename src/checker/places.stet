@@ -83,7 +83,7 @@ fn Checker.assign(edit self, target: Expr, value: Temp) {
       @glance_at_bounds(bounds)
       @read_through(value)
       is_whole = bounds.start is none and bounds.stop is none and bounds.step is none
-      known = if is_whole { @state.value(value).known } else { Known {} }
+      known = if is_whole { @known(value) } else { Known {} }
       return @change(owner, list, known, Cause { site: target.site, event: :replaced })
     }
     :tuple(parts, _) | :list(parts, _) => for part in parts { @assign(part, @taken(part.site)) }

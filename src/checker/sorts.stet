@@ -25,7 +25,7 @@ fn Checker.sorted(edit self, arguments: Arguments, site: Site) -> Temp {
   @read_through(source)
   list = @copy_of(source, site)
   @judge_sort("sorted", name, source, sort, site)
-  @learn(list, sort.apply(@state.value(list).known), site, sort.event())
+  @learn(list, sort.apply(@known(list)), site, sort.event())
   if not sort.is_pure { @unseen() }
   list
 }
@@ -33,7 +33,7 @@ fn Checker.sorted(edit self, arguments: Arguments, site: Site) -> Temp {
 fn Checker.sort_in_place(edit self, name: Expr, list: Temp, arguments: Arguments, site: Site) {
   sort = @read_sort(arguments)
   @judge_sort("sort", name, list, sort, site)
-  @change(name, list, sort.apply(@state.value(list).known), Cause { site, event: sort.event() })
+  @change(name, list, sort.apply(@known(list)), Cause { site, event: sort.event() })
   @state.value(list).kind = :container
   if not sort.is_pure { @unseen() }
 }
@@ -90,6 +90,22 @@ fn Checker.search(edit self, function: Str, arguments: Arguments, site: Site) ->
 
   Sorting { keys, is_pure } = @sorting(arguments.get("key"))
   @rely_on(@use_of(function, arguments["a"], Need { keys }, site), list)
+  if not is_pure { @unseen() }
+  @fresh(site, :plain)
+}
+
+fn Checker.insort(edit self, function: Str, arguments: Arguments, site: Site) -> Temp {
+  name = arguments["a"]
+  list = @evaluate(name)
+  for label, argument in arguments {
+    if label is not "a" | "key" { @store(argument) }
+  }
+
+  Sorting { keys, is_pure } = @sorting(arguments.get("key"))
+  @rely_on(@use_of(function, name, Need { keys }, site), list)
+  is_partial = arguments.has("lo") or arguments.has("hi")
+  known = if is_partial { Known {} } else { @known(list).map(order => order.after_insertion(keys)) }
+  @change(name, list, known, Cause { site, event: :inserted })
   if not is_pure { @unseen() }
   @fresh(site, :plain)
 }

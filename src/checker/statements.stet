@@ -12,6 +12,8 @@ fn Checker.statement(edit self, statement: Statement) {
   match statement.action {
     :evaluate(expr) => @glance(expr)
     :assign(targets, expr) => @assign_all(targets, expr)
+    :augment(target, is_sum, expr) => @augment(target, is_sum, expr)
+    :delete(targets) => for target in targets { @delete(target) }
     :leave(_, value) => if value is some(expr) { @glance(expr) }
     else => panic("this statement isn't checked yet")
   }
@@ -37,4 +39,42 @@ fn Checker.assign_all(edit self, targets: [Expr], expr: Expr) {
   is_unpacked = targets.any(target => target.form is :tuple(_, _) | :list(_, _))
   value = if is_unpacked { @consume(expr) } else { @evaluate(expr) }
   for target in targets { @assign(target, value) }
+}
+
+// `+=` and the like change a list in place, but make a new number.
+fn Checker.augment(edit self, target: Expr, is_sum: Bool, expr: Expr) {
+  current = @evaluate(target)
+  operand = @evaluate(expr)
+  kinds = [@state.value(current).kind, @state.value(operand).kind]
+  if kinds[0] is :plain or (kinds[0] is :unknown and is_sum and is_number(expr)) {
+    return @assign(target, @fresh(target.site, if is_sum { :plain } else { :container }))
+  }
+
+  if kinds[0] is :container or kinds[1] is :container {
+    @extend(target, current, operand, is_sum, target.site)
+  } else {
+    @read_through(operand)
+    @change(target, current, Known {}, Cause { site: target.site, event: :replaced })
+  }
+
+  @assign(target, current)
+}
+
+fn is_number(expr: Expr) -> Bool { expr.form is :constant(Constant { kind: :number, .. }) }
+
+fn Checker.delete(edit self, target: Expr) {
+  match target.form {
+    :index(owner, position) => {
+      list = @evaluate(owner)
+      @glance(position)
+      @remove_from(owner, list, target.site)
+    }
+    :slice(owner, bounds) => {
+      list = @evaluate(owner)
+      @glance_at_bounds(bounds)
+      @remove_from(owner, list, target.site)
+    }
+    :tuple(parts, _) | :list(parts, _) => for part in parts { @delete(part) }
+    else => @assign(target, @arrival(target.site))  // What's left is an error, or a class's value.
+  }
 }
