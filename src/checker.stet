@@ -1,7 +1,7 @@
 // Walks through the scripts as Python would run them, carrying what's known of each list's order.
 part checker/calls
 part checker/expressions
-part checker/lists
+part checker/lists, checker/branches, checker/loops
 part checker/places
 part checker/sorts
 part checker/statements
@@ -13,7 +13,7 @@ import ./library
 import ./names { Names, Program }
 import ./order { Key, Order, Term }
 import ./state { Slot, State, Temp }
-import ./syntax { Call, Constant, Expr, Function, Scope, Site, Statement, Variable }
+import ./syntax { Arm, Call, Constant, Exit, Expr, Function, Scope, Site, Statement, Variable }
 import ./terms { Need, Table }
 import ./values { Cause, Kind, Known, Origin, Value }
 
@@ -22,7 +22,10 @@ type Checker {
   table: Table = Table.new(),
   history: History = History.new(),
   state: State = State.new(),
-  running: Set<Scope> = Set(),         // the scopes that have been followed from their first line
+  running: Set<Scope> = Set(),      // the scopes that have been followed from their first line
+  exits: Map<Exit, State> = Map(),  // the states in which a return, a break and so on were reached
+  heads: Map<Site, State> = Map(),  // what's true at the top of each loop in the current nest
+  loop_depth: Size = 0,
   sorts: Map<Site, Finding?> = Map(),  // It's none once the sort is found to be needed.
   unmet: Map<Site, Finding> = Map(),
 }
@@ -34,16 +37,20 @@ pub fn check(program: Program) -> List<Finding> {
   checker.unmet.values() + checker.sorts.filter_map((_, finding) => finding)
 }
 
-fn Checker.run_script(edit self, script: syntax.Script) {
+fn Checker.start(edit self, running: [Scope]) {
   @state = State.new()
-  @running = if script.has_unknown_names { Set() } else { Set.of([script.scope]) }
+  @exits.clear()
+  @running = Set.of(running)
+}
+
+fn Checker.run_script(edit self, script: syntax.Script) {
+  @start(if script.has_unknown_names { [] } else { [script.scope] })
   @block(script.body)
 }
 
 // Runs a function as any caller might, with nothing known of its arguments.
 fn Checker.run_alone(edit self, function: Function) {
-  @state = State.new()
-  @running = Set.of([function.scope])
+  @start([function.scope])
   for parameter in function.parameters {
     @bind_variable(
       parameter.variable,

@@ -61,3 +61,5 @@ test "sorts, searches and groupings" { check_samples("sorts.py") }
 test "names, fields and unseen code" { check_samples("names.py") }
 
 test "appends, removals, reversals and slices" { check_samples("lists.py") }
+
+test "branches and loops" { check_samples("branches.py") }

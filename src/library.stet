@@ -25,6 +25,7 @@ pub type Role =
   | range
   | shuffle
   | setattr
+  | exit
   | summary  // reads all of an iterable, and changes nothing
   | reader   // may run other code, but doesn't change the lists that it's given
 
@@ -39,6 +40,7 @@ pub table role_of(full_name: Str) -> Role? {
   "range"                                   => :range
   "random.shuffle"                          => :shuffle
   "setattr"                                 => :setattr
+  "sys.exit" or "exit" or "quit"            => :exit
   "itertools.groupby"                       => :group
   "sum" or "any" or "all" or "min" or "max" => :summary
   "next" or "zip" or "enumerate" or "itertools.chain" or "json.dump" or "json.dumps" => :reader

@@ -16,13 +16,19 @@ pub type Temp = Size
 
 type ValueId = Size
 
+pub type Reach = unreachable | reachable
+
 pub type State {
+  pub reach: Reach = :reachable,
   slots: Map<Slot, ValueId> = Map(),
   temps: List<ValueId> = [],
   values: List<Value> = [],
 }
 
 pub fn State.new() -> State { State {} }
+
+// It holds nothing, so it's only for merging other states into.
+pub fn State.unreachable() -> State { State { reach: :unreachable } }
 
 pub fn State.value(self, temp: Temp) -> edit Value { @values[@temps[temp]] }
 
@@ -41,6 +47,9 @@ fn State.hold_id(edit self, take id: ValueId) -> Temp {
 }
 
 pub fn State.bind(edit self, slot: Slot, temp: Temp) { @slots[slot] = @temps[temp] }
+
+// Makes `temp` hold what `source` does.
+pub fn State.move(edit self, temp: Temp, source: Temp) { @temps[temp] = @temps[source] }
 
 pub fn State.leave(edit self, scope: Scope) {
   @slots.retain((slot, _) => not (slot is :local(variable) and variable.scope == scope))
@@ -164,6 +173,12 @@ fn stranger(value: Value) -> Value {
 
 // Keeps only what's true of both states, and returns whether that's less than this one knew.
 pub fn State.merge(edit self, take other: State, site: Site, edit history: History) -> Bool {
+  if other.reach is :unreachable { return false }
+  if @reach is :unreachable {
+    self = other
+    return true
+  }
+
   var is_changed = @add_places_of(other, site, edit history)
   _ = other.add_places_of(self, site, edit history)
 

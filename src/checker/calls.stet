@@ -86,6 +86,11 @@ fn Checker.library_call(edit self, full_name: Str, call: Call, site: Site) -> Te
       @invalidate(@table.using_field(@field_at(field)), site)
       @fresh(site, :plain)
     }
+    :exit => {
+      result = @reader_call(call, site)
+      @leave(:raised, site)
+      result
+    }
     :group => {
       @group(try arrange(call, ["iterable", "key"], 1), site)
       @arrival(site)

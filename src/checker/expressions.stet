@@ -19,6 +19,8 @@ fn Checker.evaluate(edit self, expr: Expr) -> Temp {
     }
     :slice(owner, bounds) => @slice(owner, bounds, site)
     :sum(parts) => @sum(parts, site)
+    :logical(_, parts) => @any_of(parts, site)
+    :conditional(test, first, second) => @conditional(test, first, second, site)
     :call(call) => @call(call, site)
     :list(items, run) | :tuple(items, run) => @display(items, run, site)
     :collection(parts) => {

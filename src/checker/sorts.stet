@@ -68,6 +68,7 @@ fn Sort.event(self) -> Event {
 
 // A sort is reached many times in a loop, and is only needless if it is every time.
 fn Checker.judge_sort(edit self, function: Str, name: Expr, list: Temp, sort: Sort, site: Site) {
+  if @state.reach is :unreachable { return }
   value = @state.value(list)
   is_needless = sort.is_pure
     and sort.has_direction
@@ -117,6 +118,7 @@ fn Checker.group(edit self, arguments: Arguments, site: Site) {
 }
 
 fn Checker.rely_on(edit self, use: Use, list: Temp) {
+  if @state.reach is not :reachable { return }
   value = @state.value(list)
   if @table.meets(value.known.likely, use.need) or @unmet.has(use.site) { return }
   @unmet[use.site] = findings.unmet(use, value, @history, @table)

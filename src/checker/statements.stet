@@ -2,6 +2,7 @@ part of checker
 
 fn Checker.block(edit self, statements: [Statement]) {
   for statement in statements {
+    if @state.reach is :unreachable { return }
     mark = @state.mark()
     @statement(statement)
     @state.unwind(mark)
@@ -14,7 +15,13 @@ fn Checker.statement(edit self, statement: Statement) {
     :assign(targets, expr) => @assign_all(targets, expr)
     :augment(target, is_sum, expr) => @augment(target, is_sum, expr)
     :delete(targets) => for target in targets { @delete(target) }
-    :leave(_, value) => if value is some(expr) { @glance(expr) }
+    :branch(arms, otherwise) => @branch(arms, otherwise, statement.site)
+    :repeat(arm, otherwise) => @repeat(arm, otherwise, statement.site)
+    :iterate(iteration) => @iterate(iteration, statement.site)
+    :leave(exit, value) => {
+      if value is some(expr) { @glance(expr) }
+      @leave(exit, statement.site)
+    }
     else => panic("this statement isn't checked yet")
   }
 }

@@ -1,0 +1,55 @@
+part of checker
+
+// What a loop does at its top: a `while`'s test, or taking a `for`'s next item.
+type Turn = test(read Expr) | next(target: read Expr, items: Temp)
+
+fn Checker.repeat(edit self, arm: Arm, otherwise: [Statement], site: Site) {
+  @run_loop(:test(arm.test), arm.body, otherwise, site)
+}
+
+fn Checker.iterate(edit self, iteration: syntax.Iteration, site: Site) {
+  items = @view_of(@evaluate(iteration.source), site)
+  @run_loop(:next(iteration.target, items), iteration.body, iteration.otherwise, site)
+}
+
+// Starts a turn of the loop, and returns the state in which the loop ends instead.
+fn Checker.begin_turn(edit self, turn: Turn) -> State {
+  match turn {
+    :test(test) => @split(test)
+    :next(target, items) => {
+      @read_through(items)
+      ended = copy @state
+      @assign(target, @taken(target.site))
+      ended
+    }
+  }
+}
+
+// Runs the body until what's known at its top stops shrinking.
+fn Checker.run_loop(edit self, turn: Turn, body: [Statement], otherwise: [Statement], site: Site) {
+  if @state.reach is :unreachable { return }
+  outer_exits = [@take_exit(:broke), @take_exit(:continued)]
+  mark = @state.mark()
+
+  // Going on from the last visit's answer keeps nested loops from taking exponential time.
+  if @heads.swap_remove(site) is some(earlier) and earlier.mark() == mark { @merge(earlier, site) }
+  @loop_depth += 1
+  var head = copy @state, ended = State.unreachable()
+  loop {
+    ended = @begin_turn(turn)
+    @block(body)
+    @merge(@take_exit(:continued), site)
+    @state.unwind(mark)
+    if not head.merge(@state, site, edit @history) { break }
+    @state = head
+  }
+
+  @loop_depth -= 1
+  if @loop_depth == 0 { @heads.clear() } else { @heads[site] = head }
+  broke = @take_exit(:broke)
+  @exits[:broke] = outer_exits[0]
+  @exits[:continued] = outer_exits[1]
+  @state = ended
+  @block(otherwise)
+  @merge(broke, site)
+}
