@@ -1,5 +1,6 @@
 // Walks through the scripts as Python would run them, carrying what's known of each list's order.
 part checker/calls
+part checker/exceptions
 part checker/expressions
 part checker/lists, checker/branches, checker/loops
 part checker/places
@@ -26,6 +27,7 @@ type Checker {
   exits: Map<Exit, State> = Map(),  // the states in which a return, a break and so on were reached
   heads: Map<Site, State> = Map(),  // what's true at the top of each loop in the current nest
   loop_depth: Size = 0,
+  catchers: Size = 0,                  // how many try and with blocks are open
   sorts: Map<Site, Finding?> = Map(),  // It's none once the sort is found to be needed.
   unmet: Map<Site, Finding> = Map(),
 }
@@ -104,6 +106,9 @@ fn Checker.learn(edit self, list: Temp, known: Known, site: Site, event: Event) 
 }
 
 // Code that isn't followed runs here.
-fn Checker.unseen(edit self) { @state.doubt() }
+fn Checker.unseen(edit self, site: Site) {
+  @state.doubt()
+  @may_raise(site)
+}
 
 fn Checker.writer(self) -> Writer { Writer { names: @names } }

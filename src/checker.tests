@@ -63,3 +63,5 @@ test "names, fields and unseen code" { check_samples("names.py") }
 test "appends, removals, reversals and slices" { check_samples("lists.py") }
 
 test "branches and loops" { check_samples("branches.py") }
+
+test "try and with" { check_samples("exceptions.py") }

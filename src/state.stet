@@ -16,7 +16,9 @@ pub type Temp = Size
 
 type ValueId = Size
 
-pub type Reach = unreachable | reachable
+// A path is unlikely if it needs a `with` to swallow an exception. That can make a sort needed, but
+// doesn't make a search fail.
+pub type Reach = unreachable | unlikely | reachable
 
 pub type State {
   pub reach: Reach = :reachable,
@@ -29,6 +31,10 @@ pub fn State.new() -> State { State {} }
 
 // It holds nothing, so it's only for merging other states into.
 pub fn State.unreachable() -> State { State { reach: :unreachable } }
+
+pub fn State.make_unlikely(edit self) {
+  if @reach is :reachable { @reach = :unlikely }
+}
 
 pub fn State.value(self, temp: Temp) -> edit Value { @values[@temps[temp]] }
 
@@ -179,6 +185,12 @@ pub fn State.merge(edit self, take other: State, site: Site, edit history: Histo
     return true
   }
 
+  if @reach is :unlikely and other.reach is :reachable {
+    _ = other.merge(self, site, edit history)
+    self = other
+    return true
+  }
+
   var is_changed = @add_places_of(other, site, edit history)
   _ = other.add_places_of(self, site, edit history)
 
@@ -199,6 +211,8 @@ pub fn State.merge(edit self, take other: State, site: Site, edit history: Histo
   var values = List<Value>(), is_used = List.filled(@values.size, false)
   for pair, _ in pairs {
     value = match pair {
+      (some(mine), some(theirs)) if other.reach != @reach =>
+        @values[mine].or_rarely(other.values[theirs])
       (some(mine), some(theirs)) => @values[mine].either(other.values[theirs], site, edit history)
       (some(mine), none) => @values[mine]
       (none, some(theirs)) => other.values[theirs]

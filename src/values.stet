@@ -65,6 +65,15 @@ pub fn Value.either(self, other: Value, site: Site, edit history: History) -> Va
     history.add(Step { site, event: :joined, order: known.likely, earlier: [@step, other.step] })
   }
 
+  @combined(other, known, step)
+}
+
+// The same, where the other is too unlikely to matter to a search.
+pub fn Value.or_rarely(self, other: Value) -> Value {
+  @combined(other, Known { ..@known, certain: @known.certain.common(other.known.certain) }, @step)
+}
+
+fn Value.combined(self, other: Value, take known: Known, step: StepId) -> Value {
   Value {
     kind: @kind.wider(other.kind),
     known,

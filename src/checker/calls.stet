@@ -82,7 +82,7 @@ fn Checker.library_call(edit self, full_name: Str, call: Call, site: Site) -> Te
     :setattr => {
       [owner, field, value] = call.arguments else return none
       for argument in [owner, field, value] { @store(argument) }
-      @unseen()
+      @unseen(site)
       @invalidate(@table.using_field(@field_at(field)), site)
       @fresh(site, :plain)
     }
@@ -101,7 +101,7 @@ fn Checker.library_call(edit self, full_name: Str, call: Call, site: Site) -> Te
         if keyword.label != "key" {
           @store(keyword.value)
         } else if not @sorting(keyword.value).is_pure {
-          @unseen()
+          @unseen(site)
         }
       }
 
@@ -120,7 +120,7 @@ fn Checker.method_call(edit self, owner: Expr, title: Str, call: Call, site: Sit
   if @builtin_method(owner, receiver, title, call, site) is some(result) {
     if may_be_own {
       @state.value(receiver).kind = :unknown
-      @unseen()
+      @unseen(site)
     }
 
     return result
@@ -162,7 +162,7 @@ fn Checker.builtin_method(
 
 fn Checker.reader_call(edit self, call: Call, site: Site) -> Temp {
   for argument in all_arguments(call) { @glance(argument) }
-  @unseen()
+  @unseen(site)
   @arrival(site)
 }
 
@@ -173,7 +173,7 @@ fn Checker.unseen_call(edit self, call: Call, site: Site) -> Temp {
     if argument.form is not :starred(_) { @hand_over(argument, values[at], site) }
   }
 
-  @unseen()
+  @unseen(site)
   @arrival(site)
 }
 

@@ -43,7 +43,7 @@ fn Checker.evaluate(edit self, expr: Expr) -> Temp {
     }
     :unseen(parts) => {
       for part in parts { @store(part) }
-      @unseen()
+      @unseen(site)
       @arrival(site)
     }
     :unknown => @taken(site)
@@ -57,7 +57,9 @@ fn Checker.glance(edit self, expr: Expr) {
     :constant(_) | :variable(_) => {}
     :attribute(owner, field) => {
       @glance(owner)
-      if not @names.program.methods_named(field).is_empty() { @unseen() }  // It may be a property.
+
+      // It may be a property.
+      if not @names.program.methods_named(field).is_empty() { @unseen(expr.site) }
     }
     :index(left, right) | :comparison(left, _, right) => {
       @glance(left)
@@ -84,13 +86,13 @@ fn Checker.store(edit self, expr: Expr) {
 // Works out an iterable that's read to its end at once.
 fn Checker.consume(edit self, expr: Expr) -> Temp {
   value = @evaluate(expr)
-  @read_through(value)
+  @read_through(value, expr.site)
   value
 }
 
 // Anything but Python's own containers may be a generator, which runs code as it's read.
-fn Checker.read_through(edit self, iterable: Temp) {
-  if @state.value(iterable).kind is :unknown { @unseen() }
+fn Checker.read_through(edit self, iterable: Temp, site: Site) {
+  if @state.value(iterable).kind is :unknown { @unseen(site) }
 }
 
 fn Checker.display(edit self, items: [Expr], run: syntax.Run, site: Site) -> Temp {

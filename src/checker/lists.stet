@@ -58,7 +58,7 @@ fn Checker.add_one(edit self, name: Expr, list: Temp, site: Site) {
 
 // `is_sum` is false for `*=` and the like, which keep no order.
 fn Checker.extend(edit self, name: Expr, list: Temp, items: Temp, is_sum: Bool, site: Site) {
-  @read_through(items)
+  @read_through(items, site)
   is_one_part = @state.value(list).is_empty or @state.value(items).is_empty
   known = if is_sum and is_one_part { @known(list).common(@known(items)) } else { Known {} }
   takes_history = is_sum and @state.value(list).is_empty
@@ -145,7 +145,7 @@ fn Checker.container_method(
   if not is_known { return none }
   for argument in all_arguments(call) { @store(argument) }
   @change(name, container, Known {}, Cause { site, event: :replaced })
-  if title is not "add" | "setdefault" | "discard" { @unseen() }
+  if title is not "add" | "setdefault" | "discard" { @unseen(site) }
   if title == "update" { @edit_item(container, none, site) }
   @taken(site)
 }

@@ -17,7 +17,7 @@ fn Checker.begin_turn(edit self, turn: Turn) -> State {
   match turn {
     :test(test) => @split(test)
     :next(target, items) => {
-      @read_through(items)
+      @read_through(items, target.site)
       ended = copy @state
       @assign(target, @taken(target.site))
       ended

@@ -55,6 +55,7 @@ fn Checker.load(edit self, expr: Expr) -> Temp {
 fn Checker.bind_variable(edit self, variable: Variable, value: Temp, site: Site) {
   @invalidate(@table.using_variable(variable), site)
   @bind_slot(@slot_of_variable(variable), value, variable.name)
+  @may_raise(site)
 }
 
 fn Checker.bind_slot(edit self, slot: Slot, value: Temp, name: Str) {
@@ -81,7 +82,7 @@ fn Checker.assign(edit self, target: Expr, value: Temp) {
     :slice(owner, bounds) => {
       list = @evaluate(owner)
       @glance_at_bounds(bounds)
-      @read_through(value)
+      @read_through(value, target.site)
       is_whole = bounds.start is none and bounds.stop is none and bounds.step is none
       known = if is_whole { @known(value) } else { Known {} }
       return @change(owner, list, known, Cause { site: target.site, event: :replaced })
@@ -92,6 +93,7 @@ fn Checker.assign(edit self, target: Expr, value: Temp) {
   }
 
   if @slot_of(target) is some(slot) { @bind_slot(slot, value, @last_name(target)) }
+  @may_raise(target.site)
 }
 
 fn Checker.set_item(edit self, owner: Expr, position: Expr) {
@@ -113,6 +115,7 @@ fn Checker.edit_item(edit self, item: Temp, field: Str?, site: Site) {
 fn Checker.change(edit self, name: Expr, list: Temp, known: Known, cause: Cause) {
   @state.change(list, known, cause, edit @history)
   if @path_of(name) is some(path) { @invalidate(@table.inside(path), cause.site) }
+  @may_raise(cause.site)
 }
 
 fn Checker.invalidate(edit self, changed: [Term], site: Site) {

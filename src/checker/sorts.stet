@@ -22,20 +22,26 @@ fn Checker.sorted(edit self, arguments: Arguments, site: Site) -> Temp {
   name = arguments["iterable"]
   source = @evaluate(name)
   sort = @read_sort(arguments)
-  @read_through(source)
+  @read_through(source, site)
   list = @copy_of(source, site)
   @judge_sort("sorted", name, source, sort, site)
   @learn(list, sort.apply(@known(list)), site, sort.event())
-  if not sort.is_pure { @unseen() }
+  if not sort.is_pure { @unseen(site) }
   list
 }
 
 fn Checker.sort_in_place(edit self, name: Expr, list: Temp, arguments: Arguments, site: Site) {
   sort = @read_sort(arguments)
   @judge_sort("sort", name, list, sort, site)
+  if @catchers > 0 {
+    var failed = copy @state
+    failed.change(list, Known {}, Cause { site, event: :broke_off }, edit @history)
+    @set_aside(:raised, failed, site)
+  }
+
   @change(name, list, sort.apply(@known(list)), Cause { site, event: sort.event() })
   @state.value(list).kind = :container
-  if not sort.is_pure { @unseen() }
+  if not sort.is_pure { @unseen(site) }
 }
 
 // `keys` already has `reverse=` in it, unless that isn't known.
@@ -91,7 +97,7 @@ fn Checker.search(edit self, function: Str, arguments: Arguments, site: Site) ->
 
   Sorting { keys, is_pure } = @sorting(arguments.get("key"))
   @rely_on(@use_of(function, arguments["a"], Need { keys }, site), list)
-  if not is_pure { @unseen() }
+  if not is_pure { @unseen(site) }
   @fresh(site, :plain)
 }
 
@@ -107,7 +113,7 @@ fn Checker.insort(edit self, function: Str, arguments: Arguments, site: Site) ->
   is_partial = arguments.has("lo") or arguments.has("hi")
   known = if is_partial { Known {} } else { @known(list).map(order => order.after_insertion(keys)) }
   @change(name, list, known, Cause { site, event: :inserted })
-  if not is_pure { @unseen() }
+  if not is_pure { @unseen(site) }
   @fresh(site, :plain)
 }
 

@@ -4,7 +4,9 @@ fn Checker.block(edit self, statements: [Statement]) {
   for statement in statements {
     if @state.reach is :unreachable { return }
     mark = @state.mark()
+    @may_raise(statement.site)
     @statement(statement)
+    @may_raise(statement.site)
     @state.unwind(mark)
   }
 }
@@ -18,6 +20,8 @@ fn Checker.statement(edit self, statement: Statement) {
     :branch(arms, otherwise) => @branch(arms, otherwise, statement.site)
     :repeat(arm, otherwise) => @repeat(arm, otherwise, statement.site)
     :iterate(iteration) => @iterate(iteration, statement.site)
+    :attempt(attempt) => @attempt(attempt, statement.site)
+    :manage(manager, target, body) => @manage(manager, target, body, statement.site)
     :leave(exit, value) => {
       if value is some(expr) { @glance(expr) }
       @leave(exit, statement.site)
@@ -60,7 +64,7 @@ fn Checker.augment(edit self, target: Expr, is_sum: Bool, expr: Expr) {
   if kinds[0] is :container or kinds[1] is :container {
     @extend(target, current, operand, is_sum, target.site)
   } else {
-    @read_through(operand)
+    @read_through(operand, expr.site)
     @change(target, current, Known {}, Cause { site: target.site, event: :replaced })
   }
 

@@ -1,0 +1,85 @@
+// try and with. An exception may come between any two changes, so a handler starts from what's true
+// all through the block.
+part of checker
+
+// Notes the state, if anything is there to see an exception from here.
+fn Checker.may_raise(edit self, site: Site) {
+  if @catchers > 0 { @set_aside(:raised, copy @state, site) }
+}
+
+fn Checker.attempt(edit self, attempt: syntax.Attempt, site: Site) {
+  mark = @state.mark()
+  outer = @begin_catching()
+  @block(attempt.body)
+  var raised = @exits.get(:raised) else State.unreachable()  // No handler may match, so it stays.
+  raised.unwind(mark)
+  @block(attempt.otherwise)
+  for handler in attempt.handlers {
+    done = replace(edit @state, raised)
+    @block(handler)
+    @merge(replace(edit @state, done), site)
+  }
+
+  @close(outer, mark, :finally(attempt.closing), site)
+}
+
+fn Checker.manage(edit self, manager: Expr, target: Expr?, body: [Statement], site: Site) {
+  mark = @state.mark()
+  @store(manager)
+  @unseen(site)
+  if target is some(name) { @assign(name, @taken(site)) }
+  outer = @begin_catching()
+  @block(body)
+
+  // Any manager may swallow an exception, but few do.
+  var swallowed = @exits.get(:raised) else State.unreachable()
+  is_suppress =
+    manager.form is :call(call) and @names.meaning(call.callee) == :library("contextlib.suppress")
+  if not is_suppress { swallowed.make_unlikely() }
+  swallowed.unwind(mark)
+  @merge(swallowed, site)
+  @close(outer, mark, :manager, site)
+}
+
+// Returns the exits that were reached before the block.
+fn Checker.begin_catching(edit self) -> Map<Exit, State> {
+  @catchers += 1
+  replace(edit @exits, Map())
+}
+
+type Closing = finally(read List<Statement>) | manager
+
+// Runs the closing code on each way out of the block, and then lets that go on.
+fn Checker.close(
+  edit self,
+  take outer: Map<Exit, State>,
+  mark: state.Mark,
+  closing: Closing,
+  site: Site,
+) {
+  @catchers -= 1
+  inner = replace(edit @exits, outer)
+  done = copy @state
+  for exit, path in inner {
+    if path.reach is :unreachable { continue }
+    @state = path
+    @state.unwind(mark)
+    @run_closing(closing, site)
+    @leave(exit, site)
+  }
+
+  @state = done
+  @run_closing(closing, site)
+}
+
+fn Checker.run_closing(edit self, closing: Closing, site: Site) {
+  match closing {
+    :finally(statements) => {
+      // What a loop in it learned on one way out says nothing about another.
+      heads = replace(edit @heads, Map())
+      @block(statements)
+      @heads = heads
+    }
+    :manager => @unseen(site)
+  }
+}

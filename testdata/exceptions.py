@@ -1,0 +1,89 @@
+# A handler may start from the middle of its block.
+xs = sorted(load(), key=date)  # A
+try:
+    xs.append(new)  # B
+    check(new)
+    xs.sort(key=date)
+except ValueError:
+    bisect(xs, day, key=date)  # unmet A B
+else:
+    bisect(xs, day, key=date)
+xs.sort(key=date)
+
+# Or from the middle of a statement.
+xs = sorted(load(), key=date)
+try:
+    print(xs.reverse(), 1 / count, xs.reverse())
+except ZeroDivisionError:
+    xs.sort(key=date)
+
+# A sort that fails leaves its list in any order.
+xs = sorted(load(), key=date)
+try:
+    xs.sort(key=attrgetter("date", "rank"))
+except TypeError:
+    xs.sort(key=date)
+
+# A handler can make up for the block.
+try:
+    xs = sorted(load(), key=date)  # A
+except OSError:
+    xs = []  # B
+xs.sort(key=date)  # needless A B
+
+# finally runs on every way out, and doesn't mix them up.
+def find(xs):
+    xs.sort(key=date)
+    try:
+        if late:
+            xs.append(new)
+            return
+    finally:
+        xs.sort(key=date)
+def search(xs):
+    try:
+        xs.sort(key=date)  # A
+    finally:
+        print("done")
+    xs.sort(key=date)  # needless A
+
+# A break goes through finally.
+xs = sorted(load(), key=date)  # A
+while True:
+    try:
+        break
+    finally:
+        xs.reverse()  # B
+bisect(xs, day, key=date)  # unmet A B
+
+# An order outlasts a with block.
+xs = load()
+with open(path) as file:
+    xs = sorted(read(file), key=date)
+    office.waiting.sort(key=date)
+bisect(xs, day, key=date)
+bisect(office.waiting, day, key=date)
+
+# Unless it suppresses exceptions.
+from contextlib import suppress
+xs = load()
+with suppress(KeyError):  # A
+    check()
+    xs = sorted(xs, key=date)  # B
+bisect(xs, day, key=date)  # unmet B A
+
+# Another manager may swallow one too, so no sort is called needless on the strength of its block.
+xs = list(load())
+ys = list(load())
+with forgiving():
+    check()
+    ys = xs
+xs.sort(key=date)
+ys.sort(key=date)
+if ready:
+    xs.sort(key=rank)
+else:
+    with forgiving():
+        raise ValueError()
+groupby(xs, rank)
+xs.sort(key=rank)
