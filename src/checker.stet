@@ -2,6 +2,7 @@
 part checker/calls
 part checker/exceptions
 part checker/expressions
+part checker/filters
 part checker/lists, checker/branches, checker/loops
 part checker/places
 part checker/sorts
@@ -13,6 +14,7 @@ import ./history { Event, History, Step }
 import ./library
 import ./names { Names, Program }
 import ./order { Key, Order, Term }
+import ./passes { Fill, Pass, Pin }
 import ./state { Slot, State, Temp }
 import ./syntax { Arm, Call, Constant, Exit, Expr, Function, Scope, Site, Statement, Variable }
 import ./terms { Need, Table }

@@ -65,3 +65,5 @@ test "appends, removals, reversals and slices" { check_samples("lists.py") }
 test "branches and loops" { check_samples("branches.py") }
 
 test "try and with" { check_samples("exceptions.py") }
+
+test "filters" { check_samples("filters.py") }

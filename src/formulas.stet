@@ -84,13 +84,38 @@ pub fn Writer.apply(self, function: Expr, argument: Formula) -> List<Part> {
 }
 
 // Looks inside a function that only returns an expression of its one parameter.
-fn Writer.expand(self, meaning: Meaning, argument: Formula) -> List<Part>? {
+fn Writer.enter(self, meaning: Meaning, argument: Formula) -> (Writer, Expr)? {
   :function(site) = meaning else return none
   function = @names.program.functions[site]
   [parameter] = function.parameters else return none
   if not function.is_plain or @expansions == max_expansions { return none }
   items = [(parameter.variable, argument)] + @items
-  Writer { names: @names, items, expansions: @expansions + 1 }.parts(try only_result(function))
+  (Writer { names: @names, items, expansions: @expansions + 1 }, try only_result(function))
+}
+
+fn Writer.expand(self, meaning: Meaning, argument: Formula) -> List<Part>? {
+  (inside, result) = try @enter(meaning, argument)
+  inside.parts(result)
+}
+
+// If one side is about the item and the other isn't, returns them in that order.
+pub fn Writer.pinned(self, left: Expr, right: Expr) -> (Formula, Formula)? {
+  (first, second) = (try @formula(left), try @formula(right))
+  if not first.is_pure or not second.is_pure or first.uses_item() == second.uses_item() {
+    return none
+  }
+
+  if first.uses_item() { (first, second) } else { (second, first) }
+}
+
+// What all the items agree on, if they pass a test such as `lambda a: a.district == "north"`.
+pub fn Writer.fixed_by(self, test: Expr) -> List<Formula> {
+  (inside, result) = @enter(@names.meaning(test), item) else return []
+  conditions = if result.form is :logical(true, parts) { parts } else { [result] }
+  conditions.filter_map(condition => {
+    :comparison(left, true, right) = condition.form else return none
+    (try inside.pinned(left, right)).0
+  })
 }
 
 fn only_result(function: Function) -> read Expr? {

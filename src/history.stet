@@ -101,5 +101,8 @@ pub fn History.established(self, lasts: [StepId], is_met: fn(Order) -> Bool) -> 
     }
   }
 
-  found.sorted().map(id => @steps[id])
+  // That a list is empty on some paths is only worth saying if there's nothing else to say.
+  steps = found.sorted().map(id => @steps[id])
+  ordered = steps.filter(step => not step.order.is_trivial)
+  if ordered.is_empty() { steps } else { ordered }
 }

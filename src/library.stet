@@ -22,6 +22,8 @@ pub type Role =
   | copy
   | container  // a new dict or set
   | reversed
+  | select(keeps_true: Bool)  // takes a test and an iterable
+  | iterator                  // gives some of its first argument's items
   | range
   | shuffle
   | setattr
@@ -37,6 +39,9 @@ pub table role_of(full_name: Str) -> Role? {
   "copy.copy" or "copy.deepcopy"            => :copy
   "set" or "frozenset" or "dict" or "collections.Counter" or "collections.defaultdict" => :container
   "reversed"                                => :reversed
+  "filter" or "itertools.takewhile"         => :select(true)
+  "itertools.filterfalse" or "itertools.dropwhile" => :select(false)
+  "iter" or "itertools.islice" or "itertools.compress" => :iterator
   "range"                                   => :range
   "random.shuffle"                          => :shuffle
   "setattr"                                 => :setattr

@@ -3,6 +3,7 @@
 // what's true whether or not the change was to them.
 import ./history { History, Step }
 import ./order { Order, Term }
+import ./passes { Pass }
 import ./syntax { Scope, Site, Variable }
 import ./values { Cause, Known, Value }
 
@@ -22,6 +23,7 @@ pub type Reach = unreachable | unlikely | reachable
 
 pub type State {
   pub reach: Reach = :reachable,
+  pub passes: List<Pass> = [],  // one for each `for` that's running, from the outermost in
   slots: Map<Slot, ValueId> = Map(),
   temps: List<ValueId> = [],
   values: List<Value> = [],
@@ -61,14 +63,24 @@ pub fn State.leave(edit self, scope: Scope) {
   @slots.retain((slot, _) => not (slot is :local(variable) and variable.scope == scope))
 }
 
-pub data Mark { temps: Size }
+pub data Mark { temps: Size, passes: Size }
 
-pub fn State.mark(self) -> Mark { Mark { temps: @temps.size } }
+pub fn State.mark(self) -> Mark { Mark { temps: @temps.size, passes: @passes.size } }
 
 // Lets go of all that has been held since the mark.
 pub fn State.unwind(edit self, mark: Mark) {
   @temps.truncate(mark.temps)
+  @end_passes(mark.passes)
   if @values.size > 2 * (@slots.size + @temps.size) { @drop_unused() }
+}
+
+// Keeps only the outermost `count` loops.
+fn State.end_passes(edit self, count: Size) {
+  if @passes.size <= count { return }
+  @passes.truncate(count)
+  for edit value in @values {
+    if value.fill is some(fill) and fill.depth >= count { value.fill = none }
+  }
 }
 
 fn State.drop_unused(edit self) {
@@ -107,6 +119,7 @@ pub fn State.change(edit self, temp: Temp, known: Known, cause: Cause, edit hist
     }
 
     value.is_empty = false
+    value.fill = none
   }
 
   @disturb(temp)
@@ -156,7 +169,9 @@ fn State.loosen(edit self, is_loose: fn(Slot, ValueId) -> Bool) {
 // These terms may have new values, as when a field is assigned.
 pub fn State.invalidate(edit self, changed: [Term], site: Site, edit history: History) {
   if changed.is_empty() { return }
+  for edit pass in @passes { pass.pins = passes.unaffected(pass.pins, changed) }
   for edit value in @values {
+    if edit value.fill is some(fill) { fill.pins = passes.unaffected(fill.pins, changed) }
     if value.known == Known {} { continue }
     known = value.known.map(order => order.after_edit(changed))
     value.learn(known, Cause { site, event: :edited }, edit history)
@@ -174,7 +189,7 @@ pub fn State.invalidate(edit self, changed: [Term], site: Site, edit history: Hi
 
 // A value that may be this one, or any other.
 fn stranger(value: Value) -> Value {
-  Value { ..value, kind: :unknown, is_shared: true, is_empty: false }
+  Value { ..value, kind: :unknown, is_shared: true, is_empty: false, fill: none }
 }
 
 // Keeps only what's true of both states, and returns whether that's less than this one knew.
@@ -193,6 +208,13 @@ pub fn State.merge(edit self, take other: State, site: Site, edit history: Histo
 
   var is_changed = @add_places_of(other, site, edit history)
   _ = other.add_places_of(self, site, edit history)
+  @end_passes(other.passes.size)
+  other.end_passes(@passes.size)
+  for at, edit pass in @passes {
+    common = pass.common(other.passes[at])
+    is_changed = is_changed or common != pass
+    pass = common
+  }
 
   // Two names stay one value only if they are on both sides. A local that one side lacks hasn't
   // been assigned there, so a script that goes on to use it came by the other.

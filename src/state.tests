@@ -16,7 +16,7 @@ fn two_lists(edit history: History) -> State {
     state.bind(local(name), temp)
   }
 
-  state.unwind(Mark { temps: 0 })
+  state.unwind(Mark { temps: 0, passes: 0 })
   state
 }
 

@@ -1,6 +1,7 @@
 // What is known about one Python value at one point of a script.
 import ./history { Event, History, Step, StepId }
 import ./order { Order }
+import ./passes { Fill }
 import ./syntax { Site }
 
 // Code that the scripts don't show might change any item, or any list that it can reach. Assuming
@@ -41,6 +42,7 @@ pub data Value {
   is_stored: Bool = false,       // It was put in a container.
   is_taken: Bool = false,        // It may have come out of a container.
   is_empty: Bool = false,
+  fill: Fill? = none,
 }
 
 // Takes on a new order, and notes in the history where that happened.
@@ -84,7 +86,15 @@ fn Value.combined(self, other: Value, take known: Known, step: StepId) -> Value 
     is_stored: @is_stored or other.is_stored,
     is_taken: @is_taken or other.is_taken,
     is_empty: @is_empty and other.is_empty,
+    fill: @common_fill(other),
   }
+}
+
+// An empty list could be the start of any filter.
+fn Value.common_fill(self, other: Value) -> Fill? {
+  if @is_empty { return other.fill }
+  if other.is_empty { return @fill }
+  (try @fill).common(try other.fill)
 }
 
 // Whether the two say the same, whatever their histories.

@@ -28,8 +28,8 @@ except TypeError:
 try:
     xs = sorted(load(), key=date)  # A
 except OSError:
-    xs = []  # B
-xs.sort(key=date)  # needless A B
+    xs = []
+xs.sort(key=date)  # needless A
 
 # finally runs on every way out, and doesn't mix them up.
 def find(xs):

@@ -29,7 +29,10 @@ fn Checker.split(edit self, test: Expr) -> State {
     }
     else => {
       @glance(test)
+      pins = if test.form is :comparison(left, _, right) { @pins_of(left, right) } else { [] }
       var other = copy @state
+      edit equal = if test.form is :comparison(_, false, _) { other } else { @state }
+      for (depth, pin) in pins { _ = equal.passes[depth].pins.push_unique(pin) }
       match @settled_truth(test) {
         some(true) => other.reach = :unreachable
         some(false) => @state.reach = :unreachable

@@ -29,9 +29,11 @@ fn only_argument(call: Call) -> read Expr? {
   if argument.form is :starred(_) or not call.keywords.is_empty() { none } else { argument }
 }
 
-fn Checker.call(edit self, call: Call, site: Site) -> Temp {
+fn Checker.call(edit self, call: Call, is_consumed: Bool, site: Site) -> Temp {
   match @names.meaning(call.callee) {
-    :library(full_name) => if @library_call(full_name, call, site) is some(result) { return result }
+    :library(full_name) => if @library_call(full_name, call, is_consumed, site) is some(result) {
+      return result
+    }
     :attribute_getter(_) | :item_getter(_) => {
       for argument in all_arguments(call) { @glance(argument) }
       return @taken(site)
@@ -45,7 +47,13 @@ fn Checker.call(edit self, call: Call, site: Site) -> Temp {
 }
 
 // Returns none, having done nothing, if it doesn't know the function or the arguments don't fit.
-fn Checker.library_call(edit self, full_name: Str, call: Call, site: Site) -> Temp? {
+fn Checker.library_call(
+  edit self,
+  full_name: Str,
+  call: Call,
+  is_consumed: Bool,
+  site: Site,
+) -> Temp? {
   if library.is_pure_function(full_name) or full_name == "print" {
     for argument in all_arguments(call) { @glance(argument) }
     return @fresh(site, :plain)
@@ -66,6 +74,21 @@ fn Checker.library_call(edit self, full_name: Str, call: Call, site: Site) -> Te
     :reversed => {
       view = @view_of(@evaluate(try only_argument(call)), site)
       @learn(view, @known(view).map(order => order.reversed()), site, :reversed)
+      view
+    }
+    :select(keeps_true) => {
+      arguments = try arrange(call, ["test", "iterable"], 2)
+      @select(arguments["test"], arguments["iterable"], keeps_true, is_consumed, site)
+    }
+    :iterator => {
+      arguments = try arrange(call, ["iterable", "start", "stop", "step"], 1)
+      view = @view_of(@evaluate(arguments["iterable"]), site)
+      for label, argument in arguments {
+        if label != "iterable" { @glance(argument) }
+      }
+
+      // compress reads a second iterable, and iter calls a function if it has two arguments.
+      if arguments.size > 1 and title != "islice" { @state.value(view).kind = :unknown }
       view
     }
     :range => {

@@ -1,6 +1,7 @@
 part of checker
 
-fn Checker.evaluate(edit self, expr: Expr) -> Temp {
+// `is_consumed` says that an iterator will be read to its end before anything else happens.
+fn Checker.evaluate(edit self, expr: Expr, is_consumed: Bool = false) -> Temp {
   site = expr.site
   match expr.form {
     :constant(constant) => @constant(constant, site)
@@ -21,7 +22,8 @@ fn Checker.evaluate(edit self, expr: Expr) -> Temp {
     :sum(parts) => @sum(parts, site)
     :logical(_, parts) => @any_of(parts, site)
     :conditional(test, first, second) => @conditional(test, first, second, site)
-    :call(call) => @call(call, site)
+    :call(call) => @call(call, is_consumed, site)
+    :comprehension(found) => @comprehension(found, is_consumed, site)
     :list(items, run) | :tuple(items, run) => @display(items, run, site)
     :collection(parts) => {
       for part in parts { @store(part) }
@@ -47,7 +49,6 @@ fn Checker.evaluate(edit self, expr: Expr) -> Temp {
       @arrival(site)
     }
     :unknown => @taken(site)
-    else => panic("this expression isn't checked yet")
   }
 }
 
@@ -85,7 +86,7 @@ fn Checker.store(edit self, expr: Expr) {
 
 // Works out an iterable that's read to its end at once.
 fn Checker.consume(edit self, expr: Expr) -> Temp {
-  value = @evaluate(expr)
+  value = @evaluate(expr, is_consumed: true)
   @read_through(value, expr.site)
   value
 }

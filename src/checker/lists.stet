@@ -23,7 +23,7 @@ fn Checker.list_method(
       @store(item)
       @add_one(name, list, site)
     }
-    ("extend", [items]) => @extend(name, list, @evaluate(items), true, site)
+    ("extend", [items]) => @extend(name, list, @evaluate(items, is_consumed: true), true, site)
     ("reverse", []) => {
       @change(name, list, @known(list).map(order => order.reversed()), Cause {
         site,
@@ -43,11 +43,6 @@ fn Checker.list_method(
   }
 
   @fresh(site, :plain)
-}
-
-fn Checker.append(edit self, name: Expr, list: Temp, item: Expr, site: Site) {
-  @store(item)
-  @add_one(name, list, site)
 }
 
 // Nothing says where the item belongs, so only a list that was empty is still in order.

@@ -54,6 +54,7 @@ fn Checker.load(edit self, expr: Expr) -> Temp {
 
 fn Checker.bind_variable(edit self, variable: Variable, value: Temp, site: Site) {
   @invalidate(@table.using_variable(variable), site)
+  for edit pass in @state.passes { pass.names.retain(((name, _)) => name != variable) }
   @bind_slot(@slot_of_variable(variable), value, variable.name)
   @may_raise(site)
 }

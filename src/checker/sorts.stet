@@ -20,7 +20,7 @@ fn Checker.use_of(self, function: Str, list: Expr, need: Need, site: Site) -> Us
 
 fn Checker.sorted(edit self, arguments: Arguments, site: Site) -> Temp {
   name = arguments["iterable"]
-  source = @evaluate(name)
+  source = @evaluate(name, is_consumed: true)
   sort = @read_sort(arguments)
   @read_through(source, site)
   list = @copy_of(source, site)

@@ -26,7 +26,8 @@ fn Checker.statement(edit self, statement: Statement) {
       if value is some(expr) { @glance(expr) }
       @leave(exit, statement.site)
     }
-    else => panic("this statement isn't checked yet")
+    :collect(result, item) => @collect(result, item, statement.site)
+    :check(test) => @check(test, statement.site)
   }
 }
 
@@ -55,7 +56,7 @@ fn Checker.assign_all(edit self, targets: [Expr], expr: Expr) {
 // `+=` and the like change a list in place, but make a new number.
 fn Checker.augment(edit self, target: Expr, is_sum: Bool, expr: Expr) {
   current = @evaluate(target)
-  operand = @evaluate(expr)
+  operand = @evaluate(expr, is_consumed: true)
   kinds = [@state.value(current).kind, @state.value(operand).kind]
   if kinds[0] is :plain or (kinds[0] is :unknown and is_sum and is_number(expr)) {
     return @assign(target, @fresh(target.site, if is_sum { :plain } else { :container }))
@@ -88,4 +89,12 @@ fn Checker.delete(edit self, target: Expr) {
     :tuple(parts, _) | :list(parts, _) => for part in parts { @delete(part) }
     else => @assign(target, @arrival(target.site))  // What's left is an error, or a class's value.
   }
+}
+
+// Python can be told to skip an assert, so what it does may not happen.
+fn Checker.check(edit self, test: Expr, site: Site) {
+  skipped = copy @state
+  @glance(test)
+  @merge(skipped, site)
+  if @settled_truth(test) == false { @state.make_unlikely() }
 }

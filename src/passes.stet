@@ -1,0 +1,36 @@
+// A loop that appends the items of a list to an empty one, all of them or some, is a filter. So is
+// a comprehension. These types keep track of such a loop.
+import ./formulas { Formula }
+import ./order { Term }
+import ./syntax { Variable }
+
+// A test has shown that the item's `term` equals `value`, which is the same for every item.
+pub data Pin { term: Term, value: Term }
+
+pub fn unaffected(pins: [Pin], changed: [Term]) -> List<Pin> {
+  pins.filter(pin => not changed.has(pin.term) and not changed.has(pin.value))
+}
+
+// The item that a `for` has come to.
+pub data Pass {
+  items: Size,  // the Temp that holds the iterator
+  // the variables that still stand for it, or for its pieces
+  names: List<(Variable, Formula)> = [],
+  pins: List<Pin> = [],
+}
+
+pub fn Pass.common(self, other: Pass) -> Pass {
+  Pass {
+    items: @items,
+    names: @names.filter(name => other.names.has(name)),
+    pins: @pins.filter(pin => other.pins.has(pin)),
+  }
+}
+
+// A list has only items that a loop has come to, in that order, and they all met `pins`.
+pub data Fill { depth: Size, pins: List<Pin> }
+
+pub fn Fill.common(self, other: Fill) -> Fill? {
+  if @depth != other.depth { return none }
+  Fill { ..self, pins: @pins.filter(pin => other.pins.has(pin)) }
+}

@@ -1,0 +1,101 @@
+# No way of filtering loses an order.
+xs = sorted(load(), key=attrgetter("district", "date"))  # A
+wanted = attrgetter("district", "date")
+sorted([a for a in xs if a.active], key=wanted)  # needless A
+sorted((a for a in xs if a.active if a.size > 1), key=wanted)  # needless A
+sorted(filter(lambda a: a.active, xs), key=wanted)  # needless A
+sorted(filter(None, xs), key=wanted)  # needless A
+sorted(islice(dropwhile(lambda a: a.size, xs), 2, 9), key=wanted)  # needless A
+sorted([a for i, a in enumerate(xs, 1) if i % 2], key=wanted)  # needless A
+sorted([a for a in xs for copy in range(2)], key=wanted)  # needless A
+bisect([a for a in xs if is_eligible(a)], entry, key=wanted)
+groupby(filter(is_eligible, xs), wanted)
+groupby(compress(xs, flags), wanted)
+groupby((a for a in xs if is_eligible(a)), wanted)
+
+# Nor does a loop that appends.
+xs = sorted(load(), key=date)  # A
+large, small = [], []
+for a in xs:
+    if a.withdrawn:
+        continue
+    if a.size > 3:
+        large.append(a)
+    else:
+        small.append(a)
+large.sort(key=date)  # needless A
+bisect(small, day, key=date)
+
+# The blame goes back through a filter.
+xs = sorted(load(), key=date)  # A
+xs.append(new)  # B
+ys = [a for a in xs if a.active]
+bisect(ys, day, key=date)  # unmet A B
+zs = load()  # C
+groupby([a for a in zs if a.active], district)  # unknown C
+
+# A list that already has items isn't a filter's, and nor is one that a loop fills twice.
+xs = sorted(load(), key=date)  # A
+out = []
+for a in xs:
+    out.append(a)
+for a in xs:
+    out.append(a)  # B
+bisect(out, day, key=date)  # unmet A B
+out.sort(key=date)
+twice = [a for turn in range(2) for a in xs]
+twice.sort(key=date)
+
+# Nor is one that gets anything but the item.
+xs = sorted(load(), key=date)
+out = []
+for a in xs:
+    if a.partner:
+        a = a.partner
+    out.append(a)
+out.sort(key=date)
+
+# Nor one whose source is reordered meanwhile.
+xs = sorted(load(), key=date)
+out = []
+for a in xs:
+    out.append(a)
+    insort(xs, new, key=date)
+out.sort(key=date)
+
+# The applicants of one district are in the order of the next key.
+xs = sorted(load(), key=attrgetter("district", "date"))  # A
+north = [a for a in xs if a.district == "north" and a.active]  # B
+north.sort(key=date)  # needless B
+bisect(north, entry, key=attrgetter("district", "date"))
+bisect(list(filter(lambda a: place == a.district, xs)), day, key=date)
+out = []
+for a in xs:
+    if a.district != place:
+        continue
+    out.append(a)
+bisect(out, day, key=date)
+bisect([a for a in xs if a.district != place], day, key=date)  # unmet A
+bisect([a for a in xs if a.district == place or a.urgent], day, key=date)  # unmet A
+bisect([a for a in xs if a.district == a.wish], day, key=date)  # unmet A
+
+# Not if the district that's compared with changes.
+xs = sorted(load(), key=attrgetter("district", "date"))
+out = []
+for a in xs:
+    place = a.wish
+    if a.district == place:
+        out.append(a)
+out.sort(key=date)
+
+# A generator reads its list later.
+xs = sorted(load(), key=date)  # A
+active = (a for a in xs if a.active)
+copies = (sorted(xs, key=date) for turn in range(2))
+xs.reverse()  # B
+groupby(active, date)  # unmet A B
+
+# A set has no order.
+xs = sorted(load(), key=date)
+sorted({a for a in xs}, key=date)
+sorted(set(xs), key=date)
