@@ -7,14 +7,16 @@ part checker/lists, checker/branches, checker/loops
 part checker/places
 part checker/sorts
 part checker/statements
+part checker/streams
 
 import ./findings { Finding, Use }
-import ./formulas { Formula, Writer }
+import ./formulas { Formula, Part, Writer }
 import ./history { Event, History, Step }
 import ./library
 import ./names { Names, Program }
 import ./order { Key, Order, Term }
 import ./passes { Fill, Pass, Pin }
+import ./projection { Column, Projection }
 import ./state { Slot, State, Temp }
 import ./syntax { Arm, Call, Constant, Exit, Expr, Function, Scope, Site, Statement, Variable }
 import ./terms { Need, Table }

@@ -67,3 +67,5 @@ test "branches and loops" { check_samples("branches.py") }
 test "try and with" { check_samples("exceptions.py") }
 
 test "filters" { check_samples("filters.py") }
+
+test "lists of keys, and groups" { check_samples("projections.py") }

@@ -58,7 +58,7 @@ pub fn unmet(use: Use, list: Value, history: History, table: Table) -> Finding {
 
 // For a sort of a list that already meets the need.
 pub fn needless(use: Use, list: Value, history: History, table: Table) -> Finding {
-  steps = history.established([list.step], order => table.meets(order, use.need))
+  steps = history.established(list.step, order => table.meets(order, use.need))
   action = if use.function == "sorted" { "only copies" } else { "does nothing to" }
   message =
     "{use.function} {action} {use.subject()}, which is already {table.describe_need(use.need)}"

@@ -1,5 +1,6 @@
 // Remembers how each list came by its order, to find the line that established or destroyed it.
 import ./order { Order }
+import ./projection { Projection }
 import ./syntax { Site }
 
 // `words` goes on from a line's number, in a report.
@@ -28,7 +29,13 @@ pub table Event | words: Str {
 pub type StepId = Size
 
 // `order` is what's known after the step. A step has two earlier ones where paths meet.
-pub data Step { site: Site, event: Event, order: Order, earlier: List<StepId> = [] }
+pub data Step {
+  site: Site,
+  event: Event,
+  order: Order,
+  earlier: List<StepId> = [],
+  projection: Projection? = none,
+}
 
 pub type History { steps: List<Step> = [] }
 
@@ -49,30 +56,47 @@ pub data Blame {
   start: Step? = none,           // where it began, if nothing else is to blame
 }
 
+// A step, and the projections that lead from its list to the one that's asked about.
+data Cursor { id: StepId, projections: List<Projection> = [] }
+
+fn History.earlier(self, cursor: Cursor) -> List<Cursor> {
+  step = @steps[cursor.id]
+  var projections = copy cursor.projections
+  if step.projection is some(projection) { projections.insert(0, projection) }
+  step.earlier.map(id => Cursor { id, projections })
+}
+
+// The order that the list in question would have had, if it had been made right after this step.
+fn History.order_at(self, cursor: Cursor) -> Order {
+  var order = copy @steps[cursor.id].order
+  for projection in cursor.projections { order = projection.apply(order) }
+  order
+}
+
 // Follows one path back from `last`, on which the need isn't met.
 pub fn History.blame(self, last: StepId, is_met: fn(Order) -> Bool) -> Blame {
-  var blame = Blame {}, id = last
+  var blame = Blame {}, cursor = Cursor { id: last }
   loop {
-    step = @steps[id]
-    met = step.earlier.filter(earlier => is_met(@steps[earlier].order))
-    unmet = step.earlier.first_where(earlier => not met.has(earlier))
+    step = @steps[cursor.id]
+    earlier = @earlier(cursor)
+    met = earlier.filter(each_one => is_met(@order_at(each_one)))
+    unmet = earlier.first_where(each_one => not met.has(each_one))
+    is_open = blame.destroyed is none and blame.latest is none
 
     // A line that destroys the order says more than the end of the branch that it's in.
     if not met.is_empty() and (unmet is none or blame.destroyed is none) {
-      sources = @established(met, is_met).filter(source => not source.order.is_trivial)
-      if not sources.is_empty()
-          or (unmet is none and blame.destroyed is none and blame.latest is none) {
+      sources = @sources(met, is_met).filter(source => not source.order.is_trivial)
+      if not sources.is_empty() or (unmet is none and is_open) {
         blame.established = sources
         blame.destroyed = step
       }
     }
 
-    if met.is_empty() and blame.latest is none and blame.destroyed is none and sets_order(step) {
-      blame.latest = step
+    if is_open and met.is_empty() {
+      if sets_order(step) { blame.latest = step } else if unmet is none { blame.start = step }
     }
 
-    if unmet is none and blame.destroyed is none and blame.latest is none { blame.start = step }
-    id = unmet else return blame
+    cursor = unmet else return blame
   }
 }
 
@@ -82,22 +106,27 @@ fn sets_order(step: Step) -> Bool {
     and step.event is :built | :sorted | :reversed | :inserted | :mapped | :checked
 }
 
-// On each path to `lasts`, the last sort, or else the step since which the need has been met.
-pub fn History.established(self, lasts: [StepId], is_met: fn(Order) -> Bool) -> List<Step> {
-  var seen = Set.of(lasts), waiting = copy lasts, found = List<StepId>()
-  while waiting.pop() is some(id) {
-    step = @steps[id]
+// On each path to `last`, the last sort, or else the step since which the need has been met.
+pub fn History.established(self, last: StepId, is_met: fn(Order) -> Bool) -> List<Step> {
+  @sources([Cursor { id: last }], is_met)
+}
+
+fn History.sources(self, lasts: [Cursor], is_met: fn(Order) -> Bool) -> List<Step> {
+  var seen = Set.of(lasts.map(cursor => cursor.id)), waiting = copy lasts, found = List<StepId>()
+  while waiting.pop() is some(cursor) {
+    step = @steps[cursor.id]
+    earlier = @earlier(cursor)
 
     // An empty list is in every order, but what fills it decides which one it keeps.
-    was_met = step.earlier.all(earlier => {
-      before = @steps[earlier].order
+    was_met = earlier.all(each_one => {
+      before = @order_at(each_one)
       is_met(before) and (step.event is :joined or step.order.is_trivial or not before.is_trivial)
     })
 
-    if step.earlier.is_empty() or step.event is :sorted or not was_met {
-      found.push(id)
+    if earlier.is_empty() or step.event is :sorted or not was_met {
+      found.push(cursor.id)
     } else {
-      waiting.extend(step.earlier.filter(earlier => seen.add(earlier)))
+      waiting.extend(earlier.filter(each_one => seen.add(each_one.id)))
     }
   }
 

@@ -50,7 +50,7 @@ test "an order is established by the last sort on each path" {
   refined = history.at(4, :sorted, [date, district], [first])
   second = history.at(6, :sorted, [date], [loaded])
   joined = history.at(2, :joined, [date], [refined, second])
-  steps = history.established([joined], order => order.is_sorted_by([date]))
+  steps = history.established(joined, order => order.is_sorted_by([date]))
   expect steps.map(step => step.site.line) == [4, 6]
 }
 

@@ -24,6 +24,7 @@ pub type Role =
   | reversed
   | select(keeps_true: Bool)  // takes a test and an iterable
   | iterator                  // gives some of its first argument's items
+  | map
   | range
   | shuffle
   | setattr
@@ -42,6 +43,7 @@ pub table role_of(full_name: Str) -> Role? {
   "filter" or "itertools.takewhile"         => :select(true)
   "itertools.filterfalse" or "itertools.dropwhile" => :select(false)
   "iter" or "itertools.islice" or "itertools.compress" => :iterator
+  "map"                                     => :map
   "range"                                   => :range
   "random.shuffle"                          => :shuffle
   "setattr"                                 => :setattr

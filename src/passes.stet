@@ -2,6 +2,7 @@
 // a comprehension. These types keep track of such a loop.
 import ./formulas { Formula }
 import ./order { Term }
+import ./projection { Projection }
 import ./syntax { Variable }
 
 // A test has shown that the item's `term` equals `value`, which is the same for every item.
@@ -27,10 +28,11 @@ pub fn Pass.common(self, other: Pass) -> Pass {
   }
 }
 
-// A list has only items that a loop has come to, in that order, and they all met `pins`.
-pub data Fill { depth: Size, pins: List<Pin> }
+// A list has only items that a loop has come to, in that order, and they all met `pins`. With a
+// projection, it has values that were worked out from them instead.
+pub data Fill { depth: Size, projection: Projection?, pins: List<Pin> }
 
 pub fn Fill.common(self, other: Fill) -> Fill? {
-  if @depth != other.depth { return none }
+  if @depth != other.depth or @projection != other.projection { return none }
   Fill { ..self, pins: @pins.filter(pin => other.pins.has(pin)) }
 }

@@ -23,6 +23,8 @@ pub fn Table.term(edit self, formula: Formula) -> Term {
   term
 }
 
+pub fn Table.formula(self, term: Term) -> read Formula { @formulas[term] }
+
 pub fn Table.keys(edit self, parts: [Part]) -> List<Key> {
   parts.map(part => Key { term: @term(part.formula), is_descending: part.is_descending })
 }

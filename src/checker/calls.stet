@@ -80,6 +80,10 @@ fn Checker.library_call(
       arguments = try arrange(call, ["test", "iterable"], 2)
       @select(arguments["test"], arguments["iterable"], keeps_true, is_consumed, site)
     }
+    :map => {
+      arguments = try arrange(call, ["function", "iterable"], 2)
+      @map(arguments["function"], arguments["iterable"], is_consumed, site)
+    }
     :iterator => {
       arguments = try arrange(call, ["iterable", "start", "stop", "step"], 1)
       view = @view_of(@evaluate(arguments["iterable"]), site)
@@ -115,7 +119,7 @@ fn Checker.library_call(
       result
     }
     :group => {
-      @group(try arrange(call, ["iterable", "key"], 1), site)
+      _ = @group(try arrange(call, ["iterable", "key"], 1), site)
       @arrival(site)
     }
     :summary => {

@@ -41,19 +41,99 @@ fn Checker.append(edit self, name: Expr, list: Temp, item: Expr, site: Site) {
   fill = @fill_after(list, item) else return @add_one(name, list, site)
   items = copy @state.passes[fill.depth].items
   fixed = fill.pins.map(pin => pin.term)
-  known = @known(list).common(@known(items).map(order => order.after_filter(fixed)))
+  picked = @known(items).map(order => order.after_filter(fixed))
+  known = @known(list).common(projected(picked, fill.projection))
   @change(name, list, known, Cause { site, event: :added })
-  @continue_from(list, items, site, :filtered)
+  if fill.projection is some(projection) {
+    // The history needs the items' order, and then the values'.
+    source = @state.value(items).step
+    filtered =
+      @history.add(Step { site, event: :filtered, order: picked.likely, earlier: [source] })
+    @note_mapping(list, filtered, projection, site)
+  } else {
+    @continue_from(list, items, site, :filtered)
+  }
+
   @state.value(list).fill = fill
 }
 
-// How the list is filled once the item is in it, if that's a loop's item and it has only that
-// loop's.
-fn Checker.fill_after(self, list: Temp, item: Expr) -> Fill? {
-  depth = try @state.passes.find_last_where(pass => @writer_in(pass).formula(item) == formulas.item)
-  added = Fill { depth, pins: @state.passes[depth].pins }
+fn projected(known: Known, projection: Projection?) -> Known {
+  mapping = projection else return known
+
+  // One item can give several values, which its order says nothing about.
+  certain = if known.certain.is_trivial { Order {} } else { mapping.apply(known.certain) }
+  Known { likely: mapping.apply(known.likely), certain }
+}
+
+fn Checker.note_mapping(
+  edit self,
+  list: Temp,
+  source: history.StepId,
+  projection: Projection,
+  site: Site,
+) {
+  order = copy @known(list).likely
+  step = @history.add(Step { site, event: :mapped, order, earlier: [source], projection })
+  @state.value(list).step = step
+}
+
+// How the list is filled once the item is in it, if that comes from a loop and so does all the
+// rest.
+fn Checker.fill_after(edit self, list: Temp, item: Expr) -> Fill? {
   value = @state.value(list)
+  if not value.is_empty and value.fill is none { return none }
+  added = try @fill_by(item)
   if value.is_empty { added } else { (try value.fill).common(added) }
+}
+
+// The innermost loop whose item this is, or is worked out from.
+fn Checker.fill_by(edit self, item: Expr) -> Fill? {
+  for depth, pass in reverse copy @state.passes {
+    writer = @writer_in(pass)
+    if writer.formula(item) == formulas.item {
+      return Fill { depth, projection: none, pins: pass.pins }
+    }
+
+    whole = writer.parts(item)
+    places = places_of(item).map(place => writer.parts(place))
+    if ([whole] + places).any(parts => (parts else []).any(part => part.formula.uses_item())) {
+      return Fill { depth, projection: @projection(whole, places), pins: pass.pins }
+    }
+  }
+
+  none
+}
+
+// The places of a tuple, as far as their positions are known.
+fn places_of(item: Expr) -> [Expr] {
+  :tuple(parts, _) = item.form else return []
+  parts[..parts.find_where(part => part.form is :starred(_)) else parts.size]
+}
+
+fn Checker.projection(edit self, whole: List<Part>?, places: [List<Part>?]) -> Projection {
+  var columns = List<Column>()
+  for at, place in places {
+    if place is some(parts) { columns.push(@column(formulas.item.at(at), parts)) }
+  }
+
+  Projection { whole: whole.map(parts => @column(formulas.item, parts)), places: columns }
+}
+
+fn Checker.column(edit self, name: Formula, parts: [Part]) -> Column {
+  Column { term: @table.term(name), keys: @table.keys(parts) }
+}
+
+fn Checker.map(edit self, function: Expr, source: Expr, is_consumed: Bool, site: Site) -> Temp {
+  Sorting { keys, is_pure } = @sorting(function)
+  projection = Projection { whole: Column { term: @by_value().term, keys } }
+  view = @view_of(@evaluate(source, is_consumed), site)
+  Value { known, step, .. } = copy @state.value(view)
+  @state.value(view).known = projected(known, projection)
+  @note_mapping(view, step, projection, site)
+
+  // A value isn't worked out until it's read, and its item may have changed by then.
+  if not is_pure or not is_consumed { @state.value(view).kind = :unknown }
+  view
 }
 
 fn Checker.writer_in(self, pass: Pass) -> Writer { Writer { names: @names, items: pass.names } }

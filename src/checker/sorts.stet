@@ -6,7 +6,7 @@ data Sorting { keys: List<Key>, is_pure: Bool }
 
 fn Checker.by_value(edit self) -> Key { Key { term: @table.term(formulas.item) } }
 
-fn Checker.sorting(edit self, key: Expr?) -> Sorting {
+fn Checker.sorting(edit self, key: read Expr?) -> Sorting {
   function = key else return Sorting { keys: [@by_value()], is_pure: true }
   @glance(function)
   parts = @writer().apply(function, formulas.item)
@@ -117,10 +117,14 @@ fn Checker.insort(edit self, function: Str, arguments: Arguments, site: Site) ->
   @fresh(site, :plain)
 }
 
-fn Checker.group(edit self, arguments: Arguments, site: Site) {
+fn Checker.group(edit self, arguments: Arguments, site: Site) -> (Temp, Sorting) {
   list = @evaluate(arguments["iterable"])
-  Sorting { keys, .. } = @sorting(arguments.get("key"))
-  @rely_on(@use_of("groupby", arguments["iterable"], Need { is_grouping: true, keys }, site), list)
+  sorting = @sorting(arguments.get("key"))
+  @rely_on(
+    @use_of("groupby", arguments["iterable"], Need { is_grouping: true, keys: sorting.keys }, site),
+    list,
+  )
+  (list, sorting)
 }
 
 fn Checker.rely_on(edit self, use: Use, list: Temp) {

@@ -1,0 +1,84 @@
+// What a `for` goes through: a list, its items with their numbers, or its groups.
+part of checker
+
+// `items` is an iterator over the list, and `names` says what the loop's variables make of each
+// item.
+data Stream { items: Temp, names: List<(Variable, Formula)>, group: Group? = none }
+
+// The variable that gets each group, and the terms that a group's items agree on.
+data Group { variable: Variable, fixed: List<Term> }
+
+fn Checker.stream(edit self, iteration: syntax.Iteration, site: Site) -> Stream {
+  if iteration.source.form is :call(call) and iteration.target.form is :tuple([first, second], _) {
+    callee = @names.meaning(call.callee)
+    if callee == :library("enumerate")
+        and arrange(call, ["iterable", "start"], 1) is some(arguments) {
+      items = @view_of(@evaluate(arguments["iterable"]), site)
+      if arguments.get("start") is some(start) { @glance(start) }
+      return Stream { items, names: names_in(second, formulas.item) }
+    }
+
+    if callee == :library("itertools.groupby")
+        and arrange(call, ["iterable", "key"], 1) is some(arguments) {
+      return @groups(arguments, first, second, iteration.source.site)
+    }
+  }
+
+  items = @view_of(@evaluate(iteration.source), site)
+  Stream { items, names: names_in(iteration.target, formulas.item) }
+}
+
+fn Checker.groups(
+  edit self,
+  arguments: Arguments,
+  label: Expr,
+  members: Expr,
+  site: Site,
+) -> Stream {
+  (list, sorting) = @group(arguments, site)
+  items = @view_of(list, site)
+  if not sorting.is_pure { @state.value(items).kind = :unknown }
+
+  // Each group's label is the key of one of its items.
+  var names = List<(Variable, Formula)>()
+  if label.form is :variable(variable) and sorting.keys is [key] and not key.is_descending {
+    names.push((variable, @table.formula(key.term)))
+  }
+
+  :variable(variable) = members.form else return Stream { items, names: [] }
+  names.retain(((name, _)) => name != variable)
+  Stream { items, names, group: Group { variable, fixed: sorting.keys.map(key => key.term) } }
+}
+
+// Gives the loop's variables the next item.
+fn Checker.take_next(edit self, target: Expr, stream: Stream) {
+  @assign(target, @taken(target.site))
+  if stream.group is some(group) {
+    members = @view_of(stream.items, target.site)
+    var known = @known(members).map(order => order.after_filter(group.fixed))
+
+    // groupby read this group's first key during the last turn, which may have changed it since.
+    keys = group.fixed.map(term => Key { term })
+    if not @known(members).certain.is_grouped_by(keys) { known.certain = Order {} }
+    @learn(members, known, target.site, :filtered)
+    @bind_variable(group.variable, members, target.site)
+  }
+
+  @state.passes[@state.passes.size - 1] = Pass { items: stream.items, names: stream.names }
+}
+
+// The variables of a loop's target, and the piece of `whole` that each one gets.
+fn names_in(target: Expr, whole: Formula) -> List<(Variable, Formula)> {
+  var names = List<(Variable, Formula)>()
+  match target.form {
+    :variable(variable) => names.push((variable, whole))
+    :tuple(parts, _) | :list(parts, _) => for at, part in parts {
+      if part.form is :starred(_) { break }
+      names.append(names_in(part, whole.at(at)))
+    }
+    else => {}
+  }
+
+  // A name that has two pieces, as in `for _, _, date in rows`, stands for neither.
+  names.filter(((variable, _)) => names.count(((other, _)) => other == variable) == 1)
+}
