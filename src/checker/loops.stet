@@ -41,7 +41,7 @@ fn Checker.run_loop(edit self, turn: Turn, body: [Statement], otherwise: [Statem
     @block(body)
     @merge(@take_exit(:continued), site)
     @state.unwind(mark)
-    if not head.merge(@state, site, edit @history) { break }
+    if not head.merge(replace(edit @state, State.new()), site, edit @history) { break }
     @state = head
   }
 
