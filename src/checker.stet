@@ -3,6 +3,7 @@ part checker/calls
 part checker/exceptions
 part checker/expressions
 part checker/filters
+part checker/functions
 part checker/lists, checker/branches, checker/loops
 part checker/places
 part checker/sorts
@@ -29,23 +30,47 @@ type Checker {
   state: State = State.new(),
   running: Set<Scope> = Set(),      // the scopes that have been followed from their first line
   exits: Map<Exit, State> = Map(),  // the states in which a return, a break and so on were reached
-  heads: Map<Site, State> = Map(),  // what's true at the top of each loop in the current nest
+  // what's true at the top of each loop in the current nest
+  heads: Map<(Int, Site), State> = Map(),
   loop_depth: Size = 0,
-  catchers: Size = 0,                  // how many try and with blocks are open
+  catchers: Size = 0,  // how many try and with blocks are open
+  frames: List<Frame> = [],
+  context: Int = 0,  // numbers the chain of calls that led here
+  contexts: Map<(Int, Site), Int> = Map(),
+  calls_beneath: Size = 0,  // how many calls have been followed since the outermost began
+  followed: Set<Site> = Set(),
+  escaped: Set<Site> = Set(),
   sorts: Map<Site, Finding?> = Map(),  // It's none once the sort is found to be needed.
-  unmet: Map<Site, Finding> = Map(),
+  unmet: Map<(Int, Site), Unmet> = Map(),
 }
+
+// `alone` is the function that was being run alone, if any, and `call` is the outermost call.
+data Unmet { finding: Finding, alone: Site?, call: Site? }
 
 pub fn check(program: Program) -> List<Finding> {
   var checker = Checker { names: Names { program } }
   for source in program.sources { checker.run_script(source.script) }
   for _, function in program.functions { checker.run_alone(function) }
-  checker.unmet.values() + checker.sorts.filter_map((_, finding) => finding)
+  checker.unmet_findings() + checker.sorts.filter_map((_, finding) => finding)
+}
+
+// Calls that fail for one reason are reported once.
+fn Checker.unmet_findings(self) -> List<Finding> {
+  var seen = Set<Finding>(), found = List<Finding>()
+  for _, Unmet { finding, alone, call } in @unmet {
+    if alone is some(function) and not @has_unknown_callers(function) { continue }
+    if seen.add(finding) {
+      found.push(if call is some(site) { finding.called_from(site) } else { finding })
+    }
+  }
+
+  found
 }
 
 fn Checker.start(edit self, running: [Scope]) {
   @state = State.new()
   @exits.clear()
+  @frames.clear()
   @running = Set.of(running)
 }
 
@@ -57,6 +82,7 @@ fn Checker.run_script(edit self, script: syntax.Script) {
 // Runs a function as any caller might, with nothing known of its arguments.
 fn Checker.run_alone(edit self, function: Function) {
   @start([function.scope])
+  @frames.push(Frame { function: function.site, scope: function.scope, call: none })
   for parameter in function.parameters {
     @bind_variable(
       parameter.variable,
@@ -102,7 +128,7 @@ fn Checker.view_of(edit self, source: Temp, site: Site) -> Temp {
 
 fn Checker.known(self, list: Temp) -> Known { @state.value(list).known }
 
-fn Checker.origins(self, site: Site) -> Set<Origin> { Set.of([Origin.made(0, site)]) }
+fn Checker.origins(self, site: Site) -> Set<Origin> { Set.of([Origin.made(@context, site)]) }
 
 // Gives a list that was just made its order.
 fn Checker.learn(edit self, list: Temp, known: Known, site: Site, event: Event) {

@@ -69,3 +69,32 @@ test "try and with" { check_samples("exceptions.py") }
 test "filters" { check_samples("filters.py") }
 
 test "lists of keys, and groups" { check_samples("projections.py") }
+
+test "calls of the scripts' own functions" { check_samples("functions.py") }
+
+test "a call is followed into another script" {
+  job = "from tools import by_date, find\nxs = by_date(load())\nfind(xs)\nxs.reverse()\nfind(xs)\n"
+  tools = """
+    import bisect
+    def by_date(xs): return sorted(xs, key=lambda a: a.date)
+    def find(xs): return bisect.bisect(xs, today, key=lambda a: a.date)
+    """
+
+  program = program_of([("job.py", job), ("tools.py", tools)])
+  expect findings.report(check(program), program) == """
+    tools.py:3: unmet-order: bisect needs `xs` sorted by date, but it's sorted by date descending
+      tools.py:2: established here: sorted by date
+      job.py:4: destroyed here: it's reversed
+      job.py:5: reached from this call
+
+    """
+}
+
+test "calls that double at each level don't take exponential time" {
+  var script = "def f0(xs): xs.reverse()\n"
+  for level in 1..=24 {
+    script.add("def f{level}(xs): f{level - 1}(xs); f{level - 1}(xs)\n")
+  }
+
+  expect found_in(script + "xs = sorted(load())\nf24(xs)\nxs.sort()\n") == []
+}

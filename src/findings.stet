@@ -56,6 +56,10 @@ pub fn unmet(use: Use, list: Value, history: History, table: Table) -> Finding {
   Finding { problem, headline: note(use.site, message), notes }
 }
 
+pub fn Finding.called_from(self, site: Site) -> Finding {
+  Finding { ..self, notes: @notes + [note(site, "reached from this call")] }
+}
+
 // For a sort of a list that already meets the need.
 pub fn needless(use: Use, list: Value, history: History, table: Table) -> Finding {
   steps = history.established(list.step, order => table.meets(order, use.need))

@@ -92,8 +92,11 @@ pub fn History.blame(self, last: StepId, is_met: fn(Order) -> Bool) -> Blame {
       }
     }
 
-    if is_open and met.is_empty() {
-      if sets_order(step) { blame.latest = step } else if unmet is none { blame.start = step }
+    if met.is_empty() and sets_order(step) {
+      is_on_other_path = blame.latest is none and blame.destroyed?.event == :joined
+      if is_open or is_on_other_path { blame.latest = step }
+    } else if is_open and earlier.is_empty() {
+      blame.start = step
     }
 
     cursor = unmet else return blame

@@ -6,7 +6,7 @@ else:
     xs = sorted(xs, key=attrgetter("district", "rank"))  # C
 groupby(xs, district)
 xs.sort(key=district)  # needless B C
-bisect(xs, wanted, key=attrgetter("district", "date"))  # unmet B A
+bisect(xs, wanted, key=attrgetter("district", "date"))  # unmet B A C
 
 # A sort on one branch isn't enough, and makes no later sort needless.
 xs = load()

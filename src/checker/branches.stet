@@ -46,7 +46,8 @@ fn Checker.split(edit self, test: Expr) -> State {
 
 // A constant such as DEBUG doesn't count, since it's there to be changed.
 fn Checker.settled_truth(self, test: Expr) -> Bool? {
-  if test.form is :constant(_) { @truth_of(test) } else { none }
+  is_argument = test.form is :variable(variable) and @names.arguments.has(variable)
+  if is_argument or test.form is :constant(_) { @truth_of(test) } else { none }
 }
 
 fn Checker.branch(edit self, arms: [Arm], otherwise: [Statement], site: Site) {

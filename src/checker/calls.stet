@@ -34,6 +34,14 @@ fn Checker.call(edit self, call: Call, is_consumed: Bool, site: Site) -> Temp {
     :library(full_name) => if @library_call(full_name, call, is_consumed, site) is some(result) {
       return result
     }
+    :function(function) => {
+      program = @names.program
+      if @follow(program.functions[function], call, site) is some(result) { return result }
+      @glance(call.callee)
+      result = @unseen_call(call, site)
+      @skip(function, site)
+      return result
+    }
     :attribute_getter(_) | :item_getter(_) => {
       for argument in all_arguments(call) { @glance(argument) }
       return @taken(site)
@@ -155,6 +163,7 @@ fn Checker.method_call(edit self, owner: Expr, title: Str, call: Call, site: Sit
 
   result = @unseen_call(call, site)
   @hand_over(owner, receiver, site)
+  for method in @names.program.methods_named(title) { @skip(method, site) }
   result
 }
 

@@ -55,8 +55,10 @@ fn Checker.evaluate(edit self, expr: Expr, is_consumed: Bool = false) -> Temp {
 // Works out an expression whose value isn't kept.
 fn Checker.glance(edit self, expr: Expr) {
   match expr.form {
-    :constant(_) | :variable(_) => {}
+    :constant(_) => {}
+    :variable(_) => @note_mention(expr)
     :attribute(owner, field) => {
+      @note_mention(expr)
       @glance(owner)
 
       // It may be a property.

@@ -33,7 +33,10 @@ fn Checker.run_loop(edit self, turn: Turn, body: [Statement], otherwise: [Statem
   mark = @state.mark()
 
   // Going on from the last visit's answer keeps nested loops from taking exponential time.
-  if @heads.swap_remove(site) is some(earlier) and earlier.mark() == mark { @merge(earlier, site) }
+  if @heads.swap_remove((@context, site)) is some(earlier) and earlier.mark() == mark {
+    @merge(earlier, site)
+  }
+
   @loop_depth += 1
   var head = copy @state, ended = State.unreachable()
   loop {
@@ -46,7 +49,7 @@ fn Checker.run_loop(edit self, turn: Turn, body: [Statement], otherwise: [Statem
   }
 
   @loop_depth -= 1
-  if @loop_depth == 0 { @heads.clear() } else { @heads[site] = head }
+  if @loop_depth == 0 { @heads.clear() } else { @heads[(@context, site)] = head }
   broke = @take_exit(:broke)
   @exits[:broke] = outer_exits[0]
   @exits[:continued] = outer_exits[1]

@@ -72,9 +72,10 @@ fn Sort.event(self) -> Event {
   if @has_direction { :sorted } else { :either_way }
 }
 
-// A sort is reached many times in a loop, and is only needless if it is every time.
+// A sort is reached many times in a loop, and is only needless if it is every time. One in a
+// function has to be needless for any caller, so it's judged when that function is run alone.
 fn Checker.judge_sort(edit self, function: Str, name: Expr, list: Temp, sort: Sort, site: Site) {
-  if @state.reach is :unreachable { return }
+  if @state.reach is :unreachable or @context != 0 { return }
   value = @state.value(list)
   is_needless = sort.is_pure
     and sort.has_direction
@@ -130,6 +131,10 @@ fn Checker.group(edit self, arguments: Arguments, site: Site) -> (Temp, Sorting)
 fn Checker.rely_on(edit self, use: Use, list: Temp) {
   if @state.reach is not :reachable { return }
   value = @state.value(list)
-  if @table.meets(value.known.likely, use.need) or @unmet.has(use.site) { return }
-  @unmet[use.site] = findings.unmet(use, value, @history, @table)
+  if @table.meets(value.known.likely, use.need) or @unmet.has((@context, use.site)) { return }
+  @unmet[(@context, use.site)] = Unmet {
+    finding: findings.unmet(use, value, @history, @table),
+    alone: @frames.first_where(frame => frame.call is none)?.function,
+    call: @outermost_call(),
+  }
 }

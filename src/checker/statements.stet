@@ -22,6 +22,7 @@ fn Checker.statement(edit self, statement: Statement) {
     :iterate(iteration) => @iterate(iteration, statement.site)
     :attempt(attempt) => @attempt(attempt, statement.site)
     :manage(manager, target, body) => @manage(manager, target, body, statement.site)
+    :leave(:returned, value) => @give_back(value, statement.site)
     :leave(exit, value) => {
       if value is some(expr) { @glance(expr) }
       @leave(exit, statement.site)

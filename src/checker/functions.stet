@@ -1,0 +1,110 @@
+// A call of one of the scripts' own functions is followed into its body, with what's known of its
+// arguments.
+part of checker
+
+// These bound the time that one call can take. A call beyond them counts as unseen code.
+const max_call_depth = 16
+const max_calls_beneath = 200
+
+// A function that's running, and the call that it came from, unless it's being run alone.
+data Frame { function: Site, scope: Scope, call: Site? }
+
+fn Checker.outermost_call(self) -> Site? {
+  @frames.first_where(frame => frame.call is not none)?.call
+}
+
+fn Checker.can_follow(self, function: Function) -> Bool {
+  // Each scope has one set of variables, so a function can't be followed from inside itself.
+  is_running = @frames.any(frame => {
+    frame.scope == function.scope
+      or @names.program.functions[frame.function].outer_scopes.has(function.scope)
+  })
+
+  function.is_plain
+    and not is_running
+    and @frames.size < max_call_depth
+    and @calls_beneath < max_calls_beneath
+}
+
+// Returns none, having done nothing, if the call can't be followed.
+fn Checker.follow(edit self, function: Function, call: Call, site: Site) -> Temp? {
+  if @outermost_call() is none { @calls_beneath = 0 }
+  if not @can_follow(function) { return none }
+  if call.arguments.size > function.parameters.count(parameter => parameter.is_positional) {
+    return none
+  }
+
+  arguments =
+    try arrange(call, function.parameters.map(parameter => parameter.variable.name[..]), 0)
+  var values = Map<Text, Temp>()
+  for label, argument in arguments { values[label] = @evaluate(argument) }
+
+  @calls_beneath += 1
+  @followed.add(function.site)
+  @state.leave(function.scope)
+  @running.add(function.scope)
+  for parameter in function.parameters {
+    name = parameter.variable.name
+    given = arguments.get(name) else parameter.fallback
+    if given is some(expr) { @names.arguments[parameter.variable] = @names.meaning(expr) }
+
+    value = values.get(name) else @arrival(function.site, name)
+    @bind_variable(parameter.variable, value, site)
+  }
+
+  result = @run_body(function, site)
+  @names.arguments.retain((variable, _) => variable.scope != function.scope)
+  @running.swap_remove(function.scope)
+  @state.leave(function.scope)
+  result
+}
+
+fn Checker.run_body(edit self, function: Function, call: Site) -> Temp {
+  result = @constant(Constant { text: "None", kind: :nothing }, call)
+  mark = @state.mark()
+  @state.bind(result_slot(function.scope), result)
+  outer_context = copy @context
+  @context = @contexts.get_or_insert((outer_context, call), @contexts.size + 1)
+  outer_returns = @take_exit(:returned)
+  @frames.push(Frame { function: function.site, scope: function.scope, call })
+
+  @block(function.body)
+  @merge(@take_exit(:returned), function.site)
+  @state.unwind(mark)
+
+  _ = @frames.pop()
+  @exits[:returned] = outer_returns
+  @context = outer_context
+  @state.load(result_slot(function.scope)) else panic("it was bound before the body")
+}
+
+// No variable can have this name.
+fn result_slot(scope: Scope) -> Slot { :local(Variable { scope, name: "return" }) }
+
+fn Checker.give_back(edit self, value: read Expr?, site: Site) {
+  if value is some(expr) {
+    frame = copy @frames.last() else panic("Python refuses a return outside a function")
+    @state.bind(result_slot(frame.scope), @evaluate(expr))
+  }
+
+  @leave(:returned, site)
+}
+
+// A call that isn't followed still sets the fields that its function assigns.
+fn Checker.skip(edit self, function: Site, site: Site) {
+  for field in copy @names.program.functions[function].fields_written {
+    @invalidate(@table.using_field(field), site)
+  }
+
+  @may_raise(site)
+}
+
+// A function that's passed around may be called with anything.
+fn Checker.note_mention(edit self, expr: Expr) {
+  if @names.meaning(expr) is :function(function) { @escaped.add(function) }
+}
+
+// If every call of a function was followed, its searches are judged by those calls alone.
+fn Checker.has_unknown_callers(self, function: Site) -> Bool {
+  @escaped.has(function) or not @followed.has(function)
+}
