@@ -5,6 +5,7 @@ import ./history { History, Step }
 import ./order { Order, Term }
 import ./passes { Pass }
 import ./syntax { Scope, Site, Variable }
+import ./terms { Table }
 import ./values { Cause, Known, Value }
 
 pub type Slot =
@@ -59,8 +60,13 @@ pub fn State.bind(edit self, slot: Slot, temp: Temp) { @slots[slot] = @temps[tem
 // Makes `temp` hold what `source` does.
 pub fn State.move(edit self, temp: Temp, source: Temp) { @temps[temp] = @temps[source] }
 
-pub fn State.leave(edit self, scope: Scope) {
-  @slots.retain((slot, _) => not (slot is :local(variable) and variable.scope == scope))
+// Forgets a scope's variables, and the places that are reached from them.
+pub fn State.leave(edit self, scope: Scope, table: Table) {
+  @slots.retain((slot, _) => match slot {
+    :local(variable) => variable.scope != scope
+    :place(term) | :element(term) =>
+      table.formula(term).variables.all(each_one => each_one.scope != scope)
+  })
 }
 
 pub data Mark { temps: Size, passes: Size }
@@ -179,7 +185,10 @@ pub fn State.invalidate(edit self, changed: [Term], site: Site, edit history: Hi
 
   for term in changed {
     for slot in [Slot.place(term), :element(term)] {
-      id = @slots.get(slot) else continue
+      id = @slots.swap_remove(slot) else continue
+      if @values[id].known.likely == Order {} { continue }
+
+      // It's only kept to say where the order went.
       var value = stranger(@values[id])
       value.learn(Known {}, Cause { site, event: :rebound }, edit history)
       @slots[slot] = @add(value)

@@ -60,6 +60,7 @@ pub data Cause { site: Site, event: Event }
 
 // What's true of a value that's one or the other.
 pub fn Value.either(self, other: Value, site: Site, edit history: History) -> Value {
+  if self == other { return self }
   known = @known.common(other.known)
   step = if @step == other.step {
     @step

@@ -87,7 +87,7 @@ fn Checker.any_of(edit self, parts: [Expr], site: Site) -> Temp {
 
 // Sets the path aside for whatever catches this exit.
 fn Checker.leave(edit self, exit: Exit, site: Site) {
-  @set_aside(exit, copy @state, site)
+  if exit is not :raised or @catchers > 0 { @set_aside(exit, copy @state, site) }
   @state.reach = :unreachable
 }
 

@@ -9,7 +9,7 @@ fn Checker.may_raise(edit self, site: Site) {
 
 fn Checker.attempt(edit self, attempt: syntax.Attempt, site: Site) {
   mark = @state.mark()
-  outer = @begin_catching()
+  outer = @begin_catching(site)
   @block(attempt.body)
   var raised = @exits.get(:raised) else State.unreachable()  // No handler may match, so it stays.
   raised.unwind(mark)
@@ -28,7 +28,7 @@ fn Checker.manage(edit self, manager: Expr, target: Expr?, body: [Statement], si
   @store(manager)
   @unseen(site)
   if target is some(name) { @assign(name, @taken(site)) }
-  outer = @begin_catching()
+  outer = @begin_catching(site)
   @block(body)
 
   // Any manager may swallow an exception, but few do.
@@ -42,9 +42,11 @@ fn Checker.manage(edit self, manager: Expr, target: Expr?, body: [Statement], si
 }
 
 // Returns the exits that were reached before the block.
-fn Checker.begin_catching(edit self) -> Map<Exit, State> {
+fn Checker.begin_catching(edit self, site: Site) -> Map<Exit, State> {
+  outer = replace(edit @exits, Map())
   @catchers += 1
-  replace(edit @exits, Map())
+  @may_raise(site)
+  outer
 }
 
 type Closing = finally(read List<Statement>) | manager

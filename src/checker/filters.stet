@@ -20,10 +20,10 @@ fn Checker.comprehension(
 
   scope = found.result.scope
   @running.add(scope)
-  @state.leave(scope)
+  @state.leave(scope, @table)
   @state.bind(:local(found.result), result)
   @block(found.loops)
-  @state.leave(scope)
+  @state.leave(scope, @table)
   result
 }
 

@@ -41,7 +41,7 @@ fn Checker.follow(edit self, function: Function, call: Call, site: Site) -> Temp
 
   @calls_beneath += 1
   @followed.add(function.site)
-  @state.leave(function.scope)
+  @state.leave(function.scope, @table)
   @running.add(function.scope)
   for parameter in function.parameters {
     name = parameter.variable.name
@@ -55,7 +55,8 @@ fn Checker.follow(edit self, function: Function, call: Call, site: Site) -> Temp
   result = @run_body(function, site)
   @names.arguments.retain((variable, _) => variable.scope != function.scope)
   @running.swap_remove(function.scope)
-  @state.leave(function.scope)
+  if edit @exits.get(:raised) is some(raised) { raised.leave(function.scope, @table) }
+  @state.leave(function.scope, @table)
   result
 }
 

@@ -4,7 +4,6 @@ fn Checker.block(edit self, statements: [Statement]) {
   for statement in statements {
     if @state.reach is :unreachable { return }
     mark = @state.mark()
-    @may_raise(statement.site)
     @statement(statement)
     @may_raise(statement.site)
     @state.unwind(mark)

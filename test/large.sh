@@ -1,0 +1,29 @@
+#!/bin/sh
+# Runs the built program on a long script, and on the deepest nests that Python allows.
+set -eu
+
+python3 - <<'END'
+with open("long.py", "w") as file:
+    print("from bisect import bisect", file=file)
+    for n in range(1000):
+        print(f"""\
+xs{n} = sorted(load({n}), key=lambda a: a.date)
+if wanted({n}):
+    xs{n}.sort(key=lambda a: (a.date, a.rank))
+ys{n} = []
+for a in xs{n}:
+    if a.active:
+        ys{n}.append(a)
+bisect(ys{n}, today, key=lambda a: a.date)
+ys{n}.append(late)
+bisect(ys{n}, today, key=lambda a: a.date)""", file=file)
+
+with open("nested.py", "w") as file:
+    for n in range(20):
+        print(f"{' ' * n}xs{n} = sorted(xs)\n{' ' * n}for a{n} in xs{n}:", file=file)
+        print(f"{' ' * n} xs{n}.reverse()", file=file)
+    print(" " * 20 + "sorted(sorted(xs))", file=file)
+END
+
+test "$("$PROGRAM" long.py | grep -c unmet-order)" = 1000
+test "$("$PROGRAM" nested.py | grep -c needless-sort)" = 1
