@@ -98,3 +98,5 @@ test "calls that double at each level don't take exponential time" {
 
   expect found_in(script + "xs = sorted(load())\nf24(xs)\nxs.sort()\n") == []
 }
+
+test "the leading pieces of a key" { check_samples("pieces.py") }

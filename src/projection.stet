@@ -8,12 +8,15 @@ pub data Column { term: Term, keys: List<Key> }
 pub data Projection {
   whole: Column?,  // It's none if some of the value has no formula.
   places: List<Column> = [],
+  finer: Column? = none,  // keys that put `whole` in order too, if its type is the usual one
 }
 
 pub fn Projection.apply(self, order: Order) -> Order {
   if order.is_trivial { return order }
-  if @whole is some(whole) and follows(order, [], whole) is some((key, _)) {
-    return Order { keys: [key] }
+  for column in [@whole, @finer] {
+    if column is some(whole) and follows(order, [], whole) is some((key, _)) {
+      return Order { keys: [key] }
+    }
   }
 
   // A tuple's places may be sorted in another order than they're written in.

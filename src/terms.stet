@@ -9,6 +9,7 @@ pub type Table {
   terms: Map<Formula, Term> = Map(),
   by_variable: Map<Variable, List<Term>> = Map(),
   by_field: Map<Text, List<Term>> = Map(),
+  by_text: Map<Text, List<Term>> = Map(),
 }
 
 pub fn Table.new() -> Table { Table {} }
@@ -18,6 +19,7 @@ pub fn Table.term(edit self, formula: Formula) -> Term {
   term = @formulas.size
   @formulas.push(formula)
   @terms[formula] = term
+  @by_text.get_or_insert(formula.text, []).push(term)
   for variable in formula.variables { @by_variable.get_or_insert(variable, []).push(term) }
   for field in formula.fields { @by_field.get_or_insert(field, []).push(term) }
   term
@@ -54,7 +56,54 @@ pub fn Table.inside(self, owner: Formula) -> List<Term> {
 pub data Need { is_grouping: Bool = false, keys: List<Key> }
 
 pub fn Table.meets(self, order: Order, need: Need) -> Bool {
-  if need.is_grouping { order.is_grouped_by(need.keys) } else { order.is_sorted_by(need.keys) }
+  if not need.is_grouping {
+    return order.is_sorted_by(need.keys)
+      or (@finer(need.keys) is some(keys) and order.is_sorted_by(keys))
+  }
+
+  if order.is_grouped_by(need.keys) { return true }
+  keys = @finer(need.keys) else return false
+  (outer, last) = (keys[..keys.size - 1], keys[keys.size - 1])
+  within = order.after_filter(outer.map(key => key.term))
+  order.is_grouped_by(outer)
+    and (within.is_sorted_by([last]) or within.is_sorted_by([last.flipped()]))
+}
+
+// Dates that are in order are in the order of their years, and tuples in that of their first
+// places. So if the keys end with the leading pieces of a term, this returns them with that term in
+// their place.
+pub fn Table.finer(self, keys: [Key]) -> List<Key>? {
+  for at in 0..keys.size {
+    if @whole_of(keys[at..]) is some(whole) { return keys[..at] + [whole] }
+  }
+
+  none
+}
+
+fn Table.whole_of(self, pieces: [Key]) -> Key? {
+  first = @formulas[pieces[0].term]
+  whole = first.text[..try first.text.bytes.find_last_where(byte => byte is '.' | '[')]
+  for at, piece in pieces {
+    formula = @formulas[piece.term]
+    is_next = is_piece(try formula.text.strip_prefix(whole), at, pieces.size)
+    if not is_next or piece.is_descending != pieces[0].is_descending { return none }
+    if formula.variables != first.variables or formula.sites != first.sites { return none }
+  }
+
+  term = try (try @by_text.get(whole)).first_where(each_one => {
+    @formulas[each_one].variables == first.variables and @formulas[each_one].sites == first.sites
+  })
+
+  Key { ..pieces[0], term }
+}
+
+// Whether a suffix gives a value's piece number `at`, of `count` that are asked for.
+fn is_piece(suffix: Str, at: Int, count: Int) -> Bool {
+  is_prefix =
+    suffix.strip_prefix("[:") is some(rest) and rest.trim_suffix("]").parse_digits(10) is not none
+  suffix == "[{at}]"
+    or [".year", ".month", ".day"].get(at) == suffix
+    or (count == 1 and (is_prefix or suffix == ".date()"))
 }
 
 pub fn Table.describe_need(self, need: Need) -> Text {

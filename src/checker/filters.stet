@@ -61,7 +61,12 @@ fn projected(known: Known, projection: Projection?) -> Known {
   mapping = projection else return known
 
   // One item can give several values, which its order says nothing about.
-  certain = if known.certain.is_trivial { Order {} } else { mapping.apply(known.certain) }
+  certain = if known.certain.is_trivial {
+    Order {}
+  } else {
+    Projection { ..mapping, finer: none }.apply(known.certain)
+  }
+
   Known { likely: mapping.apply(known.likely), certain }
 }
 
@@ -113,19 +118,23 @@ fn places_of(item: Expr) -> [Expr] {
 fn Checker.projection(edit self, whole: List<Part>?, places: [List<Part>?]) -> Projection {
   var columns = List<Column>()
   for at, place in places {
-    if place is some(parts) { columns.push(@column(formulas.item.at(at), parts)) }
+    parts = place else continue
+    columns.push(Column { term: @table.term(formulas.item.at(at)), keys: @table.keys(parts) })
   }
 
-  Projection { whole: whole.map(parts => @column(formulas.item, parts)), places: columns }
+  parts = whole else return Projection { whole: none, places: columns }
+  Projection { ..@projection_to(@table.keys(parts)), places: columns }
 }
 
-fn Checker.column(edit self, name: Formula, parts: [Part]) -> Column {
-  Column { term: @table.term(name), keys: @table.keys(parts) }
+fn Checker.projection_to(edit self, keys: [Key]) -> Projection {
+  term = @by_value().term
+  finer = @table.finer(keys).map(each_one => Column { term, keys: each_one })
+  Projection { whole: Column { term, keys }, finer }
 }
 
 fn Checker.map(edit self, function: Expr, source: Expr, is_consumed: Bool, site: Site) -> Temp {
   Sorting { keys, is_pure } = @sorting(function)
-  projection = Projection { whole: Column { term: @by_value().term, keys } }
+  projection = @projection_to(keys)
   view = @view_of(@evaluate(source, is_consumed), site)
   Value { known, step, .. } = copy @state.value(view)
   @state.value(view).known = projected(known, projection)

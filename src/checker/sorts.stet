@@ -97,9 +97,17 @@ fn Checker.search(edit self, function: Str, arguments: Arguments, site: Site) ->
   }
 
   Sorting { keys, is_pure } = @sorting(arguments.get("key"))
-  @rely_on(@use_of(function, arguments["a"], Need { keys }, site), list)
+  need = Need { keys: @places_searched(arguments) else keys }
+  @rely_on(@use_of(function, arguments["a"], need, site), list)
   if not is_pure { @unseen(site) }
   @fresh(site, :plain)
+}
+
+// A search of tuples for one such as `(day,)` only compares as many places as that has.
+fn Checker.places_searched(edit self, arguments: Arguments) -> List<Key>? {
+  :tuple(places, _) = arguments["x"].form else return none
+  if arguments.has("key") or places.any(place => place.form is :starred(_)) { return none }
+  List.filled_by(places.size, at => Key { term: @table.term(formulas.item.at(at)) })
 }
 
 fn Checker.insort(edit self, function: Str, arguments: Arguments, site: Site) -> Temp {

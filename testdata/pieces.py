@@ -1,0 +1,28 @@
+# Sorted tuples are in the order of their first places.
+pairs = sorted(load())  # A
+groupby(pairs, itemgetter(0))
+bisect(pairs, entry, key=itemgetter(0, 1))
+bisect([day for day, name in pairs], today)
+groupby(pairs, itemgetter(1))  # unmet A
+
+# They may be of a class with an order of its own, so a sort by that place isn't needless.
+pairs = sorted(load())
+sorted([pair[0] for pair in pairs])
+pairs.sort(key=itemgetter(0))
+
+# A search for a short tuple needs only those places.
+pairs = sorted(load(), key=itemgetter(0))  # A
+bisect(pairs, (today,))
+bisect(pairs, (today, name))  # unmet A
+
+# Sorted dates are in the order of their years, but not of their months.
+xs = sorted(load(), key=lambda a: (a.district, -a.date))  # A
+groupby(xs, lambda a: (a.district, a.date.year, a.date.month))
+groupby(xs, lambda a: (a.district, a.date[:7]))
+groupby(xs, lambda a: (a.district, a.date.month))  # unmet A
+groupby(xs, lambda a: a.date.year)  # unmet A
+
+# A year's districts aren't together just because each day's are.
+xs = sorted(load(), key=attrgetter("date", "district"))  # A
+groupby(xs, lambda a: (a.district, a.date.year))  # unmet A
+groupby(xs, lambda a: (a.date.year, a.district))  # unmet A
