@@ -70,3 +70,12 @@ one = [first]  # B
 one.sort(key=date)  # needless B
 two = [first, second]  # C
 groupby(two, district)  # unmet C
+
+# An assert can vouch for an order. It may be switched off, so it makes no sort needless.
+xs = query("select * from applicants order by date")
+assert xs == sorted(xs, key=date), "the query is out of order"
+bisect(xs, day, key=date)
+xs.sort(key=date)  # B
+assert sorted(xs, key=date) == xs
+xs.reverse()  # C
+bisect(xs, day, key=date)  # unmet B C

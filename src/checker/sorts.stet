@@ -146,3 +146,19 @@ fn Checker.rely_on(edit self, use: Use, list: Temp) {
     call: @outermost_call(),
   }
 }
+
+// `assert xs == sorted(xs, key=…)` is how a script tells of an order that can't be seen, such as a
+// query's. Returns false, having done nothing, if the two sides aren't of that form.
+fn Checker.vouch(edit self, name: Expr, other: Expr, site: Site) -> Bool {
+  :call(call) = other.form else return false
+  if @names.meaning(call.callee) != :library("sorted") { return false }
+  arguments = arrange(call, ["iterable", "key", "reverse"], 1) else return false
+  path = @path_of(name) else return false
+  if @path_of(arguments["iterable"]) != path { return false }
+
+  list = @evaluate(name)
+  sort = @read_sort(arguments)
+  @learn(list, Known { ..@known(list), likely: sort.apply(@known(list)).likely }, site, :checked)
+  if not sort.is_pure { @unseen(site) }
+  true
+}

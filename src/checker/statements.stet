@@ -93,6 +93,11 @@ fn Checker.delete(edit self, target: Expr) {
 
 // Python can be told to skip an assert, so what it does may not happen.
 fn Checker.check(edit self, test: Expr, site: Site) {
+  if test.form is :comparison(left, true, right)
+      and (@vouch(left, right, site) or @vouch(right, left, site)) {
+    return
+  }
+
   skipped = copy @state
   @glance(test)
   @merge(skipped, site)
