@@ -16,6 +16,14 @@ pub type Program {
 }
 
 pub fn Program.new(take sources: List<Source>) -> Program {
+  patches = Set.of(sources.flat_map(source => source.script.patches))
+  for edit source in sources {
+    for name in patches {
+      variable = Variable { scope: source.script.scope, name }
+      if edit source.script.bindings.get(variable) is some(binding) { binding = :remote }
+    }
+  }
+
   var functions = Map<Site, Function>(), methods = Map<Text, List<Site>>()
   var by_path = Map<Text, Size>()
   for number, source in sources {

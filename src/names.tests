@@ -37,3 +37,10 @@ test "a script can import from one beside it" {
 test "scripts that import a name from each other don't hang" {
   expect meaning_in([("a.py", "from b import x\nx"), ("b.py", "from a import x")]) == :unknown
 }
+
+test "a constant that another script assigns isn't one" {
+  settings = ("settings.py", "DOWN = False")
+  expect meaning_in([("a.py", "import settings\nsettings.DOWN"), settings]) is :constant(_)
+  patched = "import settings\nsettings.DOWN = True\nsettings.DOWN"
+  expect meaning_in([("a.py", patched), settings]) == :unknown
+}

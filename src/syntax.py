@@ -119,6 +119,17 @@ def fields_of(function, context):
     return sorted(fields)
 
 
+def patches_in(tree):
+    """The names that the script assigns in what it has imported, as `settings.LIMIT = 5` does."""
+    nodes = list(ast.walk(tree))
+    imported = {name_bound_by(node) for node in nodes if isinstance(node, ast.alias)}
+    return sorted({
+        node.attr for node in nodes
+        if isinstance(node, ast.Attribute) and not isinstance(node.ctx, ast.Load)
+        and any(isinstance(part, ast.Name) and part.id in imported for part in ast.walk(node.value))
+    })
+
+
 class Reader:
     def __init__(self, number):
         self.number = number
@@ -131,7 +142,9 @@ class Reader:
     def script(self, tree):
         self.enter(tree, tree.body)
         body = self.block(tree.body)
-        return Script(self.names.scope, body, self.functions, self.bindings, self.has_unknown_names)
+        return Script(
+            self.names.scope, body, self.functions, self.bindings, self.has_unknown_names, patches_in(tree),
+        )
 
     def site(self, node):
         return Site(self.number, node.lineno, next(self.ids))
@@ -192,8 +205,12 @@ class Reader:
                 return [Action.augment(self.expr(target), isinstance(op, ast.Add), self.expr(value))]
             case ast.Delete(targets):
                 return [Action.delete(self.exprs(targets))]
-            case ast.Assert(test):
+            case ast.Assert(test, None | ast.Constant()):
                 return [Action.check(self.expr(test))]
+            case ast.Assert(test, message):
+                failure = self.statement(node, Action.leave(Exit.raised, self.expr(message)))
+                fails = Arm(self.made(node, Form.unknown), [failure])
+                return [Action.check(self.expr(test)), Action.branch([fails], [])]
             case ast.Return(value):
                 return [Action.leave(Exit.returned, self.optional(value))]
             case ast.Raise(error, cause):

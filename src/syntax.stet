@@ -101,6 +101,7 @@ pub data Script {
   functions: List<Function>,
   bindings: Map<Variable, Binding>,  // A built-in name has none.
   has_unknown_names: Bool,           // It imports * from a module whose names aren't known.
+  patches: List<Text>,               // the names that it assigns in other modules
 }
 
 pub type Binding =

@@ -87,3 +87,10 @@ else:
         raise ValueError()
 groupby(xs, rank)
 xs.sort(key=rank)
+
+# An assert's message is worked out when it fails.
+xs = sorted(load(), key=date)
+try:
+    assert ready, xs.reverse()
+except AssertionError:
+    xs.sort(key=date)

@@ -122,3 +122,16 @@ setattr(xs[0], "rank", 1)
 groupby(xs, date)
 setattr(xs[0], field, 1)  # D
 groupby(xs, date)  # unmet C D
+
+# max may return one of its arguments, and a defaultdict any list.
+from collections import defaultdict
+xs, ys = [first, second], [third]
+longer = max(xs, ys, key=len)
+longer.sort(key=date)
+xs.append(new)
+longer.sort(key=date)
+zs = [first, second]
+found = defaultdict(lambda: zs)[0]
+found.sort(key=date)
+zs.append(new)
+found.sort(key=date)

@@ -131,7 +131,12 @@ fn Checker.library_call(
       @arrival(site)
     }
     :summary => {
-      for argument in call.arguments { _ = @consume(argument) }
+      for argument in call.arguments {
+        // Given several arguments, it may return one of them.
+        value = @consume(argument)
+        if call.arguments.size > 1 { @state.share(value, is_stored: true) }
+      }
+
       for keyword in call.keywords {
         if keyword.label != "key" {
           @store(keyword.value)

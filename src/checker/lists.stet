@@ -120,7 +120,12 @@ fn Checker.new_container(edit self, maker: Str, call: Call, site: Site) -> Temp 
   // A defaultdict's first argument makes its missing values, and isn't read through.
   has_factory = maker == "collections.defaultdict"
   for at, argument in call.arguments {
-    if has_factory and at == 0 { @glance(argument) } else { _ = @consume(argument) }
+    if not has_factory or at > 0 {
+      _ = @consume(argument)
+    } else if @names.meaning(argument) is not :library(_) {
+      @glance(argument)
+      @unseen(site)  // What it makes may be any list.
+    }
   }
 
   for keyword in call.keywords { @store(keyword.value) }
