@@ -40,6 +40,7 @@ type Checker {
   calls_beneath: Size = 0,  // how many calls have been followed since the outermost began
   followed: Set<Site> = Set(),
   escaped: Set<Site> = Set(),
+  altered: Set<Variable> = Set(),      // the variables whose lists have been changed in place
   sorts: Map<Site, Finding?> = Map(),  // It's none once the sort is found to be needed.
   unmet: Map<(Int, Site), Unmet> = Map(),
 }

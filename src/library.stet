@@ -57,8 +57,11 @@ pub table role_of(full_name: Str) -> Role? {
   else                                      => none
 }
 
+pub fn is_log_method(title: Str) -> Bool {
+  title is "debug" | "info" | "warning" | "error" | "exception" | "critical"
+}
+
 // The methods of files, CSV writers and loggers.
 pub fn is_reader_method(title: Str) -> Bool {
-  title is "write" | "writelines" | "writerow" | "writerows" | "debug" | "info" | "warning"
-    | "error"
+  title is "write" | "writelines" | "writerow" | "writerows" or is_log_method(title)
 }

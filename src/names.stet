@@ -67,6 +67,21 @@ pub data Names { program: read Program, arguments: Map<Variable, Meaning> = Map(
 
 pub fn Names.meaning(self, expr: Expr) -> Meaning { @resolve(expr, 0) }
 
+// The expression that a variable is given, if it's only ever given that one.
+pub fn Names.definition(self, expr: Expr) -> read Expr? {
+  :variable(variable) = expr.form else return none
+  some(:once(value)) = @program.binding(variable) else return none
+  value
+}
+
+// Whether it's the logging module, or one of its loggers.
+pub fn Names.is_logger(self, expr: Expr) -> Bool {
+  if @meaning(expr) == :library("logging") { return true }
+  @definition(expr) is some(value)
+    and value.form is :call(call)
+    and @meaning(call.callee) == :library("logging.getLogger")
+}
+
 fn Names.resolve(self, expr: Expr, hops: Int) -> Meaning {
   match expr.form {
     :constant(constant) => :constant(constant)

@@ -85,3 +85,22 @@ def stale(office):
 # A script's own sorted isn't Python's.
 from tools import sorted
 xs = sorted(sorted(load()))
+
+# Python's own logging changes nothing.
+import logging
+log = logging.getLogger(__name__)
+xs = sorted(load(), key=date)  # A
+log.info("%s", xs)
+logging.debug("sorted")
+xs.sort(key=date)  # needless A
+
+# A function can rely on a table of constants, if it's a tuple or its name is in capitals.
+BANDS = [30, 90, 365]  # B
+sizes = (1, 2, 4)
+limits = [30, 90, 365]
+def band(days):
+    for day in days:
+        bisect(BANDS, day), bisect(sizes, day)
+    bisect(limits, days)  # A; unknown A
+    BANDS.append(7)  # C
+    bisect(BANDS, days)  # unmet B C

@@ -49,7 +49,11 @@ fn Checker.call(edit self, call: Call, is_consumed: Bool, site: Site) -> Temp {
     else => {}
   }
 
-  if call.callee.form is :attribute(owner, title) { return @method_call(owner, title, call, site) }
+  if call.callee.form is :attribute(owner, title) {
+    if library.is_log_method(title) and @names.is_logger(owner) { return @pure_call(call, site) }
+    return @method_call(owner, title, call, site)
+  }
+
   @glance(call.callee)
   @unseen_call(call, site)
 }
@@ -62,10 +66,7 @@ fn Checker.library_call(
   is_consumed: Bool,
   site: Site,
 ) -> Temp? {
-  if library.is_pure_function(full_name) or full_name == "print" {
-    for argument in all_arguments(call) { @glance(argument) }
-    return @fresh(site, :plain)
-  }
+  if library.is_pure_function(full_name) or full_name == "print" { return @pure_call(call, site) }
 
   title = full_name.cut_last('.').1 else full_name
   match try library.role_of(full_name) {
@@ -199,6 +200,11 @@ fn Checker.builtin_method(
 
   @list_method(owner, receiver, title, call, site)
     else @container_method(owner, receiver, title, call, site)
+}
+
+fn Checker.pure_call(edit self, call: Call, site: Site) -> Temp {
+  for argument in all_arguments(call) { @glance(argument) }
+  @fresh(site, :plain)
 }
 
 fn Checker.reader_call(edit self, call: Call, site: Site) -> Temp {

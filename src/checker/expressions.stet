@@ -101,15 +101,19 @@ fn Checker.read_through(edit self, iterable: Temp, site: Site) {
 fn Checker.display(edit self, items: [Expr], run: syntax.Run, site: Site) -> Temp {
   if items is [Expr { form: :starred(inner), .. }] { return @copy_of(@consume(inner), site) }
   for item in items { @store(item) }
-  keys: List<Key> = match run {
-    :ascending => [@by_value()]
-    :descending => [@by_value().flipped()]
-    :mixed => []
-  }
+  keys = @keys_of(run)
 
   list = @fresh(site, :container, if items.size <= 1 { order.trivial } else { Order { keys } })
   @state.value(list).is_empty = items.is_empty()
   list
+}
+
+fn Checker.keys_of(edit self, run: syntax.Run) -> List<Key> {
+  match run {
+    :ascending => [@by_value()]
+    :descending => [@by_value().flipped()]
+    :mixed => []
+  }
 }
 
 fn Checker.constant(edit self, constant: Constant, site: Site) -> Temp {

@@ -45,11 +45,31 @@ fn Checker.field_at(self, position: Expr) -> Text? {
 // Reads a variable, an attribute or a subscript.
 fn Checker.load(edit self, expr: Expr) -> Temp {
   slot = @slot_of(expr) else return @taken(expr.site)
-  if @state.load(slot) is some(temp) { return temp }
+  temp = @state.load(slot) else @meet(expr, slot)
+  if slot is not :local(_) { @recall_table(expr, temp) }
+  temp
+}
+
+// Gives a slot that hasn't been assigned the value that it had all along.
+fn Checker.meet(edit self, expr: Expr, slot: Slot) -> Temp {
   temp = @arrival(expr.site, @last_name(expr))
   @state.value(temp).is_taken = expr.form is :index(_, _)
   @state.bind(slot, temp)
   temp
+}
+
+// A table such as `BANDS = [30, 90, 365]` is taken to be as it was written, though a function that
+// uses it doesn't see that line run. That ends once something is seen to change it.
+fn Checker.recall_table(edit self, name: Expr, table: Temp) {
+  if name.form is :variable(variable) and @altered.has(variable) { return }
+  definition = copy @names.definition(name) else return
+  run = match definition.form {
+    :tuple(_, run) => run
+    :list([_, ..], run) if @last_name(name) == @last_name(name).upper_ascii() => run
+    else => return
+  }
+
+  @learn(table, Known { likely: Order { keys: @keys_of(run) } }, definition.site, :built)
 }
 
 fn Checker.bind_variable(edit self, variable: Variable, value: Temp, site: Site) {
@@ -115,6 +135,7 @@ fn Checker.edit_item(edit self, item: Temp, field: Str?, site: Site) {
 // Changes the list in place. `name` is the expression that gave it.
 fn Checker.change(edit self, name: Expr, list: Temp, known: Known, cause: Cause) {
   @state.change(list, known, cause, edit @history)
+  if name.form is :variable(variable) and cause.event is not :handed { @altered.add(variable) }
   if @path_of(name) is some(path) { @invalidate(@table.inside(path), cause.site) }
   @may_raise(cause.site)
 }
