@@ -94,3 +94,13 @@ try:
     assert ready, xs.reverse()
 except AssertionError:
     xs.sort(key=date)
+
+# A path that needs a swallowed exception doesn't fail a search, whichever branch it's on.
+xs = list(load())
+if broken:
+    with lock:
+        raise ValueError()
+else:
+    xs.sort(key=date)
+bisect(xs, day, key=date)
+xs.sort(key=date)

@@ -104,3 +104,15 @@ def band(days):
     bisect(limits, days)  # A; unknown A
     BANDS.append(7)  # C
     bisect(BANDS, days)  # unmet B C
+
+# A table that isn't of constants has whatever order it's shown to have.
+OFFICES = [north, south]
+def find(name):
+    assert OFFICES == sorted(OFFICES, key=district)
+    bisect(OFFICES, name, key=district)
+
+# After a star import, a name may have a list that the script never gave it.
+from data import *
+if stale:
+    xs = sorted(load(), key=date)
+xs.sort(key=date)

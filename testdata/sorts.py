@@ -79,3 +79,10 @@ xs.sort(key=date)  # B
 assert sorted(xs, key=date) == xs
 xs.reverse()  # C
 bisect(xs, day, key=date)  # unmet B C
+
+# Calls that don't fit, and keys that have no formula, are taken in stride.
+bisect(*arguments), sorted(), sorted(xs, xs, xs, xs), groupby(iterable=[], colour=1), reversed()
+xs = sorted(load(), key=[f for f in keys][0])  # A
+groupby(xs, [f for f in keys][0])  # unmet A
+xs.sort(key=lambda a, limit=3: a.rank)
+xs.sort(key=lambda a, limit=3: a.rank)

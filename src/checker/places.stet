@@ -69,6 +69,7 @@ fn Checker.recall_table(edit self, name: Expr, table: Temp) {
     else => return
   }
 
+  if run is :mixed { return }
   @learn(table, Known { likely: Order { keys: @keys_of(run) } }, definition.site, :built)
 }
 
