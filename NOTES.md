@@ -12,3 +12,36 @@
 5. Where branches meet, only the ordering that both guarantee survives.
 6. Every report names the line that established or destroyed the order.
 7. A script is only read, and never run.
+
+## What's assumed of a script
+Rules 1 and 2 rest on these.
+- A key's values have a total order, so there's no NaN, and reading a field twice gives the same value.
+- Operators, subscripts, unpacking in a `for`, formatting, `print` and logging change nothing.
+- A method that's named like a list's, a dict's or a text's, such as `sort` or `get`, does what that
+  does, unless one of the scripts defines a method of that name.
+- No other thread changes a list, and no name is rebound by `exec`, `globals()` or an unnamed script.
+
+Rule 2 also assumes these, since every search would be reported otherwise. Rule 1 doesn't.
+- Code that isn't followed changes only the lists that it's given, and the attributes of what it's
+  given. It changes no item's key, apart from the fields that the scripts' own methods assign.
+- Lists that come from different parameters or calls are different lists.
+- Only `contextlib.suppress` swallows an exception, and a key function always gives the same answer.
+- A table of constants is as it was written, if it's a tuple or its name is in capitals, until a line
+  is seen to change it.
+
+## Other rules
+- After code that isn't followed, or any assignment to an attribute, the next sort is never needless.
+- A sort whose key calls anything but simple built-ins is never needless.
+- A sort in a function is needless only if it would be for any caller.
+- A search in a function is judged at each call, and also alone if the function is a method, is passed
+  around, or is never called.
+- Calls are followed about 16 deep, and 200 beneath any one call. Recursive and decorated functions,
+  generators, and those with `*args` or `**kwargs` aren't followed.
+- An append or `insert` to a list that has items destroys its order, even at a place that `bisect` found.
+  `insort` keeps the order of its key, and loses the tie-breakers.
+- Assigning a field cuts off the order of every list at the first key that reads a field of that name.
+- A grouping takes its keys in any order and direction. A sort whose `reverse=` isn't known gives no
+  order, even for a grouping.
+- A list that's sorted by a value meets a need for its leading pieces: `[0]`, `[:n]`, `.year`, `.date()`.
+- `if DEBUG:` is a real branch, even if DEBUG is always false.
+- A script that Python would refuse, or whose expressions nest more than about 40 deep, is refused.
