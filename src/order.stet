@@ -132,7 +132,6 @@ fn Order.simplified(self) -> Order {
         and in_order(@keys[..at + 1], a, b)
           == (in_order(@keys[..at], a, b) and (not tie(@keys[..at], a, b) or key.allows(a, b)))
     } by {
-      one_more_key(keys, key, a, b)
       one_more_key(@keys[..at], key, a, b)
     }
 

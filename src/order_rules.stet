@@ -38,39 +38,20 @@ pub spec fn Order.describes(self, items: [Item]) -> Bool {
   }
 }
 
-proof fn joined_keys(first: [Key], rest: [Key], a: Item, b: Item) {
-  claim in_order(first + rest, a, b)
-    == (in_order(first, a, b) and (not tie(first, a, b) or in_order(rest, a, b)))
-
-  if first.size > 0 {
-    joined_keys(first[1..], rest, a, b)
-    prove (first + rest)[1..] == first[1..] + rest
-  }
-}
-
 proof fn one_more_key(keys: [Key], key: Key, a: Item, b: Item) {
   claim in_order(keys + [key], a, b)
     == (in_order(keys, a, b) and (not tie(keys, a, b) or key.allows(a, b)))
-
-  joined_keys(keys, [key], a, b)
 }
 
 proof fn split_keys(keys: [Key], at: Int, a: Item, b: Item) {
   require 0 <= at <= keys.size
   claim in_order(keys, a, b)
     == (in_order(keys[..at], a, b) and (not tie(keys[..at], a, b) or in_order(keys[at..], a, b)))
-
-  joined_keys(keys[..at], keys[at..], a, b)
-  prove keys[..at] + keys[at..] == keys
 }
 
 proof fn guarantee_holds(order: Order, tied: List<Key>, key: Key, a: Item, b: Item) {
   claim if order.guarantees(tied, key) and order.allows(a, b) and tie(tied, a, b) {
     key.allows(a, b)
-  }
-
-  if order.keys.find_where(each => not order.ties(tied, each.term)) is some(at) {
-    split_keys(order.keys, at, a, b)
   }
 }
 
@@ -82,7 +63,6 @@ proof fn sorted_pair(order: Order, wanted: List<Key>, count: Int, a: Item, b: It
     sorted_pair(order, wanted, count - 1, a, b)
     guarantee_holds(order, wanted[..count - 1], wanted[count - 1], a, b)
     one_more_key(wanted[..count - 1], wanted[count - 1], a, b)
-    prove wanted[..count - 1] + [wanted[count - 1]] == wanted[..count]
   }
 }
 
@@ -117,13 +97,6 @@ pub proof fn needless_sort_moves_nothing(
   claim after == before
 
   search_is_safe(order, keys, before)
-  keeps_ties_by_indexes(
-    before,
-    before,
-    range_list(0, before.size),
-    (a, b) => not in_order(keys, b, a),
-  )
-  stable_sorts_agree(after, before, before, (a, b) => not in_order(keys, b, a))
 }
 
 proof fn ties_go_both_ways(keys: [Key], a: Item, b: Item) {
@@ -137,8 +110,6 @@ proof fn ties_go_both_ways(keys: [Key], a: Item, b: Item) {
 pub proof fn sort_keeps_tie_breakers(order: Order, keys: List<Key>, a: Item, b: Item) {
   claim order.after_sort(keys).allows(a, b)
     == (order.agrees(a, b) and in_order(keys, a, b) and (not tie(keys, a, b) or order.allows(a, b)))
-
-  joined_keys(keys, order.keys, a, b)
 }
 
 // **That order is true of the sorted list.**
@@ -152,14 +123,11 @@ pub proof fn sort_is_described(
   claim order.after_sort(keys).describes(after)
 
   spec sorted = order.after_sort(keys)
-  permutation_size(after, before)
-  permutation_all_pairs(after, before, (a, b) => order.agrees(a, b))
   prove every j in 0..after.size {
     every i in 0..j { sorted.allows(after[i], after[j]) }
   } by {
     sort_keeps_tie_breakers(order, keys, after[i], after[j])
     ties_go_both_ways(keys, after[i], after[j])
-    tied_items_kept_order(after, before, i, j, (a, b) => not in_order(keys, b, a))
   }
 }
 
@@ -203,8 +171,6 @@ pub proof fn grouping_is_safe(order: Order, wanted: List<Key>, a: Item, b: Item,
 
   spec leading = order.leading_keys(wanted)
   split_keys(order.keys, leading.size, a, b)
-  split_keys(order.keys, leading.size, b, c)
-  prove tie(leading, a, c)
   nothing_between_ties(leading, a, b, c)
 }
 
@@ -213,13 +179,6 @@ pub spec fn is_edit_of(edited: Item, item: Item, changed: [Term]) -> Bool {
   every term: Term {
     changed.has(term) or value(edited, term) == value(item, term)
   }
-}
-
-proof fn untouched_keys(keys: [Key], a: Item, b: Item, new_a: Item, new_b: Item) {
-  require tie(keys, a, new_a), tie(keys, b, new_b)
-  claim in_order(keys, new_a, new_b) == in_order(keys, a, b)
-
-  if keys.size > 0 { untouched_keys(keys[1..], a, b, new_a, new_b) }
 }
 
 // **What's kept after an edit is still true,** whatever the new values are.
@@ -236,5 +195,4 @@ pub proof fn edit_is_described(
 
   spec kept = order.after_edit(changed).keys
   split_keys(order.keys, kept.size, a, b)
-  untouched_keys(kept, a, b, new_a, new_b)
 }
