@@ -8,12 +8,16 @@
 The scripts use the real bisect and groupby by their real names, and run with versions that watch.
 Give a number of scripts and a first seed to try more.
 """
+import bisect
+import itertools
+import operator
 import os
 import random
 import re
 import subprocess
 import sys
 import types
+from contextlib import suppress
 
 FIELDS = ["district", "date", "rank"]
 LISTS = ["xs", "ys", "zs"]
@@ -104,6 +108,9 @@ class Writer:
         def inner(is_loop=in_loop):
             return indented(self.block(depth, is_loop))
 
+        def risky():
+            return [*inner(), "    1 // coins.pop()", *inner()]
+
         source, target = self.list(), self.list()
         match self.random.randrange(9):
             case 0:
@@ -113,12 +120,12 @@ class Writer:
             case 2:
                 return ["while coins.pop():", *inner(True), *self.pick([], ["else:", *inner()])]
             case 3:
-                return ["try:", *inner(), "except ZeroDivisionError:", *inner()]
+                return ["try:", *risky(), "except ZeroDivisionError:", *inner()]
             case 4:
-                return ["try:", *inner(), "finally:", *inner(False)]
+                return ["try:", *risky(), "finally:", *inner(False)]
             case 5:
                 manager = "forgiving" if self.has_hidden_effects else "suppress(ZeroDivisionError)"
-                return [f"with {manager}:", *inner()]
+                return [f"with {manager}:", *risky()]
             case 6:
                 use = self.pick(f"sorted(group, key={self.key()})", f"groupby(group, {self.key()})")
                 return [f"for label, group in groupby({source}, {self.key()}):", f"    {use}"]
@@ -173,11 +180,10 @@ class Run:
 
     def insort(self, items, item, key):
         self.check_search(items, key)
-        sys.modules["bisect"].insort(items, item, key=key)
+        bisect.insort(items, item, key=key)
 
     def groupby(self, items, key):
-        from itertools import groupby
-        groups = [(label, list(group)) for label, group in groupby(items, key)]
+        groups = [(label, list(group)) for label, group in itertools.groupby(items, key)]
         if len({label for label, _ in groups}) < len(groups):
             self.unmet.add(sys._getframe(1).f_lineno)
         return groups
@@ -190,8 +196,6 @@ class Run:
             self.office.waiting = self.groups[0] = self.random.choice(self.kept)
 
     def run(self, code):
-        from contextlib import suppress
-        import bisect, operator
         self.office, self.groups = types.SimpleNamespace(), {}
         names = dict(
             sorted=self.sorted, bisect=self.bisect, insort=self.insort, groupby=self.groupby,
