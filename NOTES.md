@@ -44,4 +44,4 @@ Rule 2 also assumes these, since every search would be reported otherwise. Rule 
   order, even for a grouping.
 - A list that's sorted by a value meets a need for its leading pieces: `[0]`, `[:n]`, `.year`, `.date()`.
 - `if DEBUG:` is a real branch, even if DEBUG is always false.
-- A script that Python would refuse, or whose expressions nest more than about 40 deep, is refused.
+- A script that Python would refuse, or that nests more than about 40 deep, is refused.

@@ -1,10 +1,12 @@
 // Walks through the scripts as Python would run them, carrying what's known of each list's order.
+part checker/branches
 part checker/calls
 part checker/exceptions
 part checker/expressions
 part checker/filters
 part checker/functions
-part checker/lists, checker/branches, checker/loops
+part checker/lists
+part checker/loops
 part checker/places
 part checker/sorts
 part checker/statements
