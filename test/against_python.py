@@ -5,10 +5,13 @@
 - A search or a grouping that passed must always get a list in the order that it needs.
 - Each report must name a line.
 
+Writer's scripts mostly change lists, and ItemWriter's change the items in them.
+
 The scripts use the real bisect and groupby by their real names, and run with versions that watch.
 Give a number of scripts and a first seed to try more.
 """
 import bisect
+import dataclasses
 import itertools
 import operator
 import os
@@ -23,9 +26,29 @@ FIELDS = ["district", "date", "rank"]
 LISTS = ["xs", "ys", "zs"]
 RUNS_PER_SCRIPT = 25
 
+ITEM_FIELDS = ["district", "rank", "members", "notes"]
+ITEM_CLASSES = {
+    "class": [
+        "class Applicant:",
+        "    def __init__(self, district, rank, people, notes):",
+        "        self.district, self.rank, self.notes = district, rank, notes",
+        "        self.members = people",
+        "    def __lt__(self, other): return (self.rank, self.members) < (other.rank, other.members)",
+        "    def __eq__(self, other): return (self.rank, self.members) == (other.rank, other.members)",
+        "    def __str__(self): return str((self.notes, self.district))",
+    ],
+    "dataclass": [
+        "@dataclasses.dataclass(order=True)", "class Applicant:", "    district: int", "    rank: int",
+        "    members: list", "    notes: list = dataclasses.field(compare=False)",
+    ],
+}
+ImportedApplicant = dataclasses.make_dataclass("Applicant", ITEM_FIELDS, order=True)
+
 
 class Writer:
     """Writes one script. Unless it has hidden effects, all that it does is there to be seen."""
+
+    ending_errors = (ZeroDivisionError, IndexError)  # The second is the end of the coins.
 
     def __init__(self, seed):
         self.random = random.Random(seed)
@@ -149,6 +172,147 @@ class Writer:
         return "\n".join(lines + self.block(2, size=10)) + "\n"
 
 
+class ItemWriter:
+    """Writes a script that sorts items, and changes them by all the ways that it can reach them."""
+
+    has_hidden_effects = False
+
+    # A list may run out of items, and a row that has grown has other things in its last places.
+    ending_errors = (IndexError, KeyError, StopIteration, ValueError, TypeError, AttributeError)
+
+    def __init__(self, seed):
+        self.random = random.Random(seed)
+        self.shape = self.pick("row", "row", "dict", "class", "dataclass", "imported")
+        self.has_methods = self.shape in ("class", "dataclass")
+        self.methods, self.functions = [], []
+        self.keys = [self.new_key(), self.new_key()]
+
+    def pick(self, *choices):
+        return self.random.choice(choices)
+
+    def field(self, item, name):
+        if self.shape == "row":
+            at = ITEM_FIELDS.index(name)
+            return f"{item}[{self.pick(at, at, at, at - len(ITEM_FIELDS))}]"
+        return f"{item}[{name!r}]" if self.shape == "dict" else f"{item}.{name}"
+
+    def item(self, values):
+        if self.shape in ("row", "dict"):
+            pairs = ", ".join(f"{name!r}: {value}" for name, value in zip(ITEM_FIELDS, values))
+            return f"[{', '.join(values)}]" if self.shape == "row" else f"{{{pairs}}}"
+        return f"Applicant({', '.join(values)})"
+
+    def define(self, parameter, *body):
+        name = f"function{len(self.functions)}"
+        self.functions += [f"def {name}({parameter}):", *indented(body)]
+        return name
+
+    def define_method(self, *body, decorators=()):
+        name = f"method{len(self.methods)}"
+        self.methods += [*decorators, f"def {name}(self):", *indented(body)]
+        return name
+
+    def part(self, item):
+        district, rank, members = (self.field(item, name) for name in ITEM_FIELDS[:3])
+        whole = {
+            "row": [item, item, f"{item}[:2]", f"{item}[1:]", f"len({item})", f"{item}[column]"],
+            "dict": [f"{item}.get('members')", f"len({item})"],
+        }.get(self.shape, [item, item, item])
+        return self.pick(
+            district, rank, members, f"len({members})", f"{members}[0]", f"{members}[-1]",
+            f"sum({members})", f"sum(m for m in {members})", f"{district} in favored",
+            f"weights[{district}]", f"str({item})", *whole,
+        )
+
+    def new_key(self):
+        if self.shape != "dict" and self.random.random() < 0.3:
+            return "None"
+        parts = [self.part("a") for _ in range(self.pick(1, 1, 2))]
+        if self.random.random() < 0.3:
+            helper = self.define("a", f"found = {self.part('a')}", "return found")
+            parts[-1] = self.pick(helper, self.define("a", f"found = {helper}(a)", "return found")) + "(a)"
+        elif self.has_methods and self.random.random() < 0.4:
+            inner = self.define_method(f"return {self.part('self')}")
+            parts[-1] = "a." + self.define_method(f"return self.{inner}()", decorators=["@property"])
+        return f"lambda a: ({', '.join(parts)})"
+
+    def change(self, item):
+        """Lines that change the item, or something inside it."""
+        number, members = self.pick("0", "1", "2"), self.field(item, "members")
+        assigned = self.field(item, self.pick("district", "rank"))
+        inner = self.pick(members, members, "inner")
+        in_place = self.pick(
+            f"{inner}.append({number})", f"{inner}.extend([{number}])", f"{inner} += [{number}]",
+            f"{inner}.insert(0, {number})", f"{inner}.pop()", f"del {inner}[0]", f"{inner}.reverse()",
+            f"{inner}.sort(key=abs)", f"{inner}[0] = {number}", f"{inner}[column] = {number}",
+            f"{inner}[:] = [{number}]", f"{inner}.remove({inner}[0])", f"heapq.heappush({inner}, 0)",
+        )
+        in_place = [f"inner = {members}", in_place] if inner == "inner" else [in_place]
+        own = {
+            "row": [f"{item}[column] = {number}", f"{item}[:2] = [{number}, 0]", f"{item}.append([0])"],
+            "dict": [f"{item}.update(rank={number})", f"{item}['seen'] = 1", f"{item}.get('members').pop()"],
+        }.get(self.shape, [f"setattr({item}, 'rank', {number})"])
+        return self.pick(
+            *[in_place] * 4, [f"{assigned} = {number}"], [f"{assigned} = {number}"],
+            [f"{members} = [{number}]"], [f"{self.field(item, 'notes')}.append(1)"], [self.pick(*own)],
+        )
+
+    def indirect_change(self, item):
+        if self.random.random() < 0.15:
+            return [f"{self.define('given', *self.change('given'))}({item})"]
+        if not self.has_methods or self.random.random() < 0.6:
+            return self.change(item)
+        method = self.define_method(*self.change("self"))
+        return [f"{item}.{self.pick(method, self.define_method(f'self.{method}()'))}()"]
+
+    def reach_and_change(self):
+        source = self.pick("xs", "xs", "people", "some")
+        if self.random.random() < 0.1:
+            return [self.pick("favored.append(1)", "same_weights[1] = 9", "shared.append(2)")]
+        if self.random.random() < 0.4:
+            head = self.pick(
+                f"a in {source}", f"a in reversed({source}[1:])", f"n, a in enumerate({source})",
+                f"a, n in zip({source}, range(3))", "a in by_number.values()", "n, a in by_number.items()",
+                "n, a in pairs", f"a in filter(None, {source} + [])", "a in groups[0]",
+            )
+            return [f"for {head}:", *indented(["if coins.pop():", *indented(self.indirect_change("a"))])]
+        found = self.pick(
+            f"{source}[0]", f"{source}[-1]", f"{source}[column]", f"next(iter({source}))", "by_number[1]",
+            f"max({source}, key=str)", "by_number.get(1)", "pairs[1][1]", f"list({source}).pop()",
+        )
+        return self.pick(self.indirect_change(found), [f"one = {found}", *self.indirect_change("one")])
+
+    def probe(self):
+        key = self.pick(*self.keys)
+        return self.pick(
+            f"sorted(xs, key={key})", f"bisect(xs, None, key={key})", f"groupby(xs, {key})",
+            f"bisect(some, None, key={key})", "bisect(values, None)", "sorted(values)",
+        )
+
+    def script(self):
+        written = [[str(n % 3), str(n // 2), str([n % 2, 1, 2][: 2 + n % 2]), "[]"] for n in range(5)]
+        written[0][2] = "shared"
+        lines = [
+            "favored, shared, column = [0], [1, 0], 1", "weights = {0: 2, 1: 1, 2: 3}", "same_weights = weights",
+            "people = " + self.pick(
+                f"[{', '.join(map(self.item, written))}]",
+                f"[{self.item(ITEM_FIELDS)} for {', '.join(ITEM_FIELDS)} in load()]",
+                f"load({'Applicant' if self.shape not in ('row', 'dict') else repr(self.shape)})",
+            ),
+            "by_number = {n: a for n, a in enumerate(people)}", "pairs = [(0, a) for a in people]",
+            "groups = {}", "for a in people:", "    groups.setdefault(0, []).append(a)",
+            f"xs = sorted(people, key={self.keys[0]})", "some = [a for a in xs if coins.pop()]",
+            f"values = sorted([{self.part('a')} for a in xs])",
+        ]
+        for _ in range(4):
+            lines += [*self.reach_and_change(), self.probe(), self.probe(), self.probe()]
+            lines += [f"xs.sort(key={self.pick(*self.keys)})", "some = xs[1:]", self.probe()]
+            lines += ["values.sort()", self.probe()]
+        classes = [*ITEM_CLASSES[self.shape], *indented(self.methods)] if self.has_methods else []
+        imports = ["from bisect import bisect", "from itertools import groupby", "import dataclasses, heapq"]
+        return "\n".join(imports + classes + self.functions + lines) + "\n"
+
+
 def indented(lines):
     return ["    " + line for line in lines]
 
@@ -162,6 +326,13 @@ class Run:
 
     def item(self):
         return types.SimpleNamespace(**{field: self.random.randrange(3) for field in FIELDS})
+
+    def load(self, shape="row"):
+        pick = self.random.randrange
+        rows = [[pick(3), pick(3), [pick(3) for _ in range(2 + pick(2))], []] for _ in range(6)]
+        if shape == "row":
+            return rows
+        return [dict(zip(ITEM_FIELDS, row)) if shape == "dict" else shape(*row) for row in rows]
 
     def sorted(self, items, **options):
         before = list(items)
@@ -184,7 +355,7 @@ class Run:
 
     def groupby(self, items, key):
         groups = [(label, list(group)) for label, group in itertools.groupby(items, key)]
-        if len({label for label, _ in groups}) < len(groups):
+        if any(a[0] == b[0] for a, b in itertools.combinations(groups, 2)):
             self.unmet.add(sys._getframe(1).f_lineno)
         return groups
 
@@ -195,7 +366,7 @@ class Run:
         if self.kept:
             self.office.waiting = self.groups[0] = self.random.choice(self.kept)
 
-    def run(self, code):
+    def run(self, code, ending_errors):
         self.office, self.groups = types.SimpleNamespace(), {}
         names = dict(
             sorted=self.sorted, bisect=self.bisect, insort=self.insort, groupby=self.groupby,
@@ -203,8 +374,9 @@ class Run:
             coins=[self.random.randrange(2) for _ in range(150)], loaded=self.items,
             new=self.random.choice([*self.items, self.item()]), office=self.office, groups=self.groups,
             meddle=self.meddle, keep=self.kept.append, forgiving=suppress(ZeroDivisionError),
+            load=self.load, Applicant=ImportedApplicant,
         )
-        with suppress(ZeroDivisionError, IndexError):  # The second is the end of the coins.
+        with suppress(*ending_errors):
             exec(code, names)
 
 
@@ -224,8 +396,8 @@ def reports_on(paths):
     return found
 
 
-def main(count=500, first_seed=0):
-    writers = {f"{seed}.py": Writer(seed) for seed in range(first_seed, first_seed + count)}
+def compare(writer, count=500, first_seed=0):
+    writers = {f"{seed}.py": writer(seed) for seed in range(first_seed, first_seed + count)}
     scripts = {path: writer.script() for path, writer in writers.items()}
     for path, script in scripts.items():
         with open(path, "w") as file:
@@ -235,7 +407,7 @@ def main(count=500, first_seed=0):
     for path, reports in reports_on(list(scripts)).items():
         moved, unmet, code = set(), set(), compile(watched(scripts[path]), path, "exec")
         for seed in range(RUNS_PER_SCRIPT):
-            Run(f"{path} {seed}", moved, unmet).run(code)
+            Run(f"{path} {seed}", moved, unmet).run(code, writers[path].ending_errors)
 
         # A report names only a line, so this leaves out the lines that have two sorts.
         lines = dict(enumerate(scripts[path].splitlines(), 1))
@@ -254,4 +426,5 @@ def main(count=500, first_seed=0):
     assert needless_count > count / 2 and passed_count > count / 2
 
 
-main(*map(int, sys.argv[1:]))
+for each_writer in (Writer, ItemWriter):
+    compare(each_writer, *map(int, sys.argv[1:]))
