@@ -1,6 +1,8 @@
 // Writes keys in one spelling, so that `lambda a: a.date`, `lambda row: row.date` and
 // `attrgetter("date")` are seen to be the same.
+import ./edits { Depth, Read }
 import ./library
+import ./links { Link }
 import ./names { Meaning, Names }
 import ./syntax { Call, Constant, Expr, Function, Site, Variable }
 
@@ -17,9 +19,24 @@ pub data Formula {
   fields: List<Text> = [],  // the attributes and constant subscripts that it reads
   sites: List<Site> = [],   // the code that it stands for, where the text is only a name
   is_pure: Bool = true,     // It calls nothing that might have effects or other answers.
+  chain: Read? = none,      // the thing that it is, if it's just attributes and subscripts
+  used: List<Read> = [],    // the other things that it's worked out from
 }
 
-pub const item = Formula { text: item_mark }
+pub const item = Formula { text: item_mark, chain: Read { start: :item } }
+
+// The things whose changes in place can affect its value.
+pub fn Formula.reads(self) -> List<Read> { @looked_at(:whole).used }
+
+// The same formula, for use in one that looks this far into its value.
+fn Formula.looked_at(self, depth: Depth) -> Formula {
+  chain = @chain else return self
+  Formula { ..self, chain: none, used: with_all(@used, [Read { ..chain, depth }]) }
+}
+
+fn Formula.chain_to(self, link: Link) -> Read? {
+  @chain.map(chain => Read { ..chain, path: chain.path + [link] })
+}
 
 pub fn Formula.uses_item(self) -> Bool { @text.contains(item_mark) }
 
@@ -34,12 +51,24 @@ pub fn Formula.shown(self) -> Text {
 }
 
 pub fn Formula.at(self, position: Int) -> Formula {
-  Formula { ..self, text: "{@text}[{position}]", fields: with_all(@fields, ["{position}"]) }
+  @subscript(Constant { text: "{position}", kind: :number })
 }
 
 fn Formula.subscript(self, constant: Constant) -> Formula {
   fields = with_all(@fields, [field_name(constant)])
-  Formula { ..self, text: "{@text}[{constant.text}]", fields }
+  chain = @chain_to(links.subscript(constant))
+  Formula { ..self, text: "{@text}[{constant.text}]", fields, chain }
+}
+
+// The same formula, for use in a slice. One with short, constant bounds reads just its places, and
+// whether there are that many.
+fn Formula.sliced(self, range: Str) -> Formula {
+  (first, some(last)) = range.cut(':') else panic("a slice has a colon")
+  start = if first.is_empty() { 0 } else { first.to_int() else return self }
+  stop = last.to_int() else return self
+  if not 0 <= start <= stop <= links.max_paths { return self }
+  places = List.filled_by(stop - start, at => @at(start + at)).flat_map(place => place.reads())
+  Formula { ..self, chain: none, used: with_all(@looked_at(:size).used, places) }
 }
 
 pub fn field_name(constant: Constant) -> Text {
@@ -60,6 +89,7 @@ fn combined(text: Str, parts: [Formula]) -> Formula {
     fields: with_all([], parts.flat_map(part => part.fields)),
     sites: with_all([], parts.flat_map(part => part.sites)),
     is_pure: parts.all(part => part.is_pure),
+    used: with_all([], parts.flat_map(part => part.reads())),
   }
 }
 
@@ -158,7 +188,10 @@ pub fn Writer.formula(self, expr: Expr) -> Formula? {
   if @names.meaning(expr) is :constant(constant) { return Formula { text: constant.text } }
 
   match expr.form {
-    :variable(variable) => Formula { text: variable.name, variables: [variable] }
+    :variable(variable) => {
+      chain = Read { start: :variable(variable) }
+      Formula { text: variable.name, variables: [variable], chain }
+    }
     :attribute(owner, field) => @path(try @formula(owner), field)
     :index(owner, position) => @index(try @formula(owner), position)
     :slice(owner, bounds) => {
@@ -167,8 +200,8 @@ pub fn Writer.formula(self, expr: Expr) -> Formula? {
         parts.push(if bound is some(value) { try @formula(value) } else { Formula { text: "" } })
       }
 
-      range = texts(parts[1..]).join(":")
-      combined("{parts[0].text}[{range.trim_suffix(":")}]", parts)
+      range = texts(parts[1..]).join(":").trim_suffix(":")
+      combined("{parts[0].text}[{range}]", [parts[0].sliced(range)] + parts[1..])
     }
     :call(call) => if call.keywords.is_empty() { @call(call) } else { none }
     :tuple(values, _) => {
@@ -205,32 +238,48 @@ fn Writer.operation(self, symbols: [Text], operands: [Expr]) -> Formula? {
 
 // An attribute may be a property or a method, and then it reads what that does.
 fn Writer.path(self, owner: Formula, path: Str) -> Formula {
-  var fields = copy owner.fields
+  var fields = copy owner.fields, chain = copy owner.chain
   for field in path.split('.') {
+    if edit chain is some(found) { found.path.push(:attribute(field)) }
     _ = fields.push_unique(field)
     for site in @names.program.methods_named(field) {
       fields = with_all(fields, @names.program.functions[site].fields_read)
     }
   }
 
-  Formula { ..owner, text: "{owner.text}.{path}", fields }
+  Formula { ..owner, text: "{owner.text}.{path}", fields, chain }
 }
 
 fn Writer.index(self, owner: Formula, position: Expr) -> Formula? {
   if @names.meaning(position) is :constant(constant) { return owner.subscript(constant) }
   inside = try @formula(position)
-  combined("{owner.text}[{inside.text}]", [owner, inside])
+  formula = combined("{owner.text}[{inside.text}]", [Formula { ..owner, chain: none }, inside])
+  Formula { ..formula, chain: owner.chain_to(:element) }
 }
 
 fn Writer.call(self, call: Call) -> Formula? {
-  formula = @called(call.callee, try @formulas(call.arguments))
-  if call.callee.form is :attribute(_, "get")
-      and call.arguments.first() is some(first)
-      and @names.meaning(first) is :constant(constant) {
-    return Formula { ..formula, fields: with_all(formula.fields, [field_name(constant)]) }
+  arguments = try @formulas(call.arguments)
+  formula = @called(call.callee, arguments)
+  (owner, constant, link) = @lookup(call) else return formula
+  holder = try @formula(owner)
+  Formula {
+    ..formula,
+    fields: with_all(formula.fields, [field_name(constant)]),
+    chain: holder.chain_to(link),
+    used: with_all(holder.used, arguments[1..].flat_map(argument => argument.reads())),
+  }
+}
+
+// What's looked in and what for, if the call is like `row.get("date")` or `getattr(a, "date")`.
+pub fn Writer.lookup(self, call: Call) -> (Expr, Constant, Link)? {
+  if call.callee.form is :attribute(owner, "get") {
+    :constant(constant) = @names.meaning(try call.arguments.first()) else return none
+    return (owner, constant, links.subscript(constant))
   }
 
-  formula
+  if @names.meaning(call.callee) != :library("getattr") { return none }
+  :constant(constant) = @names.meaning(try call.arguments.get(1)) else return none
+  (call.arguments[0], constant, :attribute(field_name(constant)))
 }
 
 fn Writer.called(self, function: Expr, arguments: [Formula]) -> Formula {
@@ -239,11 +288,17 @@ fn Writer.called(self, function: Expr, arguments: [Formula]) -> Formula {
       and full_name.strip_prefix("str.") is some(method) {
     called = @path(text, method)
     is_pure = text.is_pure and library.is_pure_method(method)
-    return Formula { ..called, text: "{called.text}()", is_pure }
+    return Formula { ..called, text: "{called.text}()", is_pure, chain: none, used: text.reads() }
   }
 
   callee = @callee(function)
-  combined("{callee.text}({texts(arguments).join(", ")})", [callee] + arguments)
+  parts = match @names.meaning(function) {
+    :library("len") => arguments.map(argument => argument.looked_at(:size))
+    :library("isinstance") => arguments.map(argument => Formula { ..argument, chain: none })
+    else => copy arguments
+  }
+
+  combined("{callee.text}({texts(arguments).join(", ")})", [callee] + parts)
 }
 
 fn Writer.callee(self, function: Expr) -> Formula {
@@ -257,9 +312,15 @@ fn Writer.callee(self, function: Expr) -> Formula {
   }
 
   // Code that has no formula is only the same as itself.
-  formula = @formula(function) else Formula { text: "key", sites: [function.site] }
-  is_pure_method = function.form is :attribute(_, method)
-    and library.is_pure_method(method)
-    and @names.program.methods_named(method).is_empty()
-  Formula { ..formula, is_pure: formula.is_pure and is_pure_method }
+  var formula = @formula(function) else Formula { text: "key", sites: [function.site] }
+  :attribute(_, method) = function.form else return Formula { ..formula, is_pure: false }
+  is_own = not @names.program.methods_named(method).is_empty()
+
+  // A method that isn't seen may read all of its owner, but `self.key` is more likely a function.
+  if edit formula.chain is some(chain)
+      and (library.is_pure_method(method) or (chain.start is :item and not is_own)) {
+    _ = chain.path.pop()
+  }
+
+  Formula { ..formula, is_pure: formula.is_pure and library.is_pure_method(method) and not is_own }
 }

@@ -71,3 +71,33 @@ test "a key knows the fields that it reads" {
 
   expect parts_of(source)[0].formula.fields.has("date")
 }
+
+fn describe(read: Read) -> Text {
+  start = if read.start is :variable(variable) { variable.name } else { "item" }
+  path = read.path.map(link => match link {
+    :attribute(name) => ".{name}"
+    :key(name) => "['{name}']"
+    :place(at) => "[{at}]"
+    else => "[?]"
+  })
+
+  if read.depth is :size { "len({start}{path.join("")})" } else { start + path.join("") }
+}
+
+fn reads_of(source: Str) -> Text {
+  parts_of(source).flat_map(part => part.formula.reads()).map(describe).join(", ")
+}
+
+test reads_of {
+  "None"                                      => "item"
+  "lambda a: (a.home.city, len(a.members))"   => "item.home.city, len(item.members)"
+  "lambda r: r[:2]"                           => "len(item), item[0], item[1]"
+  "lambda r: (r[1:], r[0][:4:2])"             => "item, item[0]"
+  "lambda r: r[column].lower()"               => "column, item[?]"
+  "lambda r: r.get('date', last)"             => "last, item['date']"
+  "lambda a: getattr(a, 'date').year"         => "item.date.year"
+  "lambda a: RANK[a.kind] + (a.id in urgent)" => "item.kind, RANK[?], item.id, urgent"
+  "str.lower"                                 => "item"
+  "lambda a: a.score()"                       => "item"
+  "score"                                     => "score, item"
+}

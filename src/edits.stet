@@ -1,0 +1,90 @@
+// Says whether a change that's made in place can affect what a key reads.
+import ./links { Graph, Link, Ref, Root, after }
+import ./syntax { Variable }
+
+// What a line does to one thing.
+pub type Edit =
+  | set(Link)  // It's assigned or deleted.
+  | grown      // at its end
+  | moved      // The same items are in other places.
+  | shifted    // Items come or go, and the others move.
+  | resized    // perhaps, as by a `+=` that may only be of numbers
+  | replaced   // in any way
+
+// Whether the thing may now have something else at `link`.
+fn Edit.replaces(self, link: Link) -> Bool {
+  match self {
+    :set(assigned) => assigned.may_be(link)
+    :grown => link.may_be(:place(-1)) and not (link is :place(at) and at >= 0)
+    :moved | :shifted => link.may_be(:member)
+    :resized => false
+    :replaced => true
+  }
+}
+
+fn Edit.resizes(self) -> Bool { self is not :moved | :set(:attribute(_) | :place(_)) }
+
+pub type Start = item | variable(Variable)
+
+// How much of a thing a key looks at.
+pub type Depth = size | whole
+
+// A thing that a key reads, such as the size of the item's `members`.
+pub data Read { start: Start, path: List<Link> = [], depth: Depth = :whole }
+
+// An edit, and all the ways to reach the thing that it's made to.
+pub type Change { edit: Edit, routes: Map<Root, List<List<Link>>>, foreign_paths: List<List<Link>> }
+
+// A thing that `is_new` hasn't been put anywhere, though others that its line made may have.
+pub fn Change.new(graph: Graph, thing: [Ref], take how: Edit, is_new: Bool) -> Change {
+  sources = graph.sources(thing)
+  var routes = Map<Root, List<List<Link>>>()
+  for route in graph.routes(sources, ref => not is_new or ref.path.is_empty()) {
+    routes.get_or_insert(route.root, []).push(route.path)
+  }
+
+  foreign_paths = sources.filter(ref => ref.root.is_foreign()).map(ref => ref.path)
+  Change { edit: how, routes, foreign_paths }
+}
+
+// Whether it can affect what's read for the items of `list`.
+pub fn Change.affects(self, list: [Ref], read: Read) -> Bool {
+  starts = match read.start {
+    :item => links.inside(list, [:member])
+    :variable(variable) => [Ref { root: :named(variable) }]
+  }
+
+  starts.any(start => @is_beneath(start, read)) or @shares_a_name(read)
+}
+
+fn Change.is_beneath(self, start: Ref, read: Read) -> Bool {
+  (@routes.get(start.root) else return false).any(
+    route => after(route, start.path) is some(rest) and @meets(rest, read.path, read.depth)
+  )
+}
+
+// Nothing shows whose field it is if it came from elsewhere, so it's taken for any of that name.
+fn Change.shares_a_name(self, read: Read) -> Bool {
+  for path in @foreign_paths {
+    for at, link in read.path {
+      name = link.name() else continue
+      if @edit is :set(assigned) and assigned.name() == name { return true }
+      if path.find_last_where(each_one => each_one.name() == name) is some(found)
+          and @meets(path[found + 1..], read.path[at + 1..], read.depth) {
+        return true
+      }
+    }
+  }
+
+  false
+}
+
+// Both paths start from one thing. The first leads to what's edited, and the second to what's read.
+fn Change.meets(self, edited: [Link], read: [Link], depth: Depth) -> Bool {
+  if after(edited, read) is some(rest) {
+    if depth is :size { return rest is [] | [:beneath] and @edit.resizes() }
+    return @edit is not :resized
+  }
+
+  after(read, edited) is some([next, ..]) and @edit.replaces(next)
+}
