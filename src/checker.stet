@@ -1,10 +1,12 @@
 // Walks through the scripts as Python would run them, carrying what's known of each list's order.
 part checker/branches
 part checker/calls
+part checker/changes
 part checker/exceptions
 part checker/expressions
 part checker/filters
 part checker/functions
+part checker/holdings
 part checker/lists
 part checker/loops
 part checker/places
@@ -12,10 +14,12 @@ part checker/sorts
 part checker/statements
 part checker/streams
 
+import ./edits { Change, Edit }
 import ./findings { Finding, Use }
 import ./formulas { Formula, Part, Writer }
 import ./history { Event, History, Step }
 import ./library
+import ./links { Graph, Link, Ref }
 import ./names { Names, Program }
 import ./order { Key, Order, Term }
 import ./passes { Fill, Pass, Pin }
@@ -30,7 +34,9 @@ type Checker {
   table: Table = Table.new(),
   history: History = History.new(),
   state: State = State.new(),
-  running: Set<Scope> = Set(),      // the scopes that have been followed from their first line
+  graph: Graph = Graph.new(),
+  given: Map<(Int, Site), List<Ref>> = Map(),  // what each expression last gave, in each context
+  running: Set<Scope> = Set(),  // the scopes that have been followed from their first line
   exits: Map<Exit, State> = Map(),  // the states in which a return, a break and so on were reached
   // what's true at the top of each loop in the current nest
   heads: Map<(Int, Site), State> = Map(),
@@ -72,6 +78,8 @@ fn Checker.unmet_findings(self) -> List<Finding> {
 
 fn Checker.start(edit self, running: [Scope]) {
   @state = State.new()
+  @graph = Graph.new()
+  @given.clear()
   @exits.clear()
   @frames.clear()
   @running = Set.of(running)
@@ -87,27 +95,36 @@ fn Checker.run_alone(edit self, function: Function) {
   @start([function.scope])
   @frames.push(Frame { function: function.site, scope: function.scope, call: none })
   for parameter in function.parameters {
-    @bind_variable(
-      parameter.variable,
-      @arrival(function.site, parameter.variable.name),
-      function.site,
-    )
+    @bind_variable(parameter.variable, @unknown_argument(function, parameter), function.site)
   }
 
   @block(function.body)
 }
 
+fn Checker.unknown_argument(edit self, function: Function, parameter: syntax.Parameter) -> Temp {
+  temp = @arrival(function.site, parameter.variable.name)
+  @state.value(temp).refs = [Ref { root: :given(parameter.variable) }]
+  temp
+}
+
 // A value that's new, and that nothing else refers to.
 fn Checker.fresh(edit self, site: Site, kind: Kind, order: Order = Order {}) -> Temp {
   step = @history.add(Step { site, event: :built, order })
-  @state.hold(Value { kind, known: Known.exactly(order), step, origins: @origins(site) })
+  @hold_new(Value { kind, known: Known.exactly(order), step, origins: @origins(site) }, site)
+}
+
+fn Checker.hold_new(edit self, take value: Value, site: Site) -> Temp {
+  if value.kind is not :plain { value.refs = [Ref { root: :built(@context, site) }] }
+  value.is_new = true
+  @state.hold(value)
 }
 
 // A value from elsewhere. It's taken to be none of the other lists, unless they have its `name`.
 fn Checker.arrival(edit self, site: Site, name: Str? = none) -> Temp {
   step = @history.add(Step { site, event: :arrived, order: Order {} })
   origins = if name is some(field) { Set.of([Origin.field(field)]) } else { @origins(site) }
-  @state.hold(Value { kind: :unknown, step, origins, is_shared: true })
+  refs: List<Ref> = [Ref { root: :returned(@context, site) }]
+  @state.hold(Value { kind: :unknown, step, origins, refs, is_shared: true })
 }
 
 // An item of some container.
@@ -120,13 +137,20 @@ fn Checker.taken(edit self, site: Site) -> Temp {
 // A new list with the same items, and so with the same order and history.
 fn Checker.copy_of(edit self, source: Temp, site: Site) -> Temp {
   Value { known, step, is_empty, .. } = copy @state.value(source)
-  @state.hold(Value { kind: :container, known, step, origins: @origins(site), is_empty })
+  @hold_new(Value { kind: :container, known, step, origins: @origins(site), is_empty }, site)
 }
 
 // An iterator over the list, which only has the list's order until that's changed.
 fn Checker.view_of(edit self, source: Temp, site: Site) -> Temp {
-  Value { kind, known, step, origins, watched, .. } = copy @state.value(source)
-  @state.hold(Value { kind, known, step, origins: @origins(site), watched: watched.union(origins) })
+  Value { kind, known, step, origins, watched, refs, .. } = copy @state.value(source)
+  @state.hold(Value {
+    kind,
+    known,
+    step,
+    origins: @origins(site),
+    watched: watched.union(origins),
+    refs,
+  })
 }
 
 fn Checker.known(self, list: Temp) -> Known { @state.value(list).known }

@@ -1,4 +1,5 @@
 // What is known about Python's own functions and methods. Anything else is unseen code.
+import ./edits { Edit }
 
 // Whether a function only works out a value, and leaves its arguments alone.
 pub fn is_pure_function(full_name: Str) -> Bool {
@@ -55,6 +56,66 @@ pub table role_of(full_name: Str) -> Role? {
   "random.choice" or "random.choices" or "random.sample" => :reader
   "statistics.mean" or "statistics.median"  => :reader
   else                                      => none
+}
+
+// What a call's result has of its first operand. A method's name has a dot before it.
+pub type Gives =
+  | list  // the same items in the same places
+  | copy
+  | dict
+  | empty_dict
+  | members  // those of all its operands, in any order
+  | values
+  | entries
+  | numbered
+  | zipped
+  | member
+  | entry      // the one that the second operand names
+  | attribute  // likewise
+
+pub table result_of(name: Str) -> Gives? {
+  "list" or "tuple"                   => :list
+  "copy.copy" or ".copy"              => :copy
+  "dict" or "collections.OrderedDict" => :dict
+  "collections.Counter" or "collections.defaultdict" => :empty_dict
+  "sorted" or "set" or "frozenset" or "collections.deque" or "itertools.chain" or ".keys" => :members
+  "heapq.merge" or "heapq.nsmallest" or "heapq.nlargest" => :members
+  "random.choices" or "random.sample" => :members
+  ".values"                           => :values
+  ".items"                            => :entries
+  "enumerate"                         => :numbered
+  "zip" or "itertools.zip_longest" or "itertools.product" => :zipped
+  "min" or "max" or "next" or "random.choice" or "heapq.heappop" or ".popleft" => :member
+  ".get" or ".pop" or ".setdefault"   => :entry
+  "getattr"                           => :attribute
+  else                                => none
+}
+
+// What a call does to its first operand. Methods are named as above.
+pub type Update =
+  | adds(Edit, operand: Size)
+  | adds_all(Edit)
+  | sets_entry
+  | sets_attribute
+  | removes_entry
+  | only(Edit)
+
+pub table update_by(name: Str) -> Update? {
+  ".append" or ".add"                         => :adds(:grown, 1)
+  ".insert"                                   => :adds(:shifted, 2)
+  "bisect.insort" or "bisect.insort_left" or "bisect.insort_right" => :adds(:shifted, 1)
+  ".appendleft" or "heapq.heappush" or "heapq.heappushpop" or "heapq.heapreplace" => :adds(:shifted, 1)
+  ".extend"                                   => :adds_all(:grown)
+  ".extendleft"                               => :adds_all(:shifted)
+  ".update" or ".symmetric_difference_update" => :adds_all(:replaced)
+  ".setdefault" or "operator.setitem"         => :sets_entry
+  "setattr" or "delattr"                      => :sets_attribute
+  ".pop" or "operator.delitem"                => :removes_entry
+  ".remove" or ".discard" or ".popleft" or "heapq.heappop" => :only(:shifted)
+  ".difference_update" or ".intersection_update" => :only(:shifted)
+  ".sort" or ".reverse" or ".rotate" or "random.shuffle" or "heapq.heapify" => :only(:moved)
+  ".clear" or ".popitem" or ".subtract"       => :only(:replaced)
+  else                                        => none
 }
 
 pub fn is_log_method(title: Str) -> Bool {

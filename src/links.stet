@@ -74,6 +74,10 @@ pub fn inside(refs: [Ref], path: [Link]) -> List<Ref> {
   Set.of(refs.map(ref => Ref { root: ref.root, path: [:beneath] })).into_list()
 }
 
+pub fn union(first: [Ref], second: [Ref]) -> List<Ref> {
+  first + second.filter(ref => not first.has(ref))
+}
+
 // A shallow copy holds what its original does, but isn't the same thing.
 data Edge { from: Ref, to: Ref, is_copy: Bool }
 

@@ -76,6 +76,11 @@ pub fn Order.after_edit(self, changed: [Term]) -> Order {
   Order { ..self, fixed: @fixed.filter(term => not changed.has(term)), keys: @keys[..end] }
 }
 
+pub fn Order.terms_where(self, is_wanted: fn(Term) -> Bool) -> List<Term> {
+  @fixed.filter(is_wanted)
+    + @keys.filter_map(key => if is_wanted(key.term) { key.term } else { none })
+}
+
 // The order that both guarantee.
 pub fn Order.common(self, other: Order) -> Order {
   claim every a: Item, b: Item {

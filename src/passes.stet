@@ -8,8 +8,12 @@ import ./syntax { Variable }
 // A test has shown that the item's `term` equals `value`, which is the same for every item.
 pub data Pin { term: Term, value: Term }
 
+pub fn Pin.holds(self, is_changed: fn(Term) -> Bool) -> Bool {
+  not is_changed(@term) and not is_changed(@value)
+}
+
 pub fn unaffected(pins: [Pin], changed: [Term]) -> List<Pin> {
-  pins.filter(pin => not changed.has(pin.term) and not changed.has(pin.value))
+  pins.filter(pin => pin.holds(term => changed.has(term)))
 }
 
 // The item that a `for` has come to.

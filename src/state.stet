@@ -2,6 +2,7 @@
 // Value, so a change reaches them all. Those that only may are told by their origins, and keep just
 // what's true whether or not the change was to them.
 import ./history { History, Step }
+import ./links { Ref }
 import ./order { Order, Term }
 import ./passes { Pass }
 import ./syntax { Scope, Site, Variable }
@@ -44,6 +45,8 @@ pub fn State.value(self, temp: Temp) -> edit Value { @values[@temps[temp]] }
 pub fn State.hold(edit self, take value: Value) -> Temp { @hold_id(@add(value)) }
 
 pub fn State.load(edit self, slot: Slot) -> Temp? { @hold_id(try @slots.get(slot)) }
+
+pub fn State.peek(self, slot: Slot) -> read Value? { @values[try @slots.get(slot)] }
 
 fn State.add(edit self, take value: Value) -> ValueId {
   @values.push(value)
@@ -105,6 +108,14 @@ pub fn State.share(edit self, temp: Temp, is_stored: Bool = false) {
       value.is_shared = true
       value.is_stored = value.is_stored or is_stored
     }
+  }
+}
+
+// Something now holds these things.
+pub fn State.note_put(edit self, thing: [Ref]) {
+  if not thing.any(ref => ref.path.is_empty()) { return }
+  for edit value in @values {
+    if value.is_new and value.refs.any(ref => thing.has(ref)) { value.is_new = false }
   }
 }
 
@@ -178,9 +189,7 @@ pub fn State.invalidate(edit self, changed: [Term], site: Site, edit history: Hi
   for edit pass in @passes { pass.pins = passes.unaffected(pass.pins, changed) }
   for edit value in @values {
     if edit value.fill is some(fill) { fill.pins = passes.unaffected(fill.pins, changed) }
-    if value.known == Known {} { continue }
-    known = value.known.map(order => order.after_edit(changed))
-    value.learn(known, Cause { site, event: :edited }, edit history)
+    if value.known != Known {} { value.cut(changed, site, edit history) }
   }
 
   for term in changed {
@@ -193,6 +202,28 @@ pub fn State.invalidate(edit self, changed: [Term], site: Site, edit history: Hi
       value.learn(Known {}, Cause { site, event: :rebound }, edit history)
       @slots[slot] = @add(value)
     }
+  }
+}
+
+// The same, where that depends on the list. `is_changed` is given a list's things and a term.
+pub fn State.invalidate_where(
+  edit self,
+  site: Site,
+  edit history: History,
+  is_changed: fn([Ref], Term) -> Bool,
+) {
+  sources = @passes.map(pass => @values[@temps[pass.items]].refs)
+  for depth, edit pass in @passes {
+    pass.pins.retain(pin => pin.holds(term => is_changed(sources[depth], term)))
+  }
+
+  for edit value in @values {
+    if edit value.fill is some(fill) {
+      fill.pins.retain(pin => pin.holds(term => is_changed(sources[fill.depth], term)))
+    }
+
+    changed = value.known.terms_where(term => is_changed(value.refs, term))
+    if not changed.is_empty() { value.cut(changed, site, edit history) }
   }
 }
 

@@ -9,8 +9,8 @@ import warnings
 from scopes import Namespace, name_bound_by, own_nodes
 from stet import (
     Action, Arm, Attempt, BadScript, Binding, Bounds, Call, Comprehension, ComprehensionKind,
-    Constant, ConstantKind, Exit, Expr, Form, Function, Iteration, Keyword, Parameter, Run, Scope,
-    Script, Site, Statement, Variable,
+    Constant, ConstantKind, Entry, Exit, Expr, Form, Function, Iteration, Keyword, Parameter, Run,
+    Scope, Script, Site, Statement, Variable,
 )
 
 # The modules whose names matter, if a script imports all of them with a star.
@@ -406,7 +406,9 @@ class Reader:
                 return Form.named(self.bind(name), self.expr(value))
             case ast.JoinedStr() | ast.FormattedValue():
                 return Form.formatted(self.parts(node))
-            case ast.Dict() | ast.Set() | ast.Slice():
+            case ast.Dict(keys, values):
+                return Form.dict([Entry(self.optional(k), self.expr(v)) for k, v in zip(keys, values)])
+            case ast.Set() | ast.Slice():
                 return Form.collection(self.parts(node))
             case ast.Await() | ast.Yield() | ast.YieldFrom():
                 return Form.unseen(self.parts(node))
@@ -415,10 +417,10 @@ class Reader:
             case ast.GeneratorExp(item):
                 return self.comprehension(node, ComprehensionKind.generator, item)
             case ast.SetComp(item):
-                return self.comprehension(node, ComprehensionKind.collection, item)
+                return self.comprehension(node, ComprehensionKind.set, item)
             case ast.DictComp(key, value):
                 pair = ast.copy_location(ast.Tuple([key, value]), node)
-                return self.comprehension(node, ComprehensionKind.collection, pair)
+                return self.comprehension(node, ComprehensionKind.dict, pair)
         raise BadScript(node.lineno, f"{type(node).__name__} isn't supported")
 
     def comprehension(self, node, kind, item):
@@ -437,8 +439,6 @@ class Reader:
         return Form.comprehension(Comprehension(kind, result, body))
 
     def parts(self, node):
-        if isinstance(node, ast.Dict):  # Each key is worked out just before its value.
-            return self.exprs(part for pair in zip(node.keys, node.values) for part in pair if part)
         return self.exprs(ast.iter_child_nodes(node))
 
 

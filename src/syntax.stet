@@ -24,7 +24,8 @@ pub type Form =
   | call(Call)
   | list(List<Expr>, Run)
   | tuple(List<Expr>, Run)
-  | collection(List<Expr>)  // a dict or a set, with all that's put in it
+  | collection(List<Expr>)  // a set, or anything else that only holds its parts
+  | dict(List<Entry>)
   | starred(Expr)
   | comprehension(Comprehension)
   | negative(Expr)
@@ -39,6 +40,7 @@ pub type Form =
   | unseen(List<Expr>)     // lets other code run, as await and yield do
   | unknown                // a value from elsewhere, such as a caught exception
 
+pub data Entry { key: Expr?, value: Expr }  // `**others` has no key.
 pub data Bounds { start: Expr?, stop: Expr?, step: Expr? }
 
 // The direction of a display that has only constants.
@@ -49,7 +51,7 @@ pub data Keyword { label: Text?, value: Expr }  // `**options` has no label.
 
 // A comprehension is spelled out as the loops that fill its `result`.
 pub data Comprehension { kind: ComprehensionKind, result: Variable, loops: List<Statement> }
-pub type ComprehensionKind = list | generator | collection
+pub type ComprehensionKind = list | generator | set | dict
 
 pub data Statement { site: Site, action: Action }
 

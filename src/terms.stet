@@ -1,11 +1,13 @@
 // Numbers the formulas that a check meets, and finds those that a change to the script's data
 // affects.
+import ./edits { Read }
 import ./formulas { Formula, Part }
 import ./order { Key, Order, Term }
 import ./syntax { Variable }
 
 pub type Table {
   formulas: List<Formula> = [],
+  readings: List<List<Read>> = [],
   terms: Map<Formula, Term> = Map(),
   by_variable: Map<Variable, List<Term>> = Map(),
   by_field: Map<Text, List<Term>> = Map(),
@@ -18,6 +20,7 @@ pub fn Table.term(edit self, formula: Formula) -> Term {
   if @terms.get(formula) is some(term) { return term }
   term = @formulas.size
   @formulas.push(formula)
+  @readings.push(formula.reads())
   @terms[formula] = term
   @by_text.get_or_insert(formula.text, []).push(term)
   for variable in formula.variables { @by_variable.get_or_insert(variable, []).push(term) }
@@ -26,6 +29,8 @@ pub fn Table.term(edit self, formula: Formula) -> Term {
 }
 
 pub fn Table.formula(self, term: Term) -> read Formula { @formulas[term] }
+
+pub fn Table.reads(self, term: Term) -> [Read] { @readings[term] }
 
 pub fn Table.keys(edit self, parts: [Part]) -> List<Key> {
   parts.map(part => Key { term: @term(part.formula), is_descending: part.is_descending })

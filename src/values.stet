@@ -1,6 +1,7 @@
 // What is known about one Python value at one point of a script.
 import ./history { Event, History, Step, StepId }
-import ./order { Order }
+import ./links { Ref }
+import ./order { Order, Term }
 import ./passes { Fill }
 import ./syntax { Site }
 
@@ -17,6 +18,10 @@ pub fn Known.map(self, change: fn(Order) -> Order) -> Known {
 
 pub fn Known.common(self, other: Known) -> Known {
   Known { likely: @likely.common(other.likely), certain: @certain.common(other.certain) }
+}
+
+pub fn Known.terms_where(self, is_wanted: fn(Term) -> Bool) -> List<Term> {
+  @likely.terms_where(is_wanted) + @certain.terms_where(is_wanted)
 }
 
 // From the most known to the least.
@@ -38,6 +43,8 @@ pub data Value {
   step: StepId,
   origins: Set<Origin>,
   watched: Set<Origin> = Set(),  // the lists that an iterator has yet to finish reading
+  refs: List<Ref> = [],          // the things that it may be
+  is_new: Bool = false,          // It's what its line made last, and nothing holds it yet.
   is_shared: Bool = false,       // It may have a name that isn't tracked, or be part of a key.
   is_stored: Bool = false,       // It was put in a container.
   is_taken: Bool = false,        // It may have come out of a container.
@@ -54,6 +61,17 @@ pub fn Value.learn(edit self, take known: Known, cause: Cause, edit history: His
   }
 
   @known = known
+}
+
+// These terms may have new values.
+pub fn Value.cut(edit self, changed: [Term], site: Site, edit history: History) {
+  known = @known.map(order => order.after_edit(changed))
+  @learn(known, Cause { site, event: :edited }, edit history)
+}
+
+pub fn Value.may_be(edit self, refs: [Ref]) {
+  @refs = links.union(@refs, refs)
+  @is_new = false
 }
 
 pub data Cause { site: Site, event: Event }
@@ -83,6 +101,8 @@ fn Value.combined(self, other: Value, take known: Known, step: StepId) -> Value 
     step,
     origins: @origins.union(other.origins),
     watched: @watched.union(other.watched),
+    refs: links.union(@refs, other.refs),
+    is_new: @is_new and other.is_new,
     is_shared: @is_shared or other.is_shared,
     is_stored: @is_stored or other.is_stored,
     is_taken: @is_taken or other.is_taken,

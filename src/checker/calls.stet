@@ -221,7 +221,9 @@ fn Checker.unseen_call(edit self, call: Call, site: Site) -> Temp {
   }
 
   @unseen(site)
-  @arrival(site)
+  result = @arrival(site)
+  @state.value(result).is_new = true
+  result
 }
 
 fn Checker.hand_over(edit self, name: Expr, value: Temp, site: Site) {

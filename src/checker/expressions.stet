@@ -2,6 +2,13 @@ part of checker
 
 // `is_consumed` says that an iterator will be read to its end before anything else happens.
 fn Checker.evaluate(edit self, expr: Expr, is_consumed: Bool = false) -> Temp {
+  result = @evaluate_form(expr, is_consumed)
+  if expr.form is :call(call) { @edit_by_call(call, expr.site) }
+  @note_holdings(expr, result)
+  result
+}
+
+fn Checker.evaluate_form(edit self, expr: Expr, is_consumed: Bool) -> Temp {
   site = expr.site
   match expr.form {
     :constant(constant) => @constant(constant, site)
@@ -27,6 +34,14 @@ fn Checker.evaluate(edit self, expr: Expr, is_consumed: Bool = false) -> Temp {
     :list(items, run) | :tuple(items, run) => @display(items, run, site)
     :collection(parts) => {
       for part in parts { @store(part) }
+      @fresh(site, :container)
+    }
+    :dict(entries) => {
+      for entry in entries {
+        if entry.key is some(key) { @store(key) }
+        @store(entry.value)
+      }
+
       @fresh(site, :container)
     }
     :starred(inner) => @consume(inner)

@@ -10,7 +10,7 @@ fn Checker.comprehension(
   // A generator's loops are followed here, but they run later, when anything may have changed.
   is_lazy = found.kind is :generator and not is_consumed
   if is_lazy { @unseen(site) }
-  result = if found.kind is :collection {
+  result = if found.kind is :set | :dict {
     @fresh(site, :container)
   } else {
     @display([], :mixed, site)
@@ -30,6 +30,7 @@ fn Checker.comprehension(
 fn Checker.collect(edit self, result: Variable, item: Expr, site: Site) {
   list = @state.load(:local(result)) else panic("a comprehension binds its result first")
   @append(Expr { site, form: :variable(result) }, list, item, site)
+  @put(copy @state.value(list).refs, [:element], item)
   if @state.value(list).kind is :unknown and @state.passes.last() is some(pass) {
     watched = copy @state.value(pass.items).watched
     @state.value(list).watched.add_all(watched)
@@ -136,8 +137,16 @@ fn Checker.map(edit self, function: Expr, source: Expr, is_consumed: Bool, site:
   Sorting { keys, is_pure } = @sorting(function)
   projection = @projection_to(keys)
   view = @view_of(@evaluate(source, is_consumed), site)
-  Value { known, step, .. } = copy @state.value(view)
+  Value { known, step, refs, .. } = copy @state.value(view)
   @state.value(view).known = projected(known, projection)
+  mapped = [Ref { root: :built(@context, site) }]
+  @state.value(view).refs = mapped
+  for key in keys {
+    if @table.formula(key.term).chain is some(chain) and chain.start is :item {
+      @graph.put(mapped, [:element], links.inside(refs, [Link.member] + chain.path))
+    }
+  }
+
   @note_mapping(view, step, projection, site)
 
   // A value isn't worked out until it's read, and its item may have changed by then.

@@ -48,7 +48,7 @@ fn Checker.follow(edit self, function: Function, call: Call, site: Site) -> Temp
     given = arguments.get(name) else parameter.fallback
     if given is some(expr) { @names.arguments[parameter.variable] = @names.meaning(expr) }
 
-    value = values.get(name) else @arrival(function.site, name)
+    value = values.get(name) else @unknown_argument(function, parameter)
     @bind_variable(parameter.variable, value, site)
   }
 

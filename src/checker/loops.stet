@@ -26,7 +26,7 @@ fn Checker.begin_turn(edit self, turn: Turn) -> State {
   }
 }
 
-// Runs the body until what's known at its top stops shrinking.
+// Runs the body until what's known at its top stops shrinking, and nothing new is put anywhere.
 fn Checker.run_loop(edit self, turn: Turn, body: [Statement], otherwise: [Statement], site: Site) {
   if @state.reach is :unreachable { return }
   outer_exits = [@take_exit(:broke), @take_exit(:continued)]
@@ -40,11 +40,13 @@ fn Checker.run_loop(edit self, turn: Turn, body: [Statement], otherwise: [Statem
   @loop_depth += 1
   var head = copy @state, ended = State.unreachable()
   loop {
+    links_before = copy @graph.size
     ended = @begin_turn(turn)
     @block(body)
     @merge(@take_exit(:continued), site)
     @state.unwind(mark)
-    if not head.merge(replace(edit @state, State.new()), site, edit @history) { break }
+    has_shrunk = head.merge(replace(edit @state, State.new()), site, edit @history)
+    if not has_shrunk and @graph.size == links_before { break }
     @state = head
   }
 

@@ -54,6 +54,8 @@ fn Checker.load(edit self, expr: Expr) -> Temp {
 fn Checker.meet(edit self, expr: Expr, slot: Slot) -> Temp {
   temp = @arrival(expr.site, @last_name(expr))
   @state.value(temp).is_taken = expr.form is :index(_, _)
+  refs = @refs_of(expr)
+  @state.value(temp).refs = refs
   @state.bind(slot, temp)
   temp
 }
@@ -77,6 +79,7 @@ fn Checker.bind_variable(edit self, variable: Variable, value: Temp, site: Site)
   @invalidate(@table.using_variable(variable), site)
   for edit pass in @state.passes { pass.names.retain(((name, _)) => name != variable) }
   @bind_slot(@slot_of_variable(variable), value, variable.name)
+  @graph.put([Ref { root: :named(variable) }], [], @state.value(value).refs)
   @may_raise(site)
 }
 
@@ -90,16 +93,19 @@ fn Checker.bind_slot(edit self, slot: Slot, value: Temp, name: Str) {
 }
 
 fn Checker.assign(edit self, target: Expr, value: Temp) {
+  refs = copy @state.value(value).refs
   match target.form {
     :variable(variable) => return @bind_variable(variable, value, target.site)
     :attribute(owner, field) => {
       @glance(owner)
       @state.doubt(spared: value)  // A property may be worked out from this field.
       @invalidate(@table.using_field(field), target.site)
+      @set(owner, :attribute(field), refs, target.site)
     }
     :index(owner, position) => {
       @state.share(value, is_stored: true)
       @set_item(owner, position)
+      @set(owner, @link_at(position), refs, target.site)
     }
     :slice(owner, bounds) => {
       list = @evaluate(owner)
@@ -107,15 +113,32 @@ fn Checker.assign(edit self, target: Expr, value: Temp) {
       @read_through(value, target.site)
       is_whole = bounds.start is none and bounds.stop is none and bounds.step is none
       known = if is_whole { @known(value) } else { Known {} }
+      @graph.put(@refs_of(owner), [:element], links.inside(refs, [:member]))
+      @edit(owner, :shifted, target.site)
       return @change(owner, list, known, Cause { site: target.site, event: :replaced })
     }
-    :tuple(parts, _) | :list(parts, _) => for part in parts { @assign(part, @taken(part.site)) }
-    :starred(part) => @assign(part, @arrival(part.site))
+    :tuple(parts, _) | :list(parts, _) => {
+      places = parts.find_where(part => part.form is :starred(_)) else parts.size
+      for at, part in parts {
+        link: Link = if at < places { :place(at) } else { :member }
+        @assign(part, @taken_from(links.inside(refs, [link]), part.site))
+      }
+    }
+    :starred(part) => {
+      rest = @arrival(part.site)
+      @graph.put(@state.value(rest).refs, [:element], refs)
+      @assign(part, rest)
+    }
     else => panic("Python only assigns to these")
   }
 
   if @slot_of(target) is some(slot) { @bind_slot(slot, value, @last_name(target)) }
   @may_raise(target.site)
+}
+
+fn Checker.set(edit self, owner: Expr, link: Link, value: [Ref], site: Site) {
+  @put_refs(@refs_of(owner), [link], value)
+  @edit(owner, :set(link), site)
 }
 
 fn Checker.set_item(edit self, owner: Expr, position: Expr) {

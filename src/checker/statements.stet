@@ -69,6 +69,7 @@ fn Checker.augment(edit self, target: Expr, is_sum: Bool, expr: Expr) {
     @change(target, current, Known {}, Cause { site: target.site, event: :replaced })
   }
 
+  @edit_by_operator(target, is_sum, expr)
   @assign(target, current)
 }
 
@@ -80,11 +81,13 @@ fn Checker.delete(edit self, target: Expr) {
       list = @evaluate(owner)
       @glance(position)
       @remove_from(owner, list, target.site)
+      @edit(owner, removal(@link_at(position)), target.site)
     }
     :slice(owner, bounds) => {
       list = @evaluate(owner)
       @glance_at_bounds(bounds)
       @remove_from(owner, list, target.site)
+      @edit(owner, :shifted, target.site)
     }
     :tuple(parts, _) | :list(parts, _) => for part in parts { @delete(part) }
     else => @assign(target, @arrival(target.site))  // What's left is an error, or a class's value.

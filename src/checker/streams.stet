@@ -2,8 +2,13 @@
 part of checker
 
 // `items` is an iterator over the list, and `names` says what the loop's variables make of each
-// item.
-data Stream { items: Temp, names: List<(Variable, Formula)>, group: Group? = none }
+// item. `turns` is what the loop really goes through, if that isn't the list itself.
+data Stream {
+  items: Temp,
+  names: List<(Variable, Formula)>,
+  group: Group? = none,
+  turns: Ref? = none,
+}
 
 // The variable that gets each group, and the terms that a group's items agree on.
 data Group { variable: Variable, fixed: List<Term> }
@@ -15,7 +20,8 @@ fn Checker.stream(edit self, iteration: syntax.Iteration, site: Site) -> Stream 
         and arrange(call, ["iterable", "start"], 1) is some(arguments) {
       items = @view_of(@evaluate(arguments["iterable"]), site)
       if arguments.get("start") is some(start) { @glance(start) }
-      return Stream { items, names: names_in(second, formulas.item) }
+      turns = @pairs_with(items, [], site)
+      return Stream { items, names: names_in(second, formulas.item), turns }
     }
 
     if callee == :library("itertools.groupby")
@@ -26,6 +32,14 @@ fn Checker.stream(edit self, iteration: syntax.Iteration, site: Site) -> Stream 
 
   items = @view_of(@evaluate(iteration.source), site)
   Stream { items, names: names_in(iteration.target, formulas.item) }
+}
+
+// Pairs that have the list's items at `path` in their second places.
+fn Checker.pairs_with(edit self, list: Temp, path: [Link], site: Site) -> Ref {
+  pairs = Ref { root: :built(@context, site) }
+  items = links.inside(@state.value(list).refs, [:member])
+  @graph.put([pairs], [Link.element, :place(1)] + path, items)
+  pairs
 }
 
 fn Checker.groups(
@@ -45,14 +59,21 @@ fn Checker.groups(
     names.push((variable, @table.formula(key.term)))
   }
 
-  :variable(variable) = members.form else return Stream { items, names: [] }
+  turns = @pairs_with(items, [:element], site)
+  :variable(variable) = members.form else return Stream { items, names: [], turns }
   names.retain(((name, _)) => name != variable)
-  Stream { items, names, group: Group { variable, fixed: sorting.keys.map(key => key.term) } }
+  Stream {
+    items,
+    names,
+    group: Group { variable, fixed: sorting.keys.map(key => key.term) },
+    turns,
+  }
 }
 
 // Gives the loop's variables the next item.
 fn Checker.take_next(edit self, target: Expr, stream: Stream) {
-  @assign(target, @taken(target.site))
+  turns = if stream.turns is some(pairs) { [pairs] } else { copy @state.value(stream.items).refs }
+  @assign(target, @taken_from(links.inside(turns, [:member]), target.site))
   if stream.group is some(group) {
     members = @view_of(stream.items, target.site)
     var known = @known(members).map(order => order.after_filter(group.fixed))

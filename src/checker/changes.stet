@@ -1,0 +1,64 @@
+// A thing that's changed in place takes the order from each list whose keys can read it.
+part of checker
+
+fn Checker.edit(edit self, target: Expr, take how: Edit, site: Site) {
+  thing = @refs_of(target)
+
+  // What was in one of its places may now be in any.
+  if how is :moved | :shifted {
+    @graph.put(thing, [:element], links.inside(thing, [:element]))
+  }
+
+  is_new =
+    target.form is :variable(variable) and @state.peek(@slot_of_variable(variable))?.is_new == true
+  change = Change.new(@graph, thing, how, is_new)
+
+  // What it does to the order of the thing itself is up to the caller.
+  @state.invalidate_where(site, edit @history, (list, term) => {
+    @table.reads(term).any(read => change.affects(list, read))
+      and not list.any(ref => thing.has(ref))
+  })
+}
+
+fn removal(link: Link) -> Edit {
+  if link is :place(_) | :member { :shifted } else { :set(link) }
+}
+
+// For a call that has just been made, if it's one of Python's own that change their first operand.
+fn Checker.edit_by_call(edit self, call: Call, site: Site) {
+  (update, operands) = @builtin(call, library.update_by) else return
+  target = operands.first() else return
+  (thing, last) = (@refs_of(target), operands[operands.size - 1])
+  how: Edit = match update {
+    :adds(how, at) => {
+      if operands.get(at) is some(item) { @put(thing, [:member], item) }
+      how
+    }
+    :adds_all(how) => {
+      for items in operands[1..] { @graph.put(thing, [:element], @inside(items, [:element])) }
+      how
+    }
+    :sets_entry | :sets_attribute => {
+      link = if update is :sets_entry { @entry_at(operands) } else { @attribute_at(operands) }
+      if operands.size == 3 { @put(thing, [link], last) }
+      :set(link)
+    }
+    :removes_entry => removal(@entry_at(operands))
+    :only(how) => how
+  }
+
+  @edit(target, how, site)
+}
+
+// `+=` makes a new number or text, and those can't be told from a list until one is seen.
+fn Checker.edit_by_operator(edit self, target: Expr, is_sum: Bool, operand: Expr) {
+  @graph.put(@refs_of(target), [:element], @inside(operand, [:element]))
+  is_in_place = match (@names.definition(operand) else operand).form {
+    :list(_, _) | :tuple(_, _) | :collection(_) | :dict(_) | :comprehension(_) => true
+    :call(call) => @builtin(call, library.result_of)?.0 is some(:list | :members)
+    else => false
+  }
+
+  how: Edit = if not is_in_place { :resized } else if is_sum { :grown } else { :replaced }
+  @edit(target, how, target.site)
+}

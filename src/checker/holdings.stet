@@ -1,0 +1,162 @@
+// Notes which thing each expression gives, and what's put in it.
+part of checker
+
+// The things that an expression gave, once it has been worked out.
+fn Checker.refs_of(edit self, expr: Expr) -> List<Ref> {
+  match expr.form {
+    :variable(variable) => @state.peek(@slot_of_variable(variable))?.refs else @all_held(variable)
+    :attribute(owner, field) => @inside(owner, [:attribute(field)])
+    :index(owner, position) => @inside(owner, [@link_at(position)])
+    :starred(inner) => @inside(inner, [:member])
+    else => @given.get((@context, expr.site)) else []
+  }
+}
+
+fn Checker.inside(edit self, expr: Expr, path: [Link]) -> List<Ref> {
+  links.inside(@refs_of(expr), path)
+}
+
+fn Checker.link_at(self, position: Expr) -> Link {
+  if @names.meaning(position) is :constant(constant) { links.subscript(constant) } else { :element }
+}
+
+// For a variable whose last assignment wasn't followed.
+fn Checker.all_held(edit self, variable: Variable) -> List<Ref> {
+  named = Ref { root: :named(variable) }
+  @graph.put([named], [], [Ref { root: :given(variable) }])
+  [named]
+}
+
+// Puts what `expr` gave in the holder.
+fn Checker.put(edit self, holder: [Ref], path: [Link], expr: Expr) {
+  @put_refs(holder, path, @refs_of(expr))
+}
+
+fn Checker.put_refs(edit self, holder: [Ref], path: [Link], thing: [Ref]) {
+  @graph.put(holder, path, thing)
+  @state.note_put(thing)
+}
+
+// An item of some container, which is one of these.
+fn Checker.taken_from(edit self, take refs: List<Ref>, site: Site) -> Temp {
+  temp = @taken(site)
+  @state.value(temp).refs = refs
+  temp
+}
+
+// `result` has just been worked out from `expr`.
+fn Checker.note_holdings(edit self, expr: Expr, result: Temp) {
+  if @state.value(result).kind is :plain { return }
+  refs = copy @state.value(result).refs
+  match expr.form {
+    :variable(_) => return
+    :attribute(_, _) | :index(_, _) => {
+      found = @refs_of(expr)
+      return @state.value(result).may_be(found)
+    }
+    :list(items, _) | :tuple(items, _) => {
+      places = if items.size > links.max_paths { 0 } else { places_of(expr).size }
+      for at, item in items {
+        @put(refs, [if at < places { :place(at) } else { :element }], item)
+      }
+    }
+    :collection(items) => for item in items { @put(refs, [:element], item) }
+    :dict(entries) => {
+      dict = @make_dict(result, expr.site)
+      for entry in entries { @put_entry(dict, entry.key, entry.value) }
+    }
+    :comprehension(found) if found.kind is :dict => @put_pairs(@make_dict(result, expr.site), refs)
+    :slice(owner, _) => @graph.put(refs, [:element], @inside(owner, [:member]))
+    :sum(parts) | :operation(_, parts) => for part in parts {
+      @graph.put(refs, [:element], @inside(part, [:element]))
+    }
+    :call(call) => @note_result(call, result, expr.site)
+    else => {}
+  }
+
+  @given[(@context, expr.site)] = @state.value(result).refs
+}
+
+fn Checker.make_dict(edit self, result: Temp, site: Site) -> List<Ref> {
+  @state.value(result).refs = [Ref { root: :dict(@context, site) }]
+  @state.value(result).refs
+}
+
+fn Checker.put_entry(edit self, dict: [Ref], key: read Expr?, value: Expr) {
+  position = key else return @graph.put_copy(dict, @refs_of(value))
+  @put(dict, [:member], position)
+  @put(dict, [@link_at(position)], value)
+}
+
+fn Checker.put_pairs(edit self, dict: [Ref], pairs: [Ref]) {
+  @graph.put(dict, [:member], links.inside(pairs, [:member, :place(0)]))
+  @graph.put(dict, [:element], links.inside(pairs, [:member, :place(1)]))
+}
+
+// What `lookup` has for one of Python's own functions or methods, and the call's operands. A
+// method's owner is the first.
+fn Checker.builtin<T: Owned>(self, call: Call, lookup: fn(Str) -> T?) -> (T, List<Expr>)? {
+  meaning = @names.meaning(call.callee)
+  if meaning is :function(_) { return none }
+  if meaning is :library(full_name) and lookup(full_name) is some(found) {
+    return (found, if call.arguments.is_empty() { all_arguments(call) } else { call.arguments })
+  }
+
+  :attribute(owner, title) = call.callee.form else return none
+  (try lookup(".{title}"), [owner] + call.arguments)
+}
+
+fn Checker.note_result(edit self, call: Call, result: Temp, site: Site) {
+  found = @builtin(call, library.result_of)
+  is_dict = found?.0 is some(:dict | :empty_dict)
+  refs = if is_dict { @make_dict(result, site) } else { copy @state.value(result).refs }
+  if is_dict {
+    for keyword in call.keywords {
+      if keyword.label is some(label) { @put(refs, [:key(label)], keyword.value) }
+    }
+  }
+
+  some((gives, operands)) = found else return
+  first = operands.first() else return
+  whole = @refs_of(first)
+  (members, elements) = (links.inside(whole, [:member]), links.inside(whole, [:element]))
+  match gives {
+    :list if whole.any(ref => ref.root is :dict(_, _)) => @graph.put(refs, [:element], members)
+    :list | :copy => @graph.put_copy(refs, whole)
+    :dict if first.form is :variable(_) | :attribute(_, _) | :index(_, _) =>
+      @graph.put_copy(refs, whole)
+    :dict => @put_pairs(refs, whole)
+    :empty_dict => {}
+    :members => for each_one in operands {
+      @graph.put(refs, [:element], @inside(each_one, [:member]))
+    }
+    :values => @graph.put(refs, [:element], elements)
+    :entries => {
+      @graph.put(refs, [:element, :place(0)], members)
+      @graph.put(refs, [:element, :place(1)], elements)
+    }
+    :numbered => @graph.put(refs, [:element, :place(1)], members)
+    :zipped => for at, each_one in operands {
+      @graph.put(refs, [:element, :place(at)], @inside(each_one, [:member]))
+    }
+    :member => {
+      others = if operands.size > 1 { operands.flat_map(one => @refs_of(one)) } else { [] }
+      @state.value(result).refs = members + others
+    }
+    :entry | :attribute => {
+      link = if gives is :entry { @entry_at(operands) } else { @attribute_at(operands) }
+      fallback = if operands.get(2) is some(value) { @refs_of(value) } else { [] }
+      @state.value(result).refs = links.inside(whole, [link]) + fallback
+    }
+  }
+}
+
+// What the second operand names in the first, as in `row.get("date")` or `xs.pop()`.
+fn Checker.entry_at(self, operands: [Expr]) -> Link {
+  @link_at(operands.get(1) else return :member)
+}
+
+// The same, as in `getattr(a, "date")`.
+fn Checker.attribute_at(self, operands: [Expr]) -> Link {
+  if @entry_at(operands) is :key(name) { :attribute(name) } else { :beneath }
+}

@@ -1,0 +1,149 @@
+# A key that holds the whole item is cut off there.
+xs = sorted(load(), key=lambda a: (a.district, a))  # A
+xs[0].rank = 9  # B
+groupby(xs, district)
+bisect(xs, entry, key=lambda a: (a.district, a))  # unmet A B
+
+# An item is one thing, whichever list it's reached through.
+people = load()
+xs = sorted(people)  # A
+by_name = {a.name: a for a in people}
+names = sorted(by_name)
+by_name["Ann"].notes.append("moved")  # B
+bisect(xs, entry)  # unmet A B
+bisect(names, "Ann")
+
+# Or if it had a name before it was put in one.
+ann = ["North", "Ann"]
+rows = sorted([ann, ["South", "Bo"]])  # A
+ann.reverse()  # B
+groupby(rows, itemgetter(0))  # unmet A B
+
+# A slice reads only its own places.
+rows = sorted(load(), key=lambda r: r[:2])  # A
+for row in rows:
+    row[2] = "sent"
+    row[3].append("letter")
+groupby(rows, lambda r: r[:2])
+del rows[0][0]  # B
+groupby(rows, lambda r: r[:2])  # unmet A B
+
+# A place isn't changed by the others, unless they move it.
+rows = sorted(load(), key=itemgetter(0))  # A
+rows[0][1] = "Ann"
+rows[0].append("sent")
+for row, n in zip(rows, numbers):
+    row[2].sort()
+groupby(rows, itemgetter(0))
+rows[1].insert(0, "North")  # B
+groupby(rows, itemgetter(0))  # unmet A B
+
+# What was in one place may be in any, once they've moved.
+rows = load()
+members = rows[0][2]
+for row in rows:
+    del row[0]
+rows.sort(key=lambda r: len(r[1]))  # A
+members.append("baby")  # B
+groupby(rows, lambda r: len(r[1]))  # unmet A B
+
+# A size isn't changed by moving or changing what's counted.
+size = lambda h: len(h.members)
+homes = sorted(load(), key=size)  # A
+homes[0].members.sort()
+homes[0].members[0].age += 1
+homes[0].notes.append("visited")
+groupby(homes, size)
+members = homes[0].members
+members += newborns  # B
+groupby(homes, size)  # unmet A B
+homes.sort(key=size)  # C
+homes[0].members.add("baby")  # D
+groupby(homes, size)  # unmet C D
+
+# Adding to a number makes a new one.
+xs = sorted(load(), key=rank)
+for a in xs:
+    score = a.rank
+    score += a.days * 2
+bisect(xs, 1, key=rank)
+
+# A field that's compared whole is changed by any of its own.
+xs = sorted(load(), key=attrgetter("home"))  # A
+ys = sorted(xs, key=attrgetter("home.city"))
+xs[0].home.phone = number  # B
+groupby(xs, attrgetter("home"))  # unmet A B
+groupby(ys, attrgetter("home.city"))
+
+# A thing from elsewhere is taken for no list's item, but its fields go by their names.
+homes = sorted(load(), key=lambda h: len(h["members"]))  # A
+xs = sorted(load())
+find("Ann").rank = 1
+report = {"members": []}
+report["members"].append(1)
+bisect(xs, entry), groupby(homes, lambda h: len(h["members"]))
+find("Bo").get("members").append("baby")  # B
+groupby(homes, lambda h: len(h["members"]))  # unmet A B
+
+# A list of a field's values is disturbed only by changes inside those values.
+homes = load()
+dates = sorted(parse(h.date) for h in homes)
+pairs = sorted((h.date, h) for h in homes)  # A
+by_first = sorted(pairs, key=itemgetter(0))
+families = sorted(h.members for h in homes)  # B
+for h in homes:
+    h.date = today  # C
+bisect(dates, today), bisect(families, entry), groupby(by_first, itemgetter(0))
+bisect(pairs, entry)  # unmet A C
+homes[0].members.pop()  # D
+bisect(families, entry)  # unmet B D
+
+# What holds the items isn't one of them.
+from collections import defaultdict
+def tally(office):
+    office.rows = sorted(load())
+    office.others = sorted(load())
+    by_district = defaultdict(list)
+    for row in office.rows:
+        by_district[row[0]].append(row)
+        by_district[row[0]].sort()
+        office.count += 1
+    bisect(office.rows, entry), bisect(office.others, entry)
+
+# Nor is a copy of one, or a new one that isn't in the list yet.
+import copy
+rows = sorted(load())  # A
+for line in lines:
+    row = line.split(",")
+    row[0] = row[0].title()
+    insort(rows, row)
+draft = list(rows[0])
+draft[0] = "North"
+copy.deepcopy(rows)[0][2].append("baby")
+bisect(rows, entry)
+draft[2].append("baby")  # B
+bisect(rows, entry)  # unmet A B
+
+# A change reaches a list that a later line of the loop puts the item in.
+last = make()
+while more():
+    rows = sorted(known)  # A
+    last[0] = "North"  # B
+    bisect(rows, entry)  # unmet A B
+    known.append(last)
+
+# A change to a key's table counts, under any name.
+urgent = set()
+xs = sorted(load(), key=lambda a: a.kind in urgent)  # A
+same = urgent
+same.add("flooded")  # B
+groupby(xs, lambda a: a.kind in urgent)  # unmet A B
+
+# Items don't agree on what a filter tested, once that's changed.
+homes = sorted(load(), key=lambda h: (len(h.members), h.date))  # A
+pairs = []
+for h in homes:
+    if len(h.members) == 2:
+        pairs.append(h)
+        h.members.extend(h.newborns)  # B
+groupby(pairs, lambda h: len(h.members))  # unmet A B
