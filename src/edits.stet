@@ -1,6 +1,6 @@
 // Says whether a change that's made in place can affect what a key reads.
 import ./links { Graph, Link, Ref, Root, after }
-import ./syntax { Variable }
+import ./syntax { Site, Variable }
 
 // What a line does to one thing.
 pub type Edit =
@@ -24,10 +24,14 @@ fn Edit.replaces(self, link: Link) -> Bool {
 
 fn Edit.resizes(self) -> Bool { self is not :moved | :set(:attribute(_) | :place(_)) }
 
-pub type Start = item | variable(Variable)
+// Only the names of its fields say what a thing from `elsewhere` is.
+pub type Start = item | variable(Variable) | elsewhere
 
 // How much of a thing a key looks at.
-pub type Depth = size | whole
+pub type Depth =
+  | size
+  | whole
+  | passed(Site)  // as much as this function does, which readings.stet works out
 
 // A thing that a key reads, such as the size of the item's `members`.
 pub data Read { start: Start, path: List<Link> = [], depth: Depth = :whole }
@@ -52,6 +56,7 @@ pub fn Change.affects(self, list: [Ref], read: Read) -> Bool {
   starts = match read.start {
     :item => links.inside(list, [:member])
     :variable(variable) => [Ref { root: :named(variable) }]
+    :elsewhere => []
   }
 
   starts.any(start => @is_beneath(start, read)) or @shares_a_name(read)

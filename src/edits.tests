@@ -1,5 +1,3 @@
-import ./syntax { Site }
-
 const members = Link.attribute("members")
 
 fn loaded(id: Int, path: [Link] = []) -> Ref {

@@ -282,7 +282,7 @@ pub fn Writer.lookup(self, call: Call) -> (Expr, Constant, Link)? {
   (call.arguments[0], constant, :attribute(field_name(constant)))
 }
 
-fn Writer.called(self, function: Expr, arguments: [Formula]) -> Formula {
+pub fn Writer.called(self, function: Expr, arguments: [Formula]) -> Formula {
   if @names.meaning(function) is :library(full_name)
       and arguments is [text]
       and full_name.strip_prefix("str.") is some(method) {
@@ -295,10 +295,19 @@ fn Writer.called(self, function: Expr, arguments: [Formula]) -> Formula {
   parts = match @names.meaning(function) {
     :library("len") => arguments.map(argument => argument.looked_at(:size))
     :library("isinstance") => arguments.map(argument => Formula { ..argument, chain: none })
-    else => copy arguments
+    :function(site) => arguments.map(argument => argument.looked_at(:passed(site)))
+    else => arguments.map(argument => @passed_to_method(function, argument))
   }
 
   combined("{callee.text}({texts(arguments).join(", ")})", [callee] + parts)
+}
+
+fn Writer.passed_to_method(self, function: Expr, argument: Formula) -> Formula {
+  :attribute(_, title) = function.form else return argument
+  methods = @names.program.methods_named(title)
+  if methods.is_empty() or library.is_pure_method(title) { return argument }
+  used = methods.flat_map(method => argument.looked_at(:passed(method)).used)
+  Formula { ..argument, chain: none, used: with_all([], used) }
 }
 
 fn Writer.callee(self, function: Expr) -> Formula {
@@ -306,7 +315,13 @@ fn Writer.callee(self, function: Expr) -> Formula {
     :library(full_name) if library.is_pure_function(full_name) => return Formula { text: full_name }
     :function(site) => {
       found = @names.program.functions[site]
-      return Formula { text: found.title, fields: found.fields_read, sites: [site], is_pure: false }
+      return Formula {
+        text: found.title,
+        fields: found.fields_read,
+        sites: [site],
+        is_pure: false,
+        used: [Read { start: :elsewhere, depth: :passed(site) }],
+      }
     }
     else => {}
   }
@@ -317,9 +332,10 @@ fn Writer.callee(self, function: Expr) -> Formula {
   is_own = not @names.program.methods_named(method).is_empty()
 
   // A method that isn't seen may read all of its owner, but `self.key` is more likely a function.
-  if edit formula.chain is some(chain)
+  if formula.chain is some(chain)
       and (library.is_pure_method(method) or (chain.start is :item and not is_own)) {
-    _ = chain.path.pop()
+    formula.used.push(Read { ..chain, path: chain.path[..chain.path.size - 1] })
+    if not is_own { formula.chain = none }
   }
 
   Formula { ..formula, is_pure: formula.is_pure and library.is_pure_method(method) and not is_own }

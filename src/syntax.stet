@@ -40,6 +40,24 @@ pub type Form =
   | unseen(List<Expr>)     // lets other code run, as await and yield do
   | unknown                // a value from elsewhere, such as a caught exception
 
+// The expressions that it's made of, leaving out those of a function or a comprehension.
+pub fn Form.operands(self) -> List<Expr> {
+  match self {
+    :variable(_) | :constant(_) | :imported(_) | :function | :comprehension(_) | :unknown => []
+    :attribute(inner, _) | :starred(inner) | :negative(inner) | :negation(inner) => [inner]
+    :named(_, inner) => [inner]
+    :index(left, right) | :comparison(left, _, right) => [left, right]
+    :slice(owner, Bounds { start, stop, step }) => [owner] + present([start, stop, step])
+    :call(call) => [call.callee] + call.arguments + call.keywords.map(keyword => keyword.value)
+    :list(parts, _) | :tuple(parts, _) | :operation(_, parts) | :logical(_, parts) => parts
+    :collection(parts) | :sum(parts) | :formatted(parts) | :unseen(parts) => parts
+    :dict(entries) => entries.flat_map(entry => present([entry.key, entry.value]))
+    :conditional(test, first, second) => [test, first, second]
+  }
+}
+
+fn present(exprs: [Expr?]) -> List<Expr> { exprs.filter_map(expr => expr) }
+
 pub data Entry { key: Expr?, value: Expr }  // `**others` has no key.
 pub data Bounds { start: Expr?, stop: Expr?, step: Expr? }
 
@@ -68,6 +86,22 @@ pub type Action =
   | attempt(Attempt)
   | manage(manager: Expr, target: Expr?, body: List<Statement>)
   | leave(Exit, Expr?)
+
+// The expressions whose values it uses, and the blocks that it has.
+pub fn Action.parts(self) -> (List<Expr>, List<List<Statement>>) {
+  match self {
+    :evaluate(value) | :assign(_, value) | :collect(_, value) | :check(value) => ([value], [])
+    :augment(target, _, value) => ([target, value], [])
+    :delete(_) => ([], [])
+    :branch(arms, otherwise) => (arms.map(arm => arm.test), arms.map(arm => arm.body) + [otherwise])
+    :repeat(arm, otherwise) => ([arm.test], [arm.body, otherwise])
+    :iterate(Iteration { source, body, otherwise, .. }) => ([source], [body, otherwise])
+    :attempt(Attempt { body, handlers, otherwise, closing }) =>
+      ([], handlers + [body, otherwise, closing])
+    :manage(manager, _, body) => ([manager], [body])
+    :leave(_, value) => (present([value]), [])
+  }
+}
 
 pub type Exit = returned | raised | broke | continued
 

@@ -2,12 +2,14 @@
 // affects.
 import ./edits { Read }
 import ./formulas { Formula, Part }
+import ./names { Names }
 import ./order { Key, Order, Term }
+import ./readings
 import ./syntax { Variable }
 
 pub type Table {
   formulas: List<Formula> = [],
-  readings: List<List<Read>> = [],
+  readings: Map<Term, List<Read>> = Map(),
   terms: Map<Formula, Term> = Map(),
   by_variable: Map<Variable, List<Term>> = Map(),
   by_field: Map<Text, List<Term>> = Map(),
@@ -20,7 +22,6 @@ pub fn Table.term(edit self, formula: Formula) -> Term {
   if @terms.get(formula) is some(term) { return term }
   term = @formulas.size
   @formulas.push(formula)
-  @readings.push(formula.reads())
   @terms[formula] = term
   @by_text.get_or_insert(formula.text, []).push(term)
   for variable in formula.variables { @by_variable.get_or_insert(variable, []).push(term) }
@@ -30,7 +31,23 @@ pub fn Table.term(edit self, formula: Formula) -> Term {
 
 pub fn Table.formula(self, term: Term) -> read Formula { @formulas[term] }
 
-pub fn Table.reads(self, term: Term) -> [Read] { @readings[term] }
+// Works out all that a key or a test reads, which the functions that it calls have a part in.
+pub fn Table.study(edit self, term: Term, names: Names) {
+  if @readings.has(term) { return }
+  reads = readings.reads_of(@formulas[term], names)
+  for each_one in reads {
+    if each_one.start is :variable(variable) {
+      _ = @by_variable.get_or_insert(variable, []).push_unique(term)
+    }
+  }
+
+  @readings[term] = reads
+}
+
+pub fn Table.reads_any(self, term: Term, is_wanted: fn(Read) -> Bool) -> Bool {
+  if @readings.get(term) is some(reads) { return reads.any(is_wanted) }
+  @formulas[term].reads().any(is_wanted)
+}
 
 pub fn Table.keys(edit self, parts: [Part]) -> List<Key> {
   parts.map(part => Key { term: @term(part.formula), is_descending: part.is_descending })

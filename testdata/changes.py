@@ -147,3 +147,44 @@ for h in homes:
         pairs.append(h)
         h.members.extend(h.newborns)  # B
 groupby(pairs, lambda h: len(h.members))  # unmet A B
+
+# A key reads what its functions do, however many calls away, and no more.
+def size(h):
+    count = len(h.members)
+    return count
+def need(h):
+    if h.home.is_damp:
+        return BONUS["damp"] + size(h)
+    return size(h)
+BONUS = {"damp": 2}
+homes = sorted(load(), key=need)  # A
+homes[0].contacted = True
+homes[0].home.phone = number
+homes[0].members.reverse()
+groupby(homes, need)
+homes[0].members = []  # B
+groupby(homes, need)  # unmet A B
+homes.sort(key=need)  # C
+BONUS["damp"] = 3  # D
+groupby(homes, need)  # unmet C D
+homes.sort(key=need)  # E
+BONUS = {}  # F
+groupby(homes, need)  # unmet E F
+
+# The same goes for its methods and properties.
+class Home:
+    @property
+    def size(self):
+        return self.adults() + len(self.children)
+    def adults(self):
+        return sum(1 for m in self.members if m.age >= 18)
+homes = sorted(load(), key=attrgetter("size"))  # A
+homes[0].notes.append("visited")
+groupby(homes, attrgetter("size"))
+homes[0].members[1].age += 1  # B
+groupby(homes, attrgetter("size"))  # unmet A B
+
+# A key function that isn't seen may read all of the item.
+xs = sorted(load(), key=score)  # A
+xs[0].contacted = True  # B
+groupby(xs, score)  # unmet A B

@@ -15,7 +15,7 @@ fn Checker.edit(edit self, target: Expr, take how: Edit, site: Site) {
 
   // What it does to the order of the thing itself is up to the caller.
   @state.invalidate_where(site, edit @history, (list, term) => {
-    @table.reads(term).any(read => change.affects(list, read))
+    @table.reads_any(term, read => change.affects(list, read))
       and not list.any(ref => thing.has(ref))
   })
 }

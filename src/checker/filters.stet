@@ -161,8 +161,8 @@ fn Checker.pins_of(edit self, left: Expr, right: Expr) -> List<(Size, Pin)> {
   var pins = List<(Size, Pin)>()
   for depth, pass in copy @state.passes {
     (term, value) = @writer_in(pass).pinned(left, right) else continue
-    @share_variables(term)
-    @share_variables(value)
+    @depend_on(term)
+    @depend_on(value)
     pins.push((depth, Pin { term: @table.term(term), value: @table.term(value) }))
   }
 

@@ -168,8 +168,11 @@ fn Checker.invalidate(edit self, changed: [Term], site: Site) {
   @state.invalidate(changed, site, edit @history)
 }
 
-// A change to something that a key reads, such as a table of ranks, then puts all orders in doubt.
-fn Checker.share_variables(edit self, formula: Formula) {
+// For a formula that an order is to rest on. A change to something that it reads, such as a table
+// of ranks, then puts all orders in doubt.
+fn Checker.depend_on(edit self, formula: Formula) {
+  term = @table.term(formula)
+  @table.study(term, Names { program: @names.program })
   for variable in formula.variables {
     if @state.load(@slot_of_variable(variable)) is some(value) { @state.share(value) }
   }

@@ -10,7 +10,7 @@ fn Checker.sorting(edit self, key: read Expr?) -> Sorting {
   function = key else return Sorting { keys: [@by_value()], is_pure: true }
   @glance(function)
   parts = @writer().apply(function, formulas.item)
-  for part in parts { @share_variables(part.formula) }
+  for part in parts { @depend_on(part.formula) }
   Sorting { keys: @table.keys(parts), is_pure: parts.all(part => part.formula.is_pure) }
 }
 

@@ -1,0 +1,75 @@
+// Finds all that a key reads, through the scripts' own functions, methods and properties.
+import ./edits { Read }
+import ./formulas { Formula, Writer }
+import ./names { Names }
+import ./syntax { Expr, Site, Statement }
+
+// Functions that pass each other pieces of their arguments could go on for ever.
+const max_path_size = 4
+
+pub fn reads_of(formula: Formula, names: Names) -> List<Read> {
+  var found = Set<Read>(), waiting = formula.reads(), bodies = Map<Site, List<Read>>()
+  while waiting.pop() is some(next) {
+    if not found.add(next) { continue }
+    for (function, argument) in calls_in(next, names) {
+      body = bodies.get_or_insert_by(function, () => reads_in(function, names))
+      waiting.append(body.map(each_one => on_argument(each_one, argument)))
+    }
+  }
+
+  found.filter(each_one => each_one.depth is not :passed(_)).into_list()
+}
+
+// The functions that a read may run, each with what it's given. An attribute may be a property.
+fn calls_in(read: Read, names: Names) -> List<(Site, Read)> {
+  var calls = List<(Site, Read)>()
+  if read.depth is :passed(function) { calls.push((function, read)) }
+  for at, link in read.path {
+    :attribute(title) = link else continue
+    owner = Read { start: read.start, path: copy read.path[..at] }
+    calls.append(names.program.methods_named(title).map(method => (method, owner)))
+  }
+
+  calls
+}
+
+fn on_argument(read: Read, argument: Read) -> Read {
+  if read.start is not :item { return read }
+  path = argument.path + read.path
+  if path.size <= max_path_size {
+    return Read { start: argument.start, path, depth: read.depth }
+  }
+
+  Read { start: argument.start, path: path[..max_path_size] }
+}
+
+// Each parameter counts as the item. The function's own variables only hold what was read already.
+fn reads_in(site: Site, names: Names) -> List<Read> {
+  function = names.program.functions[site]
+  items = function.parameters.map(parameter => (parameter.variable, formulas.item))
+  reads_in_block(function.body, Writer { names, items }).map(each_one => {
+    is_local =
+      each_one.start is :variable(variable) and not function.outer_scopes.has(variable.scope)
+    if is_local { Read { ..each_one, start: :elsewhere } } else { each_one }
+  })
+}
+
+fn reads_in_block(body: [Statement], writer: Writer) -> List<Read> {
+  body.flat_map(statement => {
+    (exprs, blocks) = statement.action.parts()
+    exprs.flat_map(expr => reads_in_expr(expr, writer))
+      + blocks.flat_map(block => reads_in_block(block, writer))
+  })
+}
+
+fn reads_in_expr(expr: Expr, writer: Writer) -> List<Read> {
+  if writer.formula(expr) is some(formula) { return formula.reads() }
+  own = match expr.form {
+    :function => reads_in_block(writer.names.program.functions[expr.site].body, writer)
+    :comprehension(found) => reads_in_block(found.loops, writer)
+    :call(call) => writer.called(call.callee, []).reads()
+    else => []
+  }
+
+  own + expr.form.operands().flat_map(operand => reads_in_expr(operand, writer))
+}
