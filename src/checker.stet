@@ -10,6 +10,7 @@ part checker/holdings
 part checker/lists
 part checker/loops
 part checker/places
+part checker/previews
 part checker/sorts
 part checker/statements
 part checker/streams
@@ -46,6 +47,7 @@ type Checker {
   context: Int = 0,  // numbers the chain of calls that led here
   contexts: Map<(Int, Site), Int> = Map(),
   calls_beneath: Size = 0,  // how many calls have been followed since the outermost began
+  side: Preview? = none,    // It's none unless this checker only walks a function on the side.
   followed: Set<Site> = Set(),
   escaped: Set<Site> = Set(),
   altered: Set<Variable> = Set(),      // the variables whose lists have been changed in place

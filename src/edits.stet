@@ -40,7 +40,7 @@ pub data Read { start: Start, path: List<Link> = [], depth: Depth = :whole }
 pub type Change { edit: Edit, routes: Map<Root, List<List<Link>>>, foreign_paths: List<List<Link>> }
 
 // A thing that `is_new` hasn't been put anywhere, though others that its line made may have.
-pub fn Change.new(graph: Graph, thing: [Ref], take how: Edit, is_new: Bool) -> Change {
+pub fn Change.new(edit graph: Graph, thing: [Ref], take how: Edit, is_new: Bool) -> Change {
   sources = graph.sources(thing)
   var routes = Map<Root, List<List<Link>>>()
   for route in graph.routes(sources, ref => not is_new or ref.path.is_empty()) {
@@ -87,7 +87,7 @@ fn Change.shares_a_name(self, read: Read) -> Bool {
 // Both paths start from one thing. The first leads to what's edited, and the second to what's read.
 fn Change.meets(self, edited: [Link], read: [Link], depth: Depth) -> Bool {
   if after(edited, read) is some(rest) {
-    if depth is :size { return rest is [] | [:beneath] and @edit.resizes() }
+    if depth is :size { return rest.is_empty() and @edit.resizes() }
     return @edit is not :resized
   }
 

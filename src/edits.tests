@@ -4,20 +4,25 @@ fn loaded(id: Int, path: [Link] = []) -> Ref {
   Ref { root: :returned(0, Site { script: 0, line: 1, id }), path }
 }
 
+fn change_of(thing: [Ref], how: Edit) -> Change {
+  var graph = Graph.new()
+  Change.new(edit graph, thing, how, false)
+}
+
 // Whether an edit at `edited` in a list's first item affects a key that reads `path` in each.
 fn is_affected(edited: [Link], how: Edit, path: [Link], depth: Depth = :whole) -> Bool {
-  Change.new(Graph.new(), [loaded(0, [:place(0)]).then(edited)], how, false)
+  change_of([loaded(0, [:place(0)]).then(edited)], how)
     .affects([loaded(0)], Read { start: :item, path, depth })
 }
 
 test "a thing of another list only counts by the names of its fields" {
-  change = Change.new(Graph.new(), [loaded(1, [members])], :grown, false)
+  change = change_of([loaded(1, [members])], :grown)
   expect change.affects([loaded(0)], Read { start: :item, path: [members] })
   expect not change.affects([loaded(0)], Read { start: :item })
 }
 
 test "a change to the list itself is no change to its items" {
-  change = Change.new(Graph.new(), [loaded(0)], :shifted, false)
+  change = change_of([loaded(0)], :shifted)
   expect not change.affects([loaded(0)], Read { start: :item })
 }
 

@@ -66,7 +66,7 @@ fn Formula.sliced(self, range: Str) -> Formula {
   (first, some(last)) = range.cut(':') else panic("a slice has a colon")
   start = if first.is_empty() { 0 } else { first.to_int() else return self }
   stop = last.to_int() else return self
-  if not 0 <= start <= stop <= links.max_paths { return self }
+  if not 0 <= start <= stop <= links.max_places { return self }
   places = List.filled_by(stop - start, at => @at(start + at)).flat_map(place => place.reads())
   Formula { ..self, chain: none, used: with_all(@looked_at(:size).used, places) }
 }

@@ -2,10 +2,12 @@
 // lists that it's in. Links are only ever added, so a thing that's taken out still counts as in.
 import ./syntax { Constant, Site, Variable }
 
-// These keep the answers small where a script walks a tree or a ring. Past them, a Ref only says
-// that its thing is somewhere beneath.
+// A tree or a ring can be gone through in endless ways, so only the shortest are kept.
 const max_path_size = 8
-pub const max_paths = 64
+const max_paths = 16  // from any one root
+
+// The places of a longer display or slice aren't told apart.
+pub const max_places = max_paths
 
 // One step from a thing to something that it holds.
 pub type Link =
@@ -14,7 +16,6 @@ pub type Link =
   | place(Int)
   | element  // a subscript that isn't known
   | member   // what a loop gets, which is a list's element but a dict's key
-  | beneath  // any number of steps
 
 pub fn subscript(constant: Constant) -> Link {
   if constant.kind is :string(text) { return :key(text) }
@@ -27,7 +28,6 @@ pub fn Link.name(self) -> Text? {
 
 pub fn Link.may_be(self, other: Link) -> Bool {
   match (self, other) {
-    (:beneath, _) | (_, :beneath) => true
     (:attribute(_), _) | (_, :attribute(_)) => self == other
     (:element, _) | (_, :element) => true
     (:key(_), _) | (_, :key(_)) => self == other
@@ -37,10 +37,9 @@ pub fn Link.may_be(self, other: Link) -> Bool {
 }
 
 // What's left of `path` after `start`, if it may begin with that.
-pub fn after(path: [Link], start: [Link]) -> List<Link>? {
+pub fn after(path: [Link], start: [Link]) -> [Link]? {
   for at, link in start {
     if not (try path.get(at)).may_be(link) { return none }
-    if link is :beneath or path[at] is :beneath { return [:beneath] }
   }
 
   path[start.size..]
@@ -63,15 +62,24 @@ pub data Ref { root: Root, path: List<Link> = [] }
 pub fn Ref.then(self, path: [Link]) -> Ref {
   var whole = @path + path
   if @root is :dict(_, _) and whole is [:member, ..] { whole[0] = :attribute("keys") }
-  if whole.size > max_path_size { whole[max_path_size] = :beneath }
-  if whole.find(:beneath) is some(at) { whole.truncate(at + 1) }
   Ref { root: @root, path: whole }
 }
 
 // What's at `path` in a thing that may be any of these.
 pub fn inside(refs: [Ref], path: [Link]) -> List<Ref> {
-  if refs.size <= max_paths { return refs.map(ref => ref.then(path)) }
-  Set.of(refs.map(ref => Ref { root: ref.root, path: [:beneath] })).into_list()
+  var found = Found {}
+  for ref in refs { _ = found.add(ref.then(path)) }
+  found.refs.into_list()
+}
+
+type Found { refs: Set<Ref> = Set(), counts: Map<Root, Int> = Map() }
+
+// Returns whether it's new, and within the limits.
+fn Found.add(edit self, ref: Ref) -> Bool {
+  edit count = @counts.get_or_insert(ref.root, 0)
+  if count == max_paths or ref.path.size > max_path_size or not @refs.add(ref) { return false }
+  count += 1
+  true
 }
 
 pub fn union(first: [Ref], second: [Ref]) -> List<Ref> {
@@ -87,43 +95,68 @@ fn Edge.cross(self, ref: Ref) -> Ref? {
   if @is_copy and rest.is_empty() { none } else { @to.then(rest) }
 }
 
-// Each edge is kept twice, by the root that it starts from: toward what's held, and back.
+data Put { holder: Ref, path: List<Link>, thing: Ref, is_copy: Bool = false }
+
+// Most graphs are never asked anything, so puts only become edges when one is. Each edge is kept
+// twice, by the root that it starts from: toward what's held, and back.
 pub type Graph {
+  puts: Set<Put> = Set(),
+  holders: Set<Root> = Set(),
+  settled: Size = 0,  // how many of the puts have their edges
   down: Map<Root, Set<Edge>> = Map(),
   up: Map<Root, Set<Edge>> = Map(),
-  pub readonly size: Size = 0,
 }
 
 pub fn Graph.new() -> Graph { Graph {} }
 
+pub fn Graph.size(self) -> Size { @puts.size }
+
 // Notes that `holder` has `thing` at `path`.
-pub fn Graph.put(edit self, holder: [Ref], path: [Link], thing: [Ref]) {
-  if thing.is_empty() { return }
-  for ref in if path.is_empty() { copy holder } else { @sources(holder) } {
-    for to in thing { @add(Edge { from: ref.then(path), to, is_copy: false }) }
+pub fn Graph.put(edit self, holder: [Ref], path: [Link], thing: [Ref], is_copy: Bool = false) {
+  for each_holder in holder {
+    for each_thing in thing {
+      @puts.add(Put { holder: copy each_holder, path: copy path, thing: each_thing, is_copy })
+      @holders.add(each_holder.root)
+    }
   }
 }
 
 pub fn Graph.put_copy(edit self, duplicate: [Ref], original: [Ref]) {
-  for from in duplicate {
-    for to in original { @add(Edge { from: copy from, to, is_copy: true }) }
-  }
+  @put(duplicate, [], original, is_copy: true)
 }
 
-fn Graph.add(edit self, edge: Edge) {
-  if not @down.get_or_insert(edge.from.root, Set()).add(edge) { return }
-  @up.get_or_insert(edge.to.root, Set()).add(Edge { ..edge, from: edge.to, to: edge.from })
-  @size += 1
+// It's false for a list that has only had numbers and texts written in it.
+pub fn Graph.may_hold_things(self, ref: Ref) -> Bool {
+  ref.root is not :built(_, _) or not ref.path.is_empty() or @holders.has(ref.root)
+}
+
+fn Graph.settle(edit self) {
+  for at in @settled..@puts.size {
+    Put { holder, path, thing, is_copy } = copy @puts.key_at(at)
+    for source in if path.is_empty() { [holder] } else { ends([holder], @down) } {
+      from = source.then(path)
+      @up.get_or_insert(thing.root, Set()).add(Edge { from: copy thing, to: from, is_copy })
+      @down.get_or_insert(from.root, Set()).add(Edge { from, to: copy thing, is_copy })
+    }
+  }
+
+  @settled = @puts.size
 }
 
 // Where the thing may have come from, before it was put where these find it.
-pub fn Graph.sources(self, refs: [Ref]) -> List<Ref> {
-  all = spread(refs, @down, _ => true)
-  ends = all.filter(ref => ref.root.is_foreign() or crossings(ref, @down).is_empty())
-  if ends.is_empty() { all } else { ends }
+pub fn Graph.sources(edit self, refs: [Ref]) -> List<Ref> {
+  @settle()
+  ends(refs, @down)
 }
 
-// All the ways to reach the thing, apart from those that go by a Ref which isn't `is_wanted`.
+fn ends(refs: [Ref], edges: Map<Root, Set<Edge>>) -> List<Ref> {
+  all = spread(refs, edges, _ => true)
+  last = all.filter(ref => ref.root.is_foreign() or crossings(ref, edges).is_empty())
+  if last.is_empty() { all } else { last }
+}
+
+// All the ways to reach a thing with these sources, apart from those that go by a Ref which isn't
+// `is_wanted`.
 pub fn Graph.routes(self, sources: [Ref], is_wanted: fn(Ref) -> Bool) -> List<Ref> {
   spread(sources, @up, is_wanted)
 }
@@ -133,13 +166,11 @@ fn crossings(ref: Ref, edges: Map<Root, Set<Edge>>) -> List<Ref> {
 }
 
 fn spread(start: [Ref], edges: Map<Root, Set<Edge>>, is_wanted: fn(Ref) -> Bool) -> List<Ref> {
-  var found = Set<Ref>(), counts = Map<Root, Int>(), waiting = copy start
-  while waiting.pop() is some(next) {
-    if found.has(next) or not is_wanted(next) { continue }
-    counts.increment(next.root)
-    ref = if counts[next.root] <= max_paths { next } else { Ref { ..next, path: [:beneath] } }
-    if found.add(ref) { waiting.append(crossings(ref, edges)) }
+  var found = Found {}, level = copy start
+  while not level.is_empty() {
+    level =
+      level.filter(ref => is_wanted(ref) and found.add(ref)).flat_map(ref => crossings(ref, edges))
   }
 
-  found.into_list()
+  found.refs.into_list()
 }

@@ -4,8 +4,9 @@ fn site(id: Int) -> Site { Site { script: 0, line: 1, id } }
 fn built(id: Int, path: [Link] = []) -> Ref { Ref { root: :built(0, site(id)), path } }
 fn loaded(path: [Link]) -> Ref { Ref { root: :returned(0, site(0)), path } }
 
-fn Graph.reaches(self, thing: Ref, holder: Ref) -> Bool {
-  @routes(@sources([thing]), _ => true)
+fn Graph.reaches(edit self, thing: Ref, holder: Ref) -> Bool {
+  sources = @sources([thing])
+  @routes(sources, _ => true)
     .any(route => route.root == holder.root and after(route.path, holder.path) is not none)
 }
 
@@ -42,9 +43,10 @@ test "a loop over a dict doesn't get its values" {
   expect not graph.reaches(built(2), dict.then([:member]))
 }
 
-test "a thing that holds itself in many ways has few routes, which cover them all" {
+test "a thing that holds itself in many ways has few routes, and the shortest is one" {
   var graph = Graph.new()
   for n in 0..20 { graph.put([built(1)], [:attribute("{n}")], [built(1)]) }
-  expect graph.routes([built(1)], _ => true).size <= max_paths + 1
-  expect graph.reaches(built(1), built(1, List.filled_by(20, n => Link.attribute("{n}"))))
+  sources = graph.sources([built(1)])
+  expect graph.routes(sources, _ => true).size <= max_paths
+  expect graph.reaches(built(1), built(1, [:attribute("0")]))
 }

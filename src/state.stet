@@ -205,7 +205,14 @@ pub fn State.invalidate(edit self, changed: [Term], site: Site, edit history: Hi
   }
 }
 
-// The same, where that depends on the list. `is_changed` is given a list's things and a term.
+// Whether anything is known of a loop's items, or of those of a list that `is_wanted`.
+pub fn State.relies_on_items(self, is_wanted: fn([Ref]) -> Bool) -> Bool {
+  @passes.any(pass => not pass.pins.is_empty())
+    or @values.any(value => value.relies_on_items() and is_wanted(value.refs))
+}
+
+// Like `invalidate`, for terms that change in some lists only. `is_changed` is given a list's
+// things and a term.
 pub fn State.invalidate_where(
   edit self,
   site: Site,

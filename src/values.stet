@@ -63,6 +63,10 @@ pub fn Value.learn(edit self, take known: Known, cause: Cause, edit history: His
   @known = known
 }
 
+pub fn Value.relies_on_items(self) -> Bool {
+  not @known.terms_where(_ => true).is_empty() or (@fill is some(fill) and not fill.pins.is_empty())
+}
+
 // These terms may have new values.
 pub fn Value.cut(edit self, changed: [Term], site: Site, edit history: History) {
   known = @known.map(order => order.after_edit(changed))

@@ -181,7 +181,7 @@ class ItemWriter:
     ending_errors = (IndexError, KeyError, StopIteration, ValueError, TypeError, AttributeError)
 
     def __init__(self, seed):
-        self.random = random.Random(seed)
+        self.random, self.seed = random.Random(seed), seed
         self.shape = self.pick("row", "row", "dict", "class", "dataclass", "imported")
         self.has_methods = self.shape in ("class", "dataclass")
         self.methods, self.functions = [], []
@@ -208,7 +208,7 @@ class ItemWriter:
         return name
 
     def define_method(self, *body, decorators=()):
-        name = f"method{len(self.methods)}"
+        name = f"method{self.seed}_{len(self.methods)}"  # All the scripts are checked together.
         self.methods += [*decorators, f"def {name}(self):", *indented(body)]
         return name
 

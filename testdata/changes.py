@@ -188,3 +188,58 @@ groupby(homes, attrgetter("size"))  # unmet A B
 xs = sorted(load(), key=score)  # A
 xs[0].contacted = True  # B
 groupby(xs, score)  # unmet A B
+
+# A method changes what it's seen to, in the thing that it's called on.
+class Home:
+    def welcome(self, baby):
+        self.remember(self.members, baby)
+    @staticmethod
+    def remember(people, one):
+        people.append(one)
+    def visit(self):
+        self.notes.append("visited")
+class Office:
+    def count(self, home):
+        self.total += 1
+    def first(self):
+        return self.homes[0]
+office = Office()
+office.homes = load()
+homes = sorted(office.homes, key=lambda h: len(h.members))  # A
+whole = sorted(homes)  # B
+for h in homes:
+    office.count(h)
+bisect(whole, entry)
+office.first().visit()  # C
+bisect(whole, entry)  # unmet B C
+groupby(homes, lambda h: len(h.members))
+homes[0].welcome("baby")  # D
+groupby(homes, lambda h: len(h.members))  # unmet A D
+
+# So does one that's named like a list's, a property, and a function that isn't followed.
+class Applicant:
+    def remove(self, points):
+        self.rank -= points
+    @property
+    def level(self):
+        return self.rank
+    @level.setter
+    def level(self, value):
+        self.rank = value
+    @property
+    def family(self):
+        return self.members
+def demote(applicant, *reasons):
+    applicant.members.clear()
+xs = sorted(load(), key=lambda a: (len(a.members), a.rank))  # A
+ys = xs[:]
+xs[0].remove(1)  # B
+groupby(xs, lambda a: (len(a.members), a.rank))  # unmet A B
+xs.sort(key=rank)  # C
+xs[0].level = 1  # D
+groupby(xs, rank)  # unmet C D
+xs[0].family.pop()  # E
+groupby(ys, lambda a: len(a.members))  # unmet A E
+xs.sort(key=lambda a: a.members)  # F
+demote(xs[0], "late")  # G
+groupby(xs, lambda a: a.members)  # unmet F G

@@ -40,6 +40,7 @@ fn Checker.call(edit self, call: Call, is_consumed: Bool, site: Site) -> Temp {
       @glance(call.callee)
       result = @unseen_call(call, site)
       @skip(function, site)
+      @may_give(result, @preview_call(function, call, site))
       return result
     }
     :attribute_getter(_) | :item_getter(_) => {
@@ -162,6 +163,7 @@ fn Checker.method_call(edit self, owner: Expr, title: Str, call: Call, site: Sit
     if may_be_own {
       @state.value(receiver).kind = :unknown
       @unseen(site)
+      @may_give(result, @preview_methods(owner, title, call, site))
     }
 
     return result
@@ -170,6 +172,7 @@ fn Checker.method_call(edit self, owner: Expr, title: Str, call: Call, site: Sit
   result = @unseen_call(call, site)
   @hand_over(owner, receiver, site)
   for method in @names.program.methods_named(title) { @skip(method, site) }
+  @may_give(result, @preview_methods(owner, title, call, site))
   result
 }
 

@@ -1,23 +1,46 @@
 // A thing that's changed in place takes the order from each list whose keys can read it.
 part of checker
 
+// What an expression gave, as in a Value.
+data Thing { refs: List<Ref>, is_new: Bool }
+data Edited { thing: Thing, how: Edit }
+
+fn Checker.thing_of(edit self, expr: Expr) -> Thing {
+  is_new =
+    expr.form is :variable(variable) and @state.peek(@slot_of_variable(variable))?.is_new == true
+  Thing { refs: @refs_of(expr), is_new }
+}
+
 fn Checker.edit(edit self, target: Expr, take how: Edit, site: Site) {
-  thing = @refs_of(target)
+  thing = @thing_of(target)
 
   // What was in one of its places may now be in any.
   if how is :moved | :shifted {
-    @graph.put(thing, [:element], links.inside(thing, [:element]))
+    @graph.put(thing.refs, [:element], links.inside(thing.refs, [:element]))
   }
 
-  is_new =
-    target.form is :variable(variable) and @state.peek(@slot_of_variable(variable))?.is_new == true
-  change = Change.new(@graph, thing, how, is_new)
+  @apply(Edited { thing, how }, site)
+}
+
+fn Checker.apply(edit self, edited: Edited, site: Site) {
+  if edit @side is some(preview) {
+    preview.edits.add(edited)
+    return
+  }
+
+  if not @has_order_to_lose() { return }
+  Edited { thing, how } = edited
+  change = Change.new(edit @graph, thing.refs, how, thing.is_new)
 
   // What it does to the order of the thing itself is up to the caller.
   @state.invalidate_where(site, edit @history, (list, term) => {
     @table.reads_any(term, read => change.affects(list, read))
-      and not list.any(ref => thing.has(ref))
+      and not list.any(ref => thing.refs.has(ref))
   })
+}
+
+fn Checker.has_order_to_lose(self) -> Bool {
+  @state.relies_on_items(list => list.any(ref => @graph.may_hold_things(ref)))
 }
 
 fn removal(link: Link) -> Edit {
@@ -39,7 +62,12 @@ fn Checker.edit_by_call(edit self, call: Call, site: Site) {
       how
     }
     :sets_entry | :sets_attribute => {
-      link = if update is :sets_entry { @entry_at(operands) } else { @attribute_at(operands) }
+      link = if update is :sets_entry {
+        @entry_at(operands)
+      } else {
+        @attribute_at(operands) else return @edit(target, :replaced, site)
+      }
+
       if operands.size == 3 { @put(thing, [link], last) }
       :set(link)
     }

@@ -77,7 +77,11 @@ fn Checker.glance(edit self, expr: Expr) {
       @glance(owner)
 
       // It may be a property.
-      if not @names.program.methods_named(field).is_empty() { @unseen(expr.site) }
+      if not @names.program.methods_named(field).is_empty() {
+        @unseen(expr.site)
+        values = @property_values(expr, owner, field)
+        @given[(@context, expr.site)] = values
+      }
     }
     :index(left, right) | :comparison(left, _, right) => {
       @glance(left)

@@ -5,7 +5,8 @@ part of checker
 fn Checker.refs_of(edit self, expr: Expr) -> List<Ref> {
   match expr.form {
     :variable(variable) => @state.peek(@slot_of_variable(variable))?.refs else @all_held(variable)
-    :attribute(owner, field) => @inside(owner, [:attribute(field)])
+    :attribute(owner, field) =>
+      @inside(owner, [:attribute(field)]) + (@given.get((@context, expr.site)) else [])
     :index(owner, position) => @inside(owner, [@link_at(position)])
     :starred(inner) => @inside(inner, [:member])
     else => @given.get((@context, expr.site)) else []
@@ -34,7 +35,12 @@ fn Checker.put(edit self, holder: [Ref], path: [Link], expr: Expr) {
 
 fn Checker.put_refs(edit self, holder: [Ref], path: [Link], thing: [Ref]) {
   @graph.put(holder, path, thing)
+  @note_put(thing)
+}
+
+fn Checker.note_put(edit self, thing: [Ref]) {
   @state.note_put(thing)
+  if edit @side is some(preview) { preview.put.extend(thing) }
 }
 
 // An item of some container, which is one of these.
@@ -44,18 +50,19 @@ fn Checker.taken_from(edit self, take refs: List<Ref>, site: Site) -> Temp {
   temp
 }
 
+fn Checker.may_give(edit self, result: Temp, refs: [Ref]) {
+  if not refs.is_empty() { @state.value(result).may_be(refs) }
+}
+
 // `result` has just been worked out from `expr`.
 fn Checker.note_holdings(edit self, expr: Expr, result: Temp) {
   if @state.value(result).kind is :plain { return }
   refs = copy @state.value(result).refs
   match expr.form {
     :variable(_) => return
-    :attribute(_, _) | :index(_, _) => {
-      found = @refs_of(expr)
-      return @state.value(result).may_be(found)
-    }
+    :attribute(_, _) | :index(_, _) => return @may_give(result, @refs_of(expr))
     :list(items, _) | :tuple(items, _) => {
-      places = if items.size > links.max_paths { 0 } else { places_of(expr).size }
+      places = if items.size > links.max_places { 0 } else { places_of(expr).size }
       for at, item in items {
         @put(refs, [if at < places { :place(at) } else { :element }], item)
       }
@@ -63,7 +70,9 @@ fn Checker.note_holdings(edit self, expr: Expr, result: Temp) {
     :collection(items) => for item in items { @put(refs, [:element], item) }
     :dict(entries) => {
       dict = @make_dict(result, expr.site)
-      for entry in entries { @put_entry(dict, entry.key, entry.value) }
+      for entry in entries {
+        @put_entry(dict, entry, is_short: entries.size <= links.max_places)
+      }
     }
     :comprehension(found) if found.kind is :dict => @put_pairs(@make_dict(result, expr.site), refs)
     :slice(owner, _) => @graph.put(refs, [:element], @inside(owner, [:member]))
@@ -82,10 +91,10 @@ fn Checker.make_dict(edit self, result: Temp, site: Site) -> List<Ref> {
   @state.value(result).refs
 }
 
-fn Checker.put_entry(edit self, dict: [Ref], key: read Expr?, value: Expr) {
-  position = key else return @graph.put_copy(dict, @refs_of(value))
-  @put(dict, [:member], position)
-  @put(dict, [@link_at(position)], value)
+fn Checker.put_entry(edit self, dict: [Ref], entry: syntax.Entry, is_short: Bool) {
+  key = entry.key else return @graph.put_copy(dict, @refs_of(entry.value))
+  @put(dict, [:member], key)
+  @put(dict, [if is_short { @link_at(key) } else { :element }], entry.value)
 }
 
 fn Checker.put_pairs(edit self, dict: [Ref], pairs: [Ref]) {
@@ -141,12 +150,12 @@ fn Checker.note_result(edit self, call: Call, result: Temp, site: Site) {
     }
     :member => {
       others = if operands.size > 1 { operands.flat_map(one => @refs_of(one)) } else { [] }
-      @state.value(result).refs = members + others
+      @may_give(result, members + others)
     }
     :entry | :attribute => {
-      link = if gives is :entry { @entry_at(operands) } else { @attribute_at(operands) }
+      link = if gives is :entry { @entry_at(operands) } else { @attribute_at(operands) else return }
       fallback = if operands.get(2) is some(value) { @refs_of(value) } else { [] }
-      @state.value(result).refs = links.inside(whole, [link]) + fallback
+      @may_give(result, links.inside(whole, [link]) + fallback)
     }
   }
 }
@@ -157,6 +166,6 @@ fn Checker.entry_at(self, operands: [Expr]) -> Link {
 }
 
 // The same, as in `getattr(a, "date")`.
-fn Checker.attribute_at(self, operands: [Expr]) -> Link {
-  if @entry_at(operands) is :key(name) { :attribute(name) } else { :beneath }
+fn Checker.attribute_at(self, operands: [Expr]) -> Link? {
+  if @entry_at(operands) is :key(name) { :attribute(name) } else { none }
 }

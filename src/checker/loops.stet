@@ -40,13 +40,13 @@ fn Checker.run_loop(edit self, turn: Turn, body: [Statement], otherwise: [Statem
   @loop_depth += 1
   var head = copy @state, ended = State.unreachable()
   loop {
-    links_before = copy @graph.size
+    links_before = @graph.size()
     ended = @begin_turn(turn)
     @block(body)
     @merge(@take_exit(:continued), site)
     @state.unwind(mark)
     has_shrunk = head.merge(replace(edit @state, State.new()), site, edit @history)
-    if not has_shrunk and @graph.size == links_before { break }
+    if not has_shrunk and @graph.size() == links_before { break }
     @state = head
   }
 

@@ -101,6 +101,7 @@ fn Checker.assign(edit self, target: Expr, value: Temp) {
       @state.doubt(spared: value)  // A property may be worked out from this field.
       @invalidate(@table.using_field(field), target.site)
       @set(owner, :attribute(field), refs, target.site)
+      @preview_setters(target, owner, field, refs)
     }
     :index(owner, position) => {
       @state.share(value, is_stored: true)

@@ -1,0 +1,131 @@
+// A call that isn't followed, such as a method's, still changes things. Its function is walked on
+// the side, only to learn what it changes and returns.
+part of checker
+
+// A method's name may stand for many methods, so walks multiply with each level.
+const max_preview_depth = 3
+
+data Preview {
+  functions: List<Site>,  // those that are being walked on the side
+  edits: Set<Edited> = Set(),
+  put: Set<Ref> = Set(),  // the things that it has put somewhere
+}
+
+// Previews each method of the name, and returns the things that they may return.
+fn Checker.preview_methods(
+  edit self,
+  owner: Expr,
+  title: Str,
+  call: Call,
+  site: Site,
+) -> List<Ref> {
+  bound = Call { ..call, arguments: [owner] + call.arguments }
+  var results = List<Ref>()
+  for method in @names.program.methods_named(title) {
+    // There's no room for the owner in a static method, or in `Applicant.promote(ann)`.
+    function = @names.program.functions[method]
+    is_bound = not function.is_plain
+      or call.arguments.size < function.parameters.count(parameter => parameter.is_positional)
+    results = links.union(results, @preview_call(method, if is_bound { bound } else { call }, site))
+  }
+
+  results
+}
+
+// The call's arguments have been worked out already.
+fn Checker.preview_call(edit self, function: Site, call: Call, site: Site) -> List<Ref> {
+  parameters = copy @names.program.functions[function].parameters
+  things = List.filled_by(parameters.size, number => {
+    argument_for(parameters[number], number, call).map(given => @thing_of(given))
+  })
+
+  @preview(function, things, site)
+}
+
+fn Checker.preview(edit self, function: Site, things: [Thing?], site: Site) -> List<Ref> {
+  (results, edits) = @walk_aside(function, things, site)
+  for edited in edits { @apply(edited, site) }
+  results
+}
+
+// `things` has one for each parameter.
+fn Checker.walk_aside(
+  edit self,
+  at: Site,
+  things: [Thing?],
+  site: Site,
+) -> (List<Ref>, Set<Edited>) {
+  outer = copy (@side?.functions else [])
+
+  // With no order to lose, it's enough to see what the function itself puts and returns.
+  calls_beneath = if not outer.is_empty() {
+    @calls_beneath
+  } else if @has_order_to_lose() {
+    0
+  } else {
+    max_calls_beneath - 1
+  }
+
+  if outer.has(at) or outer.size == max_preview_depth or calls_beneath >= max_calls_beneath {
+    return ([], Set())
+  }
+
+  program = @names.program
+  function = program.functions[at]
+  var walker = Checker {
+    names: Names { program },
+    running: Set.of([function.scope]),
+    context: @context,
+    calls_beneath: calls_beneath + 1,
+    side: Preview { functions: outer + [at] },
+  }
+
+  @lend_to(edit walker)
+  for number, parameter in function.parameters {
+    value = walker.unknown_argument(function, parameter)
+    if things[number] is some(thing) {
+      walker.state.value(value).refs = thing.refs
+      walker.state.value(value).is_new = thing.is_new
+    }
+
+    walker.bind_variable(parameter.variable, value, site)
+  }
+
+  result = walker.run_body(function, site)
+  @lend_to(edit walker)
+  if not outer.is_empty() { @calls_beneath = walker.calls_beneath }
+  preview = walker.side else panic("it was made with one")
+  @note_put(preview.put.keys())
+  (walker.state.value(result).refs, preview.edits)
+}
+
+// The second call takes it all back.
+fn Checker.lend_to(edit self, edit other: Checker) {
+  swap(edit @table, edit other.table)
+  swap(edit @graph, edit other.graph)
+  swap(edit @contexts, edit other.contexts)
+}
+
+fn argument_for(parameter: syntax.Parameter, number: Int, call: Call) -> Expr? {
+  if parameter.is_positional and call.arguments.get(number) is some(given) { return given }
+  call.keywords.first_where(keyword => keyword.label == parameter.variable.name)?.value
+}
+
+// What a property of this name may give.
+fn Checker.property_values(edit self, expr: Expr, owner: Expr, title: Str) -> List<Ref> {
+  things: List<Thing?> = [@thing_of(owner)]
+  @methods_taking(title, 1).flat_map(getter => @walk_aside(getter, things, expr.site).0)
+}
+
+// An assignment to a property runs its setter.
+fn Checker.preview_setters(edit self, target: Expr, owner: Expr, title: Str, value: [Ref]) {
+  for setter in @methods_taking(title, 2) {
+    things: List<Thing?> = [@thing_of(owner), Thing { refs: copy value, is_new: false }]
+    _ = @preview(setter, things, target.site)
+  }
+}
+
+fn Checker.methods_taking(self, title: Str, count: Size) -> List<Site> {
+  program = @names.program
+  program.methods_named(title).filter(method => program.functions[method].parameters.size == count)
+}
