@@ -2,6 +2,7 @@
 part checker/branches
 part checker/calls
 part checker/changes
+part checker/classes
 part checker/exceptions
 part checker/expressions
 part checker/filters
@@ -15,7 +16,7 @@ part checker/sorts
 part checker/statements
 part checker/streams
 
-import ./edits { Change, Edit }
+import ./edits { Change, Edit, Read }
 import ./findings { Finding, Use }
 import ./formulas { Formula, Part, Writer }
 import ./history { Event, History, Step }
@@ -25,6 +26,7 @@ import ./names { Names, Program }
 import ./order { Key, Order, Term }
 import ./passes { Fill, Pass, Pin }
 import ./projection { Column, Projection }
+import ./readings
 import ./state { Slot, State, Temp }
 import ./syntax { Arm, Call, Constant, Exit, Expr, Function, Scope, Site, Statement, Variable }
 import ./terms { Need, Table }
@@ -37,6 +39,7 @@ type Checker {
   state: State = State.new(),
   graph: Graph = Graph.new(),
   given: Map<(Int, Site), List<Ref>> = Map(),  // what each expression last gave, in each context
+  orderings: Map<Scope, List<Read>> = Map(),  // what each class's own ordering reads
   running: Set<Scope> = Set(),  // the scopes that have been followed from their first line
   exits: Map<Exit, State> = Map(),  // the states in which a return, a break and so on were reached
   // what's true at the top of each loop in the current nest
@@ -60,6 +63,12 @@ data Unmet { finding: Finding, alone: Site?, call: Site? }
 
 pub fn check(program: Program) -> List<Finding> {
   var checker = Checker { names: Names { program } }
+  for source in program.sources {
+    for class in source.script.classes {
+      checker.orderings[class.scope] = readings.ordering_of(class, Names { program })
+    }
+  }
+
   for source in program.sources { checker.run_script(source.script) }
   for _, function in program.functions { checker.run_alone(function) }
   checker.unmet_findings() + checker.sorts.filter_map((_, finding) => finding)

@@ -30,25 +30,54 @@ pub type Start = item | variable(Variable) | elsewhere
 // How much of a thing a key looks at.
 pub type Depth =
   | size
+  | compared  // what its own ordering reads
   | whole
   | passed(Site)  // as much as this function does, which readings.stet works out
 
 // A thing that a key reads, such as the size of the item's `members`.
 pub data Read { start: Start, path: List<Link> = [], depth: Depth = :whole }
 
+type Routes = Map<Root, List<List<Link>>>
+
+fn by_root(refs: [Ref]) -> Routes {
+  var routes = Routes()
+  for ref in refs { routes.get_or_insert(ref.root, []).push(ref.path) }
+  routes
+}
+
 // An edit, and all the ways to reach the thing that it's made to.
-pub type Change { edit: Edit, routes: Map<Root, List<List<Link>>>, foreign_paths: List<List<Link>> }
+pub type Change {
+  edit: Edit,
+  routes: Routes,
+  compared_routes: Routes,  // without those through a field that its object's ordering ignores
+  named_paths: List<List<Link>>,
+}
 
 // A thing that `is_new` hasn't been put anywhere, though others that its line made may have.
 pub fn Change.new(edit graph: Graph, thing: [Ref], take how: Edit, is_new: Bool) -> Change {
   sources = graph.sources(thing)
-  var routes = Map<Root, List<List<Link>>>()
-  for route in graph.routes(sources, ref => not is_new or ref.path.is_empty()) {
-    routes.get_or_insert(route.root, []).push(route.path)
+  routes = graph.routes(sources, ref => not is_new or ref.path.is_empty())
+  compared = if is_new or routes.all(ref => how.is_compared(ref)) {
+    copy routes
+  } else {
+    graph.routes(sources, ref => how.is_compared(ref))
   }
 
-  foreign_paths = sources.filter(ref => ref.root.is_foreign()).map(ref => ref.path)
-  Change { edit: how, routes, foreign_paths }
+  named = sources.filter(ref => ref.root.is_foreign() or (ref.root.is_instance() and not is_new))
+  Change {
+    edit: how,
+    routes: by_root(routes),
+    compared_routes: by_root(compared),
+    named_paths: named.map(ref => ref.path),
+  }
+}
+
+// Whether the ordering of the root's object can tell that the edit was made at `ref`.
+fn Edit.is_compared(self, ref: Ref) -> Bool {
+  :instance(_, _, some(fields)) = ref.root else return true
+  fields.any(field => {
+    if ref.path is [first, ..] { first == :attribute(field) } else { @replaces(:attribute(field)) }
+  })
 }
 
 // Whether it can affect what's read for the items of `list`.
@@ -63,14 +92,15 @@ pub fn Change.affects(self, list: [Ref], read: Read) -> Bool {
 }
 
 fn Change.is_beneath(self, start: Ref, read: Read) -> Bool {
-  (@routes.get(start.root) else return false).any(
+  routes = if read.depth is :compared { @compared_routes } else { @routes }
+  (routes.get(start.root) else return false).any(
     route => after(route, start.path) is some(rest) and @meets(rest, read.path, read.depth)
   )
 }
 
-// Nothing shows whose field it is if it came from elsewhere, so it's taken for any of that name.
+// An object may be in lists that it isn't seen to be, so its field is taken for any of that name.
 fn Change.shares_a_name(self, read: Read) -> Bool {
-  for path in @foreign_paths {
+  for path in @named_paths {
     for at, link in read.path {
       name = link.name() else continue
       if @edit is :set(assigned) and assigned.name() == name { return true }

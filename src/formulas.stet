@@ -28,6 +28,9 @@ pub const item = Formula { text: item_mark, chain: Read { start: :item } }
 // The things whose changes in place can affect its value.
 pub fn Formula.reads(self) -> List<Read> { @looked_at(:whole).used }
 
+// The same, where its value is only compared, as a key's is.
+pub fn Formula.reads_as_key(self) -> List<Read> { @looked_at(:compared).used }
+
 // The same formula, for use in one that looks this far into its value.
 fn Formula.looked_at(self, depth: Depth) -> Formula {
   chain = @chain else return self

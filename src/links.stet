@@ -49,12 +49,15 @@ pub fn after(path: [Link], start: [Link]) -> [Link]? {
 pub type Root =
   | built(context: Int, Site)
   | dict(context: Int, Site)
+  | instance(context: Int, Site, compared: List<Text>?)  // the fields that its ordering reads
   | returned(context: Int, Site)  // by code that isn't seen
-  | given(Variable)               // what it held before the code that's being followed began
-  | named(Variable)               // all that it has held
+  | given(Variable)  // what it held before the code that's being followed began
+  | named(Variable)  // all that it has held
 
 // Whether the thing may hold more than the script is seen to put in it.
 pub fn Root.is_foreign(self) -> Bool { self is :returned(_, _) | :given(_) }
+
+pub fn Root.is_instance(self) -> Bool { self is :instance(_, _, _) }
 
 // A way to reach a thing, as `load()[0].members` is.
 pub data Ref { root: Root, path: List<Link> = [] }

@@ -1,6 +1,6 @@
 // Says what a name stands for, wherever that's the same for the whole run: a library's function,
 // one of the scripts' own, a constant, or a key such as attrgetter("date").
-import ./syntax { Binding, Call, Constant, Expr, Function, Script, Site, Variable }
+import ./syntax { Binding, Call, Class, Constant, Expr, Function, Script, Site, Variable }
 
 // A name that takes more aliases than this to reach is unknown, which also ends a cycle of them.
 const max_hops = 32
@@ -46,6 +46,11 @@ pub fn Program.binding(self, variable: Variable) -> read Binding? {
 // The methods with this name, in any class.
 pub fn Program.methods_named(self, title: Str) -> List<Site> { @methods.get(title) else [] }
 
+// The one that the class defines itself.
+pub fn Program.method_of(self, class: Class, title: Str) -> Site? {
+  @methods_named(title).last_where(method => @functions[method].outer_scopes[0] == class.scope)
+}
+
 // The script that another one gets by importing `module`, if it's beside it or below it.
 fn Program.find_module(self, importer: Size, module: Str) -> Size? {
   (folder, file) = @sources[importer].path.trim_prefix("./").cut_last('/')
@@ -58,6 +63,7 @@ pub type Meaning =
   | library(Text)  // a built-in name, or a full one such as bisect.insort
   | module(Size)
   | function(Site)
+  | class(Class)
   | constant(Constant)
   | attribute_getter(List<Text>)
   | item_getter(List<Constant>)
@@ -86,6 +92,7 @@ fn Names.resolve(self, expr: Expr, hops: Int) -> Meaning {
   match expr.form {
     :constant(constant) => :constant(constant)
     :function => :function(expr.site)
+    :class(found) => :class(found)
     :variable(variable) => @resolve_variable(variable, hops)
     :imported(full_name) => @resolve_import(expr.site.script, full_name, hops)
     :call(call) => @resolve_getter(call, hops) else :unknown

@@ -1,14 +1,14 @@
 // Finds all that a key reads, through the scripts' own functions, methods and properties.
 import ./edits { Read }
-import ./formulas { Formula, Writer }
+import ./formulas { Writer }
 import ./names { Names }
-import ./syntax { Expr, Site, Statement }
+import ./syntax { Class, Expr, Site, Statement }
 
 // Functions that pass each other pieces of their arguments could go on for ever.
 const max_path_size = 4
 
-pub fn reads_of(formula: Formula, names: Names) -> List<Read> {
-  var found = Set<Read>(), waiting = formula.reads(), bodies = Map<Site, List<Read>>()
+pub fn in_full(reads: [Read], names: Names) -> List<Read> {
+  var found = Set<Read>(), waiting = copy reads, bodies = Map<Site, List<Read>>()
   while waiting.pop() is some(next) {
     if not found.add(next) { continue }
     for (function, argument) in calls_in(next, names) {
@@ -18,6 +18,31 @@ pub fn reads_of(formula: Formula, names: Names) -> List<Read> {
   }
 
   found.filter(each_one => each_one.depth is not :passed(_)).into_list()
+}
+
+// What the class's own ordering reads of an object. It's empty if the class shows none.
+pub fn ordering_of(class: Class, names: Names) -> List<Read> {
+  var methods = ["__lt__", "__gt__", "__le__", "__ge__"].filter_map(
+    title => names.program.method_of(class, title)
+  )
+  if methods.is_empty() and class.compared.is_empty() { return [] }
+  if names.program.method_of(class, "__eq__") is some(method) { methods.push(method) }
+  reads = class.compared.map(field => Read { start: :item, path: [:attribute(field)] })
+    + methods.map(method => Read { start: :item, depth: :passed(method) })
+  in_full(reads, names)
+}
+
+// The fields that an ordering begins with. It's none if that may be any of them.
+pub fn compared_fields(ordering: [Read]) -> List<Text>? {
+  if ordering.is_empty() { return none }
+  var fields = List<Text>()
+  for each_one in ordering {
+    if each_one.start is :item {
+      _ = fields.push_unique(try (try each_one.path.first()).name())
+    }
+  }
+
+  fields
 }
 
 // The functions that a read may run, each with what it's given. An attribute may be a property.

@@ -8,7 +8,7 @@ import warnings
 
 from scopes import Namespace, name_bound_by, own_nodes
 from stet import (
-    Action, Arm, Attempt, BadScript, Binding, Bounds, Call, Comprehension, ComprehensionKind,
+    Action, Arm, Attempt, BadScript, Binding, Bounds, Call, Class, Comprehension, ComprehensionKind,
     Constant, ConstantKind, Entry, Exit, Expr, Form, Function, Iteration, Keyword, Parameter, Run,
     Scope, Script, Site, Statement, Variable,
 )
@@ -119,6 +119,25 @@ def fields_of(function, context):
     return sorted(fields)
 
 
+def has_option(call, label, value):
+    options = call.keywords if isinstance(call, ast.Call) else []
+    return any(each.arg == label and getattr(each.value, "value", None) is value for each in options)
+
+
+def class_of(node, scope):
+    fields = {
+        each.target.id: each.value for each in node.body
+        if isinstance(each, ast.AnnAssign) and isinstance(each.target, ast.Name)
+    }
+    is_ordered = any(has_option(decorator, "order", True) for decorator in node.decorator_list)
+    return Class(
+        scope=scope,
+        has_bases=bool(node.bases),
+        fields=[name for name, value in fields.items() if not has_option(value, "init", False)],
+        compared=[name for name, value in fields.items() if is_ordered and not has_option(value, "compare", False)],
+    )
+
+
 def patches_in(tree):
     """The names that the script assigns in what it has imported, as `settings.LIMIT = 5` does."""
     nodes = list(ast.walk(tree))
@@ -136,6 +155,7 @@ class Reader:
         self.ids = itertools.count()
         self.names = None
         self.functions = []
+        self.classes = []
         self.bindings = {}
         self.has_unknown_names = False
 
@@ -143,7 +163,8 @@ class Reader:
         self.enter(tree, tree.body)
         body = self.block(tree.body)
         return Script(
-            self.names.scope, body, self.functions, self.bindings, self.has_unknown_names, patches_in(tree),
+            self.names.scope, body, self.functions, self.classes, self.bindings, self.has_unknown_names,
+            patches_in(tree),
         )
 
     def site(self, node):
@@ -311,9 +332,11 @@ class Reader:
         parts = self.exprs([*node.decorator_list, *node.bases, *(k.value for k in node.keywords)])
         self.enter(node, node.body)
         body = [statement.action for statement in self.block(node.body)]
+        found = class_of(node, self.names.scope)
+        self.classes.append(found)
         self.exit()
         start = Action.evaluate(self.made(node, Form.unseen(parts)))
-        return [start, *body, self.define(node, node.name, self.made(node, Form.unseen([])))]
+        return [start, *body, self.define(node, node.name, self.made(node, Form.class_(found)))]
 
     def function(self, node, title, body):
         site, args = self.site(node), node.args

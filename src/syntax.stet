@@ -18,6 +18,7 @@ pub type Form =
   | constant(Constant)
   | imported(Text)  // what an import gives, such as bisect.insort
   | function        // the Function that has this site
+  | class(Class)
   | attribute(owner: Expr, field: Text)
   | index(owner: Expr, position: Expr)
   | slice(owner: Expr, Bounds)
@@ -44,6 +45,7 @@ pub type Form =
 pub fn Form.operands(self) -> List<Expr> {
   match self {
     :variable(_) | :constant(_) | :imported(_) | :function | :comprehension(_) | :unknown => []
+    :class(_) => []
     :attribute(inner, _) | :starred(inner) | :negative(inner) | :negation(inner) => [inner]
     :named(_, inner) => [inner]
     :index(left, right) | :comparison(left, _, right) => [left, right]
@@ -129,12 +131,21 @@ pub data Function {
   fields_written: List<Text>,
 }
 
+// `fields` are the annotated ones, which a dataclass's arguments fill in order.
+pub data Class {
+  scope: Scope,
+  has_bases: Bool,
+  fields: List<Text>,
+  compared: List<Text>,  // those that it's ordered by, if it has `order=True`
+}
+
 pub data Parameter { variable: Variable, is_positional: Bool, fallback: Expr? }
 
 pub data Script {
   scope: Scope,
   body: List<Statement>,
   functions: List<Function>,
+  classes: List<Class>,
   bindings: Map<Variable, Binding>,  // A built-in name has none.
   has_unknown_names: Bool,           // It imports * from a module whose names aren't known.
   patches: List<Text>,               // the names that it assigns in other modules

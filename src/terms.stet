@@ -34,7 +34,7 @@ pub fn Table.formula(self, term: Term) -> read Formula { @formulas[term] }
 // Works out all that a key or a test reads, which the functions that it calls have a part in.
 pub fn Table.study(edit self, term: Term, names: Names) {
   if @readings.has(term) { return }
-  reads = readings.reads_of(@formulas[term], names)
+  reads = readings.in_full(@formulas[term].reads_as_key(), names)
   for each_one in reads {
     if each_one.start is :variable(variable) {
       _ = @by_variable.get_or_insert(variable, []).push_unique(term)
@@ -46,7 +46,7 @@ pub fn Table.study(edit self, term: Term, names: Names) {
 
 pub fn Table.reads_any(self, term: Term, is_wanted: fn(Read) -> Bool) -> Bool {
   if @readings.get(term) is some(reads) { return reads.any(is_wanted) }
-  @formulas[term].reads().any(is_wanted)
+  @formulas[term].reads_as_key().any(is_wanted)
 }
 
 pub fn Table.keys(edit self, parts: [Part]) -> List<Key> {

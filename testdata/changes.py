@@ -243,3 +243,65 @@ groupby(ys, lambda a: len(a.members))  # unmet A E
 xs.sort(key=lambda a: a.members)  # F
 demote(xs[0], "late")  # G
 groupby(xs, lambda a: a.members)  # unmet F G
+
+# A class's own ordering reads only what it's seen to.
+class Applicant:
+    def __init__(self, rank, household):
+        self.rank, self.members, self.notes = rank, household, []
+    def __lt__(self, other):
+        return isinstance(other, Applicant) and self.need() < other.need()
+    def need(self):
+        return (self.rank, len(self.members), BONUS["damp"])
+    def contact(self):
+        self.contacted = True
+family = ["Ann"]
+xs = sorted([Applicant(1, family), Applicant(2, [])])  # A
+for a in xs:
+    a.contact()
+    a.notes.append("letter sent")
+others = [Applicant(3, [])]
+others[0].rank = 9
+insort(xs, Applicant(4, []))
+family.append("baby")  # B
+bisect(xs, entry)  # unmet A B
+xs.sort()  # C
+BONUS["damp"] = 2  # D
+bisect(xs, entry)  # unmet C D
+
+# So does a dataclass's. A key that takes the whole object for something else reads it all.
+@dataclass(order=True)
+class Applicant:
+    rank: int
+    notes: list = field(compare=False)
+xs = sorted(Applicant(rank, []) for rank in load())  # A
+ys = sorted(xs, key=repr)  # B
+xs[0].notes.append("letter sent")  # C
+bisect(xs, entry)
+bisect(ys, text, key=repr)  # unmet B C
+find("Ann").rank = 9  # D
+bisect(xs, entry)  # unmet A D
+
+# Items from elsewhere may have any ordering, such as one of the scripts' own.
+@dataclass(order=True)
+class Applicant:
+    date: int
+xs = sorted(load())  # A
+dates = sorted(a.date for a in xs)
+find("Ann").date = today  # B
+bisect(xs, entry), bisect(dates, today)  # unmet A B
+xs.sort()  # C
+xs[0].contacted = True  # D
+bisect(xs, entry)  # unmet C D
+
+# Making an object changes no other, unless its __init__ does.
+class Person:
+    def __init__(self, rank):
+        self.rank = rank
+class Baby(Person):
+    def __init__(self, home):
+        super().__init__(0)
+        home.members.append(self)
+homes = sorted(load(), key=lambda h: (h.rank, len(h.members)))  # A
+Baby(homes[0])  # B
+groupby(homes, rank)
+groupby(homes, lambda h: (h.rank, len(h.members)))  # unmet A B

@@ -221,6 +221,7 @@ fn Checker.unseen_call(edit self, call: Call, site: Site) -> Temp {
   values = arguments.map(argument => @evaluate(argument))
   for at, argument in arguments {
     if argument.form is not :starred(_) { @hand_over(argument, values[at], site) }
+    @note_put(copy @state.value(values[at]).refs)
   }
 
   @unseen(site)

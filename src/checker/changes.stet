@@ -31,10 +31,16 @@ fn Checker.apply(edit self, edited: Edited, site: Site) {
   if not @has_order_to_lose() { return }
   Edited { thing, how } = edited
   change = Change.new(edit @graph, thing.refs, how, thing.is_new)
+  reordering = @orderings.values().join([]).filter(read => change.affects([], read))
+  is_traced = reordering.all(read => read.start is not :variable(_))
+    and @graph.sources(thing.refs).all(ref => not ref.root.is_foreign())
 
   // What it does to the order of the thing itself is up to the caller.
   @state.invalidate_where(site, edit @history, (list, term) => {
-    @table.reads_any(term, read => change.affects(list, read))
+    is_reordered = not reordering.is_empty()
+      and @table.reads_any(term, read => read == Read { start: :item, depth: :compared })
+      and may_hold_objects(edit @graph, list, is_traced)
+    (is_reordered or @table.reads_any(term, read => change.affects(list, read)))
       and not list.any(ref => thing.refs.has(ref))
   })
 }

@@ -63,6 +63,10 @@ fn Checker.evaluate_form(edit self, expr: Expr, is_consumed: Bool) -> Temp {
       @unseen(site)
       @arrival(site)
     }
+    :class(_) => {
+      @unseen(site)
+      @arrival(site)
+    }
     :unknown => @taken(site)
   }
 }

@@ -116,6 +116,7 @@ fn Checker.builtin<T: Owned>(self, call: Call, lookup: fn(Str) -> T?) -> (T, Lis
 }
 
 fn Checker.note_result(edit self, call: Call, result: Temp, site: Site) {
+  if @names.meaning(call.callee) is :class(class) { return @construct(class, call, result, site) }
   found = @builtin(call, library.result_of)
   is_dict = found?.0 is some(:dict | :empty_dict)
   refs = if is_dict { @make_dict(result, site) } else { copy @state.value(result).refs }

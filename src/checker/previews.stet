@@ -19,7 +19,7 @@ fn Checker.preview_methods(
   call: Call,
   site: Site,
 ) -> List<Ref> {
-  bound = Call { ..call, arguments: [owner] + call.arguments }
+  bound = Call { ..call, arguments: [@behind_super(owner)] + call.arguments }
   var results = List<Ref>()
   for method in @names.program.methods_named(title) {
     // There's no room for the owner in a static method, or in `Applicant.promote(ann)`.
@@ -34,12 +34,14 @@ fn Checker.preview_methods(
 
 // The call's arguments have been worked out already.
 fn Checker.preview_call(edit self, function: Site, call: Call, site: Site) -> List<Ref> {
+  @preview(function, @things_given(function, call), site)
+}
+
+fn Checker.things_given(edit self, function: Site, call: Call) -> List<Thing?> {
   parameters = copy @names.program.functions[function].parameters
-  things = List.filled_by(parameters.size, number => {
+  List.filled_by(parameters.size, number => {
     argument_for(parameters[number], number, call).map(given => @thing_of(given))
   })
-
-  @preview(function, things, site)
 }
 
 fn Checker.preview(edit self, function: Site, things: [Thing?], site: Site) -> List<Ref> {
@@ -103,6 +105,7 @@ fn Checker.walk_aside(
 fn Checker.lend_to(edit self, edit other: Checker) {
   swap(edit @table, edit other.table)
   swap(edit @graph, edit other.graph)
+  swap(edit @orderings, edit other.orderings)
   swap(edit @contexts, edit other.contexts)
 }
 
