@@ -109,7 +109,7 @@ pub table update_by(name: Str) -> Update? {
   ".extendleft"                               => :adds_all(:shifted)
   ".update" or ".symmetric_difference_update" => :adds_all(:replaced)
   ".setdefault" or "operator.setitem"         => :sets_entry
-  "setattr" or "delattr"                      => :sets_attribute
+  "setattr" or "delattr" or "object.__setattr__" => :sets_attribute
   ".pop" or "operator.delitem"                => :removes_entry
   ".remove" or ".discard" or ".popleft" or "heapq.heappop" => :only(:shifted)
   ".difference_update" or ".intersection_update" => :only(:shifted)

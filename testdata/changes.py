@@ -305,3 +305,35 @@ homes = sorted(load(), key=lambda h: (h.rank, len(h.members)))  # A
 Baby(homes[0])  # B
 groupby(homes, rank)
 groupby(homes, lambda h: (h.rank, len(h.members)))  # unmet A B
+
+# A change is seen through map, a generator, an object's dict and a keyword.
+def promote(a):
+    a.rank = 0
+def urgent():
+    yield from xs
+xs = sorted(load())  # A
+list(map(promote, xs))  # B
+bisect(xs, entry)  # unmet A B
+xs.sort()  # C
+next(urgent()).rank = 1  # D
+bisect(xs, entry)  # unmet C D
+xs.sort()  # E
+xs[0].__dict__.update(changes)  # F
+bisect(xs, entry)  # unmet E F
+family = []
+homes = sorted([Home(members=family), Home(members=[])], key=lambda h: len(h.members))  # G
+family.append("baby")  # H
+groupby(homes, lambda h: len(h.members))  # unmet G H
+
+# A table of constants isn't as it was written once a row of it is changed.
+BANDS = [[30, "low"], [90, "high"]]  # A
+def widen():
+    for band in BANDS:
+        band[0] += extra  # B
+    bisect(BANDS, [days])  # unmet A B
+LIMITS = [30, 90]
+def grace():
+    limit = LIMITS[0]
+    limit += extra
+def band():
+    bisect(LIMITS, days)

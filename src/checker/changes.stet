@@ -12,6 +12,14 @@ fn Checker.thing_of(edit self, expr: Expr) -> Thing {
 }
 
 fn Checker.edit(edit self, target: Expr, take how: Edit, site: Site) {
+  if @owner_of_dict(target) is some(owner) {
+    return @edit(
+      owner,
+      if how is :set(:key(name)) { :set(:attribute(name)) } else { :replaced },
+      site,
+    )
+  }
+
   thing = @thing_of(target)
 
   // What was in one of its places may now be in any.
@@ -22,14 +30,29 @@ fn Checker.edit(edit self, target: Expr, take how: Edit, site: Site) {
   @apply(Edited { thing, how }, site)
 }
 
+// The object whose attributes these are, for `a.__dict__` and `vars(a)`.
+fn Checker.owner_of_dict(self, expr: Expr) -> Expr? {
+  match expr.form {
+    :attribute(owner, "__dict__") => owner
+    :call(call) if @names.meaning(call.callee) == :library("vars") => try only_argument(call)
+    else => none
+  }
+}
+
 fn Checker.apply(edit self, edited: Edited, site: Site) {
   if edit @side is some(preview) {
     preview.edits.add(edited)
     return
   }
 
-  if not @has_order_to_lose() { return }
   Edited { thing, how } = edited
+  for ref in thing.refs {
+    if ref.root is :named(table) and not ref.path.is_empty() and how is not :resized {
+      @altered.add(table)
+    }
+  }
+
+  if not @has_order_to_lose() { return }
   change = Change.new(edit @graph, thing.refs, how, thing.is_new)
   reordering = @orderings.values().join([]).filter(read => change.affects([], read))
   is_traced = reordering.all(read => read.start is not :variable(_))

@@ -22,9 +22,7 @@ fn Checker.construct(edit self, class: syntax.Class, call: Call, result: Temp, s
     if class.fields.get(at) is some(field) { @put(refs, [:attribute(field)], argument) }
   }
 
-  for keyword in call.keywords {
-    if keyword.label is some(field) { @put(refs, [:attribute(field)], keyword.value) }
-  }
+  @put_keywords(refs, call, is_dict: false)
 }
 
 // `super()` stands for the running method's first parameter.

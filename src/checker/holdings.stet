@@ -79,12 +79,21 @@ fn Checker.note_holdings(edit self, expr: Expr, result: Temp) {
     :sum(parts) | :operation(_, parts) => for part in parts {
       @graph.put(refs, [:element], @inside(part, [:element]))
     }
+    :unseen(parts) => if @frames.last() is some(frame) {
+      generator = [yielded_by(frame.function)]
+      for part in parts {
+        @put_refs(generator, [:element], @refs_of(part) + @inside(part, [:member]))
+      }
+    }
     :call(call) => @note_result(call, result, expr.site)
     else => {}
   }
 
   @given[(@context, expr.site)] = @state.value(result).refs
 }
+
+// It holds what the function yields, and the items of that in case it's by `yield from`.
+fn yielded_by(function: Site) -> Ref { Ref { root: :built(0, function) } }
 
 fn Checker.make_dict(edit self, result: Temp, site: Site) -> List<Ref> {
   @state.value(result).refs = [Ref { root: :dict(@context, site) }]
@@ -120,11 +129,7 @@ fn Checker.note_result(edit self, call: Call, result: Temp, site: Site) {
   found = @builtin(call, library.result_of)
   is_dict = found?.0 is some(:dict | :empty_dict)
   refs = if is_dict { @make_dict(result, site) } else { copy @state.value(result).refs }
-  if is_dict {
-    for keyword in call.keywords {
-      if keyword.label is some(label) { @put(refs, [:key(label)], keyword.value) }
-    }
-  }
+  if is_dict or @state.value(result).is_new and found is none { @put_keywords(refs, call, is_dict) }
 
   some((gives, operands)) = found else return
   first = operands.first() else return
@@ -158,6 +163,14 @@ fn Checker.note_result(edit self, call: Call, result: Temp, site: Site) {
       fallback = if operands.get(2) is some(value) { @refs_of(value) } else { [] }
       @may_give(result, links.inside(whole, [link]) + fallback)
     }
+  }
+}
+
+// What a call makes is taken to keep each keyword's value under that name.
+fn Checker.put_keywords(edit self, made: [Ref], call: Call, is_dict: Bool) {
+  for keyword in call.keywords {
+    label = keyword.label else continue
+    @put(made, [if is_dict { :key(label) } else { :attribute(label) }], keyword.value)
   }
 }
 

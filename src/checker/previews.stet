@@ -50,7 +50,7 @@ fn Checker.preview(edit self, function: Site, things: [Thing?], site: Site) -> L
   results
 }
 
-// `things` has one for each parameter.
+// `things` are what the parameters get, in order.
 fn Checker.walk_aside(
   edit self,
   at: Site,
@@ -85,7 +85,7 @@ fn Checker.walk_aside(
   @lend_to(edit walker)
   for number, parameter in function.parameters {
     value = walker.unknown_argument(function, parameter)
-    if things[number] is some(thing) {
+    if things.get(number) is some(some(thing)) {
       walker.state.value(value).refs = thing.refs
       walker.state.value(value).is_new = thing.is_new
     }
@@ -98,7 +98,8 @@ fn Checker.walk_aside(
   if not outer.is_empty() { @calls_beneath = walker.calls_beneath }
   preview = walker.side else panic("it was made with one")
   @note_put(preview.put.keys())
-  (walker.state.value(result).refs, preview.edits)
+  yielded: List<Ref> = if function.is_plain { [] } else { [yielded_by(at)] }
+  (walker.state.value(result).refs + yielded, preview.edits)
 }
 
 // The second call takes it all back.
@@ -112,6 +113,18 @@ fn Checker.lend_to(edit self, edit other: Checker) {
 fn argument_for(parameter: syntax.Parameter, number: Int, call: Call) -> Expr? {
   if parameter.is_positional and call.arguments.get(number) is some(given) { return given }
   call.keywords.first_where(keyword => keyword.label == parameter.variable.name)?.value
+}
+
+// The function of a `map` is called with each item. This returns what it may give.
+fn Checker.preview_each(edit self, function: Expr, items: [Ref], site: Site) -> List<Ref> {
+  callees: List<Site> = match (@names.meaning(function), function.form) {
+    (:function(callee), _) => [callee]
+    (_, :attribute(_, title)) => @methods_taking(title, 1)
+    else => []
+  }
+
+  things: List<Thing?> = [Thing { refs: copy items, is_new: false }]
+  callees.flat_map(callee => @preview(callee, things, site))
 }
 
 // What a property of this name may give.
