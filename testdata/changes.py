@@ -38,6 +38,13 @@ groupby(rows, itemgetter(0))
 rows[1].insert(0, "North")  # B
 groupby(rows, itemgetter(0))  # unmet A B
 
+# That goes for the places of a row that's written out, too.
+rows = sorted([["North", [], []], ["South", ["Bo"], []]], key=lambda r: len(r[1]))  # A
+rows[0][2].append("letter")
+groupby(rows, lambda r: len(r[1]))
+rows[0][1].append("baby")  # B
+groupby(rows, lambda r: len(r[1]))  # unmet A B
+
 # What was in one place may be in any, once they've moved.
 rows = load()
 members = rows[0][2]
@@ -295,13 +302,17 @@ bisect(xs, entry)  # unmet C D
 
 # Making an object changes no other, unless its __init__ does.
 class Person:
-    def __init__(self, rank):
+    def __init__(self, rank, name=None):
         self.rank = rank
+class Adult(Person):
+    def __init__(self):
+        Person.__init__(self, 1)
 class Baby(Person):
     def __init__(self, home):
         super().__init__(0)
         home.members.append(self)
 homes = sorted(load(), key=lambda h: (h.rank, len(h.members)))  # A
+Adult()
 Baby(homes[0])  # B
 groupby(homes, rank)
 groupby(homes, lambda h: (h.rank, len(h.members)))  # unmet A B

@@ -17,8 +17,7 @@ fn Checker.construct(edit self, class: syntax.Class, call: Call, result: Temp, s
     return
   }
 
-  for at, argument in call.arguments {
-    if argument.form is :starred(_) { break }
+  for at, argument in before_star(call.arguments) {
     if class.fields.get(at) is some(field) { @put(refs, [:attribute(field)], argument) }
   }
 

@@ -113,6 +113,10 @@ fn Checker.fill_by(edit self, item: Expr) -> Fill? {
 // The places of a tuple, as far as their positions are known.
 fn places_of(item: Expr) -> [Expr] {
   :tuple(parts, _) = item.form else return []
+  before_star(parts)
+}
+
+fn before_star(parts: [Expr]) -> [Expr] {
   parts[..parts.find_where(part => part.form is :starred(_)) else parts.size]
 }
 

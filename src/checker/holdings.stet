@@ -62,7 +62,7 @@ fn Checker.note_holdings(edit self, expr: Expr, result: Temp) {
     :variable(_) => return
     :attribute(_, _) | :index(_, _) => return @may_give(result, @refs_of(expr))
     :list(items, _) | :tuple(items, _) => {
-      places = if items.size > links.max_places { 0 } else { places_of(expr).size }
+      places = if items.size > links.max_places { 0 } else { before_star(items).size }
       for at, item in items {
         @put(refs, [if at < places { :place(at) } else { :element }], item)
       }

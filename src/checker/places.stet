@@ -119,7 +119,7 @@ fn Checker.assign(edit self, target: Expr, value: Temp) {
       return @change(owner, list, known, Cause { site: target.site, event: :replaced })
     }
     :tuple(parts, _) | :list(parts, _) => {
-      places = parts.find_where(part => part.form is :starred(_)) else parts.size
+      places = before_star(parts).size
       for at, part in parts {
         link: Link = if at < places { :place(at) } else { :member }
         @assign(part, @taken_from(links.inside(refs, [link]), part.site))

@@ -21,15 +21,34 @@ fn Checker.preview_methods(
 ) -> List<Ref> {
   bound = Call { ..call, arguments: [@behind_super(owner)] + call.arguments }
   var results = List<Ref>()
-  for method in @names.program.methods_named(title) {
-    // There's no room for the owner in a static method, or in `Applicant.promote(ann)`.
-    function = @names.program.functions[method]
-    is_bound = not function.is_plain
-      or call.arguments.size < function.parameters.count(parameter => parameter.is_positional)
+  for method in @methods_of(owner, title) {
+    is_bound = @is_bound(@names.program.functions[method], owner, call)
     results = links.union(results, @preview_call(method, if is_bound { bound } else { call }, site))
   }
 
   results
+}
+
+// Those that `owner.title` may be.
+fn Checker.methods_of(self, owner: Expr, title: Str) -> List<Site> {
+  if @names.meaning(owner) is :class(class)
+      and @names.program.method_of(class, title) is some(own) {
+    return [own]
+  }
+
+  // One that's called by a class's name, as in `Exception.__init__(self)`, isn't another class's.
+  if title == "__init__" and owner.form is not :call(_) { return [] }
+  @names.program.methods_named(title)
+}
+
+// Whether the first parameter gets the owner. It doesn't in `Applicant.promote(ann)`, and there's
+// no room for it in a static method.
+fn Checker.is_bound(self, method: Function, owner: Expr, call: Call) -> Bool {
+  first = method.parameters.first()?.variable.name
+  if @names.meaning(owner) is :class(_) { return first == "cls" }
+  first == "self"
+    or not method.is_plain
+    or call.arguments.size < method.parameters.count(parameter => parameter.is_positional)
 }
 
 // The call's arguments have been worked out already.
