@@ -15,7 +15,7 @@ pub type Edit =
 fn Edit.replaces(self, link: Link) -> Bool {
   match self {
     :set(assigned) => assigned.may_be(link)
-    :grown => link.may_be(:place(-1)) and not (link is :place(at) and at >= 0)
+    :grown => link.may_be(:member) and not (link is :place(at) and at >= 0)
     :moved | :shifted => link.may_be(:member)
     :resized => false
     :replaced => true

@@ -41,6 +41,6 @@ test "a size is affected by what adds or removes" {
 test "a place is affected by what may put something else there" {
   expect is_affected([], each(Edit.moved, :shifted, :set(:element), :set(:place(-2))), [:place(1)])
   expect not is_affected([], each(Edit.grown, :set(:place(0))), [:place(1)])
-  expect is_affected([], :grown, [:place(-1)])
+  expect is_affected([], :grown, [:place(each(-1, -4))])
   expect not is_affected([], :shifted, [:key("date")])
 }

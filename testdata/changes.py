@@ -38,7 +38,12 @@ groupby(rows, itemgetter(0))
 rows[1].insert(0, "North")  # B
 groupby(rows, itemgetter(0))  # unmet A B
 
-# That goes for the places of a row that's written out, too.
+# A place that's counted from the end is moved by an append.
+rows = sorted(load(), key=itemgetter(-2))  # A
+rows[0].append("sent")  # B
+groupby(rows, itemgetter(-2))  # unmet A B
+
+# The places of a row that's written out are told apart too.
 rows = sorted([["North", [], []], ["South", ["Bo"], []]], key=lambda r: len(r[1]))  # A
 rows[0][2].append("letter")
 groupby(rows, lambda r: len(r[1]))
