@@ -299,6 +299,24 @@ pub fn State.merge(edit self, take other: State, site: Site, edit history: Histo
   is_changed
 }
 
+// Lets each slot be the things that it is in `other` too, and returns whether that's more.
+pub fn State.add_things_of(edit self, other: State) -> Bool {
+  var has_grown = false
+  for slot, id in @slots {
+    theirs = other.peek(slot) else continue
+    edit mine = @values[id]
+    if theirs.refs.all(ref => mine.refs.has(ref)) and (theirs.is_new or not mine.is_new) {
+      continue
+    }
+
+    mine.refs = links.union(mine.refs, theirs.refs)
+    mine.is_new = mine.is_new and theirs.is_new
+    has_grown = true
+  }
+
+  has_grown
+}
+
 // A place that this side hasn't met has a value all the same. Returns whether there were any.
 fn State.add_places_of(edit self, other: State, site: Site, edit history: History) -> Bool {
   before = @slots.size

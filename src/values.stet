@@ -122,5 +122,7 @@ fn Value.common_fill(self, other: Value) -> Fill? {
   (try @fill).common(try other.fill)
 }
 
-// Whether the two say the same, whatever their histories.
-pub fn Value.is_like(self, other: Value) -> Bool { self == Value { ..other, step: @step } }
+// Whether the two say the same, whatever their histories and whichever things they are.
+pub fn Value.is_like(self, other: Value) -> Bool {
+  self == Value { ..other, step: @step, refs: @refs, is_new: @is_new }
+}

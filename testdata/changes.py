@@ -144,6 +144,20 @@ while more():
     bisect(rows, entry)  # unmet A B
     known.append(last)
 
+# Or that a name has only come to by then.
+xs = sorted(load())  # A
+current = following = first_of(others)
+while more():
+    current.rank = 0  # B
+    current, following = following, xs[0]
+bisect(xs, entry)  # unmet A B
+
+# Going round a loop again for that changes no other report.
+xs = load()  # A
+while more():
+    xs.sort(key=date)
+bisect(xs, day, key=date)  # unknown A
+
 # A change to a key's table counts, under any name.
 urgent = set()
 xs = sorted(load(), key=lambda a: a.kind in urgent)  # A

@@ -45,8 +45,13 @@ fn Checker.run_loop(edit self, turn: Turn, body: [Statement], otherwise: [Statem
     @block(body)
     @merge(@take_exit(:continued), site)
     @state.unwind(mark)
-    has_shrunk = head.merge(replace(edit @state, State.new()), site, edit @history)
-    if not has_shrunk and @graph.size() == links_before { break }
+    has_grown = head.add_things_of(@state) or @graph.size() > links_before
+    start: State? = if has_grown { copy head } else { none }
+    if not head.merge(replace(edit @state, State.new()), site, edit @history) {
+      // A turn that's only to trace changes further starts from the same history.
+      head = start else break
+    }
+
     @state = head
   }
 
