@@ -12,6 +12,7 @@ pub const max_places = max_paths
 // One step from a thing to something that it holds.
 pub type Link =
   | attribute(Text)
+  | some_attribute  // one that isn't known
   | key(Text)
   | place(Int)
   | element  // a subscript that isn't known
@@ -28,6 +29,8 @@ pub fn Link.name(self) -> Text? {
 
 pub fn Link.may_be(self, other: Link) -> Bool {
   match (self, other) {
+    (:some_attribute, _) => other is :attribute(_) | :some_attribute
+    (_, :some_attribute) => self is :attribute(_)
     (:attribute(_), _) | (_, :attribute(_)) => self == other
     (:element, _) | (_, :element) => true
     (:key(_), _) | (_, :key(_)) => self == other
@@ -139,6 +142,9 @@ fn Graph.settle(edit self) {
     for source in if path.is_empty() { [holder] } else { ends([holder], @down) } {
       from = source.then(path)
       @up.get_or_insert(thing.root, Set()).add(Edge { from: copy thing, to: from, is_copy })
+
+      // It may be in any attribute, but that doesn't make each attribute it.
+      if path is [:some_attribute] { continue }
       @down.get_or_insert(from.root, Set()).add(Edge { from, to: copy thing, is_copy })
     }
   }

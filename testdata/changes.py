@@ -355,6 +355,21 @@ homes = sorted([Home(members=family), Home(members=[])], key=lambda h: len(h.mem
 family.append("baby")  # H
 groupby(homes, lambda h: len(h.members))  # unmet G H
 
+# A list that's given to a class which isn't seen may be in any of the object's fields.
+family = []
+homes = sorted([Home("North", family), Home("South", [])], key=lambda h: len(h.members))  # A
+homes[0].notes.append("visited")
+groupby(homes, lambda h: len(h.members))
+family.append("baby")  # B
+groupby(homes, lambda h: len(h.members))  # unmet A B
+
+# It isn't taken for an item of a list that such a call returns.
+rows = list(load())
+kept = dedupe(rows)
+kept.sort()
+rows.append(late)
+bisect(kept, entry)
+
 # A table of constants isn't as it was written once a row of it is changed.
 BANDS = [[30, "low"], [90, "high"]]  # A
 def widen():

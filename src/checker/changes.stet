@@ -91,12 +91,7 @@ fn Checker.edit_by_call(edit self, call: Call, site: Site) {
       how
     }
     :sets_entry | :sets_attribute => {
-      link = if update is :sets_entry {
-        @entry_at(operands)
-      } else {
-        @attribute_at(operands) else return @edit(target, :replaced, site)
-      }
-
+      link = if update is :sets_entry { @entry_at(operands) } else { @attribute_at(operands) }
       if operands.size == 3 { @put(thing, [link], last) }
       :set(link)
     }

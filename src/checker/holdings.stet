@@ -129,7 +129,10 @@ fn Checker.note_result(edit self, call: Call, result: Temp, site: Site) {
   found = @builtin(call, library.result_of)
   is_dict = found?.0 is some(:dict | :empty_dict)
   refs = if is_dict { @make_dict(result, site) } else { copy @state.value(result).refs }
-  if is_dict or @state.value(result).is_new and found is none { @put_keywords(refs, call, is_dict) }
+  if is_dict { @put_keywords(refs, call, is_dict) }
+  if found is none and refs == [Ref { root: :returned(@context, site) }] {
+    @put_arguments(refs, call)
+  }
 
   some((gives, operands)) = found else return
   first = operands.first() else return
@@ -159,10 +162,20 @@ fn Checker.note_result(edit self, call: Call, result: Temp, site: Site) {
       @may_give(result, members + others)
     }
     :entry | :attribute => {
-      link = if gives is :entry { @entry_at(operands) } else { @attribute_at(operands) else return }
+      link = if gives is :entry { @entry_at(operands) } else { @attribute_at(operands) }
       fallback = if operands.get(2) is some(value) { @refs_of(value) } else { [] }
       @may_give(result, links.inside(whole, [link]) + fallback)
     }
+  }
+}
+
+// What an unseen call makes may keep the lists and dicts that the script built for it.
+fn Checker.put_arguments(edit self, made: [Ref], call: Call) {
+  @put_keywords(made, call, is_dict: false)
+  for argument in call.arguments {
+    built = @refs_of(argument)
+      .filter(ref => ref.root is :built(_, _) | :dict(_, _) and ref.path.is_empty())
+    @graph.put(made, [:some_attribute], built)
   }
 }
 
@@ -180,6 +193,6 @@ fn Checker.entry_at(self, operands: [Expr]) -> Link {
 }
 
 // The same, as in `getattr(a, "date")`.
-fn Checker.attribute_at(self, operands: [Expr]) -> Link? {
-  if @entry_at(operands) is :key(name) { :attribute(name) } else { none }
+fn Checker.attribute_at(self, operands: [Expr]) -> Link {
+  if @entry_at(operands) is :key(name) { :attribute(name) } else { :some_attribute }
 }
