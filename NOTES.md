@@ -1,8 +1,7 @@
 # Notes
 
 ## Open questions
-- Is a sort needless if the next sort overrides it, as when a sort by date is followed by one by district and date? Today it isn't reported. It does change the list, and only a sort that moves nothing counts as doing nothing.
-- Is a search unmet if nothing is known about its list, such as one that was just loaded? Today it's reported, under its own label, `unknown-order`.
+None.
 
 ## Rules that must always hold
 1. A sort is called needless only if removing it leaves every list the same.
@@ -12,24 +11,28 @@
 5. Where branches meet, only the ordering that both guarantee survives.
 6. Every report names the line that established or destroyed the order.
 7. A script is only read, and never run.
+8. A search or a grouping never passes after a line is seen to change what the order that it relies on
+   was worked out from, until the list is sorted again.
 
 ## What's assumed of a script
-Rules 1 and 2 rest on these.
+Rules 1, 2 and 8 rest on these.
 - A key's values have a total order, so there's no NaN, and reading a field twice gives the same value.
 - Operators, subscripts, unpacking in a `for`, formatting, `print` and logging change nothing.
 - A method that's named like a list's, a dict's or a text's, such as `sort` or `get`, does what that
   does, unless one of the scripts defines a method of that name.
 - No other thread changes a list, and no name is rebound by `exec`, `globals()` or an unnamed script.
 
-Rule 2 also assumes these, since every search would be reported otherwise. Rule 1 doesn't.
+Rules 2 and 8 also assume these, since every search would be reported otherwise. Rule 1 doesn't.
 - Code that isn't followed changes only the lists that it's given, and the attributes of what it's
-  given. It changes no item's key, apart from the fields that the scripts' own methods assign.
-- Lists that come from different parameters or calls are different lists.
+  given. It changes no item's key, apart from what the scripts' own methods and functions are seen to.
+- Lists that come from different parameters or calls are different lists, and their items are
+  different items. README.md has the rule for a change that can't be traced.
 - Only `contextlib.suppress` swallows an exception, and a key function always gives the same answer.
 - A table of constants is as it was written, if it's a tuple or its name is in capitals, until a line
   is seen to change it.
 
 ## Other rules
+- A sort that the next sort overrides isn't reported. Only one that moves nothing is needless.
 - After code that isn't followed, or any assignment to an attribute, the next sort is never needless.
 - A sort whose key calls anything but simple built-ins is never needless.
 - A sort in a function is needless only if it would be for any caller.
@@ -37,9 +40,16 @@ Rule 2 also assumes these, since every search would be reported otherwise. Rule 
   around, or is never called.
 - Calls are followed about 16 deep, and 200 beneath any one call. Recursive and decorated functions,
   generators, and those with `*args` or `**kwargs` aren't followed.
+- What a method changes is seen 3 methods deep. Any of the scripts' methods with its name may be the
+  one. While no list has an order to lose, only its own lines are looked at.
 - An append or `insert` to a list that has items destroys its order, even at a place that `bisect` found.
   `insort` keeps the order of its key, and loses the tie-breakers.
 - Assigning a field cuts off the order of every list at the first key that reads a field of that name.
+- An item that's compared whole is one key, so a change to a row's last place loses its first too.
+- The places of a row aren't told apart once they have moved, nor those of a display or a slice that
+  has more than 16. A change is traced through 8 fields or subscripts, by the 16 shortest ways.
+- `x += y` changes a list in place if `y` is written as a list, a set or the like. Otherwise it may be
+  of numbers, and only counts for a key that takes the `len` of what `x` names.
 - A grouping takes its keys in any order and direction. A sort whose `reverse=` isn't known gives no
   order, even for a grouping.
 - A list that's sorted by a value meets a need for its leading pieces: `[0]`, `[:n]`, `.year`, `.date()`.

@@ -50,12 +50,31 @@ To tell it of an order that it can't see, such as a query's or one that a class 
 - Filters: comprehensions, loops that append, `filter`, slices, removals and itertools' filters.
   Keeping one district of a list that's sorted by district and date leaves it sorted by date.
 - Appends, insertions, reversals, copies, lists of keys such as `[a.date for a in xs]`, and groups.
-- Assignments to the fields that a key reads, and several names for one list.
+- Changes to what a key reads: an item, its fields and what's inside them, or a table of ranks. They may
+  be made under any name, in a loop, or by the scripts' own functions and methods.
+- Several names for one list.
 - Branches, loops, exceptions, and calls of the scripts' own functions.
 
-It doesn't follow calls of methods, or the order of lists that are filled inside a dict or returned in
-a tuple. Searches of those are reported as unknown. It doesn't recognize a search that's written by
-hand, or one that's called through `*args` or `partial`. NOTES.md lists what it assumes of a script.
+It doesn't follow the order of lists through calls of methods, or of lists that are filled inside a dict
+or returned in a tuple. Searches of those are reported as unknown. It doesn't recognize a search that's
+written by hand, or one that's called through `*args` or `partial`. NOTES.md lists what it assumes of a
+script.
+
+## When an item changes
+A change cuts the order off at the first key that it can affect, and the keys before that survive. A
+field that no key reads can change freely. A list with no key is in its items' own ordering, and for
+objects that the script is seen to make, that reads what `__lt__` or `@dataclass(order=True)` does.
+
+Where a script doesn't show enough, one rule applies: **an order rests on all that the script reaches
+through the list's items, and on any field with a name that its key or the scripts' orderings read.**
+Its limit goes both ways:
+- A harmless change can be reported. After `waiting = sorted(load())`, nothing says what the ordering
+  reads, so `waiting[0].contacted = True` destroys it. So does a change to an item that was just taken
+  out, or to another object's field of the same name. Sort by a key that names its fields, or assert
+  the order.
+- A harmful one can be missed. `find("Ann").priority = 9` isn't traced to `waiting`, if `find` and
+  `load` aren't in the scripts. It only counts if a key or an ordering in them reads `priority`. The
+  same goes for an item that a `match` captures. A method that's kept in a variable isn't seen at all.
 
 ## What's proved
 These hold for lists of any length, if the keys' values have a total order (src/order_rules.stet).
@@ -66,14 +85,16 @@ Each is about one step, given a true description of the list before it.
 - After a sort, the order is exactly the new keys, with the earlier ones as tie-breakers, and that's
   true of the sorted list.
 - A filter keeps the whole order, and a reversal turns all of it around.
-- What's kept where branches meet is true of either branch's list, and what's kept after a field is
-  assigned is true whatever its new values are.
+- What's kept where branches meet is true of either branch's list, and what's kept after a change is
+  true whatever the new values are, given which keys it affects.
 
 ## What's only tested
 Everything else: reading Python, telling keys apart, choosing which step each line is, knowing which
-names share a list, `insort`, lists of keys, a key's leading pieces, and the lines that a report names.
-So is that a search isn't refused, and a branch's order isn't dropped, without cause.
+names share a list, which keys a change affects, `insort`, lists of keys, a key's leading pieces, and the
+lines that a report names. So is that a search isn't refused, and a branch's order isn't dropped,
+without cause.
 
 The scripts in testdata/ say in comments what each line should get. test/against_python.py runs random
 scripts in Python itself, and checks that no sort which was called needless ever moves an item, and
-that no search or grouping which passed ever gets a list out of order.
+that no search or grouping which passed ever gets a list out of order. Half of them change the items
+of sorted lists.
