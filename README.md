@@ -62,8 +62,9 @@ script.
 
 ## When an item changes
 A change cuts the order off at the first key that it can affect, and the keys before that survive. A
-field that no key reads can change freely. A list with no key is in its items' own ordering, and for
-objects that the script is seen to make, that reads what `__lt__` or `@dataclass(order=True)` does.
+field that no key reads can change freely. A list with no key is in its items' own ordering. For
+objects that the script is seen to make, of a class with no bases, that reads only what `__lt__` or
+`@dataclass(order=True)` does.
 
 Where a script doesn't show enough, one rule applies: **an order rests on all that the script reaches
 through the list's items, and on any field with a name that its key or the scripts' orderings read.**
