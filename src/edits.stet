@@ -37,47 +37,73 @@ pub type Depth =
 // A thing that a key reads, such as the size of the item's `members`.
 pub data Read { start: Start, path: List<Link> = [], depth: Depth = :whole }
 
-type Routes = Map<Root, List<List<Link>>>
-
-fn by_root(refs: [Ref]) -> Routes {
-  var routes = Routes()
-  for ref in refs { routes.get_or_insert(ref.root, []).push(ref.path) }
-  routes
-}
+// A way from a root to the edited thing. A thing on the way is named by its height, which is the
+// number of links from it to the end. Those in `blind` compare the same after the edit as before.
+data Route { path: List<Link>, blind: List<Int> = [] }
 
 // An edit, and all the ways to reach the thing that it's made to.
-pub type Change {
-  edit: Edit,
-  routes: Routes,
-  compared_routes: Routes,  // without those through a field that its object's ordering ignores
-  named_paths: List<List<Link>>,
-}
+pub type Change { edit: Edit, routes: Map<Root, List<Route>>, named_paths: List<List<Link>> }
 
 // A thing that `is_new` hasn't been put anywhere, though others that its line made may have.
 pub fn Change.new(edit graph: Graph, thing: [Ref], take how: Edit, is_new: Bool) -> Change {
   sources = graph.sources(thing)
-  routes = graph.routes(sources, ref => not is_new or ref.path.is_empty())
-  compared = if is_new or routes.all(ref => how.is_compared(ref)) {
-    copy routes
-  } else {
-    graph.routes(sources, ref => how.is_compared(ref))
+  refs = graph.routes(sources, ref => not is_new or ref.path.is_empty())
+  blind = how.blind_heights(graph, sources, refs)
+  var routes = Map<Root, List<Route>>()
+  for ref in refs {
+    routes.get_or_insert(ref.root, []).push(Route { path: ref.path, blind: blind.get(ref) else [] })
   }
 
   named = sources.filter(ref => ref.root.is_foreign() or (ref.root.is_instance() and not is_new))
-  Change {
-    edit: how,
-    routes: by_root(routes),
-    compared_routes: by_root(compared),
-    named_paths: named.map(ref => ref.path),
-  }
+  Change { edit: how, routes, named_paths: named.map(ref => ref.path) }
 }
 
-// Whether the ordering of the root's object can tell that the edit was made at `ref`.
-fn Edit.is_compared(self, ref: Ref) -> Bool {
-  :instance(_, _, some(fields)) = ref.root else return true
-  fields.any(field => {
-    if ref.path is [first, ..] { first == :attribute(field) } else { @replaces(:attribute(field)) }
-  })
+// Which things are blind to the edit, along each of `refs`. A Ref can stand for ways through
+// several objects, and then a height is only blind if it is on all of them.
+fn Edit.blind_heights(self, graph: Graph, sources: [Ref], refs: [Ref]) -> Map<Ref, List<Int>> {
+  var found = Map<Ref, List<Int>>()
+  if not refs.any(ref => @is_ignored(ref, [])) { return found }
+
+  wanted = Set.of(refs)
+  var waiting = sources.map(ref => (ref, @blind_along(ref, 0, [])))
+  while waiting.pop() is some((ref, heights)) {
+    earlier = copy found.get(ref)
+    blind = (earlier else heights).filter(height => heights.has(height))
+    if not wanted.has(ref) or earlier == blind { continue }
+    for (next, shared) in graph.routes_from(ref) {
+      waiting.push((next, @blind_along(next, shared, blind)))
+    }
+
+    found[ref] = blind
+  }
+
+  found
+}
+
+// The blind heights of `ref`, given those of a way that has the same last `shared` links.
+fn Edit.blind_along(self, ref: Ref, shared: Int, below: [Int]) -> List<Int> {
+  var blind = below.filter(height => height <= shared)
+  top = ref.path.size
+
+  // A list or a tuple is compared by comparing what's in it.
+  for height in shared + 1..=top {
+    is_object = ref.path[top - height].is_attribute() or (height == top and ref.root.is_instance())
+    if not is_object and blind.has(height - 1) { blind.push(height) }
+  }
+
+  if @is_ignored(ref, blind) { _ = blind.push_unique(top) }
+  blind
+}
+
+// Whether the root is an object whose own ordering can't tell that the edit was made at `ref`.
+fn Edit.is_ignored(self, ref: Ref, blind: [Int]) -> Bool {
+  :instance(_, _, some(ordering)) = ref.root else return false
+  match ref.path {
+    [] => not ordering.fields.any(field => @replaces(:attribute(field)))
+    [:attribute(field), ..] =>
+      not ordering.fields.has(field) or (ordering.is_fieldwise and blind.has(ref.path.size - 1))
+    else => false
+  }
 }
 
 // Whether it can affect what's read for the items of `list`.
@@ -92,10 +118,13 @@ pub fn Change.affects(self, list: [Ref], read: Read) -> Bool {
 }
 
 fn Change.is_beneath(self, start: Ref, read: Read) -> Bool {
-  routes = if read.depth is :compared { @compared_routes } else { @routes }
-  (routes.get(start.root) else return false).any(
-    route => after(route, start.path) is some(rest) and @meets(rest, read.path, read.depth)
-  )
+  (@routes.get(start.root) else return false).any(route => {
+    edited = after(route.path, start.path) else return false
+
+    // Only the thing that's compared can be blind. What holds it has no say.
+    is_hidden = read.depth is :compared and route.blind.has(edited.size - read.path.size)
+    not is_hidden and @meets(edited, read.path, read.depth)
+  })
 }
 
 // An object may be in lists that it isn't seen to be, so its field is taken for any of that name.

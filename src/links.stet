@@ -27,6 +27,8 @@ pub fn Link.name(self) -> Text? {
   if self is :attribute(name) | :key(name) { name } else { none }
 }
 
+pub fn Link.is_attribute(self) -> Bool { self is :attribute(_) | :some_attribute }
+
 pub fn Link.may_be(self, other: Link) -> Bool {
   match (self, other) {
     (:some_attribute, _) => other is :attribute(_) | :some_attribute
@@ -48,11 +50,15 @@ pub fn after(path: [Link], start: [Link]) -> [Link]? {
   path[start.size..]
 }
 
+// What comparing an object reads of it. A dataclass compares each field by that field's own
+// ordering, but a method such as `__lt__` may read all that's in one.
+pub data Ordering { fields: List<Text>, is_fieldwise: Bool }
+
 // `context` numbers a chain of calls.
 pub type Root =
   | built(context: Int, Site)
   | dict(context: Int, Site)
-  | instance(context: Int, Site, compared: List<Text>?)  // the fields that its ordering reads
+  | instance(context: Int, Site, Ordering?)  // It's none if the ordering may read anything.
   | returned(context: Int, Site)  // by code that isn't seen
   | given(Variable)  // what it held before the code that's being followed began
   | named(Variable)  // all that it has held
@@ -168,6 +174,13 @@ fn ends(refs: [Ref], edges: Map<Root, Set<Edge>>) -> List<Ref> {
 // `is_wanted`.
 pub fn Graph.routes(self, sources: [Ref], is_wanted: fn(Ref) -> Bool) -> List<Ref> {
   spread(sources, @up, is_wanted)
+}
+
+// The ways that are one step further from `ref`, each with how many links it shares with its end.
+pub fn Graph.routes_from(self, ref: Ref) -> List<(Ref, Int)> {
+  (@up.get(ref.root) else return []).filter_map(edge => {
+    (try edge.cross(ref), ref.path.size - edge.from.path.size)
+  })
 }
 
 fn crossings(ref: Ref, edges: Map<Root, Set<Edge>>) -> List<Ref> {

@@ -1,6 +1,7 @@
 // Finds all that a key reads, through the scripts' own functions, methods and properties.
 import ./edits { Read }
 import ./formulas { Writer }
+import ./links { Ordering }
 import ./names { Names }
 import ./syntax { Class, Expr, Site, Statement }
 
@@ -22,27 +23,32 @@ pub fn in_full(reads: [Read], names: Names) -> List<Read> {
 
 // What the class's own ordering reads of an object. It's empty if the class shows none.
 pub fn ordering_of(class: Class, names: Names) -> List<Read> {
+  reads = class.compared.map(field => Read { start: :item, path: [:attribute(field)] })
+    + comparisons_of(class, names).map(method => Read { start: :item, depth: :passed(method) })
+  in_full(reads, names)
+}
+
+// The methods that the class's ordering runs.
+fn comparisons_of(class: Class, names: Names) -> List<Site> {
   var methods = ["__lt__", "__gt__", "__le__", "__ge__"].filter_map(
     title => names.program.method_of(class, title)
   )
   if methods.is_empty() and class.compared.is_empty() { return [] }
   if names.program.method_of(class, "__eq__") is some(method) { methods.push(method) }
-  reads = class.compared.map(field => Read { start: :item, path: [:attribute(field)] })
-    + methods.map(method => Read { start: :item, depth: :passed(method) })
-  in_full(reads, names)
+  methods
 }
 
-// The fields that an ordering begins with. It's none if that may be any of them.
-pub fn compared_fields(ordering: [Read]) -> List<Text>? {
-  if ordering.is_empty() { return none }
+// Sums up what `ordering_of` found. It's none if the ordering may read any field.
+pub fn summary_of(class: Class, reads: [Read], names: Names) -> Ordering? {
+  if class.has_bases or reads.is_empty() { return none }
   var fields = List<Text>()
-  for each_one in ordering {
+  for each_one in reads {
     if each_one.start is :item {
       _ = fields.push_unique(try (try each_one.path.first()).name())
     }
   }
 
-  fields
+  Ordering { fields, is_fieldwise: comparisons_of(class, names).is_empty() }
 }
 
 // The functions that a read may run, each with what it's given. An attribute may be a property.

@@ -382,3 +382,84 @@ def grace():
     limit += extra
 def band():
     bisect(LIMITS, days)
+
+# A key can read a field that the class's own ordering ignores.
+class Applicant:
+    def __init__(self, priority, offers):
+        self.priority = priority
+        self.offers = offers
+    def __lt__(self, other):
+        return self.priority < other.priority
+waiting = [Applicant(1, [10]), Applicant(1, [20]), Applicant(1, [30])]
+by_priority = sorted(waiting)
+waiting.sort(key=lambda a: a.offers[-1])  # A
+by_offers = sorted(by_priority, key=lambda a: a.offers)  # B
+offers = sorted(a.offers for a in by_priority)  # C
+waiting[0].offers.append(40)  # D
+bisect_left(by_priority, entry)
+bisect_left(waiting, 20, key=lambda a: a.offers[-1])  # unmet A D
+bisect_left(by_offers, [20], key=lambda a: a.offers)  # unmet B D
+bisect_left(offers, [20])  # unmet C D
+
+# Or one that a dataclass doesn't compare.
+@dataclass(order=True)
+class Applicant:
+    rank: int
+    info: dict = field(compare=False)
+points = lambda a: a.info["points"]
+xs = sorted([Applicant(1, {"points": 1}), Applicant(1, {"points": 2})], key=points)  # A
+xs[0].info["seen"] = True
+bisect(xs, 2, key=points)
+xs[0].info.update(points=9)  # B
+bisect(xs, 2, key=points)  # unmet A B
+
+# The ordering of what holds a list, or a key's table, says nothing about those.
+@dataclass(order=True)
+class Office:
+    number: int
+    rows: list = field(compare=False)
+    ranks: dict = field(compare=False)
+office = Office(1, [[1], [2]], {"flooded": 1})
+office.rows.sort()  # A
+xs = sorted(load(), key=lambda a: office.ranks[a.kind])  # B
+for row in office.rows:
+    row.reverse()  # C
+bisect(office.rows, entry)  # unmet A C
+ranks = office.ranks
+ranks[kind] = 9  # D
+bisect(xs, 1, key=lambda a: office.ranks[a.kind])  # unmet B D
+
+# A field that an object ignores is ignored by the tuples and dataclasses that compare the object.
+# An ordering that's written by hand may still read it.
+@dataclass(order=True)
+class Home:
+    city: str
+    rooms: list = field(compare=False)
+@dataclass(order=True)
+class Tenant:
+    home: Home
+class Owner:
+    def __init__(self, home):
+        self.home = home
+    def __lt__(self, other):
+        return self.home.rooms < other.home.rooms
+homes = [Home(city, []) for city in load()]
+pairs = sorted((h, 0) for h in homes)
+tenants = sorted(Tenant(h) for h in homes)
+owners = sorted(Owner(h) for h in homes)  # A
+by_home = sorted(owners, key=lambda a: a.home)
+homes[0].rooms.append("attic")  # B
+bisect(pairs, entry), bisect(tenants, entry), bisect(by_home, entry, key=lambda a: a.home)
+bisect(owners, entry)  # unmet A B
+
+# One class's ordering doesn't hide a change from another's, in a list that has both.
+class Plain:
+    def __init__(self, offers): self.offers = offers
+    def __lt__(self, other): return self.rank < other.rank
+class Keen:
+    def __init__(self, offers): self.offers = offers
+    def __lt__(self, other): return self.offers < other.offers
+shared = [10]
+xs = sorted([Plain(shared), Keen(shared), Plain(shared)])  # A
+shared.append(40)  # B
+bisect(xs, entry)  # unmet A B

@@ -3,8 +3,8 @@ part of checker
 
 // `result` is what a call of the class gave.
 fn Checker.construct(edit self, class: syntax.Class, call: Call, result: Temp, site: Site) {
-  compared = if class.has_bases { none } else { readings.compared_fields(@orderings[class.scope]) }
-  refs: List<Ref> = [Ref { root: :instance(@context, site, compared) }]
+  ordering = readings.summary_of(class, @orderings[class.scope], @names)
+  refs: List<Ref> = [Ref { root: :instance(@context, site, ordering) }]
   @state.value(result).refs = refs
   if @names.program.method_of(class, "__init__") is some(initializer) {
     var things =
