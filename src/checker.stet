@@ -16,7 +16,7 @@ part checker/sorts
 part checker/statements
 part checker/streams
 
-import ./edits { Change, Edit, Read }
+import ./edits { Change, Edit, Orderings, Read }
 import ./findings { Finding, Use }
 import ./formulas { Formula, Part, Writer }
 import ./history { Event, History, Step }
@@ -39,8 +39,8 @@ type Checker {
   state: State = State.new(),
   graph: Graph = Graph.new(),
   given: Map<(Int, Site), List<Ref>> = Map(),  // what each expression last gave, in each context
-  orderings: Map<Scope, List<Read>> = Map(),  // what each class's own ordering reads
-  running: Set<Scope> = Set(),  // the scopes that have been followed from their first line
+  orderings: Orderings = Map(),
+  running: Set<Scope> = Set(),      // the scopes that have been followed from their first line
   exits: Map<Exit, State> = Map(),  // the states in which a return, a break and so on were reached
   // what's true at the top of each loop in the current nest
   heads: Map<(Int, Site), State> = Map(),

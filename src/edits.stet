@@ -1,6 +1,6 @@
 // Says whether a change that's made in place can affect what a key reads.
 import ./links { Graph, Link, Ref, Root, after }
-import ./syntax { Site, Variable }
+import ./syntax { Scope, Site, Variable }
 
 // What a line does to one thing.
 pub type Edit =
@@ -37,6 +37,9 @@ pub type Depth =
 // A thing that a key reads, such as the size of the item's `members`.
 pub data Read { start: Start, path: List<Link> = [], depth: Depth = :whole }
 
+// What each class's own ordering reads.
+pub type Orderings = Map<Scope, List<Read>>
+
 // A way from a root to the edited thing. A thing on the way is named by its height, which is the
 // number of links from it to the end. Those in `blind` compare the same after the edit as before.
 data Route { path: List<Link>, blind: List<Int> = [] }
@@ -45,10 +48,16 @@ data Route { path: List<Link>, blind: List<Int> = [] }
 pub type Change { edit: Edit, routes: Map<Root, List<Route>>, named_paths: List<List<Link>> }
 
 // A thing that `is_new` hasn't been put anywhere, though others that its line made may have.
-pub fn Change.new(edit graph: Graph, thing: [Ref], take how: Edit, is_new: Bool) -> Change {
+pub fn Change.new(
+  edit graph: Graph,
+  orderings: Orderings,
+  thing: [Ref],
+  take how: Edit,
+  is_new: Bool,
+) -> Change {
   sources = graph.sources(thing)
   refs = graph.routes(sources, ref => not is_new or ref.path.is_empty())
-  blind = how.blind_heights(graph, sources, refs)
+  blind = Tracer { edit: how, orderings }.blind_heights(graph, sources, refs)
   var routes = Map<Root, List<Route>>()
   for ref in refs {
     routes.get_or_insert(ref.root, []).push(Route { path: ref.path, blind: blind.get(ref) else [] })
@@ -58,9 +67,12 @@ pub fn Change.new(edit graph: Graph, thing: [Ref], take how: Edit, is_new: Bool)
   Change { edit: how, routes, named_paths: named.map(ref => ref.path) }
 }
 
+// Works out which orderings can tell that an edit was made.
+data Tracer { edit: read Edit, orderings: read Orderings }
+
 // Which things are blind to the edit, along each of `refs`. A Ref can stand for ways through
 // several objects, and then a height is only blind if it is on all of them.
-fn Edit.blind_heights(self, graph: Graph, sources: [Ref], refs: [Ref]) -> Map<Ref, List<Int>> {
+fn Tracer.blind_heights(self, graph: Graph, sources: [Ref], refs: [Ref]) -> Map<Ref, List<Int>> {
   var found = Map<Ref, List<Int>>()
   if not refs.any(ref => @is_ignored(ref, [])) { return found }
 
@@ -81,7 +93,7 @@ fn Edit.blind_heights(self, graph: Graph, sources: [Ref], refs: [Ref]) -> Map<Re
 }
 
 // The blind heights of `ref`, given those of a way that has the same last `shared` links.
-fn Edit.blind_along(self, ref: Ref, shared: Int, below: [Int]) -> List<Int> {
+fn Tracer.blind_along(self, ref: Ref, shared: Int, below: [Int]) -> List<Int> {
   var blind = below.filter(height => height <= shared)
   top = ref.path.size
 
@@ -96,14 +108,10 @@ fn Edit.blind_along(self, ref: Ref, shared: Int, below: [Int]) -> List<Int> {
 }
 
 // Whether the root is an object whose own ordering can't tell that the edit was made at `ref`.
-fn Edit.is_ignored(self, ref: Ref, blind: [Int]) -> Bool {
-  :instance(_, _, some(ordering)) = ref.root else return false
-  match ref.path {
-    [] => not ordering.fields.any(field => @replaces(:attribute(field)))
-    [:attribute(field), ..] =>
-      not ordering.fields.has(field) or (ordering.is_fieldwise and blind.has(ref.path.size - 1))
-    else => false
-  }
+fn Tracer.is_ignored(self, ref: Ref, blind: [Int]) -> Bool {
+  :instance(_, _, some(class)) = ref.root else return false
+  if ref.path is [first, ..] and not first.is_attribute() { return false }
+  not @orderings[class].any(read => read.start is :item and @edit.shows(ref.path, blind, read))
 }
 
 // Whether it can affect what's read for the items of `list`.
@@ -118,13 +126,9 @@ pub fn Change.affects(self, list: [Ref], read: Read) -> Bool {
 }
 
 fn Change.is_beneath(self, start: Ref, read: Read) -> Bool {
-  (@routes.get(start.root) else return false).any(route => {
-    edited = after(route.path, start.path) else return false
-
-    // Only the thing that's compared can be blind. What holds it has no say.
-    is_hidden = read.depth is :compared and route.blind.has(edited.size - read.path.size)
-    not is_hidden and @meets(edited, read.path, read.depth)
-  })
+  (@routes.get(start.root) else return false).any(
+    route => after(route.path, start.path) is some(rest) and @edit.shows(rest, route.blind, read)
+  )
 }
 
 // An object may be in lists that it isn't seen to be, so its field is taken for any of that name.
@@ -134,7 +138,7 @@ fn Change.shares_a_name(self, read: Read) -> Bool {
       name = link.name() else continue
       if @edit is :set(assigned) and assigned.name() == name { return true }
       if path.find_last_where(each_one => each_one.name() == name) is some(found)
-          and @meets(path[found + 1..], read.path[at + 1..], read.depth) {
+          and @edit.meets(path[found + 1..], read.path[at + 1..], read.depth) {
         return true
       }
     }
@@ -143,12 +147,18 @@ fn Change.shares_a_name(self, read: Read) -> Bool {
   false
 }
 
+// Only the thing that's compared can be blind to the edit. What holds that thing has no say.
+fn Edit.shows(self, edited: [Link], blind: [Int], read: Read) -> Bool {
+  is_hidden = read.depth is :compared and blind.has(edited.size - read.path.size)
+  not is_hidden and @meets(edited, read.path, read.depth)
+}
+
 // Both paths start from one thing. The first leads to what's edited, and the second to what's read.
-fn Change.meets(self, edited: [Link], read: [Link], depth: Depth) -> Bool {
+fn Edit.meets(self, edited: [Link], read: [Link], depth: Depth) -> Bool {
   if after(edited, read) is some(rest) {
-    if depth is :size { return rest.is_empty() and @edit.resizes() }
-    return @edit is not :resized
+    if depth is :size { return rest.is_empty() and @resizes() }
+    return self is not :resized
   }
 
-  after(read, edited) is some([next, ..]) and @edit.replaces(next)
+  after(read, edited) is some([next, ..]) and @replaces(next)
 }

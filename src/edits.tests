@@ -6,7 +6,7 @@ fn loaded(id: Int, path: [Link] = []) -> Ref {
 
 fn change_of(thing: [Ref], how: Edit) -> Change {
   var graph = Graph.new()
-  Change.new(edit graph, thing, how, false)
+  Change.new(edit graph, Map(), thing, how, false)
 }
 
 // Whether an edit at `edited` in a list's first item affects a key that reads `path` in each.

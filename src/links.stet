@@ -1,6 +1,6 @@
 // Which things of a script may hold which others, so that a change to one can be traced to the
 // lists that it's in. Links are only ever added, so a thing that's taken out still counts as in.
-import ./syntax { Constant, Site, Variable }
+import ./syntax { Constant, Scope, Site, Variable }
 
 // A tree or a ring can be gone through in endless ways, so only the shortest are kept.
 const max_path_size = 8
@@ -50,15 +50,11 @@ pub fn after(path: [Link], start: [Link]) -> [Link]? {
   path[start.size..]
 }
 
-// What comparing an object reads of it. A dataclass compares each field by that field's own
-// ordering, but a method such as `__lt__` may read all that's in one.
-pub data Ordering { fields: List<Text>, is_fieldwise: Bool }
-
 // `context` numbers a chain of calls.
 pub type Root =
   | built(context: Int, Site)
   | dict(context: Int, Site)
-  | instance(context: Int, Site, Ordering?)  // It's none if the ordering may read anything.
+  | instance(context: Int, Site, class: Scope?)  // It's none if its ordering may read any field.
   | returned(context: Int, Site)  // by code that isn't seen
   | given(Variable)  // what it held before the code that's being followed began
   | named(Variable)  // all that it has held

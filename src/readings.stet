@@ -1,7 +1,6 @@
 // Finds all that a key reads, through the scripts' own functions, methods and properties.
 import ./edits { Read }
 import ./formulas { Writer }
-import ./links { Ordering }
 import ./names { Names }
 import ./syntax { Class, Expr, Site, Statement }
 
@@ -23,32 +22,21 @@ pub fn in_full(reads: [Read], names: Names) -> List<Read> {
 
 // What the class's own ordering reads of an object. It's empty if the class shows none.
 pub fn ordering_of(class: Class, names: Names) -> List<Read> {
-  reads = class.compared.map(field => Read { start: :item, path: [:attribute(field)] })
-    + comparisons_of(class, names).map(method => Read { start: :item, depth: :passed(method) })
-  in_full(reads, names)
-}
-
-// The methods that the class's ordering runs.
-fn comparisons_of(class: Class, names: Names) -> List<Site> {
   var methods = ["__lt__", "__gt__", "__le__", "__ge__"].filter_map(
     title => names.program.method_of(class, title)
   )
   if methods.is_empty() and class.compared.is_empty() { return [] }
   if names.program.method_of(class, "__eq__") is some(method) { methods.push(method) }
-  methods
+  fields =
+    class.compared.map(field => Read { start: :item, path: [:attribute(field)], depth: :compared })
+  in_full(fields + methods.map(method => Read { start: :item, depth: :passed(method) }), names)
 }
 
-// Sums up what `ordering_of` found. It's none if the ordering may read any field.
-pub fn summary_of(class: Class, reads: [Read], names: Names) -> Ordering? {
-  if class.has_bases or reads.is_empty() { return none }
-  var fields = List<Text>()
-  for each_one in reads {
-    if each_one.start is :item {
-      _ = fields.push_unique(try (try each_one.path.first()).name())
-    }
-  }
-
-  Ordering { fields, is_fieldwise: comparisons_of(class, names).is_empty() }
+// Whether an ordering only gets into its object by the names of fields.
+pub fn names_its_fields(ordering: [Read]) -> Bool {
+  not ordering.is_empty() and ordering.all(each_one => {
+    each_one.start is not :item or (each_one.path is [:attribute(name), ..] and name != "__dict__")
+  })
 }
 
 // The functions that a read may run, each with what it's given. An attribute may be a property.

@@ -4,8 +4,10 @@
 - A sort that was called needless must never move an item.
 - A search or a grouping that passed must always get a list in the order that it needs.
 - Each report must name a line.
+- A line that ends in `# passes` must pass.
 
-Writer's scripts mostly change lists, and ItemWriter's change the items in them.
+Writer's scripts mostly change lists, and ItemWriter's change the items in them. ObjectWriter's have
+classes whose own orderings read some of their fields and ignore the rest.
 
 The scripts use the real bisect and groupby by their real names, and run with versions that watch.
 Give a number of scripts and a first seed to try more.
@@ -313,6 +315,110 @@ class ItemWriter:
         return "\n".join(imports + classes + self.functions + lines) + "\n"
 
 
+class ObjectWriter:
+    """Writes a script that sorts applicants, who each have a home, and changes one field at a time.
+
+    It knows which fields each key can read, so it marks the needs that no change has touched.
+    """
+
+    has_hidden_effects = False
+    ending_errors = (IndexError,)  # A list of offers may run out.
+
+    # Each class has a number, a list and a dict. An assignment counts for any field or subscript of
+    # its name, so no two share one.
+    FIELDS = {"Home": ["floor", "rooms", "costs"], "Applicant": ["points", "offers", "info", "home"]}
+    ENTRY = {"Home": "rent", "Applicant": "due"}
+
+    def __init__(self, seed):
+        self.random = random.Random(seed)
+        self.compared = {}  # the fields that comparing an object of each class can read
+        self.classes = self.define("Home") + self.define("Applicant")
+
+    def pick(self, *choices):
+        return self.random.choice(choices)
+
+    def part(self, owner, name, is_compared=True):
+        """An expression of an object, and the fields that it can read."""
+        (number, items, table), entry = self.FIELDS[name][:3], self.ENTRY[name]
+        parts = [
+            (f"{owner}.{number}", {number}),
+            (self.pick("{}", "{}[-1]", "{}[0]", "len({})").format(f"{owner}.{items}"), {items}),
+            (self.pick("{}[{!r}]", "{}.get({!r})", "len({})").format(f"{owner}.{table}", entry), {table}),
+        ]
+        if name == "Applicant":
+            inside = self.compared["Home"] if is_compared else set(self.FIELDS["Home"])
+            for text, fields in (self.part(f"{owner}.home", "Home"), (f"{owner}.home", inside)):
+                parts.append((text, fields | {"home"}))
+        return self.pick(*parts)
+
+    def define(self, name):
+        fields = self.FIELDS[name]
+        if self.random.random() < 0.5:
+            chosen = self.random.sample([field for field in fields if field != fields[2]], self.pick(1, 2))
+            self.compared[name] = set(chosen) | (self.compared["Home"] if "home" in chosen else set())
+            return ["@dataclasses.dataclass(order=True)", f"class {name}:", *(
+                f"    {field}: object = dataclasses.field(compare={field in chosen})" for field in fields
+            )]
+        parts = [self.part("self", name, is_compared=False) for _ in range(self.pick(1, 2))]
+        self.compared[name] = set().union(*(read for _, read in parts))
+        mine = f"({', '.join(text for text, _ in parts)})"
+        return [
+            f"class {name}:", f"    def __init__(self, {', '.join(fields)}):",
+            *(f"        self.{field} = {field}" for field in fields),
+            f"    def __lt__(self, other): return {mine} < {mine.replace('self', 'other')}",
+            f"    def __eq__(self, other): return {mine} == {mine.replace('self', 'other')}",
+        ]
+
+    def made(self, name):
+        first, second, third, fourth = (self.random.randrange(3) for _ in range(4))
+        home = f", {self.made('Home')}" if name == "Applicant" else ""
+        return f"{name}({first}, [{second}, {third}], {{{self.ENTRY[name]!r}: {fourth}}}{home})"
+
+    def sorted_list(self, name):
+        """A list's name, what it's sorted from, its key, and the fields that its order can rest on."""
+        whole = "a", self.compared["Applicant"]
+        text, fields = self.pick(whole, self.part("a", "Applicant"), self.part("a", "Applicant"))
+        source, key = self.pick(
+            ("people", f"lambda a: {text}"), ("people", f"lambda a: {text}"),
+            (f"[{text} for a in people]", "None"), (f"[(0, {text}) for a in people]", "None"),
+        )
+        if key == "None" and re.search(r"\[-?\d\]", text):
+            # Once a list's elements have moved, they're taken for objects of any script's ordering.
+            fields = fields.union(*self.FIELDS.values())
+        return name, source, key, fields
+
+    def change(self):
+        """Lines that change one field, and its name."""
+        name = self.pick("Home", "Applicant")
+        (number, items, table), entry = self.FIELDS[name][:3], self.ENTRY[name]
+        field, value = self.pick(number, items, items, table), self.pick(0, 1, 2)
+        form = self.pick(*{
+            number: ["{} = {}"],
+            items: ["{} = [{}]", "{}.append({})", "{}.insert(0, {})", "{}[1] = {}", "{}.reverse()", "{}.pop()"],
+            table: [f"{{}}[{entry!r}] = {{}}", f"{{}}.update({entry}={{}})", "{}['paid'] = {}"],
+        }[field])
+        path, at = ".home" * (name == "Home"), self.pick(0, -1)
+        return self.pick(
+            [form.format(f"people[{at}]{path}.{field}", value)],
+            [f"one = people[{at}]{path}", form.format(f"one.{field}", value)],
+            ["for one in people[1:3]:", "    " + form.format(f"one{path}.{field}", value)],
+        ), field
+
+    def script(self):
+        lines = ["from bisect import bisect", "import dataclasses", *self.classes]
+        lines.append(f"people = [{', '.join(self.made('Applicant') for _ in range(4))}]")
+        lists = [self.sorted_list(name) for name in LISTS]
+        for _ in range(3):
+            change, field = self.change()
+            for name, source, key, _ in lists:
+                lines += [f"{name} = sorted({source}, key={key})", f"sorted({name}, key={key})"]
+            lines += change
+            for name, _, key, fields in lists:
+                mark = "  # passes" if field not in fields else ""
+                lines += [f"bisect({name}, None, key={key}){mark}", f"sorted({name}, key={key})"]
+        return "\n".join(lines) + "\n"
+
+
 def indented(lines):
     return ["    " + line for line in lines]
 
@@ -418,6 +524,8 @@ def compare(writer, count=500, first_seed=0):
             passed = set()
         assert not needless & moved, f"needed sorts on lines {needless & moved} of {path}:\n{scripts[path]}"
         assert not passed & unmet, f"unmet needs on lines {passed & unmet} of {path}:\n{scripts[path]}"
+        refused = {at for at, line in lines.items() if line.endswith("# passes")} - passed
+        assert not refused, f"false reports on lines {refused} of {path}:\n{scripts[path]}"
         needless_count += len(needless)
         passed_count += len(passed)
 
@@ -426,5 +534,5 @@ def compare(writer, count=500, first_seed=0):
     assert needless_count > count / 2 and passed_count > count / 2
 
 
-for each_writer in (Writer, ItemWriter):
+for each_writer in (Writer, ItemWriter, ObjectWriter):
     compare(each_writer, *map(int, sys.argv[1:]))

@@ -448,6 +448,8 @@ pairs = sorted((h, 0) for h in homes)
 tenants = sorted(Tenant(h) for h in homes)
 owners = sorted(Owner(h) for h in homes)  # A
 by_home = sorted(owners, key=lambda a: a.home)
+homes[0].phone = number
+bisect(owners, entry)
 homes[0].rooms.append("attic")  # B
 bisect(pairs, entry), bisect(tenants, entry), bisect(by_home, entry, key=lambda a: a.home)
 bisect(owners, entry)  # unmet A B

@@ -53,7 +53,7 @@ fn Checker.apply(edit self, edited: Edited, site: Site) {
   }
 
   if not @has_order_to_lose() { return }
-  change = Change.new(edit @graph, thing.refs, how, thing.is_new)
+  change = Change.new(edit @graph, @orderings, thing.refs, how, thing.is_new)
   reordering = @orderings.values().join([]).filter(read => change.affects([], read))
   is_traced = reordering.all(read => read.start is not :variable(_))
     and @graph.sources(thing.refs).all(ref => not ref.root.is_foreign())

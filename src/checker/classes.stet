@@ -3,8 +3,9 @@ part of checker
 
 // `result` is what a call of the class gave.
 fn Checker.construct(edit self, class: syntax.Class, call: Call, result: Temp, site: Site) {
-  ordering = readings.summary_of(class, @orderings[class.scope], @names)
-  refs: List<Ref> = [Ref { root: :instance(@context, site, ordering) }]
+  is_seen = not class.has_bases and readings.names_its_fields(@orderings[class.scope])
+  scope: Scope? = if is_seen { class.scope } else { none }
+  refs: List<Ref> = [Ref { root: :instance(@context, site, scope) }]
   @state.value(result).refs = refs
   if @names.program.method_of(class, "__init__") is some(initializer) {
     var things =
