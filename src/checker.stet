@@ -40,7 +40,8 @@ type Checker {
   graph: Graph = Graph.new(),
   given: Map<(Int, Site), List<Ref>> = Map(),  // what each expression last gave, in each context
   orderings: Orderings = Map(),
-  running: Set<Scope> = Set(),      // the scopes that have been followed from their first line
+  ordering_variables: Set<Variable> = Set(),  // those that any of them reads
+  running: Set<Scope> = Set(),  // the scopes that have been followed from their first line
   exits: Map<Exit, State> = Map(),  // the states in which a return, a break and so on were reached
   // what's true at the top of each loop in the current nest
   heads: Map<(Int, Site), State> = Map(),
@@ -67,6 +68,10 @@ pub fn check(program: Program) -> List<Finding> {
     for class in source.script.classes {
       checker.orderings[class.scope] = readings.ordering_of(class, Names { program })
     }
+  }
+
+  for read in checker.orderings.values().join([]) {
+    if read.start is :variable(variable) { checker.ordering_variables.add(variable) }
   }
 
   for source in program.sources { checker.run_script(source.script) }

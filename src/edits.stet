@@ -11,6 +11,9 @@ pub type Edit =
   | resized    // perhaps, as by a `+=` that may only be of numbers
   | replaced   // in any way
 
+// The object now compares in another way.
+pub const new_ordering = Edit.set(:attribute("__lt__"))
+
 // Whether the thing may now have something else at `link`.
 fn Edit.replaces(self, link: Link) -> Bool {
   match self {
@@ -111,6 +114,7 @@ fn Tracer.blind_along(self, ref: Ref, shared: Int, below: [Int]) -> List<Int> {
 fn Tracer.is_ignored(self, ref: Ref, blind: [Int]) -> Bool {
   :instance(_, _, some(class)) = ref.root else return false
   if ref.path is [first, ..] and not first.is_attribute() { return false }
+  if ref.path.is_empty() and @edit == new_ordering { return false }
   not @orderings[class].any(read => read.start is :item and @edit.shows(ref.path, blind, read))
 }
 

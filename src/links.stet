@@ -138,6 +138,12 @@ pub fn Graph.may_hold_things(self, ref: Ref) -> Bool {
   ref.root is not :built(_, _) or not ref.path.is_empty() or @holders.has(ref.root)
 }
 
+// The objects of the scripts' classes that have been put anywhere.
+pub fn Graph.objects(edit self) -> List<Ref> {
+  @settle()
+  @up.filter_map((root, _) => if root.is_instance() { Ref { root } } else { none })
+}
+
 fn Graph.settle(edit self) {
   for at in @settled..@puts.size {
     Put { holder, path, thing, is_copy } = copy @puts.key_at(at)

@@ -49,6 +49,11 @@ pub fn Table.reads_any(self, term: Term, is_wanted: fn(Read) -> Bool) -> Bool {
   @formulas[term].reads_as_key().any(is_wanted)
 }
 
+// Whether the term is the item itself, in its own ordering.
+pub fn Table.compares_item(self, term: Term) -> Bool {
+  @reads_any(term, read => read == Read { start: :item, depth: :compared })
+}
+
 pub fn Table.keys(edit self, parts: [Part]) -> List<Key> {
   parts.map(part => Key { term: @term(part.formula), is_descending: part.is_descending })
 }

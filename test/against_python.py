@@ -342,11 +342,15 @@ class ObjectWriter:
         (number, items, table), entry = self.FIELDS[name][:3], self.ENTRY[name]
         parts = [
             (f"{owner}.{number}", {number}),
+            self.pick(
+                (f"weights[{owner}.{number}]", {number, "weights"}),
+                (f"abs({owner}.{number} - pivot)", {number, "pivot"}),
+            ),
             (self.pick("{}", "{}[-1]", "{}[0]", "len({})").format(f"{owner}.{items}"), {items}),
             (self.pick("{}[{!r}]", "{}.get({!r})", "len({})").format(f"{owner}.{table}", entry), {table}),
         ]
         if name == "Applicant":
-            inside = self.compared["Home"] if is_compared else set(self.FIELDS["Home"])
+            inside = self.compared["Home"] if is_compared else self.compared["Home"] | set(self.FIELDS["Home"])
             for text, fields in (self.part(f"{owner}.home", "Home"), (f"{owner}.home", inside)):
                 parts.append((text, fields | {"home"}))
         return self.pick(*parts)
@@ -384,11 +388,14 @@ class ObjectWriter:
         )
         if key == "None" and re.search(r"\[-?\d\]", text):
             # Once a list's elements have moved, they're taken for objects of any script's ordering.
-            fields = fields.union(*self.FIELDS.values())
+            fields = fields.union(*self.FIELDS.values(), ["pivot", "weights"])
         return name, source, key, fields
 
     def change(self):
-        """Lines that change one field, and its name."""
+        """Lines that change one field or variable, and its name."""
+        if self.random.random() < 0.2:
+            line = self.pick("pivot = 2 - pivot", "weights[1] = -weights[1]", "weights = {0: 3, 1: 2, 2: 1}")
+            return [line], re.match(r"\w+", line)[0]
         name = self.pick("Home", "Applicant")
         (number, items, table), entry = self.FIELDS[name][:3], self.ENTRY[name]
         field, value = self.pick(number, items, items, table), self.pick(0, 1, 2)
@@ -406,6 +413,7 @@ class ObjectWriter:
 
     def script(self):
         lines = ["from bisect import bisect", "import dataclasses", *self.classes]
+        lines += ["pivot = 0", "weights = {0: 2, 1: 1, 2: 3}"]
         lines.append(f"people = [{', '.join(self.made('Applicant') for _ in range(4))}]")
         lists = [self.sorted_list(name) for name in LISTS]
         for _ in range(3):

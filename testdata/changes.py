@@ -465,3 +465,36 @@ shared = [10]
 xs = sorted([Plain(shared), Keen(shared), Plain(shared)])  # A
 shared.append(40)  # B
 bisect(xs, entry)  # unmet A B
+
+# What an ordering reads outside its object counts wherever the object is in an item.
+class Home:
+    def __init__(self, kind):
+        self.kind = kind
+    def __lt__(self, other):
+        return BONUS[self.kind] < BONUS[other.kind]
+@dataclass(order=True)
+class Applicant:
+    rank: int
+    home: Home = field(compare=False)
+BONUS = {"damp": 1}
+people = [Applicant(rank, Home(kind)) for rank, kind in load()]
+xs = sorted(people)
+ys = sorted(people, key=lambda a: a.home)  # A
+pairs = sorted((a.home, a.rank) for a in people)  # B
+BONUS["damp"] = 9  # C
+bisect(xs, entry)
+bisect(ys, entry, key=lambda a: a.home)  # unmet A C
+bisect(pairs, entry)  # unmet B C
+
+# So does assigning a name that it reads.
+class Applicant:
+    def __lt__(self, other):
+        return abs(self.date - today) < abs(other.date - today)
+today = now()
+xs = sorted(Applicant() for row in load())  # A
+ys = sorted(load())  # B
+dates = sorted(a.date for a in load())
+today = now()  # C
+bisect(xs, entry)  # unmet A C
+bisect(ys, entry)  # unmet B C
+bisect(dates, today)

@@ -61,11 +61,15 @@ fn Checker.apply(edit self, edited: Edited, site: Site) {
   // What it does to the order of the thing itself is up to the caller.
   @state.invalidate_where(site, edit @history, (list, term) => {
     is_reordered = not reordering.is_empty()
-      and @table.reads_any(term, read => read == Read { start: :item, depth: :compared })
-      and may_hold_objects(edit @graph, list, is_traced)
+      and @table.compares_item(term)
+      and may_hold_objects(edit @graph, list)
     (is_reordered or @table.reads_any(term, read => change.affects(list, read)))
       and not list.any(ref => thing.refs.has(ref))
   })
+
+  if not is_traced {
+    @reorder_objects(read => reordering.has(read), thing.refs, site)
+  }
 }
 
 fn Checker.has_order_to_lose(self) -> Bool {

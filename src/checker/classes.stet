@@ -34,12 +34,35 @@ fn Checker.behind_super(self, owner: Expr) -> Expr {
   Expr { ..owner, form: :variable(first.variable) }
 }
 
-// Whether the list's items may have one of the scripts' orderings, if nothing traces the change to
-// them. Objects that are seen to be made are only in the lists that they're seen to be put in.
-fn may_hold_objects(edit graph: Graph, list: [Ref], is_traced: Bool) -> Bool {
-  graph.sources(links.inside(list, [:member])).any(item => match item.path {
-    [] => item.root.is_instance() and not is_traced
-    [.., :member | :element] => item.root.is_foreign() or item.root.is_instance()
-    else => false
+// An ordering that reads a variable changes when that's assigned.
+fn Checker.reorder_by(edit self, variable: Variable, site: Site) {
+  if not @ordering_variables.has(variable) { return }
+  @reorder_objects(read => read.start == :variable(variable), [], site)
+  @state.invalidate_where(site, edit @history, (list, term) => {
+    @table.compares_item(term) and may_hold_objects(edit @graph, list)
+  })
+}
+
+// Something that an ordering reads has changed, and it isn't in any one object. That's as if each
+// object of the class had been given another `__lt__`, wherever it is in an item. The list in
+// `spared` keeps its order.
+fn Checker.reorder_objects(edit self, is_changed: fn(Read) -> Bool, spared: [Ref], site: Site) {
+  if not @orderings.any((_, reads) => reads.any(is_changed)) { return }
+  objects = @graph.objects().filter(object => {
+    not (object.root is :instance(_, _, some(class)) and not @orderings[class].any(is_changed))
+  })
+
+  change = Change.new(edit @graph, @orderings, objects, edits.new_ordering, false)
+  @state.invalidate_where(site, edit @history, (list, term) => {
+    @table.reads_any(term, read => change.affects(list, read))
+      and not list.any(ref => spared.has(ref))
+  })
+}
+
+// Whether the list's items come from elsewhere, and so may have one of the scripts' orderings.
+// Objects that are seen to be made are only in the lists that they're seen to be put in.
+fn may_hold_objects(edit graph: Graph, list: [Ref]) -> Bool {
+  graph.sources(links.inside(list, [:member])).any(item => {
+    item.path is [.., :member | :element] and (item.root.is_foreign() or item.root.is_instance())
   })
 }

@@ -77,6 +77,7 @@ fn Checker.recall_table(edit self, name: Expr, table: Temp) {
 
 fn Checker.bind_variable(edit self, variable: Variable, value: Temp, site: Site) {
   @invalidate(@table.using_variable(variable), site)
+  @reorder_by(variable, site)
   for edit pass in @state.passes { pass.names.retain(((name, _)) => name != variable) }
   @bind_slot(@slot_of_variable(variable), value, variable.name)
   @graph.put([Ref { root: :named(variable) }], [], @state.value(value).refs)
