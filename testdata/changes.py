@@ -498,3 +498,18 @@ today = now()  # C
 bisect(xs, entry)  # unmet A C
 bisect(ys, entry)  # unmet B C
 bisect(dates, today)
+
+# A method can assign a name that a key reads.
+class Calendar:
+    def advance(self):
+        global today
+        today += 1
+    def show(self):
+        today = now()
+def distance(a):
+    return abs(a.date - today)
+xs = sorted(load(), key=distance)  # A
+calendar.show()
+bisect(xs, 1, key=distance)
+calendar.advance()  # B
+bisect(xs, 1, key=distance)  # unmet A B

@@ -75,9 +75,17 @@ fn Checker.recall_table(edit self, name: Expr, table: Temp) {
   @learn(table, Known { likely: Order { keys: @keys_of(run) } }, definition.site, :built)
 }
 
-fn Checker.bind_variable(edit self, variable: Variable, value: Temp, site: Site) {
+// The variable has a new value, so nothing that was worked out from it still holds.
+fn Checker.outdate(edit self, variable: Variable, site: Site) {
   @invalidate(@table.using_variable(variable), site)
   @reorder_by(variable, site)
+  if edit @side is some(preview) and @names.program.binding(variable) is some(:remote) {
+    preview.assigned.add(variable)
+  }
+}
+
+fn Checker.bind_variable(edit self, variable: Variable, value: Temp, site: Site) {
+  @outdate(variable, site)
   for edit pass in @state.passes { pass.names.retain(((name, _)) => name != variable) }
   @bind_slot(@slot_of_variable(variable), value, variable.name)
   @graph.put([Ref { root: :named(variable) }], [], @state.value(value).refs)

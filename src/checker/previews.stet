@@ -8,7 +8,8 @@ const max_preview_depth = 3
 data Preview {
   functions: List<Site>,  // those that are being walked on the side
   edits: Set<Edited> = Set(),
-  put: Set<Ref> = Set(),  // the things that it has put somewhere
+  put: Set<Ref> = Set(),            // the things that it has put somewhere
+  assigned: Set<Variable> = Set(),  // by `global` or `nonlocal`
 }
 
 // Previews each method of the name, and returns the things that they may return.
@@ -117,6 +118,7 @@ fn Checker.walk_aside(
   if not outer.is_empty() { @calls_beneath = walker.calls_beneath }
   preview = walker.side else panic("it was made with one")
   @note_put(preview.put.keys())
+  for variable in preview.assigned { @outdate(variable, site) }
   yielded: List<Ref> = if function.is_plain { [] } else { [yielded_by(at)] }
   (walker.state.value(result).refs + yielded, preview.edits)
 }
