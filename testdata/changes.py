@@ -513,3 +513,15 @@ calendar.show()
 bisect(xs, 1, key=distance)
 calendar.advance()  # B
 bisect(xs, 1, key=distance)  # unmet A B
+
+# A dataclass's __post_init__ can give a list a second name, which its ordering reads.
+@dataclass(order=True)
+class Applicant:
+    sort_index: list = field(init=False)
+    offers: list = field(compare=False)
+    def __post_init__(self):
+        self.sort_index = self.offers
+xs = sorted([Applicant([10]), Applicant([20])])  # A
+insort(xs, Applicant([15]))
+xs[0].offers.insert(0, 40)  # B
+bisect(xs, entry)  # unmet A B

@@ -7,15 +7,12 @@ fn Checker.construct(edit self, class: syntax.Class, call: Call, result: Temp, s
   scope: Scope? = if is_seen { class.scope } else { none }
   refs: List<Ref> = [Ref { root: :instance(@context, site, scope) }]
   @state.value(result).refs = refs
+  object = Thing { refs, is_new: true }
   if @names.program.method_of(class, "__init__") is some(initializer) {
     var things =
       @things_given(initializer, Call { ..call, arguments: [call.callee] + call.arguments })
-    if edit things.first() is some(first) { first = Thing { refs, is_new: true } }
-    for edited in @walk_aside(initializer, things, site).1 {
-      if not edited.thing.refs.all(ref => ref.root == refs[0].root) { @apply(edited, site) }
-    }
-
-    return
+    if edit things.first() is some(first) { first = object }
+    return @initialize(object, initializer, things, site)
   }
 
   for at, argument in before_star(call.arguments) {
@@ -23,6 +20,16 @@ fn Checker.construct(edit self, class: syntax.Class, call: Call, result: Temp, s
   }
 
   @put_keywords(refs, call, is_dict: false)
+  if @names.program.method_of(class, "__post_init__") is some(initializer) {
+    @initialize(object, initializer, [object], site)
+  }
+}
+
+// Filling in a new object changes no order, but the method may change other things too.
+fn Checker.initialize(edit self, object: Thing, method: Site, things: [Thing?], site: Site) {
+  for edited in @walk_aside(method, things, site).1 {
+    if not edited.thing.refs.all(ref => ref.root == object.refs[0].root) { @apply(edited, site) }
+  }
 }
 
 // `super()` stands for the running method's first parameter.
