@@ -1,4 +1,6 @@
 // Says whether a change that's made in place can affect what a key reads.
+part edit_rules
+
 import ./links { Graph, Link, Ref, Root, after }
 import ./syntax { Scope, Site, Variable }
 
@@ -25,7 +27,10 @@ fn Edit.replaces(self, link: Link) -> Bool {
   }
 }
 
-fn Edit.resizes(self) -> Bool { self is not :moved | :set(:attribute(_) | :place(_)) }
+// An assignment to `x[3]` leaves a list's length alone, but may add an entry to a dict.
+fn Edit.resizes(self, is_sequence: Bool) -> Bool {
+  self is not :moved | :set(:attribute(_)) and not (is_sequence and self is :set(:place(_)))
+}
 
 // Only the names of its fields say what a thing from `elsewhere` is.
 pub type Start = item | variable(Variable) | elsewhere
@@ -33,6 +38,7 @@ pub type Start = item | variable(Variable) | elsewhere
 // How much of a thing a key looks at.
 pub type Depth =
   | size
+  | length    // the size of something that's sliced, and so isn't a dict
   | compared  // what its own ordering reads
   | whole
   | passed(Site)  // as much as this function does, which readings.stet works out
@@ -118,15 +124,18 @@ fn Tracer.is_ignored(self, ref: Ref, blind: [Int]) -> Bool {
   not @orderings[class].any(read => read.start is :item and @edit.shows(ref.path, blind, read))
 }
 
-// Whether it can affect what's read for the items of `list`.
-pub fn Change.affects(self, list: [Ref], read: Read) -> Bool {
-  starts = match read.start {
+// The things that it starts from, for the items of `list`.
+fn Read.starts(self, list: [Ref]) -> List<Ref> {
+  match @start {
     :item => links.inside(list, [:member])
     :variable(variable) => [Ref { root: :named(variable) }]
     :elsewhere => []
   }
+}
 
-  starts.any(start => @is_beneath(start, read)) or @shares_a_name(read)
+// Whether it can affect what's read for the items of `list`.
+pub fn Change.affects(self, list: [Ref], read: Read) -> Bool {
+  read.starts(list).any(start => @is_beneath(start, read)) or @shares_a_name(read)
 }
 
 fn Change.is_beneath(self, start: Ref, read: Read) -> Bool {
@@ -153,14 +162,15 @@ fn Change.shares_a_name(self, read: Read) -> Bool {
 
 // Only the thing that's compared can be blind to the edit. What holds that thing has no say.
 fn Edit.shows(self, edited: [Link], blind: [Int], read: Read) -> Bool {
-  is_hidden = read.depth is :compared and blind.has(edited.size - read.path.size)
+  height = edited.size - read.path.size
+  is_hidden = read.depth is :compared and height >= 0 and blind.has(height)
   not is_hidden and @meets(edited, read.path, read.depth)
 }
 
 // Both paths start from one thing. The first leads to what's edited, and the second to what's read.
 fn Edit.meets(self, edited: [Link], read: [Link], depth: Depth) -> Bool {
   if after(edited, read) is some(rest) {
-    if depth is :size { return rest.is_empty() and @resizes() }
+    if depth is :size | :length { return rest.is_empty() and @resizes(depth is :length) }
     return self is not :resized
   }
 

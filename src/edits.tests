@@ -34,8 +34,14 @@ test "a whole item is affected by a change at any depth, and a field only by its
 
 test "a size is affected by what adds or removes" {
   expect is_affected([members], each(Edit.grown, :shifted, :set(:key("a"))), [members], :size)
-  expect not is_affected([members], each(Edit.moved, :set(:place(0))), [members], :size)
+  expect not is_affected([members], :moved, [members], :size)
   expect not is_affected([members, :member], :grown, [members], :size)
+}
+
+test "assigning a place may add to a dict, but not to what's sliced" {
+  expect is_affected([members], :set(:place(2026)), [members], :size)
+  expect not is_affected([members], each(Edit.moved, :set(:place(0))), [members], :length)
+  expect is_affected([members], each(Edit.grown, :shifted), [members], :length)
 }
 
 test "a place is affected by what may put something else there" {

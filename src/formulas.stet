@@ -71,7 +71,7 @@ fn Formula.sliced(self, range: Str) -> Formula {
   stop = last.to_int() else return self
   if not 0 <= start <= stop <= links.max_places { return self }
   places = List.filled_by(stop - start, at => @at(start + at)).flat_map(place => place.reads())
-  Formula { ..self, chain: none, used: with_all(@looked_at(:size).used, places) }
+  Formula { ..self, chain: none, used: with_all(@looked_at(:length).used, places) }
 }
 
 pub fn field_name(constant: Constant) -> Text {

@@ -81,7 +81,7 @@ fn describe(read: Read) -> Text {
     else => "[?]"
   })
 
-  if read.depth is :size { "len({start}{path.join("")})" } else { start + path.join("") }
+  if read.depth is :size | :length { "len({start}{path.join("")})" } else { start + path.join("") }
 }
 
 fn reads_of(source: Str) -> Text {

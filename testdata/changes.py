@@ -525,3 +525,8 @@ xs = sorted([Applicant([10]), Applicant([20])])  # A
 insort(xs, Applicant([15]))
 xs[0].offers.insert(0, 40)  # B
 bisect(xs, entry)  # unmet A B
+
+# A number can be a dict's new key.
+homes = sorted(load(), key=lambda h: len(h.rent_by_year))  # A
+homes[0].rent_by_year[2026] = 900  # B
+groupby(homes, lambda h: len(h.rent_by_year))  # unmet A B
