@@ -1,6 +1,8 @@
 // What is known about the order of a list, and what each thing that a script does to the list makes
-// of that. Nothing here knows about Python. order_rules.stet proves it against real lists.
+// of that. Nothing here knows about Python. order_rules.stet proves it against real lists,
+// and order_exactness.stet proves that it gives up no order without cause.
 part order_rules
+part order_exactness
 
 // Something that can be worked out from an item, such as its date. A `terms.Table` numbers them.
 pub type Term = Int

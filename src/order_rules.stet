@@ -1,10 +1,14 @@
 // What an Order means for a real list, and the proofs that each rule keeps it true.
 part of order
 
-// An item is the value that it has for each term. Any values with a total order behave as Ints do.
-pub type Item = List<Int>
+// An item is the value that it has for each term, which is 0 for those that it doesn't list. Any
+// values with a total order behave as Ints do.
+pub type Item = List<(Term, Int)>
 
-pub spec fn value(item: Item, term: Term) -> Int { item.get(term) else 0 }
+pub spec fn value(item: Item, term: Term) -> Int {
+  pair = item.first() else return 0
+  if pair.0 == term { pair.1 } else { value(item[1..], term) }
+}
 
 pub spec fn Key.allows(self, a: Item, b: Item) -> Bool {
   if @is_descending {
