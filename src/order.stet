@@ -89,6 +89,14 @@ pub fn Order.common(self, other: Order) -> Order {
     if @allows(a, b) or other.allows(a, b) { result.allows(a, b) }
   }
 
+  claim if @is_trivial {
+    result == other
+  } else if other.is_trivial {
+    result == self
+  } else {
+    result.has_all_common_keys(self, other)
+  }
+
   if @is_trivial { return other }
   if other.is_trivial { return self }
 
@@ -97,6 +105,8 @@ pub fn Order.common(self, other: Order) -> Order {
     invariant every a: Item, b: Item {
       if @allows(a, b) or other.allows(a, b) { in_order(keys, a, b) }
     }
+
+    invariant every at in 0..keys.size { @next_common_key(other, keys[..at]) == keys[at] }
 
     prove every a: Item, b: Item {
       if @allows(a, b) or other.allows(a, b) { in_order(keys + [key], a, b) }
@@ -121,7 +131,7 @@ fn Order.next_common_key(self, other: Order, tied: [Key]) -> Key? {
 
 // Drops the keys that can never decide anything.
 fn Order.simplified(self) -> Order {
-  claim result.is_trivial == @is_trivial and result.fixed == @fixed
+  claim result.is_trivial == @is_trivial and result.fixed == @fixed and result.is_tidy()
   claim every a: Item, b: Item { result.allows(a, b) == @allows(a, b) }
 
   var keys = List<Key>()
