@@ -69,7 +69,7 @@ pub fn Order.after_filter(self, terms: [Term]) -> Order {
 // The order after an item is put where a binary search by `keys` says. The search doesn't look at
 // the tie-breakers, so they're lost.
 pub fn Order.after_insertion(self, keys: [Key]) -> Order {
-  if @is_sorted_by(keys) { Order { keys }.simplified() } else { Order {} }
+  if @is_sorted_by(keys) { Order {}.after_sort(keys) } else { Order {} }
 }
 
 // The order after some items were given new values for `changed`.

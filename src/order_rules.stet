@@ -42,12 +42,12 @@ pub spec fn Order.describes(self, items: [Item]) -> Bool {
   }
 }
 
-proof fn one_more_key(keys: [Key], key: Key, a: Item, b: Item) {
+pub proof fn one_more_key(keys: [Key], key: Key, a: Item, b: Item) {
   claim in_order(keys + [key], a, b)
     == (in_order(keys, a, b) and (not tie(keys, a, b) or key.allows(a, b)))
 }
 
-proof fn split_keys(keys: [Key], at: Int, a: Item, b: Item) {
+pub proof fn split_keys(keys: [Key], at: Int, a: Item, b: Item) {
   require 0 <= at <= keys.size
   claim in_order(keys, a, b)
     == (in_order(keys[..at], a, b) and (not tie(keys[..at], a, b) or in_order(keys[at..], a, b)))
@@ -84,6 +84,14 @@ pub proof fn search_is_safe(order: Order, wanted: List<Key>, items: List<Item>) 
   }
 }
 
+// The same, for any two of its items.
+pub proof fn passed_pair_is_in_order(order: Order, wanted: List<Key>, a: Item, b: Item) {
+  require order.is_sorted_by(wanted), order.allows(a, b)
+  claim in_order(wanted, a, b)
+
+  sorted_pair(order, wanted, wanted.size, a, b)
+}
+
 // Whether `after` is what a stable sort by `keys` makes of `before`.
 pub spec fn is_stable_sort(after: [Item], before: [Item], keys: [Key]) -> Bool {
   after.sorted((a, b) => not in_order(keys, b, a))
@@ -103,7 +111,7 @@ pub proof fn needless_sort_moves_nothing(
   search_is_safe(order, keys, before)
 }
 
-proof fn ties_go_both_ways(keys: [Key], a: Item, b: Item) {
+pub proof fn ties_go_both_ways(keys: [Key], a: Item, b: Item) {
   claim tie(keys, a, b) == (in_order(keys, a, b) and in_order(keys, b, a))
 
   if keys.size > 0 { ties_go_both_ways(keys[1..], a, b) }
@@ -141,7 +149,7 @@ pub proof fn filter_loses_nothing(order: Order, terms: List<Term>, a: Item, b: I
     == (order.allows(a, b) and every term in terms { value(a, term) == value(b, term) })
 }
 
-proof fn flipped_keys(keys: [Key], flipped: [Key], a: Item, b: Item) {
+pub proof fn flipped_keys(keys: [Key], flipped: [Key], a: Item, b: Item) {
   require flipped.size == keys.size, every i in 0..keys.size { flipped[i] == keys[i].flipped() }
   claim in_order(flipped, b, a) == in_order(keys, a, b)
 
@@ -161,7 +169,7 @@ pub proof fn branches_keep_what_both_guarantee(first: Order, second: Order, item
   claim first.common(second).describes(items)
 }
 
-proof fn nothing_between_ties(keys: [Key], a: Item, b: Item, c: Item) {
+pub proof fn nothing_between_ties(keys: [Key], a: Item, b: Item, c: Item) {
   require in_order(keys, a, b), in_order(keys, b, c), tie(keys, a, c)
   claim tie(keys, a, b)
 
@@ -199,4 +207,55 @@ pub proof fn edit_is_described(
 
   spec kept = order.after_edit(changed).keys
   split_keys(order.keys, kept.size, a, b)
+}
+
+// Whether a binary search may end at `at`. In a sorted list, it has compared `item` with the two
+// on either side, and no more is supposed.
+pub spec fn is_place_for(item: Item, at: Int, items: [Item], keys: [Key]) -> Bool {
+  0 <= at <= items.size
+    and (at == 0 or in_order(keys, items[at - 1], item))
+    and (at == items.size or in_order(keys, item, items[at]))
+}
+
+proof fn order_is_transitive(keys: [Key], a: Item, b: Item, c: Item) {
+  require in_order(keys, a, b), in_order(keys, b, c)
+  claim in_order(keys, a, c)
+}
+
+pub proof fn insertion_stays_sorted(keys: List<Key>, items: List<Item>, item: Item, at: Int) {
+  require Order { keys }.describes(items), is_place_for(item, at, items, keys)
+  claim Order {}.after_sort(keys).describes(items[..at] + [item] + items[at..])
+
+  prove every i in 0..at { in_order(keys, items[i], item) } by {
+    if i < at - 1 { order_is_transitive(keys, items[i], items[at - 1], item) }
+  }
+
+  prove every j in at..items.size { in_order(keys, item, items[j]) } by {
+    if j > at { order_is_transitive(keys, item, items[at], items[j]) }
+  }
+
+  prove Order { keys }.describes(items[..at] + [item] + items[at..])
+}
+
+// **What's kept after an `insort` is true,** and is all of its key if the list was sorted by that.
+pub proof fn insertion_is_described(
+  order: Order,
+  keys: List<Key>,
+  items: List<Item>,
+  item: Item,
+  at: Int,
+) {
+  require order.describes(items), 0 <= at <= items.size
+  require not order.is_sorted_by(keys) or is_place_for(item, at, items, keys)
+  claim order.after_insertion(keys).describes(items[..at] + [item] + items[at..])
+  claim if order.is_sorted_by(keys) {
+    every a: Item, b: Item {
+      order.after_insertion(keys).allows(a, b) == in_order(keys, a, b)
+    }
+  }
+
+  if order.is_sorted_by(keys) {
+    search_is_safe(order, keys, items)
+    insertion_stays_sorted(keys, items, item, at)
+  }
 }

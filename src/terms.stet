@@ -1,9 +1,11 @@
 // Numbers the formulas that a check meets, and finds those that a change to the script's data
 // affects.
+part need_rules
+
 import ./edits { Read }
 import ./formulas { Formula, Part }
 import ./names { Names }
-import ./order { Key, Order, Term }
+import ./order { Item, Key, Order, Term, in_order, tie }
 import ./readings
 import ./syntax { Variable }
 
@@ -96,10 +98,19 @@ pub fn Table.meets(self, order: Order, need: Need) -> Bool {
     and (within.is_sorted_by([last]) or within.is_sorted_by([last.flipped()]))
 }
 
+// The order after `insort`. One that's by a value's leading pieces keeps those, and not the value.
+pub fn Table.after_insertion(self, order: Order, keys: [Key]) -> Order {
+  if @meets(order, Need { keys }) { Order {}.after_sort(keys) } else { Order {} }
+}
+
 // Dates that are in order are in the order of their years, and tuples in that of their first
 // places. So if the keys end with the leading pieces of a term, this returns them with that term in
 // their place.
 pub fn Table.finer(self, keys: [Key]) -> List<Key>? {
+  claim if result is some(found) {
+    1 <= found.size <= keys.size and found[..found.size - 1] == keys[..found.size - 1]
+  }
+
   for at in 0..keys.size {
     if @whole_of(keys[at..]) is some(whole) { return keys[..at] + [whole] }
   }

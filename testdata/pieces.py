@@ -26,3 +26,9 @@ groupby(xs, lambda a: a.date.year)  # unmet A
 xs = sorted(load(), key=attrgetter("date", "district"))  # A
 groupby(xs, lambda a: (a.district, a.date.year))  # unmet A
 groupby(xs, lambda a: (a.date.year, a.district))  # unmet A
+
+# An insertion by a piece keeps the order of that piece, and not of the value.
+xs = sorted(load(), key=date)  # A
+insort(xs, new, key=lambda a: a.date.year)  # B
+bisect(xs, 2026, key=lambda a: a.date.year)
+bisect(xs, today, key=date)  # unmet A B

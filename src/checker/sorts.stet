@@ -120,7 +120,12 @@ fn Checker.insort(edit self, function: Str, arguments: Arguments, site: Site) ->
   Sorting { keys, is_pure } = @sorting(arguments.get("key"))
   @rely_on(@use_of(function, name, Need { keys }, site), list)
   is_partial = arguments.has("lo") or arguments.has("hi")
-  known = if is_partial { Known {} } else { @known(list).map(order => order.after_insertion(keys)) }
+  Known { likely, certain } = if is_partial { Known {} } else { @known(list) }
+  known = Known {
+    likely: @table.after_insertion(likely, keys),
+    certain: certain.after_insertion(keys),
+  }
+
   @change(name, list, known, Cause { site, event: :inserted })
   if not is_pure { @unseen(site) }
   @fresh(site, :plain)
