@@ -65,13 +65,7 @@ data Unmet { finding: Finding, alone: Site?, call: Site? }
 pub fn check(program: Program) -> List<Finding> {
   var checker = Checker { names: Names { program } }
   for source in program.sources {
-    for class in source.script.classes {
-      checker.orderings[class.scope] = readings.ordering_of(class, Names { program })
-    }
-  }
-
-  for read in checker.orderings.values().join([]) {
-    if read.start is :variable(variable) { checker.ordering_variables.add(variable) }
+    for class in source.script.classes { checker.study_class(class) }
   }
 
   for source in program.sources { checker.run_script(source.script) }

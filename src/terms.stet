@@ -4,10 +4,10 @@ part need_rules
 
 import ./edits { Read }
 import ./formulas { Formula, Part }
-import ./names { Names }
+import ./names { Names, Program }
 import ./order { Item, Key, Order, Term, in_order, tie }
 import ./readings
-import ./syntax { Variable }
+import ./syntax { Class, Variable }
 
 pub type Table {
   formulas: List<Formula> = [],
@@ -16,6 +16,7 @@ pub type Table {
   by_variable: Map<Variable, List<Term>> = Map(),
   by_field: Map<Text, List<Term>> = Map(),
   by_text: Map<Text, List<Term>> = Map(),
+  own_suffixes: Set<Text> = Set(),  // such as `.year`, if an ordered class of the scripts has that
 }
 
 pub fn Table.new() -> Table { Table {} }
@@ -118,12 +119,27 @@ pub fn Table.finer(self, keys: [Key]) -> List<Key>? {
   none
 }
 
+// A class with an ordering of its own needn't be in the order of its `year`, as a date is.
+pub fn Table.note_ordered_class(edit self, class: Class, program: Program) {
+  for field in class.fields { @own_suffixes.add(".{field}") }
+  for _, method in program.functions {
+    if not method.is_method or method.outer_scopes[0] != class.scope { continue }
+    @own_suffixes.add(".{method.title}")
+    @own_suffixes.add(".{method.title}()")
+    for field in method.fields_written { @own_suffixes.add(".{field}") }
+  }
+}
+
+const subscript_suffix = ".__getitem__"
+
 fn Table.whole_of(self, pieces: [Key]) -> Key? {
   first = @formulas[pieces[0].term]
   whole = first.text[..try first.text.bytes.find_last_where(byte => byte is '.' | '[')]
   for at, piece in pieces {
     formula = @formulas[piece.term]
-    is_next = is_piece(try formula.text.strip_prefix(whole), at, pieces.size)
+    suffix = try formula.text.strip_prefix(whole)
+    is_own = @own_suffixes.has(if suffix.starts_with("[") { subscript_suffix } else { suffix })
+    is_next = is_piece(suffix, at, pieces.size) and not is_own
     if not is_next or piece.is_descending != pieces[0].is_descending { return none }
     if formula.variables != first.variables or formula.sites != first.sites { return none }
   }

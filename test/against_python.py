@@ -7,7 +7,8 @@
 - A line that ends in `# passes` must pass.
 
 Writer's scripts mostly change lists, and ItemWriter's change the items in them. ObjectWriter's have
-classes whose own orderings read some of their fields and ignore the rest.
+classes whose own orderings read some of their fields and ignore the rest. PieceWriter's ask for
+the leading pieces of a value, and for others that only look like them.
 
 The scripts use the real bisect and groupby by their real names, and run with versions that watch.
 Give a number of scripts and a first seed to try more.
@@ -26,7 +27,6 @@ from contextlib import suppress
 
 FIELDS = ["district", "date", "rank"]
 LISTS = ["xs", "ys", "zs"]
-RUNS_PER_SCRIPT = 25
 
 ITEM_FIELDS = ["district", "rank", "members", "notes"]
 ITEM_CLASSES = {
@@ -51,6 +51,7 @@ class Writer:
     """Writes one script. Unless it has hidden effects, all that it does is there to be seen."""
 
     ending_errors = (ZeroDivisionError, IndexError)  # The second is the end of the coins.
+    count, runs = 500, 25  # how many scripts, and how many runs of each
 
     def __init__(self, seed):
         self.random = random.Random(seed)
@@ -181,6 +182,7 @@ class ItemWriter:
 
     # A list may run out of items, and a row that has grown has other things in its last places.
     ending_errors = (IndexError, KeyError, StopIteration, ValueError, TypeError, AttributeError)
+    count, runs = 500, 25
 
     def __init__(self, seed):
         self.random, self.seed = random.Random(seed), seed
@@ -323,6 +325,7 @@ class ObjectWriter:
 
     has_hidden_effects = False
     ending_errors = (IndexError,)  # A list of offers may run out.
+    count, runs = 500, 1  # Nothing in it is left to chance.
 
     # Each class has a number, a list and a dict. An assignment counts for any field or subscript of
     # its name, so no two share one.
@@ -427,6 +430,61 @@ class ObjectWriter:
         return "\n".join(lines) + "\n"
 
 
+class PieceWriter:
+    """Writes a script that sorts by a tuple, a text or a time, and then asks for pieces of it."""
+
+    has_hidden_effects = False
+    ending_errors = ()
+    count, runs = 200, 1  # It has every value, so one run shows all.
+
+    # A value, its pieces, and some runs of those that lead it.
+    KINDS = [
+        ("(p, q, r)", ["[0]", "[1]", "[2]", "[-1]", "[:1]", "[:2]", "[1:]", "[:-1]", "[::2]", "[:2:2]"],
+         [["[0]"], ["[0]", "[1]"], ["[0]", "[1]", "[2]"], ["[:2]"]]),
+        ("f'{p}{q}{r}'[:2 + r]", ["[0]", "[1]", "[-1]", "[:1]", "[:2]", "[:9]", "[1:2]", "[::-1]"],
+         [["[0]"], ["[:2]"], ["[:9]"]]),
+        ("datetime.datetime(2026 + p, 1 + q, 1 + r, 1 + n)", [".year", ".month", ".day", ".hour", ".date()", ".time()"],
+         [[".year"], [".year", ".month"], [".year", ".month", ".day"], [".date()"]]),
+    ]
+
+    def __init__(self, seed):
+        self.random = random.Random(seed)
+        self.value, self.pieces, self.leading = self.pick(*self.KINDS)
+
+    def pick(self, *choices):
+        return self.random.choice(choices)
+
+    def part(self):
+        piece = self.pick(*self.pieces)
+        is_number = piece[1:-1].lstrip("-").isdigit() and self.value[0] == "(" or piece[-1].isalpha()
+        return self.pick("a.district", *[self.pick("", "", "-" * is_number) + f"a.value{piece}"] * 4)
+
+    def need(self, parts):
+        key = f"({', '.join(parts)})"
+        return self.pick(
+            f"bisect(xs, None, key=lambda a: {key})", f"groupby(xs, lambda a: {key})",
+            f"bisect([{key} for a in xs], None)",
+        )
+
+    def script(self):
+        outer = self.pick([], ["a.district"])
+        key = f"lambda a: ({', '.join([*outer, 'a.value', 'a.rank'])})"
+        leading = [*outer, *(f"a.value{piece}" for piece in self.pick(*self.leading))]
+        lines = [
+            "from bisect import bisect", "from itertools import groupby", "import datetime, itertools, types",
+            f"xs = [types.SimpleNamespace(district=d, rank=-n, value={self.value})",
+            "      for n, r, q, p, d in itertools.product(range(2), repeat=5)]",
+            f"xs.sort(key={key})", f"sorted(xs, key={key})", self.need(leading) + "  # passes",
+        ]
+        for _ in range(2):
+            for _ in range(10):
+                start = leading[:self.random.randrange(len(leading) + 1)]
+                parts = start + [self.part() for _ in range(self.pick(1, 1, 2) if not start else self.pick(0, 1))]
+                lines += [self.need(parts), f"sorted(xs, key=lambda a: ({', '.join(parts)}))"]
+            lines += ["xs.reverse()", f"groupby(xs, lambda a: ({', '.join(leading)}))  # passes"]
+        return "\n".join(lines) + "\n"
+
+
 def indented(lines):
     return ["    " + line for line in lines]
 
@@ -510,7 +568,8 @@ def reports_on(paths):
     return found
 
 
-def compare(writer, count=500, first_seed=0):
+def compare(writer, count=None, first_seed=0):
+    count = count or writer.count
     writers = {f"{seed}.py": writer(seed) for seed in range(first_seed, first_seed + count)}
     scripts = {path: writer.script() for path, writer in writers.items()}
     for path, script in scripts.items():
@@ -520,7 +579,7 @@ def compare(writer, count=500, first_seed=0):
     needless_count = passed_count = 0
     for path, reports in reports_on(list(scripts)).items():
         moved, unmet, code = set(), set(), compile(watched(scripts[path]), path, "exec")
-        for seed in range(RUNS_PER_SCRIPT):
+        for seed in range(writer.runs):
             Run(f"{path} {seed}", moved, unmet).run(code, writers[path].ending_errors)
 
         # A report names only a line, so this leaves out the lines that have two sorts.
@@ -542,5 +601,5 @@ def compare(writer, count=500, first_seed=0):
     assert needless_count > count / 2 and passed_count > count / 2
 
 
-for each_writer in (Writer, ItemWriter, ObjectWriter):
+for each_writer in (Writer, ItemWriter, ObjectWriter, PieceWriter):
     compare(each_writer, *map(int, sys.argv[1:]))

@@ -32,3 +32,29 @@ xs = sorted(load(), key=date)  # A
 insort(xs, new, key=lambda a: a.date.year)  # B
 bisect(xs, 2026, key=lambda a: a.date.year)
 bisect(xs, today, key=date)  # unmet A B
+
+# A class with its own ordering isn't a date, though it has a year.
+@dataclass(order=True)
+class Applicant:
+    rank: int
+    year: int
+    date: str
+xs = sorted(load())  # A
+groupby(xs, lambda a: a.year)  # unmet A
+xs.sort(key=date)
+groupby(xs, lambda a: a.date.date())
+
+# Nor is it a tuple, though it has places.
+class Applicant:
+    def __init__(self, year):
+        self.year = year
+    def __getitem__(self, at):
+        return self.row[at]
+    def date(self):
+        return self.row[1]
+    def __lt__(self, other):
+        return self.rank < other.rank
+xs = sorted(load())  # A
+groupby(xs, itemgetter(0))  # unmet A
+groupby(xs, lambda a: a.year)  # unmet A
+groupby(xs, lambda a: a.date())  # unmet A

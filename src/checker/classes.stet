@@ -1,6 +1,17 @@
 // The objects of the scripts' own classes, and their own orderings.
 part of checker
 
+fn Checker.study_class(edit self, class: syntax.Class) {
+  program = @names.program
+  reads = readings.ordering_of(class, Names { program })
+  if not reads.is_empty() { @table.note_ordered_class(class, program) }
+  for read in reads {
+    if read.start is :variable(variable) { @ordering_variables.add(variable) }
+  }
+
+  @orderings[class.scope] = reads
+}
+
 // `result` is what a call of the class gave.
 fn Checker.construct(edit self, class: syntax.Class, call: Call, result: Temp, site: Site) {
   is_seen = not class.has_bases and readings.names_its_fields(@orderings[class.scope])
