@@ -125,6 +125,7 @@ fn Checker.fresh(edit self, site: Site, kind: Kind, order: Order = Order {}) -> 
 
 fn Checker.hold_new(edit self, take value: Value, site: Site) -> Temp {
   if value.kind is not :plain { value.refs = [Ref { root: :built(@context, site) }] }
+  if value.kind is not :plain and @loop_depth > 0 { @state.make_way(@context, site) }
   value.is_new = true
   @state.hold(value)
 }

@@ -7,7 +7,7 @@ import ./order { Order, Term }
 import ./passes { Pass }
 import ./syntax { Scope, Site, Variable }
 import ./terms { Table }
-import ./values { Cause, Known, Value }
+import ./values { Cause, Known, Origin, Value }
 
 pub type Slot =
   | local(Variable)  // Only the code that's being followed can assign it.
@@ -108,6 +108,16 @@ pub fn State.share(edit self, temp: Temp, is_stored: Bool = false) {
       value.is_shared = true
       value.is_stored = value.is_stored or is_stored
     }
+  }
+}
+
+// The line is about to make another list, which is none of those that it made in a loop's earlier
+// turns.
+pub fn State.make_way(edit self, context: Int, site: Site) {
+  (last, earlier) = (Origin.made(context, site), Origin.made_earlier(context, site))
+  for edit value in @values {
+    if value.origins.swap_remove(last) { value.origins.add(earlier) }
+    if value.watched.swap_remove(last) { value.watched.add(earlier) }
   }
 }
 

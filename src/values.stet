@@ -35,7 +35,10 @@ pub fn Kind.wider(self, other: Kind) -> Kind {
 }
 
 // Two values may be one if they have an origin in common. `context` numbers a chain of calls.
-pub type Origin = made(context: Int, Site) | field(Text)
+pub type Origin =
+  | made(context: Int, Site)
+  | made_earlier(context: Int, Site)  // by a line that has since made another
+  | field(Text)
 
 pub data Value {
   kind: Kind,

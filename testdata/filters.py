@@ -99,3 +99,29 @@ groupby(active, date)  # unmet A B
 xs = sorted(load(), key=date)
 sorted({a for a in xs}, key=date)
 sorted(set(xs), key=date)
+
+# A filter in a loop can read the list that it made in the last turn.
+xs = sorted(load(), key=date)
+while more():
+    xs = [a for a in xs if a.active]
+for rule in rules:
+    kept = []
+    for a in xs:
+        if rule(a):
+            kept.append(a)
+    xs = kept
+bisect(xs, day, key=date)
+
+# The lists of two earlier turns may still be one.
+first = second = []
+while more():
+    xs = sorted(load(), key=date)
+    first.append(new)
+    if late:
+        bisect(xs, day, key=date)
+        first = xs
+    if early:
+        second = xs
+first.sort(key=date)  # C
+second.append(new)  # D
+bisect(first, day, key=date)  # unmet C D
