@@ -24,11 +24,13 @@ pub table Event | words: Str {
   checked       | "it's checked"
   broke_off     | "a sort may fail halfway"
   joined        | "paths that order it differently meet"
+  revisited     | "the loop's turns order it differently"
 }
 
 pub type StepId = Size
 
-// `order` is what's known after the step. A step has two earlier ones where paths meet.
+// `order` is what's known after the step. A step has two earlier ones where paths meet. For a
+// loop that's `:revisited`, the second is from the last time that it was walked.
 pub data Step {
   site: Site,
   event: Event,
@@ -66,6 +68,21 @@ fn History.earlier(self, cursor: Cursor) -> List<Cursor> {
   step.earlier.map(id => Cursor { id, projections })
 }
 
+// A loop's last walk is no path of the script, so it's only a cause if it saw the order lost.
+fn History.causes(self, cursor: Cursor, is_met: fn(Order) -> Bool) -> List<Cursor> {
+  earlier = @earlier(cursor)
+  if @steps[cursor.id].event is not :revisited { return earlier }
+  [this_walk, last_walk] = earlier else panic("a loop is revisited with one earlier walk")
+  is_lost = is_met(@order_at(this_walk)) and not is_met(@order_at(last_walk))
+  [if is_lost { last_walk } else { this_walk }]
+}
+
+// Whether a loop is about to fill the list again, so that its order is only the last walk's.
+fn History.is_refilled(self, cursor: Cursor) -> Bool {
+  step = @steps[cursor.id]
+  step.event is :revisited and @steps[step.earlier[0]].order.is_trivial
+}
+
 // The order that the list in question would have had, if it had been made right after this step.
 fn History.order_at(self, cursor: Cursor) -> Order {
   var order = copy @steps[cursor.id].order
@@ -78,14 +95,15 @@ pub fn History.blame(self, last: StepId, is_met: fn(Order) -> Bool) -> Blame {
   var blame = Blame {}, cursor = Cursor { id: last }
   loop {
     step = @steps[cursor.id]
-    earlier = @earlier(cursor)
+    earlier = @causes(cursor, is_met)
     met = earlier.filter(each_one => is_met(@order_at(each_one)))
     unmet = earlier.first_where(each_one => not met.has(each_one))
     is_open = blame.destroyed is none and blame.latest is none
 
     // A line that destroys the order says more than the end of the branch that it's in.
     if not met.is_empty() and (unmet is none or blame.destroyed is none) {
-      sources = @sources(met, is_met).filter(source => not source.order.is_trivial)
+      held = met.filter(each_one => not @is_refilled(each_one))
+      sources = @sources(held, is_met).filter(source => not source.order.is_trivial)
       if not sources.is_empty() or (unmet is none and is_open) {
         blame.established = sources
         blame.destroyed = step
@@ -123,7 +141,8 @@ fn History.sources(self, lasts: [Cursor], is_met: fn(Order) -> Bool) -> List<Ste
     // An empty list is in every order, but what fills it decides which one it keeps.
     was_met = earlier.all(each_one => {
       before = @order_at(each_one)
-      is_met(before) and (step.event is :joined or step.order.is_trivial or not before.is_trivial)
+      is_met(before)
+        and (step.event is :joined | :revisited or step.order.is_trivial or not before.is_trivial)
     })
 
     if earlier.is_empty() or step.event is :sorted or not was_met {

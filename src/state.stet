@@ -1,7 +1,7 @@
 // Which value each name has at one point of a script. Names that surely stand for one list share a
 // Value, so a change reaches them all. Those that only may are told by their origins, and keep just
 // what's true whether or not the change was to them.
-import ./history { History, Step }
+import ./history { Event, History, Step }
 import ./links { Ref }
 import ./order { Order, Term }
 import ./passes { Pass }
@@ -250,7 +250,13 @@ fn stranger(value: Value) -> Value {
 }
 
 // Keeps only what's true of both states, and returns whether that's less than this one knew.
-pub fn State.merge(edit self, take other: State, site: Site, edit history: History) -> Bool {
+pub fn State.merge(
+  edit self,
+  take other: State,
+  site: Site,
+  edit history: History,
+  event: Event = :joined,
+) -> Bool {
   if other.reach is :unreachable { return false }
   if @reach is :unreachable {
     self = other
@@ -292,7 +298,8 @@ pub fn State.merge(edit self, take other: State, site: Site, edit history: Histo
     value = match pair {
       (some(mine), some(theirs)) if other.reach != @reach =>
         @values[mine].or_rarely(other.values[theirs])
-      (some(mine), some(theirs)) => @values[mine].either(other.values[theirs], site, edit history)
+      (some(mine), some(theirs)) =>
+        @values[mine].either(other.values[theirs], Cause { site, event }, edit history)
       (some(mine), none) => @values[mine]
       (none, some(theirs)) => other.values[theirs]
       (none, none) => panic("each slot is on one side at least")

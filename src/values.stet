@@ -84,13 +84,14 @@ pub fn Value.may_be(edit self, refs: [Ref]) {
 pub data Cause { site: Site, event: Event }
 
 // What's true of a value that's one or the other.
-pub fn Value.either(self, other: Value, site: Site, edit history: History) -> Value {
+pub fn Value.either(self, other: Value, cause: Cause, edit history: History) -> Value {
   if self == other { return self }
   known = @known.common(other.known)
   step = if @step == other.step {
     @step
   } else {
-    history.add(Step { site, event: :joined, order: known.likely, earlier: [@step, other.step] })
+    Cause { site, event } = cause
+    history.add(Step { site, event, order: known.likely, earlier: [@step, other.step] })
   }
 
   @combined(other, known, step)

@@ -3,7 +3,7 @@
 
 against_python.py shows that the program never believes too much. This shows that it believes all
 that it should: that no filter, branch or harmless change loses an order, and that a sort keeps its
-tie-breakers.
+tie-breakers. It also checks the lines that each report names.
 
 The model has no list of keys, as the program does. To it an order is the set of ways in which a later
 item may differ from an earlier one. (1, -1, 0) is a higher district, an earlier date and the same rank.
@@ -18,9 +18,12 @@ import random
 import re
 import subprocess
 import sys
+import typing
 
 FIELDS = ["district", "date", "rank"]
 LISTS = ["xs", "ys", "zs"]
+NOTE_KINDS = ["established here", "destroyed here", "ordered here", "never sorted"]
+LOADING_LINE = 5
 ANY_ORDER = frozenset(itertools.product([-1, 0, 1], repeat=len(FIELDS)))
 
 # A key is a tuple of parts, and each of those is a field's number and 1, or -1 for descending.
@@ -79,6 +82,54 @@ def common(first, second):
     return frozenset(way for way in ANY_ORDER if all(goes_up(way, key) for key in keys))
 
 
+class Story(typing.NamedTuple):
+    """What has happened to one need of a list, on all the paths that lead to a line."""
+
+    established: frozenset = frozenset()  # If it's met, the lines that it's owed to.
+    losses: frozenset = frozenset()  # If not, pairs of a line that had established it and one that destroyed it.
+    is_unexplained: bool = True  # On some path it isn't met, and no line but a branch's destroyed it.
+
+    def lost_at(self, line):
+        return Story(losses=frozenset((source, line) for source in self.established), is_unexplained=False)
+
+    def __or__(self, other):
+        return Story(*(mine | theirs for mine, theirs in zip(self, other)))
+
+
+class Known(typing.NamedTuple):
+    """A list's order, and a Story for each need, which is `is_sorted` or `is_grouped` and a key."""
+
+    order: frozenset
+    stories: dict
+    ordered: frozenset = frozenset()  # the lines that may be the last to have put it in some order
+
+    def becomes(self, order, line, kind=None, may_be_credited=False):
+        """A sort that moves items takes the credit for every need that's met after it."""
+        stories = {}
+        for (is_met, key), story in self.stories.items():
+            if not is_met(order, key):
+                story = story.lost_at(line) if story.established else story
+            elif not story.established or (kind == "sort" and order != self.order):
+                story = Story(frozenset([line]), is_unexplained=False)
+            elif may_be_credited:
+                story = story._replace(established=story.established | {line})
+            stories[is_met, key] = story
+        is_ordered = kind is not None and order != ANY_ORDER
+        return Known(order, stories, self.ordered | {line} if is_ordered else self.ordered)
+
+    def join(self, other, line):
+        """Where paths meet is only to blame for a need that no line on them destroyed."""
+        order, stories = common(self.order, other.order), {}
+        for (is_met, key), mine in self.stories.items():
+            both = mine | other.stories[is_met, key]
+            if both.established and not is_met(order, key):
+                is_blamed = both.is_unexplained or not both.losses
+                losses = both.losses | both.lost_at(line).losses if is_blamed else both.losses
+                both = Story(losses=losses, is_unexplained=is_blamed)
+            stories[is_met, key] = both
+        return Known(order, stories, self.ordered | other.ordered)
+
+
 def in_turn(steps):
     return lambda lists: functools.reduce(lambda now, step: step(now), steps, lists)
 
@@ -106,8 +157,10 @@ class Script:
             "people = list(load())", "xs, ys, zs = people[:], people[:], people[:]",
         ]
         self.needs, self.sorts = {}, {}  # by line, whether each has been met or needless every time
+        self.stories, self.ordered = {}, {}  # by line, what its report may say
         start = [self.sort("", self.pick(*LISTS)) for _ in range(6)]
-        in_turn([*start, self.block("", depth=2, size=12)])(dict.fromkeys(LISTS, ANY_ORDER))
+        loaded = Known(ANY_ORDER, dict.fromkeys(itertools.product([is_sorted, is_grouped], self.keys), Story()))
+        in_turn([*start, self.block("", depth=2, size=12)])(dict.fromkeys(LISTS, loaded))
 
     def pick(self, *choices):
         return self.random.choice(choices)
@@ -138,18 +191,19 @@ class Script:
             steps += [self.probe(indent, each) for each in (name, name, self.pick(*LISTS))]
         return in_turn(steps)
 
-    def change(self, target, source, how):
-        return lambda lists: {**lists, target: how(lists[source])}
-
-    def judge_sort(self, line, name, key, step=lambda lists: lists):
+    def change(self, line, target, source, how, kind=None):
         def run(lists):
-            self.sorts[line] = self.sorts.get(line, True) and is_sorted(lists[name], key)
-            return step(lists)
+            may_be_credited = kind == "sort" and not self.is_quiet
+            return {**lists, target: lists[source].becomes(how(lists[source].order), line, kind, may_be_credited)}
         return run
 
-    def judge_need(self, line, name, is_met, key, step=lambda lists: lists):
+    def judge(self, verdicts, line, name, is_met, key, step=lambda lists: lists):
         def run(lists):
-            self.needs[line] = self.needs.get(line, True) and is_met(lists[name], key)
+            known = lists[name]
+            verdicts[line] = verdicts.get(line, True) and is_met(known.order, key)
+            story = known.stories[is_met, key]
+            self.stories[line] = self.stories.get(line, story) | story
+            self.ordered[line] = self.ordered.get(line, set()) | known.ordered
             return step(lists)
         return run
 
@@ -158,15 +212,15 @@ class Script:
         match self.random.randrange(7):
             case 0:
                 line = self.write(indent, f"sorted({name}, key={self.key_text(key)})")
-                return self.judge_sort(line, name, key)
+                return self.judge(self.sorts, line, name, is_sorted, key)
             case 1 | 2:
                 line = self.write(indent, f"groupby({name}, {self.key_text(key)})")
-                return self.judge_need(line, name, is_grouped, key)
+                return self.judge(self.needs, line, name, is_grouped, key)
             case 3:
                 line = self.write(indent, f"bisect([{self.parts_text(key)} for a in {name}], wanted)")
             case _:
                 line = self.write(indent, f"bisect({name}, wanted, key={self.key_text(key)})")
-        return self.judge_need(line, name, is_sorted, key)
+        return self.judge(self.needs, line, name, is_sorted, key)
 
     def sort(self, indent, target):
         key, source = self.pick(*self.keys), self.pick(target, self.pick(*LISTS))
@@ -176,7 +230,8 @@ class Script:
         )
         forms = [f"{target} = sorted({source}, {options})"] + [f"{target}.sort({options})"] * (source == target)
         line = self.write(indent, self.pick(*forms))
-        return self.judge_sort(line, source, key, self.change(target, source, lambda order: after_sort(order, key)))
+        step = self.change(line, target, source, lambda order: after_sort(order, key), "sort")
+        return self.judge(self.sorts, line, source, is_sorted, key, step)
 
     def filter(self, indent, target):
         source, field = self.pick(*LISTS), FIELDS[self.filtered]
@@ -197,8 +252,9 @@ class Script:
         if source != target:
             head, tail = [f"{target} = []", f"for a in {source}:"], f"{target}.append(a)"
             forms += [[*head, f"    if {test}: {tail}"], [*head, f"    if not ({test}): continue", f"    {tail}"]]
-        self.write(indent, *self.pick(*forms))
-        return self.change(target, source, lambda order: after_keeping_one(order, self.filtered) if keeps_one else order)
+        line = self.write(indent, *self.pick(*forms))
+        how = functools.partial(after_keeping_one, field=self.filtered) if keeps_one else lambda order: order
+        return self.change(line, target, source, how)
 
     def harmless(self, indent, name):
         quiet = [f"{name}.pop()", f"del {name}[:1]", f"{name}.remove(leaver)", f"print(len({name}))"]
@@ -208,48 +264,47 @@ class Script:
 
     def reverse(self, indent, name):
         forms = [f"{name}.reverse()", f"{name} = {name}[::-1]", f"{name} = list(reversed({name}))"]
-        self.write(indent, self.pick(*forms))
-        return self.change(name, name, after_reversal)
+        return self.change(self.write(indent, self.pick(*forms)), name, name, after_reversal, "reversal")
 
     def add(self, indent, name):
         forms = [f"{name}.append(new)", f"{name}.insert(0, new)", f"{name} += [new]", f"{name} = {name} + [new]"]
-        self.write(indent, self.pick(*forms))
-        return self.change(name, name, lambda _: ANY_ORDER)
+        return self.change(self.write(indent, self.pick(*forms)), name, name, lambda _: ANY_ORDER)
 
     def insort(self, indent, name):
         key = self.pick(*self.keys)
         line = self.write(indent, f"insort({name}, new, key={self.key_text(key)})")
-        return self.judge_need(line, name, is_sorted, key, self.change(name, name, lambda order: after_insort(order, key)))
+        step = self.change(line, name, name, lambda order: after_insort(order, key), "insort")
+        return self.judge(self.needs, line, name, is_sorted, key, step)
 
     def edit(self, indent, name):
         """The lists have the same items, so it's made to them all."""
         field = self.random.randrange(len(FIELDS))
-        self.write(indent, f"{name}[0].{FIELDS[field]} = wanted")
-        return lambda lists: {each: after_edit(order, field) for each, order in lists.items()}
+        line = self.write(indent, f"{name}[0].{FIELDS[field]} = wanted")
+        return in_turn([self.change(line, each, each, lambda order: after_edit(order, field)) for each in LISTS])
 
-    def join(self, first, second):
-        return {name: common(first[name], second[name]) for name in LISTS}
+    def join(self, first, second, line):
+        return {name: first[name].join(second[name], line) for name in LISTS}
 
     def branch(self, indent, depth):
-        self.write(indent, "if asked:")
+        line = self.write(indent, "if asked:")
         first, second = self.block(indent + "    ", depth, self.pick(1, 2)), lambda lists: lists
         if self.pick(True, False):
             self.write(indent, "else:")
             second = self.block(indent + "    ", depth, self.pick(1, 2))
-        return lambda lists: self.join(first(lists), second(lists))
+        return lambda lists: self.join(first(lists), second(lists), line)
 
     def loop(self, indent, depth):
-        self.write(indent, self.pick("while asked:", "for turn in range(wanted):"))
+        line = self.write(indent, self.pick("while asked:", "for turn in range(wanted):"))
         body = self.block(indent + "    ", depth, self.pick(1, 2))
 
         def run(lists):
-            while (wider := self.join(lists, body(lists))) != lists:
+            while (wider := self.join(lists, body(lists), line)) != lists:
                 lists = wider
             return lists
         return run
 
     def mistakes(self, reports):
-        """Says what's wrong with the reports, which are a label for each line."""
+        """Says what's wrong with the reports, which have a label and notes for each line."""
         for line in reports.keys() - self.needs.keys() - self.sorts.keys():
             yield f"line {line} has nothing to report"
         for line, is_met in self.needs.items():
@@ -258,14 +313,29 @@ class Script:
         for line, is_needless in self.sorts.items():
             if is_needless != (line in reports) and (self.is_quiet or not is_needless):
                 yield f"the sort on line {line} is {'needless' if is_needless else 'needed'}"
+        for line in reports.keys() & self.stories.keys():
+            if not self.names_the_right_lines(line, *reports[line]):
+                yield f"line {line} has {reports[line]}, but {self.stories[line]}"
+
+    def names_the_right_lines(self, line, label, notes):
+        story = self.stories[line]
+        established, destroyed, ordered, loaded = (notes[kind] for kind in NOTE_KINDS)
+        if label == "needless-sort":
+            return established and established <= story.established and not (destroyed or ordered or loaded)
+        if not ordered <= self.ordered[line] | {line} or (label == "unknown-order") != bool(loaded):
+            return False
+        if destroyed or established:
+            return established and destroyed and set(itertools.product(established, destroyed)) <= story.losses
+        return story.is_unexplained and bool(ordered) != (loaded == {LOADING_LINE})
 
 
 def reports_on(paths):
     done = subprocess.run([os.environ["PROGRAM"], *paths], capture_output=True, text=True)
     assert done.returncode in (0, 1) and not done.stderr, done.stderr
     found = {path: {} for path in paths}
-    for path, line, label in re.findall(r"(?m)^(\S+):(\d+): ([a-z-]+): ", done.stdout):
-        found[path][int(line)] = label
+    for path, line, label, text in re.findall(r"(?m)^(\S+):(\d+): ([a-z-]+): .*\n((?:  .*\n)*)", done.stdout):
+        notes = {kind: set(map(int, re.findall(rf":(\d+): {kind}", text))) for kind in NOTE_KINDS}
+        found[path][int(line)] = label, notes
     return found
 
 
@@ -281,11 +351,12 @@ def compare(count=400, first_seed=0):
         listing = "\n".join(f"{at:3} {line}" for at, line in enumerate(script.lines, 1))
         mistakes = list(script.mistakes(reports))
         assert not mistakes, f"{path}:\n{listing}\n" + "\n".join(mistakes)
-        seen.update(reports.values())
+        for label, notes in reports.values():
+            seen.update([label, *(kind for kind in NOTE_KINDS if notes[kind])])
         seen["passed"] += sum(script.needs.values())
 
     print(dict(seen))
-    assert all(seen[kind] > count for kind in ["passed", "needless-sort", "unmet-order", "unknown-order"])
+    assert all(seen[kind] > count for kind in ["passed", "needless-sort", "unmet-order", "unknown-order", *NOTE_KINDS])
 
 
 compare(*map(int, sys.argv[1:]))

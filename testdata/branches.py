@@ -128,3 +128,13 @@ xs = sorted(load(), key=date)
 if DEBUG:
     xs.reverse()
 xs.sort(key=date)
+
+# A filter or an inner loop isn't blamed for what the outer loop did to the list.
+xs = sorted(load(), key=date)  # A
+while more():  # B
+    active = [a for a in xs if a.active]
+    bisect(active, day, key=date)  # unmet A B C
+    for copy in range(2):
+        print(copy)
+    bisect(xs, day, key=date)  # unmet A B C
+    xs = sorted(load(), key=rank)  # C

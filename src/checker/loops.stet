@@ -34,7 +34,7 @@ fn Checker.run_loop(edit self, turn: Turn, body: [Statement], otherwise: [Statem
 
   // Going on from the last visit's answer keeps nested loops from taking exponential time.
   if @heads.swap_remove((@context, site)) is some(earlier) and earlier.mark() == mark {
-    @merge(earlier, site)
+    _ = @state.merge(earlier, site, edit @history, :revisited)
   }
 
   @loop_depth += 1
