@@ -101,6 +101,10 @@ pub fn Table.meets(self, order: Order, need: Need) -> Bool {
 
 // The order after `insort`. One that's by a value's leading pieces keeps those, and not the value.
 pub fn Table.after_insertion(self, order: Order, keys: [Key]) -> Order {
+  claim every a: Item, b: Item {
+    result.allows(a, b) == (not @meets(order, Need { keys }) or in_order(keys, a, b))
+  }
+
   if @meets(order, Need { keys }) { Order {}.after_sort(keys) } else { Order {} }
 }
 
