@@ -28,6 +28,10 @@ Rules 2 and 8 also assume these, since every search would be reported otherwise.
 - Lists that come from different parameters or calls are different lists, and their items are
   different items. README.md has the rule for a change that can't be traced.
 - Only `contextlib.suppress` swallows an exception, and a key function always gives the same answer.
+- A value's `.year`, `.date()`, `[0]` and `[:n]` lead its order, as a date's or a tuple's do. So times that
+  are sorted together are in one time zone.
+- In a loop over a list of at most one item, the item isn't changed between two appends of its key.
+- A class that has one of its comparisons as a `def` has them all that way, and assigns none.
 - A table of constants is as it was written, if it's a tuple or its name is in capitals, until a line
   is seen to change it.
 
@@ -53,5 +57,12 @@ Rules 2 and 8 also assume these, since every search would be reported otherwise.
 - A grouping takes its keys in any order and direction. A sort whose `reverse=` isn't known gives no
   order, even for a grouping.
 - A list that's sorted by a value meets a need for its leading pieces: `[0]`, `[:n]`, `.year`, `.date()`.
+  If an ordered class of the scripts has its own `year`, `month`, `day`, `date()` or `__getitem__`, that
+  is no value's piece.
+- Two branches that are grouped alike but sorted differently, such as up and down, meet in no order. If
+  each has filtered on a key that the other hasn't, they may keep just one of those keys.
+- An assignment to `x[3]` counts for a key that takes the `len` of `x`, which may be a dict.
+- A field that an object's ordering ignores is also ignored by a list, a tuple or a dataclass that
+  compares the object. A `__lt__` that compares the object is taken to read all of it.
 - `if DEBUG:` is a real branch, even if DEBUG is always false.
 - A script that Python would refuse, or that nests more than about 40 deep, is refused.

@@ -64,7 +64,7 @@ script.
 A change cuts the order off at the first key that it can affect, and the keys before that survive. A
 field that no key reads can change freely. A list with no key is in its items' own ordering. For
 objects that the script is seen to make, of a class with no bases, that reads only what `__lt__` or
-`@dataclass(order=True)` does.
+`@dataclass(order=True)` does. A key that reads another field rests on that field all the same.
 
 Where a script doesn't show enough, one rule applies: **an order rests on all that the script reaches
 through the list's items, and on any field with a name that its key or the scripts' orderings read.**
@@ -78,24 +78,51 @@ Its limit goes both ways:
   same goes for an item that a `match` captures. A method that's kept in a variable isn't seen at all.
 
 ## What's proved
-These hold for lists of any length, if the keys' values have a total order (src/order_rules.stet).
-Each is about one step, given a true description of the list before it.
+These hold for lists of any length, if the keys' values have a total order. Each is about one step,
+given a true description of the list before it.
 
-- A list that's judged to be sorted by some keys is, and a stable sort by them moves nothing.
-- If a list is judged to be grouped by some keys, no other item lies between two of a group.
+**It believes nothing false** (src/order_rules.stet, src/need_rules.stet, src/projection.stet).
+- A search that passes has a sorted list, and a grouping that passes splits no group. Where one passes by
+  a value's leading pieces, that's given that the pieces go up and down with the value.
+- A stable sort moves nothing in a list that's judged to be sorted by its keys.
 - After a sort, the order is exactly the new keys, with the earlier ones as tie-breakers, and that's
   true of the sorted list.
-- A filter keeps the whole order, and a reversal turns all of it around.
 - What's kept where branches meet is true of either branch's list, and what's kept after a change is
   true whatever the new values are, given which keys it affects.
+- What's kept after `insort` is true, given that Python puts the item between the right neighbors.
+- The order that's carried to a list of keys is true of it, given that each item gives one value, and
+  that the values compare as the keys which they're taken for do.
+
+**It gives up no order without cause** (src/order_exactness.stet, and the same files). These take
+different keys to be unrelated.
+- A search or a grouping is refused only if some list of that description would break it.
+- A filter keeps the whole order, and a reversal turns all of it around.
+- Where branches meet, a search by keys that both are sorted by still passes, unless each branch has
+  filtered on a key that the other hasn't. That isn't so of groupings: see NOTES.md.
+- After a change, a search or a grouping by keys that it doesn't affect passes if those keys let it before.
+- An `insort` that passes keeps the order of its key, and a list of keys is sorted if its items were
+  sorted by that key.
+
+**It sees which keys a change affects** (src/edit_rules.stet). These are about lists, dicts and objects
+that may share their parts, given what the key reads and the ways from the item to the changed thing.
+- If a change isn't taken to affect a key, the key finds the same thing as before, and the same size if
+  it takes one. For a `+=` that may be of numbers, only the size is covered.
+- Apart from that `+=`, a change at any depth in a thing that a key reads whole affects the key. So does
+  one in a thing that it compares, unless that thing's ordering was found to ignore the change.
+- A change in one field of an object that the script is seen to make doesn't affect a key that reads
+  another. Changes that are matched by a field's name aren't covered.
 
 ## What's only tested
 Everything else: reading Python, telling keys apart, choosing which step each line is, knowing which
-names share a list, which keys a change affects, `insort`, lists of keys, a key's leading pieces, and the
-lines that a report names. So is that a search isn't refused, and a branch's order isn't dropped,
-without cause.
+names share a list, finding what a key reads and the ways to a changed thing, matching changes by a
+field's name, what a class's ordering ignores, which pieces lead a value, and the lines that a report
+names. So is that a script is never run. Nothing is checked at run time in place of a proof.
 
-The scripts in testdata/ say in comments what each line should get. test/against_python.py runs random
-scripts in Python itself, and checks that no sort which was called needless ever moves an item, and
-that no search or grouping which passed ever gets a list out of order. Half of them change the items
-of sorted lists.
+- The scripts in testdata/ say in comments what each line should get.
+- test/against_python.py runs random scripts in Python itself. No sort that was called needless may move
+  an item, and no search or grouping that passed may get a list out of order. The scripts change lists,
+  change items, use classes whose orderings ignore some fields, and ask for pieces of values.
+- test/against_model.py compares random scripts of sorts, filters, changes, branches and loops with a
+  model. Every search and grouping must get the model's verdict, and so must every sort in the half
+  that has no change to an item or unseen call. Each line that a report names must be one that
+  established or destroyed the order, on some path. It has no exceptions, and no list with two names.
