@@ -91,12 +91,6 @@ pub spec fn Change.traces(
   }
 }
 
-// Two links that can stand for one slot are never told apart.
-proof fn links_overlap(thing: Thing, first: Link, second: Link, slot: Slot) {
-  require thing.has_at(first, slot), thing.has_at(second, slot)
-  claim first.may_be(second)
-}
-
 // A path is seen to begin with any other that spells its first slots.
 proof fn paths_overlap(
   heap: Heap,
@@ -108,23 +102,6 @@ proof fn paths_overlap(
   require short.size <= slots.size
   require heap.spells(from, long, slots), heap.spells(from, short, slots[..short.size])
   claim after(long, short) == long[short.size..]
-
-  prove every at in 0..short.size { long[at].may_be(short[at]) } by {
-    prove slots[..short.size][..at] == slots[..at]
-    links_overlap(heap.at(heap.reach(from, slots[..at])), long[at], short[at], slots[at])
-  }
-}
-
-proof fn slot_is_kept(thing: Thing, now: Thing, how: Edit, set: Slot, link: Link, slot: Slot) {
-  require thing.becomes(now, how, set), how is not :resized
-  require thing.has_at(link, slot), not how.replaces(link)
-  claim now.has_at(link, slot) and now.get(slot) == thing.get(slot)
-}
-
-proof fn size_is_kept(thing: Thing, now: Thing, how: Edit, set: Slot) {
-  require thing.becomes(now, how, set)
-  claim if not how.resizes(false) { now.len() == thing.len() }
-  claim if not how.resizes(true) { now.items.size == thing.items.size }
 }
 
 // What a change that doesn't affect a read says of each of its routes.
@@ -228,10 +205,6 @@ proof fn way_is_kept(
 
   if count > 0 {
     way_is_kept(how, heap, now, edited, set, from, path, slots, count - 1)
-    prove slots[..count][..count - 1] == slots[..count - 1]
-    if heap.reach(from, slots[..count - 1]) == edited {
-      slot_is_kept(heap.at(edited), now.at(edited), how, set, path[count - 1], slots[count - 1])
-    }
   }
 }
 
@@ -261,13 +234,7 @@ pub proof fn key_finds_the_same_size(
     if after(route.path, start.path) is some(rest) and heap.spells(from, rest, slots) {
       after(rest, read.path) is some(beneath) and beneath.size == 0
     }
-  } by {
-    if after(route.path, start.path) is some(rest) and heap.spells(from, rest, slots) {
-      paths_overlap(heap, from, rest, slots, read.path)
-    }
   }
-
-  size_is_kept(heap.at(edited), now.at(edited), change.edit, set)
 }
 
 // **If the key reads all of a thing, an edit at any depth in it affects the key.** So does one in a
@@ -298,13 +265,7 @@ pub proof fn edit_inside_is_seen(
     if after(route.path, start.path) is some(rest) and heap.spells(from, rest, slots) {
       after(rest, read.path) is not none
     }
-  } by {
-    if after(route.path, start.path) is some(rest) and heap.spells(from, rest, slots) {
-      paths_overlap(heap, from, rest, slots, read.path)
-    }
   }
-
-  if not change.affects(list, read) { no_route_shows(change, list, read, start) }
 }
 
 // **A change in one field doesn't affect a key that reads another,** and nor does assigning it.

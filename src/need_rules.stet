@@ -19,6 +19,7 @@ pub proof fn passed_search_is_safe(table: Table, known: Order, keys: List<Key>, 
   if known.is_sorted_by(keys) {
     order.passed_pair_is_in_order(known, keys, a, b)
   } else if table.finer(keys) is some(finer) {
+    // The list is sorted by the same first keys, and then by the value that the rest are pieces of.
     order.passed_pair_is_in_order(known, finer, a, b)
     order.split_keys(finer, finer.size - 1, a, b)
     order.split_keys(keys, finer.size - 1, a, b)
@@ -40,8 +41,10 @@ pub proof fn passed_grouping_is_safe(
   claim tie(keys, a, b)
 
   if known.is_grouped_by(keys) {
+    // It passes with no pieces.
     order.grouping_is_safe(known, keys, a, b, c)
   } else if table.finer(keys) is some(finer) {
+    // All three are in one outer group, where the value goes one way, and so its pieces do.
     spec outer = finer[..finer.size - 1]
     spec whole = finer[finer.size - 1]
     spec pieces = keys[finer.size - 1..]

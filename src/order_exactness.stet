@@ -20,9 +20,6 @@ proof fn first_difference_decides(keys: List<Key>, at: Int, a: Item, b: Item) {
   claim if at < keys.size and value(a, keys[at].term) != value(b, keys[at].term) {
     in_order(keys, a, b) == keys[at].allows(a, b)
   }
-
-  split_keys(keys, at, a, b)
-  ties_go_both_ways(keys[..at], a, b)
 }
 
 // **A search is refused only if a list with that order can be out of the order that it needs.**
@@ -51,7 +48,6 @@ proof fn unguaranteed_key_can_fail(order: Order, wanted: List<Key>, at: Int) {
   spec next = order.keys.get(next_at) else key
   spec a: Item = []
   spec b: Item = [(key.term, key.ahead(-1)), (next.term, next.ahead(1))]
-  pair_values(key.term, key.ahead(-1), next.term, next.ahead(1), b)
   first_difference_decides(order.keys, next_at, a, b)
   first_difference_decides(wanted, at, a, b)
   prove order.allows(a, b) and not in_order(wanted, a, b)
@@ -76,7 +72,6 @@ pub proof fn refused_grouping_can_fail(order: Order, wanted: List<Key>) {
     spec a: Item = []
     spec b: Item = [(key.term, 1), (term, next?.ahead(1) else 0)]
     spec c: Item = [(key.term, 0), (term, next?.ahead(2) else 0)]
-    pair_values(key.term, 1, term, next?.ahead(1) else 0, b)
     pair_values(key.term, 0, term, next?.ahead(2) else 0, c)
     first_difference_decides(order.keys, leading.size, a, b)
     first_difference_decides(order.keys, leading.size, b, c)

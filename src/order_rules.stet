@@ -149,7 +149,7 @@ pub proof fn filter_loses_nothing(order: Order, terms: List<Term>, a: Item, b: I
     == (order.allows(a, b) and every term in terms { value(a, term) == value(b, term) })
 }
 
-pub proof fn flipped_keys(keys: [Key], flipped: [Key], a: Item, b: Item) {
+proof fn flipped_keys(keys: [Key], flipped: [Key], a: Item, b: Item) {
   require flipped.size == keys.size, every i in 0..keys.size { flipped[i] == keys[i].flipped() }
   claim in_order(flipped, b, a) == in_order(keys, a, b)
 

@@ -1,5 +1,5 @@
 // The order of values that are worked out from a list's items, such as `[a.date for a in xs]`.
-import ./order { Item, Key, Order, Term, flipped_keys, in_order, one_more_key, tie, value }
+import ./order { Item, Key, Order, Term, in_order, one_more_key, tie, value }
 
 // A value, or one place of a tuple. `term` is what it's called in the new list, and `keys` are what
 // sorting by it would mean in the old one.
@@ -103,8 +103,6 @@ fn follows(order: Order, used: [Key], column: Column) -> (Key, List<Key>)? {
       and in_order(flipped, b, a) == in_order(column.keys, a, b)
   } by {
     later_keys_decide(order, backward, copy used, flipped, a, b)
-    flipped_keys(column.keys, flipped, a, b)
-    flipped_keys(column.keys, flipped, b, a)
   }
 
   (Key { term: column.term }.flipped(), flipped)
