@@ -109,8 +109,8 @@ that may share their parts, given what the key reads and the ways from the item 
   it takes one. For a `+=` that may be of numbers, only the size is covered.
 - Apart from that `+=`, a change at any depth in a thing that a key reads whole affects the key. So does
   one in a thing that it compares, unless that thing's ordering was found to ignore the change.
-- A change in one field of an object that the script is seen to make doesn't affect a key that reads
-  another. Changes that are matched by a field's name aren't covered.
+- A change in one of an item's attributes doesn't affect a key that reads another, unless the two go
+  through fields of the same name.
 
 ## What's only tested
 Everything else: reading Python, telling keys apart, choosing which step each line is, knowing which

@@ -268,11 +268,18 @@ pub proof fn edit_inside_is_seen(
   }
 }
 
-// **A change in one field doesn't affect a key that reads another,** and nor does assigning it.
-// This is about a change to seen things, which doesn't go by the names of its fields.
+// Whether the change assigns a field of this name, or is made inside one.
+pub spec fn Change.mentions(self, name: Text) -> Bool {
+  (@edit is :set(link) and link.name() == name) or any path in @named_paths {
+    any link in path { link.name() == name }
+  }
+}
+
+// **A change in one field doesn't affect a key that reads another,** and nor does assigning it,
+// unless the key reads a field with a name that the change mentions.
 pub proof fn other_field_is_harmless(change: Change, list: List<Ref>, read: Read, field: Text) {
-  require change.named_paths.size == 0,
-    read.path.first() is some(:attribute(name)) and name != field
+  require read.path.first() is some(:attribute(name)) and name != field
+  require every link in read.path { not (link.name() is some(name) and change.mentions(name)) }
   require every start in read.starts(list) {
     every route in change.routes.get(start.root) else [] {
       if after(route.path, start.path) is some(rest) {
