@@ -1,7 +1,9 @@
 # Notes
 
 ## Open questions
-None.
+- Is one known miss of rule 2 worth its cure? A loop over a list of at most one item, such as `[first]`,
+  that appends the item's key, changes it and appends it again, still gives a list that counts as sorted.
+  The simple cure also reports harmless loops that append a value which they've just worked out.
 
 ## Rules that must always hold
 1. A sort is called needless only if removing it leaves every list the same.
@@ -30,8 +32,6 @@ Rules 2 and 8 also assume these, since every search would be reported otherwise.
 - Only `contextlib.suppress` swallows an exception, and a key function always gives the same answer.
 - A value's `.year`, `.date()`, `[0]` and `[:n]` lead its order, as a date's or a tuple's do. So times that
   are sorted together are in one time zone.
-- In a loop over a list of at most one item, the item isn't changed between two appends of its key.
-- A class that has one of its comparisons as a `def` has them all that way, and assigns none.
 - A table of constants is as it was written, if it's a tuple or its name is in capitals, until a line
   is seen to change it.
 

@@ -2,10 +2,12 @@
 import ./edits { Read }
 import ./formulas { Writer }
 import ./names { Names }
-import ./syntax { Class, Expr, Site, Statement }
+import ./syntax { Class, Expr, Site, Statement, Variable }
 
 // Functions that pass each other pieces of their arguments could go on for ever.
 const max_path_size = 4
+
+const comparisons: List<Text> = ["__lt__", "__gt__", "__le__", "__ge__"]
 
 pub fn in_full(reads: [Read], names: Names) -> List<Read> {
   var found = Set<Read>(), waiting = copy reads, bodies = Map<Site, List<Read>>()
@@ -22,14 +24,22 @@ pub fn in_full(reads: [Read], names: Names) -> List<Read> {
 
 // What the class's own ordering reads of an object. It's empty if the class shows none.
 pub fn ordering_of(class: Class, names: Names) -> List<Read> {
-  var methods = ["__lt__", "__gt__", "__le__", "__ge__"].filter_map(
-    title => names.program.method_of(class, title)
-  )
+  // One that's assigned, as by `__lt__ = lambda …`, may read anything.
+  is_assigned = comparisons.any(name => {
+    names.program.binding(Variable { scope: class.scope, name }) is not none
+      and names.program.method_of(class, name) is none
+  })
+
+  var methods = comparisons.filter_map(title => names.program.method_of(class, title))
   if methods.is_empty() and class.compared.is_empty() { return [] }
   if names.program.method_of(class, "__eq__") is some(method) { methods.push(method) }
   fields =
     class.compared.map(field => Read { start: :item, path: [:attribute(field)], depth: :compared })
-  in_full(fields + methods.map(method => Read { start: :item, depth: :passed(method) }), names)
+  unseen: List<Read> = if is_assigned { [Read { start: :item }] } else { [] }
+  in_full(
+    unseen + fields + methods.map(method => Read { start: :item, depth: :passed(method) }),
+    names,
+  )
 }
 
 // Whether an ordering only gets into its object by the names of fields.

@@ -530,3 +530,12 @@ bisect(xs, entry)  # unmet A B
 homes = sorted(load(), key=lambda h: len(h.rent_by_year))  # A
 homes[0].rent_by_year[2026] = 900  # B
 groupby(homes, lambda h: len(h.rent_by_year))  # unmet A B
+
+# A comparison that's assigned may read any field.
+class Applicant:
+    def __gt__(self, other):
+        return self.date > other.date
+    __lt__ = lambda self, other: self.rank < other.rank
+xs = sorted(Applicant() for row in load())  # A
+xs[0].rank = 9  # B
+bisect(xs, entry)  # unmet A B
