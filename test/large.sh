@@ -1,6 +1,6 @@
 #!/bin/sh
-# Runs the built program on a long script, on the deepest nests that Python allows, and on many
-# items that hold themselves.
+# Runs the built program on a long script, on the deepest nests that Python allows, on many items
+# that hold themselves, on a long table of data, and on functions that build a tree.
 set -eu
 
 python3 - <<'END'
@@ -38,8 +38,51 @@ for r in rows:
 bisect(rows, 1, key=lambda r: len(r[1]))
 rows[{n}][1].append(baby)
 bisect(rows, 1, key=lambda r: len(r[1]))""", file=file)
+
+with open("data.py", "w") as file:
+    print("from bisect import bisect", file=file)
+    print("rows = [", *(f"{{'date': {n}, 'members': ['Ann']}}," for n in range(20000)), "]", file=file)
+    print("rows.sort(key=lambda r: r['date'])", file=file)
+    print("rows[0]['date'] = today", file=file)
+    print("bisect(rows, today, key=lambda r: r['date'])", file=file)
+
+with open("tree.py", "w") as file:
+    print("from bisect import bisect", file=file)
+    for n in range(40):
+        print(f"""\
+class Node{n}:
+    def add(self, child):
+        self.children.append(child)
+        child.parent = self
+        return self
+def parse{n}(tokens, node):
+    for token in tokens:
+        if token.kind == {n}:
+            node = node.add(parse{(n + 1) % 40}(token.inside, node))
+        else:
+            node.parent.add(parse{(n + 7) % 40}(tokens, Node{n}()))
+    return node""", file=file)
+    print("def find(xs): bisect(xs, 1)", file=file)
+
+# The same functions, now called between a sort and a change that the search mustn't miss.
+with open("tangled.py", "w") as file:
+    print(open("tree.py").read(), file=file)
+    print("""\
+class Office:
+    def promote(self, one): one[0] = 0
+def main():
+    for _ in load():
+        rows = sorted(load())
+        parse0(tokens, rows)
+        parse1(tokens, Node1())
+    rows.sort()
+    office.promote(rows[0])
+    bisect(rows, entry)""", file=file)
 END
 
 test "$("$PROGRAM" long.py | grep -c unmet-order)" = 1000
 test "$("$PROGRAM" nested.py | grep -c needless-sort)" = 1
 test "$("$PROGRAM" items.py | grep -c unmet-order)" = 50
+test "$(timeout 60 "$PROGRAM" data.py | grep -c unmet-order)" = 1
+test "$(timeout 60 "$PROGRAM" tree.py | grep -c unknown-order)" = 1
+test "$(timeout 60 "$PROGRAM" tangled.py | grep -c unmet-order)" = 1
