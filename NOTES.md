@@ -46,6 +46,10 @@ Rules 2 and 8 also assume these, since every search would be reported otherwise.
   generators, and those with `*args` or `**kwargs` aren't followed.
 - What a method changes is seen 3 methods deep. Any of the scripts' methods with its name may be the
   one. While no list has an order to lose, only its own lines are looked at.
+- Tracing the changes of one line, with all that it calls, stops after about 10,000 method calls or as
+  much other work. For the rest of that script or function, any change or method call destroys every
+  order, and calls within calls aren't followed.
+- A key that reads over 1,000 things reads all that its functions are given.
 - An append or `insert` to a list that has items destroys its order, even at a place that `bisect` found.
   `insort` keeps the order of its key, and loses the tie-breakers.
 - Assigning a field cuts off the order of every list at the first key that reads a field of that name.

@@ -22,11 +22,12 @@ import ./formulas { Formula, Part, Writer }
 import ./history { Event, History, Step }
 import ./library
 import ./links { Graph, Link, Ref }
-import ./names { Names, Program }
+import ./names { Constants, Names, Program }
 import ./order { Key, Order, Term }
 import ./passes { Fill, Pass, Pin }
 import ./projection { Column, Projection }
 import ./readings
+import ./relevance
 import ./state { Slot, State, Temp }
 import ./syntax { Arm, Call, Constant, Exit, Expr, Function, Scope, Site, Statement, Variable }
 import ./terms { Need, Table }
@@ -40,7 +41,8 @@ type Checker {
   graph: Graph = Graph.new(),
   given: Map<(Int, Site), List<Ref>> = Map(),  // what each expression last gave, in each context
   orderings: Orderings = Map(),
-  ordering_variables: Set<Variable> = Set(),  // those that any of them reads
+  ordering_reads: Set<Read> = Set(),  // all that any of them reads
+  ordering_variables: Set<Variable> = Set(),  // the variables among those
   running: Set<Scope> = Set(),  // the scopes that have been followed from their first line
   exits: Map<Exit, State> = Map(),  // the states in which a return, a break and so on were reached
   // what's true at the top of each loop in the current nest
@@ -68,8 +70,15 @@ pub fn check(program: Program) -> List<Finding> {
     for class in source.script.classes { checker.study_class(class) }
   }
 
-  for source in program.sources { checker.run_script(source.script) }
-  for _, function in program.functions { checker.run_alone(function) }
+  wanted = relevance.scopes_to_run(program)
+  for source in program.sources {
+    if wanted.has(source.script.scope) { checker.run_script(source.script) }
+  }
+
+  for _, function in program.functions {
+    if wanted.has(function.scope) { checker.run_alone(function) }
+  }
+
   checker.unmet_findings() + checker.sorts.filter_map((_, finding) => finding)
 }
 

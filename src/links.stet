@@ -9,6 +9,9 @@ const max_paths = 16  // from any one root
 // The places of a longer display or slice aren't told apart.
 pub const max_places = max_paths
 
+// How many edges a graph looks at with no rest before it gives up.
+const max_effort = 3_000_000
+
 // One step from a thing to something that it holds.
 pub type Link =
   | attribute(Text)
@@ -113,11 +116,23 @@ pub type Graph {
   settled: Size = 0,  // how many of the puts have their edges
   down: Map<Root, Set<Edge>> = Map(),
   up: Map<Root, Set<Edge>> = Map(),
+  effort: Int = 0,
 }
 
 pub fn Graph.new() -> Graph { Graph {} }
 
 pub fn Graph.size(self) -> Size { @puts.size }
+
+// If it is, then its answers may leave things out, and a change has to be taken to reach anything.
+pub fn Graph.is_tangled(self) -> Bool { @effort > max_effort }
+
+// For other work that goes into tracing changes, counted in edges.
+pub fn Graph.spend(edit self, effort: Size) { @effort += effort }
+
+// Starts the count again, unless it's too late.
+pub fn Graph.rest(edit self) {
+  if not @is_tangled() { @effort = 0 }
+}
 
 // Notes that `holder` has `thing` at `path`.
 pub fn Graph.put(edit self, holder: [Ref], path: [Link], thing: [Ref], is_copy: Bool = false) {
@@ -146,8 +161,9 @@ pub fn Graph.objects(edit self) -> List<Ref> {
 
 fn Graph.settle(edit self) {
   for at in @settled..@puts.size {
+    if @is_tangled() { break }
     Put { holder, path, thing, is_copy } = copy @puts.key_at(at)
-    for source in if path.is_empty() { [holder] } else { ends([holder], @down) } {
+    for source in if path.is_empty() { [holder] } else { @ends([holder]) } {
       from = source.then(path)
       @up.get_or_insert(thing.root, Set()).add(Edge { from: copy thing, to: from, is_copy })
 
@@ -163,19 +179,19 @@ fn Graph.settle(edit self) {
 // Where the thing may have come from, before it was put where these find it.
 pub fn Graph.sources(edit self, refs: [Ref]) -> List<Ref> {
   @settle()
-  ends(refs, @down)
+  @ends(refs)
 }
 
-fn ends(refs: [Ref], edges: Map<Root, Set<Edge>>) -> List<Ref> {
-  all = spread(refs, edges, _ => true)
-  last = all.filter(ref => ref.root.is_foreign() or crossings(ref, edges).is_empty())
+fn Graph.ends(edit self, refs: [Ref]) -> List<Ref> {
+  all = spread(refs, @down, edit @effort, _ => true)
+  last = all.filter(ref => ref.root.is_foreign() or crossings(ref, @down, edit @effort).is_empty())
   if last.is_empty() { all } else { last }
 }
 
 // All the ways to reach a thing with these sources, apart from those that go by a Ref which isn't
 // `is_wanted`.
-pub fn Graph.routes(self, sources: [Ref], is_wanted: fn(Ref) -> Bool) -> List<Ref> {
-  spread(sources, @up, is_wanted)
+pub fn Graph.routes(edit self, sources: [Ref], is_wanted: fn(Ref) -> Bool) -> List<Ref> {
+  spread(sources, @up, edit @effort, is_wanted)
 }
 
 // The ways that are one step further from `ref`, each with how many links it shares with its end.
@@ -185,15 +201,24 @@ pub fn Graph.routes_from(self, ref: Ref) -> List<(Ref, Int)> {
   })
 }
 
-fn crossings(ref: Ref, edges: Map<Root, Set<Edge>>) -> List<Ref> {
-  (edges.get(ref.root) else return []).filter_map(edge => edge.cross(ref))
+fn crossings(ref: Ref, edges: Map<Root, Set<Edge>>, edit effort: Int) -> List<Ref> {
+  if effort > max_effort { return [] }
+  near = edges.get(ref.root) else return []
+  effort += near.size
+  near.filter_map(edge => edge.cross(ref))
 }
 
-fn spread(start: [Ref], edges: Map<Root, Set<Edge>>, is_wanted: fn(Ref) -> Bool) -> List<Ref> {
+fn spread(
+  start: [Ref],
+  edges: Map<Root, Set<Edge>>,
+  edit effort: Int,
+  is_wanted: fn(Ref) -> Bool,
+) -> List<Ref> {
   var found = Found {}, level = copy start
   while not level.is_empty() {
-    level =
-      level.filter(ref => is_wanted(ref) and found.add(ref)).flat_map(ref => crossings(ref, edges))
+    level = level
+      .filter(ref => is_wanted(ref) and found.add(ref))
+      .flat_map(ref => crossings(ref, edges, edit effort))
   }
 
   found.refs.into_list()

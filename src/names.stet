@@ -1,6 +1,6 @@
 // Says what a name stands for, wherever that's the same for the whole run: a library's function,
 // one of the scripts' own, a constant, or a key such as attrgetter("date").
-import ./syntax { Binding, Call, Class, Constant, Expr, Function, Script, Site, Variable }
+import ./syntax { Binding, Call, Class, Constant, Expr, Function, Run, Script, Site, Variable }
 
 // A name that takes more aliases than this to reach is unknown, which also ends a cycle of them.
 const max_hops = 32
@@ -78,6 +78,22 @@ pub fn Names.definition(self, expr: Expr) -> read Expr? {
   :variable(variable) = expr.form else return none
   some(:once(value)) = @program.binding(variable) else return none
   value
+}
+
+// A display of constants in order, such as `BANDS = [30, 90, 365]`, and the line that it's on.
+pub data Constants { variable: Variable, run: Run, site: Site }
+
+// The table that a name stands for, if it's a tuple or its name is in capitals.
+pub fn Names.constants(self, name: Expr) -> Constants? {
+  :variable(variable) = name.form else return none
+  definition = try @definition(name)
+  run = match definition.form {
+    :tuple(_, run) => run
+    :list([_, ..], run) if variable.name == variable.name.upper_ascii() => run
+    else => return none
+  }
+
+  if run is :mixed { none } else { Constants { variable, run, site: definition.site } }
 }
 
 // Whether it's the logging module, or one of its loggers.

@@ -7,15 +7,28 @@ import ./syntax { Class, Expr, Site, Statement, Variable }
 // Functions that pass each other pieces of their arguments could go on for ever.
 const max_path_size = 4
 
+// Any method of a name may be the one that's called, so reads can multiply at each link.
+const max_exact_reads = 1000
+
 const comparisons: List<Text> = ["__lt__", "__gt__", "__le__", "__ge__"]
 
 pub fn in_full(reads: [Read], names: Names) -> List<Read> {
   var found = Set<Read>(), waiting = copy reads, bodies = Map<Site, List<Read>>()
+  var taken_whole = Set<Site>()
   while waiting.pop() is some(next) {
     if not found.add(next) { continue }
     for (function, argument) in calls_in(next, names) {
       body = bodies.get_or_insert_by(function, () => reads_in(function, names))
-      waiting.append(body.map(each_one => on_argument(each_one, argument)))
+      if found.size <= max_exact_reads {
+        waiting.append(body.map(each_one => on_argument(each_one, argument)))
+        continue
+      }
+
+      // It may read all that it's given, and any field that it names.
+      waiting.push(Read { ..argument, depth: :whole })
+      if taken_whole.add(function) {
+        waiting.append(body.map(each_one => on_argument(each_one, Read { start: :elsewhere })))
+      }
     }
   }
 

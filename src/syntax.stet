@@ -105,6 +105,16 @@ pub fn Action.parts(self) -> (List<Expr>, List<List<Statement>>) {
   }
 }
 
+// What it assigns or deletes. An augmented assignment's target is among its parts.
+pub fn Action.targets(self) -> List<Expr> {
+  match self {
+    :assign(targets, _) | :delete(targets) => targets
+    :iterate(iteration) => [iteration.target]
+    :manage(_, target, _) => present([target])
+    else => []
+  }
+}
+
 pub type Exit = returned | raised | broke | continued
 
 pub data Arm { test: Expr, body: List<Statement> }

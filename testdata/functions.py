@@ -110,3 +110,26 @@ try:
     flip(xs)
 except ValueError:
     xs.sort(key=date)
+
+# A search is judged wherever it's written, and from every function that can lead to it.
+def in_a_target(xs):  # A
+    del xs[bisect(xs, day)]  # unknown A
+def in_a_default(xs):  # B
+    return lambda at=bisect(xs, day): at  # unknown B
+def use(search, xs):
+    search(xs, day)  # unknown C D
+def passes_it(xs):  # C
+    use(bisect, xs)  # D
+def inner(xs):
+    bisect(xs, day)  # unknown E F
+def middle(xs):
+    inner(xs)
+def outer(xs):  # E
+    return [middle(xs) for turn in turns]  # F
+
+# A function with no search of its own can still change a table.
+BANDS = [30, 90]
+def widen():
+    BANDS.append(7)
+def band():
+    bisect(BANDS, days)  # A; unknown A

@@ -54,7 +54,7 @@ fn Checker.apply(edit self, edited: Edited, site: Site) {
 
   if not @has_order_to_lose() { return }
   change = Change.new(edit @graph, @orderings, thing.refs, how, thing.is_new)
-  reordering = @orderings.values().join([]).filter(read => change.affects([], read))
+  reordering = @ordering_reads.filter(read => change.affects([], read))
   is_traced = reordering.all(read => read.start is not :variable(_))
     and @graph.sources(thing.refs).all(ref => not ref.root.is_foreign())
 
@@ -63,7 +63,9 @@ fn Checker.apply(edit self, edited: Edited, site: Site) {
     is_reordered = not reordering.is_empty()
       and @table.compares_item(term)
       and may_hold_objects(edit @graph, list)
-    (is_reordered or @table.reads_any(term, read => change.affects(list, read)))
+    (is_reordered
+        or @graph.is_tangled()
+        or @table.reads_any(term, read => change.affects(list, read)))
       and not list.any(ref => thing.refs.has(ref))
   })
 

@@ -6,6 +6,7 @@ fn Checker.study_class(edit self, class: syntax.Class) {
   reads = readings.ordering_of(class, Names { program })
   if not reads.is_empty() { @table.note_ordered_class(class, program) }
   for read in reads {
+    @ordering_reads.add(read)
     if read.start is :variable(variable) { @ordering_variables.add(variable) }
   }
 
@@ -65,14 +66,14 @@ fn Checker.reorder_by(edit self, variable: Variable, site: Site) {
 // object of the class had been given another `__lt__`, wherever it is in an item. The list in
 // `spared` keeps its order.
 fn Checker.reorder_objects(edit self, is_changed: fn(Read) -> Bool, spared: [Ref], site: Site) {
-  if not @orderings.any((_, reads) => reads.any(is_changed)) { return }
+  if not @ordering_reads.any(is_changed) { return }
   objects = @graph.objects().filter(object => {
     not (object.root is :instance(_, _, some(class)) and not @orderings[class].any(is_changed))
   })
 
   change = Change.new(edit @graph, @orderings, objects, edits.new_ordering, false)
   @state.invalidate_where(site, edit @history, (list, term) => {
-    @table.reads_any(term, read => change.affects(list, read))
+    (@graph.is_tangled() or @table.reads_any(term, read => change.affects(list, read)))
       and not list.any(ref => spared.has(ref))
   })
 }
@@ -80,7 +81,8 @@ fn Checker.reorder_objects(edit self, is_changed: fn(Read) -> Bool, spared: [Ref
 // Whether the list's items come from elsewhere, and so may have one of the scripts' orderings.
 // Objects that are seen to be made are only in the lists that they're seen to be put in.
 fn may_hold_objects(edit graph: Graph, list: [Ref]) -> Bool {
-  graph.sources(links.inside(list, [:member])).any(item => {
+  items = graph.sources(links.inside(list, [:member]))
+  graph.is_tangled() or items.any(item => {
     item.path is [.., :member | :element] and (item.root.is_foreign() or item.root.is_instance())
   })
 }

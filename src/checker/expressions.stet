@@ -105,8 +105,10 @@ fn Checker.glance_at_bounds(edit self, bounds: syntax.Bounds) {
 
 // Works out a value that's put in a container.
 fn Checker.store(edit self, expr: Expr) {
+  mark = @state.mark()
   value = @evaluate(expr)
   if expr.form is not :starred(_) { @state.share(value, is_stored: true) }
+  @state.unwind(mark)  // Otherwise each item of a long display would look at all the earlier ones.
 }
 
 // Works out an iterable that's read to its end at once.

@@ -24,6 +24,7 @@ fn Checker.can_follow(self, function: Function) -> Bool {
     and not is_running
     and @frames.size < max_call_depth
     and @calls_beneath < max_calls_beneath
+    and (@context == 0 or not @graph.is_tangled())
 }
 
 // Returns none, having done nothing, if the call can't be followed.

@@ -63,16 +63,9 @@ fn Checker.meet(edit self, expr: Expr, slot: Slot) -> Temp {
 // A table such as `BANDS = [30, 90, 365]` is taken to be as it was written, though a function that
 // uses it doesn't see that line run. That ends once something is seen to change it.
 fn Checker.recall_table(edit self, name: Expr, table: Temp) {
-  if name.form is :variable(variable) and @altered.has(variable) { return }
-  definition = copy @names.definition(name) else return
-  run = match definition.form {
-    :tuple(_, run) => run
-    :list([_, ..], run) if @last_name(name) == @last_name(name).upper_ascii() => run
-    else => return
-  }
-
-  if run is :mixed { return }
-  @learn(table, Known { likely: Order { keys: @keys_of(run) } }, definition.site, :built)
+  Constants { variable, run, site } = @names.constants(name) else return
+  if @altered.has(variable) { return }
+  @learn(table, Known { likely: Order { keys: @keys_of(run) } }, site, :built)
 }
 
 // The variable has a new value, so nothing that was worked out from it still holds.

@@ -5,6 +5,9 @@ part of checker
 // A method's name may stand for many methods, so walks multiply with each level.
 const max_preview_depth = 3
 
+// A walk on the side takes about as long as looking at this many of the graph's edges.
+const preview_effort = 300
+
 data Preview {
   functions: List<Site>,  // those that are being walked on the side
   edits: Set<Edited> = Set(),
@@ -78,6 +81,25 @@ fn Checker.walk_aside(
   site: Site,
 ) -> (List<Ref>, Set<Edited>) {
   outer = copy (@side?.functions else [])
+  (results, edits) = if @graph.is_tangled() {
+    (List<Ref>(), Set<Edited>())
+  } else {
+    @walk(at, outer, things, site)
+  }
+
+  if @graph.is_tangled() { @state.invalidate_where(site, edit @history, (_, _) => true) }
+  (results, edits)
+}
+
+// `outer` are the functions that are being walked on the side already.
+fn Checker.walk(
+  edit self,
+  at: Site,
+  outer: [Site],
+  things: [Thing?],
+  site: Site,
+) -> (List<Ref>, Set<Edited>) {
+  @graph.spend(preview_effort)
 
   // With no order to lose, it's enough to see what the function itself puts and returns.
   calls_beneath = if not outer.is_empty() {
