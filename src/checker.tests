@@ -102,3 +102,5 @@ test "calls that double at each level don't take exponential time" {
 test "the leading pieces of a key" { check_samples("pieces.py") }
 
 test "changes to items, and to what's inside them" { check_samples("changes.py") }
+
+test "one list under several names" { check_samples("aliases.py") }
