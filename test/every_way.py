@@ -1,0 +1,79 @@
+#!/usr/bin/env python3
+"""Tries the combinations of the ways to write one thing, and has Python itself judge the reports.
+
+- A sort that was called needless must never move an item.
+- A search or a grouping that passed must always get a list in the order that it needs.
+- A line that ends in `# passes` must pass.
+
+Give a function's name to try just its programs.
+"""
+import sys
+
+sys.dont_write_bytecode = True
+from judging import indented, judge
+
+# What the programs call without defining it.
+UNSEEN = dict(
+    load=lambda: [2, 3, 1], load_groups=lambda: {"north": [2, 3, 1], "south": [5, 4]},
+    scramble=list.reverse, which="north",
+)
+
+HARMFUL = [
+    "{}.append(0)", "{}.insert(0, 9)", "{}.reverse()", "{}[0] = 9", "{}[:1] = [9]", "{}.extend([0])",
+    "{}.sort(reverse=True)", "scramble({})",
+]
+HARMLESS = ["{}.pop()", "{}.sort()", "insort({}, 2)", "len({})"]
+
+BOX = [
+    "class Box:", "    def __init__(self, held): self.held = held", "    def opened(self): return self.held",
+]
+
+# Lines that put `xs` somewhere, its name there, and ways to get it back as `found`.
+DICT_WAYS = [
+    "found = box['north']", "found = box[which]", "found = box.get('north')", "found = box.get(which, [])",
+    "found = next(iter(box.values()))", "for found in box.values():", "for _, found in box.items():",
+]
+HOLDERS = [
+    (["xs = load()", "box = {'north': xs}"], "box['north']", DICT_WAYS),
+    (["box = load_groups()", "xs = box['north']"], "box['north']", DICT_WAYS),
+    (["xs = load()", "box = [xs]"], "box[0]",
+     ["found = box[-1]", "found, = box", "for found in box:", "for _, found in enumerate(box[:]):"]),
+    ([*BOX, "xs = load()", "box = Box(xs)"], "box.held",
+     ["found = box.held", "found = box.opened()", "found = getattr(box, 'held')"]),
+]
+
+
+def reached(way, lines):
+    return [way, *(indented(lines) if way.endswith(":") else lines)]
+
+
+def probes(name, passes=False):
+    return [f"bisect({name}, 2)" + "  # passes" * passes, f"sorted({name})"]
+
+
+def aliases():
+    """A list is sorted under one name, and changed under another."""
+    for setup, path, ways in HOLDERS:
+        for way in ways:
+            for name in ["xs", path]:
+                lines = list(setup)
+                for change in HARMFUL:
+                    lines += [f"{name}.sort()", *reached(way, [change.format("found")]), *probes(name)]
+                yield lines
+            for change in HARMLESS[:2]:
+                yield [*setup, "xs.sort()", *reached(way, [change.format("found")]), *probes("xs", True)]
+    for change in HARMFUL:
+        yield ["xs = sorted(load())", f"def change(to=xs): {change.format('to')}", "change()", *probes("xs")]
+    for change in ["{}[which] = [2, 1]", "{}.update(north=[2, 1])", "{}.clear(); {}.setdefault(which, [2, 1])"]:
+        for lines in ["same = box", change.replace("{}", "same")], [f"def put(to): {change.replace('{}', 'to')}", "put(box)"]:
+            yield ["box = load_groups()", "box[which].sort()", *lines, *probes("box[which]")]
+
+
+KINDS = [aliases]
+
+wrong = 0
+for kind in KINDS:
+    if kind.__name__ in sys.argv[1:] or not sys.argv[1:]:
+        programs = [each if isinstance(each, dict) else {"main.py": each} for each in kind()]
+        wrong += judge(kind.__name__, programs, **UNSEEN)
+sys.exit(wrong > 0)
