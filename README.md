@@ -52,7 +52,7 @@ To tell it of an order that it can't see, such as a query's or one that a class 
 - Appends, insertions, reversals, copies, lists of keys such as `[a.date for a in xs]`, and groups.
 - Changes to what a key reads: an item, its fields and what's inside them, or a table of ranks. They may
   be made under any name, in a loop, or by the scripts' own functions and methods.
-- Several names for one list.
+- Several names for one list, such as a variable, an entry of a dict and a field of an object.
 - Branches, loops, exceptions, and calls of the scripts' own functions.
 
 It doesn't follow the order of lists through calls of methods, or of lists that are filled inside a dict

@@ -1,4 +1,5 @@
 // Walks through the scripts as Python would run them, carrying what's known of each list's order.
+part checker/aliases
 part checker/branches
 part checker/calls
 part checker/changes
@@ -122,7 +123,9 @@ fn Checker.run_alone(edit self, function: Function) {
 
 fn Checker.unknown_argument(edit self, function: Function, parameter: syntax.Parameter) -> Temp {
   temp = @arrival(function.site, parameter.variable.name)
-  @state.value(temp).refs = [Ref { root: :given(parameter.variable) }]
+  var refs: List<Ref> = [Ref { root: :given(parameter.variable) }]
+  if parameter.fallback?.form is some(:variable(variable)) { refs.append(@all_held(variable)) }
+  @state.value(temp).refs = refs
   temp
 }
 

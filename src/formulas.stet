@@ -25,6 +25,10 @@ pub data Formula {
 
 pub const item = Formula { text: item_mark, chain: Read { start: :item } }
 
+pub fn of_variable(name: Variable) -> Formula {
+  Formula { text: name.name, variables: [name], chain: Read { start: :variable(name) } }
+}
+
 // The things whose changes in place can affect its value.
 pub fn Formula.reads(self) -> List<Read> { @looked_at(:whole).used }
 
@@ -191,10 +195,7 @@ pub fn Writer.formula(self, expr: Expr) -> Formula? {
   if @names.meaning(expr) is :constant(constant) { return Formula { text: constant.text } }
 
   match expr.form {
-    :variable(variable) => {
-      chain = Read { start: :variable(variable) }
-      Formula { text: variable.name, variables: [variable], chain }
-    }
+    :variable(name) => of_variable(name)
     :attribute(owner, field) => @path(try @formula(owner), field)
     :index(owner, position) => @index(try @formula(owner), position)
     :slice(owner, bounds) => {

@@ -76,6 +76,13 @@ pub fn Ref.then(self, path: [Link]) -> Ref {
   Ref { root: @root, path: whole }
 }
 
+pub fn Ref.may_be(self, other: Ref) -> Bool {
+  @root == other.root and after(@path, other.path) is some([])
+}
+
+// Whether it's just what one line made, and not something that was looked up.
+pub fn Ref.is_direct(self) -> Bool { @path.is_empty() and @root is not :given(_) | :named(_) }
+
 // What's at `path` in a thing that may be any of these.
 pub fn inside(refs: [Ref], path: [Link]) -> List<Ref> {
   var found = Found {}

@@ -17,7 +17,7 @@ pub type Slot =
 // Holds a value while the rest of its statement is worked out, which may change that value.
 pub type Temp = Size
 
-type ValueId = Size
+pub type ValueId = Size
 
 // A path is unlikely if it needs a `with` to swallow an exception. That can make a sort needed, but
 // doesn't make a search fail.
@@ -150,6 +150,45 @@ pub fn State.change(edit self, temp: Temp, known: Known, cause: Cause, edit hist
   }
 
   @disturb(temp)
+}
+
+// The values that have an order to lose, and are wanted.
+pub fn State.ordered_where(self, is_wanted: fn(Value) -> Bool) -> List<ValueId> {
+  var ids = List<ValueId>()
+  for id, value in @values {
+    if value.has_order() and is_wanted(value) { ids.push(id) }
+  }
+
+  ids
+}
+
+// Those of them whose things `may_be_it` may be a list that was changed, and that `known` is true
+// of.
+pub fn State.change_some(
+  edit self,
+  ids: [ValueId],
+  known: Known,
+  cause: Cause,
+  edit history: History,
+  may_be_it: fn([Ref]) -> Bool,
+) {
+  for id in ids {
+    edit value = @values[id]
+    if not may_be_it(value.refs) { continue }
+    value.learn(
+      if value.watched.is_empty() { value.known.common(known) } else { Known {} },
+      cause,
+      edit history,
+    )
+    value.is_empty = false
+    value.fill = none
+  }
+}
+
+// The slots that may hold this value.
+pub fn State.slots_of(self, temp: Temp) -> List<Slot> {
+  origins = @value(temp).origins
+  @slots.filter_map((slot, id) => if @values[id].origins.has_any(origins) { slot } else { none })
 }
 
 // Items are taken out of the list, or moved. Other lists may have it in their keys, or as an item.

@@ -66,6 +66,8 @@ pub fn Value.learn(edit self, take known: Known, cause: Cause, edit history: His
   @known = known
 }
 
+pub fn Value.has_order(self) -> Bool { @kind is not :plain and @known.likely != Order {} }
+
 pub fn Value.relies_on_items(self) -> Bool {
   not @known.terms_where(_ => true).is_empty() or (@fill is some(fill) and not fill.pins.is_empty())
 }

@@ -71,7 +71,7 @@ fn Checker.continue_from(edit self, list: Temp, source: Temp, site: Site, event:
 // The items that are left keep their order.
 fn Checker.remove_from(edit self, name: Expr, list: Temp, site: Site) {
   @state.disturb(list)
-  if @path_of(name) is some(path) { @invalidate(@table.inside(path), site) }
+  @outdate_contents(name, list, site)
 }
 
 // A copy that's of the same type as the original, which may not be a list.

@@ -4,7 +4,7 @@ part of checker
 fn Checker.slot_of_variable(edit self, variable: Variable) -> Slot {
   is_own = @names.program.binding(variable) is some(binding) and binding is not :remote
   if is_own and @running.has(variable.scope) { return :local(variable) }
-  :place(@table.term(Formula { text: variable.name, variables: [variable] }))
+  :place(@table.term(formulas.of_variable(variable)))
 }
 
 // The formula of a chain such as `self.groups[district]`.
@@ -163,7 +163,8 @@ fn Checker.edit_item(edit self, item: Temp, field: Str?, site: Site) {
 fn Checker.change(edit self, name: Expr, list: Temp, known: Known, cause: Cause) {
   @state.change(list, known, cause, edit @history)
   if name.form is :variable(variable) and cause.event is not :handed { @altered.add(variable) }
-  if @path_of(name) is some(path) { @invalidate(@table.inside(path), cause.site) }
+  @change_aliases(list, known, cause.site)
+  @outdate_contents(name, list, cause.site)
   @may_raise(cause.site)
 }
 

@@ -1,0 +1,45 @@
+// A list's origins tie it to the variables that were given it. This finds its other names, such as
+// a dict's entry or an object's field, by what has been put where.
+part of checker
+
+// The list has just been changed in place, and `known` is true of it.
+fn Checker.change_aliases(edit self, list: Temp, known: Known, site: Site) {
+  Value { refs, is_new, origins, watched, .. } = copy @state.value(list)
+  if not watched.is_empty() { return }  // It's an iterator, which can't change its list.
+
+  // Origins also tell apart the lists that one line makes in each turn of a loop.
+  is_direct = refs.all(ref => ref.is_direct())
+  @change_thing(Thing { refs, is_new }, known, Cause { site, event: :aliased }, value => {
+    not value.origins.has_any(origins)
+      and not (is_direct and value.refs.all(ref => ref.is_direct()))
+  })
+}
+
+// Each list that `is_wanted`, and may be this thing, keeps only what's true if it is.
+fn Checker.change_thing(
+  edit self,
+  thing: Thing,
+  known: Known,
+  cause: Cause,
+  is_wanted: fn(Value) -> Bool,
+) {
+  is_held = thing.refs.all(ref => not ref.path.is_empty())
+  ids = @state.ordered_where(value => is_wanted(value) and not (is_held and value.is_new))
+  if ids.is_empty() { return }
+  sources = @graph.sources(thing.refs)
+  ways = @graph.routes(sources, ref => not thing.is_new or ref.path.is_empty())
+  @state.change_some(ids, known, cause, edit @history, refs => {
+    @graph.is_tangled() or refs.any(ref => ways.any(way => way.may_be(ref)))
+  })
+}
+
+// Its entries or its fields may be other things now, under each of its names.
+fn Checker.outdate_contents(edit self, name: Expr, holder: Temp, site: Site) {
+  var paths = @state.slots_of(holder).map(slot => match slot {
+    :local(variable) => formulas.of_variable(variable)
+    :place(term) | :element(term) => @table.formula(term)
+  })
+
+  if @path_of(name) is some(path) { paths.push(path) }
+  @invalidate(Set.of(paths.flat_map(path => @table.inside(path))).keys(), site)
+}
