@@ -54,3 +54,80 @@ def report(office):
     for place, group in groupby(office.waiting, district):
         show(group)
     groupby(office.waiting, district)
+
+# A method can change a list that it isn't given.
+class Office:
+    def admit(self, one):
+        waiting.append(one)
+    def withdraw(self, one):
+        waiting.remove(one)
+    def admit_in_order(self, one):
+        insort(waiting, one, key=date)  # C; unknown C
+    def admit_all(self, people):
+        for one in people:
+            waiting.append(one)
+        waiting.sort(key=date)
+waiting = sorted(load(), key=date)  # A
+office.withdraw(old)
+office.admit_in_order(new)
+office.admit_all(others)
+bisect(waiting, day, key=date)
+office.admit(new)  # B
+bisect(waiting, day, key=date)  # unmet A B
+
+# So can a function that isn't followed, even if the list was empty.
+waiting = []
+@logged
+def admit(one):
+    waiting.append(one)
+def admit_all(*people):
+    waiting.extend(people)
+admit(new)  # A
+bisect(waiting, day, key=date)  # unmet A
+waiting.sort(key=date)  # B
+admit_all(new)  # C
+bisect(waiting, day, key=date)  # unmet B C
+
+# A decorated function changes items too.
+@logged
+def postpone(one):
+    one.date += 1
+xs = sorted(load(), key=date)  # A
+postpone(xs[0])  # B
+bisect(xs, day, key=date)  # unmet A B
+
+# A method that's kept in a variable still belongs to its list, or its item.
+class Applicant:
+    def postpone(self):
+        self.date += 1
+xs = load()
+admit, postpone = xs.append, xs[0].postpone
+xs.sort(key=date)  # A
+admit(new)  # B
+bisect(xs, day, key=date)  # unmet A B
+xs.sort(key=date)  # C
+postpone()  # D
+bisect(xs, day, key=date)  # unmet C D
+
+# A property's setter may reorder what it's given, or keep something else.
+class Office:
+    @property
+    def waiting(self):
+        return self.queue
+    @waiting.setter
+    def waiting(self, people):
+        people.sort(key=rank)
+        self.queue = people[:]
+xs = sorted(load(), key=date)
+office.waiting = xs
+xs.sort(key=date)
+
+# An object's own method may have a list's name, but a list doesn't run it.
+class Queue:
+    def pop(self):
+        self.shuffle()
+def serve(office):
+    office.waiting.sort(key=date)
+    notify()
+    office.waiting.pop()
+    bisect(office.waiting, day, key=date)
