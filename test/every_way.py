@@ -15,7 +15,7 @@ from judging import indented, judge
 # What the programs call without defining it.
 UNSEEN = dict(
     load=lambda: [2, 3, 1], load_groups=lambda: {"north": [2, 3, 1], "south": [5, 4]},
-    scramble=list.reverse, which="north",
+    scramble=list.reverse, which="north", logged=lambda function: function,
 )
 
 HARMFUL = [
@@ -69,7 +69,58 @@ def aliases():
             yield ["box = load_groups()", "box[which].sort()", *lines, *probes("box[which]")]
 
 
-KINDS = [aliases]
+def in_method(title, lines, parameters="self", decorators=()):
+    return ["class Clerk:", *indented([*decorators, f"def {title}({parameters}):", *indented(lines)])]
+
+
+def ways_to_run(lines):
+    """Definitions that hold the lines, each with a line that runs them."""
+    body = indented(lines)
+    yield ["def act():", *body], "act()"
+    yield ["def act(*rest):", *body], "act()"
+    yield ["def act(**options):", *body], "act(quietly=True)"
+    yield ["@logged", "def act():", *body], "act()"
+    yield ["def act(again):", "    if again: return act(False)", *body], "act(True)"
+    yield ["def act(_):", *body], "list(map(act, [1]))"
+    yield ["def act():", *body, "    yield"], "list(act())"
+    yield ["import asyncio", "async def act():", *body], "asyncio.run(act())"
+    yield in_method("act", lines), "Clerk().act()"
+    yield in_method("act", lines, "", ["@staticmethod"]), "Clerk.act()"
+    yield in_method("__init__", lines), "Clerk()"
+    yield in_method("act", lines, decorators=["@property"]), "Clerk().act"
+    yield [*in_method("act", lines), "    def go(self): self.act()"], "Clerk().go()"
+    yield [*in_method("act", lines), "kept = Clerk().act"], "kept()"
+    yield in_method("act", lines, "self, _", ["act = property()", "@act.setter"]), "Clerk().act = 1"
+
+
+def unfollowed():
+    """A list is changed by code of the script's that isn't given it."""
+    holders = [(["xs = load()"], "xs"), (["xs = load()", "box = {'north': xs}"], "box[which]")]
+    for setup, name in holders:
+        changes = [([change.format(name)], False) for change in HARMFUL[::2 if name != "xs" else 1]]
+        # An insort is only known to keep the order under a name that's known to have it.
+        changes += [([change.format(name)], name == "xs" or "insort" not in change) for change in HARMLESS]
+        changes.append((["if which:", f"    {name}.sort()"], True))
+        changes.append(([f"{name}.sort()", "if which:", f"    {name}.append(0)"], False))
+        if name == "xs":
+            changes.append((["xs.append(0)", "xs.sort()"], True))
+            changes.append((["xs.append(0)", "if not which:", "    xs.sort()"], False))
+        for lines, passes in changes:
+            for definitions, call in ways_to_run(lines):
+                yield [*definitions, *setup, "xs.sort()", call, *probes("xs", passes)]
+    for method, arguments in ("append", "0"), ("reverse", ""), ("insert", "0, 9"), ("sort", "reverse=True"):
+        for call in f"kept({arguments})", "run(kept)":
+            yield [
+                f"def run(given): given({arguments})", "xs = load()", f"kept = xs.{method}", "xs.sort()", call,
+                *probes("xs"),
+            ]
+    yield ["xs = sorted(load())", "list(map(xs.append, [0]))", *probes("xs")]
+    for change in HARMFUL:
+        setter = in_method("held", [change.format("given")], "self, given", ["held = property()", "@held.setter"])
+        yield [*setter, "clerk = Clerk()", "xs = sorted(load())", "clerk.held = xs", *probes("xs")]
+
+
+KINDS = [aliases, unfollowed]
 
 wrong = 0
 for kind in KINDS:
