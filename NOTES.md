@@ -26,7 +26,8 @@ Rules 1, 2 and 8 rest on these.
 
 Rules 2 and 8 also assume these, since every search would be reported otherwise. Rule 1 doesn't.
 - Code that isn't followed changes only the lists that it's given, and the attributes of what it's
-  given. It changes no item's key, apart from what the scripts' own methods and functions are seen to.
+  given, and changes no item's key. What the scripts' own methods and functions are seen to change counts
+  too, at the line that calls them. A callback that's given to unseen code isn't taken to be called.
 - Lists that come from different parameters or calls are different lists, and their items are
   different items. README.md has the rule for a change that can't be traced.
 - Only `contextlib.suppress` swallows an exception, and a key function always gives the same answer.
@@ -45,7 +46,8 @@ Rules 2 and 8 also assume these, since every search would be reported otherwise.
 - Calls are followed about 16 deep, and 200 beneath any one call. Recursive and decorated functions,
   generators, and those with `*args` or `**kwargs` aren't followed.
 - What a method changes is seen 3 methods deep. Any of the scripts' methods with its name may be the
-  one. While no list has an order to lose, only its own lines are looked at.
+  one. While no list has an order to lose, only its own lines are looked at. A method that appends to a
+  list keeps its order only if it then sorts it, and doesn't leave that to another method.
 - Tracing the changes of one line, with all that it calls, stops after about 10,000 method calls or as
   much other work. For the rest of that script or function, any change or method call destroys every
   order, and calls within calls aren't followed.

@@ -55,8 +55,8 @@ To tell it of an order that it can't see, such as a query's or one that a class 
 - Several names for one list, such as a variable, an entry of a dict and a field of an object.
 - Branches, loops, exceptions, and calls of the scripts' own functions.
 
-It doesn't follow the order of lists through calls of methods, or of lists that are filled inside a dict
-or returned in a tuple. Searches of those are reported as unknown. It doesn't recognize a search that's
+It sees a method destroy an order, but not establish one. Nor does it follow the order of lists that are
+filled inside a dict or returned in a tuple. Searches of those are reported as unknown. It doesn't recognize a search that's
 written by hand, or one that's called through `*args` or `partial`. NOTES.md lists what it assumes of a
 script.
 
@@ -75,7 +75,7 @@ Its limit goes both ways:
   the order.
 - A harmful one can be missed. `find("Ann").priority = 9` isn't traced to `waiting`, if `find` and
   `load` aren't in the scripts. It only counts if a key or an ordering in them reads `priority`. The
-  same goes for an item that a `match` captures. A method that's kept in a variable isn't seen at all.
+  same goes for an item that a `match` captures.
 
 ## What's proved
 These hold for lists of any length, if the keys' values have a total order. Each is about one step,

@@ -20,6 +20,7 @@ pub table Event | words: Str {
   edited        | "something that its key reads is changed"
   rebound       | "the name may now stand for another list"
   handed        | "it's passed to code that may change it"
+  called        | "the call may change it"
   aliased       | "it may be changed under another name"
   checked       | "it's checked"
   broke_off     | "a sort may fail halfway"

@@ -63,6 +63,7 @@ pub type Meaning =
   | library(Text)  // a built-in name, or a full one such as bisect.insort
   | module(Size)
   | function(Site)
+  | decorated(Site)  // what a decorator made of the function, which is taken to call it
   | class(Class)
   | constant(Constant)
   | attribute_getter(List<Text>)
@@ -108,6 +109,7 @@ fn Names.resolve(self, expr: Expr, hops: Int) -> Meaning {
   match expr.form {
     :constant(constant) => :constant(constant)
     :function => :function(expr.site)
+    :unseen([_, .., Expr { form: :function, site }]) => :decorated(site)
     :class(found) => :class(found)
     :variable(variable) => @resolve_variable(variable, hops)
     :imported(full_name) => @resolve_import(expr.site.script, full_name, hops)

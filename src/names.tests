@@ -16,7 +16,7 @@ test meaning_of {
   "sorted = f()\nsorted"                          => :unknown
   "k = len\nk = abs\nk"                           => :unknown
   "a = b\nb = a\na"                               => :unknown
-  "@cache\ndef f(): pass\nf"                      => :unknown
+  "@cache\ndef f(): pass\nf"                      => :decorated(Site { script: 0, line: 2, id: 1 })
   "from config import *\nif c: DOWN = True\nDOWN" => :unknown
 }
 

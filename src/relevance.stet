@@ -76,7 +76,7 @@ fn Mentions.add(edit self, expr: Expr, names: Names) {
       some(:search | :insort | :group) => @has_search = true
       else => {}
     }
-    :function(site) => @functions.add(names.program.functions[site].scope)
+    :function(site) | :decorated(site) => @functions.add(names.program.functions[site].scope)
     else => {}
   }
 

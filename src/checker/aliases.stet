@@ -3,16 +3,31 @@
 part of checker
 
 // The list has just been changed in place, and `known` is true of it.
-fn Checker.change_aliases(edit self, list: Temp, known: Known, site: Site) {
+fn Checker.change_aliases(edit self, list: Temp, known: Known, cause: Cause) {
   Value { refs, is_new, origins, watched, .. } = copy @state.value(list)
   if not watched.is_empty() { return }  // It's an iterator, which can't change its list.
 
   // Origins also tell apart the lists that one line makes in each turn of a loop.
   is_direct = refs.all(ref => ref.is_direct())
-  @change_thing(Thing { refs, is_new }, known, Cause { site, event: :aliased }, value => {
+  if not is_direct or origins.any(origin => origin is :field(_)) {
+    @note_reordered(refs, known.likely, cause.event)
+  }
+
+  @change_thing(Thing { refs, is_new }, known, Cause { ..cause, event: :aliased }, value => {
     not value.origins.has_any(origins)
       and not (is_direct and value.refs.all(ref => ref.is_direct()))
   })
+}
+
+// A call may have changed this thing, which then has this order.
+fn Checker.change_by_call(edit self, take refs: List<Ref>, take order: Order, site: Site) {
+  @note_reordered(refs, order, :called)
+  @change_thing(
+    Thing { refs, is_new: false },
+    Known { likely: order },
+    Cause { site, event: :called },
+    _ => true,
+  )
 }
 
 // Each list that `is_wanted`, and may be this thing, keeps only what's true if it is.

@@ -36,13 +36,10 @@ fn Checker.call(edit self, call: Call, is_consumed: Bool, site: Site) -> Temp {
     }
     :function(function) => {
       program = @names.program
-      if @follow(program.functions[function], call, site) is some(result) { return result }
-      @glance(call.callee)
-      result = @unseen_call(call, site)
-      @skip(function, site)
-      @may_give(result, @preview_call(function, call, site))
-      return result
+      return @follow(program.functions[function], call, site)
+        else @unfollowed_call(function, call, site)
     }
+    :decorated(function) => return @unfollowed_call(function, call, site)
     :attribute_getter(_) | :item_getter(_) => {
       for argument in all_arguments(call) { @glance(argument) }
       return @taken(site)
@@ -56,7 +53,18 @@ fn Checker.call(edit self, call: Call, is_consumed: Bool, site: Site) -> Temp {
   }
 
   @glance(call.callee)
-  @unseen_call(call, site)
+  result = @unseen_call(call, site)
+  things: List<Thing?> = call.arguments.map(argument => @thing_of(argument))
+  @may_give(result, @preview_kept(call.callee, things, site))
+  result
+}
+
+fn Checker.unfollowed_call(edit self, function: Site, call: Call, site: Site) -> Temp {
+  @glance(call.callee)
+  result = @unseen_call(call, site)
+  @skip(function, site)
+  @may_give(result, @preview_call(function, call, site))
+  result
 }
 
 // Returns none, having done nothing, if it doesn't know the function or the arguments don't fit.

@@ -100,10 +100,14 @@ fn Checker.assign(edit self, target: Expr, value: Temp) {
     :variable(variable) => return @bind_variable(variable, value, target.site)
     :attribute(owner, field) => {
       @glance(owner)
-      @state.doubt(spared: value)  // A property may be worked out from this field.
+      has_setter = not @methods_taking(field, 2).is_empty()
+
+      // A property may be worked out from this field.
+      @state.doubt(spared: if has_setter { none } else { value })
       @invalidate(@table.using_field(field), target.site)
       @set(owner, :attribute(field), refs, target.site)
       @preview_setters(target, owner, field, refs)
+      if has_setter { return @may_raise(target.site) }  // It may keep something else.
     }
     :index(owner, position) => {
       @state.share(value, is_stored: true)
@@ -163,7 +167,7 @@ fn Checker.edit_item(edit self, item: Temp, field: Str?, site: Site) {
 fn Checker.change(edit self, name: Expr, list: Temp, known: Known, cause: Cause) {
   @state.change(list, known, cause, edit @history)
   if name.form is :variable(variable) and cause.event is not :handed { @altered.add(variable) }
-  @change_aliases(list, known, cause.site)
+  @change_aliases(list, known, cause)
   @outdate_contents(name, list, cause.site)
   @may_raise(cause.site)
 }

@@ -11,8 +11,9 @@ const preview_effort = 300
 data Preview {
   functions: List<Site>,  // those that are being walked on the side
   edits: Set<Edited> = Set(),
-  put: Set<Ref> = Set(),            // the things that it has put somewhere
-  assigned: Set<Variable> = Set(),  // by `global` or `nonlocal`
+  reordered: Set<List<Ref>> = Set(),  // the lists from outside that it has changed
+  put: Set<Ref> = Set(),              // the things that it has put somewhere
+  assigned: Set<Variable> = Set(),    // by `global` or `nonlocal`
 }
 
 // Previews each method of the name, and returns the things that they may return.
@@ -87,7 +88,17 @@ fn Checker.walk_aside(
     @walk(at, outer, things, site)
   }
 
-  if @graph.is_tangled() { @state.invalidate_where(site, edit @history, (_, _) => true) }
+  if @graph.is_tangled() {
+    @state.invalidate_where(site, edit @history, (_, _) => true)
+    @state.change_some(
+      @state.ordered_where(_ => true),
+      Known {},
+      Cause { site, event: :called },
+      edit @history,
+      _ => true,
+    )
+  }
+
   (results, edits)
 }
 
@@ -104,7 +115,7 @@ fn Checker.walk(
   // With no order to lose, it's enough to see what the function itself puts and returns.
   calls_beneath = if not outer.is_empty() {
     @calls_beneath
-  } else if @has_order_to_lose() {
+  } else if @has_order_to_lose() or not @state.ordered_where(_ => true).is_empty() {
     0
   } else {
     max_calls_beneath - 1
@@ -141,8 +152,54 @@ fn Checker.walk(
   preview = walker.side else panic("it was made with one")
   @note_put(preview.put.keys())
   for variable in preview.assigned { @outdate(variable, site) }
+  for number, refs in preview.reordered.keys() {
+    // What a method does to the order of its own object is up to the caller.
+    if function.is_method and things.first() is some(some(own)) and own.refs == refs { continue }
+    order = walker.state.peek(order_slot(function.scope, number))?.known.likely else Order {}
+    @change_by_call(refs, order, site)
+  }
+
   yielded: List<Ref> = if function.is_plain { [] } else { [yielded_by(at)] }
   (walker.state.value(result).refs + yielded, preview.edits)
+}
+
+// Holds the order that a walk leaves one of its `reordered` lists in. No variable has such a name,
+// and where paths meet, one that left the list alone has no say.
+fn order_slot(scope: Scope, number: Int) -> Slot { :local(Variable { scope, name: "{number}" }) }
+
+// For the caller, if this is a walk on the side. Only a sort makes up for an earlier change.
+fn Checker.note_reordered(edit self, refs: [Ref], order: Order, event: Event) {
+  edit preview = @side else return
+  preview.reordered.add(copy refs)
+  number = preview.reordered.position(copy refs) else panic("it was just added")
+  function = @names.program.functions[preview.functions[preview.functions.size - 1]]
+  slot = order_slot(function.scope, number)
+
+  is_one_list = refs.all(ref => ref.path.all(link => link.name() is not none))
+  earlier = if event is :sorted and is_one_list { none } else { @state.peek(slot)?.known.likely }
+  kept = if earlier is some(before) { before.common(order) } else { copy order }
+  @state.bind(slot, @fresh(function.site, :plain, kept))
+}
+
+// For a call of what may be a method that was kept, as in `add = xs.append`. This returns the
+// things that it may give.
+fn Checker.preview_kept(edit self, callee: Expr, arguments: [Thing?], site: Site) -> List<Ref> {
+  var results = List<Ref>()
+  for ref in @refs_of(callee) {
+    some(:attribute(title)) = ref.path.last() else continue
+    owner = Thing { refs: [Ref { ..ref, path: ref.path[..ref.path.size - 1] }], is_new: false }
+    if library.update_by(".{title}") is not none {
+      if title is not "pop" | "remove" { @change_by_call(owner.refs, Order {}, site) }
+      @apply(Edited { thing: owner, how: :replaced }, site)
+    }
+
+    things = [some(owner)] + arguments
+    for method in @names.program.methods_named(title) {
+      results = links.union(results, @preview(method, things, site))
+    }
+  }
+
+  results
 }
 
 // The second call takes it all back.
@@ -161,13 +218,13 @@ fn argument_for(parameter: syntax.Parameter, number: Int, call: Call) -> Expr? {
 // The function of a `map` is called with each item. This returns what it may give.
 fn Checker.preview_each(edit self, function: Expr, items: [Ref], site: Site) -> List<Ref> {
   callees: List<Site> = match (@names.meaning(function), function.form) {
-    (:function(callee), _) => [callee]
+    (:function(callee) | :decorated(callee), _) => [callee]
     (_, :attribute(_, title)) => @methods_taking(title, 1)
     else => []
   }
 
   things: List<Thing?> = [Thing { refs: copy items, is_new: false }]
-  callees.flat_map(callee => @preview(callee, things, site))
+  callees.flat_map(callee => @preview(callee, things, site)) + @preview_kept(function, things, site)
 }
 
 // What a property of this name may give.

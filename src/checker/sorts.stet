@@ -121,8 +121,11 @@ fn Checker.insort(edit self, function: Str, arguments: Arguments, site: Site) ->
   @rely_on(@use_of(function, name, Need { keys }, site), list)
   is_partial = arguments.has("lo") or arguments.has("hi")
   Known { likely, certain } = if is_partial { Known {} } else { @known(list) }
+
+  // A walk on the side doesn't know the list's order, and its caller keeps no more than it had.
+  is_trusted = @side is not none and not is_partial
   known = Known {
-    likely: @table.after_insertion(likely, keys),
+    likely: @table.after_insertion(if is_trusted { order.trivial } else { likely }, keys),
     certain: certain.after_insertion(keys),
   }
 
