@@ -104,3 +104,37 @@ test "the leading pieces of a key" { check_samples("pieces.py") }
 test "changes to items, and to what's inside them" { check_samples("changes.py") }
 
 test "one list under several names" { check_samples("aliases.py") }
+
+test "a script's variable is the same one in a script that imports it" {
+  store = """
+    waiting = []
+    def admit(one): waiting.append(one)
+    def reset():
+        global waiting
+        waiting = [3, 1, 2]
+    """
+
+  job = """
+    import bisect, store
+    from store import waiting, admit
+    waiting.sort()
+    admit(new)
+    bisect.bisect(waiting, new)
+    store.waiting.sort()
+    store.reset()
+    store.waiting.sort()
+    """
+
+  program = program_of([("job.py", job), ("store.py", store)])
+  expect findings.report(check(program), program) == """
+    job.py:5: unmet-order: bisect needs `waiting` sorted by value, but it's in no known order
+      job.py:3: established here: sorted by value
+      store.py:2: destroyed here: items are added
+
+    """
+}
+
+test "another script's variable isn't a method, whatever it's called" {
+  job = "import tools\nxs = sorted(load(), key=tools.lower)\nxs.sort(key=tools.lower)\n"
+  expect check(program_of([("job.py", job), ("tools.py", "lower = make()\n")])) == []
+}
