@@ -7,6 +7,7 @@
 
 Give a function's name to try just its programs.
 """
+import itertools
 import sys
 
 sys.dont_write_bytecode = True
@@ -120,7 +121,41 @@ def unfollowed():
         yield [*setter, "clerk = Clerk()", "xs = sorted(load())", "clerk.held = xs", *probes("xs")]
 
 
-KINDS = [aliases, unfollowed]
+def imports():
+    """One script has a list, a number and a table. Another uses them, and either may change them."""
+    changes = [
+        "{xs}.append(0)", "{xs}.reverse()", "{xs} = [3, 1, 2]", "{xs} = {xs}[::-1]", "{pivot} = 9",
+        "{ranks}[1] = 9", "{ranks} = {{1: 3, 2: 2, 3: 1}}",
+    ]
+    keys = ["None", "lambda n: abs(n - {pivot})", "lambda n: {ranks}[n % 4 or 3]"]
+    spellings = {
+        "own": dict(xs="xs", pivot="pivot", ranks="ranks"),
+        "dotted": dict(xs="store.xs", pivot="store.pivot", ranks="store.ranks"),
+        "renamed": dict(xs="ys", pivot="middle", ranks="places"),
+    }
+    start = ["import store", "from store import xs as ys, pivot as middle, ranks as places"]
+    for change, key, user, changer, in_function in itertools.product(changes, keys, spellings, spellings, [0, 1]):
+        if user == changer or (key != "None" and change.startswith("{xs}")):
+            continue
+        store = ["xs, pivot, ranks = [2, 3, 1], 0, {1: 1, 2: 2, 3: 3}"]
+
+        def run_by(spelling, title, lines):
+            lines = [line.format(**spellings[spelling]) for line in lines]
+            if spelling != "own":
+                return lines
+            store.extend([f"def {title}():", "    global xs, pivot, ranks", *indented(lines)])
+            return [f"store.{title}()"]
+
+        lines = [
+            *run_by(user, "tidy", [f"{{xs}}.sort(key={key})"]), *run_by(changer, "change", [change]),
+            *run_by(user, "probe", [f"bisect({{xs}}, 2, key={key})", f"sorted({{xs}}, key={key})"]),
+        ]
+        if in_function:
+            lines = ["def main(*rest):", "    global ys, middle, places", *indented(lines), "main()"]
+        yield {"main.py": start + lines, "store.py": store}
+
+
+KINDS = [aliases, unfollowed, imports]
 
 wrong = 0
 for kind in KINDS:
