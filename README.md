@@ -33,7 +33,7 @@ waitlist.py:11: unmet-order: bisect_left needs `waiting` sorted by date, but it'
   waitlist.py:6: destroyed here: it's sorted again
 ```
 
-Name all the scripts at once, so that calls from one to another are followed. The exit code is 0 if
+Name all the scripts at once, so that the functions and lists they share are followed. The exit code is 0 if
 there's nothing to report, 1 if there is, and 2 if a script can't be read.
 
 | Label | It means |

@@ -196,7 +196,11 @@ pub fn Writer.formula(self, expr: Expr) -> Formula? {
 
   match expr.form {
     :variable(name) => of_variable(name)
-    :attribute(owner, field) => @path(try @formula(owner), field)
+    :attribute(owner, field) => {
+      formula = @path(try @formula(owner), field)
+      member = @names.member(expr) else return formula
+      Formula { ..of_variable(member), text: formula.text, fields: formula.fields }
+    }
     :index(owner, position) => @index(try @formula(owner), position)
     :slice(owner, bounds) => {
       var parts: List<Formula> = [try @formula(owner)]
@@ -333,6 +337,7 @@ fn Writer.callee(self, function: Expr) -> Formula {
   // Code that has no formula is only the same as itself.
   var formula = @formula(function) else Formula { text: "key", sites: [function.site] }
   :attribute(_, method) = function.form else return Formula { ..formula, is_pure: false }
+  if @names.member(function) is not none { return Formula { ..formula, is_pure: false } }
   is_own = not @names.program.methods_named(method).is_empty()
 
   // A method that isn't seen may read all of its owner, but `self.key` is more likely a function.

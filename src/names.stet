@@ -81,6 +81,32 @@ pub fn Names.definition(self, expr: Expr) -> read Expr? {
   value
 }
 
+// The variable of one of the scripts that `store.waiting` is, or that an import of `waiting` gives.
+pub fn Names.member(self, expr: Expr) -> Variable? {
+  (number, name) = match expr.form {
+    :attribute(owner, field) if @meaning(owner) is :module(number) => (number, field[..])
+    :imported(full_name) => {
+      (module, member) = full_name.cut_last('.')
+      (try @program.find_module(expr.site.script, module), try member)
+    }
+    else => return none
+  }
+
+  Variable { scope: @program.sources[number].script.scope, name }
+}
+
+// The variable that this one is imported from, through any number of scripts, or else itself.
+pub fn Names.home(self, variable: Variable) -> Variable {
+  var found = copy variable
+  for _ in 0..max_hops {
+    some(:once(value)) = @program.binding(found) else break
+    if value.form is not :imported(_) { break }
+    found = @member(value) else break
+  }
+
+  found
+}
+
 // A display of constants in order, such as `BANDS = [30, 90, 365]`, and the line that it's on.
 pub data Constants { variable: Variable, run: Run, site: Site }
 

@@ -44,7 +44,12 @@ pub fn Table.study(edit self, term: Term, names: Names) {
     }
   }
 
-  @readings[term] = reads
+  // A table that's imported can also be changed by the name that it has in its own script.
+  @readings[term] = reads + reads.filter_map(each_one => {
+    :variable(variable) = each_one.start else return none
+    home = names.home(variable)
+    if home == variable { none } else { Read { ..each_one, start: :variable(home) } }
+  })
 }
 
 pub fn Table.reads_any(self, term: Term, is_wanted: fn(Read) -> Bool) -> Bool {

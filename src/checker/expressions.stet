@@ -17,7 +17,7 @@ fn Checker.evaluate_form(edit self, expr: Expr, is_consumed: Bool) -> Temp {
       @glance(expr)
       @load(expr)
     }
-    :imported(_) => @arrival(site)
+    :imported(_) => if @names.member(expr) is none { @arrival(site) } else { @load(expr) }
     :function => {
       for parameter in @names.program.functions[site].parameters {
         if parameter.fallback is some(fallback) { @store(fallback) }

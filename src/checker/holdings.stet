@@ -3,8 +3,11 @@ part of checker
 
 // The things that an expression gave, once it has been worked out.
 fn Checker.refs_of(edit self, expr: Expr) -> List<Ref> {
+  if @variable_of(expr) is some(variable) {
+    return @state.peek(@slot_of_variable(variable))?.refs else @all_held(variable)
+  }
+
   match expr.form {
-    :variable(variable) => @state.peek(@slot_of_variable(variable))?.refs else @all_held(variable)
     :attribute(owner, field) =>
       @inside(owner, [:attribute(field)]) + (@given.get((@context, expr.site)) else [])
     :index(owner, position) => @inside(owner, [@link_at(position)])
@@ -25,6 +28,12 @@ fn Checker.link_at(self, position: Expr) -> Link {
 fn Checker.all_held(edit self, variable: Variable) -> List<Ref> {
   named = Ref { root: :named(variable) }
   @graph.put([named], [], [Ref { root: :given(variable) }])
+  home = @names.home(variable)
+  if home != variable {
+    @graph.put([named], [], [Ref { root: :named(home) }])
+    @graph.put([Ref { root: :named(home) }], [], [Ref { root: :given(home) }])
+  }
+
   [named]
 }
 

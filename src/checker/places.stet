@@ -22,16 +22,20 @@ fn is_path(expr: Expr) -> Bool {
   }
 }
 
+fn Checker.variable_of(self, expr: Expr) -> Variable? {
+  if expr.form is :variable(variable) { variable } else { @names.member(expr) }
+}
+
 fn Checker.slot_of(edit self, expr: Expr) -> Slot? {
-  if expr.form is :variable(variable) { return @slot_of_variable(variable) }
+  if @variable_of(expr) is some(variable) { return @slot_of_variable(variable) }
   path = try @path_of(expr)
   if path.text.has('[') { :element(@table.term(path)) } else { :place(@table.term(path)) }
 }
 
 // Two paths that end in one name may lead to one list, as self.waiting and office.waiting may.
 fn Checker.last_name(self, path: Expr) -> Text {
+  if @variable_of(path) is some(variable) { return variable.name }
   match path.form {
-    :variable(variable) => variable.name
     :attribute(_, field) => field
     :index(owner, position) => @field_at(position) else @last_name(owner) + "[]"
     else => panic("only a path has a slot")
@@ -106,6 +110,10 @@ fn Checker.assign(edit self, target: Expr, value: Temp) {
       @state.doubt(spared: if has_setter { none } else { value })
       @invalidate(@table.using_field(field), target.site)
       @set(owner, :attribute(field), refs, target.site)
+      if @names.member(target) is some(variable) {
+        return @bind_variable(variable, value, target.site)
+      }
+
       @preview_setters(target, owner, field, refs)
       if has_setter { return @may_raise(target.site) }  // It may keep something else.
     }
