@@ -128,8 +128,8 @@ def outer(xs):  # E
     return [middle(xs) for turn in turns]  # F
 
 # A function with no search of its own can still change a table.
-BANDS = [30, 90]
+BANDS = [30, 90]  # A
 def widen():
-    BANDS.append(7)
+    BANDS.append(7)  # B
 def band():
-    bisect(BANDS, days)  # A; unknown A
+    bisect(BANDS, days)  # unmet A B

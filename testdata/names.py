@@ -95,15 +95,36 @@ logging.debug("sorted")
 xs.sort(key=date)  # needless A
 
 # A function can rely on a table of constants, if it's a tuple or its name is in capitals.
-BANDS = [30, 90, 365]  # B
+BANDS = [30, 90, 365]
 sizes = (1, 2, 4)
 limits = [30, 90, 365]
 def band(days):
     for day in days:
         bisect(BANDS, day), bisect(sizes, day)
     bisect(limits, days)  # A; unknown A
+
+# Not if any line changes it, under any name, since that may have run before.
+BANDS = [30, 90, 365]  # B
+LIMITS = [1, 2]  # D
+def band(days):
+    bisect(BANDS, days)  # unmet B C
     BANDS.append(7)  # C
     bisect(BANDS, days)  # unmet B C
+    bisect(LIMITS, days)  # unmet D E
+def add(table):
+    table.append(0)  # E
+def relax():
+    add(LIMITS)
+
+# Unless it puts the table back in order.
+BANDS = [30, 90, 365]
+def band(days):
+    bisect(BANDS, days)
+def add(days):
+    BANDS.append(days)
+    BANDS.sort()
+def insert(days):
+    insort(BANDS, days)
 
 # A table that isn't of constants has whatever order it's shown to have.
 OFFICES = [north, south]
