@@ -155,7 +155,26 @@ def imports():
         yield {"main.py": start + lines, "store.py": store}
 
 
-KINDS = [aliases, unfollowed, imports]
+def tables():
+    """A table of constants is searched by one function, and changed by another or by the top level."""
+    ways = [[], ["found = BANDS"], ["for found in [BANDS]:"]]
+    changes = [(change, False) for change in HARMFUL if "scramble" not in change] + [("{}.sort()", True), ("len({})", True)]
+    for (change, passes), way, is_imported in itertools.product(changes, ways, [False, True]):
+        lines = reached(way[0], [change.format("found")]) if way else [change.format("BANDS")]
+        search = ["def search(*rest):", *indented(probes("BANDS", passes))]
+        table = ["BANDS = [1, 2, 3]"]
+        for body in (
+            [*search, "def change(*rest):", *indented(lines), "change()", "search()"],
+            [*search, *lines, "search()"],
+            ["def search(*rest):", *indented(lines + probes("BANDS", passes)), "search()"],
+        ):
+            if is_imported:
+                yield {"main.py": ["from config import BANDS", *body], "config.py": table}
+            else:
+                yield table + body
+
+
+KINDS = [aliases, unfollowed, imports, tables]
 
 wrong = 0
 for kind in KINDS:
