@@ -33,8 +33,8 @@ Rules 2 and 8 also assume these, since every search would be reported otherwise.
 - Only `contextlib.suppress` swallows an exception, and a key function always gives the same answer.
 - A value's `.year`, `.date()`, `[0]` and `[:n]` lead its order, as a date's or a tuple's do. So times that
   are sorted together are in one time zone.
-- A table of constants is as it was written, if it's a tuple or its name is in capitals, until a line
-  is seen to change it.
+- A table of constants is as it was written, if it's a tuple or its name is in capitals, unless some
+  function or script is seen to leave it in another order.
 
 ## Other rules
 - A sort that the next sort overrides isn't reported. Only one that moves nothing is needless.

@@ -16,6 +16,7 @@ part checker/previews
 part checker/sorts
 part checker/statements
 part checker/streams
+part checker/tables
 
 import ./edits { Change, Edit, Orderings, Read }
 import ./findings { Finding, Use }
@@ -57,8 +58,9 @@ type Checker {
   side: Preview? = none,    // It's none unless this checker only walks a function on the side.
   followed: Set<Site> = Set(),
   escaped: Set<Site> = Set(),
-  altered: Set<Variable> = Set(),      // the variables whose lists have been changed in place
-  sorts: Map<Site, Finding?> = Map(),  // It's none once the sort is found to be needed.
+  tables: List<Constants> = [],
+  altered: Map<Variable, Cause> = Map(),  // the tables that a line leaves in another order
+  sorts: Map<Site, Finding?> = Map(),     // It's none once the sort is found to be needed.
   unmet: Map<(Int, Site), Unmet> = Map(),
 }
 
@@ -66,21 +68,34 @@ type Checker {
 data Unmet { finding: Finding, alone: Site?, call: Site? }
 
 pub fn check(program: Program) -> List<Finding> {
-  var checker = Checker { names: Names { program } }
+  plan = relevance.plan(program)
+  var altered = Map<Variable, Cause>()
+
+  // A line that changes a table may be walked after a search that trusted it.
+  loop {
+    var checker = Checker { names: Names { program }, tables: plan.tables, altered }
+    checker.run_all(plan.scopes)
+    if checker.altered.size == altered.size {
+      return checker.unmet_findings() + checker.sorts.filter_map((_, finding) => finding)
+    }
+
+    altered = checker.altered
+  }
+}
+
+fn Checker.run_all(edit self, wanted: Set<Scope>) {
+  program = @names.program
   for source in program.sources {
-    for class in source.script.classes { checker.study_class(class) }
+    for class in source.script.classes { @study_class(class) }
   }
 
-  wanted = relevance.scopes_to_run(program)
   for source in program.sources {
-    if wanted.has(source.script.scope) { checker.run_script(source.script) }
+    if wanted.has(source.script.scope) { @run_script(source.script) }
   }
 
   for _, function in program.functions {
-    if wanted.has(function.scope) { checker.run_alone(function) }
+    if wanted.has(function.scope) { @run_alone(function) }
   }
-
-  checker.unmet_findings() + checker.sorts.filter_map((_, finding) => finding)
 }
 
 // Calls that fail for one reason are reported once.
@@ -107,7 +122,7 @@ fn Checker.start(edit self, running: [Scope]) {
 
 fn Checker.run_script(edit self, script: syntax.Script) {
   @start(if script.has_unknown_names { [] } else { [script.scope] })
-  @block(script.body)
+  @run_to_end(script.body)
 }
 
 // Runs a function as any caller might, with nothing known of its arguments.
@@ -118,7 +133,7 @@ fn Checker.run_alone(edit self, function: Function) {
     @bind_variable(parameter.variable, @unknown_argument(function, parameter), function.site)
   }
 
-  @block(function.body)
+  @run_to_end(function.body)
 }
 
 fn Checker.unknown_argument(edit self, function: Function, parameter: syntax.Parameter) -> Temp {

@@ -95,6 +95,10 @@ pub fn Names.member(self, expr: Expr) -> Variable? {
   Variable { scope: @program.sources[number].script.scope, name }
 }
 
+pub fn Names.variable_of(self, expr: Expr) -> Variable? {
+  if expr.form is :variable(variable) { variable } else { @member(expr) }
+}
+
 // The variable that this one is imported from, through any number of scripts, or else itself.
 pub fn Names.home(self, variable: Variable) -> Variable {
   var found = copy variable
@@ -112,8 +116,8 @@ pub data Constants { variable: Variable, run: Run, site: Site }
 
 // The table that a name stands for, if it's a tuple or its name is in capitals.
 pub fn Names.constants(self, name: Expr) -> Constants? {
-  :variable(variable) = name.form else return none
-  definition = try @definition(name)
+  variable = @home(try @variable_of(name))
+  some(:once(definition)) = @program.binding(variable) else return none
   run = match definition.form {
     :tuple(_, run) => run
     :list([_, ..], run) if variable.name == variable.name.upper_ascii() => run

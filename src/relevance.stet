@@ -1,21 +1,25 @@
 // Finds the code that a report can come from. Most of a large program never sorts or searches, and
 // walking it would take minutes to learn nothing.
 import ./library
-import ./names { Names, Program }
-import ./syntax { Expr, Function, Scope, Statement, Variable }
+import ./names { Constants, Names, Program }
+import ./syntax { Expr, Function, Scope, Statement }
 
 // What the lines of one function, or of a script's top level, name anywhere in them.
 data Mentions {
   has_sort: Bool = false,
   has_search: Bool = false,  // or a grouping
   functions: Set<Scope> = Set(),
-  tables: Set<Variable> = Set(),
+  tables: Set<Constants> = Set(),
 }
 
-// The scopes of the scripts and functions that have to be run from their first line. A sort is only
-// judged in its own, but a search is also judged in each that can lead to it. Any line that
-// names a table of constants may change what a search takes that to be.
-pub fn scopes_to_run(program: Program) -> Set<Scope> {
+pub data Plan {
+  scopes: Set<Scope>,  // of the scripts and functions that have to be run from their first line
+  tables: List<Constants>,  // those that a search may rely on
+}
+
+// A sort is only judged in its own scope, but a search is also judged in each that can lead to it.
+// Any line that names a table of constants may change what a search takes that to be.
+pub fn plan(program: Program) -> Plan {
   names = Names { program }
   var all = Map<Scope, Mentions>()
   for source in program.sources {
@@ -28,9 +32,10 @@ pub fn scopes_to_run(program: Program) -> Set<Scope> {
 
   searching = leading_to(all, mentions => mentions.has_search)
   tables = Set.of(searching.keys().flat_map(scope => all[scope].tables.keys()))
-  searching
+  scopes = searching
     .union(scopes_where(all, mentions => mentions.has_sort))
     .union(leading_to(all, mentions => mentions.tables.has_any(tables)))
+  Plan { scopes, tables: tables.keys() }
 }
 
 fn scopes_where(all: Map<Scope, Mentions>, is_wanted: fn(Mentions) -> Bool) -> Set<Scope> {
@@ -80,7 +85,7 @@ fn Mentions.add(edit self, expr: Expr, names: Names) {
     else => {}
   }
 
-  if names.constants(expr) is some(table) { @tables.add(table.variable) }
+  if names.constants(expr) is some(table) { @tables.add(table) }
   match expr.form {
     :attribute(_, "sort") => @has_sort = true
     :comprehension(found) => @add_block(found.loops, names)

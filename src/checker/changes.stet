@@ -46,10 +46,8 @@ fn Checker.apply(edit self, edited: Edited, site: Site) {
   }
 
   Edited { thing, how } = edited
-  for ref in thing.refs {
-    if ref.root is :named(table) and not ref.path.is_empty() and how is not :resized {
-      @altered.add(table)
-    }
+  if how is not :resized {
+    @alter_tables(thing.refs, Order {}, Cause { site, event: :edited })
   }
 
   if not @has_order_to_lose() { return }

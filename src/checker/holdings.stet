@@ -3,7 +3,7 @@ part of checker
 
 // The things that an expression gave, once it has been worked out.
 fn Checker.refs_of(edit self, expr: Expr) -> List<Ref> {
-  if @variable_of(expr) is some(variable) {
+  if @names.variable_of(expr) is some(variable) {
     return @state.peek(@slot_of_variable(variable))?.refs else @all_held(variable)
   }
 

@@ -22,19 +22,15 @@ fn is_path(expr: Expr) -> Bool {
   }
 }
 
-fn Checker.variable_of(self, expr: Expr) -> Variable? {
-  if expr.form is :variable(variable) { variable } else { @names.member(expr) }
-}
-
 fn Checker.slot_of(edit self, expr: Expr) -> Slot? {
-  if @variable_of(expr) is some(variable) { return @slot_of_variable(variable) }
+  if @names.variable_of(expr) is some(variable) { return @slot_of_variable(variable) }
   path = try @path_of(expr)
   if path.text.has('[') { :element(@table.term(path)) } else { :place(@table.term(path)) }
 }
 
 // Two paths that end in one name may lead to one list, as self.waiting and office.waiting may.
 fn Checker.last_name(self, path: Expr) -> Text {
-  if @variable_of(path) is some(variable) { return variable.name }
+  if @names.variable_of(path) is some(variable) { return variable.name }
   match path.form {
     :attribute(_, field) => field
     :index(owner, position) => @field_at(position) else @last_name(owner) + "[]"
@@ -49,8 +45,9 @@ fn Checker.field_at(self, position: Expr) -> Text? {
 // Reads a variable, an attribute or a subscript.
 fn Checker.load(edit self, expr: Expr) -> Temp {
   slot = @slot_of(expr) else return @taken(expr.site)
+  is_first = @state.peek(slot) is none
   temp = @state.load(slot) else @meet(expr, slot)
-  if slot is not :local(_) { @recall_table(expr, temp) }
+  if slot is not :local(_) { @recall_table(expr, temp, is_first) }
   temp
 }
 
@@ -62,14 +59,6 @@ fn Checker.meet(edit self, expr: Expr, slot: Slot) -> Temp {
   @state.value(temp).refs = refs
   @state.bind(slot, temp)
   temp
-}
-
-// A table such as `BANDS = [30, 90, 365]` is taken to be as it was written, though a function that
-// uses it doesn't see that line run. That ends once something is seen to change it.
-fn Checker.recall_table(edit self, name: Expr, table: Temp) {
-  Constants { variable, run, site } = @names.constants(name) else return
-  if @altered.has(variable) { return }
-  @learn(table, Known { likely: Order { keys: @keys_of(run) } }, site, :built)
 }
 
 // The variable has a new value, so nothing that was worked out from it still holds.
@@ -174,7 +163,10 @@ fn Checker.edit_item(edit self, item: Temp, field: Str?, site: Site) {
 // Changes the list in place. `name` is the expression that gave it.
 fn Checker.change(edit self, name: Expr, list: Temp, known: Known, cause: Cause) {
   @state.change(list, known, cause, edit @history)
-  if name.form is :variable(variable) and cause.event is not :handed { @altered.add(variable) }
+  if cause.event is not :handed {
+    @alter_tables(copy @state.value(list).refs, known.likely, cause)
+  }
+
   @change_aliases(list, known, cause)
   @outdate_contents(name, list, cause.site)
   @may_raise(cause.site)

@@ -208,6 +208,8 @@ fn Checker.lend_to(edit self, edit other: Checker) {
   swap(edit @graph, edit other.graph)
   swap(edit @orderings, edit other.orderings)
   swap(edit @contexts, edit other.contexts)
+  swap(edit @tables, edit other.tables)
+  swap(edit @altered, edit other.altered)
 }
 
 fn argument_for(parameter: syntax.Parameter, number: Int, call: Call) -> Expr? {
