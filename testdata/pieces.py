@@ -58,3 +58,29 @@ xs = sorted(load())  # A
 groupby(xs, itemgetter(0))  # unmet A
 groupby(xs, lambda a: a.year)  # unmet A
 groupby(xs, lambda a: a.date())  # unmet A
+
+# A named tuple is in the order of its first field, whatever the others are called.
+class Applicant(NamedTuple):
+    name: str
+    year: int
+xs = sorted(load())  # A
+groupby(xs, itemgetter(0))
+groupby(xs, lambda a: a.year)  # unmet A
+
+# So is one that a call makes, and a class may inherit its ordering.
+Applicant = namedtuple("Applicant", "name, year")
+class Tenant(Person):
+    def date(self):
+        return self.moved_in
+xs = sorted(load())  # A
+groupby(xs, lambda a: a.year)  # unmet A
+groupby(xs, lambda a: a.date())  # unmet A
+
+# A year that comes first does lead, and a class that can't be sorted has no say.
+Period = namedtuple("Period", ["year", "month"])
+@dataclass
+class Report:
+    title: str
+    year: int
+xs = sorted(load())
+groupby(xs, lambda a: (a.year, a.month))
