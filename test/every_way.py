@@ -174,7 +174,35 @@ def tables():
                 yield table + body
 
 
-KINDS = [aliases, unfollowed, imports, tables]
+def ordered_classes():
+    """Items have a field that's named like a date's piece, and are ordered by their fields in turn."""
+    for piece, fields in itertools.product([".year", ".date()"], [["name", "year"], ["year", "name"]]):
+        names, pairs = ", ".join(fields), [f"    {field}: int" for field in fields]
+        method = "    def date(self): return self.year"
+        start = f"    def __init__(self, {names}): self.name, self.year = name, year"
+        compare = f"    def __lt__(self, other): return self.{fields[0]} < other.{fields[0]}"
+        made = [
+            f"collections.namedtuple('Item', {names!r})", f"collections.namedtuple('Item', field_names={fields})",
+            f"typing.NamedTuple('Item', [({fields[0]!r}, int), ({fields[1]!r}, int)])",
+            f"dataclasses.make_dataclass('Item', {fields}, order=True)",
+        ]
+        for definition in [
+            *([f"Item = {call}"] for call in made if piece == ".year"),
+            *([f"class Item({call}):", method] for call in made),
+            ["class Item(typing.NamedTuple):", *pairs, method],
+            ["@dataclasses.dataclass(order=True)", "class Item:", *pairs, method],
+            ["class Item:", start, compare, method],
+            ["class Base:", compare, "class Item(Base):", start, method],
+            ["class Base:", start, method, "class Item(Base):", compare],
+        ]:
+            yield [
+                "import collections, dataclasses, typing", *definition,
+                "xs = sorted([Item(1, 2), Item(2, 1), Item(3, 2)])",
+                f"bisect(xs, 2, key=lambda a: a{piece})", f"list(groupby(xs, lambda a: a{piece}))",
+            ]
+
+
+KINDS = [aliases, unfollowed, imports, tables, ordered_classes]
 
 wrong = 0
 for kind in KINDS:
