@@ -63,8 +63,8 @@ Rules 2 and 8 also assume these, since every search would be reported otherwise.
 - A grouping takes its keys in any order and direction. A sort whose `reverse=` isn't known gives no
   order, even for a grouping.
 - A list that's sorted by a value meets a need for its leading pieces: `[0]`, `[:n]`, `.year`, `.date()`.
-  If an ordered class of the scripts has its own `year`, `month`, `day`, `date()` or `__getitem__`, that
-  is no value's piece.
+  If a class of the scripts that may be ordered, as one with a base may, has its own `year`, `month`,
+  `day`, `date()` or `__getitem__`, that is no value's piece. A named tuple that begins with `year` is exempt.
 - Two branches that are grouped alike but sorted differently, such as up and down, meet in no order. If
   each has filtered on a key that the other hasn't, they may keep just one of those keys.
 - An assignment to `x[3]` counts for a key that takes the `len` of `x`, which may be a dict.

@@ -85,10 +85,7 @@ pub fn check(program: Program) -> List<Finding> {
 
 fn Checker.run_all(edit self, wanted: Set<Scope>) {
   program = @names.program
-  for source in program.sources {
-    for class in source.script.classes { @study_class(class) }
-  }
-
+  @study_classes()
   for source in program.sources {
     if wanted.has(source.script.scope) { @run_script(source.script) }
   }

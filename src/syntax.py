@@ -133,9 +133,27 @@ def class_of(node, scope):
     return Class(
         scope=scope,
         has_bases=bool(node.bases),
+        is_record=any(last_name(base) == "NamedTuple" for base in node.bases),
         fields=[name for name, value in fields.items() if not has_option(value, "init", False)],
         compared=[name for name, value in fields.items() if is_ordered and not has_option(value, "compare", False)],
     )
+
+
+def last_name(node):
+    return getattr(node, "id", None) or getattr(node, "attr", None)
+
+
+def record_fields(call):
+    """The fields, if the call makes a class that's ordered by them, as `namedtuple("A", "x y")` does."""
+    if last_name(call.func) not in ("namedtuple", "NamedTuple", "make_dataclass"):
+        return []
+    written = call.args[1:2] or [each.value for each in call.keywords if each.arg in ("field_names", "fields")]
+    fields = []
+    for spec in written:
+        for each in getattr(spec, "elts", [spec]):
+            name = getattr(next(iter(getattr(each, "elts", [])), each), "value", None)
+            fields += printable(name).replace(",", " ").split() if isinstance(name, str) else ["?"]
+    return fields
 
 
 def patches_in(tree):
@@ -398,6 +416,9 @@ class Reader:
             case ast.Subscript(owner, position):
                 return Form.index(self.expr(owner), self.expr(position))
             case ast.Call(callee, arguments, keywords):
+                if fields := record_fields(node):
+                    scope = Scope(self.number, next(self.ids))
+                    self.classes.append(Class(scope, has_bases=True, is_record=True, fields=fields, compared=[]))
                 labeled = [Keyword(keyword.arg, self.expr(keyword.value)) for keyword in keywords]
                 return Form.call(Call(self.expr(callee), self.exprs(arguments), labeled))
             case ast.List(items):

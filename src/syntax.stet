@@ -145,6 +145,7 @@ pub data Function {
 pub data Class {
   scope: Scope,
   has_bases: Bool,
+  is_record: Bool,  // It's a named tuple or the like, which is ordered by its fields in turn.
   fields: List<Text>,
   compared: List<Text>,  // those that it's ordered by, if it has `order=True`
 }

@@ -128,12 +128,19 @@ pub fn Table.finer(self, keys: [Key]) -> List<Key>? {
   none
 }
 
-// A class with an ordering of its own needn't be in the order of its `year`, as a date is.
-pub fn Table.note_ordered_class(edit self, class: Class, program: Program) {
-  for field in class.fields { @own_suffixes.add(".{field}") }
+// A class that can be sorted needn't be in the order of its `year`, as a date is. `is_compared`
+// says that the scripts may have written its ordering, so that it needn't be like a tuple either.
+pub fn Table.note_ordered_class(edit self, class: Class, is_compared: Bool, program: Program) {
+  for at, field in class.fields {
+    leads = class.is_record
+      and not is_compared
+      and every earlier in 0..=at { is_piece(".{class.fields[earlier]}", earlier, 0) }
+    if not leads { @own_suffixes.add(".{field}") }
+  }
+
   for _, method in program.functions {
     if not method.is_method or method.outer_scopes[0] != class.scope { continue }
-    @own_suffixes.add(".{method.title}")
+    if is_compared or ".{method.title}" != subscript_suffix { @own_suffixes.add(".{method.title}") }
     @own_suffixes.add(".{method.title}()")
     for field in method.fields_written { @own_suffixes.add(".{field}") }
   }

@@ -1,16 +1,27 @@
 // The objects of the scripts' own classes, and their own orderings.
 part of checker
 
-fn Checker.study_class(edit self, class: syntax.Class) {
+fn Checker.study_classes(edit self) {
   program = @names.program
-  reads = readings.ordering_of(class, Names { program })
-  if not reads.is_empty() { @table.note_ordered_class(class, program) }
-  for read in reads {
-    @ordering_reads.add(read)
-    if read.start is :variable(variable) { @ordering_variables.add(variable) }
+  classes = program.sources.flat_map(source => source.script.classes)
+  for class in classes {
+    reads = readings.ordering_of(class, Names { program })
+    for read in reads {
+      @ordering_reads.add(read)
+      if read.start is :variable(variable) { @ordering_variables.add(variable) }
+    }
+
+    @orderings[class.scope] = reads
   }
 
-  @orderings[class.scope] = reads
+  // Bases aren't looked up, so a class may get its ordering from any other, or give it its fields.
+  ordered = classes.filter(class => not @orderings[class.scope].is_empty())
+  may_be_a_base = ordered.any(class => class.has_bases)
+  for class in classes {
+    is_compared = not @orderings[class.scope].is_empty()
+      or (not class.is_record and (may_be_a_base or (class.has_bases and not ordered.is_empty())))
+    if is_compared or class.has_bases { @table.note_ordered_class(class, is_compared, program) }
+  }
 }
 
 // `result` is what a call of the class gave.
