@@ -61,3 +61,13 @@ xs = sorted(load(), key=district)
 for place, group in groupby(xs, district):
     members = sorted(group, key=district)
     xs[-1].district = place
+
+# A grouping reads its list when it's used, and not when it's made.
+xs = sorted(load(), key=district)  # A
+first = groupby(xs, district)
+for place, group in first:
+    print(place)
+later = groupby(xs, district)  # unmet A B
+xs.sort(key=date)  # B
+for place, group in later:
+    print(place)
