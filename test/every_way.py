@@ -202,7 +202,20 @@ def ordered_classes():
             ]
 
 
-KINDS = [aliases, unfollowed, imports, tables, ordered_classes]
+def late_groupings():
+    """A list is changed between the line that makes a grouping and the one that reads it."""
+    changes = [("xs.append(1)", False), ("xs.sort(key=lambda n: n % 2)", False), ("xs[0] = 3", False)]
+    changes += [("xs.pop()", True), ("xs.reverse()", True), ("xs = [1, 2, 1]", True)]
+    makers = [
+        ["groups = groupby(xs){}"], ["def grouped(items):", "    return groupby(items){}", "groups = grouped(xs)"],
+    ]
+    readers = [["for label, group in groups: pass"], ["list(groups)"], ["same = groups", "[0 for _ in same]"]]
+    for (change, passes), maker, reader in itertools.product(changes, makers, readers):
+        lines = [line.format("  # passes" * passes) for line in maker]
+        yield ["xs = sorted(load() + [3, 1, 2])", *lines, change, *reader]
+
+
+KINDS = [aliases, unfollowed, imports, tables, ordered_classes, late_groupings]
 
 wrong = 0
 for kind in KINDS:
