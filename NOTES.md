@@ -60,6 +60,7 @@ Rules 2 and 8 also assume these, since every search would be reported otherwise.
   has more than 16. A change is traced through 8 fields or subscripts, by the 16 shortest ways.
 - `x += y` changes a list in place if `y` is written as a list, a set or the like. Otherwise it may be
   of numbers, and only counts for a key that takes the `len` of what `x` names.
+- A `groupby` that's kept in a variable is judged where it's made, and again wherever that's used.
 - A grouping takes its keys in any order and direction. A sort whose `reverse=` isn't known gives no
   order, even for a grouping.
 - A list that's sorted by a value meets a need for its leading pieces: `[0]`, `[:n]`, `.year`, `.date()`.

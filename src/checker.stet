@@ -59,8 +59,9 @@ type Checker {
   followed: Set<Site> = Set(),
   escaped: Set<Site> = Set(),
   tables: List<Constants> = [],
-  altered: Map<Variable, Cause> = Map(),  // the tables that a line leaves in another order
-  sorts: Map<Site, Finding?> = Map(),     // It's none once the sort is found to be needed.
+  altered: Map<Variable, Cause> = Map(),     // the tables that a line leaves in another order
+  sorts: Map<Site, Finding?> = Map(),        // It's none once the sort is found to be needed.
+  groupings: Map<(Int, Site), Use> = Map(),  // those that have been kept for later
   unmet: Map<(Int, Site), Unmet> = Map(),
 }
 
@@ -112,6 +113,7 @@ fn Checker.start(edit self, running: [Scope]) {
   @state = State.new()
   @graph = Graph.new()
   @given.clear()
+  @groupings.clear()
   @exits.clear()
   @frames.clear()
   @running = Set.of(running)

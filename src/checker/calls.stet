@@ -136,10 +136,7 @@ fn Checker.library_call(
       @leave(:raised, site)
       result
     }
-    :group => {
-      _ = @group(try arrange(call, ["iterable", "key"], 1), site)
-      @arrival(site)
-    }
+    :group => @kept_grouping(try arrange(call, ["iterable", "key"], 1), site)
     :summary => {
       for argument in call.arguments {
         // Given several arguments, it may return one of them.

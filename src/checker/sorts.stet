@@ -134,14 +134,39 @@ fn Checker.insort(edit self, function: Str, arguments: Arguments, site: Site) ->
   @fresh(site, :plain)
 }
 
-fn Checker.group(edit self, arguments: Arguments, site: Site) -> (Temp, Sorting) {
+fn Checker.group(edit self, arguments: Arguments, site: Site) -> (Temp, Sorting, Use) {
   list = @evaluate(arguments["iterable"])
   sorting = @sorting(arguments.get("key"))
-  @rely_on(
-    @use_of("groupby", arguments["iterable"], Need { is_grouping: true, keys: sorting.keys }, site),
-    list,
+  use = @use_of(
+    "groupby",
+    arguments["iterable"],
+    Need { is_grouping: true, keys: sorting.keys },
+    site,
   )
-  (list, sorting)
+  @rely_on(use, list)
+  (list, sorting, use)
+}
+
+// A grouping that isn't looped over at once only reads its list later, so it's judged again then.
+fn Checker.kept_grouping(edit self, arguments: Arguments, site: Site) -> Temp {
+  (list, _, use) = @group(arguments, site)
+  @state.bind(grouped_slot(@context, site), list)
+  @groupings[(@context, site)] = use
+  @arrival(site)
+}
+
+// Holds a kept grouping's list. No scope has the number of a call's site.
+fn grouped_slot(context: Int, site: Site) -> Slot {
+  :local(Variable { scope: Scope { script: site.script, id: site.id }, name: "{context}" })
+}
+
+// A name that has this value is being used.
+fn Checker.read_groupings(edit self, value: Temp) {
+  for origin in copy @state.value(value).origins {
+    :made(context, site) = origin else continue
+    use = copy @groupings.get((context, site)) else continue
+    if @state.load(grouped_slot(context, site)) is some(list) { @rely_on(use, list) }
+  }
 }
 
 fn Checker.rely_on(edit self, use: Use, list: Temp) {

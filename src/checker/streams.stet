@@ -49,7 +49,7 @@ fn Checker.groups(
   members: Expr,
   site: Site,
 ) -> Stream {
-  (list, sorting) = @group(arguments, site)
+  (list, sorting, _) = @group(arguments, site)
   items = @view_of(list, site)
   if not sorting.is_pure { @state.value(items).kind = :unknown }
 
