@@ -71,3 +71,19 @@ later = groupby(xs, district)  # unmet A B
 xs.sort(key=date)  # B
 for place, group in later:
     print(place)
+
+# One item's values aren't in order, if it gives more than one.
+dates = []
+for a in [first]:
+    dates.append(a.date)
+    a.date = today
+    dates.append(a.date)  # B
+bisect(dates, day)  # unmet B
+scores = []
+for a in [first]:
+    bonus = a.size * 2
+    scores.append(a.rank + bonus)
+bisect(scores, 1)
+
+# A list's one item isn't one item long.
+sorted(list(*[load()]))
