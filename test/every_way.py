@@ -215,7 +215,20 @@ def late_groupings():
         yield ["xs = sorted(load() + [3, 1, 2])", *lines, change, *reader]
 
 
-KINDS = [aliases, unfollowed, imports, tables, ordered_classes, late_groupings]
+def short_lists():
+    """A loop over a list of one item or more appends values, and changes what they're worked out from."""
+    steps = ["out.append(row[0] * scale)", "row[0] -= 1", "scale = -scale"]
+    for source, size in itertools.product(["[[2]]", "[[2], [3]]"], [1, 2, 3]):
+        start = ["scale = 1", f"rows = sorted({source}, key=lambda row: row[0] * scale)", "out = []", "for row in rows:"]
+        for body in map(list, itertools.product(steps, repeat=size)):
+            passes = source == "[[2]]" and body.count(steps[0]) == 1
+            yield [*start, *indented(body), *probes("out", passes)]
+            yield [*start, "    for _ in load():", *indented(indented(body)), *probes("out")]
+    for maker in "list", "tuple", "sorted", "reversed", "iter":
+        yield probes(f"list({maker}(*[load()]))")
+
+
+KINDS = [aliases, unfollowed, imports, tables, ordered_classes, late_groupings, short_lists]
 
 wrong = 0
 for kind in KINDS:
