@@ -1,9 +1,7 @@
 # Notes
 
 ## Open questions
-- Is one known miss of rule 2 worth its cure? A loop over a list of at most one item, such as `[first]`,
-  that appends the item's key, changes it and appends it again, still gives a list that counts as sorted.
-  The simple cure also reports harmless loops that append a value which they've just worked out.
+None.
 
 ## Rules that must always hold
 1. A sort is called needless only if removing it leaves every list the same.

@@ -34,9 +34,18 @@ pub fn Pass.common(self, other: Pass) -> Pass {
 
 // A list has only items that a loop has come to, in that order, and they all met `pins`. With a
 // projection, it has values that were worked out from them instead.
-pub data Fill { depth: Size, projection: Projection?, pins: List<Pin> }
+pub data Fill {
+  depth: Size,
+  projection: Projection?,
+  pins: List<Pin>,
+  has_current: Bool = true,  // It may have something from the item that the loop is at.
+}
 
 pub fn Fill.common(self, other: Fill) -> Fill? {
   if @depth != other.depth or @projection != other.projection { return none }
-  Fill { ..self, pins: @pins.filter(pin => other.pins.has(pin)) }
+  Fill {
+    ..self,
+    pins: @pins.filter(pin => other.pins.has(pin)),
+    has_current: @has_current or other.has_current,
+  }
 }

@@ -83,6 +83,15 @@ pub fn State.unwind(edit self, mark: Mark) {
   if @values.size > 2 * (@slots.size + @temps.size) { @drop_unused() }
 }
 
+// The innermost loop has come to another item.
+pub fn State.begin_pass(edit self, take pass: Pass) {
+  depth = @passes.size - 1
+  @passes[depth] = pass
+  for edit value in @values {
+    if edit value.fill is some(fill) and fill.depth == depth { fill.has_current = false }
+  }
+}
+
 // Keeps only the outermost `count` loops.
 fn State.end_passes(edit self, count: Size) {
   if @passes.size <= count { return }

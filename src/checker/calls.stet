@@ -82,11 +82,8 @@ fn Checker.library_call(
     :sorted => @sorted(try arrange(call, ["iterable", "key", "reverse"], 1), site)
     :search => @search(title, try arrange(call, ["a", "x", "lo", "hi", "key"], 2), site)
     :insort => @insort(title, try arrange(call, ["a", "x", "lo", "hi", "key"], 2), site)
-    :list => match call.arguments {
-      [] => @display([], :mixed, site)
-      [source] => @copy_of(@consume(source), site)
-      else => none
-    }
+    :list if call.arguments.is_empty() => @display([], :mixed, site)
+    :list => @copy_of(@consume(try only_argument(call)), site)
     :copy => @duplicate(@evaluate(try only_argument(call)), site)
     :container => @new_container(full_name, call, site)
     :reversed => {

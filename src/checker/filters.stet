@@ -42,7 +42,13 @@ fn Checker.append(edit self, name: Expr, list: Temp, item: Expr, site: Site) {
   fill = @fill_after(list, item) else return @add_one(name, list, site)
   items = copy @state.passes[fill.depth].items
   fixed = fill.pins.map(pin => pin.term)
-  picked = @known(items).map(order => order.after_filter(fixed))
+
+  // Two values from one item may differ, and that there's just one item says nothing about them.
+  is_second = fill.projection is not none and @state.value(list).fill?.has_current == true
+  picked = @known(items).map(order => {
+    if is_second and order.is_trivial { Order {} } else { order.after_filter(fixed) }
+  })
+
   known = @known(list).common(projected(picked, fill.projection))
   @change(name, list, known, Cause { site, event: :added })
   if fill.projection is some(projection) {

@@ -85,7 +85,7 @@ fn Checker.take_next(edit self, target: Expr, stream: Stream) {
     @bind_variable(group.variable, members, target.site)
   }
 
-  @state.passes[@state.passes.size - 1] = Pass { items: stream.items, names: stream.names }
+  @state.begin_pass(Pass { items: stream.items, names: stream.names })
 }
 
 // The variables of a loop's target, and the piece of `whole` that each one gets.
