@@ -86,3 +86,20 @@ xs = sorted(load(), key=[f for f in keys][0])  # A
 groupby(xs, [f for f in keys][0])  # unmet A
 xs.sort(key=lambda a, limit=3: a.rank)
 xs.sort(key=lambda a, limit=3: a.rank)
+
+# A key is the same wherever it's written, whatever it's made of.
+xs = sorted(load(), key=lambda a: f"{a.district}-{a.date:%Y}")  # A
+groupby(xs, lambda b: f"{b.district}-{b.date:%Y}")
+groupby(xs, lambda a: f"{a.district!r}-{a.date:%Y}")  # unmet A
+xs.sort(key=lambda a: a.district in ["north", "south"])
+groupby(xs, lambda a: a.district in ["north", "south"])
+xs.sort(key=lambda a: sum(m.income for m in a.members))  # B
+bisect(xs, limit, key=lambda home: sum(one.income for one in home.members))
+xs[0].members[0].income = 0  # C
+bisect(xs, limit, key=lambda a: sum(m.income for m in a.members))  # unmet B C
+
+# Nor does such a part hide the others.
+xs = sorted(load(), key=lambda a: (a.district, {"high": 0, "low": 1}[a.need], round(a.rent, ndigits=-2)))
+groupby(xs, district)
+xs.sort(key=lambda a: (a.date, *a.scores))
+bisect(xs, day, key=date)
