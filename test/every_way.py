@@ -228,7 +228,34 @@ def short_lists():
         yield probes(f"list({maker}(*[load()]))")
 
 
-KINDS = [aliases, unfollowed, imports, tables, ordered_classes, late_groupings, short_lists]
+# Keys of a row of three numbers, `@`. Many differ from a neighbor in only one thing. `%` is a name.
+KEYS = [
+    "f'{@[0]}'", "f'{@[0]:02}'", "f'{@[0]}{@[1]}'", "f'{@[0]:{@[1]}}'", "f'{chr(@[0] + 92)!r}'", "f'{chr(@[0] + 92)!a}'",
+    "@[0] in [1, 2]", "@[0] in [1, 10]", "@[0] in {1, 10}", "{1: 2, 2: 1, 10: 0}[@[0]]", "{2: 1, 1: 0, 10: 2}[@[0]]",
+    "{**{1: 2, 2: 1}, 10: 0}[@[0]]", "[10, 1, 2].index(@[0])", "round(@[0], ndigits=-1)", "round(@[0], ndigits=0)",
+    "max(@, default=0)", "max(@, key=lambda %: -%)", "max(@, key=lambda %: %)", "max(*@[1:])", "max([*@[:2], 0])",
+    "sum(% for % in @)", "sum(% for % in @ if % > 1)", "sum({% for % in @})", "sum([% for % in @])",
+    "sum(% * %2 for % in @ for %2 in @[1:])", "sum(% * % for % in @ for %2 in @[1:])",
+    "sum(%2 for %, %2 in [@[:2]])", "sum(% for %, %2 in [@[:2]])", "len({%: 0 for % in @})",
+    "(*@[:@[1]], @[2])", "(*@[:@[1]],)", "[@[:@[1]], @[2]]",
+]
+
+
+def keys():
+    """A list is sorted by one key, and searched by the same one in other words, and then by all the others."""
+    def written(key, item, name):
+        return f"lambda {item}: " + key.replace("@", item).replace("%", name)
+
+    start = ["import itertools", "xs = [list(row) for row in itertools.product([10, 1, 2], repeat=3)]"]
+    for key in KEYS:
+        lines = [*start, f"xs.sort(key={written(key, 'a', 'n')})", f"bisect(xs, 2, key={written(key, 'b', 'm')})  # passes"]
+        for other in KEYS:
+            lines += [f"bisect(xs, 2, key={written(other, 'a', 'n')})", f"sorted(xs, key={written(other, 'a', 'n')})"]
+        yield [*lines, "xs[-1][:] = [1, 1, 1]", "xs[0][:] = [10, 2, 10]", f"bisect(xs, 2, key={written(key, 'a', 'n')})"]
+        yield [*start, f"xs.sort(key={written(f'(@[2], {key})', 'a', 'n')})", "bisect(xs, 2, key=lambda a: a[2])  # passes"]
+
+
+KINDS = [aliases, unfollowed, imports, tables, ordered_classes, late_groupings, short_lists, keys]
 
 wrong = 0
 for kind in KINDS:
