@@ -37,6 +37,8 @@ Rules 2 and 8 also assume these, since every search would be reported otherwise.
 ## Other rules
 - A sort that the next sort overrides isn't reported. Only one that moves nothing is needless.
 - After code that isn't followed, or any assignment to an attribute, the next sort is never needless.
+- Two keys are the same if they're written alike, apart from their own variables' names. One that's a
+  function of several lines, or that uses `:=`, is only the same as itself.
 - A sort whose key calls anything but simple built-ins is never needless.
 - A sort in a function is needless only if it would be for any caller.
 - A search in a function is judged at each call, and also alone if the function is a method, is passed

@@ -4,7 +4,9 @@ import ./edits { Depth, Read }
 import ./library
 import ./links { Link }
 import ./names { Meaning, Names }
-import ./syntax { Call, Constant, Expr, Function, Site, Variable }
+import ./syntax {
+  Arm, Call, Comprehension, Constant, Entry, Expr, Function, Iteration, Site, Statement, Variable,
+}
 
 // Stands for the item in a formula's text. Python escapes it in a constant, so nothing else has it.
 const item_mark = "\u{1}"
@@ -106,7 +108,12 @@ fn texts(parts: [Formula]) -> List<Text> { parts.map(part => part.text) }
 pub data Part { formula: Formula, is_descending: Bool = false }
 
 // `items` has the variables that stand for the item, or for a piece of it.
-pub data Writer { names: read Names, items: List<(Variable, Formula)> = [], expansions: Int = 0 }
+pub data Writer {
+  names: read Names,
+  items: List<(Variable, Formula)> = [],
+  expansions: Int = 0,
+  bound: Int = 0,  // how many of them belong to comprehensions and lambdas inside the key
+}
 
 // The parts of the key that `function` gives for `argument`.
 pub fn Writer.apply(self, function: Expr, argument: Formula) -> List<Part> {
@@ -127,7 +134,7 @@ fn Writer.enter(self, meaning: Meaning, argument: Formula) -> (Writer, Expr)? {
   [parameter] = function.parameters else return none
   if not function.is_plain or @expansions == max_expansions { return none }
   items = [(parameter.variable, argument)] + @items
-  (Writer { names: @names, items, expansions: @expansions + 1 }, try only_result(function))
+  (Writer { ..self, items, expansions: @expansions + 1 }, try only_result(function))
 }
 
 fn Writer.expand(self, meaning: Meaning, argument: Formula) -> List<Part>? {
@@ -170,8 +177,14 @@ fn only_result(function: Function) -> read Expr? {
 pub fn Writer.parts(self, expr: Expr) -> List<Part>? {
   match expr.form {
     :tuple(values, _) | :list(values, _) => {
+      // A starred value moves the places after it, so all those are one part.
+      end = values.find_where(value => value.form is :starred(_)) else values.size
       var parts = List<Part>()
-      for value in values { parts.append(try @parts(value)) }
+      for value in values[..end] { parts.append(try @parts(value)) }
+      if end < values.size {
+        parts.push(Part { formula: try @enclosed("[", values[end..], "]") })
+      }
+
       parts
     }
     :negative(value) => {
@@ -185,7 +198,7 @@ pub fn Writer.parts(self, expr: Expr) -> List<Part>? {
   }
 }
 
-// Returns none for an expression that has no formula, such as a comprehension.
+// Returns none for an expression that has no formula, such as one that assigns a name.
 pub fn Writer.formula(self, expr: Expr) -> Formula? {
   if expr.form is :variable(variable)
       and @items.first_where(((name, _)) => name == variable) is some((_, formula)) {
@@ -211,7 +224,14 @@ pub fn Writer.formula(self, expr: Expr) -> Formula? {
       range = texts(parts[1..]).join(":").trim_suffix(":")
       combined("{parts[0].text}[{range}]", [parts[0].sliced(range)] + parts[1..])
     }
-    :call(call) => if call.keywords.is_empty() { @call(call) } else { none }
+    :call(call) => @call(call)
+    :list(values, _) => @enclosed("[", values, "]")
+    :collection(values) => @enclosed("\{", values, "}")
+    :formatted(values) => @enclosed("{(try @formula(values[0])).text}.format(", values[1..], ")")
+    :dict(entries) => @dict(entries)
+    :starred(value) => Formula { ..try @enclosed("*", [value], ""), is_pure: false }
+    :comprehension(found) => @comprehension(found)
+    :function => @lambda(@names.program.functions[expr.site])
     :tuple(values, _) => {
       parts = try @formulas(values)
       combined("({texts(parts).join(", ")}{if parts.size == 1 { "," } else { "" }})", parts)
@@ -231,6 +251,70 @@ fn Writer.formulas(self, exprs: [Expr]) -> List<Formula>? {
   var parts = List<Formula>()
   for expr in exprs { parts.push(try @formula(expr)) }
   parts
+}
+
+fn Writer.enclosed(self, start: Str, values: [Expr], end: Str) -> Formula? {
+  parts = try @formulas(values)
+  combined("{start}{texts(parts).join(", ")}{end}", parts)
+}
+
+fn Writer.dict(self, entries: [Entry]) -> Formula? {
+  var parts = List<Formula>()
+  for Entry { key, value } in entries {
+    parts.push(
+      try if key is some(name) { @infix(":", [name, value]) } else { @enclosed("**", [value], "") }
+    )
+  }
+
+  combined("dict({texts(parts).join(", ")})", parts)
+}
+
+// Names a variable by its turn, so that the script's name for it doesn't matter. What it holds has
+// been read already.
+fn Writer.bind(edit self, variable: Variable) -> Formula {
+  @bound += 1
+  formula = Formula { text: "x{@bound}", chain: Read { start: :elsewhere } }
+  @items.insert(0, (variable, formula))
+  formula
+}
+
+fn Writer.lambda(self, function: Function) -> Formula? {
+  [parameter] = function.parameters else return none
+  if not function.is_plain or parameter.fallback is not none { return none }
+  var inside = copy self
+  name = inside.bind(parameter.variable)
+  result = try inside.formula(try only_result(function))
+  combined("(lambda {name.text}: {result.text})", [result])
+}
+
+// What it goes through may be an iterator, so it isn't pure.
+fn Writer.comprehension(self, found: Comprehension) -> Formula? {
+  parts = try @clauses(found.loops[0])
+  words = texts(parts[parts.size - 1..] + parts[..parts.size - 1]).join(" ")
+  text = if found.kind is :generator { "({words})" } else { "{found.kind.name}({words})" }
+  Formula { ..combined(text, parts), is_pure: false }
+}
+
+// Each `for` and `if` from this one inward, and then the item.
+fn Writer.clauses(self, statement: Statement) -> List<Formula>? {
+  match statement.action {
+    :iterate(Iteration { target, source, body, .. }) => {
+      var inside = copy self
+      inside.bind_all(target)
+      start = "for {(try inside.formula(target)).text} in "
+      [try @enclosed(start, [source], "")] + try inside.clauses(body[0])
+    }
+    :branch([Arm { test, body }], _) => [try @enclosed("if ", [test], "")] + try @clauses(body[0])
+    :collect(_, value) => [try @formula(value)]
+    else => panic("a comprehension has only loops and tests around its item")
+  }
+}
+
+fn Writer.bind_all(edit self, target: Expr) {
+  if target.form is :variable(variable) { _ = @bind(variable) }
+  if target.form is :tuple(_, _) | :list(_, _) | :starred(_) {
+    for part in target.form.operands() { @bind_all(part) }
+  }
 }
 
 fn Writer.infix(self, symbol: Str, operands: [Expr]) -> Formula? {
@@ -266,7 +350,13 @@ fn Writer.index(self, owner: Formula, position: Expr) -> Formula? {
 }
 
 fn Writer.call(self, call: Call) -> Formula? {
-  arguments = try @formulas(call.arguments)
+  var arguments = try @formulas(call.arguments)
+  for keyword in call.keywords {
+    value = try @formula(keyword.value)
+    label = if keyword.label is some(name) { "{name}=" } else { "**" }
+    arguments.push(Formula { ..value, text: label + value.text })
+  }
+
   formula = @called(call.callee, arguments)
   (owner, constant, link) = @lookup(call) else return formula
   holder = try @formula(owner)

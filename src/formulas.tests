@@ -23,7 +23,9 @@ test key_of {
   "lambda a: RANK[a.kind] * (a.x + 1)" => "(RANK[item.kind] * (item.x + 1))"
   "lambda a: a.name[:2] if not a.x else a.name[::-1]" =>
     "(item.name[:2] if (not item.x) else item.name[::-1])"
-  "lambda a: [b for b in a]"           => "lambda(item)"
+  "lambda a: [b for b in a if b]"      => "list(x1 for x1 in item if (x1))"
+  "lambda a: f'\{a.x!r:>9}!'"          => "'\{!r:>9}!'.format(item.x)"
+  "lambda a: (b := a.x)"               => "lambda(item)"
   "def f(a): return f(a)\nf"           => "f(item)"
   "self.key"                           => "self.key(item)"
 }

@@ -106,6 +106,20 @@ def addends_of(node):
     return [node, *reversed(addends)]
 
 
+def template_of(node):
+    """An f-string as a text for `str.format`, and the values that go in it."""
+    text, values = "", []
+    for part in node.values:
+        if isinstance(part, ast.Constant):
+            text += part.value.replace("{", "{{").replace("}", "}}")
+            continue
+        conversion = f"!{chr(part.conversion)}" if part.conversion >= 0 else ""
+        spec, inner = template_of(part.format_spec) if part.format_spec else ("", [])
+        text += "{" + conversion + (spec and ":" + spec) + "}"
+        values += [part.value, *inner]
+    return text, values
+
+
 def fields_of(function, context):
     fields = set()
     for node in ast.walk(function):
@@ -448,12 +462,16 @@ class Reader:
                 return Form.conditional(*self.exprs([test, body, otherwise]))
             case ast.NamedExpr(ast.Name(name), value):
                 return Form.named(self.bind(name), self.expr(value))
-            case ast.JoinedStr() | ast.FormattedValue():
-                return Form.formatted(self.parts(node))
+            case ast.JoinedStr():
+                template, values = template_of(node)
+                return Form.formatted([self.made(node, Form.constant(constant_of(template))), *self.exprs(values)])
             case ast.Dict(keys, values):
                 return Form.dict([Entry(self.optional(k), self.expr(v)) for k, v in zip(keys, values)])
-            case ast.Set() | ast.Slice():
+            case ast.Set():
                 return Form.collection(self.parts(node))
+            case ast.Slice(start, stop, step):  # one of several subscripts, as in `table[1:, 0]`
+                bounds = [bound or ast.copy_location(ast.Constant(None), node) for bound in (start, stop, step)]
+                return Form.operation(["", ":", ":"], self.exprs(bounds))
             case ast.Await() | ast.Yield() | ast.YieldFrom():
                 return Form.unseen(self.parts(node))
             case ast.ListComp(item):

@@ -34,7 +34,7 @@ pub type Form =
   | sum(List<Expr>)
   | comparison(Expr, is_equal: Bool, Expr)                // == or !=
   | operation(symbols: List<Text>, operands: List<Expr>)  // a symbol stands before each operand
-  | formatted(List<Expr>)                                 // an f-string
+  | formatted(List<Expr>)                                 // an f-string's template, and its values
   | logical(is_and: Bool, List<Expr>)
   | conditional(test: Expr, Expr, Expr)
   | named(Variable, Expr)  // x := e

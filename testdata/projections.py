@@ -52,8 +52,8 @@ places = [place for place, group in groupby(xs, district)]
 places.sort()  # needless A
 
 # A starred part moves the places after it.
-xs = sorted(load(), key=date)
-rows = [(*a.names[:], a.date) for a in xs]  # A
+xs = sorted(load(), key=date)  # A
+rows = [(*a.names[:], a.date) for a in xs]
 groupby(rows, itemgetter(1))  # unmet A
 
 # A group may not agree on a key that the loop changes.

@@ -82,8 +82,8 @@ bisect(xs, day, key=date)  # unmet B C
 
 # Calls that don't fit, and keys that have no formula, are taken in stride.
 bisect(*arguments), sorted(), sorted(xs, xs, xs, xs), groupby(iterable=[], colour=1), reversed()
-xs = sorted(load(), key=[f for f in keys][0])  # A
-groupby(xs, [f for f in keys][0])  # unmet A
+xs = sorted(load(), key=(f := keys[0]))  # A
+groupby(xs, (f := keys[0]))  # unmet A
 xs.sort(key=lambda a, limit=3: a.rank)
 xs.sort(key=lambda a, limit=3: a.rank)
 
