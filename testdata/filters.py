@@ -125,3 +125,18 @@ while more():
 first.sort(key=date)  # C
 second.append(new)  # D
 bisect(first, day, key=date)  # unmet C D
+
+# These are filters too.
+xs = sorted(load(), key=date)  # A
+bisect([a for a, is_wanted in zip(xs, flags) if is_wanted], day, key=date)
+bisect([a for n, a in zip(count(), xs) if n % 2], day, key=date)
+bisect(list(dict.fromkeys(xs)), day, key=date)
+first, *rest = xs
+bisect(rest, day, key=date)
+out = []
+for a in xs:
+    if a.active:
+        out += [a]
+    elif a.urgent:
+        out.extend([a])
+bisect(out, day, key=date)
