@@ -255,7 +255,27 @@ def keys():
         yield [*start, f"xs.sort(key={written(f'(@[2], {key})', 'a', 'n')})", "bisect(xs, 2, key=lambda a: a[2])  # passes"]
 
 
-KINDS = [aliases, unfollowed, imports, tables, ordered_classes, late_groupings, short_lists, keys]
+FILTERS = [
+    ["out = [n for n, flag in zip(xs, [1, 0, 1, 1] * 3) if flag]"], ["out = [n for _, n in zip(load() * 3, xs)]"],
+    ["out = [n for _, n, _ in zip(range(9), xs, load() * 3, strict=False)]"], ["out = list(dict.fromkeys(xs))"],
+    ["first, *out = xs"], ["*out, last = xs"], ["[first, *out, last] = xs"],
+    ["out = []", "for n in xs:", "    if n != 2: out += [n]"], ["out = []", "for n in xs: out.extend((n,))"],
+]
+NOT_FILTERS = [
+    ["out = [n for n, _ in zip(load(), xs)]"], ["out = [m - 2 * n for n, m in zip(xs, xs)]"],
+    ["out = []", "for n in xs: out += [n, 0]"], ["out = []", "for n in xs: out += [*range(n)]"],
+    ["out = [0]", "for n in xs: out *= len([n])", "out += [-1]"], ["seen = dict.fromkeys(xs)", "seen[0] = 1", "out = list(seen)"],
+    ["out = []", "for n, _ in zip(xs, range(9)):", "    out += [n]", "    xs.reverse()"],
+]
+
+
+def filters():
+    """Some of a list's items are taken, by one way and then by another."""
+    for first, second in itertools.product(FILTERS, [[], *FILTERS, *NOT_FILTERS]):
+        yield ["xs = sorted(load() * 3 + [4, 5])", *first, "xs = out", *second, *probes("out", second not in NOT_FILTERS)]
+
+
+KINDS = [aliases, unfollowed, imports, tables, ordered_classes, late_groupings, short_lists, keys, filters]
 
 wrong = 0
 for kind in KINDS:
