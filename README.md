@@ -47,7 +47,7 @@ To tell it of an order that it can't see, such as a query's or one that a class 
 
 ## What it follows
 - Sorts, with keys that are lambdas, functions, `attrgetter` or `itemgetter`.
-- Filters: comprehensions, loops that append, `filter`, slices, removals and itertools' filters.
+- Filters: comprehensions, loops that append, `filter`, slices, `*rest`, removals and itertools' filters.
   Keeping one district of a list that's sorted by district and date leaves it sorted by date.
 - Appends, insertions, reversals, copies, lists of keys such as `[a.date for a in xs]`, and groups.
 - Changes to what a key reads: an item, its fields and what's inside them, or a table of ranks. They may

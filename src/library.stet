@@ -19,7 +19,8 @@ pub type Role =
   | search
   | insort
   | group
-  | list  // the same items in a new list
+  | list      // the same items in a new list
+  | distinct  // a dict that has the same items as its keys, in that order
   | copy
   | container  // a new dict or set
   | reversed
@@ -38,6 +39,7 @@ pub table role_of(full_name: Str) -> Role? {
   "bisect.bisect" or "bisect.bisect_left" or "bisect.bisect_right" => :search
   "bisect.insort" or "bisect.insort_left" or "bisect.insort_right" => :insort
   "list" or "tuple"                         => :list
+  "dict.fromkeys"                           => :distinct
   "copy.copy" or "copy.deepcopy"            => :copy
   "set" or "frozenset" or "dict" or "collections.Counter" or "collections.defaultdict" => :container
   "reversed"                                => :reversed
@@ -80,7 +82,7 @@ pub table result_of(name: Str) -> Gives? {
   "collections.Counter" or "collections.defaultdict" => :empty_dict
   "sorted" or "set" or "frozenset" or "collections.deque" or "itertools.chain" or ".keys" => :members
   "heapq.merge" or "heapq.nsmallest" or "heapq.nlargest" => :members
-  "random.choices" or "random.sample" => :members
+  "random.choices" or "random.sample" or "dict.fromkeys" => :members
   ".values"                           => :values
   ".items"                            => :entries
   "enumerate"                         => :numbered

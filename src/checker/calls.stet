@@ -83,7 +83,7 @@ fn Checker.library_call(
     :search => @search(title, try arrange(call, ["a", "x", "lo", "hi", "key"], 2), site)
     :insort => @insort(title, try arrange(call, ["a", "x", "lo", "hi", "key"], 2), site)
     :list if call.arguments.is_empty() => @display([], :mixed, site)
-    :list => @copy_of(@consume(try only_argument(call)), site)
+    :list | :distinct => @copy_of(@consume(try only_argument(call)), site)
     :copy => @duplicate(@evaluate(try only_argument(call)), site)
     :container => @new_container(full_name, call, site)
     :reversed => {

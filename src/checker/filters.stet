@@ -39,6 +39,10 @@ fn Checker.collect(edit self, result: Variable, item: Expr, site: Site) {
 
 fn Checker.append(edit self, name: Expr, list: Temp, item: Expr, site: Site) {
   @store(item)
+  @note_appended(name, list, item, site)
+}
+
+fn Checker.note_appended(edit self, name: Expr, list: Temp, item: Expr, site: Site) {
   fill = @fill_after(list, item) else return @add_one(name, list, site)
   items = copy @state.passes[fill.depth].items
   fixed = fill.pins.map(pin => pin.term)

@@ -23,7 +23,8 @@ fn Checker.list_method(
       @store(item)
       @add_one(name, list, site)
     }
-    ("extend", [items]) => @extend(name, list, @evaluate(items, is_consumed: true), true, site)
+    ("extend", [items]) =>
+      @extend(name, list, items, @evaluate(items, is_consumed: true), true, site)
     ("reverse", []) => {
       @change(name, list, @known(list).map(order => order.reversed()), Cause {
         site,
@@ -51,8 +52,22 @@ fn Checker.add_one(edit self, name: Expr, list: Temp, site: Site) {
   @change(name, list, known, Cause { site, event: :added })
 }
 
-// `is_sum` is false for `*=` and the like, which keep no order.
-fn Checker.extend(edit self, name: Expr, list: Temp, items: Temp, is_sum: Bool, site: Site) {
+// `items` is what `operand` gave. `is_sum` is false for `*=` and the like, which keep no order.
+fn Checker.extend(
+  edit self,
+  name: Expr,
+  list: Temp,
+  operand: Expr,
+  items: Temp,
+  is_sum: Bool,
+  site: Site,
+) {
+  if is_sum
+      and operand.form is :list([item], _) | :tuple([item], _)
+      and item.form is not :starred(_) {
+    return @note_appended(name, list, item, site)
+  }
+
   @read_through(items, site)
   is_one_part = @state.value(list).is_empty or @state.value(items).is_empty
   known = if is_sum and is_one_part { @known(list).common(@known(items)) } else { Known {} }

@@ -125,14 +125,15 @@ fn Checker.assign(edit self, target: Expr, value: Temp) {
     :tuple(parts, _) | :list(parts, _) => {
       places = before_star(parts).size
       for at, part in parts {
-        link: Link = if at < places { :place(at) } else { :member }
-        @assign(part, @taken_from(links.inside(refs, [link]), part.site))
+        if part.form is :starred(name) {
+          rest = @copy_of(value, part.site)
+          @graph.put(@state.value(rest).refs, [:element], links.inside(refs, [:member]))
+          @assign(name, rest)
+        } else {
+          link: Link = if at < places { :place(at) } else { :member }
+          @assign(part, @taken_from(links.inside(refs, [link]), part.site))
+        }
       }
-    }
-    :starred(part) => {
-      rest = @arrival(part.site)
-      @graph.put(@state.value(rest).refs, [:element], refs)
-      @assign(part, rest)
     }
     else => panic("Python only assigns to these")
   }

@@ -64,7 +64,7 @@ fn Checker.augment(edit self, target: Expr, is_sum: Bool, expr: Expr) {
   }
 
   if kinds[0] is :container or kinds[1] is :container {
-    @extend(target, current, operand, is_sum, target.site)
+    @extend(target, current, expr, operand, is_sum, target.site)
   } else {
     @read_through(operand, expr.site)
     @change(target, current, Known {}, Cause { site: target.site, event: :replaced })

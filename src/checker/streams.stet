@@ -1,4 +1,4 @@
-// What a `for` goes through: a list, its items with their numbers, or its groups.
+// What a `for` goes through: a list, its items with their numbers or with others, or its groups.
 part of checker
 
 // `items` is an iterator over the list, and `names` says what the loop's variables make of each
@@ -30,8 +30,43 @@ fn Checker.stream(edit self, iteration: syntax.Iteration, site: Site) -> Stream 
     }
   }
 
+  if iteration.source.form is :call(call)
+      and @names.meaning(call.callee) == :library("zip")
+      and iteration.target.form is :tuple(targets, _)
+      and targets.size == call.arguments.size
+      and not targets.is_empty()
+      and not (targets + call.arguments).any(part => part.form is :starred(_)) {
+    return @zipped(call, targets, site)
+  }
+
   items = @view_of(@evaluate(iteration.source), site)
   Stream { items, names: names_in(iteration.target, formulas.item) }
+}
+
+// The loop is taken to go through the first list that has an order, other than a range.
+fn Checker.zipped(edit self, call: Call, targets: [Expr], site: Site) -> Stream {
+  lists = call.arguments.map(argument => @evaluate(argument))
+  for keyword in call.keywords { @glance(keyword.value) }
+  rows: List<Ref> = [Ref { root: :built(@context, site) }]
+  var chosen: Int? = none
+  for at, list in lists {
+    @graph.put(rows, [Link.element, :place(at)], links.inside(@state.value(list).refs, [:member]))
+    is_count =
+      call.arguments[at].form is :call(inner) and @names.meaning(inner.callee) == :library("range")
+    if chosen is none and not is_count and not @known(list).likely.keys.is_empty() { chosen = at }
+  }
+
+  items = @view_of(lists[chosen else 0], site)
+  if lists.any(list => @state.value(list).kind is :unknown) { @state.value(items).kind = :unknown }
+
+  // A name that's given twice gets the later value.
+  others = targets[(chosen else 0) + 1..].flat_map(target => names_in(target, formulas.item))
+  names = names_in(targets[chosen else 0], formulas.item)
+  Stream {
+    items,
+    names: names.filter(((name, _)) => not others.any(((other, _)) => other == name)),
+    turns: rows[0],
+  }
 }
 
 // Pairs that have the list's items at `path` in their second places.
