@@ -137,3 +137,10 @@ from data import *
 if stale:
     xs = sorted(load(), key=date)
 xs.sort(key=date)
+
+# Python's own functions that only read a list leave it in order.
+import collections, statistics
+xs = sorted(load())
+gaps = [b - a for a, b in pairwise(xs)]
+statistics.stdev(xs), collections.deque(xs), separator.join(xs), type(xs)
+bisect(xs, day)
