@@ -7,7 +7,9 @@
 
 Give a function's name to try just its programs.
 """
+import contextlib
 import itertools
+import statistics
 import sys
 
 sys.dont_write_bytecode = True
@@ -275,7 +277,21 @@ def filters():
         yield ["xs = sorted(load() * 3 + [4, 5])", *first, "xs = out", *second, *probes("out", second not in NOT_FILTERS)]
 
 
-KINDS = [aliases, unfollowed, imports, tables, ordered_classes, late_groupings, short_lists, keys, filters]
+def readers():
+    """A list is given to each function of a few modules. One that leaves it alone has to be known to."""
+    for module in itertools, statistics:
+        for name in dir(module):
+            for arguments in "xs", "xs, 2", "xs, xs", "abs, xs":
+                call, xs = f"{module.__name__}.{name}({arguments})", [1, 2, 3]
+                with contextlib.suppress(TypeError, ValueError, AttributeError):
+                    if name.islower() and name[0] != "_" and eval(call) is not None and xs == [1, 2, 3]:
+                        yield ["import itertools, statistics", "xs = sorted(load())", call, *probes("xs", True)]
+    yield ["import heapq", "xs = sorted(load())", "heapq.heappop(xs); heapq.heappush(xs, 0)", *probes("xs")]
+
+
+KINDS = [
+    aliases, unfollowed, imports, tables, ordered_classes, late_groupings, short_lists, keys, filters, readers,
+]
 
 wrong = 0
 for kind in KINDS:
