@@ -53,11 +53,16 @@ pub table role_of(full_name: Str) -> Role? {
   "sys.exit" or "exit" or "quit"            => :exit
   "itertools.groupby"                       => :group
   "sum" or "any" or "all" or "min" or "max" => :summary
-  "next" or "zip" or "enumerate" or "itertools.chain" or "json.dump" or "json.dumps" => :reader
+  "next" or "zip" or "enumerate" or "json.dump" or "json.dumps" => :reader
   "heapq.merge" or "heapq.nsmallest" or "heapq.nlargest" or "pprint.pprint" => :reader
   "random.choice" or "random.choices" or "random.sample" => :reader
-  "statistics.mean" or "statistics.median"  => :reader
+  "collections.deque" or "type" or "id" or "hasattr" => :reader
   else                                      => none
+}
+
+// Whether it's from a module that never changes a list that it's given.
+pub fn only_reads(full_name: Str) -> Bool {
+  full_name.cut('.').0 is "itertools" | "statistics" | "math"
 }
 
 // What a call's result has of its first operand. A method's name has a dot before it.

@@ -31,8 +31,9 @@ fn only_argument(call: Call) -> read Expr? {
 
 fn Checker.call(edit self, call: Call, is_consumed: Bool, site: Site) -> Temp {
   match @names.meaning(call.callee) {
-    :library(full_name) => if @library_call(full_name, call, is_consumed, site) is some(result) {
-      return result
+    :library(full_name) => {
+      if @library_call(full_name, call, is_consumed, site) is some(result) { return result }
+      if library.only_reads(full_name) { return @reader_call(call, site) }
     }
     :function(function) => {
       program = @names.program
@@ -198,8 +199,9 @@ fn Checker.builtin_method(
     return @fresh(site, :plain)
   }
 
-  if title == "join" and @state.value(receiver).kind is :plain {
-    _ = @consume(try only_argument(call))
+  if title == "join" and only_argument(call) is some(texts) {
+    if @state.value(receiver).kind is not :plain { return @reader_call(call, site) }
+    _ = @consume(texts)
     return @fresh(site, :plain)
   }
 
