@@ -138,3 +138,16 @@ test "another script's variable isn't a method, whatever it's called" {
   job = "import tools\nxs = sorted(load(), key=tools.lower)\nxs.sort(key=tools.lower)\n"
   expect check(program_of([("job.py", job), ("tools.py", "lower = make()\n")])) == []
 }
+
+test "a key that reads too much to list still rests on all of it" {
+  var script = "from bisect import bisect\nclass Home:\n"
+  for n in 0..8 {
+    parts = List.filled_by(8, other => "self.part{n}.size{other}")
+    script.add("  @property\n  def size{n}(self): return {parts.join(" + ")} + BONUS[{n}]\n")
+  }
+
+  script.add("xs = sorted(load(), key=lambda a: a.size0)\n")
+  change = each("xs[0].part0.part7.part3.part5.size2 = 0", "BONUS[7] = 1", "find().part6.size1 = 0")
+  expect found_in("{script}{change}\nbisect(xs, 1, key=lambda a: a.size0)\n")
+    == [(21, "unmet", [19, 20])]
+}
