@@ -144,3 +144,14 @@ xs = sorted(load())
 gaps = [b - a for a, b in pairwise(xs)]
 statistics.stdev(xs), collections.deque(xs), separator.join(xs), type(xs)
 bisect(xs, day)
+
+# A name that's defined once may stand for something else until then.
+NEWEST_FIRST = False
+class Report:
+    rows = sorted(load(), reverse=NEWEST_FIRST)
+    NEWEST_FIRST = True
+    rows.sort(reverse=NEWEST_FIRST)
+if is_old:
+    abs = lambda n: -n
+xs = sorted(load(), key=lambda n: -n)
+xs.sort(key=abs)
