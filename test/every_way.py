@@ -289,8 +289,19 @@ def readers():
     yield ["import heapq", "xs = sorted(load())", "heapq.heappop(xs); heapq.heappush(xs, 0)", *probes("xs")]
 
 
+def shadows():
+    """A key's name is defined on a path that isn't taken, or too late, so an outer one is used."""
+    uses = ["xs = sorted(load(), key=lambda n: -n)", "bisect(xs, 2, key={0})", "sorted(xs, key={0})"]
+    for name, definition in itertools.product(["abs", "own"], ["{0} = lambda n: -n", "def {0}(n): return -n"]):
+        bodies = [["if not which:", "    " + definition, *uses], ["for _ in []:", "    " + definition, *uses]]
+        programs = [["class Report:", *indented(body)] for body in [*bodies, [*uses, definition]]]
+        for lines in programs + bodies * (name == "abs"):
+            yield [line.format(name) for line in ["own = lambda n: n", *lines]]
+
+
 KINDS = [
     aliases, unfollowed, imports, tables, ordered_classes, late_groupings, short_lists, keys, filters, readers,
+    shadows,
 ]
 
 wrong = 0
