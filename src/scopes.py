@@ -1,5 +1,6 @@
 """Works out which scope each name in a script belongs to, by Python's own rules."""
 import ast
+import builtins
 
 FUNCTIONS = (ast.FunctionDef, ast.AsyncFunctionDef, ast.Lambda)
 
@@ -52,6 +53,12 @@ class Namespace:
     def chain(self):
         """This namespace and those around it, from the inside out."""
         return [self, *self.outer.chain()] if self.outer else [self]
+
+    def may_fall_back(self, name, definition):
+        """Whether the name has another value here if the definition hasn't run. A function's never has."""
+        if isinstance(self.node, ast.ClassDef):
+            return name in self.chain()[-1].locals or hasattr(builtins, name)
+        return self.outer is None and hasattr(builtins, name) and definition not in self.node.body
 
     def owner_of(self, name):
         chain = self.chain()

@@ -231,7 +231,8 @@ class Reader:
         """Returns the action that gives a name its value."""
         # A star import may have given the name a value already, so the constant is only one of two.
         may_be_imported = self.has_unknown_names and isinstance(value.form, Form.constant)
-        variable = self.bind(name, Binding.varying if may_be_imported else Binding.once(value))
+        is_sure = not may_be_imported and not self.names.may_fall_back(name, node)
+        variable = self.bind(name, Binding.once(value) if is_sure else Binding.varying)
         return Action.assign([self.made(node, Form.variable(variable))], value)
 
     # Statements
