@@ -1,7 +1,27 @@
 # Notes
 
 ## Open questions
-None.
+Each of these was tried. The first four let a search of an unsorted list pass with no report.
+1. Should a function that's handed to unseen code, as in `on_arrival(admit)`, count as called? It doesn't,
+   and a generator's or a coroutine's changes count only where it's made. Counting them would report
+   searches after a callback is merely registered.
+2. Should a change that's more than 3 methods deep count? It doesn't. Giving up every order there would
+   report most searches in scripts with many layers.
+3. Should these rarer misses be cured? An item that a `match` captures is changed. A property gives a new
+   copy each time, and that's sorted. `groups[len(seen)]` is searched after `seen` has grown. A caller
+   that isn't followed passes one list for two parameters.
+4. Should a search be found where the function is chosen at run time, as in
+   `search = bisect_left if first else bisect_right`? It isn't checked at all, nor is one by `partial`.
+
+The rest are reports on correct code.
+
+5. Rule 4 isn't met for a filter that's a generator function, or that goes by index, as in
+   `[xs[i] for i in range(len(xs)) if …]`. Are those common in the scripts?
+6. Should `xs.insert(bisect(xs, x), x)` keep the order, as `insort` does? It destroys it.
+7. Should a grouping pass after `sort(key=district, reverse=flag)`? It's reported, since an order has to
+   have a direction. So is one of two searches that both branches allow, if each filtered on another key.
+8. Should named tuples or dataclasses that are sorted with no key count as sorted by their first field?
+   A grouping by that field is reported.
 
 ## Rules that must always hold
 1. A sort is called needless only if removing it leaves every list the same.
@@ -65,7 +85,8 @@ Rules 2 and 8 also assume these, since every search would be reported otherwise.
   order, even for a grouping.
 - A list that's sorted by a value meets a need for its leading pieces: `[0]`, `[:n]`, `.year`, `.date()`.
   If a class of the scripts that may be ordered, as one with a base may, has its own `year`, `month`,
-  `day`, `date()` or `__getitem__`, that is no value's piece. A named tuple that begins with `year` is exempt.
+  `day`, `date()` or `__getitem__`, that is no value's piece. A named tuple that begins with `year` is
+  exempt.
 - Two branches that are grouped alike but sorted differently, such as up and down, meet in no order. If
   each has filtered on a key that the other hasn't, they may keep just one of those keys.
 - An assignment to `x[3]` counts for a key that takes the `len` of `x`, which may be a dict.

@@ -56,9 +56,10 @@ To tell it of an order that it can't see, such as a query's or one that a class 
 - Branches, loops, exceptions, and calls of the scripts' own functions.
 
 It sees a method destroy an order, but not establish one. Nor does it follow the order of lists that are
-filled inside a dict or returned in a tuple. Searches of those are reported as unknown. It doesn't recognize a search that's
-written by hand, or one that's called through `*args` or `partial`. NOTES.md lists what it assumes of a
-script.
+filled inside a dict or returned in a tuple. Searches of those are reported as unknown. Neither a
+generator function nor a loop over indexes counts as a filter. It doesn't recognize a search that's
+written by hand, chosen at run time, or called through `*args` or `partial`. NOTES.md lists what it
+assumes of a script, and how far it looks.
 
 ## When an item changes
 A change cuts the order off at the first key that it can affect, and the keys before that survive. A
@@ -94,7 +95,8 @@ given a true description of the list before it.
   that the values compare as the keys which they're taken for do.
 
 **It gives up no order without cause** (src/order_exactness.stet, and the same files). These take
-different keys to be unrelated.
+different keys to be unrelated. The checker does give up orders where it can't tell what a line does,
+or runs into one of the limits in NOTES.md.
 - A search or a grouping is refused only if some list of that description would break it.
 - A filter keeps the whole order, and a reversal turns all of it around.
 - Where branches meet, a search by keys that both are sorted by still passes, unless each branch has
@@ -113,16 +115,20 @@ that may share their parts, given what the key reads and the ways from the item 
   through fields of the same name.
 
 ## What's only tested
-Everything else: reading Python, telling keys apart, choosing which step each line is, knowing which
-names share a list, finding what a key reads and the ways to a changed thing, matching changes by a
-field's name, what a class's ordering ignores, which pieces lead a value, and the lines that a report
-names. So is that a script is never run. Nothing is checked at run time in place of a proof.
+Everything else: reading Python, choosing which functions to walk, telling keys apart, choosing which
+step each line is, knowing which names share a list, what a method does to a list, finding what a key
+reads and the ways to a changed thing, matching changes by a field's name, what a class's ordering
+ignores, which pieces lead a value, and the lines that a report names. So is that a script is never run.
+Nothing is checked at run time in place of a proof.
 
 - The scripts in testdata/ say in comments what each line should get.
 - test/against_python.py runs random scripts in Python itself. No sort that was called needless may move
   an item, and no search or grouping that passed may get a list out of order. The scripts change lists,
   change items, use classes whose orderings ignore some fields, and ask for pieces of values.
+- test/every_way.py has Python judge combinations that those don't write: the ways to hold a list, to run
+  a line, to share a variable between scripts, and to write a key or a filter.
 - test/against_model.py compares random scripts of sorts, filters, changes, branches and loops with a
   model. Every search and grouping must get the model's verdict, and so must every sort in the half
   that has no change to an item or unseen call. Each line that a report names must be one that
   established or destroyed the order, on some path. It has no exceptions, and no list with two names.
+- test/large.sh and test/real_code.sh check that long scripts and Python's own modules are read in time.
