@@ -67,8 +67,8 @@ def aliases():
                 yield [*setup, "xs.sort()", *reached(way, [change.format("found")]), *probes("xs", True)]
     for change in HARMFUL:
         yield ["xs = sorted(load())", f"def change(to=xs): {change.format('to')}", "change()", *probes("xs")]
-    for change in ["{}[which] = [2, 1]", "{}.update(north=[2, 1])", "{}.clear(); {}.setdefault(which, [2, 1])"]:
-        for lines in ["same = box", change.replace("{}", "same")], [f"def put(to): {change.replace('{}', 'to')}", "put(box)"]:
+    for change in "to[which] = [2, 1]", "to.update(north=[2, 1])", "to.clear(); to.setdefault(which, [2, 1])":
+        for lines in ["to = box", change], [f"def put(to): {change}", "put(box)"]:
             yield ["box = load_groups()", "box[which].sort()", *lines, *probes("box[which]")]
 
 
@@ -160,7 +160,8 @@ def imports():
 def tables():
     """A table of constants is searched by one function, and changed by another or by the top level."""
     ways = [[], ["found = BANDS"], ["for found in [BANDS]:"]]
-    changes = [(change, False) for change in HARMFUL if "scramble" not in change] + [("{}.sort()", True), ("len({})", True)]
+    changes = [(change, False) for change in HARMFUL if "scramble" not in change]
+    changes += [("{}.sort()", True), ("len({})", True)]
     for (change, passes), way, is_imported in itertools.product(changes, ways, [False, True]):
         lines = reached(way[0], [change.format("found")]) if way else [change.format("BANDS")]
         search = ["def search(*rest):", *indented(probes("BANDS", passes))]
@@ -221,7 +222,8 @@ def short_lists():
     """A loop over a list of one item or more appends values, and changes what they're worked out from."""
     steps = ["out.append(row[0] * scale)", "row[0] -= 1", "scale = -scale"]
     for source, size in itertools.product(["[[2]]", "[[2], [3]]"], [1, 2, 3]):
-        start = ["scale = 1", f"rows = sorted({source}, key=lambda row: row[0] * scale)", "out = []", "for row in rows:"]
+        start = ["scale = 1", f"rows = sorted({source}, key=lambda row: row[0] * scale)"]
+        start += ["out = []", "for row in rows:"]
         for body in map(list, itertools.product(steps, repeat=size)):
             passes = source == "[[2]]" and body.count(steps[0]) == 1
             yield [*start, *indented(body), *probes("out", passes)]
@@ -232,7 +234,8 @@ def short_lists():
 
 # Keys of a row of three numbers, `@`. Many differ from a neighbor in only one thing. `%` is a name.
 KEYS = [
-    "f'{@[0]}'", "f'{@[0]:02}'", "f'{@[0]}{@[1]}'", "f'{@[0]:{@[1]}}'", "f'{chr(@[0] + 92)!r}'", "f'{chr(@[0] + 92)!a}'",
+    "f'{@[0]}'", "f'{@[0]:02}'", "f'{@[0]}{@[1]}'", "f'{@[0]:{@[1]}}'",
+    "f'{chr(@[0] + 92)!r}'", "f'{chr(@[0] + 92)!a}'",
     "@[0] in [1, 2]", "@[0] in [1, 10]", "@[0] in {1, 10}", "{1: 2, 2: 1, 10: 0}[@[0]]", "{2: 1, 1: 0, 10: 2}[@[0]]",
     "{**{1: 2, 2: 1}, 10: 0}[@[0]]", "[10, 1, 2].index(@[0])", "round(@[0], ndigits=-1)", "round(@[0], ndigits=0)",
     "max(@, default=0)", "max(@, key=lambda %: -%)", "max(@, key=lambda %: %)", "max(*@[1:])", "max([*@[:2], 0])",
@@ -250,11 +253,14 @@ def keys():
 
     start = ["import itertools", "xs = [list(row) for row in itertools.product([10, 1, 2], repeat=3)]"]
     for key in KEYS:
-        lines = [*start, f"xs.sort(key={written(key, 'a', 'n')})", f"bisect(xs, 2, key={written(key, 'b', 'm')})  # passes"]
+        lines = [*start, f"xs.sort(key={written(key, 'a', 'n')})"]
+        lines.append(f"bisect(xs, 2, key={written(key, 'b', 'm')})  # passes")
         for other in KEYS:
             lines += [f"bisect(xs, 2, key={written(other, 'a', 'n')})", f"sorted(xs, key={written(other, 'a', 'n')})"]
-        yield [*lines, "xs[-1][:] = [1, 1, 1]", "xs[0][:] = [10, 2, 10]", f"bisect(xs, 2, key={written(key, 'a', 'n')})"]
-        yield [*start, f"xs.sort(key={written(f'(@[2], {key})', 'a', 'n')})", "bisect(xs, 2, key=lambda a: a[2])  # passes"]
+        lines += ["xs[-1][:] = [1, 1, 1]", "xs[0][:] = [10, 2, 10]"]
+        yield [*lines, f"bisect(xs, 2, key={written(key, 'a', 'n')})"]
+        pair = written(f"(@[2], {key})", "a", "n")
+        yield [*start, f"xs.sort(key={pair})", "bisect(xs, 2, key=lambda a: a[2])  # passes"]
 
 
 FILTERS = [
@@ -266,7 +272,8 @@ FILTERS = [
 NOT_FILTERS = [
     ["out = [n for n, _ in zip(load(), xs)]"], ["out = [m - 2 * n for n, m in zip(xs, xs)]"],
     ["out = []", "for n in xs: out += [n, 0]"], ["out = []", "for n in xs: out += [*range(n)]"],
-    ["out = [0]", "for n in xs: out *= len([n])", "out += [-1]"], ["seen = dict.fromkeys(xs)", "seen[0] = 1", "out = list(seen)"],
+    ["out = [0]", "for n in xs: out *= len([n])", "out += [-1]"],
+    ["seen = dict.fromkeys(xs)", "seen[0] = 1", "out = list(seen)"],
     ["out = []", "for n, _ in zip(xs, range(9)):", "    out += [n]", "    xs.reverse()"],
 ]
 
@@ -274,7 +281,8 @@ NOT_FILTERS = [
 def filters():
     """Some of a list's items are taken, by one way and then by another."""
     for first, second in itertools.product(FILTERS, [[], *FILTERS, *NOT_FILTERS]):
-        yield ["xs = sorted(load() * 3 + [4, 5])", *first, "xs = out", *second, *probes("out", second not in NOT_FILTERS)]
+        lines = ["xs = sorted(load() * 3 + [4, 5])", *first, "xs = out", *second]
+        yield [*lines, *probes("out", second not in NOT_FILTERS)]
 
 
 def readers():
