@@ -203,3 +203,49 @@ test "a field that no key reads can change, and a list of dates isn't disturbed"
 
   expect outcome_of(script) == (0, "")
 }
+
+test "a row that pairwise hands over can be changed" {
+  script = """
+    import csv
+    from itertools import groupby, pairwise
+
+    rows = sorted(csv.reader(["North,Ann", "South,Bo", "north,Cy"]))
+    for before, row in pairwise(rows):
+        print(before, row)
+    groupby(rows, key=lambda r: r[0])
+    for before, row in pairwise(rows):
+        row[0] = row[0].title()
+    for district, people in groupby(rows, key=lambda r: r[0]):
+        print(district, len(list(people)))
+    """
+
+  report = """
+    waitlist.py:10: unmet-order: groupby needs `rows` grouped by item[0], but it's in no known order
+      waitlist.py:4: established here: sorted by value
+      waitlist.py:9: destroyed here: something that its key reads is changed
+
+    """
+
+  expect outcome_of(script) == (1, report)
+}
+
+test "a row that a match captures can be changed" {
+  script = """
+    from bisect import bisect_left
+
+    waiting = sorted([[3, "Cy"], [1, "Ann"], [2, "Bo"]])
+    match waiting:
+        case [first, *_]:
+            first[0] = 9
+    print(bisect_left(waiting, [2, "Bo"]))
+    """
+
+  report = """
+    waitlist.py:7: unmet-order: bisect_left needs `waiting` sorted by value, but it's in no known order
+      waitlist.py:3: established here: sorted by value
+      waitlist.py:6: destroyed here: something that its key reads is changed
+
+    """
+
+  expect outcome_of(script) == (1, report)
+}
