@@ -8,6 +8,7 @@
 Give a function's name to try just its programs.
 """
 import contextlib
+import importlib
 import itertools
 import statistics
 import sys
@@ -297,6 +298,101 @@ def readers():
     yield ["import heapq", "xs = sorted(load())", "heapq.heappop(xs); heapq.heappush(xs, 0)", *probes("xs")]
 
 
+ROWS = "rows = sorted([[1, 3], [2, 2], [3, 1]])"
+HELPERS = "builtins collections copy functools heapq itertools operator random statistics".split()
+OPERANDS = [
+    "rows", "rows, 2", "rows, rows", "2, rows", "None, rows", "len, rows", "rows, len", "[rows]", "[rows], []",
+    "*rows", "rows[0], 2", "rows, repeat=2", "iterable=rows, r=2", "[], [0], fillvalue=rows[0]",
+    "[], initial=rows[0]", "[], default=rows[0]", "lambda a, b: b, rows", "rows, lambda a, b: b",
+    "lambda a, b: b, zip(rows, rows)",
+]
+OTHER_CALLS = [
+    "itertools.chain.from_iterable([rows])", "itertools.chain.from_iterable(itertools.pairwise(rows))",
+    "itertools.chain(*[rows, rows])", "zip(*[iter(rows)] * 2)", "zip(*enumerate(rows))", "zip([], *[rows])",
+    "operator.itemgetter(0)(rows)", "operator.itemgetter(0, 1)(rows)", "map(operator.itemgetter(1), enumerate(rows))",
+    "map(list, itertools.pairwise(rows))", "map(next, itertools.tee(rows))", "map(max, rows, rows)",
+    "dict(enumerate(rows)).values()", "dict(zip('abc', rows)).items()", "dict.fromkeys('a', rows[0]).values()",
+    "dict(enumerate(rows)).popitem()", "[list(group) for _, group in list(itertools.tee(groupby(rows)))[0]]",
+    "[row for _, row in zip(*[range(3), rows])]", "[row for _, row in itertools.product(rows, repeat=2)]",
+]
+
+
+def depth_of_a_row(call):
+    """How many loops it takes to get from the call's result to one of the rows, if Python gives any."""
+    names = {name: importlib.import_module(name) for name in HELPERS} | {"groupby": itertools.groupby}
+    exec(ROWS, names)
+    before = [(row, row[:]) for row in names["rows"]]
+
+    def search(thing, depth):
+        if any(thing is row for row, _ in before):
+            yield depth
+        elif depth < 3 and hasattr(thing, "__iter__") and not isinstance(thing, (str, type)):
+            for part in itertools.islice(thing, 9):
+                yield from search(part, depth + 1)
+
+    with contextlib.suppress(TypeError, ValueError, AttributeError, LookupError, StopIteration):
+        depth = min(search(eval(call, names), 0))
+        return depth if before == [(row, row) for row in names["rows"]] else None
+
+
+def helpers():
+    """A row is changed, or only read, after each of Python's helpers that can hand it over."""
+    calls = list(OTHER_CALLS)
+    for module in HELPERS:
+        for name, function in vars(importlib.import_module(module)).items():
+            is_safe = name not in "print input help open exit quit breakpoint copyright credits license".split()
+            is_own = getattr(function, "__module__", None) in (module, "_" + module, None)
+            if callable(function) and name[0] != "_" and is_safe and is_own:
+                calls += [f"{module}.{name}({operands})" for operands in OPERANDS]
+    for call in calls:
+        if (depth := depth_of_a_row(call)) is None:
+            continue
+        lines = [f"import {', '.join(HELPERS)}", ROWS]
+        for use in "len(row)", "row[0] = 9 if row[1] > 1 else 0":
+            names, body = ["row", "inner", "outer", "top"], ["if row in rows: " + use]
+            is_endless = call.startswith(("itertools.cycle", "itertools.repeat"))
+            for part, whole in itertools.pairwise(names[:depth + 1]):
+                loop = [f"for {part} in {whole}:", *indented(body + ["break"] * is_endless)]
+                body = [f"if hasattr({whole}, '__iter__'):", *indented(loop)]
+
+            # Code that isn't known may reorder the list, and that mustn't be all that gets it reported.
+            again = [] if call.startswith("itertools") else ["rows.sort()"]
+            lines += [f"{names[depth]} = {call}", *again, *body, *probes("rows", use == "len(row)")]
+        yield lines
+    for parameters, row in ("*rest", "rest[0]"), ("_, second, *rest", "second"), ("_, *rest, **named", "rest[0]"):
+        yield [ROWS, f"def tidy({parameters}): {row}[0] = 9", "tidy(*rows)", *probes("rows")]
+    yield [ROWS, "def tidy(**named): named['row'][0] = 9", "tidy(row=rows[0])", *probes("rows")]
+    yield [ROWS, "for twin in map(list, rows): twin[0] = 9", *probes("rows", True)]
+
+
+# A subject, and a pattern that captures one of the rows, or the list of them as `found`.
+PATTERNS = [
+    ("rows[0]", "row"), ("rows[0]", "[_, _] as row"), ("rows[0]", "list(row)"), ("rows", "[row, *_]"),
+    ("rows", "[*_, row, _]"), ("rows", "[row] | [_, row, _]"), ("rows", "[[1, _] as row, *_] if row"),
+    ("(0, rows)", "(0, [row, *_])"), ("{'north': rows[0]}", "{'north': row}"), ("Box(rows[0])", "Box(held=row)"),
+    ("Box(rows[0])", "Box(row)"), ("Pair(0, rows[0])", "Pair(_, row)"), ("[Box(rows)]", "[Box([row, *_])]"),
+    ("rows", "found"), ("rows", "list() as found"), ("[rows]", "[found]"), ("{'north': rows}", "{'north': found}"),
+    ("Box(rows)", "Box(found)"),
+]
+
+
+def patterns():
+    """A `match` captures a row or the list, which is then changed or only read."""
+    start = [*BOX, "    __match_args__ = 'held',", "import collections", "Pair = collections.namedtuple('Pair', 'a b')"]
+    cases = [(subject, pattern, []) for subject, pattern in PATTERNS]
+    cases.append(("rows", "[_, *rest]", ["bisect(rest, 2)  # passes", "row = rest[0]"]))
+    cases.append(("{'north': rows[0]}", "{**rest}", ["row = rest['north']"]))
+    for subject, pattern, lines in cases:
+        change = "found.reverse()" if "found" in pattern else "row[0] = 9"
+        for use in change, "pass":
+            passes = use == "pass" and "(rows)" not in subject  # A class may change a list that it's given.
+            yield [
+                *start, ROWS, f"subject = {subject}", "rows.sort()", "match subject:", f"    case {pattern}:",
+                *indented(indented([*lines, use])), *probes("rows", passes),
+            ]
+    yield ["xs = load()", "match sorted(xs):", "    case [0, *xs]: pass", *probes("xs")]
+
+
 def shadows():
     """A key's name is defined on a path that isn't taken, or too late, so an outer one is used."""
     uses = ["xs = sorted(load(), key=lambda n: -n)", "bisect(xs, 2, key={0})", "sorted(xs, key={0})"]
@@ -309,7 +405,7 @@ def shadows():
 
 KINDS = [
     aliases, unfollowed, imports, tables, ordered_classes, late_groupings, short_lists, keys, filters, readers,
-    shadows,
+    helpers, patterns, shadows,
 ]
 
 wrong = 0
