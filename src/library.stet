@@ -76,26 +76,52 @@ pub type Gives =
   | entries
   | numbered
   | zipped
+  | tuples  // each of which has members of any operand
+  | groups
+  | flattened  // the members of its members
+  | operands   // themselves
+  | results    // of calling the first operand with members of the others
+  | pair       // a key and its value
   | member
   | entry      // the one that the second operand names
   | attribute  // likewise
+  | parts      // any members of its operands, put together in some way
 
 pub table result_of(name: Str) -> Gives? {
-  "list" or "tuple"                   => :list
-  "copy.copy" or ".copy"              => :copy
-  "dict" or "collections.OrderedDict" => :dict
+  "list" or "tuple"                           => :list
+  "copy.copy" or ".copy"                      => :copy
+  "dict" or "collections.OrderedDict"         => :dict
   "collections.Counter" or "collections.defaultdict" => :empty_dict
   "sorted" or "set" or "frozenset" or "collections.deque" or "itertools.chain" or ".keys" => :members
   "heapq.merge" or "heapq.nsmallest" or "heapq.nlargest" => :members
-  "random.choices" or "random.sample" or "dict.fromkeys" => :members
-  ".values"                           => :values
-  ".items"                            => :entries
-  "enumerate"                         => :numbered
+  "random.choices" or "random.sample" or "dict.fromkeys" or "statistics.multimode" => :members
+  "itertools.cycle" or "itertools.accumulate" => :members
+  ".values"                                   => :values
+  ".items"                                    => :entries
+  "enumerate"                                 => :numbered
   "zip" or "itertools.zip_longest" or "itertools.product" => :zipped
+  "itertools.pairwise" or "itertools.tee" or "itertools.batched" or "itertools.permutations" => :tuples
+  "itertools.combinations" or "itertools.combinations_with_replacement" => :tuples
+  "itertools.groupby"                         => :groups
+  "itertools.chain.from_iterable" or "sum"    => :flattened
+  "itertools.repeat" or "statistics.LinearRegression" => :operands
+  "map" or "itertools.starmap"                => :results
+  ".popitem"                                  => :pair
   "min" or "max" or "next" or "random.choice" or "heapq.heappop" or ".popleft" => :member
-  ".get" or ".pop" or ".setdefault"   => :entry
-  "getattr"                           => :attribute
-  else                                => none
+  "heapq.heappushpop" or "heapq.heapreplace" or ".__next__" or "anext" => :member
+  "statistics.median" or "statistics.median_low" or "statistics.median_high" => :member
+  "statistics.mode"                           => :member
+  ".get" or ".pop" or ".setdefault" or "operator.getitem" or ".__getitem__" => :entry
+  "getattr"                                   => :attribute
+  else                                        => if is_rearranger(name) { :parts } else { none }
+}
+
+// Whether it's from a module whose functions give back what they're given. So one that the table
+// lacks still can't hide an item.
+fn is_rearranger(full_name: Str) -> Bool {
+  full_name.cut('.').0 is "itertools" | "collections" | "functools" | "operator"
+    and role_of(full_name) is none
+    and not is_pure_function(full_name)
 }
 
 // What a call does to its first operand. Methods are named as above.

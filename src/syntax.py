@@ -16,6 +16,9 @@ from stet import (
 # The modules whose names matter, if a script imports all of them with a star.
 KNOWN_MODULES = {module.__name__: module for module in (bisect, heapq, itertools, operator)}
 
+# A pattern such as `list(rows)` captures the subject itself.
+SELF_MATCHING = {"bool", "bytearray", "bytes", "dict", "float", "frozenset", "int", "list", "set", "str", "tuple"}
+
 # Stet panics at a value from Python that has more than about 256 levels, so this stays below that.
 MAX_DEPTH = 240
 
@@ -227,6 +230,12 @@ class Reader:
         self.bindings[variable] = binding
         return variable
 
+    def hidden(self):
+        """A new variable, with a name that no script can write."""
+        variable = Variable(self.names.scope, f"<{next(self.ids)}>")
+        self.bindings[variable] = Binding.varying
+        return variable
+
     def define(self, node, name, value):
         """Returns the action that gives a name its value."""
         # A star import may have given the name a value already, so the constant is only one of two.
@@ -282,8 +291,8 @@ class Reader:
             case ast.If():
                 return [self.branch(node)]
             case ast.Match(subject, cases):
-                examine = Action.evaluate(self.made(node, Form.collection([self.expr(subject)])))
-                return [examine, self.cases(cases)]
+                held = self.made(node, Form.variable(self.hidden()))
+                return [Action.assign([held], self.expr(subject)), self.cases(held, cases)]
             case ast.While(test, body, otherwise):
                 return [Action.repeat(Arm(self.expr(test), self.block(body)), self.block(otherwise))]
             case ast.For() | ast.AsyncFor():
@@ -311,22 +320,50 @@ class Reader:
             rest = rest[0].orelse
         return Action.branch(arms, self.block(rest))
 
-    def cases(self, cases):
+    def cases(self, subject, cases):
         arms = []
         for case in cases:
             pattern = case.pattern
-            names = filter(None, map(name_bound_by, ast.walk(pattern)))
-            captures = [self.capture(pattern, name) for name in names]
+            pieces = {}
+            for name, piece in self.pieces(pattern, subject):
+                pieces.setdefault(name, []).append(piece)
+            captures = [self.capture(pattern, name, Form.logical(False, found)) for name, found in pieces.items()]
             always_matches = isinstance(pattern, ast.MatchAs) and pattern.pattern is None
             matches = Form.constant(constant_of(True)) if always_matches else Form.unknown
             tests = [self.made(pattern, matches), *self.exprs([case.guard] if case.guard else [])]
             if captures:  # A display that has items is true, so this only binds the names.
-                tests.insert(0, self.made(pattern, Form.tuple(captures, Run.mixed)))
+                tests.insert(1, self.made(pattern, Form.tuple(captures, Run.mixed)))
             arms.append(Arm(self.made(pattern, Form.logical(True, tests)), self.block(case.body)))
         return Action.branch(arms, [])
 
-    def capture(self, node, name):
-        return self.made(node, Form.named(self.bind(name), self.made(node, Form.unknown)))
+    def pieces(self, pattern, whole):
+        """Yields each name that the pattern binds, with the piece of `whole` that it gets."""
+        def at(place):
+            return Form.index(whole, self.made(pattern, Form.constant(constant_of(place))))
+
+        inner = []
+        match pattern:
+            case ast.MatchAs(part):
+                inner = [(part, whole.form)] if part else []
+            case ast.MatchOr(parts):
+                inner = [(part, whole.form) for part in parts]
+            case ast.MatchSequence(parts):
+                star = next((n for n, part in enumerate(parts) if isinstance(part, ast.MatchStar)), len(parts))
+                inner = [(part, at(n if n < star else n - len(parts))) for n, part in enumerate(parts) if n != star]
+                inner += [(part, Form.slice(whole, Bounds(None, None, None))) for part in parts[star:star + 1]]
+            case ast.MatchMapping(keys, parts):
+                inner = [(part, Form.index(whole, self.expr(key))) for key, part in zip(keys, parts)]
+                whole = self.made(pattern, Form.dict([Entry(None, whole)]))  # for `**rest`
+            case ast.MatchClass(kind, parts, fields, named):
+                inner = [(part, whole.form if last_name(kind) in SELF_MATCHING else Form.field(whole)) for part in parts]
+                inner += [(part, Form.attribute(whole, field)) for field, part in zip(fields, named)]
+        if name := name_bound_by(pattern):
+            yield name, whole
+        for part, form in inner:
+            yield from self.pieces(part, self.made(part, form))
+
+    def capture(self, node, name, form=Form.unknown):
+        return self.made(node, Form.named(self.bind(name), self.made(node, form)))
 
     def attempt(self, node):
         handlers = []
@@ -381,7 +418,7 @@ class Reader:
         outer = self.names
         self.enter(node, body, [arg.arg for arg in every_arg])
         parameters = [
-            Parameter(self.bind(arg.arg, Binding.parameter), arg in positional, fallback)
+            Parameter(self.bind(arg.arg, Binding.parameter), arg in positional, arg in packed, fallback)
             for arg, fallback in zip(every_arg, fallbacks)
         ]
         is_generator = any(isinstance(n, (ast.Yield, ast.YieldFrom)) for n in own_nodes(body))
@@ -430,10 +467,11 @@ class Reader:
                 return Form.slice(self.expr(owner), Bounds(*map(self.optional, (start, stop, step))))
             case ast.Subscript(owner, position):
                 return Form.index(self.expr(owner), self.expr(position))
+            case ast.Call() if fields := record_fields(node):
+                scope = Scope(self.number, next(self.ids))
+                self.classes.append(Class(scope, has_bases=True, is_record=True, fields=fields, compared=[]))
+                return Form.class_(self.classes[-1])
             case ast.Call(callee, arguments, keywords):
-                if fields := record_fields(node):
-                    scope = Scope(self.number, next(self.ids))
-                    self.classes.append(Class(scope, has_bases=True, is_record=True, fields=fields, compared=[]))
                 labeled = [Keyword(keyword.arg, self.expr(keyword.value)) for keyword in keywords]
                 return Form.call(Call(self.expr(callee), self.exprs(arguments), labeled))
             case ast.List(items):

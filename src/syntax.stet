@@ -22,6 +22,7 @@ pub type Form =
   | attribute(owner: Expr, field: Text)
   | index(owner: Expr, position: Expr)
   | slice(owner: Expr, Bounds)
+  | field(owner: Expr)  // an attribute that isn't named, as the pattern `Box(x)` takes
   | call(Call)
   | list(List<Expr>, Run)
   | tuple(List<Expr>, Run)
@@ -47,7 +48,7 @@ pub fn Form.operands(self) -> List<Expr> {
     :variable(_) | :constant(_) | :imported(_) | :function | :comprehension(_) | :unknown => []
     :class(_) => []
     :attribute(inner, _) | :starred(inner) | :negative(inner) | :negation(inner) => [inner]
-    :named(_, inner) => [inner]
+    :named(_, inner) | :field(inner) => [inner]
     :index(left, right) | :comparison(left, _, right) => [left, right]
     :slice(owner, Bounds { start, stop, step }) => [owner] + present([start, stop, step])
     :call(call) => [call.callee] + call.arguments + call.keywords.map(keyword => keyword.value)
@@ -150,7 +151,8 @@ pub data Class {
   compared: List<Text>,  // those that it's ordered by, if it has `order=True`
 }
 
-pub data Parameter { variable: Variable, is_positional: Bool, fallback: Expr? }
+// One that `is_packed` is `*args` or `**kwargs`.
+pub data Parameter { variable: Variable, is_positional: Bool, is_packed: Bool, fallback: Expr? }
 
 pub data Script {
   scope: Scope,

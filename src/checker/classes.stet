@@ -40,6 +40,7 @@ fn Checker.construct(edit self, class: syntax.Class, call: Call, result: Temp, s
 
   for at, argument in before_star(call.arguments) {
     if class.fields.get(at) is some(field) { @put(refs, [:attribute(field)], argument) }
+    if class.is_record { @put(refs, [:place(at)], argument) }
   }
 
   @put_keywords(refs, call, is_dict: false)

@@ -26,6 +26,10 @@ fn Checker.evaluate_form(edit self, expr: Expr, is_consumed: Bool) -> Temp {
       @fresh(site, :plain)
     }
     :slice(owner, bounds) => @slice(owner, bounds, site)
+    :field(owner) => {
+      @glance(owner)
+      @taken_from(@inside(owner, [:some_attribute]), site)
+    }
     :sum(parts) => @sum(parts, site)
     :logical(_, parts) => @any_of(parts, site)
     :conditional(test, first, second) => @conditional(test, first, second, site)

@@ -163,8 +163,7 @@ fn Checker.map(edit self, function: Expr, source: Expr, is_consumed: Bool, site:
 
   @note_mapping(view, step, projection, site)
 
-  results = @preview_each(function, links.inside(refs, [:member]), site)
-  @graph.put(mapped, [:element], results)
+  @put_results(mapped, function, links.inside(refs, [:member]), site)
 
   // A value isn't worked out until it's read, and its item may have changed by then.
   if not is_pure or not is_consumed { @state.value(view).kind = :unknown }

@@ -134,12 +134,18 @@ fn Checker.builtin<T: Owned>(self, call: Call, lookup: fn(Str) -> T?) -> (T, Lis
 }
 
 fn Checker.note_result(edit self, call: Call, result: Temp, site: Site) {
-  if @names.meaning(call.callee) is :class(class) { return @construct(class, call, result, site) }
+  match @names.meaning(call.callee) {
+    :class(class) => return @construct(class, call, result, site)
+    :attribute_getter(_) | :item_getter(_) if only_argument(call) is some(thing) =>
+      return @note_gotten(call.callee, @refs_of(thing), result)
+    else => {}
+  }
+
   found = @builtin(call, library.result_of)
   is_dict = found?.0 is some(:dict | :empty_dict)
   refs = if is_dict { @make_dict(result, site) } else { copy @state.value(result).refs }
   if is_dict { @put_keywords(refs, call, is_dict) }
-  if found is none and refs == [Ref { root: :returned(@context, site) }] {
+  if found?.0 is none | some(:parts) and refs == [Ref { root: :returned(@context, site) }] {
     @put_arguments(refs, call)
   }
 
@@ -147,6 +153,8 @@ fn Checker.note_result(edit self, call: Call, result: Temp, site: Site) {
   first = operands.first() else return
   whole = @refs_of(first)
   (members, elements) = (links.inside(whole, [:member]), links.inside(whole, [:element]))
+  spares = @spare_values(call)
+  all_members = operands.flat_map(operand => @inside(operand, [:member])) + spares
   match gives {
     :list if whole.any(ref => ref.root is :dict(_, _)) => @graph.put(refs, [:element], members)
     :list | :copy => @graph.put_copy(refs, whole)
@@ -154,27 +162,90 @@ fn Checker.note_result(edit self, call: Call, result: Temp, site: Site) {
       @graph.put_copy(refs, whole)
     :dict => @put_pairs(refs, whole)
     :empty_dict => {}
-    :members => for each_one in operands {
-      @graph.put(refs, [:element], @inside(each_one, [:member]))
-    }
+    :members => @graph.put(refs, [:element], all_members)
     :values => @graph.put(refs, [:element], elements)
     :entries => {
       @graph.put(refs, [:element, :place(0)], members)
       @graph.put(refs, [:element, :place(1)], elements)
     }
     :numbered => @graph.put(refs, [:element, :place(1)], members)
-    :zipped => for at, each_one in operands {
+    :zipped if has_fixed_places(call) => for at, each_one in operands {
       @graph.put(refs, [:element, :place(at)], @inside(each_one, [:member]))
+      @graph.put(refs, [:element, :place(at)], spares)
     }
+    :zipped | :tuples => @graph.put(refs, [:element, :element], all_members)
+    :groups => {
+      @graph.put(refs, [:element, :place(1), :element], members)
+      if all_arguments(call).size == 1 { @graph.put(refs, [:element, :place(0)], members) }
+    }
+    :flattened => {
+      starts = operands[1..].flat_map(start => @inside(start, [:member]))
+      @graph.put(refs, [:element], links.inside(members, [:member]) + starts)
+    }
+    :operands => for each_one in operands { @put(refs, [:element], each_one) }
+    :results if refs == [Ref { root: :returned(@context, site) }] => {
+      is_starred = @names.meaning(call.callee) == :library("itertools.starmap")
+      path: List<Link> = if is_starred { [:member, :member] } else { [:member] }
+      @put_results(refs, first, operands[1..].flat_map(each_one => @inside(each_one, path)), site)
+    }
+    :results => {}  // A `map` of one list has seen to it.
+    :pair => @graph.put(refs, [:element], members + elements)
     :member => {
       others = if operands.size > 1 { operands.flat_map(one => @refs_of(one)) } else { [] }
-      @may_give(result, members + others)
+      @may_give(result, members + others + spares)
     }
     :entry | :attribute => {
       link = if gives is :entry { @entry_at(operands) } else { @attribute_at(operands) }
       fallback = if operands.get(2) is some(value) { @refs_of(value) } else { [] }
       @may_give(result, links.inside(whole, [link]) + fallback)
     }
+    :parts => {
+      parts = all_members + elements + links.inside(all_members, [:member])
+      @graph.put(refs, [:element], parts)
+      @may_give(result, parts)
+    }
+  }
+}
+
+// `made` holds what the function gives, when it's called with some of these things.
+fn Checker.put_results(edit self, made: [Ref], function: Expr, things: [Ref], site: Site) {
+  @graph.put(made, [:element], @preview_each(function, things, site))
+  :library(full_name) = @names.meaning(function) else return
+  gives = library.result_of(full_name) else return
+
+  // It picks one of them or of their members, or else makes something new of their members.
+  members = links.inside(things, [:member])
+  if gives is :member | :entry | :parts {
+    @graph.put(made, [:element], things + members)
+  } else {
+    @graph.put(made, [:element, :element], members)
+  }
+}
+
+// What a helper is to give where its operands have nothing, as in `max(rows, default=blank)`.
+fn Checker.spare_values(edit self, call: Call) -> List<Ref> {
+  call.keywords.flat_map(keyword => {
+    if keyword.label is some("default" | "initial" | "fillvalue") {
+      @refs_of(keyword.value)
+    } else {
+      []
+    }
+  })
+}
+
+// Whether each operand of a `zip` or a `product` fills one place of its tuples.
+fn has_fixed_places(call: Call) -> Bool {
+  before_star(call.arguments).size == call.arguments.size
+    and call.keywords.all(keyword => keyword.label is some("strict" | "fillvalue"))
+}
+
+// What `attrgetter` or `itemgetter` takes from this thing.
+fn Checker.note_gotten(edit self, getter: Expr, thing: [Ref], result: Temp) {
+  parts = @writer().apply(getter, formulas.item)
+  made = copy @state.value(result).refs
+  for at, part in parts {
+    found = links.inside(thing, part.formula.chain?.path else continue)
+    if parts.size == 1 { @may_give(result, found) } else { @graph.put(made, [:place(at)], found) }
   }
 }
 

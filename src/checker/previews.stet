@@ -64,8 +64,24 @@ fn Checker.preview_call(edit self, function: Site, call: Call, site: Site) -> Li
 fn Checker.things_given(edit self, function: Site, call: Call) -> List<Thing?> {
   parameters = copy @names.program.functions[function].parameters
   List.filled_by(parameters.size, number => {
+    if parameters[number].is_packed { return @packed(function, parameters, call) }
     argument_for(parameters[number], number, call).map(given => @thing_of(given))
   })
+}
+
+// What `*args` or `**kwargs` gets, which holds the arguments that no other parameter is sure to.
+fn Checker.packed(edit self, function: Site, parameters: [syntax.Parameter], call: Call) -> Thing {
+  taken =
+    min(parameters.count(parameter => parameter.is_positional), before_star(call.arguments).size)
+  named = call.keywords.filter(
+    keyword => parameters.all(each_one => keyword.label != each_one.variable.name)
+  )
+  refs: List<Ref> = [Ref { root: :returned(@context, function) }]
+  for extra in call.arguments[taken..] + named.map(keyword => keyword.value) {
+    @graph.put(refs, [:element], @refs_of(extra))
+  }
+
+  Thing { refs, is_new: false }
 }
 
 fn Checker.preview(edit self, function: Site, things: [Thing?], site: Site) -> List<Ref> {
@@ -213,8 +229,14 @@ fn Checker.lend_to(edit self, edit other: Checker) {
 }
 
 fn argument_for(parameter: syntax.Parameter, number: Int, call: Call) -> Expr? {
-  if parameter.is_positional and call.arguments.get(number) is some(given) { return given }
-  call.keywords.first_where(keyword => keyword.label == parameter.variable.name)?.value
+  if call.keywords.first_where(keyword => keyword.label == parameter.variable.name) is some(named) {
+    return named.value
+  }
+
+  if not parameter.is_positional { return none }
+
+  // A starred argument may fill any place from its own on.
+  try call.arguments.get(min(number, before_star(call.arguments).size))
 }
 
 // The function of a `map` is called with each item. This returns what it may give.
@@ -225,8 +247,17 @@ fn Checker.preview_each(edit self, function: Expr, items: [Ref], site: Site) -> 
     else => []
   }
 
-  things: List<Thing?> = [Thing { refs: copy items, is_new: false }]
-  callees.flat_map(callee => @preview(callee, things, site)) + @preview_kept(function, things, site)
+  thing: Thing? = Thing { refs: copy items, is_new: false }
+  results = callees.flat_map(callee => {
+    parameters = @names.program.functions[callee].parameters
+    @preview(
+      callee,
+      List.filled(parameters.count(each_one => each_one.fallback is none), thing),
+      site,
+    )
+  })
+
+  results + @preview_kept(function, [thing], site)
 }
 
 // What a property of this name may give.
