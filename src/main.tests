@@ -249,3 +249,36 @@ test "a row that a match captures can be changed" {
 
   expect outcome_of(script) == (1, report)
 }
+
+test "a change four methods deep counts" {
+  script = """
+    from bisect import bisect_left
+
+    waiting = sorted(load(), key=lambda a: a.date)
+
+    class Office:
+        def nightly(self):
+            self.read_post()
+
+        def read_post(self):
+            self.accept(next_form())
+
+        def accept(self, a):
+            self.enrol(a)
+
+        def enrol(self, a):
+            waiting.append(a)
+
+    Office().nightly()
+    bisect_left(waiting, today, key=lambda a: a.date)
+    """
+
+  report = """
+    waitlist.py:19: unmet-order: bisect_left needs `waiting` sorted by date, but it's in no known order
+      waitlist.py:3: established here: sorted by date
+      waitlist.py:18: destroyed here: the call may change it
+
+    """
+
+  expect outcome_of(script) == (1, report)
+}
