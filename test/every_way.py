@@ -124,6 +124,39 @@ def unfollowed():
         yield [*setter, "clerk = Clerk()", "xs = sorted(load())", "clerk.held = xs", *probes("xs")]
 
 
+def chain_of(size, lines, link="self.step{}(given)"):
+    """A class whose method `step1` comes to the lines by way of this many methods."""
+    steps = [f"def step{n}(self, given): {link.format(n + 1)}" for n in range(1, size)]
+    return ["class Clerk:", *indented([*steps, f"def step{size}(self, given):", *indented(lines)])]
+
+
+def depths():
+    """A list is changed at the end of a chain of methods, which may come after a great many others."""
+    start = [*BOX, "xs = sorted([[1], [2], [3]])", "box = Box(xs[:])", "box.held.sort()"]
+    changes = [
+        ["xs.append([0])"], ["xs[0][0] = 9"], ["given[0] = 9"], ["global xs", "xs = xs[::-1]"],
+        ["box.held.reverse()"], ["box.held = box.held[::-1]"], ["scramble(xs)"], ["len(xs)"], ["insort(xs, [2])"],
+    ]
+    links = ["self.step{}(given)", "Clerk().step{}(given)", "relay(self.step{}, given)"]
+    for size, lines, link in itertools.product([2, 3, 4, 5, 17, 40], changes, links):
+        passes = "len" in lines[0]
+        yield [
+            *chain_of(size, lines, link), "def relay(method, given): method(given)", *start, "Clerk().step1(xs[0])",
+            *probes("xs", passes or "insort" in lines[0]), *probes("box.held", passes),
+        ]
+
+    # Harmless calls that double at each level mustn't hide a later change, or count as one.
+    busy = chain_of(12, ["pass"], "self.step{0}(given); self.step{0}(given)")
+    for last in "xs.append([0])", "self.near()", "pass":
+        nightly = ["def near(self): xs.append([0])", f"def nightly(self): self.step1(0); {last}"]
+        yield [*busy, *indented(nightly), *start, "Clerk().nightly()", *probes("xs", last == "pass")]
+
+    # The list gets its other name deep down too, before it has any order.
+    for size in 1, 2, 5:
+        keeper = [*chain_of(size, ["self.kept = given"]), "    def add(self): self.kept.append(0)"]
+        yield [*keeper, "xs = load()", "clerk = Clerk()", "clerk.step1(xs)", "xs.sort()", "clerk.add()", *probes("xs")]
+
+
 def imports():
     """One script has a list, a number and a table. Another uses them, and either may change them."""
     changes = [
@@ -404,8 +437,8 @@ def shadows():
 
 
 KINDS = [
-    aliases, unfollowed, imports, tables, ordered_classes, late_groupings, short_lists, keys, filters, readers,
-    helpers, patterns, shadows,
+    aliases, unfollowed, depths, imports, tables, ordered_classes, late_groupings, short_lists, keys, filters,
+    readers, helpers, patterns, shadows,
 ]
 
 wrong = 0
