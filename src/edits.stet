@@ -138,6 +138,20 @@ pub fn Change.affects(self, list: [Ref], read: Read) -> Bool {
   read.starts(list).any(start => @is_beneath(start, read)) or @shares_a_name(read)
 }
 
+// Whether a variable's attributes and subscripts may now lead to another thing.
+pub fn Change.redirects(self, way: Read) -> Bool {
+  is_on_the_way = way.starts([]).any(start => {
+    (@routes.get(start.root) else return false).any(
+      route => after(way.path, route.path) is some([next, ..]) and @edit.replaces(next)
+    )
+  })
+
+  is_on_the_way
+    or (@edit is :set(:attribute(name))
+      and not @named_paths.is_empty()
+      and way.path.has(:attribute(name)))
+}
+
 fn Change.is_beneath(self, start: Ref, read: Read) -> Bool {
   (@routes.get(start.root) else return false).any(
     route => after(route.path, start.path) is some(rest) and @edit.shows(rest, route.blind, read)

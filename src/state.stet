@@ -171,8 +171,16 @@ pub fn State.ordered_where(self, is_wanted: fn(Value) -> Bool) -> List<ValueId> 
   ids
 }
 
-// Those of them whose things `may_be_it` may be a list that was changed, and that `known` is true
-// of.
+// The paths of the places and elements that have an order to lose.
+pub fn State.ordered_places(self) -> List<Term> {
+  @slots.filter_map((slot, id) => match slot {
+    :place(term) | :element(term) if @values[id].has_order() => term
+    else => none
+  })
+}
+
+// Those of the values whose things `may_be_it` may be a list that was changed, and that `known` is
+// true of.
 pub fn State.change_some(
   edit self,
   ids: [ValueId],

@@ -50,6 +50,7 @@ fn Checker.apply(edit self, edited: Edited, site: Site) {
     @alter_tables(thing.refs, Order {}, Cause { site, event: :edited })
   }
 
+  @outdate_places(edited, site)
   if not @has_order_to_lose() { return }
   change = Change.new(edit @graph, @orderings, thing.refs, how, thing.is_new)
   reordering = @ordering_reads.filter(read => change.affects([], read))
@@ -70,6 +71,15 @@ fn Checker.apply(edit self, edited: Edited, site: Site) {
   if not is_traced {
     @reorder_objects(read => reordering.has(read), thing.refs, site)
   }
+}
+
+// A path such as `office.groups[0]` leads to another list once something on its way is replaced.
+fn Checker.outdate_places(edit self, edited: Edited, site: Site) {
+  places = @state.ordered_places().filter(term => @table.formula(term).chain?.path != [])
+  if places.is_empty() { return }
+  change = Change.new(edit @graph, @orderings, edited.thing.refs, edited.how, edited.thing.is_new)
+  stale = places.filter(term => @table.formula(term).chain is some(way) and change.redirects(way))
+  @invalidate(stale, site)
 }
 
 fn Checker.has_order_to_lose(self) -> Bool {

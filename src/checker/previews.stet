@@ -2,14 +2,20 @@
 // the side, only to learn what it changes and returns.
 part of checker
 
-// A method's name may stand for many methods, so walks multiply with each level.
-const max_preview_depth = 3
+// A method's name may stand for many methods, so walks multiply with each level. Those below this
+// depth are counted apart, so that they can't use up the calls of the ones above.
+const near_depth = 3
+
+// How many calls are looked into beneath one, while no list has an order to lose.
+const max_idle_calls = 8
 
 // A walk on the side takes about as long as looking at this many of the graph's edges.
 const preview_effort = 300
 
 data Preview {
   functions: List<Site>,  // those that are being walked on the side
+  is_far: Bool,           // Its calls are among those that are counted apart.
+  far_calls: Size,        // how many of those there have been, if it isn't
   edits: Set<Edited> = Set(),
   reordered: Set<List<Ref>> = Set(),  // the lists from outside that it has changed
   put: Set<Ref> = Set(),              // the things that it has put somewhere
@@ -128,18 +134,19 @@ fn Checker.walk(
 ) -> (List<Ref>, Set<Edited>) {
   @graph.spend(preview_effort)
 
-  // With no order to lose, it's enough to see what the function itself puts and returns.
-  calls_beneath = if not outer.is_empty() {
-    @calls_beneath
-  } else if @has_order_to_lose() or not @state.ordered_where(_ => true).is_empty() {
-    0
+  // With no order to lose, all that matters is what the function puts and returns.
+  start = if outer.is_empty() and @is_idle() { max_calls_beneath - max_idle_calls } else { 0 }
+  far_calls = @side?.far_calls else start
+  goes_far = @side?.is_far == false and outer.size == near_depth
+  calls_beneath = if outer.is_empty() {
+    start
+  } else if goes_far {
+    far_calls
   } else {
-    max_calls_beneath - 1
+    @calls_beneath
   }
 
-  if outer.has(at) or outer.size == max_preview_depth or calls_beneath >= max_calls_beneath {
-    return ([], Set())
-  }
+  if outer.has(at) or calls_beneath >= max_calls_beneath { return ([], Set()) }
 
   program = @names.program
   function = program.functions[at]
@@ -148,7 +155,7 @@ fn Checker.walk(
     running: Set.of([function.scope]),
     context: @context,
     calls_beneath: calls_beneath + 1,
-    side: Preview { functions: outer + [at] },
+    side: Preview { functions: outer + [at], is_far: goes_far or @side?.is_far == true, far_calls },
   }
 
   @lend_to(edit walker)
@@ -164,8 +171,12 @@ fn Checker.walk(
 
   result = walker.run_body(function, site)
   @lend_to(edit walker)
-  if not outer.is_empty() { @calls_beneath = walker.calls_beneath }
   preview = walker.side else panic("it was made with one")
+  if edit @side is some(own) {
+    own.far_calls = if goes_far { walker.calls_beneath } else { preview.far_calls }
+    if not goes_far { @calls_beneath = walker.calls_beneath }
+  }
+
   @note_put(preview.put.keys())
   for variable in preview.assigned { @outdate(variable, site) }
   for number, refs in preview.reordered.keys() {
@@ -177,6 +188,10 @@ fn Checker.walk(
 
   yielded: List<Ref> = if function.is_plain { [] } else { [yielded_by(at)] }
   (walker.state.value(result).refs + yielded, preview.edits)
+}
+
+fn Checker.is_idle(self) -> Bool {
+  not @has_order_to_lose() and @state.ordered_where(_ => true).is_empty()
 }
 
 // Holds the order that a walk leaves one of its `reordered` lists in. No variable has such a name,
