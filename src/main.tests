@@ -282,3 +282,31 @@ test "a change four methods deep counts" {
 
   expect outcome_of(script) == (1, report)
 }
+
+test "a callback may be called where it's handed over" {
+  script = """
+    from bisect import bisect_left
+
+    waiting = sorted(load(), key=lambda a: a.date)
+
+    def greet(a):
+        print(a.name)
+
+    def admit(a):
+        waiting.append(a)
+
+    read_forms("new.csv", greet)
+    bisect_left(waiting, today, key=lambda a: a.date)
+    read_forms("new.csv", admit)
+    bisect_left(waiting, today, key=lambda a: a.date)
+    """
+
+  report = """
+    waitlist.py:14: unmet-order: bisect_left needs `waiting` sorted by date, but it's in no known order
+      waitlist.py:3: established here: sorted by date
+      waitlist.py:13: destroyed here: the call may change it
+
+    """
+
+  expect outcome_of(script) == (1, report)
+}
