@@ -12,6 +12,7 @@ import importlib
 import itertools
 import statistics
 import sys
+import types
 
 sys.dont_write_bytecode = True
 from judging import indented, judge
@@ -20,6 +21,9 @@ from judging import indented, judge
 UNSEEN = dict(
     load=lambda: [2, 3, 1], load_groups=lambda: {"north": [2, 3, 1], "south": [5, 4]},
     scramble=list.reverse, which="north", logged=lambda function: function,
+    run=lambda function: function(0), run_all=lambda functions: [function(0) for function in functions],
+    start=lambda target, args: target(*args), forms=types.SimpleNamespace(each=lambda function: function(0)),
+    register=lambda function: None,
 )
 
 HARMFUL = [
@@ -155,6 +159,57 @@ def depths():
     for size in 1, 2, 5:
         keeper = [*chain_of(size, ["self.kept = given"]), "    def add(self): self.kept.append(0)"]
         yield [*keeper, "xs = load()", "clerk = Clerk()", "clerk.step1(xs)", "xs.sort()", "clerk.add()", *probes("xs")]
+
+
+def callbacks_of(line):
+    """Definitions, each with an expression for something that runs the line when it's given one value."""
+    yield [f"def act(_): {line}"], "act"
+    yield [], f"lambda _: {line}"
+    yield ["@logged", f"def act(*_): {line}"], "act"
+    yield [f"def inner(): {line}", "def act(_): inner()"], "act"
+    yield [f"def act(_): {line}", "chosen = act if which else abs"], "chosen"
+    yield ["if which:", f"    def act(_): {line}", "else:", "    act = abs"], "act"
+    yield [f"def maker(xs): return lambda _: {line}", "made = maker(xs)"], "made"
+    yield [f"def act(xs, _): {line}", "bound = functools.partial(act, xs)"], "bound"
+    yield [f"def act(_): {line}", "table = {'north': act}"], "table[which]"
+    yield in_method("act", [line], "self, _"), "Clerk().act"
+    yield [*in_method("act", [line], "self, _"), "kept = [Clerk().act]"], "kept[0]"
+
+
+HANDOVERS = [
+    "run({})", "run(function={})", "run_all([abs, {}])", "start(target={}, args=(0,))", "forms.each({})",
+    "sorted([0], key={})", "max([0], key={})", "list(filter({}, [0]))", "list(map({}, [0]))",
+    "heapq.nsmallest(1, [0], key={})", "({})(0)", "relay({})", "Desk().relay({})", "Desk({}).fire()",
+]
+RELAYS = [
+    "import functools, heapq", "def relay(given): run(given)", "class Desk:",
+    "    def __init__(self, hook=None): self.hook = hook", "    def relay(self, given): run(given)",
+    "    def fire(self): self.hook(0)",
+]
+
+
+def callbacks():
+    """A function, a lambda or a bound method is handed to code that calls it."""
+    for line, passes in ("xs.append(0)", False), ("len(xs)", True), ("insort(xs, 2)", True):
+        methods = [([], f"xs.{'count' if passes else 'append'}")]
+        for definitions, callback in [*callbacks_of(line), *methods]:
+            lines = [*RELAYS, "xs = load()", *definitions]
+            for handover in HANDOVERS:
+                lines += ["xs.sort()", handover.format(callback), *probes("xs", passes)]
+            yield lines
+
+    # It's called only there, and may not be called at all.
+    for definitions, callback in callbacks_of("xs.sort(reverse=True)"):
+        start = [*RELAYS, "xs = load()", *definitions]
+        yield [*start, f"register({callback})", "xs.sort()", "run(abs)", *probes("xs", True)]
+        yield [*start, f"register({callback})", "bisect(xs, 2, key=lambda n: -n)"]
+    for handover in "start(tidy, [rows[0]])", "max(rows[:1], key=tidy)", "list(filter(tidy, rows[:1]))":
+        yield [ROWS, "def tidy(row): row[0] = 9", handover, *probes("rows")]
+    yield ["xs = sorted(load())", "start(lambda queue: queue.append(0), (xs,))", *probes("xs")]
+
+    # A key that remembers its answers still gives the same ones.
+    score = ["known = {}", "def score(n):", "    known[n] = -n", "    return known[n]", "xs = sorted(load(), key=score)"]
+    yield [*score, "max(xs, key=score)", *["bisect(xs, 2, key=score)  # passes"] * 2]
 
 
 def imports():
@@ -437,8 +492,8 @@ def shadows():
 
 
 KINDS = [
-    aliases, unfollowed, depths, imports, tables, ordered_classes, late_groupings, short_lists, keys, filters,
-    readers, helpers, patterns, shadows,
+    aliases, unfollowed, depths, callbacks, imports, tables, ordered_classes, late_groupings, short_lists, keys,
+    filters, readers, helpers, patterns, shadows,
 ]
 
 wrong = 0
