@@ -1,6 +1,7 @@
 // Walks through the scripts as Python would run them, carrying what's known of each list's order.
 part checker/aliases
 part checker/branches
+part checker/callbacks
 part checker/calls
 part checker/changes
 part checker/classes
@@ -137,10 +138,19 @@ fn Checker.run_alone(edit self, function: Function) {
 
 fn Checker.unknown_argument(edit self, function: Function, parameter: syntax.Parameter) -> Temp {
   temp = @arrival(function.site, parameter.variable.name)
-  var refs: List<Ref> = [Ref { root: :given(parameter.variable) }]
-  if parameter.fallback?.form is some(:variable(variable)) { refs.append(@all_held(variable)) }
+  refs = @unknown_refs(parameter)
   @state.value(temp).refs = refs
   temp
+}
+
+fn Checker.unknown_refs(edit self, parameter: syntax.Parameter) -> List<Ref> {
+  var refs: List<Ref> = [Ref { root: :given(parameter.variable) }]
+  if parameter.fallback?.form is some(:variable(variable)) { refs.append(@all_held(variable)) }
+  if parameter.fallback is some(fallback) and @function_named(fallback) is some(function) {
+    refs.push(Ref { root: :function(function) })
+  }
+
+  refs
 }
 
 // A value that's new, and that nothing else refers to.

@@ -27,6 +27,7 @@ pub type Role =
   | select(keeps_true: Bool)  // takes a test and an iterable
   | iterator                  // gives some of its first argument's items
   | map
+  | partial
   | range
   | shuffle
   | setattr
@@ -47,6 +48,7 @@ pub table role_of(full_name: Str) -> Role? {
   "itertools.filterfalse" or "itertools.dropwhile" => :select(false)
   "iter" or "itertools.islice" or "itertools.compress" => :iterator
   "map"                                     => :map
+  "functools.partial"                       => :partial
   "range"                                   => :range
   "random.shuffle"                          => :shuffle
   "setattr"                                 => :setattr
@@ -76,7 +78,8 @@ pub type Gives =
   | entries
   | numbered
   | zipped
-  | tuples  // each of which has members of any operand
+  | tuples   // each of which has members of any operand
+  | wrapper  // a function that calls the first operand with the others
   | groups
   | flattened  // the members of its members
   | operands   // themselves
@@ -106,6 +109,7 @@ pub table result_of(name: Str) -> Gives? {
   "itertools.chain.from_iterable" or "sum"    => :flattened
   "itertools.repeat" or "statistics.LinearRegression" => :operands
   "map" or "itertools.starmap"                => :results
+  "functools.partial"                         => :wrapper
   ".popitem"                                  => :pair
   "min" or "max" or "next" or "random.choice" or "heapq.heappop" or ".popleft" => :member
   "heapq.heappushpop" or "heapq.heapreplace" or ".__next__" or "anext" => :member

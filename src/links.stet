@@ -58,7 +58,8 @@ pub type Root =
   | built(context: Int, Site)
   | dict(context: Int, Site)
   | instance(context: Int, Site, class: Scope?)  // It's none if its ordering may read any field.
-  | returned(context: Int, Site)  // by code that isn't seen
+  | returned(context: Int, Site)                 // by code that isn't seen
+  | function(Site)
   | given(Variable)  // what it held before the code that's being followed began
   | named(Variable)  // all that it has held
 

@@ -277,6 +277,11 @@ pub fn State.relies_on_items(self, is_wanted: fn([Ref]) -> Bool) -> Bool {
     or @values.any(value => value.relies_on_items() and is_wanted(value.refs))
 }
 
+// Whether any list's order rests on one of these terms.
+pub fn State.relies_on(self, wanted: [Term]) -> Bool {
+  @values.any(value => not value.known.terms_where(term => wanted.has(term)).is_empty())
+}
+
 // Like `invalidate`, for terms that change in some lists only. `is_changed` is given a list's
 // things and a term.
 pub fn State.invalidate_where(

@@ -160,6 +160,10 @@ def last_name(node):
     return getattr(node, "id", None) or getattr(node, "attr", None)
 
 
+def decorators_of(node):
+    return [last_name(getattr(each, "func", each)) or "" for each in getattr(node, "decorator_list", [])]
+
+
 def record_fields(call):
     """The fields, if the call makes a class that's ordered by them, as `namedtuple("A", "x y")` does."""
     if last_name(call.func) not in ("namedtuple", "NamedTuple", "make_dataclass"):
@@ -431,6 +435,7 @@ class Reader:
             body=self.block(body),
             is_plain=not (packed or is_generator or isinstance(node, ast.AsyncFunctionDef)),
             is_method=isinstance(outer.node, ast.ClassDef),
+            is_property=any(name in ("property", "cached_property", "setter") for name in decorators_of(node)),
             fields_read=fields_of(node, ast.Load),
             fields_written=fields_of(node, ast.Store),
         ))

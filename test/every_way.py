@@ -194,8 +194,9 @@ def callbacks():
         methods = [([], f"xs.{'count' if passes else 'append'}")]
         for definitions, callback in [*callbacks_of(line), *methods]:
             lines = [*RELAYS, "xs = load()", *definitions]
+            is_sure = passes and not (callback == "bound" and "insort" in line)  # Its `xs` may be any argument.
             for handover in HANDOVERS:
-                lines += ["xs.sort()", handover.format(callback), *probes("xs", passes)]
+                lines += ["xs.sort()", handover.format(callback), *probes("xs", is_sure)]
             yield lines
 
     # It's called only there, and may not be called at all.

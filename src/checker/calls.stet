@@ -55,9 +55,14 @@ fn Checker.call(edit self, call: Call, is_consumed: Bool, site: Site) -> Temp {
 
   @glance(call.callee)
   result = @unseen_call(call, site)
-  things: List<Thing?> = call.arguments.map(argument => @thing_of(argument))
-  @may_give(result, @preview_kept(call.callee, things, site))
+  @call_held(@refs_of(call.callee), call, result, site)
   result
+}
+
+// What's called may be a function or a bound method that was kept, as in `add = xs.append`.
+fn Checker.call_held(edit self, callee: [Ref], call: Call, result: Temp, site: Site) {
+  arguments = all_arguments(call).flat_map(argument => @refs_of(argument))
+  @may_give(result, @call_back(callee, arguments, site))
 }
 
 fn Checker.unfollowed_call(edit self, function: Site, call: Call, site: Site) -> Temp {
@@ -109,8 +114,10 @@ fn Checker.library_call(
 
       // compress reads a second iterable, and iter calls a function if it has two arguments.
       if arguments.size > 1 and title != "islice" { @state.value(view).kind = :unknown }
+      if arguments.size > 1 and title == "iter" { @lend_callbacks(call.arguments, site) }
       view
     }
+    :partial => @hand_arguments(call, site)
     :range => {
       for argument in all_arguments(call) { @glance(argument) }
       has_step =
@@ -145,9 +152,16 @@ fn Checker.library_call(
       for keyword in call.keywords {
         if keyword.label != "key" {
           @store(keyword.value)
-        } else if not @sorting(keyword.value).is_pure {
-          @unseen(site)
+          continue
         }
+
+        sorting = @sorting(keyword.value)
+        if not sorting.is_pure { @unseen(site) }
+        items = call.arguments.flat_map(argument => {
+          if call.arguments.size > 1 { @refs_of(argument) } else { @inside(argument, [:member]) }
+        })
+
+        @call_key(keyword.value, sorting, items, site)
       }
 
       @taken(site)
@@ -176,6 +190,12 @@ fn Checker.method_call(edit self, owner: Expr, title: Str, call: Call, site: Sit
   @hand_over(owner, receiver, site)
   for method in @names.program.methods_named(title) { @skip(method, site) }
   @may_give(result, @preview_methods(owner, title, call, site))
+  if not @is_idle() {
+    attribute = @inside(owner, [:attribute(title)])
+    held = @graph.sources(attribute).filter(ref => ref.path.last() != :attribute(title))
+    @call_held(held, call, result, site)
+  }
+
   result
 }
 
@@ -216,11 +236,18 @@ fn Checker.pure_call(edit self, call: Call, site: Site) -> Temp {
 
 fn Checker.reader_call(edit self, call: Call, site: Site) -> Temp {
   for argument in all_arguments(call) { @glance(argument) }
+  @lend_callbacks(all_arguments(call), site)
   @unseen(site)
   @arrival(site)
 }
 
 fn Checker.unseen_call(edit self, call: Call, site: Site) -> Temp {
+  result = @hand_arguments(call, site)
+  @hand_callbacks(all_arguments(call), site)
+  result
+}
+
+fn Checker.hand_arguments(edit self, call: Call, site: Site) -> Temp {
   arguments = all_arguments(call)
   values = arguments.map(argument => @evaluate(argument))
   for at, argument in arguments {

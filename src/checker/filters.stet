@@ -194,9 +194,10 @@ fn Checker.select(
   is_consumed: Bool,
   site: Site,
 ) -> Temp {
-  is_pure = @sorting(test).is_pure
+  sorting = @sorting(test)
   view = @view_of(@evaluate(source, is_consumed), site)
-  if not is_pure { @state.value(view).kind = :unknown }
+  @call_key(test, sorting, @items_of(view), site)
+  if not sorting.is_pure { @state.value(view).kind = :unknown }
   if not keeps_true { return view }
 
   // What the test compares with may change while an iterator waits to be read.

@@ -3,6 +3,7 @@ part of checker
 
 // The things that an expression gave, once it has been worked out.
 fn Checker.refs_of(edit self, expr: Expr) -> List<Ref> {
+  if @function_named(expr) is some(function) { return [Ref { root: :function(function) }] }
   if @names.variable_of(expr) is some(variable) {
     return @state.peek(@slot_of_variable(variable))?.refs else @all_held(variable)
   }
@@ -18,6 +19,10 @@ fn Checker.refs_of(edit self, expr: Expr) -> List<Ref> {
 
 fn Checker.inside(edit self, expr: Expr, path: [Link]) -> List<Ref> {
   links.inside(@refs_of(expr), path)
+}
+
+fn Checker.items_of(self, list: Temp) -> List<Ref> {
+  links.inside(@state.value(list).refs, [:member])
 }
 
 fn Checker.link_at(self, position: Expr) -> Link {
@@ -65,6 +70,11 @@ fn Checker.may_give(edit self, result: Temp, refs: [Ref]) {
 
 // `result` has just been worked out from `expr`.
 fn Checker.note_holdings(edit self, expr: Expr, result: Temp) {
+  if expr.form is :function | :unseen(_) and @function_named(expr) is some(function) {
+    @state.value(result).refs = [Ref { root: :function(function) }]
+    return
+  }
+
   if @state.value(result).kind is :plain { return }
   refs = copy @state.value(result).refs
   match expr.form {
@@ -188,6 +198,10 @@ fn Checker.note_result(edit self, call: Call, result: Temp, site: Site) {
       path: List<Link> = if is_starred { [:member, :member] } else { [:member] }
       @put_results(refs, first, operands[1..].flat_map(each_one => @inside(each_one, path)), site)
     }
+    :wrapper => {
+      for each_one in all_arguments(call)[1..] { @put(refs, [bound_argument], each_one) }
+      @may_give(result, whole)
+    }
     :results => {}  // A `map` of one list has seen to it.
     :pair => @graph.put(refs, [:element], members + elements)
     :member => {
@@ -209,7 +223,7 @@ fn Checker.note_result(edit self, call: Call, result: Temp, site: Site) {
 
 // `made` holds what the function gives, when it's called with some of these things.
 fn Checker.put_results(edit self, made: [Ref], function: Expr, things: [Ref], site: Site) {
-  @graph.put(made, [:element], @preview_each(function, things, site))
+  @graph.put(made, [:element], @call_back(@refs_of(function), things, site))
   :library(full_name) = @names.meaning(function) else return
   gives = library.result_of(full_name) else return
 

@@ -140,6 +140,7 @@ fn Checker.new_container(edit self, maker: Str, call: Call, site: Site) -> Temp 
     } else if @names.meaning(argument) is not :library(_) {
       @glance(argument)
       @unseen(site)  // What it makes may be any list.
+      @lend_callbacks([argument], site)
     }
   }
 
@@ -161,6 +162,7 @@ fn Checker.container_method(
   for argument in all_arguments(call) { @store(argument) }
   @change(name, container, Known {}, Cause { site, event: :replaced })
   if title is not "add" | "setdefault" | "discard" { @unseen(site) }
+  if library.update_by(".{title}") is none { @hand_callbacks(all_arguments(call), site) }
   if title == "update" { @edit_item(container, none, site) }
   @taken(site)
 }

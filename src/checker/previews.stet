@@ -3,7 +3,7 @@
 part of checker
 
 // A method's name may stand for many methods, so walks multiply with each level. Those below this
-// depth are counted apart, so that they can't use up the calls of the ones above.
+// depth are counted apart, as callbacks are, so that they can't use up the calls of the ones above.
 const near_depth = 3
 
 // How many calls are looked into beneath one, while no list has an order to lose.
@@ -14,8 +14,9 @@ const preview_effort = 300
 
 data Preview {
   functions: List<Site>,  // those that are being walked on the side
-  is_far: Bool,           // Its calls are among those that are counted apart.
-  far_calls: Size,        // how many of those there have been, if it isn't
+  is_idle: Bool,
+  is_far: Bool,     // Its calls are among those that are counted apart.
+  far_calls: Size,  // how many of those there have been, if it isn't
   edits: Set<Edited> = Set(),
   reordered: Set<List<Ref>> = Set(),  // the lists from outside that it has changed
   put: Set<Ref> = Set(),              // the things that it has put somewhere
@@ -90,24 +91,31 @@ fn Checker.packed(edit self, function: Site, parameters: [syntax.Parameter], cal
   Thing { refs, is_new: false }
 }
 
-fn Checker.preview(edit self, function: Site, things: [Thing?], site: Site) -> List<Ref> {
-  (results, edits) = @walk_aside(function, things, site)
+fn Checker.preview(
+  edit self,
+  function: Site,
+  things: [Thing?],
+  site: Site,
+  is_indirect: Bool = false,
+) -> List<Ref> {
+  (results, edits) = @walk_aside(function, things, site, is_indirect)
   for edited in edits { @apply(edited, site) }
   results
 }
 
-// `things` are what the parameters get, in order.
+// `things` are what the parameters get, in order. The line doesn't name a call that `is_indirect`.
 fn Checker.walk_aside(
   edit self,
   at: Site,
   things: [Thing?],
   site: Site,
+  is_indirect: Bool = false,
 ) -> (List<Ref>, Set<Edited>) {
   outer = copy (@side?.functions else [])
   (results, edits) = if @graph.is_tangled() {
     (List<Ref>(), Set<Edited>())
   } else {
-    @walk(at, outer, things, site)
+    @walk(at, outer, things, site, is_indirect)
   }
 
   if @graph.is_tangled() {
@@ -131,13 +139,15 @@ fn Checker.walk(
   outer: [Site],
   things: [Thing?],
   site: Site,
+  is_indirect: Bool,
 ) -> (List<Ref>, Set<Edited>) {
   @graph.spend(preview_effort)
 
   // With no order to lose, all that matters is what the function puts and returns.
-  start = if outer.is_empty() and @is_idle() { max_calls_beneath - max_idle_calls } else { 0 }
+  is_idle = @is_idle()
+  start = if is_idle { max_calls_beneath - max_idle_calls } else { 0 }
   far_calls = @side?.far_calls else start
-  goes_far = @side?.is_far == false and outer.size == near_depth
+  goes_far = @side?.is_far == false and (outer.size == near_depth or is_indirect)
   calls_beneath = if outer.is_empty() {
     start
   } else if goes_far {
@@ -155,7 +165,12 @@ fn Checker.walk(
     running: Set.of([function.scope]),
     context: @context,
     calls_beneath: calls_beneath + 1,
-    side: Preview { functions: outer + [at], is_far: goes_far or @side?.is_far == true, far_calls },
+    side: Preview {
+      functions: outer + [at],
+      is_idle,
+      is_far: goes_far or @side?.is_far == true,
+      far_calls,
+    },
   }
 
   @lend_to(edit walker)
@@ -190,7 +205,9 @@ fn Checker.walk(
   (walker.state.value(result).refs + yielded, preview.edits)
 }
 
+// Whether no list has an order to lose. On the side, that goes by the line that the walk is for.
 fn Checker.is_idle(self) -> Bool {
+  if @side is some(preview) { return preview.is_idle }
   not @has_order_to_lose() and @state.ordered_where(_ => true).is_empty()
 }
 
@@ -212,27 +229,6 @@ fn Checker.note_reordered(edit self, refs: [Ref], order: Order, event: Event) {
   @state.bind(slot, @fresh(function.site, :plain, kept))
 }
 
-// For a call of what may be a method that was kept, as in `add = xs.append`. This returns the
-// things that it may give.
-fn Checker.preview_kept(edit self, callee: Expr, arguments: [Thing?], site: Site) -> List<Ref> {
-  var results = List<Ref>()
-  for ref in @refs_of(callee) {
-    some(:attribute(title)) = ref.path.last() else continue
-    owner = Thing { refs: [Ref { ..ref, path: ref.path[..ref.path.size - 1] }], is_new: false }
-    if library.update_by(".{title}") is not none {
-      if title is not "pop" | "remove" { @change_by_call(owner.refs, Order {}, site) }
-      @apply(Edited { thing: owner, how: :replaced }, site)
-    }
-
-    things = [some(owner)] + arguments
-    for method in @names.program.methods_named(title) {
-      results = links.union(results, @preview(method, things, site))
-    }
-  }
-
-  results
-}
-
 // The second call takes it all back.
 fn Checker.lend_to(edit self, edit other: Checker) {
   swap(edit @table, edit other.table)
@@ -252,27 +248,6 @@ fn argument_for(parameter: syntax.Parameter, number: Int, call: Call) -> Expr? {
 
   // A starred argument may fill any place from its own on.
   try call.arguments.get(min(number, before_star(call.arguments).size))
-}
-
-// The function of a `map` is called with each item. This returns what it may give.
-fn Checker.preview_each(edit self, function: Expr, items: [Ref], site: Site) -> List<Ref> {
-  callees: List<Site> = match (@names.meaning(function), function.form) {
-    (:function(callee) | :decorated(callee), _) => [callee]
-    (_, :attribute(_, title)) => @methods_taking(title, 1)
-    else => []
-  }
-
-  thing: Thing? = Thing { refs: copy items, is_new: false }
-  results = callees.flat_map(callee => {
-    parameters = @names.program.functions[callee].parameters
-    @preview(
-      callee,
-      List.filled(parameters.count(each_one => each_one.fallback is none), thing),
-      site,
-    )
-  })
-
-  results + @preview_kept(function, [thing], site)
 }
 
 // What a property of this name may give.

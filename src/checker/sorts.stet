@@ -14,6 +14,13 @@ fn Checker.sorting(edit self, key: read Expr?) -> Sorting {
   Sorting { keys: @table.keys(parts), is_pure: parts.all(part => part.formula.is_pure) }
 }
 
+// The `key=` of a sort, a search or a grouping, which is called with the list's items.
+fn Checker.key_for(edit self, list: Temp, arguments: Arguments, site: Site) -> Sorting {
+  sorting = @sorting(arguments.get("key"))
+  @call_key(arguments.get("key"), sorting, @items_of(list), site)
+  sorting
+}
+
 fn Checker.use_of(self, function: Str, list: Expr, need: Need, site: Site) -> Use {
   Use { site, function, list: @path_of(list)?.text, need }
 }
@@ -21,7 +28,7 @@ fn Checker.use_of(self, function: Str, list: Expr, need: Need, site: Site) -> Us
 fn Checker.sorted(edit self, arguments: Arguments, site: Site) -> Temp {
   name = arguments["iterable"]
   source = @evaluate(name, is_consumed: true)
-  sort = @read_sort(arguments)
+  sort = @read_sort(source, arguments, site)
   @read_through(source, site)
   list = @copy_of(source, site)
   @judge_sort("sorted", name, source, sort, site)
@@ -31,7 +38,7 @@ fn Checker.sorted(edit self, arguments: Arguments, site: Site) -> Temp {
 }
 
 fn Checker.sort_in_place(edit self, name: Expr, list: Temp, arguments: Arguments, site: Site) {
-  sort = @read_sort(arguments)
+  sort = @read_sort(list, arguments, site)
   @judge_sort("sort", name, list, sort, site)
   if @catchers > 0 {
     var failed = copy @state
@@ -47,8 +54,8 @@ fn Checker.sort_in_place(edit self, name: Expr, list: Temp, arguments: Arguments
 // `keys` already has `reverse=` in it, unless that isn't known.
 data Sort { keys: List<Key>, is_pure: Bool, has_direction: Bool }
 
-fn Checker.read_sort(edit self, arguments: Arguments) -> Sort {
-  Sorting { keys, is_pure } = @sorting(arguments.get("key"))
+fn Checker.read_sort(edit self, list: Temp, arguments: Arguments, site: Site) -> Sort {
+  Sorting { keys, is_pure } = @key_for(list, arguments, site)
   flag = arguments.get("reverse") else return Sort { keys, is_pure, has_direction: true }
   @glance(flag)
   is_reversed = @truth_of(flag)
@@ -96,7 +103,7 @@ fn Checker.search(edit self, function: Str, arguments: Arguments, site: Site) ->
     if label is not "a" | "key" { @glance(argument) }
   }
 
-  Sorting { keys, is_pure } = @sorting(arguments.get("key"))
+  Sorting { keys, is_pure } = @key_for(list, arguments, site)
   need = Need { keys: @places_searched(arguments) else keys }
   @rely_on(@use_of(function, arguments["a"], need, site), list)
   if not is_pure { @unseen(site) }
@@ -117,7 +124,7 @@ fn Checker.insort(edit self, function: Str, arguments: Arguments, site: Site) ->
     if label is not "a" | "key" { @store(argument) }
   }
 
-  Sorting { keys, is_pure } = @sorting(arguments.get("key"))
+  Sorting { keys, is_pure } = @key_for(list, arguments, site)
   @rely_on(@use_of(function, name, Need { keys }, site), list)
   is_partial = arguments.has("lo") or arguments.has("hi")
   Known { likely, certain } = if is_partial { Known {} } else { @known(list) }
@@ -136,7 +143,7 @@ fn Checker.insort(edit self, function: Str, arguments: Arguments, site: Site) ->
 
 fn Checker.group(edit self, arguments: Arguments, site: Site) -> (Temp, Sorting, Use) {
   list = @evaluate(arguments["iterable"])
-  sorting = @sorting(arguments.get("key"))
+  sorting = @key_for(list, arguments, site)
   use = @use_of(
     "groupby",
     arguments["iterable"],
@@ -190,7 +197,7 @@ fn Checker.vouch(edit self, name: Expr, other: Expr, site: Site) -> Bool {
   if @path_of(arguments["iterable"]) != path { return false }
 
   list = @evaluate(name)
-  sort = @read_sort(arguments)
+  sort = @read_sort(list, arguments, site)
   @learn(list, Known { ..@known(list), likely: sort.apply(@known(list)).likely }, site, :checked)
   if not sort.is_pure { @unseen(site) }
   true
