@@ -310,3 +310,29 @@ test "a callback may be called where it's handed over" {
 
   expect outcome_of(script) == (1, report)
 }
+
+test "a generator changes its list where it's read" {
+  script = """
+    from bisect import bisect_left
+
+    def admitted(queue, forms):
+        for a in forms:
+            queue.append(a)
+            yield a
+
+    waiting = load()
+    letters = admitted(waiting, arrivals())
+    waiting.sort(key=lambda a: a.date)
+    sent = list(letters)
+    bisect_left(waiting, today, key=lambda a: a.date)
+    """
+
+  report = """
+    waitlist.py:12: unmet-order: bisect_left needs `waiting` sorted by date, but it's in no known order
+      waitlist.py:10: established here: sorted by date
+      waitlist.py:11: destroyed here: the call may change it
+
+    """
+
+  expect outcome_of(script) == (1, report)
+}
