@@ -23,7 +23,7 @@ UNSEEN = dict(
     scramble=list.reverse, which="north", logged=lambda function: function,
     run=lambda function: function(0), run_all=lambda functions: [function(0) for function in functions],
     start=lambda target, args: target(*args), forms=types.SimpleNamespace(each=lambda function: function(0)),
-    register=lambda function: None,
+    register=lambda function: None, run_through=list,
 )
 
 HARMFUL = [
@@ -211,6 +211,62 @@ def callbacks():
     # A key that remembers its answers still gives the same ones.
     score = ["known = {}", "def score(n):", "    known[n] = -n", "    return known[n]", "xs = sorted(load(), key=score)"]
     yield [*score, "max(xs, key=score)", *["bisect(xs, 2, key=score)  # passes"] * 2]
+
+
+def generators_of(line):
+    """Definitions, each with an expression for a generator that runs the line as it's read."""
+    steps = ["for _ in range(2):", f"    {line}", "    yield 1"]
+    yield ["def steps():", *indented(steps)], "steps()"
+    yield ["def steps(xs):", *indented(steps)], "steps(xs)"
+    yield ["def steps(*lists):", "    xs = lists[0]", *indented(steps)], "steps(xs)"
+    yield ["@logged", "def steps(xs):", *indented(steps)], "steps(xs)"
+    yield ["def steps(xs):", *indented(steps), "def outer(inner): yield from inner"], "outer(outer(steps(xs)))"
+    yield ["def steps(xs):", *indented(steps), "def maker(): return steps(xs)"], "maker()"
+    yield [*in_method("steps", steps), "    def maker(self): return self.steps()"], "Clerk().maker()"
+    yield [], f"({line} for _ in range(2))"
+    yield ["def steps(xs):", *indented(steps)], "(n for n in steps(xs))"
+    for wrapper in "enumerate({})", "zip(load(), {})", "map(abs, {})", "filter(None, {})", "itertools.chain([], {})":
+        yield ["def steps(xs):", *indented(steps)], wrapper.format("steps(xs)")
+
+
+READINGS = [
+    ["list(made)"], ["next(made)"], ["for _ in made: pass"], ["for _, _ in zip(load(), made): pass"],
+    ["[0 for _ in made]"], ["_, _ = made"], ["[*made]"], ["7 in made"], ["made.__next__()"], ["run_through(made)"],
+    ["[].extend(made)"], ["any(made)"], ["Reader().read(made)"], ["Reader().read_kept()"], ["list(kept[0])"],
+    ["list(itertools.islice(made, 1))"],
+]
+READER = [
+    "import asyncio, contextlib, itertools", "class Reader:", "    def read(self, given): next(given)",
+    "    def read_kept(self): next(kept[0])",
+]
+
+
+def late_changes():
+    """A list is sorted between the line that makes a generator or a coroutine and the one that runs it."""
+    for line, passes in ("xs.append(0)", False), ("len(xs)", True):
+        for definitions, maker in generators_of(line):
+            lines = [*READER, "xs = load()", *definitions]
+            for reading in READINGS:
+                lines += [f"made = {maker}", "kept = [made]", "xs.sort()", *probes("xs", True), *reading]
+                lines += probes("xs", passes)
+            yield lines
+        for maker, runner in [
+            ("act(xs)", "await made"), ("asyncio.create_task(act(xs))", "await made"),
+            ("[act(xs)]", "await asyncio.gather(*made)"), ("asyncio.gather(act(xs))", "await made"),
+            ("steps(xs)", "async for _ in made: pass"), ("steps(xs)", "await anext(made)"),
+        ]:
+            body = ["xs = load()", f"made = {maker}", "xs.sort()", runner, *probes("xs", passes)]
+            definitions = [f"async def act(xs): {line}", f"async def steps(xs): yield {line}"]
+            yield [*READER, *definitions, "async def main():", *indented(body), "asyncio.run(main())"]
+        manager = ["@contextlib.contextmanager", "def opened(xs):", "    yield", f"    {line}"]
+        yield [*READER, *manager, "xs = load()", "with opened(xs): xs.sort()", *probes("xs", passes)]
+
+    # It may be left halfway, so a sort at its end makes up for nothing. What it gave is only a list.
+    start = ["def steps():", "    xs.append(0)", "    yield", "    xs.sort()", "xs = load()", "made = steps()"]
+    yield [*start, "xs.sort()", "next(made)", *probes("xs")]
+    yield [*start, "sent = list(enumerate(made))", "xs.sort()", "run_through(sent)", *probes("xs", True)]
+    yield [ROWS, "def steps(row):", "    yield", "    row[0] = -row[0]", "made = steps(rows[0])", "rows.sort()",
+           "made = steps(rows[2])", "rows.sort()", "list(made)", *probes("rows")]
 
 
 def imports():
@@ -493,8 +549,8 @@ def shadows():
 
 
 KINDS = [
-    aliases, unfollowed, depths, callbacks, imports, tables, ordered_classes, late_groupings, short_lists, keys,
-    filters, readers, helpers, patterns, shadows,
+    aliases, unfollowed, depths, callbacks, late_changes, imports, tables, ordered_classes, late_groupings,
+    short_lists, keys, filters, readers, helpers, patterns, shadows,
 ]
 
 wrong = 0
