@@ -9,6 +9,7 @@ part checker/exceptions
 part checker/expressions
 part checker/filters
 part checker/functions
+part checker/generators
 part checker/holdings
 part checker/lists
 part checker/loops
@@ -24,7 +25,7 @@ import ./findings { Finding, Use }
 import ./formulas { Formula, Part, Writer }
 import ./history { Event, History, Step }
 import ./library
-import ./links { Graph, Link, Ref }
+import ./links { Graph, Link, Ref, Root }
 import ./names { Constants, Names, Program }
 import ./order { Key, Order, Term }
 import ./passes { Fill, Pass, Pin }
@@ -43,6 +44,7 @@ type Checker {
   state: State = State.new(),
   graph: Graph = Graph.new(),
   given: Map<(Int, Site), List<Ref>> = Map(),  // what each expression last gave, in each context
+  later: Later = Later {},
   orderings: Orderings = Map(),
   ordering_reads: Set<Read> = Set(),  // all that any of them reads
   ordering_variables: Set<Variable> = Set(),  // the variables among those
@@ -93,7 +95,7 @@ fn Checker.run_all(edit self, wanted: Set<Scope>) {
   }
 
   for _, function in program.functions {
-    if wanted.has(function.scope) { @run_alone(function) }
+    if wanted.has(function.scope) and function.kind is not :expression { @run_alone(function) }
   }
 }
 
@@ -114,6 +116,7 @@ fn Checker.start(edit self, running: [Scope]) {
   @state = State.new()
   @graph = Graph.new()
   @given.clear()
+  @later = Later {}
   @groupings.clear()
   @exits.clear()
   @frames.clear()

@@ -291,7 +291,13 @@ fn Writer.lambda(self, function: Function) -> Formula? {
 fn Writer.comprehension(self, found: Comprehension) -> Formula? {
   parts = try @clauses(found.loops[0])
   words = texts(parts[parts.size - 1..] + parts[..parts.size - 1]).join(" ")
-  text = if found.kind is :generator { "({words})" } else { "{found.kind.name}({words})" }
+  text = match found.kind {
+    :generator(_) => "({words})"
+    :list => "list({words})"
+    :set => "set({words})"
+    :dict => "dict({words})"
+  }
+
   Formula { ..combined(text, parts), is_pure: false }
 }
 

@@ -67,6 +67,25 @@ pub fn only_reads(full_name: Str) -> Bool {
   full_name.cut('.').0 is "itertools" | "statistics" | "math"
 }
 
+// Whether it gives an iterator or a task, which runs its operands when it's read or awaited. A
+// method's name has a dot before it.
+pub fn is_lazy(name: Str) -> Bool {
+  if name.strip_prefix("itertools.") is some(title) {
+    return title is not "product" | "permutations" | "combinations"
+      | "combinations_with_replacement"
+  }
+
+  name is "enumerate" | "zip" | "map" | "aiter" | "heapq.merge" | "contextlib.closing"
+      | "contextlib.aclosing" | ".create_task" | "asyncio.create_task" | "asyncio.ensure_future"
+      | "asyncio.gather" | "asyncio.shield" | "asyncio.wait_for"
+    or reads_members(name)
+}
+
+// Whether it's the members of its operand that it runs.
+pub fn reads_members(name: Str) -> Bool {
+  name is "itertools.chain.from_iterable" | "asyncio.wait" | "asyncio.as_completed"
+}
+
 // What a call's result has of its first operand. A method's name has a dot before it.
 pub type Gives =
   | list  // the same items in the same places

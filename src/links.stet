@@ -60,6 +60,7 @@ pub type Root =
   | instance(context: Int, Site, class: Scope?)  // It's none if its ordering may read any field.
   | returned(context: Int, Site)                 // by code that isn't seen
   | function(Site)
+  | paused(context: Int, function: Site)  // a generator or a coroutine
   | given(Variable)  // what it held before the code that's being followed began
   | named(Variable)  // all that it has held
 

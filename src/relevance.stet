@@ -27,6 +27,7 @@ pub fn plan(program: Program) -> Plan {
   }
 
   for _, function in program.functions {
+    if function.kind is :expression { continue }  // It's among the lines of the scope around it.
     all.get_or_insert(function.scope, Mentions {}).add_function(function, names)
   }
 

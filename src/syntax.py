@@ -9,8 +9,8 @@ import warnings
 from scopes import Namespace, name_bound_by, own_nodes
 from stet import (
     Action, Arm, Attempt, BadScript, Binding, Bounds, Call, Class, Comprehension, ComprehensionKind,
-    Constant, ConstantKind, Entry, Exit, Expr, Form, Function, Iteration, Keyword, Parameter, Run,
-    Scope, Script, Site, Statement, Variable,
+    Constant, ConstantKind, Entry, Exit, Expr, Form, Function, FunctionKind, Iteration, Keyword,
+    Parameter, Run, Scope, Script, Site, Statement, Variable,
 )
 
 # The modules whose names matter, if a script imports all of them with a star.
@@ -426,6 +426,7 @@ class Reader:
             for arg, fallback in zip(every_arg, fallbacks)
         ]
         is_generator = any(isinstance(n, (ast.Yield, ast.YieldFrom)) for n in own_nodes(body))
+        kind = FunctionKind.coroutine if isinstance(node, ast.AsyncFunctionDef) else FunctionKind.direct
         self.functions.append(Function(
             site=site,
             title=title,
@@ -433,6 +434,7 @@ class Reader:
             outer_scopes=[names.scope for names in outer.chain()],
             parameters=parameters,
             body=self.block(body),
+            kind=FunctionKind.generator if is_generator else kind,
             is_plain=not (packed or is_generator or isinstance(node, ast.AsyncFunctionDef)),
             is_method=isinstance(outer.node, ast.ClassDef),
             is_property=any(name in ("property", "cached_property", "setter") for name in decorators_of(node)),
@@ -516,8 +518,11 @@ class Reader:
             case ast.Slice(start, stop, step):  # one of several subscripts, as in `table[1:, 0]`
                 bounds = [bound or ast.copy_location(ast.Constant(None), node) for bound in (start, stop, step)]
                 return Form.operation(["", ":", ":"], self.exprs(bounds))
-            case ast.Await() | ast.Yield() | ast.YieldFrom():
-                return Form.unseen(self.parts(node))
+            case ast.Await(value):
+                return Form.awaits(self.expr(value))
+            case ast.Yield(value) | ast.YieldFrom(value):
+                value = value or ast.copy_location(ast.Constant(None), node)
+                return Form.yields(self.expr(value), isinstance(node, ast.YieldFrom))
             case ast.ListComp(item):
                 return self.comprehension(node, ComprehensionKind.list, item)
             case ast.GeneratorExp(item):
@@ -533,16 +538,36 @@ class Reader:
         first_source = self.expr(node.generators[0].iter)  # It belongs to the scope outside.
         self.enter(node, [clause.target for clause in node.generators])
         result = Variable(self.names.scope, "")
-        body = [self.statement(node, Action.collect(result, self.expr(item)))]
-        for clause in reversed(node.generators):
-            if clause.ifs:
-                test = self.made(node, Form.logical(True, self.exprs(clause.ifs)))
-                body = [self.statement(node, Action.branch([Arm(test, body)], []))]
-            source = first_source if clause is node.generators[0] else self.expr(clause.iter)
-            loop = Iteration(self.expr(clause.target), source, body, [])
-            body = [self.statement(node, Action.iterate(loop))]
+        value = self.expr(item)
+        clauses = [
+            (self.expr(each.target), None if each is node.generators[0] else self.expr(each.iter), self.exprs(each.ifs))
+            for each in reversed(node.generators)
+        ]
+
+        def loops(start, action):
+            body = [self.statement(node, action)]
+            for target, source, tests in clauses:
+                if tests:
+                    test = self.made(node, Form.logical(True, tests))
+                    body = [self.statement(node, Action.branch([Arm(test, body)], []))]
+                body = [self.statement(node, Action.iterate(Iteration(target, source or start, body, [])))]
+            return body
+
+        if kind is ComprehensionKind.generator:
+            given, step = self.hidden(), Action.evaluate(self.made(node, Form.yields(value, False)))
+            kind = kind(self.generator(node, given, loops(self.made(node, Form.variable(given)), step)))
         self.exit()
-        return Form.comprehension(Comprehension(kind, result, body))
+        return Form.comprehension(Comprehension(kind, result, loops(first_source, Action.collect(result, value))))
+
+    def generator(self, node, given, body):
+        """Adds the function that Python makes of a generator expression, and returns its site."""
+        site, outer_scopes = self.site(node), [names.scope for names in self.names.outer.chain()]
+        self.functions.append(Function(
+            site, "generator", self.names.scope, outer_scopes, [Parameter(given, True, False, None)], body,
+            FunctionKind.expression, is_plain=False, is_method=False, is_property=False, fields_read=[],
+            fields_written=[],
+        ))
+        return site
 
     def parts(self, node):
         return self.exprs(ast.iter_child_nodes(node))

@@ -38,9 +38,11 @@ pub type Form =
   | formatted(List<Expr>)                                 // an f-string's template, and its values
   | logical(is_and: Bool, List<Expr>)
   | conditional(test: Expr, Expr, Expr)
-  | named(Variable, Expr)  // x := e
-  | unseen(List<Expr>)     // lets other code run, as await and yield do
-  | unknown                // a value from elsewhere, such as a caught exception
+  | named(Variable, Expr)       // x := e
+  | yields(Expr, is_all: Bool)  // `yield from` gives all the items
+  | awaits(Expr)
+  | unseen(List<Expr>)  // lets other code run, as a decorator does
+  | unknown             // a value from elsewhere, such as a caught exception
 
 // The expressions that it's made of, leaving out those of a function or a comprehension.
 pub fn Form.operands(self) -> List<Expr> {
@@ -48,7 +50,7 @@ pub fn Form.operands(self) -> List<Expr> {
     :variable(_) | :constant(_) | :imported(_) | :function | :comprehension(_) | :unknown => []
     :class(_) => []
     :attribute(inner, _) | :starred(inner) | :negative(inner) | :negation(inner) => [inner]
-    :named(_, inner) | :field(inner) => [inner]
+    :named(_, inner) | :field(inner) | :yields(inner, _) | :awaits(inner) => [inner]
     :index(left, right) | :comparison(left, _, right) => [left, right]
     :slice(owner, Bounds { start, stop, step }) => [owner] + present([start, stop, step])
     :call(call) => [call.callee] + call.arguments + call.keywords.map(keyword => keyword.value)
@@ -72,7 +74,9 @@ pub data Keyword { label: Text?, value: Expr }  // `**options` has no label.
 
 // A comprehension is spelled out as the loops that fill its `result`.
 pub data Comprehension { kind: ComprehensionKind, result: Variable, loops: List<Statement> }
-pub type ComprehensionKind = list | generator | set | dict
+
+// A generator is also a Function, which is given what its first loop goes through.
+pub type ComprehensionKind = list | generator(Site) | set | dict
 
 pub data Statement { site: Site, action: Action }
 
@@ -136,12 +140,16 @@ pub data Function {
   outer_scopes: List<Scope>,
   parameters: List<Parameter>,
   body: List<Statement>,
+  kind: FunctionKind,
   is_plain: Bool,  // It isn't async or a generator, and has no *args or **kwargs.
   is_method: Bool,
   is_property: Bool,        // or a cached one, or a property's setter
   fields_read: List<Text>,  // the attributes and constant subscripts that it mentions
   fields_written: List<Text>,
 }
+
+// A call only runs the body at once if it's `direct`. An `expression` is a generator expression.
+pub type FunctionKind = direct | generator | coroutine | expression
 
 // `fields` are the annotated ones, which a dataclass's arguments fill in order.
 pub data Class {

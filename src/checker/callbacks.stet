@@ -13,12 +13,13 @@ fn Checker.function_named(self, expr: Expr) -> Site? {
   @names.program.method_of(class, title)
 }
 
-// Unseen code may call any of its arguments, or what they hold, with any of the others.
+// Unseen code may read any of its arguments or what they hold, or call it with any of the others.
 fn Checker.hand_callbacks(edit self, arguments: [Expr], site: Site) {
   if @is_idle() { return }
   things = arguments.flat_map(argument => @refs_of(argument))
   reached = things + links.inside(things, [:element])
   _ = @call_back(reached, reached, site)
+  @resume(reached, site)
 }
 
 // The same for one of Python's helpers, which only calls a function with the others' members.
@@ -80,5 +81,5 @@ fn Checker.preview_callback(
   })
 
   if owner is not none and edit things.first() is some(first) { first = owner }
-  @preview(at, things, site, is_indirect: true)
+  @preview(Visit { ..@visit(at, things, site), is_indirect: true })
 }

@@ -61,8 +61,7 @@ fn Checker.call(edit self, call: Call, is_consumed: Bool, site: Site) -> Temp {
 
 // What's called may be a function or a bound method that was kept, as in `add = xs.append`.
 fn Checker.call_held(edit self, callee: [Ref], call: Call, result: Temp, site: Site) {
-  arguments = all_arguments(call).flat_map(argument => @refs_of(argument))
-  @may_give(result, @call_back(callee, arguments, site))
+  @may_give(result, @call_back(callee, @all_refs(call), site))
 }
 
 fn Checker.unfollowed_call(edit self, function: Site, call: Call, site: Site) -> Temp {
@@ -188,6 +187,7 @@ fn Checker.method_call(edit self, owner: Expr, title: Str, call: Call, site: Sit
 
   result = @unseen_call(call, site)
   @hand_over(owner, receiver, site)
+  @resume(copy @state.value(receiver).refs, site)
   for method in @names.program.methods_named(title) { @skip(method, site) }
   @may_give(result, @preview_methods(owner, title, call, site))
   if not @is_idle() {
@@ -237,6 +237,10 @@ fn Checker.pure_call(edit self, call: Call, site: Site) -> Temp {
 fn Checker.reader_call(edit self, call: Call, site: Site) -> Temp {
   for argument in all_arguments(call) { @glance(argument) }
   @lend_callbacks(all_arguments(call), site)
+  if not (@names.meaning(call.callee) is :library(full_name) and library.is_lazy(full_name)) {
+    @resume(@all_refs(call), site)
+  }
+
   @unseen(site)
   @arrival(site)
 }

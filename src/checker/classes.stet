@@ -51,9 +51,9 @@ fn Checker.construct(edit self, class: syntax.Class, call: Call, result: Temp, s
 
 // Filling in a new object changes no order, but the method may change other things too.
 fn Checker.initialize(edit self, object: Thing, method: Site, things: [Thing?], site: Site) {
-  for edited in @walk_aside(method, things, site).1 {
-    if not edited.thing.refs.all(ref => ref.root == object.refs[0].root) { @apply(edited, site) }
-  }
+  _ = @preview_but(@visit(method, copy things, site), edited => {
+    edited.thing.refs.all(ref => ref.root == object.refs[0].root)
+  })
 }
 
 // `super()` stands for the running method's first parameter.

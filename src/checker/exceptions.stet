@@ -26,7 +26,8 @@ fn Checker.attempt(edit self, attempt: syntax.Attempt, site: Site) {
 fn Checker.manage(edit self, manager: Expr, target: Expr?, body: [Statement], site: Site) {
   mark = @state.mark()
   @store(manager)
-  @unseen(site)
+  closing = Closing.manager(@refs_of(manager))
+  @run_closing(closing, site)  // The same code runs on the way in.
   if target is some(name) { @assign(name, @taken(site)) }
   outer = @begin_catching(site)
   @block(body)
@@ -38,7 +39,7 @@ fn Checker.manage(edit self, manager: Expr, target: Expr?, body: [Statement], si
   if not is_suppress { swallowed.make_unlikely() }
   swallowed.unwind(mark)
   @merge(swallowed, site)
-  @close(outer, mark, :manager, site)
+  @close(outer, mark, closing, site)
 }
 
 // Returns the exits that were reached before the block.
@@ -49,7 +50,7 @@ fn Checker.begin_catching(edit self, site: Site) -> Map<Exit, State> {
   outer
 }
 
-type Closing = finally(read List<Statement>) | manager
+type Closing = finally(read List<Statement>) | manager(List<Ref>)
 
 // Runs the closing code on each way out of the block, and then lets that go on.
 fn Checker.close(
@@ -82,6 +83,9 @@ fn Checker.run_closing(edit self, closing: Closing, site: Site) {
       @block(statements)
       @heads = heads
     }
-    :manager => @unseen(site)
+    :manager(things) => {
+      @unseen(site)
+      @resume(things, site)
+    }
   }
 }

@@ -67,6 +67,13 @@ fn Checker.evaluate_form(edit self, expr: Expr, is_consumed: Bool) -> Temp {
       @unseen(site)
       @arrival(site)
     }
+    :yields(value, is_all) => @yield(value, is_all, site)
+    :awaits(value) => {
+      @store(value)
+      @resume(@refs_of(value), site)
+      @unseen(site)
+      @arrival(site)
+    }
     :class(_) => {
       @unseen(site)
       @arrival(site)
@@ -96,7 +103,11 @@ fn Checker.glance(edit self, expr: Expr) {
       @glance(right)
     }
     :negative(inner) | :negation(inner) => @glance(inner)
-    :operation(_, parts) | :formatted(parts) => for part in parts { @glance(part) }
+    :formatted(parts) => for part in parts { @glance(part) }
+    :operation(symbols, parts) => for at, part in parts {
+      @glance(part)
+      if symbols[at] is "in" | "not in" { @resume(@refs_of(part), expr.site) }
+    }
     else => _ = @evaluate(expr)
   }
 }
@@ -124,7 +135,9 @@ fn Checker.consume(edit self, expr: Expr) -> Temp {
 
 // Anything but Python's own containers may be a generator, which runs code as it's read.
 fn Checker.read_through(edit self, iterable: Temp, site: Site) {
-  if @state.value(iterable).kind is :unknown { @unseen(site) }
+  if @state.value(iterable).kind is not :unknown { return }
+  @unseen(site)
+  @resume(copy @state.value(iterable).refs, site)
 }
 
 fn Checker.display(edit self, items: [Expr], run: syntax.Run, site: Site) -> Temp {

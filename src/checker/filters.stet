@@ -8,7 +8,7 @@ fn Checker.comprehension(
   site: Site,
 ) -> Temp {
   // A generator's loops are followed here, but they run later, when anything may have changed.
-  is_lazy = found.kind is :generator and not is_consumed
+  is_lazy = found.kind is :generator(_) and not is_consumed
   if is_lazy { @unseen(site) }
   result = if found.kind is :set | :dict {
     @fresh(site, :container)
@@ -24,6 +24,11 @@ fn Checker.comprehension(
   @state.bind(:local(found.result), result)
   @block(found.loops)
   @state.leave(scope, @table)
+  if is_lazy and found.kind is :generator(function) {
+    :iterate(first) = found.loops[0].action else panic("a comprehension begins with a loop")
+    @may_give(result, [@pause(@visit(function, [@thing_of(first.source)], site))])
+  }
+
   result
 }
 

@@ -66,7 +66,7 @@ fn Checker.run_body(edit self, function: Function, call: Site) -> Temp {
   mark = @state.mark()
   @state.bind(result_slot(function.scope), result)
   outer_context = copy @context
-  @context = @contexts.get_or_insert((outer_context, call), @contexts.size + 1)
+  @context = @context_of(outer_context, call)
   outer_returns = @take_exit(:returned)
   @frames.push(Frame { function: function.site, scope: function.scope, call })
 
@@ -78,6 +78,10 @@ fn Checker.run_body(edit self, function: Function, call: Site) -> Temp {
   @exits[:returned] = outer_returns
   @context = outer_context
   @state.load(result_slot(function.scope)) else panic("it was bound before the body")
+}
+
+fn Checker.context_of(edit self, outer: Int, call: Site) -> Int {
+  @contexts.get_or_insert((outer, call), @contexts.size + 1)
 }
 
 // No variable can have this name.

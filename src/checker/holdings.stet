@@ -21,6 +21,10 @@ fn Checker.inside(edit self, expr: Expr, path: [Link]) -> List<Ref> {
   links.inside(@refs_of(expr), path)
 }
 
+fn Checker.all_refs(edit self, call: Call) -> List<Ref> {
+  all_arguments(call).flat_map(argument => @refs_of(argument))
+}
+
 fn Checker.items_of(self, list: Temp) -> List<Ref> {
   links.inside(@state.value(list).refs, [:member])
 }
@@ -98,21 +102,12 @@ fn Checker.note_holdings(edit self, expr: Expr, result: Temp) {
     :sum(parts) | :operation(_, parts) => for part in parts {
       @graph.put(refs, [:element], @inside(part, [:element]))
     }
-    :unseen(parts) => if @frames.last() is some(frame) {
-      generator = [yielded_by(frame.function)]
-      for part in parts {
-        @put_refs(generator, [:element], @refs_of(part) + @inside(part, [:member]))
-      }
-    }
     :call(call) => @note_result(call, result, expr.site)
     else => {}
   }
 
   @given[(@context, expr.site)] = @state.value(result).refs
 }
-
-// It holds what the function yields, and the items of that in case it's by `yield from`.
-fn yielded_by(function: Site) -> Ref { Ref { root: :built(0, function) } }
 
 fn Checker.make_dict(edit self, result: Temp, site: Site) -> List<Ref> {
   @state.value(result).refs = [Ref { root: :dict(@context, site) }]
@@ -149,6 +144,11 @@ fn Checker.note_result(edit self, call: Call, result: Temp, site: Site) {
     :attribute_getter(_) | :item_getter(_) if only_argument(call) is some(thing) =>
       return @note_gotten(call.callee, @refs_of(thing), result)
     else => {}
+  }
+
+  if @builtin(call, name => if library.is_lazy(name) { "{name}" } else { none })
+      is some((name, _)) {
+    @wrap_operands(name, call, result, site)
   }
 
   found = @builtin(call, library.result_of)

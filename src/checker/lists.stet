@@ -163,6 +163,7 @@ fn Checker.container_method(
   @change(name, container, Known {}, Cause { site, event: :replaced })
   if title is not "add" | "setdefault" | "discard" { @unseen(site) }
   if library.update_by(".{title}") is none { @hand_callbacks(all_arguments(call), site) }
+  if library.update_by(".{title}") is some(:adds_all(_)) { @resume(@all_refs(call), site) }
   if title == "update" { @edit_item(container, none, site) }
   @taken(site)
 }

@@ -9,6 +9,11 @@ fn Checker.repeat(edit self, arm: Arm, otherwise: [Statement], site: Site) {
 
 fn Checker.iterate(edit self, iteration: syntax.Iteration, site: Site) {
   stream = @stream(iteration, site)
+  if stream.turns is some(turns) {
+    @given[(@context, iteration.source.site)] = [turns]
+    @wrap(turns.root, @state.value(stream.items).refs + stream.others)
+  }
+
   @state.passes.push(Pass { items: stream.items })
   @run_loop(:next(iteration.target, stream), iteration.body, iteration.otherwise, site)
 }
@@ -19,6 +24,7 @@ fn Checker.begin_turn(edit self, turn: Turn) -> State {
     :test(test) => @split(test)
     :next(target, stream) => {
       @read_through(stream.items, target.site)
+      @resume(stream.others, target.site)
       ended = copy @state
       @take_next(target, stream)
       ended

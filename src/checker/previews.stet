@@ -18,9 +18,27 @@ data Preview {
   is_far: Bool,     // Its calls are among those that are counted apart.
   far_calls: Size,  // how many of those there have been, if it isn't
   edits: Set<Edited> = Set(),
-  reordered: Set<List<Ref>> = Set(),  // the lists from outside that it has changed
-  put: Set<Ref> = Set(),              // the things that it has put somewhere
-  assigned: Set<Variable> = Set(),    // by `global` or `nonlocal`
+  // the lists from outside that it has changed, and the orders that it has left them in
+  reordered: Map<List<Ref>, Order?> = Map(),
+  put: Set<Ref> = Set(),            // the things that it has put somewhere
+  assigned: Set<Variable> = Set(),  // by `global` or `nonlocal`
+}
+
+// A call that's made at `site` in `context`. `things` are what the parameters get, in order.
+data Visit {
+  function: Site,
+  things: List<Thing?>,
+  context: Int,
+  site: Site,
+  is_indirect: Bool = false,  // The line doesn't name the function.
+}
+
+// What a walk on the side found.
+data Effects {
+  results: List<Ref> = [],
+  reordered: List<(List<Ref>, Order)> = [],
+  edits: Set<Edited> = Set(),
+  assigned: Set<Variable> = Set(),
 }
 
 // Previews each method of the name, and returns the things that they may return.
@@ -65,7 +83,7 @@ fn Checker.is_bound(self, method: Function, owner: Expr, call: Call) -> Bool {
 
 // The call's arguments have been worked out already.
 fn Checker.preview_call(edit self, function: Site, call: Call, site: Site) -> List<Ref> {
-  @preview(function, @things_given(function, call), site)
+  @preview(@visit(function, @things_given(function, call), site))
 }
 
 fn Checker.things_given(edit self, function: Site, call: Call) -> List<Thing?> {
@@ -91,33 +109,24 @@ fn Checker.packed(edit self, function: Site, parameters: [syntax.Parameter], cal
   Thing { refs, is_new: false }
 }
 
-fn Checker.preview(
-  edit self,
-  function: Site,
-  things: [Thing?],
-  site: Site,
-  is_indirect: Bool = false,
-) -> List<Ref> {
-  (results, edits) = @walk_aside(function, things, site, is_indirect)
-  for edited in edits { @apply(edited, site) }
-  results
+// Returns the things that the call may give.
+fn Checker.preview(edit self, visit: Visit) -> List<Ref> { @preview_but(visit, _ => false) }
+
+fn Checker.preview_but(edit self, visit: Visit, is_left_out: fn(Edited) -> Bool) -> List<Ref> {
+  var effects = @walk_aside(visit)
+  effects.edits.retain(edited => not is_left_out(edited))
+  @take_effects(effects, visit.site)
+  effects.results
 }
 
-// `things` are what the parameters get, in order. The line doesn't name a call that `is_indirect`.
-fn Checker.walk_aside(
-  edit self,
-  at: Site,
-  things: [Thing?],
-  site: Site,
-  is_indirect: Bool = false,
-) -> (List<Ref>, Set<Edited>) {
-  outer = copy (@side?.functions else [])
-  (results, edits) = if @graph.is_tangled() {
-    (List<Ref>(), Set<Edited>())
-  } else {
-    @walk(at, outer, things, site, is_indirect)
-  }
+fn Checker.visit(self, function: Site, take things: List<Thing?>, site: Site) -> Visit {
+  Visit { function, things, context: @context, site }
+}
 
+// The line at `site` has these effects.
+fn Checker.take_effects(edit self, effects: Effects, site: Site) {
+  for variable in effects.assigned { @outdate(variable, site) }
+  for (refs, order) in effects.reordered { @change_by_call(refs, order, site) }
   if @graph.is_tangled() {
     @state.invalidate_where(site, edit @history, (_, _) => true)
     @state.change_some(
@@ -129,25 +138,31 @@ fn Checker.walk_aside(
     )
   }
 
-  (results, edits)
+  for edited in effects.edits { @apply(edited, site) }
 }
 
-// `outer` are the functions that are being walked on the side already.
-fn Checker.walk(
-  edit self,
-  at: Site,
-  outer: [Site],
-  things: [Thing?],
-  site: Site,
-  is_indirect: Bool,
-) -> (List<Ref>, Set<Edited>) {
+fn Checker.walk_aside(edit self, visit: Visit) -> Effects {
+  outer = copy (@side?.functions else [])
+  if @graph.is_tangled() { return Effects {} }
   @graph.spend(preview_effort)
+  if outer.has(visit.function) { return Effects {} }
 
+  var effects = @walk(visit, outer) else Effects {}
+  if @names.program.functions[visit.function].kind is not :direct {
+    effects.results.push(@pause(visit))
+  }
+
+  effects
+}
+
+// `outer` are the functions that are being walked on the side already. Returns none if there have
+// been too many calls.
+fn Checker.walk(edit self, visit: Visit, outer: [Site]) -> Effects? {
   // With no order to lose, all that matters is what the function puts and returns.
   is_idle = @is_idle()
   start = if is_idle { max_calls_beneath - max_idle_calls } else { 0 }
   far_calls = @side?.far_calls else start
-  goes_far = @side?.is_far == false and (outer.size == near_depth or is_indirect)
+  goes_far = @side?.is_far == false and (outer.size == near_depth or visit.is_indirect)
   calls_beneath = if outer.is_empty() {
     start
   } else if goes_far {
@@ -156,17 +171,17 @@ fn Checker.walk(
     @calls_beneath
   }
 
-  if outer.has(at) or calls_beneath >= max_calls_beneath { return ([], Set()) }
+  if calls_beneath >= max_calls_beneath { return none }
 
   program = @names.program
-  function = program.functions[at]
+  function = program.functions[visit.function]
   var walker = Checker {
     names: Names { program },
     running: Set.of([function.scope]),
-    context: @context,
+    context: visit.context,
     calls_beneath: calls_beneath + 1,
     side: Preview {
-      functions: outer + [at],
+      functions: outer + [visit.function],
       is_idle,
       is_far: goes_far or @side?.is_far == true,
       far_calls,
@@ -176,15 +191,16 @@ fn Checker.walk(
   @lend_to(edit walker)
   for number, parameter in function.parameters {
     value = walker.unknown_argument(function, parameter)
-    if things.get(number) is some(some(thing)) {
+    if visit.things.get(number) is some(some(thing)) {
       walker.state.value(value).refs = thing.refs
       walker.state.value(value).is_new = thing.is_new
     }
 
-    walker.bind_variable(parameter.variable, value, site)
+    walker.bind_variable(parameter.variable, value, visit.site)
   }
 
-  result = walker.run_body(function, site)
+  result = walker.run_body(function, visit.site)
+  walker.note_pause(function.scope)
   @lend_to(edit walker)
   preview = walker.side else panic("it was made with one")
   if edit @side is some(own) {
@@ -193,16 +209,35 @@ fn Checker.walk(
   }
 
   @note_put(preview.put.keys())
-  for variable in preview.assigned { @outdate(variable, site) }
-  for number, refs in preview.reordered.keys() {
-    // What a method does to the order of its own object is up to the caller.
-    if function.is_method and things.first() is some(some(own)) and own.refs == refs { continue }
-    order = walker.state.peek(order_slot(function.scope, number))?.known.likely else Order {}
-    @change_by_call(refs, order, site)
+
+  // What a method does to the order of its own object is up to the caller.
+  own = if function.is_method and visit.things.first() is some(some(first)) {
+    first.refs
+  } else {
+    []
   }
 
-  yielded: List<Ref> = if function.is_plain { [] } else { [yielded_by(at)] }
-  (walker.state.value(result).refs + yielded, preview.edits)
+  Effects {
+    results: walker.state.value(result).refs,
+    reordered: preview.reordered.filter_map((refs, order) => {
+      if refs == own { none } else { (refs, order else Order {}) }
+    }),
+    edits: preview.edits,
+    assigned: preview.assigned,
+  }
+}
+
+// The caller may go on from here, so it can only rely on what's true of each list now.
+fn Checker.note_pause(edit self, scope: Scope) {
+  edit preview = @side else return
+  var number = 0
+  for _, edit left in preview.reordered {
+    if @state.peek(order_slot(scope, number)) is some(now) {
+      left = (left else order.trivial).common(now.known.likely)
+    }
+
+    number += 1
+  }
 }
 
 // Whether no list has an order to lose. On the side, that goes by the line that the walk is for.
@@ -218,7 +253,7 @@ fn order_slot(scope: Scope, number: Int) -> Slot { :local(Variable { scope, name
 // For the caller, if this is a walk on the side. Only a sort makes up for an earlier change.
 fn Checker.note_reordered(edit self, refs: [Ref], order: Order, event: Event) {
   edit preview = @side else return
-  preview.reordered.add(copy refs)
+  _ = preview.reordered.get_or_insert(copy refs, none)
   number = preview.reordered.position(copy refs) else panic("it was just added")
   function = @names.program.functions[preview.functions[preview.functions.size - 1]]
   slot = order_slot(function.scope, number)
@@ -235,6 +270,7 @@ fn Checker.lend_to(edit self, edit other: Checker) {
   swap(edit @graph, edit other.graph)
   swap(edit @orderings, edit other.orderings)
   swap(edit @contexts, edit other.contexts)
+  swap(edit @later, edit other.later)
   swap(edit @tables, edit other.tables)
   swap(edit @altered, edit other.altered)
 }
@@ -253,14 +289,16 @@ fn argument_for(parameter: syntax.Parameter, number: Int, call: Call) -> Expr? {
 // What a property of this name may give.
 fn Checker.property_values(edit self, expr: Expr, owner: Expr, title: Str) -> List<Ref> {
   things: List<Thing?> = [@thing_of(owner)]
-  @methods_taking(title, 1).flat_map(getter => @walk_aside(getter, things, expr.site).0)
+  @methods_taking(title, 1).flat_map(getter => {
+    @preview_but(@visit(getter, copy things, expr.site), _ => true)
+  })
 }
 
 // An assignment to a property runs its setter.
 fn Checker.preview_setters(edit self, target: Expr, owner: Expr, title: Str, value: [Ref]) {
   for setter in @methods_taking(title, 2) {
     things: List<Thing?> = [@thing_of(owner), Thing { refs: copy value, is_new: false }]
-    _ = @preview(setter, things, target.site)
+    _ = @preview(@visit(setter, things, target.site))
   }
 }
 

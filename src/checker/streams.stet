@@ -8,6 +8,7 @@ data Stream {
   names: List<(Variable, Formula)>,
   group: Group? = none,
   turns: Ref? = none,
+  others: List<Ref> = [],  // what it reads in step with the list
 }
 
 // The variable that gets each group, and the terms that a group's items agree on.
@@ -66,6 +67,9 @@ fn Checker.zipped(edit self, call: Call, targets: [Expr], site: Site) -> Stream 
     items,
     names: names.filter(((name, _)) => not others.any(((other, _)) => other == name)),
     turns: rows[0],
+    others: lists
+      .filter(list => list != lists[chosen else 0])
+      .flat_map(list => @state.value(list).refs),
   }
 }
 
