@@ -431,6 +431,97 @@ def filters():
         yield [*lines, *probes("out", second not in NOT_FILTERS)]
 
 
+BY_INDEX = [
+    ["out = [xs[i] for i in @ if xs[i] != 2]"], ["out = list(xs[i] for i in @)"],
+    ["out = []", "for i in @:", "    if xs[i] != 2: out.append(xs[i])"],
+    ["out = []", "for i in @:", "    n = xs[i]", "    if n != 2: out.append(n)"],
+    ["places = @", "flags = [1] * 9", "out = [n for i in places if flags[i] and (n := xs[i])]"],
+    ["picked = [i for i in @ if i != 2]", "out = [xs[i] for i in picked]"],
+]
+UP, DOWN = "bisect(out, 2)", "bisect(out, 2, key=lambda n: -n)"
+
+
+def indexes():
+    """Items are taken by each sort of range. Those that go one way through the list have to pass."""
+    start = ["xs = sorted(load() + [4, 5, 6])", "size, two = len(xs), len(load()) - 1"]
+    bounds = ["0", "1", "4", "-1", "-3", "-two", "size - 1"]
+    ranges = [f"range({a}, {b}, {step})" for a, b, step in itertools.product(bounds, bounds, [1, 2, -1, -2])]
+    for shape in "{}", "reversed({})":
+        lines = list(start)
+        for written in map(shape.format, ranges):
+            places = list(eval(written, dict(size=6, two=2)))
+            is_plain = len(places) > 1 and min(places) >= 0 and "two" not in written and "-3" not in written
+            wanted = is_plain and (UP if places[0] < places[1] else DOWN)
+            lines.append(f"out = [xs[i] for i in {written}]")
+            lines += [search + "  # passes" * (search == wanted) for search in (UP, DOWN)] + ["sorted(out)"]
+        yield lines
+
+    sources = {
+        "range(len(xs))": UP, "range(two, size)": UP, "range(-3, 0)": UP, "range(0, len(xs), two)": UP,
+        "range(size)[::-1]": DOWN, "range(size - 1, -1, -1)": DOWN, "list(reversed(range(size)))": DOWN,
+        "range(-1, -4, -1)": DOWN, "load()": None, "[-1, 0, 1]": None, "range(4, 0, -two)": None,
+        "range(*[4, 0, -1])": None, "[i - 2 for i in range(4)]": None, "sorted([0, 1, -1])": None,
+    }
+    for lines, (source, wanted) in itertools.product(BY_INDEX, sources.items()):
+        searches = [search + "  # passes" * (search == wanted) for search in (UP, DOWN)]
+        yield [*start, *(line.replace("@", source) for line in lines), *searches, "sorted(out)"]
+
+    # The loop changes the list, the name or the index.
+    for change in "xs.reverse()", "xs = xs[::-1]", "i = 5 - i", "xs[i] = -i", "xs, ys = ys, xs", "len(xs)":
+        for body in [change, "out.append(xs[i])"], ["out.append(xs[i])", change]:
+            loop = ["out = []", "for i in range(size):", *indented(body), *probes("out", "len" in change)]
+            yield [*start, "ys = [0] * 6", "ys.sort()", "for _ in range(2):", *indented(loop)]
+    yield [*start, "out = [xs[i] for i, flag in enumerate([1, 0, 1]) if flag]", *probes("out", True)]
+    yield [*start, "out = [xs[i] for i, _ in enumerate(load(), -1)]", *probes("out")]
+    yield [*start, "out = [xs[i] + 1 for i in range(size)]", "out = [(i, -xs[i]) for i in range(size)]",
+           "bisect(out, 2, key=lambda pair: pair[0])  # passes"]
+
+
+# Bodies of generators, and whether each keeps the order of `items`.
+YIELDING = [
+    (["for n in items:", "    if n != 2: yield n"], True), (["yield from items"], True),
+    (["yield from filter(None, items)"], True), (["for n in items[1:]: yield n"], True),
+    (["for i in range(len(items)):", "    if items[i] != 2: yield items[i]"], True),
+    (["seen = set()", "for n in items:", "    if n in seen: continue", "    seen.add(n)", "    yield n"], True),
+    (["for n in items:", "    if n > 8: return", "    if logged(n): yield n"], True),
+    (["if not which: return", "for n in items:", "    try: yield n", "    finally: pass"], True),
+    (["for n in kept(items): yield n"], True),
+    (["yield from items", "yield 0"], False), (["for n in items: yield n", "for n in items: yield n"], False),
+    (["for n in items: yield -n"], False), (["for n in reversed(items): yield n"], False),
+    (["for _ in range(2): yield from items"], False), (["for n in items:", "    yield n", "    items.reverse()"], False),
+    (["scramble(items)", "yield from items"], False),
+]
+
+
+def yielding():
+    """A generator gives some of a list's items, and the list may change before it's read or as it is."""
+    for body, keeps in YIELDING:
+        lines = indented(body)
+        helper = ["def kept(given): yield from given"]
+        in_class = ["class Clerk:", "    def __init__(self): self.items = load() * 2", "    def some(self):"]
+        for definitions, name, call in [
+            (["def some(items):", *lines], "xs", "some(xs)"), (["def some():", *lines], "items", "some()"),
+            (["def some(items):", *lines], "xs", "kept(some(items=xs))"),
+            ([*in_class, "        items = self.items", *indented(lines), "clerk = Clerk()"], "clerk.items", "clerk.some()"),
+            ([], "xs", "(n for n in xs if n != 2)"),
+        ]:
+            start = [*helper, *definitions, f"{name} = load() * 2"]
+            passes, sort, turn = keeps or not definitions, f"{name}.sort()", f"{name}.reverse()"
+            yield [
+                *start, sort, f"out = list({call})", *probes("out", passes), *probes(name, passes),
+                sort, "out = []", f"for n in {call}: out.append(n)", *probes("out", passes),
+                sort, f"list(groupby({call}))" + "  # passes" * passes,
+                turn, f"made = {call}", sort, "out = list(made)", *probes("out", passes),
+                sort, f"made = {call}", turn, "out = list(made)", *probes("out"), DOWN + "  # passes" * passes,
+                sort, f"made = {call}", f"{name}.append(0)", "out = list(made)", *probes("out"),
+                sort, f"made = iter({call})", f"{name} = [3, 1, 2, 0]", "out = list(made)", *probes("out"),
+                sort, "out = []", f"for n in {call}:", "    out.append(n)", f"    {turn}", *probes("out"),
+                turn, f"made = {call}", "next(made)", sort, "out = list(made)", *probes("out"),
+                "class Desk:", f"    def turn(self): {turn}",
+                sort, "out = []", f"for n in {call}:", "    out.append(n)", "    Desk().turn()", *probes("out"),
+            ]
+
+
 def readers():
     """A list is given to each function of a few modules. One that leaves it alone has to be known to."""
     for module in itertools, statistics:
@@ -550,7 +641,7 @@ def shadows():
 
 KINDS = [
     aliases, unfollowed, depths, callbacks, late_changes, imports, tables, ordered_classes, late_groupings,
-    short_lists, keys, filters, readers, helpers, patterns, shadows,
+    short_lists, keys, filters, indexes, yielding, readers, helpers, patterns, shadows,
 ]
 
 wrong = 0
