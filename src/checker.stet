@@ -11,6 +11,7 @@ part checker/filters
 part checker/functions
 part checker/generators
 part checker/holdings
+part checker/indexes
 part checker/lists
 part checker/loops
 part checker/places
@@ -22,7 +23,7 @@ part checker/tables
 
 import ./edits { Change, Edit, Orderings, Read }
 import ./findings { Finding, Use }
-import ./formulas { Formula, Part, Writer }
+import ./formulas { Formula, Indexed, Part, Writer }
 import ./history { Event, History, Step }
 import ./library
 import ./links { Graph, Link, Ref, Root }
@@ -35,7 +36,7 @@ import ./relevance
 import ./state { Slot, State, Temp }
 import ./syntax { Arm, Call, Constant, Exit, Expr, Function, Scope, Site, Statement, Variable }
 import ./terms { Need, Table }
-import ./values { Cause, Kind, Known, Origin, Value }
+import ./values { Cause, Kind, Known, Origin, Signs, Value }
 
 type Checker {
   names: Names,
@@ -186,13 +187,14 @@ fn Checker.taken(edit self, site: Site) -> Temp {
 
 // A new list with the same items, and so with the same order and history.
 fn Checker.copy_of(edit self, source: Temp, site: Site) -> Temp {
-  Value { known, step, is_empty, .. } = copy @state.value(source)
-  @hold_new(Value { kind: :container, known, step, origins: @origins(site), is_empty }, site)
+  Value { known, step, is_empty, signs, .. } = copy @state.value(source)
+  list = Value { kind: :container, known, step, origins: @origins(site), is_empty }
+  @hold_new(Value { ..list, signs: signs.in_a_list() }, site)
 }
 
 // An iterator over the list, which only has the list's order until that's changed.
 fn Checker.view_of(edit self, source: Temp, site: Site) -> Temp {
-  Value { kind, known, step, origins, watched, refs, .. } = copy @state.value(source)
+  Value { kind, known, step, origins, watched, refs, signs, .. } = copy @state.value(source)
   @state.hold(Value {
     kind,
     known,
@@ -200,6 +202,7 @@ fn Checker.view_of(edit self, source: Temp, site: Site) -> Temp {
     origins: @origins(site),
     watched: watched.union(origins),
     refs,
+    signs,
   })
 }
 

@@ -107,10 +107,15 @@ fn texts(parts: [Formula]) -> List<Text> { parts.map(part => part.text) }
 // One part of a key. A tuple has several, and a minus sign turns one around.
 pub data Part { formula: Formula, is_descending: Bool = false }
 
-// `items` has the variables that stand for the item, or for a piece of it.
+// A subscript such as `xs[i]`.
+pub data Indexed { list: Formula, by: Variable }
+
+// `items` has the variables that stand for the item, or for a piece of it. `indexed` is the item
+// too.
 pub data Writer {
   names: read Names,
   items: List<(Variable, Formula)> = [],
+  indexed: Indexed? = none,
   expansions: Int = 0,
   bound: Int = 0,  // how many of them belong to comprehensions and lambdas inside the key
 }
@@ -350,6 +355,7 @@ fn Writer.path(self, owner: Formula, path: Str) -> Formula {
 
 fn Writer.index(self, owner: Formula, position: Expr) -> Formula? {
   if @names.meaning(position) is :constant(constant) { return owner.subscript(constant) }
+  if position.form is :variable(by) and @indexed == Indexed { list: owner, by } { return item }
   inside = try @formula(position)
   formula = combined("{owner.text}[{inside.text}]", [Formula { ..owner, chain: none }, inside])
   Formula { ..formula, chain: owner.chain_to(:element) }

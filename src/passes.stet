@@ -1,6 +1,6 @@
 // A loop that appends the items of a list to an empty one, all of them or some, is a filter. So is
 // a comprehension. These types keep track of such a loop.
-import ./formulas { Formula }
+import ./formulas { Formula, Indexed }
 import ./order { Term }
 import ./projection { Projection }
 import ./syntax { Variable }
@@ -22,6 +22,13 @@ pub data Pass {
   // the variables that still stand for it, or for its pieces
   names: List<(Variable, Formula)> = [],
   pins: List<Pin> = [],
+  indexed: Indexed? = none,  // what else stands for it, if the loop goes by index
+}
+
+// The variable has been assigned.
+pub fn Pass.forget(edit self, variable: Variable) {
+  @names.retain(((name, _)) => name != variable)
+  if @indexed?.by == variable { @indexed = none }
 }
 
 pub fn Pass.common(self, other: Pass) -> Pass {
@@ -29,6 +36,7 @@ pub fn Pass.common(self, other: Pass) -> Pass {
     items: @items,
     names: @names.filter(name => other.names.has(name)),
     pins: @pins.filter(pin => other.pins.has(pin)),
+    indexed: if @indexed == other.indexed { @indexed } else { none },
   }
 }
 

@@ -25,7 +25,7 @@ pub type Reach = unreachable | unlikely | reachable
 
 pub type State {
   pub reach: Reach = :reachable,
-  pub passes: List<Pass> = [],  // one for each `for` that's running, from the outermost in
+  pub passes: List<Pass> = [],  // those of each running `for`, from the outermost in
   slots: Map<Slot, ValueId> = Map(),
   temps: List<ValueId> = [],
   values: List<Value> = [],
@@ -83,12 +83,13 @@ pub fn State.unwind(edit self, mark: Mark) {
   if @values.size > 2 * (@slots.size + @temps.size) { @drop_unused() }
 }
 
-// The innermost loop has come to another item.
-pub fn State.begin_pass(edit self, take pass: Pass) {
-  depth = @passes.size - 1
-  @passes[depth] = pass
+// The innermost loop, whose passes these are, has come to another item.
+pub fn State.begin_passes(edit self, take passes: List<Pass>) {
+  depth = @passes.size - passes.size
+  @passes.truncate(depth)
+  @passes.append(passes)
   for edit value in @values {
-    if edit value.fill is some(fill) and fill.depth == depth { fill.has_current = false }
+    if edit value.fill is some(fill) and fill.depth >= depth { fill.has_current = false }
   }
 }
 
@@ -154,8 +155,7 @@ pub fn State.change(edit self, temp: Temp, known: Known, cause: Cause, edit hist
       continue
     }
 
-    value.is_empty = false
-    value.fill = none
+    value.forget_items()
   }
 
   @disturb(temp)
@@ -197,8 +197,7 @@ pub fn State.change_some(
       cause,
       edit history,
     )
-    value.is_empty = false
-    value.fill = none
+    value.forget_items()
   }
 }
 
@@ -255,7 +254,12 @@ pub fn State.invalidate(edit self, changed: [Term], site: Site, edit history: Hi
   for edit pass in @passes { pass.pins = passes.unaffected(pass.pins, changed) }
   for edit value in @values {
     if edit value.fill is some(fill) { fill.pins = passes.unaffected(fill.pins, changed) }
-    if value.known != Known {} { value.cut(changed, site, edit history) }
+    if value.known == Known {} { continue }
+    if value.watched.any(origin => origin is :named(path) and changed.has(path)) {
+      value.learn(Known {}, Cause { site, event: :rebound }, edit history)
+    } else {
+      value.cut(changed, site, edit history)
+    }
   }
 
   for term in changed {
@@ -307,7 +311,7 @@ pub fn State.invalidate_where(
 
 // A value that may be this one, or any other.
 fn stranger(value: Value) -> Value {
-  Value { ..value, kind: :unknown, is_shared: true, is_empty: false, fill: none }
+  Value { ..value, kind: :unknown, is_shared: true, is_empty: false, fill: none, signs: :mixed }
 }
 
 // Keeps only what's true of both states, and returns whether that's less than this one knew.

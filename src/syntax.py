@@ -195,6 +195,7 @@ class Reader:
         self.names = None
         self.functions = []
         self.classes = []
+        self.subscripts = {}  # those that are read at an index that's a variable, by that variable
         self.bindings = {}
         self.has_unknown_names = False
 
@@ -301,8 +302,10 @@ class Reader:
                 return [Action.repeat(Arm(self.expr(test), self.block(body)), self.block(otherwise))]
             case ast.For() | ast.AsyncFor():
                 target, source = self.exprs([node.target, node.iter])
-                body, otherwise = self.block(node.body), self.block(node.orelse)
-                return [Action.iterate(Iteration(target, source, body, otherwise))]
+                self.take_subscripts(target)
+                body = self.block(node.body)
+                subscripts = self.take_subscripts(target)
+                return [Action.iterate(Iteration(target, source, body, self.block(node.orelse), subscripts))]
             case ast.Break():
                 return [Action.leave(Exit.broke, None)]
             case ast.Continue():
@@ -316,6 +319,15 @@ class Reader:
                     body = [self.statement(node, Action.manage(manager, target, body))]
                 return [body[0].action]
         raise BadScript(node.lineno, f"{type(node).__name__} isn't supported")
+
+    def take_subscripts(self, target):
+        """Those that have been read at one of the target's variables, since this was last asked."""
+        match target.form:
+            case Form.variable(variable):
+                return self.subscripts.pop(variable, [])
+            case Form.tuple(parts, _):
+                return [each for part in parts for each in self.take_subscripts(part)]
+        return []
 
     def branch(self, node):
         arms, rest = [], [node]
@@ -456,7 +468,11 @@ class Reader:
         if isinstance(node, ast.Lambda):
             body = [ast.copy_location(ast.Return(node.body), node.body)]
             return self.function(node, "lambda", body)
-        return self.made(node, self.form(node))
+        expr = self.made(node, self.form(node))
+        match node:
+            case ast.Subscript(ast.Name() | ast.Attribute() | ast.Subscript(), ast.Name(name), ast.Load()):
+                self.subscripts.setdefault(self.variable(name), []).append(expr)
+        return expr
 
     def form(self, node):
         match node:
@@ -543,14 +559,15 @@ class Reader:
             (self.expr(each.target), None if each is node.generators[0] else self.expr(each.iter), self.exprs(each.ifs))
             for each in reversed(node.generators)
         ]
+        subscripts = [self.take_subscripts(target) for target, _, _ in clauses]
 
         def loops(start, action):
             body = [self.statement(node, action)]
-            for target, source, tests in clauses:
+            for (target, source, tests), read in zip(clauses, subscripts):
                 if tests:
                     test = self.made(node, Form.logical(True, tests))
                     body = [self.statement(node, Action.branch([Arm(test, body)], []))]
-                body = [self.statement(node, Action.iterate(Iteration(target, source or start, body, [])))]
+                body = [self.statement(node, Action.iterate(Iteration(target, source or start, body, [], read)))]
             return body
 
         if kind is ComprehensionKind.generator:

@@ -123,7 +123,14 @@ pub fn Action.targets(self) -> List<Expr> {
 pub type Exit = returned | raised | broke | continued
 
 pub data Arm { test: Expr, body: List<Statement> }
-pub data Iteration { target: Expr, source: Expr, body: List<Statement>, otherwise: List<Statement> }
+
+pub data Iteration {
+  target: Expr,
+  source: Expr,
+  body: List<Statement>,
+  otherwise: List<Statement>,
+  subscripts: List<Expr>,  // those such as `xs[i]` that its body reads, where the target has `i`
+}
 
 pub data Attempt {
   body: List<Statement>,

@@ -39,6 +39,18 @@ pub type Origin =
   | made(context: Int, Site)
   | made_earlier(context: Int, Site)  // by a line that has since made another
   | field(Text)
+  | named(Term)  // It's only watched, by an iterator that looks this path up as it goes.
+
+// Whether a list's numbers are all negative or none are, so that as indexes they keep their order.
+// This goes from the most known to the least.
+pub type Signs = alike | likely_alike | mixed
+
+pub fn Signs.wider(self, other: Signs) -> Signs {
+  if Int(self) < Int(other) { other } else { self }
+}
+
+// Unlike a range, a list can be changed by code that isn't seen.
+pub fn Signs.in_a_list(self) -> Signs { @wider(:likely_alike) }
 
 pub data Value {
   kind: Kind,
@@ -53,6 +65,19 @@ pub data Value {
   is_taken: Bool = false,        // It may have come out of a container.
   is_empty: Bool = false,
   fill: Fill? = none,
+  signs: Signs = :mixed,
+}
+
+// It has been changed in place.
+pub fn Value.forget_items(edit self) {
+  @is_empty = false
+  @fill = none
+  @signs = :mixed
+}
+
+// Those that its items have, if it has any.
+pub fn Value.signs_so_far(self) -> Signs {
+  if @is_empty { :likely_alike } else { @signs }
 }
 
 // Takes on a new order, and notes in the history where that happened.
@@ -118,6 +143,7 @@ fn Value.combined(self, other: Value, take known: Known, step: StepId) -> Value 
     is_taken: @is_taken or other.is_taken,
     is_empty: @is_empty and other.is_empty,
     fill: @common_fill(other),
+    signs: @signs_so_far().wider(other.signs_so_far()),
   }
 }
 

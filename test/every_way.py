@@ -472,6 +472,7 @@ def indexes():
             loop = ["out = []", "for i in range(size):", *indented(body), *probes("out", "len" in change)]
             yield [*start, "ys = [0] * 6", "ys.sort()", "for _ in range(2):", *indented(loop)]
     yield [*start, "out = [xs[i] for i, flag in enumerate([1, 0, 1]) if flag]", *probes("out", True)]
+    yield ["xs = load()", "out = [xs[i] for i in sorted(range(3), key=lambda i: xs[i])]", *probes("out", True)]
     yield [*start, "out = [xs[i] for i, _ in enumerate(load(), -1)]", *probes("out")]
     yield [*start, "out = [xs[i] + 1 for i in range(size)]", "out = [(i, -xs[i]) for i in range(size)]",
            "bisect(out, 2, key=lambda pair: pair[0])  # passes"]

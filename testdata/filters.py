@@ -140,3 +140,17 @@ for a in xs:
     elif a.urgent:
         out.extend([a])
 bisect(out, day, key=date)
+
+# A loop over rising indexes is a filter, and one over falling indexes is a reversal too.
+xs = sorted(load(), key=attrgetter("district", "date"))  # A
+north = [xs[i] for i in range(len(xs)) if xs[i].district == "north"]  # N
+north.sort(key=date)  # needless N
+districts = [xs[i].district for i in range(first, last)]
+bisect(districts, "north")
+back = [xs[i] for i in range(len(xs) - 1, -1, -1)]  # B
+bisect(back, "north", key=district)  # unmet A B
+
+# A bound that isn't known may be negative, which is enough to need the sort.
+xs = sorted(load(), key=date)
+some = [xs[i] for i in range(len(xs) - 3, len(xs))]
+some.sort(key=date)

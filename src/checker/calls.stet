@@ -117,12 +117,7 @@ fn Checker.library_call(
       view
     }
     :partial => @hand_arguments(call, site)
-    :range => {
-      for argument in all_arguments(call) { @glance(argument) }
-      has_step =
-        call.arguments.size > 2 or call.arguments.any(each_one => each_one.form is :starred(_))
-      @fresh(site, :container, if has_step { Order {} } else { Order { keys: [@by_value()] } })
-    }
+    :range => @range(call, site)
     :shuffle => {
       name = try only_argument(call)
       @change(name, @evaluate(name), Known {}, Cause { site, event: :shuffled })

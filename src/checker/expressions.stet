@@ -60,6 +60,7 @@ fn Checker.evaluate_form(edit self, expr: Expr, is_consumed: Bool) -> Temp {
     :named(variable, inner) => {
       value = @evaluate(inner)
       @bind_variable(variable, value, site)
+      @name_item(Expr { site, form: :variable(variable) }, inner)
       value
     }
     :unseen(parts) => {

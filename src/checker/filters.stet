@@ -36,8 +36,8 @@ fn Checker.collect(edit self, result: Variable, item: Expr, site: Site) {
   list = @state.load(:local(result)) else panic("a comprehension binds its result first")
   @append(Expr { site, form: :variable(result) }, list, item, site)
   @put(copy @state.value(list).refs, [:element], item)
-  if @state.value(list).kind is :unknown and @state.passes.last() is some(pass) {
-    watched = copy @state.value(pass.items).watched
+  if @state.value(list).kind is :unknown and @state.value(list).fill is some(fill) {
+    watched = copy @state.value(@state.passes[fill.depth].items).watched
     @state.value(list).watched.add_all(watched)
   }
 }
@@ -59,6 +59,7 @@ fn Checker.note_appended(edit self, name: Expr, list: Temp, item: Expr, site: Si
   })
 
   known = @known(list).common(projected(picked, fill.projection))
+  signs = @state.value(list).signs_so_far().wider(@state.value(items).signs.in_a_list())
   @change(name, list, known, Cause { site, event: :added })
   if fill.projection is some(projection) {
     // The history needs the items' order, and then the values'.
@@ -68,6 +69,7 @@ fn Checker.note_appended(edit self, name: Expr, list: Temp, item: Expr, site: Si
     @note_mapping(list, filtered, projection, site)
   } else {
     @continue_from(list, items, site, :filtered)
+    @state.value(list).signs = signs
   }
 
   @state.value(list).fill = fill
@@ -117,7 +119,14 @@ fn Checker.fill_by(edit self, item: Expr) -> Fill? {
 
     whole = writer.parts(item)
     places = places_of(item).map(place => writer.parts(place))
-    if ([whole] + places).any(parts => (parts else []).any(part => part.formula.uses_item())) {
+    used = ([whole] + places).flat_map(parts => parts else []).map(part => part.formula)
+
+    // What's worked out from the index itself goes by the pass through the indexes.
+    if pass.indexed is some(indexed) and used.any(formula => formula.variables.has(indexed.by)) {
+      continue
+    }
+
+    if used.any(formula => formula.uses_item()) {
       return Fill { depth, projection: @projection(whole, places), pins: pass.pins }
     }
   }
@@ -160,6 +169,7 @@ fn Checker.map(edit self, function: Expr, source: Expr, is_consumed: Bool, site:
   @state.value(view).known = projected(known, projection)
   mapped = [Ref { root: :built(@context, site) }]
   @state.value(view).refs = mapped
+  @state.value(view).signs = :mixed
   for key in keys {
     if @table.formula(key.term).chain is some(chain) and chain.start is :item {
       @graph.put(mapped, [:element], links.inside(refs, [Link.member] + chain.path))
@@ -175,7 +185,9 @@ fn Checker.map(edit self, function: Expr, source: Expr, is_consumed: Bool, site:
   view
 }
 
-fn Checker.writer_in(self, pass: Pass) -> Writer { Writer { names: @names, items: pass.names } }
+fn Checker.writer_in(self, pass: Pass) -> Writer {
+  Writer { names: @names, items: pass.names, indexed: pass.indexed }
+}
 
 // For each loop, what it shows of the item if the two sides are equal.
 fn Checker.pins_of(edit self, left: Expr, right: Expr) -> List<(Size, Pin)> {

@@ -128,6 +128,7 @@ fn Checker.sum(edit self, parts: [Expr], site: Site) -> Temp {
   for value in values { known = known.common(@known(value)) }
   whole = @copy_of(source, site)
   @learn(whole, known, site, :added)
+  @state.value(whole).signs = :mixed
   whole
 }
 

@@ -8,13 +8,14 @@ fn Checker.repeat(edit self, arm: Arm, otherwise: [Statement], site: Site) {
 }
 
 fn Checker.iterate(edit self, iteration: syntax.Iteration, site: Site) {
-  stream = @stream(iteration, site)
+  var stream = @stream(iteration, site)
   if stream.turns is some(turns) {
     @given[(@context, iteration.source.site)] = [turns]
     @wrap(turns.root, @state.value(stream.items).refs + stream.others)
   }
 
-  @state.passes.push(Pass { items: stream.items })
+  stream.indexed = @indexed_passes(iteration, stream)
+  @state.passes.append(stream.passes().map(pass => Pass { items: pass.items }))
   @run_loop(:next(iteration.target, stream), iteration.body, iteration.otherwise, site)
 }
 

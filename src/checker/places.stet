@@ -73,7 +73,7 @@ fn Checker.outdate(edit self, variable: Variable, site: Site) {
 
 fn Checker.bind_variable(edit self, variable: Variable, value: Temp, site: Site) {
   @outdate(variable, site)
-  for edit pass in @state.passes { pass.names.retain(((name, _)) => name != variable) }
+  for edit pass in @state.passes { pass.forget(variable) }
   @bind_slot(@slot_of_variable(variable), value, variable.name)
   @graph.put([Ref { root: :named(variable) }], [], @state.value(value).refs)
   @may_raise(site)

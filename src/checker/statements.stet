@@ -51,7 +51,10 @@ fn Checker.assign_all(edit self, targets: [Expr], expr: Expr) {
 
   is_unpacked = targets.any(target => target.form is :tuple(_, _) | :list(_, _))
   value = if is_unpacked { @consume(expr) } else { @evaluate(expr) }
-  for target in targets { @assign(target, value) }
+  for target in targets {
+    @assign(target, value)
+    @name_item(target, expr)
+  }
 }
 
 // `+=` and the like change a list in place, but make a new number.

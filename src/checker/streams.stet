@@ -8,7 +8,17 @@ data Stream {
   names: List<(Variable, Formula)>,
   group: Group? = none,
   turns: Ref? = none,
-  others: List<Ref> = [],  // what it reads in step with the list
+  others: List<Ref> = [],             // what it reads in step with the list
+  counter: (Variable, Temp)? = none,  // `enumerate`'s, and the numbers that it gets
+  indexed: List<Pass> = [],           // through the lists that it takes items from by index
+}
+
+fn Stream.passes(self) -> List<Pass> { [Pass { items: @items, names: @names }] + @indexed }
+
+// The values that the variable gets, if it gets a list's whole items or counts them.
+fn Stream.indexes_in(self, variable: Variable) -> Temp? {
+  if @counter is some((name, numbers)) and name == variable { return numbers }
+  if @names.has((variable, formulas.item)) { @items } else { none }
 }
 
 // The variable that gets each group, and the terms that a group's items agree on.
@@ -22,7 +32,18 @@ fn Checker.stream(edit self, iteration: syntax.Iteration, site: Site) -> Stream 
       items = @view_of(@evaluate(arguments["iterable"]), site)
       if arguments.get("start") is some(start) { @glance(start) }
       turns = @pairs_with(items, [], site)
-      return Stream { items, names: names_in(second, formulas.item), turns }
+      var stream = Stream { items, names: names_in(second, formulas.item), turns }
+      if first.form is :variable(variable)
+          and arguments.size == 1
+          and not iteration.subscripts.is_empty() {
+        numbers = @fresh(first.site, :plain, Order { keys: [@by_value()] })
+        @state.value(numbers).signs = :alike
+        if names_in(iteration.target, formulas.item).any(((name, _)) => name == variable) {
+          stream.counter = (variable, numbers)
+        }
+      }
+
+      return stream
     }
 
     if callee == :library("itertools.groupby")
@@ -124,7 +145,7 @@ fn Checker.take_next(edit self, target: Expr, stream: Stream) {
     @bind_variable(group.variable, members, target.site)
   }
 
-  @state.begin_pass(Pass { items: stream.items, names: stream.names })
+  @state.begin_passes(stream.passes())
 }
 
 // The variables of a loop's target, and the piece of `whole` that each one gets.
