@@ -20,6 +20,7 @@ part checker/sorts
 part checker/statements
 part checker/streams
 part checker/tables
+part checker/yields
 
 import ./edits { Change, Edit, Orderings, Read }
 import ./findings { Finding, Use }
@@ -27,7 +28,7 @@ import ./formulas { Formula, Indexed, Part, Writer }
 import ./history { Event, History, Step }
 import ./library
 import ./links { Graph, Link, Ref, Root }
-import ./names { Constants, Names, Program }
+import ./names { Constants, Meaning, Names, Program }
 import ./order { Key, Order, Term }
 import ./passes { Fill, Pass, Pin }
 import ./projection { Column, Projection }
@@ -60,6 +61,7 @@ type Checker {
   contexts: Map<(Int, Site), Int> = Map(),
   calls_beneath: Size = 0,  // how many calls have been followed since the outermost began
   side: Preview? = none,    // It's none unless this checker only walks a function on the side.
+  trial: Trial? = none,     // It's none unless a generator is being tried out.
   followed: Set<Site> = Set(),
   escaped: Set<Site> = Set(),
   tables: List<Constants> = [],

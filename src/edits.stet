@@ -118,7 +118,7 @@ fn Tracer.blind_along(self, ref: Ref, shared: Int, below: [Int]) -> List<Int> {
 
 // Whether the root is an object whose own ordering can't tell that the edit was made at `ref`.
 fn Tracer.is_ignored(self, ref: Ref, blind: [Int]) -> Bool {
-  :instance(_, _, some(class)) = ref.root else return false
+  :instance(_, _, class, true) = ref.root else return false
   if ref.path is [first, ..] and not first.is_attribute() { return false }
   if ref.path.is_empty() and @edit == new_ordering { return false }
   not @orderings[class].any(read => read.start is :item and @edit.shows(ref.path, blind, read))

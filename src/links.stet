@@ -57,8 +57,9 @@ pub fn after(path: [Link], start: [Link]) -> [Link]? {
 pub type Root =
   | built(context: Int, Site)
   | dict(context: Int, Site)
-  | instance(context: Int, Site, class: Scope?)  // It's none if its ordering may read any field.
-  | returned(context: Int, Site)                 // by code that isn't seen
+  // If not, its ordering may read any field.
+  | instance(context: Int, Site, class: Scope, is_seen: Bool)
+  | returned(context: Int, Site)  // by code that isn't seen
   | function(Site)
   | paused(context: Int, function: Site)  // a generator or a coroutine
   | given(Variable)  // what it held before the code that's being followed began
@@ -67,7 +68,7 @@ pub type Root =
 // Whether the thing may hold more than the script is seen to put in it.
 pub fn Root.is_foreign(self) -> Bool { self is :returned(_, _) | :given(_) }
 
-pub fn Root.is_instance(self) -> Bool { self is :instance(_, _, _) }
+pub fn Root.is_instance(self) -> Bool { self is :instance(_, _, _, _) }
 
 // A way to reach a thing, as `load()[0].members` is.
 pub data Ref { root: Root, path: List<Link> = [] }

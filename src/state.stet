@@ -180,7 +180,7 @@ pub fn State.ordered_places(self) -> List<Term> {
 }
 
 // Those of the values whose things `may_be_it` may be a list that was changed, and that `known` is
-// true of.
+// true of. An iterator over one loses its order.
 pub fn State.change_some(
   edit self,
   ids: [ValueId],
@@ -189,9 +189,12 @@ pub fn State.change_some(
   edit history: History,
   may_be_it: fn([Ref]) -> Bool,
 ) {
-  for id in ids {
-    edit value = @values[id]
-    if not may_be_it(value.refs) { continue }
+  changed = Set.of(ids.filter(id => may_be_it(@values[id].refs)))
+  if changed.is_empty() { return }
+  lists = changed.keys().filter(id => @values[id].watched.is_empty())
+  origins = Set.of(lists.flat_map(id => @values[id].origins.keys()))
+  for id, edit value in @values {
+    if not changed.has(id) and not value.watched.has_any(origins) { continue }
     value.learn(
       if value.watched.is_empty() { value.known.common(known) } else { Known {} },
       cause,

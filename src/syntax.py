@@ -449,6 +449,7 @@ class Reader:
             kind=FunctionKind.generator if is_generator else kind,
             is_plain=not (packed or is_generator or isinstance(node, ast.AsyncFunctionDef)),
             is_method=isinstance(outer.node, ast.ClassDef),
+            is_decorated=bool(decorators_of(node)),
             is_property=any(name in ("property", "cached_property", "setter") for name in decorators_of(node)),
             fields_read=fields_of(node, ast.Load),
             fields_written=fields_of(node, ast.Store),
@@ -581,8 +582,8 @@ class Reader:
         site, outer_scopes = self.site(node), [names.scope for names in self.names.outer.chain()]
         self.functions.append(Function(
             site, "generator", self.names.scope, outer_scopes, [Parameter(given, True, False, None)], body,
-            FunctionKind.expression, is_plain=False, is_method=False, is_property=False, fields_read=[],
-            fields_written=[],
+            FunctionKind.expression, is_plain=False, is_method=False, is_decorated=False, is_property=False,
+            fields_read=[], fields_written=[],
         ))
         return site
 

@@ -150,6 +150,7 @@ pub data Function {
   kind: FunctionKind,
   is_plain: Bool,  // It isn't async or a generator, and has no *args or **kwargs.
   is_method: Bool,
+  is_decorated: Bool,
   is_property: Bool,        // or a cached one, or a property's setter
   fields_read: List<Text>,  // the attributes and constant subscripts that it mentions
   fields_written: List<Text>,

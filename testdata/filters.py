@@ -93,7 +93,38 @@ xs = sorted(load(), key=date)  # A
 active = (a for a in xs if a.active)
 copies = (sorted(xs, key=date) for turn in range(2))
 xs.reverse()  # B
-groupby(active, date)  # unmet A B
+bisect(list(active), day, key=date)  # unmet A B
+
+# So does a generator function, but one that has started may have taken a copy.
+def active(people):
+    for a in people:
+        if a.active:
+            yield a
+xs = load()  # A
+early, started = active(xs), active(xs)
+next(started)
+xs.sort(key=date)
+groupby(early, date)
+groupby(started, date)  # unknown A
+
+# One that only filters leaves both orders certain, if it's read at once.
+def within(people, wanted):
+    for a in people:
+        if a.district == wanted:
+            yield a  # N
+xs = sorted(load(), key=attrgetter("district", "date"))  # A
+north = list(within(xs, "north"))
+north.sort(key=date)  # needless N
+xs.sort(key=district)  # needless A
+
+# Any other generator's items come from the call.
+def twice(people):
+    yield from people
+    yield from people
+xs = sorted(load(), key=date)
+ys = list(twice(xs))  # A
+bisect(ys, day, key=date)  # unknown A
+bisect(xs, day, key=date)
 
 # A set has no order.
 xs = sorted(load(), key=date)

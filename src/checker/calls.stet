@@ -37,7 +37,7 @@ fn Checker.call(edit self, call: Call, is_consumed: Bool, site: Site) -> Temp {
     }
     :function(function) => {
       program = @names.program
-      return @follow(program.functions[function], call, site)
+      return @follow(program.functions[function], call, is_consumed, site)
         else @unfollowed_call(function, call, site)
     }
     :decorated(function) => return @unfollowed_call(function, call, site)
@@ -50,7 +50,7 @@ fn Checker.call(edit self, call: Call, is_consumed: Bool, site: Site) -> Temp {
 
   if call.callee.form is :attribute(owner, title) {
     if library.is_log_method(title) and @names.is_logger(owner) { return @pure_call(call, site) }
-    return @method_call(owner, title, call, site)
+    return @method_call(owner, title, call, is_consumed, site)
   }
 
   @glance(call.callee)
@@ -164,8 +164,18 @@ fn Checker.library_call(
   }
 }
 
-fn Checker.method_call(edit self, owner: Expr, title: Str, call: Call, site: Site) -> Temp {
+fn Checker.method_call(
+  edit self,
+  owner: Expr,
+  title: Str,
+  call: Call,
+  is_consumed: Bool,
+  site: Site,
+) -> Temp {
   receiver = @evaluate(owner)
+  if @generate_by_method(owner, receiver, title, call, is_consumed, site) is some(result) {
+    return result
+  }
 
   // It's taken for Python's own method of that name, but a class of the scripts may have one too.
   may_be_own =

@@ -27,8 +27,7 @@ fn Checker.study_classes(edit self) {
 // `result` is what a call of the class gave.
 fn Checker.construct(edit self, class: syntax.Class, call: Call, result: Temp, site: Site) {
   is_seen = not class.has_bases and readings.names_its_fields(@orderings[class.scope])
-  scope: Scope? = if is_seen { class.scope } else { none }
-  refs: List<Ref> = [Ref { root: :instance(@context, site, scope) }]
+  refs: List<Ref> = [Ref { root: :instance(@context, site, class.scope, is_seen) }]
   @state.value(result).refs = refs
   object = Thing { refs, is_new: true }
   if @names.program.method_of(class, "__init__") is some(initializer) {
@@ -56,6 +55,23 @@ fn Checker.initialize(edit self, object: Thing, method: Site, things: [Thing?], 
   })
 }
 
+// The class of what an expression gave, if it's seen to be made, or is a method's own object.
+fn Checker.class_of(edit self, expr: Expr) -> Scope? {
+  refs = @refs_of(expr)
+  if @frames.first() is some(Frame { function, call: none, .. }) {
+    method = @names.program.functions[function]
+    own = Ref { root: :given(Variable { scope: method.scope, name: "self" }) }
+    if method.is_method and refs == [own] { return method.outer_scopes[0] }
+  }
+
+  classes: List<Scope?> = @graph.sources(refs).map(ref => {
+    if ref.root is :instance(_, _, class, _) and ref.path.is_empty() { class } else { none }
+  })
+
+  first = try classes.first()
+  if classes.all(class => class == first) { first } else { none }
+}
+
 // `super()` stands for the running method's first parameter.
 fn Checker.behind_super(self, owner: Expr) -> Expr {
   :call(call) = owner.form else return owner
@@ -80,7 +96,7 @@ fn Checker.reorder_by(edit self, variable: Variable, site: Site) {
 fn Checker.reorder_objects(edit self, is_changed: fn(Read) -> Bool, spared: [Ref], site: Site) {
   if not @ordering_reads.any(is_changed) { return }
   objects = @graph.objects().filter(object => {
-    not (object.root is :instance(_, _, some(class)) and not @orderings[class].any(is_changed))
+    not (object.root is :instance(_, _, class, true) and not @orderings[class].any(is_changed))
   })
 
   change = Change.new(edit @graph, @orderings, objects, edits.new_ordering, false)

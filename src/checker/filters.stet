@@ -22,14 +22,28 @@ fn Checker.comprehension(
   @running.add(scope)
   @state.leave(scope, @table)
   @state.bind(:local(found.result), result)
+  started = copy @later.started
   @block(found.loops)
   @state.leave(scope, @table)
   if is_lazy and found.kind is :generator(function) {
+    @later.started = started
     :iterate(first) = found.loops[0].action else panic("a comprehension begins with a loop")
-    @may_give(result, [@pause(@visit(function, [@thing_of(first.source)], site))])
+    @keep_generator(copy @names.program.functions[function], first.source, result, site)
   }
 
   result
+}
+
+// `source` is what a generator expression's first loop goes through.
+fn Checker.keep_generator(edit self, function: Function, source: Expr, result: Temp, site: Site) {
+  @may_give(result, [@pause(@visit(function.site, [@thing_of(source)], site))])
+  slot = @slot_of(source) else return
+  list = @state.load(slot) else return
+  label = copy function.parameters[0].variable.name
+  @keep_pending(
+    @pending(function, Map.of_pairs([(label, source)]), site),
+    Map.of_pairs([(label, list)]),
+  )
 }
 
 fn Checker.collect(edit self, result: Variable, item: Expr, site: Site) {

@@ -13,46 +13,82 @@ fn Checker.outermost_call(self) -> Site? {
   @frames.first_where(frame => frame.call is not none)?.call
 }
 
-fn Checker.can_follow(self, function: Function) -> Bool {
+fn Checker.has_room_for(edit self, function: Function) -> Bool {
+  if @outermost_call() is none { @calls_beneath = 0 }
+
   // Each scope has one set of variables, so a function can't be followed from inside itself.
   is_running = @frames.any(frame => {
     frame.scope == function.scope
       or @names.program.functions[frame.function].outer_scopes.has(function.scope)
   })
 
-  function.is_plain
-    and not is_running
+  not is_running
     and @frames.size < max_call_depth
     and @calls_beneath < max_calls_beneath
     and (@context == 0 or not @graph.is_tangled())
 }
 
+// Returns none unless the call plainly fits.
+fn fit(function: Function, call: Call) -> Arguments? {
+  parameters = function.parameters
+  if parameters.any(parameter => parameter.is_packed) { return none }
+  if call.arguments.size > parameters.count(parameter => parameter.is_positional) { return none }
+  arrange(call, parameters.map(parameter => parameter.variable.name[..]), 0)
+}
+
 // Returns none, having done nothing, if the call can't be followed.
-fn Checker.follow(edit self, function: Function, call: Call, site: Site) -> Temp? {
-  if @outermost_call() is none { @calls_beneath = 0 }
-  if not @can_follow(function) { return none }
-  if call.arguments.size > function.parameters.count(parameter => parameter.is_positional) {
+fn Checker.follow(
+  edit self,
+  function: Function,
+  call: Call,
+  is_consumed: Bool,
+  site: Site,
+) -> Temp? {
+  if function.kind is not :generator and not (function.is_plain and @has_room_for(function)) {
     return none
   }
 
-  arguments =
-    try arrange(call, function.parameters.map(parameter => parameter.variable.name[..]), 0)
+  arguments = try fit(function, call)
   var values = Map<Text, Temp>()
   for label, argument in arguments { values[label] = @evaluate(argument) }
+  if function.kind is :generator {
+    return @generate(function, call, arguments, values, is_consumed, site)
+  }
 
-  @calls_beneath += 1
   @followed.add(function.site)
+  @enter(function, values, @meanings_of(arguments), site)
+  @run_and_leave(function, site)
+}
+
+fn Checker.meanings_of(self, arguments: Arguments) -> Map<Text, Meaning> {
+  Map.of_pairs(arguments.map((label, expr) => ("{label}", @names.meaning(expr))))
+}
+
+// Gives the parameters their values.
+fn Checker.enter(
+  edit self,
+  function: Function,
+  values: Map<Text, Temp>,
+  meanings: Map<Text, Meaning>,
+  site: Site,
+) {
+  @calls_beneath += 1
   @state.leave(function.scope, @table)
   @running.add(function.scope)
   for parameter in function.parameters {
     name = parameter.variable.name
-    given = arguments.get(name) else parameter.fallback
-    if given is some(expr) { @names.arguments[parameter.variable] = @names.meaning(expr) }
+    if meanings.get(name) is some(meaning) {
+      @names.arguments[parameter.variable] = meaning
+    } else if parameter.fallback is some(fallback) {
+      @names.arguments[parameter.variable] = @names.meaning(fallback)
+    }
 
     value = values.get(name) else @unknown_argument(function, parameter)
     @bind_variable(parameter.variable, value, site)
   }
+}
 
+fn Checker.run_and_leave(edit self, function: Function, site: Site) -> Temp {
   result = @run_body(function, site)
   @names.arguments.retain((variable, _) => variable.scope != function.scope)
   @running.swap_remove(function.scope)

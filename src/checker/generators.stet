@@ -4,8 +4,10 @@ part of checker
 // The generators and coroutines that have been made, by their roots.
 data Later {
   calls: Map<Root, Visit> = Map(),
-  inner: Map<Root, List<Ref>> = Map(),  // what may be read whenever this thing is
-  reading: Set<Root> = Set(),           // those that the current line is reading already
+  inner: Map<Root, List<Ref>> = Map(),    // what may be read whenever this thing is
+  reading: Set<Root> = Set(),             // those that the current line is reading already
+  pending: Map<Origin, Pending> = Map(),  // the generators that may be filters, and were kept
+  started: Set<Root> = Set(),
 }
 
 // It also holds what the generator yields. `context` is the one that its body runs in.
@@ -45,14 +47,18 @@ fn Checker.wrap_operands(edit self, full_name: Str, call: Call, result: Temp, si
 
 // These things are read or awaited here.
 fn Checker.resume(edit self, things: [Ref], site: Site) {
-  if @later.calls.is_empty() or @is_idle() { return }
-  roots = @paused_among(things).filter(root => @later.reading.add(root))
+  if @later.pending.is_empty() and @is_idle() { return }
+  found = @paused_among(things)
+  @later.started.extend(found)
+  if found.is_empty() or @is_idle() { return }
+  roots = found.filter(root => @later.reading.add(root))
   for root in roots { @take_effects(@walk_aside(copy @later.calls[root]), site) }
   for root in roots { @later.reading.swap_remove(root) }
-  if not roots.is_empty() { @unseen(site) }
+  @unseen(site)
 }
 
 fn Checker.paused_among(edit self, things: [Ref]) -> List<Root> {
+  if @later.calls.is_empty() { return [] }
   var found = Set<Root>(), waiting = copy things
   while not waiting.is_empty() {
     waiting = (waiting + @graph.sources(waiting))
@@ -61,15 +67,4 @@ fn Checker.paused_among(edit self, things: [Ref]) -> List<Root> {
   }
 
   found.keys().filter(root => @later.calls.has(root))
-}
-
-// `yield value`, or with `is_all`, `yield from value`.
-fn Checker.yield(edit self, value: Expr, is_all: Bool, site: Site) -> Temp {
-  frame = copy @frames.last() else panic("Python refuses a yield outside a function")
-  if is_all { _ = @consume(value) } else { @store(value) }
-  path: List<Link> = if is_all { [:member] } else { [] }
-  @put_refs([paused(@context, frame.function)], [:element], @inside(value, path))
-  @note_pause(frame.scope)
-  @unseen(site)
-  @arrival(site)
 }

@@ -48,7 +48,9 @@ fn Checker.load(edit self, expr: Expr) -> Temp {
   is_first = @state.peek(slot) is none
   temp = @state.load(slot) else @meet(expr, slot)
   if slot is not :local(_) { @recall_table(expr, temp, is_first) }
+  @note_loaded(slot)
   @read_groupings(temp)
+  @refresh(temp)
   temp
 }
 

@@ -35,10 +35,16 @@ data Visit {
 
 // What a walk on the side found.
 data Effects {
+  is_whole: Bool = false,  // It's false if the function couldn't be walked.
   results: List<Ref> = [],
   reordered: List<(List<Ref>, Order)> = [],
+  own: List<Ref> = [],  // a method's object, if that's reordered too, which is up to the caller
   edits: Set<Edited> = Set(),
   assigned: Set<Variable> = Set(),
+}
+
+fn Effects.has_changes(self) -> Bool {
+  not (@reordered.is_empty() and @own.is_empty() and @edits.is_empty() and @assigned.is_empty())
 }
 
 // Previews each method of the name, and returns the things that they may return.
@@ -147,17 +153,21 @@ fn Checker.walk_aside(edit self, visit: Visit) -> Effects {
   @graph.spend(preview_effort)
   if outer.has(visit.function) { return Effects {} }
 
-  var effects = @walk(visit, outer) else Effects {}
-  if @names.program.functions[visit.function].kind is not :direct {
-    effects.results.push(@pause(visit))
+  if @names.program.functions[visit.function].kind is :direct { return @walk(visit, outer) }
+
+  // Making one generator doesn't start the others that it's going to read.
+  started = copy @later.started
+  var effects = @walk(visit, outer)
+  if not @later.reading.has(paused(@context_of(visit.context, visit.site), visit.function).root) {
+    @later.started = started
   }
 
+  effects.results.push(@pause(visit))
   effects
 }
 
-// `outer` are the functions that are being walked on the side already. Returns none if there have
-// been too many calls.
-fn Checker.walk(edit self, visit: Visit, outer: [Site]) -> Effects? {
+// `outer` are the functions that are being walked on the side already.
+fn Checker.walk(edit self, visit: Visit, outer: [Site]) -> Effects {
   // With no order to lose, all that matters is what the function puts and returns.
   is_idle = @is_idle()
   start = if is_idle { max_calls_beneath - max_idle_calls } else { 0 }
@@ -171,7 +181,7 @@ fn Checker.walk(edit self, visit: Visit, outer: [Site]) -> Effects? {
     @calls_beneath
   }
 
-  if calls_beneath >= max_calls_beneath { return none }
+  if calls_beneath >= max_calls_beneath { return Effects {} }
 
   program = @names.program
   function = program.functions[visit.function]
@@ -210,7 +220,6 @@ fn Checker.walk(edit self, visit: Visit, outer: [Site]) -> Effects? {
 
   @note_put(preview.put.keys())
 
-  // What a method does to the order of its own object is up to the caller.
   own = if function.is_method and visit.things.first() is some(some(first)) {
     first.refs
   } else {
@@ -218,10 +227,12 @@ fn Checker.walk(edit self, visit: Visit, outer: [Site]) -> Effects? {
   }
 
   Effects {
+    is_whole: true,
     results: walker.state.value(result).refs,
     reordered: preview.reordered.filter_map((refs, order) => {
       if refs == own { none } else { (refs, order else Order {}) }
     }),
+    own: if preview.reordered.has(own) { own } else { [] },
     edits: preview.edits,
     assigned: preview.assigned,
   }

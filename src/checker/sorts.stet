@@ -157,14 +157,14 @@ fn Checker.group(edit self, arguments: Arguments, site: Site) -> (Temp, Sorting,
 // A grouping that isn't looped over at once only reads its list later, so it's judged again then.
 fn Checker.kept_grouping(edit self, arguments: Arguments, site: Site) -> Temp {
   (list, _, use) = @group(arguments, site)
-  @state.bind(grouped_slot(@context, site), list)
+  @state.bind(kept_slot(@context, site, "iterable"), list)
   @groupings[(@context, site)] = use
   @arrival(site)
 }
 
-// Holds a kept grouping's list. No scope has the number of a call's site.
-fn grouped_slot(context: Int, site: Site) -> Slot {
-  :local(Variable { scope: Scope { script: site.script, id: site.id }, name: "{context}" })
+// Holds an argument that a call has kept for later. No scope has the number of a call's site.
+fn kept_slot(context: Int, site: Site, label: Str) -> Slot {
+  :local(Variable { scope: Scope { script: site.script, id: site.id }, name: "{context} {label}" })
 }
 
 // A name that has this value is being used.
@@ -172,12 +172,12 @@ fn Checker.read_groupings(edit self, value: Temp) {
   for origin in copy @state.value(value).origins {
     :made(context, site) = origin else continue
     use = copy @groupings.get((context, site)) else continue
-    if @state.load(grouped_slot(context, site)) is some(list) { @rely_on(use, list) }
+    if @state.load(kept_slot(context, site, "iterable")) is some(list) { @rely_on(use, list) }
   }
 }
 
 fn Checker.rely_on(edit self, use: Use, list: Temp) {
-  if @state.reach is not :reachable { return }
+  if @state.reach is not :reachable or @trial is not none { return }
   value = @state.value(list)
   if @table.meets(value.known.likely, use.need) or @unmet.has((@context, use.site)) { return }
   @unmet[(@context, use.site)] = Unmet {
