@@ -363,3 +363,29 @@ test "a generator function and a loop over indexes are filters" {
 
   expect outcome_of(script) == (1, report)
 }
+
+test "sorting a property's copy says nothing of the next reading" {
+  script = """
+    from bisect import bisect_left
+
+    class Register:
+        def __init__(self, rows):
+            self._rows = rows
+
+        @property
+        def waiting(self):
+            return list(self._rows)
+
+    register = Register(load())
+    register.waiting.sort(key=lambda a: a.date)
+    bisect_left(register.waiting, today, key=lambda a: a.date)
+    """
+
+  report = """
+    waitlist.py:13: unknown-order: bisect_left needs `register.waiting` sorted by date, but it's in no known order
+      waitlist.py:13: never sorted: it comes from here
+
+    """
+
+  expect outcome_of(script) == (1, report)
+}

@@ -131,3 +131,9 @@ def serve(office):
     notify()
     office.waiting.pop()
     bisect(office.waiting, day, key=date)
+
+# A subscript is another list once what it counts has grown.
+groups[len(seen)].sort(key=date)  # A
+bisect(groups[len(seen)], day, key=date)
+seen.append(new)  # B
+bisect(groups[len(seen)], day, key=date)  # unmet A B
