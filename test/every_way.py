@@ -23,7 +23,7 @@ UNSEEN = dict(
     scramble=list.reverse, which="north", logged=lambda function: function,
     run=lambda function: function(0), run_all=lambda functions: [function(0) for function in functions],
     start=lambda target, args: target(*args), forms=types.SimpleNamespace(each=lambda function: function(0)),
-    register=lambda function: None, run_through=list,
+    register=lambda function: None, run_through=list, grow=lambda items: items.append(1),
 )
 
 HARMFUL = [
@@ -267,6 +267,65 @@ def late_changes():
     yield [*start, "sent = list(enumerate(made))", "xs.sort()", "run_through(sent)", *probes("xs", True)]
     yield [ROWS, "def steps(row):", "    yield", "    row[0] = -row[0]", "made = steps(rows[0])", "rows.sort()",
            "made = steps(rows[2])", "rows.sort()", "list(made)", *probes("rows")]
+
+
+# Bodies of a property, and whether each gives the same list every time.
+GETTERS = [
+    (["return self.rows"], True), (["return self.rows or []"], True), (["return self.kept()"], True),
+    (["if self.cache is None: self.cache = list(self.rows)", "return self.cache"], True),
+    (["if self.cache: return self.cache", "self.cache = made = self.rows[:]", "return made"], True),
+    (["return list(self.rows)"], False), (["return self.rows[:]"], False), (["return self.rows.copy()"], False),
+    (["return [n for n in self.rows]"], False), (["return self.rows + []"], False), (["return [*self.rows]"], False),
+    (["return sorted(self.rows, reverse=True)"], False), (["return self.copied()"], False),
+    (["return twin(self.rows)"], False), (["return self.other"], False), (["return [2, 3, 1]"], False),
+    (["return self.rows[:] if which else self.rows"], False), (["made = self.rows[:]", "logged(made)", "return made"], False),
+    (["self.cache = list(self.rows)", "return self.cache"], False),
+]
+
+
+def properties():
+    """One reading of a property is sorted, and the next is searched."""
+    start = [
+        "import functools", "def twin(items): return items[:]", "class Plain:", "    def __init__(self): self.held = load()",
+        "class Clerk:", "    def __init__(self): self.rows, self.cache = load(), None", "    def kept(self): return self.rows",
+        "    def copied(self): return twin(self.rows)", "    @property", "    def other(self): return list(self.rows)",
+    ]
+    for body, is_kept in GETTERS:
+        getter = ["def held(self):", *indented(body)]
+        for lines, passes in [
+            (["@property", *getter], is_kept), (["@functools.cached_property", *getter], True),
+            (["def get(self):", *indented(body), "held = property(get)"], is_kept),
+        ]:
+            def uses(name, passes=passes):
+                return [f"{name}.held.sort()", *probes(f"{name}.held", passes)]
+
+            yield [
+                *start, *indented([*lines, "def use(self):", *indented(uses("self"))]), "clerk, plain = Clerk(), Plain()",
+                *uses("clerk"), *uses("plain", True), "Clerk().use()", "unknown = logged(Clerk())", *uses("unknown"),
+                "mine = clerk.held", "mine.sort()", *probes("mine", True), "clerk.held.reverse()", *probes("mine"),
+            ]
+    for body, passes in ("{'north': self.rows[:]}", False), ("{'north': self.rows}", True):
+        lines = [*start, "    @property", f"    def held(self): return {body}", "clerk = Clerk()"]
+        yield [*lines, "clerk.held['north'].sort()", *probes("clerk.held['north']", passes)]
+    yield [
+        *start, "clerk = Clerk()", "up, down = clerk.other, clerk.other", "up.sort()", "down.sort(reverse=True)",
+        *probes("up", True), "clerk.rows.sort()", "assert clerk.other == sorted(clerk.other)", *probes("clerk.other", True),
+    ]
+
+
+def subscripts():
+    """An entry is sorted, and then what its subscript is worked out from changes."""
+    changes = ["{}.append(1)", "{}.extend([1])", "{}.pop()", "{}[:] = []", "{}.clear()", "grow({})", "len({})"]
+    for change, (name, index) in itertools.product(changes, [("seen", "len(seen)"), ("box.held", "len(box.held) % 3")]):
+        line, entry = change.format(name), f"groups[{index}]"
+        ways = [([], line), ([f"same = {name}"], change.format("same")), *ways_to_run([line])]
+        for definitions, call in ways:
+            yield [
+                *BOX, "groups, seen, box = [load(), load(), load()], [0], Box([0])", *definitions, f"{entry}.sort()",
+                call, *probes(entry, "len" in change),
+            ]
+    yield [*BOX, "box = Box([])", "groups = {box: load()}", "groups[box].sort()", "box.held.append(logged(box))",
+           "box.seen = True", *probes("groups[box]", True)]
 
 
 def imports():
@@ -641,8 +700,8 @@ def shadows():
 
 
 KINDS = [
-    aliases, unfollowed, depths, callbacks, late_changes, imports, tables, ordered_classes, late_groupings,
-    short_lists, keys, filters, indexes, yielding, readers, helpers, patterns, shadows,
+    aliases, unfollowed, depths, callbacks, late_changes, properties, subscripts, imports, tables,
+    ordered_classes, late_groupings, short_lists, keys, filters, indexes, yielding, readers, helpers, patterns, shadows,
 ]
 
 wrong = 0
