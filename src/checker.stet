@@ -16,6 +16,7 @@ part checker/lists
 part checker/loops
 part checker/places
 part checker/previews
+part checker/properties
 part checker/sorts
 part checker/statements
 part checker/streams
@@ -64,6 +65,7 @@ type Checker {
   trial: Trial? = none,     // It's none unless a generator is being tried out.
   followed: Set<Site> = Set(),
   escaped: Set<Site> = Set(),
+  anew: Map<(Site, List<Link>), Bool> = Map(),  // what `makes_anew` has found
   tables: List<Constants> = [],
   altered: Map<Variable, Cause> = Map(),     // the tables that a line leaves in another order
   sorts: Map<Site, Finding?> = Map(),        // It's none once the sort is found to be needed.

@@ -1,6 +1,8 @@
 // Says what a name stands for, wherever that's the same for the whole run: a library's function,
 // one of the scripts' own, a constant, or a key such as attrgetter("date").
-import ./syntax { Binding, Call, Class, Constant, Expr, Function, Run, Script, Site, Variable }
+import ./syntax {
+  Binding, Call, Class, Constant, Expr, Function, Getter, Run, Scope, Script, Site, Variable,
+}
 
 // A name that takes more aliases than this to reach is unknown, which also ends a cycle of them.
 const max_hops = 32
@@ -12,6 +14,7 @@ pub type Program {
   pub readonly sources: List<Source>,
   pub readonly functions: Map<Site, Function>,
   methods: Map<Text, List<Site>>,
+  getters: Map<Text, List<Getter>>,
   by_path: Map<Text, Size>,
 }
 
@@ -25,9 +28,10 @@ pub fn Program.new(take sources: List<Source>) -> Program {
   }
 
   var functions = Map<Site, Function>(), methods = Map<Text, List<Site>>()
-  var by_path = Map<Text, Size>()
+  var getters = Map<Text, List<Getter>>(), by_path = Map<Text, Size>()
   for number, source in sources {
     by_path[source.path.trim_prefix("./")] = number
+    for getter in source.script.getters { getters.get_or_insert(getter.title, []).push(getter) }
     for function in source.script.functions {
       functions[function.site] = function
       if function.is_method {
@@ -36,7 +40,7 @@ pub fn Program.new(take sources: List<Source>) -> Program {
     }
   }
 
-  Program { sources, functions, methods, by_path }
+  Program { sources, functions, methods, getters, by_path }
 }
 
 pub fn Program.binding(self, variable: Variable) -> read Binding? {
@@ -45,6 +49,14 @@ pub fn Program.binding(self, variable: Variable) -> read Binding? {
 
 // The methods with this name, in any class.
 pub fn Program.methods_named(self, title: Str) -> List<Site> { @methods.get(title) else [] }
+
+pub fn Program.getters_named(self, title: Str) -> [Getter] { @getters.get(title) else return [] }
+
+pub fn Program.has_bases(self, class: Scope) -> Bool {
+  @sources[class.script].script.classes.any(
+    each_one => each_one.scope == class and each_one.has_bases
+  )
+}
 
 // The one that the class defines itself.
 pub fn Program.method_of(self, class: Class, title: Str) -> Site? {

@@ -9,8 +9,8 @@ import warnings
 from scopes import Namespace, name_bound_by, own_nodes
 from stet import (
     Action, Arm, Attempt, BadScript, Binding, Bounds, Call, Class, Comprehension, ComprehensionKind,
-    Constant, ConstantKind, Entry, Exit, Expr, Form, Function, FunctionKind, Iteration, Keyword,
-    Parameter, Run, Scope, Script, Site, Statement, Variable,
+    Constant, ConstantKind, Entry, Exit, Expr, Form, Function, FunctionKind, Getter, Iteration,
+    Keyword, Parameter, Run, Scope, Script, Site, Statement, Variable,
 )
 
 # The modules whose names matter, if a script imports all of them with a star.
@@ -164,6 +164,17 @@ def decorators_of(node):
     return [last_name(getattr(each, "func", each)) or "" for each in getattr(node, "decorator_list", [])]
 
 
+def getter_in(node, value):
+    """The function, if the statement makes a property of one and doesn't cache it. `value` is what it defines."""
+    decorators = decorators_of(node)
+    if "property" in decorators and not any("cache" in name for name in decorators):
+        return value
+    match value.form:
+        case Form.call(Call(Expr(_, Form.variable(Variable(_, "property"))), [getter, *_])):
+            return getter
+    return None
+
+
 def record_fields(call):
     """The fields, if the call makes a class that's ordered by them, as `namedtuple("A", "x y")` does."""
     if last_name(call.func) not in ("namedtuple", "NamedTuple", "make_dataclass"):
@@ -195,6 +206,7 @@ class Reader:
         self.names = None
         self.functions = []
         self.classes = []
+        self.getters = []
         self.subscripts = {}  # those that are read at an index that's a variable, by that variable
         self.bindings = {}
         self.has_unknown_names = False
@@ -203,8 +215,8 @@ class Reader:
         self.enter(tree, tree.body)
         body = self.block(tree.body)
         return Script(
-            self.names.scope, body, self.functions, self.classes, self.bindings, self.has_unknown_names,
-            patches_in(tree),
+            self.names.scope, body, self.functions, self.classes, self.getters, self.bindings,
+            self.has_unknown_names, patches_in(tree),
         )
 
     def site(self, node):
@@ -243,6 +255,8 @@ class Reader:
 
     def define(self, node, name, value):
         """Returns the action that gives a name its value."""
+        if isinstance(self.names.node, ast.ClassDef) and (getter := getter_in(node, value)):
+            self.getters.append(Getter(self.names.scope, name, getter))
         # A star import may have given the name a value already, so the constant is only one of two.
         may_be_imported = self.has_unknown_names and isinstance(value.form, Form.constant)
         is_sure = not may_be_imported and not self.names.may_fall_back(name, node)

@@ -168,6 +168,9 @@ pub data Class {
   compared: List<Text>,  // those that it's ordered by, if it has `order=True`
 }
 
+// A property that runs its function each time that it's read.
+pub data Getter { class: Scope, title: Text, function: Expr }
+
 // One that `is_packed` is `*args` or `**kwargs`.
 pub data Parameter { variable: Variable, is_positional: Bool, is_packed: Bool, fallback: Expr? }
 
@@ -176,6 +179,7 @@ pub data Script {
   body: List<Statement>,
   functions: List<Function>,
   classes: List<Class>,
+  getters: List<Getter>,
   bindings: Map<Variable, Binding>,  // A built-in name has none.
   has_unknown_names: Bool,           // It imports * from a module whose names aren't known.
   patches: List<Text>,               // the names that it assigns in other modules

@@ -274,6 +274,8 @@ GETTERS = [
     (["return self.rows"], True), (["return self.rows or []"], True), (["return self.kept()"], True),
     (["if self.cache is None: self.cache = list(self.rows)", "return self.cache"], True),
     (["if self.cache: return self.cache", "self.cache = made = self.rows[:]", "return made"], True),
+    (["self.cache = self.cache or list(self.rows)", "return self.cache"], True),
+    (["if not self.cache: self.cache = list(self.rows)", "self.cache.sort()", "return self.cache"], True),
     (["return list(self.rows)"], False), (["return self.rows[:]"], False), (["return self.rows.copy()"], False),
     (["return [n for n in self.rows]"], False), (["return self.rows + []"], False), (["return [*self.rows]"], False),
     (["return sorted(self.rows, reverse=True)"], False), (["return self.copied()"], False),

@@ -273,4 +273,5 @@ fn Checker.hand_arguments(edit self, call: Call, site: Site) -> Temp {
 fn Checker.hand_over(edit self, name: Expr, value: Temp, site: Site) {
   if @state.value(value).kind is :plain { return }
   @change(name, value, Known {}, Cause { site, event: :handed })
+  @outdate_counts(copy @state.value(value).refs, site)
 }

@@ -73,12 +73,34 @@ fn Checker.apply(edit self, edited: Edited, site: Site) {
   }
 }
 
-// A path such as `office.groups[0]` leads to another list once something on its way is replaced.
+// A path such as `office.groups[len(seen)]` leads to another list once something on its way is
+// replaced, or what its subscript is worked out from is changed.
 fn Checker.outdate_places(edit self, edited: Edited, site: Site) {
   places = @state.ordered_places().filter(term => @table.formula(term).chain?.path != [])
   if places.is_empty() { return }
   change = Change.new(edit @graph, @orderings, edited.thing.refs, edited.how, edited.thing.is_new)
-  stale = places.filter(term => @table.formula(term).chain is some(way) and change.redirects(way))
+  stale = places.filter(term => {
+    Formula { chain, used, .. } = @table.formula(term)
+
+    // An object is the same key of a dict, whatever happens to its fields.
+    reads = used.filter(read => read.depth is :size or edited.how is not :resized)
+    (chain is some(way) and change.redirects(way))
+      or reads.any(read => change.affects([], Read { ..read, depth: :size }))
+  })
+
+  @invalidate(stale, site)
+}
+
+// The same, for a thing that code which isn't followed may have resized.
+fn Checker.outdate_counts(edit self, thing: [Ref], site: Site) {
+  places = @state.ordered_places()
+    .filter(term => @table.formula(term).used.any(read => read.depth is :size))
+  if places.is_empty() { return }
+  change = Change.new(edit @graph, @orderings, thing, :resized, false)
+  stale = places.filter(term => {
+    @table.formula(term).used.any(read => read.depth is :size and change.affects([], read))
+  })
+
   @invalidate(stale, site)
 }
 

@@ -93,7 +93,9 @@ fn Checker.glance(edit self, expr: Expr) {
       @glance(owner)
 
       // It may be a property.
-      if not @names.program.methods_named(field).is_empty() {
+      program = @names.program
+      if not program.methods_named(field).is_empty()
+          or not program.getters_named(field).is_empty() {
         @unseen(expr.site)
         values = @property_values(expr, owner, field)
         @given[(@context, expr.site)] = values

@@ -9,8 +9,11 @@ fn Checker.refs_of(edit self, expr: Expr) -> List<Ref> {
   }
 
   match expr.form {
-    :attribute(owner, field) =>
-      @inside(owner, [:attribute(field)]) + (@given.get((@context, expr.site)) else [])
+    :attribute(owner, field) => {
+      computed = copy (@given.get((@context, expr.site)) else [])
+      if not computed.is_empty() and @copying(expr)?.is_sure == true { return computed }
+      @inside(owner, [:attribute(field)]) + computed
+    }
     :index(owner, position) => @inside(owner, [@link_at(position)])
     :starred(inner) => @inside(inner, [:member])
     else => @given.get((@context, expr.site)) else []

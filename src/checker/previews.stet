@@ -14,9 +14,9 @@ const preview_effort = 300
 
 data Preview {
   functions: List<Site>,  // those that are being walked on the side
-  is_idle: Bool,
-  is_far: Bool,     // Its calls are among those that are counted apart.
-  far_calls: Size,  // how many of those there have been, if it isn't
+  is_idle: Bool = false,
+  is_far: Bool = false,  // Its calls are among those that are counted apart.
+  far_calls: Size = 0,   // how many of those there have been, if it isn't
   edits: Set<Edited> = Set(),
   // the lists from outside that it has changed, and the orders that it has left them in
   reordered: Map<List<Ref>, Order?> = Map(),
@@ -37,6 +37,7 @@ data Visit {
 data Effects {
   is_whole: Bool = false,  // It's false if the function couldn't be walked.
   results: List<Ref> = [],
+  is_container: Bool = false,  // The result is sure to be one of Python's own containers.
   reordered: List<(List<Ref>, Order)> = [],
   own: List<Ref> = [],  // a method's object, if that's reordered too, which is up to the caller
   edits: Set<Edited> = Set(),
@@ -116,11 +117,8 @@ fn Checker.packed(edit self, function: Site, parameters: [syntax.Parameter], cal
 }
 
 // Returns the things that the call may give.
-fn Checker.preview(edit self, visit: Visit) -> List<Ref> { @preview_but(visit, _ => false) }
-
-fn Checker.preview_but(edit self, visit: Visit, is_left_out: fn(Edited) -> Bool) -> List<Ref> {
-  var effects = @walk_aside(visit)
-  effects.edits.retain(edited => not is_left_out(edited))
+fn Checker.preview(edit self, visit: Visit) -> List<Ref> {
+  effects = @walk_aside(visit)
   @take_effects(effects, visit.site)
   effects.results
 }
@@ -228,6 +226,7 @@ fn Checker.walk(edit self, visit: Visit, outer: [Site]) -> Effects {
 
   Effects {
     is_whole: true,
+    is_container: walker.state.value(result).kind is :container,
     results: walker.state.value(result).refs,
     reordered: preview.reordered.filter_map((refs, order) => {
       if refs == own { none } else { (refs, order else Order {}) }
@@ -295,22 +294,6 @@ fn argument_for(parameter: syntax.Parameter, number: Int, call: Call) -> Expr? {
 
   // A starred argument may fill any place from its own on.
   try call.arguments.get(min(number, before_star(call.arguments).size))
-}
-
-// What a property of this name may give.
-fn Checker.property_values(edit self, expr: Expr, owner: Expr, title: Str) -> List<Ref> {
-  things: List<Thing?> = [@thing_of(owner)]
-  @methods_taking(title, 1).flat_map(getter => {
-    @preview_but(@visit(getter, copy things, expr.site), _ => true)
-  })
-}
-
-// An assignment to a property runs its setter.
-fn Checker.preview_setters(edit self, target: Expr, owner: Expr, title: Str, value: [Ref]) {
-  for setter in @methods_taking(title, 2) {
-    things: List<Thing?> = [@thing_of(owner), Thing { refs: copy value, is_new: false }]
-    _ = @preview(@visit(setter, things, target.site))
-  }
 }
 
 fn Checker.methods_taking(self, title: Str, count: Size) -> List<Site> {

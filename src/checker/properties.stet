@@ -1,0 +1,110 @@
+// A property may make a new list each time, and then one reading of it says nothing of the next.
+part of checker
+
+// A path that goes through such a property. It `is_sure` if the object's class is known to have it.
+data Copying { is_sure: Bool }
+
+// Returns none if the path leads to a list that's kept. `rest` are the links that follow it.
+fn Checker.copying(edit self, path: Expr, rest: [Link] = []) -> Copying? {
+  if @side is not none { return none }
+  match path.form {
+    :index(owner, position) => @copying(owner, [@link_at(position)] + rest)
+    :attribute(owner, title) => {
+      getters = @names.program.getters_named(title)
+      if getters.any(getter => @makes_anew(getter, rest)) {
+        class = @class_of(owner) else return Copying { is_sure: false }
+        own = getters.filter(getter => getter.class == class)
+        if own.any(getter => @makes_anew(getter, rest)) { return Copying { is_sure: true } }
+        if own.is_empty() and @names.program.has_bases(class) { return Copying { is_sure: false } }
+      }
+
+      @copying(owner, [Link.attribute(title)] + rest)
+    }
+    else => none
+  }
+}
+
+// Whether a list that's at `path` in what the getter returns may be made afresh each time.
+fn Checker.makes_anew(edit self, getter: syntax.Getter, path: [Link]) -> Bool {
+  function = @function_named(getter.function) else return false
+  if @anew.get((function, copy path)) is some(known) { return known }
+
+  // It's walked with nothing known, so each list that's seen to be built is one that it builds.
+  program = @names.program
+  var walker = Checker { names: Names { program }, side: Preview { functions: [] } }
+  effects = walker.walk_aside(walker.visit(function, [], function))
+  renewed = renewed_fields(program.functions[function])
+  is_anew = walker.graph.sources(links.inside(effects.results, path)).any(list => {
+    // One that's empty, as in `self.rows or []`, is in every order.
+    list.root is :built(_, _)
+      and list.path.is_empty()
+      and (effects.is_container or walker.graph.may_hold_things(list))
+      and not walker.is_kept(list, renewed)
+  })
+
+  @anew[(function, copy path)] = is_anew
+  is_anew
+}
+
+// Whether the list is still held once the walk is over, by anything but the `renewed` fields.
+fn Checker.is_kept(edit self, list: Ref, renewed: [Link]) -> Bool {
+  @graph.routes([list], _ => true).any(route => match route.root {
+    :given(_) => not (route.path.first() is some(field) and renewed.has(field))
+    :named(variable) => @names.program.binding(variable) == :remote
+    else => false
+  })
+}
+
+// The fields that it assigns at every call, before any choice is made.
+fn renewed_fields(function: Function) -> List<Link> {
+  var fields = List<Link>()
+  for statement in function.body {
+    if statement.action is :evaluate(_) { continue }
+    :assign(targets, value) = statement.action else break
+    if value.form is :logical(_, _) | :conditional(_, _, _) { break }
+    for target in targets {
+      if target.form is :attribute(_, field) { fields.push(:attribute(field)) }
+    }
+  }
+
+  fields
+}
+
+// One reading of the path. It only has an order if an `assert` has told of one.
+fn Checker.read_copy(edit self, path: Expr, slot: Slot, copying: Copying) -> Temp {
+  told = @state.load(slot)
+  temp = if told is some(list) { @copy_of(list, path.site) } else { @arrival(path.site) }
+  if not copying.is_sure {
+    name = Origin.field(@last_name(path))
+    @state.value(temp).origins.add(name)
+  }
+
+  temp
+}
+
+// What a property of this name may give.
+fn Checker.property_values(edit self, expr: Expr, owner: Expr, title: Str) -> List<Ref> {
+  things: List<Thing?> = [@thing_of(owner)]
+  program = @names.program
+  var getters = Set.of(@methods_taking(title, 1)), values = List<Ref>()
+  getters.extend(
+    program.getters_named(title).filter_map(getter => @function_named(getter.function))
+  )
+  for getter in getters {
+    // It may fill a cache that a key reads, so its edits only count for where a path leads.
+    var effects = @walk_aside(@visit(getter, copy things, expr.site))
+    for edited in replace(edit effects.edits, Set()) { @outdate_places(edited, expr.site) }
+    @take_effects(effects, expr.site)
+    values.append(effects.results)
+  }
+
+  values
+}
+
+// An assignment to a property runs its setter.
+fn Checker.preview_setters(edit self, target: Expr, owner: Expr, title: Str, value: [Ref]) {
+  for setter in @methods_taking(title, 2) {
+    things: List<Thing?> = [@thing_of(owner), Thing { refs: copy value, is_new: false }]
+    _ = @preview(@visit(setter, things, target.site))
+  }
+}
