@@ -389,3 +389,27 @@ test "sorting a property's copy says nothing of the next reading" {
 
   expect outcome_of(script) == (1, report)
 }
+
+test "a search is checked through partial, and where it's chosen" {
+  script = """
+    from bisect import bisect_left, bisect_right
+    from functools import partial
+
+    place = partial(bisect_left, key=lambda a: a.date)
+    search = bisect_right if inclusive else bisect_left
+    waiting = sorted(load(), key=lambda a: a.district)
+    search(waiting, "North", key=lambda a: a.district)
+    search(waiting, today, key=lambda a: a.date)
+    place(waiting, today)
+    """
+
+  report = """
+    waitlist.py:8: unmet-order: bisect_right needs `waiting` sorted by date, but it's sorted by district
+      waitlist.py:6: ordered here: sorted by district
+    waitlist.py:9: unmet-order: bisect_left needs `waiting` sorted by date, but it's sorted by district
+      waitlist.py:6: ordered here: sorted by district
+
+    """
+
+  expect outcome_of(script) == (1, report)
+}
