@@ -330,6 +330,56 @@ def subscripts():
            "box.seen = True", *probes("groups[box]", True)]
 
 
+# Lines that define `find`, and how it's then called to search `xs` by `down`. `@` is the function.
+OTHER_NAMES = [
+    (["find = partial(@, key=down)"], "find(xs, 2)"), (["find = partial(@, xs)"], "find(2, key=down)"),
+    (["find = partial(@, xs, 2, key=None)"], "find(key=down)"), ([], "partial(@, key=down)(xs, 2)"),
+    (["find = partial(partial(@, xs), key=lambda n: -n)"], "find(2)"),
+    (["def finder(items, key): return partial(@, items, key=key)", "find = finder(xs, down)", "finder([], None)"], "find(2)"),
+    (["ys = xs", "find = partial(@, ys, key=down)", "ys = []"], "find(2)"),
+    (["find = @ if which else bisect"], "find(xs, 2, key=down)"), ([], "(bisect if not which else @)(xs, 2, key=down)"),
+    (["if which: find = @", "else: find = bisect"], "find(xs, 2, key=down)"),
+    (["find = None", "if which: find = @"], "find(xs, 2, key=down)"),
+    (["find = partial(@, key=None)", "find = partial(find, key=down)"], "find(xs, 2)"),
+    (["find = @", "for _ in load(): find = partial(find, key=down)"], "find(xs, 2, key=down)"),
+    (["find = partial(@ if which else bisect, key=down)"], "find(xs, 2)"),
+]
+
+
+def other_names():
+    """A search is called by another name, from the top level, a function, a method or another script."""
+    start = ["from functools import partial", "down = lambda n: -n", "xs = load()"]
+    for (definitions, call), function in itertools.product(OTHER_NAMES, ["bisect", "insort"]):
+        definitions, call = [line.replace("@", function) for line in definitions], call.replace("@", function)
+        lines = ["xs.sort(key=down)", call + "  # passes", "xs.sort()", call, *probes("xs", function == "bisect")]
+        yield [*start, *definitions, *lines]
+        yield [*start, *definitions, "def act():", *indented(lines), "act()"]
+        if "finder" not in str(definitions) and "ys" not in str(definitions):
+            yield [*start, *definitions, *in_method("act", lines), "Clerk().act()"]
+            yield {"main.py": ["from tools import partial, down, xs" + ", find" * bool(definitions), *lines],
+                   "tools.py": start + definitions}
+
+    # The list has to suit every choice, and a key is the one that was bound.
+    for first, second in itertools.permutations(["None", "down"]):
+        chosen = f"find = partial(bisect, key={first}) if which else partial(bisect, key={second})"
+        yield [*start, chosen, "xs.sort()", "find(xs, 2)", "xs.reverse()", "find(xs, 2)"]
+    yield [*start, "by = logged(down)", "find = partial(bisect, key=by)", "xs.sort(key=by)", "find(xs, 2)  # passes",
+           "by = logged(abs)", "xs.sort(key=by)", "find(xs, 2)"]
+    yield [*start, "find = scramble if which else bisect", "xs.sort()", "find(xs)", *probes("xs")]
+    for maker in "partial(groupby, key=lambda n: n % 2)", "groupby if which else zip":
+        lines = ["xs = load() * 2", "made = maker(xs)", "list(made)", "xs = [1, 1, 2]", "made = maker(xs)", "xs.append(1)"]
+        yield [*start, f"maker = {maker}", *lines, "list(made)"]
+    yield [*start, "maker = partial(groupby, key=None)", "xs.sort()", "for _, group in maker(xs):  # passes",
+           "    bisect(list(group), 2)  # passes"]
+
+    # One that isn't checked still changes its list.
+    for definitions, call in [
+        ([], "run(add)"), (["table = {'north': add}"], "table[which](0)"), ([*BOX, "box = Box(add)"], "box.held(0)"),
+        (in_method("act", ["add(0)"]), "Clerk().act()"),
+    ]:
+        yield [*start, "add = partial(insort, xs, key=down)", *definitions, "xs.sort()", call, *probes("xs")]
+
+
 def imports():
     """One script has a list, a number and a table. Another uses them, and either may change them."""
     changes = [
@@ -702,7 +752,7 @@ def shadows():
 
 
 KINDS = [
-    aliases, unfollowed, depths, callbacks, late_changes, properties, subscripts, imports, tables,
+    aliases, unfollowed, depths, callbacks, late_changes, properties, subscripts, other_names, imports, tables,
     ordered_classes, late_groupings, short_lists, keys, filters, indexes, yielding, readers, helpers, patterns, shadows,
 ]
 
