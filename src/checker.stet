@@ -17,12 +17,14 @@ part checker/loops
 part checker/places
 part checker/previews
 part checker/properties
+part checker/searches
 part checker/sorts
 part checker/statements
 part checker/streams
 part checker/tables
 part checker/yields
 
+import ./choices { Assigned, Choice, Choices }
 import ./edits { Change, Edit, Orderings, Read }
 import ./findings { Finding, Use }
 import ./formulas { Formula, Indexed, Part, Writer }
@@ -42,6 +44,7 @@ import ./values { Cause, Kind, Known, Origin, Signs, Value }
 
 type Checker {
   names: Names,
+  assigned: Assigned = Assigned.empty(),
   table: Table = Table.new(),
   history: History = History.new(),
   state: State = State.new(),
@@ -77,12 +80,19 @@ type Checker {
 data Unmet { finding: Finding, alone: Site?, call: Site? }
 
 pub fn check(program: Program) -> List<Finding> {
-  plan = relevance.plan(program)
+  assigned = Assigned.new(program)
+  plan = relevance.plan(program, assigned)
   var altered = Map<Variable, Cause>()
 
   // A line that changes a table may be walked after a search that trusted it.
   loop {
-    var checker = Checker { names: Names { program }, tables: plan.tables, altered }
+    var checker = Checker {
+      names: Names { program },
+      assigned: copy assigned,
+      tables: plan.tables,
+      altered,
+    }
+
     checker.run_all(plan.scopes)
     if checker.altered.size == altered.size {
       return checker.unmet_findings() + checker.sorts.filter_map((_, finding) => finding)

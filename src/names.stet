@@ -81,7 +81,8 @@ pub type Meaning =
   | attribute_getter(List<Text>)
   | item_getter(List<Constant>)
 
-// `arguments` has what was passed to the calls that are being followed.
+// `arguments` has what was passed to the calls that are being followed, and what `partial` has
+// bound.
 pub data Names { program: read Program, arguments: Map<Variable, Meaning> = Map() }
 
 pub fn Names.meaning(self, expr: Expr) -> Meaning { @resolve(expr, 0) }
@@ -166,7 +167,8 @@ fn Names.resolve(self, expr: Expr, hops: Int) -> Meaning {
 }
 
 fn Names.resolve_variable(self, variable: Variable, hops: Int) -> Meaning {
-  binding = @program.binding(variable) else return :library(variable.name)
+  binding =
+    @program.binding(variable) else return @arguments.get(variable) else :library(variable.name)
   match binding {
     :once(value) => if hops < max_hops { @resolve(value, hops + 1) } else { :unknown }
     :parameter => @arguments.get(variable) else :unknown

@@ -1,14 +1,16 @@
 // Finds the code that a report can come from. Most of a large program never sorts or searches, and
 // walking it would take minutes to learn nothing.
+import ./choices { Assigned }
 import ./library
 import ./names { Constants, Names, Program }
-import ./syntax { Expr, Function, Scope, Statement }
+import ./syntax { Expr, Function, Scope, Statement, Variable }
 
 // What the lines of one function, or of a script's top level, name anywhere in them.
 data Mentions {
   has_sort: Bool = false,
   has_search: Bool = false,  // or a grouping
   functions: Set<Scope> = Set(),
+  variables: Set<Variable> = Set(),
   tables: Set<Constants> = Set(),
 }
 
@@ -19,7 +21,7 @@ pub data Plan {
 
 // A sort is only judged in its own scope, but a search is also judged in each that can lead to it.
 // Any line that names a table of constants may change what a search takes that to be.
-pub fn plan(program: Program) -> Plan {
+pub fn plan(program: Program, assigned: Assigned) -> Plan {
   names = Names { program }
   var all = Map<Scope, Mentions>()
   for source in program.sources {
@@ -31,7 +33,10 @@ pub fn plan(program: Program) -> Plan {
     all.get_or_insert(function.scope, Mentions {}).add_function(function, names)
   }
 
-  searching = leading_to(all, mentions => mentions.has_search)
+  searching = leading_to(all, mentions => {
+    mentions.has_search or mentions.variables.any(variable => assigned.has(variable))
+  })
+
   tables = Set.of(searching.keys().flat_map(scope => all[scope].tables.keys()))
   scopes = searching
     .union(scopes_where(all, mentions => mentions.has_sort))
@@ -86,6 +91,7 @@ fn Mentions.add(edit self, expr: Expr, names: Names) {
     else => {}
   }
 
+  if names.variable_of(expr) is some(variable) { @variables.add(names.home(variable)) }
   if names.constants(expr) is some(table) { @tables.add(table) }
   match expr.form {
     :attribute(_, "sort") => @has_sort = true

@@ -1,4 +1,5 @@
 // What is known about one Python value at one point of a script.
+import ./choices { Choices }
 import ./history { Event, History, Step, StepId }
 import ./links { Ref }
 import ./order { Order, Term }
@@ -66,6 +67,7 @@ pub data Value {
   is_empty: Bool = false,
   fill: Fill? = none,
   signs: Signs = :mixed,
+  choices: Choices = [],  // the searches that it may be
 }
 
 // It has been changed in place.
@@ -143,8 +145,15 @@ fn Value.combined(self, other: Value, take known: Known, step: StepId) -> Value 
     is_taken: @is_taken or other.is_taken,
     is_empty: @is_empty and other.is_empty,
     fill: @common_fill(other),
+    choices: @all_choices(other),
     signs: @signs_so_far().wider(other.signs_so_far()),
   }
+}
+
+// A variable that may be None instead is only called where it isn't.
+fn Value.all_choices(self, other: Value) -> Choices {
+  if @is_empty { return other.choices }
+  if other.is_empty { @choices } else { choices.either(@choices, other.choices) }
 }
 
 // An empty list could be the start of any filter.

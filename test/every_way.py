@@ -354,6 +354,8 @@ def other_names():
         lines = ["xs.sort(key=down)", call + "  # passes", "xs.sort()", call, *probes("xs", function == "bisect")]
         yield [*start, *definitions, *lines]
         yield [*start, *definitions, "def act():", *indented(lines), "act()"]
+        if definitions[1:] == ["find = partial(find, key=down)"]:  # Code that doesn't see it assigned has to suit both keys.
+            lines = [line.removesuffix("  # passes") for line in lines]
         if "finder" not in str(definitions) and "ys" not in str(definitions):
             yield [*start, *definitions, *in_method("act", lines), "Clerk().act()"]
             yield {"main.py": ["from tools import partial, down, xs" + ", find" * bool(definitions), *lines],

@@ -133,3 +133,9 @@ def widen():
     BANDS.append(7)  # B
 def band():
     bisect(BANDS, days)  # unmet A B
+
+# A search that's looked up in a table or a field isn't checked.
+searches = {"left": bisect_left}
+searches[side](load(), day)
+office.search = bisect_left
+office.search(load(), day)

@@ -48,12 +48,21 @@ fn Checker.call(edit self, call: Call, is_consumed: Bool, site: Site) -> Temp {
     else => {}
   }
 
-  if call.callee.form is :attribute(owner, title) {
+  if call.callee.form is :attribute(owner, title) and @assigned.of(call.callee, @names).is_empty() {
     if library.is_log_method(title) and @names.is_logger(owner) { return @pure_call(call, site) }
     return @method_call(owner, title, call, is_consumed, site)
   }
 
-  @glance(call.callee)
+  found = @choices_for(call.callee)
+  is_direct = @names.meaning(call.callee) is :library(_)  // Its arguments didn't fit.
+  if found.is_empty() or is_direct {
+    @unknown_call(call, site)
+  } else {
+    @call_chosen(found, call, is_consumed, site)
+  }
+}
+
+fn Checker.unknown_call(edit self, call: Call, site: Site) -> Temp {
   result = @unseen_call(call, site)
   @call_held(@refs_of(call.callee), call, result, site)
   result
@@ -116,7 +125,7 @@ fn Checker.library_call(
       if arguments.size > 1 and title == "iter" { @lend_callbacks(call.arguments, site) }
       view
     }
-    :partial => @hand_arguments(call, site)
+    :partial => @partial(call, site)
     :range => @range(call, site)
     :shuffle => {
       name = try only_argument(call)
@@ -251,14 +260,13 @@ fn Checker.reader_call(edit self, call: Call, site: Site) -> Temp {
 }
 
 fn Checker.unseen_call(edit self, call: Call, site: Site) -> Temp {
-  result = @hand_arguments(call, site)
-  @hand_callbacks(all_arguments(call), site)
+  arguments = all_arguments(call)
+  result = @hand_values(arguments, arguments.map(argument => @evaluate(argument)), site)
+  @hand_callbacks(arguments, site)
   result
 }
 
-fn Checker.hand_arguments(edit self, call: Call, site: Site) -> Temp {
-  arguments = all_arguments(call)
-  values = arguments.map(argument => @evaluate(argument))
+fn Checker.hand_values(edit self, arguments: [Expr], values: [Temp], site: Site) -> Temp {
   for at, argument in arguments {
     if argument.form is not :starred(_) { @hand_over(argument, values[at], site) }
     @note_put(copy @state.value(values[at]).refs)

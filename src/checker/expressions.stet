@@ -5,7 +5,11 @@ fn Checker.evaluate(edit self, expr: Expr, is_consumed: Bool = false) -> Temp {
   result = @evaluate_form(expr, is_consumed)
   if expr.form is :call(call) { @edit_by_call(call, expr.site) }
   @note_holdings(expr, result)
-  result
+  if expr.form is :variable(_) | :attribute(_, _) | :imported(_) {
+    @with_choices(expr, result)
+  } else {
+    result
+  }
 }
 
 fn Checker.evaluate_form(edit self, expr: Expr, is_consumed: Bool) -> Temp {

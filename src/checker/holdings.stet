@@ -204,6 +204,7 @@ fn Checker.note_result(edit self, call: Call, result: Temp, site: Site) {
     :wrapper => {
       for each_one in all_arguments(call)[1..] { @put(refs, [bound_argument], each_one) }
       @may_give(result, whole)
+      @note_inserter(result)
     }
     :results => {}  // A `map` of one list has seen to it.
     :pair => @graph.put(refs, [:element], members + elements)

@@ -3,7 +3,10 @@ part of checker
 
 fn Checker.slot_of_variable(edit self, variable: Variable) -> Slot {
   is_own = @names.program.binding(variable) is some(binding) and binding is not :remote
-  if is_own and @running.has(variable.scope) { return :local(variable) }
+  if (is_own and @running.has(variable.scope)) or is_bound_argument(variable) {
+    return :local(variable)
+  }
+
   :place(@table.term(formulas.of_variable(variable)))
 }
 
@@ -65,6 +68,7 @@ fn Checker.meet(edit self, expr: Expr, slot: Slot) -> Temp {
   @state.value(temp).is_taken = expr.form is :index(_, _)
   refs = @refs_of(expr)
   @state.value(temp).refs = refs
+  @state.value(temp).choices = @assigned.of(expr, @names)
   @state.bind(slot, temp)
   temp
 }

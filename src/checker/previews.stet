@@ -280,6 +280,7 @@ fn Checker.lend_to(edit self, edit other: Checker) {
   swap(edit @graph, edit other.graph)
   swap(edit @orderings, edit other.orderings)
   swap(edit @contexts, edit other.contexts)
+  swap(edit @assigned, edit other.assigned)
   swap(edit @later, edit other.later)
   swap(edit @tables, edit other.tables)
   swap(edit @altered, edit other.altered)

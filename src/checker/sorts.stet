@@ -22,7 +22,8 @@ fn Checker.key_for(edit self, list: Temp, arguments: Arguments, site: Site) -> S
 }
 
 fn Checker.use_of(self, function: Str, list: Expr, need: Need, site: Site) -> Use {
-  Use { site, function, list: @path_of(list)?.text, need }
+  name = @path_of(list)?.text
+  Use { site, function, list: if name == "" { none } else { name }, need }
 }
 
 fn Checker.sorted(edit self, arguments: Arguments, site: Site) -> Temp {

@@ -46,8 +46,16 @@ fn Checker.stream(edit self, iteration: syntax.Iteration, site: Site) -> Stream 
       return stream
     }
 
-    if callee == :library("itertools.groupby")
-        and arrange(call, ["iterable", "key"], 1) is some(arguments) {
+    whole = if call.callee.form is :variable(_)
+        and callee is :unknown
+        and @choices_for(call.callee) is [some(choice)] {
+      @whole_call(choice, call)
+    } else {
+      call
+    }
+
+    if @names.meaning(whole.callee) == :library("itertools.groupby")
+        and arrange(whole, ["iterable", "key"], 1) is some(arguments) {
       return @groups(arguments, first, second, iteration.source.site)
     }
   }
