@@ -306,9 +306,11 @@ def properties():
                 *uses("clerk"), *uses("plain", True), "Clerk().use()", "unknown = logged(Clerk())", *uses("unknown"),
                 "mine = clerk.held", "mine.sort()", *probes("mine", True), "clerk.held.reverse()", *probes("mine"),
             ]
-    for body, passes in ("{'north': self.rows[:]}", False), ("{'north': self.rows}", True):
-        lines = [*start, "    @property", f"    def held(self): return {body}", "clerk = Clerk()"]
-        yield [*lines, "clerk.held['north'].sort()", *probes("clerk.held['north']", passes)]
+    holders = [("{{'north': {}}}", "clerk.held['north']"), ("Box({})", "clerk.held.held")]
+    for (holder, path), held in itertools.product(holders, ["self.rows[:]", "self.rows"]):
+        lines = [*BOX, *start, "    @property", f"    def held(self): return {holder.format(held)}", "clerk = Clerk()"]
+        passes = held == "self.rows" and "Box" not in holder  # A class may change a list that it's given.
+        yield [*lines, f"{path}.sort()", *probes(path, passes)]
     yield [
         *start, "clerk = Clerk()", "up, down = clerk.other, clerk.other", "up.sort()", "down.sort(reverse=True)",
         *probes("up", True), "clerk.rows.sort()", "assert clerk.other == sorted(clerk.other)", *probes("clerk.other", True),

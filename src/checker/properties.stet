@@ -31,7 +31,12 @@ fn Checker.makes_anew(edit self, getter: syntax.Getter, path: [Link]) -> Bool {
 
   // It's walked with nothing known, so each list that's seen to be built is one that it builds.
   program = @names.program
-  var walker = Checker { names: Names { program }, side: Preview { functions: [] } }
+  var walker = Checker {
+    names: Names { program },
+    orderings: copy @orderings,
+    side: Preview { functions: [] },
+  }
+
   effects = walker.walk_aside(walker.visit(function, [], function))
   renewed = renewed_fields(program.functions[function])
   is_anew = walker.graph.sources(links.inside(effects.results, path)).any(list => {
