@@ -151,8 +151,8 @@ def depths():
 
     # Harmless calls that double at each level mustn't hide a later change, or count as one.
     busy = chain_of(12, ["pass"], "self.step{0}(given); self.step{0}(given)")
-    for last in "xs.append([0])", "self.near()", "pass":
-        nightly = ["def near(self): xs.append([0])", f"def nightly(self): self.step1(0); {last}"]
+    for last in "xs.append([0])", "self.near()", "kept = self.near; kept()", "list(map(self.near, [0]))", "pass":
+        nightly = ["def near(self, *_): xs.append([0])", f"def nightly(self): self.step1(0); {last}"]
         yield [*busy, *indented(nightly), *start, "Clerk().nightly()", *probes("xs", last == "pass")]
 
     # The list gets its other name deep down too, before it has any order.
@@ -206,6 +206,9 @@ def callbacks():
         yield [*start, f"register({callback})", "bisect(xs, 2, key=lambda n: -n)"]
     for handover in "start(tidy, [rows[0]])", "max(rows[:1], key=tidy)", "list(filter(tidy, rows[:1]))":
         yield [ROWS, "def tidy(row): row[0] = 9", handover, *probes("rows")]
+    heir = ["class Base(list):", "    def tidy(self): self[0] = 9", "    def add(self, n): self.append(n)", "class Heir(Base): pass"]
+    yield [*heir, "rows = sorted([Heir([1]), Heir([2])])", "list(map(Heir.tidy, rows[:1]))", *probes("rows")]
+    yield [*heir, "xs = Base(load())", "xs.sort()", "run(xs.add)", *probes("xs")]
     yield ["xs = sorted(load())", "start(lambda queue: queue.append(0), (xs,))", *probes("xs")]
 
     # A key that remembers its answers still gives the same ones.

@@ -1,6 +1,7 @@
 #!/bin/sh
 # Runs the built program on a long script, on the deepest nests that Python allows, on many items
-# that hold themselves, on a long table of data, and on functions that build a tree.
+# that hold themselves, on a long table of data, on functions that build a tree, and on many
+# generators, callbacks and partials.
 set -eu
 
 python3 - <<'END'
@@ -78,6 +79,22 @@ def main():
     rows.sort()
     office.promote(rows[0])
     bisect(rows, entry)""", file=file)
+
+with open("later.py", "w") as file:
+    print("from bisect import bisect\nfrom functools import partial", file=file)
+    print("def active(xs):\n    for a in xs:\n        if a.active: yield a", file=file)
+    print("class Office:", *(f"    def step{n}(self, xs): self.step{n + 1}(xs)" for n in range(150)), sep="\n", file=file)
+    print("    def step150(self, xs): last.append(late)", file=file)
+    for n in range(300):
+        print(f"""\
+xs{n} = load({n})
+made{n}, find{n} = active(xs{n}), partial(bisect, key=lambda a: a.date)
+xs{n}.sort(key=lambda a: a.date)
+ys{n} = list(made{n})
+find{n}([ys{n}[i] for i in range(len(ys{n}))], today)
+read_forms(lambda a: xs{n}.append(a))
+find{n}(xs{n}, today)""", file=file)
+    print("last = sorted(load())\nOffice().step0([])\nbisect(last, today)", file=file)
 END
 
 test "$("$PROGRAM" long.py | grep -c unmet-order)" = 1000
@@ -86,3 +103,4 @@ test "$("$PROGRAM" items.py | grep -c unmet-order)" = 50
 test "$(timeout 60 "$PROGRAM" data.py | grep -c unmet-order)" = 1
 test "$(timeout 60 "$PROGRAM" tree.py | grep -c unknown-order)" = 1
 test "$(timeout 60 "$PROGRAM" tangled.py | grep -c unmet-order)" = 1
+test "$(timeout 60 "$PROGRAM" later.py | grep -c -- -order:)" = 301

@@ -40,46 +40,60 @@ fn Checker.call_key(edit self, key: read Expr?, sorting: Sorting, items: [Ref], 
 }
 
 // Previews each function or bound method among the things, and returns what those may give. Any
-// parameter may get one of the `arguments`, or one that a `partial` among the things has bound.
-fn Checker.call_back(edit self, things: [Ref], arguments: [Ref], site: Site) -> List<Ref> {
+// parameter may get one of the `arguments`, or one that a `partial` among the things has bound. It
+// `is_indirect` if it's other code that would call them.
+fn Checker.call_back(
+  edit self,
+  things: [Ref],
+  arguments: [Ref],
+  site: Site,
+  is_indirect: Bool = true,
+) -> List<Ref> {
   found = links.union(things, @graph.sources(things))
   partials = found.filter(ref => ref.root is :returned(_, _) and ref.path.is_empty())
   given = links.union(arguments, links.inside(partials, [bound_argument]))
   var results = List<Ref>()
   for ref in found {
-    if ref.root is :function(function) and ref.path.is_empty() {
-      results = links.union(results, @preview_callback(function, none, given, site))
-    }
-
-    some(:attribute(title)) = ref.path.last() else continue
-    owner = Thing { refs: [Ref { ..ref, path: ref.path[..ref.path.size - 1] }], is_new: false }
-    if library.update_by(".{title}") is not none {
-      if title is not "pop" | "remove" { @change_by_call(owner.refs, Order {}, site) }
-      @apply(Edited { thing: owner, how: :replaced }, site)
-    }
-
-    for method in @names.program.methods_named(title) {
-      // It was called when it was read.
-      if @names.program.functions[method].is_property { continue }
-      results = links.union(results, @preview_callback(method, owner, given, site))
+    (functions, owner) = @callees_at(ref, site)
+    for function in functions {
+      visit = @visit(function, @things_for(function, owner, given), site)
+      effects = @walk_aside(Visit { ..visit, is_indirect })
+      @take_effects(effects, site)
+      if not effects.own.is_empty() { @change_by_call(copy effects.own, Order {}, site) }
+      results = links.union(results, effects.results)
     }
   }
 
   results
 }
 
-fn Checker.preview_callback(
-  edit self,
-  at: Site,
-  owner: Thing?,
-  given: [Ref],
-  site: Site,
-) -> List<Ref> {
-  function = @names.program.functions[at]
-  var things: List<Thing?> = function.parameters.map(parameter => {
-    Thing { refs: @unknown_refs(parameter) + given, is_new: false }
-  })
+// The scripts' functions that the thing may be, and the object that they're bound to. If it may be
+// a method of a list or a dict, this makes that change.
+fn Checker.callees_at(edit self, ref: Ref, site: Site) -> (List<Site>, List<Ref>) {
+  if ref.root is :function(function) and ref.path.is_empty() { return ([function], []) }
+  some(:attribute(title)) = ref.path.last() else return ([], [])
+  owner: List<Ref> = [Ref { ..ref, path: ref.path[..ref.path.size - 1] }]
+  if library.update_by(".{title}") is not none {
+    if title is not "pop" | "remove" { @change_by_call(copy owner, Order {}, site) }
+    @apply(Edited { thing: Thing { refs: copy owner, is_new: false }, how: :replaced }, site)
+  }
 
-  if owner is not none and edit things.first() is some(first) { first = owner }
-  @preview(Visit { ..@visit(at, things, site), is_indirect: true })
+  // A property was called when it was read.
+  program = @names.program
+  (program.methods_named(title).filter(method => not program.functions[method].is_property), owner)
+}
+
+fn Checker.things_for(edit self, function: Site, owner: [Ref], given: [Ref]) -> List<Thing?> {
+  parameters = @names.program.functions[function].parameters
+  List.filled_by(parameters.size, number => {
+    // One that has no room for an argument may not be bound, as in `map(Applicant.promote, xs)`.
+    is_owner = number == 0 and not owner.is_empty()
+    refs = if is_owner and parameters.size > 1 and parameters[0].variable.name is "self" | "cls" {
+      copy owner
+    } else {
+      (if is_owner { copy owner } else { @unknown_refs(parameters[number]) }) + given
+    }
+
+    Thing { refs, is_new: false }
+  })
 }

@@ -70,7 +70,7 @@ fn Checker.unknown_call(edit self, call: Call, site: Site) -> Temp {
 
 // What's called may be a function or a bound method that was kept, as in `add = xs.append`.
 fn Checker.call_held(edit self, callee: [Ref], call: Call, result: Temp, site: Site) {
-  @may_give(result, @call_back(callee, @all_refs(call), site))
+  @may_give(result, @call_back(callee, @all_refs(call), site, is_indirect: false))
 }
 
 fn Checker.unfollowed_call(edit self, function: Site, call: Call, site: Site) -> Temp {

@@ -227,7 +227,7 @@ fn Checker.note_result(edit self, call: Call, result: Temp, site: Site) {
 
 // `made` holds what the function gives, when it's called with some of these things.
 fn Checker.put_results(edit self, made: [Ref], function: Expr, things: [Ref], site: Site) {
-  @graph.put(made, [:element], @call_back(@refs_of(function), things, site))
+  @graph.put(made, [:element], @call_back(@refs_of(function), things, site, is_indirect: false))
   :library(full_name) = @names.meaning(function) else return
   gives = library.result_of(full_name) else return
 

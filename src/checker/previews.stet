@@ -30,7 +30,7 @@ data Visit {
   things: List<Thing?>,
   context: Int,
   site: Site,
-  is_indirect: Bool = false,  // The line doesn't name the function.
+  is_indirect: Bool = false,  // It's other code that makes the call, or that goes on with it.
 }
 
 // What a walk on the side found.
