@@ -10,6 +10,7 @@ Give a function's name to try just its programs.
 import contextlib
 import importlib
 import itertools
+import random
 import statistics
 import sys
 import types
@@ -748,6 +749,69 @@ def patterns():
     yield ["xs = load()", "match sorted(xs):", "    case [0, *xs]: pass", *probes("xs")]
 
 
+MIXED_START = """
+from functools import partial
+from itertools import cycle
+def some(items):
+    for n in items:
+        if n != 2: yield n
+def later(items): yield from items[:]
+def placed(items):
+    for i in range(len(items) - 1, -1, -1): yield items[i]
+def own(): yield from xs
+def turning(items):
+    items.reverse()
+    yield 5
+    items.reverse()
+def adding(items):
+    yield 4
+    items.append(0)
+def admit(_): ys.append(0)
+class Clerk:
+    def __init__(self): self.rows = load()
+    @property
+    def twin(self): return list(self.rows)
+    def each(self): yield from self.rows
+    def pull(self): next(made, 0)
+    def turn(self, _): self.rows.reverse()
+xs, ys, clerk, made, other, find, turns = load(), load(), Clerk(), iter([]), iter([]), bisect, cycle(range(9))
+""".strip().splitlines()
+
+# `@` and `$` are lists, and `%` is a generator.
+MIXED_STEPS = [
+    *["@.sort()"] * 5, "@.reverse()", "@.append(0)", "xs = list($)", "ys = $", "xs = list(%)", "ys = list(%)",
+    "made = %", "other = %", "next(made, 0)", "ys = list(made)", "xs = list(other)", "clerk.pull()", "run(admit)",
+    "run(clerk.turn)", "xs = [$[i] for i in range(len($))]", "ys = [$[i] for i in reversed(range(len($)))]",
+    "find = partial(bisect, @)", "find = partial(bisect, @, key=lambda n: -n)",
+    "ys = []\nfor n in %:\n    ys.append(n)\n    if next(turns) == 8: break\n    &",
+]
+MIXED_GENERATORS = [
+    "some($)", "later($)", "placed($)", "own()", "turning($)", "adding($)", "clerk.each()", "some(made)",
+    "(n for n in $)", "iter(some($))",
+]
+
+
+def mixtures():
+    """Generators, callbacks, properties and partials are used together, in orders that are drawn at random."""
+    draw = random.Random(1)
+
+    def step(is_inner=False):
+        lines = draw.choice(MIXED_STEPS[:-1] if is_inner else MIXED_STEPS)
+        lines = lines.replace("%", draw.choice(MIXED_GENERATORS)).replace("&", "" if is_inner else step(True))
+        for mark in "@$":
+            lines = lines.replace(mark, draw.choice(["xs", "ys", "xs", "ys", "clerk.rows", "clerk.twin"]))
+        return lines
+
+    for _ in range(300):
+        lines = []
+        for _ in range(3):
+            steps = [line for _ in range(5) for line in [*step().splitlines(), *probes(draw.choice(["xs", "ys"]))]]
+            steps += ["if find is not bisect:", "    find(2)"]
+            around = draw.choice([None, None, "if which:", "if not which:", "for _ in range(2):"])
+            lines += [around, *indented(steps)] if around else steps
+        yield [*MIXED_START, *lines, *probes("clerk.rows")]
+
+
 def shadows():
     """A key's name is defined on a path that isn't taken, or too late, so an outer one is used."""
     uses = ["xs = sorted(load(), key=lambda n: -n)", "bisect(xs, 2, key={0})", "sorted(xs, key={0})"]
@@ -760,7 +824,8 @@ def shadows():
 
 KINDS = [
     aliases, unfollowed, depths, callbacks, late_changes, properties, subscripts, other_names, imports, tables,
-    ordered_classes, late_groupings, short_lists, keys, filters, indexes, yielding, readers, helpers, patterns, shadows,
+    ordered_classes, late_groupings, short_lists, keys, filters, indexes, yielding, readers, helpers, patterns,
+    mixtures, shadows,
 ]
 
 wrong = 0
