@@ -191,8 +191,7 @@ pub fn State.change_some(
 ) {
   changed = Set.of(ids.filter(id => may_be_it(@values[id].refs)))
   if changed.is_empty() { return }
-  lists = changed.keys().filter(id => @values[id].watched.is_empty())
-  origins = Set.of(lists.flat_map(id => @values[id].origins.keys()))
+  origins = @list_origins(changed)
   for id, edit value in @values {
     if not changed.has(id) and not value.watched.has_any(origins) { continue }
     value.learn(
@@ -255,15 +254,18 @@ fn State.loosen(edit self, is_loose: fn(Slot, ValueId) -> Bool) {
 pub fn State.invalidate(edit self, changed: [Term], site: Site, edit history: History) {
   if changed.is_empty() { return }
   for edit pass in @passes { pass.pins = passes.unaffected(pass.pins, changed) }
-  for edit value in @values {
+  var cut = Set<ValueId>()
+  for id, edit value in @values {
     if edit value.fill is some(fill) { fill.pins = passes.unaffected(fill.pins, changed) }
     if value.known == Known {} { continue }
     if value.watched.any(origin => origin is :named(path) and changed.has(path)) {
       value.learn(Known {}, Cause { site, event: :rebound }, edit history)
-    } else {
-      value.cut(changed, site, edit history)
+    } else if value.cut(changed, site, edit history) {
+      cut.add(id)
     }
   }
+
+  @outdate_readers(cut, site, edit history)
 
   for term in changed {
     for slot in [Slot.place(term), :element(term)] {
@@ -302,14 +304,35 @@ pub fn State.invalidate_where(
     pass.pins.retain(pin => pin.holds(term => is_changed(sources[depth], term)))
   }
 
-  for edit value in @values {
+  var cut = Set<ValueId>()
+  for id, edit value in @values {
     if edit value.fill is some(fill) {
       fill.pins.retain(pin => pin.holds(term => is_changed(sources[fill.depth], term)))
     }
 
     changed = value.known.terms_where(term => is_changed(value.refs, term))
-    if not changed.is_empty() { value.cut(changed, site, edit history) }
+    if not changed.is_empty() and value.cut(changed, site, edit history) { cut.add(id) }
   }
+
+  @outdate_readers(cut, site, edit history)
+}
+
+// These values' orders have been cut. An iterator over one whose own order wasn't cut with it gives
+// something else than the items, such as their keys, and has yet to work that out.
+fn State.outdate_readers(edit self, cut: Set<ValueId>, site: Site, edit history: History) {
+  if cut.is_empty() { return }
+  origins = @list_origins(cut)
+  for id, edit value in @values {
+    if value.watched.has_any(origins) and not cut.has(id) {
+      value.learn(Known {}, Cause { site, event: :edited }, edit history)
+    }
+  }
+}
+
+// The origins of those values that aren't iterators.
+fn State.list_origins(self, ids: Set<ValueId>) -> Set<Origin> {
+  lists = ids.keys().filter(id => @values[id].watched.is_empty())
+  Set.of(lists.flat_map(id => @values[id].origins.keys()))
 }
 
 // A value that may be this one, or any other.

@@ -64,6 +64,8 @@ pub data Value {
   is_shared: Bool = false,       // It may have a name that isn't tracked, or be part of a key.
   is_stored: Bool = false,       // It was put in a container.
   is_taken: Bool = false,        // It may have come out of a container.
+  // It stands for each list that a property makes, as an assert tells of them.
+  is_told: Bool = false,
   is_empty: Bool = false,
   fill: Fill? = none,
   signs: Signs = :mixed,
@@ -99,10 +101,12 @@ pub fn Value.relies_on_items(self) -> Bool {
   not @known.terms_where(_ => true).is_empty() or (@fill is some(fill) and not fill.pins.is_empty())
 }
 
-// These terms may have new values.
-pub fn Value.cut(edit self, changed: [Term], site: Site, edit history: History) {
+// These terms may have new values. Returns whether a search can tell.
+pub fn Value.cut(edit self, changed: [Term], site: Site, edit history: History) -> Bool {
   known = @known.map(order => order.after_edit(changed))
+  is_cut = known.likely != @known.likely
   @learn(known, Cause { site, event: :edited }, edit history)
+  is_cut
 }
 
 pub fn Value.may_be(edit self, refs: [Ref]) {
@@ -143,6 +147,7 @@ fn Value.combined(self, other: Value, take known: Known, step: StepId) -> Value 
     is_shared: @is_shared or other.is_shared,
     is_stored: @is_stored or other.is_stored,
     is_taken: @is_taken or other.is_taken,
+    is_told: @is_told or other.is_told,
     is_empty: @is_empty and other.is_empty,
     fill: @common_fill(other),
     choices: @all_choices(other),

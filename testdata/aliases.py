@@ -137,3 +137,17 @@ groups[len(seen)].sort(key=date)  # A
 bisect(groups[len(seen)], day, key=date)
 seen.append(new)  # B
 bisect(groups[len(seen)], day, key=date)  # unmet A B
+
+# What an assert says of a property holds for each reading. Another object may keep its list.
+class Register:
+    @property
+    def waiting(self):
+        return self.rows[:]
+def check(office):
+    assert office.waiting == sorted(office.waiting, key=date)  # A
+    bisect(office.waiting, day, key=date)
+    office.waiting.append(new)  # B
+    bisect(office.waiting, day, key=date)  # unmet A B
+    assert office.waiting == sorted(office.waiting, key=date)  # C
+    office.waiting.sort(key=rank)
+    bisect(office.waiting, 1, key=rank)  # unmet C

@@ -185,3 +185,13 @@ bisect(back, "north", key=district)  # unmet A B
 xs = sorted(load(), key=date)
 some = [xs[i] for i in range(len(xs) - 3, len(xs))]
 some.sort(key=date)
+
+# A generator of keys works them out as it's read, so a change to an item counts until then.
+def dates_of(people):
+    for a in people:
+        yield a.date
+xs = sorted(load(), key=date)  # A
+late, lazy = dates_of(xs), (a.date for a in xs)
+xs[0].date = today  # B
+bisect(list(late), day)  # unmet A B
+bisect(list(lazy), day)  # unmet A B

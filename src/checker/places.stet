@@ -48,11 +48,7 @@ fn Checker.field_at(self, position: Expr) -> Text? {
 // Reads a variable, an attribute or a subscript.
 fn Checker.load(edit self, expr: Expr) -> Temp {
   slot = @slot_of(expr) else return @taken(expr.site)
-
-  // One that has been assigned is a plain attribute, whatever another class has by that name.
-  is_assigned = @state.peek(slot) is some(held) and held.origins.any(origin => origin is :field(_))
-  if not is_assigned and @copying(expr) is some(copying) { return @read_copy(expr, slot, copying) }
-
+  if @copying_at(expr, slot) is some(copying) { return @read_copy(expr, slot, copying) }
   is_first = @state.peek(slot) is none
   temp = @state.load(slot) else @meet(expr, slot)
   if slot is not :local(_) { @recall_table(expr, temp, is_first) }

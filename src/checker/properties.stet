@@ -75,6 +75,19 @@ fn renewed_fields(function: Function) -> List<Link> {
   fields
 }
 
+// One that has been assigned is a plain attribute, whatever another class has by that name.
+fn Checker.copying_at(edit self, path: Expr, slot: Slot) -> Copying? {
+  copying = try @copying(path)
+  if copying.is_sure or @state.peek(slot)?.is_told != false { copying } else { none }
+}
+
+// What an `assert` has told of this reading of the path goes for the later ones too.
+fn Checker.tell_of_copies(edit self, path: Expr, reading: Temp) {
+  slot = @slot_of(path) else return
+  if @copying_at(path, slot) is none { return }
+  @state.bind(slot, @state.hold(Value { ..@state.value(reading), is_told: true }))
+}
+
 // One reading of the path. It only has an order if an `assert` has told of one.
 fn Checker.read_copy(edit self, path: Expr, slot: Slot, copying: Copying) -> Temp {
   told = @state.load(slot)

@@ -200,11 +200,7 @@ fn Checker.vouch(edit self, name: Expr, other: Expr, site: Site) -> Bool {
   list = @evaluate(name)
   sort = @read_sort(list, arguments, site)
   @learn(list, Known { ..@known(list), likely: sort.apply(@known(list)).likely }, site, :checked)
-  if @copying(name) is not none and @slot_of(name) is some(slot) {
-    // It's told of every reading, so it's kept apart from this one.
-    @state.bind(slot, @copy_of(list, site))
-  }
-
+  @tell_of_copies(name, list)
   if not sort.is_pure { @unseen(site) }
   true
 }
