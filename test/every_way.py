@@ -24,7 +24,7 @@ UNSEEN = dict(
     scramble=list.reverse, which="north", logged=lambda function: function,
     run=lambda function: function(0), run_all=lambda functions: [function(0) for function in functions],
     start=lambda target, args: target(*args), forms=types.SimpleNamespace(each=lambda function: function(0)),
-    register=lambda function: None, run_through=list, grow=lambda items: items.append(1),
+    register=lambda function: None, run_through=list, begin=next, grow=lambda items: items.append(1),
 )
 
 HARMFUL = [
@@ -637,6 +637,7 @@ def yielding():
                 sort, f"made = iter({call})", f"{name} = [3, 1, 2, 0]", "out = list(made)", *probes("out"),
                 sort, "out = []", f"for n in {call}:", "    out.append(n)", f"    {turn}", *probes("out"),
                 turn, f"made = {call}", "next(made)", sort, "out = list(made)", *probes("out"),
+                f"{name}[:] = load() * 2", f"made = {call}", "begin(made)", sort, "out = list(made)", *probes("out"),
                 "class Desk:", f"    def turn(self): {turn}",
                 sort, "out = []", f"for n in {call}:", "    out.append(n)", "    Desk().turn()", *probes("out"),
             ]

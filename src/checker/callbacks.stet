@@ -15,10 +15,10 @@ fn Checker.function_named(self, expr: Expr) -> Site? {
 
 // Unseen code may read any of its arguments or what they hold, or call it with any of the others.
 fn Checker.hand_callbacks(edit self, arguments: [Expr], site: Site) {
-  if @is_idle() { return }
+  if @is_idle() and @later.pending.is_empty() { return }
   things = arguments.flat_map(argument => @refs_of(argument))
   reached = things + links.inside(things, [:element])
-  _ = @call_back(reached, reached, site)
+  if not @is_idle() { _ = @call_back(reached, reached, site) }
   @resume(reached, site)
 }
 
