@@ -97,12 +97,12 @@ pub type Gives =
   | entries
   | numbered
   | zipped
-  | tuples   // each of which has members of any operand
-  | wrapper  // a function that calls the first operand with the others
   | groups
+  | tuples     // each of which has members of any operand
   | flattened  // the members of its members
   | operands   // themselves
   | results    // of calling the first operand with members of the others
+  | wrapper    // a function that calls the first operand with the others
   | pair       // a key and its value
   | member
   | entry      // the one that the second operand names
@@ -122,7 +122,8 @@ pub table result_of(name: Str) -> Gives? {
   ".items"                                    => :entries
   "enumerate"                                 => :numbered
   "zip" or "itertools.zip_longest" or "itertools.product" => :zipped
-  "itertools.pairwise" or "itertools.tee" or "itertools.batched" or "itertools.permutations" => :tuples
+  "itertools.pairwise" or "itertools.tee" or "itertools.batched" => :tuples
+  "itertools.permutations"                    => :tuples
   "itertools.combinations" or "itertools.combinations_with_replacement" => :tuples
   "itertools.groupby"                         => :groups
   "itertools.chain.from_iterable" or "sum"    => :flattened

@@ -385,7 +385,8 @@ class Reader:
                 inner = [(part, Form.index(whole, self.expr(key))) for key, part in zip(keys, parts)]
                 whole = self.made(pattern, Form.dict([Entry(None, whole)]))  # for `**rest`
             case ast.MatchClass(kind, parts, fields, named):
-                inner = [(part, whole.form if last_name(kind) in SELF_MATCHING else Form.field(whole)) for part in parts]
+                form = whole.form if last_name(kind) in SELF_MATCHING else Form.field(whole)
+                inner = [(part, form) for part in parts]
                 inner += [(part, Form.attribute(whole, field)) for field, part in zip(fields, named)]
         if name := name_bound_by(pattern):
             yield name, whole

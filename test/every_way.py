@@ -207,14 +207,15 @@ def callbacks():
         yield [*start, f"register({callback})", "bisect(xs, 2, key=lambda n: -n)"]
     for handover in "start(tidy, [rows[0]])", "max(rows[:1], key=tidy)", "list(filter(tidy, rows[:1]))":
         yield [ROWS, "def tidy(row): row[0] = 9", handover, *probes("rows")]
-    heir = ["class Base(list):", "    def tidy(self): self[0] = 9", "    def add(self, n): self.append(n)", "class Heir(Base): pass"]
+    heir = ["class Base(list):", "    def tidy(self): self[0] = 9", "    def add(self, n): self.append(n)"]
+    heir.append("class Heir(Base): pass")
     yield [*heir, "rows = sorted([Heir([1]), Heir([2])])", "list(map(Heir.tidy, rows[:1]))", *probes("rows")]
     yield [*heir, "xs = Base(load())", "xs.sort()", "run(xs.add)", *probes("xs")]
     yield ["xs = sorted(load())", "start(lambda queue: queue.append(0), (xs,))", *probes("xs")]
 
     # A key that remembers its answers still gives the same ones.
-    score = ["known = {}", "def score(n):", "    known[n] = -n", "    return known[n]", "xs = sorted(load(), key=score)"]
-    yield [*score, "max(xs, key=score)", *["bisect(xs, 2, key=score)  # passes"] * 2]
+    score = ["known = {}", "def score(n):", "    known[n] = -n", "    return known[n]"]
+    yield [*score, "xs = sorted(load(), key=score)", "max(xs, key=score)", *["bisect(xs, 2, key=score)  # passes"] * 2]
 
 
 def generators_of(line):
@@ -284,7 +285,8 @@ GETTERS = [
     (["return [n for n in self.rows]"], False), (["return self.rows + []"], False), (["return [*self.rows]"], False),
     (["return sorted(self.rows, reverse=True)"], False), (["return self.copied()"], False),
     (["return twin(self.rows)"], False), (["return self.other"], False), (["return [2, 3, 1]"], False),
-    (["return self.rows[:] if which else self.rows"], False), (["made = self.rows[:]", "logged(made)", "return made"], False),
+    (["return self.rows[:] if which else self.rows"], False),
+    (["made = self.rows[:]", "logged(made)", "return made"], False),
     (["self.cache = list(self.rows)", "return self.cache"], False),
 ]
 
@@ -292,9 +294,11 @@ GETTERS = [
 def properties():
     """One reading of a property is sorted, and the next is searched."""
     start = [
-        "import functools", "def twin(items): return items[:]", "class Plain:", "    def __init__(self): self.held = load()",
-        "class Clerk:", "    def __init__(self): self.rows, self.cache = load(), None", "    def kept(self): return self.rows",
-        "    def copied(self): return twin(self.rows)", "    @property", "    def other(self): return list(self.rows)",
+        "import functools", "def twin(items): return items[:]",
+        "class Plain:", "    def __init__(self): self.held = load()",
+        "class Clerk:", "    def __init__(self): self.rows, self.cache = load(), None",
+        "    def kept(self): return self.rows", "    def copied(self): return twin(self.rows)",
+        "    @property", "    def other(self): return list(self.rows)",
     ]
     for body, is_kept in GETTERS:
         getter = ["def held(self):", *indented(body)]
@@ -306,8 +310,9 @@ def properties():
                 return [f"{name}.held.sort()", *probes(f"{name}.held", passes)]
 
             yield [
-                *start, *indented([*lines, "def use(self):", *indented(uses("self"))]), "clerk, plain = Clerk(), Plain()",
-                *uses("clerk"), *uses("plain", True), "Clerk().use()", "unknown = logged(Clerk())", *uses("unknown"),
+                *start, *indented([*lines, "def use(self):", *indented(uses("self"))]),
+                "clerk, plain = Clerk(), Plain()", *uses("clerk"), *uses("plain", True), "Clerk().use()",
+                "unknown = logged(Clerk())", *uses("unknown"),
                 "mine = clerk.held", "mine.sort()", *probes("mine", True), "clerk.held.reverse()", *probes("mine"),
             ]
     holders = [("{{'north': {}}}", "clerk.held['north']"), ("Box({})", "clerk.held.held")]
@@ -317,7 +322,8 @@ def properties():
         yield [*lines, f"{path}.sort()", *probes(path, passes)]
     yield [
         *start, "clerk = Clerk()", "up, down = clerk.other, clerk.other", "up.sort()", "down.sort(reverse=True)",
-        *probes("up", True), "clerk.rows.sort()", "assert clerk.other == sorted(clerk.other)", *probes("clerk.other", True),
+        *probes("up", True), "clerk.rows.sort()", "assert clerk.other == sorted(clerk.other)",
+        *probes("clerk.other", True),
     ]
 
 
@@ -341,7 +347,8 @@ OTHER_NAMES = [
     (["find = partial(@, key=down)"], "find(xs, 2)"), (["find = partial(@, xs)"], "find(2, key=down)"),
     (["find = partial(@, xs, 2, key=None)"], "find(key=down)"), ([], "partial(@, key=down)(xs, 2)"),
     (["find = partial(partial(@, xs), key=lambda n: -n)"], "find(2)"),
-    (["def finder(items, key): return partial(@, items, key=key)", "find = finder(xs, down)", "finder([], None)"], "find(2)"),
+    (["def finder(items, key): return partial(@, items, key=key)", "find = finder(xs, down)", "finder([], None)"],
+     "find(2)"),
     (["ys = xs", "find = partial(@, ys, key=down)", "ys = []"], "find(2)"),
     (["find = @ if which else bisect"], "find(xs, 2, key=down)"), ([], "(bisect if not which else @)(xs, 2, key=down)"),
     (["if which: find = @", "else: find = bisect"], "find(xs, 2, key=down)"),
@@ -360,7 +367,8 @@ def other_names():
         lines = ["xs.sort(key=down)", call + "  # passes", "xs.sort()", call, *probes("xs", function == "bisect")]
         yield [*start, *definitions, *lines]
         yield [*start, *definitions, "def act():", *indented(lines), "act()"]
-        if definitions[1:] == ["find = partial(find, key=down)"]:  # Code that doesn't see it assigned has to suit both keys.
+        if definitions[1:] == ["find = partial(find, key=down)"]:
+            # Code that doesn't see it assigned has to suit both keys.
             lines = [line.removesuffix("  # passes") for line in lines]
         if "finder" not in str(definitions) and "ys" not in str(definitions):
             yield [*start, *definitions, *in_method("act", lines), "Clerk().act()"]
@@ -375,8 +383,8 @@ def other_names():
            "by = logged(abs)", "xs.sort(key=by)", "find(xs, 2)"]
     yield [*start, "find = scramble if which else bisect", "xs.sort()", "find(xs)", *probes("xs")]
     for maker in "partial(groupby, key=lambda n: n % 2)", "groupby if which else zip":
-        lines = ["xs = load() * 2", "made = maker(xs)", "list(made)", "xs = [1, 1, 2]", "made = maker(xs)", "xs.append(1)"]
-        yield [*start, f"maker = {maker}", *lines, "list(made)"]
+        lines = ["xs = load() * 2", "made = maker(xs)", "list(made)", "xs = [1, 1, 2]", "made = maker(xs)"]
+        yield [*start, f"maker = {maker}", *lines, "xs.append(1)", "list(made)"]
     yield [*start, "maker = partial(groupby, key=None)", "xs.sort()", "for _, group in maker(xs):  # passes",
            "    bisect(list(group), 2)  # passes"]
 
@@ -608,8 +616,8 @@ YIELDING = [
     (["for n in kept(items): yield n"], True),
     (["yield from items", "yield 0"], False), (["for n in items: yield n", "for n in items: yield n"], False),
     (["for n in items: yield -n"], False), (["for n in reversed(items): yield n"], False),
-    (["for _ in range(2): yield from items"], False), (["for n in items:", "    yield n", "    items.reverse()"], False),
-    (["scramble(items)", "yield from items"], False),
+    (["for _ in range(2): yield from items"], False), (["scramble(items)", "yield from items"], False),
+    (["for n in items:", "    yield n", "    items.reverse()"], False),
 ]
 
 
@@ -622,7 +630,8 @@ def yielding():
         for definitions, name, call in [
             (["def some(items):", *lines], "xs", "some(xs)"), (["def some():", *lines], "items", "some()"),
             (["def some(items):", *lines], "xs", "kept(some(items=xs))"),
-            ([*in_class, "        items = self.items", *indented(lines), "clerk = Clerk()"], "clerk.items", "clerk.some()"),
+            ([*in_class, "        items = self.items", *indented(lines), "clerk = Clerk()"],
+             "clerk.items", "clerk.some()"),
             ([], "xs", "(n for n in xs if n != 2)"),
         ]:
             start = [*helper, *definitions, f"{name} = load() * 2"]

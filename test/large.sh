@@ -83,7 +83,9 @@ def main():
 with open("later.py", "w") as file:
     print("from bisect import bisect\nfrom functools import partial", file=file)
     print("def active(xs):\n    for a in xs:\n        if a.active: yield a", file=file)
-    print("class Office:", *(f"    def step{n}(self, xs): self.step{n + 1}(xs)" for n in range(150)), sep="\n", file=file)
+    print("class Office:", file=file)
+    for n in range(150):
+        print(f"    def step{n}(self, xs): self.step{n + 1}(xs)", file=file)
     print("    def step150(self, xs): last.append(late)", file=file)
     for n in range(300):
         print(f"""\
