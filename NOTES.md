@@ -1,38 +1,23 @@
 # Notes
 
 ## Open questions
-Each of these was tried. The first four let a search of an unsorted list pass with no report.
-1. Should a function that's handed to unseen code, as in `on_arrival(admit)`, count as called? It doesn't,
-   and a generator's or a coroutine's changes count only where it's made. Counting them would report
-   searches after a callback is merely registered.
-2. Should a change that's more than 3 methods deep count? It doesn't. Giving up every order there would
-   report most searches in scripts with many layers.
-3. Should these rarer misses be cured? An item that a `match` captures is changed. A property gives a new
-   copy each time, and that's sorted. `groups[len(seen)]` is searched after `seen` has grown. A caller
-   that isn't followed passes one list for two parameters.
-4. Should a search be found where the function is chosen at run time, as in
-   `search = bisect_left if first else bisect_right`? It isn't checked at all, nor is one by `partial`.
-
-The rest are reports on correct code.
-
-5. Rule 4 isn't met for a filter that's a generator function, or that goes by index, as in
-   `[xs[i] for i in range(len(xs)) if …]`. Are those common in the scripts?
-6. Should `xs.insert(bisect(xs, x), x)` keep the order, as `insort` does? It destroys it.
-7. Should a grouping pass after `sort(key=district, reverse=flag)`? It's reported, since an order has to
-   have a direction. So is one of two searches that both branches allow, if each filtered on another key.
-8. Should named tuples or dataclasses that are sorted with no key count as sorted by their first field?
-   A grouping by that field is reported.
+1. Should a decorator that the scripts don't show, as in `@on_arrival` above `def admit`, count as a
+   possible call at that line? It doesn't, though `on_arrival(admit)` does. Most decorators only wrap,
+   and counting them would blame a `def` for a search below it.
+2. Should a search be checked where its `partial` is kept in a field, as in `self.find(day)`? It's taken
+   for one of the other indirect calls, so it isn't.
 
 ## Rules that must always hold
 1. A sort is called needless only if removing it leaves every list the same.
 2. A search or a grouping passes only if its list has the order that it relies on.
 3. A later sort keeps the earlier keys as tie-breakers.
-4. Filtering never loses an order.
+4. Filtering never loses an order, whether it's by a comprehension, a loop, a generator or indexes.
 5. Where branches meet, only the ordering that both guarantee survives.
 6. Every report names the line that established or destroyed the order.
 7. A script is only read, and never run.
 8. A search or a grouping never passes after a line is seen to change what the order that it relies on
-   was worked out from, until the list is sorted again.
+   was worked out from, until the list is sorted again. That's so however the line reaches the list or
+   its items.
 
 ## What's assumed of a script
 Rules 1, 2 and 8 rest on these.
@@ -45,9 +30,11 @@ Rules 1, 2 and 8 rest on these.
 Rules 2 and 8 also assume these, since every search would be reported otherwise. Rule 1 doesn't.
 - Code that isn't followed changes only the lists that it's given, and the attributes of what it's
   given, and changes no item's key. What the scripts' own methods and functions are seen to change counts
-  too, at the line that calls them. A callback that's given to unseen code isn't taken to be called.
+  too, at the line that calls them. A callback is only called where it's handed over.
 - Lists that come from different parameters or calls are different lists, and their items are
-  different items. README.md has the rule for a change that can't be traced.
+  different items. So a caller that isn't followed passes different lists for different parameters.
+  README.md has the rule for a change that can't be traced.
+- A bound of a `range` isn't negative, unless it's written like `-3` or `-n`.
 - Only `contextlib.suppress` swallows an exception, and a key function always gives the same answer.
 - A value's `.year`, `.date()`, `[0]` and `[:n]` lead its order, as a date's or a tuple's do. So times that
   are sorted together are in one time zone.
@@ -64,15 +51,28 @@ Rules 2 and 8 also assume these, since every search would be reported otherwise.
 - A search in a function is judged at each call, and also alone if the function is a method, is passed
   around, or is never called.
 - Calls are followed about 16 deep, and 200 beneath any one call. Recursive and decorated functions,
-  generators, and those with `*args` or `**kwargs` aren't followed.
-- What a method changes is seen 3 methods deep. Any of the scripts' methods with its name may be the
-  one. While no list has an order to lose, only its own lines are looked at. A method that appends to a
-  list keeps its order only if it then sorts it, and doesn't leave that to another method.
-- Tracing the changes of one line, with all that it calls, stops after about 10,000 method calls or as
-  much other work. For the rest of that script or function, any change or method call destroys every
-  order, and calls within calls aren't followed.
+  coroutines, and those with `*args` or `**kwargs` aren't followed. A generator is followed only for the
+  order of what it yields, so a search in it is judged alone.
+- Any of the scripts' methods with a call's name may be the one. A method that appends to a list keeps
+  its order only if it then sorts it, and doesn't leave that to another method. In a generator, the sort
+  has to come before the next `yield`.
+- A callback counts wherever the call isn't followed, so also where it's given to a method or a class of
+  the scripts. Any of its parameters may get any other argument of that call, or what that holds. A key
+  or a test is a callback too, unless an order already rests on it.
+- A generator that's decorated or takes `*args` isn't a filter, and nor is a method unless its object is
+  `self` or is seen to be made, and no other method has its name. One that may change a list that it's
+  given destroys that list's order where it's made, as a coroutine does with any that it's given.
+- A generator that has started, or is inside a helper such as `islice`, loses its order if its list changes.
+- Indexes count as rising or falling if they're a `range`'s or `enumerate`'s, or are filtered or reversed
+  from a `range`. The subscript has to be just the variable, so `xs[i + 1]` gives no order. Nor does a
+  range that goes from negative to positive.
+- A property makes a new list if any of its paths does. Where an object's class isn't known, any class's
+  property of that name may be the one, until the attribute is assigned.
+- Code that doesn't see a variable assigned, as a method doesn't see a script's, has to suit each search
+  that's ever assigned to it. A choice that's no search counts as unseen code.
 - A key that reads over 1,000 things reads all that its functions are given.
-- An append or `insert` to a list that has items destroys its order, even at a place that `bisect` found.
+- An append or `insert` to a list that has items destroys its order, even at a place that `bisect` found,
+  as in `xs.insert(bisect(xs, x), x)`.
   `insort` keeps the order of its key, and loses the tie-breakers.
 - Assigning a field cuts off the order of every list at the first key that reads a field of that name.
 - An item that's compared whole is one key, so a change to a row's last place loses its first too.
@@ -88,9 +88,12 @@ Rules 2 and 8 also assume these, since every search would be reported otherwise.
   `day`, `date()` or `__getitem__`, that is no value's piece. A named tuple that begins with `year` is
   exempt.
 - Two branches that are grouped alike but sorted differently, such as up and down, meet in no order. If
-  each has filtered on a key that the other hasn't, they may keep just one of those keys.
+  each has filtered on a key that the other hasn't, they may keep just one of those keys, and a search
+  by the other is reported.
 - An assignment to `x[3]` counts for a key that takes the `len` of `x`, which may be a dict.
 - A field that an object's ordering ignores is also ignored by a list, a tuple or a dataclass that
   compares the object. A `__lt__` that compares the object is taken to read all of it.
+- Named tuples and dataclasses that are sorted with no key don't count as sorted by their first field,
+  so a grouping by that field is reported.
 - `if DEBUG:` is a real branch, even if DEBUG is always false.
 - A script that Python would refuse, or that nests more than about 40 deep, is refused.

@@ -49,17 +49,40 @@ To tell it of an order that it can't see, such as a query's or one that a class 
 - Sorts, with keys that are lambdas, functions, `attrgetter` or `itemgetter`.
 - Filters: comprehensions, loops that append, `filter`, slices, `*rest`, removals and itertools' filters.
   Keeping one district of a list that's sorted by district and date leaves it sorted by date.
+- A generator that yields some of a list's items, which has that list's order as it stands when it's read.
+- Taking `xs[i]` over a rising `range`, which is a filter, or over a falling one, which is a reversal.
 - Appends, insertions, reversals, copies, lists of keys such as `[a.date for a in xs]`, and groups.
 - Changes to what a key reads: an item, its fields and what's inside them, or a table of ranks. They may
-  be made under any name, in a loop, or by the scripts' own functions and methods.
+  be made under any name, in a loop, or by the scripts' own functions and methods. The item may come from
+  a `match`, or from one of Python's helpers, such as `pairwise` or `tee`.
 - Several names for one list, such as a variable, an entry of a dict and a field of an object.
+- Paths that give another list each time, such as a property that returns a copy, or `groups[len(seen)]`.
+- Searches and groupings that are called through `functools.partial`, or chosen by a conditional
+  expression or an `if`. The list has to suit every choice, and the report names the first that it doesn't.
 - Branches, loops, exceptions, and calls of the scripts' own functions.
 
 It sees a method destroy an order, but not establish one. Nor does it follow the order of lists that are
-filled inside a dict or returned in a tuple. Searches of those are reported as unknown. Neither a
-generator function nor a loop over indexes counts as a filter. It doesn't recognize a search that's
-written by hand, chosen at run time, or called through `*args` or `partial`. NOTES.md lists what it
-assumes of a script, and how far it looks.
+filled inside a dict or returned in a tuple. Searches of those are reported as unknown. It doesn't check
+a search that's written by hand, is given `*args`, or is called in any other indirect way, such as from a
+dict, a field or a callback's place. NOTES.md lists what it assumes of a script.
+
+## Code that runs later, or deep down
+- **Callbacks.** The scripts can't show when one runs. So a function, a lambda or a bound method, such as
+  `waiting.append`, that's handed to unseen code counts as possibly called at that line, and only there.
+  It can destroy an order, but never establish one, and one that changes nothing costs nothing. If it's
+  really called after a later sort, that's missed. A decorator isn't taken to call its function.
+- **Generators and coroutines.** Their changes count where they're made, and at each line that's seen to
+  read or await them. One that unseen code keeps and reads later is missed, as is a task that runs while
+  something else is awaited.
+- **Methods.** A change counts at any depth, as it does in functions, within these limits on work:
+  - Beneath one method call, it looks into 200 calls in the first three levels, and 200 more below those
+    or in callbacks and generators. A call past that, or a recursive one, counts as unseen code. It may
+    change the lists that it's given, and **any other change that it makes is missed.**
+  - While no list has an order to lose, it looks into 8 calls. A second name that a list gets after
+    those is missed.
+  - Tracing one line, with all that it calls, stops after about 10,000 method calls or as much other work.
+    For the rest of that script or function, any change or method call destroys every order, and calls
+    within calls aren't followed. So correct searches can be reported there.
 
 ## When an item changes
 A change cuts the order off at the first key that it can affect, and the keys before that survive. A
@@ -75,8 +98,7 @@ Its limit goes both ways:
   out, or to another object's field of the same name. Sort by a key that names its fields, or assert
   the order.
 - A harmful one can be missed. `find("Ann").priority = 9` isn't traced to `waiting`, if `find` and
-  `load` aren't in the scripts. It only counts if a key or an ordering in them reads `priority`. The
-  same goes for an item that a `match` captures.
+  `load` aren't in the scripts. It only counts if a key or an ordering in them reads `priority`.
 
 ## What's proved
 These hold for lists of any length, if the keys' values have a total order. Each is about one step,
@@ -96,7 +118,7 @@ given a true description of the list before it.
 
 **It gives up no order without cause** (src/order_exactness.stet, and the same files). These take
 different keys to be unrelated. The checker does give up orders where it can't tell what a line does,
-or runs into one of the limits in NOTES.md.
+or runs into one of the limits here or in NOTES.md.
 - A search or a grouping is refused only if some list of that description would break it.
 - A filter keeps the whole order, and a reversal turns all of it around.
 - Where branches meet, a search by keys that both are sorted by still passes, unless each branch has
@@ -116,9 +138,11 @@ that may share their parts, given what the key reads and the ways from the item 
 
 ## What's only tested
 Everything else: reading Python, choosing which functions to walk, telling keys apart, choosing which
-step each line is, knowing which names share a list, what a method does to a list, finding what a key
-reads and the ways to a changed thing, matching changes by a field's name, what a class's ordering
-ignores, which pieces lead a value, and the lines that a report names. So is that a script is never run.
+step each line is, knowing which names share a list, what a method, a callback or a generator does to a
+list, which generators and loops over indexes are filters, which properties make new lists, which search a
+name stands for, finding what a key reads and the ways to a changed thing, matching changes by a field's
+name, what a class's ordering ignores, which pieces lead a value, and the lines that a report names. So is
+that a script is never run.
 Nothing is checked at run time in place of a proof.
 
 - The scripts in testdata/ say in comments what each line should get.
@@ -126,7 +150,8 @@ Nothing is checked at run time in place of a proof.
   an item, and no search or grouping that passed may get a list out of order. The scripts change lists,
   change items, use classes whose orderings ignore some fields, and ask for pieces of values.
 - test/every_way.py has Python judge combinations that those don't write: the ways to hold a list, to run
-  a line, to share a variable between scripts, and to write a key or a filter.
+  a line now or later, to get at an item, to share a variable between scripts, and to write a key, a
+  filter, a property or a search.
 - test/against_model.py compares random scripts of sorts, filters, changes, branches and loops with a
   model. Every search and grouping must get the model's verdict, and so must every sort in the half
   that has no change to an item or unseen call. Each line that a report names must be one that
