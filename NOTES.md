@@ -1,11 +1,12 @@
 # Notes
 
 ## Open questions
-1. Should a decorator that the scripts don't show, as in `@on_arrival` above `def admit`, count as a
-   possible call at that line? It doesn't, though `on_arrival(admit)` does. Most decorators only wrap,
-   and counting them would blame a `def` for a search below it.
-2. Should a search be checked where its `partial` is kept in a field, as in `self.find(day)`? It's taken
-   for one of the other indirect calls, so it isn't.
+1. If code changes an item's key and then sorts one object's list, is the class's kept order spoiled? It
+   isn't, since objects from elsewhere are taken not to share items. If two of them do, the other's
+   search passes wrongly. Counting it would report every class with a method that redates and sorts again.
+2. Should an object that's handed to unseen code, as in `save(register)`, still be in its kept order? One
+   that's seen to be made isn't, and nor is `self`, since such code may change the attributes of what
+   it's given. So a method that calls `notify(self)` spoils its class.
 
 ## Rules that must always hold
 1. A sort is called needless only if removing it leaves every list the same.
@@ -18,16 +19,19 @@
 8. A search or a grouping never passes after a line is seen to change what the order that it relies on
    was worked out from, until the list is sorted again. That's so however the line reaches the list or
    its items.
+9. A search passes on a kept order only if no sequence of the scripts' methods and functions can leave
+   that list out of order.
+10. Putting a list in an object, a dict or a tuple never hides a seen change to it.
 
 ## What's assumed of a script
-Rules 1, 2 and 8 rest on these.
+Rules 1, 2 and 8 to 10 rest on these.
 - A key's values have a total order, so there's no NaN, and reading a field twice gives the same value.
 - Operators, subscripts, unpacking in a `for`, formatting, `print` and logging change nothing.
 - A method that's named like a list's, a dict's or a text's, such as `sort` or `get`, does what that
   does, unless one of the scripts defines a method of that name.
 - No other thread changes a list, and no name is rebound by `exec`, `globals()` or an unnamed script.
 
-Rules 2 and 8 also assume these, since every search would be reported otherwise. Rule 1 doesn't.
+Rules 2 and 8 to 10 also assume these, since every search would be reported otherwise. Rule 1 doesn't.
 - Code that isn't followed changes only the lists that it's given, and the attributes of what it's
   given, and changes no item's key. What the scripts' own methods and functions are seen to change counts
   too, at the line that calls them. A callback is only called where it's handed over.
@@ -48,16 +52,25 @@ Rules 2 and 8 also assume these, since every search would be reported otherwise.
   function of several lines, or that uses `:=`, is only the same as itself.
 - A sort whose key calls anything but simple built-ins is never needless.
 - A sort in a function is needless only if it would be for any caller.
-- A search in a function is judged at each call, and also alone if the function is a method, is passed
-  around, or is never called.
+- A search in a function is judged at each call, and also alone if the function is passed around, or is
+  never called. So is one in a method, which is also judged alone if it may be called on an object that
+  isn't seen to be made. It then starts from its class's kept order.
+- A search in a method is reported once, and so is one that fails on a kept order. A seen call comes first.
+- A kept order alone never makes a sort needless.
 - Calls are followed about 16 deep, and 200 beneath any one call. Recursive and decorated functions,
   coroutines, and those with `*args` or `**kwargs` aren't followed. A generator is followed only for the
   order of what it yields, so a search in it is judged alone.
-- Any of the scripts' methods with a call's name may be the one. A method that appends to a list keeps
-  its order only if it then sorts it, and doesn't leave that to another method. In a generator, the sort
-  has to come before the next `yield`.
-- A callback counts wherever the call isn't followed, so also where it's given to a method or a class of
-  the scripts. Any of its parameters may get any other argument of that call, or what that holds. A key
+- Where an object's class isn't known, any of the scripts' methods with a call's name may be the one. If
+  that appends to a list from outside, it keeps its order only if it then sorts it, and doesn't leave that
+  to another method. In a generator, the sort has to come before the next `yield`.
+- One pass that appends a list's items to the lists of an empty dict is a filter for each of them, and a
+  loop that sorts every list of a dict establishes the order for all.
+- Lists that are returned in a tuple each keep their own order and identity.
+- A decorator that the scripts don't show, as in `@on_arrival` above `def admit`, doesn't count as a call
+  of its function, though `on_arrival(admit)` does.
+- A search whose `partial` is kept in a field, as in `self.find(day)`, isn't checked.
+- A callback counts wherever the call isn't followed, so also where it's given to such a method or class
+  of the scripts. Any of its parameters may get any other argument of that call, or what that holds. A key
   or a test is a callback too, unless an order already rests on it.
 - A generator that's decorated or takes `*args` isn't a filter, and nor is a method unless its object is
   `self` or is seen to be made, and no other method has its name. One that may change a list that it's
