@@ -14,6 +14,7 @@ part checker/holdings
 part checker/indexes
 part checker/lists
 part checker/loops
+part checker/parts
 part checker/places
 part checker/previews
 part checker/properties
@@ -22,6 +23,7 @@ part checker/sorts
 part checker/statements
 part checker/streams
 part checker/tables
+part checker/tuples
 part checker/yields
 
 import ./choices { Assigned, Choice, Choices }
@@ -40,7 +42,7 @@ import ./relevance
 import ./state { Slot, State, Temp }
 import ./syntax { Arm, Call, Constant, Exit, Expr, Function, Scope, Site, Statement, Variable }
 import ./terms { Need, Table }
-import ./values { Cause, Kind, Known, Origin, Signs, Value }
+import ./values { Cause, Kind, Known, Origin, Piece, Signs, Value }
 
 type Checker {
   names: Names,

@@ -151,3 +151,5 @@ test "a key that reads too much to list still rests on all of it" {
   expect found_in("{script}{change}\nbisect(xs, 1, key=lambda a: a.size0)\n")
     == [(21, "unmet", [19, 20])]
 }
+
+test "lists in tuples" { check_samples("tuples.py") }

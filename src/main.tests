@@ -43,12 +43,14 @@ test "a script that can't be read gives exit code 2, and the rest are still chec
 
 test "at least one script has to be named" { expect main() == 2 }
 
-// The exit code and the report for one script.
-fn outcome_of(script: Str) -> (u8, Text) {
-  Fs.files["waitlist.py"] = copy script.bytes
-  Env.arguments = ["waitlist.py"]
+// The exit code and the report for these paths and texts.
+fn outcome_of_all(files: [(Str, Str)]) -> (u8, Text) {
+  for (path, text) in files { Fs.files[path] = copy text.bytes }
+  Env.arguments = files.map(((path, _)) => "{path}")
   (main(), Stdout.out.utf8_lossy())
 }
+
+fn outcome_of(script: Str) -> (u8, Text) { outcome_of_all([("waitlist.py", script)]) }
 
 test "a changed applicant is out of the order of whole items" {
   script = """
@@ -445,4 +447,32 @@ test "a list that doesn't suit several choices is reported for the first that's 
     """
 
   expect outcome_of("{script}{chosen}search(waiting, new)\n") == (1, report)
+}
+
+test "lists that are returned in a tuple keep their orders" {
+  nightly = """
+    from bisect import bisect_left
+
+    def split(rows):
+        active = [a for a in rows if a.active]
+        lapsed = sorted([a for a in rows if not a.active], key=lambda a: a.priority)
+        return active, lapsed
+
+    waiting = sorted(load(), key=lambda a: a.date)
+    active, lapsed = split(waiting)
+    active.sort(key=lambda a: a.date)
+    bisect_left(split(waiting)[0], today, key=lambda a: a.date)
+    bisect_left(lapsed, today, key=lambda a: a.date)
+    """
+
+  report = """
+    nightly.py:10: needless-sort: sort does nothing to `active`, which is already sorted by date
+      nightly.py:8: established here: sorted by date
+    nightly.py:12: unmet-order: bisect_left needs `lapsed` sorted by date, but it's sorted by priority, then date
+      nightly.py:8: established here: sorted by date
+      nightly.py:5: destroyed here: it's sorted again
+
+    """
+
+  expect outcome_of_all([("nightly.py", nightly)]) == (1, report)
 }

@@ -1,13 +1,15 @@
 // Which value each name has at one point of a script. Names that surely stand for one list share a
 // Value, so a change reaches them all. Those that only may are told by their origins, and keep just
 // what's true whether or not the change was to them.
+part state/parts
+
 import ./history { Event, History, Step }
 import ./links { Ref }
 import ./order { Order, Term }
 import ./passes { Pass }
 import ./syntax { Scope, Site, Variable }
 import ./terms { Table }
-import ./values { Cause, Known, Origin, Value }
+import ./values { Cause, Known, Origin, Piece, Value, ValueId }
 
 pub type Slot =
   | local(Variable)  // Only the code that's being followed can assign it.
@@ -16,8 +18,6 @@ pub type Slot =
 
 // Holds a value while the rest of its statement is worked out, which may change that value.
 pub type Temp = Size
-
-pub type ValueId = Size
 
 // A path is unlikely if it needs a `with` to swallow an exception. That can make a sort needed, but
 // doesn't make a search fail.
@@ -29,6 +29,7 @@ pub type State {
   slots: Map<Slot, ValueId> = Map(),
   temps: List<ValueId> = [],
   values: List<Value> = [],
+  part_count: Size = 0,  // how many values only other values held, when they were last counted
 }
 
 pub fn State.new() -> State { State {} }
@@ -80,7 +81,7 @@ pub fn State.mark(self) -> Mark { Mark { temps: @temps.size, passes: @passes.siz
 pub fn State.unwind(edit self, mark: Mark) {
   @temps.truncate(mark.temps)
   @end_passes(mark.passes)
-  if @values.size > 2 * (@slots.size + @temps.size) { @drop_unused() }
+  if @values.size > 2 * (@slots.size + @temps.size + @part_count) { @drop_unused() }
 }
 
 // The innermost loop, whose passes these are, has come to another item.
@@ -106,12 +107,24 @@ fn State.drop_unused(edit self) {
   var new_ids = Map<ValueId, ValueId>()
   for _, edit id in @slots { id = new_ids.get_or_insert(id, new_ids.size) }
   for edit id in @temps { id = new_ids.get_or_insert(id, new_ids.size) }
-  @values = new_ids.map((id, _) => @values[id])
+  var values = List<Value>(), named = copy new_ids.size
+  while values.size < new_ids.size {
+    var value = copy @values[new_ids.key_at(values.size)]
+    for _, edit id in value.parts { id = new_ids.get_or_insert(id, new_ids.size) }
+    values.push(value)
+  }
+
+  @part_count = values.size - named
+  @values = values
 }
 
-// The value can now be reached in ways that aren't tracked.
+// The value can now be reached in ways that aren't tracked, and so can what it holds.
 pub fn State.share(edit self, temp: Temp, is_stored: Bool = false) {
-  target = copy @value(temp)
+  @share_id(copy @temps[temp], is_stored)
+}
+
+fn State.share_id(edit self, id: ValueId, is_stored: Bool) {
+  target = copy @values[id]
   if target.kind is :plain or target.is_stored or (target.is_shared and not is_stored) { return }
   for edit value in @values {
     if value.origins.has_any(target.origins) {
@@ -119,6 +132,8 @@ pub fn State.share(edit self, temp: Temp, is_stored: Bool = false) {
       value.is_stored = value.is_stored or is_stored
     }
   }
+
+  for _, part in target.parts { @share_id(part, is_stored) }
 }
 
 // The line is about to make another list, which is none of those that it made in a loop's earlier
@@ -236,6 +251,9 @@ fn State.loosen(edit self, is_loose: fn(Slot, ValueId) -> Bool) {
   var uses = List.filled(@values.size, 0)
   for _, id in @slots { uses[id] += 1 }
   for id in @temps { uses[id] += 1 }
+  for value in @values {
+    for _, id in value.parts { uses[id] += 1 }
+  }
 
   for slot, edit id in @slots {
     if not is_loose(slot, id) { continue }
@@ -337,7 +355,10 @@ fn State.list_origins(self, ids: Set<ValueId>) -> Set<Origin> {
 
 // A value that may be this one, or any other.
 fn stranger(value: Value) -> Value {
-  Value { ..value, kind: :unknown, is_shared: true, is_empty: false, fill: none, signs: :mixed }
+  var other = Value { ..value, kind: :unknown, is_shared: true }
+  other.forget_items()
+  other.forget_shape()
+  other
 }
 
 // Keeps only what's true of both states, and returns whether that's less than this one knew.
@@ -372,7 +393,7 @@ pub fn State.merge(
 
   // Two names stay one value only if they are on both sides. A local that one side lacks hasn't
   // been assigned there, so a script that goes on to use it came by the other.
-  var pairs = Map<(ValueId?, ValueId?), ValueId>()
+  var pairs = Map<Pair, ValueId>()
   for slot, edit id in @slots {
     id = pairs.get_or_insert((id, other.slots.get(slot)), pairs.size)
   }
@@ -385,8 +406,11 @@ pub fn State.merge(
   for at, edit id in @temps { id = pairs.get_or_insert((id, other.temps[at]), pairs.size) }
 
   var values = List<Value>(), is_used = List.filled(@values.size, false)
-  for pair, _ in pairs {
-    value = match pair {
+  var depths = List.filled(pairs.size, 0)
+  @part_count = 0
+  while values.size < pairs.size {
+    (pair, depth) = (copy pairs.key_at(values.size), copy depths[values.size])
+    var value = match pair {
       (some(mine), some(theirs)) if other.reach != @reach =>
         @values[mine].or_rarely(other.values[theirs])
       (some(mine), some(theirs)) =>
@@ -394,6 +418,17 @@ pub fn State.merge(
       (some(mine), none) => @values[mine]
       (none, some(theirs)) => other.values[theirs]
       (none, none) => panic("each slot is on one side at least")
+    }
+
+    if depth == max_depth { value.shape = none }
+    value.parts.clear()
+    if value.shape is not none {
+      for (piece, inner) in @paired_parts(other, pair) {
+        value.parts[piece] = pairs.get_or_insert(inner, pairs.size)
+      }
+
+      @part_count += pairs.size - depths.size
+      depths.grow_to(pairs.size, depth + 1)
     }
 
     is_same = pair.0 is some(mine)
@@ -407,12 +442,19 @@ pub fn State.merge(
   is_changed
 }
 
-// Lets each slot be the things that it is in `other` too, and returns whether that's more.
+// Lets each slot and its parts be the things that it is in `other` too, and returns whether that's
+// more.
 pub fn State.add_things_of(edit self, other: State) -> Bool {
-  var has_grown = false
-  for slot, id in @slots {
-    theirs = other.peek(slot) else continue
+  var has_grown = false, seen = Set<(ValueId, ValueId)>()
+  var waiting = @slots.filter_map((slot, id) => (id, try other.slots.get(slot)))
+  while waiting.pop() is some((id, other_id)) {
+    theirs = other.values[other_id]
     edit mine = @values[id]
+    for piece, part in mine.parts {
+      inner = (part, theirs.parts.get(piece) else continue)
+      if seen.add(inner) { waiting.push(inner) }
+    }
+
     if theirs.refs.all(ref => mine.refs.has(ref)) and (theirs.is_new or not mine.is_new) {
       continue
     }

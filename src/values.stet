@@ -1,7 +1,7 @@
 // What is known about one Python value at one point of a script.
 import ./choices { Choices }
 import ./history { Event, History, Step, StepId }
-import ./links { Ref }
+import ./links { Link, Ref }
 import ./order { Order, Term }
 import ./passes { Fill }
 import ./syntax { Site }
@@ -53,6 +53,19 @@ pub fn Signs.wider(self, other: Signs) -> Signs {
 // Unlike a range, a list can be changed by code that isn't seen.
 pub fn Signs.in_a_list(self) -> Signs { @wider(:likely_alike) }
 
+// A value's number in its State.
+pub type ValueId = Size
+
+// What sort of thing a value is, if the values that it holds are tracked.
+pub type Shape = tuple
+
+fn Shape.common(self, other: Shape) -> Shape? {
+  if self == other { self } else { none }
+}
+
+// Where a value holds another.
+pub type Piece = at(Link)
+
 pub data Value {
   kind: Kind,
   known: Known = Known {},
@@ -70,6 +83,15 @@ pub data Value {
   fill: Fill? = none,
   signs: Signs = :mixed,
   choices: Choices = [],  // the searches that it may be
+  shape: Shape? = none,
+  parts: Map<Piece, ValueId> = Map(),  // It has none without a shape.
+}
+
+pub fn Value.is_none(self) -> Bool { @kind is :plain and @is_empty }
+
+pub fn Value.forget_shape(edit self) {
+  @shape = none
+  @parts.clear()
 }
 
 // It has been changed in place.
@@ -116,7 +138,7 @@ pub fn Value.may_be(edit self, refs: [Ref]) {
 
 pub data Cause { site: Site, event: Event }
 
-// What's true of a value that's one or the other.
+// What's true of a value that's one or the other. Its parts are up to the caller.
 pub fn Value.either(self, other: Value, cause: Cause, edit history: History) -> Value {
   if self == other { return self }
   known = @known.common(other.known)
@@ -152,7 +174,13 @@ fn Value.combined(self, other: Value, take known: Known, step: StepId) -> Value 
     fill: @common_fill(other),
     choices: @all_choices(other),
     signs: @signs_so_far().wider(other.signs_so_far()),
+    shape: @common_shape(other),
   }
+}
+
+fn Value.common_shape(self, other: Value) -> Shape? {
+  if @is_none() { return other.shape }
+  if other.is_none() { @shape } else { (try @shape).common(try other.shape) }
 }
 
 // A variable that may be None instead is only called where it isn't.
@@ -168,7 +196,9 @@ fn Value.common_fill(self, other: Value) -> Fill? {
   (try @fill).common(try other.fill)
 }
 
-// Whether the two say the same, whatever their histories and whichever things they are.
+// Whether the two say the same, whatever their histories and whichever things they are or hold.
 pub fn Value.is_like(self, other: Value) -> Bool {
-  self == Value { ..other, step: @step, refs: @refs, is_new: @is_new }
+  self == Value { ..other, step: @step, refs: @refs, is_new: @is_new, parts: @parts }
+    and @parts.size == other.parts.size
+    and @parts.all((piece, _) => other.parts.has(piece))
 }

@@ -280,6 +280,7 @@ fn Checker.hand_values(edit self, arguments: [Expr], values: [Temp], site: Site)
 
 fn Checker.hand_over(edit self, name: Expr, value: Temp, site: Site) {
   if @state.value(value).kind is :plain { return }
+  if name.form is not :tuple(_, _) { @hand_parts(value, site) }
   @change(name, value, Known {}, Cause { site, event: :handed })
   @outdate_counts(copy @state.value(value).refs, site)
 }

@@ -18,8 +18,9 @@ fn Checker.evaluate_form(edit self, expr: Expr, is_consumed: Bool) -> Temp {
     :constant(constant) => @constant(constant, site)
     :variable(_) | :attribute(_, _) | :index(_, _) => {
       if @names.meaning(expr) is :constant(constant) { return @constant(constant, site) }
-      @glance(expr)
-      @load(expr)
+      part = @look(expr) else return @load(expr)
+      @reread(part)
+      part
     }
     :imported(_) => if @names.member(expr) is none { @arrival(site) } else { @load(expr) }
     :function => {
@@ -39,7 +40,8 @@ fn Checker.evaluate_form(edit self, expr: Expr, is_consumed: Bool) -> Temp {
     :conditional(test, first, second) => @conditional(test, first, second, site)
     :call(call) => @call(call, is_consumed, site)
     :comprehension(found) => @comprehension(found, is_consumed, site)
-    :list(items, run) | :tuple(items, run) => @display(items, run, site)
+    :list(items, run) => @display(items, run, site)
+    :tuple(items, run) => @tuple(items, run, site)
     :collection(parts) => {
       for part in parts { @store(part) }
       @fresh(site, :container)
@@ -88,7 +90,10 @@ fn Checker.evaluate_form(edit self, expr: Expr, is_consumed: Bool) -> Temp {
 }
 
 // Works out an expression whose value isn't kept.
-fn Checker.glance(edit self, expr: Expr) {
+fn Checker.glance(edit self, expr: Expr) { _ = @look(expr) }
+
+// The same. It returns the value if it came by that anyway, as it does by a tuple's part.
+fn Checker.look(edit self, expr: Expr) -> Temp? {
   match expr.form {
     :constant(_) => {}
     :variable(_) => @note_mention(expr)
@@ -105,7 +110,12 @@ fn Checker.glance(edit self, expr: Expr) {
         @given[(@context, expr.site)] = values
       }
     }
-    :index(left, right) | :comparison(left, _, right) => {
+    :index(owner, position) => {
+      holder = @look_at_holder(owner)
+      @glance(position)
+      return @part_at(try holder, @link_at(position))
+    }
+    :comparison(left, _, right) => {
       @glance(left)
       @glance(right)
     }
@@ -115,8 +125,10 @@ fn Checker.glance(edit self, expr: Expr) {
       @glance(part)
       if symbols[at] is "in" | "not in" { @resume(@refs_of(part), expr.site) }
     }
-    else => _ = @evaluate(expr)
+    else => return @evaluate(expr)
   }
+
+  none
 }
 
 fn Checker.glance_at_bounds(edit self, bounds: syntax.Bounds) {
@@ -150,10 +162,13 @@ fn Checker.read_through(edit self, iterable: Temp, site: Site) {
 fn Checker.display(edit self, items: [Expr], run: syntax.Run, site: Site) -> Temp {
   if items is [Expr { form: :starred(inner), .. }] { return @copy_of(@consume(inner), site) }
   for item in items { @store(item) }
-  keys = @keys_of(run)
+  @displayed(items.size, run, site)
+}
 
-  list = @fresh(site, :container, if items.size <= 1 { order.trivial } else { Order { keys } })
-  @state.value(list).is_empty = items.is_empty()
+fn Checker.displayed(edit self, size: Size, run: syntax.Run, site: Site) -> Temp {
+  keys = @keys_of(run)
+  list = @fresh(site, :container, if size <= 1 { order.trivial } else { Order { keys } })
+  @state.value(list).is_empty = size == 0
   list
 }
 

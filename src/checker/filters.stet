@@ -37,8 +37,7 @@ fn Checker.comprehension(
 // `source` is what a generator expression's first loop goes through.
 fn Checker.keep_generator(edit self, function: Function, source: Expr, result: Temp, site: Site) {
   @may_give(result, [@pause(@visit(function.site, [@thing_of(source)], site))])
-  slot = @slot_of(source) else return
-  list = @state.load(slot) else return
+  list = @find(source) else return
   label = copy function.parameters[0].variable.name
   @keep_pending(
     @pending(function, Map.of_pairs([(label, source)]), site),

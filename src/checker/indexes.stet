@@ -70,7 +70,8 @@ fn Checker.indexed_passes(edit self, iteration: syntax.Iteration, stream: Stream
       continue
     }
 
-    items = @view_at(indexes, key, @load(owner), iteration.source.site)
+    list = @find_part(owner) else @load(owner)
+    items = @view_at(indexes, key, list, iteration.source.site)
     name = Origin.named(@table.term(indexed.list))
     @state.value(items).watched.add(name)
     passes.push(Pass { items, indexed })

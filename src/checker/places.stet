@@ -53,9 +53,14 @@ fn Checker.load(edit self, expr: Expr) -> Temp {
   temp = @state.load(slot) else @meet(expr, slot)
   if slot is not :local(_) { @recall_table(expr, temp, is_first) }
   @note_loaded(slot)
-  @read_groupings(temp)
-  @refresh(temp)
+  @reread(temp)
   temp
+}
+
+// A value that was kept is being used.
+fn Checker.reread(edit self, value: Temp) {
+  @read_groupings(value)
+  @refresh(value)
 }
 
 // Gives a slot that hasn't been assigned the value that it had all along.
@@ -137,8 +142,7 @@ fn Checker.assign(edit self, target: Expr, value: Temp) {
           @graph.put(@state.value(rest).refs, [:element], links.inside(refs, [:member]))
           @assign(name, rest)
         } else {
-          link: Link = if at < places { :place(at) } else { :member }
-          @assign(part, @taken_from(links.inside(refs, [link]), part.site))
+          @assign(part, @unpacked(value, if at < places { at } else { at - parts.size }, part.site))
         }
       }
     }

@@ -74,6 +74,7 @@ fn Checker.augment(edit self, target: Expr, is_sum: Bool, expr: Expr) {
   }
 
   @edit_by_operator(target, is_sum, expr)
+  @state.value(current).forget_shape()
   @assign(target, current)
 }
 

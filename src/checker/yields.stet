@@ -15,6 +15,7 @@ data Pending {
 // What has been found of the generator that's being tried out.
 data Trial {
   loaded: Set<Slot> = Set(),
+  parts: Set<Origin> = Set(),    // of those that it has read from tuples and the like
   sources: Set<Origin> = Set(),  // of the lists that it yields from
   is_filter: Bool = true,
 }
@@ -206,17 +207,22 @@ fn Checker.fields_of(
 
 // Whether it's a name that has this value.
 fn Checker.still_gives(edit self, name: Expr, value: Temp) -> Bool {
-  slot = @slot_of(name) else return false
-  @state.peek(slot)?.origins == @state.value(value).origins
+  @find(name) is some(now) and @state.value(now).origins == @state.value(value).origins
 }
 
 fn Checker.note_loaded(edit self, slot: Slot) {
   if edit @trial is some(trial) { trial.loaded.add(slot) }
 }
 
+fn Checker.note_part_loaded(edit self, part: Temp) {
+  value = @state.value(part)
+  if edit @trial is some(trial) { trial.parts.add_all(value.origins.union(value.watched)) }
+}
+
 // The generator only has the order that was found until one of the lists that it reads is changed.
 fn Checker.take_order(edit self, result: Temp, found: Value, trial: Trial, arguments: [Temp]) {
-  var read = arguments.map(argument => @state.value(argument)), watched = Set<Origin>()
+  var read = arguments.map(argument => @state.value(argument)), watched = copy trial.parts
+  if edit @trial is some(outer) { outer.parts.add_all(trial.parts) }
   for slot in trial.loaded {
     value = copy @state.peek(slot) else continue
     @note_loaded(slot)
@@ -224,7 +230,7 @@ fn Checker.take_order(edit self, result: Temp, found: Value, trial: Trial, argum
     read.push(value)
   }
 
-  var is_filter = false
+  var is_filter = trial.is_filter and trial.parts.has_any(trial.sources)
   for value in read {
     is_source = value.origins.union(value.watched).has_any(trial.sources)
     is_filter = is_filter or (is_source and trial.is_filter)
