@@ -1,5 +1,7 @@
 // Says what a name stands for, wherever that's the same for the whole run: a library's function,
 // one of the scripts' own, a constant, or a key such as attrgetter("date").
+part names/lineage
+
 import ./syntax {
   Binding, Call, Class, Constant, Expr, Function, Getter, Run, Scope, Script, Site, Variable,
 }
@@ -13,6 +15,8 @@ pub data Source { path: Text, script: Script }
 pub type Program {
   pub readonly sources: List<Source>,
   pub readonly functions: Map<Site, Function>,
+  pub readonly classes: Map<Scope, Class>,
+  family: Family = Family {},
   methods: Map<Text, List<Site>>,
   getters: Map<Text, List<Getter>>,
   by_path: Map<Text, Size>,
@@ -40,7 +44,11 @@ pub fn Program.new(take sources: List<Source>) -> Program {
     }
   }
 
-  Program { sources, functions, methods, getters, by_path }
+  classes = Map.of(sources.flat_map(source => source.script.classes), class => (class.scope, class))
+  var program = Program { sources, functions, classes, methods, getters, by_path }
+  family = Family.new(program)
+  program.family = family
+  program
 }
 
 pub fn Program.binding(self, variable: Variable) -> read Binding? {
@@ -52,11 +60,7 @@ pub fn Program.methods_named(self, title: Str) -> List<Site> { @methods.get(titl
 
 pub fn Program.getters_named(self, title: Str) -> [Getter] { @getters.get(title) else return [] }
 
-pub fn Program.has_bases(self, class: Scope) -> Bool {
-  @sources[class.script].script.classes.any(
-    each_one => each_one.scope == class and each_one.has_bases
-  )
-}
+pub fn Program.has_bases(self, class: Scope) -> Bool { @classes[class].has_bases }
 
 // The one that the class defines itself.
 pub fn Program.method_of(self, class: Class, title: Str) -> Site? {

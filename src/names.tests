@@ -44,3 +44,42 @@ test "a constant that another script assigns isn't one" {
   patched = "import settings\nsettings.DOWN = True\nsettings.DOWN"
   expect meaning_in([("a.py", patched), settings]) == :unknown
 }
+
+// The line of the method that the last class gets for `f`, looking after class number `start`.
+fn line_of_f(source: Str, start: Int? = none) -> Int? {
+  program = program_of([("a.py", source)])
+  classes = program.classes.keys()
+  :method(site) = program.member(classes[classes.size - 1], "f", start.map(at => classes[at - 1]))
+    else return none
+  site.line
+}
+
+const diamond = """
+  class A:    f = 1
+  class B(A): pass
+  class C(A):
+    def f(self): pass
+  class D(B, C): pass
+  """
+
+test "a method is looked up as Python does it" {
+  expect line_of_f(diamond) == 4
+  expect line_of_f(diamond, start: 2) == 4
+  expect line_of_f(diamond, start: 3) is none
+}
+
+test "a method isn't known if something else may take its place" {
+  base = "class A:\n  def f(self): pass\n"
+  expect line_of_f(base + "class B(A, Unseen): pass\n") == 2
+  rest = each(
+    "class B(Unseen, A): pass\n",
+    "class B(A):\n  def __init__(self): self.f = print\n",
+    "A.f = print\n",
+  )
+
+  expect line_of_f(base + rest) is none
+}
+
+test "classes that are each other's bases still have a lineage" {
+  expect line_of_f("class A(B): pass\nclass B(A):\n  def f(self): pass\n") == 3
+}

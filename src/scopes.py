@@ -1,6 +1,7 @@
 """Works out which scope each name in a script belongs to, by Python's own rules."""
 import ast
 import builtins
+import collections
 
 FUNCTIONS = (ast.FunctionDef, ast.AsyncFunctionDef, ast.Lambda)
 
@@ -48,7 +49,8 @@ class Namespace:
         nodes = list(own_nodes(body))
         self.globals = {name for n in nodes if isinstance(n, ast.Global) for name in n.names}
         nonlocals = {name for n in nodes if isinstance(n, ast.Nonlocal) for name in n.names}
-        self.locals = {*parameters, *map(name_bound_by, nodes)} - self.globals - nonlocals
+        self.counts = collections.Counter(map(name_bound_by, nodes))  # how many lines bind each name
+        self.locals = {*parameters, *self.counts} - self.globals - nonlocals
 
     def chain(self):
         """This namespace and those around it, from the inside out."""

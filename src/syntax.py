@@ -6,11 +6,11 @@ import itertools
 import operator
 import warnings
 
-from scopes import Namespace, name_bound_by, own_nodes
+from scopes import FUNCTIONS, Namespace, name_bound_by, own_nodes
 from stet import (
     Action, Arm, Attempt, BadScript, Binding, Bounds, Call, Class, Comprehension, ComprehensionKind,
     Constant, ConstantKind, Entry, Exit, Expr, Form, Function, FunctionKind, Getter, Iteration,
-    Keyword, Parameter, Run, Scope, Script, Site, Statement, Variable,
+    Keyword, Parameter, Role, Run, Scope, Script, Site, Statement, Variable,
 )
 
 # The modules whose names matter, if a script imports all of them with a star.
@@ -21,6 +21,11 @@ SELF_MATCHING = {"bool", "bytearray", "bytes", "dict", "float", "frozenset", "in
 
 # Stet panics at a value from Python that has more than about 256 levels, so this stays below that.
 MAX_DEPTH = 240
+
+ROLES = {"staticmethod": Role.static, "classmethod": Role.class_bound, "setter": Role.setter}
+
+# These give back the function that they're given.
+MARKERS = {"abstractmethod", "final", "override"}
 
 SYMBOLS = {
     ast.Sub: "-", ast.Mult: "*", ast.MatMult: "@", ast.Div: "/", ast.FloorDiv: "//", ast.Mod: "%",
@@ -141,19 +146,47 @@ def has_option(call, label, value):
     return any(each.arg == label and getattr(each.value, "value", None) is value for each in options)
 
 
-def class_of(node, scope):
+def class_of(node, scope, bases):
     fields = {
         each.target.id: each.value for each in node.body
         if isinstance(each, ast.AnnAssign) and isinstance(each.target, ast.Name)
+        and last_name(getattr(each.annotation, "value", each.annotation)) not in ("ClassVar", "KW_ONLY")
     }
+    given = [name for name, value in fields.items() if not has_option(value, "init", False)]
     is_ordered = any(has_option(decorator, "order", True) for decorator in node.decorator_list)
     return Class(
         scope=scope,
+        title=node.name,
         has_bases=bool(node.bases),
+        bases=bases,
+        is_dataclass="dataclass" in decorators_of(node),
         is_record=any(last_name(base) == "NamedTuple" for base in node.bases),
-        fields=[name for name, value in fields.items() if not has_option(value, "init", False)],
+        fields=sorted(given, key=lambda name: has_option(fields[name], "kw_only", True)),
         compared=[name for name, value in fields.items() if is_ordered and not has_option(value, "compare", False)],
+        attributes=sorted({*fields, *attributes_set_in(node)}),
     )
+
+
+def attributes_set_in(node):
+    for method in own_nodes(node.body):
+        if isinstance(method, FUNCTIONS) and (positional := method.args.posonlyargs + method.args.args):
+            for each in ast.walk(method):
+                match each:
+                    case ast.Attribute(ast.Name(owner), field, ast.Store()) if owner == positional[0].arg:
+                        yield field
+
+
+def role_of(node, outer):
+    decorators = [name for name in decorators_of(node) if name not in MARKERS]
+    if decorators == ["setter"]:
+        return Role.setter
+    if not isinstance(outer.node, ast.ClassDef) or outer.counts[getattr(node, "name", "")] != 1:
+        return Role.wrapped
+    if node.name in ("__new__", "__init_subclass__", "__class_getitem__"):
+        return Role.class_bound
+    if not decorators:
+        return Role.bound
+    return ROLES.get(decorators[0], Role.wrapped) if len(decorators) == 1 else Role.wrapped
 
 
 def last_name(node):
@@ -189,14 +222,19 @@ def record_fields(call):
 
 
 def patches_in(tree):
-    """The names that the script assigns in what it has imported, as `settings.LIMIT = 5` does."""
+    """The names that the script assigns in what it has imported, as `settings.LIMIT = 5` does, and in classes."""
     nodes = list(ast.walk(tree))
+    stores = [node for node in nodes if isinstance(node, ast.Attribute) and not isinstance(node.ctx, ast.Load)]
+
+    def assigned_in(owners):
+        return sorted({
+            node.attr for node in stores
+            if any(isinstance(part, ast.Name) and part.id in owners for part in ast.walk(node.value))
+        })
+
     imported = {name_bound_by(node) for node in nodes if isinstance(node, ast.alias)}
-    return sorted({
-        node.attr for node in nodes
-        if isinstance(node, ast.Attribute) and not isinstance(node.ctx, ast.Load)
-        and any(isinstance(part, ast.Name) and part.id in imported for part in ast.walk(node.value))
-    })
+    classes = {node.name for node in nodes if isinstance(node, ast.ClassDef)}
+    return assigned_in(imported), assigned_in({"cls", *imported, *classes})
 
 
 class Reader:
@@ -216,7 +254,7 @@ class Reader:
         body = self.block(tree.body)
         return Script(
             self.names.scope, body, self.functions, self.classes, self.getters, self.bindings,
-            self.has_unknown_names, patches_in(tree),
+            self.has_unknown_names, *patches_in(tree),
         )
 
     def site(self, node):
@@ -430,10 +468,11 @@ class Reader:
         return actions
 
     def class_actions(self, node):
-        parts = self.exprs([*node.decorator_list, *node.bases, *(k.value for k in node.keywords)])
+        decorators, bases = self.exprs(node.decorator_list), self.exprs(node.bases)
+        parts = decorators + bases + self.exprs(keyword.value for keyword in node.keywords)
         self.enter(node, node.body)
         body = [statement.action for statement in self.block(node.body)]
-        found = class_of(node, self.names.scope)
+        found = class_of(node, self.names.scope, bases)
         self.classes.append(found)
         self.exit()
         start = Action.evaluate(self.made(node, Form.unseen(parts)))
@@ -464,6 +503,7 @@ class Reader:
             kind=FunctionKind.generator if is_generator else kind,
             is_plain=not (packed or is_generator or isinstance(node, ast.AsyncFunctionDef)),
             is_method=isinstance(outer.node, ast.ClassDef),
+            role=role_of(node, outer),
             is_decorated=bool(decorators_of(node)),
             is_property=any(name in ("property", "cached_property", "setter") for name in decorators_of(node)),
             fields_read=fields_of(node, ast.Load),
@@ -508,7 +548,10 @@ class Reader:
                 return Form.index(self.expr(owner), self.expr(position))
             case ast.Call() if fields := record_fields(node):
                 scope = Scope(self.number, next(self.ids))
-                self.classes.append(Class(scope, has_bases=True, is_record=True, fields=fields, compared=[]))
+                self.classes.append(Class(
+                    scope, title="", has_bases=True, bases=[], is_dataclass=False, is_record=True, fields=fields,
+                    compared=[], attributes=fields,
+                ))
                 return Form.class_(self.classes[-1])
             case ast.Call(callee, arguments, keywords):
                 labeled = [Keyword(keyword.arg, self.expr(keyword.value)) for keyword in keywords]
@@ -597,8 +640,8 @@ class Reader:
         site, outer_scopes = self.site(node), [names.scope for names in self.names.outer.chain()]
         self.functions.append(Function(
             site, "generator", self.names.scope, outer_scopes, [Parameter(given, True, False, None)], body,
-            FunctionKind.expression, is_plain=False, is_method=False, is_decorated=False, is_property=False,
-            fields_read=[], fields_written=[],
+            FunctionKind.expression, is_plain=False, is_method=False, role=Role.wrapped, is_decorated=False,
+            is_property=False, fields_read=[], fields_written=[],
         ))
         return site
 

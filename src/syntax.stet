@@ -150,6 +150,7 @@ pub data Function {
   kind: FunctionKind,
   is_plain: Bool,  // It isn't async or a generator, and has no *args or **kwargs.
   is_method: Bool,
+  role: Role,
   is_decorated: Bool,
   is_property: Bool,        // or a cached one, or a property's setter
   fields_read: List<Text>,  // the attributes and constant subscripts that it mentions
@@ -159,13 +160,21 @@ pub data Function {
 // A call only runs the body at once if it's `direct`. An `expression` is a generator expression.
 pub type FunctionKind = direct | generator | coroutine | expression
 
+// What its class makes of a method. One that's `wrapped` has another decorator, or isn't the only
+// thing that its name is given.
+pub type Role = bound | static | class_bound | setter | wrapped
+
 // `fields` are the annotated ones, which a dataclass's arguments fill in order.
 pub data Class {
   scope: Scope,
+  title: Text,
   has_bases: Bool,
+  bases: List<Expr>,
+  is_dataclass: Bool,
   is_record: Bool,  // It's a named tuple or the like, which is ordered by its fields in turn.
   fields: List<Text>,
-  compared: List<Text>,  // those that it's ordered by, if it has `order=True`
+  compared: List<Text>,    // those that it's ordered by, if it has `order=True`
+  attributes: List<Text>,  // all that it annotates, and that its methods assign to their object
 }
 
 // A property that runs its function each time that it's read.
@@ -183,6 +192,7 @@ pub data Script {
   bindings: Map<Variable, Binding>,  // A built-in name has none.
   has_unknown_names: Bool,           // It imports * from a module whose names aren't known.
   patches: List<Text>,               // the names that it assigns in other modules
+  class_patches: List<Text>,         // those that it may assign in a class, from outside its body
 }
 
 pub type Binding =
