@@ -14,6 +14,8 @@ part checker/holdings
 part checker/indexes
 part checker/lists
 part checker/loops
+part checker/methods
+part checker/objects
 part checker/parts
 part checker/places
 part checker/previews
@@ -33,7 +35,7 @@ import ./formulas { Formula, Indexed, Part, Writer }
 import ./history { Event, History, Step }
 import ./library
 import ./links { Graph, Link, Ref, Root }
-import ./names { Constants, Meaning, Names, Program }
+import ./names { Constants, Meaning, Member, Names, Program }
 import ./order { Key, Order, Term }
 import ./passes { Fill, Pass, Pin }
 import ./projection { Column, Projection }
@@ -42,7 +44,7 @@ import ./relevance
 import ./state { Slot, State, Temp }
 import ./syntax { Arm, Call, Constant, Exit, Expr, Function, Scope, Site, Statement, Variable }
 import ./terms { Need, Table }
-import ./values { Cause, Kind, Known, Origin, Piece, Signs, Value }
+import ./values { Cause, Kind, Known, Object, Origin, Piece, Signs, Value }
 
 type Checker {
   names: Names,
@@ -52,6 +54,8 @@ type Checker {
   state: State = State.new(),
   graph: Graph = Graph.new(),
   given: Map<(Int, Site), List<Ref>> = Map(),  // what each expression last gave, in each context
+  // the calls and paths that were last followed, so that their names needn't be gone by
+  settled: Set<(Int, Site)> = Set(),
   later: Later = Later {},
   orderings: Orderings = Map(),
   ordering_reads: Set<Read> = Set(),  // all that any of them reads
@@ -133,6 +137,8 @@ fn Checker.start(edit self, running: [Scope]) {
   @state = State.new()
   @graph = Graph.new()
   @given.clear()
+  @settled.clear()
+  @names.objects.clear()
   @later = Later {}
   @groupings.clear()
   @exits.clear()
@@ -149,8 +155,13 @@ fn Checker.run_script(edit self, script: syntax.Script) {
 fn Checker.run_alone(edit self, function: Function) {
   @start([function.scope])
   @frames.push(Frame { function: function.site, scope: function.scope, call: none })
-  for parameter in function.parameters {
-    @bind_variable(parameter.variable, @unknown_argument(function, parameter), function.site)
+  for number, parameter in function.parameters {
+    value = @unknown_argument(function, parameter)
+    if number == 0 and takes_self(function) {
+      @shape_self(function, value, @names.program.heirs(function.outer_scopes[0]))
+    }
+
+    @bind_parameter(parameter.variable, value, function.site)
   }
 
   @run_to_end(function.body)

@@ -153,3 +153,5 @@ test "a key that reads too much to list still rests on all of it" {
 }
 
 test "lists in tuples" { check_samples("tuples.py") }
+
+test "objects that the scripts are seen to make" { check_samples("objects.py") }

@@ -213,7 +213,7 @@ pub fn Writer.formula(self, expr: Expr) -> Formula? {
   if @names.meaning(expr) is :constant(constant) { return Formula { text: constant.text } }
 
   match expr.form {
-    :variable(name) => of_variable(name)
+    :variable(name) => of_variable(@names.objects.get(name) else name)
     :attribute(owner, field) => {
       formula = @path(try @formula(owner), field)
       member = @names.member(expr) else return formula

@@ -278,7 +278,7 @@ test "a change four methods deep counts" {
   report = """
     waitlist.py:19: unmet-order: bisect_left needs `waiting` sorted by date, but it's in no known order
       waitlist.py:3: established here: sorted by date
-      waitlist.py:18: destroyed here: the call may change it
+      waitlist.py:16: destroyed here: items are added
 
     """
 

@@ -86,8 +86,12 @@ pub type Meaning =
   | item_getter(List<Constant>)
 
 // `arguments` has what was passed to the calls that are being followed, and what `partial` has
-// bound.
-pub data Names { program: read Program, arguments: Map<Variable, Meaning> = Map() }
+// bound. `objects` has what keys call each running method's `self`.
+pub data Names {
+  program: read Program,
+  arguments: Map<Variable, Meaning> = Map(),
+  objects: Map<Variable, Variable> = Map(),
+}
 
 pub fn Names.meaning(self, expr: Expr) -> Meaning { @resolve(expr, 0) }
 

@@ -4,12 +4,12 @@
 part state/parts
 
 import ./history { Event, History, Step }
-import ./links { Ref }
+import ./links { Link, Ref }
 import ./order { Order, Term }
 import ./passes { Pass }
 import ./syntax { Scope, Site, Variable }
 import ./terms { Table }
-import ./values { Cause, Known, Origin, Piece, Value, ValueId }
+import ./values { Cause, Known, Origin, Piece, Tag, Value, ValueId }
 
 pub type Slot =
   | local(Variable)  // Only the code that's being followed can assign it.
@@ -126,14 +126,15 @@ pub fn State.share(edit self, temp: Temp, is_stored: Bool = false) {
 fn State.share_id(edit self, id: ValueId, is_stored: Bool) {
   target = copy @values[id]
   if target.kind is :plain or target.is_stored or (target.is_shared and not is_stored) { return }
-  for edit value in @values {
-    if value.origins.has_any(target.origins) {
+  kin = target.kin()
+  for each_id, edit value in @values {
+    if each_id == id or value.origins.has_any(kin) {
       value.is_shared = true
       value.is_stored = value.is_stored or is_stored
     }
   }
 
-  for _, part in target.parts { @share_id(part, is_stored) }
+  for _, part in target.parts { @share_id(part, is_stored and target.shape == :tuple) }
 }
 
 // The line is about to make another list, which is none of those that it made in a loop's earlier
@@ -149,8 +150,11 @@ pub fn State.make_way(edit self, context: Int, site: Site) {
 // Something now holds these things.
 pub fn State.note_put(edit self, thing: [Ref]) {
   if not thing.any(ref => ref.path.is_empty()) { return }
-  for edit value in @values {
-    if value.is_new and value.refs.any(ref => thing.has(ref)) { value.is_new = false }
+  for id in 0..@values.size {
+    if @values[id].is_new and @values[id].refs.any(ref => thing.has(ref)) {
+      @values[id].is_new = false
+      @expose_fields(id)
+    }
   }
 }
 
@@ -158,12 +162,15 @@ pub fn State.note_put(edit self, thing: [Ref]) {
 pub fn State.change(edit self, temp: Temp, known: Known, cause: Cause, edit history: History) {
   target = copy @value(temp)
   reaches_stored = target.is_taken and cause.event is not :handed | :replaced
+  kin = target.kin()
   for id, edit value in @values {
     if id == @temps[temp] {
       value.learn(known, cause, edit history)
-    } else if value.watched.has_any(target.origins) {
+    } else if value.watched.has_any(kin) {
       value.learn(Known {}, cause, edit history)
-    } else if value.origins.has_any(target.origins) or (reaches_stored and value.is_stored) {
+    } else if value.tags.has_any(target.tags) {
+      value.learn(Known { ..value.known.common(known), likely: known.likely }, cause, edit history)
+    } else if value.origins.has_any(kin) or (reaches_stored and value.is_stored) {
       event = if value.origins == target.origins { cause.event } else { :aliased }
       value.learn(value.known.common(known), Cause { ..cause, event }, edit history)
     } else {
@@ -220,20 +227,22 @@ pub fn State.change_some(
 
 // The slots that may hold this value.
 pub fn State.slots_of(self, temp: Temp) -> List<Slot> {
-  origins = @value(temp).origins
-  @slots.filter_map((slot, id) => if @values[id].origins.has_any(origins) { slot } else { none })
+  kin = @value(temp).kin()
+  @slots.filter_map((slot, id) => if @values[id].origins.has_any(kin) { slot } else { none })
 }
 
 // Items are taken out of the list, or moved. Other lists may have it in their keys, or as an item.
 pub fn State.disturb(edit self, temp: Temp) {
   target = copy @value(temp)
   target_id = copy @temps[temp]
+  kin = target.kin()
   for id, edit value in @values {
-    is_affected = target.is_shared or value.watched.has_any(target.origins)
+    is_affected = target.is_shared or value.watched.has_any(kin)
     if is_affected and id != target_id { value.known.certain = Order {} }
   }
 
-  @loosen((slot, id) => slot is :element(_) and id != target_id)
+  var uses = @uses()
+  @loosen(edit uses, (slot, id) => slot is :element(_) and id != target_id)
 }
 
 // Code that can't be seen has run. It's known to have left the list in `spared` alone.
@@ -243,11 +252,18 @@ pub fn State.doubt(edit self, spared: Temp? = none) {
     value.is_shared = true
   }
 
-  @loosen((slot, _) => slot is not :local(_))
+  var uses = @uses()
+  @loosen(edit uses, (slot, _) => slot is not :local(_))
+  for holder in 0..@values.size {
+    if @values[holder].shape is none | some(:tuple) { continue }
+    for piece, id in copy @values[holder].parts {
+      @values[holder].parts[piece] = loosened(edit @values, edit uses, id)
+    }
+  }
 }
 
-// These slots may have been given other lists, so each gets a Value of its own.
-fn State.loosen(edit self, is_loose: fn(Slot, ValueId) -> Bool) {
+// How many slots, temps and other values hold each value.
+fn State.uses(self) -> List<Int> {
   var uses = List.filled(@values.size, 0)
   for _, id in @slots { uses[id] += 1 }
   for id in @temps { uses[id] += 1 }
@@ -255,17 +271,33 @@ fn State.loosen(edit self, is_loose: fn(Slot, ValueId) -> Bool) {
     for _, id in value.parts { uses[id] += 1 }
   }
 
-  for slot, edit id in @slots {
-    if not is_loose(slot, id) { continue }
-    if uses[id] > 1 {
-      uses[id] -= 1
-      @values.push(@values[id])
-      id = @values.size - 1
-    }
+  uses
+}
 
-    @values[id].known.certain = Order {}
-    @values[id].kind = :unknown
+// These slots may have been given other lists.
+fn State.loosen(edit self, edit uses: List<Int>, is_loose: fn(Slot, ValueId) -> Bool) {
+  for slot, edit id in @slots {
+    if is_loose(slot, id) { id = loosened(edit @values, edit uses, id) }
   }
+}
+
+// A Value of its own for one holder of this one. One with parts stays whole, so that they do.
+fn loosened(edit values: List<Value>, edit uses: List<Int>, shared: ValueId) -> ValueId {
+  if values[shared].shape is not none {
+    values[shared].make_unsure()
+    return shared
+  }
+
+  var id = shared
+  if uses[id] > 1 {
+    uses[id] -= 1
+    values.push(values[id])
+    id = values.size - 1
+  }
+
+  values[id].known.certain = Order {}
+  values[id].kind = :unknown
+  id
 }
 
 // These terms may have new values, as when a field is assigned.
@@ -350,12 +382,12 @@ fn State.outdate_readers(edit self, cut: Set<ValueId>, site: Site, edit history:
 // The origins of those values that aren't iterators.
 fn State.list_origins(self, ids: Set<ValueId>) -> Set<Origin> {
   lists = ids.keys().filter(id => @values[id].watched.is_empty())
-  Set.of(lists.flat_map(id => @values[id].origins.keys()))
+  Set.of(lists.flat_map(id => @values[id].kin().keys()))
 }
 
 // A value that may be this one, or any other.
 fn stranger(value: Value) -> Value {
-  var other = Value { ..value, kind: :unknown, is_shared: true }
+  var other = Value { ..value, kind: :unknown, is_shared: true, tags: Set() }
   other.forget_items()
   other.forget_shape()
   other
@@ -405,7 +437,7 @@ pub fn State.merge(
   @temps.truncate(other.temps.size)
   for at, edit id in @temps { id = pairs.get_or_insert((id, other.temps[at]), pairs.size) }
 
-  var values = List<Value>(), is_used = List.filled(@values.size, false)
+  var values = List<Value>(), is_used = Set<ValueId>()
   var depths = List.filled(pairs.size, 0)
   @part_count = 0
   while values.size < pairs.size {
@@ -423,7 +455,7 @@ pub fn State.merge(
     if depth == max_depth { value.shape = none }
     value.parts.clear()
     if value.shape is not none {
-      for (piece, inner) in @paired_parts(other, pair) {
+      for (piece, inner) in @paired_parts(edit other, pair, site, edit history) {
         value.parts[piece] = pairs.get_or_insert(inner, pairs.size)
       }
 
@@ -431,9 +463,7 @@ pub fn State.merge(
       depths.grow_to(pairs.size, depth + 1)
     }
 
-    is_same = pair.0 is some(mine)
-      and not replace(edit is_used[mine], true)
-      and value.is_like(@values[mine])
+    is_same = pair.0 is some(mine) and is_used.add(mine) and value.is_like(@values[mine])
     is_changed = is_changed or not is_same
     values.push(value)
   }
@@ -472,14 +502,19 @@ fn State.add_places_of(edit self, other: State, site: Site, edit history: Histor
   before = @slots.size
   for slot, id in other.slots {
     if slot is :local(_) or @slots.has(slot) { continue }
-    var value = stranger(other.values[id])
-    if value.known.likely != Order {} {
-      value.step = history.add(Step { site, event: :arrived, order: Order {} })
-    }
-
-    value.known = Known {}
-    @slots[slot] = @add(value)
+    @slots[slot] = @add_unmet(other.values[id], site, edit history)
   }
 
   @slots.size > before
+}
+
+// For a place or a field that has this value on another path.
+fn State.add_unmet(edit self, theirs: Value, site: Site, edit history: History) -> ValueId {
+  var value = stranger(theirs)
+  if value.known.likely != Order {} {
+    value.step = history.add(Step { site, event: :arrived, order: Order {} })
+  }
+
+  value.known = Known {}
+  @add(value)
 }

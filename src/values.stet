@@ -4,7 +4,7 @@ import ./history { Event, History, Step, StepId }
 import ./links { Link, Ref }
 import ./order { Order, Term }
 import ./passes { Fill }
-import ./syntax { Site }
+import ./syntax { Scope, Site, Variable }
 
 // Code that the scripts don't show might change any item, or any list that it can reach. Assuming
 // that it does would flag every search after a log message, and assuming that it doesn't would call
@@ -40,7 +40,13 @@ pub type Origin =
   | made(context: Int, Site)
   | made_earlier(context: Int, Site)  // by a line that has since made another
   | field(Text)
-  | named(Term)  // It's only watched, by an iterator that looks this path up as it goes.
+  | named(Term)    // It's only watched, by an iterator that looks this path up as it goes.
+  | own(Text)      // what an attribute of `self` held before its method began
+  | kept_as(Text)  // It's this attribute of an object that's tracked, so it's no other such one's.
+  | read_as(Text)  // It may be that attribute of any object.
+
+// Values that have a tag in common are one list, as long as unseen code has rebound nothing.
+pub type Tag = stored(context: Int, Site, Link)
 
 // Whether a list's numbers are all negative or none are, so that as indexes they keep their order.
 // This goes from the most known to the least.
@@ -57,10 +63,25 @@ pub fn Signs.in_a_list(self) -> Signs { @wider(:likely_alike) }
 pub type ValueId = Size
 
 // What sort of thing a value is, if the values that it holds are tracked.
-pub type Shape = tuple
+pub type Shape = tuple | object(Object)
+
+// An object that's seen to be made, or the `self` of a method that's run alone.
+pub data Object {
+  classes: List<Scope>,  // It's of one of these exactly.
+  name: Variable?,  // what keys call it, so that `self.key` is the same in all its methods
+  is_unfinished: Bool = false,  // Its constructor is running.
+  is_foreign: Bool = false,  // It's such a `self`.
+}
 
 fn Shape.common(self, other: Shape) -> Shape? {
-  if self == other { self } else { none }
+  if self == other { return self }
+  (:object(mine), :object(theirs)) = (self, other) else return none
+  :object(Object {
+    classes: mine.classes + theirs.classes.filter(class => not mine.classes.has(class)),
+    name: if mine.name == theirs.name { mine.name } else { none },
+    is_unfinished: mine.is_unfinished and theirs.is_unfinished,
+    is_foreign: mine.is_foreign or theirs.is_foreign,
+  })
 }
 
 // Where a value holds another.
@@ -83,8 +104,28 @@ pub data Value {
   fill: Fill? = none,
   signs: Signs = :mixed,
   choices: Choices = [],  // the searches that it may be
+  tags: Set<Tag> = Set(),
+  is_unsure: Bool = false,  // Unseen code may have put another in its place, under some name.
   shape: Shape? = none,
   parts: Map<Piece, ValueId> = Map(),  // It has none without a shape.
+}
+
+// The origins that another value has one of, if it may be this one.
+pub fn Value.kin(self) -> Set<Origin> {
+  Set.of(@origins.map(origin => match origin {
+    :kept_as(name) => Origin.read_as(name)
+    :read_as(name) => :kept_as(name)
+    else => origin
+  }))
+}
+
+pub fn Value.object(self) -> Object? {
+  if @shape is some(:object(object)) { object } else { none }
+}
+
+pub fn Value.make_unsure(edit self) {
+  @is_unsure = true
+  @known.certain = Order {}
 }
 
 pub fn Value.is_none(self) -> Bool { @kind is :plain and @is_empty }
@@ -115,6 +156,7 @@ pub fn Value.learn(edit self, take known: Known, cause: Cause, edit history: His
   }
 
   @known = known
+  if @is_unsure { @known.certain = Order {} }
 }
 
 pub fn Value.has_order(self) -> Bool { @kind is not :plain and @known.likely != Order {} }
@@ -174,8 +216,15 @@ fn Value.combined(self, other: Value, take known: Known, step: StepId) -> Value 
     fill: @common_fill(other),
     choices: @all_choices(other),
     signs: @signs_so_far().wider(other.signs_so_far()),
+    tags: @common_tags(other),
+    is_unsure: @is_unsure or other.is_unsure,
     shape: @common_shape(other),
   }
+}
+
+fn Value.common_tags(self, other: Value) -> Set<Tag> {
+  if @is_none() { return other.tags }
+  if other.is_none() { @tags } else { @tags.intersection(other.tags) }
 }
 
 fn Value.common_shape(self, other: Value) -> Shape? {

@@ -19,7 +19,7 @@ xs = load()
 office = Office(xs)
 xs.sort(key=date)  # A
 office.queue.pop()
-office.queue.sort(key=date)
+office.queue.sort(key=date)  # needless A
 bisect(xs, day, key=date)
 office.queue.append(new)  # B
 bisect(xs, day, key=date)  # unmet A B

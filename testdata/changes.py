@@ -329,10 +329,10 @@ class Adult(Person):
 class Baby(Person):
     def __init__(self, home):
         super().__init__(0)
-        home.members.append(self)
+        home.members.append(self)  # B
 homes = sorted(load(), key=lambda h: (h.rank, len(h.members)))  # A
 Adult()
-Baby(homes[0])  # B
+Baby(homes[0])
 groupby(homes, rank)
 groupby(homes, lambda h: (h.rank, len(h.members)))  # unmet A B
 
@@ -419,7 +419,7 @@ class Office:
     number: int
     rows: list = field(compare=False)
     ranks: dict = field(compare=False)
-office = Office(1, [[1], [2]], {"flooded": 1})
+office = Office(1, [[2], [1]], {"flooded": 1})
 office.rows.sort()  # A
 xs = sorted(load(), key=lambda a: office.ranks[a.kind])  # B
 for row in office.rows:

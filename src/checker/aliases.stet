@@ -13,9 +13,9 @@ fn Checker.change_aliases(edit self, list: Temp, known: Known, cause: Cause) {
     @note_reordered(refs, known.likely, cause.event)
   }
 
+  kin = @state.value(list).kin()
   @change_thing(Thing { refs, is_new }, known, Cause { ..cause, event: :aliased }, value => {
-    not value.origins.has_any(origins)
-      and not (is_direct and value.refs.all(ref => ref.is_direct()))
+    not value.origins.has_any(kin) and not (is_direct and value.refs.all(ref => ref.is_direct()))
   })
 }
 
@@ -42,20 +42,35 @@ fn Checker.change_thing(
   is_held = thing.refs.all(ref => not ref.path.is_empty())
   ids = @state.ordered_where(value => is_wanted(value) and not (is_held and value.is_new))
   if ids.is_empty() { return }
-  sources = @graph.sources(thing.refs)
-  ways = @graph.routes(sources, ref => not thing.is_new or ref.path.is_empty())
+  ways = @ways_to(thing)
   @state.change_some(ids, known, cause, edit @history, refs => {
     @graph.is_tangled() or refs.any(ref => ways.any(way => way.may_be(ref)))
   })
 }
 
+fn Checker.ways_to(edit self, thing: Thing) -> List<Ref> {
+  sources = @graph.sources(thing.refs)
+  @graph.routes(sources, ref => not thing.is_new or ref.path.is_empty())
+}
+
 // Its entries or its fields may be other things now, under each of its names.
 fn Checker.outdate_contents(edit self, name: Expr, holder: Temp, site: Site) {
-  var paths = @state.slots_of(holder).map(slot => match slot {
+  var paths = @paths_to(holder)
+  for (object, field) in @state.fields_holding(holder) {
+    paths.extend(@paths_to(object).map(path => Formula { ..path, text: "{path.text}.{field}" }))
+  }
+
+  if @path_of(name) is some(path) { paths.push(path) }
+  @invalidate(Set.of(paths.flat_map(path => @table.inside(path))).keys(), site)
+  @lose_fields(holder, site)
+}
+
+fn Checker.paths_to(self, value: Temp) -> List<Formula> {
+  var paths = @state.slots_of(value).map(slot => match slot {
     :local(variable) => formulas.of_variable(variable)
     :place(term) | :element(term) => @table.formula(term)
   })
 
-  if @path_of(name) is some(path) { paths.push(path) }
-  @invalidate(Set.of(paths.flat_map(path => @table.inside(path))).keys(), site)
+  if @state.value(value).object()?.name is some(name) { paths.push(formulas.of_variable(name)) }
+  paths
 }

@@ -30,10 +30,14 @@ fn only_argument(call: Call) -> read Expr? {
 }
 
 fn Checker.call(edit self, call: Call, is_consumed: Bool, site: Site) -> Temp {
+  @settled.swap_remove((@context, call.callee.site))
   match @names.meaning(call.callee) {
+    :class(class) => if @make_object(class, call, site) is some(object) { return object }
     :library(full_name) => {
       if @library_call(full_name, call, is_consumed, site) is some(result) { return result }
-      if library.only_reads(full_name) { return @reader_call(call, site) }
+      if library.only_reads(full_name) or (full_name == "getattr" and @starts_with_object(call)) {
+        return @reader_call(call, site)
+      }
     }
     :function(function) => {
       program = @names.program
@@ -65,6 +69,10 @@ fn Checker.call(edit self, call: Call, is_consumed: Bool, site: Site) -> Temp {
 fn Checker.unknown_call(edit self, call: Call, site: Site) -> Temp {
   result = @unseen_call(call, site)
   @call_held(@refs_of(call.callee), call, result, site)
+  if @state.has_holders() and @find(call.callee) is some(callee) {
+    @run_special(callee, ["__call__"], @all_refs(call), site)
+  }
+
   result
 }
 
@@ -137,6 +145,7 @@ fn Checker.library_call(
       for argument in [owner, field, value] { @store(argument) }
       @unseen(site)
       @invalidate(@table.using_field(@field_at(field)), site)
+      @outdate_fields(@field_at(field), site, _ => true)
       @fresh(site, :plain)
     }
     :exit => {
@@ -181,7 +190,12 @@ fn Checker.method_call(
   is_consumed: Bool,
   site: Site,
 ) -> Temp {
+  named = @call_super(owner, title, call, is_consumed, site)
+    else @call_by_class(owner, title, call, is_consumed, site)
+  if named is some(result) { return result }
+
   receiver = @evaluate(owner)
+  if @call_member(owner, receiver, call, is_consumed, site) is some(result) { return result }
   if @generate_by_method(owner, receiver, title, call, is_consumed, site) is some(result) {
     return result
   }
@@ -280,7 +294,7 @@ fn Checker.hand_values(edit self, arguments: [Expr], values: [Temp], site: Site)
 
 fn Checker.hand_over(edit self, name: Expr, value: Temp, site: Site) {
   if @state.value(value).kind is :plain { return }
-  if name.form is not :tuple(_, _) { @hand_parts(value, site) }
+  if name.form is not :tuple(_, _) { @hand_places(value, site) }
   @change(name, value, Known {}, Cause { site, event: :handed })
   @outdate_counts(copy @state.value(value).refs, site)
 }

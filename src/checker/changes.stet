@@ -39,7 +39,8 @@ fn Checker.owner_of_dict(self, expr: Expr) -> Expr? {
   }
 }
 
-fn Checker.apply(edit self, edited: Edited, site: Site) {
+// `direct` is the thing's own Value, if the caller sees to what that holds.
+fn Checker.apply(edit self, edited: Edited, site: Site, direct: Temp? = none) {
   if edit @side is some(preview) {
     preview.edits.add(edited)
     return
@@ -51,6 +52,7 @@ fn Checker.apply(edit self, edited: Edited, site: Site) {
   }
 
   @outdate_places(edited, site)
+  @outdate_parts(edited, direct, site)
   if not @has_order_to_lose() { return }
   change = Change.new(edit @graph, @orderings, thing.refs, how, thing.is_new)
   reordering = @ordering_reads.filter(read => change.affects([], read))

@@ -24,13 +24,19 @@ fn Checker.study_classes(edit self) {
   }
 }
 
-// `result` is what a call of the class gave.
-fn Checker.construct(edit self, class: syntax.Class, call: Call, result: Temp, site: Site) {
+fn Checker.instance_refs(self, class: syntax.Class, site: Site) -> List<Ref> {
   is_seen = not class.has_bases and readings.names_its_fields(@orderings[class.scope])
-  refs: List<Ref> = [Ref { root: :instance(@context, site, class.scope, is_seen) }]
+  [Ref { root: :instance(@context, site, class.scope, is_seen) }]
+}
+
+// For a constructor that isn't followed. `result` is what the call of the class gave.
+fn Checker.construct(edit self, class: syntax.Class, call: Call, result: Temp, site: Site) {
+  refs = @instance_refs(class, site)
   @state.value(result).refs = refs
   object = Thing { refs, is_new: true }
-  if @names.program.method_of(class, "__init__") is some(initializer) {
+  program = @names.program
+  inherited = if program.constructor(class.scope) is :method(found) { found } else { none }
+  if (program.method_of(class, "__init__") else inherited) is some(initializer) {
     var things =
       @things_given(initializer, Call { ..call, arguments: [call.callee] + call.arguments })
     if edit things.first() is some(first) { first = object }

@@ -24,9 +24,10 @@ fn Checker.attempt(edit self, attempt: syntax.Attempt, site: Site) {
 }
 
 fn Checker.manage(edit self, manager: Expr, target: Expr?, body: [Statement], site: Site) {
+  value = @evaluate(manager)
+  @state.share(value, is_stored: true)
   mark = @state.mark()
-  @store(manager)
-  closing = Closing.manager(@refs_of(manager))
+  closing = Closing.manager(value, @refs_of(manager))
   @run_closing(closing, site)  // The same code runs on the way in.
   if target is some(name) { @assign(name, @taken(site)) }
   outer = @begin_catching(site)
@@ -50,7 +51,7 @@ fn Checker.begin_catching(edit self, site: Site) -> Map<Exit, State> {
   outer
 }
 
-type Closing = finally(read List<Statement>) | manager(List<Ref>)
+type Closing = finally(read List<Statement>) | manager(Temp, List<Ref>)
 
 // Runs the closing code on each way out of the block, and then lets that go on.
 fn Checker.close(
@@ -83,8 +84,9 @@ fn Checker.run_closing(edit self, closing: Closing, site: Site) {
       @block(statements)
       @heads = heads
     }
-    :manager(things) => {
+    :manager(value, things) => {
       @unseen(site)
+      @run_special(value, ["__enter__", "__exit__", "__aenter__", "__aexit__"], [], site)
       @resume(things, site)
     }
   }

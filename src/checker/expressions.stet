@@ -3,7 +3,7 @@ part of checker
 // `is_consumed` says that an iterator will be read to its end before anything else happens.
 fn Checker.evaluate(edit self, expr: Expr, is_consumed: Bool = false) -> Temp {
   result = @evaluate_form(expr, is_consumed)
-  if expr.form is :call(call) { @edit_by_call(call, expr.site) }
+  if expr.form is :call(call) and not @is_settled(call.callee) { @edit_by_call(call, expr.site) }
   @note_holdings(expr, result)
   if expr.form is :variable(_) | :attribute(_, _) | :imported(_) {
     @with_choices(expr, result)
@@ -99,7 +99,10 @@ fn Checker.look(edit self, expr: Expr) -> Temp? {
     :variable(_) => @note_mention(expr)
     :attribute(owner, field) => {
       @note_mention(expr)
-      @glance(owner)
+      @settled.swap_remove((@context, expr.site))
+      if @look_at_holder(owner) is some(holder) and @is_field(holder, field) {
+        return @settle(expr, @field_of(holder, field, expr.site))
+      }
 
       // It may be a property.
       program = @names.program
@@ -111,9 +114,10 @@ fn Checker.look(edit self, expr: Expr) -> Temp? {
       }
     }
     :index(owner, position) => {
+      @settled.swap_remove((@context, expr.site))
       holder = @look_at_holder(owner)
       @glance(position)
-      return @part_at(try holder, @link_at(position))
+      return @settle(expr, try @part_at(try holder, @link_at(position)))
     }
     :comparison(left, _, right) => {
       @glance(left)
@@ -157,6 +161,7 @@ fn Checker.read_through(edit self, iterable: Temp, site: Site) {
   if @state.value(iterable).kind is not :unknown { return }
   @unseen(site)
   @resume(copy @state.value(iterable).refs, site)
+  @run_special(iterable, ["__iter__", "__next__"], [], site)
 }
 
 fn Checker.display(edit self, items: [Expr], run: syntax.Run, site: Site) -> Temp {

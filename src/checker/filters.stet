@@ -86,6 +86,7 @@ fn Checker.note_appended(edit self, name: Expr, list: Temp, item: Expr, site: Si
   }
 
   @state.value(list).fill = fill
+  @state.tell_twins(list)
 }
 
 fn projected(known: Known, projection: Projection?) -> Known {

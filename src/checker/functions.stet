@@ -36,32 +36,52 @@ fn fit(function: Function, call: Call) -> Arguments? {
   arrange(call, parameters.map(parameter => parameter.variable.name[..]), 0)
 }
 
-// Returns none, having done nothing, if the call can't be followed.
+fn Checker.can_follow(edit self, function: Function) -> Bool {
+  function.is_plain and @has_room_for(function)
+}
+
+// Returns none, having done nothing, if the call can't be followed. A method's `receiver` is its
+// first argument, which has been worked out already.
 fn Checker.follow(
   edit self,
   function: Function,
   call: Call,
   is_consumed: Bool,
   site: Site,
+  receiver: Temp? = none,
 ) -> Temp? {
-  if function.kind is not :generator and not (function.is_plain and @has_room_for(function)) {
-    return none
-  }
-
+  if function.kind is not :generator and not @can_follow(function) { return none }
   arguments = try fit(function, call)
-  var values = Map<Text, Temp>()
-  for label, argument in arguments { values[label] = @evaluate(argument) }
+  var values = @values_of(arguments, skipped: if receiver is none { 0 } else { 1 })
+  if receiver is some(first) { values[arguments.key_at(0)] = first }
   if function.kind is :generator {
     return @generate(function, call, arguments, values, is_consumed, site)
   }
 
-  @followed.add(function.site)
-  @enter(function, values, @meanings_of(arguments), site)
-  @run_and_leave(function, site)
+  @run_call(function, values, @meanings_of(arguments), site)
 }
 
-fn Checker.meanings_of(self, arguments: Arguments) -> Map<Text, Meaning> {
-  Map.of_pairs(arguments.map((label, expr) => ("{label}", @names.meaning(expr))))
+// Works out the arguments, apart from the first few.
+fn Checker.values_of(edit self, arguments: Arguments, skipped: Size = 0) -> Map<Text, Temp> {
+  var values = Map<Text, Temp>()
+  for label in arguments.keys()[skipped..] { values[label] = @evaluate(arguments[label]) }
+  values
+}
+
+fn Checker.meanings_of(self, arguments: Arguments, skipped: Size = 0) -> Map<Text, Meaning> {
+  Map.of(arguments.keys()[skipped..], label => (copy label, @names.meaning(arguments[label])))
+}
+
+fn Checker.run_call(
+  edit self,
+  function: Function,
+  values: Map<Text, Temp>,
+  meanings: Map<Text, Meaning>,
+  site: Site,
+) -> Temp {
+  @followed.add(function.site)
+  @enter(function, values, meanings, site)
+  @run_and_leave(function, site)
 }
 
 // Gives the parameters their values.
@@ -84,13 +104,23 @@ fn Checker.enter(
     }
 
     value = values.get(name) else @unknown_argument(function, parameter)
-    @bind_variable(parameter.variable, value, site)
+    @bind_parameter(parameter.variable, value, site)
+  }
+}
+
+fn Checker.bind_parameter(edit self, variable: Variable, value: Temp, site: Site) {
+  @bind_variable(variable, value, site)
+  if variable.name == "self"
+      and @names.program.binding(variable) == :parameter
+      and @state.value(value).object()?.name is some(name) {
+    @names.objects[variable] = name
   }
 }
 
 fn Checker.run_and_leave(edit self, function: Function, site: Site) -> Temp {
   result = @run_body(function, site)
   @names.arguments.retain((variable, _) => variable.scope != function.scope)
+  @names.objects.retain((variable, _) => variable.scope != function.scope)
   @running.swap_remove(function.scope)
   if edit @exits.get(:raised) is some(raised) { raised.leave(function.scope, @table) }
   @state.leave(function.scope, @table)
@@ -136,6 +166,7 @@ fn Checker.give_back(edit self, value: read Expr?, site: Site) {
 fn Checker.skip(edit self, function: Site, site: Site) {
   for field in copy @names.program.functions[function].fields_written {
     @invalidate(@table.using_field(field), site)
+    @outdate_fields(field, site, object => not object.is_foreign)
   }
 
   @may_raise(site)
@@ -146,7 +177,15 @@ fn Checker.note_mention(edit self, expr: Expr) {
   if @names.meaning(expr) is :function(function) { @escaped.add(function) }
 }
 
+fn Checker.escape_constructor(edit self, class: Scope) {
+  for title in ["__init__", "__post_init__"] {
+    if @names.program.member(class, title) is :method(method) { @escaped.add(method) }
+  }
+}
+
 // If every call of a function was followed, its searches are judged by those calls alone.
 fn Checker.has_unknown_callers(self, function: Site) -> Bool {
-  @escaped.has(function) or not @followed.has(function)
+  @names.program.functions[function].is_method
+    or @escaped.has(function)
+    or not @followed.has(function)
 }

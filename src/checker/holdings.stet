@@ -9,6 +9,7 @@ fn Checker.refs_of(edit self, expr: Expr) -> List<Ref> {
   }
 
   match expr.form {
+    :attribute(_, _) | :index(_, _) if @is_settled(expr) => @given[(@context, expr.site)]
     :attribute(owner, field) => {
       computed = copy (@given.get((@context, expr.site)) else [])
       if not computed.is_empty() and @copying(expr)?.is_sure == true { return computed }
@@ -86,6 +87,7 @@ fn Checker.note_holdings(edit self, expr: Expr, result: Temp) {
   refs = copy @state.value(result).refs
   match expr.form {
     :variable(_) => return
+    :attribute(_, _) | :index(_, _) if @is_settled(expr) => return
     :attribute(_, _) | :index(_, _) => return @may_give(result, @refs_of(expr))
     :list(items, _) | :tuple(items, _) => {
       places = if items.size > links.max_places { 0 } else { before_star(items).size }
@@ -105,7 +107,7 @@ fn Checker.note_holdings(edit self, expr: Expr, result: Temp) {
     :sum(parts) | :operation(_, parts) => for part in parts {
       @graph.put(refs, [:element], @inside(part, [:element]))
     }
-    :call(call) => @note_result(call, result, expr.site)
+    :call(call) => if not @is_settled(call.callee) { @note_result(call, result, expr.site) }
     else => {}
   }
 

@@ -34,6 +34,7 @@ fn Checker.list_method(
     ("clear", []) => {
       @change(name, list, Known.exactly(order.trivial), Cause { site, event: :built })
       @state.value(list).is_empty = true
+      @state.tell_twins(list)
     }
     ("pop" | "popleft" | "remove", _) => {
       for argument in arguments { @store(argument) }
@@ -73,7 +74,10 @@ fn Checker.extend(
   known = if is_sum and is_one_part { @known(list).common(@known(items)) } else { Known {} }
   takes_history = is_sum and @state.value(list).is_empty
   @change(name, list, known, Cause { site, event: :added })
-  if takes_history { @continue_from(list, items, site, :built) }
+  if takes_history {
+    @continue_from(list, items, site, :built)
+    @state.tell_twins(list)
+  }
 }
 
 // Has the list's history go on from the source's, whose items it now has.

@@ -8,8 +8,14 @@ fn Checker.find(edit self, path: Expr) -> Temp? {
 
 // The same, if it's one that another value holds.
 fn Checker.find_part(edit self, path: Expr) -> Temp? {
-  :index(owner, position) = path.form else return none
-  @part_at(try @as_holder(try @find(owner)), @link_at(position))
+  match path.form {
+    :index(owner, position) => @part_at(try @as_holder(try @find(owner)), @link_at(position))
+    :attribute(owner, field) => {
+      holder = try @find(owner)
+      if @is_field(holder, field) { @field_of(holder, field, path.site) } else { none }
+    }
+    else => none
+  }
 }
 
 fn Checker.as_holder(self, value: Temp) -> Temp? {
@@ -25,14 +31,59 @@ fn Checker.look_at_holder(edit self, expr: Expr) -> Temp? {
 
 fn Checker.part_at(edit self, holder: Temp, link: Link) -> Temp? {
   part = try @state.part(holder, :at(link))
+  if @state.value(holder).is_unsure { @state.value(part).make_unsure() }
   @note_part_loaded(part)
   part
 }
 
-// Code that's given the holder may change all that it holds.
-fn Checker.hand_parts(edit self, holder: Temp, site: Site) {
-  for part in @state.all_parts(holder) {
-    if @state.value(part).kind is :plain { continue }
-    @change(Expr { site, form: :unknown }, part, Known {}, Cause { site, event: :handed })
+// The path has given just this value.
+fn Checker.settle(edit self, path: Expr, value: Temp) -> Temp {
+  @settled.add((@context, path.site))
+  @given[(@context, path.site)] = @state.value(value).refs
+  if @trial is not none and @path_of(path) is some(formula) {
+    name = Origin.named(@table.term(formula))
+    if edit @trial is some(trial) { trial.parts.add(name) }
   }
+
+  value
+}
+
+fn Checker.is_settled(self, expr: Expr) -> Bool { @settled.has((@context, expr.site)) }
+
+// A thing has been edited, so a holder that may be it may have other parts. `direct` is the holder
+// that it's known to be, whose parts are up to the caller.
+fn Checker.outdate_parts(edit self, edited: Edited, direct: Temp?, site: Site) {
+  Edited { thing, how } = edited
+  if how is not :set(_) | :replaced { return }
+  if direct is some(own) and @state.value(own).object()?.is_unfinished == true { return }
+  holders = @state.holders_where(value => value.parts.any((piece, _) => {
+    :at(link) = piece
+    replaces(how, link)
+  }))
+
+  for holder in @holders_among(holders, thing, direct) {
+    @state.rebind_parts(holder, site, edit @history, link => replaces(how, link))
+  }
+}
+
+// Those of the holders that may be the thing, other than the one that it's known to be.
+fn Checker.holders_among(edit self, holders: [Temp], thing: Thing, direct: Temp?) -> List<Temp> {
+  others = holders.filter(holder => not (direct is some(own) and @state.is_same(holder, own)))
+  if others.is_empty() { return [] }
+  ways = @ways_to(thing)
+  is_direct = thing.refs.all(ref => ref.is_direct())
+  others.filter(holder => {
+    value = @state.value(holder)
+
+    // Origins also tell apart those that one line makes in each turn of a loop.
+    if direct is some(own) and is_direct and value.refs.all(ref => ref.is_direct()) {
+      return value.origins.has_any(@state.value(own).kin())
+    }
+
+    @graph.is_tangled() or value.refs.any(ref => ways.any(way => way.may_be(ref)))
+  })
+}
+
+fn replaces(how: Edit, link: Link) -> Bool {
+  link.is_attribute() and if how is :set(assigned) { assigned.may_be(link) } else { true }
 }

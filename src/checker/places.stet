@@ -47,7 +47,12 @@ fn Checker.field_at(self, position: Expr) -> Text? {
 
 // Reads a variable, an attribute or a subscript.
 fn Checker.load(edit self, expr: Expr) -> Temp {
-  slot = @slot_of(expr) else return @taken(expr.site)
+  slot = @slot_of(expr) else {
+    temp = @taken(expr.site)
+    if expr.form is :attribute(_, field) { @state.value(temp).origins.add(:read_as(field)) }
+    return temp
+  }
+
   if @copying_at(expr, slot) is some(copying) { return @read_copy(expr, slot, copying) }
   is_first = @state.peek(slot) is none
   temp = @state.load(slot) else @meet(expr, slot)
@@ -65,7 +70,8 @@ fn Checker.reread(edit self, value: Temp) {
 
 // Gives a slot that hasn't been assigned the value that it had all along.
 fn Checker.meet(edit self, expr: Expr, slot: Slot) -> Temp {
-  temp = @arrival(expr.site, @last_name(expr))
+  temp = @arrival(expr.site)
+  @state.value(temp).origins = named(@last_name(expr))
   @state.value(temp).is_taken = expr.form is :index(_, _)
   refs = @refs_of(expr)
   @state.value(temp).refs = refs
@@ -73,6 +79,9 @@ fn Checker.meet(edit self, expr: Expr, slot: Slot) -> Temp {
   @state.bind(slot, temp)
   temp
 }
+
+// The origins of a list that's reached by this name.
+fn named(name: Str) -> Set<Origin> { Set.of([Origin.field(name), :read_as(name)]) }
 
 // The variable has a new value, so nothing that was worked out from it still holds.
 fn Checker.outdate(edit self, variable: Variable, site: Site) {
@@ -94,7 +103,7 @@ fn Checker.bind_variable(edit self, variable: Variable, value: Temp, site: Site)
 fn Checker.bind_slot(edit self, slot: Slot, value: Temp, name: Str) {
   if slot is not :local(_) {
     @state.share(value)
-    @state.value(value).origins.add(:field(name))
+    @state.value(value).origins.add_all(named(name))
   }
 
   @state.bind(slot, value)
@@ -105,12 +114,16 @@ fn Checker.assign(edit self, target: Expr, value: Temp) {
   match target.form {
     :variable(variable) => return @bind_variable(variable, value, target.site)
     :attribute(owner, field) => {
-      @glance(owner)
+      if @look_at_holder(owner) is some(holder) and @is_field(holder, field) {
+        return @set_field(holder, field, value, target.site)
+      }
+
       has_setter = not @methods_taking(field, 2).is_empty()
 
       // A property may be worked out from this field.
       @state.doubt(spared: if has_setter { none } else { value })
       @invalidate(@table.using_field(field), target.site)
+      @outdate_fields(field, target.site, _ => true)
       @set(owner, :attribute(field), refs, target.site)
       if @names.member(target) is some(variable) {
         return @bind_variable(variable, value, target.site)

@@ -93,8 +93,8 @@ fn Checker.read_copy(edit self, path: Expr, slot: Slot, copying: Copying) -> Tem
   told = @state.load(slot)
   temp = if told is some(list) { @copy_of(list, path.site) } else { @arrival(path.site) }
   if not copying.is_sure {
-    name = Origin.field(@last_name(path))
-    @state.value(temp).origins.add(name)
+    origins = named(@last_name(path))
+    @state.value(temp).origins.add_all(origins)
   }
 
   temp

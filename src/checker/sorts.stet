@@ -200,6 +200,7 @@ fn Checker.vouch(edit self, name: Expr, other: Expr, site: Site) -> Bool {
   list = @evaluate(name)
   sort = @read_sort(list, arguments, site)
   @learn(list, Known { ..@known(list), likely: sort.apply(@known(list)).likely }, site, :checked)
+  @state.tell_twins(list)
   @tell_of_copies(name, list)
   if not sort.is_pure { @unseen(site) }
   true

@@ -69,7 +69,9 @@ fn Checker.stream(edit self, iteration: syntax.Iteration, site: Site) -> Stream 
     return @zipped(call, targets, site)
   }
 
-  items = @view_of(@evaluate(iteration.source), site)
+  source = @evaluate(iteration.source)
+  @run_special(source, ["__iter__", "__next__"], [], site)
+  items = @view_of(source, site)
   Stream { items, names: names_in(iteration.target, formulas.item) }
 }
 

@@ -26,12 +26,20 @@ fn Checker.put_places(edit self, tuple: Temp, values: [Temp]) {
 
 // What an unpacking gives the name that's at this place, which is negative after a starred one.
 fn Checker.unpacked(edit self, whole: Temp, at: Int, site: Site) -> Temp {
-  if @state.value(whole).shape is some(:tuple) and @part_at(whole, :place(at)) is some(part) {
-    return part
-  }
+  if @part_at(whole, :place(at)) is some(part) { return part }
 
   @taken_from(
     links.inside(@state.value(whole).refs, [if at < 0 { :member } else { :place(at) }]),
     site,
   )
+}
+
+// Code that's given the tuple may change what it holds.
+fn Checker.hand_places(edit self, tuple: Temp, site: Site) {
+  if @state.value(tuple).shape is not some(:tuple) { return }
+  for piece in @state.value(tuple).parts.keys() {
+    if piece is :at(:place(at)) and at >= 0 and @state.part(tuple, piece) is some(part) {
+      @hand_over(Expr { site, form: :unknown }, part, site)
+    }
+  }
 }
