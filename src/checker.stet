@@ -2,6 +2,7 @@
 part checker/aliases
 part checker/branches
 part checker/callbacks
+part checker/callers
 part checker/calls
 part checker/changes
 part checker/classes
@@ -40,7 +41,7 @@ import ./order { Key, Order, Term }
 import ./passes { Fill, Pass, Pin }
 import ./projection { Column, Projection }
 import ./readings
-import ./relevance
+import ./relevance { Plan }
 import ./state { Slot, State, Temp }
 import ./syntax { Arm, Call, Constant, Exit, Expr, Function, Scope, Site, Statement, Variable }
 import ./terms { Need, Table }
@@ -74,6 +75,9 @@ type Checker {
   trial: Trial? = none,     // It's none unless a generator is being tried out.
   followed: Set<Site> = Set(),
   escaped: Set<Site> = Set(),
+  opened: Map<Scope, Set<Scope>> = Map(),       // the methods that each root calls on other objects
+  root: Scope = Scope { script: 0, id: 0 },     // the script or the function that's being run alone
+  own: (Variable, List<Scope>)? = none,         // its `self`, and the classes that this may be of
   anew: Map<(Site, List<Link>), Bool> = Map(),  // what `makes_anew` has found
   tables: List<Constants> = [],
   altered: Map<Variable, Cause> = Map(),     // the tables that a line leaves in another order
@@ -82,8 +86,14 @@ type Checker {
   unmet: Map<(Int, Site), Unmet> = Map(),
 }
 
-// `alone` is the function that was being run alone, if any, and `call` is the outermost call.
-data Unmet { finding: Finding, alone: Site?, call: Site? }
+data Unmet {
+  finding: Finding,
+  search: Site,
+  root: Scope,
+  call: Site?,       // the outermost
+  is_on_self: Bool,  // The root is a method.
+  is_once: Bool,
+}
 
 pub fn check(program: Program) -> List<Finding> {
   assigned = Assigned.new(program)
@@ -101,7 +111,7 @@ pub fn check(program: Program) -> List<Finding> {
 
     checker.run_all(plan.scopes)
     if checker.altered.size == altered.size {
-      return checker.unmet_findings() + checker.sorts.filter_map((_, finding) => finding)
+      return checker.unmet_findings(plan) + checker.sorts.filter_map((_, finding) => finding)
     }
 
     altered = checker.altered
@@ -120,20 +130,9 @@ fn Checker.run_all(edit self, wanted: Set<Scope>) {
   }
 }
 
-// Calls that fail for one reason are reported once.
-fn Checker.unmet_findings(self) -> List<Finding> {
-  var seen = Set<Finding>(), found = List<Finding>()
-  for _, Unmet { finding, alone, call } in @unmet {
-    if alone is some(function) and not @has_unknown_callers(function) { continue }
-    if seen.add(finding) {
-      found.push(if call is some(site) { finding.called_from(site) } else { finding })
-    }
-  }
-
-  found
-}
-
-fn Checker.start(edit self, running: [Scope]) {
+fn Checker.start(edit self, root: Scope, is_running: Bool = true) {
+  @root = root
+  @own = none
   @state = State.new()
   @graph = Graph.new()
   @given.clear()
@@ -143,21 +142,21 @@ fn Checker.start(edit self, running: [Scope]) {
   @groupings.clear()
   @exits.clear()
   @frames.clear()
-  @running = Set.of(running)
+  @running = if is_running { Set.of([root]) } else { Set() }
 }
 
 fn Checker.run_script(edit self, script: syntax.Script) {
-  @start(if script.has_unknown_names { [] } else { [script.scope] })
+  @start(script.scope, is_running: not script.has_unknown_names)
   @run_to_end(script.body)
 }
 
 // Runs a function as any caller might, with nothing known of its arguments.
 fn Checker.run_alone(edit self, function: Function) {
-  @start([function.scope])
+  @start(function.scope)
   @frames.push(Frame { function: function.site, scope: function.scope, call: none })
-  for number, parameter in function.parameters {
+  for parameter in function.parameters {
     value = @unknown_argument(function, parameter)
-    if number == 0 and takes_self(function) {
+    if function.own_object() == parameter.variable {
       @shape_self(function, value, @names.program.heirs(function.outer_scopes[0]))
     }
 

@@ -155,3 +155,5 @@ test "a key that reads too much to list still rests on all of it" {
 test "lists in tuples" { check_samples("tuples.py") }
 
 test "objects that the scripts are seen to make" { check_samples("objects.py") }
+
+test "which methods are judged alone" { check_samples("callers.py") }

@@ -476,3 +476,42 @@ test "lists that are returned in a tuple keep their orders" {
 
   expect outcome_of_all([("nightly.py", nightly)]) == (1, report)
 }
+
+test "a search in a method is judged at each call on an object that's seen to be made" {
+  office = """
+    from bisect import bisect_left
+
+    class Register:
+        def __init__(self):
+            self.entries = []
+
+        def add(self, applicant):
+            self.entries.append(applicant)
+
+        def finish(self):
+            self.entries.sort(key=lambda a: a.date)
+
+        def ahead_of(self, day):
+            return bisect_left(self.entries, day, key=lambda a: a.date)
+
+    north = Register()
+    south = Register()
+    for applicant in load():
+        north.add(applicant)
+    north.finish()
+    south.add(newcomer)
+    north.ahead_of(today)
+    north.add(latecomer)
+    north.ahead_of(today)
+    """
+
+  report = """
+    office.py:14: unmet-order: bisect_left needs `self.entries` sorted by date, but it's in no known order
+      office.py:11: established here: sorted by date
+      office.py:8: destroyed here: items are added
+      office.py:24: reached from this call
+
+    """
+
+  expect outcome_of_all([("office.py", office)]) == (1, report)
+}

@@ -7,16 +7,27 @@ import ./syntax { Expr, Function, Scope, Statement, Variable }
 
 // What the lines of one function, or of a script's top level, name anywhere in them.
 data Mentions {
+  own: (Variable, Scope)? = none,  // a method's `self`, and its class
   has_sort: Bool = false,
-  has_search: Bool = false,  // or a grouping
-  functions: Set<Scope> = Set(),
+  has_search: Bool = false,       // or a grouping
+  functions: Set<Scope> = Set(),  // and classes, and the methods that it names on `self`
+  attributes: Set<Text> = Set(),  // those that it names on anything else
   variables: Set<Variable> = Set(),
   tables: Set<Constants> = Set(),
 }
 
-pub data Plan {
-  scopes: Set<Scope>,  // of the scripts and functions that have to be run from their first line
-  tables: List<Constants>,  // those that a search may rely on
+pub type Plan {
+  // of the scripts and functions that have to be run from their first line
+  pub readonly scopes: Set<Scope>,
+  pub readonly tables: List<Constants>,  // those that a search may rely on
+  all: Map<Scope, Mentions>,
+}
+
+// The functions and methods that a scope may call or pass around.
+pub fn Plan.named_by(self, scope: Scope, program: Program) -> List<Scope> {
+  mentions = @all.get(scope) else return []
+  methods = mentions.attributes.keys().flat_map(title => program.methods_named(title))
+  mentions.functions.keys() + methods.map(method => program.functions[method].scope)
 }
 
 // A sort is only judged in its own scope, but a search is also judged in each that can lead to it.
@@ -33,6 +44,15 @@ pub fn plan(program: Program, assigned: Assigned) -> Plan {
     all.get_or_insert(function.scope, Mentions {}).add_function(function, names)
   }
 
+  // Code that names a class may make an object, and go on to call any of its methods.
+  for scope, _ in program.classes {
+    all[scope] = Mentions { functions: Set.of(program.lineage(scope)[1..]) }
+  }
+
+  for _, function in program.functions {
+    if function.is_method { all[function.outer_scopes[0]].functions.add(function.scope) }
+  }
+
   searching = leading_to(all, mentions => {
     mentions.has_search or mentions.variables.any(variable => assigned.has(variable))
   })
@@ -41,7 +61,7 @@ pub fn plan(program: Program, assigned: Assigned) -> Plan {
   scopes = searching
     .union(scopes_where(all, mentions => mentions.has_sort))
     .union(leading_to(all, mentions => mentions.tables.has_any(tables)))
-  Plan { scopes, tables: tables.keys() }
+  Plan { scopes, tables: tables.keys(), all }
 }
 
 fn scopes_where(all: Map<Scope, Mentions>, is_wanted: fn(Mentions) -> Bool) -> Set<Scope> {
@@ -65,6 +85,7 @@ fn leading_to(all: Map<Scope, Mentions>, is_wanted: fn(Mentions) -> Bool) -> Set
 }
 
 fn Mentions.add_function(edit self, function: Function, names: Names) {
+  @own = function.own_object().map(variable => (variable, function.outer_scopes[0]))
   for parameter in function.parameters {
     if parameter.fallback is some(fallback) { @add(fallback, names) }
   }
@@ -88,8 +109,11 @@ fn Mentions.add(edit self, expr: Expr, names: Names) {
       else => {}
     }
     :function(site) | :decorated(site) => @functions.add(names.program.functions[site].scope)
+    :class(class) if expr.form is not :class(_) => @functions.add(class.scope)
     else => {}
   }
+
+  if expr.form is :attribute(owner, title) { @add_attribute(owner, title, names) }
 
   if names.variable_of(expr) is some(variable) { @variables.add(names.home(variable)) }
   if names.constants(expr) is some(table) { @tables.add(table) }
@@ -103,4 +127,22 @@ fn Mentions.add(edit self, expr: Expr, names: Names) {
   }
 
   for operand in expr.form.operands() { @add(operand, names) }
+}
+
+fn Mentions.add_attribute(edit self, owner: Expr, title: Text, names: Names) {
+  if @own is some((object, class)) and is_own(owner, object, names) {
+    methods = names.program.own_methods(class, title)
+    @functions.extend(methods.map(method => names.program.functions[method].scope))
+  } else {
+    @attributes.add(title)
+  }
+}
+
+// Whether it's this `self`, or `super()`.
+fn is_own(owner: Expr, object: Variable, names: Names) -> Bool {
+  match owner.form {
+    :variable(variable) => variable == object and names.program.binding(object) == :parameter
+    :call(call) => names.meaning(call.callee) == :library("super")
+    else => false
+  }
 }

@@ -160,6 +160,13 @@ pub data Function {
 // A call only runs the body at once if it's `direct`. An `expression` is a generator expression.
 pub type FunctionKind = direct | generator | coroutine | expression
 
+// The parameter that gets an object of its class, if it's such a method.
+pub fn Function.own_object(self) -> Variable? {
+  first = try @parameters.first()
+  is_bound = @role is :bound or (first.variable.name == "self" and @role is not :static)
+  if @is_method and first.is_positional and is_bound { first.variable } else { none }
+}
+
 // What its class makes of a method. One that's `wrapped` has another decorator, or isn't the only
 // thing that its name is given.
 pub type Role = bound | static | class_bound | setter | wrapped

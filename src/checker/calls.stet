@@ -35,6 +35,11 @@ fn Checker.call(edit self, call: Call, is_consumed: Bool, site: Site) -> Temp {
     :class(class) => if @make_object(class, call, site) is some(object) { return object }
     :library(full_name) => {
       if @library_call(full_name, call, is_consumed, site) is some(result) { return result }
+      if full_name == "getattr"
+          and @field_at(call.arguments.get(1) else call.callee) is some(title) {
+        @open_methods([], title)
+      }
+
       if library.only_reads(full_name) or (full_name == "getattr" and @starts_with_object(call)) {
         return @reader_call(call, site)
       }
@@ -196,6 +201,10 @@ fn Checker.method_call(
 
   receiver = @evaluate(owner)
   if @call_member(owner, receiver, call, is_consumed, site) is some(result) { return result }
+  if @state.value(receiver).kind is :unknown {
+    @open_methods(copy @state.value(receiver).refs, title)
+  }
+
   if @generate_by_method(owner, receiver, title, call, is_consumed, site) is some(result) {
     return result
   }

@@ -17,7 +17,12 @@ fn Checker.evaluate_form(edit self, expr: Expr, is_consumed: Bool) -> Temp {
   match expr.form {
     :constant(constant) => @constant(constant, site)
     :variable(_) | :attribute(_, _) | :index(_, _) => {
-      if @names.meaning(expr) is :constant(constant) { return @constant(constant, site) }
+      match @names.meaning(expr) {
+        :constant(constant) => return @constant(constant, site)
+        :class(class) => @escape_constructor(class.scope)
+        else => {}
+      }
+
       part = @look(expr) else return @load(expr)
       @reread(part)
       part
@@ -70,7 +75,11 @@ fn Checker.evaluate_form(edit self, expr: Expr, is_consumed: Bool) -> Temp {
       value
     }
     :unseen(parts) => {
-      for part in parts { @store(part) }
+      // A class's bases are among them, and that passes no constructor around.
+      for part in parts {
+        if @names.meaning(part) is not :class(_) { @store(part) }
+      }
+
       @unseen(site)
       @arrival(site)
     }
@@ -108,6 +117,7 @@ fn Checker.look(edit self, expr: Expr) -> Temp? {
       program = @names.program
       if not program.methods_named(field).is_empty()
           or not program.getters_named(field).is_empty() {
+        @open_methods(@refs_of(owner), field)
         @unseen(expr.site)
         values = @property_values(expr, owner, field)
         @given[(@context, expr.site)] = values

@@ -171,21 +171,3 @@ fn Checker.skip(edit self, function: Site, site: Site) {
 
   @may_raise(site)
 }
-
-// A function that's passed around may be called with anything.
-fn Checker.note_mention(edit self, expr: Expr) {
-  if @names.meaning(expr) is :function(function) { @escaped.add(function) }
-}
-
-fn Checker.escape_constructor(edit self, class: Scope) {
-  for title in ["__init__", "__post_init__"] {
-    if @names.program.member(class, title) is :method(method) { @escaped.add(method) }
-  }
-}
-
-// If every call of a function was followed, its searches are judged by those calls alone.
-fn Checker.has_unknown_callers(self, function: Site) -> Bool {
-  @names.program.functions[function].is_method
-    or @escaped.has(function)
-    or not @followed.has(function)
-}

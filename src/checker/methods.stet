@@ -1,15 +1,6 @@
 // A method of an object whose class is known is followed like a function.
 part of checker
 
-// Whether its first parameter gets an object of its class.
-fn takes_self(function: Function) -> Bool {
-  first = function.parameters.first() else return false
-  function.is_method
-    and first.is_positional
-    and (function.role is :bound
-      or (first.variable.name == "self" and function.role is not :static))
-}
-
 // Returns none, having done nothing, unless the receiver is an object that's known to have the
 // name. For `super()`, `start` is the running method's class.
 fn Checker.call_member(

@@ -226,6 +226,7 @@ fn Checker.lose_fields(edit self, holder: Temp, site: Site) {
 // The first parameter of a method that's run alone is an object of one of these classes.
 fn Checker.shape_self(edit self, method: Function, temp: Temp, classes: List<Scope>) {
   if not classes.all(class => is_trackable(class, @names.program)) { return }
+  @own = (method.parameters[0].variable, classes)
   is_unfinished = method.title is "__init__" | "__post_init__"
   @give_shape(
     temp,

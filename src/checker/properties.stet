@@ -121,6 +121,7 @@ fn Checker.property_values(edit self, expr: Expr, owner: Expr, title: Str) -> Li
 
 // An assignment to a property runs its setter.
 fn Checker.preview_setters(edit self, target: Expr, owner: Expr, title: Str, value: [Ref]) {
+  @open_methods(@refs_of(owner), title)
   for setter in @methods_taking(title, 2) {
     things: List<Thing?> = [@thing_of(owner), Thing { refs: copy value, is_new: false }]
     _ = @preview(@visit(setter, things, target.site))

@@ -183,8 +183,11 @@ fn Checker.rely_on(edit self, use: Use, list: Temp) {
   if @table.meets(value.known.likely, use.need) or @unmet.has((@context, use.site)) { return }
   @unmet[(@context, use.site)] = Unmet {
     finding: findings.unmet(use, value, @history, @table),
-    alone: @frames.first_where(frame => frame.call is none)?.function,
+    search: use.site,
+    root: @root,
     call: @outermost_call(),
+    is_on_self: @own is not none,
+    is_once: @frames.last() is some(frame) and @names.program.functions[frame.function].is_method,
   }
 }
 

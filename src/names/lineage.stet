@@ -132,3 +132,11 @@ pub fn Program.fields_of(self, class: Scope) -> List<Text> {
   Set.of(bases.flat_map(base => if base.is_dataclass or base.is_record { base.fields } else { [] }))
     .into_list()
 }
+
+// The methods that `self.title` may be, in a method of this class.
+pub fn Program.own_methods(self, class: Scope, title: Str) -> List<Site> {
+  methods = @methods_named(title)
+  if methods.is_empty() { return [] }
+  relatives = Set.of(@heirs(class).flat_map(heir => @lineage(heir)))
+  methods.filter(method => relatives.has(@functions[method].outer_scopes[0]))
+}

@@ -1,0 +1,104 @@
+// If every call of a function or a method was followed, its searches are judged by those calls.
+// Otherwise it's judged alone too.
+part of checker
+
+// A function that's passed around may be called with anything.
+fn Checker.note_mention(edit self, expr: Expr) {
+  if @names.meaning(expr) is :function(function) { @escaped.add(function) }
+}
+
+fn Checker.escape_constructor(edit self, class: Scope) {
+  for title in ["__init__", "__post_init__"] {
+    if @names.program.member(class, title) is :method(method) { @escaped.add(method) }
+  }
+}
+
+// A method of these things is called without being followed, or is passed around. That only
+// counts if the function that's being run alone ever is so.
+fn Checker.open_methods(edit self, owner: [Ref], title: Str) {
+  if @side is not none { return }
+  program = @names.program
+  methods = @methods_for(owner, title).map(method => program.functions[method].scope)
+  if not methods.is_empty() { @opened.get_or_insert(@root, Set()).extend(methods) }
+}
+
+// The methods and getters of this name that the things may have.
+fn Checker.methods_for(edit self, owner: [Ref], title: Str) -> List<Site> {
+  program = @names.program
+  getters = program.getters_named(title).filter_map(getter => @function_named(getter.function))
+  methods = program.methods_named(title) + getters
+  if methods.is_empty() { return [] }
+  classes = @classes_among(owner) else return methods
+  bases = classes.flat_map(class => program.lineage(class))
+  methods.filter(
+    method => getters.has(method) or bases.has(program.functions[method].outer_scopes[0])
+  )
+}
+
+// The scripts' classes that the things may be of, if each is seen to be made, or is `self`.
+fn Checker.classes_among(edit self, things: [Ref]) -> List<Scope>? {
+  if things.is_empty() { return none }
+  var classes = Set<Scope>()
+  for ref in @graph.sources(things) {
+    match ref.root {
+      _ if not ref.path.is_empty() or @graph.is_tangled() => return none
+      :instance(_, _, class, _) => classes.add(class)
+      :given(variable) if @own is some((object, own)) and object == variable => classes.extend(own)
+      :built(_, _) | :dict(_, _) => {}
+      else => return none
+    }
+  }
+
+  classes.into_list()
+}
+
+// The scopes that may be run in ways that weren't followed.
+fn Checker.with_unknown_callers(self, plan: Plan) -> Set<Scope> {
+  program = @names.program
+  var found = Set.of(program.sources.map(source => source.script.scope))
+  for site, function in program.functions {
+    is_implicit = is_special(function) and function.title is not "__init__" | "__post_init__"
+    is_unknown = is_implicit or @escaped.has(site) or not @followed.has(site)
+    if is_unknown and function.kind is not :expression { found.add(function.scope) }
+  }
+
+  var waiting = found.keys()
+  while waiting.pop() is some(scope) {
+    opened = if plan.scopes.has(scope) and not program.classes.has(scope) {
+      @opened.get(scope)?.keys() else []
+    } else {
+      plan.named_by(scope, program)
+    }
+
+    waiting.extend(opened.filter(each_one => found.add(each_one)))
+  }
+
+  found
+}
+
+fn is_special(function: Function) -> Bool {
+  function.is_method and function.title.starts_with("__") and function.title.ends_with("__")
+}
+
+// Calls that fail for one reason are reported once, and so is each search that `is_once`.
+fn Checker.unmet_findings(self, plan: Plan) -> List<Finding> {
+  if @unmet.is_empty() { return [] }
+  open = @with_unknown_callers(plan)
+  real = @unmet.values().filter(unmet => open.has(unmet.root))
+  once = Set.of(real.filter(unmet => unmet.is_once).map(unmet => unmet.search))
+  var firsts = Map<Site, Unmet>()
+  for unmet in real.sorted_by(unmet => (unmet.call is none, unmet.is_on_self)) {
+    if once.has(unmet.search) { _ = firsts.get_or_insert(unmet.search, unmet) }
+  }
+
+  var seen = Set<Finding>(), found = List<Finding>()
+  for unmet in real {
+    if (firsts.get(unmet.search) else unmet) == unmet and seen.add(unmet.finding) {
+      found.push(
+        if unmet.call is some(site) { unmet.finding.called_from(site) } else { unmet.finding }
+      )
+    }
+  }
+
+  found
+}
