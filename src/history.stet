@@ -51,6 +51,8 @@ pub fn History.add(edit self, take step: Step) -> StepId {
   @steps.size - 1
 }
 
+pub fn History.event(self, id: StepId) -> Event { @steps[id].event }
+
 // Why a list doesn't meet a need.
 pub data Blame {
   established: List<Step> = [],  // where it had met the need

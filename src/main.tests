@@ -385,7 +385,7 @@ test "sorting a property's copy says nothing of the next reading" {
 
   report = """
     waitlist.py:13: unknown-order: bisect_left needs `register.waiting` sorted by date, but it's in no known order
-      waitlist.py:13: never sorted: it comes from here
+      waitlist.py:11: never sorted: it comes from here
 
     """
 

@@ -190,3 +190,43 @@ class Desk:
 desk = Desk(load(), mailer())
 desk.notify(new)
 bisect(desk.queue, day, key=date)
+
+# A property is followed, whether it gives the list itself or a copy, and so is its setter.
+class Desk:
+    def __init__(self):
+        self.waiting = load()
+    @property
+    def waiting(self):
+        return self._queue
+    @waiting.setter
+    def waiting(self, people):
+        self._queue = sorted(people, key=date)  # A
+    @property
+    def active(self):
+        return [a for a in self._queue if a.active]
+    @property
+    def ahead(self):
+        return bisect(self._queue, day, key=date)  # unmet A B C
+desk = Desk()
+desk.active.append(new)
+bisect(desk.waiting, day, key=date), bisect(desk.active, day, key=date), desk.ahead
+desk.waiting.append(new)  # B
+print(desk.ahead)  # C
+desk.waiting = load()
+bisect(desk.waiting, day, key=date)
+
+# A generator method goes through its object's list as that stands when it's read.
+class Desk:
+    def __init__(self, people):
+        self.queue = sorted(people, key=date)  # A
+    def active(self):
+        for a in self.queue:
+            if a.active:
+                yield a
+desk = Desk(load())
+bisect(list(desk.active()), day, key=date)
+later, last = desk.active(), desk.active()
+desk.queue.reverse()  # B
+bisect(list(later), day, key=date)  # unmet A B
+desk.queue = sorted(load(), key=rank)  # C
+bisect(list(last), day, key=date)  # unmet C

@@ -8,9 +8,13 @@ fn Checker.note_mention(edit self, expr: Expr) {
 }
 
 fn Checker.escape_constructor(edit self, class: Scope) {
-  for title in ["__init__", "__post_init__"] {
-    if @names.program.member(class, title) is :method(method) { @escaped.add(method) }
-  }
+  @escaped.extend(constructors(class, @names.program))
+}
+
+fn constructors(class: Scope, program: Program) -> List<Site> {
+  [program.constructor(class), program.member(class, "__post_init__")].filter_map(
+    member => if member is :method(method) { method } else { none }
+  )
 }
 
 // A method of these things is called without being followed, or is passed around. That only
@@ -60,6 +64,12 @@ fn Checker.with_unknown_callers(self, plan: Plan) -> Set<Scope> {
     is_implicit = is_special(function) and function.title is not "__init__" | "__post_init__"
     is_unknown = is_implicit or @escaped.has(site) or not @followed.has(site)
     if is_unknown and function.kind is not :expression { found.add(function.scope) }
+
+    // It may call its `cls`.
+    if is_unknown and function.role is :class_bound {
+      makers = program.heirs(function.outer_scopes[0]).flat_map(heir => constructors(heir, program))
+      found.extend(makers.map(maker => program.functions[maker].scope))
+    }
   }
 
   var waiting = found.keys()

@@ -109,8 +109,9 @@ fn Checker.look(edit self, expr: Expr) -> Temp? {
     :attribute(owner, field) => {
       @note_mention(expr)
       @settled.swap_remove((@context, expr.site))
-      if @look_at_holder(owner) is some(holder) and @is_field(holder, field) {
-        return @settle(expr, @field_of(holder, field, expr.site))
+      if @look_at_holder(owner) is some(holder) {
+        if @is_field(holder, field) { return @settle(expr, @field_of(holder, field, expr.site)) }
+        if @read_property(expr, holder, field) is some(value) { return @settle(expr, value) }
       }
 
       // It may be a property.

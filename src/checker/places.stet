@@ -114,8 +114,12 @@ fn Checker.assign(edit self, target: Expr, value: Temp) {
   match target.form {
     :variable(variable) => return @bind_variable(variable, value, target.site)
     :attribute(owner, field) => {
-      if @look_at_holder(owner) is some(holder) and @is_field(holder, field) {
-        return @set_field(holder, field, value, target.site)
+      if @look_at_holder(owner) is some(holder) {
+        if @is_field(holder, field) { return @set_field(holder, field, value, target.site) }
+        if @accessors(holder, field, is_setter: true) is some(setters) {
+          _ = @run_accessors(setters, [holder, value], target.site)
+          return @invalidate(@table.using_field(field), target.site)
+        }
       }
 
       has_setter = not @methods_taking(field, 2).is_empty()

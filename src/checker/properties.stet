@@ -1,5 +1,63 @@
-// A property may make a new list each time, and then one reading of it says nothing of the next.
+// A property is followed if its object's class is known. It may make a new list each time, and then
+// one reading of it says nothing of the next.
 part of checker
+
+// The getters or the setters that the object may have by this name, if they can all be followed.
+fn Checker.accessors(edit self, holder: Temp, title: Str, is_setter: Bool) -> List<Site>? {
+  var found = List<Site>()
+  for member in @members_of(holder, title) {
+    :property(getter, setter) = member else return none
+    site = try if is_setter { setter } else { getter }
+    function = copy @names.program.functions[site]
+    if function.parameters.size != (if is_setter { 2 } else { 1 }) or not @can_follow(function) {
+      return none
+    }
+
+    _ = found.push_unique(site)
+  }
+
+  if found.is_empty() { none } else { found }
+}
+
+// `operands` are the object, and the value that a setter is given.
+fn Checker.run_accessors(edit self, methods: [Site], operands: [Temp], site: Site) -> Temp {
+  result = @each_way(methods, site, (edit checker, method) => {
+    function = copy checker.names.program.functions[method]
+    var values = Map<Text, Temp>()
+    for at, operand in operands { values[function.parameters[at].variable.name] = operand }
+    checker.run_call(function, values, Map(), site)
+  })
+
+  if @state.value(operands[0]).is_unsure { @state.doubt() }
+  result
+}
+
+// Returns none, having done nothing, unless the path ends in a property that can be followed.
+fn Checker.read_property(edit self, path: Expr, holder: Temp, title: Str) -> Temp? {
+  slot = @slot_of(path)
+  if slot is some(own) and @state.peek(own)?.is_told == true { return none }
+  getters = try @accessors(holder, title, is_setter: false)
+  place = if @copying(path) is none { slot } else { none }
+  earlier = if place is some(own) { @state.load(own) } else { none }
+  var result = @run_accessors(getters, [holder], path.site)
+
+  // One that picks among lists, as it does if it fills a cache, is taken to pick the same again.
+  if earlier is some(last) and @is_same_pick(last, result) {
+    @state.value(last).known.certain = Order {}
+    result = last
+  }
+
+  if place is some(own) and @state.value(result).kind is not :plain { @state.bind(own, result) }
+  result
+}
+
+fn Checker.is_same_pick(self, earlier: Temp, result: Temp) -> Bool {
+  (last, now) = (@state.value(earlier), @state.value(result))
+  last.has_order()
+    and not now.has_order()
+    and @history.event(now.step) is :joined
+    and now.origins.has_any(last.kin())
+}
 
 // A path that goes through such a property. It `is_sure` if the object's class is known to have it.
 data Copying { is_sure: Bool }

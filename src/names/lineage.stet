@@ -76,7 +76,7 @@ pub fn Program.has_attribute(self, class: Scope, title: Str) -> Bool {
 // What a name stands for in an object.
 pub type Member =
   | method(Site)
-  | property(getter: Site?, setter: Site?)
+  | property(getter: Site?, setter: Site?)  // One that has another decorator is none.
   | attribute  // the object's own, or a variable of its class
   | unsettled  // a method that may have been replaced, or something that an unseen base has
   | missing
@@ -106,8 +106,9 @@ fn Program.defined_in(self, class: Scope, title: Str) -> Member? {
   methods = @methods_named(title).filter(method => @functions[method].outer_scopes[0] == class)
   if @getters_named(title).last_where(getter => getter.class == class) is some(getter) {
     meaning = Names { program: self }.meaning(getter.function)
+    is_wrapped = getter.function.form is :unseen([_, _, _, ..])
     return :property(
-      if meaning is :function(site) | :decorated(site) { site } else { none },
+      if meaning is :function(site) | :decorated(site) and not is_wrapped { site } else { none },
       methods.last_where(method => @functions[method].role is :setter),
     )
   }
