@@ -6,6 +6,7 @@ part checker/callers
 part checker/calls
 part checker/changes
 part checker/classes
+part checker/dicts
 part checker/exceptions
 part checker/expressions
 part checker/filters
@@ -38,14 +39,14 @@ import ./library
 import ./links { Graph, Link, Ref, Root }
 import ./names { Constants, Meaning, Member, Names, Program }
 import ./order { Key, Order, Term }
-import ./passes { Fill, Pass, Pin }
+import ./passes { Fill, Pass, Pin, Split }
 import ./projection { Column, Projection }
 import ./readings
 import ./relevance { Plan }
 import ./state { Slot, State, Temp }
 import ./syntax { Arm, Call, Constant, Exit, Expr, Function, Scope, Site, Statement, Variable }
 import ./terms { Need, Table }
-import ./values { Cause, Kind, Known, Object, Origin, Piece, Signs, Value }
+import ./values { Cause, Kind, Known, Maker, Object, Origin, Piece, Signs, Tag, Value }
 
 type Checker {
   names: Names,

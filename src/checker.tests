@@ -157,3 +157,5 @@ test "lists in tuples" { check_samples("tuples.py") }
 test "objects that the scripts are seen to make" { check_samples("objects.py") }
 
 test "which methods are judged alone" { check_samples("callers.py") }
+
+test "dicts of lists" { check_samples("dicts.py") }

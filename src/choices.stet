@@ -21,7 +21,7 @@ pub type Choices = List<Choice?>
 pub fn either(first: Choices, second: Choices) -> Choices {
   if first.is_empty() and second.is_empty() { return [] }
   var all = Choices()
-  for side in [first, second] {
+  for side in [first[..], second[..]] {
     if side.is_empty() { _ = all.push_unique(none) }
     for choice in side { _ = all.push_unique(choice) }
   }

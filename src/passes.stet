@@ -4,9 +4,22 @@ import ./formulas { Formula, Indexed }
 import ./order { Term }
 import ./projection { Projection }
 import ./syntax { Variable }
+import ./values { Tag }
 
 // A test has shown that the item's `term` equals `value`, which is the same for every item.
-pub data Pin { term: Term, value: Term }
+pub data Pin { term: Term, value: Term, split: Split? = none }
+
+// For a `term` that's a piece of a dict's key, which is `value`. Only the items in one of the
+// dict's lists agree on it.
+pub type Split =
+  | list(Tag)       // the one that the item's key gives
+  | name(Variable)  // It has the key.
+
+// Those that hold for the items of a list with these tags.
+pub fn pins_for(pins: [Pin], tags: Set<Tag>) -> List<Pin> {
+  found = pins.filter(pin => pin.split is none or (pin.split is some(:list(tag)) and tags.has(tag)))
+  Set.of(found.map(pin => Pin { ..pin, split: none })).into_list()
+}
 
 pub fn Pin.holds(self, is_changed: fn(Term) -> Bool) -> Bool {
   not is_changed(@term) and not is_changed(@value)
@@ -28,6 +41,7 @@ pub data Pass {
 // The variable has been assigned.
 pub fn Pass.forget(edit self, variable: Variable) {
   @names.retain(((name, _)) => name != variable)
+  @pins.retain(pin => pin.split != :name(variable))
   if @indexed?.by == variable { @indexed = none }
 }
 

@@ -1,6 +1,7 @@
 // Which value each name has at one point of a script. Names that surely stand for one list share a
 // Value, so a change reaches them all. Those that only may are told by their origins, and keep just
 // what's true whether or not the change was to them.
+part state/entries
 part state/parts
 
 import ./history { Event, History, Step }
@@ -166,12 +167,15 @@ pub fn State.change(edit self, temp: Temp, known: Known, cause: Cause, edit hist
   for id, edit value in @values {
     if id == @temps[temp] {
       value.learn(known, cause, edit history)
+    } else if value.apart.has_any(target.tags) {
+      continue
     } else if value.watched.has_any(kin) {
       value.learn(Known {}, cause, edit history)
     } else if value.tags.has_any(target.tags) {
       value.learn(Known { ..value.known.common(known), likely: known.likely }, cause, edit history)
     } else if value.origins.has_any(kin) or (reaches_stored and value.is_stored) {
-      event = if value.origins == target.origins { cause.event } else { :aliased }
+      is_direct = value.origins == target.origins or value.is_beside(target)
+      event = if is_direct { cause.event } else { :aliased }
       value.learn(value.known.common(known), Cause { ..cause, event }, edit history)
     } else {
       continue
@@ -257,6 +261,7 @@ pub fn State.doubt(edit self, spared: Temp? = none) {
   for holder in 0..@values.size {
     if @values[holder].shape is none | some(:tuple) { continue }
     for piece, id in copy @values[holder].parts {
+      if piece is not :at(_) and @values[id].is_none() { continue }  // It stands for no list yet.
       @values[holder].parts[piece] = loosened(edit @values, edit uses, id)
     }
   }
@@ -387,9 +392,8 @@ fn State.list_origins(self, ids: Set<ValueId>) -> Set<Origin> {
 
 // A value that may be this one, or any other.
 fn stranger(value: Value) -> Value {
-  var other = Value { ..value, kind: :unknown, is_shared: true, tags: Set() }
+  var other = Value { ..value.one(), is_new: value.is_new, kind: :unknown, is_shared: true }
   other.forget_items()
-  other.forget_shape()
   other
 }
 

@@ -40,10 +40,25 @@ pub type Origin =
   | made(context: Int, Site)
   | made_earlier(context: Int, Site)  // by a line that has since made another
   | field(Text)
-  | named(Term)    // It's only watched, by an iterator that looks this path up as it goes.
-  | own(Text)      // what an attribute of `self` held before its method began
+  | named(Term)  // It's only watched, by an iterator that looks this path up as it goes.
+  | own(Text)  // what an attribute of `self` held before its method began
   | kept_as(Text)  // It's this attribute of an object that's tracked, so it's no other such one's.
   | read_as(Text)  // It may be that attribute of any object.
+  | entry(Maker, Link)  // of a dict, under a constant key or any
+  | keyed(Maker)  // It's under some constant key, so it may be what any key gives.
+
+// The line that made a dict, or from which on it's tracked.
+pub data Maker { context: Int, site: Site }
+
+pub fn entry_origins(makers: [Maker], link: Link) -> Set<Origin> {
+  Set.of(makers.flat_map(maker => {
+    if link is :element {
+      [Origin.entry(maker, link)]
+    } else {
+      [:entry(maker, link), :keyed(maker)]
+    }
+  }))
+}
 
 // Values that have a tag in common are one list, as long as unseen code has rebound nothing.
 pub type Tag = stored(context: Int, Site, Link)
@@ -63,7 +78,7 @@ pub fn Signs.in_a_list(self) -> Signs { @wider(:likely_alike) }
 pub type ValueId = Size
 
 // What sort of thing a value is, if the values that it holds are tracked.
-pub type Shape = tuple | object(Object)
+pub type Shape = tuple | object(Object) | dict(List<Maker>)
 
 // An object that's seen to be made, or the `self` of a method that's run alone.
 pub data Object {
@@ -75,6 +90,10 @@ pub data Object {
 
 fn Shape.common(self, other: Shape) -> Shape? {
   if self == other { return self }
+  if (self, other) is (:dict(mine), :dict(theirs)) {
+    return :dict(mine + theirs.filter(maker => not mine.has(maker)))
+  }
+
   (:object(mine), :object(theirs)) = (self, other) else return none
   :object(Object {
     classes: mine.classes + theirs.classes.filter(class => not mine.classes.has(class)),
@@ -85,7 +104,9 @@ fn Shape.common(self, other: Shape) -> Shape? {
 }
 
 // Where a value holds another.
-pub type Piece = at(Link)
+pub type Piece =
+  | at(Link)
+  | rest  // It stands for each list of a dict that has no piece of its own.
 
 pub data Value {
   kind: Kind,
@@ -105,6 +126,7 @@ pub data Value {
   signs: Signs = :mixed,
   choices: Choices = [],  // the searches that it may be
   tags: Set<Tag> = Set(),
+  apart: Set<Tag> = Set(),  // It stands for several lists, but not for those with these tags.
   is_unsure: Bool = false,  // Unseen code may have put another in its place, under some name.
   shape: Shape? = none,
   parts: Map<Piece, ValueId> = Map(),  // It has none without a shape.
@@ -112,11 +134,43 @@ pub data Value {
 
 // The origins that another value has one of, if it may be this one.
 pub fn Value.kin(self) -> Set<Origin> {
-  Set.of(@origins.map(origin => match origin {
-    :kept_as(name) => Origin.read_as(name)
-    :read_as(name) => :kept_as(name)
-    else => origin
-  }))
+  var kin = Set<Origin>()
+  for origin in @origins {
+    kin.add(match origin {
+      :kept_as(name) => Origin.read_as(name)
+      :read_as(name) => :kept_as(name)
+      :keyed(maker) => :entry(maker, :element)
+      else => origin
+    })
+
+    if origin is :entry(maker, :element) { kin.add(:keyed(maker)) }
+  }
+
+  kin
+}
+
+// Whether it's a dict's own list, which was put under no other key and came from no other name.
+pub fn Value.is_own_entry(self) -> Bool {
+  @origins.all(origin => origin is :entry(_, _) | :keyed(_))
+}
+
+// Whether both are own lists of one dict, so that their origins say all about which they may be.
+pub fn Value.is_beside(self, other: Value) -> Bool {
+  @is_own_entry() and other.is_own_entry() and @origins.any(origin => {
+    origin is :entry(maker, _)
+      and (other.origins.has(:keyed(maker)) or other.origins.has(:entry(maker, :element)))
+  })
+}
+
+// One of the lists that it stands for.
+pub fn Value.one(self) -> Value {
+  var list = Value { ..self, tags: Set(), apart: Set(), is_new: false }
+  list.forget_shape()
+  list
+}
+
+pub fn Value.makers(self) -> List<Maker>? {
+  if @shape is some(:dict(makers)) { makers } else { none }
 }
 
 pub fn Value.object(self) -> Object? {
@@ -217,6 +271,7 @@ fn Value.combined(self, other: Value, take known: Known, step: StepId) -> Value 
     choices: @all_choices(other),
     signs: @signs_so_far().wider(other.signs_so_far()),
     tags: @common_tags(other),
+    apart: @apart.intersection(other.apart),
     is_unsure: @is_unsure or other.is_unsure,
     shape: @common_shape(other),
   }

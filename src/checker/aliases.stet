@@ -13,9 +13,13 @@ fn Checker.change_aliases(edit self, list: Temp, known: Known, cause: Cause) {
     @note_reordered(refs, known.likely, cause.event)
   }
 
-  kin = @state.value(list).kin()
+  target = copy @state.value(list)
+  kin = target.kin()
   @change_thing(Thing { refs, is_new }, known, Cause { ..cause, event: :aliased }, value => {
-    not value.origins.has_any(kin) and not (is_direct and value.refs.all(ref => ref.is_direct()))
+    not value.origins.has_any(kin)
+      and not value.is_beside(target)
+      and not value.apart.has_any(target.tags)
+      and not (is_direct and value.refs.all(ref => ref.is_direct()))
   })
 }
 
@@ -62,7 +66,6 @@ fn Checker.outdate_contents(edit self, name: Expr, holder: Temp, site: Site) {
 
   if @path_of(name) is some(path) { paths.push(path) }
   @invalidate(Set.of(paths.flat_map(path => @table.inside(path))).keys(), site)
-  @lose_fields(holder, site)
 }
 
 fn Checker.paths_to(self, value: Temp) -> List<Formula> {

@@ -200,7 +200,9 @@ fn Checker.method_call(
   if named is some(result) { return result }
 
   receiver = @evaluate(owner)
-  if @call_member(owner, receiver, call, is_consumed, site) is some(result) { return result }
+  tracked = @call_member(owner, receiver, call, is_consumed, site)
+    else @dict_method(owner, receiver, title, call, site)
+  if tracked is some(result) { return result }
   if @state.value(receiver).kind is :unknown {
     @open_methods(copy @state.value(receiver).refs, title)
   }

@@ -27,7 +27,8 @@ fn Checker.edit(edit self, target: Expr, take how: Edit, site: Site) {
     @graph.put(thing.refs, [:element], links.inside(thing.refs, [:element]))
   }
 
-  @apply(Edited { thing, how }, site)
+  dict = if @state.has_holders() { @find(target) } else { none }
+  @apply(Edited { thing, how }, site, if dict is some(own) and @is_dict(own) { own } else { none })
 }
 
 // The object whose attributes these are, for `a.__dict__` and `vars(a)`.

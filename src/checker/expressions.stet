@@ -51,14 +51,7 @@ fn Checker.evaluate_form(edit self, expr: Expr, is_consumed: Bool) -> Temp {
       for part in parts { @store(part) }
       @fresh(site, :container)
     }
-    :dict(entries) => {
-      for entry in entries {
-        if entry.key is some(key) { @store(key) }
-        @store(entry.value)
-      }
-
-      @fresh(site, :container)
-    }
+    :dict(entries) => @dict_display(entries, site)
     :starred(inner) => @consume(inner)
     :negative(_) | :negation(_) | :comparison(_, _, _) | :formatted(_) => {
       @glance(expr)
@@ -128,7 +121,7 @@ fn Checker.look(edit self, expr: Expr) -> Temp? {
       @settled.swap_remove((@context, expr.site))
       holder = @look_at_holder(owner)
       @glance(position)
-      return @settle(expr, try @part_at(try holder, @link_at(position)))
+      return @settle(expr, try @subscript_of(try holder, position, expr))
     }
     :comparison(left, _, right) => {
       @glance(left)

@@ -10,10 +10,10 @@ fn Checker.comprehension(
   // A generator's loops are followed here, but they run later, when anything may have changed.
   is_lazy = found.kind is :generator(_) and not is_consumed
   if is_lazy { @unseen(site) }
-  result = if found.kind is :set | :dict {
-    @fresh(site, :container)
-  } else {
-    @display([], :mixed, site)
+  result = match found.kind {
+    :set => @fresh(site, :container)
+    :dict => @new_dict(site)
+    :list | :generator(_) => @display([], :mixed, site)
   }
 
   if is_lazy { @state.value(result).kind = :unknown }
@@ -47,6 +47,11 @@ fn Checker.keep_generator(edit self, function: Function, source: Expr, result: T
 
 fn Checker.collect(edit self, result: Variable, item: Expr, site: Site) {
   list = @state.load(:local(result)) else panic("a comprehension binds its result first")
+  if @state.value(list).refs is [Ref { root: :dict(_, _), .. }]
+      and item.form is :tuple([key, value], _) {
+    return @collect_entry(list, key, value, site)
+  }
+
   @append(Expr { site, form: :variable(result) }, list, item, site)
   @put(copy @state.value(list).refs, [:element], item)
   if @state.value(list).kind is :unknown and @state.value(list).fill is some(fill) {
@@ -73,6 +78,7 @@ fn Checker.note_appended(edit self, name: Expr, list: Temp, item: Expr, site: Si
 
   known = @known(list).common(projected(picked, fill.projection))
   signs = @state.value(list).signs_so_far().wider(@state.value(items).signs.in_a_list())
+  entries = @state.entries_being_filled(list)
   @change(name, list, known, Cause { site, event: :added })
   if fill.projection is some(projection) {
     // The history needs the items' order, and then the values'.
@@ -87,6 +93,13 @@ fn Checker.note_appended(edit self, name: Expr, list: Temp, item: Expr, site: Si
 
   @state.value(list).fill = fill
   @state.tell_twins(list)
+
+  // Each list of its dict is either this one, or as it was.
+  for (entry, before) in entries {
+    either = before.either(copy @state.value(list), Cause { site, event: :joined }, edit @history)
+    @state.value(entry).step = either.step
+    @state.value(entry).fill = either.fill
+  }
 }
 
 fn projected(known: Known, projection: Projection?) -> Known {
@@ -119,7 +132,8 @@ fn Checker.note_mapping(
 fn Checker.fill_after(edit self, list: Temp, item: Expr) -> Fill? {
   value = @state.value(list)
   if not value.is_empty and value.fill is none { return none }
-  added = try @fill_by(item)
+  var added = try @fill_by(item)
+  added.pins = passes.pins_for(added.pins, if value.is_own_entry() { value.tags } else { Set() })
   if value.is_empty { added } else { (try value.fill).common(added) }
 }
 

@@ -102,7 +102,6 @@ fn Checker.note_holdings(edit self, expr: Expr, result: Temp) {
         @put_entry(dict, entry, is_short: entries.size <= links.max_places)
       }
     }
-    :comprehension(found) if found.kind is :dict => @put_pairs(@make_dict(result, expr.site), refs)
     :slice(owner, _) => @graph.put(refs, [:element], @inside(owner, [:member]))
     :sum(parts) | :operation(_, parts) => for part in parts {
       @graph.put(refs, [:element], @inside(part, [:element]))
@@ -159,7 +158,11 @@ fn Checker.note_result(edit self, call: Call, result: Temp, site: Site) {
   found = @builtin(call, library.result_of)
   is_dict = found?.0 is some(:dict | :empty_dict)
   refs = if is_dict { @make_dict(result, site) } else { copy @state.value(result).refs }
-  if is_dict { @put_keywords(refs, call, is_dict) }
+  if is_dict {
+    @put_keywords(refs, call, is_dict)
+    @shape_made_dict(call, result, site)
+  }
+
   if found?.0 is none | some(:parts) and refs == [Ref { root: :returned(@context, site) }] {
     @put_arguments(refs, call)
   }

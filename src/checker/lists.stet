@@ -35,6 +35,7 @@ fn Checker.list_method(
       @change(name, list, Known.exactly(order.trivial), Cause { site, event: :built })
       @state.value(list).is_empty = true
       @state.tell_twins(list)
+      if @is_dict(list) { @start_dict(list, makes_lists: false, site) }
     }
     ("pop" | "popleft" | "remove", _) => {
       for argument in arguments { @store(argument) }
@@ -91,6 +92,7 @@ fn Checker.continue_from(edit self, list: Temp, source: Temp, site: Site, event:
 fn Checker.remove_from(edit self, name: Expr, list: Temp, site: Site) {
   @state.disturb(list)
   @outdate_contents(name, list, site)
+  if @is_dict(list) { @state.detach_entries(list) } else { @lose_fields(list, site) }
 }
 
 // A copy that's of the same type as the original, which may not be a list.
@@ -98,6 +100,7 @@ fn Checker.duplicate(edit self, source: Temp, site: Site) -> Temp {
   kind = copy @state.value(source).kind
   duplicate = @copy_of(source, site)
   @state.value(duplicate).kind = kind
+  @copy_entries(source, duplicate)
   duplicate
 }
 
@@ -137,12 +140,14 @@ fn Checker.sum(edit self, parts: [Expr], site: Site) -> Temp {
 }
 
 fn Checker.new_container(edit self, maker: Str, call: Call, site: Site) -> Temp {
+  if @dict_of_pairs(call) is some(dict) { return dict }
+
   // A defaultdict's first argument makes its missing values, and isn't read through.
   has_factory = maker == "collections.defaultdict"
   for at, argument in call.arguments {
     if not has_factory or at > 0 {
       _ = @consume(argument)
-    } else if @names.meaning(argument) is not :library(_) {
+    } else if @names.meaning(argument) is not :library(_) and not @makes_empty_lists(argument) {
       @glance(argument)
       @unseen(site)  // What it makes may be any list.
       @lend_callbacks([argument], site)

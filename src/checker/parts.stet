@@ -9,7 +9,7 @@ fn Checker.find(edit self, path: Expr) -> Temp? {
 // The same, if it's one that another value holds.
 fn Checker.find_part(edit self, path: Expr) -> Temp? {
   match path.form {
-    :index(owner, position) => @part_at(try @as_holder(try @find(owner)), @link_at(position))
+    :index(owner, position) => @subscript_of(try @find(owner), position, path)
     :attribute(owner, field) => {
       holder = try @find(owner)
       if @is_field(holder, field) { @field_of(holder, field, path.site) } else { none }
@@ -27,6 +27,14 @@ fn Checker.look_at_holder(edit self, expr: Expr) -> Temp? {
   if @look(expr) is some(value) { return @as_holder(value) }
   if not @state.has_holders() { return none }
   @as_holder(try @state.load(try @slot_of(expr)))
+}
+
+fn Checker.subscript_of(edit self, holder: Temp, position: Expr, path: Expr) -> Temp? {
+  if @is_dict(holder) {
+    @entry_of(holder, position, path)
+  } else {
+    @part_at(holder, @link_at(position))
+  }
 }
 
 fn Checker.part_at(edit self, holder: Temp, link: Link) -> Temp? {
@@ -54,15 +62,19 @@ fn Checker.is_settled(self, expr: Expr) -> Bool { @settled.has((@context, expr.s
 // that it's known to be, whose parts are up to the caller.
 fn Checker.outdate_parts(edit self, edited: Edited, direct: Temp?, site: Site) {
   Edited { thing, how } = edited
-  if how is not :set(_) | :replaced { return }
+  if how is :moved | :resized { return }
   if direct is some(own) and @state.value(own).object()?.is_unfinished == true { return }
-  holders = @state.holders_where(value => value.parts.any((piece, _) => {
-    :at(link) = piece
-    replaces(how, link)
-  }))
+  holders = @state.holders_where(value => {
+    value.parts.any((piece, _) => replaces(how, if piece is :at(link) { link } else { :element }))
+      and value.shape != :tuple
+  })
 
   for holder in @holders_among(holders, thing, direct) {
-    @state.rebind_parts(holder, site, edit @history, link => replaces(how, link))
+    if @is_dict(holder) {
+      @lose_entries(holder, site, link => replaces(how, link))
+    } else {
+      @state.rebind_parts(holder, site, edit @history, link => replaces(how, link))
+    }
   }
 }
 
@@ -85,5 +97,9 @@ fn Checker.holders_among(edit self, holders: [Temp], thing: Thing, direct: Temp?
 }
 
 fn replaces(how: Edit, link: Link) -> Bool {
-  link.is_attribute() and if how is :set(assigned) { assigned.may_be(link) } else { true }
+  if how is :set(assigned) {
+    assigned.may_be(link)
+  } else {
+    how is :replaced or not link.is_attribute()
+  }
 }

@@ -137,8 +137,15 @@ fn Checker.assign(edit self, target: Expr, value: Temp) {
       if has_setter { return @may_raise(target.site) }  // It may keep something else.
     }
     :index(owner, position) => {
+      container = @evaluate(owner)
+      @glance(position)
+      if @is_dict(container) {
+        @set_entry(target, container, value)
+        return @may_raise(target.site)
+      }
+
       @state.share(value, is_stored: true)
-      @set_item(owner, position)
+      @set_item(owner, container, position)
       @set(owner, @link_at(position), refs, target.site)
     }
     :slice(owner, bounds) => {
@@ -175,9 +182,7 @@ fn Checker.set(edit self, owner: Expr, link: Link, value: [Ref], site: Site) {
   @edit(owner, :set(link), site)
 }
 
-fn Checker.set_item(edit self, owner: Expr, position: Expr) {
-  container = @evaluate(owner)
-  @glance(position)
+fn Checker.set_item(edit self, owner: Expr, container: Temp, position: Expr) {
   @change(owner, container, Known {}, Cause { site: owner.site, event: :replaced })
   @edit_item(container, @field_at(position), owner.site)
 }
@@ -199,6 +204,7 @@ fn Checker.change(edit self, name: Expr, list: Temp, known: Known, cause: Cause)
 
   @change_aliases(list, known, cause)
   @outdate_contents(name, list, cause.site)
+  if @is_dict(list) { @change_dict(list, cause) } else { @lose_fields(list, cause.site) }
   @may_raise(cause.site)
 }
 

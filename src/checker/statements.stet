@@ -52,8 +52,10 @@ fn Checker.assign_all(edit self, targets: [Expr], expr: Expr) {
   is_unpacked = targets.any(target => target.form is :tuple(_, _) | :list(_, _))
   value = if is_unpacked { @consume(expr) } else { @evaluate(expr) }
   for target in targets {
+    @note_split(target, expr, value)
     @assign(target, value)
     @name_item(target, expr)
+    @name_key(target, expr)
   }
 }
 

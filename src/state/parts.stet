@@ -91,7 +91,7 @@ pub fn State.rebind_parts(
 ) {
   Value { parts, refs, .. } = copy @value(holder)
   for piece, id in parts {
-    :at(link) = piece
+    link = if piece is :at(own) { own } else { Link.element }
     if not is_replaced(link) { continue }
 
     // It's kept to say where the order went.
@@ -147,8 +147,8 @@ fn State.stand_in(
   site: Site,
   edit history: History,
 ) -> ValueId? {
-  :at(link) = piece
-  if not link.is_attribute() { return none }
+  :at(link) = piece else return none
+  if not link.is_attribute() { return @add(try @new_entry(holder, link)) }
   id = @add_unmet(theirs, site, edit history)
   @values[id].may_be(links.inside(holder.refs, [link]))
   id
