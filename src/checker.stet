@@ -26,6 +26,7 @@ part checker/searches
 part checker/sorts
 part checker/statements
 part checker/streams
+part checker/sweeps
 part checker/tables
 part checker/tuples
 part checker/yields
@@ -58,6 +59,7 @@ type Checker {
   given: Map<(Int, Site), List<Ref>> = Map(),  // what each expression last gave, in each context
   // the calls and paths that were last followed, so that their names needn't be gone by
   settled: Set<(Int, Site)> = Set(),
+  viewed: Map<(Int, Site), Temp> = Map(),  // the dict of each call such as `groups.values()`
   later: Later = Later {},
   orderings: Orderings = Map(),
   ordering_reads: Set<Read> = Set(),  // all that any of them reads
@@ -138,6 +140,7 @@ fn Checker.start(edit self, root: Scope, is_running: Bool = true) {
   @graph = Graph.new()
   @given.clear()
   @settled.clear()
+  @viewed.clear()
   @names.objects.clear()
   @later = Later {}
   @groupings.clear()

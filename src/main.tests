@@ -515,3 +515,70 @@ test "a search in a method is judged at each call on an object that's seen to be
 
   expect outcome_of_all([("office.py", office)]) == (1, report)
 }
+
+test "a pass that fills a dict's lists is a filter, and a second destroys their order" {
+  nightly = """
+    from bisect import bisect_left
+    from collections import defaultdict
+
+    def districts(applicants, day):
+        waiting = sorted(applicants, key=lambda a: (a.district, a.date))
+        by_district = defaultdict(list)
+        for a in waiting:
+            by_district[a.district].append(a)
+        for district, people in by_district.items():
+            print(district, bisect_left(people, day, key=lambda a: a.date))
+
+    def bands(applicants, late, day):
+        waiting = sorted(applicants, key=lambda a: a.date)
+        by_band = \{}
+        for a in waiting:
+            by_band.setdefault(a.band, []).append(a)
+        people = by_band["A"]
+        print(bisect_left(people, day, key=lambda a: a.date))
+        for a in late:
+            by_band.setdefault(a.band, []).append(a)
+        print(bisect_left(people, day, key=lambda a: a.date))
+    """
+
+  report = """
+    nightly.py:21: unmet-order: bisect_left needs `people` sorted by date, but it's in no known order
+      nightly.py:13: established here: sorted by date
+      nightly.py:20: destroyed here: items are added
+
+    """
+
+  expect outcome_of_all([("nightly.py", nightly)]) == (1, report)
+}
+
+test "a dict is made from groups, or has all its lists sorted" {
+  nightly = """
+    from bisect import bisect_left
+    from itertools import groupby
+
+    def districts(applicants, day):
+        waiting = sorted(applicants, key=lambda a: (a.district, a.date))
+        by_district = \{d: list(g) for d, g in groupby(waiting, key=lambda a: a.district)}
+        return bisect_left(by_district.get("North", []), day, key=lambda a: a.date)
+
+    def bands(applicants, newcomer, day):
+        by_band = \{}
+        for a in applicants:
+            by_band.setdefault(a.band, []).append(a)
+        for people in by_band.values():
+            people.sort(key=lambda a: a.date)
+        print(bisect_left(by_band["A"], day, key=lambda a: a.date))
+        by_band[newcomer.band].append(newcomer)
+        for people in by_band.values():
+            print(bisect_left(people, day, key=lambda a: a.date))
+    """
+
+  report = """
+    nightly.py:18: unmet-order: bisect_left needs `people` sorted by date, but it's in no known order
+      nightly.py:14: established here: sorted by date
+      nightly.py:16: destroyed here: items are added
+
+    """
+
+  expect outcome_of_all([("nightly.py", nightly)]) == (1, report)
+}

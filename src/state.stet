@@ -241,7 +241,8 @@ pub fn State.disturb(edit self, temp: Temp) {
   target_id = copy @temps[temp]
   kin = target.kin()
   for id, edit value in @values {
-    is_affected = target.is_shared or value.watched.has_any(kin)
+    is_affected =
+      (target.is_shared and not value.apart.has_any(target.tags)) or value.watched.has_any(kin)
     if is_affected and id != target_id { value.known.certain = Order {} }
   }
 

@@ -106,7 +106,10 @@ fn Shape.common(self, other: Shape) -> Shape? {
 // Where a value holds another.
 pub type Piece =
   | at(Link)
-  | rest  // It stands for each list of a dict that has no piece of its own.
+  | rest                // It stands for each list of a dict that has no piece of its own.
+  | sweep(Site, Stage)  // those that the loop at this site goes through
+
+pub type Stage = waiting | current | visited
 
 pub data Value {
   kind: Kind,

@@ -90,3 +90,62 @@ groups.clear()
 for a in xs:
     groups.setdefault(a.district, []).append(a)
 groups[place].sort(key=date)  # needless A
+
+# A loop that sorts every list establishes the order for all, whatever the dict, and keeps the ties.
+def by_values(groups):
+    for people in groups.values():
+        people.sort(key=date)
+    for number, (place, people) in enumerate(sorted(groups.items())):
+        people.sort(key=rank)
+    bisect(groups["North"], 1, key=attrgetter("rank", "date"))
+def by_keys(office):
+    for place in office.groups:
+        office.groups[place].sort(key=date)
+    return [bisect(people, day, key=date) for people in office.groups.values()]
+def by_copies(groups):
+    for place, people in groups.items():
+        groups[place] = sorted(people, key=date)
+    for place in list(groups.keys()):
+        groups[place] = [a for a in groups[place] if a.active]
+    bisect(dict(sorted(groups.items()))[some], day, key=date)
+
+# It counts for a list that has a name, and may add to each before it sorts it.
+groups = {}
+for a in load():
+    groups.setdefault(a.district, []).append(a)
+north = groups["North"]
+for people in groups.values():
+    people.append(new)
+    people.sort(key=date)  # A
+bisect(north, day, key=date)
+for people in groups.values():
+    bisect(people, day, key=date)
+    people.sort(key=date)  # needless A
+
+# It says nothing if it may skip a list, stop early, sort a copy or spoil another.
+def skips(groups):
+    for people in groups.values():
+        if people:
+            continue
+        people.sort(key=date)
+    bisect(groups[place], day, key=date)  # A; unknown A
+def stops(groups):
+    for people in groups.values():
+        people.sort(key=date)
+        if done():
+            break
+    bisect(groups[place], day, key=date)  # B; unknown B
+def copies(groups):
+    for people in groups.values():
+        people = sorted(people, key=date)
+    bisect(groups[place], day, key=date)  # C; unknown C
+def spoils(groups):
+    for people in groups.values():
+        groups[other].append(new)
+        people.sort(key=date)
+    bisect(groups[place], day, key=date)  # D; unknown D
+def replaces(groups):
+    for people in groups.values():
+        people.sort(key=date)
+        groups["North"] = list(load())
+    bisect(groups[place], day, key=date)  # E; unknown E

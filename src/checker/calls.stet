@@ -200,6 +200,7 @@ fn Checker.method_call(
   if named is some(result) { return result }
 
   receiver = @evaluate(owner)
+  @note_view(receiver, title, call)
   tracked = @call_member(owner, receiver, call, is_consumed, site)
     else @dict_method(owner, receiver, title, call, site)
   if tracked is some(result) { return result }

@@ -65,6 +65,8 @@ fn Checker.shape_made_dict(edit self, call: Call, result: Temp, site: Site) {
     if @makes_empty_lists(argument) { @start_dict(result, makes_lists: true, site) }
   } else if @find(argument) is some(original) {
     @copy_entries(original, result)
+  } else if @view_in(argument) is some(view) and view.title == "items" {
+    @copy_entries(view.dict, result)
   }
 }
 
@@ -84,6 +86,7 @@ fn Checker.copy_entries(edit self, original: Temp, duplicate: Temp) {
   @state.value(duplicate).shape = shape
   @state.value(duplicate).is_unsure = is_unsure
   for piece, _ in parts {
+    if piece is :sweep(_, _) { continue }
     part = @state.part(original, piece) else panic("it's one of its pieces")
     @state.put_part(duplicate, piece, @state.hold(@state.value(part).one()))
   }
@@ -117,8 +120,16 @@ fn Checker.collect_entry(edit self, dict: Temp, key: Expr, value: Expr, site: Si
 }
 
 // Puts the value in what may be a dict. Under a constant key, it `is_same` if a sort of it under
-// one name is to count for the other.
-fn Checker.put_list(edit self, dict: Temp, link: Link, value: Temp, site: Site, is_same: Bool) {
+// one name is to count for the other. `old` is the list that it replaces.
+fn Checker.put_list(
+  edit self,
+  dict: Temp,
+  link: Link,
+  value: Temp,
+  site: Site,
+  is_same: Bool,
+  old: Temp? = none,
+) {
   list = copy @state.value(value)
   is_list = list.shape is none
     and list.watched.is_empty()
@@ -148,6 +159,11 @@ fn Checker.put_list(edit self, dict: Temp, link: Link, value: Temp, site: Site, 
   }
 
   @state.value(entry).is_new = false
+  for turn in @replace_in_sweeps(dict, old) {
+    @state.tag(entry, @turn_tag(turn))
+    @state.put_part(dict, :sweep(turn, :current), entry)
+  }
+
   if link is :element {
     @state.add_entry(dict, copy @state.value(entry), site, edit @history)
   } else {
@@ -161,14 +177,17 @@ fn Checker.set_entry(edit self, target: Expr, dict: Temp, value: Temp) {
   (link, refs) = (@link_at(position), copy @state.value(value).refs)
 
   // After `+=`, it's given back the list that it has.
-  is_back = @find(target) is some(old) and @state.is_same(old, value)
-  if not is_back { @put_list(dict, link, value, target.site, is_same: true) }
+  old = @find(target)
+  if not (old is some(list) and @state.is_same(list, value)) {
+    @put_list(dict, link, value, target.site, is_same: true, old)
+  }
+
   @state.disturb(dict)
   @outdate_contents(owner, dict, owner.site)
   @edit_item(dict, @field_at(position), owner.site)
   @set(owner, link, refs, target.site)
   slot = @slot_of(target) else return
-  if @state.value(dict).parts.has(:rest) {
+  if @state.value(dict).parts.any((piece, _) => piece is not :at(_)) {
     if link is :element { @keep_reading(slot, value, target.site) }
   } else if not @state.value(dict).parts.has(:at(link)) {
     @bind_slot(slot, value, @last_name(target))
@@ -195,11 +214,7 @@ fn Checker.entry_of(edit self, dict: Temp, position: Expr, path: Expr) -> Temp? 
     try @state.entry(dict, link, :stored(@context, site, link))
   }
 
-  // Only code that isn't seen can have put anything there.
-  if @state.value(entry).is_none() {
-    entry = @state.hold(Value { ..@state.value(entry).one(), kind: :unknown, is_taken: true })
-  }
-
+  if @state.value(entry).is_none() { entry = @one_entry(dict, @state.value(entry).one()) }
   if @state.value(dict).is_unsure { @state.value(entry).make_unsure() }
   if link is :element {
     @state.tag(entry, :stored(@context, site, link))
@@ -209,6 +224,13 @@ fn Checker.entry_of(edit self, dict: Temp, position: Expr, path: Expr) -> Temp? 
 
   @note_part_loaded(entry)
   entry
+}
+
+// Holds one of the dict's lists. If it's seen to have none, that may be anything.
+fn Checker.one_entry(edit self, dict: Temp, take entry: Value) -> Temp {
+  if entry.is_none() { entry = Value { ..entry, kind: :unknown, is_taken: true } }
+  if @state.value(dict).is_unsure { entry.make_unsure() }
+  @state.hold(entry)
 }
 
 // Whether what a path gave before says more than its dict does.
@@ -233,8 +255,15 @@ fn Checker.key_pins(edit self, key: Expr, pass: Pass) -> List<Pin> {
 
   writer = @writer_in(pass)
   (some(whole), some(parts)) = (writer.formula(key), writer.parts(key)) else return []
-  pinned = parts.filter(part => part.formula.uses_item())
-  if pinned.is_empty() or not parts.all(part => part.formula.is_pure) { return [] }
+  if not parts.all(part => part.formula.is_pure) { return [] }
+
+  // That's only worth saying of what the items are sorted by.
+  keys = copy @known(pass.items).likely.keys
+  pinned = parts.filter(
+    part => part.formula.uses_item()
+      and keys.any(each_one => @table.formula(each_one.term) == part.formula)
+  )
+  if pinned.is_empty() { return [] }
   @depend_on(whole)
   pinned.map(part => {
     @depend_on(part.formula)
@@ -324,6 +353,7 @@ fn Checker.lose_entries(edit self, dict: Temp, site: Site, is_replaced: fn(Link)
 
 // Those that had an order are kept, to say where it went.
 fn Checker.keep_entries(edit self, dict: Temp, site: Site, is_replaced: fn(Link) -> Bool) {
+  @end_sweeps(dict, _ => true)
   for piece in @state.value(dict).parts.keys() {
     if piece is :at(link) and not is_replaced(link) { continue }
     part = @state.part(dict, piece) else continue

@@ -14,6 +14,8 @@ fn Checker.iterate(edit self, iteration: syntax.Iteration, site: Site) {
     @wrap(turns.root, @state.value(stream.items).refs + stream.others)
   }
 
+  stream.sweep = @sweep_of(iteration, site)
+  if stream.sweep is some(sweep) { @begin_sweep(sweep) }
   stream.indexed = @indexed_passes(iteration, stream)
   @state.passes.append(stream.passes().map(pass => Pass { items: pass.items }))
   @run_loop(:next(iteration.target, stream), iteration.body, iteration.otherwise, site)
@@ -26,7 +28,10 @@ fn Checker.begin_turn(edit self, turn: Turn) -> State {
     :next(target, stream) => {
       @read_through(stream.items, target.site)
       @resume(stream.others, target.site)
-      ended = copy @state
+      if stream.sweep is some(sweep) { @end_turn(sweep) }
+      going_on = copy @state
+      if stream.sweep is some(sweep) { @finish_sweep(sweep) }
+      ended = replace(edit @state, going_on)
       @take_next(target, stream)
       ended
     }

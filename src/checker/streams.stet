@@ -11,6 +11,7 @@ data Stream {
   others: List<Ref> = [],             // what it reads in step with the list
   counter: (Variable, Temp)? = none,  // `enumerate`'s, and the numbers that it gets
   indexed: List<Pass> = [],           // through the lists that it takes items from by index
+  sweep: Sweep? = none,
 }
 
 fn Stream.passes(self) -> List<Pass> { [Pass { items: @items, names: @names }] + @indexed }
@@ -144,6 +145,7 @@ fn Checker.groups(
 fn Checker.take_next(edit self, target: Expr, stream: Stream) {
   turns = if stream.turns is some(pairs) { [pairs] } else { copy @state.value(stream.items).refs }
   @assign(target, @taken_from(links.inside(turns, [:member]), target.site))
+  if stream.sweep is some(sweep) { @take_next_list(sweep) }
   if stream.group is some(group) {
     members = @view_of(stream.items, target.site)
     var known = @known(members).map(order => order.after_filter(group.fixed))

@@ -43,6 +43,7 @@ pub fn State.any_entry(self, dict: Temp, site: Site, edit history: History) -> V
 // The list may be put under any key, in the place of what was there.
 pub fn State.add_entry(edit self, dict: Temp, list: Value, site: Site, edit history: History) {
   for piece, id in copy @value(dict).parts {
+    if piece is :sweep(_, _) { continue }
     old = @values[id]
     either = old.either(list, Cause { site, event: :joined }, edit history).one()
 
