@@ -14,6 +14,7 @@ part checker/functions
 part checker/generators
 part checker/holdings
 part checker/indexes
+part checker/keeps
 part checker/lists
 part checker/loops
 part checker/methods
@@ -26,6 +27,7 @@ part checker/searches
 part checker/sorts
 part checker/statements
 part checker/streams
+part checker/surveys
 part checker/sweeps
 part checker/tables
 part checker/tuples
@@ -35,7 +37,7 @@ import ./choices { Assigned, Choice, Choices }
 import ./edits { Change, Edit, Orderings, Read }
 import ./findings { Finding, Use }
 import ./formulas { Formula, Indexed, Part, Writer }
-import ./history { Event, History, Step }
+import ./history { Blame, Event, History, Step, StepId }
 import ./library
 import ./links { Graph, Link, Ref, Root }
 import ./names { Constants, Meaning, Member, Names, Program }
@@ -78,9 +80,11 @@ type Checker {
   trial: Trial? = none,     // It's none unless a generator is being tried out.
   followed: Set<Site> = Set(),
   escaped: Set<Site> = Set(),
-  opened: Map<Scope, Set<Scope>> = Map(),       // the methods that each root calls on other objects
-  root: Scope = Scope { script: 0, id: 0 },     // the script or the function that's being run alone
-  own: (Variable, List<Scope>)? = none,         // its `self`, and the classes that this may be of
+  opened: Map<Scope, Set<Scope>> = Map(),    // the methods that each root calls on other objects
+  root: Scope = Scope { script: 0, id: 0 },  // the script or the function that's being run alone
+  own: (Variable, List<Scope>)? = none,      // its `self`, and the classes that this may be of
+  keeps: Keeps = Keeps {},
+  survey: Survey? = none,  // It's none unless this checker only finds what classes keep.
   anew: Map<(Site, List<Link>), Bool> = Map(),  // what `makes_anew` has found
   tables: List<Constants> = [],
   altered: Map<Variable, Cause> = Map(),     // the tables that a line leaves in another order
@@ -92,6 +96,8 @@ type Checker {
 data Unmet {
   finding: Finding,
   search: Site,
+  step: StepId,    // the list's last
+  spoiler: Site?,  // of its class's kept order
   root: Scope,
   call: Site?,       // the outermost
   is_on_self: Bool,  // The root is a method.
@@ -112,7 +118,7 @@ pub fn check(program: Program) -> List<Finding> {
       altered,
     }
 
-    checker.run_all(plan.scopes)
+    checker.run_all(plan)
     if checker.altered.size == altered.size {
       return checker.unmet_findings(plan) + checker.sorts.filter_map((_, finding) => finding)
     }
@@ -121,15 +127,32 @@ pub fn check(program: Program) -> List<Finding> {
   }
 }
 
-fn Checker.run_all(edit self, wanted: Set<Scope>) {
-  program = @names.program
+// Finding what a class keeps takes a walk of all that may spoil it, so that's only done once a
+// search has failed for want of it.
+fn Checker.run_all(edit self, plan: Plan) {
   @study_classes()
+  @run_each(plan.scopes)
+  while @want(@real_unmet(plan).map(unmet => unmet.step)) {
+    @find_kept_orders(plan)
+    again = @readers_of_kept()
+    @unmet.retain((_, unmet) => not again.has(unmet.root))
+    @run_each(again)
+  }
+}
+
+fn Checker.run_each(edit self, wanted: Set<Scope>) {
+  program = @names.program
   for source in program.sources {
     if wanted.has(source.script.scope) { @run_script(source.script) }
   }
 
   for _, function in program.functions {
-    if wanted.has(function.scope) and function.kind is not :expression { @run_alone(function) }
+    if not wanted.has(function.scope) or function.kind is :expression { continue }
+    @start_alone(
+      function,
+      if function.is_method { program.heirs(function.outer_scopes[0]) } else { [] },
+    )
+    @run_to_end(function.body)
   }
 }
 
@@ -151,23 +174,25 @@ fn Checker.start(edit self, root: Scope, is_running: Bool = true) {
 
 fn Checker.run_script(edit self, script: syntax.Script) {
   @start(script.scope, is_running: not script.has_unknown_names)
+  @start_keeping()
   @run_to_end(script.body)
 }
 
-// Runs a function as any caller might, with nothing known of its arguments.
-fn Checker.run_alone(edit self, function: Function) {
+// Gets ready to run a function as any caller might, with nothing known of its arguments. A
+// method's object is of one of the `classes`.
+fn Checker.start_alone(edit self, function: Function, classes: List<Scope>) {
   @start(function.scope)
   @frames.push(Frame { function: function.site, scope: function.scope, call: none })
   for parameter in function.parameters {
     value = @unknown_argument(function, parameter)
     if function.own_object() == parameter.variable {
-      @shape_self(function, value, @names.program.heirs(function.outer_scopes[0]))
+      @shape_self(parameter.variable, value, classes, function.is_constructor(), function.site)
     }
 
     @bind_parameter(parameter.variable, value, function.site)
   }
 
-  @run_to_end(function.body)
+  @start_keeping()
 }
 
 fn Checker.unknown_argument(edit self, function: Function, parameter: syntax.Parameter) -> Temp {

@@ -159,3 +159,5 @@ test "objects that the scripts are seen to make" { check_samples("objects.py") }
 test "which methods are judged alone" { check_samples("callers.py") }
 
 test "dicts of lists" { check_samples("dicts.py") }
+
+test "a class's kept order" { check_samples("keeps.py") }

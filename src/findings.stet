@@ -1,6 +1,7 @@
 // Words the reports.
 import printf
-import ./history { History, Step }
+import ./history { Blame, History, Step }
+import ./order { Order }
 import ./names { Program }
 import ./syntax { Site }
 import ./terms { Need, Table }
@@ -33,9 +34,8 @@ fn Use.subject(self) -> Text {
   if @list is some(name) { "`{name}`" } else { "its list" }
 }
 
-// For a list that doesn't meet the need.
-pub fn unmet(use: Use, list: Value, history: History, table: Table) -> Finding {
-  blame = history.blame(list.step, order => table.meets(order, use.need))
+// For a list whose order doesn't meet the need.
+pub fn unmet(use: Use, order: Order, blame: Blame, table: Table) -> Finding {
   var notes = established(blame.established, table)
   if blame.destroyed is some(step) {
     notes.push(note(step.site, "destroyed here: {step.event.words}"))
@@ -50,14 +50,20 @@ pub fn unmet(use: Use, list: Value, history: History, table: Table) -> Finding {
     notes.push(note(step.site, "never sorted: {step.event.words}"))
   }
 
-  has = table.describe(list.known.likely)
+  has = table.describe(order)
   message = "{use.function} needs {use.subject()} {table.describe_need(use.need)}, but it's {has}"
-  problem: Problem = if blame.start?.event == :arrived { :unknown } else { :unmet }
+  is_unknown = blame.start?.event == :arrived and blame.established.is_empty()
+  problem: Problem = if is_unknown { :unknown } else { :unmet }
   Finding { problem, headline: note(use.site, message), notes }
 }
 
 pub fn Finding.called_from(self, site: Site) -> Finding {
   Finding { ..self, notes: @notes + [note(site, "reached from this call")] }
+}
+
+// `site` is the `def` of the method or the function that spoils a kept order.
+pub fn Finding.left_by(self, site: Site, title: Str) -> Finding {
+  Finding { ..self, notes: @notes + [note(site, "left so by `{title}`")] }
 }
 
 // For a sort of a list that already meets the need.

@@ -19,8 +19,18 @@ test "a report names the lines that established and destroyed the order" {
   grouping = Use { site: at(5), function: "groupby", list: "rows", need }
   sort = Use { site: at(3), function: "sorted", list: none, need: Need { keys: [first] } }
   found = [
-    unmet(grouping, list, history, table),
-    unmet(Use { ..grouping, site: at(6) }, Value { ..list, step: loaded }, history, table),
+    unmet(
+      grouping,
+      list.known.likely,
+      history.blame(list.step, had => table.meets(had, need)),
+      table,
+    ),
+    unmet(
+      Use { ..grouping, site: at(6) },
+      list.known.likely,
+      history.blame(loaded, had => table.meets(had, need)),
+      table,
+    ),
     needless(sort, Value { ..list, known: Known.exactly(order), step: sorted }, history, table),
   ]
 

@@ -47,6 +47,20 @@ fn Formula.chain_to(self, link: Link) -> Read? {
   @chain.map(chain => Read { ..chain, path: chain.path + [link] })
 }
 
+// The same formula, about another variable that's spelled alike.
+pub fn Formula.renamed(self, from: Variable, to: Variable) -> Formula {
+  Formula {
+    ..self,
+    variables: @variables.map(variable => if variable == from { to } else { variable }),
+    chain: @chain.map(read => renamed(read, from, to)),
+    used: @used.map(read => renamed(read, from, to)),
+  }
+}
+
+fn renamed(read: Read, from: Variable, to: Variable) -> Read {
+  if read.start == :variable(from) { Read { ..read, start: :variable(to) } } else { read }
+}
+
 pub fn Formula.uses_item(self) -> Bool { @text.contains(item_mark) }
 
 // As a user would write it, such as `date` or `item['date']`.

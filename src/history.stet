@@ -26,6 +26,7 @@ pub table Event | words: Str {
   broke_off     | "a sort may fail halfway"
   joined        | "paths that order it differently meet"
   revisited     | "the loop's turns order it differently"
+  kept          | "its class doesn't keep it"
 }
 
 pub type StepId = Size
@@ -40,18 +41,38 @@ pub data Step {
   projection: Projection? = none,
 }
 
-pub type History { steps: List<Step> = [] }
+pub type History {
+  steps: List<Step> = [],
+  from_kept: Set<StepId> = Set(),  // those that go back to a class's kept order
+}
 
 pub fn History.new() -> History { History {} }
 
 pub fn History.add(edit self, take step: Step) -> StepId {
   require step.earlier.all(id => id < @steps.size)
 
+  if step.event is :kept or step.earlier.any(id => @from_kept.has(id)) {
+    @from_kept.add(@steps.size)
+  }
+
   @steps.push(step)
   @steps.size - 1
 }
 
-pub fn History.event(self, id: StepId) -> Event { @steps[id].event }
+pub fn History.step(self, id: StepId) -> read Step { @steps[id] }
+
+pub fn History.is_from_kept(self, id: StepId) -> Bool { @from_kept.has(id) }
+
+// These steps, and all that led to them.
+pub fn History.ancestors(self, lasts: [StepId]) -> List<StepId> {
+  var found = Set.of(lasts), at = 0
+  while at < found.size {
+    found.extend(@steps[found.key_at(at)].earlier)
+    at += 1
+  }
+
+  found.into_list()
+}
 
 // Why a list doesn't meet a need.
 pub data Blame {
@@ -121,6 +142,49 @@ pub fn History.blame(self, last: StepId, is_met: fn(Order) -> Bool) -> Blame {
     }
 
     cursor = unmet else return blame
+  }
+}
+
+// The steps of that path, from the earliest on. It starts at a class's kept order, if it has one.
+pub fn History.trail(self, last: StepId, is_met: fn(Order) -> Bool) -> List<StepId> {
+  var trail: List<StepId> = [last], cursor = Cursor { id: last }
+  while @steps[cursor.id].event is not :kept {
+    earlier = @causes(cursor, is_met)
+    cursor = earlier.first_where(each_one => not is_met(@order_at(each_one))) else break
+    trail.push(cursor.id)
+  }
+
+  trail.reversed()
+}
+
+// The order that these steps would have left a list in, if it had had this one. It's only for
+// choosing whom to blame.
+pub fn History.replay(self, steps: [StepId], start: Order) -> Order {
+  var order = copy start
+  for id in steps { order = @steps[id].applied_to(order) }
+  order
+}
+
+// Adds those steps again, for the list that `start` is a step of, and returns the last.
+pub fn History.add_replay(edit self, steps: [StepId], start: StepId) -> StepId {
+  var last = start
+  for id in steps {
+    step = copy @steps[id]
+    if step.event is :joined | :revisited { continue }
+    last = @add(Step { ..step, order: step.applied_to(copy @steps[last].order), earlier: [last] })
+  }
+
+  last
+}
+
+fn Step.applied_to(self, take order: Order) -> Order {
+  match @event {
+    :filtered => order.after_filter(@order.fixed)
+    :sorted | :checked => Order { ..order, is_trivial: false }.after_sort(@order.keys)
+    :reversed => order.reversed()
+    :mapped if @projection is some(projection) => projection.apply(order)
+    :built | :joined | :revisited => order
+    else => @order
   }
 }
 

@@ -582,3 +582,114 @@ test "a dict is made from groups, or has all its lists sorted" {
 
   expect outcome_of_all([("nightly.py", nightly)]) == (1, report)
 }
+
+test "classes that keep their lists in order pass" {
+  office = """
+    from bisect import bisect_left, insort
+
+    class WaitingList:
+        def __init__(self, applicants):
+            self.entries = sorted(applicants, key=lambda a: a.date)
+
+        def add(self, applicant):
+            insort(self.entries, applicant, key=lambda a: a.date)
+
+        def add_all(self, applicants):
+            self._take(applicants)
+            self._resort()
+
+        def _take(self, applicants):
+            self.entries.extend(applicants)
+
+        def _resort(self):
+            self.entries.sort(key=lambda a: a.date)
+
+        def drop_lapsed(self):
+            self.entries = [a for a in self.entries if a.active]
+
+        def tidy(self):
+            self.entries.sort(key=lambda a: a.date)
+
+        def ahead_of(self, day):
+            return bisect_left(self.entries, day, key=lambda a: a.date)
+
+    class Offers:
+        def __init__(self):
+            self.entries = []
+
+        def add(self, offer):
+            insort(self.entries, offer, key=lambda o: o.expires)
+
+        def expired(self, day):
+            return self.entries[:bisect_left(self.entries, day, key=lambda o: o.expires)]
+    """
+
+  expect outcome_of_all([("office.py", office)]) == (0, "")
+}
+
+test "a method that may return early spoils its own class's order" {
+  office = """
+    from bisect import bisect_left
+
+    class Register:
+        def __init__(self, applicants):
+            self.entries = sorted(applicants, key=lambda a: a.date)
+
+        def add(self, applicant, hurry):
+            self.entries.append(applicant)
+            if hurry:
+                return
+            self.entries.sort(key=lambda a: a.date)
+
+        def ahead_of(self, day):
+            return bisect_left(self.entries, day, key=lambda a: a.date)
+
+    class Archive:
+        def __init__(self, applicants):
+            self.entries = sorted(applicants, key=lambda a: a.date)
+
+        def ahead_of(self, day):
+            return bisect_left(self.entries, day, key=lambda a: a.date)
+    """
+
+  report = """
+    office.py:14: unmet-order: bisect_left needs `self.entries` sorted by date, but it's in no known order
+      office.py:5: established here: sorted by date
+      office.py:8: destroyed here: items are added
+      office.py:7: left so by `Register.add`
+
+    """
+
+  expect outcome_of_all([("office.py", office)]) == (1, report)
+}
+
+test "a subclass's method spoils its base's tie-breaker" {
+  office = """
+    from bisect import bisect_left, insort
+    from itertools import groupby
+
+    class Queue:
+        def __init__(self, applicants):
+            self.entries = sorted(applicants, key=lambda a: (a.district, a.date))
+
+        def districts(self):
+            return [d for d, _ in groupby(self.entries, key=lambda a: a.district)]
+
+        def place(self, district, day):
+            return bisect_left(self.entries, (district, day), key=lambda a: (a.district, a.date))
+
+    class OpenQueue(Queue):
+        def add(self, applicant):
+            insort(self.entries, applicant, key=lambda a: a.district)
+    """
+
+  report = """
+    office.py:12: unmet-order: bisect_left needs `self.entries` sorted by district, then date, but it's sorted by district
+      office.py:6: established here: sorted by district, then date
+      office.py:16: destroyed here: an item is inserted without regard to it
+      office.py:15: left so by `OpenQueue.add`
+
+    """
+
+  expect outcome_of_all([("office.py", office)]) == (1, report)
+}

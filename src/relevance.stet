@@ -12,6 +12,8 @@ data Mentions {
   has_search: Bool = false,       // or a grouping
   functions: Set<Scope> = Set(),  // and classes, and the methods that it names on `self`
   attributes: Set<Text> = Set(),  // those that it names on anything else
+  // For each method and function, how often it's named other than to call or to define it.
+  passed: Map<Scope, Int> = Map(),
   variables: Set<Variable> = Set(),
   tables: Set<Constants> = Set(),
 }
@@ -28,6 +30,31 @@ pub fn Plan.named_by(self, scope: Scope, program: Program) -> List<Scope> {
   mentions = @all.get(scope) else return []
   methods = mentions.attributes.keys().flat_map(title => program.methods_named(title))
   mentions.functions.keys() + methods.map(method => program.functions[method].scope)
+}
+
+// The private methods that are only called on `self`, and the inner functions that are only
+// called. What they leave a list in is up to their callers.
+pub fn Plan.helpers(self, program: Program) -> Set<Scope> {
+  var called = Set<Scope>(), passed = Set<Scope>(), attributes = Set<Text>()
+  for _, mentions in @all {
+    attributes.add_all(mentions.attributes)
+    for scope, count in mentions.passed {
+      if count == 0 { called.add(scope) } else { passed.add(scope) }
+    }
+  }
+
+  Set.of(program.functions.filter_map((_, function) => {
+    is_private = if function.is_method {
+      function.title.starts_with("_")
+        and not function.is_special()
+        and not attributes.has(function.title)
+    } else {
+      function.outer_scopes.size > 1
+    }
+
+    scope = function.scope
+    if is_private and called.has(scope) and not passed.has(scope) { scope } else { none }
+  }))
 }
 
 // A sort is only judged in its own scope, but a search is also judged in each that can lead to it.
@@ -114,6 +141,8 @@ fn Mentions.add(edit self, expr: Expr, names: Names) {
   }
 
   if expr.form is :attribute(owner, title) { @add_attribute(owner, title, names) }
+  @count_passed(expr, if expr.form is :function { -1 } else { 1 }, names)
+  if expr.form is :call(call) { @count_passed(call.callee, -1, names) }
 
   if names.variable_of(expr) is some(variable) { @variables.add(names.home(variable)) }
   if names.constants(expr) is some(table) { @tables.add(table) }
@@ -144,5 +173,21 @@ fn is_own(owner: Expr, object: Variable, names: Names) -> Bool {
     :variable(variable) => variable == object and names.program.binding(object) == :parameter
     :call(call) => names.meaning(call.callee) == :library("super")
     else => false
+  }
+}
+
+fn Mentions.count_passed(edit self, expr: Expr, change: Int, names: Names) {
+  program = names.program
+  if names.meaning(expr) is :function(site) and not program.functions[site].is_method {
+    @passed.get_or_insert(program.functions[site].scope, 0) += change
+  }
+
+  if expr.form is :attribute(owner, title)
+      and @own is some((object, class))
+      and is_own(owner, object, names) {
+    for site in program.own_methods(class, title) {
+      method = program.functions[site]
+      @passed.get_or_insert(method.scope, 0) += if method.is_property { 0 } else { change }
+    }
   }
 }

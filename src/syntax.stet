@@ -120,7 +120,8 @@ pub fn Action.targets(self) -> List<Expr> {
   }
 }
 
-pub type Exit = returned | raised | broke | continued
+// A path that's `thrown` is also `raised`, and comes from a `raise` that's written.
+pub type Exit = returned | raised | thrown | broke | continued
 
 pub data Arm { test: Expr, body: List<Statement> }
 
@@ -159,6 +160,15 @@ pub data Function {
 
 // A call only runs the body at once if it's `direct`. An `expression` is a generator expression.
 pub type FunctionKind = direct | generator | coroutine | expression
+
+// Whether it's a method that Python may call by itself, such as `__len__`.
+pub fn Function.is_special(self) -> Bool {
+  @is_method and @title.starts_with("__") and @title.ends_with("__")
+}
+
+pub fn Function.is_constructor(self) -> Bool {
+  @is_method and @title is "__init__" | "__post_init__"
+}
 
 // The parameter that gets an object of its class, if it's such a method.
 pub fn Function.own_object(self) -> Variable? {

@@ -207,7 +207,12 @@ pub fn Value.signs_so_far(self) -> Signs {
 // Takes on a new order, and notes in the history where that happened.
 pub fn Value.learn(edit self, take known: Known, cause: Cause, edit history: History) {
   is_real_sort = cause.event is :either_way or (cause.event is :sorted and known != @known)
-  if known.likely != @known.likely or is_real_sort {
+
+  // A line that finds a kept order spoiled already would have cost the list that order anyway.
+  is_to_blame = cause.event is :added | :reversed | :replaced | :shuffled | :handed | :rebound
+    and known.likely == Order {}
+    and history.is_from_kept(@step)
+  if known.likely != @known.likely or is_real_sort or is_to_blame {
     step = Step { site: cause.site, event: cause.event, order: known.likely, earlier: [@step] }
     @step = history.add(step)
   }

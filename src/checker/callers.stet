@@ -61,7 +61,7 @@ fn Checker.with_unknown_callers(self, plan: Plan) -> Set<Scope> {
   program = @names.program
   var found = Set.of(program.sources.map(source => source.script.scope))
   for site, function in program.functions {
-    is_implicit = is_special(function) and function.title is not "__init__" | "__post_init__"
+    is_implicit = function.is_special() and not function.is_constructor()
     is_unknown = is_implicit or @escaped.has(site) or not @followed.has(site)
     if is_unknown and function.kind is not :expression { found.add(function.scope) }
 
@@ -86,15 +86,16 @@ fn Checker.with_unknown_callers(self, plan: Plan) -> Set<Scope> {
   found
 }
 
-fn is_special(function: Function) -> Bool {
-  function.is_method and function.title.starts_with("__") and function.title.ends_with("__")
+// Those that were found in a run which can really happen.
+fn Checker.real_unmet(self, plan: Plan) -> List<Unmet> {
+  if @unmet.is_empty() { return [] }
+  open = @with_unknown_callers(plan)
+  @unmet.values().filter(unmet => open.has(unmet.root))
 }
 
 // Calls that fail for one reason are reported once, and so is each search that `is_once`.
 fn Checker.unmet_findings(self, plan: Plan) -> List<Finding> {
-  if @unmet.is_empty() { return [] }
-  open = @with_unknown_callers(plan)
-  real = @unmet.values().filter(unmet => open.has(unmet.root))
+  real = @real_unmet(plan)
   once = Set.of(real.filter(unmet => unmet.is_once).map(unmet => unmet.search))
   var firsts = Map<Site, Unmet>()
   for unmet in real.sorted_by(unmet => (unmet.call is none, unmet.is_on_self)) {
@@ -104,11 +105,17 @@ fn Checker.unmet_findings(self, plan: Plan) -> List<Finding> {
   var seen = Set<Finding>(), found = List<Finding>()
   for unmet in real {
     if (firsts.get(unmet.search) else unmet) == unmet and seen.add(unmet.finding) {
-      found.push(
-        if unmet.call is some(site) { unmet.finding.called_from(site) } else { unmet.finding }
-      )
+      found.push(@in_full(unmet))
     }
   }
 
   found
+}
+
+fn Checker.in_full(self, unmet: Unmet) -> Finding {
+  called = if unmet.call is some(site) { unmet.finding.called_from(site) } else { unmet.finding }
+  program = @names.program
+  spoiler = program.functions[unmet.spoiler else return called]
+  class = if spoiler.is_method { program.classes[spoiler.outer_scopes[0]].title + "." } else { "" }
+  called.left_by(spoiler.site, class + spoiler.title)
 }

@@ -359,7 +359,7 @@ fn Checker.keep_entries(edit self, dict: Temp, site: Site, is_replaced: fn(Link)
     part = @state.part(dict, piece) else continue
     value = @state.value(part)
     if value.is_empty
-        or not (value.has_order() or @history.event(value.step) is :handed | :rebound) {
+        or not (value.has_order() or @history.step(value.step).event is :handed | :rebound) {
       @state.value(dict).parts.retain((other, _) => other is :at(_) and other != piece)
     }
   }

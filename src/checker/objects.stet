@@ -174,6 +174,7 @@ fn Checker.meet_field(edit self, holder: Temp, field: Text, site: Site) -> Temp 
   // That of an object which is seen to be made may be its class's, and so any other's too.
   is_own = shape is some(:object(object)) and object.is_foreign
   @state.value(part).origins = if is_own { Set.of([Origin.own(field)]) } else { named(field) }
+  @seek(part, field)
   @keep_field(holder, field, part, site)
   @part_at(holder, :attribute(field)) else panic("it was just put there")
 }
@@ -224,15 +225,19 @@ fn Checker.lose_fields(edit self, holder: Temp, site: Site) {
 }
 
 // The first parameter of a method that's run alone is an object of one of these classes.
-fn Checker.shape_self(edit self, method: Function, temp: Temp, classes: List<Scope>) {
+fn Checker.shape_self(
+  edit self,
+  variable: Variable,
+  temp: Temp,
+  classes: List<Scope>,
+  is_unfinished: Bool,
+  site: Site,
+) {
   if not classes.all(class => is_trackable(class, @names.program)) { return }
-  @own = (method.parameters[0].variable, classes)
-  is_unfinished = method.title is "__init__" | "__post_init__"
-  @give_shape(
-    temp,
-    Object { classes, name: @own_name(), is_unfinished, is_foreign: true },
-    method.site,
-  )
+  @own = (variable, classes)
+  name = @own_name()
+  @give_shape(temp, Object { classes, name, is_unfinished, is_foreign: true }, site)
+  @state.bind(:local(name), temp)
 }
 
 // What keys call that object, in every method. No script has its site.

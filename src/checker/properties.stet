@@ -55,7 +55,7 @@ fn Checker.is_same_pick(self, earlier: Temp, result: Temp) -> Bool {
   (last, now) = (@state.value(earlier), @state.value(result))
   last.has_order()
     and not now.has_order()
-    and @history.event(now.step) is :joined
+    and @history.step(now.step).event is :joined
     and now.origins.has_any(last.kin())
 }
 

@@ -83,7 +83,7 @@ fn Sort.event(self) -> Event {
 // A sort is reached many times in a loop, and is only needless if it is every time. One in a
 // function has to be needless for any caller, so it's judged when that function is run alone.
 fn Checker.judge_sort(edit self, function: Str, name: Expr, list: Temp, sort: Sort, site: Site) {
-  if @state.reach is :unreachable or @context != 0 { return }
+  if @state.reach is :unreachable or @context != 0 or @survey is not none { return }
   value = @state.value(list)
   is_needless = sort.is_pure
     and sort.has_direction
@@ -178,16 +178,21 @@ fn Checker.read_groupings(edit self, value: Temp) {
 }
 
 fn Checker.rely_on(edit self, use: Use, list: Temp) {
-  if @state.reach is not :reachable or @trial is not none { return }
-  value = @state.value(list)
-  if @table.meets(value.known.likely, use.need) or @unmet.has((@context, use.site)) { return }
+  if @state.reach is not :reachable or @trial is not none or @survey is not none { return }
+  Value { known, step, .. } = copy @state.value(list)
+  if @table.meets(known.likely, use.need) or @unmet.has((@context, use.site)) { return }
+  (blame, spoiler) = @blame(step, use.need)
+  is_in_method =
+    @frames.last() is some(frame) and @names.program.functions[frame.function].is_method
   @unmet[(@context, use.site)] = Unmet {
-    finding: findings.unmet(use, value, @history, @table),
+    finding: findings.unmet(use, known.likely, blame, @table),
     search: use.site,
+    step,
+    spoiler,
     root: @root,
     call: @outermost_call(),
     is_on_self: @own is not none,
-    is_once: @frames.last() is some(frame) and @names.program.functions[frame.function].is_method,
+    is_once: is_in_method or @history.is_from_kept(step),
   }
 }
 

@@ -25,6 +25,10 @@ fn Checker.statement(edit self, statement: Statement) {
     :leave(:returned, value) => @give_back(value, statement.site)
     :leave(exit, value) => {
       if value is some(expr) { @glance(expr) }
+      if exit is :raised and @survey is not none {
+        @set_aside(:thrown, copy @state, statement.site)
+      }
+
       @leave(exit, statement.site)
     }
     :collect(result, item) => @collect(result, item, statement.site)

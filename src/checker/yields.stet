@@ -268,6 +268,7 @@ fn Checker.yield(edit self, value: Expr, is_all: Bool, site: Site) -> Temp {
     @set_aside(:returned, copy @state, site)  // It may never be read any further.
   } else {
     @note_pause(frame.scope)
+    @note_left()
     @unseen(site)
   }
 

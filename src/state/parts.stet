@@ -160,3 +160,15 @@ fn State.holder(self, id: ValueId?) -> read Value? {
 }
 
 pub fn State.has_holders(self) -> Bool { @values.any(value => value.shape is not none) }
+
+// What's true of a value that's any of these, if they all have one.
+pub fn State.either_of(self, slots: [Slot], edit history: History) -> Value? {
+  var found = copy try @peek(try slots.first())
+  for slot in slots[1..] {
+    next = try @peek(slot)
+    found =
+      next.either(found, Cause { site: history.step(next.step).site, event: :joined }, edit history)
+  }
+
+  found
+}
