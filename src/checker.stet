@@ -31,6 +31,7 @@ part checker/surveys
 part checker/sweeps
 part checker/tables
 part checker/tuples
+part checker/watches
 part checker/yields
 
 import ./choices { Assigned, Choice, Choices }
@@ -143,7 +144,9 @@ fn Checker.run_all(edit self, plan: Plan) {
 fn Checker.run_each(edit self, wanted: Set<Scope>) {
   program = @names.program
   for source in program.sources {
-    if wanted.has(source.script.scope) { @run_script(source.script) }
+    if not wanted.has(source.script.scope) { continue }
+    @start_script(source.script)
+    @run_to_end(source.script.body)
   }
 
   for _, function in program.functions {
@@ -164,6 +167,11 @@ fn Checker.start(edit self, root: Scope, is_running: Bool = true) {
   @given.clear()
   @settled.clear()
   @viewed.clear()
+  if edit @survey is some(survey) {
+    survey.made.clear()
+    survey.watches.clear()
+  }
+
   @names.objects.clear()
   @later = Later {}
   @groupings.clear()
@@ -172,10 +180,9 @@ fn Checker.start(edit self, root: Scope, is_running: Bool = true) {
   @running = if is_running { Set.of([root]) } else { Set() }
 }
 
-fn Checker.run_script(edit self, script: syntax.Script) {
+fn Checker.start_script(edit self, script: syntax.Script) {
   @start(script.scope, is_running: not script.has_unknown_names)
   @start_keeping()
-  @run_to_end(script.body)
 }
 
 // Gets ready to run a function as any caller might, with nothing known of its arguments. A

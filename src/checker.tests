@@ -161,3 +161,5 @@ test "which methods are judged alone" { check_samples("callers.py") }
 test "dicts of lists" { check_samples("dicts.py") }
 
 test "a class's kept order" { check_samples("keeps.py") }
+
+test "other code that spoils a kept order" { check_samples("spoilers.py") }

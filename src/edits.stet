@@ -72,7 +72,11 @@ pub fn Change.new(
     routes.get_or_insert(ref.root, []).push(Route { path: ref.path, blind: blind.get(ref) else [] })
   }
 
-  named = sources.filter(ref => ref.root.is_foreign() or (ref.root.is_instance() and not is_new))
+  // A parameter is only new if it's the object that a constructor is given.
+  named = sources.filter(ref => {
+    if ref.root is :given(_) or ref.root.is_instance() { not is_new } else { ref.root.is_foreign() }
+  })
+
   Change { edit: how, routes, named_paths: named.map(ref => ref.path) }
 }
 

@@ -693,3 +693,56 @@ test "a subclass's method spoils its base's tie-breaker" {
 
   expect outcome_of_all([("office.py", office)]) == (1, report)
 }
+
+test "functions in another script spoil a class's order" {
+  office = """
+    from bisect import bisect_left
+
+    class Applicant:
+        def __init__(self, date):
+            self.date = date
+            self.contacted = False
+
+    class WaitingList:
+        def __init__(self, applicants):
+            self.entries = sorted(applicants, key=lambda a: a.date)
+
+        def ahead_of(self, day):
+            return bisect_left(self.entries, day, key=lambda a: a.date)
+
+    class Offers:
+        def __init__(self, offers):
+            self._offers = sorted(offers, key=lambda o: o.expires)
+
+        def pending(self):
+            return self._offers
+
+        def expired(self, day):
+            return bisect_left(self._offers, day, key=lambda o: o.expires)
+    """
+
+  desk = """
+    def contact(applicant):
+        applicant.contacted = True
+
+    def redate(applicant, day):
+        applicant.date = day
+
+    def rush(book, offer):
+        book.pending().append(offer)
+    """
+
+  report = """
+    office.py:13: unmet-order: bisect_left needs `self.entries` sorted by date, but it's in no known order
+      office.py:10: established here: sorted by date
+      desk.py:5: destroyed here: something that its key reads is changed
+      desk.py:4: left so by `redate`
+    office.py:23: unmet-order: bisect_left needs `self._offers` sorted by expires, but it's in no known order
+      office.py:17: established here: sorted by expires
+      desk.py:8: destroyed here: items are added
+      desk.py:7: left so by `rush`
+
+    """
+
+  expect outcome_of_all([("office.py", office), ("desk.py", desk)]) == (1, report)
+}

@@ -1,6 +1,7 @@
 // Finds the code that a report can come from. Most of a large program never sorts or searches, and
 // walking it would take minutes to learn nothing.
 import ./choices { Assigned }
+import ./formulas
 import ./library
 import ./names { Constants, Names, Program }
 import ./syntax { Expr, Function, Scope, Statement, Variable }
@@ -12,6 +13,8 @@ data Mentions {
   has_search: Bool = false,       // or a grouping
   functions: Set<Scope> = Set(),  // and classes, and the methods that it names on `self`
   attributes: Set<Text> = Set(),  // those that it names on anything else
+  words: Set<Text> = Set(),       // all its attributes, constants and keywords
+  gives: Text? = none,            // its name, if it's a method that returns or yields something
   // For each method and function, how often it's named other than to call or to define it.
   passed: Map<Scope, Int> = Map(),
   variables: Set<Variable> = Set(),
@@ -31,6 +34,24 @@ pub fn Plan.named_by(self, scope: Scope, program: Program) -> List<Scope> {
   methods = mentions.attributes.keys().flat_map(title => program.methods_named(title))
   mentions.functions.keys() + methods.map(method => program.functions[method].scope)
 }
+
+// The scopes that may get at something by one of these names, however many calls away. A method
+// that may be of any class only matters to its callers if it gives them something.
+pub fn Plan.reaching(self, words: Set<Text>, variables: Set<Variable>) -> Set<Scope> {
+  var names = words.union(Set.of([any_field]))
+  loop {
+    found = leading_to(
+      @all,
+      mentions => mentions.words.has_any(names) or mentions.variables.has_any(variables),
+    )
+    before = copy names.size
+    names.extend(found.keys().filter_map(scope => @all[scope].gives))
+    if names.size == before { return found }
+  }
+}
+
+// It's among the words of code that may set a field without naming it.
+const any_field = "__dict__"
 
 // The private methods that are only called on `self`, and the inner functions that are only
 // called. What they leave a list in is up to their callers.
@@ -118,6 +139,16 @@ fn Mentions.add_function(edit self, function: Function, names: Names) {
   }
 
   @add_block(function.body, names)
+  if function.is_method and (function.kind is :generator or returns_a_value(function.body)) {
+    @gives = function.title
+  }
+}
+
+fn returns_a_value(body: [Statement]) -> Bool {
+  body.any(statement => {
+    statement.action is :leave(:returned, some(_))
+      or statement.action.parts().1.any(block => returns_a_value(block))
+  })
 }
 
 fn Mentions.add_block(edit self, body: [Statement], names: Names) {
@@ -130,6 +161,8 @@ fn Mentions.add_block(edit self, body: [Statement], names: Names) {
 
 fn Mentions.add(edit self, expr: Expr, names: Names) {
   match names.meaning(expr) {
+    :constant(constant) => @words.add(formulas.field_name(constant))
+    :library("setattr" | "vars") => @words.add(any_field)
     :library(full_name) => match library.role_of(full_name) {
       some(:sorted) => @has_sort = true
       some(:search | :insort | :group) => @has_search = true
@@ -142,7 +175,10 @@ fn Mentions.add(edit self, expr: Expr, names: Names) {
 
   if expr.form is :attribute(owner, title) { @add_attribute(owner, title, names) }
   @count_passed(expr, if expr.form is :function { -1 } else { 1 }, names)
-  if expr.form is :call(call) { @count_passed(call.callee, -1, names) }
+  if expr.form is :call(call) {
+    @count_passed(call.callee, -1, names)
+    @words.extend(call.keywords.filter_map(keyword => keyword.label))
+  }
 
   if names.variable_of(expr) is some(variable) { @variables.add(names.home(variable)) }
   if names.constants(expr) is some(table) { @tables.add(table) }
@@ -159,6 +195,7 @@ fn Mentions.add(edit self, expr: Expr, names: Names) {
 }
 
 fn Mentions.add_attribute(edit self, owner: Expr, title: Text, names: Names) {
+  @words.add(title)
   if @own is some((object, class)) and is_own(owner, object, names) {
     methods = names.program.own_methods(class, title)
     @functions.extend(methods.map(method => names.program.functions[method].scope))

@@ -30,6 +30,9 @@ pub type State {
   slots: Map<Slot, ValueId> = Map(),
   temps: List<ValueId> = [],
   values: List<Value> = [],
+  // For a place that has a kept order, the slots that say what that is on a path which hasn't met
+  // it.
+  kept: Map<Slot, List<Slot>> = Map(),
   part_count: Size = 0,  // how many values only other values held, when they were last counted
 }
 
@@ -61,6 +64,11 @@ fn State.hold_id(edit self, take id: ValueId) -> Temp {
 }
 
 pub fn State.bind(edit self, slot: Slot, temp: Temp) { @slots[slot] = @temps[temp] }
+
+pub fn State.forget(edit self, slot: Slot) { _ = @slots.swap_remove(slot) }
+
+// Until it's met, the place has what's true of any of the `others`.
+pub fn State.note_kept(edit self, place: Slot, take others: List<Slot>) { @kept[place] = others }
 
 // Makes `temp` hold what `source` does.
 pub fn State.move(edit self, temp: Temp, source: Temp) { @temps[temp] = @temps[source] }
@@ -420,6 +428,7 @@ pub fn State.merge(
 
   var is_changed = @add_places_of(other, site, edit history)
   _ = other.add_places_of(self, site, edit history)
+  for place, others in other.kept { @kept[place] = others }
   @end_passes(other.passes.size)
   other.end_passes(@passes.size)
   for at, edit pass in @passes {
@@ -507,7 +516,21 @@ fn State.add_places_of(edit self, other: State, site: Site, edit history: Histor
   before = @slots.size
   for slot, id in other.slots {
     if slot is :local(_) or @slots.has(slot) { continue }
-    @slots[slot] = @add_unmet(other.values[id], site, edit history)
+    theirs = other.values[id]
+    kept = if other.kept.get(slot) is some(others) {
+      @either_of(others, edit history)
+    } else {
+      none
+    }
+
+    unmet = if kept is some(list) and theirs.shape is none {
+      @add(Value { ..stranger(theirs), known: list.known, step: list.step })
+    } else {
+      @add_unmet(theirs, site, edit history)
+    }
+
+    @values[unmet].tags = theirs.tags.filter(tag => tag is :watched(_))
+    @slots[slot] = unmet
   }
 
   @slots.size > before

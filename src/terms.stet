@@ -57,6 +57,31 @@ pub fn Table.reads_any(self, term: Term, is_wanted: fn(Read) -> Bool) -> Bool {
   @formulas[term].reads_as_key().any(is_wanted)
 }
 
+// The names of the fields and places that the term reads, and the variables.
+pub fn Table.names_read(self, term: Term) -> (List<Text>, List<Variable>) {
+  formula = @formulas[term]
+  reads = @readings.get(term) else formula.reads_as_key()
+  (
+    formula.fields + reads.flat_map(read => read.path.filter_map(link => link.name())),
+    formula.variables
+      + reads.filter_map(read => if read.start is :variable(name) { name } else { none }),
+  )
+}
+
+// The same order, with keys that call an object by another name.
+pub fn Table.renamed(edit self, order: Order, from: Variable, to: Variable, names: Names) -> Order {
+  var renamed = copy order
+  for edit term in renamed.fixed { term = @renamed_term(term, from, to, names) }
+  for edit key in renamed.keys { key.term = @renamed_term(key.term, from, to, names) }
+  renamed
+}
+
+fn Table.renamed_term(edit self, term: Term, from: Variable, to: Variable, names: Names) -> Term {
+  renamed = @term(@formulas[term].renamed(from, to))
+  @study(renamed, names)
+  renamed
+}
+
 // Whether the term is the item itself, in its own ordering.
 pub fn Table.compares_item(self, term: Term) -> Bool {
   @reads_any(term, read => read == Read { start: :item, depth: :compared })

@@ -61,7 +61,7 @@ pub fn entry_origins(makers: [Maker], link: Link) -> Set<Origin> {
 }
 
 // Values that have a tag in common are one list, as long as unseen code has rebound nothing.
-pub type Tag = stored(context: Int, Site, Link)
+pub type Tag = stored(context: Int, Site, Link) | watched(Ref)
 
 // Whether a list's numbers are all negative or none are, so that as indexes they keep their order.
 // This goes from the most known to the least.

@@ -219,7 +219,9 @@ fn Checker.method_call(
     if may_be_own {
       @state.value(receiver).kind = :unknown
       @unseen(site)
+      shield = @shield(@methods_of(owner, title), is_followed: false)
       @may_give(result, @preview_methods(owner, title, call, site))
+      @unshield(shield)
     }
 
     return result
@@ -228,8 +230,11 @@ fn Checker.method_call(
   result = @unseen_call(call, site)
   @hand_over(owner, receiver, site)
   @resume(copy @state.value(receiver).refs, site)
-  for method in @names.program.methods_named(title) { @skip(method, site) }
+  methods = @methods_of(owner, title)
+  shield = @shield(methods, is_followed: false)
+  for method in methods { @skip(method, site) }
   @may_give(result, @preview_methods(owner, title, call, site))
+  @unshield(shield)
   if not @is_idle() {
     attribute = @inside(owner, [:attribute(title)])
     held = @graph.sources(attribute).filter(ref => ref.path.last() != :attribute(title))

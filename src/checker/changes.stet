@@ -52,6 +52,7 @@ fn Checker.apply(edit self, edited: Edited, site: Site, direct: Temp? = none) {
     @alter_tables(thing.refs, Order {}, Cause { site, event: :edited })
   }
 
+  @watch_edit(edited, site)
   @outdate_places(edited, site)
   @outdate_parts(edited, direct, site)
   if not @has_order_to_lose() { return }

@@ -80,8 +80,11 @@ fn Checker.run_call(
   site: Site,
 ) -> Temp {
   @followed.add(function.site)
+  shield = @shield([function.site], is_followed: true)
   @enter(function, values, meanings, site)
-  @run_and_leave(function, site)
+  result = @run_and_leave(function, site)
+  @unshield(shield)
+  result
 }
 
 // Gives the parameters their values.

@@ -18,9 +18,10 @@ data Leaving { function: Site?, before: Order, step: StepId }
 
 data Keeps {
   wanted: Set<Text> = Set(),
-  kept: Map<Keep, Kept> = Map(),           // It leaves out those that the scripts say nothing of.
-  steps: Map<StepId, Keep> = Map(),        // the `step` that each has had
-  sought: Map<StepId, Text> = Map(),       // where a list arrived for want of a kept order
+  kept: Map<Keep, Kept> = Map(),  // It leaves out those that the scripts say nothing of.
+  steps: Map<StepId, Keep> = Map(),  // the `step` that each has had
+  sought: Map<StepId, Text> = Map(),  // where a list arrived for want of a kept order
+  helpers: Set<Scope> = Set(),  // the functions that only count as parts of their callers
   readers: Map<Scope, Set<Text>> = Map(),  // the names that each root has sought
 }
 
@@ -64,19 +65,32 @@ fn Checker.start_keeping(edit self) {
     )
   }
 
-  if @state.load(:local(@own_name())) is some(own)
-      and @state.value(own).object()?.is_unfinished == false {
-    for name in copy @keeps.wanted { @restore_kept(own, name) }
+  if @state.load(:local(@own_name())) is some(own) { @restore_kept(own) }
+}
+
+// Gives each of the object's fields its kept order, if it has one.
+fn Checker.restore_kept(edit self, holder: Temp) {
+  object = @state.value(holder).object() else return
+  if object.is_unfinished { return }
+  for name in copy @keeps.wanted {
+    kept = @kept_now(@keeps_of(object.classes, name)) else continue
+    part = @field_of(holder, name, @history.step(kept.step).site)
+    @give_kept(part, kept, object.name)
   }
 }
 
-// Gives the object's field its kept order, if it has one.
-fn Checker.restore_kept(edit self, holder: Temp, name: Text) {
-  object = @state.value(holder).object() else return
-  kept = @kept_now(@keeps_of(object.classes, name)) else return
-  part = @field_of(holder, name, @history.step(kept.step).site)
-  @state.value(part).known = kept.known
-  @state.value(part).step = kept.step
+// The list has this kept order. `owner` is what keys call its object, if they can.
+fn Checker.give_kept(edit self, list: Temp, kept: Value, owner: Variable?) {
+  own = @own_name()
+  @state.value(list).known = kept.known
+  @state.value(list).step = kept.step
+  if owner is some(name) {
+    order = @table.renamed(kept.known.likely, own, name, Names { program: @names.program })
+    @state.value(list).known.likely = order
+  } else {
+    site = copy @history.step(kept.step).site
+    _ = @state.value(list).cut(@table.using_variable(own), site, edit @history)
+  }
 }
 
 // Those of the classes that have the attribute.
@@ -89,6 +103,47 @@ fn Checker.keeps_of(self, classes: [Scope], name: Str) -> List<Keep> {
 // What's true of a list that's any of these, if they all have kept orders.
 fn Checker.kept_now(edit self, keeps: [Keep]) -> Value? {
   @state.either_of(keeps.map(keep => :local(unmet_lists(keep))), edit @history)
+}
+
+// What was known before a call of the lists that its methods' classes keep. If it isn't followed,
+// that goes for the watched lists of `keeps` too.
+data Shield { saved: Map<Slot, Value> = Map(), keeps: List<Keep> = [] }
+
+// What a call of these methods does to their own classes' lists has been counted where they were
+// run alone. So that's undone after the call, by `unshield`.
+fn Checker.shield(edit self, methods: [Site], is_followed: Bool) -> Shield {
+  if @keeps.kept.is_empty() { return Shield {} }
+  program = @names.program
+  functions = methods.map(method => program.functions[method])
+  if functions.any(function => not function.is_method or @keeps.helpers.has(function.scope)) {
+    return Shield {}
+  }
+
+  own = @keeps.kept.keys().filter(keep => {
+    bases = program.lineage(keep.class)
+    functions.any(function => bases.has(function.outer_scopes[0]))
+  })
+
+  keeps = if is_followed { [] } else { own }
+  if not keeps.is_empty() and edit @survey is some(survey) { survey.put_off = [] }
+  slots = own.map(keep => Slot.local(unmet_lists(keep))) + @watches_of(keeps)
+  Shield { saved: Map.of_pairs(slots.filter_map(slot => (slot, try @state.peek(slot)))), keeps }
+}
+
+fn Checker.unshield(edit self, shield: Shield) {
+  for slot in @watches_of(shield.keeps) {
+    if not shield.saved.has(slot) { @state.forget(slot) }
+  }
+
+  for slot, value in shield.saved {
+    list = @state.load(slot) else continue
+    @state.value(list).known = value.known
+    @state.value(list).step = value.step
+  }
+
+  if not shield.keeps.is_empty() and edit @survey is some(survey) {
+    @note_kept_read(replace(edit survey.put_off, none) else [])
+  }
 }
 
 // Why a list doesn't meet the need, and the function that spoils its kept order, if that's why.

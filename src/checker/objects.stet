@@ -50,6 +50,7 @@ fn Checker.shape_object(edit self, object: Temp, class: Scope, site: Site) {
   name = Variable { scope, name: "self" }
 
   // The line may have made another in an earlier turn.
+  @watch_object(object, class, name)
   if @loop_depth > 0 {
     for older in @state.holders_where(value => value.object()?.name == name) {
       if edit @state.value(older).shape is some(:object(found)) { found.name = none }
@@ -219,9 +220,16 @@ fn Checker.outdate_fields(edit self, field: Str?, site: Site, is_wanted: fn(Obje
 fn Checker.lose_fields(edit self, holder: Temp, site: Site) {
   object = @state.value(holder).object() else return
   fields = @state.value(holder).parts.keys().filter_map(piece => @state.part(holder, piece))
+  if object.is_foreign {
+    return @state.rebind_parts(holder, site, edit @history, _ => true)
+  }
+
+  @note_object_left(holder)
   @state.rebind_parts(holder, site, edit @history, _ => true)
-  if object.is_foreign { return }
   for field in fields { @hand_over(Expr { site, form: :unknown }, field, site) }
+
+  // That code isn't seen to spoil what the class keeps.
+  if @survey is not none { @restore_kept(holder) }
 }
 
 // The first parameter of a method that's run alone is an object of one of these classes.

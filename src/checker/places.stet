@@ -85,6 +85,12 @@ fn named(name: Str) -> Set<Origin> { Set.of([Origin.field(name), :read_as(name)]
 
 // The variable has a new value, so nothing that was worked out from it still holds.
 fn Checker.outdate(edit self, variable: Variable, site: Site) {
+  // No kept order can rest on a script's variable before the only line that assigns it.
+  is_first = @survey is not none
+    and @frames.is_empty()
+    and @loop_depth == 0
+    and @names.program.binding(variable) is some(:once(_))
+  if is_first { return }
   @invalidate(@table.using_variable(variable), site)
   @reorder_by(variable, site)
   if edit @side is some(preview) and @names.program.binding(variable) is some(:remote) {
@@ -122,6 +128,7 @@ fn Checker.assign(edit self, target: Expr, value: Temp) {
         }
       }
 
+      watches = @release_watches(target, owner, field)
       has_setter = not @methods_taking(field, 2).is_empty()
 
       // A property may be worked out from this field.
@@ -129,6 +136,7 @@ fn Checker.assign(edit self, target: Expr, value: Temp) {
       @invalidate(@table.using_field(field), target.site)
       @outdate_fields(field, target.site, _ => true)
       @set(owner, :attribute(field), refs, target.site)
+      @move_watches(watches, value)
       if @names.member(target) is some(variable) {
         return @bind_variable(variable, value, target.site)
       }

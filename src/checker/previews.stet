@@ -22,6 +22,8 @@ data Preview {
   reordered: Map<List<Ref>, Order?> = Map(),
   put: Set<Ref> = Set(),            // the things that it has put somewhere
   assigned: Set<Variable> = Set(),  // by `global` or `nonlocal`
+  kept: Set<Text> = Set(),          // the attributes whose kept orders are being found
+  read: Set<Ref> = Set(),           // the lists of those that it has used
 }
 
 // A call that's made at `site` in `context`. `things` are what the parameters get, in order.
@@ -42,6 +44,7 @@ data Effects {
   own: List<Ref> = [],  // a method's object, if that's reordered too, which is up to the caller
   edits: Set<Edited> = Set(),
   assigned: Set<Variable> = Set(),
+  read: List<Ref> = [],
 }
 
 fn Effects.has_changes(self) -> Bool {
@@ -129,6 +132,7 @@ fn Checker.visit(self, function: Site, take things: List<Thing?>, site: Site) ->
 
 // The line at `site` has these effects.
 fn Checker.take_effects(edit self, effects: Effects, site: Site) {
+  @note_kept_read(effects.read)
   for variable in effects.assigned { @outdate(variable, site) }
   for (refs, order) in effects.reordered { @change_by_call(refs, order, site) }
   if @graph.is_tangled() {
@@ -193,6 +197,7 @@ fn Checker.walk(edit self, visit: Visit, outer: [Site]) -> Effects {
       is_idle,
       is_far: goes_far or @side?.is_far == true,
       far_calls,
+      kept: @side?.kept else if @survey is none { Set() } else { @keeps.wanted },
     },
   }
 
@@ -234,6 +239,7 @@ fn Checker.walk(edit self, visit: Visit, outer: [Site]) -> Effects {
     own: if preview.reordered.has(own) { own } else { [] },
     edits: preview.edits,
     assigned: preview.assigned,
+    read: preview.read.into_list(),
   }
 }
 

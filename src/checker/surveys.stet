@@ -3,19 +3,19 @@
 part of checker
 
 data Survey {
-  helpers: Set<Scope>,             // the functions that only count as parts of their callers
   function: Site? = none,          // the one that's being run
   is_constructing: Bool = false,   // It's only run to see what its object starts with.
   left: Map<Keep, Order> = Map(),  // what this round has left of each kept order so far
+  aliases: Map<Alias, Set<Keep>> = Map(),
+  made: Map<Root, Variable> = Map(),  // the objects that this run has made, and what holds each
+  watches: Map<Ref, Set<Keep>> = Map(),
+  put_off: List<Ref>? = none,  // the lists that a call has read, until its shield is taken away
 }
 
 fn Checker.find_kept_orders(edit self, plan: Plan) {
   program = @names.program
-  var surveyor = Checker {
-    names: Names { program },
-    survey: Survey { helpers: plan.helpers(program) },
-  }
-
+  var surveyor = Checker { names: Names { program }, survey: Survey {} }
+  @keeps.helpers = plan.helpers(program)
   @lend_findings(edit surveyor)
 
   // What one class starts with may come from another's list.
@@ -41,6 +41,10 @@ fn Checker.survey_all(edit self, plan: Plan) {
   program = @names.program
   keeps = @keeps.wanted.keys().flat_map(name => @keeps_of(program.classes.keys(), name))
   @keeps.kept.clear()
+  for keep in keeps {
+    @surveying().aliases.get_or_insert(own_alias(keep), Set()).add(keep)
+  }
+
   for class in Set.of(keeps.map(keep => keep.class)) { @survey_constructor(class, keeps) }
   while @survey_round(plan, keeps) {}
   @keeps.kept.retain((_, kept) => says_anything(kept.first, @history))
@@ -51,22 +55,27 @@ fn says_anything(last: StepId, history: History) -> Bool {
   history.ancestors([last]).any(step => history.step(step).order != Order {})
 }
 
-// Returns whether any kept order has been cut down.
+// Returns whether any kept order has been cut down, or any list has been found under a new name.
 fn Checker.survey_round(edit self, plan: Plan, keeps: [Keep]) -> Bool {
   program = @names.program
+  aliases = copy @surveying().aliases
   @surveying().left = Map.of_pairs(@keeps.kept.map((keep, kept) => (copy keep, kept.order)))
   for class in Set.of(keeps.map(keep => keep.class)) { @survey_constructor(class, keeps) }
   spoilers = Map.of_pairs(@keeps.kept.map((keep, _) => (copy keep, @possible_spoilers(keep, plan))))
   for site in program.functions.keys().sorted_by(site => writing_order(site)) {
     function = program.functions[site]
     if function.kind is not :expression
-        and not @surveying().helpers.has(function.scope)
+        and not @keeps.helpers.has(function.scope)
         and @may_spoil(function.scope, spoilers) {
       @survey_function(function)
     }
   }
 
-  var is_cut = false
+  for source in program.sources {
+    if @may_spoil(source.script.scope, spoilers) { @survey_script(source.script) }
+  }
+
+  var is_cut = @surveying().aliases != aliases
   for keep, order in copy @surveying().left {
     if order == @keeps.kept[keep].order { continue }
     @keep(keep, order)
@@ -78,13 +87,36 @@ fn Checker.survey_round(edit self, plan: Plan, keeps: [Keep]) -> Bool {
 
 fn Checker.surveying(self) -> edit Survey { @survey else panic("it's a surveyor") }
 
-// The scopes that are worth running for this one.
-fn Checker.possible_spoilers(self, keep: Keep, _plan: Plan) -> Set<Scope> {
+// The scopes that may get at the list, or at what its keys read.
+fn Checker.possible_spoilers(self, keep: Keep, plan: Plan) -> Set<Scope> {
+  order = @keeps.kept[keep].order
+  if order == Order {} { return Set() }
+  var words = Set<Text>(), variables = Set<Variable>()
+  for alias, keeps in @surveying().aliases {
+    if not keeps.has(keep) { continue }
+    if alias.variable is some(variable) { variables.add(variable) }
+    words.extend(alias.path.filter_map(link => link.name()))
+  }
+
+  for term in order.terms_where(_ => true) {
+    (fields, named) = @table.names_read(term)
+    words.extend(fields)
+    variables.extend(named.map(variable => @names.home(variable)))
+    if @table.compares_item(term) {
+      words.extend(
+        @ordering_reads.keys().flat_map(read => read.path.filter_map(link => link.name()))
+      )
+      variables.add_all(@ordering_variables)
+    }
+  }
+
   program = @names.program
   bases = program.lineage(keep.class)
-  Set.of(program.functions.filter_map((_, function) => {
+  methods = program.functions.filter_map((_, function) => {
     if function.is_method and bases.has(function.outer_scopes[0]) { function.scope } else { none }
-  }))
+  })
+
+  plan.reaching(words, variables).union(Set.of(methods))
 }
 
 fn Checker.may_spoil(self, scope: Scope, spoilers: Map<Keep, Set<Scope>>) -> Bool {
@@ -196,21 +228,58 @@ fn Checker.survey_function(edit self, function: Function) {
   }
 }
 
+fn Checker.survey_script(edit self, script: syntax.Script) {
+  @surveying().is_constructing = false
+  @surveying().function = none
+  @start_script(script)
+  @run_to_exits(script.body, Site { script: script.scope.script, line: 1, id: script.scope.id })
+  @note_left()
+}
+
+// Whether what this run does to the kept orders counts.
+fn Checker.is_surveying(self) -> Bool {
+  @survey?.is_constructing == false and @state.reach is not :unreachable
+}
+
 // Any other code may run from here, and finds the lists as they are now.
 fn Checker.note_left(edit self) {
-  if @survey?.is_constructing != false or @state.reach is :unreachable { return }
-  if @state.load(:local(@own_name())) is some(own) { @note_object_left(own) }
+  if not @is_surveying() { return }
+  for name in [@own_name()] + @surveying().made.values() {
+    if @state.load(:local(name)) is some(object) { @note_object_left(object) }
+  }
+
+  for list in @surveying().watches.keys() { @note_watch_left(list) }
+
+  // A change to an item is taken to be to the list that the code has at hand, if it has one.
+  for keep in @keeps.kept.keys() {
+    is_at_hand = (@own is some((_, classes)) and classes.has(keep.class))
+      or @surveying().watches.any((_, keeps) => keeps.has(keep))
+    if not is_at_hand and @state.load(:local(unmet_lists(keep))) is some(lists) {
+      @note_list_left(keep, lists)
+    }
+  }
 }
 
 fn Checker.note_object_left(edit self, holder: Temp) {
   object = @state.value(holder).object() else return
-  if object.is_unfinished { return }
+  if not @is_surveying() { return }
   for keep in @keeps.kept.keys() {
-    if object.classes.has(keep.class)
-        and @state.part(holder, :at(:attribute(keep.name))) is some(list) {
-      @note_list_left(keep, list)
-    }
+    if not object.classes.has(keep.class) { continue }
+    list = @state.part(holder, :at(:attribute(keep.name))) else continue
+    @note_aliases(keep, copy @state.value(list).refs)
+    if not object.is_unfinished { @note_list_left(keep, @as_own(list, object.name)) }
   }
+}
+
+// The list of an object that has this name, as the object's own methods would see it alone.
+fn Checker.as_own(edit self, list: Temp, name: Variable?) -> Temp {
+  var value = @state.value(list).one()
+  own = @own_name()
+  value.known.likely = @table.renamed(value.known.likely, name else return list, own, Names {
+    program: @names.program,
+  })
+
+  @state.hold(value)
 }
 
 fn Checker.note_list_left(edit self, keep: Keep, list: Temp) {

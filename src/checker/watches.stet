@@ -1,0 +1,222 @@
+// While kept orders are being found, any list that may be one of those is watched. A Value of its
+// own follows what happens to it, and is still there when the code has let go of the list.
+part of checker
+
+// A way to get at a kept list. It starts at the variable, or else at an object of the class, or at
+// any object.
+data Alias { variable: Variable?, class: Scope?, path: List<Link> }
+
+fn own_alias(keep: Keep) -> Alias {
+  Alias { variable: none, class: keep.class, path: [:attribute(keep.name)] }
+}
+
+// The list that has these refs is a kept one, and may have other names that outlast this run.
+fn Checker.note_aliases(edit self, keep: Keep, refs: [Ref]) {
+  for way in @ways_to(Thing { refs: copy refs, is_new: false }) {
+    alias = if way.path.find_last_where(link => link is :attribute(_)) is some(at) {
+      owner: List<Ref> = [Ref { root: way.root, path: copy way.path[..at] }]
+      class = if @classes_among(owner) is some([only]) { only } else { none }
+
+      // A route to the attribute itself says nothing new.
+      if way.path[at] == :attribute(keep.name) and (class else keep.class) == keep.class {
+        continue
+      }
+
+      Alias { variable: none, class, path: copy way.path[at..] }
+    } else if way.root is :named(variable) and not is_bound_argument(variable) {
+      Alias { variable: @names.home(variable), class: none, path: way.path }
+    } else {
+      continue
+    }
+
+    @surveying().aliases.get_or_insert(alias, Set()).add(keep)
+  }
+}
+
+// An object has just been made, which keys call `name`.
+fn Checker.watch_object(edit self, object: Temp, class: Scope, name: Variable) {
+  if not @is_surveying() or not @keeps.kept.any((keep, _) => keep.class == class) { return }
+  if @state.load(:local(name)) is some(earlier) { @note_object_left(earlier) }
+  @state.bind(:local(name), object)
+  for ref in copy @state.value(object).refs { @surveying().made[ref.root] = name }
+}
+
+// The lists on the way to these things that may be kept ones, and aren't in an object that's held.
+fn Checker.kept_lists_on(edit self, refs: [Ref]) -> Map<Ref, Set<Keep>> {
+  var found = Map<Ref, Set<Keep>>()
+  for alias, keeps in copy @surveying().aliases {
+    for ref in refs {
+      for at in 0..=ref.path.size - alias.path.size {
+        if links.after(ref.path[at..], alias.path) is none { continue }
+        owner = Ref { root: ref.root, path: copy ref.path[..at] }
+        if not @starts_at(alias, owner) { continue }
+        is_held = @is_held(owner)
+        wanted =
+          keeps.filter(keep => @keeps.kept.has(keep) and not (is_held and alias == own_alias(keep)))
+        if wanted.is_empty() { continue }
+        list = Ref { root: ref.root, path: copy ref.path[..at + alias.path.size] }
+        found.get_or_insert(list, Set()).add_all(wanted)
+      }
+    }
+  }
+
+  found
+}
+
+fn Checker.starts_at(edit self, alias: Alias, owner: Ref) -> Bool {
+  if alias.variable is some(variable) {
+    return owner is Ref { root: :named(own), path: [] } and @names.home(own) == variable
+  }
+
+  class = alias.class else return true
+  (@classes_among([owner]) else return true).has(class)
+}
+
+// Whether it's `self`, or an object that this run has made.
+fn Checker.is_held(edit self, object: Ref) -> Bool {
+  @graph.sources([object]).all(ref => {
+    is_own = @own is some((variable, _)) and ref.root == :given(variable)
+    ref.path.is_empty() and (is_own or @surveying().made.has(ref.root))
+  })
+}
+
+fn Checker.watch_slot(edit self, list: Ref) -> Slot {
+  number = @surveying().watches.position(list) else panic("it's watched")
+  :place(@table.term(Formula { text: "watch {number}" }))
+}
+
+fn Checker.watches_of(edit self, keeps: [Keep]) -> List<Slot> {
+  survey = copy @survey else return []
+  survey.watches.filter_map((list, own) => {
+    if own.any(keep => keeps.has(keep)) { @watch_slot(list) } else { none }
+  })
+}
+
+// Returns the Value that follows the list.
+fn Checker.watch_list(edit self, list: Ref, keeps: Set<Keep>) -> Temp? {
+  @surveying().watches.get_or_insert(list, Set()).add_all(keeps)
+  slot = @watch_slot(list)
+  if @state.load(slot) is some(watch) { return watch }
+
+  // Each class's order goes by its own keys, and the list is only held to those once it changes.
+  kept = try @kept_now(keeps.keys())
+  watch = @state.hold(Value { ..kept, origins: Set(), refs: [list] })
+  @state.bind(slot, watch)
+  @state.note_kept(slot, keeps.map(keep => Slot.local(unmet_lists(keep))))
+  watch
+}
+
+// The code has come by these things. `value` is the one of them that it has at hand, if any.
+fn Checker.watch(edit self, refs: [Ref], value: Temp?) {
+  if edit @side is some(preview) and value is not none {
+    preview.read.extend(
+      refs.filter(ref => ref.path.any(link => link is :attribute(name) and preview.kept.has(name)))
+    )
+  }
+
+  if not @is_surveying() { return }
+  for list, keeps in @kept_lists_on(refs) {
+    is_first = not @surveying().watches.has(list)
+    watch = @watch_list(list, keeps) else continue
+    own = value else continue
+    found = @state.value(own)
+    if not refs.has(list) or not found.watched.is_empty() or found.tags.has(:watched(list)) {
+      continue
+    }
+
+    // It may be another object's than the last, which is then left as it is.
+    if not is_first { @note_watch_left(list) }
+    @tie(own, watch, list)
+  }
+}
+
+fn Checker.tie(edit self, value: Temp, watch: Temp, list: Ref) {
+  @state.tag(value, :watched(list))
+  @state.value(watch).tags = Set.of([Tag.watched(list)])
+}
+
+fn Checker.note_watch_left(edit self, list: Ref) {
+  watch = @state.load(@watch_slot(list)) else return
+  for keep in copy @surveying().watches[list] {
+    @note_aliases(keep, copy @state.value(watch).refs)
+    if @is_changed(copy @state.value(watch).step) { @note_list_left(keep, watch) }
+  }
+}
+
+// Whether a watched list's history has more in it than the kept orders that it started from.
+fn Checker.is_changed(self, last: StepId) -> Bool {
+  var seen = Set.of([last]), at = 0
+  while at < seen.size {
+    step = @history.step(seen.key_at(at))
+    if step.event is not :kept | :joined | :revisited { return true }
+    if step.event is not :kept { seen.extend(step.earlier) }
+    at += 1
+  }
+
+  false
+}
+
+// A search may rely on the kept order of these lists from here, so they count as left as they are.
+fn Checker.note_kept_read(edit self, lists: [Ref]) {
+  if edit @side is some(preview) { preview.read.extend(lists) }
+  if lists.is_empty() or not @is_surveying() { return }
+  if edit @surveying().put_off is some(later) { return later.extend(lists) }
+  ways = @ways_to(Thing { refs: copy lists, is_new: false })
+  for list in @surveying().watches.keys() {
+    if ways.any(way => links.after(way.path, list.path) is not none and way.root == list.root) {
+      @note_watch_left(list)
+    }
+  }
+
+  for name in [@own_name()] + @surveying().made.values() {
+    object = @state.load(:local(name)) else continue
+    roots = @state.value(object).refs.map(ref => ref.root)
+    is_read = ways.any(way => {
+      roots.has(way.root) and way.path is [:attribute(field), ..] and @keeps.wanted.has(field)
+    })
+
+    if is_read { @note_object_left(object) }
+  }
+}
+
+// An edit may be to an item of a kept list, or give an object another list.
+fn Checker.watch_edit(edit self, edited: Edited, site: Site) {
+  if not @is_surveying() { return }
+  @watch(edited.thing.refs, none)
+  :set(link) = edited.how else return
+  for (_, watch) in @watches_at(edited.thing.refs, link) {
+    @state.value(watch).learn(Known {}, Cause { site, event: :rebound }, edit @history)
+  }
+}
+
+// The kept lists that are this attribute of the objects, and the Values that follow them.
+fn Checker.watches_at(edit self, objects: [Ref], link: Link) -> List<(Ref, Temp)> {
+  fields = links.inside(objects, [link])
+  @kept_lists_on(fields).filter_map((list, keeps) => {
+    own = keeps.filter(keep => link.may_be(:attribute(keep.name)))
+    if fields.has(list) and not own.is_empty() { (list, try @watch_list(list, own)) } else { none }
+  })
+}
+
+// The attribute that `target` names is about to be assigned. Returns the kept lists that it is.
+fn Checker.release_watches(edit self, target: Expr, owner: Expr, field: Text) -> List<(Ref, Temp)> {
+  if not @is_surveying() { return [] }
+  found = @watches_at(@refs_of(owner), :attribute(field))
+  tags = @slot_of(target).map(slot => @state.peek(slot)?.tags else Set()) else Set()
+  for (list, _) in found {
+    if not tags.has(:watched(list)) { @note_watch_left(list) }
+  }
+
+  found
+}
+
+// Those lists are this one now.
+fn Checker.move_watches(edit self, watches: [(Ref, Temp)], value: Temp) {
+  for (list, _) in watches {
+    found = copy @state.value(value)
+    watch =
+      @state.hold(Value { ..found.one(), origins: Set(), refs: links.union(found.refs, [list]) })
+    @state.bind(@watch_slot(list), watch)
+    @tie(value, watch, list)
+  }
+}
