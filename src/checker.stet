@@ -26,6 +26,7 @@ part checker/properties
 part checker/searches
 part checker/sorts
 part checker/statements
+part checker/strangers
 part checker/streams
 part checker/surveys
 part checker/sweeps

@@ -163,3 +163,5 @@ test "dicts of lists" { check_samples("dicts.py") }
 test "a class's kept order" { check_samples("keeps.py") }
 
 test "other code that spoils a kept order" { check_samples("spoilers.py") }
+
+test "lists that are read from objects of unknown class" { check_samples("strangers.py") }

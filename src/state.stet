@@ -334,7 +334,7 @@ pub fn State.invalidate(edit self, changed: [Term], site: Site, edit history: Hi
   for term in changed {
     for slot in [Slot.place(term), :element(term)] {
       id = @slots.swap_remove(slot) else continue
-      if @values[id].known.likely == Order {} { continue }
+      if @kept.swap_remove(slot) is not none or @values[id].known.likely == Order {} { continue }
 
       // It's only kept to say where the order went.
       var value = stranger(@values[id])

@@ -180,7 +180,7 @@ fn Checker.blame(edit self, last: StepId, need: Need) -> (Blame, Site?) {
   (first, leaving) = spoilers.min_by(((_, each_one)) => writing_order(each_one.function)) else {
     // It would have failed anyway.
     unspoiled = @history.add_replay(since, @history.step(trail[0]).earlier[0])
-    return (@history.blame(unspoiled, order => @table.meets(order, need)), none)
+    return @blame(unspoiled, need)
   }
 
   var blame = @history.blame(leaving.step, order => @suits(order, since, need))

@@ -176,6 +176,12 @@ fn Checker.meet_field(edit self, holder: Temp, field: Text, site: Site) -> Temp 
   is_own = shape is some(:object(object)) and object.is_foreign
   @state.value(part).origins = if is_own { Set.of([Origin.own(field)]) } else { named(field) }
   @seek(part, field)
+  if shape is some(:object(object))
+      and not object.is_unfinished
+      and @kept_now(@keeps_of(object.classes, field)) is some(kept) {
+    @give_kept(part, kept, object.name)
+  }
+
   @keep_field(holder, field, part, site)
   @part_at(holder, :attribute(field)) else panic("it was just put there")
 }

@@ -50,6 +50,7 @@ fn Checker.load(edit self, expr: Expr) -> Temp {
   slot = @slot_of(expr) else {
     temp = @taken(expr.site)
     if expr.form is :attribute(_, field) { @state.value(temp).origins.add(:read_as(field)) }
+    _ = @read_kept(expr, temp)
     return temp
   }
 
@@ -77,6 +78,11 @@ fn Checker.meet(edit self, expr: Expr, slot: Slot) -> Temp {
   @state.value(temp).refs = refs
   @state.value(temp).choices = @assigned.of(expr, @names)
   @state.bind(slot, temp)
+  keeps = @read_kept(expr, temp)
+  if not keeps.is_empty() {
+    @state.note_kept(slot, keeps.map(keep => :local(unmet_lists(keep))))
+  }
+
   temp
 }
 

@@ -5,6 +5,7 @@ part of checker
 data Survey {
   function: Site? = none,          // the one that's being run
   is_constructing: Bool = false,   // It's only run to see what its object starts with.
+  is_hoping: Bool = false,         // No round has begun.
   left: Map<Keep, Order> = Map(),  // what this round has left of each kept order so far
   aliases: Map<Alias, Set<Keep>> = Map(),
   made: Map<Root, Variable> = Map(),  // the objects that this run has made, and what holds each
@@ -26,6 +27,7 @@ fn Checker.find_kept_orders(edit self, plan: Plan) {
   }
 
   @lend_findings(edit surveyor)
+  @keeps.kept.retain((_, kept) => says_anything(kept.first, @history))
 }
 
 // The second call takes it all back.
@@ -45,9 +47,24 @@ fn Checker.survey_all(edit self, plan: Plan) {
     @surveying().aliases.get_or_insert(own_alias(keep), Set()).add(keep)
   }
 
-  for class in Set.of(keeps.map(keep => keep.class)) { @survey_constructor(class, keeps) }
+  // Each may start from the others. The rounds will cut down whatever this hopes for.
+  @surveying().is_hoping = true
+  for _ in keeps {
+    before = @kept_orders()
+    @survey_starts(keeps)
+    if @kept_orders() == before { break }
+  }
+
+  @surveying().is_hoping = false
   while @survey_round(plan, keeps) {}
-  @keeps.kept.retain((_, kept) => says_anything(kept.first, @history))
+}
+
+fn Checker.kept_orders(self) -> Map<Keep, Order> {
+  Map.of_pairs(@keeps.kept.map((keep, kept) => (copy keep, kept.order)))
+}
+
+fn Checker.survey_starts(edit self, keeps: [Keep]) {
+  for class in Set.of(keeps.map(keep => keep.class)) { @survey_constructor(class, keeps) }
 }
 
 // Whether a list's history has more to tell than that it comes from elsewhere.
@@ -59,8 +76,8 @@ fn says_anything(last: StepId, history: History) -> Bool {
 fn Checker.survey_round(edit self, plan: Plan, keeps: [Keep]) -> Bool {
   program = @names.program
   aliases = copy @surveying().aliases
-  @surveying().left = Map.of_pairs(@keeps.kept.map((keep, kept) => (copy keep, kept.order)))
-  for class in Set.of(keeps.map(keep => keep.class)) { @survey_constructor(class, keeps) }
+  @surveying().left = @kept_orders()
+  @survey_starts(keeps)
   spoilers = Map.of_pairs(@keeps.kept.map((keep, _) => (copy keep, @possible_spoilers(keep, plan))))
   for site in program.functions.keys().sorted_by(site => writing_order(site)) {
     function = program.functions[site]
@@ -177,13 +194,15 @@ fn Checker.survey_constructor(edit self, class: Scope, keeps: [Keep]) {
   if @state.reach is :unreachable { return }
   for name in names {
     object = @state.load(:local(@own_name())) else panic("it was bound above")
-    @note_first(Keep { class, name }, @field_of(object, name, site), site)
+    if @is_field(object, name) {
+      @note_first(Keep { class, name }, @field_of(object, name, site), site)
+    }
   }
 }
 
 fn Checker.note_first(edit self, keep: Keep, list: Temp, site: Site) {
   (order, first) = @lasting(list, site)
-  if edit @keeps.kept.get(keep) is some(kept) {
+  if not @surveying().is_hoping and edit @keeps.kept.get(keep) is some(kept) {
     kept.first = first
     @surveying().left[keep] = @surveying().left[keep].common(order)
   } else {
