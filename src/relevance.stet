@@ -139,16 +139,7 @@ fn Mentions.add_function(edit self, function: Function, names: Names) {
   }
 
   @add_block(function.body, names)
-  if function.is_method and (function.kind is :generator or returns_a_value(function.body)) {
-    @gives = function.title
-  }
-}
-
-fn returns_a_value(body: [Statement]) -> Bool {
-  body.any(statement => {
-    statement.action is :leave(:returned, some(_))
-      or statement.action.parts().1.any(block => returns_a_value(block))
-  })
+  if function.is_method and function.gives_a_value() { @gives = function.title }
 }
 
 fn Mentions.add_block(edit self, body: [Statement], names: Names) {

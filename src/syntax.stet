@@ -166,6 +166,15 @@ pub fn Function.is_special(self) -> Bool {
   @is_method and @title.starts_with("__") and @title.ends_with("__")
 }
 
+pub fn Function.gives_a_value(self) -> Bool { @kind is :generator or returns_a_value(@body) }
+
+fn returns_a_value(body: [Statement]) -> Bool {
+  body.any(statement => {
+    statement.action is :leave(:returned, some(_))
+      or statement.action.parts().1.any(block => returns_a_value(block))
+  })
+}
+
 pub fn Function.is_constructor(self) -> Bool {
   @is_method and @title is "__init__" | "__post_init__"
 }

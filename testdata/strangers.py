@@ -83,3 +83,65 @@ desk = Desk(ann, bob)
 bisect(desk.queue, day, key=date)
 for counter in [Counter(load()), Counter(load())]:
     bisect(counter.queue, 1, key=rank)
+
+# A getter or a method gives the order that it has when it's run alone, in each class that has it.
+class Book:
+    def pending(self):
+        raise NotImplementedError
+class Desk(Book):
+    def __init__(self, people):
+        self._queue = sorted(people, key=date)
+        self._done = sorted(people, key=date)  # D
+    def pending(self):
+        return self._queue
+    def of(self, place):
+        return [a for a in self._queue if a.district == place]
+    def finish(self, one):  # F
+        self._done.append(one)  # E
+    def ranked(self):
+        return sorted(self._done, key=rank)
+    @property
+    def queue(self):
+        return self._queue
+    @property
+    def copied(self):
+        return list(self._queue)
+    @property
+    def done(self):
+        return self._done
+def find(desk):
+    bisect(desk.pending(), day, key=date), bisect(desk.of("north"), day, key=date)
+    bisect(desk.queue, day, key=date), bisect(desk.copied, day, key=date)
+    bisect(desk.ranked(), 1, key=rank)
+    bisect(desk.done, day, key=date)  # unmet D E F
+
+# What a method gave is still its object's list.
+class Desk:
+    def __init__(self, people):
+        self._queue = sorted(people, key=date)  # A
+    def pending(self):
+        return self._queue
+    def clear(self):
+        self._queue.clear()
+def admit(desk):  # C
+    queue = desk.pending()
+    desk._queue.append(new)  # B
+    bisect(queue, day, key=date)  # unmet A B C
+    desk._queue.sort(key=date)
+
+# One class's getter says nothing of another's attribute, and an iterator has no order to keep.
+class Desk:
+    def __init__(self, people):
+        self._queue = sorted(people, key=date)
+    @property
+    def queue(self):
+        return self._queue
+    def each(self):
+        return iter(self._queue)
+class Counter:
+    def __init__(self, people):
+        self.queue = people
+def find(desk):
+    bisect(desk.queue, day, key=date)  # A; unknown A
+    for _ in groupby(desk.each(), key=date):  # B; unknown B
+        pass

@@ -2,8 +2,11 @@
 // that's run alone starts from that.
 part of checker
 
-// An attribute of the objects that are of exactly this class.
-data Keep { class: Scope, name: Text }
+// A list of the objects that are of exactly this class. One that a getter or a method gives has no
+// order of its own to spoil, but only what it gets from the fields.
+data Keep { class: Scope, name: Text, access: Access = :field }
+
+type Access = field | getter | call
 
 data Kept {
   order: Order,
@@ -46,7 +49,9 @@ fn Checker.readers_of_kept(self) -> Set<Scope> {
 
 // Holds what's true now of that list in any object that hasn't been met. No script can use this
 // name.
-fn unmet_lists(keep: Keep) -> Variable { Variable { scope: keep.class, name: "any {keep.name}" } }
+fn unmet_lists(keep: Keep) -> Variable {
+  Variable { scope: keep.class, name: "any {keep.name} {Int(keep.access)}" }
+}
 
 // A script or a function is about to be run from its first line.
 fn Checker.start_keeping(edit self) {
@@ -91,6 +96,10 @@ fn Checker.give_kept(edit self, list: Temp, kept: Value, owner: Variable?) {
     site = copy @history.step(kept.step).site
     _ = @state.value(list).cut(@table.using_variable(own), site, edit @history)
   }
+}
+
+fn Checker.kept_fields(self) -> List<Keep> {
+  @keeps.kept.keys().filter(keep => keep.access is :field)
 }
 
 // Those of the classes that have the attribute.

@@ -150,6 +150,7 @@ fn Checker.tell_of_copies(edit self, path: Expr, reading: Temp) {
 fn Checker.read_copy(edit self, path: Expr, slot: Slot, copying: Copying) -> Temp {
   told = @state.load(slot)
   temp = if told is some(list) { @copy_of(list, path.site) } else { @arrival(path.site) }
+  if told is none { _ = @read_kept(path, temp) }
   if not copying.is_sure {
     origins = named(@last_name(path))
     @state.value(temp).origins.add_all(origins)

@@ -41,9 +41,15 @@ fn Checker.lend_findings(edit self, edit other: Checker) {
 
 fn Checker.survey_all(edit self, plan: Plan) {
   program = @names.program
-  keeps = @keeps.wanted.keys().flat_map(name => @keeps_of(program.classes.keys(), name))
+  var keeps = List<Keep>()
+  for name in @keeps.wanted {
+    for class, _ in program.classes {
+      keeps.extend([false, true].filter_map(is_called => @keep_read(class, name, is_called)))
+    }
+  }
+
   @keeps.kept.clear()
-  for keep in keeps {
+  for keep in keeps.filter(keep => keep.access is :field) {
     @surveying().aliases.get_or_insert(own_alias(keep), Set()).add(keep)
   }
 
@@ -64,7 +70,9 @@ fn Checker.kept_orders(self) -> Map<Keep, Order> {
 }
 
 fn Checker.survey_starts(edit self, keeps: [Keep]) {
-  for class in Set.of(keeps.map(keep => keep.class)) { @survey_constructor(class, keeps) }
+  fields = keeps.filter(keep => keep.access is :field)
+  for class in Set.of(fields.map(keep => keep.class)) { @survey_constructor(class, fields) }
+  for keep in keeps { @survey_result(keep) }
 }
 
 // Whether a list's history has more to tell than that it comes from elsewhere.
@@ -78,7 +86,7 @@ fn Checker.survey_round(edit self, plan: Plan, keeps: [Keep]) -> Bool {
   aliases = copy @surveying().aliases
   @surveying().left = @kept_orders()
   @survey_starts(keeps)
-  spoilers = Map.of_pairs(@keeps.kept.map((keep, _) => (copy keep, @possible_spoilers(keep, plan))))
+  spoilers = Map.of_pairs(@kept_fields().map(keep => (copy keep, @possible_spoilers(keep, plan))))
   for site in program.functions.keys().sorted_by(site => writing_order(site)) {
     function = program.functions[site]
     if function.kind is not :expression
@@ -236,7 +244,7 @@ fn Checker.survey_function(edit self, function: Function) {
   @surveying().is_constructing = false
   @surveying().function = function.site
   heirs = if function.is_method { @names.program.heirs(function.outer_scopes[0]) } else { [] }
-  keeping = heirs.filter(class => @keeps.kept.any((keep, _) => keep.class == class))
+  keeping = heirs.filter(class => @kept_fields().any(keep => keep.class == class))
   others = heirs.filter(class => not keeping.has(class))
   var choices: List<List<Scope>> = keeping.map(class => [class])
   if choices.is_empty() or not others.is_empty() { choices.push(others) }
@@ -270,7 +278,7 @@ fn Checker.note_left(edit self) {
   for list in @surveying().watches.keys() { @note_watch_left(list) }
 
   // A change to an item is taken to be to the list that the code has at hand, if it has one.
-  for keep in @keeps.kept.keys() {
+  for keep in @kept_fields() {
     is_at_hand = (@own is some((_, classes)) and classes.has(keep.class))
       or @surveying().watches.any((_, keeps) => keeps.has(keep))
     if not is_at_hand and @state.load(:local(unmet_lists(keep))) is some(lists) {
@@ -282,7 +290,7 @@ fn Checker.note_left(edit self) {
 fn Checker.note_object_left(edit self, holder: Temp) {
   object = @state.value(holder).object() else return
   if not @is_surveying() { return }
-  for keep in @keeps.kept.keys() {
+  for keep in @kept_fields() {
     if not object.classes.has(keep.class) { continue }
     list = @state.part(holder, :at(:attribute(keep.name))) else continue
     @note_aliases(keep, copy @state.value(list).refs)
