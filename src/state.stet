@@ -452,10 +452,32 @@ pub fn State.merge(
   for at, edit id in @temps { id = pairs.get_or_insert((id, other.temps[at]), pairs.size) }
 
   var values = List<Value>(), is_used = Set<ValueId>()
+  values.reserve(pairs.size)
+  uses = if other.has_holders() { [] } else { other.uses() }
   var depths = List.filled(pairs.size, 0)
   @part_count = 0
   while values.size < pairs.size {
     (pair, depth) = (copy pairs.key_at(values.size), copy depths[values.size])
+
+    // Most values are the same on both sides, and needn't be copied if only this pair reads them.
+    if pair is (some(mine), some(theirs))
+        and other.reach == @reach
+        and @values[mine].shape is none
+        and @values[mine] == other.values[theirs] {
+      is_changed = not is_used.add(mine) or is_changed
+      if uses.get(theirs) == 1 {
+        values.push(replace(edit other.values[theirs], Value {
+          kind: :plain,
+          step: 0,
+          origins: Set(),
+        }))
+      } else {
+        values.push(@values[mine])
+      }
+
+      continue
+    }
+
     var value = match pair {
       (some(mine), some(theirs)) if other.reach != @reach =>
         @values[mine].or_rarely(other.values[theirs])
