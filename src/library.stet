@@ -93,6 +93,7 @@ pub type Gives =
   | dict
   | empty_dict
   | members  // those of all its operands, in any order
+  | keys     // the first operand's members, which all have the second for their value
   | values
   | entries
   | numbered
@@ -116,7 +117,8 @@ pub table result_of(name: Str) -> Gives? {
   "collections.Counter" or "collections.defaultdict" => :empty_dict
   "sorted" or "set" or "frozenset" or "collections.deque" or "itertools.chain" or ".keys" => :members
   "heapq.merge" or "heapq.nsmallest" or "heapq.nlargest" => :members
-  "random.choices" or "random.sample" or "dict.fromkeys" or "statistics.multimode" => :members
+  "random.choices" or "random.sample" or "statistics.multimode" => :members
+  "dict.fromkeys"                             => :keys
   "itertools.cycle" or "itertools.accumulate" => :members
   ".values"                                   => :values
   ".items"                                    => :entries

@@ -149,3 +149,18 @@ def replaces(groups):
         people.sort(key=date)
         groups["North"] = list(load())
     bisect(groups[place], day, key=date)  # E; unknown E
+
+# A list is still the same list, however it gets into a dict, even an object's own.
+class Desk:
+    pass
+xs, groups, desk = load(), {}, Desk()
+groups.update(north=xs)
+shared = dict.fromkeys(places, xs)
+desk.__dict__["queue"] = xs
+groups["north"].sort(key=date)  # A
+shared[place].sort(key=date)  # B
+desk.queue.sort(key=date)  # C
+xs.append(new)  # D
+bisect(groups["north"], day, key=date)  # unmet A D
+bisect(shared[place], day, key=date)  # unmet B D
+bisect(desk.queue, day, key=date)  # unmet C D

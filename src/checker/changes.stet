@@ -13,11 +13,14 @@ fn Checker.thing_of(edit self, expr: Expr) -> Thing {
 
 fn Checker.edit(edit self, target: Expr, take how: Edit, site: Site) {
   if @owner_of_dict(target) is some(owner) {
-    return @edit(
-      owner,
-      if how is :set(:key(name)) { :set(:attribute(name)) } else { :replaced },
-      site,
-    )
+    (entry, field): (Link, Link) = if how is :set(:key(name)) {
+      (:key(name), :attribute(name))
+    } else {
+      (:element, :some_attribute)
+    }
+
+    @graph.put(@refs_of(owner), [field], @inside(target, [entry]))
+    return @edit(owner, if field is :attribute(_) { :set(field) } else { :replaced }, site)
   }
 
   thing = @thing_of(target)
@@ -128,6 +131,7 @@ fn Checker.edit_by_call(edit self, call: Call, site: Site) {
     }
     :adds_all(how) => {
       for items in operands[1..] { @graph.put(thing, [:element], @inside(items, [:element])) }
+      @put_keywords(thing, call, is_dict: true)
       how
     }
     :sets_entry | :sets_attribute => {

@@ -181,6 +181,7 @@ fn Checker.note_result(edit self, call: Call, result: Temp, site: Site) {
     :dict => @put_pairs(refs, whole)
     :empty_dict => {}
     :members => @graph.put(refs, [:element], all_members)
+    :keys => @graph.put(refs, [:element], members + operands[1..].flat_map(one => @refs_of(one)))
     :values => @graph.put(refs, [:element], elements)
     :entries => {
       @graph.put(refs, [:element, :place(0)], members)
