@@ -1,7 +1,7 @@
 #!/bin/sh
 # Runs the built program on a long script, on the deepest nests that Python allows, on many items
 # that hold themselves, on a long table of data, on functions that build a tree, and on many
-# generators, callbacks and partials.
+# generators, callbacks, partials, objects, dicts and classes.
 set -eu
 
 python3 - <<'END'
@@ -97,6 +97,35 @@ find{n}([ys{n}[i] for i in range(len(ys{n}))], today)
 read_forms(lambda a: xs{n}.append(a))
 find{n}(xs{n}, today)""", file=file)
     print("last = sorted(load())\nOffice().step0([])\nbisect(last, today)", file=file)
+
+DESK = """\
+class Desk{n}:
+    def __init__(self, people): self.{queue} = sorted(people, key=lambda a: a.date)
+    def add(self, one): insort(self.{queue}, one, key=lambda a: a.date)
+    def push(self, one): {push}
+    def find(self, day): return bisect(self.{queue}, day, key=lambda a: a.date)"""
+
+with open("holders.py", "w") as file:
+    print("from bisect import bisect, insort\ndef pair(xs): return xs, xs[:]", file=file)
+    print(DESK.format(n="", queue="queue", push="self.queue.append(one)"), file=file)
+    for n in range(200):
+        print(f"""\
+desk{n}, groups{n} = Desk(load({n})), {{}}
+desk{n}.add(new)
+for a in desk{n}.queue:
+    groups{n}.setdefault(a.district, []).append(a)
+same{n}, copied{n} = pair(groups{n}[place])
+desk{n}.find(today), bisect(same{n}, today, key=lambda a: a.date)
+groups{n}[place].append(late)
+bisect(same{n}, today, key=lambda a: a.date), bisect(copied{n}, today, key=lambda a: a.date)""", file=file)
+
+# Half of the classes have the same names, and every tenth spoils its list.
+with open("classes.py", "w") as file:
+    print("from bisect import bisect, insort", file=file)
+    for n in range(100):
+        queue = "queue" if n % 2 else f"queue{n}"
+        print(DESK.format(n=n, queue=queue, push="pass" if n % 10 else f"self.{queue}.append(one)"), file=file)
+        print(f"def admit{n}(desk, one): desk.add(one), bisect(desk.{queue}, 1, key=lambda a: a.date)", file=file)
 END
 
 test "$("$PROGRAM" long.py | grep -c unmet-order)" = 1000
@@ -106,3 +135,5 @@ test "$(timeout 60 "$PROGRAM" data.py | grep -c unmet-order)" = 1
 test "$(timeout 60 "$PROGRAM" tree.py | grep -c unknown-order)" = 1
 test "$(timeout 60 "$PROGRAM" tangled.py | grep -c unmet-order)" = 1
 test "$(timeout 60 "$PROGRAM" later.py | grep -c -- -order:)" = 301
+test "$(timeout 60 "$PROGRAM" holders.py | grep -c -- -order:)" = 200
+test "$(timeout 60 "$PROGRAM" classes.py | grep -c -- -order:)" = 30

@@ -44,18 +44,27 @@ fn Checker.watch_object(edit self, object: Temp, class: Scope, name: Variable) {
 // The lists on the way to these things that may be kept ones, and aren't in an object that's held.
 fn Checker.kept_lists_on(edit self, refs: [Ref]) -> Map<Ref, Set<Keep>> {
   var found = Map<Ref, Set<Keep>>()
-  for alias, keeps in copy @surveying().aliases {
-    for ref in refs {
-      for at in 0..=ref.path.size - alias.path.size {
-        if links.after(ref.path[at..], alias.path) is none { continue }
-        owner = Ref { root: ref.root, path: copy ref.path[..at] }
-        if not @starts_at(alias, owner) { continue }
-        is_held = @is_held(owner)
-        wanted =
-          keeps.filter(keep => @keeps.kept.has(keep) and not (is_held and alias == own_alias(keep)))
-        if wanted.is_empty() { continue }
+  for ref in refs {
+    for at in 0..=ref.path.size {
+      fitting = @surveying().aliases.filter_map((alias, keeps) => {
+        if links.after(ref.path[at..], alias.path) is none {
+          none
+        } else {
+          (copy alias, copy keeps)
+        }
+      })
+
+      if fitting.is_empty() { continue }
+      owner = Ref { root: ref.root, path: copy ref.path[..at] }
+      (classes, is_held) = (@classes_among([owner]), @is_held(owner))
+      for (alias, keeps) in fitting {
+        if not @starts_at(alias, owner, classes) { continue }
         list = Ref { root: ref.root, path: copy ref.path[..at + alias.path.size] }
-        found.get_or_insert(list, Set()).add_all(wanted)
+        for keep in keeps {
+          if @keeps.kept.has(keep) and not (is_held and alias == own_alias(keep)) {
+            found.get_or_insert(list, Set()).add(keep)
+          }
+        }
       }
     }
   }
@@ -63,13 +72,13 @@ fn Checker.kept_lists_on(edit self, refs: [Ref]) -> Map<Ref, Set<Keep>> {
   found
 }
 
-fn Checker.starts_at(edit self, alias: Alias, owner: Ref) -> Bool {
+// The owner is of one of the `classes`, if they're known.
+fn Checker.starts_at(self, alias: Alias, owner: Ref, classes: List<Scope>?) -> Bool {
   if alias.variable is some(variable) {
     return owner is Ref { root: :named(own), path: [] } and @names.home(own) == variable
   }
 
-  class = alias.class else return true
-  (@classes_among([owner]) else return true).has(class)
+  (classes else return true).has(alias.class else return true)
 }
 
 // Whether it's `self`, or an object that this run has made.
