@@ -143,7 +143,7 @@ def splits(draw):
 
 def body(draw, desk):
     """Mostly, it ends by putting the queue back in order."""
-    queues = [f"{desk}.queue"] * 3 + [f"{desk}.pending()", f"{desk}.waiting", "kept"]
+    queues = [f"{desk}.queue"] * 3 + [f"{desk}.pending()", f"{desk}.waiting", f"{desk}.both()[0]", "kept"]
     steps = [
         *(draw.choice(HARMFUL).format(draw.choice(queues)) for _ in range(4)),
         *(draw.choice(HARMLESS).format(draw.choice(queues)) for _ in range(6)),
@@ -151,7 +151,7 @@ def body(draw, desk):
         f"{desk}.queue = [a for a in {desk}.queue if a.rank]", f"{desk}.queue = []", f"{desk}.act0(one)",
         f"{desk}.find(one)", f"{desk}._take(one)", f"{desk}._tidy()", "if coin(): return", "if coin(): raise ValueError",
         probes(draw.choice(queues))[0], probes(draw.choice(queues))[1], f"{desk}.spare = {desk}.queue",
-        f"{desk}.spare.append(new())", f"{desk}.queue, {desk}.spare = {desk}.spare, {desk}.queue",
+        f"{desk}.waiting = load()", f"{desk}.spare.append(new())", f"{desk}.queue, {desk}.spare = {desk}.spare, {desk}.queue",
     ]
     lines = [line for _ in range(draw.choice([1, 1, 2, 3])) for line in nested(draw, [draw.choice(steps)])]
     if any("kept" in line for line in lines):
@@ -168,11 +168,14 @@ def kept_orders(draw):
     return [
         "class Desk:", "    def __init__(self, people):", f"        self.queue, self.spare = {first}, []",
         "    def pending(self): return self.queue", "    @property", "    def waiting(self): return self.queue",
+        "    def both(self): return self.queue, self.spare", "    @waiting.setter", "    def waiting(self, people):",
+        f"        self.queue = sorted(people, {DATE})",
         "    def _take(self, one): self.queue.append(one)", "    def _tidy(self):", f"        self.queue.sort({DATE})",
         *method("find", probes("self.queue")), *method("act0", [f"insort(self.queue, new(), {DATE})"]),
         *method("act1", body(draw, "self")), "class Branch(Desk):", *method("act2", body(draw, "self")),
         "def task0(desk, one):", *indented(body(draw, "desk")),
         "def task1(desk, one):", *indented(probes(draw.choice(["desk.queue", "desk.pending()", "desk.waiting"]))),
+        "    desk.find(one)",  # Otherwise it's only judged at its calls on `self`, if it has any.
         "exercise()",
     ]
 

@@ -203,3 +203,43 @@ class Desk:
 desk = Desk()
 def relax():  # C
     BONUS["damp"] = 0  # B
+
+# A list is still its object's when a method gives it inside something else.
+class Desk:
+    def __init__(self, people):
+        self.queue = sorted(people, key=date)  # A
+    def parts(self):
+        return self.queue, len(self.queue)
+    def find(self):
+        bisect(self.queue, day, key=date)  # unmet A B C
+def turn(desk):  # C
+    queue, _ = desk.parts()
+    queue.reverse()  # B
+
+# A setter or a getter counts once, as a method, and not again wherever it's run.
+class Desk:
+    def __init__(self, people):
+        self.queue = people
+    @property
+    def queue(self):
+        self._queue = [a for a in self._queue if a.is_open]
+        return self._queue
+    @queue.setter
+    def queue(self, people):
+        self._queue = sorted(people, key=date)
+    def find(self):
+        bisect(self._queue, day, key=date)
+def renew(desk):
+    desk.queue = load()
+    bisect(desk.queue, day, key=date)
+
+# Other tasks may run at an `await`.
+class Desk:
+    def __init__(self, people):
+        self.queue = sorted(people, key=date)  # A
+    async def add(self, one):  # C
+        self.queue.append(one)  # B
+        await save(one)
+        self.queue.sort(key=date)
+    def find(self):
+        bisect(self.queue, day, key=date)  # unmet A B C

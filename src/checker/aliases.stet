@@ -26,7 +26,7 @@ fn Checker.change_aliases(edit self, list: Temp, known: Known, cause: Cause) {
 // A call may have changed this thing, which then has this order.
 fn Checker.change_by_call(edit self, take refs: List<Ref>, take order: Order, site: Site) {
   @note_reordered(refs, order, :called)
-  @watch(refs, none)
+  @watch_sources(refs)
   @outdate_counts(refs, site)
   @change_thing(
     Thing { refs, is_new: false },

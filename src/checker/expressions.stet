@@ -5,9 +5,7 @@ fn Checker.evaluate(edit self, expr: Expr, is_consumed: Bool = false) -> Temp {
   result = @evaluate_form(expr, is_consumed)
   if expr.form is :call(call) and not @is_settled(call.callee) { @edit_by_call(call, expr.site) }
   @note_holdings(expr, result)
-  if @survey is not none or @side?.kept.is_empty() == false {
-    @watch(copy @state.value(result).refs, result)
-  }
+  if @survey is not none or @side?.kept.is_empty() == false { @watch(result) }
 
   if expr.form is :variable(_) | :attribute(_, _) | :imported(_) {
     @with_choices(expr, result)
@@ -83,6 +81,7 @@ fn Checker.evaluate_form(edit self, expr: Expr, is_consumed: Bool) -> Temp {
     :yields(value, is_all) => @yield(value, is_all, site)
     :awaits(value) => {
       @store(value)
+      @note_left()
       @resume(@refs_of(value), site)
       @unseen(site)
       @arrival(site)

@@ -211,6 +211,7 @@ fn Checker.edit_item(edit self, item: Temp, field: Str?, site: Site) {
 
 // Changes the list in place. `name` is the expression that gave it.
 fn Checker.change(edit self, name: Expr, list: Temp, known: Known, cause: Cause) {
+  @watch_sources(copy @state.value(list).refs)
   @state.change(list, known, cause, edit @history)
   if cause.event is not :handed {
     @alter_tables(copy @state.value(list).refs, known.likely, cause)

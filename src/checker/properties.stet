@@ -167,6 +167,7 @@ fn Checker.property_values(edit self, expr: Expr, owner: Expr, title: Str) -> Li
   getters.extend(
     program.getters_named(title).filter_map(getter => @function_named(getter.function))
   )
+  shield = @shield(getters.keys(), is_followed: false)
   for getter in getters {
     // It may fill a cache that a key reads, so its edits only count for where a path leads.
     var effects = @walk_aside(@visit(getter, copy things, expr.site))
@@ -175,14 +176,19 @@ fn Checker.property_values(edit self, expr: Expr, owner: Expr, title: Str) -> Li
     values.append(effects.results)
   }
 
+  @unshield(shield)
   values
 }
 
 // An assignment to a property runs its setter.
 fn Checker.preview_setters(edit self, target: Expr, owner: Expr, title: Str, value: [Ref]) {
   @open_methods(@refs_of(owner), title)
-  for setter in @methods_taking(title, 2) {
+  setters = @methods_taking(title, 2)
+  shield = @shield(setters, is_followed: false)
+  for setter in setters {
     things: List<Thing?> = [@thing_of(owner), Thing { refs: copy value, is_new: false }]
     _ = @preview(@visit(setter, things, target.site))
   }
+
+  @unshield(shield)
 }

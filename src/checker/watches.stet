@@ -115,9 +115,18 @@ fn Checker.watch_list(edit self, list: Ref, keeps: Set<Keep>) -> Temp? {
   watch
 }
 
-// The code has come by these things. `value` is the one of them that it has at hand, if any.
-fn Checker.watch(edit self, refs: [Ref], value: Temp?) {
-  if edit @side is some(preview) and value is not none {
+// These things are about to be changed, however the code has come by them.
+fn Checker.watch_sources(edit self, refs: [Ref]) {
+  if not @is_surveying() { return }
+  for list, keeps in @kept_lists_on(links.union(refs, @graph.sources(refs))) {
+    _ = @watch_list(list, keeps)
+  }
+}
+
+// An expression has given this value.
+fn Checker.watch(edit self, value: Temp) {
+  refs = copy @state.value(value).refs
+  if edit @side is some(preview) {
     preview.read.extend(
       refs.filter(ref => ref.path.any(link => link is :attribute(name) and preview.kept.has(name)))
     )
@@ -127,15 +136,14 @@ fn Checker.watch(edit self, refs: [Ref], value: Temp?) {
   for list, keeps in @kept_lists_on(refs) {
     is_first = not @surveying().watches.has(list)
     watch = @watch_list(list, keeps) else continue
-    own = value else continue
-    found = @state.value(own)
+    found = @state.value(value)
     if not refs.has(list) or not found.watched.is_empty() or found.tags.has(:watched(list)) {
       continue
     }
 
     // It may be another object's than the last, which is then left as it is.
     if not is_first { @note_watch_left(list) }
-    @tie(own, watch, list)
+    @tie(value, watch, list)
   }
 }
 
@@ -191,7 +199,7 @@ fn Checker.note_kept_read(edit self, lists: [Ref]) {
 // An edit may be to an item of a kept list, or give an object another list.
 fn Checker.watch_edit(edit self, edited: Edited, site: Site) {
   if not @is_surveying() { return }
-  @watch(edited.thing.refs, none)
+  @watch_sources(edited.thing.refs)
   :set(link) = edited.how else return
   for (_, watch) in @watches_at(edited.thing.refs, link) {
     @state.value(watch).learn(Known {}, Cause { site, event: :rebound }, edit @history)
