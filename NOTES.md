@@ -6,7 +6,7 @@
    search passes wrongly. Counting it would report every class with a method that redates and sorts again.
 2. Should an object that's handed to unseen code, as in `save(register)`, still be in its kept order? One
    that's seen to be made isn't, and nor is `self`, since such code may change the attributes of what
-   it's given. So a method that calls `notify(self)` spoils its class.
+   it's given. So a method that calls `notify(self)` spoils its class. An object of unknown class keeps it.
 
 ## Rules that must always hold
 1. A sort is called needless only if removing it leaves every list the same.
@@ -57,15 +57,20 @@ Rules 2 and 8 to 10 also assume these, since every search would be reported othe
   isn't seen to be made. It then starts from its class's kept order.
 - A search in a method is reported once, and so is one that fails on a kept order. A seen call comes first.
 - A kept order alone never makes a sort needless.
+- A base's methods count for its subclasses' kept orders, even overridden ones, but one subclass's don't
+  count for another's. A private method that's never called counts like a public one. An inner function
+  that's only called counts just as part of its callers. Special methods are always judged alone.
+- An attribute that's None, or isn't there yet, suits every order, like an empty list.
+- A constructor that leaves its own list out of order gets no "left so by" note, and nor does anything
+  else, if the search would have failed on the constructor's order too.
+- Handing an object, a dict or a tuple to unseen code counts for the lists in it. A dict or a tuple that's
+  written out in the call doesn't count.
 - Calls are followed about 16 deep, and 200 beneath any one call. Recursive and decorated functions,
   coroutines, and those with `*args` or `**kwargs` aren't followed. A generator is followed only for the
   order of what it yields, so a search in it is judged alone.
 - Where an object's class isn't known, any of the scripts' methods with a call's name may be the one. If
-  that appends to a list from outside, it keeps its order only if it then sorts it, and doesn't leave that
-  to another method. In a generator, the sort has to come before the next `yield`.
-- One pass that appends a list's items to the lists of an empty dict is a filter for each of them, and a
-  loop that sorts every list of a dict establishes the order for all.
-- Lists that are returned in a tuple each keep their own order and identity.
+  that appends to a list that the caller already has, it keeps its order only if it then sorts it, and
+  doesn't leave that to another method. In a generator, the sort has to come before the next `yield`.
 - A decorator that the scripts don't show, as in `@on_arrival` above `def admit`, doesn't count as a call
   of its function, though `on_arrival(admit)` does.
 - A search whose `partial` is kept in a field, as in `self.find(day)`, isn't checked.

@@ -42,8 +42,7 @@ there's nothing to report, 1 if there is, and 2 if a script can't be read.
 | `unknown-order` | It gets a list from elsewhere, which nothing is seen to sort. |
 | `needless-sort` | A `.sort()` can be deleted, or a `sorted(xs, …)` can become `list(xs)`. |
 
-To tell it of an order that it can't see, such as a query's or one that a class keeps, write
-`assert xs == sorted(xs, key=…)`.
+To tell it of an order that it can't see, such as a query's, write `assert xs == sorted(xs, key=…)`.
 
 ## What it follows
 - Sorts, with keys that are lambdas, functions, `attrgetter` or `itemgetter`.
@@ -60,11 +59,71 @@ To tell it of an order that it can't see, such as a query's or one that a class 
 - Searches and groupings that are called through `functools.partial`, or chosen by a conditional
   expression or an `if`. The list has to suit every choice, and the report names the first that it doesn't.
 - Branches, loops, exceptions, and calls of the scripts' own functions.
+- Lists in objects, dicts and tuples, as below.
 
-It sees a method destroy an order, but not establish one. Nor does it follow the order of lists that are
-filled inside a dict or returned in a tuple. Searches of those are reported as unknown. It doesn't check
-a search that's written by hand, is given `*args`, or is called in any other indirect way, such as from a
-dict, a field or a callback's place. NOTES.md lists what it assumes of a script.
+It doesn't check a search that's written by hand, is given `*args`, or is called in any other indirect way,
+such as from a dict, a field or a callback's place. NOTES.md lists what it assumes of a script.
+
+## Objects
+If the scripts are seen to make an object, its constructor, methods and properties are followed like
+functions, and it has its own lists. A search in a method is judged at each such call.
+
+A method that's never called, is passed around, or may be called on any other object is also judged alone.
+Each list then starts in its class's **kept order**: what the constructor, every method and all other code
+leave it in. A list that's read from an object of unknown class, by an attribute, a property or a method,
+has the order that all the classes with that name keep. So this `register.py` gets one report:
+
+```python
+from bisect import bisect_left
+
+class Register:
+    def __init__(self, people):
+        self.entries = sorted(people, key=lambda a: a.date)
+
+    def add(self, one):
+        self.entries.append(one)
+
+    def ahead_of(self, day):
+        return bisect_left(self.entries, day, key=lambda a: a.date)
+```
+
+```
+register.py:11: unmet-order: bisect_left needs `self.entries` sorted by date, but it's in no known order
+  register.py:5: established here: sorted by date
+  register.py:8: destroyed here: items are added
+  register.py:7: left so by `Register.add`
+```
+
+These are reported, though they may be right:
+- A class that only sorts when a flag is set, or that takes an item out, changes its key and puts it back.
+- A list that the class is given and doesn't sort, as a dataclass's argument is, or one of the class itself.
+- A dict of lists in an attribute. It's followed in an object that's seen to be made, but has no kept order.
+- A list that's sorted by a constructor's `key` and searched by `self.key`. Sort it by `self.key` too.
+- A class whose list, or whose `self`, is handed to unseen code and isn't sorted afterward.
+- A function that appends to `anything.entries`, or sets any `date`, without sorting that list again. It
+  counts whether or not it's called, and whatever it's called with.
+- An object that's taken out of a list, or out of a dict by a key that isn't constant, only has its
+  class's kept order. A class with `__new__`, `__setattr__` or `__getattribute__` has none, and its
+  objects aren't followed.
+
+And these can be missed:
+- A method counts as left at each `return`, `raise`, `yield` and `await`, but not at an exception that
+  something else raises, such as an `assert` or unseen code.
+- Code that changes an item's key and then sorts its object's list is taken to have changed no item of
+  another object of that class.
+- An object of unknown class may really be of one that isn't in the scripts.
+
+## Dicts and tuples
+One pass that appends a list's items to the lists of an empty dict is a filter for each of them, and so is a
+dict of `groupby`'s groups. Split by district, a list that's sorted by district and date gives lists that
+are sorted by date. A second pass destroys that, and a loop that sorts every list establishes it for all.
+Lists in a tuple each keep their own order and identity.
+
+- Spoiling one list counts for every reading that may be that list, and sorting one says nothing of the
+  others. So after `groups[k].append(a)` and `groups[k].sort()`, only `groups[k]` is in order. Use `insort`.
+- The pass has to do its own appending, one item at a time, and not leave that to a function.
+- These aren't followed: a dict of dicts that a loop fills, a tuple's place that isn't a constant, a tuple
+  or a dict that's written with more than 16 entries, and, once paths meet, what's nested over 4 deep.
 
 ## Code that runs later, or deep down
 - **Callbacks.** The scripts can't show when one runs. So a function, a lambda or a bound method, such as
@@ -74,7 +133,8 @@ dict, a field or a callback's place. NOTES.md lists what it assumes of a script.
 - **Generators and coroutines.** Their changes count where they're made, and at each line that's seen to
   read or await them. One that unseen code keeps and reads later is missed, as is a task that runs while
   something else is awaited.
-- **Methods.** A change counts at any depth, as it does in functions, within these limits on work:
+- **Methods that aren't followed,** such as decorated ones and those of an object of unknown class. A change
+  counts at any depth, as it does in functions, within these limits on work:
   - Beneath one method call, it looks into 200 calls in the first three levels, and 200 more below those
     or in callbacks and generators. A call past that, or a recursive one, counts as unseen code. It may
     change the lists that it's given, and **any other change that it makes is missed.**
@@ -82,7 +142,7 @@ dict, a field or a callback's place. NOTES.md lists what it assumes of a script.
     those is missed.
   - Tracing one line, with all that it calls, stops after about 10,000 method calls or as much other work.
     For the rest of that script or function, any change or method call destroys every order, and calls
-    within calls aren't followed. So correct searches can be reported there.
+    within calls aren't followed. So correct searches can be reported there, and it can spoil kept orders.
 
 ## When an item changes
 A change cuts the order off at the first key that it can affect, and the keys before that survive. A
@@ -141,8 +201,8 @@ Everything else: reading Python, choosing which functions to walk, telling keys 
 step each line is, knowing which names share a list, what a method, a callback or a generator does to a
 list, which generators and loops over indexes are filters, which properties make new lists, which search a
 name stands for, finding what a key reads and the ways to a changed thing, matching changes by a field's
-name, what a class's ordering ignores, which pieces lead a value, and the lines that a report names. So is
-that a script is never run.
+name, what a class's ordering ignores, which pieces lead a value, following objects, dicts and tuples,
+finding what a class keeps, and the lines that a report names. So is that a script is never run.
 Nothing is checked at run time in place of a proof.
 
 - The scripts in testdata/ say in comments what each line should get.
@@ -152,6 +212,8 @@ Nothing is checked at run time in place of a proof.
 - test/every_way.py has Python judge combinations that those don't write: the ways to hold a list, to run
   a line now or later, to get at an item, to share a variable between scripts, and to write a key, a
   filter, a property or a search.
+- test/holders.py has Python judge random programs that put lists in objects, dicts and tuples. Where a
+  search passes on a kept order, it runs random sequences of the methods and functions.
 - test/against_model.py compares random scripts of sorts, filters, changes, branches and loops with a
   model. Every search and grouping must get the model's verdict, and so must every sort in the half
   that has no change to an item or unseen call. Each line that a report names must be one that
