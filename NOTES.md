@@ -1,12 +1,9 @@
 # Notes
 
 ## Open questions
-1. If code changes an item's key and then sorts one object's list, is the class's kept order spoiled? It
-   isn't, since objects from elsewhere are taken not to share items. If two of them do, the other's
-   search passes wrongly. Counting it would report every class with a method that redates and sorts again.
-2. Should an object that's handed to unseen code, as in `save(register)`, still be in its kept order? One
-   that's seen to be made isn't, and nor is `self`, since such code may change the attributes of what
-   it's given. So a method that calls `notify(self)` spoils its class. An object of unknown class keeps it.
+1. Should a key that's first put in a variable count as the item's key, as in `day = new.date` and then
+   `bisect(xs, day, key=…)`? It doesn't, since the ticket only names a key that's spelled out or got from
+   the key's function. So an insert at that place still destroys the order.
 
 ## Rules that must always hold
 1. A sort is called needless only if removing it leaves every list the same.
@@ -22,6 +19,10 @@
 9. A search passes on a kept order only if no sequence of the scripts' methods and functions can leave
    that list out of order.
 10. Putting a list in an object, a dict or a tuple never hides a seen change to it.
+11. Adding an item by a search and an `insert` is judged alike in a script, a function, a class and a dict
+    of lists.
+12. Any other `insert` to a list that has items destroys its order, and a search that leads to no such
+    insert changes no report on any other line.
 
 ## What's assumed of a script
 Rules 1, 2 and 8 to 10 rest on these.
@@ -38,6 +39,8 @@ Rules 2 and 8 to 10 also assume these, since every search would be reported othe
 - Lists that come from different parameters or calls are different lists, and their items are
   different items. So a caller that isn't followed passes different lists for different parameters.
   README.md has the rule for a change that can't be traced.
+- Objects that come from outside the scripts share no items. So code that changes an item's key and then
+  sorts one object's list doesn't spoil the class's kept order.
 - A bound of a `range` isn't negative, unless it's written like `-3` or `-n`.
 - Only `contextlib.suppress` swallows an exception, and a key function always gives the same answer.
 - A value's `.year`, `.date()`, `[0]` and `[:n]` lead its order, as a date's or a tuple's do. So times that
@@ -64,7 +67,9 @@ Rules 2 and 8 to 10 also assume these, since every search would be reported othe
 - A constructor that leaves its own list out of order gets no "left so by" note, and nor does anything
   else, if the search would have failed on the constructor's order too.
 - Handing an object, a dict or a tuple to unseen code counts for the lists in it. A dict or a tuple that's
-  written out in the call doesn't count.
+  written out in the call doesn't count. So an object that's seen to be made loses its kept order by
+  `save(register)`, and a method that calls `notify(self)` spoils its class. An object of unknown class
+  keeps it.
 - Calls are followed about 16 deep, and 200 beneath any one call. Recursive and decorated functions,
   coroutines, and those with `*args` or `**kwargs` aren't followed. A generator is followed only for the
   order of what it yields, so a search in it is judged alone.
@@ -89,9 +94,11 @@ Rules 2 and 8 to 10 also assume these, since every search would be reported othe
 - Code that doesn't see a variable assigned, as a method doesn't see a script's, has to suit each search
   that's ever assigned to it. A choice that's no search counts as unseen code.
 - A key that reads over 1,000 things reads all that its functions are given.
-- An append or `insert` to a list that has items destroys its order, even at a place that `bisect` found,
-  as in `xs.insert(bisect(xs, x), x)`.
-  `insort` keeps the order of its key, and loses the tie-breakers.
+- An append to a list that has items destroys its order. `insort` keeps the order of its key, and loses the
+  tie-breakers. So does an `insert` at the place that a search found in that list for that item.
+- A search that's reported, or is given `lo` or `hi`, finds no such place.
+- A place is out of date once its list, its item or anything that the key reads may have changed, even by
+  a removal or a sort. So is one in a list that other code can reach, after an `await` or a `yield`.
 - Assigning a field cuts off the order of every list at the first key that reads a field of that name.
 - An item that's compared whole is one key, so a change to a row's last place loses its first too.
 - The places of a row aren't told apart once they have moved, nor those of a display or a slice that
