@@ -14,6 +14,7 @@ part checker/functions
 part checker/generators
 part checker/holdings
 part checker/indexes
+part checker/insertions
 part checker/keeps
 part checker/lists
 part checker/loops
@@ -35,6 +36,7 @@ part checker/tuples
 part checker/watches
 part checker/yields
 
+import ./bookmarks { Bookmark, Edition, Spot }
 import ./choices { Assigned, Choice, Choices }
 import ./edits { Change, Edit, Orderings, Read }
 import ./findings { Finding, Use }
@@ -88,6 +90,7 @@ type Checker {
   keeps: Keeps = Keeps {},
   survey: Survey? = none,  // It's none unless this checker only finds what classes keep.
   anew: Map<(Site, List<Link>), Bool> = Map(),  // what `makes_anew` has found
+  has_inserts: Bool = false,  // Searches leave no bookmarks otherwise.
   tables: List<Constants> = [],
   altered: Map<Variable, Cause> = Map(),     // the tables that a line leaves in another order
   sorts: Map<Site, Finding?> = Map(),        // It's none once the sort is found to be needed.
@@ -116,6 +119,7 @@ pub fn check(program: Program) -> List<Finding> {
     var checker = Checker {
       names: Names { program },
       assigned: copy assigned,
+      has_inserts: plan.has_inserts,
       tables: plan.tables,
       altered,
     }

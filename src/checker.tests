@@ -165,3 +165,5 @@ test "a class's kept order" { check_samples("keeps.py") }
 test "other code that spoils a kept order" { check_samples("spoilers.py") }
 
 test "lists that are read from objects of unknown class" { check_samples("strangers.py") }
+
+test "inserts at the place that a search found" { check_samples("insertions.py") }

@@ -11,6 +11,7 @@ data Mentions {
   own: (Variable, Scope)? = none,  // a method's `self`, and its class
   has_sort: Bool = false,
   has_search: Bool = false,       // or a grouping
+  has_insert: Bool = false,       // at a place that isn't a constant
   functions: Set<Scope> = Set(),  // and classes, and the methods that it names on `self`
   attributes: Set<Text> = Set(),  // those that it names on anything else
   words: Set<Text> = Set(),       // all its attributes, constants and keywords
@@ -25,6 +26,7 @@ pub type Plan {
   // of the scripts and functions that have to be run from their first line
   pub readonly scopes: Set<Scope>,
   pub readonly tables: List<Constants>,  // those that a search may rely on
+  pub readonly has_inserts: Bool,        // that may be at a place which a search found
   all: Map<Scope, Mentions>,
 }
 
@@ -109,7 +111,8 @@ pub fn plan(program: Program, assigned: Assigned) -> Plan {
   scopes = searching
     .union(scopes_where(all, mentions => mentions.has_sort))
     .union(leading_to(all, mentions => mentions.tables.has_any(tables)))
-  Plan { scopes, tables: tables.keys(), all }
+  has_inserts = all.any((_, mentions) => mentions.has_insert)
+  Plan { scopes, tables: tables.keys(), has_inserts, all }
 }
 
 fn scopes_where(all: Map<Scope, Mentions>, is_wanted: fn(Mentions) -> Bool) -> Set<Scope> {
@@ -169,6 +172,9 @@ fn Mentions.add(edit self, expr: Expr, names: Names) {
   if expr.form is :call(call) {
     @count_passed(call.callee, -1, names)
     @words.extend(call.keywords.filter_map(keyword => keyword.label))
+    if call.callee.form is :attribute(_, "insert") and call.arguments is [position, _] {
+      @has_insert = @has_insert or position.form is not :constant(_)
+    }
   }
 
   if names.variable_of(expr) is some(variable) { @variables.add(names.home(variable)) }

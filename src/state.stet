@@ -3,7 +3,9 @@
 // what's true whether or not the change was to them.
 part state/entries
 part state/parts
+part state/searched
 
+import ./bookmarks { Bookmark, Edition }
 import ./history { Event, History, Step }
 import ./links { Link, Ref }
 import ./order { Order, Term }
@@ -321,6 +323,7 @@ pub fn State.invalidate(edit self, changed: [Term], site: Site, edit history: Hi
   var cut = Set<ValueId>()
   for id, edit value in @values {
     if edit value.fill is some(fill) { fill.pins = passes.unaffected(fill.pins, changed) }
+    if value.bookmark?.spot is some(spot) and spot.rests_on(changed) { value.bookmark = none }
     if value.known == Known {} { continue }
     if value.watched.any(origin => origin is :named(path) and changed.has(path)) {
       value.learn(Known {}, Cause { site, event: :rebound }, edit history)
@@ -363,6 +366,7 @@ pub fn State.invalidate_where(
   edit history: History,
   is_changed: fn([Ref], Term) -> Bool,
 ) {
+  @outdate_spots(is_changed)
   sources = @passes.map(pass => @values[@temps[pass.items]].refs)
   for depth, edit pass in @passes {
     pass.pins.retain(pin => pin.holds(term => is_changed(sources[depth], term)))
@@ -508,8 +512,8 @@ pub fn State.merge(
   is_changed
 }
 
-// Lets each slot and its parts be the things that it is in `other` too, and returns whether that's
-// more.
+// Lets each slot and its parts be the things that it is in `other` too, and keep only the bookmark
+// that it has there. Returns whether that changed any.
 pub fn State.add_things_of(edit self, other: State) -> Bool {
   var has_grown = false, seen = Set<(ValueId, ValueId)>()
   var waiting = @slots.filter_map((slot, id) => (id, try other.slots.get(slot)))
@@ -519,6 +523,11 @@ pub fn State.add_things_of(edit self, other: State) -> Bool {
     for piece, part in mine.parts {
       inner = (part, theirs.parts.get(piece) else continue)
       if seen.add(inner) { waiting.push(inner) }
+    }
+
+    if mine.bookmark is not none and mine.common_bookmark(theirs) != mine.bookmark {
+      mine.bookmark = mine.common_bookmark(theirs)
+      has_grown = true
     }
 
     if theirs.refs.all(ref => mine.refs.has(ref)) and (theirs.is_new or not mine.is_new) {

@@ -1,4 +1,5 @@
 // What is known about one Python value at one point of a script.
+import ./bookmarks { Bookmark }
 import ./choices { Choices }
 import ./history { Event, History, Step, StepId }
 import ./links { Link, Ref }
@@ -128,6 +129,7 @@ pub data Value {
   fill: Fill? = none,
   signs: Signs = :mixed,
   choices: Choices = [],  // the searches that it may be
+  bookmark: Frozen<Bookmark>? = none,
   tags: Set<Tag> = Set(),
   apart: Set<Tag> = Set(),  // It stands for several lists, but not for those with these tags.
   is_unsure: Bool = false,  // Unseen code may have put another in its place, under some name.
@@ -167,7 +169,7 @@ pub fn Value.is_beside(self, other: Value) -> Bool {
 
 // One of the lists that it stands for.
 pub fn Value.one(self) -> Value {
-  var list = Value { ..self, tags: Set(), apart: Set(), is_new: false }
+  var list = Value { ..self, tags: Set(), apart: Set(), is_new: false, bookmark: none }
   list.forget_shape()
   list
 }
@@ -192,11 +194,15 @@ pub fn Value.forget_shape(edit self) {
   @parts.clear()
 }
 
+// Whether it's a list that hasn't changed since a search found an item's place in it.
+pub fn Value.is_searched(self) -> Bool { @bookmark is some(found) and found.spot is none }
+
 // It has been changed in place.
 pub fn Value.forget_items(edit self) {
   @is_empty = false
   @fill = none
   @signs = :mixed
+  if @is_searched() { @bookmark = none }
 }
 
 // Those that its items have, if it has any.
@@ -245,6 +251,12 @@ pub data Cause { site: Site, event: Event }
 // What's true of a value that's one or the other. Its parts are up to the caller.
 pub fn Value.either(self, other: Value, cause: Cause, edit history: History) -> Value {
   if self == other { return self }
+  if @bookmark != other.bookmark {
+    bookmark = @common_bookmark(other)
+    (mine, theirs) = (Value { ..copy self, bookmark }, Value { ..copy other, bookmark })
+    return mine.either(theirs, cause, edit history)
+  }
+
   known = @known.common(other.known)
   step = if @step == other.step {
     @step
@@ -278,11 +290,17 @@ fn Value.combined(self, other: Value, take known: Known, step: StepId) -> Value 
     fill: @common_fill(other),
     choices: @all_choices(other),
     signs: @signs_so_far().wider(other.signs_so_far()),
+    // They only differ if the other is unlikely.
+    bookmark: @common_bookmark(other) else @bookmark.map(found => Frozen.of(found.unsure())),
     tags: @common_tags(other),
     apart: @apart.intersection(other.apart),
     is_unsure: @is_unsure or other.is_unsure,
     shape: @common_shape(other),
   }
+}
+
+pub fn Value.common_bookmark(self, other: Value) -> Frozen<Bookmark>? {
+  Frozen.of(try (try @bookmark).common(try other.bookmark))
 }
 
 fn Value.common_tags(self, other: Value) -> Set<Tag> {

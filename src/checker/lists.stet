@@ -18,11 +18,7 @@ fn Checker.list_method(
   match (title, arguments) {
     ("copy", []) => return @duplicate(list, site)
     ("append", [item]) => @append(name, list, item, site)
-    ("insert", [position, item]) => {
-      @glance(position)
-      @store(item)
-      @add_one(name, list, site)
-    }
+    ("insert", [position, item]) => @insert(name, list, position, item, site)
     ("extend", [items]) =>
       @extend(name, list, items, @evaluate(items, is_consumed: true), true, site)
     ("reverse", []) => {
@@ -91,6 +87,7 @@ fn Checker.continue_from(edit self, list: Temp, source: Temp, site: Site, event:
 // The items that are left keep their order.
 fn Checker.remove_from(edit self, name: Expr, list: Temp, site: Site) {
   @state.disturb(list)
+  @state.note_removal(list)
   @outdate_contents(name, list, site)
   if @is_dict(list) { @state.detach_entries(list) } else { @lose_fields(list, site) }
 }

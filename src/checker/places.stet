@@ -154,7 +154,7 @@ fn Checker.assign(edit self, target: Expr, value: Temp) {
       container = @evaluate(owner)
       @glance(position)
       if @is_dict(container) {
-        @set_entry(target, container, value)
+        @set_entry(target, container, @without_spot(value))
         return @may_raise(target.site)
       }
 
@@ -187,7 +187,8 @@ fn Checker.assign(edit self, target: Expr, value: Temp) {
     else => panic("Python only assigns to these")
   }
 
-  if @slot_of(target) is some(slot) { @bind_slot(slot, value, @last_name(target)) }
+  // A path whose value has no order isn't watched for changes under its holder's other names.
+  if @slot_of(target) is some(slot) { @bind_slot(slot, @without_spot(value), @last_name(target)) }
   @may_raise(target.site)
 }
 

@@ -98,7 +98,10 @@ fn Checker.call_chosen(
       @unknown_call(call, site)
     }
 
-    @state.move(result, value)
+    // What `partial` has bound may no longer be what it's written as.
+    is_bound = choice is some(search)
+      and (search.call.arguments.size > 1 or search.call.keywords.any(own => own.label == "x"))
+    @state.move(result, if is_bound { @without_spot(value) } else { value })
     _ = done.merge(replace(edit @state, State.new()), site, edit @history)
   }
 

@@ -108,7 +108,9 @@ fn Checker.search(edit self, function: Str, arguments: Arguments, site: Site) ->
   need = Need { keys: @places_searched(arguments) else keys }
   @rely_on(@use_of(function, arguments["a"], need, site), list)
   if not is_pure { @unseen(site) }
-  @fresh(site, :plain)
+  result = @fresh(site, :plain)
+  @note_found(result, list, arguments, keys, need)
+  result
 }
 
 // A search of tuples for one such as `(day,)` only compares as many places as that has.
@@ -128,18 +130,23 @@ fn Checker.insort(edit self, function: Str, arguments: Arguments, site: Site) ->
   Sorting { keys, is_pure } = @key_for(list, arguments, site)
   @rely_on(@use_of(function, name, Need { keys }, site), list)
   is_partial = arguments.has("lo") or arguments.has("hi")
-  Known { likely, certain } = if is_partial { Known {} } else { @known(list) }
-
-  // A walk on the side doesn't know the list's order, and its caller keeps no more than it had.
-  is_trusted = @side is not none and not is_partial
-  known = Known {
-    likely: @table.after_insertion(if is_trusted { order.trivial } else { likely }, keys),
-    certain: certain.after_insertion(keys),
-  }
-
+  known = if is_partial { Known {} } else { @after_insertion(list, keys) }
   @change(name, list, known, Cause { site, event: :inserted })
   if not is_pure { @unseen(site) }
   @fresh(site, :plain)
+}
+
+// What's true of the list once an item is put where a search of all of it by `keys` says.
+fn Checker.after_insertion(self, list: Temp, keys: [Key]) -> Known {
+  Known {
+    likely: @table.after_insertion(@order_for_insertion(list), keys),
+    certain: @known(list).certain.after_insertion(keys),
+  }
+}
+
+// A walk on the side doesn't know the list's order, and its caller keeps no more than it had.
+fn Checker.order_for_insertion(self, list: Temp) -> Order {
+  if @side is none { @known(list).likely } else { order.trivial }
 }
 
 fn Checker.group(edit self, arguments: Arguments, site: Site) -> (Temp, Sorting, Use) {

@@ -81,7 +81,7 @@ fn Checker.augment(edit self, target: Expr, is_sum: Bool, expr: Expr) {
 
   @edit_by_operator(target, is_sum, expr)
   @state.value(current).forget_shape()
-  @assign(target, current)
+  @assign(target, @without_spot(current))
 }
 
 fn is_number(expr: Expr) -> Bool { expr.form is :constant(Constant { kind: :number, .. }) }

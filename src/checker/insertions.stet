@@ -1,0 +1,110 @@
+// An `insert` at the place that a search found for its item is as good as an `insort`.
+part of checker
+
+// A search of the list has just given `result`. It went by `keys`, and relied on `need`.
+fn Checker.note_found(
+  edit self,
+  result: Temp,
+  list: Temp,
+  arguments: Arguments,
+  keys: List<Key>,
+  need: Need,
+) {
+  if not @has_inserts or arguments.has("lo") or arguments.has("hi") { return }
+  order = @order_for_insertion(list)
+  if not @table.meets(order, need) { return }
+  parts = @writer().parts(arguments["x"]) else return
+  item =
+    @item_term(@item_sought(arguments["x"], parts, arguments.get("key")) else return) else return
+  sought = parts.map(part => @table.term(part.formula))
+  for term in sought { @table.study(term, Names { program: @names.program }) }
+
+  // A search for a tuple can pass on a list that's only sorted by that many places.
+  spot = Spot {
+    item,
+    keys: if @table.meets(order, Need { keys }) { keys } else { need.keys },
+    sought,
+  }
+
+  path = @path_of(arguments["a"]).map(formula => @table.term(formula))
+  own = @state.mark_searched(list, Edition { context: @context, path })
+  @state.value(result).bookmark = Frozen.of(Bookmark { ..own, spot })
+}
+
+// The part of `expr` whose key is `parts`, as `new` is in `(new.district, new.date)`.
+fn Checker.item_sought(self, expr: Expr, parts: List<Part>, key: read Expr?) -> Expr? {
+  function = key else return expr
+  writer = @writer()
+  if @names.meaning(function) is :constant(_)
+      or (writer.formula(expr) is some(item) and writer.apply(function, item) == parts) {
+    return expr
+  }
+
+  for operand in expr.form.operands() {
+    if @item_sought(operand, parts, key) is some(item) { return item }
+  }
+
+  none
+}
+
+// Returns none for an expression that may give another item unnoticed, as `next(rows)` may, or
+// `len(rows)` after unseen code.
+fn Checker.item_term(edit self, item: Expr) -> Term? {
+  formula = try @writer().formula(item)
+  if not formula.is_pure or formula.used.any(read => read.depth is :size) { return none }
+  @table.term(formula)
+}
+
+// For `name.insert(position, item)`, where `name` gave `list`.
+fn Checker.insert(edit self, name: Expr, list: Temp, position: Expr, item: Expr, site: Site) {
+  place = @look(position)
+  @store(item)
+  found = if place is some(value) {
+    copy @state.value(value).bookmark
+  } else if @names.variable_of(position) is some(variable) {
+    copy @state.peek(@slot_of_variable(variable))?.bookmark
+  } else {
+    none
+  }
+
+  (some(mark), some(own)) =
+    (found, copy @state.value(list).bookmark) else return @add_one(name, list, site)
+  if mark.spot is some(spot)
+      and mark.edition == own.edition
+      and @item_term(item) == spot.item
+      and not @state.value(list).is_empty {
+    var known = @after_insertion(list, spot.keys)
+    if not (mark.is_sure and own.is_sure) { known.certain = Order {} }
+    @change(name, list, known, Cause { site, event: :inserted })
+  } else {
+    @add_one(name, list, site)
+  }
+}
+
+// The same value, but not as a search's result.
+fn Checker.without_spot(edit self, value: Temp) -> Temp {
+  if @state.value(value).bookmark?.spot is none { return value }
+  @state.hold(Value { ..@state.value(value), bookmark: none })
+}
+
+// The edit may be to a list that was searched, or to what a search compared.
+fn Checker.outdate_bookmarks(edit self, edited: Edited) {
+  if not @state.has_bookmarks() { return }
+  Edited { thing, how } = edited
+  if how is not :set(:attribute(_)) {
+    ways = @ways_to(thing)
+    @state.end_editions(list => list.refs.any(ref => ways.any(way => way.may_be(ref))))
+  }
+
+  // A `+=` that may be of numbers may also make a row longer.
+  change = Change.new(
+    edit @graph,
+    @orderings,
+    thing.refs,
+    if how is :resized { :grown } else { how },
+    thing.is_new,
+  )
+  @state.outdate_spots((list, term) => {
+    @graph.is_tangled() or @table.reads_any(term, read => change.affects(list, read))
+  })
+}
