@@ -98,7 +98,8 @@ Rules 2 and 8 to 10 also assume these, since every search would be reported othe
   tie-breakers. So does an `insert` at the place that a search found in that list for that item.
 - A search that's reported, or is given `lo` or `hi`, finds no such place.
 - A place is out of date once its list, its item or anything that the key reads may have changed, even by
-  a removal or a sort. So is one in a list that other code can reach, after an `await` or a `yield`.
+  a removal or a sort. So is one in a list that other code can reach, after an `await`, an `async with`
+  or `for`, or a `yield`.
 - Assigning a field cuts off the order of every list at the first key that reads a field of that name.
 - An item that's compared whole is one key, so a change to a row's last place loses its first too.
 - The places of a row aren't told apart once they have moved, nor those of a display or a slice that

@@ -207,10 +207,10 @@ pub fn State.ordered_where(self, is_wanted: fn(Value) -> Bool) -> List<ValueId> 
   ids
 }
 
-// The paths of the places and elements that have an order to lose.
+// The paths of the places and elements that have an order or a bookmark to lose.
 pub fn State.ordered_places(self) -> List<Term> {
   @slots.filter_map((slot, id) => match slot {
-    :place(term) | :element(term) if @values[id].has_order() => term
+    :place(term) | :element(term) if @values[id].has_order() or @values[id].is_searched() => term
     else => none
   })
 }

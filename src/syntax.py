@@ -357,7 +357,8 @@ class Reader:
                 self.take_subscripts(target)
                 body = self.block(node.body)
                 subscripts = self.take_subscripts(target)
-                return [Action.iterate(Iteration(target, source, body, self.block(node.orelse), subscripts))]
+                otherwise, is_async = self.block(node.orelse), isinstance(node, ast.AsyncFor)
+                return [Action.iterate(Iteration(target, source, body, otherwise, subscripts, is_async))]
             case ast.Break():
                 return [Action.leave(Exit.broke, None)]
             case ast.Continue():
@@ -365,10 +366,10 @@ class Reader:
             case ast.Try() | ast.TryStar():
                 return [self.attempt(node)]
             case ast.With() | ast.AsyncWith():
-                body = self.block(node.body)
+                body, is_async = self.block(node.body), isinstance(node, ast.AsyncWith)
                 for item in reversed(node.items):
                     manager, target = self.expr(item.context_expr), self.optional(item.optional_vars)
-                    body = [self.statement(node, Action.manage(manager, target, body))]
+                    body = [self.statement(node, Action.manage(manager, target, body, is_async))]
                 return [body[0].action]
         raise BadScript(node.lineno, f"{type(node).__name__} isn't supported")
 
@@ -622,11 +623,12 @@ class Reader:
 
         def loops(start, action):
             body = [self.statement(node, action)]
-            for (target, source, tests), read in zip(clauses, subscripts):
+            for (target, source, tests), read, each in zip(clauses, subscripts, reversed(node.generators)):
                 if tests:
                     test = self.made(node, Form.logical(True, tests))
                     body = [self.statement(node, Action.branch([Arm(test, body)], []))]
-                body = [self.statement(node, Action.iterate(Iteration(target, source or start, body, [], read)))]
+                iteration = Iteration(target, source or start, body, [], read, bool(each.is_async))
+                body = [self.statement(node, Action.iterate(iteration))]
             return body
 
         if kind is ComprehensionKind.generator:

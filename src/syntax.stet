@@ -91,7 +91,7 @@ pub type Action =
   | repeat(Arm, otherwise: List<Statement>)
   | iterate(Iteration)
   | attempt(Attempt)
-  | manage(manager: Expr, target: Expr?, body: List<Statement>)
+  | manage(manager: Expr, target: Expr?, body: List<Statement>, is_async: Bool)
   | leave(Exit, Expr?)
 
 // The expressions whose values it uses, and the blocks that it has.
@@ -105,7 +105,7 @@ pub fn Action.parts(self) -> (List<Expr>, List<List<Statement>>) {
     :iterate(Iteration { source, body, otherwise, .. }) => ([source], [body, otherwise])
     :attempt(Attempt { body, handlers, otherwise, closing }) =>
       ([], handlers + [body, otherwise, closing])
-    :manage(manager, _, body) => ([manager], [body])
+    :manage(manager, _, body, _) => ([manager], [body])
     :leave(_, value) => (present([value]), [])
   }
 }
@@ -115,7 +115,7 @@ pub fn Action.targets(self) -> List<Expr> {
   match self {
     :assign(targets, _) | :delete(targets) => targets
     :iterate(iteration) => [iteration.target]
-    :manage(_, target, _) => present([target])
+    :manage(_, target, _, _) => present([target])
     else => []
   }
 }
@@ -131,6 +131,7 @@ pub data Iteration {
   body: List<Statement>,
   otherwise: List<Statement>,
   subscripts: List<Expr>,  // those such as `xs[i]` that its body reads, where the target has `i`
+  is_async: Bool,
 }
 
 pub data Attempt {

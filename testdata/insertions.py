@@ -270,3 +270,55 @@ desk.add(new)
 groupby(xs, date)
 desk.swap(new)  # B
 groupby(xs, date)  # unmet A B
+
+# While a method waits, another call may add to its list. Nothing else has a list of its own.
+class Desk:
+    def __init__(self):
+        self.queue = sorted(load(), key=date)  # A
+    async def add(self, one):  # B
+        place = bisect(self.queue, one.date, key=date)  # unmet A C B
+        await send_letter(one, place)
+        self.queue.insert(place, one)  # C
+async def admit(one):
+    xs = sorted(load(), key=date)
+    place = bisect(xs, one.date, key=date)
+    await send_letter(one, place)
+    xs.insert(place, one)
+    groupby(xs, date)
+
+# `async with` and `async for` wait too, but not between two steps that are both inside one.
+async def admit(xs, one):
+    xs.sort(key=date)  # A
+    async with lock:
+        place = bisect(xs, one.date, key=date)
+        xs.insert(place, one)
+        place = bisect(xs, one.date, key=date)
+    xs.insert(place, one)  # B
+    groupby(xs, date)  # unmet A B
+    xs.sort(key=date)  # C
+    place = bisect(xs, one.date, key=date)
+    replies = [reply async for reply in ask(one)]
+    xs.insert(place, one)  # D
+    groupby(xs, date)  # unmet C D
+
+# The same goes for a generator, whose reader runs at each yield.
+def admit(xs, one):
+    xs.sort(key=date)  # A
+    ys = xs[:]
+    first, second = bisect(xs, one.date, key=date), bisect(ys, one.date, key=date)
+    yield first
+    xs.insert(first, one)  # B
+    ys.insert(second, one)
+    groupby(xs, date)  # unmet A B
+    groupby(ys, date)
+
+# A call that isn't followed may put another list where the searched one was.
+@logged
+def admit(one, other):
+    table = shelf[0]
+    place = bisect(table["north"], one.date, key=date)  # C; unknown C
+    shelf[0]["north"] = other
+    table["north"].insert(place, one)
+xs, shelf = sorted(load(), key=date), [{"north": []}]  # A
+admit(new, xs)  # B
+groupby(xs, date)  # unmet A B

@@ -45,7 +45,7 @@ fn Checker.owner_of_dict(self, expr: Expr) -> Expr? {
 
 // `direct` is the thing's own Value, if the caller sees to what that holds.
 fn Checker.apply(edit self, edited: Edited, site: Site, direct: Temp? = none) {
-  @outdate_bookmarks(edited)
+  @outdate_bookmarks(edited, site)
   if edit @side is some(preview) {
     preview.edits.add(edited)
     return

@@ -23,11 +23,18 @@ fn Checker.attempt(edit self, attempt: syntax.Attempt, site: Site) {
   @close(outer, mark, :finally(attempt.closing), site)
 }
 
-fn Checker.manage(edit self, manager: Expr, target: Expr?, body: [Statement], site: Site) {
+fn Checker.manage(
+  edit self,
+  manager: Expr,
+  target: Expr?,
+  body: [Statement],
+  is_async: Bool,
+  site: Site,
+) {
   value = @evaluate(manager)
   @state.share(value, is_stored: true)
   mark = @state.mark()
-  closing = Closing.manager(value, @refs_of(manager))
+  closing = Closing.manager(value, @refs_of(manager), is_async)
   @run_closing(closing, site)  // The same code runs on the way in.
   if target is some(name) { @assign(name, @taken(site)) }
   outer = @begin_catching(site)
@@ -51,7 +58,7 @@ fn Checker.begin_catching(edit self, site: Site) -> Map<Exit, State> {
   outer
 }
 
-type Closing = finally(read List<Statement>) | manager(Temp, List<Ref>)
+type Closing = finally(read List<Statement>) | manager(Temp, List<Ref>, is_async: Bool)
 
 // Runs the closing code on each way out of the block, and then lets that go on.
 fn Checker.close(
@@ -84,7 +91,8 @@ fn Checker.run_closing(edit self, closing: Closing, site: Site) {
       @block(statements)
       @heads = heads
     }
-    :manager(value, things) => {
+    :manager(value, things, is_async) => {
+      if is_async { @note_suspended() }
       @unseen(site)
       @run_special(value, ["__enter__", "__exit__", "__aenter__", "__aexit__"], [], site)
       @resume(things, site)

@@ -82,6 +82,7 @@ fn Checker.evaluate_form(edit self, expr: Expr, is_consumed: Bool) -> Temp {
     :awaits(value) => {
       @store(value)
       @note_left()
+      @note_suspended()
       @resume(@refs_of(value), site)
       @unseen(site)
       @arrival(site)

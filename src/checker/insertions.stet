@@ -87,9 +87,23 @@ fn Checker.without_spot(edit self, value: Temp) -> Temp {
   @state.hold(Value { ..@state.value(value), bookmark: none })
 }
 
+// Any other code may run from here, and can add to a list without losing its order. On the side,
+// that includes the caller, whose lists aren't told from the function's own.
+fn Checker.note_suspended(edit self) {
+  is_aside = @side is not none
+  reachable = @state.searched_lists().filter(list => {
+    is_aside or @graph.sources(list).any(source => @is_kept(source, []))
+  })
+
+  @state.end_editions(list => reachable.has(list.refs))
+}
+
 // The edit may be to a list that was searched, or to what a search compared.
-fn Checker.outdate_bookmarks(edit self, edited: Edited) {
+fn Checker.outdate_bookmarks(edit self, edited: Edited, site: Site) {
   if not @state.has_bookmarks() { return }
+
+  // A walk on the side otherwise leaves its paths to the caller.
+  if @side is not none { @outdate_places(edited, site) }
   Edited { thing, how } = edited
   if how is not :set(:attribute(_)) {
     ways = @ways_to(thing)

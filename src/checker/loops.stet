@@ -1,7 +1,7 @@
 part of checker
 
 // What a loop does at its top: a `while`'s test, or taking a `for`'s next item.
-type Turn = test(read Expr) | next(target: read Expr, Stream)
+type Turn = test(read Expr) | next(read syntax.Iteration, Stream)
 
 fn Checker.repeat(edit self, arm: Arm, otherwise: [Statement], site: Site) {
   @run_loop(:test(arm.test), arm.body, otherwise, site)
@@ -18,14 +18,15 @@ fn Checker.iterate(edit self, iteration: syntax.Iteration, site: Site) {
   if stream.sweep is some(sweep) { @begin_sweep(sweep) }
   stream.indexed = @indexed_passes(iteration, stream)
   @state.passes.append(stream.passes().map(pass => Pass { items: pass.items }))
-  @run_loop(:next(iteration.target, stream), iteration.body, iteration.otherwise, site)
+  @run_loop(:next(iteration, stream), iteration.body, iteration.otherwise, site)
 }
 
 // Starts a turn of the loop, and returns the state in which the loop ends instead.
 fn Checker.begin_turn(edit self, turn: Turn) -> State {
   match turn {
     :test(test) => @split(test)
-    :next(target, stream) => {
+    :next(syntax.Iteration { target, is_async, .. }, stream) => {
+      if is_async { @note_suspended() }
       @read_through(stream.items, target.site)
       @resume(stream.others, target.site)
       if stream.sweep is some(sweep) { @end_turn(sweep) }

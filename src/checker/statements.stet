@@ -21,7 +21,8 @@ fn Checker.statement(edit self, statement: Statement) {
     :repeat(arm, otherwise) => @repeat(arm, otherwise, statement.site)
     :iterate(iteration) => @iterate(iteration, statement.site)
     :attempt(attempt) => @attempt(attempt, statement.site)
-    :manage(manager, target, body) => @manage(manager, target, body, statement.site)
+    :manage(manager, target, body, is_async) =>
+      @manage(manager, target, body, is_async, statement.site)
     :leave(:returned, value) => @give_back(value, statement.site)
     :leave(exit, value) => {
       if value is some(expr) { @glance(expr) }

@@ -269,6 +269,7 @@ fn Checker.yield(edit self, value: Expr, is_all: Bool, site: Site) -> Temp {
   } else {
     @note_pause(frame.scope)
     @note_left()
+    @note_suspended()
     @unseen(site)
   }
 

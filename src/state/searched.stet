@@ -4,6 +4,11 @@ part of state
 
 pub fn State.has_bookmarks(self) -> Bool { @values.any(value => value.bookmark is not none) }
 
+// The things that each list with a bookmark may be.
+pub fn State.searched_lists(self) -> List<List<Ref>> {
+  @values.filter_map(value => if value.is_searched() { value.refs } else { none })
+}
+
 // The list has been searched. Returns its bookmark, which has the `fresh` edition unless the list
 // has one already.
 pub fn State.mark_searched(edit self, list: Temp, fresh: Edition) -> Bookmark {
