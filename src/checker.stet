@@ -77,7 +77,8 @@ type Checker {
   loop_depth: Size = 0,
   catchers: Size = 0,  // how many try and with blocks are open
   frames: List<Frame> = [],
-  context: Int = 0,  // numbers the chain of calls that led here
+  passed: List<(Variable, Formula)> = [],  // the callers' variables that parameters stand for
+  context: Int = 0,                        // numbers the chain of calls that led here
   contexts: Map<(Int, Site), Int> = Map(),
   calls_beneath: Size = 0,  // how many calls have been followed since the outermost began
   side: Preview? = none,    // It's none unless this checker only walks a function on the side.

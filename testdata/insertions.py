@@ -322,3 +322,48 @@ def admit(one, other):
 xs, shelf = sorted(load(), key=date), [{"north": []}]  # A
 admit(new, xs)  # B
 groupby(xs, date)  # unmet A B
+
+# Either step may be left to a function or a method that's followed.
+def place_in(queue, one):
+    return bisect(queue, one.date, key=date)
+def put(queue, at, one):
+    queue.insert(at, one)
+class Desk:
+    def __init__(self):
+        self.queue = sorted(load(), key=date)
+    def place_of(self, applicant):
+        return place_in(self.queue, applicant)
+    def add(self, one):
+        put(self.queue, self.place_of(one), one)
+xs, ys = sorted(load(), key=date), sorted(load(), key=date)
+first, second = place_in(xs, new), bisect(ys, late.date, key=date)
+xs.insert(first, new)
+put(ys, second, late)
+groupby(xs, date), groupby(ys, date)
+
+# It still has to be the same item, in the same list.
+def place_in(queue, one):
+    return bisect(queue, one.date, key=date)
+def place_of_next(queue, one):
+    one = one.next
+    return bisect(queue, one.date, key=date)
+xs = sorted(load(), key=date)  # A
+a, b, c = xs[:], xs[:], xs[:]
+a.insert(place_in(a, late), new)  # B
+b.insert(place_of_next(b, new), new)  # C
+place = place_in(xs, new)
+place_in(c, new)
+c.insert(place, new)  # D
+groupby(a, date)  # unmet A B
+groupby(b, date)  # unmet A C
+groupby(c, date)  # unmet A D
+
+# A function may give its caller's variable another item.
+def place_in(queue, one):
+    global new
+    new = load_one()
+    return bisect(queue, one.date, key=date)
+xs, new = sorted(load(), key=date), load_one()  # A
+place = place_in(xs, new)
+xs.insert(place, new)  # B
+groupby(xs, date)  # unmet A B

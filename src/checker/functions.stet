@@ -58,7 +58,11 @@ fn Checker.follow(
     return @generate(function, call, arguments, values, is_consumed, site)
   }
 
-  @run_call(function, values, @meanings_of(arguments), site)
+  outer = copy @passed.size
+  @note_passed(function, arguments)
+  result = @run_call(function, values, @meanings_of(arguments), site)
+  @passed.truncate(outer)
+  result
 }
 
 // Works out the arguments, apart from the first few.

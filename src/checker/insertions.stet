@@ -50,9 +50,24 @@ fn Checker.item_sought(self, expr: Expr, parts: List<Part>, key: read Expr?) -> 
 // Returns none for an expression that may give another item unnoticed, as `next(rows)` may, or
 // `len(rows)` after unseen code.
 fn Checker.item_term(edit self, item: Expr) -> Term? {
-  formula = try @writer().formula(item)
+  formula = try Writer { names: @names, items: @passed }.formula(item)
   if not formula.is_pure or formula.used.any(read => read.depth is :size) { return none }
   @table.term(formula)
+}
+
+// A parameter that gets a variable stands for it, as long as neither can be assigned during the
+// call. So one function can search for an item, and another insert it.
+fn Checker.note_passed(edit self, function: Function, arguments: Arguments) {
+  if not @has_inserts { return }
+  for name, argument in arguments {
+    :variable(variable) = argument.form else continue
+    parameter = Variable { scope: function.scope, name }
+    if @names.program.binding(parameter) == :parameter
+        and @names.program.binding(variable) != :remote
+        and @item_term(argument) is some(term) {
+      @passed.push((parameter, @table.formula(term)))
+    }
+  }
 }
 
 // For `name.insert(position, item)`, where `name` gave `list`.
