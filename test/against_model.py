@@ -182,6 +182,7 @@ class Script:
         steps = []
         for _ in range(size):
             kinds = [self.sort] * 5 + [self.filter] * 3 + [self.harmless, self.reverse, self.add, self.insort]
+            kinds += [self.insert]
             kinds += [self.edit] * (not self.is_quiet)
             name = self.pick(*LISTS)
             if depth > 0 and self.random.random() < 0.25:
@@ -275,6 +276,21 @@ class Script:
         line = self.write(indent, f"insort({name}, new, key={self.key_text(key)})")
         step = self.change(line, name, name, lambda order: after_insort(order, key), "insort")
         return self.judge(self.needs, line, name, is_sorted, key, step)
+
+    def insert(self, indent, name):
+        """Only the place that the search found, for that item, keeps the order."""
+        key = self.pick(*self.keys)
+        search = f"bisect({name}, {self.parts_text(key).replace('a.', 'new.')}, key={self.key_text(key)})"
+        searched, place = len(self.lines) + 1, self.pick(search, "place")
+        if place == "place":
+            self.write(indent, f"place = {search}")
+        rest = self.pick(", new", ", new", ", new", ", late", " + 1, new")
+        line = self.write(indent, f"{name}.insert({place}{rest})")
+        if rest == ", new":
+            step = self.change(line, name, name, lambda order: after_insort(order, key), "insort")
+        else:
+            step = self.change(line, name, name, lambda _: ANY_ORDER)
+        return self.judge(self.needs, searched, name, is_sorted, key, step)
 
     def edit(self, indent, name):
         """The lists have the same items, so it's made to them all."""

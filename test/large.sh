@@ -1,7 +1,7 @@
 #!/bin/sh
 # Runs the built program on a long script, on the deepest nests that Python allows, on many items
 # that hold themselves, on a long table of data, on functions that build a tree, and on many
-# generators, callbacks, partials, objects, dicts and classes.
+# generators, callbacks, partials, objects, dicts, classes and inserts.
 set -eu
 
 python3 - <<'END'
@@ -126,6 +126,18 @@ with open("classes.py", "w") as file:
         queue = "queue" if n % 2 else f"queue{n}"
         print(DESK.format(n=n, queue=queue, push="pass" if n % 10 else f"self.{queue}.append(one)"), file=file)
         print(f"def admit{n}(desk, one): desk.add(one), bisect(desk.{queue}, 1, key=lambda a: a.date)", file=file)
+
+# Many places are kept to the end, and every tenth is out of date by the time that it's used.
+with open("inserts.py", "w") as file:
+    print("from bisect import bisect\ndef date(a): return a.date", file=file)
+    for n in range(300):
+        print(f"""\
+xs{n}, new{n} = sorted(load({n}), key=date), arrive()
+place{n} = bisect(xs{n}, new{n}.date, key=date)
+new{n}.place = place{n}
+{"pass" if n % 10 else f"del xs{n}[0]"}
+xs{n}.insert(place{n}, new{n})
+last{n} = bisect(xs{n}, late.date, key=date)""", file=file)
 END
 
 test "$("$PROGRAM" long.py | grep -c unmet-order)" = 1000
@@ -137,3 +149,4 @@ test "$(timeout 60 "$PROGRAM" tangled.py | grep -c unmet-order)" = 1
 test "$(timeout 60 "$PROGRAM" later.py | grep -c -- -order:)" = 301
 test "$(timeout 60 "$PROGRAM" holders.py | grep -c -- -order:)" = 200
 test "$(timeout 60 "$PROGRAM" classes.py | grep -c -- -order:)" = 30
+test "$(timeout 60 "$PROGRAM" inserts.py | grep -c -- -order:)" = 30
