@@ -4,6 +4,9 @@
 1. Should a key that's first put in a variable count as the item's key, as in `day = new.date` and then
    `bisect(xs, day, key=…)`? It doesn't, since the ticket only names a key that's spelled out or got from
    the key's function. So an insert at that place still destroys the order.
+2. May `send_letter(new)` be taken to leave `new.band` alone? It isn't, since unseen code may change the
+   attributes of what it's given. So if it comes between a search of `by_band[new.band]` and an insert in
+   `by_band[new.band]`, those may be two lists, and the order is destroyed. Rule 2 outranks rule 11 there.
 
 ## Rules that must always hold
 1. A sort is called needless only if removing it leaves every list the same.
@@ -20,9 +23,9 @@
    that list out of order.
 10. Putting a list in an object, a dict or a tuple never hides a seen change to it.
 11. Adding an item by a search and an `insert` is judged alike in a script, a function, a class and a dict
-    of lists.
-12. Any other `insert` to a list that has items destroys its order, and a search that leads to no such
-    insert changes no report on any other line.
+    of lists, as long as both steps are known to have the same list.
+12. Any other `insert` to a list that has items destroys its order. In a script with no such two steps, no
+    report depends on which places were found.
 
 ## What's assumed of a script
 Rules 1, 2 and 8 to 10 rest on these.
@@ -96,7 +99,8 @@ Rules 2 and 8 to 10 also assume these, since every search would be reported othe
 - A key that reads over 1,000 things reads all that its functions are given.
 - An append to a list that has items destroys its order. `insort` keeps the order of its key, and loses the
   tie-breakers. So does an `insert` at the place that a search found in that list for that item.
-- A search that's reported, or is given `lo` or `hi`, finds no such place.
+- A search that's reported, or is given `lo` or `hi`, finds no such place. Nor does one whose sought value
+  was bound by `partial`.
 - A place is out of date once its list, its item or anything that the key reads may have changed, even by
   a removal or a sort. So is one in a list that other code can reach, after an `await`, an `async with`
   or `for`, or a `yield`.

@@ -367,3 +367,15 @@ xs, new = sorted(load(), key=date), load_one()  # A
 place = place_in(xs, new)
 xs.insert(place, new)  # B
 groupby(xs, date)  # unmet A B
+
+# Unseen code may change the attribute that picks a dict's list. A variable still has the same list.
+groups = {k: sorted(v, key=date) for k, v in load()}  # A
+queue = groups[new.district]
+place = bisect(queue, new.date, key=date)
+send_letter(new, place)
+queue.insert(place, new)
+bisect(groups[wanted], day, key=date)
+place = bisect(groups[new.district], new.date, key=date)
+send_letter(new, place)
+groups[new.district].insert(place, new)  # B
+bisect(groups[wanted], day, key=date)  # unmet A B
