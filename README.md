@@ -59,10 +59,30 @@ To tell it of an order that it can't see, such as a query's, write `assert xs ==
 - Searches and groupings that are called through `functools.partial`, or chosen by a conditional
   expression or an `if`. The list has to suit every choice, and the report names the first that it doesn't.
 - Branches, loops, exceptions, and calls of the scripts' own functions.
-- Lists in objects, dicts and tuples, as below.
+- Lists in objects, dicts and tuples, and an insert at the place that a search found, as below.
 
 It doesn't check a search that's written by hand, is given `*args`, or is called in any other indirect way,
 such as from a dict, a field or a callback's place. NOTES.md lists what it assumes of a script.
+
+## Adding an item in two steps
+```python
+place = bisect_right(waiting, new.date, key=lambda a: a.date)
+send_letter(new, place + 1)
+waiting.insert(place, new)
+```
+
+This keeps the order of the search's key, as `insort` does, and counts toward a class's kept order. The
+place may be written in the call, kept in a variable, or passed to or from a function that's followed.
+What's searched for has to be the item's key, spelled out or got from the key's function, or with no key
+the item itself. Any other insert destroys the order, and so does one at a place that's out of date,
+because the list or the item's key may have changed since the search.
+
+These destroy it too, though they may be right:
+- A search for a variable that holds the key, as after `day = new.date`, or one that's given `lo` or `hi`.
+- An item that's spelled in another way in the insert, or is only made there, as `Applicant(day)` is.
+- A list that's reached through something which unseen code gets between the steps, as `by_band[new.band]`
+  is after `send_letter(new)`. Calling a method of an object whose class isn't known counts so for that
+  object's lists. Put the list in a variable first.
 
 ## Objects
 If the scripts are seen to make an object, its constructor, methods and properties are followed like
@@ -172,7 +192,8 @@ given a true description of the list before it.
   true of the sorted list.
 - What's kept where branches meet is true of either branch's list, and what's kept after a change is
   true whatever the new values are, given which keys it affects.
-- What's kept after `insort` is true, given that Python puts the item between the right neighbors.
+- What's kept after `insort`, or an insert at a found place, is true, given that the item goes between the
+  right neighbors. That a found place is still the right one is only tested.
 - The order that's carried to a list of keys is true of it, given that each item gives one value, and
   that the values compare as the keys which they're taken for do.
 
@@ -202,7 +223,8 @@ step each line is, knowing which names share a list, what a method, a callback o
 list, which generators and loops over indexes are filters, which properties make new lists, which search a
 name stands for, finding what a key reads and the ways to a changed thing, matching changes by a field's
 name, what a class's ordering ignores, which pieces lead a value, following objects, dicts and tuples,
-finding what a class keeps, and the lines that a report names. So is that a script is never run.
+finding what a class keeps, which inserts are at the place that a search found, and the lines that a report
+names. So is that a script is never run.
 Nothing is checked at run time in place of a proof.
 
 - The scripts in testdata/ say in comments what each line should get.
@@ -214,8 +236,10 @@ Nothing is checked at run time in place of a proof.
   filter, a property or a search.
 - test/holders.py has Python judge random programs that put lists in objects, dicts and tuples. Where a
   search passes on a kept order, it runs random sequences of the methods and functions.
-- test/against_model.py compares random scripts of sorts, filters, changes, branches and loops with a
-  model. Every search and grouping must get the model's verdict, and so must every sort in the half
+- test/insertions.py has Python judge random lines between a search and an insert, and checks that they get
+  one verdict in a script, a function, a class and a dict of lists.
+- test/against_model.py compares random scripts of sorts, filters, inserts, changes, branches and loops with
+  a model. Every search and grouping must get the model's verdict, and so must every sort in the half
   that has no change to an item or unseen call. Each line that a report names must be one that
   established or destroyed the order, on some path. It has no exceptions, and no list with two names.
 - test/large.sh and test/real_code.sh check that long scripts and Python's own modules are read in time.
