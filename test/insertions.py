@@ -71,15 +71,15 @@ def nested(draw, line):
     return [around, *indented([line]), *["except KeyError: pass"] * (around == "try:")] if around else [line]
 
 
-def steps(draw):
+def steps(draw, only=None):
     """Returns the key, and the lines, which end by searching the list and sorting a copy."""
-    key, sought = draw.choice(KEYS)
+    key, sought = KEYS[0] if only else draw.choice(KEYS)
     search = f"{draw.choice(['bisect_left', 'bisect_right'])}({{q}}, {sought}, key={key})"
-    between = [draw.choice(draw.choice([HARMLESS, HARMFUL])) for _ in range(draw.randrange(4))]
+    between = [only] if only else [draw.choice(draw.choice([HARMLESS, HARMFUL])) for _ in range(draw.randrange(4))]
     insert = draw.choice(["{q}.insert(place, new)"] * 3 + ["put({q}, place, new)"])
     lines = [f"place = {search}", *(line for step in between for line in nested(draw, step)), insert]
-    if draw.random() < 0.2:
-        lines = ["for new in load()[:2]:", *indented(lines)]
+    if only or draw.random() < 0.2:
+        lines = ["for new in load()[:5]:", *indented(lines)]
     mark = "  # passes" * all(step in HARMLESS for step in between)
     lines += [f"bisect({{q}}, 0, key={key}){mark}", f"sorted({{q}}, key={key})"]
     return key, [line.replace("{search}", search).replace("{key}", key) for line in lines]
@@ -102,8 +102,8 @@ def settings(key, lines):
     yield [*desk, *indented(indented(body("self.queue"))), "call(Desk).admit()"]
 
 
-def programs(seed):
-    key, lines = steps(random.Random(seed))
+def programs(seed, only=None):
+    key, lines = steps(random.Random(seed), only)
     start = START + AGE * any("age(" in line for line in lines)
     return [start + each for each in settings(key, lines)]
 
@@ -116,6 +116,9 @@ def passes(number, lines):
 
 count, first_seed = map(int, sys.argv[1:] or [120, 0])
 cases = [programs(seed) for seed in range(first_seed, first_seed + count)]
+
+# Beside other lines, one that's missed is often hidden by one that isn't.
+cases += [programs(seed, only=line) for seed, line in enumerate(HARMFUL)]
 wrong = judge("two steps", [{"main.py": lines} for case in cases for lines in case], **UNSEEN)
 with concurrent.futures.ThreadPoolExecutor(4) as pool:
     for case in cases:
