@@ -181,41 +181,49 @@ Its limit goes both ways:
   `load` aren't in the scripts. It only counts if a key or an ordering in them reads `priority`.
 
 ## What's proved
-These hold for lists of any length, if the keys' values have a total order. Each is about one step,
-given a true description of the list before it.
+The proofs are about single steps, such as one sort, filter or search, and **not about whole reports**. Each
+starts from what the checker knows of the list, and supposes that this is true. Working out which step a line
+of Python is, and which lists it touches, is only tested. So a bad search can still pass, and a sort can be
+wrongly called needless. REVIEWS.md has examples.
 
-**It believes nothing false** (src/order_rules.stet, src/need_rules.stet, src/projection.stet).
-- A search that passes has a sorted list, and a grouping that passes splits no group. Where one passes by
-  a value's leading pieces, that's given that the pieces go up and down with the value.
-- A stable sort moves nothing in a list that's judged to be sorted by its keys.
-- After a sort, the order is exactly the new keys, with the earlier ones as tie-breakers, and that's
-  true of the sorted list.
-- What's kept where branches meet is true of either branch's list, and what's kept after a change is
-  true whatever the new values are, given which keys it affects.
-- What's kept after `insort`, or an insert at a found place, is true, given that the item goes between the
-  right neighbors. That a found place is still the right one is only tested.
-- The order that's carried to a list of keys is true of it, given that each item gives one value, and
-  that the values compare as the keys which they're taken for do.
+The rules hold for lists of any length, if the keys' values have a total order.
 
-**It gives up no order without cause** (src/order_exactness.stet, and the same files). These take
-different keys to be unrelated. The checker does give up orders where it can't tell what a line does,
-or runs into one of the limits here or in NOTES.md.
-- A search or a grouping is refused only if some list of that description would break it.
-- A filter keeps the whole order, and a reversal turns all of it around.
+**No step claims an order that the list lacks** (src/order_rules.stet, src/need_rules.stet,
+src/projection.stet).
+- A search that passes has a sorted list, and a grouping that passes splits no group. One that uses the first
+  part of a sorted value, such as a date's year, relies on that part rising and falling with the value.
+- Sorting a list by keys that it's known to be sorted by moves nothing.
+- After a sort, the list is in the order of the new keys, with the earlier ones as tie-breakers.
+- Where branches meet, the order that's kept is true of either branch's list.
+- After a change to items, the order that's kept is true whatever the new values are, provided that every
+  key which the change affects was found.
+- After `insort`, or an insert at the place that a search found, the order that's kept is true, provided that
+  the item goes between the right neighbors. That a found place is still right is only tested.
+- The order given to a list of keys, such as `[a.date for a in xs]`, is true, provided that each item gives
+  one value, and that the values compare as those keys do.
+
+**No step gives up an order without cause** (src/order_exactness.stet, and the same files). These rules treat
+different keys as unrelated, even a whole row and one of its columns. The checker does give up an order where
+it can't tell what a line does, or meets one of the limits here or in NOTES.md.
+- A search or a grouping is refused only if some list with the known order would break it.
+- A filter keeps the whole order, and a reversal turns all of it around. Recognizing a filter is only tested,
+  and some aren't recognized.
 - Where branches meet, a search by keys that both are sorted by still passes, unless each branch has
-  filtered on a key that the other hasn't. That isn't so of groupings: see NOTES.md.
-- After a change, a search or a grouping by keys that it doesn't affect passes if those keys let it before.
-- An `insort` that passes keeps the order of its key, and a list of keys is sorted if its items were
-  sorted by that key.
+  filtered on a key that the other hasn't. A grouping that both would pass may be refused: see NOTES.md.
+- If a list was sorted or grouped by some keys, and a change affects none of them, it still counts so.
+- An `insort` that passes keeps the order of its key, unless it's given `lo` or `hi`.
+- A list of keys counts as sorted if its items were sorted by that key.
 
-**It sees which keys a change affects** (src/edit_rules.stet). These are about lists, dicts and objects
-that may share their parts, given what the key reads and the ways from the item to the changed thing.
-- If a change isn't taken to affect a key, the key finds the same thing as before, and the same size if
-  it takes one. For a `+=` that may be of numbers, only the size is covered.
-- Apart from that `+=`, a change at any depth in a thing that a key reads whole affects the key. So does
-  one in a thing that it compares, unless that thing's ordering was found to ignore the change.
-- A change in one of an item's attributes doesn't affect a key that reads another, unless the two go
-  through fields of the same name.
+**Which keys a change affects** (src/edit_rules.stet). These rules cover lists, dicts and objects that may
+share their parts. They suppose that the checker has found all that the key reads, and each way to get from
+the item to what was changed. Finding those, and then cutting off the right lists' orders, is only tested.
+A change that's over 8 fields or subscripts deep is missed.
+- If a change is judged not to affect a key, the key reads the same object as before, and the same length if
+  it takes one. For a `+=` that may be of numbers, only the length is covered.
+- Apart from that `+=`, a change anywhere inside something that a key reads whole is judged to affect the key.
+  So is one inside an object that it compares, unless that object's ordering was found to ignore the change.
+- A change in one of an item's attributes is judged not to affect a key that reads another, unless the two
+  go through fields of the same name.
 
 ## What's only tested
 Everything else: reading Python, choosing which functions to walk, telling keys apart, choosing which
