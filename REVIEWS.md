@@ -157,3 +157,131 @@ order, and the program printed nothing.
 - False report: with `KEY = attrgetter("date")` in a class, an insert at
   `bisect_right(self.e, new.date, key=self.KEY)` destroys the order. With a static method as the key it does
   too, unless the search is for `self.key(new)`.
+
+## 2027-01-09, of 070f262
+The code is as it was at the review above, so those bugs stand and aren't repeated. I ran about 190 small
+scripts through the built program and through Python, on what that review left out: keys that are kept in
+variables, default arguments, `with`, imports that run code, indirect calls, filters on a changing value,
+and the lines that a report names. No needed sort was called needless. Nothing panicked on 2,000 random
+scripts of odd syntax, though 33 of those, which are tangled nonsense, took from 5 to 45 s. Fourteen large
+or deep inputs, such as 1,000 scripts that share a list or a table of 10,000 rows, took under 6 s each.
+
+### Bugs, worst first
+In 1 to 5, Python searches a list that's out of order, and the program prints nothing and exits with 0.
+
+**1. A change to a table of ranks is missed if the key is kept in a variable.**
+```python
+from bisect import bisect_left
+rank = {"Ann": 1, "Bo": 2, "Cy": 3}
+by_rank = rank.get
+waiting = sorted(rank, key=by_rank)
+rank["Ann"] = 9
+print(waiting, bisect_left(waiting, 9, key=by_rank))
+```
+Line 6 should be reported, destroyed at line 5 (rule 8 of NOTES.md). It gives 3, and Ann is at 0. With
+`key=rank.get` written in both calls, it is reported. The change is also missed if the key is:
+- Chosen by an `if` or a conditional expression, or taken from a dict of lambdas.
+- A function that has the table as a default, as in `def by_rank(name, table=rank)`.
+- Made by a function, as in `by_rank = key_for(rank)`, or by `cmp_to_key`.
+- `self.key = lambda name: self.rank[name]`, where another method assigns to `self.rank[name]`.
+
+Assigning a variable that the key reads, such as `today`, is missed too if the key is chosen by an `if`, is
+decorated, or is an object with `__call__`.
+
+**2. A change through the name that `with … as` gives is missed.**
+```python
+from bisect import bisect_left
+class Register:
+    def __init__(self, days): self.entries = sorted(days)
+    def __enter__(self): return self
+    def __exit__(self, *error): pass
+    def add(self, day): self.entries.append(day)
+register = Register([5, 3, 9])
+with register as opened:
+    opened.add(1)
+print(register.entries, bisect_left(register.entries, 1))
+```
+Line 10 searches `[3, 5, 9, 1]`, and should be reported (rules 2 and 8). It's also missed if `__enter__`
+returns the list, or a `@contextmanager` yields it, as in `with register.editing() as rows: rows.append(1)`.
+That last doesn't spoil the class's kept order either, so a search in a method passes (rule 9).
+
+**3. The scripts' own code appends to a list, but some ways of calling it hide that.**
+```python
+from bisect import bisect_left
+days = sorted([5, 3, 9])
+class Applicant:
+    def __init__(self, day): days.append(day)
+people = list(map(Applicant, [1]))
+print(days, bisect_left(days, 1))
+```
+Line 6 searches `[3, 5, 9, 1]`, and should be reported (rule 2), as it is with `[Applicant(n) for n in [1]]`.
+These changes are missed too:
+- A constructor's, if its class is chosen first, as in `kind = Applicant if … else Visitor` and `kind(1)`.
+- `type(self).everyone.append(day)` in a constructor, for a search of `Applicant.everyone`.
+- An append in the wrapper that one of the script's own decorators returns, when its function is called.
+- `getattr(self, "do_" + command)(day)`, where `do_add` appends to `self.entries`, on an object that's seen
+  to be made. So is `getattr(register, command)(day)`, and `getattr(store, "admit")(day)` on a named script.
+- `list(map(list.reverse, [north, south]))`, and the same with `random.shuffle`.
+
+**4. A list that a function gets by a default argument is changed unseen.**
+```python
+from bisect import bisect_left
+from types import SimpleNamespace
+office = SimpleNamespace(waiting=[5, 3, 9])
+def admit(day, queue=office.waiting): queue.append(day)
+office.waiting.sort()
+admit(1)
+print(office.waiting, bisect_left(office.waiting, 1))
+```
+Line 7 searches `[3, 5, 9, 1]`, and should be reported (rules 2 and 8). It's the same with `queue=store.waiting`
+from another named script, and with `push=waiting.append`.
+
+**5. What a named script does when it's imported is missed.** With `waiting = [5, 3, 9]` in `store.py`, and
+`from store import waiting` and `waiting.append(1)` in `late.py`, check all three with this `nightly.py`:
+```python
+from bisect import bisect_left
+from store import waiting
+waiting.sort()
+import late
+print(waiting, bisect_left(waiting, 1))
+```
+Line 5 searches `[3, 5, 9, 1]`, and should be reported. README.md says that shared lists are followed.
+
+**6. A list that one script sorts is "never sorted" in the script that imports it.** With
+`waiting = sorted([5, 3, 9])` as all of `store.py`, check both with this `nightly.py`:
+```python
+from bisect import bisect_left
+from store import waiting
+print(waiting, bisect_left(waiting, 5))
+```
+It should pass. README.md says that shared lists are followed, and that `unknown-order` is for a list which
+nothing is seen to sort. Line 3 gets `unknown-order`, with "never sorted" at line 2. So does `store.waiting`,
+and a search in a function of `store.py` that `nightly.py` calls. If an `admit(1)` from `store.py` really does
+spoil the list, the report is the same, and names neither the sort nor the append (rule 6).
+
+**7. A key that's chosen at run time isn't the same key once it's passed to a function.**
+```python
+import sys
+from itertools import groupby
+from operator import itemgetter
+def ordered(rows, key): return sorted(rows, key=key)
+key = itemgetter(1) if sys.argv[1:] else itemgetter(0)
+rows = ordered([("south", 5), ("north", 3), ("south", 1)], key)
+print([label for label, _ in groupby(rows, key)])
+```
+Line 7 should pass, since the script's own function has just sorted by that very key. The report is "needs
+`rows` grouped by key(item), but it's sorted by key(item)". It's the same if the function does the search, or
+two functions each use `itemgetter(field)` for a field that isn't a constant. Likewise, after a function sorts
+by `rank[a.district]` with `RANK` for its `rank`, a search by `RANK[a.district]` is reported.
+
+### Gaps for the owner to decide
+README.md or NOTES.md allows for each of these, or an owner might. In the first four, Python searched a list
+that was out of order, and the program printed nothing.
+- `bisect(xs, day, **options)` and `groupby(xs, **options)` aren't checked. README.md only names `*args`.
+- `def mark(seen, more): seen |= more` isn't seen to change a key such as `n in seen`.
+- `rows = typing.cast(list, xs)` counts as another list, so an append to it after `xs.sort()` is missed.
+- `heapq.heappush(BANDS, 50)` doesn't spoil `BANDS = [30, 90]` for a function that's judged alone.
+- False report: in a list that's sorted by district and date, a search by date between one district's `lo`
+  and `hi`. So is `bisect(range(len(xs)), day, key=lambda i: xs[i].date)`, where `xs` is sorted by date.
+- False report: `[next(g) for _, g in groupby(xs, key)]`, the first of each group, isn't a filter.
+- False report: `for xs in (north, south): xs.sort()` leaves both "never sorted".
