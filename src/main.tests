@@ -903,3 +903,110 @@ test "an insert beside the found place destroys the order" {
 
   expect outcome_of_all([("intake.py", script)]) == (1, report)
 }
+
+test "scripts in a package are connected by its name" {
+  nightly = """
+    from bisect import bisect_left
+    from office.store import waiting, admit
+
+    waiting.sort()
+    print(bisect_left(waiting, 5))
+    admit(1)
+    print(bisect_left(waiting, 1))
+    """
+
+  store = """
+    waiting = [5, 3, 9]
+
+    def admit(day):
+        waiting.append(day)
+    """
+
+  report = """
+    office/nightly.py:7: unmet-order: bisect_left needs `waiting` sorted by value, but it's in no known order
+      office/nightly.py:4: established here: sorted by value
+      office/store.py:4: destroyed here: items are added
+
+    """
+
+  expect outcome_of_all([
+    ("office/__init__.py", ""),
+    ("office/nightly.py", nightly),
+    ("office/store.py", store),
+  ]) == (1, report)
+}
+
+test "scripts are connected by two dots, by a star and through a package's own names" {
+  desk = """
+    from bisect import bisect_left
+    from office import waiting, admit
+
+    waiting.sort()
+    print(bisect_left(waiting, 5))
+    admit(1)
+    print(bisect_left(waiting, 1))
+    """
+
+  nightly = """
+    from bisect import bisect_left
+    from ..store import waiting, admit
+
+    waiting.sort()
+    print(bisect_left(waiting, 5))
+    admit(1)
+    print(bisect_left(waiting, 1))
+    """
+
+  letters = """
+    from bisect import bisect_left
+    from .store import *
+
+    waiting.sort()
+    print(bisect_left(waiting, 5))
+    admit(1)
+    print(bisect_left(waiting, 1))
+    """
+
+  store = """
+    waiting = [5, 3, 9]
+
+    def admit(day):
+        waiting.append(day)
+    """
+
+  report = """
+    desk.py:7: unmet-order: bisect_left needs `waiting` sorted by value, but it's in no known order
+      desk.py:4: established here: sorted by value
+      office/store.py:4: destroyed here: items are added
+    office/jobs/nightly.py:7: unmet-order: bisect_left needs `waiting` sorted by value, but it's in no known order
+      office/jobs/nightly.py:4: established here: sorted by value
+      office/store.py:4: destroyed here: items are added
+    office/letters.py:7: unmet-order: bisect_left needs `waiting` sorted by value, but it's in no known order
+      office/letters.py:4: established here: sorted by value
+      office/store.py:4: destroyed here: items are added
+
+    """
+
+  expect outcome_of_all([
+    ("desk.py", desk),
+    ("office/__init__.py", "from .store import waiting, admit"),
+    ("office/jobs/__init__.py", ""),
+    ("office/jobs/nightly.py", nightly),
+    ("office/letters.py", letters),
+    ("office/store.py", store),
+  ]) == (1, report)
+}
+
+test "scripts are connected however their paths are spelled" {
+  Fs.files["office/store.py"] = copy "waiting = [5, 3]\ndef admit(day): waiting.append(day)".bytes
+  Fs.files["office/job.py"] = copy "import bisect, store\nstore.waiting.sort()\nstore.admit(1)\nbisect.bisect(store.waiting, 1)".bytes
+  store = each("/here/office/store.py", "./office//store.py", "office/../office/store.py")
+  Env.arguments = ["office/job.py", store, "/here/office/job.py"]
+  expect main() == 1
+  expect Stdout.out.utf8_lossy() == """
+    office/job.py:4: unmet-order: bisect needs `store.waiting` sorted by value, but it's in no known order
+      office/job.py:2: established here: sorted by value
+      {store}:2: destroyed here: items are added
+
+    """
+}
