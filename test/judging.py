@@ -4,6 +4,7 @@ A program is a dict of its files' lines, and starts at main.py. Each is checked 
 """
 import builtins
 import concurrent.futures
+import importlib.util
 import itertools
 import os
 import re
@@ -29,16 +30,30 @@ class Run:
         )
         self.import_("main")
 
-    def import_(self, name, *rest):
-        path = f"{name}.py"
-        if path not in self.files:
-            return __import__(name, *rest)
+    def import_(self, name, scope=None, _=None, wanted=(), level=0):
+        name = importlib.util.resolve_name("." * level + name, scope and scope["__package__"])
+        if not (module := self.load(name)):
+            return __import__(name, fromlist=wanted)
+        for each in getattr(module, "__all__", []) if wanted == ("*",) else wanted or []:
+            if not hasattr(module, each) and (inner := self.load(f"{name}.{each}")):
+                setattr(module, each, inner)
+        return module if wanted else self.load(name.partition(".")[0])
+
+    def load(self, name):
+        stem, (package, _, title) = name.replace(".", "/"), name.rpartition(".")
+        is_package = any(path.startswith(stem + "/") for path in self.files)
+        path = stem + ("/__init__.py" if is_package else ".py")
+        if not is_package and path not in self.files:
+            return None
+        outer = package and self.load(package)
         if name not in self.modules:
-            self.modules[name] = module = types.ModuleType("__main__")
-            module.__builtins__ = self.builtins
-            text = "\n".join(["", *self.files[path]])  # The first line would import the real ones.
+            self.modules[name] = module = types.ModuleType("__main__" if name == "main" else name)
+            module.__builtins__, module.__package__ = self.builtins, name if is_package else package
+            text = "\n".join(["", *self.files.get(path, [])])  # The first line would import the real ones.
             text = re.sub(r"(?m)^( *)(\S+)\.sort\(", r"\1\2[:] = sorted(\2, ", text)
             exec(compile(text, path, "exec"), vars(module))
+            if outer:
+                setattr(outer, title, module)
         return self.modules[name]
 
     def sorted(self, items, **options):
@@ -70,15 +85,18 @@ def caller():
     return frame.f_code.co_filename, frame.f_lineno
 
 
-def reports_on(number, files):
-    os.makedirs(folder := f"case{number}", exist_ok=True)
+def reports_on(number, files, spell=lambda path: path):
+    """`spell` is given each path in the program's folder, and returns what the command calls it."""
+    folder = f"case{number}"
     for path, lines in files.items():
+        os.makedirs(os.path.dirname(f"{folder}/{path}"), exist_ok=True)
         with open(f"{folder}/{path}", "w") as file:
             print(IMPORTS, *lines, sep="\n", file=file)
-    done = subprocess.run([os.environ["PROGRAM"], *files], cwd=folder, capture_output=True, text=True)
+    paths = {spell(path): path for path in files}
+    done = subprocess.run([os.environ["PROGRAM"], *paths], cwd=folder, capture_output=True, text=True)
     assert done.returncode in (0, 1) and not done.stderr, done.stderr
     found = re.findall(r"(?m)^(\S+):(\d+): ([a-z-]+): ", done.stdout)
-    return {((path, int(line)), label == "needless-sort") for path, line, label in found}
+    return {((paths[path], int(line)), label == "needless-sort") for path, line, label in found}
 
 
 def faults_in(files, reports, run):
