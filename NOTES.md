@@ -26,6 +26,7 @@
     of lists, as long as both steps are known to have the same list.
 12. Any other `insert` to a list that has items destroys its order. In a script with no such two steps, no
     report depends on which places were found.
+13. The verdicts don't depend on how an import or a script's path is spelled.
 
 ## What's assumed of a script
 Rules 1, 2 and 8 to 10 rest on these.
@@ -125,5 +126,7 @@ Rules 2 and 8 to 10 also assume these, since every search would be reported othe
   compares the object. A `__lt__` that compares the object is taken to read all of it.
 - Named tuples and dataclasses that are sorted with no key don't count as sorted by their first field,
   so a grouping by that field is reported.
+- A file that's named twice, by any paths, is read once, and reports use the first.
+- A script that isn't in a package is only found from its own folder or one below that, whatever `sys.path` has.
 - `if DEBUG:` is a real branch, even if DEBUG is always false.
 - A script that Python would refuse, or that nests more than about 40 deep, is refused.

@@ -64,6 +64,14 @@ To tell it of an order that it can't see, such as a query's, write `assert xs ==
 It doesn't check a search that's written by hand, is given `*args`, or is called in any other indirect way,
 such as from a dict, a field or a callback's place. NOTES.md lists what it assumes of a script.
 
+## Imports
+Named scripts are connected by every kind of import, including `..store`, `import *` and the names that a
+package's `__init__.py` passes on. It doesn't matter how their paths are spelled, or in which order they come.
+
+If an import could mean several of them, **the nearest wins.** It's looked for in the importing script's own
+folder, and then in each folder above that. A package that isn't found so may be anywhere, and then the first by
+its full path wins. Apart from the script's own, a folder whose `__init__.py` is named is never a place to start.
+
 ## Adding an item in two steps
 ```python
 place = bisect_right(waiting, new.date, key=lambda a: a.date)
@@ -242,6 +250,8 @@ Nothing is checked at run time in place of a proof.
 - test/every_way.py has Python judge combinations that those don't write: the ways to hold a list, to run
   a line now or later, to get at an item, to share a variable between scripts, and to write a key, a
   filter, a property or a search.
+- test/packages.py has Python judge each way to write an import, and checks that no verdict depends on how the
+  scripts' paths are spelled.
 - test/holders.py has Python judge random programs that put lists in objects, dicts and tuples. Where a
   search passes on a kept order, it runs random sequences of the methods and functions.
 - test/insertions.py has Python judge random lines between a search and an insert, and checks that they get

@@ -290,3 +290,5 @@ fn Checker.unseen(edit self, site: Site) {
 }
 
 fn Checker.writer(self) -> Writer { Writer { names: @names } }
+
+fn Checker.as_written(self) -> Writer { Writer { names: @names, is_as_written: true } }

@@ -132,6 +132,7 @@ pub data Writer {
   indexed: Indexed? = none,
   expansions: Int = 0,
   bound: Int = 0,  // how many of them belong to comprehensions and lambdas inside the key
+  is_as_written: Bool = false,  // Otherwise what's imported is called what its own script calls it.
 }
 
 // The parts of the key that `function` gives for `argument`.
@@ -227,12 +228,11 @@ pub fn Writer.formula(self, expr: Expr) -> Formula? {
   if @names.meaning(expr) is :constant(constant) { return Formula { text: constant.text } }
 
   match expr.form {
-    :variable(name) => of_variable(@names.objects.get(name) else name)
-    :attribute(owner, field) => {
-      formula = @path(try @formula(owner), field)
-      member = @names.member(expr) else return formula
-      Formula { ..of_variable(member), text: formula.text, fields: formula.fields }
-    }
+    :variable(name) if @is_as_written => of_variable(@names.objects.get(name) else name)
+    :variable(name) => of_variable(@names.objects.get(name) else @names.program.original(name))
+    :attribute(_, _) if not @is_as_written and @names.variable_of(expr) is some(member) =>
+      of_variable(member)
+    :attribute(owner, field) => @path(try @formula(owner), field)
     :index(owner, position) => @index(try @formula(owner), position)
     :slice(owner, bounds) => {
       var parts: List<Formula> = [try @formula(owner)]

@@ -7,7 +7,8 @@ import io
 import system
 import ./checker
 import ./findings
-import ./names { Program, Source }
+import ./modules { Location }
+import ./stars { Draft }
 import ./syntax { Python }
 
 // Reports the searches and groupings in Python scripts that rely on an order which their list
@@ -20,32 +21,38 @@ Options is cli.Cli { scripts as "SCRIPT" }
 
 type Unreadable { message: Text }
 
-fn read_source(file: cli.File, number: Size) -> Source {
+// A pipe has no real path, and nor has a file that reading will find to be missing.
+fn locate(file: cli.File) -> Location {
+  Location { path: file.text(), real_path: io.real_path(file.path()) catch _ { file.text() } }
+}
+
+fn read_script(file: cli.File, location: Location, number: Size) -> Draft {
   bytes = io.read(file.path()) catch e { fail Unreadable { message: "{e.unquoted()}" } }
-  script = Python.parse(bytes, number) catch e {
+  script = Python.parse(bytes, number, Map()) catch e {
     line = if e.line is some(at) { ":{at}" } else { "" }
     fail Unreadable { message: "{file.text()}{line}: {e.message}" }
   }
 
-  Source { path: file.text(), script }
+  Draft { location, bytes, script }
 }
 
 fn main() -> u8 {
   options = cli.read<Options>("sorted-order") catch e { return cli.report(e) }
 
   // One broken script doesn't hide what's wrong with the others.
-  var sources = List<Source>(), named = Set<Text>(), exit_code: u8 = 0
+  var drafts = List<Draft>(), named = Set<Text>(), exit_code: u8 = 0
   for file in options.scripts {
-    if not named.add(file.text()) { continue }
-    source = read_source(file, sources.size) catch e {
+    location = locate(file)
+    if not named.add(location.real_path) { continue }
+    draft = read_script(file, location, drafts.size) catch e {
       exit_code = io.report(2, "sorted-order: {system.unquoted_line(e.message)}")
       continue
     }
 
-    sources.push(source)
+    drafts.push(draft)
   }
 
-  program = Program.new(sources)
+  program = stars.resolve(drafts)
   found = checker.check(program)
   io.write_stdout(findings.report(found, program)) catch e {
     return io.report(2, "sorted-order: the report is incomplete: {e}")

@@ -1,7 +1,9 @@
 // Says what a name stands for, wherever that's the same for the whole run: a library's function,
 // one of the scripts' own, a constant, or a key such as attrgetter("date").
+part names/imports
 part names/lineage
 
+import ./modules { Modules }
 import ./syntax {
   Binding, Call, Class, Constant, Expr, Function, Getter, Run, Scope, Script, Site, Variable,
 }
@@ -19,10 +21,12 @@ pub type Program {
   family: Family = Family {},
   methods: Map<Text, List<Site>>,
   getters: Map<Text, List<Getter>>,
-  by_path: Map<Text, Size>,
+  modules: Modules,
+  imports: List<List<Size>>,  // the scripts that each one imports, anywhere in it
+  homes: Map<Variable, Variable> = Map(),
 }
 
-pub fn Program.new(take sources: List<Source>) -> Program {
+pub fn Program.new(take sources: List<Source>, take modules: Modules) -> Program {
   patches = Set.of(sources.flat_map(source => source.script.patches))
   for edit source in sources {
     for name in patches {
@@ -32,9 +36,9 @@ pub fn Program.new(take sources: List<Source>) -> Program {
   }
 
   var functions = Map<Site, Function>(), methods = Map<Text, List<Site>>()
-  var getters = Map<Text, List<Getter>>(), by_path = Map<Text, Size>()
+  var getters = Map<Text, List<Getter>>(), imports = List<List<Size>>()
   for number, source in sources {
-    by_path[source.path.trim_prefix("./")] = number
+    imports.push(source.script.imports.filter_map(module => modules.find(number, module)))
     for getter in source.script.getters { getters.get_or_insert(getter.title, []).push(getter) }
     for function in source.script.functions {
       functions[function.site] = function
@@ -45,7 +49,8 @@ pub fn Program.new(take sources: List<Source>) -> Program {
   }
 
   classes = Map.of(sources.flat_map(source => source.script.classes), class => (class.scope, class))
-  var program = Program { sources, functions, classes, methods, getters, by_path }
+  var program = Program { sources, functions, classes, methods, getters, modules, imports }
+  program.settle_imports()
   family = Family.new(program)
   program.family = family
   program
@@ -67,17 +72,11 @@ pub fn Program.method_of(self, class: Class, title: Str) -> Site? {
   @methods_named(title).last_where(method => @functions[method].outer_scopes[0] == class.scope)
 }
 
-// The script that another one gets by importing `module`, if it's beside it or below it.
-fn Program.find_module(self, importer: Size, module: Str) -> Size? {
-  (folder, file) = @sources[importer].path.trim_prefix("./").cut_last('/')
-  prefix = if file is none { "" } else { "{folder}/" }
-  @by_path.get(prefix + module.trim_prefix(".").replace(".", "/") + ".py")
-}
-
 pub type Meaning =
   | unknown
   | library(Text)  // a built-in name, or a full one such as bisect.insort
   | module(Size)
+  | folder(Text)  // a package whose `__init__.py` isn't among the scripts
   | function(Site)
   | decorated(Site)  // what a decorator made of the function, which is taken to call it
   | class(Class)
@@ -104,20 +103,18 @@ pub fn Names.definition(self, expr: Expr) -> read Expr? {
 
 // The variable of one of the scripts that `store.waiting` is, or that an import of `waiting` gives.
 pub fn Names.member(self, expr: Expr) -> Variable? {
-  (number, name) = match expr.form {
-    :attribute(owner, field) if @meaning(owner) is :module(number) => (number, field[..])
-    :imported(full_name) => {
-      (module, member) = full_name.cut_last('.')
-      (try @program.find_module(expr.site.script, module), try member)
-    }
+  target = match expr.form {
+    :attribute(owner, field) if @meaning(owner) is :module(number) =>
+      @program.target_in(number, field)
+    :imported(full_name) => @program.target(expr.site.script, full_name)
     else => return none
   }
 
-  Variable { scope: @program.sources[number].script.scope, name }
+  if target is :variable(variable) { variable } else { none }
 }
 
 pub fn Names.variable_of(self, expr: Expr) -> Variable? {
-  if expr.form is :variable(variable) { variable } else { @member(expr) }
+  @program.original(if expr.form is :variable(variable) { variable } else { try @member(expr) })
 }
 
 // The variable that this one is imported from, through any number of scripts, or else itself.
@@ -167,7 +164,8 @@ fn Names.resolve(self, expr: Expr, hops: Int) -> Meaning {
     :call(call) => @resolve_getter(call, hops) else :unknown
     :attribute(owner, field) => match @resolve(owner, hops) {
       :library(module) => @resolve_import(expr.site.script, "{module}.{field}", hops)
-      :module(number) => @resolve_member(number, field, hops)
+      :module(number) => @resolve_target(@program.target_in(number, field), hops)
+      :folder(folder) => @program.module_in(folder, field) else :unknown
       else => :unknown
     }
     else => :unknown
@@ -180,23 +178,23 @@ fn Names.resolve_variable(self, variable: Variable, hops: Int) -> Meaning {
   match binding {
     :once(value) => if hops < max_hops { @resolve(value, hops + 1) } else { :unknown }
     :parameter => @arguments.get(variable) else :unknown
-    :varying | :remote => :unknown
+    :imported(_) | :varying | :remote => :unknown
   }
 }
 
 fn Names.resolve_import(self, importer: Size, full_name: Str, hops: Int) -> Meaning {
-  if @program.find_module(importer, full_name) is some(number) { return :module(number) }
-  if full_name.cut_last('.') is (module, some(member))
-      and @program.find_module(importer, module) is some(number) {
-    return @resolve_member(number, member, hops)
-  }
-
-  :library(full_name.trim_prefix("builtins."))
+  @resolve_target(@program.target(importer, full_name), hops)
 }
 
-fn Names.resolve_member(self, number: Size, member: Str, hops: Int) -> Meaning {
-  variable = Variable { scope: @program.sources[number].script.scope, name: member }
-  if @program.binding(variable) is none { :unknown } else { @resolve_variable(variable, hops) }
+fn Names.resolve_target(self, target: Target, hops: Int) -> Meaning {
+  match target {
+    :whole(meaning) => meaning
+    :variable(variable) => if @program.binding(variable) is none {
+      :unknown
+    } else {
+      @resolve_variable(variable, hops)
+    }
+  }
 }
 
 fn Names.resolve_getter(self, call: Call, hops: Int) -> Meaning? {

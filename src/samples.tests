@@ -1,15 +1,19 @@
 // Helpers for the tests that start from Python source.
-import ./names { Program, Source }
+import ./modules { Location }
+import ./names { Program }
+import ./stars { Draft }
 import ./syntax { Expr, Python }
 
 // Each file is a path and its text.
 pub fn program_of(files: [(Str, Str)]) -> Program {
-  var sources = List<Source>()
+  var drafts = List<Draft>()
   for number, (path, text) in files {
-    sources.push(Source { path, script: Python.parse(text.bytes, number) })
+    location = Location { path, real_path: "/{path.trim_prefix("./")}" }
+    script = Python.parse(text.bytes, number, Map())
+    drafts.push(Draft { location, bytes: text.bytes, script })
   }
 
-  Program.new(sources)
+  stars.resolve(drafts)
 }
 
 // The expression on the first script's last line.

@@ -62,6 +62,18 @@ class Namespace:
             return name in self.chain()[-1].locals or hasattr(builtins, name)
         return self.outer is None and hasattr(builtins, name) and definition not in self.node.body
 
+    def hidden_after(self, star, names_bound_by):
+        """The names that the top level binds again after this import, before it can have used them."""
+        body = self.node.body
+        used, hidden, has_run = set(), set(), False
+        for statement in body[body.index(star) + 1:] if star in body else []:
+            nodes = list(own_nodes([statement]))
+            used.update(node.id for node in nodes if isinstance(node, ast.Name) and isinstance(node.ctx, ast.Load))
+            if not (has_run and isinstance(statement, ast.Assign)):  # A function may have used a variable.
+                hidden.update(set(names_bound_by(statement)) - used)
+            has_run |= any(isinstance(node, ast.Call) for node in nodes)
+        return hidden
+
     def owner_of(self, name):
         chain = self.chain()
         for each in chain:

@@ -9,7 +9,7 @@ import warnings
 from scopes import FUNCTIONS, Namespace, name_bound_by, own_nodes
 from stet import (
     Action, Arm, Attempt, BadScript, Binding, Bounds, Call, Class, Comprehension, ComprehensionKind,
-    Constant, ConstantKind, Entry, Exit, Expr, Form, Function, FunctionKind, Getter, Iteration,
+    Constant, ConstantKind, Entry, Exit, Exports, Expr, Form, Function, FunctionKind, Getter, Iteration,
     Keyword, Parameter, Role, Run, Scope, Script, Site, Statement, Variable,
 )
 
@@ -38,11 +38,11 @@ SYMBOLS = {
 warnings.simplefilter("ignore")  # A script's own warnings aren't this tool's to print.
 
 
-def parse(source, number):
+def parse(source, number, stars):
     try:
         tree = ast.parse(source)
         compile(source, "script", "exec", dont_inherit=True)  # This finds a stray break or return.
-        script = Reader(number).script(tree)
+        script = Reader(number, stars).script(tree)
     except SyntaxError as error:
         raise BadScript(error.lineno or None, printable(error.msg)) from None
     except ValueError as error:
@@ -237,9 +237,31 @@ def patches_in(tree):
     return assigned_in(imported), assigned_in({"cls", *imported, *classes})
 
 
+def module_of(node):
+    return "." * node.level + (node.module or "")
+
+
+def is_star(node):
+    return isinstance(node, ast.ImportFrom) and node.names[0].name == "*"
+
+
+def listed_in(tree):
+    """The names in the script's `__all__`, if that's one list of constants which nothing else uses."""
+    uses = [node for node in ast.walk(tree) if isinstance(node, ast.Name) and node.id == "__all__"]
+    for statement in tree.body:
+        match statement:
+            case ast.Assign([name], ast.List(items) | ast.Tuple(items)) | ast.AnnAssign(
+                name, value=ast.List(items) | ast.Tuple(items)
+            ) if uses == [name] and all(isinstance(getattr(item, "value", None), str) for item in items):
+                return [item.value for item in items if item.value.isidentifier()]
+    return None
+
+
 class Reader:
-    def __init__(self, number):
+    def __init__(self, number, stars):
         self.number = number
+        self.stars = stars
+        self.modules = set()  # those that it may import
         self.ids = itertools.count()
         self.names = None
         self.functions = []
@@ -254,8 +276,16 @@ class Reader:
         body = self.block(tree.body)
         return Script(
             self.names.scope, body, self.functions, self.classes, self.getters, self.bindings,
-            self.has_unknown_names, *patches_in(tree),
+            self.has_unknown_names, *patches_in(tree), sorted(self.modules),
+            [module_of(node) for node in own_nodes(tree.body) if is_star(node)], self.exports(tree),
         )
+
+    def exports(self, tree):
+        if (listed := listed_in(tree)) is not None:
+            return Exports(listed, True)
+        own = [variable.name for variable in self.bindings if variable.scope == self.names.scope]
+        public = [name for name in own if name.isidentifier() and name[0] != "_"]
+        return Exports(public, not self.has_unknown_names and "__all__" not in own)
 
     def site(self, node):
         return Site(self.number, node.lineno, next(self.ids))
@@ -280,8 +310,9 @@ class Reader:
         earlier = self.bindings.get(variable)
         if variable.scope != self.names.scope or earlier is Binding.remote:
             binding = Binding.remote
-        elif earlier is not None and not is_same_import(earlier, binding):
-            binding = Binding.varying
+        elif earlier is not None:
+            first, second = imports_in(earlier), imports_in(binding)
+            binding = Binding.imported(first + second) if first and second else Binding.varying
         self.bindings[variable] = binding
         return variable
 
@@ -451,22 +482,44 @@ class Reader:
         return Action.attempt(Attempt(body, handlers, otherwise, closing))
 
     def imports(self, node):
-        actions = [Action.evaluate(self.made(node, Form.unseen([])))]
-        for alias in node.names:
-            if isinstance(node, ast.Import):
-                top = alias.name.partition(".")[0]
-                named = {alias.asname: alias.name} if alias.asname else {top: top}
-            else:
-                prefix = "." * node.level + (node.module + "." if node.module else "")
-                if alias.name != "*":
-                    named = {alias.asname or alias.name: prefix + alias.name}
-                elif module := KNOWN_MODULES.get(prefix[:-1]):
-                    named = {name: prefix + name for name in dir(module) if name[0] != "_"}
-                else:
-                    named, self.has_unknown_names = {}, True
-            for name, source in named.items():
-                actions.append(self.define(node, name, self.made(node, Form.imported(source))))
-        return actions
+        is_sure = True
+        if isinstance(node, ast.Import):
+            modules = [alias.name for alias in node.names]
+            tops = [name.partition(".")[0] for name in modules]
+            named = [(alias.asname, alias.name) if alias.asname else (top, top) for alias, top in zip(node.names, tops)]
+        else:
+            module = module_of(node)
+            prefix = module + "." * bool(node.module)
+            named = [(alias.asname or alias.name, prefix + alias.name) for alias in node.names]
+            if is_star(node):
+                exports = self.starred(module)
+                is_sure = exports.is_exact
+                self.has_unknown_names |= not is_sure
+                hidden = self.names.hidden_after(node, self.names_bound_by)
+                named = [(name, prefix + name) for name in exports.names if name not in hidden]
+            modules = [module, *(source for _, source in named)]
+        self.modules.update(modules)
+        start = Action.evaluate(self.made(node, Form.unseen([])))
+        actions = [self.define(node, name, self.made(node, Form.imported(source))) for name, source in named]
+        if actions and not is_sure:
+            body = [self.statement(node, action) for action in actions]
+            actions = [Action.branch([Arm(self.made(node, Form.unknown), body)], [])]
+        return [start, *actions]
+
+    def starred(self, module):
+        if known := KNOWN_MODULES.get(module):
+            return Exports([name for name in dir(known) if name[0] != "_"], True)
+        return self.stars.get(module, Exports([], False))
+
+    def names_bound_by(self, statement):
+        """Those that the statement is sure to give new values."""
+        match statement:
+            case ast.ImportFrom() if is_star(statement):
+                exports = self.starred(module_of(statement))
+                return exports.names if exports.is_exact else []
+            case ast.Import(parts) | ast.ImportFrom(_, parts) | ast.Assign(parts):
+                return map(name_bound_by, parts)
+        return [name_bound_by(statement)]
 
     def class_actions(self, node):
         decorators, bases = self.exprs(node.decorator_list), self.exprs(node.bases)
@@ -651,8 +704,11 @@ class Reader:
         return self.exprs(ast.iter_child_nodes(node))
 
 
-def is_same_import(first, second):
-    match first, second:
-        case Binding.once(Expr(_, Form.imported(a))), Binding.once(Expr(_, Form.imported(b))):
-            return a == b
-    return False
+def imports_in(binding):
+    """The imports that give a variable its value, if nothing else does."""
+    match binding:
+        case Binding.once(Expr(_, Form.imported()) as value):
+            return [value]
+        case Binding.imported(values):
+            return list(values)
+    return []

@@ -220,17 +220,25 @@ pub data Script {
   has_unknown_names: Bool,           // It imports * from a module whose names aren't known.
   patches: List<Text>,               // the names that it assigns in other modules
   class_patches: List<Text>,         // those that it may assign in a class, from outside its body
+  imports: List<Text>,               // the modules that it may import, as it names them
+  stars: List<Text>,                 // those that it imports * from
+  exports: Exports,
 }
 
+// The names that a star takes from a script. Unless it `is_exact`, there may be more or fewer.
+pub data Exports { names: List<Text>, is_exact: Bool }
+
 pub type Binding =
-  | once(Expr)  // It's only ever given this.
-  | parameter   // It keeps what the caller passed.
+  | once(Expr)            // It's only ever given this.
+  | imported(List<Expr>)  // by several imports, until a Program has seen whether they agree
+  | parameter             // It keeps what the caller passed.
   | varying
   | remote  // Another scope assigns it, by `global` or `nonlocal`.
 
 pub data BadScript { line: Int?, message: Text }
 
 pub port Python {
-  // `number` becomes the `script` of each Site and Scope.
-  parse(source: [u8], number: Size) readonly -> Script fails BadScript
+  // `number` becomes the `script` of each Site and Scope. `stars` has the other scripts that it
+  // imports * from.
+  parse(source: [u8], number: Size, stars: Map<Text, Exports>) readonly -> Script fails BadScript
 }

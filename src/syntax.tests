@@ -1,4 +1,4 @@
-fn read(source: Str) -> Script { Python.parse(source.bytes, 0) }
+fn read(source: Str) -> Script { Python.parse(source.bytes, 0, Map()) }
 
 fn binding_of(script: Script, name: Str) -> Binding? {
   script.bindings.get(Variable { scope: script.scope, name })
@@ -50,12 +50,12 @@ test "a function lists the fields that it reads and writes" {
 test "what Python would refuse is refused, with its line" {
   expect read("x = 1\ny = (\n") fails BadScript { line: some(2), .. }
   expect read("\n\nreturn 1\n") fails BadScript { line: some(3), .. }
-  expect Python.parse([0xff, 0], 0) fails BadScript { .. }
+  expect Python.parse([0xff, 0], 0, Map()) fails BadScript { .. }
 }
 
 test "odd constants and encodings are read" {
   expect read(`x = "\ud800", b"\xff", 1j, ..., 0x` + "f".repeat(9000)) succeeds
-  expect Python.parse(concat(["# coding: latin-1\nx = '", [0xa3], "'"]), 0) succeeds
+  expect Python.parse(concat(["# coding: latin-1\nx = '", [0xa3], "'"]), 0, Map()) succeeds
 }
 
 test "a script isn't run" { expect read("raise SystemExit(1)\n").body.size == 1 }

@@ -16,6 +16,7 @@ pub type Table {
   by_variable: Map<Variable, List<Term>> = Map(),
   by_field: Map<Text, List<Term>> = Map(),
   by_text: Map<Text, List<Term>> = Map(),
+  spellings: Map<Term, Text> = Map(),  // how each key that has variables was last written
   own_suffixes: Set<Text> = Set(),  // such as `.year`, if an ordered class of the scripts has that
 }
 
@@ -33,6 +34,14 @@ pub fn Table.term(edit self, formula: Formula) -> Term {
 }
 
 pub fn Table.formula(self, term: Term) -> read Formula { @formulas[term] }
+
+// A script has just written the key in this way, so reports do too.
+pub fn Table.spell(edit self, term: Term, written: Formula) {
+  @spellings[term] = written.shown()
+  for field in written.fields { _ = @by_field.get_or_insert(field, []).push_unique(term) }
+}
+
+fn Table.shown(self, term: Term) -> Text { @spellings.get(term) else @formulas[term].shown() }
 
 // Works out all that a key or a test reads, which the functions that it calls have a part in.
 pub fn Table.study(edit self, term: Term, names: Names) {
@@ -203,14 +212,14 @@ fn is_piece(suffix: Str, at: Int, count: Int) -> Bool {
 
 pub fn Table.describe_need(self, need: Need) -> Text {
   if not need.is_grouping { return "sorted by {@describe_keys(need.keys)}" }
-  "grouped by " + need.keys.map(key => @formulas[key.term].shown()).join(" and ")
+  "grouped by " + need.keys.map(key => @shown(key.term)).join(" and ")
 }
 
 pub fn Table.describe(self, order: Order) -> Text {
   if order.is_trivial { return "no longer than one item" }
   var phrases = List<Text>()
   if not order.fixed.is_empty() {
-    phrases.push("all of one " + order.fixed.map(term => @formulas[term].shown()).join(" and "))
+    phrases.push("all of one " + order.fixed.map(term => @shown(term)).join(" and "))
   }
 
   if not order.keys.is_empty() { phrases.push("sorted by {@describe_keys(order.keys)}") }
@@ -219,6 +228,6 @@ pub fn Table.describe(self, order: Order) -> Text {
 
 fn Table.describe_keys(self, keys: [Key]) -> Text {
   keys
-    .map(key => @formulas[key.term].shown() + if key.is_descending { " descending" } else { "" })
+    .map(key => @shown(key.term) + if key.is_descending { " descending" } else { "" })
     .join(", then ")
 }

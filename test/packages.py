@@ -12,8 +12,8 @@ sys.dont_write_bytecode = True
 from judging import indented, judge, reports_on
 
 STORE = [
-    "from operator import neg", "xs = [2, 3, 1]", "def admit(n): xs.append(n)", "def drop(): xs.pop()",
-    "def report(): pass",
+    "xs = [2, 3, 1]", "def admit(n): xs.append(n)", "def drop(): xs.pop()",
+    "def report(): pass", "ranks = {0: 3, 1: 2, 2: 1, 3: 0}", "def tidy(): xs.sort(key=ranks.get)",
 ]
 NAMES = "xs, admit, drop"
 
@@ -56,13 +56,14 @@ def programs():
             lines = [
                 "@xs.sort()", "@drop()", "bisect(@xs, 2)  # passes", "@admit(0)", "bisect(@xs, 2)", "@xs.sort()",
                 "bisect(@xs, 2)  # passes", "other.append(0)", "bisect(@xs, 2)", "sorted(@xs)",
+                "tidy()", "bisect(@xs, 2, key=places.get)  # passes",
             ]
             lines = [line.replace("@", prefix) for line in lines]
             files = {
                 "main.py": [f"import {folder.replace('/', '.')}job"],
                 f"{folder}job.py": [
-                    *imports, "from office.store import xs as other", *lines, "def later(*rest):", *indented(lines),
-                    "later()",
+                    *imports, "from office.store import xs as other, ranks as places, tidy", *lines,
+                    "def later(*rest):", *indented(lines), "later()",
                 ],
                 "office/store.py": STORE,
                 "office/relay.py": ["from .store import *"],

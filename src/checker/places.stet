@@ -1,7 +1,8 @@
 // Names, attributes and subscripts: what they hold, and what a change to one of them affects.
 part of checker
 
-fn Checker.slot_of_variable(edit self, variable: Variable) -> Slot {
+fn Checker.slot_of_variable(edit self, name: Variable) -> Slot {
+  variable = @names.program.original(name)
   is_own = @names.program.binding(variable) is some(binding) and binding is not :remote
   if (is_own and @running.has(variable.scope)) or is_bound_argument(variable) {
     return :local(variable)

@@ -57,7 +57,7 @@ fn Checker.partial(edit self, call: Call, site: Site) -> Temp {
 // that no script has.
 fn Checker.bound_variable(edit self, argument: Expr, context: Int) -> Variable {
   scope = Scope { script: argument.site.script, id: -@context_of(context, argument.site) }
-  writer = Writer { names: Names { program: @names.program } }
+  writer = Writer { names: Names { program: @names.program }, is_as_written: true }
   Variable {
     scope,
     name: if is_path(argument) { writer.formula(argument)?.text else "" } else { "" },

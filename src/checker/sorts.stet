@@ -11,7 +11,14 @@ fn Checker.sorting(edit self, key: read Expr?) -> Sorting {
   @glance(function)
   parts = @writer().apply(function, formulas.item)
   for part in parts { @depend_on(part.formula) }
-  Sorting { keys: @table.keys(parts), is_pure: parts.all(part => part.formula.is_pure) }
+  keys = @table.keys(parts)
+  if parts.any(part => not part.formula.variables.is_empty()) {
+    for at, part in @as_written().apply(function, formulas.item) {
+      @table.spell(keys[at].term, part.formula)
+    }
+  }
+
+  Sorting { keys, is_pure: parts.all(part => part.formula.is_pure) }
 }
 
 // The `key=` of a sort, a search or a grouping, which is called with the list's items.
@@ -22,7 +29,7 @@ fn Checker.key_for(edit self, list: Temp, arguments: Arguments, site: Site) -> S
 }
 
 fn Checker.use_of(self, function: Str, list: Expr, need: Need, site: Site) -> Use {
-  name = @path_of(list)?.text
+  name = if @path_of(list) is none { none } else { @as_written().formula(list)?.text }
   Use { site, function, list: if name == "" { none } else { name }, need }
 }
 
