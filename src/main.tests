@@ -1010,3 +1010,34 @@ test "scripts are connected however their paths are spelled" {
 
     """
 }
+
+test "a class and its base each have their own private list" {
+  script = """
+    from bisect import bisect_left
+
+    class Register:
+        def __init__(self, days):
+            self.__rows = list(days)
+
+        def rows(self):
+            return self.__rows
+
+    class Office(Register):
+        def __init__(self, days):
+            super().__init__(days)
+            self.__rows = sorted(days)
+
+    rows = Office(load()).rows()
+    print(bisect_left(rows, 3))
+    rows.sort()
+    print(bisect_left(rows, 3))
+    """
+
+  report = """
+    office.py:16: unknown-order: bisect_left needs `rows` sorted by value, but it's in no known order
+      office.py:15: never sorted: it comes from here
+
+    """
+
+  expect outcome_of_all([("office.py", script)]) == (1, report)
+}
