@@ -11,6 +11,7 @@ import contextlib
 import importlib
 import itertools
 import random
+import re
 import statistics
 import sys
 import types
@@ -832,10 +833,40 @@ def shadows():
             yield [line.format(name) for line in ["own = lambda n: n", *lines]]
 
 
+# The lines of a class that keeps the list `given` under the name `@`, and an expression that gets it back.
+KEEPERS = [
+    (["def fill{0}(self, given): self.@ = given"], "self.@"),
+    (["def fill{0}(self, given): self.box.@ = given"], "self.box.@"),
+    (["def fill{0}(self, given):", "    global @", "    @ = given"], "@"),
+    (["@ = []", "def fill{0}(self, given): self.@.extend(given)"], "self.@"),
+    (["def fill{0}(self, @): self.kept{0} = @", "def @(self): return self.kept{0}"], "self.@()"),
+    (["def fill{0}(self, given): self.kept{0} = given", "@property", "def @(self): return self.kept{0}"], "self.@"),
+]
+
+
+def private_names():
+    """A class and its base each keep a list, under names that Python may or may not take for one."""
+    def keeper(number, name):
+        own = [*lines, f"def rows{number}(self): return {path}"]
+        return indented([re.sub("@(?!property)", name, line.format(number)) for line in own])
+
+    names = ["__rows", "_rows", "__rows__", "_Base__rows"]
+    for (lines, path), first, second, title in itertools.product(KEEPERS, names, names, ["Desk", "_Base", "__"]):
+        if first == second or "__rows" in (first, second):
+            is_apart = first == second == "__rows" and title == "Desk" and lines == KEEPERS[0][0]
+            yield [
+                "class Box: pass", "class Base:", "    def __init__(self): self.box = Box()", *keeper(1, first),
+                f"class {title}(Base):", *keeper(2, second), f"desk = {title}()",
+                "desk.fill1(load())", "desk.fill2(sorted(load()))", *probes("desk.rows2()", is_apart),
+                *probes("desk.rows1()"), "desk.rows2().sort()", "desk.rows1().reverse()",
+                *probes("desk.rows2()", is_apart),
+            ]
+
+
 KINDS = [
     aliases, unfollowed, depths, callbacks, late_changes, properties, subscripts, other_names, imports, tables,
     ordered_classes, late_groupings, short_lists, keys, filters, indexes, yielding, readers, helpers, patterns,
-    mixtures, shadows,
+    mixtures, shadows, private_names,
 ]
 
 wrong = 0
