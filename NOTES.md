@@ -128,5 +128,6 @@ Rules 2 and 8 to 10 also assume these, since every search would be reported othe
   so a grouping by that field is reported.
 - A file that's named twice, by any paths, is read once, and reports use the first.
 - A script that isn't in a package is only found from its own folder or one below that, whatever `sys.path` has.
+- A private name such as `__rows` is `_Desk__rows` inside `class Desk`, as in Python. Reports keep it as written.
 - `if DEBUG:` is a real branch, even if DEBUG is always false.
 - A script that Python would refuse, or that nests more than about 40 deep, is refused.

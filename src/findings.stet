@@ -103,5 +103,22 @@ pub fn report(findings: [Finding], program: Program) -> Text {
 
 fn printed(each_note: Note, label: Str, program: Program) -> Text {
   path = program.sources[each_note.line.script].path
-  printf.replace_control_chars("{path}:{each_note.line.number}: {label}{each_note.text}") + "\n"
+  text = as_written(each_note, program)
+  printf.replace_control_chars("{path}:{each_note.line.number}: {label}{text}") + "\n"
+}
+
+// A private name has its class's name put before it, which a report leaves out if its line does.
+fn as_written(each_note: Note, program: Program) -> Text {
+  Note { line, text } = each_note
+  spelled_out = program.sources[line.script].script.spelled_out
+  words = text.char_list()
+    .chunks_by(char => is_in_name(char))
+    .map(chars => chars.map(char => "{char}").join(""))
+  words
+    .map(word => if spelled_out.has((line.number, word)) { word } else { program.as_written(word) })
+    .join("")
+}
+
+fn is_in_name(char: Char) -> Bool {
+  char is 'a'..='z' | 'A'..='Z' | '0'..='9' | '_' or Int(char) > 127
 }

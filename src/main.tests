@@ -1041,3 +1041,28 @@ test "a class and its base each have their own private list" {
 
   expect outcome_of_all([("office.py", script)]) == (1, report)
 }
+
+test "a report writes a private name as its line does" {
+  script = """
+    from bisect import bisect
+    class Desk:
+        def __init__(self): self.__rows = sorted(load(), key=lambda a: a.__day)
+        def __add(self, one): self.__rows.append(one)
+        def find(self): bisect(self.__rows, 1, key=lambda a: a.__day)
+    def peek(desk): bisect(desk._Desk__rows, 1, key=lambda a: a._Desk__day)
+    """
+
+  report = """
+    waitlist.py:5: unmet-order: bisect needs `self.__rows` sorted by __day, but it's in no known order
+      waitlist.py:3: established here: sorted by __day
+      waitlist.py:4: destroyed here: items are added
+      waitlist.py:4: left so by `Desk.__add`
+    waitlist.py:6: unmet-order: bisect needs `desk._Desk__rows` sorted by _Desk__day, but it's in no known order
+      waitlist.py:3: established here: sorted by __day
+      waitlist.py:4: destroyed here: items are added
+      waitlist.py:4: left so by `Desk.__add`
+
+    """
+
+  expect outcome_of(script) == (1, report)
+}

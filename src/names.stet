@@ -60,6 +60,12 @@ pub fn Program.binding(self, variable: Variable) -> read Binding? {
   @sources[variable.scope.script].script.bindings.get(variable)
 }
 
+// A name without the class's name that Python puts before a private one.
+pub fn Program.as_written(self, name: Str) -> Text {
+  if not name.contains("__") { return name }
+  @sources.filter_map(source => source.script.private_names.get(name)).first() else name
+}
+
 // The methods with this name, in any class.
 pub fn Program.methods_named(self, title: Str) -> List<Site> { @methods.get(title) else [] }
 

@@ -41,6 +41,49 @@ def name_bound_by(node):
     return None
 
 
+class PrivateNames:
+    """Renames `__rows` in `class Desk` to `_Desk__rows`, all through a tree, as Python does."""
+
+    def __init__(self, tree):
+        self.written = {}  # for each new name
+        self.spelled_out = set()  # the names that may be such, each with the line of a call that has it
+        waiting = [(tree, "", ())]
+        while waiting:
+            node, owner, lines = waiting.pop()
+            if isinstance(node, ast.Call):
+                lines += (node.lineno,)
+            elif isinstance(node, ast.Attribute) and node.attr[0] == "_" and "__" in node.attr[2:-2]:
+                self.spelled_out.update((line, node.attr) for line in lines)
+            body = set(node.body) if isinstance(node, ast.ClassDef) else ()
+            for child in ast.iter_child_nodes(node):
+                waiting.append((child, node.name.lstrip("_") if child in body else owner, lines))
+            if owner:
+                self.rename(node, owner)
+
+    def rename(self, node, owner):
+        match node:
+            case ast.Global() | ast.Nonlocal():
+                node.names = [self.full(name, owner) for name in node.names]
+            case ast.Name():
+                node.id = self.full(node.id, owner)
+            case ast.Attribute():
+                node.attr = self.full(node.attr, owner)
+            case ast.arg():
+                node.arg = self.full(node.arg, owner)
+            case ast.MatchMapping():
+                node.rest = self.full(node.rest, owner)
+            case ast.alias():
+                node.name, node.asname = self.full(node.name, owner), self.full(node.asname, owner)
+            case _ if name_bound_by(node):
+                node.name = self.full(node.name, owner)
+
+    def full(self, name, owner):
+        if not name or not name.startswith("__") or name.endswith("__") or "." in name:
+            return name
+        self.written[f"_{owner}{name}"] = name
+        return f"_{owner}{name}"
+
+
 class Namespace:
     """The names of one module, function, class or comprehension."""
 

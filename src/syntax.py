@@ -6,7 +6,7 @@ import itertools
 import operator
 import warnings
 
-from scopes import FUNCTIONS, Namespace, name_bound_by, own_nodes
+from scopes import FUNCTIONS, Namespace, PrivateNames, name_bound_by, own_nodes
 from stet import (
     Action, Arm, Attempt, BadScript, Binding, Bounds, Call, Class, Comprehension, ComprehensionKind,
     Constant, ConstantKind, Entry, Exit, Exports, Expr, Form, Function, FunctionKind, Getter, Iteration,
@@ -272,12 +272,14 @@ class Reader:
         self.has_unknown_names = False
 
     def script(self, tree):
+        private = PrivateNames(tree)
         self.enter(tree, tree.body)
         body = self.block(tree.body)
         return Script(
             self.names.scope, body, self.functions, self.classes, self.getters, self.bindings,
             self.has_unknown_names, *patches_in(tree), sorted(self.modules),
             [module_of(node) for node in own_nodes(tree.body) if is_star(node)], self.exports(tree),
+            private.written, sorted(private.spelled_out),
         )
 
     def exports(self, tree):

@@ -223,6 +223,8 @@ pub data Script {
   imports: List<Text>,               // the modules that it may import, as it names them
   stars: List<Text>,                 // those that it imports * from
   exports: Exports,
+  private_names: Map<Text, Text>,  // how each is written, as `_Desk__rows` is `__rows`
+  spelled_out: List<(Int, Text)>,  // the calls' lines that write such a name in full
 }
 
 // The names that a star takes from a script. Unless it `is_exact`, there may be more or fewer.
