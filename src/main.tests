@@ -1066,3 +1066,39 @@ test "a report writes a private name as its line does" {
 
   expect outcome_of(script) == (1, report)
 }
+
+test "a changed rank counts if the key is kept in a variable, or made by a function" {
+  script = """
+    from bisect import bisect_left
+
+    rank = \{"Ann": 1, "Bo": 2, "Cy": 3}
+    phones = \{}
+    by_rank = rank.get
+    waiting = sorted(rank, key=by_rank)
+    phones["Ann"] = "555 0101"
+    print(bisect_left(waiting, 2, key=by_rank))
+    rank["Ann"] = 9
+    print(bisect_left(waiting, 9, key=by_rank))
+
+    def key_for(table):
+        return lambda name: table[name]
+
+    points = \{"Di": 1, "Ed": 2, "Flo": 3}
+    by_points = key_for(points)
+    offers = sorted(points, key=by_points)
+    points["Di"] = 9
+    print(bisect_left(offers, 9, key=by_points))
+    """
+
+  report = """
+    ranks.py:10: unmet-order: bisect_left needs `waiting` sorted by by_rank(item), but it's in no known order
+      ranks.py:6: established here: sorted by by_rank(item)
+      ranks.py:9: destroyed here: something that its key reads is changed
+    ranks.py:19: unmet-order: bisect_left needs `offers` sorted by by_points(item), but it's in no known order
+      ranks.py:17: established here: sorted by by_points(item)
+      ranks.py:18: destroyed here: something that its key reads is changed
+
+    """
+
+  expect outcome_of_all([("ranks.py", script)]) == (1, report)
+}
