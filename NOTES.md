@@ -27,6 +27,8 @@
 12. Any other `insert` to a list that has items destroys its order. In a script with no such two steps, no
     report depends on which places were found.
 13. The verdicts don't depend on how an import or a script's path is spelled.
+14. A search never passes after a seen change has spoiled its list, however the list was imported or opened,
+    and wherever its key is kept.
 
 ## What's assumed of a script
 Rules 1, 2 and 8 to 10 rest on these.
@@ -97,6 +99,7 @@ Rules 2 and 8 to 10 also assume these, since every search would be reported othe
   property of that name may be the one, until the attribute is assigned.
 - Code that doesn't see a variable assigned, as a method doesn't see a script's, has to suit each search
   that's ever assigned to it. A choice that's no search counts as unseen code.
+- Handing a table to unseen code only costs an order if its key names that table where it's written.
 - A key that reads over 1,000 things reads all that its functions are given.
 - An append to a list that has items destroys its order. `insort` keeps the order of its key, and loses the
   tie-breakers. So does an `insert` at the place that a search found in that list for that item.

@@ -172,6 +172,16 @@ Lists in a tuple each keep their own order and identity.
     For the rest of that script or function, any change or method call destroys every order, and calls
     within calls aren't followed. So correct searches can be reported there, and it can spoil kept orders.
 
+## Keys that are kept
+A key rests on all that it reads, wherever it's kept: in a variable, a dict or an attribute, or inside another
+function as a closure, a default or a `partial`. So after `by_rank = rank.get`, a change to `rank` destroys an
+order by `by_rank`, and a change to another table doesn't.
+
+- A key that may be one of several reads what any of them does.
+- Code that doesn't see the key made, as a method doesn't see its constructor, has to allow for every key that
+  the scripts are seen to put in that place. A key that comes from outside the scripts reads only its item, and
+  what was given to the call that made it.
+
 ## When an item changes
 A change cuts the order off at the first key that it can affect, and the keys before that survive. A
 field that no key reads can change freely. A list with no key is in its items' own ordering. For
@@ -252,6 +262,7 @@ Nothing is checked at run time in place of a proof.
   filter, a property or a search.
 - test/packages.py has Python judge each way to write an import, and checks that no verdict depends on how the
   scripts' paths are spelled.
+- test/kept_keys.py has Python judge each way to keep a key, and to change what it reads or something else.
 - test/holders.py has Python judge random programs that put lists in objects, dicts and tuples. Where a
   search passes on a kept order, it runs random sequences of the methods and functions.
 - test/insertions.py has Python judge random lines between a search and an insert, and checks that they get

@@ -16,6 +16,7 @@ part checker/holdings
 part checker/indexes
 part checker/insertions
 part checker/keeps
+part checker/keys
 part checker/lists
 part checker/loops
 part checker/methods
@@ -24,6 +25,7 @@ part checker/parts
 part checker/places
 part checker/previews
 part checker/properties
+part checker/scenes
 part checker/searches
 part checker/sorts
 part checker/statements
@@ -38,7 +40,7 @@ part checker/yields
 
 import ./bookmarks { Bookmark, Edition, Spot }
 import ./choices { Assigned, Choice, Choices }
-import ./edits { Change, Edit, Orderings, Read }
+import ./edits { Change, Depth, Edit, Orderings, Read }
 import ./findings { Finding, Use }
 import ./formulas { Formula, Indexed, Part, Writer }
 import ./history { Blame, Event, History, Step, StepId }
@@ -57,6 +59,7 @@ import ./values { Cause, Kind, Known, Maker, Object, Origin, Piece, Signs, Tag, 
 
 type Checker {
   names: Names,
+  plan: read Plan? = none,  // It's none if no search is judged by what this checker finds.
   assigned: Assigned = Assigned.empty(),
   table: Table = Table.new(),
   history: History = History.new(),
@@ -67,6 +70,8 @@ type Checker {
   settled: Set<(Int, Site)> = Set(),
   viewed: Map<(Int, Site), Temp> = Map(),  // the dict of each call such as `groups.values()`
   later: Later = Later {},
+  closures: Closures = Closures {},
+  scenes: Scenes = Scenes {},
   orderings: Orderings = Map(),
   ordering_reads: Set<Read> = Set(),  // all that any of them reads
   ordering_variables: Set<Variable> = Set(),  // the variables among those
@@ -119,6 +124,7 @@ pub fn check(program: Program) -> List<Finding> {
   loop {
     var checker = Checker {
       names: Names { program },
+      plan,
       assigned: copy assigned,
       has_inserts: plan.has_inserts,
       tables: plan.tables,
@@ -149,20 +155,30 @@ fn Checker.run_all(edit self, plan: Plan) {
 
 fn Checker.run_each(edit self, wanted: Set<Scope>) {
   program = @names.program
-  for source in program.sources {
-    if not wanted.has(source.script.scope) { continue }
-    @start_script(source.script)
-    @run_to_end(source.script.body)
+  scripts = program.sources.map(source => source.script.scope)
+  for scope in scripts + program.functions.map((_, function) => function.scope) {
+    if wanted.has(scope) { _ = @run_alone(scope) }
+  }
+}
+
+// Runs a script or a function from its first line. Returns false if the scope is neither.
+fn Checker.run_alone(edit self, scope: Scope) -> Bool {
+  program = @names.program
+  script = program.sources[scope.script].script
+  if scope == script.scope {
+    @start_script(script)
+    @run_to_end(script.body)
+    return true
   }
 
-  for _, function in program.functions {
-    if not wanted.has(function.scope) or function.kind is :expression { continue }
-    @start_alone(
-      function,
-      if function.is_method { program.heirs(function.outer_scopes[0]) } else { [] },
-    )
-    @run_to_end(function.body)
-  }
+  function = program.function_with(scope) else return false
+  if function.kind is :expression { return false }
+  @start_alone(
+    function,
+    if function.is_method { program.heirs(function.outer_scopes[0]) } else { [] },
+  )
+  @run_to_end(function.body)
+  true
 }
 
 fn Checker.start(edit self, root: Scope, is_running: Bool = true) {
@@ -180,6 +196,7 @@ fn Checker.start(edit self, root: Scope, is_running: Bool = true) {
 
   @names.objects.clear()
   @later = Later {}
+  @closures = Closures {}
   @groupings.clear()
   @exits.clear()
   @frames.clear()
@@ -219,7 +236,7 @@ fn Checker.unknown_refs(edit self, parameter: syntax.Parameter) -> List<Ref> {
   var refs: List<Ref> = [Ref { root: :given(parameter.variable) }]
   if parameter.fallback?.form is some(:variable(variable)) { refs.append(@all_held(variable)) }
   if parameter.fallback is some(fallback) and @function_named(fallback) is some(function) {
-    refs.push(Ref { root: :function(function) })
+    refs.push(@function_ref(function))
   }
 
   refs

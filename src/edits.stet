@@ -32,8 +32,9 @@ fn Edit.resizes(self, is_sequence: Bool) -> Bool {
   self is not :moved | :set(:attribute(_)) and not (is_sequence and self is :set(:place(_)))
 }
 
-// Only the names of its fields say what a thing from `elsewhere` is.
-pub type Start = item | variable(Variable) | elsewhere
+// Only the names of its fields say what a thing from `elsewhere` is. One that's `held` is kept by
+// the key itself, whatever becomes of the variable that it came from.
+pub type Start = item | variable(Variable) | held(Root) | elsewhere
 
 // How much of a thing a key looks at.
 pub type Depth =
@@ -41,10 +42,19 @@ pub type Depth =
   | length    // the size of something that's sliced, and so isn't a dict
   | compared  // what its own ordering reads
   | whole
+  | called        // all of it, and all that the functions which it may be read
   | passed(Site)  // as much as this function does, which readings.stet works out
 
 // A thing that a key reads, such as the size of the item's `members`.
 pub data Read { start: Start, path: List<Link> = [], depth: Depth = :whole }
+
+pub fn Read.variable(self) -> Variable? {
+  if @start is :variable(variable) | :held(:named(variable) | :given(variable)) {
+    variable
+  } else {
+    none
+  }
+}
 
 // What each class's own ordering reads.
 pub type Orderings = Map<Scope, List<Read>>
@@ -133,6 +143,7 @@ fn Read.starts(self, list: [Ref]) -> List<Ref> {
   match @start {
     :item => links.inside(list, [:member])
     :variable(variable) => [Ref { root: :named(variable) }]
+    :held(root) => [Ref { root }]
     :elsewhere => []
   }
 }

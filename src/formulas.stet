@@ -415,7 +415,7 @@ pub fn Writer.called(self, function: Expr, arguments: [Formula]) -> Formula {
     return Formula { ..called, text: "{called.text}()", is_pure, chain: none, used: text.reads() }
   }
 
-  callee = @callee(function)
+  callee = @callee(function).looked_at(:called)
   parts = match @names.meaning(function) {
     :library("len") => arguments.map(argument => argument.looked_at(:size))
     :library("isinstance") => arguments.map(argument => Formula { ..argument, chain: none })

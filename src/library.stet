@@ -14,6 +14,11 @@ pub fn is_pure_method(title: Str) -> Bool {
     | "timestamp" | "toordinal" | "get" | "keys" | "values" | "items" | "index" | "count"
 }
 
+// Whether it's a method that looks a value up in a dict or a list, as a key may.
+pub fn is_lookup(title: Str) -> Bool {
+  title is "get" | "index" | "count" | "__getitem__" | "__contains__"
+}
+
 pub type Role =
   | sorted
   | search

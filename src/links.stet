@@ -60,7 +60,8 @@ pub type Root =
   // If not, its ordering may read any field.
   | instance(context: Int, Site, class: Scope, is_seen: Bool)
   | returned(context: Int, Site)  // by code that isn't seen
-  | function(Site)
+  | function(context: Int, Site)
+  | getter(Site)  // an `attrgetter` or an `itemgetter`, by where it was named
   | paused(context: Int, function: Site)  // a generator or a coroutine
   | given(Variable)  // what it held before the code that's being followed began
   | named(Variable)  // all that it has held

@@ -19,6 +19,7 @@ pub type Program {
   pub readonly functions: Map<Site, Function>,
   pub readonly classes: Map<Scope, Class>,
   family: Family = Family {},
+  by_scope: Map<Scope, Site>,
   methods: Map<Text, List<Site>>,
   getters: Map<Text, List<Getter>>,
   modules: Modules,
@@ -49,7 +50,18 @@ pub fn Program.new(take sources: List<Source>, take modules: Modules) -> Program
   }
 
   classes = Map.of(sources.flat_map(source => source.script.classes), class => (class.scope, class))
-  var program = Program { sources, functions, classes, methods, getters, modules, imports }
+  by_scope = Map.of_pairs(functions.map((site, function) => (function.scope, site)))
+  var program = Program {
+    sources,
+    functions,
+    classes,
+    by_scope,
+    methods,
+    getters,
+    modules,
+    imports,
+  }
+
   program.settle_imports()
   family = Family.new(program)
   program.family = family
@@ -58,6 +70,19 @@ pub fn Program.new(take sources: List<Source>, take modules: Modules) -> Program
 
 pub fn Program.binding(self, variable: Variable) -> read Binding? {
   @sources[variable.scope.script].script.bindings.get(variable)
+}
+
+pub fn Program.is_global(self, variable: Variable) -> Bool {
+  variable.scope == @sources[variable.scope.script].script.scope
+}
+
+// Whether a function that's inside the variable's scope uses it.
+pub fn Program.is_captured(self, variable: Variable) -> Bool {
+  @sources[variable.scope.script].script.captured.has(variable)
+}
+
+pub fn Program.function_with(self, scope: Scope) -> read Function? {
+  @functions[try @by_scope.get(scope)]
 }
 
 // A name without the class's name that Python puts before a private one.

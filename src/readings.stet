@@ -2,7 +2,7 @@
 import ./edits { Read }
 import ./formulas { Writer }
 import ./names { Names }
-import ./syntax { Class, Expr, Site, Statement, Variable }
+import ./syntax { Class, Expr, Function, Parameter, Site, Statement, Variable }
 
 // Functions that pass each other pieces of their arguments could go on for ever.
 const max_path_size = 4
@@ -33,6 +33,24 @@ pub fn in_full(reads: [Read], names: Names) -> List<Read> {
   }
 
   found.filter(each_one => each_one.depth is not :passed(_)).into_list()
+}
+
+// What a call of the function with an item reads. A decorator may have put another in its place.
+pub fn of_function(site: Site, names: Names) -> List<Read> {
+  function = names.program.functions[site]
+  var reads: List<Read> = [Read { start: :item, depth: :passed(site) }]
+  name = Variable { scope: function.outer_scopes[0], name: function.title }
+  if names.program.binding(name) is some(:once(Expr { form: :unseen(parts), .. })) {
+    for decorator in parts[..parts.size - 1] {
+      if names.meaning(decorator) is :function(wrapper) {
+        reads.push(Read { start: :elsewhere, depth: :passed(wrapper) })
+      }
+
+      if decorator.form is :call(_) { reads.append(reads_in_expr(decorator, Writer { names })) }
+    }
+  }
+
+  in_full(reads, names)
 }
 
 // What the class's own ordering reads of an object. It's empty if the class shows none.
@@ -89,10 +107,31 @@ fn on_argument(read: Read, argument: Read) -> Read {
 fn reads_in(site: Site, names: Names) -> List<Read> {
   function = names.program.functions[site]
   items = function.parameters.map(parameter => (parameter.variable, formulas.item))
-  reads_in_block(function.body, Writer { names, items }).map(each_one => {
-    is_local =
-      each_one.start is :variable(variable) and not function.outer_scopes.has(variable.scope)
+  defaults = function.parameters.flat_map(parameter => reads_of_default(function, parameter, names))
+  (reads_in_block(function.body, Writer { names, items }) + defaults).map(each_one => {
+    is_local = each_one.start is :variable(variable)
+      and not function.outer_scopes.has(variable.scope)
+      and not names.program.is_global(variable)
     if is_local { Read { ..each_one, start: :elsewhere } } else { each_one }
+  })
+}
+
+// A default is worked out just once, so the function holds on to it.
+fn reads_of_default(function: Function, parameter: Parameter, names: Names) -> List<Read> {
+  fallback = parameter.fallback else return []
+  if names.meaning(fallback) is :constant(_) { return [] }
+  writer = Writer { names }
+  found = if writer.formula(fallback)?.chain is some(chain) {
+    reads_in_block(function.body, Writer { names, items: [(parameter.variable, formulas.item)] })
+      .filter(each_one => each_one.start is :item)
+      .map(each_one => on_argument(each_one, chain))
+  } else {
+    reads_in_expr(fallback, writer)
+  }
+
+  found.map(each_one => {
+    :variable(variable) = each_one.start else return each_one
+    Read { ..each_one, start: :held(:named(variable)) }
   })
 }
 

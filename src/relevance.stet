@@ -25,6 +25,7 @@ data Mentions {
 pub type Plan {
   // of the scripts and functions that have to be run from their first line
   pub readonly scopes: Set<Scope>,
+  pub readonly searching: Set<Scope>,    // those among them that may lead to a search
   pub readonly tables: List<Constants>,  // those that a search may rely on
   pub readonly has_inserts: Bool,        // that may be at a place which a search found
   all: Map<Scope, Mentions>,
@@ -50,6 +51,21 @@ pub fn Plan.reaching(self, words: Set<Text>, variables: Set<Variable>) -> Set<Sc
     names.extend(found.keys().filter_map(scope => @all[scope].gives))
     if names.size == before { return found }
   }
+}
+
+// The scopes that name one of the variables, however many calls away.
+pub fn Plan.using(self, variables: Set<Variable>) -> Set<Scope> {
+  leading_to(@all, mentions => mentions.variables.has_any(variables))
+}
+
+// Those that may make or have an object of one of the classes, or that name the attribute.
+pub fn Plan.handling(self, classes: [Scope], title: Text?, program: Program) -> Set<Scope> {
+  bases = Set.of(classes.flat_map(class => program.lineage(class)))
+  leading_to(@all, mentions => {
+    classes.any(class => mentions.functions.has(class))
+      or (mentions.own is some((_, class)) and bases.has(class))
+      or (title is some(name) and mentions.attributes.has(name))
+  })
 }
 
 // It's among the words of code that may set a field without naming it.
@@ -112,7 +128,7 @@ pub fn plan(program: Program, assigned: Assigned) -> Plan {
     .union(scopes_where(all, mentions => mentions.has_sort))
     .union(leading_to(all, mentions => mentions.tables.has_any(tables)))
   has_inserts = all.any((_, mentions) => mentions.has_insert)
-  Plan { scopes, tables: tables.keys(), has_inserts, all }
+  Plan { scopes, searching, tables: tables.keys(), has_inserts, all }
 }
 
 fn scopes_where(all: Map<Scope, Mentions>, is_wanted: fn(Mentions) -> Bool) -> Set<Scope> {

@@ -353,6 +353,16 @@ pub fn State.relies_on_items(self, is_wanted: fn([Ref]) -> Bool) -> Bool {
     or @values.any(value => value.relies_on_items() and is_wanted(value.refs))
 }
 
+// Each wanted term that a search may rely on, with the things that its list may be.
+pub fn State.reliances(self, is_wanted: fn(Term) -> Bool) -> List<(List<Ref>, Term)> {
+  var found = Set<(List<Ref>, Term)>()
+  for value in @values {
+    for term in value.known.likely.terms_where(is_wanted) { found.add((copy value.refs, term)) }
+  }
+
+  found.into_list()
+}
+
 // Whether any list's order rests on one of these terms.
 pub fn State.relies_on(self, wanted: [Term]) -> Bool {
   @values.any(value => not value.known.terms_where(term => wanted.has(term)).is_empty())

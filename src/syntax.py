@@ -269,6 +269,7 @@ class Reader:
         self.getters = []
         self.subscripts = {}  # those that are read at an index that's a variable, by that variable
         self.bindings = {}
+        self.captured = set()
         self.has_unknown_names = False
 
     def script(self, tree):
@@ -279,7 +280,7 @@ class Reader:
             self.names.scope, body, self.functions, self.classes, self.getters, self.bindings,
             self.has_unknown_names, *patches_in(tree), sorted(self.modules),
             [module_of(node) for node in own_nodes(tree.body) if is_star(node)], self.exports(tree),
-            private.written, sorted(private.spelled_out),
+            self.captured, private.written, sorted(private.spelled_out),
         )
 
     def exports(self, tree):
@@ -305,7 +306,10 @@ class Reader:
         self.names = self.names.outer
 
     def variable(self, name):
-        return Variable(self.names.owner_of(name).scope, name)
+        variable = Variable(self.names.owner_of(name).scope, name)
+        if variable.scope != self.names.scope:
+            self.captured.add(variable)
+        return variable
 
     def bind(self, name, binding=Binding.varying):
         variable = self.variable(name)

@@ -223,6 +223,7 @@ pub data Script {
   imports: List<Text>,               // the modules that it may import, as it names them
   stars: List<Text>,                 // those that it imports * from
   exports: Exports,
+  captured: Set<Variable>,         // those that are used from a scope inside their own
   private_names: Map<Text, Text>,  // how each is written, as `_Desk__rows` is `__rows`
   spelled_out: List<(Int, Text)>,  // the calls' lines that write such a name in full
 }

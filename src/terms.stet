@@ -61,6 +61,15 @@ pub fn Table.study(edit self, term: Term, names: Names) {
   })
 }
 
+pub fn Table.reads(self, term: Term) -> List<Read> {
+  @readings.get(term) else @formulas[term].reads_as_key()
+}
+
+// Whether it reads more than the item, as it does a table of ranks.
+pub fn Table.reads_outside(self, term: Term) -> Bool {
+  (@readings.get(term) else return false).any(read => read.start is :variable(_) | :held(_))
+}
+
 pub fn Table.reads_any(self, term: Term, is_wanted: fn(Read) -> Bool) -> Bool {
   if @readings.get(term) is some(reads) { return reads.any(is_wanted) }
   @formulas[term].reads_as_key().any(is_wanted)
@@ -69,11 +78,10 @@ pub fn Table.reads_any(self, term: Term, is_wanted: fn(Read) -> Bool) -> Bool {
 // The names of the fields and places that the term reads, and the variables.
 pub fn Table.names_read(self, term: Term) -> (List<Text>, List<Variable>) {
   formula = @formulas[term]
-  reads = @readings.get(term) else formula.reads_as_key()
+  reads = @reads(term)
   (
     formula.fields + reads.flat_map(read => read.path.filter_map(link => link.name())),
-    formula.variables
-      + reads.filter_map(read => if read.start is :variable(name) { name } else { none }),
+    formula.variables + reads.filter_map(read => read.variable()),
   )
 }
 

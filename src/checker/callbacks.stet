@@ -70,7 +70,7 @@ fn Checker.call_back(
 // The scripts' functions that the thing may be, and the object that they're bound to. If it may be
 // a method of a list or a dict, this makes that change.
 fn Checker.callees_at(edit self, ref: Ref, site: Site) -> (List<Site>, List<Ref>) {
-  if ref.root is :function(function) and ref.path.is_empty() { return ([function], []) }
+  if ref.root is :function(_, function) and ref.path.is_empty() { return ([function], []) }
   some(:attribute(title)) = ref.path.last() else return ([], [])
   owner: List<Ref> = [Ref { ..ref, path: ref.path[..ref.path.size - 1] }]
   if library.update_by(".{title}") is not none {

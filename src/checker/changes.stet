@@ -59,6 +59,7 @@ fn Checker.apply(edit self, edited: Edited, site: Site, direct: Temp? = none) {
   @watch_edit(edited, site)
   @outdate_places(edited, site)
   @outdate_parts(edited, direct, site)
+  @outdate_keys_by_edit(edited, site)
   if not @has_order_to_lose() { return }
   change = Change.new(edit @graph, @orderings, thing.refs, how, thing.is_new)
   reordering = @ordering_reads.filter(read => change.affects([], read))
@@ -114,6 +115,7 @@ fn Checker.outdate_counts(edit self, thing: [Ref], site: Site) {
 
 fn Checker.has_order_to_lose(self) -> Bool {
   @state.relies_on_items(list => list.any(ref => @graph.may_hold_things(ref)))
+    or not @state.reliances(term => @table.reads_outside(term)).is_empty()
 }
 
 fn removal(link: Link) -> Edit {

@@ -142,6 +142,9 @@ fn Checker.run_body(edit self, function: Function, call: Site) -> Temp {
   @context = @context_of(outer_context, call)
   outer_returns = @take_exit(:returned)
   @frames.push(Frame { function: function.site, scope: function.scope, call })
+  for parameter in function.parameters {
+    @note_captured(parameter.variable, copy @state.peek(:local(parameter.variable))?.refs else [])
+  }
 
   @block(function.body)
   @merge(@take_exit(:returned), function.site)

@@ -3,7 +3,8 @@ part of checker
 
 // The things that an expression gave, once it has been worked out.
 fn Checker.refs_of(edit self, expr: Expr) -> List<Ref> {
-  if @function_named(expr) is some(function) { return [Ref { root: :function(function) }] }
+  if @function_named(expr) is some(function) { return [@function_ref(function)] }
+  if @getter_named(expr) is some(getter) { return [getter] }
   if @names.variable_of(expr) is some(variable) {
     return @state.peek(@slot_of_variable(variable))?.refs else @all_held(variable)
   }
@@ -79,7 +80,12 @@ fn Checker.may_give(edit self, result: Temp, refs: [Ref]) {
 // `result` has just been worked out from `expr`.
 fn Checker.note_holdings(edit self, expr: Expr, result: Temp) {
   if expr.form is :function | :unseen(_) and @function_named(expr) is some(function) {
-    @state.value(result).refs = [Ref { root: :function(function) }]
+    @state.value(result).refs = [@function_ref(function)]
+    return
+  }
+
+  if expr.form is :call(_) and @getter_named(expr) is some(getter) {
+    @state.value(result).refs = [getter]
     return
   }
 
@@ -165,6 +171,11 @@ fn Checker.note_result(edit self, call: Call, result: Temp, site: Site) {
 
   if found?.0 is none | some(:parts) and refs == [Ref { root: :returned(@context, site) }] {
     @put_arguments(refs, call)
+  }
+
+  if found?.0 is none | some(:parts | :wrapper)
+      and refs == [Ref { root: :returned(@context, site) }] {
+    @note_wrapped(refs[0].root, call)
   }
 
   some((gives, operands)) = found else return

@@ -99,6 +99,7 @@ fn Checker.outdate(edit self, variable: Variable, site: Site) {
     and @names.program.binding(variable) is some(:once(_))
   if is_first { return }
   @invalidate(@table.using_variable(variable), site)
+  @outdate_keys_by_name(variable, site)
   @reorder_by(variable, site)
   if edit @side is some(preview) and @names.program.binding(variable) is some(:remote) {
     preview.assigned.add(variable)
@@ -110,6 +111,7 @@ fn Checker.bind_variable(edit self, variable: Variable, value: Temp, site: Site)
   for edit pass in @state.passes { pass.forget(variable) }
   @bind_slot(@slot_of_variable(variable), value, variable.name)
   @graph.put([Ref { root: :named(variable) }], [], @state.value(value).refs)
+  @note_captured(variable, copy @state.value(value).refs)
   @may_raise(site)
 }
 

@@ -288,6 +288,7 @@ fn Checker.lend_to(edit self, edit other: Checker) {
   swap(edit @contexts, edit other.contexts)
   swap(edit @assigned, edit other.assigned)
   swap(edit @later, edit other.later)
+  swap(edit @closures, edit other.closures)
   swap(edit @has_inserts, edit other.has_inserts)
   swap(edit @tables, edit other.tables)
   swap(edit @altered, edit other.altered)

@@ -15,7 +15,7 @@ data Survey {
 
 fn Checker.find_kept_orders(edit self, plan: Plan) {
   program = @names.program
-  var surveyor = Checker { names: Names { program }, survey: Survey {} }
+  var surveyor = Checker { names: Names { program }, plan: @plan, survey: Survey {} }
   @keeps.helpers = plan.helpers(program)
   @lend_findings(edit surveyor)
 
@@ -34,6 +34,7 @@ fn Checker.find_kept_orders(edit self, plan: Plan) {
 fn Checker.lend_findings(edit self, edit other: Checker) {
   @lend_to(edit other)
   swap(edit @history, edit other.history)
+  swap(edit @scenes, edit other.scenes)
   swap(edit @keeps, edit other.keeps)
   swap(edit @ordering_reads, edit other.ordering_reads)
   swap(edit @ordering_variables, edit other.ordering_variables)
@@ -113,9 +114,10 @@ fn Checker.survey_round(edit self, plan: Plan, keeps: [Keep]) -> Bool {
 fn Checker.surveying(self) -> edit Survey { @survey else panic("it's a surveyor") }
 
 // The scopes that may get at the list, or at what its keys read.
-fn Checker.possible_spoilers(self, keep: Keep, plan: Plan) -> Set<Scope> {
-  order = @keeps.kept[keep].order
+fn Checker.possible_spoilers(edit self, keep: Keep, plan: Plan) -> Set<Scope> {
+  order = copy @keeps.kept[keep].order
   if order == Order {} { return Set() }
+  @start(keep.class)
   var words = Set<Text>(), variables = Set<Variable>()
   for alias, keeps in @surveying().aliases {
     if not keeps.has(keep) { continue }
@@ -127,6 +129,13 @@ fn Checker.possible_spoilers(self, keep: Keep, plan: Plan) -> Set<Scope> {
     (fields, named) = @table.names_read(term)
     words.extend(fields)
     variables.extend(named.map(variable => @names.home(variable)))
+    if not @table.formula(term).is_pure {
+      for read in @hidden_reads([Ref { root: :given(unmet_lists(keep)) }], term) {
+        words.extend(read.path.filter_map(link => link.name()))
+        if read.variable() is some(variable) { variables.add(@names.home(variable)) }
+      }
+    }
+
     if @table.compares_item(term) {
       words.extend(
         @ordering_reads.keys().flat_map(read => read.path.filter_map(link => link.name()))

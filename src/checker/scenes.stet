@@ -1,0 +1,31 @@
+// Code that's run alone doesn't see what other code has set up, such as the key that a constructor
+// keeps. So that code is run once by itself, and what it has put where is looked at afterward.
+part of checker
+
+// What a script or a function has left. `own` is as in a Checker.
+data Scene { graph: Graph, closures: Closures, own: (Variable, List<Scope>)? }
+
+data Scenes {
+  by_scope: Map<Scope, Scene> = Map(),
+  keys: Map<Home, HomeReads> = Map(),
+  bodies: Map<Site, List<Read>> = Map(),  // what each function reads, if it's called with an item
+}
+
+// A checker that has just run the scope. Returns none if that has no lines of its own.
+fn Checker.revisit(edit self, scope: Scope) -> Checker? {
+  program = @names.program
+  if not @scenes.by_scope.has(scope) {
+    var runner = Checker { names: Names { program }, orderings: copy @orderings }
+    if not runner.run_alone(scope) { return none }
+    runner.graph.rest()
+    _ = runner.graph.sources([])  // Each copy would otherwise work out the edges again.
+    @scenes.by_scope[scope] = Scene {
+      graph: runner.graph,
+      closures: runner.closures,
+      own: runner.own,
+    }
+  }
+
+  Scene { graph, closures, own } = copy @scenes.by_scope[scope]
+  Checker { names: Names { program }, plan: @plan, root: scope, graph, closures, own }
+}
