@@ -1102,3 +1102,54 @@ test "a changed rank counts if the key is kept in a variable, or made by a funct
 
   expect outcome_of_all([("ranks.py", script)]) == (1, report)
 }
+
+test "a change through the name that a with block gives counts" {
+  script = """
+    from bisect import bisect_left
+    from contextlib import contextmanager
+
+    class Register:
+        def __init__(self, days):
+            self.entries = sorted(days)
+
+        def __enter__(self):
+            return self
+
+        def __exit__(self, *error):
+            pass
+
+        def add(self, day):
+            self.entries.append(day)
+
+    class Diary:
+        def __init__(self, days):
+            self.visits = sorted(days)
+
+        @contextmanager
+        def editing(self):
+            yield self.visits
+
+    register = Register([5, 3, 9])
+    with register as opened:
+        print(bisect_left(register.entries, 5))
+        opened.add(1)
+    print(bisect_left(register.entries, 1))
+
+    diary = Diary([5, 3, 9])
+    with diary.editing() as rows:
+        rows.append(1)
+    print(bisect_left(diary.visits, 1))
+    """
+
+  report = """
+    office.py:29: unmet-order: bisect_left needs `register.entries` sorted by value, but it's in no known order
+      office.py:6: established here: sorted by value
+      office.py:15: destroyed here: items are added
+    office.py:34: unmet-order: bisect_left needs `diary.visits` sorted by value, but it's in no known order
+      office.py:19: established here: sorted by value
+      office.py:33: destroyed here: items are added
+
+    """
+
+  expect outcome_of_all([("office.py", script)]) == (1, report)
+}
