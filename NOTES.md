@@ -48,7 +48,8 @@ Rules 2 and 8 to 10 also assume these, since every search would be reported othe
 - Objects that come from outside the scripts share no items. So code that changes an item's key and then
   sorts one object's list doesn't spoil the class's kept order.
 - A bound of a `range` isn't negative, unless it's written like `-3` or `-n`.
-- Only `contextlib.suppress` swallows an exception, and a key function always gives the same answer.
+- Only `contextlib.suppress` swallows an exception, or a `@contextmanager` that's followed and is seen to.
+  A key function always gives the same answer.
 - A value's `.year`, `.date()`, `[0]` and `[:n]` lead its order, as a date's or a tuple's do. So times that
   are sorted together are in one time zone.
 - A table of constants is as it was written, if it's a tuple or its name is in capitals, unless some
@@ -77,7 +78,7 @@ Rules 2 and 8 to 10 also assume these, since every search would be reported othe
   `save(register)`, and a method that calls `notify(self)` spoils its class. An object of unknown class
   keeps it.
 - Calls are followed about 16 deep, and 200 beneath any one call. Recursive and decorated functions,
-  coroutines, and those with `*args` or `**kwargs` aren't followed. A generator is followed only for the
+  coroutines, and those with `*args` or `**kwargs` aren't followed, except as the manager of a `with … as`. A generator is followed only for the
   order of what it yields, so a search in it is judged alone.
 - Where an object's class isn't known, any of the scripts' methods with a call's name may be the one. If
   that appends to a list that the caller already has, it keeps its order only if it then sorts it, and

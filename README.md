@@ -172,6 +172,15 @@ Lists in a tuple each keep their own order and identity.
     For the rest of that script or function, any change or method call destroys every order, and calls
     within calls aren't followed. So correct searches can be reported there, and it can spoil kept orders.
 
+## With blocks
+A change through the name that `with … as` gives counts as it would without the block. The `__enter__` and
+`__exit__` of an object that's seen to be made are followed, and so is a `@contextmanager` that's called in the
+`with` itself. So one that sorts on the way out restores the order.
+
+Any other manager may give itself, what it yields, or what any of the scripts' `__enter__` methods returns,
+unless unseen code makes it in the `with` itself, as `open` does. A sort on its way out doesn't count, so a change
+in its block is reported, though it may be right.
+
 ## Keys that are kept
 A key rests on all that it reads, wherever it's kept: in a variable, a dict or an attribute, or inside another
 function as a closure, a default or a `partial`. So after `by_rank = rank.get`, a change to `rank` destroys an
@@ -263,6 +272,7 @@ Nothing is checked at run time in place of a proof.
 - test/packages.py has Python judge each way to write an import, and checks that no verdict depends on how the
   scripts' paths are spelled.
 - test/kept_keys.py has Python judge each way to keep a key, and to change what it reads or something else.
+- test/with_blocks.py has Python judge each way to open a list by `with … as`, and to leave the block.
 - test/holders.py has Python judge random programs that put lists in objects, dicts and tuples. Where a
   search passes on a kept order, it runs random sequences of the methods and functions.
 - test/insertions.py has Python judge random lines between a search and an insert, and checks that they get

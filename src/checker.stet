@@ -19,6 +19,7 @@ part checker/keeps
 part checker/keys
 part checker/lists
 part checker/loops
+part checker/managers
 part checker/methods
 part checker/objects
 part checker/parts
@@ -82,6 +83,7 @@ type Checker {
   loop_depth: Size = 0,
   catchers: Size = 0,  // how many try and with blocks are open
   frames: List<Frame> = [],
+  managers: List<Managed> = [],
   passed: List<(Variable, Formula)> = [],  // the callers' variables that parameters stand for
   context: Int = 0,                        // numbers the chain of calls that led here
   contexts: Map<(Int, Site), Int> = Map(),

@@ -135,6 +135,7 @@ pub table result_of(name: Str) -> Gives? {
   "itertools.groupby"                         => :groups
   "itertools.chain.from_iterable" or "sum"    => :flattened
   "itertools.repeat" or "statistics.LinearRegression" => :operands
+  "contextlib.nullcontext" or "contextlib.closing" or "contextlib.aclosing" => :operands
   "map" or "itertools.starmap"                => :results
   "functools.partial"                         => :wrapper
   ".popitem"                                  => :pair
@@ -181,6 +182,9 @@ pub table update_by(name: Str) -> Update? {
   ".clear" or ".popitem" or ".subtract"       => :only(:replaced)
   else                                        => none
 }
+
+// The methods of an `ExitStack` that give what a `with` would.
+pub fn is_opener(title: Str) -> Bool { title is "enter_context" | "enter_async_context" }
 
 pub fn is_log_method(title: Str) -> Bool {
   title is "debug" | "info" | "warning" | "error" | "exception" | "critical"

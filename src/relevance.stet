@@ -68,6 +68,9 @@ pub fn Plan.handling(self, classes: [Scope], title: Text?, program: Program) -> 
   })
 }
 
+// The methods that give a `with` its value.
+const openers: List<Text> = ["__enter__", "__aenter__"]
+
 // It's among the words of code that may set a field without naming it.
 const any_field = "__dict__"
 
@@ -166,6 +169,7 @@ fn Mentions.add_block(edit self, body: [Statement], names: Names) {
     (exprs, blocks) = statement.action.parts()
     for expr in exprs + statement.action.targets() { @add(expr, names) }
     for block in blocks { @add_block(block, names) }
+    if statement.action is :manage(_, some(_), _, _) { @words.extend(openers) }
   }
 }
 
@@ -209,6 +213,7 @@ fn Mentions.add(edit self, expr: Expr, names: Names) {
 
 fn Mentions.add_attribute(edit self, owner: Expr, title: Text, names: Names) {
   @words.add(title)
+  if library.is_opener(title) { @words.extend(openers) }
   if @own is some((object, class)) and is_own(owner, object, names) {
     methods = names.program.own_methods(class, title)
     @functions.extend(methods.map(method => names.program.functions[method].scope))

@@ -84,6 +84,19 @@ pub fn State.leave(edit self, scope: Scope, table: Table) {
   })
 }
 
+// The scope's variables, with what they hold now.
+pub fn State.hold_locals(edit self, scope: Scope) -> List<(Slot, Temp)> {
+  own = @slots.filter_map((slot, id) => {
+    if slot is :local(variable) and variable.scope == scope { (copy slot, id) } else { none }
+  })
+
+  own.map(((slot, id)) => (slot, @hold_id(id)))
+}
+
+pub fn State.bind_all(edit self, held: [(Slot, Temp)]) {
+  for (slot, temp) in held { @bind(slot, temp) }
+}
+
 pub data Mark { temps: Size, passes: Size }
 
 pub fn State.mark(self) -> Mark { Mark { temps: @temps.size, passes: @passes.size } }

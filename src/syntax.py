@@ -551,7 +551,8 @@ class Reader:
             Parameter(self.bind(arg.arg, Binding.parameter), arg in positional, arg in packed, fallback)
             for arg, fallback in zip(every_arg, fallbacks)
         ]
-        is_generator = any(isinstance(n, (ast.Yield, ast.YieldFrom)) for n in own_nodes(body))
+        yields = {type(n) for n in own_nodes(body) if isinstance(n, (ast.Yield, ast.YieldFrom))}
+        is_generator = bool(yields)
         kind = FunctionKind.coroutine if isinstance(node, ast.AsyncFunctionDef) else FunctionKind.direct
         self.functions.append(Function(
             site=site,
@@ -565,6 +566,7 @@ class Reader:
             is_method=isinstance(outer.node, ast.ClassDef),
             role=role_of(node, outer),
             is_decorated=bool(decorators_of(node)),
+            is_manager=yields == {ast.Yield} and decorators_of(node) in (["contextmanager"], ["asynccontextmanager"]),
             is_property=any(name in ("property", "cached_property", "setter") for name in decorators_of(node)),
             fields_read=fields_of(node, ast.Load),
             fields_written=fields_of(node, ast.Store),
@@ -702,7 +704,7 @@ class Reader:
         self.functions.append(Function(
             site, "generator", self.names.scope, outer_scopes, [Parameter(given, True, False, None)], body,
             FunctionKind.expression, is_plain=False, is_method=False, role=Role.wrapped, is_decorated=False,
-            is_property=False, fields_read=[], fields_written=[],
+            is_manager=False, is_property=False, fields_read=[], fields_written=[],
         ))
         return site
 

@@ -154,7 +154,8 @@ pub data Function {
   is_method: Bool,
   role: Role,
   is_decorated: Bool,
-  is_property: Bool,        // or a cached one, or a property's setter
+  is_manager: Bool,  // It's a `@contextmanager` that has no other decorator, and no `yield from`.
+  is_property: Bool,  // or a cached one, or a property's setter
   fields_read: List<Text>,  // the attributes and constant subscripts that it mentions
   fields_written: List<Text>,
 }

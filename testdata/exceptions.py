@@ -104,3 +104,30 @@ else:
     xs.sort(key=date)
 bisect(xs, day, key=date)
 xs.sort(key=date)
+
+# What unseen code makes for a with is none of the scripts' objects, but one that's kept may be.
+class Desk:
+    def __init__(self):
+        self.queue = sorted(load())  # A
+    def __enter__(self):
+        return self.queue
+    def find(self):
+        bisect(self.queue, day)  # unmet A B C
+def export():
+    with database.cursor() as cursor, open(path) as file:
+        copy_rows(cursor, file)
+desk = load()
+def admit():  # C
+    with desk as rows:
+        rows.append(new)  # B
+
+# A search in a manager sees what the block has done.
+from contextlib import contextmanager
+@contextmanager
+def checked(rows):
+    rows.sort()  # A
+    yield rows
+    bisect(rows, day)  # unmet A B C
+with checked(load()) as rows:  # C
+    bisect(rows, day)
+    rows.append(new)  # B

@@ -46,6 +46,12 @@ fn Checker.split(edit self, test: Expr) -> State {
 
 // A constant such as DEBUG doesn't count, since it's there to be changed.
 fn Checker.settled_truth(self, test: Expr) -> Bool? {
+  if test.form is :operation([_, symbol], [left, right])
+      and symbol is "is" | "is not"
+      and @is_no_error(left) {
+    return if @names.meaning(left) == @names.meaning(right) { symbol == "is" } else { none }
+  }
+
   is_argument = test.form is :variable(variable) and @names.arguments.has(variable)
   if is_argument or test.form is :constant(_) { @truth_of(test) } else { none }
 }

@@ -4,7 +4,7 @@ part of checker
 
 // A function that's passed around may be called with anything.
 fn Checker.note_mention(edit self, expr: Expr) {
-  if @names.meaning(expr) is :function(function) { @escaped.add(function) }
+  if @names.meaning(expr) is :function(function) | :decorated(function) { @escaped.add(function) }
 }
 
 fn Checker.escape_constructor(edit self, class: Scope) {

@@ -31,23 +31,60 @@ fn Checker.manage(
   is_async: Bool,
   site: Site,
 ) {
+  if is_async { @note_suspended() }
+  if target is some(name) and @manage_by_generator(manager, name, body, site) {
+    if is_async { @note_suspended() }
+    return
+  }
+
   value = @evaluate(manager)
   @state.share(value, is_stored: true)
   mark = @state.mark()
-  closing = Closing.manager(value, @refs_of(manager), is_async)
-  @run_closing(closing, site)  // The same code runs on the way in.
-  if target is some(name) { @assign(name, @taken(site)) }
+  things = @refs_of(manager)
+  title = if is_async { "__aenter__" } else { "__enter__" }
+  var handling = Handling.by_object
+  if target is some(name) and @follow_special(value, title, site) is some(given) {
+    handling = :followed
+    @assign(name, given)
+  } else {
+    // The same code runs on the way in.
+    @run_closing(:manager(value, things, is_async, handling), site)
+    if target is some(name) {
+      is_foreign = is_foreign_manager(manager, things)
+      if not is_foreign and @state.value(value).shape is none { handling = :by_name }
+      refs = if is_foreign {
+        things + links.inside(things, [:element])
+      } else {
+        @entered(things, site)
+      }
+
+      @assign(name, @taken_from(refs, site))
+    }
+  }
+
+  is_suppress =
+    manager.form is :call(call) and @names.meaning(call.callee) == :library("contextlib.suppress")
+  outer = @guard_block(body, mark, is_suppress, site)
+  @close(outer, mark, :manager(value, things, is_async, handling), site)
+}
+
+// Runs the block of a `with`, and returns the exits that were reached before it.
+fn Checker.guard_block(
+  edit self,
+  body: [Statement],
+  mark: state.Mark,
+  is_suppress: Bool,
+  site: Site,
+) -> Map<Exit, State> {
   outer = @begin_catching(site)
   @block(body)
 
   // Any manager may swallow an exception, but few do.
   var swallowed = @exits.get(:raised) else State.unreachable()
-  is_suppress =
-    manager.form is :call(call) and @names.meaning(call.callee) == :library("contextlib.suppress")
   if not is_suppress { swallowed.make_unlikely() }
   swallowed.unwind(mark)
   @merge(swallowed, site)
-  @close(outer, mark, closing, site)
+  outer
 }
 
 // Returns the exits that were reached before the block.
@@ -58,7 +95,10 @@ fn Checker.begin_catching(edit self, site: Site) -> Map<Exit, State> {
   outer
 }
 
-type Closing = finally(read List<Statement>) | manager(Temp, List<Ref>, is_async: Bool)
+type Closing = finally(read List<Statement>) | manager(Temp, List<Ref>, is_async: Bool, Handling)
+
+// How a manager's own methods are found and run. They're only previewed unless they're `followed`.
+type Handling = followed | by_object | by_name
 
 // Runs the closing code on each way out of the block, and then lets that go on.
 fn Checker.close(
@@ -75,7 +115,7 @@ fn Checker.close(
     if path.reach is :unreachable { continue }
     @state = path
     @state.unwind(mark)
-    @run_closing(closing, site)
+    @run_closing(closing, site, is_raised: exit is :raised | :thrown)
     @leave(exit, site)
   }
 
@@ -83,7 +123,7 @@ fn Checker.close(
   @run_closing(closing, site)
 }
 
-fn Checker.run_closing(edit self, closing: Closing, site: Site) {
+fn Checker.run_closing(edit self, closing: Closing, site: Site, is_raised: Bool = false) {
   match closing {
     :finally(statements) => {
       // What a loop in it learned on one way out says nothing about another.
@@ -91,9 +131,15 @@ fn Checker.run_closing(edit self, closing: Closing, site: Site) {
       @block(statements)
       @heads = heads
     }
-    :manager(value, things, is_async) => {
+    :manager(value, things, is_async, handling) => {
       if is_async { @note_suspended() }
       @unseen(site)
+      title = if is_async { "__aexit__" } else { "__exit__" }
+      if handling is :followed and @follow_special(value, title, site, not is_raised) is not none {
+        return
+      }
+
+      if handling is :by_name { _ = @preview_specials(things, [title], site) }
       @run_special(value, ["__enter__", "__exit__", "__aenter__", "__aexit__"], [], site)
       @resume(things, site)
     }

@@ -161,6 +161,10 @@ fn Checker.note_result(edit self, call: Call, result: Temp, site: Site) {
     @wrap_operands(name, call, result, site)
   }
 
+  if call.callee.form is :attribute(_, title) and library.is_opener(title) {
+    @may_give(result, @entered(@all_refs(call), site))
+  }
+
   found = @builtin(call, library.result_of)
   is_dict = found?.0 is some(:dict | :empty_dict)
   refs = if is_dict { @make_dict(result, site) } else { copy @state.value(result).refs }

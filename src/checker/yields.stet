@@ -259,6 +259,7 @@ fn yielded(scope: Scope) -> Variable { Variable { scope, name: "yield" } }
 fn Checker.yield(edit self, value: Expr, is_all: Bool, site: Site) -> Temp {
   frame = copy @frames.last() else panic("Python refuses a yield outside a function")
   given = if is_all { @consume(value) } else { @evaluate(value) }
+  if not is_all and @open_block(given, site) { return @arrival(site) }
   if not is_all { @state.share(given, is_stored: true) }
   path: List<Link> = if is_all { [:member] } else { [] }
   @put_refs([paused(@context, frame.function)], [:element], @inside(value, path))
