@@ -1153,3 +1153,70 @@ test "a change through the name that a with block gives counts" {
 
   expect outcome_of_all([("office.py", script)]) == (1, report)
 }
+
+test "an imported list starts in the order that its script leaves it in" {
+  nightly = """
+    from bisect import bisect_left
+    from store import waiting, admit, ahead_of
+
+    print(bisect_left(waiting, 5))
+    print(ahead_of(5))
+    admit(1)
+    print(bisect_left(waiting, 1))
+    """
+
+  store = """
+    from bisect import bisect_left
+
+    waiting = sorted(load())
+
+    def admit(day):
+        waiting.append(day)
+
+    def ahead_of(day):
+        return bisect_left(waiting, day)
+    """
+
+  report = """
+    nightly.py:7: unmet-order: bisect_left needs `waiting` sorted by value, but it's in no known order
+      store.py:3: established here: sorted by value
+      store.py:6: destroyed here: items are added
+
+    """
+
+  expect outcome_of_all([("nightly.py", nightly), ("store.py", store)]) == (1, report)
+}
+
+test "what a script does as it's imported counts, and an import makes no sort needless" {
+  late = """
+    from store import waiting
+
+    waiting.append(1)
+    """
+
+  nightly = """
+    from bisect import bisect_left
+    import late
+    import store
+
+    print(bisect_left(store.offers, 8))
+    print(bisect_left(store.waiting, 1))
+    store.visits.sort()
+    """
+
+  store = """
+    waiting = sorted([5, 3, 9])
+    offers = sorted([8, 2])
+    visits = sorted([7, 4])
+    """
+
+  report = """
+    nightly.py:6: unmet-order: bisect_left needs `store.waiting` sorted by value, but it's in no known order
+      store.py:1: established here: sorted by value
+      late.py:3: destroyed here: items are added
+
+    """
+
+  expect outcome_of_all([("late.py", late), ("nightly.py", nightly), ("store.py", store)])
+    == (1, report)
+}
