@@ -31,6 +31,8 @@ class Run:
         self.import_("main")
 
     def import_(self, name, scope=None, _=None, wanted=(), level=0):
+        if name == "importlib":
+            return types.SimpleNamespace(import_module=self.load)
         name = importlib.util.resolve_name("." * level + name, scope and scope["__package__"])
         if not (module := self.load(name)):
             return __import__(name, fromlist=wanted)
