@@ -133,5 +133,10 @@ Rules 2 and 8 to 10 also assume these, since every search would be reported othe
 - A file that's named twice, by any paths, is read once, and reports use the first.
 - A script that isn't in a package is only found from its own folder or one below that, whatever `sys.path` has.
 - A private name such as `__rows` is `_Desk__rows` inside `class Desk`, as in Python. Reports keep it as written.
+- An imported list that its own script never puts in any order is reported as coming from the importer's line.
+  One that's imported empty is in every order, until it's sorted or added to.
+- An import that may or may not have run before, as after `if ready: import late`, counts both ways. So does one
+  in a function that's judged alone, unless its script imports the same at its top level.
+- `importlib.import_module` counts as an import if it's given a constant.
 - `if DEBUG:` is a real branch, even if DEBUG is always false.
 - A script that Python would refuse, or that nests more than about 40 deep, is refused.

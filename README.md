@@ -72,6 +72,15 @@ If an import could mean several of them, **the nearest wins.** It's looked for i
 folder, and then in each folder above that. A package that isn't found so may be anywhere, and then the first by
 its full path wins. Apart from the script's own, a folder whose `__init__.py` is named is never a place to start.
 
+A script's first import of another runs that one's top level, apart from `if __name__ == "__main__":`. So an
+imported list starts in the order that its own script leaves it in, and what the imported scripts do to it counts.
+
+- An order that's only known from an import never makes a sort needless.
+- A function that's judged alone knows no order of a script's variable, imported or not.
+- A named script that isn't imported doesn't count, and nor does what unnamed ones do.
+- Each script that searches at its top level has all of its imports run for it. So 200 such scripts, which all
+  import each other, take about half a minute.
+
 ## Adding an item in two steps
 ```python
 place = bisect_right(waiting, new.date, key=lambda a: a.date)
@@ -269,8 +278,8 @@ Nothing is checked at run time in place of a proof.
 - test/every_way.py has Python judge combinations that those don't write: the ways to hold a list, to run
   a line now or later, to get at an item, to share a variable between scripts, and to write a key, a
   filter, a property or a search.
-- test/packages.py has Python judge each way to write an import, and checks that no verdict depends on how the
-  scripts' paths are spelled.
+- test/packages.py has Python judge each way to write an import, and what scripts do as they're imported. It
+  checks that no verdict depends on how the scripts' paths are spelled.
 - test/kept_keys.py has Python judge each way to keep a key, and to change what it reads or something else.
 - test/with_blocks.py has Python judge each way to open a list by `with … as`, and to leave the block.
 - test/holders.py has Python judge random programs that put lists in objects, dicts and tuples. Where a

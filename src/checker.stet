@@ -13,6 +13,7 @@ part checker/filters
 part checker/functions
 part checker/generators
 part checker/holdings
+part checker/imports
 part checker/indexes
 part checker/insertions
 part checker/keeps
@@ -72,6 +73,7 @@ type Checker {
   viewed: Map<(Int, Site), Temp> = Map(),  // the dict of each call such as `groups.values()`
   later: Later = Later {},
   closures: Closures = Closures {},
+  imports: Imports = Imports {},
   scenes: Scenes = Scenes {},
   orderings: Orderings = Map(),
   ordering_reads: Set<Read> = Set(),  // all that any of them reads
@@ -100,10 +102,10 @@ type Checker {
   anew: Map<(Site, List<Link>), Bool> = Map(),  // what `makes_anew` has found
   has_inserts: Bool = false,  // Searches leave no bookmarks otherwise.
   tables: List<Constants> = [],
-  altered: Map<Variable, Cause> = Map(),     // the tables that a line leaves in another order
-  sorts: Map<Site, Finding?> = Map(),        // It's none once the sort is found to be needed.
-  groupings: Map<(Int, Site), Use> = Map(),  // those that have been kept for later
-  unmet: Map<(Int, Site), Unmet> = Map(),
+  altered: Map<Variable, Cause> = Map(),          // the tables that a line leaves in another order
+  sorts: Map<Site, Finding?> = Map(),             // It's none once the sort is found to be needed.
+  groupings: Map<(Int, Site), Use> = Map(),       // those that have been kept for later
+  unmet: Map<(Scope, Int, Site), Unmet> = Map(),  // by its root and its context too
 }
 
 data Unmet {
@@ -115,6 +117,7 @@ data Unmet {
   call: Site?,       // the outermost
   is_on_self: Bool,  // The root is a method.
   is_once: Bool,
+  is_imported: Bool,  // Its script was run by an import, and not as the root.
 }
 
 pub fn check(program: Program) -> List<Finding> {
@@ -198,6 +201,7 @@ fn Checker.start(edit self, root: Scope, is_running: Bool = true) {
 
   @names.objects.clear()
   @later = Later {}
+  @imports = Imports {}
   @closures = Closures {}
   @groupings.clear()
   @exits.clear()

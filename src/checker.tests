@@ -167,3 +167,34 @@ test "other code that spoils a kept order" { check_samples("spoilers.py") }
 test "lists that are read from objects of unknown class" { check_samples("strangers.py") }
 
 test "inserts at the place that a search found" { check_samples("insertions.py") }
+
+// The lines of the reports on job.py, each followed by those of its notes.
+fn lines_for(job: Str, store: Str) -> List<(Text, List<Int>)> {
+  check(program_of([("job.py", "from bisect import *\n{job}"), ("store.py", store)])).map(found => {
+    ("{found.problem.name}", ([found.headline] + found.notes).map(note => note.line.number))
+  })
+}
+
+test "an imported list that's never in order comes from the line that imports it" {
+  store = each("xs = load()", "xs = [5, 3, 9]", "xs = sorted(load())\nwhile True: serve()")
+  expect lines_for("from store import xs\nbisect(xs, 1)", store) == [("unknown", [3, 2])]
+}
+
+test "an imported list that's empty is in every order, until it's sorted" {
+  expect lines_for("from store import xs\ninsort(xs, 1)\nbisect(xs, 1)", "xs = []") == []
+  expect lines_for("from store import xs\nxs.sort(key=abs)\nbisect(xs, 1)", "xs = []")
+    == [("unmet", [4, 3])]
+}
+
+test "a function that's judged alone knows nothing of an imported order" {
+  job = each(
+    "from store import xs\ndef f(): bisect(xs, 1)",
+    "def f():\n  import store; bisect(store.xs, 1)",
+  )
+  expect lines_for(job, "xs = sorted(load())") == [("unknown", [3, 3])]
+}
+
+test "a script's own report isn't repeated for its importers" {
+  store = "import bisect\nxs = sorted(load())\nxs.sort()\nxs.append(1)\nbisect.bisect(xs, 1)"
+  expect lines_for("import store", store) == [("unmet", [5, 2, 4]), ("needless", [3, 2])]
+}

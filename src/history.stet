@@ -59,6 +59,9 @@ pub fn History.add(edit self, take step: Step) -> StepId {
   @steps.size - 1
 }
 
+// The next step gets this number.
+pub fn History.size(self) -> Size { @steps.size }
+
 pub fn History.step(self, id: StepId) -> read Step { @steps[id] }
 
 pub fn History.is_from_kept(self, id: StepId) -> Bool { @from_kept.has(id) }

@@ -53,6 +53,33 @@ pub fn Modules.find(self, importer: Size, module: Str) -> Size? {
     else @by_stem[try @farther(real_path, module)]
 }
 
+// The scripts that the import runs: each package on the way to the module, and then that.
+pub fn Modules.run_by(self, importer: Size, module: Str) -> List<Size> {
+  var scripts = List<Size>()
+  if module.starts_with(".") {
+    scripts.append(@packages_at(folder_of(@locations[importer].real_path)))
+  }
+
+  for at, byte in module.bytes {
+    if byte == '.'
+        and at > 0
+        and module.bytes[at - 1] != '.'
+        and @find(importer, module[..at]) is some(package) {
+      scripts.push(package)
+    }
+  }
+
+  if @find(importer, module) is some(script) { scripts.push(script) }
+  scripts
+}
+
+// Those of the folder and of the ones above it, from the outermost in.
+fn Modules.packages_at(self, folder: Str) -> List<Size> {
+  var packages = if folder.is_empty() { List<Size>() } else { @packages_at(folder_of(folder)) }
+  if @package_at(folder) is some(package) { packages.push(package) }
+  packages
+}
+
 // The stem of a module that isn't beside its importer. Python never starts inside a package.
 fn Modules.farther(self, importer: Str, module: Str) -> Text? {
   if module.starts_with(".") { return none }

@@ -23,7 +23,7 @@ pub type Program {
   methods: Map<Text, List<Site>>,
   getters: Map<Text, List<Getter>>,
   modules: Modules,
-  imports: List<List<Size>>,  // the scripts that each one imports, anywhere in it
+  imports: List<List<Size>>,  // the scripts that each one imports, outside its functions
   homes: Map<Variable, Variable> = Map(),
 }
 
@@ -176,6 +176,16 @@ pub fn Names.constants(self, name: Expr) -> Constants? {
   if run is :mixed { none } else { Constants { variable, run, site: definition.site } }
 }
 
+// For a test such as `__name__ == "__main__"`, returns what it gives in the script that's started.
+pub fn Names.main_test(self, test: Expr) -> Bool? {
+  :comparison(left, is_equal, right) = test.form else return none
+  is_test = [left, right].any(side => side.form is :variable(Variable { name: "__name__", .. }))
+    and [left, right].any(
+      side => @meaning(side) is :constant(Constant { kind: :string("__main__"), .. })
+    )
+  if is_test { is_equal } else { none }
+}
+
 // Whether it's the logging module, or one of its loggers.
 pub fn Names.is_logger(self, expr: Expr) -> Bool {
   if @meaning(expr) == :library("logging") { return true }
@@ -192,7 +202,7 @@ fn Names.resolve(self, expr: Expr, hops: Int) -> Meaning {
     :class(found) => :class(found)
     :variable(variable) => @resolve_variable(variable, hops)
     :imported(full_name) => @resolve_import(expr.site.script, full_name, hops)
-    :call(call) => @resolve_getter(call, hops) else :unknown
+    :call(call) => @resolve_call(call, expr.site.script, hops) else :unknown
     :attribute(owner, field) => match @resolve(owner, hops) {
       :library(module) => @resolve_import(expr.site.script, "{module}.{field}", hops)
       :module(number) => @resolve_target(@program.target_in(number, field), hops)
@@ -228,9 +238,23 @@ fn Names.resolve_target(self, target: Target, hops: Int) -> Meaning {
   }
 }
 
-fn Names.resolve_getter(self, call: Call, hops: Int) -> Meaning? {
+// The module that a call of `import_module` names.
+pub fn Names.module_in(self, call: Call, hops: Int = 0) -> Text? {
+  [name] = call.arguments else return none
+  if @resolve(name, hops) is :constant(Constant { kind: :string(module), .. }) {
+    module
+  } else {
+    none
+  }
+}
+
+fn Names.resolve_call(self, call: Call, script: Size, hops: Int) -> Meaning? {
   if call.arguments.is_empty() or not call.keywords.is_empty() { return none }
   :library(maker) = @resolve(call.callee, hops) else return none
+  if maker == "importlib.import_module" and @module_in(call, hops) is some(module) {
+    return :module(try @program.modules.find(script, module))
+  }
+
   if maker is not "operator.attrgetter" | "operator.itemgetter" { return none }
 
   var constants = List<Constant>(), fields = List<Text>()

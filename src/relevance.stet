@@ -13,6 +13,9 @@ data Mentions {
   has_search: Bool = false,       // or a grouping
   has_insert: Bool = false,       // at a place that isn't a constant
   functions: Set<Scope> = Set(),  // and classes, and the methods that it names on `self`
+  lenders: Set<Scope> = Set(),    // the other scripts whose lists and objects it names
+  run: ScriptRun? = none,
+  imports: Set<Scope> = Set(),
   attributes: Set<Text> = Set(),  // those that it names on anything else
   words: Set<Text> = Set(),       // all its attributes, constants and keywords
   gives: Text? = none,            // its name, if it's a method that returns or yields something
@@ -22,10 +25,12 @@ data Mentions {
   tables: Set<Constants> = Set(),
 }
 
+type ScriptRun = started | imported
+
 pub type Plan {
   // of the scripts and functions that have to be run from their first line
   pub readonly scopes: Set<Scope>,
-  pub readonly searching: Set<Scope>,    // those among them that may lead to a search
+  pub readonly searching: Set<Scope>,    // those among them whose runs may come to a search
   pub readonly tables: List<Constants>,  // those that a search may rely on
   pub readonly has_inserts: Bool,        // that may be at a place which a search found
   all: Map<Scope, Mentions>,
@@ -122,16 +127,48 @@ pub fn plan(program: Program, assigned: Assigned) -> Plan {
     if function.is_method { all[function.outer_scopes[0]].functions.add(function.scope) }
   }
 
-  searching = leading_to(all, mentions => {
-    mentions.has_search or mentions.variables.any(variable => assigned.has(variable))
-  })
-
-  tables = Set.of(searching.keys().flat_map(scope => all[scope].tables.keys()))
-  scopes = searching
+  naming = leading_to(all, mentions => mentions.may_search(assigned))
+  searching = searching_runs(all, names, assigned)
+  tables = Set.of(naming.keys().flat_map(scope => all[scope].tables.keys()))
+  scopes = naming
+    .union(searching)
     .union(scopes_where(all, mentions => mentions.has_sort))
     .union(leading_to(all, mentions => mentions.tables.has_any(tables)))
   has_inserts = all.any((_, mentions) => mentions.has_insert)
   Plan { scopes, searching, tables: tables.keys(), has_inserts, all }
+}
+
+fn Mentions.may_search(self, assigned: Assigned) -> Bool {
+  @has_search or @variables.any(variable => assigned.has(variable))
+}
+
+// The scopes whose runs may come to a search, which may be in a script that they import. Such a
+// search only matters if it uses a third script's variables, or is in a method of an object there.
+fn searching_runs(all: Map<Scope, Mentions>, names: Names, assigned: Assigned) -> Set<Scope> {
+  var loads = as_run(all, :imported, names)
+  searchers = leading_to(loads, mentions => mentions.may_search(assigned))
+  exposed = searchers.intersection(leading_to(loads, mentions => not mentions.lenders.is_empty()))
+  for scope, edit mentions in loads {
+    mentions = Mentions { functions: mentions.imports, has_search: exposed.has(scope) }
+  }
+
+  importers = leading_to(loads, mentions => mentions.has_search)
+  leading_to(as_run(all, :started, names), mentions => {
+    mentions.may_search(assigned)
+      or mentions.imports.has_any(importers)
+      or mentions.lenders.has_any(searchers)
+  })
+}
+
+// The same, with only those lines of each script's top level that can run anything.
+fn as_run(take all: Map<Scope, Mentions>, run: ScriptRun, names: Names) -> Map<Scope, Mentions> {
+  for source in names.program.sources {
+    var mentions = Mentions { run }
+    mentions.add_block(source.script.body, names)
+    all[source.script.scope] = mentions
+  }
+
+  all
 }
 
 fn scopes_where(all: Map<Scope, Mentions>, is_wanted: fn(Mentions) -> Bool) -> Set<Scope> {
@@ -166,11 +203,26 @@ fn Mentions.add_function(edit self, function: Function, names: Names) {
 
 fn Mentions.add_block(edit self, body: [Statement], names: Names) {
   for statement in body {
+    if @run is not none and is_definition(statement, names) { continue }
+    if @run == :imported
+        and statement.action is :branch([arm], otherwise)
+        and names.main_test(arm.test) == true {
+      @add_block(otherwise, names)
+      continue
+    }
+
     (exprs, blocks) = statement.action.parts()
     for expr in exprs + statement.action.targets() { @add(expr, names) }
     for block in blocks { @add_block(block, names) }
     if statement.action is :manage(_, some(_), _, _) { @words.extend(openers) }
   }
+}
+
+fn is_definition(statement: Statement, names: Names) -> Bool {
+  :assign([target], value) = statement.action else return false
+  target.form is :variable(_)
+    and (value.form is :imported(_)
+      or names.meaning(value) is :function(_) | :decorated(_) | :class(_))
 }
 
 fn Mentions.add(edit self, expr: Expr, names: Names) {
@@ -197,10 +249,20 @@ fn Mentions.add(edit self, expr: Expr, names: Names) {
     }
   }
 
-  if names.variable_of(expr) is some(variable) { @variables.add(names.home(variable)) }
+  if names.variable_of(expr) is some(variable) {
+    home = names.home(variable)
+    @variables.add(home)
+    if home.scope.script != expr.site.script and names.meaning(expr) is :unknown {
+      @lenders.add(home.scope)
+    }
+  }
+
   if names.constants(expr) is some(table) { @tables.add(table) }
   match expr.form {
     :attribute(_, "sort") => @has_sort = true
+    :imports(modules) => @add_imports(modules, expr, names)
+    :call(call) if names.meaning(expr) is :module(_) and names.module_in(call) is some(module) =>
+      @add_imports([module], expr, names)
     :comprehension(found) => @add_block(found.loops, names)
     :function => for parameter in names.program.functions[expr.site].parameters {
       if parameter.fallback is some(fallback) { @add(fallback, names) }
@@ -209,6 +271,12 @@ fn Mentions.add(edit self, expr: Expr, names: Names) {
   }
 
   for operand in expr.form.operands() { @add(operand, names) }
+}
+
+fn Mentions.add_imports(edit self, modules: [Text], line: Expr, names: Names) {
+  program = names.program
+  scripts = modules.flat_map(module => program.run_by(line.site.script, module))
+  @imports.extend(scripts.map(script => program.sources[script].script.scope))
 }
 
 fn Mentions.add_attribute(edit self, owner: Expr, title: Text, names: Names) {

@@ -6,7 +6,7 @@ part state/parts
 part state/searched
 
 import ./bookmarks { Bookmark, Edition }
-import ./history { Event, History, Step }
+import ./history { Event, History, Step, StepId }
 import ./links { Link, Ref }
 import ./order { Order, Term }
 import ./passes { Pass }
@@ -28,7 +28,8 @@ pub type Reach = unreachable | unlikely | reachable
 
 pub type State {
   pub reach: Reach = :reachable,
-  pub passes: List<Pass> = [],  // those of each running `for`, from the outermost in
+  pub passes: List<Pass> = [],            // those of each running `for`, from the outermost in
+  pub imported: Map<Size, Bool> = Map(),  // whether each script that may have been run surely has
   slots: Map<Slot, ValueId> = Map(),
   temps: List<ValueId> = [],
   values: List<Value> = [],
@@ -64,6 +65,8 @@ fn State.hold_id(edit self, take id: ValueId) -> Temp {
   @temps.push(id)
   @temps.size - 1
 }
+
+pub fn State.steps(self) -> List<StepId> { @values.map(value => value.step) }
 
 pub fn State.bind(edit self, slot: Slot, temp: Temp) { @slots[slot] = @temps[temp] }
 
@@ -456,6 +459,7 @@ pub fn State.merge(
   var is_changed = @add_places_of(other, site, edit history)
   _ = other.add_places_of(self, site, edit history)
   for place, others in other.kept { @kept[place] = others }
+  if @imported != other.imported { is_changed = @merge_imported(other.imported) or is_changed }
   @end_passes(other.passes.size)
   other.end_passes(@passes.size)
   for at, edit pass in @passes {
@@ -533,6 +537,14 @@ pub fn State.merge(
 
   @values = values
   is_changed
+}
+
+// Returns whether that changed any.
+fn State.merge_imported(edit self, theirs: Map<Size, Bool>) -> Bool {
+  before = copy @imported
+  for script, edit is_sure in @imported { is_sure = is_sure and theirs.get(script) == true }
+  for script, _ in theirs { _ = @imported.get_or_insert(script, false) }
+  @imported != before
 }
 
 // Lets each slot and its parts be the things that it is in `other` too, and keep only the bookmark

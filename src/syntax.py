@@ -261,7 +261,7 @@ class Reader:
     def __init__(self, number, stars):
         self.number = number
         self.stars = stars
-        self.modules = set()  # those that it may import
+        self.modules = set()  # those that it imports outside its functions
         self.ids = itertools.count()
         self.names = None
         self.functions = []
@@ -504,8 +504,9 @@ class Reader:
                 hidden = self.names.hidden_after(node, self.names_bound_by)
                 named = [(name, prefix + name) for name in exports.names if name not in hidden]
             modules = [module, *(source for _, source in named)]
-        self.modules.update(modules)
-        start = Action.evaluate(self.made(node, Form.unseen([])))
+        if not any(isinstance(names.node, FUNCTIONS) for names in self.names.chain()):
+            self.modules.update(modules)
+        start = Action.evaluate(self.made(node, Form.imports(modules)))
         actions = [self.define(node, name, self.made(node, Form.imported(source))) for name, source in named]
         if actions and not is_sure:
             body = [self.statement(node, action) for action in actions]

@@ -16,8 +16,9 @@ pub data Expr { site: Site, form: Form }
 pub type Form =
   | variable(Variable)
   | constant(Constant)
-  | imported(Text)  // what an import gives, such as bisect.insort
-  | function        // the Function that has this site
+  | imports(List<Text>)  // runs these modules, if they haven't been
+  | imported(Text)       // what an import gives, such as bisect.insort
+  | function             // the Function that has this site
   | class(Class)
   | attribute(owner: Expr, field: Text)
   | index(owner: Expr, position: Expr)
@@ -48,7 +49,7 @@ pub type Form =
 pub fn Form.operands(self) -> List<Expr> {
   match self {
     :variable(_) | :constant(_) | :imported(_) | :function | :comprehension(_) | :unknown => []
-    :class(_) => []
+    :class(_) | :imports(_) => []
     :attribute(inner, _) | :starred(inner) | :negative(inner) | :negation(inner) => [inner]
     :named(_, inner) | :field(inner) | :yields(inner, _) | :awaits(inner) => [inner]
     :index(left, right) | :comparison(left, _, right) => [left, right]
@@ -221,7 +222,7 @@ pub data Script {
   has_unknown_names: Bool,           // It imports * from a module whose names aren't known.
   patches: List<Text>,               // the names that it assigns in other modules
   class_patches: List<Text>,         // those that it may assign in a class, from outside its body
-  imports: List<Text>,               // the modules that it may import, as it names them
+  imports: List<Text>,               // the modules that it imports outside its functions
   stars: List<Text>,                 // those that it imports * from
   exports: Exports,
   captured: Set<Variable>,         // those that are used from a scope inside their own

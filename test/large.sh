@@ -1,9 +1,10 @@
 #!/bin/sh
 # Runs the built program on a long script, on the deepest nests that Python allows, on many items
 # that hold themselves, on a long table of data, on functions that build a tree, and on many
-# generators, callbacks, partials, objects, dicts, classes and inserts.
+# generators, callbacks, partials, objects, dicts, classes, inserts and imports.
 set -eu
 
+mkdir office
 python3 - <<'END'
 with open("long.py", "w") as file:
     print("from bisect import bisect", file=file)
@@ -138,6 +139,18 @@ new{n}.place = place{n}
 {"pass" if n % 10 else f"del xs{n}[0]"}
 xs{n}.insert(place{n}, new{n})
 last{n} = bisect(xs{n}, late.date, key=date)""", file=file)
+
+# Each job imports a package of 50 scripts, and every tenth spoils the list that it searches.
+with open("office/__init__.py", "w") as file:
+    print(*(f"from .store{n} import *" for n in range(50)), sep="\n", file=file)
+for n in range(50):
+    with open(f"office/store{n}.py", "w") as file:
+        print(f"xs{n} = sorted(load({n}))\ndef admit{n}(one): xs{n}.append(one)", file=file)
+for n in range(200):
+    with open(f"job{n}.py", "w") as file:
+        print("from bisect import bisect\nimport office", file=file)
+        print("pass" if n % 10 else f"office.admit{n % 50}(new)", file=file)
+        print(f"bisect(office.xs{n % 50}, 1)", file=file)
 END
 
 test "$("$PROGRAM" long.py | grep -c unmet-order)" = 1000
@@ -150,3 +163,4 @@ test "$(timeout 60 "$PROGRAM" later.py | grep -c -- -order:)" = 301
 test "$(timeout 60 "$PROGRAM" holders.py | grep -c -- -order:)" = 200
 test "$(timeout 60 "$PROGRAM" classes.py | grep -c -- -order:)" = 30
 test "$(timeout 60 "$PROGRAM" inserts.py | grep -c -- -order:)" = 30
+test "$(timeout 60 "$PROGRAM" job*.py office/*.py | grep -c -- -order:)" = 20

@@ -90,7 +90,18 @@ fn Checker.with_unknown_callers(self, plan: Plan) -> Set<Scope> {
 fn Checker.real_unmet(self, plan: Plan) -> List<Unmet> {
   if @unmet.is_empty() { return [] }
   open = @with_unknown_callers(plan)
-  @unmet.values().filter(unmet => open.has(unmet.root))
+
+  // A script's own run comes first. It finds all that its importers could, unless they spoil a
+  // list.
+  var chosen = Map<(Int, Site), Unmet>()
+  for (root, context, search), unmet in @unmet {
+    if not open.has(root) or (unmet.is_imported and unmet.finding.problem is :unknown) { continue }
+    if not unmet.is_imported or not chosen.has((context, search)) {
+      chosen[(context, search)] = unmet
+    }
+  }
+
+  chosen.values()
 }
 
 // Calls that fail for one reason are reported once, and so is each search that `is_once`.

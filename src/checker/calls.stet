@@ -35,6 +35,10 @@ fn Checker.call(edit self, call: Call, is_consumed: Bool, site: Site) -> Temp {
     :class(class) => if @make_object(class, call, site) is some(object) { return object }
     :library(full_name) => {
       if @library_call(full_name, call, is_consumed, site) is some(result) { return result }
+      if full_name == "importlib.import_module" and @names.module_in(call) is some(module) {
+        @import_modules([module], site)
+      }
+
       if full_name == "getattr"
           and @field_at(call.arguments.get(1) else call.callee) is some(title) {
         @open_methods([], title)

@@ -7,6 +7,10 @@ fn Checker.evaluate(edit self, expr: Expr, is_consumed: Bool = false) -> Temp {
   @note_holdings(expr, result)
   if @survey is not none or @side?.kept.is_empty() == false { @watch(result) }
 
+  if expr.form is :variable(_) | :attribute(_, _) | :index(_, _) | :imported(_) {
+    @receive(result, expr.site)
+  }
+
   if expr.form is :variable(_) | :attribute(_, _) | :imported(_) {
     @with_choices(expr, result)
   } else {
@@ -77,6 +81,10 @@ fn Checker.evaluate_form(edit self, expr: Expr, is_consumed: Bool) -> Temp {
 
       @unseen(site)
       @arrival(site)
+    }
+    :imports(modules) => {
+      @import_modules(modules, site)
+      @fresh(site, :plain)
     }
     :yields(value, is_all) => @yield(value, is_all, site)
     :awaits(value) => {

@@ -93,8 +93,8 @@ fn named(name: Str) -> Set<Origin> { Set.of([Origin.field(name), :read_as(name)]
 // The variable has a new value, so nothing that was worked out from it still holds.
 fn Checker.outdate(edit self, variable: Variable, site: Site) {
   // No kept order can rest on a script's variable before the only line that assigns it.
-  is_first = @survey is not none
-    and @frames.is_empty()
+  is_first = ((@survey is not none and @frames.is_empty())
+      or (@imports.depth > 0 and @context == 0))
     and @loop_depth == 0
     and @names.program.binding(variable) is some(:once(_))
   if is_first { return }

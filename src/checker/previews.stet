@@ -22,6 +22,7 @@ data Preview {
   reordered: Map<List<Ref>, Order?> = Map(),
   put: Set<Ref> = Set(),            // the things that it has put somewhere
   assigned: Set<Variable> = Set(),  // by `global` or `nonlocal`
+  imported: Set<Size> = Set(),      // the scripts
   kept: Set<Text> = Set(),          // the attributes whose kept orders are being found
   read: Set<Ref> = Set(),           // the lists of those that it has used
 }
@@ -44,6 +45,7 @@ data Effects {
   own: List<Ref> = [],  // a method's object, if that's reordered too, which is up to the caller
   edits: Set<Edited> = Set(),
   assigned: Set<Variable> = Set(),
+  imported: Set<Size> = Set(),
   read: List<Ref> = [],
 }
 
@@ -132,6 +134,7 @@ fn Checker.visit(self, function: Site, take things: List<Thing?>, site: Site) ->
 
 // The line at `site` has these effects.
 fn Checker.take_effects(edit self, effects: Effects, site: Site) {
+  for script in effects.imported { @import_script(script, site, is_sure: false) }
   @note_kept_read(effects.read)
   for variable in effects.assigned { @outdate(variable, site) }
   for (refs, order) in effects.reordered { @change_by_call(refs, order, site) }
@@ -239,6 +242,7 @@ fn Checker.walk(edit self, visit: Visit, outer: [Site]) -> Effects {
     own: if preview.reordered.has(own) { own } else { [] },
     edits: preview.edits,
     assigned: preview.assigned,
+    imported: preview.imported,
     read: preview.read.into_list(),
   }
 }

@@ -40,7 +40,7 @@ fn Checker.sorted(edit self, arguments: Arguments, site: Site) -> Temp {
   @read_through(source, site)
   list = @copy_of(source, site)
   @judge_sort("sorted", name, source, sort, site)
-  @learn(list, sort.apply(@known(list)), site, sort.event())
+  @learn(list, sort.apply(@before_sort(list)), site, sort.event())
   if not sort.is_pure { @unseen(site) }
   list
 }
@@ -54,7 +54,7 @@ fn Checker.sort_in_place(edit self, name: Expr, list: Temp, arguments: Arguments
     @set_aside(:raised, failed, site)
   }
 
-  @change(name, list, sort.apply(@known(list)), Cause { site, event: sort.event() })
+  @change(name, list, sort.apply(@before_sort(list)), Cause { site, event: sort.event() })
   @state.value(list).kind = :container
   if not sort.is_pure { @unseen(site) }
 }
@@ -90,7 +90,10 @@ fn Sort.event(self) -> Event {
 // A sort is reached many times in a loop, and is only needless if it is every time. One in a
 // function has to be needless for any caller, so it's judged when that function is run alone.
 fn Checker.judge_sort(edit self, function: Str, name: Expr, list: Temp, sort: Sort, site: Site) {
-  if @state.reach is :unreachable or @context != 0 or @survey is not none { return }
+  if @state.reach is :unreachable or @context != 0 or @imports.depth > 0 or @survey is not none {
+    return
+  }
+
   value = @state.value(list)
   is_needless = sort.is_pure
     and sort.has_direction
@@ -194,11 +197,11 @@ fn Checker.read_groupings(edit self, value: Temp) {
 fn Checker.rely_on(edit self, use: Use, list: Temp) {
   if @state.reach is not :reachable or @trial is not none or @survey is not none { return }
   Value { known, step, .. } = copy @state.value(list)
-  if @table.meets(known.likely, use.need) or @unmet.has((@context, use.site)) { return }
+  if @table.meets(known.likely, use.need) or @unmet.has((@root, @context, use.site)) { return }
   (blame, spoiler) = @blame(step, use.need)
   is_in_method =
     @frames.last() is some(frame) and @names.program.functions[frame.function].is_method
-  @unmet[(@context, use.site)] = Unmet {
+  @unmet[(@root, @context, use.site)] = Unmet {
     finding: findings.unmet(use, known.likely, blame, @table),
     search: use.site,
     step,
@@ -207,6 +210,7 @@ fn Checker.rely_on(edit self, use: Use, list: Temp) {
     call: @outermost_call(),
     is_on_self: @own is not none,
     is_once: is_in_method or @history.is_from_kept(step),
+    is_imported: @imports.depth > 0,
   }
 }
 

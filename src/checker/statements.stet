@@ -44,6 +44,11 @@ fn Checker.assign_all(edit self, targets: [Expr], expr: Expr) {
       return @glance(expr)
     }
 
+    // A script may import hundreds of others, which each import the same libraries.
+    if @imports.depth > 0 and expr.form is :imported(_) and @names.meaning(target) is :library(_) {
+      return
+    }
+
     if target.form is :tuple(names, _)
         and expr.form is :tuple(parts, _)
         and names.size == parts.size

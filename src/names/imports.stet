@@ -100,6 +100,22 @@ fn Program.imported_by(self, scripts: [Size]) -> Set<Size> {
   found
 }
 
+pub fn Program.run_by(self, importer: Size, module: Str) -> List<Size> {
+  @modules.run_by(importer, module)
+}
+
+// The scripts that have been imported once this one has.
+pub fn Program.loaded_with(self, script: Size) -> Set<Size> {
+  var found = Set.of([script]), at = 0
+  while at < found.size {
+    importer = copy found.key_at(at)
+    found.extend(@sources[importer].script.imports.flat_map(module => @run_by(importer, module)))
+    at += 1
+  }
+
+  found
+}
+
 // The variable that surely has this one's value, in the script that it's imported from.
 pub fn Program.original(self, variable: Variable) -> Variable {
   if @homes.is_empty() { variable } else { @homes.get(variable) else variable }
