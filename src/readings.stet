@@ -12,8 +12,11 @@ const max_exact_reads = 1000
 
 const comparisons: List<Text> = ["__lt__", "__gt__", "__le__", "__ge__"]
 
-pub fn in_full(reads: [Read], names: Names) -> List<Read> {
-  var found = Set<Read>(), waiting = copy reads, bodies = Map<Site, List<Read>>()
+// What the lines of each function have been found to read.
+pub type Bodies = Map<Site, List<Read>>
+
+pub fn in_full(reads: [Read], names: Names, edit bodies: Bodies) -> List<Read> {
+  var found = Set<Read>(), waiting = copy reads
   var taken_whole = Set<Site>()
   while waiting.pop() is some(next) {
     if not found.add(next) { continue }
@@ -36,7 +39,7 @@ pub fn in_full(reads: [Read], names: Names) -> List<Read> {
 }
 
 // What a call of the function with an item reads. A decorator may have put another in its place.
-pub fn of_function(site: Site, names: Names) -> List<Read> {
+pub fn of_function(site: Site, names: Names, edit bodies: Bodies) -> List<Read> {
   function = names.program.functions[site]
   var reads: List<Read> = [Read { start: :item, depth: :passed(site) }]
   name = Variable { scope: function.outer_scopes[0], name: function.title }
@@ -50,11 +53,11 @@ pub fn of_function(site: Site, names: Names) -> List<Read> {
     }
   }
 
-  in_full(reads, names)
+  in_full(reads, names, edit bodies)
 }
 
 // What the class's own ordering reads of an object. It's empty if the class shows none.
-pub fn ordering_of(class: Class, names: Names) -> List<Read> {
+pub fn ordering_of(class: Class, names: Names, edit bodies: Bodies) -> List<Read> {
   // One that's assigned, as by `__lt__ = lambda …`, may read anything.
   is_assigned = comparisons.any(name => {
     names.program.binding(Variable { scope: class.scope, name }) is not none
@@ -70,6 +73,7 @@ pub fn ordering_of(class: Class, names: Names) -> List<Read> {
   in_full(
     unseen + fields + methods.map(method => Read { start: :item, depth: :passed(method) }),
     names,
+    edit bodies,
   )
 }
 

@@ -12,6 +12,7 @@ import ./syntax { Class, Variable }
 pub type Table {
   formulas: List<Formula> = [],
   readings: Map<Term, List<Read>> = Map(),
+  pub bodies: readings.Bodies = Map(),
   terms: Map<Formula, Term> = Map(),
   by_variable: Map<Variable, List<Term>> = Map(),
   by_field: Map<Text, List<Term>> = Map(),
@@ -46,7 +47,7 @@ fn Table.shown(self, term: Term) -> Text { @spellings.get(term) else @formulas[t
 // Works out all that a key or a test reads, which the functions that it calls have a part in.
 pub fn Table.study(edit self, term: Term, names: Names) {
   if @readings.has(term) { return }
-  reads = readings.in_full(@formulas[term].reads_as_key(), names)
+  reads = readings.in_full(@formulas[term].reads_as_key(), names, edit @bodies)
   for each_one in reads {
     if each_one.start is :variable(variable) {
       _ = @by_variable.get_or_insert(variable, []).push_unique(term)

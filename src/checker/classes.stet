@@ -5,7 +5,7 @@ fn Checker.study_classes(edit self) {
   program = @names.program
   classes = program.sources.flat_map(source => source.script.classes)
   for class in classes {
-    reads = readings.ordering_of(class, Names { program })
+    reads = readings.ordering_of(class, Names { program }, edit @table.bodies)
     for read in reads {
       @ordering_reads.add(read)
       if read.start is :variable(variable) { @ordering_variables.add(variable) }

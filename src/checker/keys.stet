@@ -186,7 +186,11 @@ fn read_of(thing: Ref, path: [Link], depth: Depth) -> Read {
 
 fn Checker.reads_of(edit self, function: Site) -> List<Read> {
   names = Names { program: @names.program }
-  @scenes.bodies.get_or_insert_by(function, () => readings.of_function(function, names))
+  if not @scenes.calls.has(function) {
+    @scenes.calls[function] = readings.of_function(function, names, edit @table.bodies)
+  }
+
+  @scenes.calls[function]
 }
 
 // `context` is the one that the function was made in.

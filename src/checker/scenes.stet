@@ -8,7 +8,7 @@ data Scene { graph: Graph, closures: Closures, own: (Variable, List<Scope>)? }
 data Scenes {
   by_scope: Map<Scope, Scene> = Map(),
   keys: Map<Home, HomeReads> = Map(),
-  bodies: Map<Site, List<Read>> = Map(),  // what each function reads, if it's called with an item
+  calls: Map<Site, List<Read>> = Map(),  // what each function reads, if it's called with an item
 }
 
 // A checker that has just run the scope. Returns none if that has no lines of its own.
@@ -16,7 +16,10 @@ fn Checker.revisit(edit self, scope: Scope) -> Checker? {
   program = @names.program
   if not @scenes.by_scope.has(scope) {
     var runner = Checker { names: Names { program }, orderings: copy @orderings }
-    if not runner.run_alone(scope) { return none }
+    swap(edit @table.bodies, edit runner.table.bodies)
+    has_lines = runner.run_alone(scope)
+    swap(edit @table.bodies, edit runner.table.bodies)
+    if not has_lines { return none }
     runner.graph.rest()
     _ = runner.graph.sources([])  // Each copy would otherwise work out the edges again.
     @scenes.by_scope[scope] = Scene {
