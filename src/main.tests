@@ -1220,3 +1220,63 @@ test "what a script does as it's imported counts, and an import makes no sort ne
   expect outcome_of_all([("late.py", late), ("nightly.py", nightly), ("store.py", store)])
     == (1, report)
 }
+
+test "redating an applicant who is on two lists spoils the kept order" {
+  script = """
+    from bisect import bisect_left
+
+    class WaitingList:
+        def __init__(self, people):
+            self.entries = sorted(people, key=lambda a: a.date)
+
+        def redate(self, one, day):
+            one.date = day
+            self.entries.sort(key=lambda a: a.date)
+
+        def ahead_of(self, day):
+            return bisect_left(self.entries, day, key=lambda a: a.date)
+
+    class Offers:
+        def __init__(self, offers):
+            self.pending = sorted(offers, key=lambda o: o.expires)
+
+        def prolong(self, offer, day):
+            offer.expires = day
+            self.pending.sort(key=lambda o: o.expires)
+
+        def expired(self, day):
+            return bisect_left(self.pending, day, key=lambda o: o.expires)
+
+    people = load()
+    everyone = WaitingList(people)
+    urgent = WaitingList([a for a in people if a.urgent])
+    north = Offers(load_north())
+    south = Offers(load_south())
+
+    @app.route("/redate")
+    def redate():
+        everyone.redate(chosen(), today())
+
+    @app.route("/urgent")
+    def urgent_ahead():
+        return urgent.ahead_of(today())
+
+    @app.route("/prolong")
+    def prolong():
+        north.prolong(chosen(), today())
+
+    @app.route("/expired")
+    def expired():
+        return south.expired(today())
+    """
+
+  report = """
+    desk.py:12: unmet-order: bisect_left needs `self.entries` sorted by date, but it's in no known order
+      desk.py:5: established here: sorted by date
+      desk.py:8: destroyed here: something that its key reads is changed
+      desk.py:7: left so by `WaitingList.redate`
+
+    """
+
+  expect outcome_of_all([("desk.py", script)]) == (1, report)
+}
