@@ -45,8 +45,8 @@ Rules 2 and 8 to 10 also assume these, since every search would be reported othe
 - Lists that come from different parameters or calls are different lists, and their items are
   different items. So a caller that isn't followed passes different lists for different parameters.
   README.md has the rule for a change that can't be traced.
-- Objects that come from outside the scripts share no items. So code that changes an item's key and then
-  sorts one object's list doesn't spoil the class's kept order.
+- Objects share no items unless the scripts are seen to give them the same ones. So code that changes an
+  item's key and then sorts one object's list doesn't otherwise spoil the class's kept order.
 - A bound of a `range` isn't negative, unless it's written like `-3` or `-n`.
 - Only `contextlib.suppress` swallows an exception, or a `@contextmanager` that's followed and is seen to.
   A key function always gives the same answer.
@@ -66,6 +66,9 @@ Rules 2 and 8 to 10 also assume these, since every search would be reported othe
   never called. So is one in a method, which is also judged alone if it may be called on an object that
   isn't seen to be made. It then starts from its class's kept order.
 - A search in a method is reported once, and so is one that fails on a kept order. A seen call comes first.
+- Objects that share items spoil the kept order for their whole class, even for one from a separate load. Two that
+  are only ever put in one variable, as by the arms of an `if`, count as one. A loop over them that sorts each
+  doesn't count as sorting them by name.
 - A kept order alone never makes a sort needless.
 - A base's methods count for its subclasses' kept orders, even overridden ones, but one subclass's don't
   count for another's. A private method that's never called counts like a public one. An inner function

@@ -146,9 +146,22 @@ These are reported, though they may be right:
 And these can be missed:
 - A method counts as left at each `return`, `raise`, `yield` and `await`, but not at an exception that
   something else raises, such as an `assert` or unseen code.
-- Code that changes an item's key and then sorts its object's list is taken to have changed no item of
-  another object of that class.
+- A change to an item that's also in another object's list, if the scripts don't show that: see below.
 - An object of unknown class may really be of one that isn't in the scripts.
+
+## Objects that share items
+Code that changes an item's key and sorts one object's list spoils the class's kept order, if the scripts are seen
+to build two objects from the same items. They are in `WaitingList(people)` and
+`WaitingList([a for a in people if a.urgent])`, in a loop that makes several from one list, and where one item is
+added to two named objects. A function that then sorts each of those objects by its name spoils nothing.
+
+**The limit is that the sharing has to be seen.** Objects from separate loads, from unseen code such as
+`WaitingList(pick(people))`, or from outside the scripts are taken to share no items. If they really do, a search
+that the change has broken passes. So does one whose key reads a table or a variable that has changed, if just one
+of the objects is sorted again.
+
+These count as sharing, though they may not be: filters and slices of one list that have no item in common, an item
+that's moved from one object to another, and the items that one line adds to several objects in turn.
 
 ## Dicts and tuples
 One pass that appends a list's items to the lists of an empty dict is a filter for each of them, and so is a
@@ -282,6 +295,8 @@ Nothing is checked at run time in place of a proof.
   checks that no verdict depends on how the scripts' paths are spelled.
 - test/kept_keys.py has Python judge each way to keep a key, and to change what it reads or something else.
 - test/with_blocks.py has Python judge each way to open a list by `with … as`, and to leave the block.
+- test/shared_items.py has Python judge each way to build two objects from the same items or from others, and to
+  change a key through one of them.
 - test/holders.py has Python judge random programs that put lists in objects, dicts and tuples. Where a
   search passes on a kept order, it runs random sequences of the methods and functions.
 - test/insertions.py has Python judge random lines between a search and an insert, and checks that they get

@@ -23,12 +23,14 @@ part checker/loops
 part checker/managers
 part checker/methods
 part checker/objects
+part checker/owners
 part checker/parts
 part checker/places
 part checker/previews
 part checker/properties
 part checker/scenes
 part checker/searches
+part checker/sharers
 part checker/sorts
 part checker/statements
 part checker/strangers
@@ -75,6 +77,7 @@ type Checker {
   closures: Closures = Closures {},
   imports: Imports = Imports {},
   scenes: Scenes = Scenes {},
+  turns: Turns? = none,  // It's none unless this run is to be looked at afterward.
   orderings: Orderings = Map(),
   ordering_reads: Set<Read> = Set(),  // all that any of them reads
   ordering_variables: Set<Variable> = Set(),  // the variables among those
@@ -197,6 +200,7 @@ fn Checker.start(edit self, root: Scope, is_running: Bool = true) {
   if edit @survey is some(survey) {
     survey.made.clear()
     survey.watches.clear()
+    survey.rekeyed.clear()
   }
 
   @names.objects.clear()

@@ -1,7 +1,7 @@
 #!/bin/sh
 # Runs the built program on a long script, on the deepest nests that Python allows, on many items
 # that hold themselves, on a long table of data, on functions that build a tree, and on many
-# generators, callbacks, partials, objects, dicts, classes, inserts and imports.
+# generators, callbacks, partials, objects, dicts, classes, inserts, shared items and imports.
 set -eu
 
 mkdir office
@@ -140,6 +140,15 @@ new{n}.place = place{n}
 xs{n}.insert(place{n}, new{n})
 last{n} = bisect(xs{n}, late.date, key=date)""", file=file)
 
+# Of many objects, only the last has items of another's.
+with open("sharers.py", "w") as file:
+    print("from bisect import bisect, insort", file=file)
+    redate = "one.date = today; self.queue.sort(key=lambda a: a.date)"
+    print(DESK.format(n="", queue="queue", push=redate), file=file)
+    for n in range(300):
+        print(f"desk{n} = Desk(load({n}))\ndef admit{n}(one): desk{n}.add(one)", file=file)
+    print("urgent = Desk([a for a in desk299.queue if a.urgent])", file=file)
+
 # Each job imports a package of 50 scripts, and every tenth spoils the list that it searches.
 with open("office/__init__.py", "w") as file:
     print(*(f"from .store{n} import *" for n in range(50)), sep="\n", file=file)
@@ -163,4 +172,5 @@ test "$(timeout 60 "$PROGRAM" later.py | grep -c -- -order:)" = 301
 test "$(timeout 60 "$PROGRAM" holders.py | grep -c -- -order:)" = 200
 test "$(timeout 60 "$PROGRAM" classes.py | grep -c -- -order:)" = 30
 test "$(timeout 60 "$PROGRAM" inserts.py | grep -c -- -order:)" = 30
+test "$(timeout 60 "$PROGRAM" sharers.py | grep -c -- -order:)" = 2
 test "$(timeout 60 "$PROGRAM" job*.py office/*.py | grep -c -- -order:)" = 20

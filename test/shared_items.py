@@ -41,7 +41,7 @@ def waiting_list(key, act, passes, title="Desk"):
         "def __init__(self, people, table=None):", "    self.rank, self.scale = table, 1",
         f"    self.xs = sorted(people, key={key})",
         f"def add(self, one): insort(self.xs, one, key={key})",
-        "def tidy(self):", "    " + sort,
+        "def trim(self): del self.xs[9:]", "def tidy(self):", "    " + sort,
         "def act(self, one):", *indented([*act.splitlines(), sort]),
         f"def find(self): bisect(self.xs, 2, key={key})" + "  # passes" * passes,
     ])]
@@ -94,6 +94,8 @@ APART = [
     "some = load()\ndef setup():\n    global first, second\n    first = second = Desk(some)\nsetup()\n"
     "def reload(): setup()",
     "some = load()\nfirst = second = Desk(some)\ndef reload():\n    global first\n    first = Desk(first.xs + load())",
+    "def make(some=()): return Desk(some)\nfirst, second = make(), make()\nfirst.add(Applicant(1))",
+    "some = load()\nif some: first = Desk(some)\nelse: first = Desk(some[:1])\nsecond = Desk(load())",
     "first, second = Desk(load()), Desk(load())\ndef north(one): first.add(one)\ndef south(one): second.add(one)",
 ]
 
@@ -175,7 +177,7 @@ def routes():
     for change, tidying in itertools.product(["chosen().date = 9", "first.xs[0].date = 9"], [
         "first.tidy()", "first.tidy(); second.tidy()", "first.tidy(); other.tidy()", "first.tidy(); len(second.xs)",
         "first.tidy()\nif not chosen(): second.tidy()", "first.tidy(); (first if chosen() else second).tidy()",
-        "first.act(chosen())", f"first.xs.sort(key={BY_DATE})",
+        "first.tidy(); second.trim()", "first.act(chosen())", f"first.xs.sort(key={BY_DATE})",
     ]):
         passes = "chosen" in change and tidying == "first.tidy(); second.tidy()"
         yield [

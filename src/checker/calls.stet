@@ -239,6 +239,7 @@ fn Checker.method_call(
   for method in methods { @skip(method, site) }
   @may_give(result, @preview_methods(owner, title, call, site))
   @unshield(shield)
+  @note_sorted_again(owner, title)
   if not methods.is_empty() { _ = @take_kept(result, owner, title, is_called: true) }
   if not @is_idle() {
     attribute = @inside(owner, [:attribute(title)])

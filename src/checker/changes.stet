@@ -60,6 +60,7 @@ fn Checker.apply(edit self, edited: Edited, site: Site, direct: Temp? = none) {
   @outdate_places(edited, site)
   @outdate_parts(edited, direct, site)
   @outdate_keys_by_edit(edited, site)
+  @note_rekeyed_by_edit(edited, site)
   if not @has_order_to_lose() { return }
   change = Change.new(edit @graph, @orderings, thing.refs, how, thing.is_new)
   reordering = @ordering_reads.filter(read => change.affects([], read))

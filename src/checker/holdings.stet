@@ -79,6 +79,10 @@ fn Checker.may_give(edit self, result: Temp, refs: [Ref]) {
 
 // `result` has just been worked out from `expr`.
 fn Checker.note_holdings(edit self, expr: Expr, result: Temp) {
+  if edit @turns is some(turns) and not turns.open.is_empty() {
+    turns.around[(@context, expr.site)] = turns.open
+  }
+
   if expr.form is :function | :unseen(_) and @function_named(expr) is some(function) {
     @state.value(result).refs = [@function_ref(function)]
     return

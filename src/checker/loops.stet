@@ -34,6 +34,7 @@ fn Checker.begin_turn(edit self, turn: Turn) -> State {
       if stream.sweep is some(sweep) { @finish_sweep(sweep) }
       ended = replace(edit @state, going_on)
       @take_next(target, stream)
+      @note_turn(target)
       ended
     }
   }
@@ -51,6 +52,7 @@ fn Checker.run_loop(edit self, turn: Turn, body: [Statement], otherwise: [Statem
   }
 
   @loop_depth += 1
+  if edit @turns is some(turns) { turns.open.push((@context, site)) }
   var head = copy @state, ended = State.unreachable()
   loop {
     links_before = @graph.size()
@@ -69,6 +71,7 @@ fn Checker.run_loop(edit self, turn: Turn, body: [Statement], otherwise: [Statem
   }
 
   @loop_depth -= 1
+  if edit @turns is some(turns) { _ = turns.open.pop() }
   if @loop_depth == 0 { @heads.clear() } else { @heads[(@context, site)] = head }
   broke = @take_exit(:broke)
   @exits[:broke] = outer_exits[0]

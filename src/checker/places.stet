@@ -100,6 +100,7 @@ fn Checker.outdate(edit self, variable: Variable, site: Site) {
   if is_first { return }
   @invalidate(@table.using_variable(variable), site)
   @outdate_keys_by_name(variable, site)
+  @note_rekeyed_by_name(variable, site)
   @reorder_by(variable, site)
   if edit @side is some(preview) and @names.program.binding(variable) is some(:remote) {
     preview.assigned.add(variable)

@@ -293,6 +293,7 @@ fn Checker.lend_to(edit self, edit other: Checker) {
   swap(edit @assigned, edit other.assigned)
   swap(edit @later, edit other.later)
   swap(edit @closures, edit other.closures)
+  swap(edit @turns, edit other.turns)
   swap(edit @has_inserts, edit other.has_inserts)
   swap(edit @tables, edit other.tables)
   swap(edit @altered, edit other.altered)

@@ -3,19 +3,27 @@
 part of checker
 
 // What a script or a function has left. `own` is as in a Checker.
-data Scene { graph: Graph, closures: Closures, own: (Variable, List<Scope>)? }
+data Scene {
+  graph: Graph,
+  closures: Closures,
+  own: (Variable, List<Scope>)?,
+  contexts: Map<(Int, Site), Int>,
+  turns: Turns?,
+}
 
 data Scenes {
   by_scope: Map<Scope, Scene> = Map(),
   keys: Map<Home, HomeReads> = Map(),
   calls: Map<Site, List<Read>> = Map(),  // what each function reads, if it's called with an item
+  owners: Map<(Keep, Overlap), List<Owner>> = Map(),
+  sharers: Map<(Keep, Keep, Overlap), List<Owner>> = Map(),
 }
 
 // A checker that has just run the scope. Returns none if that has no lines of its own.
 fn Checker.revisit(edit self, scope: Scope) -> Checker? {
   program = @names.program
   if not @scenes.by_scope.has(scope) {
-    var runner = Checker { names: Names { program }, orderings: copy @orderings }
+    var runner = Checker { names: Names { program }, orderings: copy @orderings, turns: Turns {} }
     swap(edit @table.bodies, edit runner.table.bodies)
     has_lines = runner.run_alone(scope)
     swap(edit @table.bodies, edit runner.table.bodies)
@@ -26,9 +34,20 @@ fn Checker.revisit(edit self, scope: Scope) -> Checker? {
       graph: runner.graph,
       closures: runner.closures,
       own: runner.own,
+      contexts: runner.contexts,
+      turns: runner.turns,
     }
   }
 
-  Scene { graph, closures, own } = copy @scenes.by_scope[scope]
-  Checker { names: Names { program }, plan: @plan, root: scope, graph, closures, own }
+  Scene { graph, closures, own, contexts, turns } = copy @scenes.by_scope[scope]
+  Checker {
+    names: Names { program },
+    plan: @plan,
+    root: scope,
+    graph,
+    closures,
+    own,
+    contexts,
+    turns,
+  }
 }

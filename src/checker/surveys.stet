@@ -10,6 +10,7 @@ data Survey {
   aliases: Map<Alias, Set<Keep>> = Map(),
   made: Map<Root, Variable> = Map(),  // the objects that this run has made, and what holds each
   watches: Map<Ref, Set<Keep>> = Map(),
+  rekeyed: Map<Keep, Set<Overlap>> = Map(),  // those whose keys this run may have changed
   put_off: List<Ref>? = none,  // the lists that a call has read, until its shield is taken away
 }
 
@@ -286,13 +287,13 @@ fn Checker.note_left(edit self) {
 
   for list in @surveying().watches.keys() { @note_watch_left(list) }
 
-  // A change to an item is taken to be to the list that the code has at hand, if it has one.
+  // A change to an item is taken to be to the list that the code has at hand, if it has one, and
+  // to those that are seen to share its items.
   for keep in @kept_fields() {
     is_at_hand = (@own is some((_, classes)) and classes.has(keep.class))
       or @surveying().watches.any((_, keeps) => keeps.has(keep))
-    if not is_at_hand and @state.load(:local(unmet_lists(keep))) is some(lists) {
-      @note_list_left(keep, lists)
-    }
+    lists = @state.load(:local(unmet_lists(keep))) else continue
+    if not is_at_hand or @has_missed_sharer(keep) { @note_list_left(keep, lists) }
   }
 }
 
