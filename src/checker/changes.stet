@@ -60,9 +60,10 @@ fn Checker.apply(edit self, edited: Edited, site: Site, direct: Temp? = none) {
   @outdate_places(edited, site)
   @outdate_parts(edited, direct, site)
   @outdate_keys_by_edit(edited, site)
-  @note_rekeyed_by_edit(edited, site)
-  if not @has_order_to_lose() { return }
+  if not @has_order_to_lose() and not @is_surveying() { return }
   change = Change.new(edit @graph, @orderings, thing.refs, how, thing.is_new)
+  @note_rekeyed_by_edit(edited, change, site)
+  if not @has_order_to_lose() { return }
   reordering = @ordering_reads.filter(read => change.affects([], read))
   is_traced = reordering.all(read => read.start is not :variable(_))
     and @graph.sources(thing.refs).all(ref => not ref.root.is_foreign())

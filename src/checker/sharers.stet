@@ -7,19 +7,20 @@ part of checker
 // there are any.
 data Overlap { items: List<List<Link>>, tables: List<List<Link>> }
 
-// This run has edited the thing.
-fn Checker.note_rekeyed_by_edit(edit self, edited: Edited, site: Site) {
-  if not @is_surveying() or @kept_fields().is_empty() { return }
+// What an object's own field is set to matters to no other object.
+fn Checker.note_rekeyed_by_edit(edit self, edited: Edited, change: Change, site: Site) {
+  if not @is_surveying() { return }
   Edited { thing, how } = edited
   if @own is some((own, _)) and thing.refs == [Ref { root: :given(own) }] { return }
-  change = Change.new(edit @graph, @orderings, thing.refs, how, thing.is_new)
-  is_foreign = @graph.sources(thing.refs).any(ref => ref.root.is_foreign())
+
+  // A place in a row from elsewhere is taken for that place in any row.
+  is_unnamed = how is :set(:place(_) | :some_attribute)
+    and @graph.sources(thing.refs).any(ref => ref.root.is_foreign())
   own_name = @own_name()
   @note_rekeyed(site, (list, read) => {
     if how is :set(link) {
       if read.start == :variable(own_name) and read.path.first() == link { return false }
-      is_unnamed = link is :place(_) | :some_attribute
-      if is_unnamed and is_foreign and read.path.any(step => step.may_be(link)) { return true }
+      if is_unnamed and read.path.any(step => step.may_be(link)) { return true }
     }
 
     change.affects(list, read)
