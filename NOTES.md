@@ -1,12 +1,7 @@
 # Notes
 
 ## Open questions
-1. Should a key that's first put in a variable count as the item's key, as in `day = new.date` and then
-   `bisect(xs, day, key=…)`? It doesn't, since the ticket only names a key that's spelled out or got from
-   the key's function. So an insert at that place still destroys the order.
-2. May `send_letter(new)` be taken to leave `new.band` alone? It isn't, since unseen code may change the
-   attributes of what it's given. So if it comes between a search of `by_band[new.band]` and an insert in
-   `by_band[new.band]`, those may be two lists, and the order is destroyed. Rule 2 outranks rule 11 there.
+None.
 
 ## Rules that must always hold
 1. A sort is called needless only if removing it leaves every list the same.
@@ -31,14 +26,14 @@
     and wherever its key is kept.
 
 ## What's assumed of a script
-Rules 1, 2 and 8 to 10 rest on these.
+Rules 1, 2, 8 to 10 and 14 rest on these.
 - A key's values have a total order, so there's no NaN, and reading a field twice gives the same value.
 - Operators, subscripts, unpacking in a `for`, formatting, `print` and logging change nothing.
 - A method that's named like a list's, a dict's or a text's, such as `sort` or `get`, does what that
   does, unless one of the scripts defines a method of that name.
 - No other thread changes a list, and no name is rebound by `exec`, `globals()` or an unnamed script.
 
-Rules 2 and 8 to 10 also assume these, since every search would be reported otherwise. Rule 1 doesn't.
+Rules 2, 8 to 10 and 14 also assume these, since every search would be reported otherwise. Rule 1 doesn't.
 - Code that isn't followed changes only the lists that it's given, and the attributes of what it's
   given, and changes no item's key. What the scripts' own methods and functions are seen to change counts
   too, at the line that calls them. A callback is only called where it's handed over.
@@ -81,8 +76,8 @@ Rules 2 and 8 to 10 also assume these, since every search would be reported othe
   `save(register)`, and a method that calls `notify(self)` spoils its class. An object of unknown class
   keeps it.
 - Calls are followed about 16 deep, and 200 beneath any one call. Recursive and decorated functions,
-  coroutines, and those with `*args` or `**kwargs` aren't followed, except as the manager of a `with … as`. A generator is followed only for the
-  order of what it yields, so a search in it is judged alone.
+  coroutines, and those with `*args` or `**kwargs` aren't followed, except as the manager of a `with … as`.
+  A generator is followed only for the order of what it yields, so a search in it is judged alone.
 - Where an object's class isn't known, any of the scripts' methods with a call's name may be the one. If
   that appends to a list that the caller already has, it keeps its order only if it then sorts it, and
   doesn't leave that to another method. In a generator, the sort has to come before the next `yield`.
@@ -107,6 +102,11 @@ Rules 2 and 8 to 10 also assume these, since every search would be reported othe
 - A key that reads over 1,000 things reads all that its functions are given.
 - An append to a list that has items destroys its order. `insort` keeps the order of its key, and loses the
   tie-breakers. So does an `insert` at the place that a search found in that list for that item.
+- A key that's first put in a variable, as by `day = new.date`, doesn't count as the item's. So an insert at the
+  place that a search for `day` found destroys the order.
+- Unseen code may change the attributes of what it's given. So if `send_letter(new)` comes between a search of
+  `by_band[new.band]` and an insert there, those may be two lists, and the order is destroyed. Rule 2 outranks
+  rule 11 there.
 - A search that's reported, or is given `lo` or `hi`, finds no such place. Nor does one whose sought value
   was bound by `partial`.
 - A place is out of date once its list, its item or anything that the key reads may have changed, even by

@@ -280,8 +280,9 @@ step each line is, knowing which names share a list, what a method, a callback o
 list, which generators and loops over indexes are filters, which properties make new lists, which search a
 name stands for, finding what a key reads and the ways to a changed thing, matching changes by a field's
 name, what a class's ordering ignores, which pieces lead a value, following objects, dicts and tuples,
-finding what a class keeps, which inserts are at the place that a search found, and the lines that a report
-names. So is that a script is never run.
+finding what a class keeps, which objects share items, which script an import means and what it does, what a
+`with` gives, what a kept key reads, which inserts are at the place that a search found, and the lines that a
+report names. So is that a script is never run.
 Nothing is checked at run time in place of a proof.
 
 - The scripts in testdata/ say in comments what each line should get.

@@ -1,4 +1,5 @@
 # Reviews
+Bugs that have been mended since are left out.
 
 ## 2027-01-09, of 23e27c4
 I ran about 400 small scripts through the built program and through Python, which watched each search,
@@ -8,47 +9,7 @@ scripts, and Python's own packages and tests. Nothing panicked. I couldn't repro
 through a decorated function that the last closing note mentions.
 
 ### Bugs, worst first
-**1. Scripts in a package aren't connected, so a broken search passes.** With an empty `office/__init__.py`,
-this `office/store.py` and this `office/nightly.py`:
-```python
-waiting = []
-def admit(day): waiting.append(day)
-```
-```python
-from bisect import bisect_left
-from office.store import waiting, admit
-waiting.extend([5, 3, 9])
-waiting.sort()
-admit(1)
-print(waiting, bisect_left(waiting, 1))
-```
-`sorted-order office/*.py` should report line 6, destroyed by the append: `python3 -m office.nightly` searches
-`[3, 5, 9, 1]`. README.md says that the lists which named scripts share are followed, and see rule 2 of
-NOTES.md. It prints nothing and exits with 0. With `from .store import …` it's reported. It's also missed with:
-- `from ..store import waiting, admit`, in `office/jobs/`.
-- `from store import *`, beside `store.py`.
-- `from office import waiting, admit`, where `office/__init__.py` defines or imports them.
-- `from store import waiting, admit`, beside `store.py`, if one script is named by a relative path and the
-  other by an absolute one.
-
-**2. A sort that's needed is called needless, if a class and its base each have a private `__rows`.**
-```python
-from bisect import bisect_left
-class Register:
-    def __init__(self, days): self.__rows = list(days)
-    def rows(self): return self.__rows
-class Office(Register):
-    def __init__(self, days):
-        super().__init__(days)
-        self.__rows = sorted(days)
-rows = Office([5, 3, 9, 1]).rows()
-print(rows, bisect_left(rows, 3))
-rows.sort()
-```
-To Python those are two attributes, so `rows` is `[5, 3, 9, 1]`. Line 10 should be reported and line 11
-shouldn't (rules 1 and 2). It passes line 10, and reports line 11 as `needless-sort`.
-
-**3. A removal from "this list or that" hides a change to a key.**
+**1. A removal from "this list or that" hides a change to a key.**
 ```python
 import sys
 from bisect import bisect_left
@@ -63,7 +24,7 @@ Line 8 should be reported (rules 5 and 8). With no arguments, Python takes 3 out
 0 for an item that's at 1. It prints nothing, though with `chosen = vip` it reports the search. It also passes
 a search by `len(h.members)` after `(homes if … else homes[-1].members)` is put in a variable and popped.
 
-**4. A decorated method's result is taken to be sorted, whatever the decorator does.**
+**2. A decorated method's result is taken to be sorted, whatever the decorator does.**
 ```python
 from bisect import bisect_left
 def newest_first(method): return lambda self: method(self)[::-1]
@@ -77,7 +38,7 @@ for r in [Register([5, 3, 9])]:
 Line 8 searches `[9, 5, 3]`, and should be reported (rule 2). Decorated methods aren't followed, so nothing
 shows the order. It prints nothing.
 
-**5. A method that's replaced on one object is still taken for the class's.**
+**3. A method that's replaced on one object is still taken for the class's.**
 ```python
 from bisect import bisect_left, insort
 class Register:
@@ -90,7 +51,7 @@ print(r.entries, bisect_left(r.entries, 1))
 ```
 Line 8 searches `[3, 5, 9, 1]`, and should be reported (rules 2 and 8). It prints nothing.
 
-**6. Two ordinary filters lose the order.** Both should pass, since SPEC.md says that filtering never does.
+**4. Two ordinary filters lose the order.** Both should pass, since SPEC.md says that filtering never does.
 ```python
 from bisect import bisect_left
 waiting = sorted([5, 3, 8, 1])
@@ -110,7 +71,7 @@ Line 4 gets `unmet-order: … but it's in no known order`. So it does with a key
 a key of just `p[1]` passes. These filters are falsely reported too: a `while` loop over rising indexes or
 `pop(0)`, `kept = kept + [a]` in a loop, `xs[:i] + xs[i + 1:]`, and `xs[2:4] = []`.
 
-**7. A place that's returned in a tuple isn't known at the insert.**
+**5. A place that's returned in a tuple isn't known at the insert.**
 ```python
 from bisect import bisect_right
 def look(xs, day): return bisect_right(xs, day), len(xs)
@@ -122,7 +83,7 @@ print(waiting, bisect_right(waiting, 3))
 Line 6 should pass, since README.md says that a place may be passed from a function that's followed. It gets
 `unmet-order`, destroyed at line 5. It passes if `look` returns the place alone.
 
-**8. Some small projects take over a minute.** Python 3.11's `unittest/*.py` has 6,700 lines and no search or
+**6. Some small projects take over a minute.** Python 3.11's `unittest/*.py` has 6,700 lines and no search or
 grouping. It takes 71 s, but under 1 s if `loader.py`, `main.py` or `mock.py` is left out. And subclasses of
 one base, which each have these methods, take 4 s for 100, 24 s for 200 and 84 s for 300 (1,200 lines):
 ```python
@@ -136,7 +97,7 @@ class Office0(Base):
     def move(self, one, other): other.add(one); self.drop(one)
 ```
 
-**9. A method's first parameter has to be called `self`.** Sort `this.e` with `key=this.key` in `__init__`,
+**7. A method's first parameter has to be called `self`.** Sort `this.e` with `key=this.key` in `__init__`,
 and search it with `key=this.key` in another method. That should pass, as it does with `self`. The report is
 "needs `this.e` sorted by this.key(item), but it's sorted by this.key(item)".
 
@@ -159,7 +120,7 @@ order, and the program printed nothing.
   too, unless the search is for `self.key(new)`.
 
 ## 2027-01-09, of 070f262
-The code is as it was at the review above, so those bugs stand and aren't repeated. I ran about 190 small
+The code was as at the review above, whose bugs aren't repeated. I ran about 190 small
 scripts through the built program and through Python, on what that review left out: keys that are kept in
 variables, default arguments, `with`, imports that run code, indirect calls, filters on a changing value,
 and the lines that a report names. No needed sort was called needless. Nothing panicked on 2,000 random
@@ -167,45 +128,9 @@ scripts of odd syntax, though 33 of those, which are tangled nonsense, took from
 or deep inputs, such as 1,000 scripts that share a list or a table of 10,000 rows, took under 6 s each.
 
 ### Bugs, worst first
-In 1 to 5, Python searches a list that's out of order, and the program prints nothing and exits with 0.
+In 1 and 2, Python searches a list that's out of order, and the program prints nothing and exits with 0.
 
-**1. A change to a table of ranks is missed if the key is kept in a variable.**
-```python
-from bisect import bisect_left
-rank = {"Ann": 1, "Bo": 2, "Cy": 3}
-by_rank = rank.get
-waiting = sorted(rank, key=by_rank)
-rank["Ann"] = 9
-print(waiting, bisect_left(waiting, 9, key=by_rank))
-```
-Line 6 should be reported, destroyed at line 5 (rule 8 of NOTES.md). It gives 3, and Ann is at 0. With
-`key=rank.get` written in both calls, it is reported. The change is also missed if the key is:
-- Chosen by an `if` or a conditional expression, or taken from a dict of lambdas.
-- A function that has the table as a default, as in `def by_rank(name, table=rank)`.
-- Made by a function, as in `by_rank = key_for(rank)`, or by `cmp_to_key`.
-- `self.key = lambda name: self.rank[name]`, where another method assigns to `self.rank[name]`.
-
-Assigning a variable that the key reads, such as `today`, is missed too if the key is chosen by an `if`, is
-decorated, or is an object with `__call__`.
-
-**2. A change through the name that `with … as` gives is missed.**
-```python
-from bisect import bisect_left
-class Register:
-    def __init__(self, days): self.entries = sorted(days)
-    def __enter__(self): return self
-    def __exit__(self, *error): pass
-    def add(self, day): self.entries.append(day)
-register = Register([5, 3, 9])
-with register as opened:
-    opened.add(1)
-print(register.entries, bisect_left(register.entries, 1))
-```
-Line 10 searches `[3, 5, 9, 1]`, and should be reported (rules 2 and 8). It's also missed if `__enter__`
-returns the list, or a `@contextmanager` yields it, as in `with register.editing() as rows: rows.append(1)`.
-That last doesn't spoil the class's kept order either, so a search in a method passes (rule 9).
-
-**3. The scripts' own code appends to a list, but some ways of calling it hide that.**
+**1. The scripts' own code appends to a list, but some ways of calling it hide that.**
 ```python
 from bisect import bisect_left
 days = sorted([5, 3, 9])
@@ -223,7 +148,7 @@ These changes are missed too:
   to be made. So is `getattr(register, command)(day)`, and `getattr(store, "admit")(day)` on a named script.
 - `list(map(list.reverse, [north, south]))`, and the same with `random.shuffle`.
 
-**4. A list that a function gets by a default argument is changed unseen.**
+**2. A list that a function gets by a default argument is changed unseen.**
 ```python
 from bisect import bisect_left
 from types import SimpleNamespace
@@ -236,30 +161,7 @@ print(office.waiting, bisect_left(office.waiting, 1))
 Line 7 searches `[3, 5, 9, 1]`, and should be reported (rules 2 and 8). It's the same with `queue=store.waiting`
 from another named script, and with `push=waiting.append`.
 
-**5. What a named script does when it's imported is missed.** With `waiting = [5, 3, 9]` in `store.py`, and
-`from store import waiting` and `waiting.append(1)` in `late.py`, check all three with this `nightly.py`:
-```python
-from bisect import bisect_left
-from store import waiting
-waiting.sort()
-import late
-print(waiting, bisect_left(waiting, 1))
-```
-Line 5 searches `[3, 5, 9, 1]`, and should be reported. README.md says that shared lists are followed.
-
-**6. A list that one script sorts is "never sorted" in the script that imports it.** With
-`waiting = sorted([5, 3, 9])` as all of `store.py`, check both with this `nightly.py`:
-```python
-from bisect import bisect_left
-from store import waiting
-print(waiting, bisect_left(waiting, 5))
-```
-It should pass. README.md says that shared lists are followed, and that `unknown-order` is for a list which
-nothing is seen to sort. Line 3 gets `unknown-order`, with "never sorted" at line 2. So does `store.waiting`,
-and a search in a function of `store.py` that `nightly.py` calls. If an `admit(1)` from `store.py` really does
-spoil the list, the report is the same, and names neither the sort nor the append (rule 6).
-
-**7. A key that's chosen at run time isn't the same key once it's passed to a function.**
+**3. A key that's chosen at run time isn't the same key once it's passed to a function.**
 ```python
 import sys
 from itertools import groupby
