@@ -292,8 +292,9 @@ Nothing is checked at run time in place of a proof.
 - test/every_way.py has Python judge combinations that those don't write: the ways to hold a list, to run
   a line now or later, to get at an item, to share a variable between scripts, and to write a key, a
   filter, a property or a search.
-- test/packages.py has Python judge each way to write an import, and what scripts do as they're imported. It
-  checks that no verdict depends on how the scripts' paths are spelled.
+- test/packages.py has Python judge each way to write an import. It checks that no verdict depends on how the
+  scripts' paths are spelled.
+- test/import_orders.py has Python judge the order of an imported list, and what scripts do as they're imported.
 - test/kept_keys.py has Python judge each way to keep a key, and to change what it reads or something else.
 - test/with_blocks.py has Python judge each way to open a list by `with … as`, and to leave the block.
 - test/shared_items.py has Python judge each way to build two objects from the same items or from others, and to
