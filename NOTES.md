@@ -6,34 +6,30 @@ None.
 ## Rules that must always hold
 1. A sort is called needless only if removing it leaves every list the same.
 2. A search or a grouping passes only if its list has the order that it relies on.
+   - So it never passes after a line is seen to change the list, or what its order was worked out from, until the
+     list is sorted again. That's so however the line reaches the list or its items, as through an object, a dict,
+     a tuple, an import or a `with`, and wherever the key is kept.
+   - It passes on a class's kept order only if no sequence of the scripts' methods and functions can leave that
+     list out of order.
 3. A later sort keeps the earlier keys as tie-breakers.
 4. Filtering never loses an order, whether it's by a comprehension, a loop, a generator or indexes.
 5. Where branches meet, only the ordering that both guarantee survives.
 6. Every report names the line that established or destroyed the order.
 7. A script is only read, and never run.
-8. A search or a grouping never passes after a line is seen to change what the order that it relies on
-   was worked out from, until the list is sorted again. That's so however the line reaches the list or
-   its items.
-9. A search passes on a kept order only if no sequence of the scripts' methods and functions can leave
-   that list out of order.
-10. Putting a list in an object, a dict or a tuple never hides a seen change to it.
-11. Adding an item by a search and an `insert` is judged alike in a script, a function, a class and a dict
-    of lists, as long as both steps are known to have the same list.
-12. Any other `insert` to a list that has items destroys its order. In a script with no such two steps, no
-    report depends on which places were found.
-13. The verdicts don't depend on how an import or a script's path is spelled.
-14. A search never passes after a seen change has spoiled its list, however the list was imported or opened,
-    and wherever its key is kept.
+8. Adding an item by a search and an `insert` is judged alike in a script, a function, a class and a dict of
+   lists, as long as both steps are known to have the same list. Any other `insert` to a list that has items
+   destroys its order.
+9. The verdicts don't depend on how an import or a script's path is spelled.
 
 ## What's assumed of a script
-Rules 1, 2, 8 to 10 and 14 rest on these.
+Rules 1 and 2 rest on these.
 - A key's values have a total order, so there's no NaN, and reading a field twice gives the same value.
 - Operators, subscripts, unpacking in a `for`, formatting, `print` and logging change nothing.
 - A method that's named like a list's, a dict's or a text's, such as `sort` or `get`, does what that
   does, unless one of the scripts defines a method of that name.
 - No other thread changes a list, and no name is rebound by `exec`, `globals()` or an unnamed script.
 
-Rules 2, 8 to 10 and 14 also assume these, since every search would be reported otherwise. Rule 1 doesn't.
+Rule 2 also assumes these, since every search would be reported otherwise. Rule 1 doesn't.
 - Code that isn't followed changes only the lists that it's given, and the attributes of what it's
   given, and changes no item's key. What the scripts' own methods and functions are seen to change counts
   too, at the line that calls them. A callback is only called where it's handed over.
@@ -106,7 +102,7 @@ Rules 2, 8 to 10 and 14 also assume these, since every search would be reported 
   place that a search for `day` found destroys the order.
 - Unseen code may change the attributes of what it's given. So if `send_letter(new)` comes between a search of
   `by_band[new.band]` and an insert there, those may be two lists, and the order is destroyed. Rule 2 outranks
-  rule 11 there.
+  rule 8 there.
 - A search that's reported, or is given `lo` or `hi`, finds no such place. Nor does one whose sought value
   was bound by `partial`.
 - A place is out of date once its list, its item or anything that the key reads may have changed, even by
