@@ -1,0 +1,29 @@
+// Filters, and the lists that they fill.
+import ../main { outcome_of }
+
+test "a generator function and a loop over indexes are filters" {
+  script = """
+    from bisect import bisect_left
+
+    def active(applicants):
+        for a in applicants:
+            if a.active:
+                yield a
+
+    waiting = sorted(load(), key=lambda a: a.date)
+    current = list(active(waiting))
+    bisect_left(current, today, key=lambda a: a.date)
+    bisect_left(waiting, today, key=lambda a: a.date)
+    urgent = [current[i] for i in range(len(current)) if current[i].urgent]
+    bisect_left(urgent, today, key=lambda a: a.date)
+    bisect_left(urgent, 3, key=lambda a: a.priority)
+    """
+
+  report = """
+    waitlist.py:14: unmet-order: bisect_left needs `urgent` sorted by priority, but it's sorted by date
+      waitlist.py:8: ordered here: sorted by date
+
+    """
+
+  expect outcome_of(script) == (1, report)
+}
