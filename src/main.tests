@@ -42,6 +42,14 @@ test "a script that can't be read gives exit code 2, and the rest are still chec
   expect Log.lines == [message]
 }
 
+test "a script that's named by two paths is reported once, after a broken one" {
+  Fs.files["broken.py"] = copy "waiting = []\nwaiting = (\n".bytes
+  Fs.files["twice.py"] = copy "waiting = sorted(load())\nwaiting.sort()\n".bytes
+  Env.arguments = ["broken.py", "twice.py", "./twice.py"]
+  expect main() == 2 and Stdout.out.utf8_lossy() == sorted_twice.replace("xs", "waiting")
+  expect Log.lines == ["sorted-order: broken.py:2: '(' was never closed"]
+}
+
 test "at least one script has to be named" { expect main() == 2 }
 
 test "scripts are connected however their paths are spelled" {

@@ -138,3 +138,26 @@ test "a change through the name that a with block gives counts" {
 
   expect outcome_of_all([("office.py", script)]) == (1, report)
 }
+
+test "a manager that sorts in its finally restores the order" {
+  script = """
+    from bisect import bisect_left
+    from contextlib import contextmanager
+    from itertools import groupby
+
+    @contextmanager
+    def editing(rows):
+        try:
+            yield rows
+        finally:
+            rows.sort(key=lambda a: a.date)
+
+    waiting = sorted(load(), key=lambda a: a.date)
+    with editing(waiting) as rows:
+        rows.append(newcomer)
+    bisect_left(waiting, today, key=lambda a: a.date)
+    groupby(waiting, key=lambda a: a.date.year)
+    """
+
+  expect outcome_of_all([("office.py", script)]) == (0, "")
+}

@@ -160,3 +160,32 @@ test "what a script does as it's imported counts, and an import makes no sort ne
   expect outcome_of_all([("late.py", late), ("nightly.py", nightly), ("store.py", store)])
     == (1, report)
 }
+
+test "an import means the nearest script, whose main block isn't run" {
+  job = """
+    from bisect import bisect_left
+    from store import waiting
+
+    bisect_left(waiting, today)
+    """
+
+  south_store = """
+    waiting = load()
+
+    if __name__ == "__main__":
+        waiting.sort()
+    """
+
+  report = """
+    south/job.py:4: unknown-order: bisect_left needs `waiting` sorted by value, but it's in no known order
+      south/job.py:2: never sorted: it comes from here
+
+    """
+
+  expect outcome_of_all([
+    ("store.py", "waiting = sorted(load())\n"),
+    ("north/job.py", job),
+    ("south/job.py", job),
+    ("south/store.py", south_store),
+  ]) == (1, report)
+}

@@ -1,5 +1,5 @@
-// Searches that are bound by `partial`, or chosen as the script runs.
-import ../main { outcome_of }
+// Searches that are bound by `partial`, are chosen as the script runs, or rely on an `assert`.
+import ../main { outcome_of, outcome_of_all }
 
 test "a search is checked through partial, and where it's chosen" {
   script = """
@@ -56,4 +56,30 @@ test "a list that doesn't suit several choices is reported for the first that's 
     """
 
   expect outcome_of("{script}{chosen}search(waiting, new)\n") == (1, report)
+}
+
+test "an assert tells of an order, until the list is reversed or handed over" {
+  script = """
+    from bisect import bisect_left
+
+    rows = query("select * from applicants order by date")
+    assert rows == sorted(rows, key=lambda a: a.date)
+    bisect_left(rows, today, key=lambda a: a.date)
+    newest = rows[::-1]
+    bisect_left(newest, today, key=lambda a: a.date)
+    archive(rows)
+    bisect_left(rows, today, key=lambda a: a.date)
+    """
+
+  report = """
+    query.py:7: unmet-order: bisect_left needs `newest` sorted by date, but it's sorted by date descending
+      query.py:4: established here: sorted by date
+      query.py:6: destroyed here: it's reversed
+    query.py:9: unmet-order: bisect_left needs `rows` sorted by date, but it's in no known order
+      query.py:4: established here: sorted by date
+      query.py:8: destroyed here: it's passed to code that may change it
+
+    """
+
+  expect outcome_of_all([("query.py", script)]) == (1, report)
 }
