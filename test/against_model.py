@@ -13,12 +13,13 @@ Give a number of scripts and a first seed to try more.
 import collections
 import functools
 import itertools
-import os
 import random
 import re
-import subprocess
 import sys
 import typing
+
+sys.dont_write_bytecode = True
+from reporting import reports_on
 
 FIELDS = ["district", "date", "rank"]
 LISTS = ["xs", "ys", "zs"]
@@ -345,14 +346,8 @@ class Script:
         return story.is_unexplained and bool(ordered) != (loaded == {LOADING_LINE})
 
 
-def reports_on(paths):
-    done = subprocess.run([os.environ["PROGRAM"], *paths], capture_output=True, text=True)
-    assert done.returncode in (0, 1) and not done.stderr, done.stderr
-    found = {path: {} for path in paths}
-    for path, line, label, text in re.findall(r"(?m)^(\S+):(\d+): ([a-z-]+): .*\n((?:  .*\n)*)", done.stdout):
-        notes = {kind: set(map(int, re.findall(rf":(\d+): {kind}", text))) for kind in NOTE_KINDS}
-        found[path][int(line)] = label, notes
-    return found
+def lines_named(notes):
+    return {kind: set(map(int, re.findall(rf":(\d+): {kind}", notes))) for kind in NOTE_KINDS}
 
 
 def compare(count=400, first_seed=0):
@@ -362,8 +357,9 @@ def compare(count=400, first_seed=0):
             print(*script.lines, sep="\n", file=file)
 
     seen = collections.Counter()
-    for path, reports in reports_on(list(scripts)).items():
+    for path, found in reports_on(scripts).items():
         script = scripts[path]
+        reports = {line: (label, lines_named(notes)) for line, label, notes in found}
         listing = "\n".join(f"{at:3} {line}" for at, line in enumerate(script.lines, 1))
         mistakes = list(script.mistakes(reports))
         assert not mistakes, f"{path}:\n{listing}\n" + "\n".join(mistakes)

@@ -13,17 +13,18 @@ the leading pieces of a value, and for others that only look like them.
 The scripts use the real bisect and groupby by their real names, and run with versions that watch.
 Give a number of scripts and a first seed to try more.
 """
-import bisect
 import dataclasses
-import itertools
 import operator
-import os
 import random
 import re
-import subprocess
 import sys
 import types
 from contextlib import suppress
+
+sys.dont_write_bytecode = True
+from judging import indented
+from reporting import reports_on
+from watching import Watcher, caller, with_sorts_watched
 
 FIELDS = ["district", "date", "rank"]
 LISTS = ["xs", "ys", "zs"]
@@ -485,15 +486,12 @@ class PieceWriter:
         return "\n".join(lines) + "\n"
 
 
-def indented(lines):
-    return ["    " + line for line in lines]
+class RandomRun(Watcher):
+    """Runs a script once, with random items and coins, and with the code that it calls but doesn't show."""
 
-
-class Run:
-    """Runs a script once, and notes the lines whose sorts moved something or whose needs weren't met."""
-
-    def __init__(self, seed, moved, unmet):
-        self.random, self.moved, self.unmet, self.kept = random.Random(seed), moved, unmet, []
+    def __init__(self, seed):
+        super().__init__()
+        self.random, self.kept = random.Random(seed), []
         self.items = [self.item() for _ in range(6)]
 
     def item(self):
@@ -506,30 +504,9 @@ class Run:
             return rows
         return [dict(zip(ITEM_FIELDS, row)) if shape == "dict" else shape(*row) for row in rows]
 
-    def sorted(self, items, **options):
-        before = list(items)
-        after = sorted(before, **options)
-        if any(a is not b for a, b in zip(before, after)):
-            self.moved.add(sys._getframe(1).f_lineno)
-        return after
-
-    def check_search(self, items, key):
-        keys = list(map(key, items)) if key else items
-        if keys != sorted(keys):
-            self.unmet.add(sys._getframe(2).f_lineno)
-
-    def bisect(self, items, _, key=None):
-        self.check_search(items, key)
-
-    def insort(self, items, item, key):
-        self.check_search(items, key)
-        bisect.insort(items, item, key=key)
-
     def groupby(self, items, key):
-        groups = [(label, list(group)) for label, group in itertools.groupby(items, key)]
-        if any(a[0] == b[0] for a, b in itertools.combinations(groups, 2)):
-            self.unmet.add(sys._getframe(1).f_lineno)
-        return groups
+        """These scripts seldom read their groups, so this looks at the items at once."""
+        return [(label, list(group)) for label, group in self.checked_groups(items, key, caller())]
 
     def meddle(self):
         setattr(self.random.choice(self.items), self.random.choice(FIELDS), self.random.randrange(3))
@@ -541,8 +518,7 @@ class Run:
     def run(self, code, ending_errors):
         self.office, self.groups = types.SimpleNamespace(), {}
         names = dict(
-            sorted=self.sorted, bisect=self.bisect, insort=self.insort, groupby=self.groupby,
-            suppress=suppress, attrgetter=operator.attrgetter, itemgetter=operator.itemgetter,
+            self.stand_ins(), suppress=suppress, attrgetter=operator.attrgetter, itemgetter=operator.itemgetter,
             coins=[self.random.randrange(2) for _ in range(150)], loaded=self.items,
             new=self.random.choice([*self.items, self.item()]), office=self.office, groups=self.groups,
             meddle=self.meddle, keep=self.kept.append, forgiving=suppress(ZeroDivisionError),
@@ -553,19 +529,8 @@ class Run:
 
 
 def watched(script):
-    """The script with its imports left out, and each `.sort` going through `sorted`."""
-    script = re.sub(r"(?m)^from .*$", "", script)
-    return re.sub(r"(?m)^( *)(\S+)\.sort\(", r"\1\2[:] = sorted(\2, ", script)
-
-
-def reports_on(paths):
-    done = subprocess.run([os.environ["PROGRAM"], *paths], capture_output=True, text=True)
-    assert done.returncode in (0, 1) and not done.stderr, done.stderr
-    found = {path: [] for path in paths}
-    for path, line, label, notes in re.findall(r"(?m)^(\S+):(\d+): ([a-z-]+): .*\n((?:  .*\n)*)", done.stdout):
-        assert notes, f"{path}:{line} names no line"
-        found[path].append((int(line), label))
-    return found
+    """The script without the imports that would hide the stand-ins."""
+    return with_sorts_watched(re.sub(r"(?m)^from .*$", "", script))
 
 
 def compare(writer, count=None, first_seed=0):
@@ -577,16 +542,19 @@ def compare(writer, count=None, first_seed=0):
             file.write(script)
 
     needless_count = passed_count = 0
-    for path, reports in reports_on(list(scripts)).items():
+    for path, reports in reports_on(scripts).items():
         moved, unmet, code = set(), set(), compile(watched(scripts[path]), path, "exec")
         for seed in range(writer.runs):
-            Run(f"{path} {seed}", moved, unmet).run(code, writers[path].ending_errors)
+            run = RandomRun(f"{path} {seed}")
+            run.run(code, writers[path].ending_errors)
+            moved.update(at for _, at in run.moved)
+            unmet.update(at for _, at in run.unmet)
 
         # A report names only a line, so this leaves out the lines that have two sorts.
         lines = dict(enumerate(scripts[path].splitlines(), 1))
-        needless = {at for at, label in reports if label == "needless-sort" and lines[at].count("sort") == 1}
+        needless = {at for at, label, _ in reports if label == "needless-sort" and lines[at].count("sort") == 1}
         needs = {at for at, line in lines.items() if re.search(r"(bisect|insort|groupby)\(", line)}
-        passed = needs - {at for at, label in reports if label != "needless-sort"}
+        passed = needs - {at for at, label, _ in reports if label != "needless-sort"}
         if writers[path].has_hidden_effects:
             passed = set()
         assert not needless & moved, f"needed sorts on lines {needless & moved} of {path}:\n{scripts[path]}"

@@ -17,7 +17,7 @@ import sys
 import types
 
 sys.dont_write_bytecode = True
-from judging import indented, judge
+from judging import indented, judge_kinds, probes
 
 # What the programs call without defining it.
 UNSEEN = dict(
@@ -55,10 +55,6 @@ HOLDERS = [
 
 def reached(way, lines):
     return [way, *(indented(lines) if way.endswith(":") else lines)]
-
-
-def probes(name, passes=False):
-    return [f"bisect({name}, 2)" + "  # passes" * passes, f"sorted({name})"]
 
 
 def aliases():
@@ -869,9 +865,4 @@ KINDS = [
     mixtures, shadows, private_names,
 ]
 
-wrong = 0
-for kind in KINDS:
-    if kind.__name__ in sys.argv[1:] or not sys.argv[1:]:
-        programs = [each if isinstance(each, dict) else {"main.py": each} for each in kind()]
-        wrong += judge(kind.__name__, programs, **UNSEEN)
-sys.exit(wrong > 0)
+judge_kinds(KINDS, **UNSEEN)

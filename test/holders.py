@@ -8,12 +8,13 @@
 
 Give a function's name, a number of programs and a first seed to try more.
 """
+import functools
 import random
 import sys
 import types
 
 sys.dont_write_bytecode = True
-from judging import indented, judge
+from judging import indented, judge_kinds, probes
 
 DATE = "key=lambda a: a.date"
 BOTH = "key=lambda a: (a.district, a.date)"
@@ -53,9 +54,14 @@ HARMFUL = [
 ]
 HARMLESS = [f"{{}}.sort({DATE})", "len({})", "del {}[3:]", f"insort({{}}, new(), {DATE})"]
 
+date_probes = functools.partial(probes, key="lambda a: a.date")
 
-def probes(name):
-    return [f"bisect({name}, 2, {DATE})", f"sorted({name}, {DATE})"]
+
+def for_each_seed(write):
+    """Turns a function that writes one random program into one that writes many."""
+    count, first_seed = map(int, sys.argv[2:] or [300, 0])
+    seeds = range(first_seed, first_seed + count)
+    return functools.wraps(write)(lambda: [write(random.Random(seed)) for seed in seeds])
 
 
 def nested(draw, lines):
@@ -99,7 +105,7 @@ def mixtures(draw):
         for _ in range(2):
             step = draw.choice(draw.choice([MOVES, MOVES, HARMFUL, HARMLESS[:1], HARMLESS[:1], HARMLESS]))
             steps += step.format(draw.choice(names), draw.choice(names)).splitlines()
-        lines += [*nested(draw, steps), *(line for name in draw.sample(names, 2) for line in probes(name))]
+        lines += [*nested(draw, steps), *(line for name in draw.sample(names, 2) for line in date_probes(name))]
     return lines
 
 
@@ -130,8 +136,8 @@ def splits(draw):
     """A sorted list is split into a dict, whose lists are then changed, sorted and filled again."""
     def readings(mark=""):
         loop = draw.choice(["for v in groups.values():", "for _, v in groups.items():"])
-        search, sort = probes(draw.choice(ENTRIES[:3] if mark else ENTRIES))
-        return [search + mark, sort, loop, *indented([probes("v")[0] + mark, probes("v")[1]])]
+        search, sort = date_probes(draw.choice(ENTRIES[:3] if mark else ENTRIES))
+        return [search + mark, sort, loop, *indented([date_probes("v")[0] + mark, date_probes("v")[1]])]
 
     lines = ["from collections import defaultdict", f"xs, ys = sorted(load(), {BOTH}), []", *draw.choice(FILLS)]
     lines += readings("  # passes")
@@ -150,7 +156,7 @@ def body(draw, desk):
         "one.date = one.rank", "one.rank = 3", f"{desk}.queue = load()", f"{desk}.queue = sorted(load(), {DATE})",
         f"{desk}.queue = [a for a in {desk}.queue if a.rank]", f"{desk}.queue = []", f"{desk}.act0(one)",
         f"{desk}.find(one)", f"{desk}._take(one)", f"{desk}._tidy()", "if coin(): return", "if coin(): raise ValueError",
-        probes(draw.choice(queues))[0], probes(draw.choice(queues))[1], f"{desk}.spare = {desk}.queue",
+        date_probes(draw.choice(queues))[0], date_probes(draw.choice(queues))[1], f"{desk}.spare = {desk}.queue",
         f"{desk}.waiting = load()", f"{desk}.spare.append(new())", f"{desk}.queue, {desk}.spare = {desk}.spare, {desk}.queue",
     ]
     lines = [line for _ in range(draw.choice([1, 1, 2, 3])) for line in nested(draw, [draw.choice(steps)])]
@@ -171,19 +177,13 @@ def kept_orders(draw):
         "    def both(self): return self.queue, self.spare", "    @waiting.setter", "    def waiting(self, people):",
         f"        self.queue = sorted(people, {DATE})",
         "    def _take(self, one): self.queue.append(one)", "    def _tidy(self):", f"        self.queue.sort({DATE})",
-        *method("find", probes("self.queue")), *method("act0", [f"insort(self.queue, new(), {DATE})"]),
+        *method("find", date_probes("self.queue")), *method("act0", [f"insort(self.queue, new(), {DATE})"]),
         *method("act1", body(draw, "self")), "class Branch(Desk):", *method("act2", body(draw, "self")),
         "def task0(desk, one):", *indented(body(draw, "desk")),
-        "def task1(desk, one):", *indented(probes(draw.choice(["desk.queue", "desk.pending()", "desk.waiting"]))),
+        "def task1(desk, one):", *indented(date_probes(draw.choice(["desk.queue", "desk.pending()", "desk.waiting"]))),
         "    desk.find(one)",  # Otherwise it's only judged at its calls on `self`, if it has any.
         "exercise()",
     ]
 
 
-count, first_seed = map(int, sys.argv[2:] or [300, 0])
-wrong = 0
-for kind in mixtures, splits, kept_orders:
-    if kind.__name__ in sys.argv[1:] or not sys.argv[1:]:
-        seeds = range(first_seed, first_seed + count)
-        wrong += judge(kind.__name__, [{"main.py": kind(random.Random(seed))} for seed in seeds], **UNSEEN)
-sys.exit(wrong > 0)
+judge_kinds(map(for_each_seed, [mixtures, splits, kept_orders]), **UNSEEN)

@@ -4,7 +4,7 @@ import itertools
 import sys
 
 sys.dont_write_bytecode = True
-from judging import indented, judge
+from judging import indented, judge_kinds
 
 # What store.py has, and what its importer calls the sorted list and its key.
 SORTED = [
@@ -70,7 +70,4 @@ def needless_sorts():
         }
 
 
-wrong = 0
-for kind in import_orders, needless_sorts:
-    wrong += judge(kind.__name__, list(kind()), load=lambda: [2, 3, 1], which="north")
-sys.exit(wrong > 0)
+judge_kinds([import_orders, needless_sorts], load=lambda: [2, 3, 1], which="north")

@@ -14,7 +14,7 @@ import sys
 import types
 
 sys.dont_write_bytecode = True
-from judging import indented, judge, reports_on
+from judging import indented, judge, verdicts_on
 
 dice = random.Random(0)
 
@@ -111,7 +111,7 @@ def programs(seed, only=None):
 def passes(number, lines):
     """Whether the search after the insert does."""
     at = next(at for at, line in enumerate(lines, 2) if line.strip().startswith("bisect("))
-    return (("main.py", at), False) not in reports_on(number, {"main.py": lines})
+    return (("main.py", at), False) not in verdicts_on(number, {"main.py": lines})
 
 
 count, first_seed = map(int, sys.argv[1:] or [120, 0])

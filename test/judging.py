@@ -2,15 +2,17 @@
 
 A program is a dict of its files' lines, and starts at main.py. Each is checked on its own.
 """
+import bisect
 import builtins
 import concurrent.futures
 import importlib.util
 import itertools
 import os
-import re
-import subprocess
 import sys
 import types
+
+from reporting import reports_on
+from watching import Watcher, with_sorts_watched
 
 IMPORTS = "from bisect import bisect, insort; from itertools import groupby"
 
@@ -19,15 +21,23 @@ def indented(lines):
     return ["    " + line for line in lines]
 
 
-class Run:
-    """Notes the lines whose sorts moved something, and those whose needs weren't met."""
+def probes(name, passes=False, key=None):
+    """Two lines that change nothing, and show what the checker believes of a list."""
+    options = f", key={key}" if key else ""
+    return [f"bisect({name}, 2{options})" + "  # passes" * passes, f"sorted({name}{options})"]
+
+
+class ProgramRun(Watcher):
+    """Runs a program once, with its imports answered from its own files."""
+
+    # The programs only use this to change a list. They call it in ways that README.md says aren't
+    # checked, such as from a dict, or from a method that unseen code calls too.
+    insort = staticmethod(bisect.insort)
 
     def __init__(self, files, given):
-        self.files, self.modules, self.moved, self.unmet = files, {}, set(), set()
-        self.builtins = vars(builtins) | given | dict(
-            __import__=self.import_, sorted=self.sorted, bisect=self.bisect, groupby=self.groupby,
-            insort=__import__("bisect").insort,
-        )
+        super().__init__()
+        self.files, self.modules = files, {}
+        self.builtins = vars(builtins) | given | self.stand_ins() | dict(__import__=self.import_)
         self.import_("main")
 
     def import_(self, name, scope=None, _=None, wanted=(), level=0):
@@ -52,53 +62,27 @@ class Run:
             self.modules[name] = module = types.ModuleType("__main__" if name == "main" else name)
             module.__builtins__, module.__package__ = self.builtins, name if is_package else package
             text = "\n".join(["", *self.files.get(path, [])])  # The first line would import the real ones.
-            text = re.sub(r"(?m)^( *)(\S+)\.sort\(", r"\1\2[:] = sorted(\2, ", text)
-            exec(compile(text, path, "exec"), vars(module))
+            exec(compile(with_sorts_watched(text), path, "exec"), vars(module))
             if outer:
                 setattr(outer, title, module)
         return self.modules[name]
 
-    def sorted(self, items, **options):
-        before = list(items)
-        after = sorted(before, **options)
-        if any(a is not b for a, b in zip(before, after)):
-            self.moved.add(caller())
-        return after
 
-    def bisect(self, items, _, key=None):
-        keys = list(map(key, items)) if key else list(items)
-        if keys != sorted(keys):
-            self.unmet.add(caller())
+def verdicts_on(number, files, spell=lambda path: path):
+    """Returns each path and line that's reported, with whether that's for a needless sort.
 
-    def groupby(self, items, key=None):
-        """Like the real one, this doesn't look at the items until it's read."""
-        def groups(line):
-            seen = []
-            for label, group in itertools.groupby(items, key):
-                if label in seen:
-                    self.unmet.add(line)
-                seen.append(label)
-                yield label, group
-        return groups(caller())
-
-
-def caller():
-    frame = sys._getframe(2)
-    return frame.f_code.co_filename, frame.f_lineno
-
-
-def reports_on(number, files, spell=lambda path: path):
-    """`spell` is given each path in the program's folder, and returns what the command calls it."""
+    `spell` is given each path in the program's folder, and returns what the command calls it.
+    """
     folder = f"case{number}"
     for path, lines in files.items():
         os.makedirs(os.path.dirname(f"{folder}/{path}"), exist_ok=True)
         with open(f"{folder}/{path}", "w") as file:
             print(IMPORTS, *lines, sep="\n", file=file)
     paths = {spell(path): path for path in files}
-    done = subprocess.run([os.environ["PROGRAM"], *paths], cwd=folder, capture_output=True, text=True)
-    assert done.returncode in (0, 1) and not done.stderr, done.stderr
-    found = re.findall(r"(?m)^(\S+):(\d+): ([a-z-]+): ", done.stdout)
-    return {((paths[path], int(line)), label == "needless-sort") for path, line, label in found}
+    return {
+        ((paths[path], report.line), report.label == "needless-sort")
+        for path, reports in reports_on(paths, folder).items() for report in reports
+    }
 
 
 def faults_in(files, reports, run):
@@ -116,8 +100,8 @@ def faults_in(files, reports, run):
 def judge(title, programs, **given):
     """Returns how many of the programs got a wrong verdict. `given` is the code that isn't seen."""
     with concurrent.futures.ThreadPoolExecutor(4) as pool:
-        all_reports = list(pool.map(reports_on, itertools.count(), programs))
-    runs = [Run(files, given) for files in programs]
+        all_reports = list(pool.map(verdicts_on, itertools.count(), programs))
+    runs = [ProgramRun(files, given) for files in programs]
     wrong = [
         (files, faults) for files, reports, run in zip(programs, all_reports, runs)
         if (faults := list(faults_in(files, reports, run)))
@@ -129,3 +113,16 @@ def judge(title, programs, **given):
     # Programs in which nothing ever goes wrong would show nothing.
     assert any(run.unmet or run.moved for run in runs), title
     return len(wrong)
+
+
+def judge_kinds(kinds, **given):
+    """Judges the programs that each of these functions writes, or just those that the command line names, and exits.
+
+    A program of one file may be just its lines.
+    """
+    wrong = 0
+    for kind in kinds:
+        if kind.__name__ in sys.argv[1:] or not sys.argv[1:]:
+            programs = [each if isinstance(each, dict) else {"main.py": each} for each in kind()]
+            wrong += judge(kind.__name__, programs, **given)
+    sys.exit(wrong > 0)

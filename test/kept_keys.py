@@ -8,7 +8,7 @@ import sys
 import types
 
 sys.dont_write_bytecode = True
-from judging import indented, judge
+from judging import indented, judge_kinds
 
 UNSEEN = dict(
     load=lambda: [2, 3, 1], ranks=lambda: {1: 1, 2: 2, 3: 3}, which="north", logged=lambda function: function,
@@ -147,9 +147,4 @@ def others():
     ]
 
 
-wrong = 0
-for kind in variables, attributes, given_keys, others:
-    if kind.__name__ in sys.argv[1:] or not sys.argv[1:]:
-        programs = [each if isinstance(each, dict) else {"main.py": each} for each in kind()]
-        wrong += judge(kind.__name__, programs, **UNSEEN)
-sys.exit(wrong > 0)
+judge_kinds([variables, attributes, given_keys, others], **UNSEEN)

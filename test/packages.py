@@ -10,7 +10,7 @@ import random
 import sys
 
 sys.dont_write_bytecode = True
-from judging import indented, judge, reports_on
+from judging import indented, judge, verdicts_on
 
 STORE = [
     "xs = [2, 3, 1]", "def admit(n): xs.append(n)", "def drop(): xs.pop()",
@@ -86,7 +86,7 @@ def respelled(programs):
     def differs(number, files):
         draw = random.Random(number)
         mixed = dict(draw.sample(list(files.items()), len(files)))
-        return reports_on(number, files) != reports_on(number, mixed, spelled_at_random(number, draw))
+        return verdicts_on(number, files) != verdicts_on(number, mixed, spelled_at_random(number, draw))
 
     with concurrent.futures.ThreadPoolExecutor(4) as pool:
         wrong = sum(pool.map(differs, itertools.count(), programs))

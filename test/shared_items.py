@@ -8,7 +8,7 @@ import sys
 import types
 
 sys.dont_write_bytecode = True
-from judging import indented, judge
+from judging import indented, judge_kinds
 
 NUMBERS = itertools.count(1)
 
@@ -201,8 +201,4 @@ def routes():
         ]
 
 
-wrong = 0
-for kind in builds, changes, routes:
-    programs = [each if isinstance(each, dict) else {"main.py": each} for each in kind()]
-    wrong += judge(kind.__name__, programs, **UNSEEN)
-sys.exit(wrong > 0)
+judge_kinds([builds, changes, routes], **UNSEEN)

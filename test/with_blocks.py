@@ -7,7 +7,7 @@ import itertools
 import sys
 
 sys.dont_write_bytecode = True
-from judging import indented, judge
+from judging import indented, judge_kinds, probes
 
 UNSEEN = dict(
     load=lambda: [2, 3, 1], which="north", exercise=lambda line: eval(line, sys._getframe(1).f_globals),
@@ -77,10 +77,6 @@ HARMFUL = ["{}.append(0)", "{}.reverse()", "{}[0] = 9", "{}.sort(reverse=True)"]
 HARMLESS = ["len({})", "{}.pop()", "insort({}, 2)", "{}.sort()"]
 
 
-def probes(name, passes=False):
-    return [f"bisect({name}, 2)" + "  # passes" * passes, f"sorted({name})"]
-
-
 def block(opening, name, change):
     return [*opening.splitlines(), *indented(change.format(name).splitlines())]
 
@@ -131,8 +127,4 @@ def out_of_sight():
         ]
 
 
-wrong = 0
-for kind in in_sight, early_returns, out_of_sight:
-    if kind.__name__ in sys.argv[1:] or not sys.argv[1:]:
-        wrong += judge(kind.__name__, [{"main.py": each} for each in kind()], **UNSEEN)
-sys.exit(wrong > 0)
+judge_kinds([in_sight, early_returns, out_of_sight], **UNSEEN)
