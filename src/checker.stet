@@ -28,6 +28,7 @@ part checker/parts
 part checker/places
 part checker/previews
 part checker/properties
+part checker/runs
 part checker/scenes
 part checker/searches
 part checker/sharers
@@ -63,7 +64,8 @@ import ./values { Cause, Kind, Known, Maker, Object, Origin, Piece, Signs, Tag, 
 
 type Checker {
   names: Names,
-  plan: read Plan? = none,  // It's none if no search is judged by what this checker finds.
+  plan: read Plan,
+  purpose: Purpose,
   assigned: Assigned = Assigned.empty(),
   table: Table = Table.new(),
   history: History = History.new(),
@@ -78,7 +80,7 @@ type Checker {
   imports: Imports = Imports {},
   scenes: Scenes = Scenes {},
   turns: Turns? = none,  // It's none unless this run is to be looked at afterward.
-  orderings: Orderings = Map(),
+  orderings: Frozen<Orderings>,
   ordering_reads: Set<Read> = Set(),  // all that any of them reads
   ordering_variables: Set<Variable> = Set(),  // the variables among those
   running: Set<Scope> = Set(),  // the scopes that have been followed from their first line
@@ -93,34 +95,25 @@ type Checker {
   context: Int = 0,                        // numbers the chain of calls that led here
   contexts: Map<(Int, Site), Int> = Map(),
   calls_beneath: Size = 0,  // how many calls have been followed since the outermost began
-  side: Preview? = none,    // It's none unless this checker only walks a function on the side.
-  trial: Trial? = none,     // It's none unless a generator is being tried out.
-  followed: Set<Site> = Set(),
-  escaped: Set<Site> = Set(),
-  opened: Map<Scope, Set<Scope>> = Map(),    // the methods that each root calls on other objects
+  trial: Trial? = none,  // It's none unless a generator is being tried out.
   root: Scope = Scope { script: 0, id: 0 },  // the script or the function that's being run alone
-  own: (Variable, List<Scope>)? = none,      // its `self`, and the classes that this may be of
+  own: (Variable, List<Scope>)? = none,  // its `self`, and the classes that this may be of
   keeps: Keeps = Keeps {},
-  survey: Survey? = none,  // It's none unless this checker only finds what classes keep.
   anew: Map<(Site, List<Link>), Bool> = Map(),  // what `makes_anew` has found
-  has_inserts: Bool = false,  // Searches leave no bookmarks otherwise.
+  has_inserts: Bool = false,                    // Searches leave no bookmarks otherwise.
   tables: List<Constants> = [],
-  altered: Map<Variable, Cause> = Map(),          // the tables that a line leaves in another order
-  sorts: Map<Site, Finding?> = Map(),             // It's none once the sort is found to be needed.
-  groupings: Map<(Int, Site), Use> = Map(),       // those that have been kept for later
-  unmet: Map<(Scope, Int, Site), Unmet> = Map(),  // by its root and its context too
+  altered: Map<Variable, Cause> = Map(),     // the tables that a line leaves in another order
+  groupings: Map<(Int, Site), Use> = Map(),  // those that have been kept for later
 }
 
-data Unmet {
-  finding: Finding,
-  search: Site,
-  step: StepId,    // the list's last
-  spoiler: Site?,  // of its class's kept order
-  root: Scope,
-  call: Site?,       // the outermost
-  is_on_self: Bool,  // The root is a method.
-  is_once: Bool,
-  is_imported: Bool,  // Its script was run by an import, and not as the root.
+// It knows nothing yet but what the classes' orderings read.
+fn Checker.new(
+  program: Program,
+  plan: Plan,
+  take orderings: Frozen<Orderings>,
+  take purpose: Purpose,
+) -> Checker {
+  Checker { names: Names { program }, plan, orderings, purpose }
 }
 
 pub fn check(program: Program) -> List<Finding> {
@@ -130,19 +123,13 @@ pub fn check(program: Program) -> List<Finding> {
 
   // A line that changes a table may be walked after a search that trusted it.
   loop {
-    var checker = Checker {
-      names: Names { program },
-      plan,
-      assigned: copy assigned,
-      has_inserts: plan.has_inserts,
-      tables: plan.tables,
-      altered,
-    }
-
-    checker.run_all(plan)
-    if checker.altered.size == altered.size {
-      return checker.unmet_findings(plan) + checker.sorts.filter_map((_, finding) => finding)
-    }
+    var checker = Checker(program, plan, Frozen.of(Map()), :judge(Verdicts {}))
+    checker.assigned = assigned
+    checker.has_inserts = plan.has_inserts
+    checker.tables = plan.tables
+    checker.altered = altered
+    checker.run_all()
+    if checker.altered.size == altered.size { return checker.findings() }
 
     altered = checker.altered
   }
@@ -150,13 +137,13 @@ pub fn check(program: Program) -> List<Finding> {
 
 // Finding what a class keeps takes a walk of all that may spoil it, so that's only done once a
 // search has failed for want of it.
-fn Checker.run_all(edit self, plan: Plan) {
+fn Checker.run_all(edit self) {
   @study_classes()
-  @run_each(plan.scopes)
-  while @want(@real_unmet(plan).map(unmet => unmet.step)) {
-    @find_kept_orders(plan)
+  @run_each(copy @plan.scopes)
+  while @want(@real_unmet().map(unmet => unmet.step)) {
+    @find_kept_orders()
     again = @readers_of_kept()
-    @unmet.retain((_, unmet) => not again.has(unmet.root))
+    @verdicts().unmet.retain((_, unmet) => not again.has(unmet.root))
     @run_each(again)
   }
 }
@@ -197,7 +184,7 @@ fn Checker.start(edit self, root: Scope, is_running: Bool = true) {
   @given.clear()
   @settled.clear()
   @viewed.clear()
-  if edit @survey is some(survey) {
+  if edit @purpose is :survey(survey) {
     survey.made.clear()
     survey.watches.clear()
     survey.rekeyed.clear()

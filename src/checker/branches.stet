@@ -52,7 +52,7 @@ fn Checker.settled_truth(self, test: Expr) -> Bool? {
     return if @names.meaning(left) == @names.meaning(right) { symbol == "is" } else { none }
   }
 
-  if @imports.depth > 0 and @names.main_test(test) is some(is_true) { return not is_true }
+  if @is_importing() and @names.main_test(test) is some(is_true) { return not is_true }
 
   is_argument = test.form is :variable(variable) and @names.arguments.has(variable)
   if is_argument or test.form is :constant(_) { @truth_of(test) } else { none }

@@ -1,14 +1,47 @@
-// If every call of a function or a method was followed, its searches are judged by those calls.
-// Otherwise it's judged alone too.
+// What's reported. If every call of a function or a method was followed, its searches are judged by
+// those calls. Otherwise it's judged alone too.
 part of checker
+
+data Verdicts {
+  sorts: Map<Site, Finding?> = Map(),  // It's none once the sort is found to be needed.
+  unmet: Map<(Scope, Int, Site), Unmet> = Map(),  // by its root and its context too
+  followed: Set<Site> = Set(),  // the functions that a call has been followed into
+  escaped: Set<Site> = Set(),  // those that may also be called unseen
+  opened: Map<Scope, Set<Scope>> = Map(),  // the methods that each root calls on other objects
+}
+
+// A search or a grouping whose list doesn't meet its need.
+data Unmet {
+  finding: Finding,
+  search: Site,
+  step: StepId,    // the list's last
+  spoiler: Site?,  // of its class's kept order
+  root: Scope,
+  call: Site?,       // the outermost
+  is_on_self: Bool,  // The root is a method.
+  is_once: Bool,
+  is_imported: Bool,  // Its script was run by an import, and not as the root.
+}
+
+fn Checker.findings(self) -> List<Finding> {
+  @unmet_findings() + @verdicts().sorts.filter_map((_, finding) => finding)
+}
+
+fn Checker.note_followed(edit self, function: Site) {
+  if edit @purpose is :judge(verdicts) { verdicts.followed.add(function) }
+}
+
+fn Checker.note_escaped(edit self, function: Site) {
+  if edit @purpose is :judge(verdicts) { verdicts.escaped.add(function) }
+}
 
 // A function that's passed around may be called with anything.
 fn Checker.note_mention(edit self, expr: Expr) {
-  if @names.meaning(expr) is :function(function) | :decorated(function) { @escaped.add(function) }
+  if @names.meaning(expr) is :function(function) | :decorated(function) { @note_escaped(function) }
 }
 
 fn Checker.escape_constructor(edit self, class: Scope) {
-  @escaped.extend(constructors(class, @names.program))
+  for constructor in constructors(class, @names.program) { @note_escaped(constructor) }
 }
 
 fn constructors(class: Scope, program: Program) -> List<Site> {
@@ -20,10 +53,12 @@ fn constructors(class: Scope, program: Program) -> List<Site> {
 // A method of these things is called without being followed, or is passed around. That only
 // counts if the function that's being run alone ever is so.
 fn Checker.open_methods(edit self, owner: [Ref], title: Str) {
-  if @side is not none { return }
+  if @is_preview() { return }
   program = @names.program
   methods = @methods_for(owner, title).map(method => program.functions[method].scope)
-  if not methods.is_empty() { @opened.get_or_insert(@root, Set()).extend(methods) }
+  if not methods.is_empty() and edit @purpose is :judge(verdicts) {
+    verdicts.opened.get_or_insert(@root, Set()).extend(methods)
+  }
 }
 
 // The methods and getters of this name that the things may have.
@@ -57,12 +92,12 @@ fn Checker.classes_among(edit self, things: [Ref]) -> List<Scope>? {
 }
 
 // The scopes that may be run in ways that weren't followed.
-fn Checker.with_unknown_callers(self, plan: Plan) -> Set<Scope> {
+fn Checker.with_unknown_callers(self) -> Set<Scope> {
   program = @names.program
   var found = Set.of(program.sources.map(source => source.script.scope))
   for site, function in program.functions {
     is_implicit = function.is_special() and not function.is_constructor()
-    is_unknown = is_implicit or @escaped.has(site) or not @followed.has(site)
+    is_unknown = is_implicit or @verdicts().escaped.has(site) or not @verdicts().followed.has(site)
     if is_unknown and function.kind is not :expression { found.add(function.scope) }
 
     // It may call its `cls`.
@@ -74,10 +109,10 @@ fn Checker.with_unknown_callers(self, plan: Plan) -> Set<Scope> {
 
   var waiting = found.keys()
   while waiting.pop() is some(scope) {
-    opened = if plan.scopes.has(scope) and not program.classes.has(scope) {
-      @opened.get(scope)?.keys() else []
+    opened = if @plan.scopes.has(scope) and not program.classes.has(scope) {
+      @verdicts().opened.get(scope)?.keys() else []
     } else {
-      plan.named_by(scope, program)
+      @plan.named_by(scope, program)
     }
 
     waiting.extend(opened.filter(each_one => found.add(each_one)))
@@ -87,14 +122,14 @@ fn Checker.with_unknown_callers(self, plan: Plan) -> Set<Scope> {
 }
 
 // Those that were found in a run which can really happen.
-fn Checker.real_unmet(self, plan: Plan) -> List<Unmet> {
-  if @unmet.is_empty() { return [] }
-  open = @with_unknown_callers(plan)
+fn Checker.real_unmet(self) -> List<Unmet> {
+  if @verdicts().unmet.is_empty() { return [] }
+  open = @with_unknown_callers()
 
   // A script's own run comes first. It finds all that its importers could, unless they spoil a
   // list.
   var chosen = Map<(Int, Site), Unmet>()
-  for (root, context, search), unmet in @unmet {
+  for (root, context, search), unmet in @verdicts().unmet {
     if not open.has(root) or (unmet.is_imported and unmet.finding.problem is :unknown) { continue }
     if not unmet.is_imported or not chosen.has((context, search)) {
       chosen[(context, search)] = unmet
@@ -105,8 +140,8 @@ fn Checker.real_unmet(self, plan: Plan) -> List<Unmet> {
 }
 
 // Calls that fail for one reason are reported once, and so is each search that `is_once`.
-fn Checker.unmet_findings(self, plan: Plan) -> List<Finding> {
-  real = @real_unmet(plan)
+fn Checker.unmet_findings(self) -> List<Finding> {
+  real = @real_unmet()
   once = Set.of(real.filter(unmet => unmet.is_once).map(unmet => unmet.search))
   var firsts = Map<Site, Unmet>()
   for unmet in real.sorted_by(unmet => (unmet.call is none, unmet.is_on_self)) {

@@ -46,7 +46,7 @@ fn Checker.owner_of_dict(self, expr: Expr) -> Expr? {
 // `direct` is the thing's own Value, if the caller sees to what that holds.
 fn Checker.apply(edit self, edited: Edited, site: Site, direct: Temp? = none) {
   @outdate_bookmarks(edited, site)
-  if edit @side is some(preview) {
+  if edit @purpose is :preview(preview) {
     preview.edits.add(edited)
     return
   }
@@ -60,7 +60,7 @@ fn Checker.apply(edit self, edited: Edited, site: Site, direct: Temp? = none) {
   @outdate_places(edited, site)
   @outdate_parts(edited, direct, site)
   @outdate_keys_by_edit(edited, site)
-  if not @has_order_to_lose() and not @is_surveying() { return }
+  if not @has_order_to_lose() and not @affects_kept_orders() { return }
   change = Change.new(edit @graph, @orderings, thing.refs, how, thing.is_new)
   @note_rekeyed_by_edit(edited, change, site)
   if not @has_order_to_lose() { return }

@@ -4,6 +4,7 @@ part of checker
 fn Checker.study_classes(edit self) {
   program = @names.program
   classes = program.sources.flat_map(source => source.script.classes)
+  var orderings = Orderings()
   for class in classes {
     reads = readings.ordering_of(class, Names { program }, edit @table.bodies)
     for read in reads {
@@ -11,8 +12,10 @@ fn Checker.study_classes(edit self) {
       if read.start is :variable(variable) { @ordering_variables.add(variable) }
     }
 
-    @orderings[class.scope] = reads
+    orderings[class.scope] = reads
   }
+
+  @orderings = Frozen.of(orderings)
 
   // Bases aren't looked up, so a class may get its ordering from any other, or give it its fields.
   ordered = classes.filter(class => not @orderings[class.scope].is_empty())

@@ -3,7 +3,7 @@ part of checker
 
 // The dict has nothing in it. It `makes_lists` if a key that it lacks gets an empty one.
 fn Checker.start_dict(edit self, dict: Temp, makes_lists: Bool, site: Site) {
-  if @side is not none { return }
+  if @is_preview() { return }
   makers = @state.value(dict).makers() else [Maker { context: @context, site }]
   @state.value(dict).forget_shape()
   @state.value(dict).shape = :dict(makers)

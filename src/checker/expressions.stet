@@ -5,7 +5,7 @@ fn Checker.evaluate(edit self, expr: Expr, is_consumed: Bool = false) -> Temp {
   result = @evaluate_form(expr, is_consumed)
   if expr.form is :call(call) and not @is_settled(call.callee) { @edit_by_call(call, expr.site) }
   @note_holdings(expr, result)
-  if @survey is not none or @side?.kept.is_empty() == false { @watch(result) }
+  @watch(result)
 
   if expr.form is :variable(_) | :attribute(_, _) | :index(_, _) | :imported(_) {
     @receive(result, expr.site)

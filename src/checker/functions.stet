@@ -83,7 +83,7 @@ fn Checker.run_call(
   meanings: Map<Text, Meaning>,
   site: Site,
 ) -> Temp {
-  @followed.add(function.site)
+  @note_followed(function.site)
   shield = @shield([function.site], is_followed: true)
   @enter(function, values, meanings, site)
   result = @run_and_leave(function, site)

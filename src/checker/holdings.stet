@@ -63,7 +63,7 @@ fn Checker.put_refs(edit self, holder: [Ref], path: [Link], thing: [Ref]) {
 
 fn Checker.note_put(edit self, thing: [Ref]) {
   @state.note_put(thing)
-  if edit @side is some(preview) { preview.put.extend(thing) }
+  if edit @purpose is :preview(preview) { preview.put.extend(thing) }
 }
 
 // An item of some container, which is one of these.

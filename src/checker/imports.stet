@@ -18,13 +18,13 @@ fn Checker.import_modules(edit self, modules: [Text], site: Site) {
 
 // It isn't sure to be imported here if the line is only previewed.
 fn Checker.import_script(edit self, script: Size, site: Site, is_sure: Bool) {
-  if edit @side is some(preview) {
+  if edit @purpose is :preview(preview) {
     preview.imported.add(script)
     return
   }
 
   // A kept order has to survive each script by itself, and no import makes a sort needless.
-  if @survey is not none or @plan?.searching.has(@root) != true { return }
+  if not @may_judge_a_search() { return }
   earlier = copy @state.imported.get(script)
   if earlier == true or script == @root.script or @state.reach is :unreachable { return }
 

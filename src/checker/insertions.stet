@@ -105,7 +105,7 @@ fn Checker.without_spot(edit self, value: Temp) -> Temp {
 // Any other code may run from here, and can add to a list without losing its order. On the side,
 // that includes the caller, whose lists aren't told from the function's own.
 fn Checker.note_suspended(edit self) {
-  is_aside = @side is not none
+  is_aside = @is_preview()
   reachable = @state.searched_lists().filter(list => {
     is_aside or @graph.sources(list).any(source => @is_kept(source, []))
   })
@@ -118,7 +118,7 @@ fn Checker.outdate_bookmarks(edit self, edited: Edited, site: Site) {
   if not @state.has_bookmarks() { return }
 
   // A walk on the side otherwise leaves its paths to the caller.
-  if @side is not none { @outdate_places(edited, site) }
+  if @is_preview() { @outdate_places(edited, site) }
   Edited { thing, how } = edited
   if how is not :set(:attribute(_)) {
     ways = @ways_to(thing)

@@ -30,7 +30,7 @@ data Keeps {
 
 // The value has just been read from an object by this name.
 fn Checker.seek(edit self, value: Temp, name: Str) {
-  if @side is not none { return }
+  if @is_preview() { return }
   @keeps.sought[@state.value(value).step] = name
   @keeps.readers.get_or_insert(@root, Set()).add(name)
 }
@@ -56,7 +56,7 @@ fn unmet_lists(keep: Keep) -> Variable {
 // A script or a function is about to be run from its first line.
 fn Checker.start_keeping(edit self) {
   for keep, kept in @keeps.kept {
-    if @survey is none and @keeps.readers.get(@root)?.has(keep.name) != true { continue }
+    if not @is_survey() and @keeps.readers.get(@root)?.has(keep.name) != true { continue }
     lists = unmet_lists(keep)
     @state.bind(
       :local(lists),
@@ -134,7 +134,7 @@ fn Checker.shield(edit self, methods: [Site], is_followed: Bool) -> Shield {
   })
 
   keeps = if is_followed { [] } else { own }
-  if not keeps.is_empty() and edit @survey is some(survey) { survey.put_off = [] }
+  if not keeps.is_empty() and edit @purpose is :survey(survey) { survey.put_off = [] }
   slots = own.map(keep => Slot.local(unmet_lists(keep))) + @watches_of(keeps)
   Shield { saved: Map.of_pairs(slots.filter_map(slot => (slot, try @state.peek(slot)))), keeps }
 }
@@ -150,7 +150,7 @@ fn Checker.unshield(edit self, shield: Shield) {
     @state.value(list).step = value.step
   }
 
-  if not shield.keeps.is_empty() and edit @survey is some(survey) {
+  if not shield.keeps.is_empty() and edit @purpose is :survey(survey) {
     @note_kept_read(replace(edit survey.put_off, none) else [])
   }
 }

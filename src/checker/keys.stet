@@ -47,8 +47,7 @@ fn Checker.note_wrapped(edit self, made: Root, call: Call) {
 
 // The lists' keys that call something, each with a list that rests on it.
 fn Checker.calling_keys(self) -> List<(List<Ref>, Term)> {
-  plan = @plan else return []
-  if @survey is none and not plan.searching.has(@root) { return [] }
+  if not @is_survey() and not @may_judge_a_search() { return [] }
   @state.reliances(term => not @table.formula(term).is_pure)
 }
 
@@ -110,7 +109,7 @@ fn Checker.hidden_reads(edit self, list: [Ref], term: Term) -> List<Read> {
 // The classes whose kept lists this stands for, if it's no one object's.
 fn Checker.keepers_of(self, list: [Ref]) -> List<Scope> {
   [ref] = list else return []
-  if @survey is some(survey) and survey.watches.get(ref) is some(keeps) {
+  if @purpose is :survey(survey) and survey.watches.get(ref) is some(keeps) {
     return keeps.map(keep => keep.class)
   }
 
@@ -277,11 +276,10 @@ fn Checker.recall_field(
 fn Checker.reads_at(edit self, home: Home) -> HomeReads {
   if @scenes.keys.get(home) is some(found) { return found }
   @scenes.keys[home] = HomeReads {}  // A key may be made from the one that was there before.
-  plan = @plan else panic("keys are only traced by a plan")
   scopes = if home.variable is some(variable) {
-    plan.using(Set.of([variable]))
+    @plan.using(Set.of([variable]))
   } else {
-    plan.handling(home.classes, home.path[0].name(), @names.program)
+    @plan.handling(home.classes, home.path[0].name(), @names.program)
   }
 
   var found = HomeReads {}

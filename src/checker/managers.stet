@@ -106,7 +106,7 @@ fn Checker.manage_by_generator(
     @open_methods(object.refs, function.title)
   }
 
-  @followed.add(function.site)
+  @note_followed(function.site)
   @unseen(site)
   @managers.push(Managed {
     function: function.site,

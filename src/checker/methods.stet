@@ -84,7 +84,7 @@ fn Checker.call_method(
   }
 
   if found is some(result) { return result }
-  @escaped.add(method.site)
+  @note_escaped(method.site)
   result = @unseen_call(call, site)
   given = if @is_bound(method, owner, call) { bound } else { call }
   @may_give(result, @preview_own(method, receiver, @things_given(method.site, given), site))
@@ -169,7 +169,7 @@ fn Checker.call_by_class(
   :class(class) = @names.meaning(owner) else return none
   program = @names.program
   :method(found) = program.member(class.scope, title) else return none
-  if @side is not none { return none }
+  if @is_preview() { return none }
   method = program.functions[found]
   result = try match method.role {
     :static => @follow(method, call, is_consumed, site)

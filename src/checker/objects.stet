@@ -4,7 +4,7 @@ part of checker
 // Returns none, having done nothing, if the object can't be tracked.
 fn Checker.make_object(edit self, class: syntax.Class, call: Call, site: Site) -> Temp? {
   program = @names.program
-  if @side is not none or not is_trackable(class.scope, program) { return none }
+  if @is_preview() or not is_trackable(class.scope, program) { return none }
   @settled.add((@context, call.callee.site))
   constructor = program.constructor(class.scope)
   bound = Call { ..call, arguments: [call.callee] + call.arguments }
@@ -235,7 +235,7 @@ fn Checker.lose_fields(edit self, holder: Temp, site: Site) {
   for field in fields { @hand_over(Expr { site, form: :unknown }, field, site) }
 
   // That code isn't seen to spoil what the class keeps.
-  if @survey is not none { @restore_kept(holder) }
+  if @is_survey() { @restore_kept(holder) }
 }
 
 // The first parameter of a method that's run alone is an object of one of these classes.

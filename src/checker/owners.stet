@@ -63,11 +63,10 @@ fn Owner.shares_with(self, other: Owner) -> Bool {
 fn Checker.owners(edit self, keep: Keep, overlap: Overlap) -> List<Owner> {
   question = (copy keep, copy overlap)
   if @scenes.owners.get(question) is some(found) { return found }
-  plan = @plan else panic("a survey has a plan")
   list: List<Link> = [:attribute(keep.name), :member]
   paths = Overlap { ..overlap, items: overlap.items.map(path => list + path) }
   var found = List<Owner>()
-  for scope in plan.handling([keep.class], none, @names.program) {
+  for scope in @plan.handling([keep.class], none, @names.program) {
     var viewer = @revisit(scope) else continue
     var made = viewer.objects_of([keep.class]).map(root => viewer.owner_at(root, paths))
     var counts = Map<Alias, Int>()
@@ -152,11 +151,10 @@ fn Checker.names_of(edit self, object: Ref) -> Set<Alias> {
 
 // What any code is seen to put at these paths in the object of this name.
 fn Checker.added_under(edit self, name: Alias, paths: [List<Link>]) -> List<Source> {
-  plan = @plan else panic("a survey has a plan")
   scopes = if name.variable is some(variable) {
-    plan.using(Set.of([variable]))
+    @plan.using(Set.of([variable]))
   } else {
-    plan.reaching(Set.of(name.path.filter_map(link => link.name())), Set())
+    @plan.reaching(Set.of(name.path.filter_map(link => link.name())), Set())
   }
 
   var found = List<Source>()
@@ -174,7 +172,6 @@ fn Checker.added_under(edit self, name: Alias, paths: [List<Link>]) -> List<Sour
 
 // What a run has found in a script's variable was put there by another run.
 fn Checker.with_origins(edit self, things: Set<Source>) -> Set<Source> {
-  plan = @plan else panic("a survey has a plan")
   program = @names.program
   var found = copy things, at = 0
   while at < found.size {
@@ -185,7 +182,7 @@ fn Checker.with_origins(edit self, things: Set<Source>) -> Set<Source> {
     home = @names.home(variable)
     found.add(Source { scope: home.scope, ref: Ref { ..ref, root: :given(home) } })
     is_remote = program.binding(home) == :remote
-    for other in if is_remote { plan.using(Set.of([home])) } else { Set.of([home.scope]) } {
+    for other in if is_remote { @plan.using(Set.of([home])) } else { Set.of([home.scope]) } {
       var viewer = @revisit(other) else continue
       found.add_all(viewer.sources_at([Ref { root: :named(home) }], [copy ref.path]))
     }

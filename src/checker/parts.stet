@@ -48,7 +48,7 @@ fn Checker.part_at(edit self, holder: Temp, link: Link) -> Temp? {
 fn Checker.settle(edit self, path: Expr, value: Temp) -> Temp {
   @settled.add((@context, path.site))
   @given[(@context, path.site)] = @state.value(value).refs
-  if @trial is not none and @path_of(path) is some(formula) {
+  if @is_trying_out() and @path_of(path) is some(formula) {
     name = Origin.named(@table.term(formula))
     if edit @trial is some(trial) { trial.parts.add(name) }
   }

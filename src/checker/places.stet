@@ -93,16 +93,14 @@ fn named(name: Str) -> Set<Origin> { Set.of([Origin.field(name), :read_as(name)]
 // The variable has a new value, so nothing that was worked out from it still holds.
 fn Checker.outdate(edit self, variable: Variable, site: Site) {
   // No kept order can rest on a script's variable before the only line that assigns it.
-  is_first = ((@survey is not none and @frames.is_empty())
-      or (@imports.depth > 0 and @context == 0))
-    and @loop_depth == 0
-    and @names.program.binding(variable) is some(:once(_))
+  is_first =
+    @is_setting_up() and @loop_depth == 0 and @names.program.binding(variable) is some(:once(_))
   if is_first { return }
   @invalidate(@table.using_variable(variable), site)
   @outdate_keys_by_name(variable, site)
   @note_rekeyed_by_name(variable, site)
   @reorder_by(variable, site)
-  if edit @side is some(preview) and @names.program.binding(variable) is some(:remote) {
+  if edit @purpose is :preview(preview) and @names.program.binding(variable) is some(:remote) {
     preview.assigned.add(variable)
   }
 }

@@ -153,7 +153,7 @@ fn Checker.take_effects(edit self, effects: Effects, site: Site) {
 }
 
 fn Checker.walk_aside(edit self, visit: Visit) -> Effects {
-  outer = copy (@side?.functions else [])
+  outer = copy (@previewing()?.functions else [])
   if @graph.is_tangled() { return Effects {} }
   @graph.spend(preview_effort)
   if outer.has(visit.function) { return Effects {} }
@@ -176,8 +176,8 @@ fn Checker.walk(edit self, visit: Visit, outer: [Site]) -> Effects {
   // With no order to lose, all that matters is what the function puts and returns.
   is_idle = @is_idle()
   start = if is_idle { max_calls_beneath - max_idle_calls } else { 0 }
-  far_calls = @side?.far_calls else start
-  goes_far = @side?.is_far == false and (outer.size == near_depth or visit.is_indirect)
+  far_calls = @previewing()?.far_calls else start
+  goes_far = @previewing()?.is_far == false and (outer.size == near_depth or visit.is_indirect)
   calls_beneath = if outer.is_empty() {
     start
   } else if goes_far {
@@ -190,20 +190,18 @@ fn Checker.walk(edit self, visit: Visit, outer: [Site]) -> Effects {
 
   program = @names.program
   function = program.functions[visit.function]
-  var walker = Checker {
-    names: Names { program },
-    running: Set.of([function.scope]),
-    context: visit.context,
-    calls_beneath: calls_beneath + 1,
-    side: Preview {
-      functions: outer + [visit.function],
-      is_idle,
-      is_far: goes_far or @side?.is_far == true,
-      far_calls,
-      kept: @side?.kept else if @survey is none { Set() } else { @keeps.wanted },
-    },
-  }
+  purpose: Purpose = :preview(Preview {
+    functions: outer + [visit.function],
+    is_idle,
+    is_far: goes_far or @previewing()?.is_far == true,
+    far_calls,
+    kept: @previewing()?.kept else if @is_survey() { @keeps.wanted } else { Set() },
+  })
 
+  var walker = Checker(program, @plan, copy @orderings, purpose)
+  walker.running.add(function.scope)
+  walker.context = visit.context
+  walker.calls_beneath = calls_beneath + 1
   @lend_to(edit walker)
   for number, parameter in function.parameters {
     value = walker.unknown_argument(function, parameter)
@@ -218,8 +216,8 @@ fn Checker.walk(edit self, visit: Visit, outer: [Site]) -> Effects {
   result = walker.run_body(function, visit.site)
   walker.note_pause(function.scope)
   @lend_to(edit walker)
-  preview = walker.side else panic("it was made with one")
-  if edit @side is some(own) {
+  :preview(preview) = walker.purpose else panic("it was made with one")
+  if edit @purpose is :preview(own) {
     own.far_calls = if goes_far { walker.calls_beneath } else { preview.far_calls }
     if not goes_far { @calls_beneath = walker.calls_beneath }
   }
@@ -249,7 +247,7 @@ fn Checker.walk(edit self, visit: Visit, outer: [Site]) -> Effects {
 
 // The caller may go on from here, so it can only rely on what's true of each list now.
 fn Checker.note_pause(edit self, scope: Scope) {
-  edit preview = @side else return
+  :preview(preview) = edit @purpose else return
   var number = 0
   for _, edit left in preview.reordered {
     if @state.peek(order_slot(scope, number)) is some(now) {
@@ -262,7 +260,7 @@ fn Checker.note_pause(edit self, scope: Scope) {
 
 // Whether no list has an order to lose. On the side, that goes by the line that the walk is for.
 fn Checker.is_idle(self) -> Bool {
-  if @side is some(preview) { return preview.is_idle }
+  if @purpose is :preview(preview) { return preview.is_idle }
   not @has_order_to_lose() and @state.ordered_where(_ => true).is_empty()
 }
 
@@ -272,7 +270,7 @@ fn order_slot(scope: Scope, number: Int) -> Slot { :local(Variable { scope, name
 
 // For the caller, if this is a walk on the side. Only a sort makes up for an earlier change.
 fn Checker.note_reordered(edit self, refs: [Ref], order: Order, event: Event) {
-  edit preview = @side else return
+  :preview(preview) = edit @purpose else return
   _ = preview.reordered.get_or_insert(copy refs, none)
   number = preview.reordered.position(copy refs) else panic("it was just added")
   function = @names.program.functions[preview.functions[preview.functions.size - 1]]
@@ -288,7 +286,6 @@ fn Checker.note_reordered(edit self, refs: [Ref], order: Order, event: Event) {
 fn Checker.lend_to(edit self, edit other: Checker) {
   swap(edit @table, edit other.table)
   swap(edit @graph, edit other.graph)
-  swap(edit @orderings, edit other.orderings)
   swap(edit @contexts, edit other.contexts)
   swap(edit @assigned, edit other.assigned)
   swap(edit @later, edit other.later)

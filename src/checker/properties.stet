@@ -64,7 +64,7 @@ data Copying { is_sure: Bool }
 
 // Returns none if the path leads to a list that's kept. `rest` are the links that follow it.
 fn Checker.copying(edit self, path: Expr, rest: [Link] = []) -> Copying? {
-  if @side is not none { return none }
+  if @is_preview() { return none }
   match path.form {
     :index(owner, position) => @copying(owner, [@link_at(position)] + rest)
     :attribute(owner, title) => {
@@ -89,12 +89,7 @@ fn Checker.makes_anew(edit self, getter: syntax.Getter, path: [Link]) -> Bool {
 
   // It's walked with nothing known, so each list that's seen to be built is one that it builds.
   program = @names.program
-  var walker = Checker {
-    names: Names { program },
-    orderings: copy @orderings,
-    side: Preview { functions: [] },
-  }
-
+  var walker = Checker(@names.program, @plan, copy @orderings, :preview(Preview { functions: [] }))
   effects = walker.walk_aside(walker.visit(function, [], function))
   renewed = renewed_fields(program.functions[function])
   is_anew = walker.graph.sources(links.inside(effects.results, path)).any(list => {

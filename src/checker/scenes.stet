@@ -21,9 +21,9 @@ data Scenes {
 
 // A checker that has just run the scope. Returns none if that has no lines of its own.
 fn Checker.revisit(edit self, scope: Scope) -> Checker? {
-  program = @names.program
   if not @scenes.by_scope.has(scope) {
-    var runner = Checker { names: Names { program }, orderings: copy @orderings, turns: Turns {} }
+    var runner = Checker(@names.program, @plan, copy @orderings, :record)
+    runner.turns = Turns {}
     swap(edit @table.bodies, edit runner.table.bodies)
     has_lines = runner.run_alone(scope)
     swap(edit @table.bodies, edit runner.table.bodies)
@@ -41,8 +41,7 @@ fn Checker.revisit(edit self, scope: Scope) -> Checker? {
 
   Scene { graph, closures, own, contexts, turns } = copy @scenes.by_scope[scope]
   Checker {
-    names: Names { program },
-    plan: @plan,
+    ..Checker(@names.program, @plan, copy @orderings, :review),
     root: scope,
     graph,
     closures,

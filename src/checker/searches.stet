@@ -129,7 +129,7 @@ fn Checker.recall(edit self, argument: Expr, choice: Choice, is_key: Bool) -> Ex
     // Nothing says what a name held then, unless it never holds anything else.
     is_settled = @path_of(argument) is some(path)
       and path.variables.all(variable => @names.program.binding(variable) is none | some(:once(_)))
-    return if is_settled or is_key or @side is not none {
+    return if is_settled or is_key or @is_preview() {
       argument
     } else {
       Expr { ..argument, form: :unknown }

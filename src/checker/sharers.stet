@@ -9,7 +9,7 @@ data Overlap { items: List<List<Link>>, tables: List<List<Link>> }
 
 // What an object's own field is set to matters to no other object.
 fn Checker.note_rekeyed_by_edit(edit self, edited: Edited, change: Change, site: Site) {
-  if not @is_surveying() { return }
+  if not @affects_kept_orders() { return }
   Edited { thing, how } = edited
   if @own is some((own, _)) and thing.refs == [Ref { root: :given(own) }] { return }
 
@@ -28,7 +28,7 @@ fn Checker.note_rekeyed_by_edit(edit self, edited: Edited, change: Change, site:
 }
 
 fn Checker.note_rekeyed_by_name(edit self, variable: Variable, site: Site) {
-  if not @is_surveying() or @names.program.binding(variable) != :remote { return }
+  if not @affects_kept_orders() or @names.program.binding(variable) != :remote { return }
   @note_rekeyed(site, (_, read) => read.start == :variable(variable))
 }
 
@@ -54,7 +54,7 @@ fn Checker.note_rekeyed(edit self, site: Site, is_changed: fn([Ref], Read) -> Bo
     if not is_named and traced.is_empty() { continue }
     overlap = @overlap_for(read)
     for (keep, term) in keys {
-      @surveying().rekeyed.get_or_insert(keep, Set()).add(overlap)
+      @survey().rekeyed.get_or_insert(keep, Set()).add(overlap)
       if not traced.any(source => @shares_items(keep, source, overlap)) { continue }
       lists = (at_hand.get(keep) else []) + [Ref { root: :given(unmet_lists(keep)) }]
       @state.invalidate_where(site, edit @history, (list, other) => {
@@ -71,12 +71,12 @@ fn Checker.all_reads(edit self, list: [Ref], term: Term) -> List<Read> {
 
 fn Checker.lists_at_hand(edit self) -> Map<Keep, List<Ref>> {
   var lists = Map<Keep, List<Ref>>()
-  for list, keeps in @surveying().watches {
+  for list, keeps in @survey().watches {
     for keep in keeps { lists.get_or_insert(keep, []).push(list) }
   }
 
   fields = @kept_fields()
-  for name in [@own_name()] + @surveying().made.values() {
+  for name in [@own_name()] + @survey().made.values() {
     object = @state.load(:local(name)) else continue
     classes = @state.value(object).object()?.classes else continue
     for keep in fields.filter(keep => classes.has(keep.class)) {
@@ -124,7 +124,7 @@ fn Checker.sharers(edit self, keep: Keep, source: Keep, overlap: Overlap) -> Lis
 
 // The objects with such a list that may have an item whose key this run has changed.
 fn Checker.rekeyed_sharers(edit self, keep: Keep) -> List<Owner> {
-  overlaps = copy @surveying().rekeyed.get(keep) else return []
+  overlaps = copy @survey().rekeyed.get(keep) else return []
   var found = List<Owner>()
   for source in @lists_at_hand().keys() {
     for overlap in overlaps { found.append(@sharers(keep, source, overlap)) }
@@ -150,7 +150,7 @@ fn Checker.has_missed_sharer(edit self, keep: Keep) -> Bool {
 
 // The watched lists of this kind that are known to be just one object's, and those objects.
 fn Checker.watched_objects(edit self, keep: Keep) -> List<(Ref, Ref)> {
-  (copy @surveying().watches).filter_map((list, keeps) => {
+  (copy @survey().watches).filter_map((list, keeps) => {
     if not keeps.has(keep) or list.path.last() != :attribute(keep.name) { return none }
     holder = Ref { ..list, path: list.path[..list.path.size - 1] }
     if @graph.sources([holder]) is [object] { (copy list, object) } else { none }
@@ -160,9 +160,9 @@ fn Checker.watched_objects(edit self, keep: Keep) -> List<(Ref, Ref)> {
 // A method that isn't followed has been called. If it always sorts the object's list, that's in its
 // kept order again.
 fn Checker.note_sorted_again(edit self, owner: Expr, title: Str) {
-  if not @is_surveying() or @surveying().rekeyed.is_empty() { return }
+  if not @affects_kept_orders() or @survey().rekeyed.is_empty() { return }
   [receiver] = @graph.sources(@refs_of(owner)) else return
-  for keep in @surveying().rekeyed.keys() {
+  for keep in @survey().rekeyed.keys() {
     :method(method) = @names.program.member(keep.class, title) else continue
     lists = @watched_objects(keep).filter(((_, object)) => object == receiver)
     if lists.is_empty()
@@ -184,7 +184,7 @@ fn Checker.note_sorted_again(edit self, owner: Expr, title: Str) {
 // Whether the method leaves its object's list in the kept order, whatever that was in before.
 fn Checker.always_sorts(edit self, method: Function, keep: Keep) -> Bool {
   if method.kind is not :direct or method.role is not :bound { return false }
-  var runner = Checker { names: Names { program: @names.program } }
+  var runner = Checker(@names.program, @plan, copy @orderings, :probe)
   swap(edit @table, edit runner.table)
   swap(edit @contexts, edit runner.contexts)
   runner.start_alone(method, [keep.class])

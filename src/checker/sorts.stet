@@ -87,24 +87,20 @@ fn Sort.event(self) -> Event {
   if @has_direction { :sorted } else { :either_way }
 }
 
-// A sort is reached many times in a loop, and is only needless if it is every time. One in a
-// function has to be needless for any caller, so it's judged when that function is run alone.
+// A sort is reached many times in a loop, and is only needless if it is every time.
 fn Checker.judge_sort(edit self, function: Str, name: Expr, list: Temp, sort: Sort, site: Site) {
-  if @state.reach is :unreachable or @context != 0 or @imports.depth > 0 or @survey is not none {
-    return
-  }
-
+  if not @judges_sorts() or @state.reach is :unreachable { return }
   value = @state.value(list)
   is_needless = sort.is_pure
     and sort.has_direction
     and value.kind is not :plain
     and value.known.certain.is_sorted_by(sort.keys)
     and value.known.likely.is_sorted_by(sort.keys)
-  if not is_needless or @sorts.get(site) is some(none) {
-    @sorts[site] = none
+  if not is_needless or @verdicts().sorts.get(site) is some(none) {
+    @verdicts().sorts[site] = none
   } else {
     use = @use_of(function, name, Need { keys: sort.keys }, site)
-    @sorts[site] = findings.needless(use, value, @history, @table)
+    @verdicts().sorts[site] = findings.needless(use, value, @history, @table)
   }
 }
 
@@ -156,7 +152,7 @@ fn Checker.after_insertion(self, list: Temp, keys: [Key]) -> Known {
 
 // A walk on the side doesn't know the list's order, and its caller keeps no more than it had.
 fn Checker.order_for_insertion(self, list: Temp) -> Order {
-  if @side is none { @known(list).likely } else { order.trivial }
+  if not @is_preview() { @known(list).likely } else { order.trivial }
 }
 
 fn Checker.group(edit self, arguments: Arguments, site: Site) -> (Temp, Sorting, Use) {
@@ -195,13 +191,16 @@ fn Checker.read_groupings(edit self, value: Temp) {
 }
 
 fn Checker.rely_on(edit self, use: Use, list: Temp) {
-  if @state.reach is not :reachable or @trial is not none or @survey is not none { return }
+  if not @judges_searches() or @state.reach is not :reachable { return }
   Value { known, step, .. } = copy @state.value(list)
-  if @table.meets(known.likely, use.need) or @unmet.has((@root, @context, use.site)) { return }
+  if @table.meets(known.likely, use.need) or @verdicts().unmet.has((@root, @context, use.site)) {
+    return
+  }
+
   (blame, spoiler) = @blame(step, use.need)
   is_in_method =
     @frames.last() is some(frame) and @names.program.functions[frame.function].is_method
-  @unmet[(@root, @context, use.site)] = Unmet {
+  @verdicts().unmet[(@root, @context, use.site)] = Unmet {
     finding: findings.unmet(use, known.likely, blame, @table),
     search: use.site,
     step,
@@ -210,7 +209,7 @@ fn Checker.rely_on(edit self, use: Use, list: Temp) {
     call: @outermost_call(),
     is_on_self: @own is not none,
     is_once: is_in_method or @history.is_from_kept(step),
-    is_imported: @imports.depth > 0,
+    is_imported: @is_importing(),
   }
 }
 

@@ -26,9 +26,7 @@ fn Checker.statement(edit self, statement: Statement) {
     :leave(:returned, value) => @give_back(value, statement.site)
     :leave(exit, value) => {
       if value is some(expr) { @glance(expr) }
-      if exit is :raised and @survey is not none {
-        @set_aside(:thrown, copy @state, statement.site)
-      }
+      if exit is :raised and @is_survey() { @set_aside(:thrown, copy @state, statement.site) }
 
       @leave(exit, statement.site)
     }
@@ -45,7 +43,7 @@ fn Checker.assign_all(edit self, targets: [Expr], expr: Expr) {
     }
 
     // A script may import hundreds of others, which each import the same libraries.
-    if @imports.depth > 0 and expr.form is :imported(_) and @names.meaning(target) is :library(_) {
+    if @is_importing() and expr.form is :imported(_) and @names.meaning(target) is :library(_) {
       return
     }
 

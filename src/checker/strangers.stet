@@ -12,7 +12,7 @@ fn Checker.read_kept(edit self, path: Expr, list: Temp) -> List<Keep> {
 
 // Returns the kept orders that the list has been given what's common to.
 fn Checker.take_kept(edit self, list: Temp, owner: Expr, name: Str, is_called: Bool) -> List<Keep> {
-  if @side is not none or @names.meaning(owner) is not :unknown { return [] }
+  if @is_preview() or @names.meaning(owner) is not :unknown { return [] }
   @seek(list, name)
   if not @keeps.wanted.has(name) { return [] }
   classes = @classes_among(@refs_of(owner)) else @names.program.classes.keys()
@@ -56,7 +56,7 @@ fn Checker.survey_result(edit self, keep: Keep) {
   }
 
   if function.kind is not :direct or not function.is_plain { return }
-  @surveying().is_constructing = true
+  @survey().is_constructing = true
   @start_alone(function, [keep.class])
   result = @run_body(function, function.site)
 

@@ -14,34 +14,21 @@ data Survey {
   put_off: List<Ref>? = none,  // the lists that a call has read, until its shield is taken away
 }
 
-fn Checker.find_kept_orders(edit self, plan: Plan) {
-  program = @names.program
-  var surveyor = Checker { names: Names { program }, plan: @plan, survey: Survey {} }
-  @keeps.helpers = plan.helpers(program)
-  @lend_findings(edit surveyor)
+fn Checker.find_kept_orders(edit self) {
+  judging = replace(edit @purpose, :survey(Survey {}))
+  @keeps.helpers = @plan.helpers(@names.program)
 
   // What one class starts with may come from another's list.
   loop {
-    surveyor.survey_all(plan)
-    firsts = surveyor.keeps.kept.map((_, kept) => kept.first)
-    if not surveyor.want(firsts) { break }
+    @survey_all()
+    if not @want(@keeps.kept.map((_, kept) => kept.first)) { break }
   }
 
-  @lend_findings(edit surveyor)
   @keeps.kept.retain((_, kept) => says_anything(kept.first, @history))
+  @purpose = judging
 }
 
-// The second call takes it all back.
-fn Checker.lend_findings(edit self, edit other: Checker) {
-  @lend_to(edit other)
-  swap(edit @history, edit other.history)
-  swap(edit @scenes, edit other.scenes)
-  swap(edit @keeps, edit other.keeps)
-  swap(edit @ordering_reads, edit other.ordering_reads)
-  swap(edit @ordering_variables, edit other.ordering_variables)
-}
-
-fn Checker.survey_all(edit self, plan: Plan) {
+fn Checker.survey_all(edit self) {
   program = @names.program
   var keeps = List<Keep>()
   for name in @keeps.wanted {
@@ -52,19 +39,19 @@ fn Checker.survey_all(edit self, plan: Plan) {
 
   @keeps.kept.clear()
   for keep in keeps.filter(keep => keep.access is :field) {
-    @surveying().aliases.get_or_insert(own_alias(keep), Set()).add(keep)
+    @survey().aliases.get_or_insert(own_alias(keep), Set()).add(keep)
   }
 
   // Each may start from the others. The rounds will cut down whatever this hopes for.
-  @surveying().is_hoping = true
+  @survey().is_hoping = true
   for _ in keeps {
     before = @kept_orders()
     @survey_starts(keeps)
     if @kept_orders() == before { break }
   }
 
-  @surveying().is_hoping = false
-  while @survey_round(plan, keeps) {}
+  @survey().is_hoping = false
+  while @survey_round(keeps) {}
 }
 
 fn Checker.kept_orders(self) -> Map<Keep, Order> {
@@ -83,12 +70,12 @@ fn says_anything(last: StepId, history: History) -> Bool {
 }
 
 // Returns whether any kept order has been cut down, or any list has been found under a new name.
-fn Checker.survey_round(edit self, plan: Plan, keeps: [Keep]) -> Bool {
+fn Checker.survey_round(edit self, keeps: [Keep]) -> Bool {
   program = @names.program
-  aliases = copy @surveying().aliases
-  @surveying().left = @kept_orders()
+  aliases = copy @survey().aliases
+  @survey().left = @kept_orders()
   @survey_starts(keeps)
-  spoilers = Map.of_pairs(@kept_fields().map(keep => (copy keep, @possible_spoilers(keep, plan))))
+  spoilers = Map.of_pairs(@kept_fields().map(keep => (copy keep, @possible_spoilers(keep))))
   for site in program.functions.keys().sorted_by(site => writing_order(site)) {
     function = program.functions[site]
     if function.kind is not :expression
@@ -102,8 +89,8 @@ fn Checker.survey_round(edit self, plan: Plan, keeps: [Keep]) -> Bool {
     if @may_spoil(source.script.scope, spoilers) { @survey_script(source.script) }
   }
 
-  var is_cut = @surveying().aliases != aliases
-  for keep, order in copy @surveying().left {
+  var is_cut = @survey().aliases != aliases
+  for keep, order in copy @survey().left {
     if order == @keeps.kept[keep].order { continue }
     @keep(keep, order)
     is_cut = true
@@ -112,15 +99,13 @@ fn Checker.survey_round(edit self, plan: Plan, keeps: [Keep]) -> Bool {
   is_cut
 }
 
-fn Checker.surveying(self) -> edit Survey { @survey else panic("it's a surveyor") }
-
 // The scopes that may get at the list, or at what its keys read.
-fn Checker.possible_spoilers(edit self, keep: Keep, plan: Plan) -> Set<Scope> {
+fn Checker.possible_spoilers(edit self, keep: Keep) -> Set<Scope> {
   order = copy @keeps.kept[keep].order
   if order == Order {} { return Set() }
   @start(keep.class)
   var words = Set<Text>(), variables = Set<Variable>()
-  for alias, keeps in @surveying().aliases {
+  for alias, keeps in @survey().aliases {
     if not keeps.has(keep) { continue }
     if alias.variable is some(variable) { variables.add(variable) }
     words.extend(alias.path.filter_map(link => link.name()))
@@ -151,11 +136,11 @@ fn Checker.possible_spoilers(edit self, keep: Keep, plan: Plan) -> Set<Scope> {
     if function.is_method and bases.has(function.outer_scopes[0]) { function.scope } else { none }
   })
 
-  plan.reaching(words, variables).union(Set.of(methods))
+  @plan.reaching(words, variables).union(Set.of(methods))
 }
 
 fn Checker.may_spoil(self, scope: Scope, spoilers: Map<Keep, Set<Scope>>) -> Bool {
-  spoilers.any((keep, scopes) => scopes.has(scope) and @surveying().left.get(keep) != Order {})
+  spoilers.any((keep, scopes) => scopes.has(scope) and @survey().left.get(keep) != Order {})
 }
 
 // Gives it a step of its own, by which a search that fails can find what spoiled it.
@@ -183,7 +168,7 @@ fn Checker.survey_constructor(edit self, class: Scope, keeps: [Keep]) {
   names = keeps.filter(keep => keep.class == class).map(keep => keep.name)
   constructor = program.constructor(class)
   method = constructors(class, program).first().map(site => program.functions[site])
-  @surveying().is_constructing = true
+  @survey().is_constructing = true
   site = method?.site else Site { script: class.script, line: 0, id: class.id }
   if method is some(function) {
     @start_alone(function, [class])
@@ -220,9 +205,9 @@ fn Checker.survey_constructor(edit self, class: Scope, keeps: [Keep]) {
 
 fn Checker.note_first(edit self, keep: Keep, list: Temp, site: Site) {
   (order, first) = @lasting(list, site)
-  if not @surveying().is_hoping and edit @keeps.kept.get(keep) is some(kept) {
+  if not @survey().is_hoping and edit @keeps.kept.get(keep) is some(kept) {
     kept.first = first
-    @surveying().left[keep] = @surveying().left[keep].common(order)
+    @survey().left[keep] = @survey().left[keep].common(order)
   } else {
     @keeps.kept[keep] = Kept { order, step: first, first }
     @keep(keep, order)
@@ -251,8 +236,8 @@ fn Checker.run_to_exits(edit self, body: [Statement], site: Site) {
 
 // A method is run for each class that it may be of, since `self` then has that class's methods.
 fn Checker.survey_function(edit self, function: Function) {
-  @surveying().is_constructing = false
-  @surveying().function = function.site
+  @survey().is_constructing = false
+  @survey().function = function.site
   heirs = if function.is_method { @names.program.heirs(function.outer_scopes[0]) } else { [] }
   keeping = heirs.filter(class => @kept_fields().any(keep => keep.class == class))
   others = heirs.filter(class => not keeping.has(class))
@@ -266,32 +251,32 @@ fn Checker.survey_function(edit self, function: Function) {
 }
 
 fn Checker.survey_script(edit self, script: syntax.Script) {
-  @surveying().is_constructing = false
-  @surveying().function = none
+  @survey().is_constructing = false
+  @survey().function = none
   @start_script(script)
   @run_to_exits(script.body, Site { script: script.scope.script, line: 1, id: script.scope.id })
   @note_left()
 }
 
 // Whether what this run does to the kept orders counts.
-fn Checker.is_surveying(self) -> Bool {
-  @survey?.is_constructing == false and @state.reach is not :unreachable
+fn Checker.affects_kept_orders(self) -> Bool {
+  @purpose is :survey(survey) and not survey.is_constructing and @state.reach is not :unreachable
 }
 
 // Any other code may run from here, and finds the lists as they are now.
 fn Checker.note_left(edit self) {
-  if not @is_surveying() { return }
-  for name in [@own_name()] + @surveying().made.values() {
+  if not @affects_kept_orders() { return }
+  for name in [@own_name()] + @survey().made.values() {
     if @state.load(:local(name)) is some(object) { @note_object_left(object) }
   }
 
-  for list in @surveying().watches.keys() { @note_watch_left(list) }
+  for list in @survey().watches.keys() { @note_watch_left(list) }
 
   // A change to an item is taken to be to the list that the code has at hand, if it has one, and
   // to those that are seen to share its items.
   for keep in @kept_fields() {
     is_at_hand = (@own is some((_, classes)) and classes.has(keep.class))
-      or @surveying().watches.any((_, keeps) => keeps.has(keep))
+      or @survey().watches.any((_, keeps) => keeps.has(keep))
     lists = @state.load(:local(unmet_lists(keep))) else continue
     if not is_at_hand or @has_missed_sharer(keep) { @note_list_left(keep, lists) }
   }
@@ -299,7 +284,7 @@ fn Checker.note_left(edit self) {
 
 fn Checker.note_object_left(edit self, holder: Temp) {
   object = @state.value(holder).object() else return
-  if not @is_surveying() { return }
+  if not @affects_kept_orders() { return }
   for keep in @kept_fields() {
     if not object.classes.has(keep.class) { continue }
     list = @state.part(holder, :at(:attribute(keep.name))) else continue
@@ -323,6 +308,6 @@ fn Checker.note_list_left(edit self, keep: Keep, list: Temp) {
   (order, step) = @lasting(list, copy @history.step(@state.value(list).step).site)
   before = copy @keeps.kept[keep].order
   if before.common(order) == before { return }
-  @keeps.kept[keep].leavings.push(Leaving { function: @surveying().function, before, step })
-  @surveying().left[keep] = @surveying().left[keep].common(order)
+  @keeps.kept[keep].leavings.push(Leaving { function: @survey().function, before, step })
+  @survey().left[keep] = @survey().left[keep].common(order)
 }

@@ -10,7 +10,7 @@ data View { dict: Temp, owner: Expr, title: Text }
 
 // For a method's call, in case a loop is to go through its result.
 fn Checker.note_view(edit self, receiver: Temp, title: Str, call: Call) {
-  if title is not "keys" | "values" | "items" or @side is not none { return }
+  if title is not "keys" | "values" | "items" or @is_preview() { return }
   value = @state.value(receiver)
   is_dict = @is_dict(receiver)
     or (value.shape is none
@@ -62,7 +62,7 @@ fn Checker.sweep_of(edit self, iteration: syntax.Iteration, site: Site) -> Sweep
 
 // What a loop goes through is taken for a dict if the loop looks its items up in it.
 fn Checker.keys_in(edit self, source: Expr, iteration: syntax.Iteration) -> View? {
-  if @side is not none or iteration.subscripts.is_empty() { return none }
+  if @is_preview() or iteration.subscripts.is_empty() { return none }
   path = try @path_of(source)
   is_dict = iteration.subscripts.any(
     subscript => subscript.form is :index(owner, _) and @path_of(owner) == path

@@ -4,7 +4,7 @@ part of checker
 // What a tuple holds is found by its place, so it only counts as put in a container once the tuple
 // is.
 fn Checker.tuple(edit self, items: [Expr], run: syntax.Run, site: Site) -> Temp {
-  if @side is not none or items.size > links.max_places or before_star(items).size < items.size {
+  if @is_preview() or items.size > links.max_places or before_star(items).size < items.size {
     return @display(items, run, site)
   }
 

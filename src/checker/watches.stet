@@ -29,16 +29,16 @@ fn Checker.note_aliases(edit self, keep: Keep, refs: [Ref]) {
       continue
     }
 
-    @surveying().aliases.get_or_insert(alias, Set()).add(keep)
+    @survey().aliases.get_or_insert(alias, Set()).add(keep)
   }
 }
 
 // An object has just been made, which keys call `name`.
 fn Checker.watch_object(edit self, object: Temp, class: Scope, name: Variable) {
-  if not @is_surveying() or not @keeps.kept.any((keep, _) => keep.class == class) { return }
+  if not @affects_kept_orders() or not @keeps.kept.any((keep, _) => keep.class == class) { return }
   if @state.load(:local(name)) is some(earlier) { @note_object_left(earlier) }
   @state.bind(:local(name), object)
-  for ref in copy @state.value(object).refs { @surveying().made[ref.root] = name }
+  for ref in copy @state.value(object).refs { @survey().made[ref.root] = name }
 }
 
 // The lists on the way to these things that may be kept ones, and aren't in an object that's held.
@@ -46,7 +46,7 @@ fn Checker.kept_lists_on(edit self, refs: [Ref]) -> Map<Ref, Set<Keep>> {
   var found = Map<Ref, Set<Keep>>()
   for ref in refs {
     for at in 0..=ref.path.size {
-      fitting = @surveying().aliases.filter_map((alias, keeps) => {
+      fitting = @survey().aliases.filter_map((alias, keeps) => {
         if links.after(ref.path[at..], alias.path) is none {
           none
         } else {
@@ -85,25 +85,25 @@ fn Checker.starts_at(self, alias: Alias, owner: Ref, classes: List<Scope>?) -> B
 fn Checker.is_held(edit self, object: Ref) -> Bool {
   @graph.sources([object]).all(ref => {
     is_own = @own is some((variable, _)) and ref.root == :given(variable)
-    ref.path.is_empty() and (is_own or @surveying().made.has(ref.root))
+    ref.path.is_empty() and (is_own or @survey().made.has(ref.root))
   })
 }
 
 fn Checker.watch_slot(edit self, list: Ref) -> Slot {
-  number = @surveying().watches.position(list) else panic("it's watched")
+  number = @survey().watches.position(list) else panic("it's watched")
   :place(@table.term(Formula { text: "watch {number}" }))
 }
 
 fn Checker.watches_of(edit self, keeps: [Keep]) -> List<Slot> {
-  survey = copy @survey else return []
-  survey.watches.filter_map((list, own) => {
+  if not @is_survey() { return [] }
+  (copy @survey().watches).filter_map((list, own) => {
     if own.any(keep => keeps.has(keep)) { @watch_slot(list) } else { none }
   })
 }
 
 // Returns the Value that follows the list.
 fn Checker.watch_list(edit self, list: Ref, keeps: Set<Keep>) -> Temp? {
-  @surveying().watches.get_or_insert(list, Set()).add_all(keeps)
+  @survey().watches.get_or_insert(list, Set()).add_all(keeps)
   slot = @watch_slot(list)
   if @state.load(slot) is some(watch) { return watch }
 
@@ -117,7 +117,7 @@ fn Checker.watch_list(edit self, list: Ref, keeps: Set<Keep>) -> Temp? {
 
 // These things are about to be changed, however the code has come by them.
 fn Checker.watch_sources(edit self, refs: [Ref]) {
-  if not @is_surveying() { return }
+  if not @affects_kept_orders() { return }
   for list, keeps in @kept_lists_on(links.union(refs, @graph.sources(refs))) {
     _ = @watch_list(list, keeps)
   }
@@ -125,16 +125,16 @@ fn Checker.watch_sources(edit self, refs: [Ref]) {
 
 // An expression has given this value.
 fn Checker.watch(edit self, value: Temp) {
-  refs = copy @state.value(value).refs
-  if edit @side is some(preview) {
-    preview.read.extend(
-      refs.filter(ref => ref.path.any(link => link is :attribute(name) and preview.kept.has(name)))
-    )
+  if edit @purpose is :preview(preview) and not preview.kept.is_empty() {
+    preview.read.extend(@state.value(value).refs.filter(ref => {
+      ref.path.any(link => link is :attribute(name) and preview.kept.has(name))
+    }))
   }
 
-  if not @is_surveying() { return }
+  if not @affects_kept_orders() { return }
+  refs = copy @state.value(value).refs
   for list, keeps in @kept_lists_on(refs) {
-    is_first = not @surveying().watches.has(list)
+    is_first = not @survey().watches.has(list)
     watch = @watch_list(list, keeps) else continue
     found = @state.value(value)
     if not refs.has(list) or not found.watched.is_empty() or found.tags.has(:watched(list)) {
@@ -154,7 +154,7 @@ fn Checker.tie(edit self, value: Temp, watch: Temp, list: Ref) {
 
 fn Checker.note_watch_left(edit self, list: Ref) {
   watch = @state.load(@watch_slot(list)) else return
-  for keep in copy @surveying().watches[list] {
+  for keep in copy @survey().watches[list] {
     @note_aliases(keep, copy @state.value(watch).refs)
     if @is_changed(copy @state.value(watch).step) { @note_list_left(keep, watch) }
   }
@@ -175,17 +175,17 @@ fn Checker.is_changed(self, last: StepId) -> Bool {
 
 // A search may rely on the kept order of these lists from here, so they count as left as they are.
 fn Checker.note_kept_read(edit self, lists: [Ref]) {
-  if edit @side is some(preview) { preview.read.extend(lists) }
-  if lists.is_empty() or not @is_surveying() { return }
-  if edit @surveying().put_off is some(later) { return later.extend(lists) }
+  if edit @purpose is :preview(preview) { preview.read.extend(lists) }
+  if lists.is_empty() or not @affects_kept_orders() { return }
+  if edit @survey().put_off is some(later) { return later.extend(lists) }
   ways = @ways_to(Thing { refs: copy lists, is_new: false })
-  for list in @surveying().watches.keys() {
+  for list in @survey().watches.keys() {
     if ways.any(way => links.after(way.path, list.path) is not none and way.root == list.root) {
       @note_watch_left(list)
     }
   }
 
-  for name in [@own_name()] + @surveying().made.values() {
+  for name in [@own_name()] + @survey().made.values() {
     object = @state.load(:local(name)) else continue
     roots = @state.value(object).refs.map(ref => ref.root)
     is_read = ways.any(way => {
@@ -198,7 +198,7 @@ fn Checker.note_kept_read(edit self, lists: [Ref]) {
 
 // An edit may be to an item of a kept list, or give an object another list.
 fn Checker.watch_edit(edit self, edited: Edited, site: Site) {
-  if not @is_surveying() { return }
+  if not @affects_kept_orders() { return }
   @watch_sources(edited.thing.refs)
   :set(link) = edited.how else return
   for (_, watch) in @watches_at(edited.thing.refs, link) {
@@ -217,7 +217,7 @@ fn Checker.watches_at(edit self, objects: [Ref], link: Link) -> List<(Ref, Temp)
 
 // The attribute that `target` names is about to be assigned. Returns the kept lists that it is.
 fn Checker.release_watches(edit self, target: Expr, owner: Expr, field: Text) -> List<(Ref, Temp)> {
-  if not @is_surveying() { return [] }
+  if not @affects_kept_orders() { return [] }
   found = @watches_at(@refs_of(owner), :attribute(field))
   tags = @slot_of(target).map(slot => @state.peek(slot)?.tags else Set()) else Set()
   for (list, _) in found {

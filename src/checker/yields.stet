@@ -105,7 +105,7 @@ fn Checker.pending(self, function: Function, arguments: Arguments, site: Site) -
 }
 
 fn Checker.keep_pending(edit self, pending: Pending, values: Map<Text, Temp>) {
-  if @side is not none { return }
+  if @is_preview() { return }
   for label, value in values {
     @state.bind(kept_slot(pending.context, pending.site, label), value)
   }
@@ -149,7 +149,7 @@ fn Checker.try_out(
   is_quiet: Bool,
 ) -> Bool {
   function = copy @names.program.functions[pending.function]
-  if @side is not none or not @has_room_for(function) { return false }
+  if @is_preview() or not @has_room_for(function) { return false }
 
   before = copy @state
   (exits, catchers, heads) =

@@ -345,3 +345,24 @@ test "a report writes a private name as its line does" {
 
   expect outcome_of(script) == (1, report)
 }
+
+test "a method that sorts a shared applicant's list again may also make an object" {
+  script = """
+    from bisect import bisect
+    class Note: pass
+    class Desk:
+        def __init__(self, people): self.rows = sorted(people, key=lambda a: a.date)
+        def tidy(self):
+            self.note = Note()
+            self.rows.sort(key=lambda a: a.date)
+        def find(self): bisect(self.rows, today, key=lambda a: a.date)
+    people = load()
+    first, second = Desk(people), Desk(people)
+    def redate():
+        chosen().date = today
+        first.tidy()
+        second.tidy()
+    """
+
+  expect outcome_of(script) == (0, "")
+}
