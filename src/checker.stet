@@ -66,20 +66,15 @@ type Checker {
   names: Names,
   plan: read Plan,
   purpose: Purpose,
-  assigned: Assigned = Assigned.empty(),
-  table: Table = Table.new(),
+  shared: Shared = Shared {},
   history: History = History.new(),
   state: State = State.new(),
-  graph: Graph = Graph.new(),
   given: Map<(Int, Site), List<Ref>> = Map(),  // what each expression last gave, in each context
   // the calls and paths that were last followed, so that their names needn't be gone by
   settled: Set<(Int, Site)> = Set(),
   viewed: Map<(Int, Site), Temp> = Map(),  // the dict of each call such as `groups.values()`
-  later: Later = Later {},
-  closures: Closures = Closures {},
   imports: Imports = Imports {},
   scenes: Scenes = Scenes {},
-  turns: Turns? = none,  // It's none unless this run is to be looked at afterward.
   orderings: Frozen<Orderings>,
   ordering_reads: Set<Read> = Set(),  // all that any of them reads
   ordering_variables: Set<Variable> = Set(),  // the variables among those
@@ -92,18 +87,30 @@ type Checker {
   frames: List<Frame> = [],
   managers: List<Managed> = [],
   passed: List<(Variable, Formula)> = [],  // the callers' variables that parameters stand for
-  context: Int = 0,                        // numbers the chain of calls that led here
-  contexts: Map<(Int, Site), Int> = Map(),
+  context: Int = 0,  // numbers the chain of calls that led here
   calls_beneath: Size = 0,  // how many calls have been followed since the outermost began
   trial: Trial? = none,  // It's none unless a generator is being tried out.
   root: Scope = Scope { script: 0, id: 0 },  // the script or the function that's being run alone
   own: (Variable, List<Scope>)? = none,  // its `self`, and the classes that this may be of
   keeps: Keeps = Keeps {},
   anew: Map<(Site, List<Link>), Bool> = Map(),  // what `makes_anew` has found
-  has_inserts: Bool = false,                    // Searches leave no bookmarks otherwise.
+  groupings: Map<(Int, Site), Use> = Map(),     // those that have been kept for later
+}
+
+// What a preview works on together with the run that it's made for.
+data Shared {
+  table: Table = Table.new(),
+  contexts: Map<(Int, Site), Int> = Map(),  // the number of each call, by the context that it's in
+  graph: Graph = Graph.new(),
+  later: Later = Later {},
+  closures: Closures = Closures {},
+  turns: Turns? = none,  // Only a record, and the previews that it makes, note these.
+
+  // These are found from all the scripts. A record and a probe do without them.
+  assigned: Assigned = Assigned.empty(),
+  has_inserts: Bool = false,  // Searches leave no bookmarks otherwise.
   tables: List<Constants> = [],
-  altered: Map<Variable, Cause> = Map(),     // the tables that a line leaves in another order
-  groupings: Map<(Int, Site), Use> = Map(),  // those that have been kept for later
+  altered: Map<Variable, Cause> = Map(),  // the tables that a line leaves in another order
 }
 
 // It knows nothing yet but what the classes' orderings read.
@@ -124,14 +131,17 @@ pub fn check(program: Program) -> List<Finding> {
   // A line that changes a table may be walked after a search that trusted it.
   loop {
     var checker = Checker(program, plan, Frozen.of(Map()), :judge(Verdicts {}))
-    checker.assigned = assigned
-    checker.has_inserts = plan.has_inserts
-    checker.tables = plan.tables
-    checker.altered = altered
-    checker.run_all()
-    if checker.altered.size == altered.size { return checker.findings() }
+    checker.shared = Shared {
+      assigned: copy assigned,
+      has_inserts: plan.has_inserts,
+      tables: plan.tables,
+      altered,
+    }
 
-    altered = checker.altered
+    checker.run_all()
+    if checker.shared.altered.size == altered.size { return checker.findings() }
+
+    altered = checker.shared.altered
   }
 }
 
@@ -180,7 +190,7 @@ fn Checker.start(edit self, root: Scope, is_running: Bool = true) {
   @root = root
   @own = none
   @state = State.new()
-  @graph = Graph.new()
+  @shared.graph = Graph.new()
   @given.clear()
   @settled.clear()
   @viewed.clear()
@@ -191,9 +201,9 @@ fn Checker.start(edit self, root: Scope, is_running: Bool = true) {
   }
 
   @names.objects.clear()
-  @later = Later {}
+  @shared.later = Later {}
   @imports = Imports {}
-  @closures = Closures {}
+  @shared.closures = Closures {}
   @groupings.clear()
   @exits.clear()
   @frames.clear()

@@ -49,13 +49,13 @@ fn Checker.change_thing(
   if ids.is_empty() { return }
   ways = @ways_to(thing)
   @state.change_some(ids, known, cause, edit @history, refs => {
-    @graph.is_tangled() or refs.any(ref => ways.any(way => way.may_be(ref)))
+    @shared.graph.is_tangled() or refs.any(ref => ways.any(way => way.may_be(ref)))
   })
 }
 
 fn Checker.ways_to(edit self, thing: Thing) -> List<Ref> {
-  sources = @graph.sources(thing.refs)
-  @graph.routes(sources, ref => not thing.is_new or ref.path.is_empty())
+  sources = @shared.graph.sources(thing.refs)
+  @shared.graph.routes(sources, ref => not thing.is_new or ref.path.is_empty())
 }
 
 // Its entries or its fields may be other things now, under each of its names.
@@ -66,13 +66,13 @@ fn Checker.outdate_contents(edit self, name: Expr, holder: Temp, site: Site) {
   }
 
   if @path_of(name) is some(path) { paths.push(path) }
-  @invalidate(Set.of(paths.flat_map(path => @table.inside(path))).keys(), site)
+  @invalidate(Set.of(paths.flat_map(path => @shared.table.inside(path))).keys(), site)
 }
 
 fn Checker.paths_to(self, value: Temp) -> List<Formula> {
   var paths = @state.slots_of(value).map(slot => match slot {
     :local(variable) => formulas.of_variable(variable)
-    :place(term) | :element(term) => @table.formula(term)
+    :place(term) | :element(term) => @shared.table.formula(term)
   })
 
   if @state.value(value).object()?.name is some(name) { paths.push(formulas.of_variable(name)) }

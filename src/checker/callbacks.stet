@@ -15,7 +15,7 @@ fn Checker.function_named(self, expr: Expr) -> Site? {
 
 // Unseen code may read any of its arguments or what they hold, or call it with any of the others.
 fn Checker.hand_callbacks(edit self, arguments: [Expr], site: Site) {
-  if @is_idle() and @later.pending.is_empty() { return }
+  if @is_idle() and @shared.later.pending.is_empty() { return }
   things = arguments.flat_map(argument => @refs_of(argument))
   reached = things + links.inside(things, [:element])
   if not @is_idle() { _ = @call_back(reached, reached, site) }
@@ -33,8 +33,9 @@ fn Checker.lend_callbacks(edit self, arguments: [Expr], site: Site) {
 // same answers again, even if it has just put them in a cache.
 fn Checker.call_key(edit self, key: read Expr?, sorting: Sorting, items: [Ref], site: Site) {
   function = key else return
-  terms =
-    sorting.keys.map(each_one => each_one.term).filter(term => not @table.formula(term).is_pure)
+  terms = sorting.keys
+    .map(each_one => each_one.term)
+    .filter(term => not @shared.table.formula(term).is_pure)
   if terms.is_empty() or @state.relies_on(terms) or @is_idle() { return }
   _ = @call_back(@refs_of(function), items, site)
 }
@@ -49,7 +50,7 @@ fn Checker.call_back(
   site: Site,
   is_indirect: Bool = true,
 ) -> List<Ref> {
-  found = links.union(things, @graph.sources(things))
+  found = links.union(things, @shared.graph.sources(things))
   partials = found.filter(ref => ref.root is :returned(_, _) and ref.path.is_empty())
   given = links.union(arguments, links.inside(partials, [bound_argument]))
   var results = List<Ref>()

@@ -78,9 +78,9 @@ fn Checker.methods_for(edit self, owner: [Ref], title: Str) -> List<Site> {
 fn Checker.classes_among(edit self, things: [Ref]) -> List<Scope>? {
   if things.is_empty() { return none }
   var classes = Set<Scope>()
-  for ref in @graph.sources(things) {
+  for ref in @shared.graph.sources(things) {
     match ref.root {
-      _ if not ref.path.is_empty() or @graph.is_tangled() => return none
+      _ if not ref.path.is_empty() or @shared.graph.is_tangled() => return none
       :instance(_, _, class, _) => classes.add(class)
       :given(variable) if @own is some((object, own)) and object == variable => classes.extend(own)
       :built(_, _) | :dict(_, _) => {}

@@ -61,7 +61,8 @@ fn Checker.call(edit self, call: Call, is_consumed: Bool, site: Site) -> Temp {
     else => {}
   }
 
-  if call.callee.form is :attribute(owner, title) and @assigned.of(call.callee, @names).is_empty() {
+  if call.callee.form is :attribute(owner, title)
+      and @shared.assigned.of(call.callee, @names).is_empty() {
     if library.is_log_method(title) and @names.is_logger(owner) { return @pure_call(call, site) }
     return @method_call(owner, title, call, is_consumed, site)
   }
@@ -153,7 +154,7 @@ fn Checker.library_call(
       [owner, field, value] = call.arguments else return none
       for argument in [owner, field, value] { @store(argument) }
       @unseen(site)
-      @invalidate(@table.using_field(@field_at(field)), site)
+      @invalidate(@shared.table.using_field(@field_at(field)), site)
       @outdate_fields(@field_at(field), site, _ => true)
       @fresh(site, :plain)
     }
@@ -243,7 +244,7 @@ fn Checker.method_call(
   if not methods.is_empty() { _ = @take_kept(result, owner, title, is_called: true) }
   if not @is_idle() {
     attribute = @inside(owner, [:attribute(title)])
-    held = @graph.sources(attribute).filter(ref => ref.path.last() != :attribute(title))
+    held = @shared.graph.sources(attribute).filter(ref => ref.path.last() != :attribute(title))
     @call_held(held, call, result, site)
   }
 

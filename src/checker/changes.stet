@@ -19,7 +19,7 @@ fn Checker.edit(edit self, target: Expr, take how: Edit, site: Site) {
       (:element, :some_attribute)
     }
 
-    @graph.put(@refs_of(owner), [field], @inside(target, [entry]))
+    @shared.graph.put(@refs_of(owner), [field], @inside(target, [entry]))
     return @edit(owner, if field is :attribute(_) { :set(field) } else { :replaced }, site)
   }
 
@@ -27,7 +27,7 @@ fn Checker.edit(edit self, target: Expr, take how: Edit, site: Site) {
 
   // What was in one of its places may now be in any.
   if how is :moved | :shifted {
-    @graph.put(thing.refs, [:element], links.inside(thing.refs, [:element]))
+    @shared.graph.put(thing.refs, [:element], links.inside(thing.refs, [:element]))
   }
 
   dict = if @state.has_holders() { @find(target) } else { none }
@@ -61,21 +61,21 @@ fn Checker.apply(edit self, edited: Edited, site: Site, direct: Temp? = none) {
   @outdate_parts(edited, direct, site)
   @outdate_keys_by_edit(edited, site)
   if not @has_order_to_lose() and not @affects_kept_orders() { return }
-  change = Change.new(edit @graph, @orderings, thing.refs, how, thing.is_new)
+  change = Change.new(edit @shared.graph, @orderings, thing.refs, how, thing.is_new)
   @note_rekeyed_by_edit(edited, change, site)
   if not @has_order_to_lose() { return }
   reordering = @ordering_reads.filter(read => change.affects([], read))
   is_traced = reordering.all(read => read.start is not :variable(_))
-    and @graph.sources(thing.refs).all(ref => not ref.root.is_foreign())
+    and @shared.graph.sources(thing.refs).all(ref => not ref.root.is_foreign())
 
   // What it does to the order of the thing itself is up to the caller.
   @state.invalidate_where(site, edit @history, (list, term) => {
     is_reordered = not reordering.is_empty()
-      and @table.compares_item(term)
-      and may_hold_objects(edit @graph, list)
+      and @shared.table.compares_item(term)
+      and may_hold_objects(edit @shared.graph, list)
     (is_reordered
-        or @graph.is_tangled()
-        or @table.reads_any(term, read => change.affects(list, read)))
+        or @shared.graph.is_tangled()
+        or @shared.table.reads_any(term, read => change.affects(list, read)))
       and not list.any(ref => thing.refs.has(ref))
   })
 
@@ -87,11 +87,12 @@ fn Checker.apply(edit self, edited: Edited, site: Site, direct: Temp? = none) {
 // A path such as `office.groups[len(seen)]` leads to another list once something on its way is
 // replaced, or what its subscript is worked out from is changed.
 fn Checker.outdate_places(edit self, edited: Edited, site: Site) {
-  places = @state.ordered_places().filter(term => @table.formula(term).chain?.path != [])
+  places = @state.ordered_places().filter(term => @shared.table.formula(term).chain?.path != [])
   if places.is_empty() { return }
-  change = Change.new(edit @graph, @orderings, edited.thing.refs, edited.how, edited.thing.is_new)
+  change =
+    Change.new(edit @shared.graph, @orderings, edited.thing.refs, edited.how, edited.thing.is_new)
   stale = places.filter(term => {
-    Formula { chain, used, .. } = @table.formula(term)
+    Formula { chain, used, .. } = @shared.table.formula(term)
 
     // An object is the same key of a dict, whatever happens to its fields.
     reads = used.filter(read => read.depth is :size or edited.how is not :resized)
@@ -105,19 +106,19 @@ fn Checker.outdate_places(edit self, edited: Edited, site: Site) {
 // The same, for a thing that code which isn't followed may have resized.
 fn Checker.outdate_counts(edit self, thing: [Ref], site: Site) {
   places = @state.ordered_places()
-    .filter(term => @table.formula(term).used.any(read => read.depth is :size))
+    .filter(term => @shared.table.formula(term).used.any(read => read.depth is :size))
   if places.is_empty() { return }
-  change = Change.new(edit @graph, @orderings, thing, :resized, false)
+  change = Change.new(edit @shared.graph, @orderings, thing, :resized, false)
   stale = places.filter(term => {
-    @table.formula(term).used.any(read => read.depth is :size and change.affects([], read))
+    @shared.table.formula(term).used.any(read => read.depth is :size and change.affects([], read))
   })
 
   @invalidate(stale, site)
 }
 
 fn Checker.has_order_to_lose(self) -> Bool {
-  @state.relies_on_items(list => list.any(ref => @graph.may_hold_things(ref)))
-    or not @state.reliances(term => @table.reads_outside(term)).is_empty()
+  @state.relies_on_items(list => list.any(ref => @shared.graph.may_hold_things(ref)))
+    or not @state.reliances(term => @shared.table.reads_outside(term)).is_empty()
 }
 
 fn removal(link: Link) -> Edit {
@@ -135,7 +136,10 @@ fn Checker.edit_by_call(edit self, call: Call, site: Site) {
       how
     }
     :adds_all(how) => {
-      for items in operands[1..] { @graph.put(thing, [:element], @inside(items, [:element])) }
+      for items in operands[1..] {
+        @shared.graph.put(thing, [:element], @inside(items, [:element]))
+      }
+
       @put_keywords(thing, call, is_dict: true)
       how
     }
@@ -153,7 +157,7 @@ fn Checker.edit_by_call(edit self, call: Call, site: Site) {
 
 // `+=` makes a new number or text, and those can't be told from a list until one is seen.
 fn Checker.edit_by_operator(edit self, target: Expr, is_sum: Bool, operand: Expr) {
-  @graph.put(@refs_of(target), [:element], @inside(operand, [:element]))
+  @shared.graph.put(@refs_of(target), [:element], @inside(operand, [:element]))
   is_in_place = match (@names.definition(operand) else operand).form {
     :list(_, _) | :tuple(_, _) | :collection(_) | :dict(_) | :comprehension(_) => true
     :call(call) => @builtin(call, library.result_of)?.0 is some(:list | :members)

@@ -6,7 +6,7 @@ fn Checker.study_classes(edit self) {
   classes = program.sources.flat_map(source => source.script.classes)
   var orderings = Orderings()
   for class in classes {
-    reads = readings.ordering_of(class, Names { program }, edit @table.bodies)
+    reads = readings.ordering_of(class, Names { program }, edit @shared.table.bodies)
     for read in reads {
       @ordering_reads.add(read)
       if read.start is :variable(variable) { @ordering_variables.add(variable) }
@@ -23,7 +23,9 @@ fn Checker.study_classes(edit self) {
   for class in classes {
     is_compared = not @orderings[class.scope].is_empty()
       or (not class.is_record and (may_be_a_base or (class.has_bases and not ordered.is_empty())))
-    if is_compared or class.has_bases { @table.note_ordered_class(class, is_compared, program) }
+    if is_compared or class.has_bases {
+      @shared.table.note_ordered_class(class, is_compared, program)
+    }
   }
 }
 
@@ -73,7 +75,7 @@ fn Checker.class_of(edit self, expr: Expr) -> Scope? {
     if method.is_method and refs == [own] { return method.outer_scopes[0] }
   }
 
-  classes: List<Scope?> = @graph.sources(refs).map(ref => {
+  classes: List<Scope?> = @shared.graph.sources(refs).map(ref => {
     if ref.root is :instance(_, _, class, _) and ref.path.is_empty() { class } else { none }
   })
 
@@ -95,7 +97,7 @@ fn Checker.reorder_by(edit self, variable: Variable, site: Site) {
   if not @ordering_variables.has(variable) { return }
   @reorder_objects(read => read.start == :variable(variable), [], site)
   @state.invalidate_where(site, edit @history, (list, term) => {
-    @table.compares_item(term) and may_hold_objects(edit @graph, list)
+    @shared.table.compares_item(term) and may_hold_objects(edit @shared.graph, list)
   })
 }
 
@@ -104,13 +106,14 @@ fn Checker.reorder_by(edit self, variable: Variable, site: Site) {
 // `spared` keeps its order.
 fn Checker.reorder_objects(edit self, is_changed: fn(Read) -> Bool, spared: [Ref], site: Site) {
   if not @ordering_reads.any(is_changed) { return }
-  objects = @graph.objects().filter(object => {
+  objects = @shared.graph.objects().filter(object => {
     not (object.root is :instance(_, _, class, true) and not @orderings[class].any(is_changed))
   })
 
-  change = Change.new(edit @graph, @orderings, objects, edits.new_ordering, false)
+  change = Change.new(edit @shared.graph, @orderings, objects, edits.new_ordering, false)
   @state.invalidate_where(site, edit @history, (list, term) => {
-    (@graph.is_tangled() or @table.reads_any(term, read => change.affects(list, read)))
+    (@shared.graph.is_tangled()
+        or @shared.table.reads_any(term, read => change.affects(list, read)))
       and not list.any(ref => spared.has(ref))
   })
 }

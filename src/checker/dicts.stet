@@ -261,13 +261,13 @@ fn Checker.key_pins(edit self, key: Expr, pass: Pass) -> List<Pin> {
   keys = copy @known(pass.items).likely.keys
   pinned = parts.filter(
     part => part.formula.uses_item()
-      and keys.any(each_one => @table.formula(each_one.term) == part.formula)
+      and keys.any(each_one => @shared.table.formula(each_one.term) == part.formula)
   )
   if pinned.is_empty() { return [] }
   @depend_on(whole)
   pinned.map(part => {
     @depend_on(part.formula)
-    Pin { term: @table.term(part.formula), value: @table.term(whole) }
+    Pin { term: @shared.table.term(part.formula), value: @shared.table.term(whole) }
   })
 }
 

@@ -20,13 +20,13 @@ fn Checker.comprehension(
 
   scope = found.result.scope
   @running.add(scope)
-  @state.leave(scope, @table)
+  @state.leave(scope, @shared.table)
   @state.bind(:local(found.result), result)
-  started = copy @later.started
+  started = copy @shared.later.started
   @block(found.loops)
-  @state.leave(scope, @table)
+  @state.leave(scope, @shared.table)
   if is_lazy and found.kind is :generator(function) {
-    @later.started = started
+    @shared.later.started = started
     :iterate(first) = found.loops[0].action else panic("a comprehension begins with a loop")
     @keep_generator(copy @names.program.functions[function], first.source, result, site)
   }
@@ -176,16 +176,19 @@ fn Checker.projection(edit self, whole: List<Part>?, places: [List<Part>?]) -> P
   var columns = List<Column>()
   for at, place in places {
     parts = place else continue
-    columns.push(Column { term: @table.term(formulas.item.at(at)), keys: @table.keys(parts) })
+    columns.push(Column {
+      term: @shared.table.term(formulas.item.at(at)),
+      keys: @shared.table.keys(parts),
+    })
   }
 
   parts = whole else return Projection { whole: none, places: columns }
-  Projection { ..@projection_to(@table.keys(parts)), places: columns }
+  Projection { ..@projection_to(@shared.table.keys(parts)), places: columns }
 }
 
 fn Checker.projection_to(edit self, keys: [Key]) -> Projection {
   term = @by_value().term
-  finer = @table.finer(keys).map(each_one => Column { term, keys: each_one })
+  finer = @shared.table.finer(keys).map(each_one => Column { term, keys: each_one })
   Projection { whole: Column { term, keys }, finer }
 }
 
@@ -199,8 +202,8 @@ fn Checker.map(edit self, function: Expr, source: Expr, is_consumed: Bool, site:
   @state.value(view).refs = mapped
   @state.value(view).signs = :mixed
   for key in keys {
-    if @table.formula(key.term).chain is some(chain) and chain.start is :item {
-      @graph.put(mapped, [:element], links.inside(refs, [Link.member] + chain.path))
+    if @shared.table.formula(key.term).chain is some(chain) and chain.start is :item {
+      @shared.graph.put(mapped, [:element], links.inside(refs, [Link.member] + chain.path))
     }
   }
 
@@ -224,7 +227,7 @@ fn Checker.pins_of(edit self, left: Expr, right: Expr) -> List<(Size, Pin)> {
     (term, value) = @writer_in(pass).pinned(left, right) else continue
     @depend_on(term)
     @depend_on(value)
-    pins.push((depth, Pin { term: @table.term(term), value: @table.term(value) }))
+    pins.push((depth, Pin { term: @shared.table.term(term), value: @shared.table.term(value) }))
   }
 
   pins
@@ -246,7 +249,7 @@ fn Checker.select(
   if not keeps_true { return view }
 
   // What the test compares with may change while an iterator waits to be read.
-  fixed = @writer().fixed_by(test).map(formula => @table.term(formula))
+  fixed = @writer().fixed_by(test).map(formula => @shared.table.term(formula))
   known = @known(view).map(order => order.after_filter(fixed))
   certain = if is_consumed { known.certain } else { @known(view).certain }
   @learn(view, Known { likely: known.likely, certain }, site, :filtered)

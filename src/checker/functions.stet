@@ -25,7 +25,7 @@ fn Checker.has_room_for(edit self, function: Function) -> Bool {
   not is_running
     and @frames.size < max_call_depth
     and @calls_beneath < max_calls_beneath
-    and (@context == 0 or not @graph.is_tangled())
+    and (@context == 0 or not @shared.graph.is_tangled())
 }
 
 // Returns none unless the call plainly fits.
@@ -100,7 +100,7 @@ fn Checker.enter(
   site: Site,
 ) {
   @calls_beneath += 1
-  @state.leave(function.scope, @table)
+  @state.leave(function.scope, @shared.table)
   @running.add(function.scope)
   for parameter in function.parameters {
     name = parameter.variable.name
@@ -129,8 +129,8 @@ fn Checker.run_and_leave(edit self, function: Function, site: Site) -> Temp {
   @names.arguments.retain((variable, _) => variable.scope != function.scope)
   @names.objects.retain((variable, _) => variable.scope != function.scope)
   @running.swap_remove(function.scope)
-  if edit @exits.get(:raised) is some(raised) { raised.leave(function.scope, @table) }
-  @state.leave(function.scope, @table)
+  if edit @exits.get(:raised) is some(raised) { raised.leave(function.scope, @shared.table) }
+  @state.leave(function.scope, @shared.table)
   result
 }
 
@@ -157,7 +157,7 @@ fn Checker.run_body(edit self, function: Function, call: Site) -> Temp {
 }
 
 fn Checker.context_of(edit self, outer: Int, call: Site) -> Int {
-  @contexts.get_or_insert((outer, call), @contexts.size + 1)
+  @shared.contexts.get_or_insert((outer, call), @shared.contexts.size + 1)
 }
 
 // No variable can have this name.
@@ -175,7 +175,7 @@ fn Checker.give_back(edit self, value: read Expr?, site: Site) {
 // A call that isn't followed still sets the fields that its function assigns.
 fn Checker.skip(edit self, function: Site, site: Site) {
   for field in copy @names.program.functions[function].fields_written {
-    @invalidate(@table.using_field(field), site)
+    @invalidate(@shared.table.using_field(field), site)
     @outdate_fields(field, site, object => not object.is_foreign)
   }
 

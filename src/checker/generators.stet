@@ -16,7 +16,7 @@ fn paused(context: Int, function: Site) -> Ref { Ref { root: :paused(context, fu
 // Notes a call whose body has yet to run, and returns what stands for it.
 fn Checker.pause(edit self, visit: Visit) -> Ref {
   made = paused(@context_of(visit.context, visit.site), visit.function)
-  edit call = @later.calls.get_or_insert(made.root, Visit { ..visit, is_indirect: true })
+  edit call = @shared.later.calls.get_or_insert(made.root, Visit { ..visit, is_indirect: true })
 
   // A line in a loop may give it other things in each turn.
   for number, edit thing in call.things {
@@ -30,7 +30,7 @@ fn Checker.pause(edit self, visit: Visit) -> Ref {
 }
 
 fn Checker.wrap(edit self, outer: Root, inner: [Ref]) {
-  edit known = @later.inner.get_or_insert(outer, [])
+  edit known = @shared.later.inner.get_or_insert(outer, [])
   known = links.union(known, inner)
 }
 
@@ -47,24 +47,27 @@ fn Checker.wrap_operands(edit self, full_name: Str, call: Call, result: Temp, si
 
 // These things are read or awaited here.
 fn Checker.resume(edit self, things: [Ref], site: Site) {
-  if @later.pending.is_empty() and @is_idle() { return }
+  if @shared.later.pending.is_empty() and @is_idle() { return }
   found = @paused_among(things)
-  @later.started.extend(found)
+  @shared.later.started.extend(found)
   if found.is_empty() or @is_idle() { return }
-  roots = found.filter(root => @later.reading.add(root))
-  for root in roots { @take_effects(@walk_aside(copy @later.calls[root]), site) }
-  for root in roots { @later.reading.swap_remove(root) }
+  roots = found.filter(root => @shared.later.reading.add(root))
+  for root in roots {
+    @take_effects(@walk_aside(copy @shared.later.calls[root]), site)
+  }
+
+  for root in roots { @shared.later.reading.swap_remove(root) }
   @unseen(site)
 }
 
 fn Checker.paused_among(edit self, things: [Ref]) -> List<Root> {
-  if @later.calls.is_empty() { return [] }
+  if @shared.later.calls.is_empty() { return [] }
   var found = Set<Root>(), waiting = copy things
   while not waiting.is_empty() {
-    waiting = (waiting + @graph.sources(waiting))
+    waiting = (waiting + @shared.graph.sources(waiting))
       .filter(ref => ref.path.is_empty() and found.add(ref.root))
-      .flat_map(ref => @later.inner.get(ref.root) else [])
+      .flat_map(ref => @shared.later.inner.get(ref.root) else [])
   }
 
-  found.keys().filter(root => @later.calls.has(root))
+  found.keys().filter(root => @shared.later.calls.has(root))
 }

@@ -41,11 +41,11 @@ fn Checker.link_at(self, position: Expr) -> Link {
 // For a variable whose last assignment wasn't followed.
 fn Checker.all_held(edit self, variable: Variable) -> List<Ref> {
   named = Ref { root: :named(variable) }
-  @graph.put([named], [], [Ref { root: :given(variable) }])
+  @shared.graph.put([named], [], [Ref { root: :given(variable) }])
   home = @names.home(variable)
   if home != variable {
-    @graph.put([named], [], [Ref { root: :named(home) }])
-    @graph.put([Ref { root: :named(home) }], [], [Ref { root: :given(home) }])
+    @shared.graph.put([named], [], [Ref { root: :named(home) }])
+    @shared.graph.put([Ref { root: :named(home) }], [], [Ref { root: :given(home) }])
   }
 
   [named]
@@ -57,7 +57,7 @@ fn Checker.put(edit self, holder: [Ref], path: [Link], expr: Expr) {
 }
 
 fn Checker.put_refs(edit self, holder: [Ref], path: [Link], thing: [Ref]) {
-  @graph.put(holder, path, thing)
+  @shared.graph.put(holder, path, thing)
   @note_put(thing)
 }
 
@@ -79,7 +79,7 @@ fn Checker.may_give(edit self, result: Temp, refs: [Ref]) {
 
 // `result` has just been worked out from `expr`.
 fn Checker.note_holdings(edit self, expr: Expr, result: Temp) {
-  if edit @turns is some(turns) and not turns.open.is_empty() {
+  if edit @shared.turns is some(turns) and not turns.open.is_empty() {
     turns.around[(@context, expr.site)] = turns.open
   }
 
@@ -112,9 +112,9 @@ fn Checker.note_holdings(edit self, expr: Expr, result: Temp) {
         @put_entry(dict, entry, is_short: entries.size <= links.max_places)
       }
     }
-    :slice(owner, _) => @graph.put(refs, [:element], @inside(owner, [:member]))
+    :slice(owner, _) => @shared.graph.put(refs, [:element], @inside(owner, [:member]))
     :sum(parts) | :operation(_, parts) => for part in parts {
-      @graph.put(refs, [:element], @inside(part, [:element]))
+      @shared.graph.put(refs, [:element], @inside(part, [:element]))
     }
     :call(call) => if not @is_settled(call.callee) { @note_result(call, result, expr.site) }
     else => {}
@@ -129,14 +129,14 @@ fn Checker.make_dict(edit self, result: Temp, site: Site) -> List<Ref> {
 }
 
 fn Checker.put_entry(edit self, dict: [Ref], entry: syntax.Entry, is_short: Bool) {
-  key = entry.key else return @graph.put_copy(dict, @refs_of(entry.value))
+  key = entry.key else return @shared.graph.put_copy(dict, @refs_of(entry.value))
   @put(dict, [:member], key)
   @put(dict, [if is_short { @link_at(key) } else { :element }], entry.value)
 }
 
 fn Checker.put_pairs(edit self, dict: [Ref], pairs: [Ref]) {
-  @graph.put(dict, [:member], links.inside(pairs, [:member, :place(0)]))
-  @graph.put(dict, [:element], links.inside(pairs, [:member, :place(1)]))
+  @shared.graph.put(dict, [:member], links.inside(pairs, [:member, :place(0)]))
+  @shared.graph.put(dict, [:element], links.inside(pairs, [:member, :place(1)]))
 }
 
 // What `lookup` has for one of Python's own functions or methods, and the call's operands. A
@@ -193,32 +193,34 @@ fn Checker.note_result(edit self, call: Call, result: Temp, site: Site) {
   spares = @spare_values(call)
   all_members = operands.flat_map(operand => @inside(operand, [:member])) + spares
   match gives {
-    :list if whole.any(ref => ref.root is :dict(_, _)) => @graph.put(refs, [:element], members)
-    :list | :copy => @graph.put_copy(refs, whole)
+    :list if whole.any(ref => ref.root is :dict(_, _)) =>
+      @shared.graph.put(refs, [:element], members)
+    :list | :copy => @shared.graph.put_copy(refs, whole)
     :dict if first.form is :variable(_) | :attribute(_, _) | :index(_, _) =>
-      @graph.put_copy(refs, whole)
+      @shared.graph.put_copy(refs, whole)
     :dict => @put_pairs(refs, whole)
     :empty_dict => {}
-    :members => @graph.put(refs, [:element], all_members)
-    :keys => @graph.put(refs, [:element], members + operands[1..].flat_map(one => @refs_of(one)))
-    :values => @graph.put(refs, [:element], elements)
+    :members => @shared.graph.put(refs, [:element], all_members)
+    :keys =>
+      @shared.graph.put(refs, [:element], members + operands[1..].flat_map(one => @refs_of(one)))
+    :values => @shared.graph.put(refs, [:element], elements)
     :entries => {
-      @graph.put(refs, [:element, :place(0)], members)
-      @graph.put(refs, [:element, :place(1)], elements)
+      @shared.graph.put(refs, [:element, :place(0)], members)
+      @shared.graph.put(refs, [:element, :place(1)], elements)
     }
-    :numbered => @graph.put(refs, [:element, :place(1)], members)
+    :numbered => @shared.graph.put(refs, [:element, :place(1)], members)
     :zipped if has_fixed_places(call) => for at, each_one in operands {
-      @graph.put(refs, [:element, :place(at)], @inside(each_one, [:member]))
-      @graph.put(refs, [:element, :place(at)], spares)
+      @shared.graph.put(refs, [:element, :place(at)], @inside(each_one, [:member]))
+      @shared.graph.put(refs, [:element, :place(at)], spares)
     }
-    :zipped | :tuples => @graph.put(refs, [:element, :element], all_members)
+    :zipped | :tuples => @shared.graph.put(refs, [:element, :element], all_members)
     :groups => {
-      @graph.put(refs, [:element, :place(1), :element], members)
-      if all_arguments(call).size == 1 { @graph.put(refs, [:element, :place(0)], members) }
+      @shared.graph.put(refs, [:element, :place(1), :element], members)
+      if all_arguments(call).size == 1 { @shared.graph.put(refs, [:element, :place(0)], members) }
     }
     :flattened => {
       starts = operands[1..].flat_map(start => @inside(start, [:member]))
-      @graph.put(refs, [:element], links.inside(members, [:member]) + starts)
+      @shared.graph.put(refs, [:element], links.inside(members, [:member]) + starts)
     }
     :operands => for each_one in operands { @put(refs, [:element], each_one) }
     :results if refs == [Ref { root: :returned(@context, site) }] => {
@@ -232,7 +234,7 @@ fn Checker.note_result(edit self, call: Call, result: Temp, site: Site) {
       @note_inserter(result)
     }
     :results => {}  // A `map` of one list has seen to it.
-    :pair => @graph.put(refs, [:element], members + elements)
+    :pair => @shared.graph.put(refs, [:element], members + elements)
     :member => {
       others = if operands.size > 1 { operands.flat_map(one => @refs_of(one)) } else { [] }
       @may_give(result, members + others + spares)
@@ -244,7 +246,7 @@ fn Checker.note_result(edit self, call: Call, result: Temp, site: Site) {
     }
     :parts => {
       parts = all_members + elements + links.inside(all_members, [:member])
-      @graph.put(refs, [:element], parts)
+      @shared.graph.put(refs, [:element], parts)
       @may_give(result, parts)
     }
   }
@@ -252,16 +254,20 @@ fn Checker.note_result(edit self, call: Call, result: Temp, site: Site) {
 
 // `made` holds what the function gives, when it's called with some of these things.
 fn Checker.put_results(edit self, made: [Ref], function: Expr, things: [Ref], site: Site) {
-  @graph.put(made, [:element], @call_back(@refs_of(function), things, site, is_indirect: false))
+  @shared.graph.put(
+    made,
+    [:element],
+    @call_back(@refs_of(function), things, site, is_indirect: false),
+  )
   :library(full_name) = @names.meaning(function) else return
   gives = library.result_of(full_name) else return
 
   // It picks one of them or of their members, or else makes something new of their members.
   members = links.inside(things, [:member])
   if gives is :member | :entry | :parts {
-    @graph.put(made, [:element], things + members)
+    @shared.graph.put(made, [:element], things + members)
   } else {
-    @graph.put(made, [:element, :element], members)
+    @shared.graph.put(made, [:element, :element], members)
   }
 }
 
@@ -288,7 +294,11 @@ fn Checker.note_gotten(edit self, getter: Expr, thing: [Ref], result: Temp) {
   made = copy @state.value(result).refs
   for at, part in parts {
     found = links.inside(thing, part.formula.chain?.path else continue)
-    if parts.size == 1 { @may_give(result, found) } else { @graph.put(made, [:place(at)], found) }
+    if parts.size == 1 {
+      @may_give(result, found)
+    } else {
+      @shared.graph.put(made, [:place(at)], found)
+    }
   }
 }
 
@@ -298,7 +308,7 @@ fn Checker.put_arguments(edit self, made: [Ref], call: Call) {
   for argument in call.arguments {
     built = @refs_of(argument)
       .filter(ref => ref.root is :built(_, _) | :dict(_, _) and ref.path.is_empty())
-    @graph.put(made, [:some_attribute], built)
+    @shared.graph.put(made, [:some_attribute], built)
   }
 }
 

@@ -69,11 +69,11 @@ fn Checker.run_import(edit self, script: syntax.Script, is_alone: Bool, site: Si
   // Python forgets a script whose import fails.
   var raised = @take_exit(:raised)
   @exits = exits
-  raised.leave(script.scope, @table)
+  raised.leave(script.scope, @shared.table)
   _ = raised.imported.swap_remove(script.scope.script)
   @set_aside(:raised, raised, site)
 
-  if is_alone { @state.leave(script.scope, @table) }
+  if is_alone { @state.leave(script.scope, @shared.table) }
   @imports.left.extend(@state.steps().filter(step => step >= first_step))
 }
 

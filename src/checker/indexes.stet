@@ -72,7 +72,7 @@ fn Checker.indexed_passes(edit self, iteration: syntax.Iteration, stream: Stream
 
     list = @find_part(owner) else @load(owner)
     items = @view_at(indexes, key, list, iteration.source.site)
-    name = Origin.named(@table.term(indexed.list))
+    name = Origin.named(@shared.table.term(indexed.list))
     @state.value(items).watched.add(name)
     passes.push(Pass { items, indexed })
   }

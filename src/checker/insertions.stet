@@ -10,23 +10,23 @@ fn Checker.note_found(
   keys: List<Key>,
   need: Need,
 ) {
-  if not @has_inserts or arguments.has("lo") or arguments.has("hi") { return }
+  if not @shared.has_inserts or arguments.has("lo") or arguments.has("hi") { return }
   order = @order_for_insertion(list)
-  if not @table.meets(order, need) { return }
+  if not @shared.table.meets(order, need) { return }
   parts = @writer().parts(arguments["x"]) else return
   item =
     @item_term(@item_sought(arguments["x"], parts, arguments.get("key")) else return) else return
-  sought = parts.map(part => @table.term(part.formula))
-  for term in sought { @table.study(term, Names { program: @names.program }) }
+  sought = parts.map(part => @shared.table.term(part.formula))
+  for term in sought { @shared.table.study(term, Names { program: @names.program }) }
 
   // A search for a tuple can pass on a list that's only sorted by that many places.
   spot = Spot {
     item,
-    keys: if @table.meets(order, Need { keys }) { keys } else { need.keys },
+    keys: if @shared.table.meets(order, Need { keys }) { keys } else { need.keys },
     sought,
   }
 
-  path = @path_of(arguments["a"]).map(formula => @table.term(formula))
+  path = @path_of(arguments["a"]).map(formula => @shared.table.term(formula))
   own = @state.mark_searched(list, Edition { context: @context, path })
   @state.value(result).bookmark = Frozen.of(Bookmark { ..own, spot })
 }
@@ -52,20 +52,20 @@ fn Checker.item_sought(self, expr: Expr, parts: List<Part>, key: read Expr?) -> 
 fn Checker.item_term(edit self, item: Expr) -> Term? {
   formula = try Writer { names: @names, items: @passed }.formula(item)
   if not formula.is_pure or formula.used.any(read => read.depth is :size) { return none }
-  @table.term(formula)
+  @shared.table.term(formula)
 }
 
 // A parameter that gets a variable stands for it, as long as neither can be assigned during the
 // call. So one function can search for an item, and another insert it.
 fn Checker.note_passed(edit self, function: Function, arguments: Arguments) {
-  if not @has_inserts { return }
+  if not @shared.has_inserts { return }
   for name, argument in arguments {
     :variable(variable) = argument.form else continue
     parameter = Variable { scope: function.scope, name }
     if @names.program.binding(parameter) == :parameter
         and @names.program.binding(variable) != :remote
         and @item_term(argument) is some(term) {
-      @passed.push((parameter, @table.formula(term)))
+      @passed.push((parameter, @shared.table.formula(term)))
     }
   }
 }
@@ -107,7 +107,7 @@ fn Checker.without_spot(edit self, value: Temp) -> Temp {
 fn Checker.note_suspended(edit self) {
   is_aside = @is_preview()
   reachable = @state.searched_lists().filter(list => {
-    is_aside or @graph.sources(list).any(source => @is_kept(source, []))
+    is_aside or @shared.graph.sources(list).any(source => @is_kept(source, []))
   })
 
   @state.end_editions(list => reachable.has(list.refs))
@@ -127,13 +127,13 @@ fn Checker.outdate_bookmarks(edit self, edited: Edited, site: Site) {
 
   // A `+=` that may be of numbers may also make a row longer.
   change = Change.new(
-    edit @graph,
+    edit @shared.graph,
     @orderings,
     thing.refs,
     if how is :resized { :grown } else { how },
     thing.is_new,
   )
   @state.outdate_spots((list, term) => {
-    @graph.is_tangled() or @table.reads_any(term, read => change.affects(list, read))
+    @shared.graph.is_tangled() or @shared.table.reads_any(term, read => change.affects(list, read))
   })
 }

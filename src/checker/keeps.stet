@@ -90,11 +90,11 @@ fn Checker.give_kept(edit self, list: Temp, kept: Value, owner: Variable?) {
   @state.value(list).known = kept.known
   @state.value(list).step = kept.step
   if owner is some(name) {
-    order = @table.renamed(kept.known.likely, own, name, Names { program: @names.program })
+    order = @shared.table.renamed(kept.known.likely, own, name, Names { program: @names.program })
     @state.value(list).known.likely = order
   } else {
     site = copy @history.step(kept.step).site
-    _ = @state.value(list).cut(@table.using_variable(own), site, edit @history)
+    _ = @state.value(list).cut(@shared.table.using_variable(own), site, edit @history)
   }
 }
 
@@ -158,13 +158,13 @@ fn Checker.unshield(edit self, shield: Shield) {
 // Why a list doesn't meet the need, and the function that spoils its kept order, if that's why.
 fn Checker.blame(edit self, last: StepId, need: Need) -> (Blame, Site?) {
   trail = if @history.is_from_kept(last) {
-    @history.trail(last, order => @table.meets(order, need))
+    @history.trail(last, order => @shared.table.meets(order, need))
   } else {
     [last]
   }
 
   if not @keeps.steps.has(trail[0]) {
-    return (@history.blame(last, order => @table.meets(order, need)), none)
+    return (@history.blame(last, order => @shared.table.meets(order, need)), none)
   }
 
   // The list may be of several classes, and have been filtered or sorted since it was read.
@@ -203,7 +203,7 @@ fn Checker.blame(edit self, last: StepId, need: Need) -> (Blame, Site?) {
 
 // Whether a list in this order would meet the need after these steps.
 fn Checker.suits(self, order: Order, steps: [StepId], need: Need) -> Bool {
-  @table.meets(@history.replay(steps, order), need)
+  @shared.table.meets(@history.replay(steps, order), need)
 }
 
 // The top level comes last, since it gets no note.

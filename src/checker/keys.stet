@@ -27,36 +27,37 @@ fn Checker.function_ref(self, site: Site) -> Ref {
 fn Checker.getter_named(edit self, expr: Expr) -> Ref? {
   if @names.meaning(expr) is not :attribute_getter(_) | :item_getter(_) { return none }
   reads = @writer().apply(expr, formulas.item).flat_map(part => part.formula.reads_as_key())
-  @closures.getters.get_or_insert(expr.site, Set()).extend(reads)
+  @shared.closures.getters.get_or_insert(expr.site, Set()).extend(reads)
   Ref { root: :getter(expr.site) }
 }
 
 fn Checker.note_captured(edit self, variable: Variable, refs: [Ref]) {
   program = @names.program
   if program.is_global(variable) or not program.is_captured(variable) { return }
-  edit held = @closures.captured.get_or_insert((@context, variable), [])
+  edit held = @shared.closures.captured.get_or_insert((@context, variable), [])
   held = links.union(held, refs)
 }
 
 fn Checker.note_wrapped(edit self, made: Root, call: Call) {
   parts = @all_refs(call) + if call.callee.form is :call(_) { @refs_of(call.callee) } else { [] }
   if parts.is_empty() { return }
-  edit held = @closures.wrapped.get_or_insert(made, [])
+  edit held = @shared.closures.wrapped.get_or_insert(made, [])
   held = links.union(held, parts)
 }
 
 // The lists' keys that call something, each with a list that rests on it.
 fn Checker.calling_keys(self) -> List<(List<Ref>, Term)> {
   if not @is_survey() and not @may_judge_a_search() { return [] }
-  @state.reliances(term => not @table.formula(term).is_pure)
+  @state.reliances(term => not @shared.table.formula(term).is_pure)
 }
 
 fn Checker.outdate_keys_by_edit(edit self, edited: Edited, site: Site) {
   keys = @calling_keys().filter(((list, _)) => not list.any(ref => edited.thing.refs.has(ref)))
   reads = keys.map(((list, term)) => @hidden_reads(list, term))
   if reads.all(own => own.is_empty()) { return }
-  change = Change.new(edit @graph, @orderings, edited.thing.refs, edited.how, edited.thing.is_new)
-  is_tangled = @graph.is_tangled()
+  change =
+    Change.new(edit @shared.graph, @orderings, edited.thing.refs, edited.how, edited.thing.is_new)
+  is_tangled = @shared.graph.is_tangled()
   @outdate_keys(keys, reads, site, (list, read) => is_tangled or change.affects(list, read))
 }
 
@@ -87,7 +88,7 @@ fn Checker.outdate_keys(
 
 // What the term reads for this list, beyond what its formula shows.
 fn Checker.hidden_reads(edit self, list: [Ref], term: Term) -> List<Read> {
-  shown = @table.reads(term)
+  shown = @shared.table.reads(term)
   var inquiry = Inquiry {}
   classes = @keepers_of(list)
   own = @own_name()
@@ -131,7 +132,7 @@ fn Checker.trace_read(edit self, read: Read, edit inquiry: Inquiry) {
 
   things = links.inside(starts, read.path)
   inner = if read.depth is :whole { links.inside(things, [:element]) } else { [] }
-  for thing in @graph.sources(things + inner) {
+  for thing in @shared.graph.sources(things + inner) {
     @trace_callable(thing, read.depth, edit inquiry, covered: read.path.last()?.name())
   }
 }
@@ -158,10 +159,10 @@ fn Checker.trace_callable(
   if not inquiry.seen.add((copy thing, depth)) { return }
   match (thing.root, thing.path) {
     (:function(context, site), []) => @trace_function(site, context, edit inquiry)
-    (:getter(site), []) => inquiry.reads.add_all(@closures.getters[site])
+    (:getter(site), []) => inquiry.reads.add_all(@shared.closures.getters[site])
     (:instance(_, _, _, _), []) => @trace_method(thing, "__call__", edit inquiry)
     (:returned(_, _), []) => {
-      for part in @graph.sources(copy @closures.wrapped.get(thing.root) else []) {
+      for part in @shared.graph.sources(copy @shared.closures.wrapped.get(thing.root) else []) {
         if depth is :called { inquiry.reads.add(read_of(part, [], :whole)) }
         @trace_callable(part, depth, edit inquiry)
       }
@@ -186,7 +187,7 @@ fn read_of(thing: Ref, path: [Link], depth: Depth) -> Read {
 fn Checker.reads_of(edit self, function: Site) -> List<Read> {
   names = Names { program: @names.program }
   if not @scenes.calls.has(function) {
-    @scenes.calls[function] = readings.of_function(function, names, edit @table.bodies)
+    @scenes.calls[function] = readings.of_function(function, names, edit @shared.table.bodies)
   }
 
   @scenes.calls[function]
@@ -197,7 +198,7 @@ fn Checker.trace_function(edit self, function: Site, context: Int, edit inquiry:
   for read in @reads_of(function) {
     variable = read.variable()
     captured = if variable is some(name) and @names.program.binding(name) != :remote {
-      copy @closures.captured.get((context, name))
+      copy @shared.closures.captured.get((context, name))
     } else {
       none
     }
@@ -285,9 +286,7 @@ fn Checker.reads_at(edit self, home: Home) -> HomeReads {
   var found = HomeReads {}
   for scope in scopes {
     var viewer = @revisit(scope) else continue
-    swap(edit @scenes, edit viewer.scenes)
-    viewer.add_reads_at(home, edit found)
-    swap(edit @scenes, edit viewer.scenes)
+    @with_helper(edit viewer, (edit helper) => helper.add_reads_at(home, edit found))
   }
 
   @scenes.keys[home] = found
@@ -303,7 +302,7 @@ fn Checker.add_reads_at(edit self, home: Home, edit found: HomeReads) {
 
   for owner in owners {
     var inquiry = Inquiry {}
-    for thing in @graph.sources(links.inside([Ref { root: owner }], home.path)) {
+    for thing in @shared.graph.sources(links.inside([Ref { root: owner }], home.path)) {
       @trace_callable(thing, home.depth, edit inquiry)
       if home.depth is :called and thing.root.is_instance() and thing.path.is_empty() {
         inquiry.reads.add(read_of(thing, [], :whole))
@@ -316,7 +315,7 @@ fn Checker.add_reads_at(edit self, home: Home, edit found: HomeReads) {
 
 // The objects of these classes that this run has had.
 fn Checker.objects_of(edit self, classes: [Scope]) -> List<Root> {
-  var objects = @graph.objects().filter_map(object => {
+  var objects = @shared.graph.objects().filter_map(object => {
     if object.root is :instance(_, _, class, _) and classes.has(class) { object.root } else { none }
   })
 

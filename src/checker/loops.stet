@@ -52,15 +52,15 @@ fn Checker.run_loop(edit self, turn: Turn, body: [Statement], otherwise: [Statem
   }
 
   @loop_depth += 1
-  if edit @turns is some(turns) { turns.open.push((@context, site)) }
+  if edit @shared.turns is some(turns) { turns.open.push((@context, site)) }
   var head = copy @state, ended = State.unreachable()
   loop {
-    links_before = @graph.size()
+    links_before = @shared.graph.size()
     ended = @begin_turn(turn)
     @block(body)
     @merge(@take_exit(:continued), site)
     @state.unwind(mark)
-    has_grown = head.add_things_of(@state) or @graph.size() > links_before
+    has_grown = head.add_things_of(@state) or @shared.graph.size() > links_before
     start: State? = if has_grown { copy head } else { none }
     if not head.merge(replace(edit @state, State.new()), site, edit @history) {
       // A turn that's only to trace changes further starts from the same history.
@@ -71,7 +71,7 @@ fn Checker.run_loop(edit self, turn: Turn, body: [Statement], otherwise: [Statem
   }
 
   @loop_depth -= 1
-  if edit @turns is some(turns) { _ = turns.open.pop() }
+  if edit @shared.turns is some(turns) { _ = turns.open.pop() }
   if @loop_depth == 0 { @heads.clear() } else { @heads[(@context, site)] = head }
   broke = @take_exit(:broke)
   @exits[:broke] = outer_exits[0]

@@ -64,7 +64,7 @@ fn Checker.give_shape(edit self, temp: Temp, object: Object, site: Site) {
   @state.value(temp).shape = :object(object)
   name = object.name else return
   @outdate(name, site)
-  @graph.put([Ref { root: :named(name) }], [], @state.value(temp).refs)
+  @shared.graph.put([Ref { root: :named(name) }], [], @state.value(temp).refs)
 }
 
 fn Checker.finished(edit self, object: Temp) -> Temp {
@@ -197,8 +197,9 @@ fn Checker.set_field(edit self, holder: Temp, field: Text, value: Temp, site: Si
   Value { refs, is_new, .. } = copy @state.value(holder)
   object = @state.value(holder).object() else panic("only an object has fields")
   if not (object.is_unfinished and is_new) { @state.doubt(spared: value) }
-  changed = @table.using_field(field).filter(term => {
-    not object.is_unfinished or @table.formula(term).variables.any(name => name == object.name)
+  changed = @shared.table.using_field(field).filter(term => {
+    not object.is_unfinished
+      or @shared.table.formula(term).variables.any(name => name == object.name)
   })
 
   @invalidate(changed, site)

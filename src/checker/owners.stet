@@ -111,7 +111,7 @@ fn Checker.owner_at(edit self, root: Root, paths: Overlap) -> Owner {
 }
 
 fn Checker.sources_at(edit self, holders: [Ref], paths: [List<Link>]) -> Set<Source> {
-  refs = paths.flat_map(path => @graph.sources(links.inside(holders, path)))
+  refs = paths.flat_map(path => @shared.graph.sources(links.inside(holders, path)))
   Set.of(refs.filter(ref => not @is_default(ref)).map(ref => Source { scope: @root, ref }))
 }
 
@@ -130,7 +130,7 @@ fn Checker.is_around(self, scope: Scope) -> Bool {
 
 fn Checker.calls_to(self, context: Int) -> List<Site> {
   if context == 0 { return [] }
-  (outer, call) = @contexts.key_at(context - 1)
+  (outer, call) = @shared.contexts.key_at(context - 1)
   @calls_to(outer) + [call]
 }
 
@@ -192,10 +192,10 @@ fn Checker.with_origins(edit self, things: Set<Source>) -> Set<Source> {
 }
 
 fn Checker.note_turn(edit self, target: Expr) {
-  if @turns is none { return }
+  if @shared.turns is none { return }
   parts = if target.form is :tuple(_, _) | :list(_, _) { target.form.operands() } else { [target] }
   refs = parts.flat_map(part => @refs_of(part))
-  if edit @turns is some(turns) and turns.open.last() is some(turn) {
+  if edit @shared.turns is some(turns) and turns.open.last() is some(turn) {
     turns.taken.get_or_insert(turn, Set()).extend(refs)
   }
 }
@@ -207,17 +207,17 @@ fn Checker.loops_around(self, root: Root) -> List<Visited> {
     else => return []
   }
 
-  @turns?.around.get(line) else []
+  @shared.turns?.around.get(line) else []
 }
 
 // Whether each turn of the loop makes its own, or finds it in a list of its own.
 fn Checker.is_of_one_turn(edit self, item: Ref, turn: Visited) -> Bool {
   loops = @loops_around(item.root)
   if loops.has(turn) { return true }
-  taken = @graph.sources(@turns?.taken.get(turn)?.keys() else [])
+  taken = @shared.graph.sources(@shared.turns?.taken.get(turn)?.keys() else [])
   holders = taken.filter(list => {
     (item.root == list.root and item.path.starts_with(list.path))
-      or @graph.sources(links.inside([list], [:member])).has(item)
+      or @shared.graph.sources(links.inside([list], [:member])).has(item)
   })
 
   match holders {

@@ -49,7 +49,7 @@ fn Checker.settle(edit self, path: Expr, value: Temp) -> Temp {
   @settled.add((@context, path.site))
   @given[(@context, path.site)] = @state.value(value).refs
   if @is_trying_out() and @path_of(path) is some(formula) {
-    name = Origin.named(@table.term(formula))
+    name = Origin.named(@shared.table.term(formula))
     if edit @trial is some(trial) { trial.parts.add(name) }
   }
 
@@ -92,7 +92,7 @@ fn Checker.holders_among(edit self, holders: [Temp], thing: Thing, direct: Temp?
       return value.origins.has_any(@state.value(own).kin())
     }
 
-    @graph.is_tangled() or value.refs.any(ref => ways.any(way => way.may_be(ref)))
+    @shared.graph.is_tangled() or value.refs.any(ref => ways.any(way => way.may_be(ref)))
   })
 }
 

@@ -8,7 +8,7 @@ fn Checker.slot_of_variable(edit self, name: Variable) -> Slot {
     return :local(variable)
   }
 
-  :place(@table.term(formulas.of_variable(variable)))
+  :place(@shared.table.term(formulas.of_variable(variable)))
 }
 
 // The formula of a chain such as `self.groups[district]`.
@@ -29,7 +29,11 @@ fn is_path(expr: Expr) -> Bool {
 fn Checker.slot_of(edit self, expr: Expr) -> Slot? {
   if @names.variable_of(expr) is some(variable) { return @slot_of_variable(variable) }
   path = try @path_of(expr)
-  if path.text.has('[') { :element(@table.term(path)) } else { :place(@table.term(path)) }
+  if path.text.has('[') {
+    :element(@shared.table.term(path))
+  } else {
+    :place(@shared.table.term(path))
+  }
 }
 
 // Two paths that end in one name may lead to one list, as self.waiting and office.waiting may.
@@ -77,7 +81,7 @@ fn Checker.meet(edit self, expr: Expr, slot: Slot) -> Temp {
   @state.value(temp).is_taken = expr.form is :index(_, _)
   refs = @refs_of(expr)
   @state.value(temp).refs = refs
-  @state.value(temp).choices = @assigned.of(expr, @names)
+  @state.value(temp).choices = @shared.assigned.of(expr, @names)
   @state.bind(slot, temp)
   keeps = @read_kept(expr, temp)
   if not keeps.is_empty() {
@@ -96,7 +100,7 @@ fn Checker.outdate(edit self, variable: Variable, site: Site) {
   is_first =
     @is_setting_up() and @loop_depth == 0 and @names.program.binding(variable) is some(:once(_))
   if is_first { return }
-  @invalidate(@table.using_variable(variable), site)
+  @invalidate(@shared.table.using_variable(variable), site)
   @outdate_keys_by_name(variable, site)
   @note_rekeyed_by_name(variable, site)
   @reorder_by(variable, site)
@@ -109,7 +113,7 @@ fn Checker.bind_variable(edit self, variable: Variable, value: Temp, site: Site)
   @outdate(variable, site)
   for edit pass in @state.passes { pass.forget(variable) }
   @bind_slot(@slot_of_variable(variable), value, variable.name)
-  @graph.put([Ref { root: :named(variable) }], [], @state.value(value).refs)
+  @shared.graph.put([Ref { root: :named(variable) }], [], @state.value(value).refs)
   @note_captured(variable, copy @state.value(value).refs)
   @may_raise(site)
 }
@@ -132,7 +136,7 @@ fn Checker.assign(edit self, target: Expr, value: Temp) {
         if @is_field(holder, field) { return @set_field(holder, field, value, target.site) }
         if @accessors(holder, field, is_setter: true) is some(setters) {
           _ = @run_accessors(setters, [holder, value], target.site)
-          return @invalidate(@table.using_field(field), target.site)
+          return @invalidate(@shared.table.using_field(field), target.site)
         }
       }
 
@@ -141,7 +145,7 @@ fn Checker.assign(edit self, target: Expr, value: Temp) {
 
       // A property may be worked out from this field.
       @state.doubt(spared: if has_setter { none } else { value })
-      @invalidate(@table.using_field(field), target.site)
+      @invalidate(@shared.table.using_field(field), target.site)
       @outdate_fields(field, target.site, _ => true)
       @set(owner, :attribute(field), refs, target.site)
       @move_watches(watches, value)
@@ -170,7 +174,7 @@ fn Checker.assign(edit self, target: Expr, value: Temp) {
       @read_through(value, target.site)
       is_whole = bounds.start is none and bounds.stop is none and bounds.step is none
       known = if is_whole { @known(value) } else { Known {} }
-      @graph.put(@refs_of(owner), [:element], links.inside(refs, [:member]))
+      @shared.graph.put(@refs_of(owner), [:element], links.inside(refs, [:member]))
       @edit(owner, :shifted, target.site)
       return @change(owner, list, known, Cause { site: target.site, event: :replaced })
     }
@@ -179,7 +183,7 @@ fn Checker.assign(edit self, target: Expr, value: Temp) {
       for at, part in parts {
         if part.form is :starred(name) {
           rest = @copy_of(value, part.site)
-          @graph.put(@state.value(rest).refs, [:element], links.inside(refs, [:member]))
+          @shared.graph.put(@state.value(rest).refs, [:element], links.inside(refs, [:member]))
           @assign(name, rest)
         } else {
           @assign(part, @unpacked(value, if at < places { at } else { at - parts.size }, part.site))
@@ -209,7 +213,7 @@ fn Checker.edit_item(edit self, item: Temp, field: Str?, site: Site) {
   value = @state.value(item)
   may_be_in_a_list =
     value.is_stored or value.is_taken or (value.kind is :unknown and field is not none)
-  if may_be_in_a_list { @invalidate(@table.using_field(field), site) }
+  if may_be_in_a_list { @invalidate(@shared.table.using_field(field), site) }
 }
 
 // Changes the list in place. `name` is the expression that gave it.
@@ -233,8 +237,8 @@ fn Checker.invalidate(edit self, changed: [Term], site: Site) {
 // For a formula that an order is to rest on. A change to something that it reads, such as a table
 // of ranks, then puts all orders in doubt.
 fn Checker.depend_on(edit self, formula: Formula) {
-  term = @table.term(formula)
-  @table.study(term, Names { program: @names.program })
+  term = @shared.table.term(formula)
+  @shared.table.study(term, Names { program: @names.program })
   for variable in formula.variables {
     if @state.load(@slot_of_variable(variable)) is some(value) { @state.share(value) }
   }

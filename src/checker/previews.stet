@@ -115,7 +115,7 @@ fn Checker.packed(edit self, function: Site, parameters: [syntax.Parameter], cal
   )
   refs: List<Ref> = [Ref { root: :returned(@context, function) }]
   for extra in call.arguments[taken..] + named.map(keyword => keyword.value) {
-    @graph.put(refs, [:element], @refs_of(extra))
+    @shared.graph.put(refs, [:element], @refs_of(extra))
   }
 
   Thing { refs, is_new: false }
@@ -138,7 +138,7 @@ fn Checker.take_effects(edit self, effects: Effects, site: Site) {
   @note_kept_read(effects.read)
   for variable in effects.assigned { @outdate(variable, site) }
   for (refs, order) in effects.reordered { @change_by_call(refs, order, site) }
-  if @graph.is_tangled() {
+  if @shared.graph.is_tangled() {
     @state.invalidate_where(site, edit @history, (_, _) => true)
     @state.change_some(
       @state.ordered_where(_ => true),
@@ -154,17 +154,19 @@ fn Checker.take_effects(edit self, effects: Effects, site: Site) {
 
 fn Checker.walk_aside(edit self, visit: Visit) -> Effects {
   outer = copy (@previewing()?.functions else [])
-  if @graph.is_tangled() { return Effects {} }
-  @graph.spend(preview_effort)
+  if @shared.graph.is_tangled() { return Effects {} }
+  @shared.graph.spend(preview_effort)
   if outer.has(visit.function) { return Effects {} }
 
   if @names.program.functions[visit.function].kind is :direct { return @walk(visit, outer) }
 
   // Making one generator doesn't start the others that it's going to read.
-  started = copy @later.started
+  started = copy @shared.later.started
   var effects = @walk(visit, outer)
-  if not @later.reading.has(paused(@context_of(visit.context, visit.site), visit.function).root) {
-    @later.started = started
+  if not @shared.later.reading.has(
+    paused(@context_of(visit.context, visit.site), visit.function).root
+  ) {
+    @shared.later.started = started
   }
 
   effects.results.push(@pause(visit))
@@ -202,20 +204,7 @@ fn Checker.walk(edit self, visit: Visit, outer: [Site]) -> Effects {
   walker.running.add(function.scope)
   walker.context = visit.context
   walker.calls_beneath = calls_beneath + 1
-  @lend_to(edit walker)
-  for number, parameter in function.parameters {
-    value = walker.unknown_argument(function, parameter)
-    if visit.things.get(number) is some(some(thing)) {
-      walker.state.value(value).refs = thing.refs
-      walker.state.value(value).is_new = thing.is_new
-    }
-
-    walker.bind_variable(parameter.variable, value, visit.site)
-  }
-
-  result = walker.run_body(function, visit.site)
-  walker.note_pause(function.scope)
-  @lend_to(edit walker)
+  result = @with_helper(edit walker, (edit helper) => helper.run_visit(function, visit))
   :preview(preview) = walker.purpose else panic("it was made with one")
   if edit @purpose is :preview(own) {
     own.far_calls = if goes_far { walker.calls_beneath } else { preview.far_calls }
@@ -243,6 +232,23 @@ fn Checker.walk(edit self, visit: Visit, outer: [Site]) -> Effects {
     imported: preview.imported,
     read: preview.read.into_list(),
   }
+}
+
+// Returns what the function gives.
+fn Checker.run_visit(edit self, function: Function, visit: Visit) -> Temp {
+  for number, parameter in function.parameters {
+    value = @unknown_argument(function, parameter)
+    if visit.things.get(number) is some(some(thing)) {
+      @state.value(value).refs = thing.refs
+      @state.value(value).is_new = thing.is_new
+    }
+
+    @bind_variable(parameter.variable, value, visit.site)
+  }
+
+  result = @run_body(function, visit.site)
+  @note_pause(function.scope)
+  result
 }
 
 // The caller may go on from here, so it can only rely on what's true of each list now.
@@ -280,20 +286,6 @@ fn Checker.note_reordered(edit self, refs: [Ref], order: Order, event: Event) {
   earlier = if event is :sorted and is_one_list { none } else { @state.peek(slot)?.known.likely }
   kept = if earlier is some(before) { before.common(order) } else { copy order }
   @state.bind(slot, @fresh(function.site, :plain, kept))
-}
-
-// The second call takes it all back.
-fn Checker.lend_to(edit self, edit other: Checker) {
-  swap(edit @table, edit other.table)
-  swap(edit @graph, edit other.graph)
-  swap(edit @contexts, edit other.contexts)
-  swap(edit @assigned, edit other.assigned)
-  swap(edit @later, edit other.later)
-  swap(edit @closures, edit other.closures)
-  swap(edit @turns, edit other.turns)
-  swap(edit @has_inserts, edit other.has_inserts)
-  swap(edit @tables, edit other.tables)
-  swap(edit @altered, edit other.altered)
 }
 
 fn argument_for(parameter: syntax.Parameter, number: Int, call: Call) -> Expr? {

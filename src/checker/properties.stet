@@ -92,11 +92,11 @@ fn Checker.makes_anew(edit self, getter: syntax.Getter, path: [Link]) -> Bool {
   var walker = Checker(@names.program, @plan, copy @orderings, :preview(Preview { functions: [] }))
   effects = walker.walk_aside(walker.visit(function, [], function))
   renewed = renewed_fields(program.functions[function])
-  is_anew = walker.graph.sources(links.inside(effects.results, path)).any(list => {
+  is_anew = walker.shared.graph.sources(links.inside(effects.results, path)).any(list => {
     // One that's empty, as in `self.rows or []`, is in every order.
     list.root is :built(_, _)
       and list.path.is_empty()
-      and (effects.is_container or walker.graph.may_hold_things(list))
+      and (effects.is_container or walker.shared.graph.may_hold_things(list))
       and not walker.is_kept(list, renewed)
   })
 
@@ -106,7 +106,7 @@ fn Checker.makes_anew(edit self, getter: syntax.Getter, path: [Link]) -> Bool {
 
 // Whether the list is still held once the walk is over, by anything but the `renewed` fields.
 fn Checker.is_kept(edit self, list: Ref, renewed: [Link]) -> Bool {
-  @graph.routes([list], _ => true).any(route => match route.root {
+  @shared.graph.routes([list], _ => true).any(route => match route.root {
     :given(_) => not (route.path.first() is some(field) and renewed.has(field))
     :named(variable) => @names.program.binding(variable) == :remote
     else => false

@@ -48,3 +48,26 @@ fn Checker.may_judge_a_search(self) -> Bool { @purpose is :judge(_) and @plan.se
 fn Checker.is_setting_up(self) -> Bool {
   (@is_survey() and @frames.is_empty()) or (@is_importing() and @context == 0)
 }
+
+// The helper does the work, and for that long it has what its kind of run shares with this one.
+fn Checker.with_helper<T>(edit self, edit helper: Checker, work: fn(edit Checker) -> T) -> T {
+  @trade_with(edit helper)
+  result = work(edit helper)
+  @trade_with(edit helper)
+  result
+}
+
+// These are swapped because they're too large to copy, and the helper adds to them.
+fn Checker.trade_with(edit self, edit helper: Checker) {
+  match helper.purpose {
+    :preview(_) => swap(edit @shared, edit helper.shared)
+    :probe => {
+      // Its orders are compared with this run's, so both have to number things alike.
+      swap(edit @shared.table, edit helper.shared.table)
+      swap(edit @shared.contexts, edit helper.shared.contexts)
+    }
+    :record => swap(edit @shared.table.bodies, edit helper.shared.table.bodies)
+    :review => swap(edit @scenes, edit helper.scenes)
+    :judge(_) | :survey(_) => panic("the main checker is no helper")
+  }
+}

@@ -23,30 +23,19 @@ data Scenes {
 fn Checker.revisit(edit self, scope: Scope) -> Checker? {
   if not @scenes.by_scope.has(scope) {
     var runner = Checker(@names.program, @plan, copy @orderings, :record)
-    runner.turns = Turns {}
-    swap(edit @table.bodies, edit runner.table.bodies)
-    has_lines = runner.run_alone(scope)
-    swap(edit @table.bodies, edit runner.table.bodies)
+    runner.shared.turns = Turns {}
+    has_lines = @with_helper(edit runner, (edit helper) => helper.run_alone(scope))
     if not has_lines { return none }
-    runner.graph.rest()
-    _ = runner.graph.sources([])  // Each copy would otherwise work out the edges again.
-    @scenes.by_scope[scope] = Scene {
-      graph: runner.graph,
-      closures: runner.closures,
-      own: runner.own,
-      contexts: runner.contexts,
-      turns: runner.turns,
-    }
+    runner.shared.graph.rest()
+    _ = runner.shared.graph.sources([])  // Each copy would otherwise work out the edges again.
+    Shared { graph, closures, contexts, turns, .. } = take runner.shared
+    @scenes.by_scope[scope] = Scene { graph, closures, own: runner.own, contexts, turns }
   }
 
   Scene { graph, closures, own, contexts, turns } = copy @scenes.by_scope[scope]
-  Checker {
-    ..Checker(@names.program, @plan, copy @orderings, :review),
-    root: scope,
-    graph,
-    closures,
-    own,
-    contexts,
-    turns,
-  }
+  var viewer = Checker(@names.program, @plan, copy @orderings, :review)
+  viewer.root = scope
+  viewer.own = own
+  viewer.shared = Shared { graph, closures, contexts, turns }
+  viewer
 }

@@ -19,7 +19,8 @@ fn Checker.with_choices(edit self, name: Expr, value: Temp) -> Temp {
 fn Checker.choices_for(edit self, callee: Expr) -> Choices {
   if @names.variable_of(callee) is some(variable) {
     @glance(callee)
-    return @state.peek(@slot_of_variable(variable))?.choices else @assigned.of(callee, @names)
+    return @state.peek(@slot_of_variable(variable))?.choices
+      else @shared.assigned.of(callee, @names)
   }
 
   if callee.form is :index(_, _) {

@@ -15,7 +15,7 @@ fn Checker.note_rekeyed_by_edit(edit self, edited: Edited, change: Change, site:
 
   // A place in a row from elsewhere is taken for that place in any row.
   is_unnamed = how is :set(:place(_) | :some_attribute)
-    and @graph.sources(thing.refs).any(ref => ref.root.is_foreign())
+    and @shared.graph.sources(thing.refs).any(ref => ref.root.is_foreign())
   own_name = @own_name()
   @note_rekeyed(site, (list, read) => {
     if how is :set(link) {
@@ -65,8 +65,10 @@ fn Checker.note_rekeyed(edit self, site: Site, is_changed: fn([Ref], Read) -> Bo
 }
 
 fn Checker.all_reads(edit self, list: [Ref], term: Term) -> List<Read> {
-  hidden = if @table.formula(term).is_pure { [] } else { @hidden_reads(list, term) }
-  @table.reads(term) + hidden + if @table.compares_item(term) { @ordering_reads.keys() } else { [] }
+  hidden = if @shared.table.formula(term).is_pure { [] } else { @hidden_reads(list, term) }
+  @shared.table.reads(term)
+    + hidden
+    + if @shared.table.compares_item(term) { @ordering_reads.keys() } else { [] }
 }
 
 fn Checker.lists_at_hand(edit self) -> Map<Keep, List<Ref>> {
@@ -153,7 +155,7 @@ fn Checker.watched_objects(edit self, keep: Keep) -> List<(Ref, Ref)> {
   (copy @survey().watches).filter_map((list, keeps) => {
     if not keeps.has(keep) or list.path.last() != :attribute(keep.name) { return none }
     holder = Ref { ..list, path: list.path[..list.path.size - 1] }
-    if @graph.sources([holder]) is [object] { (copy list, object) } else { none }
+    if @shared.graph.sources([holder]) is [object] { (copy list, object) } else { none }
   })
 }
 
@@ -161,7 +163,7 @@ fn Checker.watched_objects(edit self, keep: Keep) -> List<(Ref, Ref)> {
 // kept order again.
 fn Checker.note_sorted_again(edit self, owner: Expr, title: Str) {
   if not @affects_kept_orders() or @survey().rekeyed.is_empty() { return }
-  [receiver] = @graph.sources(@refs_of(owner)) else return
+  [receiver] = @shared.graph.sources(@refs_of(owner)) else return
   for keep in @survey().rekeyed.keys() {
     :method(method) = @names.program.member(keep.class, title) else continue
     lists = @watched_objects(keep).filter(((_, object)) => object == receiver)
@@ -185,13 +187,12 @@ fn Checker.note_sorted_again(edit self, owner: Expr, title: Str) {
 fn Checker.always_sorts(edit self, method: Function, keep: Keep) -> Bool {
   if method.kind is not :direct or method.role is not :bound { return false }
   var runner = Checker(@names.program, @plan, copy @orderings, :probe)
-  swap(edit @table, edit runner.table)
-  swap(edit @contexts, edit runner.contexts)
-  runner.start_alone(method, [keep.class])
-  runner.run_to_exits(method.body, method.site)
-  own = runner.state.load(:local(runner.own_name()))
-  swap(edit @table, edit runner.table)
-  swap(edit @contexts, edit runner.contexts)
+  own = @with_helper(edit runner, (edit helper) => {
+    helper.start_alone(method, [keep.class])
+    helper.run_to_exits(method.body, method.site)
+    helper.state.load(:local(helper.own_name()))
+  })
+
   list = runner.state.part(own else return false, :at(:attribute(keep.name))) else return false
   kept = @keeps.kept[keep].order
   kept.common(runner.known(list).likely) == kept

@@ -4,17 +4,17 @@ part of checker
 // What a `key=` argument stands for.
 data Sorting { keys: List<Key>, is_pure: Bool }
 
-fn Checker.by_value(edit self) -> Key { Key { term: @table.term(formulas.item) } }
+fn Checker.by_value(edit self) -> Key { Key { term: @shared.table.term(formulas.item) } }
 
 fn Checker.sorting(edit self, key: read Expr?) -> Sorting {
   function = key else return Sorting { keys: [@by_value()], is_pure: true }
   @glance(function)
   parts = @writer().apply(function, formulas.item)
   for part in parts { @depend_on(part.formula) }
-  keys = @table.keys(parts)
+  keys = @shared.table.keys(parts)
   if parts.any(part => not part.formula.variables.is_empty()) {
     for at, part in @as_written().apply(function, formulas.item) {
-      @table.spell(keys[at].term, part.formula)
+      @shared.table.spell(keys[at].term, part.formula)
     }
   }
 
@@ -100,7 +100,7 @@ fn Checker.judge_sort(edit self, function: Str, name: Expr, list: Temp, sort: So
     @verdicts().sorts[site] = none
   } else {
     use = @use_of(function, name, Need { keys: sort.keys }, site)
-    @verdicts().sorts[site] = findings.needless(use, value, @history, @table)
+    @verdicts().sorts[site] = findings.needless(use, value, @history, @shared.table)
   }
 }
 
@@ -123,7 +123,7 @@ fn Checker.search(edit self, function: Str, arguments: Arguments, site: Site) ->
 fn Checker.places_searched(edit self, arguments: Arguments) -> List<Key>? {
   :tuple(places, _) = arguments["x"].form else return none
   if arguments.has("key") or places.any(place => place.form is :starred(_)) { return none }
-  List.filled_by(places.size, at => Key { term: @table.term(formulas.item.at(at)) })
+  List.filled_by(places.size, at => Key { term: @shared.table.term(formulas.item.at(at)) })
 }
 
 fn Checker.insort(edit self, function: Str, arguments: Arguments, site: Site) -> Temp {
@@ -145,7 +145,7 @@ fn Checker.insort(edit self, function: Str, arguments: Arguments, site: Site) ->
 // What's true of the list once an item is put where a search of all of it by `keys` says.
 fn Checker.after_insertion(self, list: Temp, keys: [Key]) -> Known {
   Known {
-    likely: @table.after_insertion(@order_for_insertion(list), keys),
+    likely: @shared.table.after_insertion(@order_for_insertion(list), keys),
     certain: @known(list).certain.after_insertion(keys),
   }
 }
@@ -193,7 +193,8 @@ fn Checker.read_groupings(edit self, value: Temp) {
 fn Checker.rely_on(edit self, use: Use, list: Temp) {
   if not @judges_searches() or @state.reach is not :reachable { return }
   Value { known, step, .. } = copy @state.value(list)
-  if @table.meets(known.likely, use.need) or @verdicts().unmet.has((@root, @context, use.site)) {
+  if @shared.table.meets(known.likely, use.need)
+      or @verdicts().unmet.has((@root, @context, use.site)) {
     return
   }
 
@@ -201,7 +202,7 @@ fn Checker.rely_on(edit self, use: Use, list: Temp) {
   is_in_method =
     @frames.last() is some(frame) and @names.program.functions[frame.function].is_method
   @verdicts().unmet[(@root, @context, use.site)] = Unmet {
-    finding: findings.unmet(use, known.likely, blame, @table),
+    finding: findings.unmet(use, known.likely, blame, @shared.table),
     search: use.site,
     step,
     spoiler,

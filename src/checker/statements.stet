@@ -3,7 +3,7 @@ part of checker
 fn Checker.block(edit self, statements: [Statement]) {
   for statement in statements {
     if @state.reach is :unreachable { return }
-    if @context == 0 { @graph.rest() }  // A long script isn't a tangled one.
+    if @context == 0 { @shared.graph.rest() }  // A long script isn't a tangled one.
     mark = @state.mark()
     @statement(statement)
     @may_raise(statement.site)

@@ -83,7 +83,9 @@ fn Checker.zipped(edit self, call: Call, targets: [Expr], site: Site) -> Stream 
   rows: List<Ref> = [Ref { root: :built(@context, site) }]
   var chosen: Int? = none
   for at, list in lists {
-    @graph.put(rows, [Link.element, :place(at)], links.inside(@state.value(list).refs, [:member]))
+    @shared.graph.put(rows, [Link.element, :place(at)], links.inside(@state.value(list).refs, [
+      :member,
+    ]))
     is_count =
       call.arguments[at].form is :call(inner) and @names.meaning(inner.callee) == :library("range")
     if chosen is none and not is_count and not @known(list).likely.keys.is_empty() { chosen = at }
@@ -109,7 +111,7 @@ fn Checker.zipped(edit self, call: Call, targets: [Expr], site: Site) -> Stream 
 fn Checker.pairs_with(edit self, list: Temp, path: [Link], site: Site) -> Ref {
   pairs = Ref { root: :built(@context, site) }
   items = links.inside(@state.value(list).refs, [:member])
-  @graph.put([pairs], [Link.element, :place(1)] + path, items)
+  @shared.graph.put([pairs], [Link.element, :place(1)] + path, items)
   pairs
 }
 
@@ -127,7 +129,7 @@ fn Checker.groups(
   // Each group's label is the key of one of its items.
   var names = List<(Variable, Formula)>()
   if label.form is :variable(variable) and sorting.keys is [key] and not key.is_descending {
-    names.push((variable, @table.formula(key.term)))
+    names.push((variable, @shared.table.formula(key.term)))
   }
 
   turns = @pairs_with(items, [:element], site)

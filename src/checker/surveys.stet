@@ -112,17 +112,17 @@ fn Checker.possible_spoilers(edit self, keep: Keep) -> Set<Scope> {
   }
 
   for term in order.terms_where(_ => true) {
-    (fields, named) = @table.names_read(term)
+    (fields, named) = @shared.table.names_read(term)
     words.extend(fields)
     variables.extend(named.map(variable => @names.home(variable)))
-    if not @table.formula(term).is_pure {
+    if not @shared.table.formula(term).is_pure {
       for read in @hidden_reads([Ref { root: :given(unmet_lists(keep)) }], term) {
         words.extend(read.path.filter_map(link => link.name()))
         if read.variable() is some(variable) { variables.add(@names.home(variable)) }
       }
     }
 
-    if @table.compares_item(term) {
+    if @shared.table.compares_item(term) {
       words.extend(
         @ordering_reads.keys().flat_map(read => read.path.filter_map(link => link.name()))
       )
@@ -219,7 +219,7 @@ fn Checker.lasting(edit self, list: Temp, site: Site) -> (Order, StepId) {
   var value = copy @state.value(list)
   own = @own_name()
   sources = @names.program.sources
-  passing = value.known.terms_where(term => @table.formula(term).variables.any(variable => {
+  passing = value.known.terms_where(term => @shared.table.formula(term).variables.any(variable => {
     variable != own and variable.scope != sources[variable.scope.script].script.scope
   }))
 
@@ -297,7 +297,7 @@ fn Checker.note_object_left(edit self, holder: Temp) {
 fn Checker.as_own(edit self, list: Temp, name: Variable?) -> Temp {
   var value = @state.value(list).one()
   own = @own_name()
-  value.known.likely = @table.renamed(value.known.likely, name else return list, own, Names {
+  value.known.likely = @shared.table.renamed(value.known.likely, name else return list, own, Names {
     program: @names.program,
   })
 

@@ -157,7 +157,7 @@ fn Checker.establish(edit self, dict: Temp, all: Value, site: Site) {
   if not @state.value(dict).parts.has(:rest) {
     // Its lists are taken to be different ones, unless they're seen to come from somewhere.
     var rest = Value { ..all.one(), known: Known {} }
-    if @graph.sources(all.refs).any(ref => ref.path.is_empty()) {
+    if @shared.graph.sources(all.refs).any(ref => ref.path.is_empty()) {
       rest.origins.add_all(@origins(site))
     }
 

@@ -5,7 +5,7 @@ part of checker
 // `is_first` says that the code that's being followed hasn't used it before.
 fn Checker.recall_table(edit self, name: Expr, value: Temp, is_first: Bool) {
   table = @names.constants(name) else return
-  change = copy @altered.get(table.variable)
+  change = copy @shared.altered.get(table.variable)
   if change is none or is_first {
     @learn(value, Known { likely: Order { keys: @keys_of(table.run) } }, table.site, :built)
   }
@@ -16,12 +16,13 @@ fn Checker.recall_table(edit self, name: Expr, value: Temp, is_first: Bool) {
 // The thing has been changed in place, and has this order. Its items are as they were, unless the
 // event is `:edited`.
 fn Checker.alter_tables(edit self, thing: [Ref], order: Order, cause: Cause) {
-  if @tables.is_empty() { return }
-  for ref in thing + @graph.sources(thing) {
+  if @shared.tables.is_empty() { return }
+  for ref in thing + @shared.graph.sources(thing) {
     if ref.path.is_empty() == (cause.event is :edited) { continue }
-    table = copy @tables.first_where(each_one => is_root_of(each_one, ref.root)) else continue
-    if not order.is_sorted_by(@keys_of(table.run)) and not @altered.has(table.variable) {
-      @altered[table.variable] = cause
+    table =
+      copy @shared.tables.first_where(each_one => is_root_of(each_one, ref.root)) else continue
+    if not order.is_sorted_by(@keys_of(table.run)) and not @shared.altered.has(table.variable) {
+      @shared.altered[table.variable] = cause
     }
   }
 }
@@ -36,15 +37,15 @@ fn is_root_of(table: Constants, root: links.Root) -> Bool {
 
 // Runs a script or a function. A table that it adds to and then sorts is as good as it was.
 fn Checker.run_to_end(edit self, body: [Statement]) {
-  before = Set.of(@altered.keys())
+  before = Set.of(@shared.altered.keys())
   @block(body)
-  for table in copy @tables {
-    if before.has(table.variable) or not @altered.has(table.variable) { continue }
+  for table in copy @shared.tables {
+    if before.has(table.variable) or not @shared.altered.has(table.variable) { continue }
     @merge(@take_exit(:returned), table.site)
     keys = @keys_of(table.run)
     slot = @slot_of_variable(table.variable)
     if @state.peek(slot) is some(value) and value.known.likely.is_sorted_by(keys) {
-      _ = @altered.swap_remove(table.variable)
+      _ = @shared.altered.swap_remove(table.variable)
     }
   }
 }

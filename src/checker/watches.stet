@@ -83,7 +83,7 @@ fn Checker.starts_at(self, alias: Alias, owner: Ref, classes: List<Scope>?) -> B
 
 // Whether it's `self`, or an object that this run has made.
 fn Checker.is_held(edit self, object: Ref) -> Bool {
-  @graph.sources([object]).all(ref => {
+  @shared.graph.sources([object]).all(ref => {
     is_own = @own is some((variable, _)) and ref.root == :given(variable)
     ref.path.is_empty() and (is_own or @survey().made.has(ref.root))
   })
@@ -91,7 +91,7 @@ fn Checker.is_held(edit self, object: Ref) -> Bool {
 
 fn Checker.watch_slot(edit self, list: Ref) -> Slot {
   number = @survey().watches.position(list) else panic("it's watched")
-  :place(@table.term(Formula { text: "watch {number}" }))
+  :place(@shared.table.term(Formula { text: "watch {number}" }))
 }
 
 fn Checker.watches_of(edit self, keeps: [Keep]) -> List<Slot> {
@@ -118,7 +118,7 @@ fn Checker.watch_list(edit self, list: Ref, keeps: Set<Keep>) -> Temp? {
 // These things are about to be changed, however the code has come by them.
 fn Checker.watch_sources(edit self, refs: [Ref]) {
   if not @affects_kept_orders() { return }
-  for list, keeps in @kept_lists_on(links.union(refs, @graph.sources(refs))) {
+  for list, keeps in @kept_lists_on(links.union(refs, @shared.graph.sources(refs))) {
     _ = @watch_list(list, keeps)
   }
 }

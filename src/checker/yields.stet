@@ -32,9 +32,9 @@ fn Checker.generate(
 ) -> Temp {
   // The generators that it's given only run when it's read.
   inner = @paused_among(@all_refs(call))
-  held_back = inner.filter(root => @later.reading.add(root))
+  held_back = inner.filter(root => @shared.later.reading.add(root))
   effects = @walk_aside(@visit(function.site, @things_given(function.site, call), site))
-  for root in held_back { @later.reading.swap_remove(root) }
+  for root in held_back { @shared.later.reading.swap_remove(root) }
 
   for label, argument in arguments { @lend_argument(argument, values[label], effects, site) }
   @skip(function.site, site)
@@ -110,8 +110,8 @@ fn Checker.keep_pending(edit self, pending: Pending, values: Map<Text, Temp>) {
     @state.bind(kept_slot(pending.context, pending.site, label), value)
   }
 
-  @later.pending[Origin.made(pending.context, pending.site)] = pending
-  @later.started.swap_remove(@root_of(pending))
+  @shared.later.pending[Origin.made(pending.context, pending.site)] = pending
+  @shared.later.started.swap_remove(@root_of(pending))
 }
 
 fn Checker.root_of(edit self, pending: Pending) -> Root {
@@ -121,10 +121,10 @@ fn Checker.root_of(edit self, pending: Pending) -> Root {
 // A name that has this value is being used. A generator that hasn't started goes by its list as
 // that stands now, so one that has lost its order, or had none, may have one again.
 fn Checker.refresh(edit self, value: Temp) {
-  if @later.pending.is_empty() or @state.value(value).has_order() { return }
+  if @shared.later.pending.is_empty() or @state.value(value).has_order() { return }
   [origin] = @state.value(value).origins.keys() else return
-  pending = copy @later.pending.get(origin) else return
-  if @later.started.has(@root_of(pending)) { return }
+  pending = copy @shared.later.pending.get(origin) else return
+  if @shared.later.started.has(@root_of(pending)) { return }
 
   var values = Map<Text, Temp>()
   for label, _ in pending.arguments {
@@ -133,10 +133,10 @@ fn Checker.refresh(edit self, value: Temp) {
 
   // An argument may be a generator too. This one is marked, in case that leads back to it.
   root = @root_of(pending)
-  @later.started.add(root)
+  @shared.later.started.add(root)
   for _, argument in values { @refresh(argument) }
   _ = @try_out(pending, values, value, is_quiet: false)
-  @later.started.swap_remove(root)
+  @shared.later.started.swap_remove(root)
 }
 
 // Gives `result` the order of what's yielded, and returns whether the body could be followed. One
@@ -154,7 +154,7 @@ fn Checker.try_out(
   before = copy @state
   (exits, catchers, heads) =
     (replace(edit @exits, Map()), replace(edit @catchers, 0), replace(edit @heads, Map()))
-  (context, started) = (replace(edit @context, pending.context), copy @later.started)
+  (context, started) = (replace(edit @context, pending.context), copy @shared.later.started)
   outer = replace(edit @trial, Trial {})
 
   list = @display([], :mixed, function.site)
@@ -169,7 +169,7 @@ fn Checker.try_out(
   @catchers = catchers
   @heads = heads
   @context = context
-  @later.started = started
+  @shared.later.started = started
   var after = replace(edit @state, before)
   if after.reach is :unreachable { return false }
   @take_order(result, after.value(list), trial, values.values())
@@ -247,7 +247,7 @@ fn Checker.take_order(edit self, result: Temp, found: Value, trial: Trial, argum
 
 fn Checker.term_of(edit self, slot: Slot) -> Term {
   match slot {
-    :local(variable) => @table.term(formulas.of_variable(variable))
+    :local(variable) => @shared.table.term(formulas.of_variable(variable))
     :place(term) | :element(term) => term
   }
 }
