@@ -28,6 +28,7 @@ part checker/parts
 part checker/places
 part checker/previews
 part checker/properties
+part checker/roots
 part checker/runs
 part checker/scenes
 part checker/searches
@@ -63,38 +64,33 @@ import ./terms { Need, Table }
 import ./values { Cause, Kind, Known, Maker, Object, Origin, Piece, Signs, Tag, Value }
 
 type Checker {
+  // What the run is for, and whether it's on a detour. runs.stet explains these.
+  purpose: Purpose,
+  imports: Imports = Imports {},
+  trial: Trial? = none,
+
+  // What it reads.
   names: Names,
   plan: read Plan,
-  purpose: Purpose,
-  shared: Shared = Shared {},
-  history: History = History.new(),
-  state: State = State.new(),
-  given: Map<(Int, Site), List<Ref>> = Map(),  // what each expression last gave, in each context
-  // the calls and paths that were last followed, so that their names needn't be gone by
-  settled: Set<(Int, Site)> = Set(),
-  viewed: Map<(Int, Site), Temp> = Map(),  // the dict of each call such as `groups.values()`
-  imports: Imports = Imports {},
-  scenes: Scenes = Scenes {},
   orderings: Frozen<Orderings>,
-  ordering_reads: Set<Read> = Set(),  // all that any of them reads
-  ordering_variables: Set<Variable> = Set(),  // the variables among those
-  running: Set<Scope> = Set(),  // the scopes that have been followed from their first line
-  exits: Map<Exit, State> = Map(),  // the states in which a return, a break and so on were reached
-  // what's true at the top of each loop in the current nest
-  heads: Map<(Int, Site), State> = Map(),
-  loop_depth: Size = 0,
-  catchers: Size = 0,  // how many try and with blocks are open
-  frames: List<Frame> = [],
-  managers: List<Managed> = [],
-  passed: List<(Variable, Formula)> = [],  // the callers' variables that parameters stand for
-  context: Int = 0,  // numbers the chain of calls that led here
-  calls_beneath: Size = 0,  // how many calls have been followed since the outermost began
-  trial: Trial? = none,  // It's none unless a generator is being tried out.
+
+  // Where it has come to.
   root: Scope = Scope { script: 0, id: 0 },  // the script or the function that's being run alone
-  own: (Variable, List<Scope>)? = none,  // its `self`, and the classes that this may be of
+  own: (Variable, List<Scope>)? = none,      // its `self`, and the classes that this may be of
+  context: Int = 0,                          // numbers the chain of calls that led here
+  calls: Calls = Calls {},
+  flow: Flow = Flow {},
+
+  // What it knows there.
+  state: State = State.new(),
+  history: History = History.new(),
+  evaluated: Evaluated = Evaluated {},
+  shared: Shared = Shared {},
+
+  // What it has found out about all the scripts. A helper starts with none of this.
+  compared: Compared = Compared {},
   keeps: Keeps = Keeps {},
-  anew: Map<(Site, List<Link>), Bool> = Map(),  // what `makes_anew` has found
-  groupings: Map<(Int, Site), Use> = Map(),     // those that have been kept for later
+  scenes: Scenes = Scenes {},
 }
 
 // What a preview works on together with the run that it's made for.
@@ -145,93 +141,6 @@ pub fn check(program: Program) -> List<Finding> {
   }
 }
 
-// Finding what a class keeps takes a walk of all that may spoil it, so that's only done once a
-// search has failed for want of it.
-fn Checker.run_all(edit self) {
-  @study_classes()
-  @run_each(copy @plan.scopes)
-  while @want(@real_unmet().map(unmet => unmet.step)) {
-    @find_kept_orders()
-    again = @readers_of_kept()
-    @verdicts().unmet.retain((_, unmet) => not again.has(unmet.root))
-    @run_each(again)
-  }
-}
-
-fn Checker.run_each(edit self, wanted: Set<Scope>) {
-  program = @names.program
-  scripts = program.sources.map(source => source.script.scope)
-  for scope in scripts + program.functions.map((_, function) => function.scope) {
-    if wanted.has(scope) { _ = @run_alone(scope) }
-  }
-}
-
-// Runs a script or a function from its first line. Returns false if the scope is neither.
-fn Checker.run_alone(edit self, scope: Scope) -> Bool {
-  program = @names.program
-  script = program.sources[scope.script].script
-  if scope == script.scope {
-    @start_script(script)
-    @run_to_end(script.body)
-    return true
-  }
-
-  function = program.function_with(scope) else return false
-  if function.kind is :expression { return false }
-  @start_alone(
-    function,
-    if function.is_method { program.heirs(function.outer_scopes[0]) } else { [] },
-  )
-  @run_to_end(function.body)
-  true
-}
-
-fn Checker.start(edit self, root: Scope, is_running: Bool = true) {
-  @root = root
-  @own = none
-  @state = State.new()
-  @shared.graph = Graph.new()
-  @given.clear()
-  @settled.clear()
-  @viewed.clear()
-  if edit @purpose is :survey(survey) {
-    survey.made.clear()
-    survey.watches.clear()
-    survey.rekeyed.clear()
-  }
-
-  @names.objects.clear()
-  @shared.later = Later {}
-  @imports = Imports {}
-  @shared.closures = Closures {}
-  @groupings.clear()
-  @exits.clear()
-  @frames.clear()
-  @running = if is_running { Set.of([root]) } else { Set() }
-}
-
-fn Checker.start_script(edit self, script: syntax.Script) {
-  @start(script.scope, is_running: not script.has_unknown_names)
-  @start_keeping()
-}
-
-// Gets ready to run a function as any caller might, with nothing known of its arguments. A
-// method's object is of one of the `classes`.
-fn Checker.start_alone(edit self, function: Function, classes: List<Scope>) {
-  @start(function.scope)
-  @frames.push(Frame { function: function.site, scope: function.scope, call: none })
-  for parameter in function.parameters {
-    value = @unknown_argument(function, parameter)
-    if function.own_object() == parameter.variable {
-      @shape_self(parameter.variable, value, classes, function.is_constructor(), function.site)
-    }
-
-    @bind_parameter(parameter.variable, value, function.site)
-  }
-
-  @start_keeping()
-}
-
 fn Checker.unknown_argument(edit self, function: Function, parameter: syntax.Parameter) -> Temp {
   temp = @arrival(function.site, parameter.variable.name)
   refs = @unknown_refs(parameter)
@@ -257,7 +166,7 @@ fn Checker.fresh(edit self, site: Site, kind: Kind, order: Order = Order {}) -> 
 
 fn Checker.hold_new(edit self, take value: Value, site: Site) -> Temp {
   if value.kind is not :plain { value.refs = [Ref { root: :built(@context, site) }] }
-  if value.kind is not :plain and @loop_depth > 0 { @state.make_way(@context, site) }
+  if value.kind is not :plain and @flow.loop_depth > 0 { @state.make_way(@context, site) }
   value.is_new = true
   @state.hold(value)
 }

@@ -1,6 +1,14 @@
 // Where paths part, and where they meet again.
 part of checker
 
+// The paths that have been set aside, and the blocks that are open to take them up.
+data Flow {
+  exits: Map<Exit, State> = Map(),  // the states in which a return, a break and so on were reached
+  heads: Map<(Int, Site), State> = Map(),  // what's true at the top of each loop in this nest
+  loop_depth: Size = 0,
+  catchers: Size = 0,  // how many try and with blocks are open
+}
+
 fn Checker.merge(edit self, take other: State, site: Site) {
   _ = @state.merge(other, site, edit @history)
 }
@@ -95,14 +103,14 @@ fn Checker.any_of(edit self, parts: [Expr], site: Site) -> Temp {
 
 // Sets the path aside for whatever catches this exit.
 fn Checker.leave(edit self, exit: Exit, site: Site) {
-  if exit is not :raised or @catchers > 0 { @set_aside(exit, copy @state, site) }
+  if exit is not :raised or @flow.catchers > 0 { @set_aside(exit, copy @state, site) }
   @state.reach = :unreachable
 }
 
 fn Checker.set_aside(edit self, exit: Exit, take path: State, site: Site) {
-  _ = @exits.get_or_insert(exit, State.unreachable()).merge(path, site, edit @history)
+  _ = @flow.exits.get_or_insert(exit, State.unreachable()).merge(path, site, edit @history)
 }
 
 fn Checker.take_exit(edit self, exit: Exit) -> State {
-  @exits.swap_remove(exit) else State.unreachable()
+  @flow.exits.swap_remove(exit) else State.unreachable()
 }

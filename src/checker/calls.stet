@@ -30,7 +30,7 @@ fn only_argument(call: Call) -> read Expr? {
 }
 
 fn Checker.call(edit self, call: Call, is_consumed: Bool, site: Site) -> Temp {
-  @settled.swap_remove((@context, call.callee.site))
+  @evaluated.settled.swap_remove((@context, call.callee.site))
   match @names.meaning(call.callee) {
     :class(class) => if @make_object(class, call, site) is some(object) { return object }
     :library(full_name) => {

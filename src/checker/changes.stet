@@ -64,7 +64,7 @@ fn Checker.apply(edit self, edited: Edited, site: Site, direct: Temp? = none) {
   change = Change.new(edit @shared.graph, @orderings, thing.refs, how, thing.is_new)
   @note_rekeyed_by_edit(edited, change, site)
   if not @has_order_to_lose() { return }
-  reordering = @ordering_reads.filter(read => change.affects([], read))
+  reordering = @compared.reads.filter(read => change.affects([], read))
   is_traced = reordering.all(read => read.start is not :variable(_))
     and @shared.graph.sources(thing.refs).all(ref => not ref.root.is_foreign())
 

@@ -1,6 +1,9 @@
 // The objects of the scripts' own classes, and their own orderings.
 part of checker
 
+// All that any of the orderings reads, and the variables among that.
+data Compared { reads: Set<Read> = Set(), variables: Set<Variable> = Set() }
+
 fn Checker.study_classes(edit self) {
   program = @names.program
   classes = program.sources.flat_map(source => source.script.classes)
@@ -8,8 +11,8 @@ fn Checker.study_classes(edit self) {
   for class in classes {
     reads = readings.ordering_of(class, Names { program }, edit @shared.table.bodies)
     for read in reads {
-      @ordering_reads.add(read)
-      if read.start is :variable(variable) { @ordering_variables.add(variable) }
+      @compared.reads.add(read)
+      if read.start is :variable(variable) { @compared.variables.add(variable) }
     }
 
     orderings[class.scope] = reads
@@ -69,7 +72,7 @@ fn Checker.initialize(edit self, object: Thing, method: Site, things: [Thing?], 
 // The class of what an expression gave, if it's seen to be made, or is a method's own object.
 fn Checker.class_of(edit self, expr: Expr) -> Scope? {
   refs = @refs_of(expr)
-  if @frames.first() is some(Frame { function, call: none, .. }) {
+  if @calls.frames.first() is some(Frame { function, call: none, .. }) {
     method = @names.program.functions[function]
     own = Ref { root: :given(Variable { scope: method.scope, name: "self" }) }
     if method.is_method and refs == [own] { return method.outer_scopes[0] }
@@ -87,14 +90,14 @@ fn Checker.class_of(edit self, expr: Expr) -> Scope? {
 fn Checker.behind_super(self, owner: Expr) -> Expr {
   :call(call) = owner.form else return owner
   if @names.meaning(call.callee) != :library("super") { return owner }
-  frame = @frames.last() else return owner
+  frame = @calls.frames.last() else return owner
   first = @names.program.functions[frame.function].parameters.first() else return owner
   Expr { ..owner, form: :variable(first.variable) }
 }
 
 // An ordering that reads a variable changes when that's assigned.
 fn Checker.reorder_by(edit self, variable: Variable, site: Site) {
-  if not @ordering_variables.has(variable) { return }
+  if not @compared.variables.has(variable) { return }
   @reorder_objects(read => read.start == :variable(variable), [], site)
   @state.invalidate_where(site, edit @history, (list, term) => {
     @shared.table.compares_item(term) and may_hold_objects(edit @shared.graph, list)
@@ -105,7 +108,7 @@ fn Checker.reorder_by(edit self, variable: Variable, site: Site) {
 // object of the class had been given another `__lt__`, wherever it is in an item. The list in
 // `spared` keeps its order.
 fn Checker.reorder_objects(edit self, is_changed: fn(Read) -> Bool, spared: [Ref], site: Site) {
-  if not @ordering_reads.any(is_changed) { return }
+  if not @compared.reads.any(is_changed) { return }
   objects = @shared.graph.objects().filter(object => {
     not (object.root is :instance(_, _, class, true) and not @orderings[class].any(is_changed))
   })

@@ -103,7 +103,7 @@ fn Checker.dict_of_pairs(edit self, call: Call) -> Temp? {
     return none
   }
 
-  @settled.add((@context, call.callee.site))
+  @evaluated.settled.add((@context, call.callee.site))
   @evaluate(Expr {
     ..argument,
     form: :comprehension(syntax.Comprehension { ..found, kind: :dict }),

@@ -4,14 +4,16 @@ part of checker
 
 // Notes the state, if anything is there to see an exception from here.
 fn Checker.may_raise(edit self, site: Site) {
-  if @catchers > 0 { @set_aside(:raised, copy @state, site) }
+  if @flow.catchers > 0 { @set_aside(:raised, copy @state, site) }
 }
 
 fn Checker.attempt(edit self, attempt: syntax.Attempt, site: Site) {
   mark = @state.mark()
   outer = @begin_catching(site)
   @block(attempt.body)
-  var raised = @exits.get(:raised) else State.unreachable()  // No handler may match, so it stays.
+
+  // No handler may match, so it stays.
+  var raised = @flow.exits.get(:raised) else State.unreachable()
   raised.unwind(mark)
   @block(attempt.otherwise)
   for handler in attempt.handlers {
@@ -80,7 +82,7 @@ fn Checker.guard_block(
   @block(body)
 
   // Any manager may swallow an exception, but few do.
-  var swallowed = @exits.get(:raised) else State.unreachable()
+  var swallowed = @flow.exits.get(:raised) else State.unreachable()
   if not is_suppress { swallowed.make_unlikely() }
   swallowed.unwind(mark)
   @merge(swallowed, site)
@@ -89,8 +91,8 @@ fn Checker.guard_block(
 
 // Returns the exits that were reached before the block.
 fn Checker.begin_catching(edit self, site: Site) -> Map<Exit, State> {
-  outer = replace(edit @exits, Map())
-  @catchers += 1
+  outer = replace(edit @flow.exits, Map())
+  @flow.catchers += 1
   @may_raise(site)
   outer
 }
@@ -108,8 +110,8 @@ fn Checker.close(
   closing: Closing,
   site: Site,
 ) {
-  @catchers -= 1
-  inner = replace(edit @exits, outer)
+  @flow.catchers -= 1
+  inner = replace(edit @flow.exits, outer)
   done = copy @state
   for exit, path in inner {
     if path.reach is :unreachable { continue }
@@ -127,9 +129,9 @@ fn Checker.run_closing(edit self, closing: Closing, site: Site, is_raised: Bool 
   match closing {
     :finally(statements) => {
       // What a loop in it learned on one way out says nothing about another.
-      heads = replace(edit @heads, Map())
+      heads = replace(edit @flow.heads, Map())
       @block(statements)
-      @heads = heads
+      @flow.heads = heads
     }
     :manager(value, things, is_async, handling) => {
       if is_async { @note_suspended() }

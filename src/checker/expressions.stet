@@ -1,5 +1,14 @@
 part of checker
 
+// What's remembered of the expressions that have been worked out, by their contexts and sites.
+data Evaluated {
+  given: Map<(Int, Site), List<Ref>> = Map(),  // what each last gave
+  // the calls and paths that were last followed, so that their names needn't be gone by
+  settled: Set<(Int, Site)> = Set(),
+  viewed: Map<(Int, Site), Temp> = Map(),    // the dict of each call such as `groups.values()`
+  groupings: Map<(Int, Site), Use> = Map(),  // those that are read later
+}
+
 // `is_consumed` says that an iterator will be read to its end before anything else happens.
 fn Checker.evaluate(edit self, expr: Expr, is_consumed: Bool = false) -> Temp {
   result = @evaluate_form(expr, is_consumed)
@@ -113,7 +122,7 @@ fn Checker.look(edit self, expr: Expr) -> Temp? {
     :variable(_) => @note_mention(expr)
     :attribute(owner, field) => {
       @note_mention(expr)
-      @settled.swap_remove((@context, expr.site))
+      @evaluated.settled.swap_remove((@context, expr.site))
       if @look_at_holder(owner) is some(holder) {
         if @is_field(holder, field) { return @settle(expr, @field_of(holder, field, expr.site)) }
         if @read_property(expr, holder, field) is some(value) { return @settle(expr, value) }
@@ -126,11 +135,11 @@ fn Checker.look(edit self, expr: Expr) -> Temp? {
         @open_methods(@refs_of(owner), field)
         @unseen(expr.site)
         values = @property_values(expr, owner, field)
-        @given[(@context, expr.site)] = values
+        @evaluated.given[(@context, expr.site)] = values
       }
     }
     :index(owner, position) => {
-      @settled.swap_remove((@context, expr.site))
+      @evaluated.settled.swap_remove((@context, expr.site))
       holder = @look_at_holder(owner)
       @glance(position)
       return @settle(expr, try @subscript_of(try holder, position, expr))

@@ -19,7 +19,7 @@ fn Checker.comprehension(
   if is_lazy { @state.value(result).kind = :unknown }
 
   scope = found.result.scope
-  @running.add(scope)
+  @calls.running.add(scope)
   @state.leave(scope, @shared.table)
   @state.bind(:local(found.result), result)
   started = copy @shared.later.started

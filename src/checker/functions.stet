@@ -9,22 +9,31 @@ const max_calls_beneath = 200
 // A function that's running, and the call that it came from, unless it's being run alone.
 data Frame { function: Site, scope: Scope, call: Site? }
 
+// The calls that are being followed.
+data Calls {
+  frames: List<Frame> = [],
+  running: Set<Scope> = Set(),  // the scopes that have been followed from their first line
+  managers: List<Managed> = [],
+  passed: List<(Variable, Formula)> = [],  // the callers' variables that parameters stand for
+  beneath: Size = 0,                       // how many have been followed since the outermost began
+}
+
 fn Checker.outermost_call(self) -> Site? {
-  @frames.first_where(frame => frame.call is not none)?.call
+  @calls.frames.first_where(frame => frame.call is not none)?.call
 }
 
 fn Checker.has_room_for(edit self, function: Function) -> Bool {
-  if @outermost_call() is none { @calls_beneath = 0 }
+  if @outermost_call() is none { @calls.beneath = 0 }
 
   // Each scope has one set of variables, so a function can't be followed from inside itself.
-  is_running = @frames.any(frame => {
+  is_running = @calls.frames.any(frame => {
     frame.scope == function.scope
       or @names.program.functions[frame.function].outer_scopes.has(function.scope)
   })
 
   not is_running
-    and @frames.size < max_call_depth
-    and @calls_beneath < max_calls_beneath
+    and @calls.frames.size < max_call_depth
+    and @calls.beneath < max_calls_beneath
     and (@context == 0 or not @shared.graph.is_tangled())
 }
 
@@ -58,10 +67,10 @@ fn Checker.follow(
     return @generate(function, call, arguments, values, is_consumed, site)
   }
 
-  outer = copy @passed.size
+  outer = copy @calls.passed.size
   @note_passed(function, arguments)
   result = @run_call(function, values, @meanings_of(arguments), site)
-  @passed.truncate(outer)
+  @calls.passed.truncate(outer)
   result
 }
 
@@ -99,9 +108,9 @@ fn Checker.enter(
   meanings: Map<Text, Meaning>,
   site: Site,
 ) {
-  @calls_beneath += 1
+  @calls.beneath += 1
   @state.leave(function.scope, @shared.table)
-  @running.add(function.scope)
+  @calls.running.add(function.scope)
   for parameter in function.parameters {
     name = parameter.variable.name
     if meanings.get(name) is some(meaning) {
@@ -128,8 +137,8 @@ fn Checker.run_and_leave(edit self, function: Function, site: Site) -> Temp {
   result = @run_body(function, site)
   @names.arguments.retain((variable, _) => variable.scope != function.scope)
   @names.objects.retain((variable, _) => variable.scope != function.scope)
-  @running.swap_remove(function.scope)
-  if edit @exits.get(:raised) is some(raised) { raised.leave(function.scope, @shared.table) }
+  @calls.running.swap_remove(function.scope)
+  if edit @flow.exits.get(:raised) is some(raised) { raised.leave(function.scope, @shared.table) }
   @state.leave(function.scope, @shared.table)
   result
 }
@@ -141,7 +150,7 @@ fn Checker.run_body(edit self, function: Function, call: Site) -> Temp {
   outer_context = copy @context
   @context = @context_of(outer_context, call)
   outer_returns = @take_exit(:returned)
-  @frames.push(Frame { function: function.site, scope: function.scope, call })
+  @calls.frames.push(Frame { function: function.site, scope: function.scope, call })
   for parameter in function.parameters {
     @note_captured(parameter.variable, copy @state.peek(:local(parameter.variable))?.refs else [])
   }
@@ -150,8 +159,8 @@ fn Checker.run_body(edit self, function: Function, call: Site) -> Temp {
   @merge(@take_exit(:returned), function.site)
   @state.unwind(mark)
 
-  _ = @frames.pop()
-  @exits[:returned] = outer_returns
+  _ = @calls.frames.pop()
+  @flow.exits[:returned] = outer_returns
   @context = outer_context
   @state.load(result_slot(function.scope)) else panic("it was bound before the body")
 }
@@ -165,7 +174,7 @@ fn result_slot(scope: Scope) -> Slot { :local(Variable { scope, name: "return" }
 
 fn Checker.give_back(edit self, value: read Expr?, site: Site) {
   if value is some(expr) {
-    frame = copy @frames.last() else panic("Python refuses a return outside a function")
+    frame = copy @calls.frames.last() else panic("Python refuses a return outside a function")
     @state.bind(result_slot(frame.scope), @evaluate(expr))
   }
 

@@ -10,15 +10,15 @@ fn Checker.refs_of(edit self, expr: Expr) -> List<Ref> {
   }
 
   match expr.form {
-    :attribute(_, _) | :index(_, _) if @is_settled(expr) => @given[(@context, expr.site)]
+    :attribute(_, _) | :index(_, _) if @is_settled(expr) => @evaluated.given[(@context, expr.site)]
     :attribute(owner, field) => {
-      computed = copy (@given.get((@context, expr.site)) else [])
+      computed = copy (@evaluated.given.get((@context, expr.site)) else [])
       if not computed.is_empty() and @copying(expr)?.is_sure == true { return computed }
       @inside(owner, [:attribute(field)]) + computed
     }
     :index(owner, position) => @inside(owner, [@link_at(position)])
     :starred(inner) => @inside(inner, [:member])
-    else => @given.get((@context, expr.site)) else []
+    else => @evaluated.given.get((@context, expr.site)) else []
   }
 }
 
@@ -120,7 +120,7 @@ fn Checker.note_holdings(edit self, expr: Expr, result: Temp) {
     else => {}
   }
 
-  @given[(@context, expr.site)] = @state.value(result).refs
+  @evaluated.given[(@context, expr.site)] = @state.value(result).refs
 }
 
 fn Checker.make_dict(edit self, result: Temp, site: Site) -> List<Ref> {

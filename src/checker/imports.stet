@@ -48,7 +48,7 @@ fn Checker.import_script(edit self, script: Size, site: Site, is_sure: Bool) {
 
   // Nothing is known of a script that never ends, but what follows is judged all the same.
   if @state.reach is :unreachable {
-    @running.swap_remove(program.sources[script].script.scope)
+    @calls.running.swap_remove(program.sources[script].script.scope)
     @state.reach = reach
   }
 
@@ -59,8 +59,8 @@ fn Checker.import_script(edit self, script: Size, site: Site, is_sure: Bool) {
 // A function that `is_alone` may be called long after the import, so it learns nothing from that.
 fn Checker.run_import(edit self, script: syntax.Script, is_alone: Bool, site: Site) {
   first_step = @history.size()
-  (context, exits) = (replace(edit @context, 0), replace(edit @exits, Map()))
-  if not is_alone and not script.has_unknown_names { @running.add(script.scope) }
+  (context, exits) = (replace(edit @context, 0), replace(edit @flow.exits, Map()))
+  if not is_alone and not script.has_unknown_names { @calls.running.add(script.scope) }
   @imports.depth += 1
   @run_to_end(script.body)
   @imports.depth -= 1
@@ -68,7 +68,7 @@ fn Checker.run_import(edit self, script: syntax.Script, is_alone: Bool, site: Si
 
   // Python forgets a script whose import fails.
   var raised = @take_exit(:raised)
-  @exits = exits
+  @flow.exits = exits
   raised.leave(script.scope, @shared.table)
   _ = raised.imported.swap_remove(script.scope.script)
   @set_aside(:raised, raised, site)

@@ -50,7 +50,7 @@ fn Checker.item_sought(self, expr: Expr, parts: List<Part>, key: read Expr?) -> 
 // Returns none for an expression that may give another item unnoticed, as `next(rows)` may, or
 // `len(rows)` after unseen code.
 fn Checker.item_term(edit self, item: Expr) -> Term? {
-  formula = try Writer { names: @names, items: @passed }.formula(item)
+  formula = try Writer { names: @names, items: @calls.passed }.formula(item)
   if not formula.is_pure or formula.used.any(read => read.depth is :size) { return none }
   @shared.table.term(formula)
 }
@@ -65,7 +65,7 @@ fn Checker.note_passed(edit self, function: Function, arguments: Arguments) {
     if @names.program.binding(parameter) == :parameter
         and @names.program.binding(variable) != :remote
         and @item_term(argument) is some(term) {
-      @passed.push((parameter, @shared.table.formula(term)))
+      @calls.passed.push((parameter, @shared.table.formula(term)))
     }
   }
 }

@@ -10,7 +10,7 @@ fn Checker.repeat(edit self, arm: Arm, otherwise: [Statement], site: Site) {
 fn Checker.iterate(edit self, iteration: syntax.Iteration, site: Site) {
   var stream = @stream(iteration, site)
   if stream.turns is some(turns) {
-    @given[(@context, iteration.source.site)] = [turns]
+    @evaluated.given[(@context, iteration.source.site)] = [turns]
     @wrap(turns.root, @state.value(stream.items).refs + stream.others)
   }
 
@@ -47,11 +47,11 @@ fn Checker.run_loop(edit self, turn: Turn, body: [Statement], otherwise: [Statem
   mark = @state.mark()
 
   // Going on from the last visit's answer keeps nested loops from taking exponential time.
-  if @heads.swap_remove((@context, site)) is some(earlier) and earlier.mark() == mark {
+  if @flow.heads.swap_remove((@context, site)) is some(earlier) and earlier.mark() == mark {
     _ = @state.merge(earlier, site, edit @history, :revisited)
   }
 
-  @loop_depth += 1
+  @flow.loop_depth += 1
   if edit @shared.turns is some(turns) { turns.open.push((@context, site)) }
   var head = copy @state, ended = State.unreachable()
   loop {
@@ -70,12 +70,12 @@ fn Checker.run_loop(edit self, turn: Turn, body: [Statement], otherwise: [Statem
     @state = head
   }
 
-  @loop_depth -= 1
+  @flow.loop_depth -= 1
   if edit @shared.turns is some(turns) { _ = turns.open.pop() }
-  if @loop_depth == 0 { @heads.clear() } else { @heads[(@context, site)] = head }
+  if @flow.loop_depth == 0 { @flow.heads.clear() } else { @flow.heads[(@context, site)] = head }
   broke = @take_exit(:broke)
-  @exits[:broke] = outer_exits[0]
-  @exits[:continued] = outer_exits[1]
+  @flow.exits[:broke] = outer_exits[0]
+  @flow.exits[:continued] = outer_exits[1]
   @state = ended
   @block(otherwise)
   @merge(broke, site)

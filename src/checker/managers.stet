@@ -39,9 +39,9 @@ fn Checker.follow_special(
   }
 
   // What a loop in it learned on one way out says nothing about another.
-  heads = replace(edit @heads, Map())
+  heads = replace(edit @flow.heads, Map())
   result = @run_call(function, values, meanings, site)
-  @heads = heads
+  @flow.heads = heads
   @unseen(site)
   result
 }
@@ -108,10 +108,10 @@ fn Checker.manage_by_generator(
 
   @note_followed(function.site)
   @unseen(site)
-  @managers.push(Managed {
+  @calls.managers.push(Managed {
     function: function.site,
     context: @context,
-    frames: @frames.size,
+    frames: @calls.frames.size,
     target: copy target,
     body: copy body,
     is_sure,
@@ -123,14 +123,14 @@ fn Checker.manage_by_generator(
   start = copy @state
   @run_manager(function, values, meanings, site)
   done = copy @state
-  for jump in @managers[@managers.size - 1].jumps.keys() {
-    @managers[@managers.size - 1].jump = jump
+  for jump in @calls.managers[@calls.managers.size - 1].jumps.keys() {
+    @calls.managers[@calls.managers.size - 1].jump = jump
     @state = start
     @run_manager(function, values, meanings, site)
     @leave(jump, site)
   }
 
-  _ = @managers.pop()
+  _ = @calls.managers.pop()
   @state = done
   true
 }
@@ -155,23 +155,23 @@ fn Checker.run_manager(
   meanings: Map<Text, Meaning>,
   site: Site,
 ) {
-  heads = replace(edit @heads, Map())
+  heads = replace(edit @flow.heads, Map())
   @enter(function, values, meanings, site)
   _ = @run_and_leave(function, site)
-  @heads = heads
+  @flow.heads = heads
   @unseen(site)
 }
 
 // For a `yield` of this value. Returns false, having done nothing, unless it opens a block.
 fn Checker.open_block(edit self, given: Temp, site: Site) -> Bool {
-  is_opening = @managers.last() is some(last)
-    and @frames.size == last.frames + 1
-    and @frames[last.frames].function == last.function
+  is_opening = @calls.managers.last() is some(last)
+    and @calls.frames.size == last.frames + 1
+    and @calls.frames[last.frames].function == last.function
   if not is_opening { return false }
-  var managed = @managers.pop() else panic("there's a last one")
+  var managed = @calls.managers.pop() else panic("there's a last one")
 
   // The block may call the same function, which has just one set of variables.
-  frame = @frames.pop() else panic("the generator is running")
+  frame = @calls.frames.pop() else panic("the generator is running")
   locals = @state.hold_locals(frame.scope)
   if managed.jump is some(jump) {
     @state = managed.jumps[jump].get(site) else @no_path()
@@ -181,7 +181,7 @@ fn Checker.open_block(edit self, given: Temp, site: Site) -> Bool {
     @context = context
     for variable, meaning in names.arguments { @names.arguments[variable] = meaning }
     for variable, name in names.objects { @names.objects[variable] = name }
-    @running.add(frame.scope)
+    @calls.running.add(frame.scope)
     @state.bind_all(locals)
     for exit, path in take exits {
       var left = path
@@ -196,8 +196,8 @@ fn Checker.open_block(edit self, given: Temp, site: Site) -> Bool {
     }
   }
 
-  @frames.push(frame)
-  @managers.push(managed)
+  @calls.frames.push(frame)
+  @calls.managers.push(managed)
   true
 }
 
@@ -211,9 +211,9 @@ fn Checker.run_block(edit self, managed: Managed, given: Temp) -> Map<Exit, Stat
     if managed.is_sure { given } else { @state.hold(copy @state.value(given)) },
   )
   outer = @guard_block(managed.body, mark, is_suppress: false, managed.site)
-  @catchers -= 1
+  @flow.catchers -= 1
   @state.unwind(mark)
-  var exits = replace(edit @exits, outer)
+  var exits = replace(edit @flow.exits, outer)
   exits.retain((_, path) => path.reach is not :unreachable)
   for _, edit path in exits { path.unwind(mark) }
   exits

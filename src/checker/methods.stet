@@ -19,7 +19,7 @@ fn Checker.call_member(
       or object.classes.all(class => @names.program.has_attribute(class, title)))
   members = @members_of(receiver, title, start)
   if is_stored and members.all(member => member is :attribute | :missing) {
-    @settled.add((@context, call.callee.site))
+    @evaluated.settled.add((@context, call.callee.site))
     result = @unseen_call(call, site)
     @call_held(links.inside(@state.value(receiver).refs, [:attribute(title)]), call, result, site)
     return result
@@ -40,7 +40,7 @@ fn Checker.call_member(
 
   // Unseen code may have put an object of another class in its place.
   if @state.value(receiver).is_unsure { @state.doubt() }
-  @settled.add((@context, call.callee.site))
+  @evaluated.settled.add((@context, call.callee.site))
   result
 }
 
@@ -132,7 +132,7 @@ fn Checker.call_super(
   own = @behind_super(owner)
   :call(Call { arguments, .. }) = owner.form else return none
   if own.form is not :variable(_) { return none }
-  method = copy @names.program.functions[(try @frames.last()).function]
+  method = copy @names.program.functions[(try @calls.frames.last()).function]
   receiver = try @find(own)
   if not method.is_method or @state.value(receiver).object() is none { return none }
   start = match arguments {
@@ -181,7 +181,7 @@ fn Checker.call_by_class(
     :bound | :setter | :wrapped => none
   }
 
-  @settled.add((@context, call.callee.site))
+  @evaluated.settled.add((@context, call.callee.site))
   result
 }
 

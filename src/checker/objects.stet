@@ -5,7 +5,7 @@ part of checker
 fn Checker.make_object(edit self, class: syntax.Class, call: Call, site: Site) -> Temp? {
   program = @names.program
   if @is_preview() or not is_trackable(class.scope, program) { return none }
-  @settled.add((@context, call.callee.site))
+  @evaluated.settled.add((@context, call.callee.site))
   constructor = program.constructor(class.scope)
   bound = Call { ..call, arguments: [call.callee] + call.arguments }
   if constructor is :method(method)
@@ -51,7 +51,7 @@ fn Checker.shape_object(edit self, object: Temp, class: Scope, site: Site) {
 
   // The line may have made another in an earlier turn.
   @watch_object(object, class, name)
-  if @loop_depth > 0 {
+  if @flow.loop_depth > 0 {
     for older in @state.holders_where(value => value.object()?.name == name) {
       if edit @state.value(older).shape is some(:object(found)) { found.name = none }
     }

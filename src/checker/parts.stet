@@ -46,8 +46,8 @@ fn Checker.part_at(edit self, holder: Temp, link: Link) -> Temp? {
 
 // The path has given just this value.
 fn Checker.settle(edit self, path: Expr, value: Temp) -> Temp {
-  @settled.add((@context, path.site))
-  @given[(@context, path.site)] = @state.value(value).refs
+  @evaluated.settled.add((@context, path.site))
+  @evaluated.given[(@context, path.site)] = @state.value(value).refs
   if @is_trying_out() and @path_of(path) is some(formula) {
     name = Origin.named(@shared.table.term(formula))
     if edit @trial is some(trial) { trial.parts.add(name) }
@@ -56,7 +56,7 @@ fn Checker.settle(edit self, path: Expr, value: Temp) -> Temp {
   value
 }
 
-fn Checker.is_settled(self, expr: Expr) -> Bool { @settled.has((@context, expr.site)) }
+fn Checker.is_settled(self, expr: Expr) -> Bool { @evaluated.settled.has((@context, expr.site)) }
 
 // A thing has been edited, so a holder that may be it may have other parts. `direct` is the holder
 // that it's known to be, whose parts are up to the caller.

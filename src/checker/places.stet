@@ -4,7 +4,7 @@ part of checker
 fn Checker.slot_of_variable(edit self, name: Variable) -> Slot {
   variable = @names.program.original(name)
   is_own = @names.program.binding(variable) is some(binding) and binding is not :remote
-  if (is_own and @running.has(variable.scope)) or is_bound_argument(variable) {
+  if (is_own and @calls.running.has(variable.scope)) or is_bound_argument(variable) {
     return :local(variable)
   }
 
@@ -97,8 +97,9 @@ fn named(name: Str) -> Set<Origin> { Set.of([Origin.field(name), :read_as(name)]
 // The variable has a new value, so nothing that was worked out from it still holds.
 fn Checker.outdate(edit self, variable: Variable, site: Site) {
   // No kept order can rest on a script's variable before the only line that assigns it.
-  is_first =
-    @is_setting_up() and @loop_depth == 0 and @names.program.binding(variable) is some(:once(_))
+  is_first = @is_setting_up()
+    and @flow.loop_depth == 0
+    and @names.program.binding(variable) is some(:once(_))
   if is_first { return }
   @invalidate(@shared.table.using_variable(variable), site)
   @outdate_keys_by_name(variable, site)

@@ -185,7 +185,7 @@ fn Checker.walk(edit self, visit: Visit, outer: [Site]) -> Effects {
   } else if goes_far {
     far_calls
   } else {
-    @calls_beneath
+    @calls.beneath
   }
 
   if calls_beneath >= max_calls_beneath { return Effects {} }
@@ -201,14 +201,14 @@ fn Checker.walk(edit self, visit: Visit, outer: [Site]) -> Effects {
   })
 
   var walker = Checker(program, @plan, copy @orderings, purpose)
-  walker.running.add(function.scope)
+  walker.calls.running.add(function.scope)
   walker.context = visit.context
-  walker.calls_beneath = calls_beneath + 1
+  walker.calls.beneath = calls_beneath + 1
   result = @with_helper(edit walker, (edit helper) => helper.run_visit(function, visit))
   :preview(preview) = walker.purpose else panic("it was made with one")
   if edit @purpose is :preview(own) {
-    own.far_calls = if goes_far { walker.calls_beneath } else { preview.far_calls }
-    if not goes_far { @calls_beneath = walker.calls_beneath }
+    own.far_calls = if goes_far { walker.calls.beneath } else { preview.far_calls }
+    if not goes_far { @calls.beneath = walker.calls.beneath }
   }
 
   @note_put(preview.put.keys())

@@ -85,7 +85,7 @@ fn Checker.copying(edit self, path: Expr, rest: [Link] = []) -> Copying? {
 // Whether a list that's at `path` in what the getter returns may be made afresh each time.
 fn Checker.makes_anew(edit self, getter: syntax.Getter, path: [Link]) -> Bool {
   function = @function_named(getter.function) else return false
-  if @anew.get((function, copy path)) is some(known) { return known }
+  if @scenes.anew.get((function, copy path)) is some(known) { return known }
 
   // It's walked with nothing known, so each list that's seen to be built is one that it builds.
   program = @names.program
@@ -100,7 +100,7 @@ fn Checker.makes_anew(edit self, getter: syntax.Getter, path: [Link]) -> Bool {
       and not walker.is_kept(list, renewed)
   })
 
-  @anew[(function, copy path)] = is_anew
+  @scenes.anew[(function, copy path)] = is_anew
   is_anew
 }
 

@@ -46,7 +46,7 @@ fn Checker.may_judge_a_search(self) -> Bool { @purpose is :judge(_) and @plan.se
 
 // Whether the line is at a script's top level, and is only run for what it leaves to other code.
 fn Checker.is_setting_up(self) -> Bool {
-  (@is_survey() and @frames.is_empty()) or (@is_importing() and @context == 0)
+  (@is_survey() and @calls.frames.is_empty()) or (@is_importing() and @context == 0)
 }
 
 // The helper does the work, and for that long it has what its kind of run shares with this one.

@@ -11,10 +11,12 @@ data Scene {
   turns: Turns?,
 }
 
+// The scenes, and the answers that helpers have given, so that no question is asked twice.
 data Scenes {
   by_scope: Map<Scope, Scene> = Map(),
   keys: Map<Home, HomeReads> = Map(),
   calls: Map<Site, List<Read>> = Map(),  // what each function reads, if it's called with an item
+  anew: Map<(Site, List<Link>), Bool> = Map(),  // what `makes_anew` has found
   owners: Map<(Keep, Overlap), List<Owner>> = Map(),
   sharers: Map<(Keep, Keep, Overlap), List<Owner>> = Map(),
 }

@@ -68,7 +68,7 @@ fn Checker.all_reads(edit self, list: [Ref], term: Term) -> List<Read> {
   hidden = if @shared.table.formula(term).is_pure { [] } else { @hidden_reads(list, term) }
   @shared.table.reads(term)
     + hidden
-    + if @shared.table.compares_item(term) { @ordering_reads.keys() } else { [] }
+    + if @shared.table.compares_item(term) { @compared.reads.keys() } else { [] }
 }
 
 fn Checker.lists_at_hand(edit self) -> Map<Keep, List<Ref>> {

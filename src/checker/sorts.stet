@@ -48,7 +48,7 @@ fn Checker.sorted(edit self, arguments: Arguments, site: Site) -> Temp {
 fn Checker.sort_in_place(edit self, name: Expr, list: Temp, arguments: Arguments, site: Site) {
   sort = @read_sort(list, arguments, site)
   @judge_sort("sort", name, list, sort, site)
-  if @catchers > 0 {
+  if @flow.catchers > 0 {
     var failed = copy @state
     failed.change(list, Known {}, Cause { site, event: :broke_off }, edit @history)
     @set_aside(:raised, failed, site)
@@ -172,7 +172,7 @@ fn Checker.group(edit self, arguments: Arguments, site: Site) -> (Temp, Sorting,
 fn Checker.kept_grouping(edit self, arguments: Arguments, site: Site) -> Temp {
   (list, _, use) = @group(arguments, site)
   @state.bind(kept_slot(@context, site, "iterable"), list)
-  @groupings[(@context, site)] = use
+  @evaluated.groupings[(@context, site)] = use
   @arrival(site)
 }
 
@@ -185,7 +185,7 @@ fn kept_slot(context: Int, site: Site, label: Str) -> Slot {
 fn Checker.read_groupings(edit self, value: Temp) {
   for origin in copy @state.value(value).origins {
     :made(context, site) = origin else continue
-    use = copy @groupings.get((context, site)) else continue
+    use = copy @evaluated.groupings.get((context, site)) else continue
     if @state.load(kept_slot(context, site, "iterable")) is some(list) { @rely_on(use, list) }
   }
 }
@@ -200,7 +200,7 @@ fn Checker.rely_on(edit self, use: Use, list: Temp) {
 
   (blame, spoiler) = @blame(step, use.need)
   is_in_method =
-    @frames.last() is some(frame) and @names.program.functions[frame.function].is_method
+    @calls.frames.last() is some(frame) and @names.program.functions[frame.function].is_method
   @verdicts().unmet[(@root, @context, use.site)] = Unmet {
     finding: findings.unmet(use, known.likely, blame, @shared.table),
     search: use.site,

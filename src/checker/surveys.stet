@@ -124,9 +124,9 @@ fn Checker.possible_spoilers(edit self, keep: Keep) -> Set<Scope> {
 
     if @shared.table.compares_item(term) {
       words.extend(
-        @ordering_reads.keys().flat_map(read => read.path.filter_map(link => link.name()))
+        @compared.reads.keys().flat_map(read => read.path.filter_map(link => link.name()))
       )
-      variables.add_all(@ordering_variables)
+      variables.add_all(@compared.variables)
     }
   }
 
@@ -225,13 +225,6 @@ fn Checker.lasting(edit self, list: Temp, site: Site) -> (Order, StepId) {
 
   _ = value.cut(passing, site, edit @history)
   (value.known.likely, value.step)
-}
-
-// Goes on where the body has ended, by any return or `raise`.
-fn Checker.run_to_exits(edit self, body: [Statement], site: Site) {
-  @block(body)
-  @merge(@take_exit(:returned), site)
-  @merge(@take_exit(:thrown), site)
 }
 
 // A method is run for each class that it may be of, since `self` then has that class's methods.

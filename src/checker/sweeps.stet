@@ -17,9 +17,9 @@ fn Checker.note_view(edit self, receiver: Temp, title: Str, call: Call) {
       and value.kind is not :plain
       and @names.program.methods_named(title).is_empty())
   if is_dict and all_arguments(call).is_empty() {
-    @viewed[(@context, call.callee.site)] = receiver
+    @evaluated.viewed[(@context, call.callee.site)] = receiver
   } else {
-    @viewed.swap_remove((@context, call.callee.site))
+    @evaluated.viewed.swap_remove((@context, call.callee.site))
   }
 }
 
@@ -36,7 +36,7 @@ fn Checker.unwrapped(self, expr: Expr) -> Expr {
 fn Checker.view_in(edit self, expr: Expr) -> View? {
   :call(call) = @unwrapped(expr).form else return none
   :attribute(owner, title) = call.callee.form else return none
-  View { dict: try @viewed.swap_remove((@context, call.callee.site)), owner, title }
+  View { dict: try @evaluated.viewed.swap_remove((@context, call.callee.site)), owner, title }
 }
 
 // Returns none unless the loop goes through a dict. Its source has just been worked out.

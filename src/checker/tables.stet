@@ -35,12 +35,11 @@ fn is_root_of(table: Constants, root: links.Root) -> Bool {
   }
 }
 
-// Runs a script or a function. A table that it adds to and then sorts is as good as it was.
-fn Checker.run_to_end(edit self, body: [Statement]) {
-  before = Set.of(@shared.altered.keys())
-  @block(body)
+// A script's or a function's lines have all been run. A table that it has added to and then sorted
+// is as good as it was, unless it's among those that were `altered_before`.
+fn Checker.restore_tables(edit self, altered_before: Set<Variable>) {
   for table in copy @shared.tables {
-    if before.has(table.variable) or not @shared.altered.has(table.variable) { continue }
+    if altered_before.has(table.variable) or not @shared.altered.has(table.variable) { continue }
     @merge(@take_exit(:returned), table.site)
     keys = @keys_of(table.run)
     slot = @slot_of_variable(table.variable)

@@ -40,7 +40,7 @@ fn Checker.generate(
   @skip(function.site, site)
   @take_effects(effects, site)
 
-  if @loop_depth > 0 { @state.make_way(@context, site) }
+  if @flow.loop_depth > 0 { @state.make_way(@context, site) }
   result = @arrival(site)
   @may_give(result, effects.results)
   pending = @pending(function, arguments, site)
@@ -152,8 +152,11 @@ fn Checker.try_out(
   if @is_preview() or not @has_room_for(function) { return false }
 
   before = copy @state
-  (exits, catchers, heads) =
-    (replace(edit @exits, Map()), replace(edit @catchers, 0), replace(edit @heads, Map()))
+  (exits, catchers, heads) = (
+    replace(edit @flow.exits, Map()),
+    replace(edit @flow.catchers, 0),
+    replace(edit @flow.heads, Map()),
+  )
   (context, started) = (replace(edit @context, pending.context), copy @shared.later.started)
   outer = replace(edit @trial, Trial {})
 
@@ -165,9 +168,9 @@ fn Checker.try_out(
   _ = @run_and_leave(function, pending.site)
 
   trial = replace(edit @trial, outer) else panic("it was set above")
-  @exits = exits
-  @catchers = catchers
-  @heads = heads
+  @flow.exits = exits
+  @flow.catchers = catchers
+  @flow.heads = heads
   @context = context
   @shared.later.started = started
   var after = replace(edit @state, before)
@@ -257,7 +260,7 @@ fn yielded(scope: Scope) -> Variable { Variable { scope, name: "yield" } }
 
 // `yield value`, or with `is_all`, `yield from value`.
 fn Checker.yield(edit self, value: Expr, is_all: Bool, site: Site) -> Temp {
-  frame = copy @frames.last() else panic("Python refuses a yield outside a function")
+  frame = copy @calls.frames.last() else panic("Python refuses a yield outside a function")
   given = if is_all { @consume(value) } else { @evaluate(value) }
   if not is_all and @open_block(given, site) { return @arrival(site) }
   if not is_all { @state.share(given, is_stored: true) }
