@@ -52,6 +52,7 @@ import ./formulas { Formula, Indexed, Part, Writer }
 import ./history { Blame, Event, History, Step, StepId }
 import ./library
 import ./links { Graph, Link, Ref, Root }
+import ./made_up { MadeUp, is_made_up }
 import ./names { Constants, Meaning, Member, Names, Program }
 import ./order { Key, Order, Term }
 import ./passes { Fill, Pass, Pin, Split }
@@ -61,7 +62,9 @@ import ./relevance { Plan }
 import ./state { Slot, State, Temp }
 import ./syntax { Arm, Call, Constant, Exit, Expr, Function, Scope, Site, Statement, Variable }
 import ./terms { Need, Table }
-import ./values { Cause, Kind, Known, Maker, Object, Origin, Piece, Signs, Tag, Value }
+import ./values {
+  Access, Cause, Keep, Kind, Known, Maker, Object, Origin, Piece, Signs, Tag, Value,
+}
 
 type Checker {
   // What the run is for, and whether it's on a detour. runs.stet explains these.

@@ -3,6 +3,7 @@
 import ./edits { Depth, Read }
 import ./library
 import ./links { Link }
+import ./made_up
 import ./names { Meaning, Names }
 import ./syntax {
   Arm, Call, Comprehension, Constant, Entry, Expr, Function, Iteration, Site, Statement, Variable,
@@ -28,7 +29,7 @@ pub data Formula {
 pub const item = Formula { text: item_mark, chain: Read { start: :item } }
 
 pub fn of_variable(name: Variable) -> Formula {
-  Formula { text: name.name, variables: [name], chain: Read { start: :variable(name) } }
+  Formula { text: made_up.shown(name), variables: [name], chain: Read { start: :variable(name) } }
 }
 
 // The things whose changes in place can affect its value.

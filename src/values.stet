@@ -89,6 +89,12 @@ pub data Object {
   is_foreign: Bool = false,  // It's such a `self`.
 }
 
+// A list of the objects that are of exactly this class. One that a getter or a method gives has no
+// order of its own to spoil, but only what it gets from the fields.
+pub data Keep { class: Scope, name: Text, access: Access = :field }
+
+pub type Access = field | getter | call
+
 fn Shape.common(self, other: Shape) -> Shape? {
   if self == other { return self }
   if (self, other) is (:dict(mine), :dict(theirs)) {

@@ -146,7 +146,7 @@ fn Checker.run_and_leave(edit self, function: Function, site: Site) -> Temp {
 fn Checker.run_body(edit self, function: Function, call: Site) -> Temp {
   result = @constant(Constant { text: "None", kind: :nothing }, call)
   mark = @state.mark()
-  @state.bind(result_slot(function.scope), result)
+  @state.bind(made_up_slot(:result(function.scope)), result)
   outer_context = copy @context
   @context = @context_of(outer_context, call)
   outer_returns = @take_exit(:returned)
@@ -162,20 +162,17 @@ fn Checker.run_body(edit self, function: Function, call: Site) -> Temp {
   _ = @calls.frames.pop()
   @flow.exits[:returned] = outer_returns
   @context = outer_context
-  @state.load(result_slot(function.scope)) else panic("it was bound before the body")
+  @state.load(made_up_slot(:result(function.scope))) else panic("it was bound before the body")
 }
 
 fn Checker.context_of(edit self, outer: Int, call: Site) -> Int {
   @shared.contexts.get_or_insert((outer, call), @shared.contexts.size + 1)
 }
 
-// No variable can have this name.
-fn result_slot(scope: Scope) -> Slot { :local(Variable { scope, name: "return" }) }
-
 fn Checker.give_back(edit self, value: read Expr?, site: Site) {
   if value is some(expr) {
     frame = copy @calls.frames.last() else panic("Python refuses a return outside a function")
-    @state.bind(result_slot(frame.scope), @evaluate(expr))
+    @state.bind(made_up_slot(:result(frame.scope)), @evaluate(expr))
   }
 
   @leave(:returned, site)

@@ -2,12 +2,6 @@
 // that's run alone starts from that.
 part of checker
 
-// A list of the objects that are of exactly this class. One that a getter or a method gives has no
-// order of its own to spoil, but only what it gets from the fields.
-data Keep { class: Scope, name: Text, access: Access = :field }
-
-type Access = field | getter | call
-
 data Kept {
   order: Order,
   step: StepId,
@@ -47,17 +41,14 @@ fn Checker.readers_of_kept(self) -> Set<Scope> {
   Set.of(@keeps.readers.filter_map((root, read) => if read.has_any(names) { root } else { none }))
 }
 
-// Holds what's true now of that list in any object that hasn't been met. No script can use this
-// name.
-fn unmet_lists(keep: Keep) -> Variable {
-  Variable { scope: keep.class, name: "any {keep.name} {Int(keep.access)}" }
-}
+// Stands for that list in each object that the run hasn't come to.
+fn any_list_ref(keep: Keep) -> Ref { Ref { root: :given(MadeUp.any_list(keep).variable()) } }
 
 // A script or a function is about to be run from its first line.
 fn Checker.start_keeping(edit self) {
   for keep, kept in @keeps.kept {
     if not @is_survey() and @keeps.readers.get(@root)?.has(keep.name) != true { continue }
-    lists = unmet_lists(keep)
+    lists = MadeUp.any_list(keep).variable()
     @state.bind(
       :local(lists),
       @state.hold(Value {
@@ -65,12 +56,12 @@ fn Checker.start_keeping(edit self) {
         known: Known { likely: kept.order },
         step: kept.step,
         origins: Set.of([Origin.field(lists.name)]),
-        refs: [Ref { root: :given(lists) }],
+        refs: [any_list_ref(keep)],
       }),
     )
   }
 
-  if @state.load(:local(@own_name())) is some(own) { @restore_kept(own) }
+  if @state.load(made_up_slot(:own_object)) is some(own) { @restore_kept(own) }
 }
 
 // Gives each of the object's fields its kept order, if it has one.
@@ -86,7 +77,7 @@ fn Checker.restore_kept(edit self, holder: Temp) {
 
 // The list has this kept order. `owner` is what keys call its object, if they can.
 fn Checker.give_kept(edit self, list: Temp, kept: Value, owner: Variable?) {
-  own = @own_name()
+  own = made_up.own_object
   @state.value(list).known = kept.known
   @state.value(list).step = kept.step
   if owner is some(name) {
@@ -111,7 +102,7 @@ fn Checker.keeps_of(self, classes: [Scope], name: Str) -> List<Keep> {
 
 // What's true of a list that's any of these, if they all have kept orders.
 fn Checker.kept_now(edit self, keeps: [Keep]) -> Value? {
-  @state.either_of(keeps.map(keep => :local(unmet_lists(keep))), edit @history)
+  @state.either_of(keeps.map(keep => made_up_slot(:any_list(keep))), edit @history)
 }
 
 // What was known before a call of the lists that its methods' classes keep. If it isn't followed,
@@ -135,7 +126,7 @@ fn Checker.shield(edit self, methods: [Site], is_followed: Bool) -> Shield {
 
   keeps = if is_followed { [] } else { own }
   if not keeps.is_empty() and edit @purpose is :survey(survey) { survey.put_off = [] }
-  slots = own.map(keep => Slot.local(unmet_lists(keep))) + @watches_of(keeps)
+  slots = own.map(keep => made_up_slot(:any_list(keep))) + @watches_of(keeps)
   Shield { saved: Map.of_pairs(slots.filter_map(slot => (slot, try @state.peek(slot)))), keeps }
 }
 

@@ -91,7 +91,7 @@ fn Checker.hidden_reads(edit self, list: [Ref], term: Term) -> List<Read> {
   shown = @shared.table.reads(term)
   var inquiry = Inquiry {}
   classes = @keepers_of(list)
-  own = @own_name()
+  own = made_up.own_object
   for read in shown {
     if not classes.is_empty() and read.start == :variable(own) {
       @recall_field(Ref { root: :given(own) }, classes, read.path, read.depth, edit inquiry)
@@ -116,7 +116,11 @@ fn Checker.keepers_of(self, list: [Ref]) -> List<Scope> {
 
   :given(variable) = ref.root else return []
   @keeps.kept.filter_map((keep, _) => {
-    if keep.class == variable.scope and unmet_lists(keep) == variable { keep.class } else { none }
+    if keep.class == variable.scope and MadeUp.any_list(keep).variable() == variable {
+      keep.class
+    } else {
+      none
+    }
   })
 }
 
@@ -138,7 +142,7 @@ fn Checker.trace_read(edit self, read: Read, edit inquiry: Inquiry) {
 }
 
 fn Checker.refs_named(edit self, variable: Variable) -> List<Ref> {
-  if is_bound_argument(variable) and @state.peek(:local(variable)) is none {
+  if is_made_up(variable) and @state.peek(:local(variable)) is none {
     return [Ref { root: :named(variable) }]
   }
 
@@ -230,7 +234,7 @@ fn Checker.recall_key(edit self, thing: Ref, depth: Depth, edit inquiry: Inquiry
   program = @names.program
   last = thing.path.find_last_where(link => link is :attribute(_))
   if thing.root is :given(variable)
-      and not is_bound_argument(variable)
+      and not is_made_up(variable)
       and not (variable.scope == @root and program.binding(variable) == :parameter)
       and (last is none or depth is :called) {
     found = @reads_at(Home { variable, classes: [], path: thing.path, depth })

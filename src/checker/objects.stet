@@ -46,8 +46,7 @@ fn Checker.new_object(edit self, class: syntax.Class, site: Site) -> Temp {
 }
 
 fn Checker.shape_object(edit self, object: Temp, class: Scope, site: Site) {
-  scope = Scope { script: site.script, id: -@context_of(copy @context, site) }
-  name = Variable { scope, name: "self" }
+  name = MadeUp.object(@context, site).variable()
 
   // The line may have made another in an earlier turn.
   @watch_object(object, class, name)
@@ -250,13 +249,7 @@ fn Checker.shape_self(
 ) {
   if not classes.all(class => is_trackable(class, @names.program)) { return }
   @own = (variable, classes)
-  name = @own_name()
+  name = made_up.own_object
   @give_shape(temp, Object { classes, name, is_unfinished, is_foreign: true }, site)
   @state.bind(:local(name), temp)
-}
-
-// What keys call that object, in every method. No script has its site.
-fn Checker.own_name(edit self) -> Variable {
-  id = -@context_of(0, Site { script: 0, line: 0, id: -1 })
-  Variable { scope: Scope { script: 0, id }, name: "self" }
 }

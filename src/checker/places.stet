@@ -1,10 +1,12 @@
 // Names, attributes and subscripts: what they hold, and what a change to one of them affects.
 part of checker
 
+fn made_up_slot(made: MadeUp) -> Slot { :local(made.variable()) }
+
 fn Checker.slot_of_variable(edit self, name: Variable) -> Slot {
   variable = @names.program.original(name)
   is_own = @names.program.binding(variable) is some(binding) and binding is not :remote
-  if (is_own and @calls.running.has(variable.scope)) or is_bound_argument(variable) {
+  if (is_own and @calls.running.has(variable.scope)) or is_made_up(variable) {
     return :local(variable)
   }
 
@@ -38,7 +40,7 @@ fn Checker.slot_of(edit self, expr: Expr) -> Slot? {
 
 // Two paths that end in one name may lead to one list, as self.waiting and office.waiting may.
 fn Checker.last_name(self, path: Expr) -> Text {
-  if @names.variable_of(path) is some(variable) { return variable.name }
+  if @names.variable_of(path) is some(variable) { return made_up.shown(variable) }
   match path.form {
     :attribute(_, field) => field
     :index(owner, position) => @field_at(position) else @last_name(owner) + "[]"
@@ -85,7 +87,7 @@ fn Checker.meet(edit self, expr: Expr, slot: Slot) -> Temp {
   @state.bind(slot, temp)
   keeps = @read_kept(expr, temp)
   if not keeps.is_empty() {
-    @state.note_kept(slot, keeps.map(keep => :local(unmet_lists(keep))))
+    @state.note_kept(slot, keeps.map(keep => made_up_slot(:any_list(keep))))
   }
 
   temp

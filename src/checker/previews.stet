@@ -256,7 +256,7 @@ fn Checker.note_pause(edit self, scope: Scope) {
   :preview(preview) = edit @purpose else return
   var number = 0
   for _, edit left in preview.reordered {
-    if @state.peek(order_slot(scope, number)) is some(now) {
+    if @state.peek(made_up_slot(:left_order(scope, number))) is some(now) {
       left = (left else order.trivial).common(now.known.likely)
     }
 
@@ -270,17 +270,14 @@ fn Checker.is_idle(self) -> Bool {
   not @has_order_to_lose() and @state.ordered_where(_ => true).is_empty()
 }
 
-// Holds the order that a walk leaves one of its `reordered` lists in. No variable has such a name,
-// and where paths meet, one that left the list alone has no say.
-fn order_slot(scope: Scope, number: Int) -> Slot { :local(Variable { scope, name: "{number}" }) }
-
 // For the caller, if this is a walk on the side. Only a sort makes up for an earlier change.
+// Where paths meet, one that left the list alone has no say.
 fn Checker.note_reordered(edit self, refs: [Ref], order: Order, event: Event) {
   :preview(preview) = edit @purpose else return
   _ = preview.reordered.get_or_insert(copy refs, none)
   number = preview.reordered.position(copy refs) else panic("it was just added")
   function = @names.program.functions[preview.functions[preview.functions.size - 1]]
-  slot = order_slot(function.scope, number)
+  slot = made_up_slot(:left_order(function.scope, number))
 
   is_one_list = refs.all(ref => ref.path.all(link => link.name() is not none))
   earlier = if event is :sorted and is_one_list { none } else { @state.peek(slot)?.known.likely }

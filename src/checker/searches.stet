@@ -54,18 +54,12 @@ fn Checker.partial(edit self, call: Call, site: Site) -> Temp {
   result
 }
 
-// Holds an argument that `partial` has bound. It has the argument's name, for reports, and a scope
-// that no script has.
-fn Checker.bound_variable(edit self, argument: Expr, context: Int) -> Variable {
-  scope = Scope { script: argument.site.script, id: -@context_of(context, argument.site) }
+// Holds an argument that `partial` has bound, and is shown as that's written if it's a path.
+fn Checker.bound_variable(self, argument: Expr, context: Int) -> Variable {
   writer = Writer { names: Names { program: @names.program }, is_as_written: true }
-  Variable {
-    scope,
-    name: if is_path(argument) { writer.formula(argument)?.text else "" } else { "" },
-  }
+  written = if is_path(argument) { writer.formula(argument)?.text else "" } else { "" }
+  MadeUp.bound_argument(context, argument.site, written).variable()
 }
-
-fn is_bound_argument(variable: Variable) -> Bool { variable.scope.id < 0 }
 
 // Where a call of it isn't checked, a `partial` of `insort` is as good as the list's own `insert`.
 fn Checker.note_inserter(edit self, result: Temp) {

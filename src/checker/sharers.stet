@@ -16,10 +16,9 @@ fn Checker.note_rekeyed_by_edit(edit self, edited: Edited, change: Change, site:
   // A place in a row from elsewhere is taken for that place in any row.
   is_unnamed = how is :set(:place(_) | :some_attribute)
     and @shared.graph.sources(thing.refs).any(ref => ref.root.is_foreign())
-  own_name = @own_name()
   @note_rekeyed(site, (list, read) => {
     if how is :set(link) {
-      if read.start == :variable(own_name) and read.path.first() == link { return false }
+      if read.start == :variable(made_up.own_object) and read.path.first() == link { return false }
       if is_unnamed and read.path.any(step => step.may_be(link)) { return true }
     }
 
@@ -38,7 +37,7 @@ fn Checker.note_rekeyed(edit self, site: Site, is_changed: fn([Ref], Read) -> Bo
   var readers = Map<Read, List<(Keep, Term)>>()
   for keep in @kept_fields() {
     for term in @keeps.kept[keep].order.terms_where(_ => true) {
-      for read in @all_reads([Ref { root: :given(unmet_lists(keep)) }], term) {
+      for read in @all_reads([any_list_ref(keep)], term) {
         readers.get_or_insert(read, []).push((copy keep, term))
       }
     }
@@ -56,7 +55,7 @@ fn Checker.note_rekeyed(edit self, site: Site, is_changed: fn([Ref], Read) -> Bo
     for (keep, term) in keys {
       @survey().rekeyed.get_or_insert(keep, Set()).add(overlap)
       if not traced.any(source => @shares_items(keep, source, overlap)) { continue }
-      lists = (at_hand.get(keep) else []) + [Ref { root: :given(unmet_lists(keep)) }]
+      lists = (at_hand.get(keep) else []) + [any_list_ref(keep)]
       @state.invalidate_where(site, edit @history, (list, other) => {
         other == term and list.any(ref => lists.has(ref))
       })
@@ -78,7 +77,7 @@ fn Checker.lists_at_hand(edit self) -> Map<Keep, List<Ref>> {
   }
 
   fields = @kept_fields()
-  for name in [@own_name()] + @survey().made.values() {
+  for name in @survey().objects() {
     object = @state.load(:local(name)) else continue
     classes = @state.value(object).object()?.classes else continue
     for keep in fields.filter(keep => classes.has(keep.class)) {
@@ -92,14 +91,13 @@ fn Checker.lists_at_hand(edit self) -> Map<Keep, List<Ref>> {
 
 // Two rows that each hold one person share what a key reads of that person.
 fn Checker.overlap_for(edit self, read: Read) -> Overlap {
-  own = @own_name()
   starts = List.filled_by(read.path.size, last => copy read.path[..last + 1])
   if read.start is :item {
     inner = starts.filter(path => path.size < read.path.size or read.depth is :size)
     return Overlap { items: inner + [[]], tables: [] }
   }
 
-  is_own = read.start == :variable(own)
+  is_own = read.start == :variable(made_up.own_object)
     or read.start is :held(:given(variable)) and not @names.program.is_global(variable)
   Overlap { items: [[]], tables: if is_own { starts } else { [] } }
 }
@@ -190,7 +188,7 @@ fn Checker.always_sorts(edit self, method: Function, keep: Keep) -> Bool {
   own = @with_helper(edit runner, (edit helper) => {
     helper.start_alone(method, [keep.class])
     helper.run_to_exits(method.body, method.site)
-    helper.state.load(:local(helper.own_name()))
+    helper.state.load(made_up_slot(:own_object))
   })
 
   list = runner.state.part(own else return false, :at(:attribute(keep.name))) else return false

@@ -171,14 +171,9 @@ fn Checker.group(edit self, arguments: Arguments, site: Site) -> (Temp, Sorting,
 // A grouping that isn't looped over at once only reads its list later, so it's judged again then.
 fn Checker.kept_grouping(edit self, arguments: Arguments, site: Site) -> Temp {
   (list, _, use) = @group(arguments, site)
-  @state.bind(kept_slot(@context, site, "iterable"), list)
+  @state.bind(made_up_slot(:delayed_argument(@context, site, "iterable")), list)
   @evaluated.groupings[(@context, site)] = use
   @arrival(site)
-}
-
-// Holds an argument that a call has kept for later. No scope has the number of a call's site.
-fn kept_slot(context: Int, site: Site, label: Str) -> Slot {
-  :local(Variable { scope: Scope { script: site.script, id: site.id }, name: "{context} {label}" })
 }
 
 // A name that has this value is being used.
@@ -186,7 +181,9 @@ fn Checker.read_groupings(edit self, value: Temp) {
   for origin in copy @state.value(value).origins {
     :made(context, site) = origin else continue
     use = copy @evaluated.groupings.get((context, site)) else continue
-    if @state.load(kept_slot(context, site, "iterable")) is some(list) { @rely_on(use, list) }
+    if @state.load(made_up_slot(:delayed_argument(context, site, "iterable"))) is some(list) {
+      @rely_on(use, list)
+    }
   }
 }
 

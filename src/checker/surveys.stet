@@ -14,6 +14,9 @@ data Survey {
   put_off: List<Ref>? = none,  // the lists that a call has read, until its shield is taken away
 }
 
+// The variables that hold this run's objects.
+fn Survey.objects(self) -> List<Variable> { [made_up.own_object] + @made.values() }
+
 fn Checker.find_kept_orders(edit self) {
   judging = replace(edit @purpose, :survey(Survey {}))
   @keeps.helpers = @plan.helpers(@names.program)
@@ -116,7 +119,7 @@ fn Checker.possible_spoilers(edit self, keep: Keep) -> Set<Scope> {
     words.extend(fields)
     variables.extend(named.map(variable => @names.home(variable)))
     if not @shared.table.formula(term).is_pure {
-      for read in @hidden_reads([Ref { root: :given(unmet_lists(keep)) }], term) {
+      for read in @hidden_reads([any_list_ref(keep)], term) {
         words.extend(read.path.filter_map(link => link.name()))
         if read.variable() is some(variable) { variables.add(@names.home(variable)) }
       }
@@ -177,7 +180,7 @@ fn Checker.survey_constructor(edit self, class: Scope, keeps: [Keep]) {
     @shape_self(Variable { scope: class, name: "self" }, @arrival(site), [class], true, site)
   }
 
-  own = @state.load(:local(@own_name())) else return
+  own = @state.load(made_up_slot(:own_object)) else return
   given = if constructor is :missing { program.fields_of(class) } else { [] }
 
   // An attribute that isn't there yet can't be searched, so it's as good as empty.
@@ -196,7 +199,7 @@ fn Checker.survey_constructor(edit self, class: Scope, keeps: [Keep]) {
   @run_to_exits(method?.body else [], site)
   if @state.reach is :unreachable { return }
   for name in names {
-    object = @state.load(:local(@own_name())) else panic("it was bound above")
+    object = @state.load(made_up_slot(:own_object)) else panic("it was bound above")
     if @is_field(object, name) {
       @note_first(Keep { class, name }, @field_of(object, name, site), site)
     }
@@ -217,10 +220,9 @@ fn Checker.note_first(edit self, keep: Keep, list: Temp, site: Site) {
 // The list's order and its last step, apart from what rests on a function's own variables.
 fn Checker.lasting(edit self, list: Temp, site: Site) -> (Order, StepId) {
   var value = copy @state.value(list)
-  own = @own_name()
   sources = @names.program.sources
   passing = value.known.terms_where(term => @shared.table.formula(term).variables.any(variable => {
-    variable != own and variable.scope != sources[variable.scope.script].script.scope
+    variable != made_up.own_object and variable.scope != sources[variable.scope.script].script.scope
   }))
 
   _ = value.cut(passing, site, edit @history)
@@ -259,7 +261,7 @@ fn Checker.affects_kept_orders(self) -> Bool {
 // Any other code may run from here, and finds the lists as they are now.
 fn Checker.note_left(edit self) {
   if not @affects_kept_orders() { return }
-  for name in [@own_name()] + @survey().made.values() {
+  for name in @survey().objects() {
     if @state.load(:local(name)) is some(object) { @note_object_left(object) }
   }
 
@@ -270,7 +272,7 @@ fn Checker.note_left(edit self) {
   for keep in @kept_fields() {
     is_at_hand = (@own is some((_, classes)) and classes.has(keep.class))
       or @survey().watches.any((_, keeps) => keeps.has(keep))
-    lists = @state.load(:local(unmet_lists(keep))) else continue
+    lists = @state.load(made_up_slot(:any_list(keep))) else continue
     if not is_at_hand or @has_missed_sharer(keep) { @note_list_left(keep, lists) }
   }
 }
@@ -289,10 +291,12 @@ fn Checker.note_object_left(edit self, holder: Temp) {
 // The list of an object that has this name, as the object's own methods would see it alone.
 fn Checker.as_own(edit self, list: Temp, name: Variable?) -> Temp {
   var value = @state.value(list).one()
-  own = @own_name()
-  value.known.likely = @shared.table.renamed(value.known.likely, name else return list, own, Names {
-    program: @names.program,
-  })
+  value.known.likely = @shared.table.renamed(
+    value.known.likely,
+    name else return list,
+    made_up.own_object,
+    Names { program: @names.program },
+  )
 
   @state.hold(value)
 }

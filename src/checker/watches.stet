@@ -23,7 +23,7 @@ fn Checker.note_aliases(edit self, keep: Keep, refs: [Ref]) {
       }
 
       Alias { variable: none, class, path: copy way.path[at..] }
-    } else if way.root is :named(variable) and not is_bound_argument(variable) {
+    } else if way.root is :named(variable) and not is_made_up(variable) {
       Alias { variable: @names.home(variable), class: none, path: way.path }
     } else {
       continue
@@ -89,9 +89,10 @@ fn Checker.is_held(edit self, object: Ref) -> Bool {
   })
 }
 
+// It's a place and not a local, since a path that hasn't watched the list has it all the same.
 fn Checker.watch_slot(edit self, list: Ref) -> Slot {
   number = @survey().watches.position(list) else panic("it's watched")
-  :place(@shared.table.term(Formula { text: "watch {number}" }))
+  :place(@shared.table.term(Formula { text: MadeUp.watch(number).variable().name }))
 }
 
 fn Checker.watches_of(edit self, keeps: [Keep]) -> List<Slot> {
@@ -111,7 +112,7 @@ fn Checker.watch_list(edit self, list: Ref, keeps: Set<Keep>) -> Temp? {
   kept = try @kept_now(keeps.keys())
   watch = @state.hold(Value { ..kept, origins: Set(), refs: [list] })
   @state.bind(slot, watch)
-  @state.note_kept(slot, keeps.map(keep => Slot.local(unmet_lists(keep))))
+  @state.note_kept(slot, keeps.map(keep => made_up_slot(:any_list(keep))))
   watch
 }
 
@@ -185,7 +186,7 @@ fn Checker.note_kept_read(edit self, lists: [Ref]) {
     }
   }
 
-  for name in [@own_name()] + @survey().made.values() {
+  for name in @survey().objects() {
     object = @state.load(:local(name)) else continue
     roots = @state.value(object).refs.map(ref => ref.root)
     is_read = ways.any(way => {

@@ -107,7 +107,7 @@ fn Checker.pending(self, function: Function, arguments: Arguments, site: Site) -
 fn Checker.keep_pending(edit self, pending: Pending, values: Map<Text, Temp>) {
   if @is_preview() { return }
   for label, value in values {
-    @state.bind(kept_slot(pending.context, pending.site, label), value)
+    @state.bind(made_up_slot(:delayed_argument(pending.context, pending.site, label)), value)
   }
 
   @shared.later.pending[Origin.made(pending.context, pending.site)] = pending
@@ -128,7 +128,8 @@ fn Checker.refresh(edit self, value: Temp) {
 
   var values = Map<Text, Temp>()
   for label, _ in pending.arguments {
-    values[label] = @state.load(kept_slot(pending.context, pending.site, label)) else return
+    values[label] =
+      @state.load(made_up_slot(:delayed_argument(pending.context, pending.site, label))) else return
   }
 
   // An argument may be a generator too. This one is marked, in case that leads back to it.
@@ -163,7 +164,7 @@ fn Checker.try_out(
   list = @display([], :mixed, function.site)
   linked = @fields_of(function, pending, values)
   @enter(function, values, pending.meanings, pending.site)
-  @state.bind(:local(yielded(function.scope)), list)
+  @state.bind(made_up_slot(:yielded(function.scope)), list)
   for (slot, value) in linked { @state.bind(slot, value) }
   _ = @run_and_leave(function, pending.site)
 
@@ -255,9 +256,6 @@ fn Checker.term_of(edit self, slot: Slot) -> Term {
   }
 }
 
-// Holds what a generator that's being tried out has yielded. No script can use this name.
-fn yielded(scope: Scope) -> Variable { Variable { scope, name: "yield" } }
-
 // `yield value`, or with `is_all`, `yield from value`.
 fn Checker.yield(edit self, value: Expr, is_all: Bool, site: Site) -> Temp {
   frame = copy @calls.frames.last() else panic("Python refuses a yield outside a function")
@@ -267,8 +265,9 @@ fn Checker.yield(edit self, value: Expr, is_all: Bool, site: Site) -> Temp {
   path: List<Link> = if is_all { [:member] } else { [] }
   @put_refs([paused(@context, frame.function)], [:element], @inside(value, path))
 
-  if @state.load(:local(yielded(frame.scope))) is some(list) {
-    @note_yielded(Expr { site, form: :variable(yielded(frame.scope)) }, list, value, given, is_all)
+  if @state.load(made_up_slot(:yielded(frame.scope))) is some(list) {
+    name = Expr { site, form: :variable(MadeUp.yielded(frame.scope).variable()) }
+    @note_yielded(name, list, value, given, is_all)
     @set_aside(:returned, copy @state, site)  // It may never be read any further.
   } else {
     @note_pause(frame.scope)
