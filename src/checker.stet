@@ -198,13 +198,13 @@ fn Checker.copy_of(edit self, source: Temp, site: Site) -> Temp {
 
 // An iterator over the list, which only has the list's order until that's changed.
 fn Checker.view_of(edit self, source: Temp, site: Site) -> Temp {
-  Value { kind, known, step, origins, watched, refs, signs, .. } = copy @state.value(source)
+  Value { kind, known, step, origins, iterated, refs, signs, .. } = copy @state.value(source)
   @state.hold(Value {
     kind,
     known,
     step,
     origins: @origins(site),
-    watched: watched.union(origins),
+    iterated: iterated.union(origins),
     refs,
     signs,
   })

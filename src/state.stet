@@ -33,8 +33,8 @@ pub type State {
   slots: Map<Slot, ValueId> = Map(),
   temps: List<ValueId> = [],
   values: List<Value> = [],
-  // For a place that has a kept order, the slots that say what that is on a path which hasn't met
-  // it.
+  // For a place that has a kept order, the slots that say what that is on a path which hasn't
+  // loaded it.
   kept: Map<Slot, List<Slot>> = Map(),
   part_count: Size = 0,  // how many values only other values held, when they were last counted
 }
@@ -72,7 +72,7 @@ pub fn State.bind(edit self, slot: Slot, temp: Temp) { @slots[slot] = @temps[tem
 
 pub fn State.forget(edit self, slot: Slot) { _ = @slots.swap_remove(slot) }
 
-// Until it's met, the place has what's true of any of the `others`.
+// Until it's loaded, the place has what's true of any of the `others`.
 pub fn State.note_kept(edit self, place: Slot, take others: List<Slot>) { @kept[place] = others }
 
 // Makes `temp` hold what `source` does.
@@ -170,7 +170,7 @@ pub fn State.make_way(edit self, context: Int, site: Site) {
   (last, earlier) = (Origin.made(context, site), Origin.made_earlier(context, site))
   for edit value in @values {
     if value.origins.swap_remove(last) { value.origins.add(earlier) }
-    if value.watched.swap_remove(last) { value.watched.add(earlier) }
+    if value.iterated.swap_remove(last) { value.iterated.add(earlier) }
   }
 }
 
@@ -195,7 +195,7 @@ pub fn State.change(edit self, temp: Temp, known: Known, cause: Cause, edit hist
       value.learn(known, cause, edit history)
     } else if value.apart.has_any(target.tags) {
       continue
-    } else if value.watched.has_any(kin) {
+    } else if value.iterated.has_any(kin) {
       value.learn(Known {}, cause, edit history)
     } else if value.tags.has_any(target.tags) {
       value.learn(Known { ..value.known.common(known), likely: known.likely }, cause, edit history)
@@ -245,9 +245,9 @@ pub fn State.change_some(
   if changed.is_empty() { return }
   origins = @list_origins(changed)
   for id, edit value in @values {
-    if not changed.has(id) and not value.watched.has_any(origins) { continue }
+    if not changed.has(id) and not value.iterated.has_any(origins) { continue }
     value.learn(
-      if value.watched.is_empty() { value.known.common(known) } else { Known {} },
+      if value.iterated.is_empty() { value.known.common(known) } else { Known {} },
       cause,
       edit history,
     )
@@ -268,7 +268,7 @@ pub fn State.disturb(edit self, temp: Temp) {
   kin = target.kin()
   for id, edit value in @values {
     is_affected =
-      (target.is_shared and not value.apart.has_any(target.tags)) or value.watched.has_any(kin)
+      (target.is_shared and not value.apart.has_any(target.tags)) or value.iterated.has_any(kin)
     if is_affected and id != target_id { value.known.certain = Order {} }
   }
 
@@ -341,7 +341,7 @@ pub fn State.invalidate(edit self, changed: [Term], site: Site, edit history: Hi
     if edit value.fill is some(fill) { fill.pins = passes.unaffected(fill.pins, changed) }
     if value.bookmark?.spot is some(spot) and spot.rests_on(changed) { value.bookmark = none }
     if value.known == Known {} { continue }
-    if value.watched.any(origin => origin is :named(path) and changed.has(path)) {
+    if value.iterated.any(origin => origin is :named(path) and changed.has(path)) {
       value.learn(Known {}, Cause { site, event: :rebound }, edit history)
     } else if value.cut(changed, site, edit history) {
       cut.add(id)
@@ -417,7 +417,7 @@ fn State.outdate_readers(edit self, cut: Set<ValueId>, site: Site, edit history:
   if cut.is_empty() { return }
   origins = @list_origins(cut)
   for id, edit value in @values {
-    if value.watched.has_any(origins) and not cut.has(id) {
+    if value.iterated.has_any(origins) and not cut.has(id) {
       value.learn(Known {}, Cause { site, event: :edited }, edit history)
     }
   }
@@ -425,7 +425,7 @@ fn State.outdate_readers(edit self, cut: Set<ValueId>, site: Site, edit history:
 
 // The origins of those values that aren't iterators.
 fn State.list_origins(self, ids: Set<ValueId>) -> Set<Origin> {
-  lists = ids.keys().filter(id => @values[id].watched.is_empty())
+  lists = ids.keys().filter(id => @values[id].iterated.is_empty())
   Set.of(lists.flat_map(id => @values[id].kin().keys()))
 }
 
@@ -577,7 +577,7 @@ pub fn State.add_things_of(edit self, other: State) -> Bool {
   has_grown
 }
 
-// A place that this side hasn't met has a value all the same. Returns whether there were any.
+// A place that this side hasn't loaded has a value all the same. Returns whether there were any.
 fn State.add_places_of(edit self, other: State, site: Site, edit history: History) -> Bool {
   before = @slots.size
   for slot, id in other.slots {
@@ -589,21 +589,21 @@ fn State.add_places_of(edit self, other: State, site: Site, edit history: Histor
       none
     }
 
-    unmet = if kept is some(list) and theirs.shape is none {
+    own = if kept is some(list) and theirs.shape is none {
       @add(Value { ..stranger(theirs), known: list.known, step: list.step })
     } else {
-      @add_unmet(theirs, site, edit history)
+      @add_unloaded(theirs, site, edit history)
     }
 
-    @values[unmet].tags = theirs.tags.filter(tag => tag is :watched(_))
-    @slots[slot] = unmet
+    @values[own].tags = theirs.tags.filter(tag => tag is :watched(_))
+    @slots[slot] = own
   }
 
   @slots.size > before
 }
 
 // For a place or a field that has this value on another path.
-fn State.add_unmet(edit self, theirs: Value, site: Site, edit history: History) -> ValueId {
+fn State.add_unloaded(edit self, theirs: Value, site: Site, edit history: History) -> ValueId {
   var value = stranger(theirs)
   if value.known.likely != Order {} {
     value.step = history.add(Step { site, event: :arrived, order: Order {} })

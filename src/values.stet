@@ -41,12 +41,13 @@ pub type Origin =
   | made(context: Int, Site)
   | made_earlier(context: Int, Site)  // by a line that has since made another
   | field(Text)
-  | named(Term)  // It's only watched, by an iterator that looks this path up as it goes.
-  | own(Text)  // what an attribute of `self` held before its method began
-  | kept_as(Text)  // It's this attribute of an object that's tracked, so it's no other such one's.
-  | read_as(Text)  // It may be that attribute of any object.
+  | named(Term)  // It's only among the `iterated` of one that looks this path up as it goes.
+  | own(Text)    // what an attribute of `self` held before its method began
+  // It's this attribute of an object that's tracked, so it's no other such one's.
+  | tracked_as(Text)
+  | read_as(Text)       // It may be that attribute of any object.
   | entry(Maker, Link)  // of a dict, under a constant key or any
-  | keyed(Maker)  // It's under some constant key, so it may be what any key gives.
+  | keyed(Maker)        // It's under some constant key, so it may be what any key gives.
 
 // The line that made a dict, or from which on it's tracked.
 pub data Maker { context: Int, site: Site }
@@ -61,7 +62,8 @@ pub fn entry_origins(makers: [Maker], link: Link) -> Set<Origin> {
   }))
 }
 
-// Values that have a tag in common are one list, as long as unseen code has rebound nothing.
+// Values that have a tag in common are one list, as long as unseen code has rebound nothing. One
+// that's `watched` may have a kept order (checker/watches.stet).
 pub type Tag = stored(context: Int, Site, Link) | watched(Ref)
 
 // Whether a list's numbers are all negative or none are, so that as indexes they keep their order.
@@ -123,12 +125,12 @@ pub data Value {
   known: Known = Known {},
   step: StepId,
   origins: Set<Origin>,
-  watched: Set<Origin> = Set(),  // the lists that an iterator has yet to finish reading
-  refs: List<Ref> = [],          // the things that it may be
-  is_new: Bool = false,          // It's what its line made last, and nothing holds it yet.
-  is_shared: Bool = false,       // It may have a name that isn't tracked, or be part of a key.
-  is_stored: Bool = false,       // It was put in a container.
-  is_taken: Bool = false,        // It may have come out of a container.
+  iterated: Set<Origin> = Set(),  // the lists that an iterator has yet to finish reading
+  refs: List<Ref> = [],           // the things that it may be
+  is_new: Bool = false,           // It's what its line made last, and nothing holds it yet.
+  is_shared: Bool = false,        // It may have a name that isn't tracked, or be part of a key.
+  is_stored: Bool = false,        // It was put in a container.
+  is_taken: Bool = false,         // It may have come out of a container.
   // It stands for each list that a property makes, as an assert tells of them.
   is_told: Bool = false,
   is_empty: Bool = false,
@@ -148,8 +150,8 @@ pub fn Value.kin(self) -> Set<Origin> {
   var kin = Set<Origin>()
   for origin in @origins {
     kin.add(match origin {
-      :kept_as(name) => Origin.read_as(name)
-      :read_as(name) => :kept_as(name)
+      :tracked_as(name) => Origin.read_as(name)
+      :read_as(name) => :tracked_as(name)
       :keyed(maker) => :entry(maker, :element)
       else => origin
     })
@@ -285,7 +287,7 @@ fn Value.combined(self, other: Value, take known: Known, step: StepId) -> Value 
     known,
     step,
     origins: @origins.union(other.origins),
-    watched: @watched.union(other.watched),
+    iterated: @iterated.union(other.iterated),
     refs: links.union(@refs, other.refs),
     is_new: @is_new and other.is_new,
     is_shared: @is_shared or other.is_shared,

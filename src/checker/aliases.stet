@@ -4,8 +4,8 @@ part of checker
 
 // The list has just been changed in place, and `known` is true of it.
 fn Checker.change_aliases(edit self, list: Temp, known: Known, cause: Cause) {
-  Value { refs, is_new, origins, watched, .. } = copy @state.value(list)
-  if not watched.is_empty() { return }  // It's an iterator, which can't change its list.
+  Value { refs, is_new, origins, iterated, .. } = copy @state.value(list)
+  if not iterated.is_empty() { return }  // It's an iterator, which can't change its list.
 
   // Origins also tell apart the lists that one line makes in each turn of a loop.
   is_direct = refs.all(ref => ref.is_direct())

@@ -58,7 +58,7 @@ fn Checker.call_back(
     (functions, owner) = @callees_at(ref, site)
     for function in functions {
       visit = @visit(function, @things_for(function, owner, given), site)
-      effects = @walk_aside(Visit { ..visit, is_indirect })
+      effects = @preview(Visit { ..visit, is_indirect })
       @take_effects(effects, site)
       if not effects.own.is_empty() { @change_by_call(copy effects.own, Order {}, site) }
       results = links.union(results, effects.results)

@@ -163,7 +163,7 @@ fn Checker.library_call(
       @leave(:raised, site)
       result
     }
-    :group => @kept_grouping(try arrange(call, ["iterable", "key"], 1), site)
+    :group => @delayed_grouping(try arrange(call, ["iterable", "key"], 1), site)
     :summary => {
       for argument in call.arguments {
         // Given several arguments, it may return one of them.

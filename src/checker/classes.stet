@@ -64,7 +64,7 @@ fn Checker.construct(edit self, class: syntax.Class, call: Call, result: Temp, s
 
 // Filling in a new object changes no order, but the method may change other things too.
 fn Checker.initialize(edit self, object: Thing, method: Site, things: [Thing?], site: Site) {
-  var effects = @walk_aside(@visit(method, copy things, site))
+  var effects = @preview(@visit(method, copy things, site))
   effects.edits.retain(edited => not edited.thing.refs.all(ref => ref.root == object.refs[0].root))
   @take_effects(effects, site)
 }

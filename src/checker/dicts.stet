@@ -132,7 +132,7 @@ fn Checker.put_list(
 ) {
   list = copy @state.value(value)
   is_list = list.shape is none
-    and list.watched.is_empty()
+    and list.iterated.is_empty()
     and (list.kind is :container or list.has_order() or list.is_none())
   makers = @state.value(dict).makers() else return @state.share(value, is_stored: true)
   is_own = list.is_none() or (is_list and @state.is_nameless(value))
@@ -188,14 +188,14 @@ fn Checker.set_entry(edit self, target: Expr, dict: Temp, value: Temp) {
   @set(owner, link, refs, target.site)
   slot = @slot_of(target) else return
   if @state.value(dict).parts.any((piece, _) => piece is not :at(_)) {
-    if link is :element { @keep_reading(slot, value, target.site) }
+    if link is :element { @bind_reading(slot, value, target.site) }
   } else if not @state.value(dict).parts.has(:at(link)) {
     @bind_slot(slot, value, @last_name(target))
   }
 }
 
 // The path gives this list until its key or its dict changes.
-fn Checker.keep_reading(edit self, slot: Slot, list: Temp, site: Site) {
+fn Checker.bind_reading(edit self, slot: Slot, list: Temp, site: Site) {
   @state.tag(list, :stored(@context, site, :element))
   @state.bind(slot, list)
 }
@@ -205,8 +205,8 @@ fn Checker.entry_of(edit self, dict: Temp, position: Expr, path: Expr) -> Temp? 
   if not @is_dict(dict) { return none }
   (link, site) = (@link_at(position), path.site)
   slot = @slot_of(path)
-  kept = if slot is some(own) { @state.load(own) } else { none }
-  var entry = if kept is some(list) and @is_current(list, link) {
+  earlier = if slot is some(own) { @state.load(own) } else { none }
+  var entry = if earlier is some(list) and @is_current(list, link) {
     list
   } else if link is :element {
     @state.hold(try @state.any_entry(dict, site, edit @history))
@@ -342,7 +342,7 @@ fn Checker.offer_list(edit self, dict: Temp, list: Temp, site: Site) {
 
 // Any list may now be under the keys that are `is_replaced`.
 fn Checker.lose_entries(edit self, dict: Temp, site: Site, is_replaced: fn(Link) -> Bool) {
-  @keep_entries(dict, site, is_replaced)
+  @rebind_entries(dict, site, is_replaced)
   for piece in @state.value(dict).parts.keys() {
     if piece is :at(link) and not is_replaced(link) { continue }
     part = @state.part(dict, piece) else continue
@@ -352,7 +352,7 @@ fn Checker.lose_entries(edit self, dict: Temp, site: Site, is_replaced: fn(Link)
 }
 
 // Those that had an order are kept, to say where it went.
-fn Checker.keep_entries(edit self, dict: Temp, site: Site, is_replaced: fn(Link) -> Bool) {
+fn Checker.rebind_entries(edit self, dict: Temp, site: Site, is_replaced: fn(Link) -> Bool) {
   @end_sweeps(dict, _ => true)
   for piece in @state.value(dict).parts.keys() {
     if piece is :at(link) and not is_replaced(link) { continue }
@@ -372,7 +372,7 @@ fn Checker.keep_entries(edit self, dict: Temp, site: Site, is_replaced: fn(Link)
 fn Checker.change_dict(edit self, dict: Temp, cause: Cause) {
   if cause.event is not :handed { return @lose_entries(dict, cause.site, _ => true) }
   lists = @state.value(dict).parts.keys().filter_map(piece => @state.part(dict, piece))
-  @keep_entries(dict, cause.site, _ => true)
+  @rebind_entries(dict, cause.site, _ => true)
   for list in lists {
     if @state.value(list).is_own_entry() or @state.value(list).shape is not none {
       @hand_over(Expr { site: cause.site, form: :unknown }, list, cause.site)

@@ -28,18 +28,18 @@ fn Checker.comprehension(
   if is_lazy and found.kind is :generator(function) {
     @shared.later.started = started
     :iterate(first) = found.loops[0].action else panic("a comprehension begins with a loop")
-    @keep_generator(copy @names.program.functions[function], first.source, result, site)
+    @delay_generator(copy @names.program.functions[function], first.source, result, site)
   }
 
   result
 }
 
 // `source` is what a generator expression's first loop goes through.
-fn Checker.keep_generator(edit self, function: Function, source: Expr, result: Temp, site: Site) {
+fn Checker.delay_generator(edit self, function: Function, source: Expr, result: Temp, site: Site) {
   @may_give(result, [@pause(@visit(function.site, [@thing_of(source)], site))])
   list = @find(source) else return
   label = copy function.parameters[0].variable.name
-  @keep_pending(
+  @delay_call(
     @pending(function, Map.of_pairs([(label, source)]), site),
     Map.of_pairs([(label, list)]),
   )
@@ -55,8 +55,8 @@ fn Checker.collect(edit self, result: Variable, item: Expr, site: Site) {
   @append(Expr { site, form: :variable(result) }, list, item, site)
   @put(copy @state.value(list).refs, [:element], item)
   if @state.value(list).kind is :unknown and @state.value(list).fill is some(fill) {
-    watched = copy @state.value(@state.passes[fill.depth].items).watched
-    @state.value(list).watched.add_all(watched)
+    iterated = copy @state.value(@state.passes[fill.depth].items).iterated
+    @state.value(list).iterated.add_all(iterated)
   }
 }
 

@@ -6,7 +6,7 @@ data Later {
   calls: Map<Root, Visit> = Map(),
   inner: Map<Root, List<Ref>> = Map(),    // what may be read whenever this thing is
   reading: Set<Root> = Set(),             // those that the current line is reading already
-  pending: Map<Origin, Pending> = Map(),  // the generators that may be filters, and were kept
+  pending: Map<Origin, Pending> = Map(),  // the generators that may be filters, and are read later
   started: Set<Root> = Set(),
 }
 
@@ -53,7 +53,7 @@ fn Checker.resume(edit self, things: [Ref], site: Site) {
   if found.is_empty() or @is_idle() { return }
   roots = found.filter(root => @shared.later.reading.add(root))
   for root in roots {
-    @take_effects(@walk_aside(copy @shared.later.calls[root]), site)
+    @take_effects(@preview(copy @shared.later.calls[root]), site)
   }
 
   for root in roots { @shared.later.reading.swap_remove(root) }

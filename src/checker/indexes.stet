@@ -73,7 +73,7 @@ fn Checker.indexed_passes(edit self, iteration: syntax.Iteration, stream: Stream
     list = @find_part(owner) else @load(owner)
     items = @view_at(indexes, key, list, iteration.source.site)
     name = Origin.named(@shared.table.term(indexed.list))
-    @state.value(items).watched.add(name)
+    @state.value(items).iterated.add(name)
     passes.push(Pass { items, indexed })
   }
 
@@ -82,9 +82,9 @@ fn Checker.indexed_passes(edit self, iteration: syntax.Iteration, stream: Stream
 
 // An iterator over the list's items at these indexes, which are sorted by `key`.
 fn Checker.view_at(edit self, indexes: Temp, key: Key, list: Temp, site: Site) -> Temp {
-  Value { known: places, signs, watched, .. } = copy @state.value(indexes)
+  Value { known: places, signs, iterated, .. } = copy @state.value(indexes)
   view = @view_of(list, site)
-  @state.value(view).watched.add_all(watched)
+  @state.value(view).iterated.add_all(iterated)
   if key.is_descending {
     @learn(view, @known(view).map(order => order.reversed()), site, :reversed)
   }

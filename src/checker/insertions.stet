@@ -102,12 +102,12 @@ fn Checker.without_spot(edit self, value: Temp) -> Temp {
   @state.hold(Value { ..@state.value(value), bookmark: none })
 }
 
-// Any other code may run from here, and can add to a list without losing its order. On the side,
+// Any other code may run from here, and can add to a list without losing its order. In a preview,
 // that includes the caller, whose lists aren't told from the function's own.
 fn Checker.note_suspended(edit self) {
-  is_aside = @is_preview()
+  is_preview = @is_preview()
   reachable = @state.searched_lists().filter(list => {
-    is_aside or @shared.graph.sources(list).any(source => @is_kept(source, []))
+    is_preview or @shared.graph.sources(list).any(source => @is_held_outside(source, []))
   })
 
   @state.end_editions(list => reachable.has(list.refs))
@@ -117,7 +117,7 @@ fn Checker.note_suspended(edit self) {
 fn Checker.outdate_bookmarks(edit self, edited: Edited, site: Site) {
   if not @state.has_bookmarks() { return }
 
-  // A walk on the side otherwise leaves its paths to the caller.
+  // A preview otherwise leaves its paths to the caller.
   if @is_preview() { @outdate_places(edited, site) }
   Edited { thing, how } = edited
   if how is not :set(:attribute(_)) {

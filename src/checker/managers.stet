@@ -66,7 +66,7 @@ fn Checker.preview_specials(edit self, manager: [Ref], titles: [Str], site: Site
   methods = titles.flat_map(title => @methods_for(manager, title))
   shield = @shield(methods, is_followed: false)
   results = methods.flat_map(method => {
-    @preview(@visit(method, @things_for(method, manager, []), site))
+    @apply_preview(@visit(method, @things_for(method, manager, []), site))
   })
 
   @unshield(shield)

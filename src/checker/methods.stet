@@ -100,7 +100,7 @@ fn Checker.preview_own(
   site: Site,
 ) -> List<Ref> {
   refs = copy @state.value(receiver).refs
-  var effects = @walk_aside(@visit(method.site, copy things, site))
+  var effects = @preview(@visit(method.site, copy things, site))
   if @state.value(receiver).object()?.is_unfinished == true {
     effects.edits.retain(edited => edited.thing.refs != refs)
     @state.rebind_parts(receiver, site, edit @history, _ => true)
@@ -108,7 +108,7 @@ fn Checker.preview_own(
     @skip(method.site, site)
   }
 
-  // The walk doesn't follow the object into the code that it's handed on to.
+  // The preview doesn't follow the object into the code that it's handed on to.
   if not effects.is_whole {
     @lose_fields(receiver, site)
   } else if not effects.own.is_empty() {

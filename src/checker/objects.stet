@@ -162,11 +162,11 @@ fn Checker.is_field(self, holder: Temp, title: Str) -> Bool {
 }
 
 fn Checker.field_of(edit self, holder: Temp, field: Text, site: Site) -> Temp {
-  @part_at(holder, :attribute(field)) else @meet_field(holder, field, site)
+  @part_at(holder, :attribute(field)) else @load_field_first(holder, field, site)
 }
 
 // Gives a field that hasn't been assigned the value that it had all along.
-fn Checker.meet_field(edit self, holder: Temp, field: Text, site: Site) -> Temp {
+fn Checker.load_field_first(edit self, holder: Temp, field: Text, site: Site) -> Temp {
   Value { refs, shape, .. } = copy @state.value(holder)
   part = @arrival(site)
   @state.value(part).refs = links.inside(refs, [:attribute(field)])
@@ -181,11 +181,11 @@ fn Checker.meet_field(edit self, holder: Temp, field: Text, site: Site) -> Temp 
     @give_kept(part, kept, object.name)
   }
 
-  @keep_field(holder, field, part, site)
+  @put_field(holder, field, part, site)
   @part_at(holder, :attribute(field)) else panic("it was just put there")
 }
 
-fn Checker.keep_field(edit self, holder: Temp, field: Text, value: Temp, site: Site) {
+fn Checker.put_field(edit self, holder: Temp, field: Text, value: Temp, site: Site) {
   if @state.value(holder).is_shared { @state.share(value) }
   @state.tag(value, :stored(@context, site, :attribute(field)))
   @state.put_part(holder, :at(:attribute(field)), value)
@@ -205,7 +205,7 @@ fn Checker.set_field(edit self, holder: Temp, field: Text, value: Temp, site: Si
   @put_refs(refs, [:attribute(field)], copy @state.value(value).refs)
   thing = Thing { refs, is_new: is_new or object.is_unfinished }
   @apply(Edited { thing, how: :set(:attribute(field)) }, site, holder)
-  @keep_field(holder, field, value, site)
+  @put_field(holder, field, value, site)
   @may_raise(site)
 }
 

@@ -1,7 +1,7 @@
 // Finds the values that other values hold, however the script names their holder.
 part of checker
 
-// The value that a path has, if it has been met. Nothing is run.
+// The value that a path has, if it has been loaded. Nothing is run.
 fn Checker.find(edit self, path: Expr) -> Temp? {
   @find_part(path) else @state.load(try @slot_of(path))
 }

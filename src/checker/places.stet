@@ -63,7 +63,7 @@ fn Checker.load(edit self, expr: Expr) -> Temp {
 
   if @copying_at(expr, slot) is some(copying) { return @read_copy(expr, slot, copying) }
   is_first = @state.peek(slot) is none
-  temp = @state.load(slot) else @meet(expr, slot)
+  temp = @state.load(slot) else @load_first(expr, slot)
   if slot is not :local(_) { @recall_table(expr, temp, is_first) }
   @note_loaded(slot)
   @reread(temp)
@@ -77,7 +77,7 @@ fn Checker.reread(edit self, value: Temp) {
 }
 
 // Gives a slot that hasn't been assigned the value that it had all along.
-fn Checker.meet(edit self, expr: Expr, slot: Slot) -> Temp {
+fn Checker.load_first(edit self, expr: Expr, slot: Slot) -> Temp {
   temp = @arrival(expr.site)
   @state.value(temp).origins = named(@last_name(expr))
   @state.value(temp).is_taken = expr.form is :index(_, _)
@@ -196,7 +196,7 @@ fn Checker.assign(edit self, target: Expr, value: Temp) {
     else => panic("Python only assigns to these")
   }
 
-  // A path whose value has no order isn't watched for changes under its holder's other names.
+  // A path whose value has no order isn't checked for changes under its holder's other names.
   if @slot_of(target) is some(slot) { @bind_slot(slot, @without_spot(value), @last_name(target)) }
   @may_raise(target.site)
 }

@@ -1,19 +1,20 @@
-// A call that isn't followed, such as a method's, still changes things. Its function is walked on
-// the side, only to learn what it changes and returns.
+// A call that isn't followed, such as a method's, still changes things. Its function is previewed:
+// a helper runs it with no orders known, only to learn what it changes and returns.
 part of checker
 
-// A method's name may stand for many methods, so walks multiply with each level. Those below this
-// depth are counted apart, as callbacks are, so that they can't use up the calls of the ones above.
+// A method's name may stand for many methods, so previews multiply with each level. Those below
+// this depth are counted apart, as callbacks are, so that they can't use up the calls of the
+// others.
 const near_depth = 3
 
 // How many calls are looked into beneath one, while no list has an order to lose.
 const max_idle_calls = 8
 
-// A walk on the side takes about as long as looking at this many of the graph's edges.
+// A preview takes about as long as looking at this many of the graph's edges.
 const preview_effort = 300
 
 data Preview {
-  functions: List<Site>,  // those that are being walked on the side
+  functions: List<Site>,  // those that are being previewed
   is_idle: Bool = false,
   is_far: Bool = false,  // Its calls are among those that are counted apart.
   far_calls: Size = 0,   // how many of those there have been, if it isn't
@@ -36,9 +37,9 @@ data Visit {
   is_indirect: Bool = false,  // It's other code that makes the call, or that goes on with it.
 }
 
-// What a walk on the side found.
+// What a preview found.
 data Effects {
-  is_whole: Bool = false,  // It's false if the function couldn't be walked.
+  is_whole: Bool = false,  // It's false if the function couldn't be previewed.
   results: List<Ref> = [],
   is_container: Bool = false,  // The result is sure to be one of Python's own containers.
   reordered: List<(List<Ref>, Order)> = [],
@@ -95,7 +96,7 @@ fn Checker.is_bound(self, method: Function, owner: Expr, call: Call) -> Bool {
 
 // The call's arguments have been worked out already.
 fn Checker.preview_call(edit self, function: Site, call: Call, site: Site) -> List<Ref> {
-  @preview(@visit(function, @things_given(function, call), site))
+  @apply_preview(@visit(function, @things_given(function, call), site))
 }
 
 fn Checker.things_given(edit self, function: Site, call: Call) -> List<Thing?> {
@@ -121,9 +122,9 @@ fn Checker.packed(edit self, function: Site, parameters: [syntax.Parameter], cal
   Thing { refs, is_new: false }
 }
 
-// Returns the things that the call may give.
-fn Checker.preview(edit self, visit: Visit) -> List<Ref> {
-  effects = @walk_aside(visit)
+// Previews the call and takes its effects. Returns the things that it may give.
+fn Checker.apply_preview(edit self, visit: Visit) -> List<Ref> {
+  effects = @preview(visit)
   @take_effects(effects, visit.site)
   effects.results
 }
@@ -152,17 +153,18 @@ fn Checker.take_effects(edit self, effects: Effects, site: Site) {
   for edited in effects.edits { @apply(edited, site) }
 }
 
-fn Checker.walk_aside(edit self, visit: Visit) -> Effects {
+// Taking the effects is up to the caller.
+fn Checker.preview(edit self, visit: Visit) -> Effects {
   outer = copy (@previewing()?.functions else [])
   if @shared.graph.is_tangled() { return Effects {} }
   @shared.graph.spend(preview_effort)
   if outer.has(visit.function) { return Effects {} }
 
-  if @names.program.functions[visit.function].kind is :direct { return @walk(visit, outer) }
+  if @names.program.functions[visit.function].kind is :direct { return @run_preview(visit, outer) }
 
   // Making one generator doesn't start the others that it's going to read.
   started = copy @shared.later.started
-  var effects = @walk(visit, outer)
+  var effects = @run_preview(visit, outer)
   if not @shared.later.reading.has(
     paused(@context_of(visit.context, visit.site), visit.function).root
   ) {
@@ -173,8 +175,8 @@ fn Checker.walk_aside(edit self, visit: Visit) -> Effects {
   effects
 }
 
-// `outer` are the functions that are being walked on the side already.
-fn Checker.walk(edit self, visit: Visit, outer: [Site]) -> Effects {
+// `outer` are the functions that are being previewed already.
+fn Checker.run_preview(edit self, visit: Visit, outer: [Site]) -> Effects {
   // With no order to lose, all that matters is what the function puts and returns.
   is_idle = @is_idle()
   start = if is_idle { max_calls_beneath - max_idle_calls } else { 0 }
@@ -200,15 +202,15 @@ fn Checker.walk(edit self, visit: Visit, outer: [Site]) -> Effects {
     kept: @previewing()?.kept else if @is_survey() { @keeps.wanted } else { Set() },
   })
 
-  var walker = Checker(program, @plan, copy @orderings, purpose)
-  walker.calls.running.add(function.scope)
-  walker.context = visit.context
-  walker.calls.beneath = calls_beneath + 1
-  result = @with_helper(edit walker, (edit helper) => helper.run_visit(function, visit))
-  :preview(preview) = walker.purpose else panic("it was made with one")
+  var previewer = Checker(program, @plan, copy @orderings, purpose)
+  previewer.calls.running.add(function.scope)
+  previewer.context = visit.context
+  previewer.calls.beneath = calls_beneath + 1
+  result = @with_helper(edit previewer, (edit helper) => helper.run_visit(function, visit))
+  :preview(preview) = previewer.purpose else panic("it was made with one")
   if edit @purpose is :preview(own) {
-    own.far_calls = if goes_far { walker.calls.beneath } else { preview.far_calls }
-    if not goes_far { @calls.beneath = walker.calls.beneath }
+    own.far_calls = if goes_far { previewer.calls.beneath } else { preview.far_calls }
+    if not goes_far { @calls.beneath = previewer.calls.beneath }
   }
 
   @note_put(preview.put.keys())
@@ -221,8 +223,8 @@ fn Checker.walk(edit self, visit: Visit, outer: [Site]) -> Effects {
 
   Effects {
     is_whole: true,
-    is_container: walker.state.value(result).kind is :container,
-    results: walker.state.value(result).refs,
+    is_container: previewer.state.value(result).kind is :container,
+    results: previewer.state.value(result).refs,
     reordered: preview.reordered.filter_map((refs, order) => {
       if refs == own { none } else { (refs, order else Order {}) }
     }),
@@ -264,13 +266,13 @@ fn Checker.note_pause(edit self, scope: Scope) {
   }
 }
 
-// Whether no list has an order to lose. On the side, that goes by the line that the walk is for.
+// Whether no list has an order to lose. In a preview, that goes by the line that it's made for.
 fn Checker.is_idle(self) -> Bool {
   if @purpose is :preview(preview) { return preview.is_idle }
   not @has_order_to_lose() and @state.ordered_where(_ => true).is_empty()
 }
 
-// For the caller, if this is a walk on the side. Only a sort makes up for an earlier change.
+// For the caller, if this is a preview. Only a sort makes up for an earlier change.
 // Where paths meet, one that left the list alone has no say.
 fn Checker.note_reordered(edit self, refs: [Ref], order: Order, event: Event) {
   :preview(preview) = edit @purpose else return
@@ -281,8 +283,8 @@ fn Checker.note_reordered(edit self, refs: [Ref], order: Order, event: Event) {
 
   is_one_list = refs.all(ref => ref.path.all(link => link.name() is not none))
   earlier = if event is :sorted and is_one_list { none } else { @state.peek(slot)?.known.likely }
-  kept = if earlier is some(before) { before.common(order) } else { copy order }
-  @state.bind(slot, @fresh(function.site, :plain, kept))
+  left = if earlier is some(before) { before.common(order) } else { copy order }
+  @state.bind(slot, @fresh(function.site, :plain, left))
 }
 
 fn argument_for(parameter: syntax.Parameter, number: Int, call: Call) -> Expr? {

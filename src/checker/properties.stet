@@ -87,25 +87,26 @@ fn Checker.makes_anew(edit self, getter: syntax.Getter, path: [Link]) -> Bool {
   function = @function_named(getter.function) else return false
   if @scenes.anew.get((function, copy path)) is some(known) { return known }
 
-  // It's walked with nothing known, so each list that's seen to be built is one that it builds.
+  // It's previewed with nothing known, so each list that's seen to be built is one that it builds.
   program = @names.program
-  var walker = Checker(@names.program, @plan, copy @orderings, :preview(Preview { functions: [] }))
-  effects = walker.walk_aside(walker.visit(function, [], function))
+  var previewer =
+    Checker(@names.program, @plan, copy @orderings, :preview(Preview { functions: [] }))
+  effects = previewer.preview(previewer.visit(function, [], function))
   renewed = renewed_fields(program.functions[function])
-  is_anew = walker.shared.graph.sources(links.inside(effects.results, path)).any(list => {
+  is_anew = previewer.shared.graph.sources(links.inside(effects.results, path)).any(list => {
     // One that's empty, as in `self.rows or []`, is in every order.
     list.root is :built(_, _)
       and list.path.is_empty()
-      and (effects.is_container or walker.shared.graph.may_hold_things(list))
-      and not walker.is_kept(list, renewed)
+      and (effects.is_container or previewer.shared.graph.may_hold_things(list))
+      and not previewer.is_held_outside(list, renewed)
   })
 
   @scenes.anew[(function, copy path)] = is_anew
   is_anew
 }
 
-// Whether the list is still held once the walk is over, by anything but the `renewed` fields.
-fn Checker.is_kept(edit self, list: Ref, renewed: [Link]) -> Bool {
+// Whether something that outlasts this run holds the list, other than the `renewed` fields.
+fn Checker.is_held_outside(edit self, list: Ref, renewed: [Link]) -> Bool {
   @shared.graph.routes([list], _ => true).any(route => match route.root {
     :given(_) => not (route.path.first() is some(field) and renewed.has(field))
     :named(variable) => @names.program.binding(variable) == :remote
@@ -165,7 +166,7 @@ fn Checker.property_values(edit self, expr: Expr, owner: Expr, title: Str) -> Li
   shield = @shield(getters.keys(), is_followed: false)
   for getter in getters {
     // It may fill a cache that a key reads, so its edits only count for where a path leads.
-    var effects = @walk_aside(@visit(getter, copy things, expr.site))
+    var effects = @preview(@visit(getter, copy things, expr.site))
     for edited in replace(edit effects.edits, Set()) { @outdate_places(edited, expr.site) }
     @take_effects(effects, expr.site)
     values.append(effects.results)
@@ -182,7 +183,7 @@ fn Checker.preview_setters(edit self, target: Expr, owner: Expr, title: Str, val
   shield = @shield(setters, is_followed: false)
   for setter in setters {
     things: List<Thing?> = [@thing_of(owner), Thing { refs: copy value, is_new: false }]
-    _ = @preview(@visit(setter, things, target.site))
+    _ = @apply_preview(@visit(setter, things, target.site))
   }
 
   @unshield(shield)

@@ -45,9 +45,9 @@ fn Checker.partial(edit self, call: Call, site: Site) -> Temp {
   if found.is_empty() { return result }
 
   for at in 1..arguments.size {
-    kept = @bound_variable(arguments[at], @context)
-    @names.arguments[kept] = @names.meaning(arguments[at])
-    @state.bind(:local(kept), values[at])
+    bound = @bound_variable(arguments[at], @context)
+    @names.arguments[bound] = @names.meaning(arguments[at])
+    @state.bind(:local(bound), values[at])
   }
 
   @state.value(result).choices = found
@@ -131,13 +131,13 @@ fn Checker.recall(edit self, argument: Expr, choice: Choice, is_key: Bool) -> Ex
     }
   }
 
-  kept = @bound_variable(argument, context)
-  meaning = copy @names.arguments.get(kept) else :unknown
+  bound = @bound_variable(argument, context)
+  meaning = copy @names.arguments.get(bound) else :unknown
   is_same = if meaning is :unknown {
-    @state.load(:local(kept)) is some(value) and @still_gives(argument, value)
+    @state.load(:local(bound)) is some(value) and @still_gives(argument, value)
   } else {
     @names.meaning(argument) == meaning
   }
 
-  if is_same { argument } else { Expr { ..argument, form: :variable(kept) } }
+  if is_same { argument } else { Expr { ..argument, form: :variable(bound) } }
 }

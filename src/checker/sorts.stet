@@ -150,7 +150,7 @@ fn Checker.after_insertion(self, list: Temp, keys: [Key]) -> Known {
   }
 }
 
-// A walk on the side doesn't know the list's order, and its caller keeps no more than it had.
+// A preview doesn't know the list's order, and its caller keeps no more than it had.
 fn Checker.order_for_insertion(self, list: Temp) -> Order {
   if not @is_preview() { @known(list).likely } else { order.trivial }
 }
@@ -169,7 +169,7 @@ fn Checker.group(edit self, arguments: Arguments, site: Site) -> (Temp, Sorting,
 }
 
 // A grouping that isn't looped over at once only reads its list later, so it's judged again then.
-fn Checker.kept_grouping(edit self, arguments: Arguments, site: Site) -> Temp {
+fn Checker.delayed_grouping(edit self, arguments: Arguments, site: Site) -> Temp {
   (list, _, use) = @group(arguments, site)
   @state.bind(made_up_slot(:delayed_argument(@context, site, "iterable")), list)
   @evaluated.groupings[(@context, site)] = use

@@ -61,6 +61,6 @@ fn Checker.survey_result(edit self, keep: Keep) {
   result = @run_body(function, function.site)
 
   // An iterator's order would rest on a list that the caller doesn't know of.
-  if not @state.value(result).watched.is_empty() { @state.move(result, @arrival(function.site)) }
+  if not @state.value(result).iterated.is_empty() { @state.move(result, @arrival(function.site)) }
   if @state.reach is not :unreachable { @note_first(keep, result, function.site) }
 }

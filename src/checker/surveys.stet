@@ -95,7 +95,7 @@ fn Checker.survey_round(edit self, keeps: [Keep]) -> Bool {
   var is_cut = @survey().aliases != aliases
   for keep, order in copy @survey().left {
     if order == @keeps.kept[keep].order { continue }
-    @keep(keep, order)
+    @set_kept_order(keep, order)
     is_cut = true
   }
 
@@ -147,7 +147,7 @@ fn Checker.may_spoil(self, scope: Scope, spoilers: Map<Keep, Set<Scope>>) -> Boo
 }
 
 // Gives it a step of its own, by which a search that fails can find what spoiled it.
-fn Checker.keep(edit self, keep: Keep, order: Order) {
+fn Checker.set_kept_order(edit self, keep: Keep, order: Order) {
   edit kept = @keeps.kept[keep]
 
   // A list that starts empty gets its order from the first line that fills it.
@@ -189,7 +189,7 @@ fn Checker.survey_constructor(edit self, class: Scope, keeps: [Keep]) {
       and not given.has(name)
       and program.lineage(class)
         .all(base => program.binding(Variable { scope: base, name }) is none)
-    if is_absent { @keep_field(own, name, @constant_none(site), site) }
+    if is_absent { @put_field(own, name, @constant_none(site), site) }
   }
 
   if constructor is :missing {
@@ -213,7 +213,7 @@ fn Checker.note_first(edit self, keep: Keep, list: Temp, site: Site) {
     @survey().left[keep] = @survey().left[keep].common(order)
   } else {
     @keeps.kept[keep] = Kept { order, step: first, first }
-    @keep(keep, order)
+    @set_kept_order(keep, order)
   }
 }
 

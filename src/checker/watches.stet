@@ -138,7 +138,7 @@ fn Checker.watch(edit self, value: Temp) {
     is_first = not @survey().watches.has(list)
     watch = @watch_list(list, keeps) else continue
     found = @state.value(value)
-    if not refs.has(list) or not found.watched.is_empty() or found.tags.has(:watched(list)) {
+    if not refs.has(list) or not found.iterated.is_empty() or found.tags.has(:watched(list)) {
       continue
     }
 

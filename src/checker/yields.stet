@@ -33,7 +33,7 @@ fn Checker.generate(
   // The generators that it's given only run when it's read.
   inner = @paused_among(@all_refs(call))
   held_back = inner.filter(root => @shared.later.reading.add(root))
-  effects = @walk_aside(@visit(function.site, @things_given(function.site, call), site))
+  effects = @preview(@visit(function.site, @things_given(function.site, call), site))
   for root in held_back { @shared.later.reading.swap_remove(root) }
 
   for label, argument in arguments { @lend_argument(argument, values[label], effects, site) }
@@ -51,7 +51,7 @@ fn Checker.generate(
     @unseen(site)
   }
 
-  if not is_consumed { @keep_pending(pending, values) }
+  if not is_consumed { @delay_call(pending, values) }
   result
 }
 
@@ -104,7 +104,7 @@ fn Checker.pending(self, function: Function, arguments: Arguments, site: Site) -
   }
 }
 
-fn Checker.keep_pending(edit self, pending: Pending, values: Map<Text, Temp>) {
+fn Checker.delay_call(edit self, pending: Pending, values: Map<Text, Temp>) {
   if @is_preview() { return }
   for label, value in values {
     @state.bind(made_up_slot(:delayed_argument(pending.context, pending.site, label)), value)
@@ -220,25 +220,25 @@ fn Checker.note_loaded(edit self, slot: Slot) {
 
 fn Checker.note_part_loaded(edit self, part: Temp) {
   value = @state.value(part)
-  if edit @trial is some(trial) { trial.parts.add_all(value.origins.union(value.watched)) }
+  if edit @trial is some(trial) { trial.parts.add_all(value.origins.union(value.iterated)) }
 }
 
 // The generator only has the order that was found until one of the lists that it reads is changed.
 fn Checker.take_order(edit self, result: Temp, found: Value, trial: Trial, arguments: [Temp]) {
-  var read = arguments.map(argument => @state.value(argument)), watched = copy trial.parts
+  var read = arguments.map(argument => @state.value(argument)), iterated = copy trial.parts
   if edit @trial is some(outer) { outer.parts.add_all(trial.parts) }
   for slot in trial.loaded {
     value = copy @state.peek(slot) else continue
     @note_loaded(slot)
-    if value.has_order() { watched.add(:named(@term_of(slot))) }
+    if value.has_order() { iterated.add(:named(@term_of(slot))) }
     read.push(value)
   }
 
   var is_filter = trial.is_filter and trial.parts.has_any(trial.sources)
   for value in read {
-    is_source = value.origins.union(value.watched).has_any(trial.sources)
+    is_source = value.origins.union(value.iterated).has_any(trial.sources)
     is_filter = is_filter or (is_source and trial.is_filter)
-    if is_source or value.has_order() { watched.add_all(value.origins.union(value.watched)) }
+    if is_source or value.has_order() { iterated.add_all(value.origins.union(value.iterated)) }
   }
 
   // Any other generator is just a source of items in no known order.
@@ -246,7 +246,7 @@ fn Checker.take_order(edit self, result: Temp, found: Value, trial: Trial, argum
   edit value = @state.value(result)
   value.known = found.known
   value.step = found.step
-  value.watched = watched
+  value.iterated = iterated
 }
 
 fn Checker.term_of(edit self, slot: Slot) -> Term {
@@ -293,7 +293,7 @@ fn Checker.note_yielded(edit self, name: Expr, list: Temp, value: Expr, given: T
 
   edit trial = @trial else panic("only a trial binds what's yielded")
   if source is some(items) {
-    trial.sources.add_all(@state.value(items).origins.union(@state.value(items).watched))
+    trial.sources.add_all(@state.value(items).origins.union(@state.value(items).iterated))
   } else {
     trial.is_filter = false
   }

@@ -1,5 +1,5 @@
-// The lists of a dict. One under a constant key has a Value of its own once it's met, and one more
-// Value says what's true of each of the rest.
+// The lists of a dict. One under a constant key has a Value of its own once it's loaded, and one
+// more Value says what's true of each of the rest.
 part of state
 
 // The list under a constant key that has no piece yet.
@@ -73,7 +73,7 @@ pub fn State.is_nameless(self, temp: Temp) -> Bool {
   list = @value(temp)
   kin = list.kin()
   list.is_new
-    and list.watched.is_empty()
+    and list.iterated.is_empty()
     and not @slots.any((_, id) => @values[id].origins.has_any(kin))
     and not @values.any(value => value.parts.any((_, id) => @values[id].origins.has_any(kin)))
 }
@@ -90,7 +90,7 @@ pub fn State.entries_being_filled(edit self, temp: Temp) -> List<(Temp, Value)> 
       and not value.tags.has_any(list.tags)
       and not value.apart.has_any(list.tags)
     is_filled = value.is_empty or value.fill is not none
-    if is_other and is_filled and value.watched.is_empty() and value.origins.has_any(kin) {
+    if is_other and is_filled and value.iterated.is_empty() and value.origins.has_any(kin) {
       found.push((@hold_id(id), value))
     }
   }

@@ -22,7 +22,7 @@ pub fn State.put_part(edit self, holder: Temp, piece: Piece, part: Temp) {
 fn State.expose_fields(edit self, holder: ValueId) {
   for piece, id in copy @values[holder].parts {
     :at(:attribute(name)) = piece else continue
-    @values[id].origins.add(:kept_as(name))
+    @values[id].origins.add(:tracked_as(name))
     @share_id(id, false)
   }
 }
@@ -138,7 +138,7 @@ fn State.paired_parts(
   paired
 }
 
-// What the holder has at a piece that has only been met on another path, where it's `theirs`.
+// What the holder has at a piece that has only been loaded on another path, where it's `theirs`.
 fn State.stand_in(
   edit self,
   holder: Value,
@@ -149,7 +149,7 @@ fn State.stand_in(
 ) -> ValueId? {
   :at(link) = piece else return none
   if not link.is_attribute() { return @add(try @new_entry(holder, link)) }
-  id = @add_unmet(theirs, site, edit history)
+  id = @add_unloaded(theirs, site, edit history)
   @values[id].may_be(links.inside(holder.refs, [link]))
   id
 }
