@@ -24,6 +24,7 @@ part checker/managers
 part checker/methods
 part checker/objects
 part checker/owners
+part checker/partials
 part checker/parts
 part checker/places
 part checker/previews

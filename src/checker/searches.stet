@@ -1,143 +1,109 @@
-// A search that's chosen by a condition, or called through `partial`, is checked at the final call.
+// The calls that rely on an order: searches, `insort` and groupings.
 part of checker
 
-// `value` is what a name gave. Each use of one gets a value of its own, which says where it's
-// written.
-fn Checker.with_choices(edit self, name: Expr, value: Temp) -> Temp {
-  own = choices.of_library(name, @names)
-  found = if own.is_empty() {
-    choices.named_at(@state.value(value).choices, name.site)
-  } else {
-    own
+fn Checker.search(edit self, function: Str, arguments: Arguments, site: Site) -> Temp {
+  list = @evaluate(arguments["a"])
+  for label, argument in arguments {
+    if label is not "a" | "key" { @glance(argument) }
   }
 
-  if found.is_empty() { return value }
-  @state.hold(Value { ..@state.value(value), choices: found })
-}
-
-// Works out what's called, and returns the searches that it may be.
-fn Checker.choices_for(edit self, callee: Expr) -> Choices {
-  if @names.variable_of(callee) is some(variable) {
-    @glance(callee)
-    return @state.peek(@slot_of_variable(variable))?.choices
-      else @shared.assigned.of(callee, @names)
-  }
-
-  if callee.form is :index(_, _) {
-    @glance(callee)
-    return []
-  }
-
-  @state.value(@evaluate(callee)).choices
-}
-
-fn Checker.partial(edit self, call: Call, site: Site) -> Temp {
-  arguments = all_arguments(call)
-  values = arguments.map(argument => @evaluate(argument))
-  found = if call.arguments.is_empty() {
-    []
-  } else {
-    choices.bound(@state.value(values[0]).choices, call, @context)
-  }
-
-  is_search = not found.is_empty() and not found.has(none)
-  result = if is_search { @arrival(site) } else { @hand_values(arguments, values, site) }
-  if found.is_empty() { return result }
-
-  for at in 1..arguments.size {
-    bound = @bound_variable(arguments[at], @context)
-    @names.arguments[bound] = @names.meaning(arguments[at])
-    @state.bind(:local(bound), values[at])
-  }
-
-  @state.value(result).choices = found
-  result
-}
-
-// Holds an argument that `partial` has bound, and is shown as that's written if it's a path.
-fn Checker.bound_variable(self, argument: Expr, context: Int) -> Variable {
-  writer = Writer { names: Names { program: @names.program }, is_as_written: true }
-  written = if is_path(argument) { writer.formula(argument)?.text else "" } else { "" }
-  MadeUp.bound_argument(context, argument.site, written).variable()
-}
-
-// Where a call of it isn't checked, a `partial` of `insort` is as good as the list's own `insert`.
-fn Checker.note_inserter(edit self, result: Temp) {
-  for choice in copy @state.value(result).choices {
-    Choice { call, .. } = choice else continue
-    :library(full_name) = @names.meaning(call.callee) else continue
-    if library.role_of(full_name) is not some(:insort) { continue }
-    list = call.arguments.first()
-      else call.keywords.first_where(keyword => keyword.label == "a")?.value
-      else continue
-    @may_give(result, @inside(list, [:attribute("insert")]))
-  }
-}
-
-// Each choice is a path of its own. A list that suits none of them is only reported for the first.
-fn Checker.call_chosen(
-  edit self,
-  found: Choices,
-  call: Call,
-  is_consumed: Bool,
-  site: Site,
-) -> Temp {
+  Sorting { keys, is_pure } = @key_for(list, arguments, site)
+  need = Need { keys: @places_searched(arguments) else keys }
+  @rely_on(@use_of(function, arguments["a"], need, site), list)
+  if not is_pure { @unseen(site) }
   result = @fresh(site, :plain)
-  start = copy @state
-  var done = @no_path()
-  for choice in found {
-    @state = start
-    value = if choice is some(search) {
-      @evaluate(Expr { site, form: :call(@whole_call(search, call)) }, is_consumed)
-    } else {
-      @unknown_call(call, site)
-    }
-
-    // What `partial` has bound may no longer be what it's written as.
-    is_bound = choice is some(search)
-      and (search.call.arguments.size > 1 or search.call.keywords.any(own => own.label == "x"))
-    @state.move(result, if is_bound { @without_spot(value) } else { value })
-    _ = done.merge(replace(edit @state, State.new()), site, edit @history)
-  }
-
-  @state = done
+  @note_found(result, list, arguments, keys, need)
   result
 }
 
-// The call of the library's function that's made in the end.
-fn Checker.whole_call(edit self, choice: Choice, last: Call) -> Call {
-  arguments = choice.call.arguments.map(argument => @recall(argument, choice, is_key: false))
-  keywords = choice.call.keywords.map(keyword => syntax.Keyword {
-    label: keyword.label,
-    value: @recall(keyword.value, choice, is_key: keyword.label == "key"),
-  })
-
-  choices.joined(Call { callee: choice.call.callee, arguments, keywords }, last)
+// A search of tuples for one such as `(day,)` only compares as many places as that has.
+fn Checker.places_searched(edit self, arguments: Arguments) -> List<Key>? {
+  :tuple(places, _) = arguments["x"].form else return none
+  if arguments.has("key") or places.any(place => place.form is :starred(_)) { return none }
+  List.filled_by(places.size, at => Key { term: @shared.table.term(formulas.item.at(at)) })
 }
 
-// An expression for the value that an argument had when it was bound. That's the argument as it's
-// written, where it can be, so that a key is still the same as its other spellings.
-fn Checker.recall(edit self, argument: Expr, choice: Choice, is_key: Bool) -> Expr {
-  is_as_written = argument.form is :tuple(_, _) | :starred(_) or (is_key and not is_path(argument))
-  if is_as_written { return argument }
-  context = choice.contexts.get(argument.site) else {
-    // Nothing says what a name held then, unless it never holds anything else.
-    is_settled = @path_of(argument) is some(path)
-      and path.variables.all(variable => @names.program.binding(variable) is none | some(:once(_)))
-    return if is_settled or is_key or @is_preview() {
-      argument
-    } else {
-      Expr { ..argument, form: :unknown }
+fn Checker.insort(edit self, function: Str, arguments: Arguments, site: Site) -> Temp {
+  name = arguments["a"]
+  list = @evaluate(name)
+  for label, argument in arguments {
+    if label is not "a" | "key" { @store(argument) }
+  }
+
+  Sorting { keys, is_pure } = @key_for(list, arguments, site)
+  @rely_on(@use_of(function, name, Need { keys }, site), list)
+  is_partial = arguments.has("lo") or arguments.has("hi")
+  known = if is_partial { Known {} } else { @after_insertion(list, keys) }
+  @change(name, list, known, Cause { site, event: :inserted })
+  if not is_pure { @unseen(site) }
+  @fresh(site, :plain)
+}
+
+// What's true of the list once an item is put where a search of all of it by `keys` says.
+fn Checker.after_insertion(self, list: Temp, keys: [Key]) -> Known {
+  Known {
+    likely: @shared.table.after_insertion(@order_for_insertion(list), keys),
+    certain: @known(list).certain.after_insertion(keys),
+  }
+}
+
+// A preview doesn't know the list's order, and its caller keeps no more than it had.
+fn Checker.order_for_insertion(self, list: Temp) -> Order {
+  if not @is_preview() { @known(list).likely } else { order.trivial }
+}
+
+fn Checker.group(edit self, arguments: Arguments, site: Site) -> (Temp, Sorting, Use) {
+  list = @evaluate(arguments["iterable"])
+  sorting = @key_for(list, arguments, site)
+  use = @use_of(
+    "groupby",
+    arguments["iterable"],
+    Need { is_grouping: true, keys: sorting.keys },
+    site,
+  )
+  @rely_on(use, list)
+  (list, sorting, use)
+}
+
+// A grouping that isn't looped over at once only reads its list later, so it's judged again then.
+fn Checker.delayed_grouping(edit self, arguments: Arguments, site: Site) -> Temp {
+  (list, _, use) = @group(arguments, site)
+  @state.bind(made_up_slot(:delayed_argument(@context, site, "iterable")), list)
+  @evaluated.groupings[(@context, site)] = use
+  @arrival(site)
+}
+
+// A name that has this value is being used.
+fn Checker.read_groupings(edit self, value: Temp) {
+  for origin in copy @state.value(value).origins {
+    :made(context, site) = origin else continue
+    use = copy @evaluated.groupings.get((context, site)) else continue
+    if @state.load(made_up_slot(:delayed_argument(context, site, "iterable"))) is some(list) {
+      @rely_on(use, list)
     }
   }
+}
 
-  bound = @bound_variable(argument, context)
-  meaning = copy @names.arguments.get(bound) else :unknown
-  is_same = if meaning is :unknown {
-    @state.load(:local(bound)) is some(value) and @still_gives(argument, value)
-  } else {
-    @names.meaning(argument) == meaning
+fn Checker.rely_on(edit self, use: Use, list: Temp) {
+  if not @judges_searches() or @state.reach is not :reachable { return }
+  Value { known, step, .. } = copy @state.value(list)
+  if @shared.table.meets(known.likely, use.need)
+      or @verdicts().unmet.has((@root, @context, use.site)) {
+    return
   }
 
-  if is_same { argument } else { Expr { ..argument, form: :variable(bound) } }
+  (blame, spoiler) = @blame(step, use.need)
+  is_in_method =
+    @calls.frames.last() is some(frame) and @names.program.functions[frame.function].is_method
+  @verdicts().unmet[(@root, @context, use.site)] = Unmet {
+    finding: findings.unmet(use, known.likely, blame, @shared.table),
+    search: use.site,
+    step,
+    spoiler,
+    root: @root,
+    call: @outermost_call(),
+    is_on_self: @own is not none,
+    is_once: is_in_method or @history.is_from_kept(step),
+    is_imported: @is_importing(),
+  }
 }
