@@ -1,6 +1,7 @@
 // Walks through the scripts as Python would run them, carrying what's known of each list's order.
 part checker/aliases
 part checker/branches
+part checker/budgets
 part checker/callbacks
 part checker/callers
 part checker/calls

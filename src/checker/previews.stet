@@ -2,22 +2,13 @@
 // a helper runs it with no orders known, only to learn what it changes and returns.
 part of checker
 
-// A method's name may stand for many methods, so previews multiply with each level. Those below
-// this depth are counted apart, as callbacks are, so that they can't use up the calls of the
-// others.
-const near_depth = 3
-
-// How many calls are looked into beneath one, while no list has an order to lose.
-const max_idle_calls = 8
-
 // A preview takes about as long as looking at this many of the graph's edges.
 const preview_effort = 300
 
 data Preview {
   functions: List<Site>,  // those that are being previewed
   is_idle: Bool = false,
-  is_far: Bool = false,  // Its calls are among those that are counted apart.
-  far_calls: Size = 0,   // how many of those there have been, if it isn't
+  budget: Budget = Budget {},
   edits: Set<Edited> = Set(),
   // the lists from outside that it has changed, and the orders that it has left them in
   reordered: Map<List<Ref>, Order?> = Map(),
@@ -177,67 +168,50 @@ fn Checker.preview(edit self, visit: Visit) -> Effects {
 
 // `outer` are the functions that are being previewed already.
 fn Checker.run_preview(edit self, visit: Visit, outer: [Site]) -> Effects {
-  // With no order to lose, all that matters is what the function puts and returns.
   is_idle = @is_idle()
-  start = if is_idle { max_calls_beneath - max_idle_calls } else { 0 }
-  far_calls = @previewing()?.far_calls else start
-  goes_far = @previewing()?.is_far == false and (outer.size == near_depth or visit.is_indirect)
-  calls_beneath = if outer.is_empty() {
-    start
-  } else if goes_far {
-    far_calls
-  } else {
-    @calls.beneath
-  }
-
-  if calls_beneath >= max_calls_beneath { return Effects {} }
+  (calls, budget) = @budget_for(visit, is_idle) else return Effects {}
+  kept = @previewing()?.kept else if @is_survey() { @keeps.wanted } else { Set() }
+  start = Preview { functions: outer + [visit.function], is_idle, budget, kept }
 
   program = @names.program
   function = program.functions[visit.function]
-  purpose: Purpose = :preview(Preview {
-    functions: outer + [visit.function],
-    is_idle,
-    is_far: goes_far or @previewing()?.is_far == true,
-    far_calls,
-    kept: @previewing()?.kept else if @is_survey() { @keeps.wanted } else { Set() },
-  })
-
-  var previewer = Checker(program, @plan, copy @orderings, purpose)
-  previewer.calls.running.add(function.scope)
-  previewer.context = visit.context
-  previewer.calls.beneath = calls_beneath + 1
+  var previewer = Checker(program, @plan, copy @orderings, :preview(start))
+  previewer.calls.beneath = calls
   result = @with_helper(edit previewer, (edit helper) => helper.run_visit(function, visit))
-  :preview(preview) = previewer.purpose else panic("it was made with one")
-  if edit @purpose is :preview(own) {
-    own.far_calls = if goes_far { previewer.calls.beneath } else { preview.far_calls }
-    if not goes_far { @calls.beneath = previewer.calls.beneath }
-  }
 
-  @note_put(preview.put.keys())
-
+  :preview(found) = take previewer.purpose else panic("it was made with one")
+  @charge(previewer.calls.beneath, found.budget)
+  @note_put(found.put.keys())
   own = if function.is_method and visit.things.first() is some(some(first)) {
     first.refs
   } else {
     []
   }
 
+  found.effects(previewer.state.value(result), own)
+}
+
+// The function has given `result`. `own` is its object, if it's a method.
+fn Preview.effects(take self, result: Value, own: List<Ref>) -> Effects {
   Effects {
     is_whole: true,
-    is_container: previewer.state.value(result).kind is :container,
-    results: previewer.state.value(result).refs,
-    reordered: preview.reordered.filter_map((refs, order) => {
+    is_container: result.kind is :container,
+    results: result.refs,
+    reordered: @reordered.filter_map((refs, order) => {
       if refs == own { none } else { (refs, order else Order {}) }
     }),
-    own: if preview.reordered.has(own) { own } else { [] },
-    edits: preview.edits,
-    assigned: preview.assigned,
-    imported: preview.imported,
-    read: preview.read.into_list(),
+    own: if @reordered.has(own) { own } else { [] },
+    edits: @edits,
+    assigned: @assigned,
+    imported: @imported,
+    read: @read.into_list(),
   }
 }
 
 // Returns what the function gives.
 fn Checker.run_visit(edit self, function: Function, visit: Visit) -> Temp {
+  @context = visit.context
+  @calls.running.add(function.scope)
   for number, parameter in function.parameters {
     value = @unknown_argument(function, parameter)
     if visit.things.get(number) is some(some(thing)) {
