@@ -30,6 +30,7 @@ part checker/parts
 part checker/places
 part checker/previews
 part checker/properties
+part checker/results
 part checker/roots
 part checker/runs
 part checker/scenes
@@ -52,7 +53,7 @@ import ./edits { Change, Depth, Edit, Orderings, Read }
 import ./findings { Finding, Use }
 import ./formulas { Formula, Indexed, Part, Writer }
 import ./history { Blame, Event, History, Step, StepId }
-import ./library
+import ./library { Gives }
 import ./links { Graph, Link, Ref, Root }
 import ./made_up { MadeUp, is_made_up }
 import ./names { Constants, Meaning, Member, Names, Program }
