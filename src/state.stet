@@ -2,6 +2,7 @@
 // Value, so a change reaches them all. Those that only may are told by their origins, and keep just
 // what's true whether or not the change was to them.
 part state/entries
+part state/merging
 part state/parts
 part state/searched
 
@@ -434,181 +435,4 @@ fn stranger(value: Value) -> Value {
   var other = Value { ..value.one(), is_new: value.is_new, kind: :unknown, is_shared: true }
   other.forget_items()
   other
-}
-
-// Keeps only what's true of both states, and returns whether that's less than this one knew.
-pub fn State.merge(
-  edit self,
-  take other: State,
-  site: Site,
-  edit history: History,
-  event: Event = :joined,
-) -> Bool {
-  if other.reach is :unreachable { return false }
-  if @reach is :unreachable {
-    self = other
-    return true
-  }
-
-  if @reach is :unlikely and other.reach is :reachable {
-    _ = other.merge(self, site, edit history)
-    self = other
-    return true
-  }
-
-  var is_changed = @add_places_of(other, site, edit history)
-  _ = other.add_places_of(self, site, edit history)
-  for place, others in other.kept { @kept[place] = others }
-  if @imported != other.imported { is_changed = @merge_imported(other.imported) or is_changed }
-  @end_passes(other.passes.size)
-  other.end_passes(@passes.size)
-  for at, edit pass in @passes {
-    common = pass.common(other.passes[at])
-    is_changed = is_changed or common != pass
-    pass = common
-  }
-
-  // Two names stay one value only if they are on both sides. A local that one side lacks hasn't
-  // been assigned there, so a script that goes on to use it came by the other.
-  var pairs = Map<Pair, ValueId>()
-  for slot, edit id in @slots {
-    id = pairs.get_or_insert((id, other.slots.get(slot)), pairs.size)
-  }
-
-  for slot, id in other.slots {
-    if not @slots.has(slot) { @slots[slot] = pairs.get_or_insert((none, id), pairs.size) }
-  }
-
-  @temps.truncate(other.temps.size)
-  for at, edit id in @temps { id = pairs.get_or_insert((id, other.temps[at]), pairs.size) }
-
-  var values = List<Value>(), is_used = Set<ValueId>()
-  values.reserve(pairs.size)
-  uses = if other.has_holders() { [] } else { other.uses() }
-  var depths = List.filled(pairs.size, 0)
-  @part_count = 0
-  while values.size < pairs.size {
-    (pair, depth) = (copy pairs.key_at(values.size), copy depths[values.size])
-
-    // Most values are the same on both sides, and needn't be copied if only this pair reads them.
-    if pair is (some(mine), some(theirs))
-        and other.reach == @reach
-        and @values[mine].shape is none
-        and @values[mine] == other.values[theirs] {
-      is_changed = not is_used.add(mine) or is_changed
-      if uses.get(theirs) == 1 {
-        values.push(replace(edit other.values[theirs], Value {
-          kind: :plain,
-          step: 0,
-          origins: Set(),
-        }))
-      } else {
-        values.push(@values[mine])
-      }
-
-      continue
-    }
-
-    var value = match pair {
-      (some(mine), some(theirs)) if other.reach != @reach =>
-        @values[mine].or_rarely(other.values[theirs])
-      (some(mine), some(theirs)) =>
-        @values[mine].either(other.values[theirs], Cause { site, event }, edit history)
-      (some(mine), none) => @values[mine]
-      (none, some(theirs)) => other.values[theirs]
-      (none, none) => panic("each slot is on one side at least")
-    }
-
-    if depth == max_depth { value.shape = none }
-    value.parts.clear()
-    if value.shape is not none {
-      for (piece, inner) in @paired_parts(edit other, pair, site, edit history) {
-        value.parts[piece] = pairs.get_or_insert(inner, pairs.size)
-      }
-
-      @part_count += pairs.size - depths.size
-      depths.grow_to(pairs.size, depth + 1)
-    }
-
-    is_same = pair.0 is some(mine) and is_used.add(mine) and value.is_like(@values[mine])
-    is_changed = is_changed or not is_same
-    values.push(value)
-  }
-
-  @values = values
-  is_changed
-}
-
-// Returns whether that changed any.
-fn State.merge_imported(edit self, theirs: Map<Size, Bool>) -> Bool {
-  before = copy @imported
-  for script, edit is_sure in @imported { is_sure = is_sure and theirs.get(script) == true }
-  for script, _ in theirs { _ = @imported.get_or_insert(script, false) }
-  @imported != before
-}
-
-// Lets each slot and its parts be the things that it is in `other` too, and keep only the bookmark
-// that it has there. Returns whether that changed any.
-pub fn State.add_things_of(edit self, other: State) -> Bool {
-  var has_grown = false, seen = Set<(ValueId, ValueId)>()
-  var waiting = @slots.filter_map((slot, id) => (id, try other.slots.get(slot)))
-  while waiting.pop() is some((id, other_id)) {
-    theirs = other.values[other_id]
-    edit mine = @values[id]
-    for piece, part in mine.parts {
-      inner = (part, theirs.parts.get(piece) else continue)
-      if seen.add(inner) { waiting.push(inner) }
-    }
-
-    if mine.bookmark is not none and mine.common_bookmark(theirs) != mine.bookmark {
-      mine.bookmark = mine.common_bookmark(theirs)
-      has_grown = true
-    }
-
-    if theirs.refs.all(ref => mine.refs.has(ref)) and (theirs.is_new or not mine.is_new) {
-      continue
-    }
-
-    mine.refs = links.union(mine.refs, theirs.refs)
-    mine.is_new = mine.is_new and theirs.is_new
-    has_grown = true
-  }
-
-  has_grown
-}
-
-// A place that this side hasn't loaded has a value all the same. Returns whether there were any.
-fn State.add_places_of(edit self, other: State, site: Site, edit history: History) -> Bool {
-  before = @slots.size
-  for slot, id in other.slots {
-    if slot is :local(_) or @slots.has(slot) { continue }
-    theirs = other.values[id]
-    kept = if other.kept.get(slot) is some(others) {
-      @either_of(others, edit history)
-    } else {
-      none
-    }
-
-    own = if kept is some(list) and theirs.shape is none {
-      @add(Value { ..stranger(theirs), known: list.known, step: list.step })
-    } else {
-      @add_unloaded(theirs, site, edit history)
-    }
-
-    @values[own].tags = theirs.tags.filter(tag => tag is :watched(_))
-    @slots[slot] = own
-  }
-
-  @slots.size > before
-}
-
-// For a place or a field that has this value on another path.
-fn State.add_unloaded(edit self, theirs: Value, site: Site, edit history: History) -> ValueId {
-  var value = stranger(theirs)
-  if value.known.likely != Order {} {
-    value.step = history.add(Step { site, event: :arrived, order: Order {} })
-  }
-
-  value.known = Known {}
-  @add(value)
 }

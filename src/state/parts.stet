@@ -103,9 +103,6 @@ pub fn State.rebind_parts(
   }
 }
 
-// A value's numbers in two states that meet.
-type Pair = (ValueId?, ValueId?)
-
 // What the two hold in the same places. None has no say, since it's only used where it isn't None.
 fn State.paired_parts(
   edit self,
