@@ -192,6 +192,7 @@ fn Checker.library_call(
   }
 }
 
+// Goes by the most that's known of the method. Each try returns none if it doesn't apply.
 fn Checker.method_call(
   edit self,
   owner: Expr,
@@ -200,41 +201,68 @@ fn Checker.method_call(
   is_consumed: Bool,
   site: Site,
 ) -> Temp {
+  // These come before the owner is worked out. That would count `super()` as unseen code, and a
+  // class's name as passing its constructor around.
   named = @call_super(owner, title, call, is_consumed, site)
     else @call_by_class(owner, title, call, is_consumed, site)
   if named is some(result) { return result }
 
   receiver = @evaluate(owner)
   @note_view(receiver, title, call)
+
+  // An object or a dict that's tracked shows what the method is, whatever it's called.
   tracked = @call_member(owner, receiver, call, is_consumed, site)
     else @dict_method(owner, receiver, title, call, site)
   if tracked is some(result) { return result }
+
+  // From here on it isn't followed, so the scripts' methods of that name have to be judged alone.
   if @state.value(receiver).kind is :unknown {
     @open_methods(copy @state.value(receiver).refs, title)
   }
 
-  if @generate_by_method(owner, receiver, title, call, is_consumed, site) is some(result) {
-    return result
-  }
+  // A generator is known by its object's class, and so outranks what only goes by the name.
+  @generate_by_method(owner, receiver, title, call, is_consumed, site)
+    else @call_as_builtin(owner, receiver, title, call, site)
+    else @unknown_method(owner, receiver, title, call, site)
+}
 
-  // It's taken for Python's own method of that name, but a class of the scripts may have one too.
+// It's taken for Python's own method of that name, but a class of the scripts may have one too.
+fn Checker.call_as_builtin(
+  edit self,
+  owner: Expr,
+  receiver: Temp,
+  title: Str,
+  call: Call,
+  site: Site,
+) -> Temp? {
   may_be_own =
     @state.value(receiver).kind is :unknown and not @names.program.methods_named(title).is_empty()
-  if @builtin_method(owner, receiver, title, call, site) is some(result) {
-    if may_be_own {
-      @state.value(receiver).kind = :unknown
-      @unseen(site)
-      shield = @shield(@methods_of(owner, title), is_followed: false)
-      @may_give(result, @preview_methods(owner, title, call, site))
-      @unshield(shield)
-    }
-
-    return result
+  result = try @builtin_method(owner, receiver, title, call, site)
+  if may_be_own {
+    @state.value(receiver).kind = :unknown
+    @unseen(site)
+    shield = @shield(@methods_of(owner, title), is_followed: false)
+    @may_give(result, @preview_methods(owner, title, call, site))
+    @unshield(shield)
   }
 
+  result
+}
+
+// It may be unseen code, any of the scripts' methods of that name, or a function that the object
+// has in an attribute. So it has the effects of all three.
+fn Checker.unknown_method(
+  edit self,
+  owner: Expr,
+  receiver: Temp,
+  title: Str,
+  call: Call,
+  site: Site,
+) -> Temp {
   result = @unseen_call(call, site)
   @hand_over(owner, receiver, site)
   @resume(copy @state.value(receiver).refs, site)
+
   methods = @methods_of(owner, title)
   shield = @shield(methods, is_followed: false)
   for method in methods { @skip(method, site) }
@@ -242,6 +270,7 @@ fn Checker.method_call(
   @unshield(shield)
   @note_sorted_again(owner, title)
   if not methods.is_empty() { _ = @take_kept(result, owner, title, is_called: true) }
+
   if not @is_idle() {
     attribute = @inside(owner, [:attribute(title)])
     held = @shared.graph.sources(attribute).filter(ref => ref.path.last() != :attribute(title))
