@@ -43,6 +43,13 @@ fn Checker.owner_of_dict(self, expr: Expr) -> Expr? {
   }
 }
 
+// Finds the ways to the edited thing. That's slow, so it's left until there's something to ask.
+// It's also not saved for the next step, since finding what a key reads can add more ways.
+fn Checker.trace_edit(edit self, edited: Edited) -> Change {
+  Edited { thing, how } = edited
+  Change.new(edit @shared.graph, @orderings, thing.refs, how, thing.is_new)
+}
+
 // `direct` is the thing's own Value, if the caller sees to what that holds.
 fn Checker.apply(edit self, edited: Edited, site: Site, direct: Temp? = none) {
   @outdate_bookmarks(edited, site)
@@ -61,7 +68,7 @@ fn Checker.apply(edit self, edited: Edited, site: Site, direct: Temp? = none) {
   @outdate_parts(edited, direct, site)
   @outdate_keys_by_edit(edited, site)
   if not @has_order_to_lose() and not @affects_kept_orders() { return }
-  change = Change.new(edit @shared.graph, @orderings, thing.refs, how, thing.is_new)
+  change = @trace_edit(edited)
   @note_rekeyed_by_edit(edited, change, site)
   if not @has_order_to_lose() { return }
   reordering = @compared.reads.filter(read => change.affects([], read))
@@ -89,8 +96,7 @@ fn Checker.apply(edit self, edited: Edited, site: Site, direct: Temp? = none) {
 fn Checker.outdate_places(edit self, edited: Edited, site: Site) {
   places = @state.ordered_places().filter(term => @shared.table.formula(term).chain?.path != [])
   if places.is_empty() { return }
-  change =
-    Change.new(edit @shared.graph, @orderings, edited.thing.refs, edited.how, edited.thing.is_new)
+  change = @trace_edit(edited)
   stale = places.filter(term => {
     Formula { chain, used, .. } = @shared.table.formula(term)
 
@@ -108,7 +114,7 @@ fn Checker.outdate_counts(edit self, thing: [Ref], site: Site) {
   places = @state.ordered_places()
     .filter(term => @shared.table.formula(term).used.any(read => read.depth is :size))
   if places.is_empty() { return }
-  change = Change.new(edit @shared.graph, @orderings, thing, :resized, false)
+  change = @trace_edit(Edited { thing: Thing { refs: copy thing, is_new: false }, how: :resized })
   stale = places.filter(term => {
     @shared.table.formula(term).used.any(read => read.depth is :size and change.affects([], read))
   })

@@ -113,7 +113,8 @@ fn Checker.reorder_objects(edit self, is_changed: fn(Read) -> Bool, spared: [Ref
     not (object.root is :instance(_, _, class, true) and not @orderings[class].any(is_changed))
   })
 
-  change = Change.new(edit @shared.graph, @orderings, objects, edits.new_ordering, false)
+  change =
+    @trace_edit(Edited { thing: Thing { refs: objects, is_new: false }, how: edits.new_ordering })
   @state.invalidate_where(site, edit @history, (list, term) => {
     (@shared.graph.is_tangled()
         or @shared.table.reads_any(term, read => change.affects(list, read)))

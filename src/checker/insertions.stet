@@ -126,13 +126,7 @@ fn Checker.outdate_bookmarks(edit self, edited: Edited, site: Site) {
   }
 
   // A `+=` that may be of numbers may also make a row longer.
-  change = Change.new(
-    edit @shared.graph,
-    @orderings,
-    thing.refs,
-    if how is :resized { :grown } else { how },
-    thing.is_new,
-  )
+  change = @trace_edit(Edited { thing, how: if how is :resized { :grown } else { how } })
   @state.outdate_spots((list, term) => {
     @shared.graph.is_tangled() or @shared.table.reads_any(term, read => change.affects(list, read))
   })

@@ -55,8 +55,7 @@ fn Checker.outdate_keys_by_edit(edit self, edited: Edited, site: Site) {
   keys = @calling_keys().filter(((list, _)) => not list.any(ref => edited.thing.refs.has(ref)))
   reads = keys.map(((list, term)) => @hidden_reads(list, term))
   if reads.all(own => own.is_empty()) { return }
-  change =
-    Change.new(edit @shared.graph, @orderings, edited.thing.refs, edited.how, edited.thing.is_new)
+  change = @trace_edit(edited)
   is_tangled = @shared.graph.is_tangled()
   @outdate_keys(keys, reads, site, (list, read) => is_tangled or change.affects(list, read))
 }
