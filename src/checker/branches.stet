@@ -101,6 +101,22 @@ fn Checker.any_of(edit self, parts: [Expr], site: Site) -> Temp {
   result
 }
 
+// Each of the ways is a path of its own from here. Returns what any of them may give.
+fn Checker.each_way<T>(edit self, ways: [T], site: Site, run: fn(edit Checker, T) -> Temp) -> Temp {
+  result = @fresh(site, :plain)
+  start = copy @state
+  var done = @no_path()
+  for way in ways {
+    @state = start
+    value = run(edit self, way)
+    @state.move(result, value)
+    _ = done.merge(replace(edit @state, State.new()), site, edit @history)
+  }
+
+  @state = done
+  result
+}
+
 // Sets the path aside for whatever catches this exit.
 fn Checker.leave(edit self, exit: Exit, site: Site) {
   if exit is not :raised or @flow.catchers > 0 { @set_aside(exit, copy @state, site) }

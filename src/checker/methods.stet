@@ -27,7 +27,7 @@ fn Checker.call_member(
 
   methods = members.filter_map(member => if member is :method(method) { method } else { none })
   if is_stored or methods.size < members.size { return none }
-  result = @each_way(methods, site, (edit checker, method) => {
+  result = @each_method(methods, site, (edit checker, method) => {
     checker.call_method(
       checker.names.program.functions[method],
       owner,
@@ -44,26 +44,14 @@ fn Checker.call_member(
   result
 }
 
-// Each of the methods is a path of its own.
-fn Checker.each_way(
+// There's usually just one, and then the state needn't be copied.
+fn Checker.each_method(
   edit self,
   methods: [Site],
   site: Site,
   run: fn(edit Checker, Site) -> Temp,
 ) -> Temp {
-  if methods is [method] { return run(edit self, method) }
-  result = @fresh(site, :plain)
-  start = copy @state
-  var done = @no_path()
-  for method in methods {
-    @state = start
-    value = run(edit self, method)
-    @state.move(result, value)
-    _ = done.merge(replace(edit @state, State.new()), site, edit @history)
-  }
-
-  @state = done
-  result
+  if methods is [method] { run(edit self, method) } else { @each_way(methods, site, run) }
 }
 
 fn Checker.call_method(

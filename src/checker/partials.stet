@@ -74,7 +74,7 @@ fn Checker.note_inserter(edit self, result: Temp) {
   }
 }
 
-// Each choice is a path of its own. A list that suits none of them is only reported for the first.
+// A list that suits none of them is only reported for the first.
 fn Checker.call_chosen(
   edit self,
   found: Choices,
@@ -82,26 +82,15 @@ fn Checker.call_chosen(
   is_consumed: Bool,
   site: Site,
 ) -> Temp {
-  result = @fresh(site, :plain)
-  start = copy @state
-  var done = @no_path()
-  for choice in found {
-    @state = start
-    value = if choice is some(search) {
-      @evaluate(Expr { site, form: :call(@whole_call(search, call)) }, is_consumed)
-    } else {
-      @unknown_call(call, site)
-    }
+  @each_way(found, site, (edit checker, choice) => {
+    search = choice else return checker.unknown_call(call, site)
+    whole = checker.whole_call(search, call)
+    value = checker.evaluate(Expr { site, form: :call(whole) }, is_consumed)
 
     // What `partial` has bound may no longer be what it's written as.
-    is_bound = choice is some(search)
-      and (search.call.arguments.size > 1 or search.call.keywords.any(own => own.label == "x"))
-    @state.move(result, if is_bound { @without_spot(value) } else { value })
-    _ = done.merge(replace(edit @state, State.new()), site, edit @history)
-  }
-
-  @state = done
-  result
+    is_bound = search.call.arguments.size > 1 or search.call.keywords.any(own => own.label == "x")
+    if is_bound { checker.without_spot(value) } else { value }
+  })
 }
 
 // The call of the library's function that's made in the end.

@@ -21,7 +21,7 @@ fn Checker.accessors(edit self, holder: Temp, title: Str, is_setter: Bool) -> Li
 
 // `operands` are the object, and the value that a setter is given.
 fn Checker.run_accessors(edit self, methods: [Site], operands: [Temp], site: Site) -> Temp {
-  result = @each_way(methods, site, (edit checker, method) => {
+  result = @each_method(methods, site, (edit checker, method) => {
     function = copy checker.names.program.functions[method]
     var values = Map<Text, Temp>()
     for at, operand in operands { values[function.parameters[at].variable.name] = operand }
