@@ -53,7 +53,7 @@ fn Program.settle_imports(edit self) {
     home = Names { program: self }.home(variable)
     is_fixed = match @binding(home) {
       some(:once(_)) => true
-      some(:varying) => not @imported_by([home.scope.script]).has(variable.scope.script)
+      some(:varying) => not @imported_by(home.scope.script).has(variable.scope.script)
       else => false
     }
 
@@ -89,11 +89,24 @@ fn Program.variables_where(self, is_wanted: fn(Binding) -> Bool) -> List<Variabl
   })
 }
 
-// These scripts, and all that they may import, however many scripts away.
-fn Program.imported_by(self, scripts: [Size]) -> Set<Size> {
-  var found = Set.of(scripts), at = 0
+// The script, and those that its imports name, however many scripts away. So `import office.store`
+// only leads to store.py.
+fn Program.imported_by(self, script: Size) -> Set<Size> {
+  reached_from(script, importer => copy @imports[importer])
+}
+
+// The same, but with the packages on the way too, which Python runs first. So that import also
+// leads to office/__init__.py. These have all been run once the script has.
+pub fn Program.loaded_with(self, script: Size) -> Set<Size> {
+  reached_from(script, importer => {
+    @sources[importer].script.imports.flat_map(module => @run_by(importer, module))
+  })
+}
+
+fn reached_from(script: Size, imports_of: fn(Size) -> List<Size>) -> Set<Size> {
+  var found = Set.of([script]), at = 0
   while at < found.size {
-    found.extend(@imports[found.key_at(at)])
+    found.extend(imports_of(copy found.key_at(at)))
     at += 1
   }
 
@@ -102,18 +115,6 @@ fn Program.imported_by(self, scripts: [Size]) -> Set<Size> {
 
 pub fn Program.run_by(self, importer: Size, module: Str) -> List<Size> {
   @modules.run_by(importer, module)
-}
-
-// The scripts that have been imported once this one has.
-pub fn Program.loaded_with(self, script: Size) -> Set<Size> {
-  var found = Set.of([script]), at = 0
-  while at < found.size {
-    importer = copy found.key_at(at)
-    found.extend(@sources[importer].script.imports.flat_map(module => @run_by(importer, module)))
-    at += 1
-  }
-
-  found
 }
 
 // The variable that surely has this one's value, in the script that it's imported from.
