@@ -1,4 +1,4 @@
-// Says which of the named scripts an import means. README.md gives the rule.
+// Says which of the named scripts an import means. NOTES.md gives the rule.
 
 // `path` is how the command line names a script, and `real_path` is absolute and has no links.
 pub data Location { path: Text, real_path: Text }
